@@ -56,6 +56,10 @@ pub spec fn go_shift_right(n: u64, count: Int, shape: Shape) -> u64 {
   go_convert(shifted, shape)
 }
 
+pub spec fn low_bits(n: u64, count: Int) -> u64 {
+  if 0 <= count < 64 { n & ((u64(1) <<% count) -% 1) } else { n }
+}
+
 // Converts the 64 bits to `shape`, as Go does.
 pub fn Value.of(shape: Shape, bits: [Bit; 64]) -> Value {
   claim result.shape == shape
@@ -100,6 +104,12 @@ pub fn Value.as_constant(self) -> u64? {
   if @is_fixed() { @mask_of(each => each is :one) } else { none }
 }
 
+// The same as a number, which may be negative.
+pub fn Value.as_number(self) -> i128? {
+  pattern = try @as_constant()
+  if @shape.is_signed { i128(Int.wrap(pattern)) } else { i128(pattern) }
+}
+
 // Has a bit set at each of the 64 positions whose bit passes the test.
 pub fn Value.mask_of(self, passes: fn(Bit) -> Bool) -> u64 {
   var mask: u64 = 0
@@ -111,6 +121,7 @@ pub fn Value.mask_of(self, passes: fn(Bit) -> Bool) -> u64 {
 }
 
 pub fn Value.inverted(self) -> Value {
+  claim result.shape == @shape
   claim every sources: [u64], x: u64 {
     if describe_all(@bits, sources, x) {
       describe_all(result.bits, sources, go_convert(~x, @shape))
