@@ -1,0 +1,3 @@
+module bittrace
+
+go 1.23

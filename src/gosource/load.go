@@ -1,0 +1,85 @@
+// Package gosource parses and type-checks one Go package, and answers questions about its code.
+package gosource
+
+import (
+	"fmt"
+	"go/ast"
+	"go/parser"
+	"go/token"
+	"go/types"
+	"slices"
+	"strings"
+)
+
+// A File is the name and the contents of a source file.
+type File struct {
+	Name     string
+	Contents []byte
+}
+
+// A Package is source code that has passed the type checker.
+type Package struct {
+	*types.Info
+	Syntax []*ast.File
+	Sizes  types.Sizes
+
+	files   []File
+	fileSet *token.FileSet
+}
+
+// Load fails with the first error in the files.
+func Load(files []File, arch string) (*Package, error) {
+	p := &Package{
+		Info: &types.Info{
+			Types: map[ast.Expr]types.TypeAndValue{},
+			Defs:  map[*ast.Ident]types.Object{},
+			Uses:  map[*ast.Ident]types.Object{},
+		},
+		Sizes:   types.SizesFor("gc", arch),
+		files:   files,
+		fileSet: token.NewFileSet(),
+	}
+	if p.Sizes == nil {
+		return nil, fmt.Errorf("Go has no architecture named %q", arch)
+	}
+
+	for _, file := range files {
+		const mode = parser.ParseComments | parser.SkipObjectResolution
+		syntax, err := parser.ParseFile(p.fileSet, file.Name, file.Contents, mode)
+		if err != nil {
+			return nil, err
+		}
+		p.Syntax = append(p.Syntax, syntax)
+	}
+
+	config := types.Config{Sizes: p.Sizes}
+	if _, err := config.Check("", p.fileSet, p.Syntax, p.Info); err != nil {
+		return nil, err
+	}
+	return p, nil
+}
+
+// Locate returns the index of the file that holds pos, and the line and column there.
+func (p *Package) Locate(pos token.Pos) (file, line, column int) {
+	file = slices.IndexFunc(p.Syntax, func(f *ast.File) bool {
+		return f.FileStart <= pos && pos <= f.FileEnd
+	})
+	position := p.fileSet.PositionFor(pos, false)
+	return file, position.Line, position.Column
+}
+
+// Text returns a node's source on one line, without its middle if it's long.
+func (p *Package) Text(node ast.Node) string {
+	const kept = 40 // Bytes at each end.
+
+	file, _, _ := p.Locate(node.Pos())
+	start := p.Syntax[file].FileStart
+	source := p.files[file].Contents[node.Pos()-start : node.End()-start]
+	text := ""
+	if len(source) <= 2*kept {
+		text = string(source)
+	} else {
+		text = string(source[:kept]) + " … " + string(source[len(source)-kept:])
+	}
+	return strings.Join(strings.Fields(strings.ToValidUTF8(text, "")), " ")
+}

@@ -1,0 +1,352 @@
+// The Go side of syntax.stet, which reduces checked Go code to that module's statements. The glue
+// has to be one file, so whatever doesn't need those types is in gosource.
+package main
+
+import (
+	"fmt"
+	"go/ast"
+	"go/constant"
+	"go/token"
+	"go/types"
+
+	"bittrace/src/gosource"
+)
+
+// Read returns the package's functions, in the order that they're written.
+func Read(files []File, arch string) ([]Function, error) {
+	var sources []gosource.File
+	for _, file := range files {
+		sources = append(sources, gosource.File(file))
+	}
+	p, err := gosource.Load(sources, arch)
+	if err != nil {
+		return nil, err
+	}
+
+	var functions []Function
+	for _, routine := range p.Routines() {
+		functions = append(functions, lower(p, routine))
+	}
+	return functions, nil
+}
+
+// A lowering is one function that's being reduced.
+type lowering struct {
+	*gosource.Package
+	routine *gosource.Routine
+	locals  []Local
+	slots   map[*types.Var]int
+	emitted []Statement
+}
+
+// An obstacle is the value of the panic that abandons a function.
+type obstacle Site
+
+func lower(p *gosource.Package, routine *gosource.Routine) (function Function) {
+	l := &lowering{Package: p, routine: routine, slots: map[*types.Var]int{}}
+	function.Site = l.siteAt(routine.Pos, routine.Name)
+	defer func() {
+		switch problem := recover().(type) {
+		case nil:
+		case obstacle:
+			function.Obstacle = (*Site)(&problem)
+		default:
+			panic(problem)
+		}
+	}()
+
+	for _, parameter := range routine.Parameters {
+		if l.isScalar(parameter.Type()) {
+			function.Parameters = append(function.Parameters, l.slot(parameter))
+		}
+	}
+	for _, result := range routine.Results {
+		l.declare(result)
+	}
+	l.statements(routine.Body.List)
+	l.emit(StatementFinish{})
+	function.Locals, function.Body = l.locals, l.emitted
+	return function
+}
+
+func (l *lowering) refuse(node ast.Node, reason string) {
+	panic(obstacle(l.siteAt(node.Pos(), fmt.Sprintf("`%s` %s", l.Text(node), reason))))
+}
+
+func (l *lowering) emit(statement Statement) { l.emitted = append(l.emitted, statement) }
+
+func (l *lowering) siteAt(pos token.Pos, text string) Site {
+	file, line, column := l.Locate(pos)
+	return Site{file, line, column, text}
+}
+
+func (l *lowering) site(node ast.Node) Site {
+	if binary, ok := node.(*ast.BinaryExpr); ok {
+		return l.siteAt(binary.OpPos, l.Text(node))
+	}
+	return l.siteAt(node.Pos(), l.Text(node))
+}
+
+// Types and variables
+
+// shape returns "" unless t is an integer type or a bool type.
+func (l *lowering) shape(t types.Type) Shape {
+	basic, ok := t.Underlying().(*types.Basic)
+	switch {
+	case !ok:
+		return ""
+	case basic.Info()&types.IsBoolean != 0:
+		return ShapeBool
+	case basic.Info()&types.IsInteger == 0 || basic.Info()&types.IsUntyped != 0:
+		return ""
+	case basic.Info()&types.IsUnsigned != 0:
+		return Shape(fmt.Sprint("uint", 8*l.Sizes.Sizeof(basic)))
+	default:
+		return Shape(fmt.Sprint("int", 8*l.Sizes.Sizeof(basic)))
+	}
+}
+
+func (l *lowering) isScalar(t types.Type) bool { return l.shape(t) != "" }
+
+func (l *lowering) newSlot(name string, shape Shape) int {
+	l.locals = append(l.locals, Local{name, shape})
+	return len(l.locals) - 1
+}
+
+func (l *lowering) slot(variable *types.Var) int {
+	if _, ok := l.slots[variable]; !ok {
+		l.slots[variable] = l.newSlot(variable.Name(), l.shape(variable.Type()))
+	}
+	return l.slots[variable]
+}
+
+// pin evaluates a value now, for use after later statements.
+func (l *lowering) pin(value Expression) Expression {
+	slot := l.newSlot(value.Site.Text, value.Shape)
+	l.emit(StatementSet{slot, value})
+	return Expression{value.Site, value.Shape, FormLocal{slot}}
+}
+
+// Expressions
+
+var operators = map[token.Token]Operator{
+	token.AND: OperatorGate{GateBitAnd}, token.OR: OperatorGate{GateBitOr},
+	token.XOR: OperatorGate{GateBitXor}, token.AND_NOT: OperatorGate{GateAndNot},
+	token.SHL: OperatorShift{DirectionLeft}, token.SHR: OperatorShift{DirectionRight},
+	token.ADD: OperatorAdd{}, token.SUB: OperatorSubtract{}, token.MUL: OperatorMultiply{},
+	token.QUO: OperatorDivide{DivisionQuotient}, token.REM: OperatorDivide{DivisionRemainder},
+}
+
+var relations = map[token.Token]Relation{
+	token.EQL: RelationEqual, token.NEQ: RelationNotEqual,
+	token.LSS: RelationLess, token.LEQ: RelationAtMost,
+	token.GTR: RelationGreater, token.GEQ: RelationAtLeast,
+}
+
+func number(site Site, shape Shape, n uint64) Expression {
+	return Expression{site, shape, FormConstant{n}}
+}
+
+// pattern returns the low 64 bits of a constant, in two's complement.
+func pattern(value constant.Value) uint64 {
+	if value.Kind() == constant.Bool {
+		if constant.BoolVal(value) {
+			return 1
+		}
+		return 0
+	}
+	low := constant.BinaryOp(constant.ToInt(value), token.AND, constant.MakeUint64(1<<64-1))
+	n, _ := constant.Uint64Val(low)
+	return n
+}
+
+// scalar reduces an expression whose value is an integer or a bool.
+func (l *lowering) scalar(e ast.Expr) Expression {
+	e = ast.Unparen(e)
+	shape := l.shape(l.TypeOf(e))
+	if value := l.Types[e].Value; value != nil {
+		if shape == "" {
+			shape = ShapeUint64 // Only a shift's count stays untyped.
+		}
+		return number(l.site(e), shape, pattern(value))
+	}
+	if shape == "" {
+		l.refuse(e, "isn't an integer or a bool")
+	}
+	return Expression{l.site(e), shape, l.form(e, shape)}
+}
+
+func (l *lowering) form(e ast.Expr, shape Shape) Form {
+	switch e := e.(type) {
+	case *ast.Ident:
+		if variable := l.Variable(e); l.routine.Owns(variable) {
+			return FormLocal{l.slot(variable)}
+		}
+	case *ast.UnaryExpr:
+		switch e.Op {
+		case token.ADD:
+			return l.scalar(e.X).Form
+		case token.SUB:
+			zero := number(l.site(e), shape, 0)
+			return FormBinary{Binary{Operator: OperatorSubtract{}, Left: zero, Right: l.scalar(e.X)}}
+		case token.XOR, token.NOT:
+			return FormInvert{l.scalar(e.X)}
+		}
+	case *ast.BinaryExpr:
+		if operator, ok := operators[e.Op]; ok {
+			return FormBinary{Binary{Operator: operator, Left: l.scalar(e.X), Right: l.scalar(e.Y)}}
+		}
+		if relation, ok := relations[e.Op]; ok {
+			return FormCompare{Comparison{relation, l.scalar(e.X), l.scalar(e.Y)}}
+		}
+	case *ast.CallExpr:
+		if l.Types[e.Fun].IsType() {
+			return FormConvert{l.scalar(e.Args[0])}
+		}
+	}
+	l.refuse(e, "isn't supported")
+	return nil
+}
+
+// Assignments
+
+// A target is where an assignment puts a value.
+type target struct {
+	site  Site
+	shape Shape
+	slot  *int // It's nil for the blank identifier.
+}
+
+func (l *lowering) variableTarget(variable *types.Var, site Site) target {
+	slot := l.slot(variable)
+	return target{site: site, shape: l.shape(variable.Type()), slot: &slot}
+}
+
+func (l *lowering) target(e ast.Expr) target {
+	name, ok := ast.Unparen(e).(*ast.Ident)
+	if ok && name.Name == "_" {
+		return target{}
+	}
+	if !ok || !l.routine.Owns(l.Variable(name)) || !l.isScalar(l.TypeOf(name)) {
+		l.refuse(e, "isn't a local integer or bool")
+	}
+	return l.variableTarget(l.Variable(name), l.site(name))
+}
+
+func (l *lowering) write(to target, value Expression) {
+	if to.slot == nil {
+		l.emit(StatementDiscard{value})
+	} else {
+		l.emit(StatementSet{*to.slot, value})
+	}
+}
+
+func (l *lowering) read(from target) Expression {
+	return Expression{from.site, from.shape, FormLocal{*from.slot}}
+}
+
+// declare gives a new variable its zero value.
+func (l *lowering) declare(variable *types.Var) {
+	if shape := l.shape(variable.Type()); shape != "" {
+		site := l.siteAt(variable.Pos(), variable.Name())
+		l.write(l.variableTarget(variable, site), number(site, shape, 0))
+	}
+}
+
+// assign evaluates every value before it changes any target.
+func (l *lowering) assign(targets []target, sources []ast.Expr) {
+	var values []Expression
+	for _, source := range sources {
+		value := l.scalar(source)
+		if len(targets) > 1 {
+			value = l.pin(value)
+		}
+		values = append(values, value)
+	}
+	for i, to := range targets {
+		l.write(to, values[i])
+	}
+}
+
+// update reduces `e op= operand`.
+func (l *lowering) update(site Site, e ast.Expr, op token.Token, operand Expression) {
+	to := l.target(e)
+	binary := Binary{Operator: operators[op], Left: l.read(to), Right: operand}
+	l.write(to, Expression{site, to.shape, FormBinary{binary}})
+}
+
+// Statements
+
+func (l *lowering) statements(list []ast.Stmt) {
+	for _, s := range list {
+		l.statement(s)
+	}
+}
+
+func (l *lowering) statement(s ast.Stmt) {
+	switch s := s.(type) {
+	case nil, *ast.EmptyStmt:
+	case *ast.BlockStmt:
+		l.statements(s.List)
+	case *ast.DeclStmt:
+		for _, spec := range s.Decl.(*ast.GenDecl).Specs {
+			if spec, ok := spec.(*ast.ValueSpec); ok && s.Decl.(*ast.GenDecl).Tok == token.VAR {
+				l.variables(spec)
+			}
+		}
+	case *ast.AssignStmt:
+		l.assignment(s)
+	case *ast.IncDecStmt:
+		op := map[token.Token]token.Token{token.INC: token.ADD, token.DEC: token.SUB}[s.Tok]
+		l.update(l.site(s), s.X, op, number(l.site(s), l.shape(l.TypeOf(s.X)), 1))
+	case *ast.ReturnStmt:
+		l.returnStatement(s)
+	default:
+		l.refuse(s, "isn't supported")
+	}
+}
+
+func (l *lowering) variables(spec *ast.ValueSpec) {
+	var targets []target
+	for _, name := range spec.Names {
+		if len(spec.Values) == 0 {
+			l.declare(l.Variable(name))
+		} else {
+			targets = append(targets, l.target(name))
+		}
+	}
+	l.assign(targets, spec.Values)
+}
+
+func (l *lowering) assignment(s *ast.AssignStmt) {
+	if s.Tok != token.ASSIGN && s.Tok != token.DEFINE {
+		op := s.Tok - token.ADD_ASSIGN + token.ADD // go/token lists both kinds in the same order.
+		l.update(l.siteAt(s.TokPos, l.Text(s)), s.Lhs[0], op, l.scalar(s.Rhs[0]))
+		return
+	}
+	var targets []target
+	for _, e := range s.Lhs {
+		targets = append(targets, l.target(e))
+	}
+	l.assign(targets, s.Rhs)
+}
+
+func (l *lowering) returnStatement(s *ast.ReturnStmt) {
+	var targets []target
+	for i, result := range l.routine.Results {
+		text := result.Name()
+		if len(s.Results) == len(l.routine.Results) {
+			text = l.Text(s.Results[i])
+		}
+		targets = append(targets, l.variableTarget(result, l.siteAt(s.Pos(), text)))
+	}
+	if len(s.Results) > 0 {
+		l.assign(targets, s.Results)
+	}
+	for i, result := range targets {
+		if result.shape != "" {
+			l.emit(StatementOutput{Output{Label: l.routine.ResultLabel(i), Value: l.read(result)}})
+		}
+	}
+	l.emit(StatementFinish{})
+}

@@ -1,0 +1,49 @@
+// Go source, as syntax.go reduces it after go/parser and go/types have read it. Only integers and
+// bools are left, and every expression has its exact type.
+import glue
+import ./comparison { Relation }
+import ./operators { Direction, Division, Gate }
+import ./value { Shape }
+
+pub data File { name: Text, contents: List<u8> }
+
+// A piece of the source. `file` is a position in the list of files, and a long text is cut short.
+pub data Site { file: Size, line: Size, column: Size, text: Text }
+
+// A variable's position in its function's `locals`.
+pub type Slot = Size
+
+pub data Local { name: Text, shape: Shape }
+
+pub data Function {
+  site: Site,  // Its text is the function's name.
+  locals: List<Local>,
+  parameters: List<Slot>,
+  body: List<Statement>,
+  obstacle: Site?,  // Where the function can't be traced, with the reason as its text.
+}
+
+pub data Expression { site: Site, shape: Shape, form: Form }
+
+pub type Form =
+  | constant(u64)
+  | local(Slot)
+  | convert(Expression)
+  | invert(Expression)
+  | binary(Binary)
+  | compare(Comparison)
+
+pub type Operator = gate(Gate) | shift(Direction) | add | subtract | multiply | divide(Division)
+
+pub data Binary { operator: Operator, left: Expression, right: Expression }
+pub data Comparison { relation: Relation, left: Expression, right: Expression }
+
+pub type Statement = set(Slot, Expression) | discard(Expression) | output(Output) | finish
+
+// A value that leaves the function.
+pub data Output { label: Text, value: Expression }
+
+pub port Go {
+  // Reads the files of one package. `arch` is a GOARCH, which sets the width of `int`.
+  read(files: [File], arch: Str) readonly -> List<Function> fails glue.LibraryError
+}
