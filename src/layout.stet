@@ -1,0 +1,75 @@
+// Groups a word's bits into the fields that a diagram shows.
+import ./bit { Bit }
+
+// Neighboring bits that belong together. `first` is the lowest. The others are the same bit again
+// if the run `repeats`, and otherwise the next bits of the same source.
+pub data Run { low: Size, width: Size, first: Bit, repeats: Bool }
+
+pub fn Run.high(self) -> Int { @low + @width - 1 }
+
+// Whether the run says that its bit at this offset is `actual`.
+spec fn says(run: Run, offset: Int, actual: Bit) -> Bool {
+  if run.repeats or offset == 0 { return actual == run.first }
+  run.first is :input(first)
+    and actual is :input(wire)
+    and wire.source == first.source
+    and wire.is_inverted == first.is_inverted
+    and wire.index == first.index + offset
+}
+
+spec fn is_true_of(run: Run, bits: [Bit]) -> Bool {
+  run.width > 0
+    and run.low + run.width <= bits.size
+    and every at in run.low..run.low + run.width { says(run, at - run.low, bits[at]) }
+}
+
+// The lowest run is first.
+pub fn runs(bits: [Bit]) -> List<Run> {
+  // Each run shows exactly the bits that are there, and together they show each bit once.
+  claim every run in result { is_true_of(run, bits) }
+  claim every i in 0..result.size { result[i].low == end_of(result[..i]) }
+  claim end_of(result) == bits.size
+
+  var found = List<Run>(), low = 0
+  while low < bits.size {
+    invariant low == end_of(found) and 0 <= low <= bits.size
+    invariant every run in found { is_true_of(run, bits) }
+    invariant every i in 0..found.size { found[i].low == end_of(found[..i]) }
+
+    run = run_from(bits, low)
+    found.push(run)
+    low += run.width
+  }
+
+  found
+}
+
+spec fn end_of(found: [Run]) -> Int {
+  if found.size == 0 { 0 } else { found[found.size - 1].low + found[found.size - 1].width }
+}
+
+fn run_from(bits: [Bit], low: Size) -> Run {
+  require low < bits.size
+  claim result.low == low and is_true_of(result, bits)
+
+  first = bits[low]
+  repeats = low + 1 < bits.size and bits[low + 1] == first
+  var end = low + 1
+  while end < bits.size
+      and (if repeats { bits[end] == first } else { follows(bits[end - 1], bits[end]) }) {
+    invariant low < end <= bits.size
+      and is_true_of(Run { low, width: end - low, first, repeats }, bits)
+
+    end += 1
+  }
+
+  Run { low, width: end - low, first, repeats }
+}
+
+fn follows(previous: Bit, next: Bit) -> Bool {
+  previous is :input(a)
+    and next is :input(b)
+    and a.source == b.source
+    and a.is_inverted == b.is_inverted
+    and a.index + 1 == b.index
+}

@@ -1,0 +1,73 @@
+// The numbers that a function's bits come from, and the words for those bits.
+//
+// Bits that an operator leaves unknown become a new source. They're still reported as unknown, but
+// they can then be followed through later shifts and masks, just as an input's can.
+import ./bit { Bit, Wire }
+import ./layout { Run }
+import ./value { Shape, Value }
+
+pub type Origin = input | computed
+
+pub data Source { name: Text, width: Int, origin: Origin }
+
+pub type Sources { all: List<Source> = [] }
+
+pub fn Sources.new() -> Sources { Sources {} }
+
+pub fn Sources.of(self, wire: Wire) -> read Source { @all[wire.source] }
+
+pub fn Sources.add(edit self, take source: Source) -> Size {
+  @all.push(source)
+  @all.size - 1
+}
+
+// A value that may be anything that its type can hold.
+pub fn Sources.any_value(edit self, name: Str, shape: Shape, origin: Origin) -> Value {
+  source = @add(Source { name, width: shape.width, origin })
+  Value.of_source(shape, source, shape.width, shape.is_signed)
+}
+
+// Makes a source of the value's unknown bits, which keep their positions.
+pub fn Sources.name_unknown(edit self, name: Str, traced: Value) -> Value {
+  highest = traced.own_bits().find_last_where(each => each is :unknown) else return traced
+  source = @add(Source { name, width: highest + 1, origin: :computed })
+  var bits = traced.bits
+  for index in 0..=highest {
+    if bits[index] is :unknown { bits[index] = :input(Wire { source, index }) }
+  }
+
+  Value.of(traced.shape, bits)
+}
+
+// Writes one position as "3", and several as "7:4".
+pub fn span(low: Int, width: Int) -> Text {
+  if width == 1 { "{low}" } else { "{low + width - 1}:{low}" }
+}
+
+// Names some bits of a source, as in "mode[2:0]" or "(temp + 40)[7:4]".
+pub fn Source.part(self, low: Int, width: Int) -> Text {
+  if @width == 1 or (@origin is :computed and width == @width) { return @name }
+  "{parenthesized(@name)}[{span(low, width)}]"
+}
+
+fn parenthesized(name: Str) -> Text {
+  if name.has(' ') { "({name})" } else { name }
+}
+
+pub fn Sources.name_run(self, run: Run) -> Text {
+  match run.first {
+    :zero => "0"
+    :one => "1"
+    :unknown => "?"
+    :input(wire) => {
+      part = @of(wire).part(wire.index, if run.repeats { 1 } else { run.width })
+      signed = if wire.is_inverted { "not {parenthesized(part)}" } else { part }
+      if run.repeats { "copies of {signed}" } else { signed }
+    }
+  }
+}
+
+// Whether the run is neither fixed nor bits of an input.
+pub fn Sources.is_unknown(self, run: Run) -> Bool {
+  run.first is :unknown or (run.first is :input(wire) and @of(wire).origin is :computed)
+}
