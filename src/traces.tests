@@ -1,0 +1,25 @@
+// Traces Go code for the tests. The function that's traced is the last one in the code.
+import ./diagram
+import ./layout
+import ./sources { span }
+import ./syntax { File, Go }
+import ./tracer { Trace }
+
+fn trace(code: Str) -> Trace {
+  functions = Go.read([File { name: "a.go", contents: concat(["package a\n", code]) }], "amd64")
+  function = functions[functions.size - 1]
+  expect function.obstacle is none
+  tracer.trace(function)
+}
+
+// Each word's label and legend, on one line.
+pub fn words(code: Str) -> List<Text> {
+  found = trace(code)
+  found.words.map(word => {
+    legend = layout.runs(word.value.own_bits()).reversed().map(run => {
+      "{span(run.low, run.width)} {diagram.explain(run, found.sources)}"
+    })
+
+    "{word.label} = {legend.join(", ")}"
+  })
+}
