@@ -8,24 +8,31 @@ import printf
 import system
 import ./report { Report }
 import ./syntax { Go }
+import ./widths
 
 type Files = List<cli.File> where it.size > 0
 
 // Draws the layout of each word that Go code packs, and flags fields that overlap or get cut off.
 data Options {
   files: Files,          // the source files of one Go package
+  widths: List<Text>,    // declare the width of an input, as in mode=3
   arch: Text = "amd64",  // the GOARCH that the code runs on, which sets the width of int
 }
 
-Options is cli.Cli { files as "FILE", arch as "--arch NAME" }
+Options is cli.Cli {
+  files as "FILE", widths as "-w --width NAME=BITS", arch as "--arch NAME"
+}
 
 fn run(options: Options) -> u8 {
   files = options.files.map(file => {
     syntax.File { name: file.text(), contents: io.read(file.path()) }
   })
 
-  functions = Go.read(files, options.arch)
-  found = report.build(files.map(file => file.name), functions)
+  file_names = files.map(file => file.name)
+  code = Go.read(files, options.arch)
+  declarations = widths.of_directives(code.directives, file_names)
+    + options.widths.flat_map(text => widths.parse(text, none, "--width"))
+  found = report.build(file_names, code.functions, declarations)
   print(found)
   found.exit_code()
 }
@@ -47,6 +54,7 @@ fn main() -> u8 {
     match e {
       io.Error(error) => complain(error.unquoted())
       glue.LibraryError(error) => complain(error.message)
+      widths.Invalid(error) => complain(error.message)
     }
   }
 }

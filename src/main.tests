@@ -49,3 +49,20 @@ test "a function that can't be traced isn't passed off as clean" with scenarios 
       == refusal("a.go:2:37: f isn't traced: `a | b` isn't an integer or a bool")
   })
 }
+
+test "the --width option beats a comment" with scenarios {
+  with_code("//bits:width x=5\nfunc f(x uint8) uint8 \{ return x }", () => {
+    expect run_command("a.go").stdout.contains("4:0  x[4:0]")
+    expect run_command("a.go --width x=2").stdout.contains("1:0  x[1:0]")
+  })
+}
+
+test "a width that can't be used is an error" with scenarios {
+  with_code(`func f(x int8) {}`, () => {
+    expect run_command("a.go -w y=3") == refusal("--width: no input named y is read")
+    expect run_command("a.go -w {each("x=9", "x=u8")}")
+      == refusal("--width: x is declared wider than its type, int8")
+    expect run_command("a.go -w x=0")
+      == refusal("--width: expected NAME=BITS, with 1 to 64 bits, but got x=0")
+  })
+}

@@ -2,30 +2,52 @@
 import ./diagram
 import ./layout
 import ./sources { Sources }
-import ./syntax { Function, Site }
+import ./syntax { Function }
 import ./tracer { Word }
+import ./value { Shape }
+import ./widths { Declaration }
 
 pub data Report {
   lines: List<Text> = [],
   problems: List<Text> = [],  // Each is a reason that the report is incomplete.
 }
 
-pub fn build(file_names: [Text], functions: [Function]) -> Report {
-  var report = Report {}
+pub fn build(file_names: [Text], functions: [Function], declarations: [Declaration]) -> Report {
+  var report = Report {}, widths_used = Set<(Int, Shape)>()
   for function in functions {
     name = function.site.text
     if function.obstacle is some(obstacle) {
-      report.problems.push("{locate(obstacle, file_names)}: {name} isn't traced: {obstacle.text}")
+      report.problems.push("{obstacle.locate(file_names)}: {name} isn't traced: {obstacle.text}")
       continue
     }
 
-    trace = tracer.trace(function)
+    trace = tracer.trace(function, declarations)
+    widths_used.add_all(trace.widths_used)
     if trace.words.is_empty() { continue }
     report.add(["== {name} ({file_names[function.site.file]}:{function.site.line})"])
     for word in trace.words { report.add(word_lines(word, trace.sources)) }
   }
 
+  report.problems.append(width_problems(declarations, widths_used))
   report
+}
+
+// A declaration that has no effect is probably misspelled, and the user would still be relying on
+// it.
+fn width_problems(declarations: [Declaration], used: Set<(Int, Shape)>) -> List<Text> {
+  var problems = List<Text>()
+  for index, declared in declarations {
+    shapes = Shape.all.filter(shape => used.has((index, shape)))
+    if shapes.is_empty() {
+      problems.push("{declared.origin}: no input named {declared.name} is read")
+    } else if shapes.first_where(shape => not declared.fits(shape)) is some(shape) {
+      problems.push(
+        "{declared.origin}: {declared.name} is declared wider than its type, {shape.name}"
+      )
+    }
+  }
+
+  problems
 }
 
 fn Report.add(edit self, take paragraph: List<Text>) {
@@ -35,10 +57,6 @@ fn Report.add(edit self, take paragraph: List<Text>) {
 
 pub fn Report.exit_code(self) -> u8 {
   if @problems.is_empty() { 0 } else { 2 }
-}
-
-fn locate(site: Site, file_names: [Text]) -> Text {
-  "{file_names[site.file]}:{site.line}:{site.column}"
 }
 
 // A bool or a constant has no layout to draw, and so takes one line.

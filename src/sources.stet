@@ -6,7 +6,7 @@ import ./bit { Bit, Wire }
 import ./layout { Run }
 import ./value { Shape, Value }
 
-pub type Origin = input | computed
+pub type Origin = input | declared_input | computed
 
 pub data Source { name: Text, width: Int, origin: Origin }
 

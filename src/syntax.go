@@ -12,22 +12,32 @@ import (
 	"bittrace/src/gosource"
 )
 
-// Read returns the package's functions, in the order that they're written.
-func Read(files []File, arch string) ([]Function, error) {
+// Read returns the package's functions and directives, in the order that they're written.
+func Read(files []File, arch string) (Package, error) {
 	var sources []gosource.File
 	for _, file := range files {
 		sources = append(sources, gosource.File(file))
 	}
 	p, err := gosource.Load(sources, arch)
 	if err != nil {
-		return nil, err
+		return Package{}, err
 	}
 
-	var functions []Function
+	var reduced Package
 	for _, routine := range p.Routines() {
-		functions = append(functions, lower(p, routine))
+		reduced.Functions = append(reduced.Functions, lower(p, routine))
 	}
-	return functions, nil
+	for _, comment := range p.Directives() {
+		file, line, column := p.Locate(comment.Pos)
+		directive := Directive{Site: Site{file, line, column, comment.Text}}
+		if comment.Function != nil {
+			_, first, _ := p.Locate(comment.Function.Pos())
+			_, last, _ := p.Locate(comment.Function.End())
+			directive.Scope = &Lines{file, first, last}
+		}
+		reduced.Directives = append(reduced.Directives, directive)
+	}
+	return reduced, nil
 }
 
 // A lowering is one function that's being reduced.

@@ -10,6 +10,8 @@ pub data File { name: Text, contents: List<u8> }
 // A piece of the source. `file` is a position in the list of files, and a long text is cut short.
 pub data Site { file: Size, line: Size, column: Size, text: Text }
 
+pub fn Site.locate(self, file_names: [Text]) -> Text { "{file_names[@file]}:{@line}:{@column}" }
+
 // A variable's position in its function's `locals`.
 pub type Slot = Size
 
@@ -43,7 +45,15 @@ pub type Statement = set(Slot, Expression) | discard(Expression) | output(Output
 // A value that leaves the function.
 pub data Output { label: Text, value: Expression }
 
+pub data Lines { file: Size, first: Size, last: Size }
+
+// A `//bits:width` comment. The site's text is what follows that word, and the scope is the
+// function that the comment is above or inside.
+pub data Directive { site: Site, scope: Lines? }
+
+pub data Package { functions: List<Function>, directives: List<Directive> }
+
 pub port Go {
   // Reads the files of one package. `arch` is a GOARCH, which sets the width of `int`.
-  read(files: [File], arch: Str) readonly -> List<Function> fails glue.LibraryError
+  read(files: [File], arch: Str) readonly -> Package fails glue.LibraryError
 }

@@ -1,31 +1,56 @@
 // Runs a function on bits instead of numbers, and records the words that it makes.
 import ./comparison
 import ./operators
-import ./sources { Sources }
+import ./sources { Source, Sources }
 import ./syntax { Binary, Comparison, Expression, Function, Site, Slot, Statement }
-import ./value { Value }
+import ./value { Shape, Value }
+import ./widths { Declaration }
 
 // A value that leaves the function.
 pub data Word { label: Text, site: Site, value: Value }
 
-pub data Trace { words: List<Word>, sources: Sources }
+pub data Trace {
+  words: List<Word>,
+  sources: Sources,
+  // A declaration's position, and the type of an input that it's for.
+  widths_used: Set<(Int, Shape)>,
+}
 
 type Tracer {
+  function: read Function,
+  declarations: [Declaration],
+  widths_used: Set<(Int, Shape)> = Set(),
   sources: Sources = Sources(),
   words: List<Word> = [],
   locals: Map<Slot, Value> = Map(),
   is_reachable: Bool = true,
 }
 
-pub fn trace(function: Function) -> Trace {
-  var tracer = Tracer {}
+pub fn trace(function: Function, declarations: [Declaration]) -> Trace {
+  var tracer = Tracer { function, declarations }
   for slot in function.parameters {
     parameter = function.locals[slot]
-    tracer.locals[slot] = tracer.sources.any_value(parameter.name, parameter.shape, :input)
+    traced = tracer.input([parameter.name], parameter.shape)
+    tracer.locals[slot] = traced
   }
 
   tracer.run(function.body)
-  Trace { words: tracer.words, sources: tracer.sources }
+  Trace { words: tracer.words, sources: tracer.sources, widths_used: tracer.widths_used }
+}
+
+// A new value from outside the function. It's shown by its first name, and its width can be
+// declared by any of them.
+fn Tracer.input(edit self, names: [Str], shape: Shape) -> Value {
+  var chosen: Declaration? = none
+  for index, declaration in @declarations {
+    if not names.any(name => declaration.applies_to(name, @function.site)) { continue }
+    @widths_used.add((index, shape))
+    if declaration.fits(shape) { chosen = declaration }
+  }
+
+  declared = chosen else return @sources.any_value(names[0], shape, :input)
+  source = @sources.add(Source { name: names[0], width: declared.bits, origin: :declared_input })
+  Value.of_source(shape, source, declared.bits, declared.is_signed(shape))
 }
 
 fn Tracer.run(edit self, statements: [Statement]) {

@@ -4,12 +4,13 @@ import ./layout
 import ./sources { span }
 import ./syntax { File, Go }
 import ./tracer { Trace }
+import ./widths
 
 fn trace(code: Str) -> Trace {
-  functions = Go.read([File { name: "a.go", contents: concat(["package a\n", code]) }], "amd64")
-  function = functions[functions.size - 1]
+  parsed = Go.read([File { name: "a.go", contents: concat(["package a\n", code]) }], "amd64")
+  function = parsed.functions[parsed.functions.size - 1]
   expect function.obstacle is none
-  tracer.trace(function)
+  tracer.trace(function, widths.of_directives(parsed.directives, ["a.go"]))
 }
 
 // Each word's label and legend, on one line.

@@ -60,6 +60,11 @@ pub spec fn low_bits(n: u64, count: Int) -> u64 {
   if 0 <= count < 64 { n & ((u64(1) <<% count) -% 1) } else { n }
 }
 
+spec fn is_within(n: u64, width: Int, is_signed: Bool) -> Bool {
+  if not is_signed { return n == low_bits(n, width) }
+  n == low_bits(n, width - 1) or ~n == low_bits(~n, width - 1)
+}
+
 // Converts the 64 bits to `shape`, as Go does.
 pub fn Value.of(shape: Shape, bits: [Bit; 64]) -> Value {
   claim result.shape == shape
@@ -85,6 +90,11 @@ pub fn Value.constant(shape: Shape, n: u64) -> Value {
 // A source's own bits, of which the lowest `width` may vary. The rest copy the sign or are zero.
 pub fn Value.of_source(shape: Shape, source: Size, width: Int, is_signed: Bool) -> Value {
   require 1 <= width <= 64
+  claim every sources: [u64], n: u64 {
+    if sources.get(source) == n and is_within(n, width, is_signed) {
+      describe_all(result.bits, sources, go_convert(n, shape))
+    }
+  }
 
   var bits = [Bit.zero; 64]
   for i in 0..64 {

@@ -1,0 +1,33 @@
+import ./traces { words }
+
+test "a declared width follows the type's sign, unless it begins with u" {
+  code = `
+    //bits:width a=3 b=3
+    //bits:width c=u3
+    func f(a uint8, b, c int8) (uint8, int8, int8) { return a, b, c }
+    `
+  expect words(code) == [
+    "result 1 = 7:3 always 0, 2:0 a[2:0]",
+    "result 2 = 7:3 copies of b[2], 2:0 b[2:0]",
+    "result 3 = 7:3 always 0, 2:0 c[2:0]",
+  ]
+}
+
+test "a function's own declaration beats the package's, and isn't for other functions" {
+  code = `
+    //bits:width a=4 b=4
+
+    //bits:width a=1 b=1
+    func other(a, b uint8) {}
+
+    //bits:width a=2
+    func f(a, b uint8) (uint8, uint8) { return a, b }
+    `
+  expect words(code)
+    == ["result 1 = 7:2 always 0, 1:0 a[1:0]", "result 2 = 7:4 always 0, 3:0 b[3:0]"]
+}
+
+test "a malformed declaration is refused" {
+  text = each("", "a", "=3", "a=", "a=0", "a=65", "a=-1", "a=s3", "a=99999999999999999999", "a=3 b")
+  expect parse(text, none, "here") fails Invalid { .. }
+}
