@@ -39,7 +39,9 @@ fn room_in(run: Run) -> Int { run.width * columns_per_bit - 1 }
 fn label(run: Run, sources: Sources) -> Text {
   name = sources.name_run(run)
   room = room_in(run)
-  (full, short) = if sources.is_unknown(run) {
+  (full, short) = if sources.is_collision(run) {
+    ("!! collision !!", "!!")
+  } else if sources.is_unknown(run) {
     ("? {name}", "?")
   } else if run.first is :input(wire) {
     (name, if wire.is_inverted or run.repeats { name } else { sources.of(wire).name })
@@ -61,5 +63,6 @@ fn legend(word: Value, sources: Sources) -> List<Text> {
 pub fn explain(run: Run, sources: Sources) -> Text {
   name = sources.name_run(run)
   if run.first.is_fixed() { return "always {name}" }
+  if sources.is_collision(run) { return "unknown, collision: {name}" }
   if sources.is_unknown(run) { "unknown: {name}" } else { name }
 }

@@ -73,3 +73,36 @@ fn follows(previous: Bit, next: Bit) -> Bool {
     and a.is_inverted == b.is_inverted
     and a.index + 1 == b.index
 }
+
+pub data Span { low: Size, width: Size }
+
+// Groups the marked positions, and splits a group wherever `a` or `b` changes to another source.
+pub fn spans(marks: [Bool; 64], a: [Bit; 64], b: [Bit; 64]) -> List<Span> {
+  claim every span in result { span.width > 0 and span.low + span.width <= 64 }
+  claim every at in 0..64 {
+    marks[at] == any span in result { span.low <= at < span.low + span.width }
+  }
+
+  var found = List<Span>(), low = 0
+  while low < 64 {
+    var end = low + 1
+    if marks[low] {
+      while end < 64
+          and marks[end]
+          and source_of(a[end]) == source_of(a[low])
+          and source_of(b[end]) == source_of(b[low]) {
+        end += 1
+      }
+
+      found.push(Span { low, width: end - low })
+    }
+
+    low = end
+  }
+
+  found
+}
+
+fn source_of(each: Bit) -> Size? {
+  if each is :input(wire) { wire.source } else { none }
+}

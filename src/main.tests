@@ -66,3 +66,27 @@ test "a width that can't be used is an error" with scenarios {
       == refusal("--width: expected NAME=BITS, with 1 to 64 bits, but got x=0")
   })
 }
+
+test "a collision is drawn and reported, and the exit code is 1" with scenarios {
+  with_code(`func f(a, b uint8) uint8 { return a&0xF8 | b>>3 }`, () => {
+    expect run_command("a.go") == CommandResult {
+      exit_code: 1,
+      stdout: """
+        == f (a.go:2)
+
+        result (uint8, line 2)
+          7   6   5   4   3   2   1   0
+        ┌───────────┬───────┬───────────┐
+        │  a[7:5]   │  !!   │  b[5:3]   │
+        └───────────┴───────┴───────────┘
+           7:5  a[7:5]
+           4:3  unknown, collision: a[4:3] with b[7:6]
+           2:0  b[5:3]
+
+        a.go:2:42: collision: a[4:3] and b[7:6] are combined in bits 4:3
+            a&0xF8 | b>>3
+
+        """,
+    }
+  })
+}

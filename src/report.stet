@@ -9,6 +9,7 @@ import ./widths { Declaration }
 
 pub data Report {
   lines: List<Text> = [],
+  finding_count: Size = 0,
   problems: List<Text> = [],  // Each is a reason that the report is incomplete.
 }
 
@@ -23,9 +24,14 @@ pub fn build(file_names: [Text], functions: [Function], declarations: [Declarati
 
     trace = tracer.trace(function, declarations)
     widths_used.add_all(trace.widths_used)
-    if trace.words.is_empty() { continue }
+    if trace.words.is_empty() and trace.findings.is_empty() { continue }
     report.add(["== {name} ({file_names[function.site.file]}:{function.site.line})"])
     for word in trace.words { report.add(word_lines(word, trace.sources)) }
+    for finding in trace.findings {
+      heading = "{finding.site.locate(file_names)}: {finding.kind.title}: {finding.message}"
+      report.add([heading, "    {finding.site.text}"])
+      report.finding_count += 1
+    }
   }
 
   report.problems.append(width_problems(declarations, widths_used))
@@ -56,7 +62,7 @@ fn Report.add(edit self, take paragraph: List<Text>) {
 }
 
 pub fn Report.exit_code(self) -> u8 {
-  if @problems.is_empty() { 0 } else { 2 }
+  if not @problems.is_empty() { 2 } else if @finding_count > 0 { 1 } else { 0 }
 }
 
 // A bool or a constant has no layout to draw, and so takes one line.

@@ -3,10 +3,17 @@
 // Bits that an operator leaves unknown become a new source. They're still reported as unknown, but
 // they can then be followed through later shifts and masks, just as an input's can.
 import ./bit { Bit, Wire }
-import ./layout { Run }
+import ./layout { Run, Span }
 import ./value { Shape, Value }
 
-pub type Origin = input | declared_input | computed
+const longest_name = 72
+
+pub table Origin | is_input: Bool {
+  input          | true
+  declared_input | true
+  computed       | false
+  collision      | false
+}
 
 pub data Source { name: Text, width: Int, origin: Origin }
 
@@ -28,15 +35,43 @@ pub fn Sources.any_value(edit self, name: Str, shape: Shape, origin: Origin) -> 
 }
 
 // Makes a source of the value's unknown bits, which keep their positions.
-pub fn Sources.name_unknown(edit self, name: Str, traced: Value) -> Value {
+pub fn Sources.name_unknown(
+  edit self,
+  name: Str,
+  traced: Value,
+  origin: Origin = :computed,
+) -> Value {
   highest = traced.own_bits().find_last_where(each => each is :unknown) else return traced
-  source = @add(Source { name, width: highest + 1, origin: :computed })
+  source = @add(Source { name, width: highest + 1, origin })
   var bits = traced.bits
   for index in 0..=highest {
     if bits[index] is :unknown { bits[index] = :input(Wire { source, index }) }
   }
 
   Value.of(traced.shape, bits)
+}
+
+// The same for a value that mixes `a` and `b` bit by bit. Each stretch of unknown bits is named
+// after the two parts that it's made of, or `fallback` if that name would be too long to read.
+pub fn Sources.name_mix(
+  edit self,
+  mixed: Value,
+  a: Value,
+  b: Value,
+  origin: Origin,
+  fallback: Str,
+  join: fn(Str, Str) -> Text,
+) -> Value {
+  var marks = [false; 64], bits = mixed.bits
+  for at, each in mixed.own_bits() { marks[at] = each is :unknown }
+  for stretch in layout.spans(marks, a.bits, b.bits) {
+    joined = join(@name_span(a, stretch), @name_span(b, stretch))
+    name: Text = if joined.size <= longest_name { joined } else { fallback }
+    source = @add(Source { name, width: stretch.width, origin })
+    for index in 0..stretch.width { bits[stretch.low + index] = :input(Wire { source, index }) }
+  }
+
+  Value.of(mixed.shape, bits)
 }
 
 // Writes one position as "3", and several as "7:4".
@@ -46,7 +81,7 @@ pub fn span(low: Int, width: Int) -> Text {
 
 // Names some bits of a source, as in "mode[2:0]" or "(temp + 40)[7:4]".
 pub fn Source.part(self, low: Int, width: Int) -> Text {
-  if @width == 1 or (@origin is :computed and width == @width) { return @name }
+  if @width == 1 or (not @origin.is_input and width == @width) { return @name }
   "{parenthesized(@name)}[{span(low, width)}]"
 }
 
@@ -67,7 +102,22 @@ pub fn Sources.name_run(self, run: Run) -> Text {
   }
 }
 
+// Names the bits that a value has at these positions, which are all fixed or all from one source.
+pub fn Sources.name_span(self, traced: Value, at: Span) -> Text {
+  bits = traced.bits[at.low..at.low + at.width]
+  if not bits[0].is_fixed() {
+    return layout.runs(bits).reversed().map(run => @name_run(run)).join(", ")
+  }
+
+  ones = traced.mask_of(each => each is :one)
+  "constant {(ones >> at.low) & (u64.max_value() >> (64 - at.width))}"
+}
+
+pub fn Sources.is_collision(self, run: Run) -> Bool {
+  run.first is :input(wire) and @of(wire).origin is :collision
+}
+
 // Whether the run is neither fixed nor bits of an input.
 pub fn Sources.is_unknown(self, run: Run) -> Bool {
-  run.first is :unknown or (run.first is :input(wire) and @of(wire).origin is :computed)
+  run.first is :unknown or (run.first is :input(wire) and not @of(wire).origin.is_input)
 }

@@ -266,8 +266,12 @@ func (l *lowering) declare(variable *types.Var) {
 // assign evaluates every value before it changes any target.
 func (l *lowering) assign(targets []target, sources []ast.Expr) {
 	var values []Expression
-	for _, source := range sources {
+	for i, source := range sources {
 		value := l.scalar(source)
+		if binary, ok := value.Form.(FormBinary); ok && binary.Value.Left.Site.Text == targets[i].site.Text {
+			binary.Value.IsUpdate = true
+			value.Form = binary
+		}
 		if len(targets) > 1 {
 			value = l.pin(value)
 		}
@@ -278,10 +282,10 @@ func (l *lowering) assign(targets []target, sources []ast.Expr) {
 	}
 }
 
-// update reduces `e op= operand`.
-func (l *lowering) update(site Site, e ast.Expr, op token.Token, operand Expression) {
+// modify reduces `e op= operand`.
+func (l *lowering) modify(site Site, e ast.Expr, op token.Token, operand Expression, isUpdate bool) {
 	to := l.target(e)
-	binary := Binary{Operator: operators[op], Left: l.read(to), Right: operand}
+	binary := Binary{operators[op], l.read(to), operand, isUpdate}
 	l.write(to, Expression{site, to.shape, FormBinary{binary}})
 }
 
@@ -308,7 +312,7 @@ func (l *lowering) statement(s ast.Stmt) {
 		l.assignment(s)
 	case *ast.IncDecStmt:
 		op := map[token.Token]token.Token{token.INC: token.ADD, token.DEC: token.SUB}[s.Tok]
-		l.update(l.site(s), s.X, op, number(l.site(s), l.shape(l.TypeOf(s.X)), 1))
+		l.modify(l.site(s), s.X, op, number(l.site(s), l.shape(l.TypeOf(s.X)), 1), false)
 	case *ast.ReturnStmt:
 		l.returnStatement(s)
 	default:
@@ -331,7 +335,7 @@ func (l *lowering) variables(spec *ast.ValueSpec) {
 func (l *lowering) assignment(s *ast.AssignStmt) {
 	if s.Tok != token.ASSIGN && s.Tok != token.DEFINE {
 		op := s.Tok - token.ADD_ASSIGN + token.ADD // go/token lists both kinds in the same order.
-		l.update(l.siteAt(s.TokPos, l.Text(s)), s.Lhs[0], op, l.scalar(s.Rhs[0]))
+		l.modify(l.siteAt(s.TokPos, l.Text(s)), s.Lhs[0], op, l.scalar(s.Rhs[0]), true)
 		return
 	}
 	var targets []target

@@ -37,7 +37,9 @@ pub type Form =
 
 pub type Operator = gate(Gate) | shift(Direction) | add | subtract | multiply | divide(Division)
 
-pub data Binary { operator: Operator, left: Expression, right: Expression }
+// It's an update if the result is assigned to its own left side, as in `w |= x` or `w = w | x`.
+pub data Binary { operator: Operator, left: Expression, right: Expression, is_update: Bool }
+
 pub data Comparison { relation: Relation, left: Expression, right: Expression }
 
 pub type Statement = set(Slot, Expression) | discard(Expression) | output(Output) | finish

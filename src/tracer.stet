@@ -1,7 +1,8 @@
 // Runs a function on bits instead of numbers, and records the words that it makes.
 import ./comparison
+import ./findings { Finding, Inspector }
 import ./operators
-import ./sources { Source, Sources }
+import ./sources { Origin, Source, Sources }
 import ./syntax { Binary, Comparison, Expression, Function, Site, Slot, Statement }
 import ./value { Shape, Value }
 import ./widths { Declaration }
@@ -11,6 +12,7 @@ pub data Word { label: Text, site: Site, value: Value }
 
 pub data Trace {
   words: List<Word>,
+  findings: List<Finding>,
   sources: Sources,
   // A declaration's position, and the type of an input that it's for.
   widths_used: Set<(Int, Shape)>,
@@ -21,6 +23,7 @@ type Tracer {
   declarations: [Declaration],
   widths_used: Set<(Int, Shape)> = Set(),
   sources: Sources = Sources(),
+  inspector: Inspector = Inspector(),
   words: List<Word> = [],
   locals: Map<Slot, Value> = Map(),
   is_reachable: Bool = true,
@@ -35,7 +38,12 @@ pub fn trace(function: Function, declarations: [Declaration]) -> Trace {
   }
 
   tracer.run(function.body)
-  Trace { words: tracer.words, sources: tracer.sources, widths_used: tracer.widths_used }
+  Trace {
+    words: tracer.words,
+    findings: tracer.inspector.findings(),
+    sources: tracer.sources,
+    widths_used: tracer.widths_used,
+  }
 }
 
 // A new value from outside the function. It's shown by its first name, and its width can be
@@ -95,7 +103,39 @@ fn Tracer.calculate(edit self, binary: Binary, site: Site) -> Value {
     :divide(division) => operators.divide(division, left, right)
   }
 
-  @sources.name_unknown(site.text, answer)
+  incoming = @incoming_field(binary, left, right)
+  collides = @inspector.combined(site, binary.operator, left, incoming, @sources)
+  origin: Origin = if collides { :collision } else { :computed }
+  if binary.operator is :gate(_) {
+    return @sources.name_mix(answer, left, right, origin, site.text, (a, b) => "{a} with {b}")
+  }
+
+  @sources.name_unknown(site.text, without_fragments(answer, left, right), origin)
+}
+
+// The right side, as far as it can collide with the left. In `w |= 0x80`, a constant that sets one
+// of w's own bits isn't overwriting a field.
+fn Tracer.incoming_field(self, binary: Binary, left: Value, right: Value) -> Value {
+  if not binary.is_update or not right.is_fixed() { return right }
+  var bits = right.bits
+  for at, each in left.bits {
+    if each is :input(wire) and @sources.of(wire).name == binary.left.site.text { bits[at] = :zero }
+  }
+
+  Value.of(right.shape, bits)
+}
+
+// The low bits of `temp + 40` are temp's own, but a reader thinks of the sum as one field. So when
+// arithmetic on a single source leaves any bit unknown, all that vary are treated that way.
+fn without_fragments(answer: Value, left: Value, right: Value) -> Value {
+  involved = Set.of((left.wires() + right.wires()).map(wire => wire.source))
+  if involved.size > 1 or not answer.own_bits().has(:unknown) { return answer }
+  var bits = answer.bits
+  for edit each in bits {
+    if not each.is_fixed() { each = :unknown }
+  }
+
+  Value.of(answer.shape, bits)
 }
 
 fn Tracer.compare(edit self, parts: Comparison, site: Site) -> Value {

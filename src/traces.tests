@@ -24,3 +24,7 @@ pub fn words(code: Str) -> List<Text> {
     "{word.label} = {legend.join(", ")}"
   })
 }
+
+pub fn findings(code: Str) -> List<Text> {
+  trace(code).findings.map(finding => "{finding.kind.title}: {finding.message}")
+}

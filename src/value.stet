@@ -107,6 +107,11 @@ pub fn Value.of_source(shape: Shape, source: Size, width: Int, is_signed: Bool) 
 // The bits that the value's type really has.
 pub fn Value.own_bits(self) -> [Bit] { @bits[..@shape.width] }
 
+// The bits of sources that it holds, from the lowest position up.
+pub fn Value.wires(self) -> List<Wire> {
+  @own_bits().filter_map(each => if each is :input(wire) { wire } else { none })
+}
+
 pub fn Value.is_fixed(self) -> Bool { @own_bits().all(each => each.is_fixed()) }
 
 // The value's 64-bit pattern, if it's the same in every run.

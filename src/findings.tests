@@ -1,0 +1,43 @@
+import ./traces { findings, words }
+
+test "fields that share a position collide, whatever combines them" {
+  operator = each("|", "^", "+", "&", "&^")
+  expect findings("func f(a, b uint8) uint16 \{ return (uint16(a) << 6) {operator} uint16(b) }")
+    == ["collision: a[1:0] and b[7:6] are combined in bits 7:6"]
+}
+
+test "fields that only touch, and a field with itself, don't collide" {
+  expect findings(`func f(a, b uint8) uint16 { return uint16(a)<<8 + uint16(b) }`) == []
+  expect findings(`func f(a uint8) uint8 { return a&0xFC | a&0x3F }`) == []
+}
+
+test "each pair of fields is named, and the bits that they share are unknown" {
+  code = `
+    //bits:width a=2 b=2 c=4
+    func f(a, b, c uint8) uint8 { return a<<4 | b | c<<1 }
+    `
+  expect findings(code) == [
+    "collision: a[0] and c[3] are combined in bit 4",
+    "collision: b[1] and c[0] are combined in bit 1",
+  ]
+  expect words(code) == [
+    "result = 7:6 always 0, 5 a[1], 4 unknown, collision: a[0] with c[3], 3:2 c[2:1], "
+      + "1 unknown, collision: b[1] with c[0], 0 b[0]",
+  ]
+}
+
+test "a computed field collides too, even if only by its carry" {
+  code = `
+    //bits:width temp=4 mode=2
+    func f(temp, mode uint8) uint8 { return (temp + 4) | mode<<4 }
+    `
+  expect findings(code) == ["collision: (temp + 4)[4] and mode[0] are combined in bit 4"]
+}
+
+test "a constant collides with a field that it overwrites, but may set a bit of a word in place" {
+  expect findings(`func f(temp uint8) uint8 { return 0x80 | temp }`)
+    == ["collision: constant 1 and temp[7] are combined in bit 7"]
+  expect findings(`func f(temp uint8) uint8 { w := temp; w |= 0x80; return w }`)
+    == ["collision: temp[7] and constant 1 are combined in bit 7"]
+  expect findings(`func f(w uint8) uint8 { w |= 0x80; w = w | 1; return w ^ 6 }`) == []
+}
