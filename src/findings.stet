@@ -1,5 +1,7 @@
 // Watches a function being traced, and works out what's wrong with it.
+import ./bit { Bit }
 import ./collisions
+import ./comparison { Relation }
 import ./layout { Span }
 import ./sources { Sources, span }
 import ./syntax { Operator, Site }
@@ -7,11 +9,17 @@ import ./value { Value }
 
 pub table Kind | title: Str {
   collision    | "collision"
+  erased       | "mask erases everything"
+  never_true   | "comparison never succeeds"
+  always_true  | "comparison never fails"
 }
 
 pub data Finding { site: Site, kind: Kind, message: Text }
 
-pub type Inspector { found: Set<Finding> = Set() }
+// A mask or a comparison may be reached many times, and is only at fault if it is every time.
+type Verdict = at_fault(Text) | cleared
+
+pub type Inspector { found: Set<Finding> = Set(), verdicts: Map<(Site, Kind), Verdict> = Map() }
 
 pub fn Inspector.new() -> Inspector { Inspector {} }
 
@@ -33,6 +41,68 @@ pub fn Inspector.combined(
   not overlaps.is_empty()
 }
 
+// For `&` and `&^`.
+pub fn Inspector.masked(
+  edit self,
+  site: Site,
+  left: Value,
+  right: Value,
+  answer: Value,
+  sources: Sources,
+) {
+  if answer.as_constant() != 0 {
+    @verdicts[(site, :erased)] = :cleared
+  } else if not (left.is_fixed() and right.is_fixed()) {
+    @accuse(site, :erased, sides(left, right, sources))
+  }
+}
+
+pub fn Inspector.compared(
+  edit self,
+  site: Site,
+  relation: Relation,
+  left: Value,
+  right: Value,
+  outcome: Bit,
+  sources: Sources,
+) {
+  if outcome is :zero {
+    @accuse(site, :never_true, sides(left, right, sources))
+  } else {
+    @verdicts[(site, :never_true)] = :cleared
+  }
+
+  // `x != y` that always holds is the same mistake as `x == y` that never does.
+  if outcome is :one and relation is :not_equal {
+    @accuse(site, :always_true, sides(left, right, sources))
+  } else {
+    @verdicts[(site, :always_true)] = :cleared
+  }
+}
+
+fn Inspector.accuse(edit self, site: Site, kind: Kind, reason: Str) {
+  edit verdict = @verdicts.get_or_insert((site, kind), :at_fault(reason))
+  if verdict is :at_fault(earlier) and earlier != reason {
+    verdict = :at_fault("that's so each time it's reached")
+  }
+}
+
+fn sides(left: Value, right: Value, sources: Sources) -> Text {
+  "the left side {contents(left, sources)}, and the right {contents(right, sources)}"
+}
+
+fn contents(side: Value, sources: Sources) -> Text {
+  if side.as_number() is some(n) {
+    return if n < 10 { "is {n}" } else { "is 0x{u64(n).hex(1)}" }
+  }
+
+  parts = layout.runs(side.own_bits()).reversed().filter(run => run.first is not :zero).map(run => {
+    "{sources.name_run(run)} in {positions(Span { low: run.low, width: run.width })}"
+  })
+
+  "has only {parts.join(" and ")}"
+}
+
 fn positions(bits: Span) -> Text {
   "{if bits.width == 1 { "bit" } else { "bits" }} {span(bits.low, bits.width)}"
 }
@@ -43,5 +113,10 @@ fn Inspector.add(edit self, site: Site, kind: Kind, message: Str) {
 
 // In the order of the source.
 pub fn Inspector.findings(self) -> List<Finding> {
-  @found.keys().sorted_by(each => (each.site.line, each.site.column))
+  var all = @found.keys()
+  for (site, kind), verdict in @verdicts {
+    if verdict is :at_fault(message) { all.push(Finding { site, kind, message }) }
+  }
+
+  all.sorted_by(each => (each.site.line, each.site.column))
 }

@@ -41,3 +41,25 @@ test "a constant collides with a field that it overwrites, but may set a bit of 
     == ["collision: temp[7] and constant 1 are combined in bit 7"]
   expect findings(`func f(w uint8) uint8 { w |= 0x80; w = w | 1; return w ^ 6 }`) == []
 }
+
+test "a mask that leaves nothing is reported" {
+  expect findings(`func f(x uint8) uint16 { return uint16(x) << 8 & 0xFF }`)
+    == ["mask erases everything: the left side has only x[7:0] in bits 15:8, and the right is 0xff"]
+  expect findings(`func f(x uint8) uint8 { return x &^ 0xFF }`).size == 1
+  expect findings(`func f(x uint8) uint8 { var w uint8; w &^= 0xF0; return w | x&1 }`) == []
+}
+
+test "a comparison that can't succeed is reported" {
+  expect findings(`func f(w uint8) bool { return w&0x30 == 3 }`)
+    == ["comparison never succeeds: the left side has only w[5:4] in bits 5:4, and the right is 3"]
+  expect findings(`func f(w uint8) bool { return w&4 != 1 }`)
+    == ["comparison never fails: the left side has only w[2] in bit 2, and the right is 1"]
+  expect findings(`func f(w uint8) bool { return w&0x30 == 0x20 }`) == []
+}
+
+test "a comparison follows its type's sign and the declared width" {
+  expect findings(`func f(w uint8) bool { return w < 0 }`).size == 1
+  expect findings(`func f(w uint8) bool { return int8(w) < 0 }`) == []
+  expect findings("//bits:width w=3\nfunc f(w uint8) bool \{ return w > 7 }").size == 1
+  expect findings("//bits:width w=3\nfunc f(w uint8) bool \{ return w > 6 }") == []
+}

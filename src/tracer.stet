@@ -103,6 +103,10 @@ fn Tracer.calculate(edit self, binary: Binary, site: Site) -> Value {
     :divide(division) => operators.divide(division, left, right)
   }
 
+  if binary.operator is :gate(:bit_and | :and_not) {
+    @inspector.masked(site, left, right, answer, @sources)
+  }
+
   incoming = @incoming_field(binary, left, right)
   collides = @inspector.combined(site, binary.operator, left, incoming, @sources)
   origin: Origin = if collides { :collision } else { :computed }
@@ -142,5 +146,6 @@ fn Tracer.compare(edit self, parts: Comparison, site: Site) -> Value {
   left = @evaluate(parts.left)
   right = @evaluate(parts.right)
   outcome = comparison.compare(parts.relation, left, right)
+  @inspector.compared(site, parts.relation, left, right, outcome, @sources)
   @sources.name_unknown(site.text, Value.of(:bool, [outcome; 64]))
 }
