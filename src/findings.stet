@@ -3,12 +3,14 @@ import ./bit { Bit }
 import ./collisions
 import ./comparison { Relation }
 import ./layout { Span }
+import ./losses { Loss, Losses }
 import ./sources { Sources, span }
 import ./syntax { Operator, Site }
 import ./value { Value }
 
 pub table Kind | title: Str {
   collision    | "collision"
+  cut_off      | "cut off"
   erased       | "mask erases everything"
   never_true   | "comparison never succeeds"
   always_true  | "comparison never fails"
@@ -19,7 +21,11 @@ pub data Finding { site: Site, kind: Kind, message: Text }
 // A mask or a comparison may be reached many times, and is only at fault if it is every time.
 type Verdict = at_fault(Text) | cleared
 
-pub type Inspector { found: Set<Finding> = Set(), verdicts: Map<(Site, Kind), Verdict> = Map() }
+pub type Inspector {
+  pub losses: Losses = Losses(),
+  found: Set<Finding> = Set(),
+  verdicts: Map<(Site, Kind), Verdict> = Map(),
+}
 
 pub fn Inspector.new() -> Inspector { Inspector {} }
 
@@ -112,11 +118,23 @@ fn Inspector.add(edit self, site: Site, kind: Kind, message: Str) {
 }
 
 // In the order of the source.
-pub fn Inspector.findings(self) -> List<Finding> {
-  var all = @found.keys()
-  for (site, kind), verdict in @verdicts {
-    if verdict is :at_fault(message) { all.push(Finding { site, kind, message }) }
+pub fn Inspector.findings(self, sources: Sources) -> List<Finding> {
+  var all = @found
+  for loss in @losses.all(sources) {
+    all.add(Finding { site: loss.site, kind: :cut_off, message: loss_message(loss, sources) })
   }
 
-  all.sorted_by(each => (each.site.line, each.site.column))
+  for (site, kind), verdict in @verdicts {
+    if verdict is :at_fault(message) { all.add(Finding { site, kind, message }) }
+  }
+
+  all.keys().sorted_by(each => (each.site.line, each.site.column))
+}
+
+fn loss_message(loss: Loss, sources: Sources) -> Text {
+  var marks = [false; 64]
+  for at in 0..64 { marks[at] = (loss.lost >> at) & 1 == 1 }
+  stretches = layout.spans(marks, [Bit.zero; 64], [Bit.zero; 64]).reversed()
+  parts = stretches.map(each => sources.at(loss.source).part(each.low, each.width))
+  "no word gets {parts.join(", ")}"
 }

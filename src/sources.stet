@@ -21,6 +21,8 @@ pub type Sources { all: List<Source> = [] }
 
 pub fn Sources.new() -> Sources { Sources {} }
 
+pub fn Sources.at(self, source: Size) -> read Source { @all[source] }
+
 pub fn Sources.of(self, wire: Wire) -> read Source { @all[wire.source] }
 
 pub fn Sources.add(edit self, take source: Source) -> Size {

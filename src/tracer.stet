@@ -1,9 +1,10 @@
 // Runs a function on bits instead of numbers, and records the words that it makes.
 import ./comparison
 import ./findings { Finding, Inspector }
+import ./losses { Cause }
 import ./operators
 import ./sources { Origin, Source, Sources }
-import ./syntax { Binary, Comparison, Expression, Function, Site, Slot, Statement }
+import ./syntax { Binary, Comparison, Expression, Function, Operator, Site, Slot, Statement }
 import ./value { Shape, Value }
 import ./widths { Declaration }
 
@@ -40,7 +41,7 @@ pub fn trace(function: Function, declarations: [Declaration]) -> Trace {
   tracer.run(function.body)
   Trace {
     words: tracer.words,
-    findings: tracer.inspector.findings(),
+    findings: tracer.inspector.findings(tracer.sources),
     sources: tracer.sources,
     widths_used: tracer.widths_used,
   }
@@ -72,6 +73,7 @@ fn Tracer.run(edit self, statements: [Statement]) {
       :discard(expression) => _ = @evaluate(expression)
       :output(output) => {
         traced = @evaluate(output.value)
+        if traced.shape is not :bool { @inspector.losses.note_use(traced.wires(), @sources) }
         @words.push(Word { label: output.label, site: output.value.site, value: traced })
       }
       :finish => @is_reachable = false
@@ -84,11 +86,18 @@ fn Tracer.evaluate(edit self, expression: Expression) -> Value {
   match expression.form {
     :constant(n) => Value.constant(expression.shape, n)
     :local(slot) => @locals.get(slot) else panic("a variable is set where it's declared")
-    :convert(operand) => Value.of(expression.shape, @evaluate(operand).bits)
+    :convert(operand) => @convert(operand, expression.shape, expression.site)
     :invert(operand) => @evaluate(operand).inverted()
     :binary(binary) => @calculate(binary, expression.site)
     :compare(parts) => @compare(parts, expression.site)
   }
+}
+
+fn Tracer.convert(edit self, operand: Expression, shape: Shape, site: Site) -> Value {
+  before = @evaluate(operand)
+  after = Value.of(shape, before.bits)
+  @inspector.losses.note_step(site, :too_narrow, before.wires(), after)
+  after
 }
 
 fn Tracer.calculate(edit self, binary: Binary, site: Site) -> Value {
@@ -107,6 +116,7 @@ fn Tracer.calculate(edit self, binary: Binary, site: Site) -> Value {
     @inspector.masked(site, left, right, answer, @sources)
   }
 
+  @note_losses(binary.operator, site, left, right, answer)
   incoming = @incoming_field(binary, left, right)
   collides = @inspector.combined(site, binary.operator, left, incoming, @sources)
   origin: Origin = if collides { :collision } else { :computed }
@@ -115,6 +125,26 @@ fn Tracer.calculate(edit self, binary: Binary, site: Site) -> Value {
   }
 
   @sources.name_unknown(site.text, without_fragments(answer, left, right), origin)
+}
+
+fn Tracer.note_losses(
+  edit self,
+  operator: Operator,
+  site: Site,
+  left: Value,
+  right: Value,
+  answer: Value,
+) {
+  operands = if operator is :shift(_) { left.wires() } else { left.wires() + right.wires() }
+  if answer.own_bits().has(:unknown) { return @inspector.losses.note_use(operands, @sources) }
+  cause: Cause = match operator {
+    :shift(:left) | :multiply => :too_narrow
+    :shift(:right) | :divide(:quotient) => :shifted_away
+    :gate(:bit_and | :and_not) | :divide(:remainder) => :mask
+    :gate(:bit_or | :bit_xor) | :add | :subtract => return
+  }
+
+  @inspector.losses.note_step(site, cause, operands, answer)
 }
 
 // The right side, as far as it can collide with the left. In `w |= 0x80`, a constant that sets one
