@@ -4,6 +4,7 @@ import ./collisions
 import ./comparison { Relation }
 import ./layout { Span }
 import ./losses { Loss, Losses }
+import ./signs { Signs, Spread }
 import ./sources { Sources, span }
 import ./syntax { Operator, Site }
 import ./value { Value }
@@ -12,6 +13,7 @@ pub table Kind | title: Str {
   collision    | "collision"
   cut_off      | "cut off"
   erased       | "mask erases everything"
+  sign_spread  | "sign spreads"
   never_true   | "comparison never succeeds"
   always_true  | "comparison never fails"
 }
@@ -23,6 +25,7 @@ type Verdict = at_fault(Text) | cleared
 
 pub type Inspector {
   pub losses: Losses = Losses(),
+  pub signs: Signs = Signs(),
   found: Set<Finding> = Set(),
   verdicts: Map<(Site, Kind), Verdict> = Map(),
 }
@@ -44,7 +47,27 @@ pub fn Inspector.combined(
     @add(site, :collision, "{fields} are combined in {positions(overlap)}")
   }
 
-  not overlaps.is_empty()
+  if overlaps.is_empty() { return false }
+  for spread in @signs.spreads(left) + @signs.spreads(right) {
+    if not overlaps.any(overlap => overlap.meets(spread.at)) { continue }
+    @add_spread(site, spread, sources)
+    @signs.forget(spread.sign)  // So that it isn't reported again when it reaches the word.
+  }
+
+  true
+}
+
+// For a value that leaves the function.
+pub fn Inspector.delivered(edit self, site: Site, word: Value, sources: Sources) {
+  if word.shape is :bool { return }
+  @losses.note_use(word.wires(), sources)
+  if signs.is_widened_number(word) { return }
+  for spread in @signs.spreads(word) { @add_spread(site, spread, sources) }
+}
+
+fn Inspector.add_spread(edit self, site: Site, spread: Spread, sources: Sources) {
+  sign = sources.of(spread.sign).part(spread.sign.index, 1)
+  @add(site, :sign_spread, "the sign bit {sign} is copied into {positions(spread.at)}")
 }
 
 // For `&` and `&^`.

@@ -76,6 +76,10 @@ fn follows(previous: Bit, next: Bit) -> Bool {
 
 pub data Span { low: Size, width: Size }
 
+pub fn Span.meets(self, other: Span) -> Bool {
+  @low < other.low + other.width and other.low < @low + @width
+}
+
 // Groups the marked positions, and splits a group wherever `a` or `b` changes to another source.
 pub fn spans(marks: [Bool; 64], a: [Bit; 64], b: [Bit; 64]) -> List<Span> {
   claim every span in result { span.width > 0 and span.low + span.width <= 64 }

@@ -59,7 +59,9 @@ fn Tracer.input(edit self, names: [Str], shape: Shape) -> Value {
 
   declared = chosen else return @sources.any_value(names[0], shape, :input)
   source = @sources.add(Source { name: names[0], width: declared.bits, origin: :declared_input })
-  Value.of_source(shape, source, declared.bits, declared.is_signed(shape))
+  traced = Value.of_source(shape, source, declared.bits, declared.is_signed(shape))
+  @inspector.signs.note(traced)
+  traced
 }
 
 fn Tracer.run(edit self, statements: [Statement]) {
@@ -73,7 +75,7 @@ fn Tracer.run(edit self, statements: [Statement]) {
       :discard(expression) => _ = @evaluate(expression)
       :output(output) => {
         traced = @evaluate(output.value)
-        if traced.shape is not :bool { @inspector.losses.note_use(traced.wires(), @sources) }
+        @inspector.delivered(output.value.site, traced, @sources)
         @words.push(Word { label: output.label, site: output.value.site, value: traced })
       }
       :finish => @is_reachable = false
@@ -96,6 +98,7 @@ fn Tracer.evaluate(edit self, expression: Expression) -> Value {
 fn Tracer.convert(edit self, operand: Expression, shape: Shape, site: Site) -> Value {
   before = @evaluate(operand)
   after = Value.of(shape, before.bits)
+  @inspector.signs.note(before)
   @inspector.losses.note_step(site, :too_narrow, before.wires(), after)
   after
 }
@@ -116,6 +119,7 @@ fn Tracer.calculate(edit self, binary: Binary, site: Site) -> Value {
     @inspector.masked(site, left, right, answer, @sources)
   }
 
+  if binary.operator is :shift(:right) { @inspector.signs.note(left) }
   @note_losses(binary.operator, site, left, right, answer)
   incoming = @incoming_field(binary, left, right)
   collides = @inspector.combined(site, binary.operator, left, incoming, @sources)

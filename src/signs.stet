@@ -1,0 +1,47 @@
+// Finds copies of a sign bit. They're harmless until they hit another field or end up in a word,
+// since a later mask may still remove them.
+import ./bit { Wire }
+import ./layout { Span }
+import ./value { Value }
+
+// Neighboring positions that hold copies of one sign bit.
+pub data Spread { sign: Wire, at: Span }
+
+// The bits that have been the sign of something. Other bits get repeated too, as when a flag sets
+// several positions, and that's no fault.
+pub type Signs { seen: Set<Wire> = Set() }
+
+pub fn Signs.new() -> Signs { Signs {} }
+
+pub fn Signs.note(edit self, traced: Value) {
+  if traced.sign() is :input(wire) { @seen.add(upright(wire)) }
+}
+
+pub fn Signs.forget(edit self, sign: Wire) { _ = @seen.swap_remove(sign) }
+
+fn upright(wire: Wire) -> Wire { Wire { ..wire, is_inverted: false } }
+
+// The lowest position that holds a sign bit counts as the bit itself, and the rest as copies.
+pub fn Signs.spreads(self, traced: Value) -> List<Spread> {
+  var found = List<Spread>()
+  for at, each in traced.own_bits() {
+    :input(wire) = each else continue
+    sign = upright(wire)
+    if not @seen.has(sign) or not traced.bits[..at].has(each) { continue }
+    if edit found.last() is some(last) and last.sign == sign and last.at.low + last.at.width == at {
+      last.at.width += 1
+    } else {
+      found.push(Spread { sign, at: Span { low: at, width: 1 } })
+    }
+  }
+
+  found
+}
+
+// Whether it's just one signed number in a wider signed type, which needs its copies.
+pub fn is_widened_number(traced: Value) -> Bool {
+  :input(lowest) = traced.bits[0] else return false
+  traced.shape.is_signed
+    and lowest.index == 0
+    and traced.own_bits().all(each => each is :input(wire) and wire.source == lowest.source)
+}

@@ -1,0 +1,23 @@
+import ./traces { findings }
+
+test "a sign that spreads over another field is reported once, beside the collision" {
+  expect findings(`func f(t int8, m uint8) uint32 { return uint32(t) | uint32(m)<<8 }`) == [
+    "collision: copies of t[7] and m[7:0] are combined in bits 15:8",
+    "sign spreads: the sign bit t[7] is copied into bits 31:8",
+  ]
+}
+
+test "a sign that spreads into a word is reported, from a conversion, a shift or a narrow input" {
+  expect findings(`func f(t int8) uint16 { return uint16(t) << 4 }`)
+    == ["sign spreads: the sign bit t[7] is copied into bits 15:12"]
+  expect findings(`func f(w int16) int16 { return w >> 12 }`)
+    == ["sign spreads: the sign bit w[15] is copied into bits 15:4"]
+  expect findings("//bits:width t=6\nfunc f(t int8) int8 \{ return t << 1 }")
+    == ["sign spreads: the sign bit t[5] is copied into bit 7"]
+}
+
+test "copies that are masked off, or that only widen a signed number, are harmless" {
+  expect findings(`func f(t int8, m uint8) uint16 { return uint16(t)&0xFF | uint16(m)<<8 }`) == []
+  expect findings(`func f(t int8) uint16 { return uint16(uint8(t)) }`) == []
+  expect findings(`func f(t int8) int { return int(t) }`) == []
+}
