@@ -5,6 +5,8 @@ pub type Position = Int where 0 <= it < 64
 // One bit of a source, which is a number that the traced code doesn't fix, such as a parameter.
 pub data Wire { source: Size, index: Position, is_inverted: Bool = false }
 
+pub fn Wire.inverted(self) -> Wire { Wire { ..self, is_inverted: not @is_inverted } }
+
 pub type Bit = zero | one | input(Wire) | unknown
 
 // Whether `bit` is a true description of `actual`, in a run where the sources have these values.
@@ -40,7 +42,7 @@ pub fn Bit.inverted(self) -> Bit {
   match self {
     :zero => :one
     :one => :zero
-    :input(wire) => :input(Wire { ..wire, is_inverted: not wire.is_inverted })
+    :input(wire) => :input(wire.inverted())
     :unknown => :unknown
   }
 }
