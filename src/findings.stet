@@ -43,7 +43,7 @@ pub fn Inspector.combined(
 ) -> Bool {
   overlaps = collisions.find(operator, left, right)
   for overlap in reverse overlaps {
-    fields = "{sources.name_span(left, overlap)} and {sources.name_span(right, overlap)}"
+    fields = "{field(left, overlap, sources)} and {field(right, overlap, sources)}"
     @add(site, :collision, "{fields} are combined in {positions(overlap)}")
   }
 
@@ -55,6 +55,11 @@ pub fn Inspector.combined(
   }
 
   true
+}
+
+fn field(side: Value, at: Span, sources: Sources) -> Text {
+  name = sources.name_span(side, at)
+  if side.bits[at.low].is_fixed() { "constant {name}" } else { name }
 }
 
 // For a value that leaves the function.

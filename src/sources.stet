@@ -112,7 +112,7 @@ pub fn Sources.name_span(self, traced: Value, at: Span) -> Text {
   }
 
   ones = traced.mask_of(each => each is :one)
-  "constant {(ones >> at.low) & (u64.max_value() >> (64 - at.width))}"
+  "{(ones >> at.low) & (u64.max_value() >> (64 - at.width))}"
 }
 
 pub fn Sources.is_collision(self, run: Run) -> Bool {

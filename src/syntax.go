@@ -47,6 +47,8 @@ type lowering struct {
 	locals  []Local
 	slots   map[*types.Var]int
 	emitted []Statement
+	labels  int     // How many have been handed out.
+	scopes  []scope // The innermost is last.
 }
 
 // An obstacle is the value of the panic that abandons a function.
@@ -84,6 +86,20 @@ func (l *lowering) refuse(node ast.Node, reason string) {
 }
 
 func (l *lowering) emit(statement Statement) { l.emitted = append(l.emitted, statement) }
+
+// capture returns the statements that build emits.
+func (l *lowering) capture(build func()) []Statement {
+	outer := l.emitted
+	l.emitted = nil
+	build()
+	inner := l.emitted
+	l.emitted = outer
+	return inner
+}
+
+func (l *lowering) branch(condition Expression, ifTrue, ifFalse func()) {
+	l.emit(StatementBranch{Branch{condition, l.capture(ifTrue), l.capture(ifFalse)}})
+}
 
 func (l *lowering) siteAt(pos token.Pos, text string) Site {
 	file, line, column := l.Locate(pos)
@@ -209,6 +225,7 @@ func (l *lowering) form(e ast.Expr, shape Shape) Form {
 		if relation, ok := relations[e.Op]; ok {
 			return FormCompare{Comparison{relation, l.scalar(e.X), l.scalar(e.Y)}}
 		}
+		return FormLogical{Logical{e.Op == token.LAND, l.scalar(e.X), l.scalar(e.Y)}}
 	case *ast.CallExpr:
 		if l.Types[e.Fun].IsType() {
 			return FormConvert{l.scalar(e.Args[0])}
@@ -315,6 +332,13 @@ func (l *lowering) statement(s ast.Stmt) {
 		l.modify(l.site(s), s.X, op, number(l.site(s), l.shape(l.TypeOf(s.X)), 1), false)
 	case *ast.ReturnStmt:
 		l.returnStatement(s)
+	case *ast.IfStmt:
+		l.statement(s.Init)
+		l.branch(l.scalar(s.Cond), func() { l.statement(s.Body) }, func() { l.statement(s.Else) })
+	case *ast.SwitchStmt:
+		l.breakable(s, func() { l.switchStatement(s) })
+	case *ast.BranchStmt:
+		l.jump(s)
 	default:
 		l.refuse(s, "isn't supported")
 	}
@@ -363,4 +387,63 @@ func (l *lowering) returnStatement(s *ast.ReturnStmt) {
 		}
 	}
 	l.emit(StatementFinish{})
+}
+
+// Control flow
+
+// A scope is a statement that can be left by break.
+type scope struct {
+	statement ast.Stmt
+	end       int // The label of the block around it.
+}
+
+func (l *lowering) newLabel() int {
+	l.labels++
+	return l.labels
+}
+
+func (l *lowering) breakable(s ast.Stmt, build func()) {
+	end := l.newLabel()
+	l.scopes = append(l.scopes, scope{statement: s, end: end})
+	l.emit(StatementBlock{end, l.capture(build)})
+	l.scopes = l.scopes[:len(l.scopes)-1]
+}
+
+func (l *lowering) jump(s *ast.BranchStmt) {
+	if s.Tok == token.BREAK {
+		l.emit(StatementLeave{l.scopes[len(l.scopes)-1].end})
+	}
+}
+
+// switchStatement makes a chain of branches, with the default last wherever it's written.
+func (l *lowering) switchStatement(s *ast.SwitchStmt) {
+	l.statement(s.Init)
+	matches := l.scalar
+	if s.Tag != nil {
+		tag := l.pin(l.scalar(s.Tag))
+		matches = func(e ast.Expr) Expression {
+			site := l.siteAt(e.Pos(), tag.Site.Text+" == "+l.Text(e))
+			return Expression{site, ShapeBool, FormCompare{Comparison{RelationEqual, tag, l.scalar(e)}}}
+		}
+	}
+
+	var chain func(clauses []gosource.Clause)
+	chain = func(clauses []gosource.Clause) {
+		if len(clauses) == 0 {
+			return
+		}
+		clause := clauses[0]
+		if len(clause.Values) == 0 {
+			l.statements(clause.Body)
+			return
+		}
+		condition := matches(clause.Values[0])
+		for _, e := range clause.Values[1:] {
+			next := matches(e)
+			site := l.siteAt(e.Pos(), condition.Site.Text+" || "+next.Site.Text)
+			condition = Expression{site, ShapeBool, FormLogical{Logical{false, condition, next}}}
+		}
+		l.branch(condition, func() { l.statements(clause.Body) }, func() { chain(clauses[1:]) })
+	}
+	chain(gosource.Clauses(s))
 }

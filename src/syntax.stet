@@ -34,6 +34,7 @@ pub type Form =
   | invert(Expression)
   | binary(Binary)
   | compare(Comparison)
+  | logical(Logical)
 
 pub type Operator = gate(Gate) | shift(Direction) | add | subtract | multiply | divide(Division)
 
@@ -42,7 +43,21 @@ pub data Binary { operator: Operator, left: Expression, right: Expression, is_up
 
 pub data Comparison { relation: Relation, left: Expression, right: Expression }
 
-pub type Statement = set(Slot, Expression) | discard(Expression) | output(Output) | finish
+pub data Logical { is_and: Bool, left: Expression, right: Expression }
+
+// Names a block within its function.
+pub type Label = Size
+
+pub type Statement =
+  | set(Slot, Expression)
+  | discard(Expression)
+  | output(Output)
+  | branch(Branch)
+  | block(Label, List<Statement>)
+  | leave(Label)  // Goes to the end of that block.
+  | finish
+
+pub data Branch { condition: Expression, if_true: List<Statement>, if_false: List<Statement> }
 
 // A value that leaves the function.
 pub data Output { label: Text, value: Expression }

@@ -1,10 +1,17 @@
 // Runs a function on bits instead of numbers, and records the words that it makes.
+part control
+
+import ./bit { Bit }
 import ./comparison
+import ./facts { Facts, Meaning }
 import ./findings { Finding, Inspector }
+import ./layout { Run }
 import ./losses { Cause }
 import ./operators
 import ./sources { Origin, Source, Sources }
-import ./syntax { Binary, Comparison, Expression, Function, Operator, Site, Slot, Statement }
+import ./syntax {
+  Binary, Branch, Comparison, Expression, Function, Label, Logical, Operator, Site, Slot, Statement,
+}
 import ./value { Shape, Value }
 import ./widths { Declaration }
 
@@ -26,8 +33,10 @@ type Tracer {
   sources: Sources = Sources(),
   inspector: Inspector = Inspector(),
   words: List<Word> = [],
-  locals: Map<Slot, Value> = Map(),
-  is_reachable: Bool = true,
+  meanings: Map<Size, Meaning> = Map(),
+  path: Path = Path {},
+  leaving: Map<Label, List<Path>> = Map(),  // The ways that are waiting at the end of each block.
+  flag: Bit? = none,  // The condition of the innermost branch that could go either way.
 }
 
 pub fn trace(function: Function, declarations: [Declaration]) -> Trace {
@@ -35,7 +44,7 @@ pub fn trace(function: Function, declarations: [Declaration]) -> Trace {
   for slot in function.parameters {
     parameter = function.locals[slot]
     traced = tracer.input([parameter.name], parameter.shape)
-    tracer.locals[slot] = traced
+    tracer.path.locals[slot] = Frozen.of(traced)
   }
 
   tracer.run(function.body)
@@ -66,11 +75,11 @@ fn Tracer.input(edit self, names: [Str], shape: Shape) -> Value {
 
 fn Tracer.run(edit self, statements: [Statement]) {
   for statement in statements {
-    if not @is_reachable { continue }
+    if not @path.is_reachable { continue }
     match statement {
       :set(slot, expression) => {
         traced = @evaluate(expression)
-        @locals[slot] = traced
+        @path.locals[slot] = Frozen.of(traced)
       }
       :discard(expression) => _ = @evaluate(expression)
       :output(output) => {
@@ -78,7 +87,10 @@ fn Tracer.run(edit self, statements: [Statement]) {
         @inspector.delivered(output.value.site, traced, @sources)
         @words.push(Word { label: output.label, site: output.value.site, value: traced })
       }
-      :finish => @is_reachable = false
+      :branch(branch) => @branch(branch)
+      :block(label, body) => @run_block(label, body)
+      :leave(label) => @leave(label)
+      :finish => @path = Path { is_reachable: false }
     }
   }
 }
@@ -87,12 +99,18 @@ fn Tracer.run(edit self, statements: [Statement]) {
 fn Tracer.evaluate(edit self, expression: Expression) -> Value {
   match expression.form {
     :constant(n) => Value.constant(expression.shape, n)
-    :local(slot) => @locals.get(slot) else panic("a variable is set where it's declared")
+    :local(slot) => @read_local(slot)
     :convert(operand) => @convert(operand, expression.shape, expression.site)
     :invert(operand) => @evaluate(operand).inverted()
     :binary(binary) => @calculate(binary, expression.site)
     :compare(parts) => @compare(parts, expression.site)
+    :logical(logical) => @connect(logical, expression.site)
   }
+}
+
+fn Tracer.read_local(self, slot: Slot) -> Value {
+  stored = @path.locals.get(slot) else panic("a variable is set where it's declared")
+  @path.facts.refine(stored.value)
 }
 
 fn Tracer.convert(edit self, operand: Expression, shape: Shape, site: Site) -> Value {
@@ -121,9 +139,7 @@ fn Tracer.calculate(edit self, binary: Binary, site: Site) -> Value {
 
   if binary.operator is :shift(:right) { @inspector.signs.note(left) }
   @note_losses(binary.operator, site, left, right, answer)
-  incoming = @incoming_field(binary, left, right)
-  collides = @inspector.combined(site, binary.operator, left, incoming, @sources)
-  origin: Origin = if collides { :collision } else { :computed }
+  origin: Origin = if @collides(binary, site, left, right) { :collision } else { :computed }
   if binary.operator is :gate(_) {
     return @sources.name_mix(answer, left, right, origin, site.text, (a, b) => "{a} with {b}")
   }
@@ -151,16 +167,25 @@ fn Tracer.note_losses(
   @inspector.losses.note_step(site, cause, operands, answer)
 }
 
-// The right side, as far as it can collide with the left. In `w |= 0x80`, a constant that sets one
-// of w's own bits isn't overwriting a field.
-fn Tracer.incoming_field(self, binary: Binary, left: Value, right: Value) -> Value {
-  if not binary.is_update or not right.is_fixed() { return right }
+// A constant that updates a variable needs a second look. In `if hot { w |= 8 }` it stands for the
+// field `hot`. In a plain `w |= 8`, setting one of w's own bits isn't overwriting a field.
+fn Tracer.collides(edit self, binary: Binary, site: Site, left: Value, right: Value) -> Bool {
+  sets_bits = binary.operator is :gate(:bit_or | :bit_xor) | :add
+  if not (sets_bits and binary.is_update and right.is_fixed()) {
+    return @inspector.combined(site, binary.operator, left, right, @sources)
+  }
+
+  if @flag is some(flag) {
+    field = value.select(flag, right, Value.constant(right.shape, 0))
+    return @inspector.combined(site, :gate(:bit_or), left, field, @sources)
+  }
+
   var bits = right.bits
   for at, each in left.bits {
     if each is :input(wire) and @sources.of(wire).name == binary.left.site.text { bits[at] = :zero }
   }
 
-  Value.of(right.shape, bits)
+  @inspector.combined(site, binary.operator, left, Value.of(right.shape, bits), @sources)
 }
 
 // The low bits of `temp + 40` are temp's own, but a reader thinks of the sum as one field. So when
@@ -181,5 +206,5 @@ fn Tracer.compare(edit self, parts: Comparison, site: Site) -> Value {
   right = @evaluate(parts.right)
   outcome = comparison.compare(parts.relation, left, right)
   @inspector.compared(site, parts.relation, left, right, outcome, @sources)
-  @sources.name_unknown(site.text, Value.of(:bool, [outcome; 64]))
+  @condition(outcome, site, :compares(parts.relation, Frozen.of(left), Frozen.of(right)))
 }

@@ -1,4 +1,4 @@
-import ./traces { words }
+import ./traces { findings, words }
 
 test "bits are followed through variables, masks and shifts" {
   code = `
@@ -29,4 +29,66 @@ test "a parallel assignment reads before it writes" {
 test "a computed reading is followed as one field" {
   expect words(`func f(raw uint8) uint8 { return raw / 10 << 2 }`)
     == ["result = 7 always 0, 6:2 unknown: raw / 10, 1:0 always 0"]
+}
+
+test "a bit that a branch sets is its condition" {
+  code = `
+    func f(hot, low bool, temp uint8) uint8 {
+      var w uint8
+      if hot { w |= 1 } else { w |= 2 }
+      if temp > 90 && !low { w += 8 }
+      return w
+    }
+    `
+  expect words(code)
+    == ["result = 7:4 always 0, 3 unknown: temp > 90 && !low, 2 always 0, 1 not hot, 0 hot"]
+  expect findings(code) == []
+}
+
+test "a flag collides with a field or another flag, however it's set" {
+  set = "w {each("|=", "+=", "^=", "= w |", "= w +")} 8"
+  start = "func f(a, b bool, x uint8) uint8 \{ var w uint8;"
+  expect findings("{start} w = x; if a \{ {set} }; return w }")
+    == ["collision: x[3] and a are combined in bit 3"]
+  expect findings("{start} if a \{ {set} }; if b \{ {set} }; return w }")
+    == ["collision: a and b are combined in bit 3"]
+  expect findings("{start} if a \{ {set}; if b \{ {set} } }; return w }")
+    == ["collision: constant 1 and b are combined in bit 3"]
+  expect findings("{start} if a \{ {set} } else if b \{ {set} }; return w }") == []
+}
+
+test "a range check or a clamp narrows a value" {
+  code = `
+    func f(mode int, level uint16) uint8 {
+      if mode > 7 || mode < 0 { return 0 }
+      if level > 15 { level = 15 }
+      return uint8(mode)<<4 | uint8(level)
+    }
+    `
+  expect words(code) == [
+    "result = 7:0 always 0",
+    "result = 7 always 0, 6:4 mode[2:0], 3:0 unknown: 15 if level > 15, else level[3:0]",
+  ]
+  expect findings(code) == []
+}
+
+test "a switch tries its default last, falls through and breaks" {
+  code = `
+    func f(mode uint8, quiet bool) (w uint8) {
+      switch mode & 1 {
+      default:
+        w |= 1
+        fallthrough
+      case 1:
+        w |= 2
+        if quiet { break }
+        w |= 4
+      case 2:
+        w |= 8
+      }
+      return
+    }
+    `
+  expect words(code) == ["result w = 7:3 always 0, 2 not quiet, 1 always 1, 0 not mode[0]"]
+  expect findings(code) == ["comparison never succeeds: the left side is 0, and the right is 2"]
 }

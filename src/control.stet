@@ -1,0 +1,119 @@
+// Follows the ways through a function, and joins what's known where they meet.
+part of tracer
+
+// What's known at one point, on all of the ways that get there.
+type Path {
+  is_reachable: Bool = true,
+  locals: Map<Slot, Frozen<Value>> = Map(),  // The facts are applied when these are read.
+  facts: Facts = Facts(),
+}
+
+// Goes on where the condition is one, and returns the way where it's zero.
+fn Tracer.fork(edit self, condition: Bit) -> Path {
+  match condition {
+    :one => Path { is_reachable: false }
+    :zero => replace(edit @path, Path { is_reachable: false })
+    :input(_) | :unknown => {
+      var other = copy @path
+      other.facts.assume(condition.inverted(), @meanings)
+      @path.facts.assume(condition, @meanings)
+      other
+    }
+  }
+}
+
+fn Tracer.branch(edit self, branch: Branch) {
+  condition = @evaluate(branch.condition).bits[0]
+  outer_flag = @flag
+  if_false = @fork(condition)
+  if not condition.is_fixed() { @flag = condition }
+  @run(branch.if_true)
+
+  after_true = replace(edit @path, if_false)
+  if not condition.is_fixed() { @flag = condition.inverted() }
+  @run(branch.if_false)
+  @flag = outer_flag
+  @join(after_true)
+}
+
+// For `&&` and `||`, whose right side is only evaluated if the left doesn't decide.
+fn Tracer.connect(edit self, logical: Logical, site: Site) -> Value {
+  // By De Morgan's law, `||` is `&&` with its sides and its result inverted.
+  flip = Bit.of(not logical.is_and)
+  left = bit.differ(flip, @evaluate(logical.left).bits[0])
+  if left is :zero { return Value.of(:bool, [flip; 64]) }
+  decided = @fork(left)
+  right = bit.differ(flip, @evaluate(logical.right).bits[0])
+  @join(decided)
+  @condition(bit.differ(flip, bit.both(left, right)), site, :implies(logical.is_and, left, right))
+}
+
+// Makes a bool of the outcome. If it's unknown, a later branch on it can use its meaning.
+fn Tracer.condition(edit self, outcome: Bit, site: Site, take meaning: Meaning) -> Value {
+  named = @sources.name_unknown(site.text, Value.of(:bool, [outcome; 64]))
+  if outcome is :unknown and named.bits[0] is :input(wire) { @meanings[wire.source] = meaning }
+  named
+}
+
+fn Tracer.run_block(edit self, label: Label, body: [Statement]) {
+  @run(body)
+
+  // Each of these split off from the ones after it, so the last is joined first.
+  var leavers = @leaving.swap_remove(label) else []
+  while leavers.pop() is some(earlier) { @join(earlier) }
+}
+
+fn Tracer.leave(edit self, label: Label) {
+  left = replace(edit @path, Path { is_reachable: false })
+  @leaving.get_or_insert(label, []).push(left)
+}
+
+// Two ways that meet. `choice` is one on the first and zero on the second.
+data Junction { first: read Facts, second: read Facts, choice: Bit }
+
+fn Tracer.join(edit self, take first: Path) {
+  if not first.is_reachable { return }
+  second = replace(edit @path, Path {})
+  if not second.is_reachable {
+    @path = first
+    return
+  }
+
+  choice = first.facts.contrast_with(second.facts)
+  junction = Junction { first: first.facts, second: second.facts, choice }
+  @path.facts = first.facts.shared_with(second.facts)
+  for slot, a in first.locals {
+    b = second.locals.get(slot) else continue
+    joined = if a == b {
+      a
+    } else {
+      Frozen.of(@merge(junction, a.value, b.value, @function.locals[slot].name))
+    }
+
+    @path.locals[slot] = joined
+  }
+}
+
+// The value that is `a` on the first way and `b` on the second.
+fn Tracer.merge(edit self, junction: Junction, a: Value, b: Value, name: Str) -> Value {
+  on_first = junction.first.refine(a)
+  on_second = junction.second.refine(b)
+  var bits = value.select(junction.choice, on_first, on_second).bits
+  for at in 0..a.shape.width {
+    // One side's bit may be right on both ways, given what's known on the other.
+    if junction.first.refine_bit(b.bits[at]) == on_first.bits[at] {
+      bits[at] = b.bits[at]
+    } else if junction.second.refine_bit(a.bits[at]) == on_second.bits[at] {
+      bits[at] = a.bits[at]
+    } else if bits[at] is :unknown {
+      for side in [on_first.bits[at], on_second.bits[at]] {
+        if side is :input(wire) { @inspector.losses.note_use([wire], @sources) }
+      }
+    }
+  }
+
+  choice = @sources.name_run(Run { low: 0, width: 1, first: junction.choice, repeats: false })
+  @sources.name_mix(Value.of(a.shape, bits), on_first, on_second, :computed, name, (x, y) => {
+    if junction.choice is :unknown { "{x} or {y}" } else { "{x} if {choice}, else {y}" }
+  })
+}
