@@ -45,8 +45,9 @@ test "input that can't be read is refused" with scenarios {
 
 test "a function that can't be traced isn't passed off as clean" with scenarios {
   with_code(`func f[T ~uint8](a, b T) T { return a | b }`, () => {
-    expect run_command("a.go")
-      == refusal("a.go:2:37: f isn't traced: `a | b` isn't an integer or a bool")
+    expect run_command("a.go") == refusal(
+      "a.go:2:37: f isn't traced: `a | b` has a type that's generic, or that comes from a package that wasn't loaded"
+    )
   })
 }
 

@@ -115,6 +115,14 @@ pub fn Sources.name_span(self, traced: Value, at: Span) -> Text {
   "{(ones >> at.low) & (u64.max_value() >> (64 - at.width))}"
 }
 
+// Whether the value is all of one source, with its bits where they began.
+pub fn Sources.is_whole(self, traced: Value) -> Bool {
+  :input(lowest) = traced.bits[0] else return false
+  width = @of(lowest).width
+  traced == Value.of_source(traced.shape, lowest.source, width, traced.shape.is_signed)
+    and width <= traced.shape.width
+}
+
 pub fn Sources.is_collision(self, run: Run) -> Bool {
   run.first is :input(wire) and @of(wire).origin is :collision
 }

@@ -3,11 +3,13 @@
 package main
 
 import (
+	"cmp"
 	"fmt"
 	"go/ast"
 	"go/constant"
 	"go/token"
 	"go/types"
+	"slices"
 
 	"bittrace/src/gosource"
 )
@@ -68,7 +70,7 @@ func lower(p *gosource.Package, routine *gosource.Routine) (function Function) {
 	}()
 
 	for _, parameter := range routine.Parameters {
-		if l.isScalar(parameter.Type()) {
+		if l.isTracked(parameter) {
 			function.Parameters = append(function.Parameters, l.slot(parameter))
 		}
 	}
@@ -134,6 +136,12 @@ func (l *lowering) shape(t types.Type) Shape {
 
 func (l *lowering) isScalar(t types.Type) bool { return l.shape(t) != "" }
 
+// isTracked reports whether a variable has a slot, which means that only this routine's own
+// assignments can change it.
+func (l *lowering) isTracked(variable *types.Var) bool {
+	return l.routine.Owns(variable) && l.isScalar(variable.Type()) && !l.Escapes(variable)
+}
+
 func (l *lowering) newSlot(name string, shape Shape) int {
 	l.locals = append(l.locals, Local{name, shape})
 	return len(l.locals) - 1
@@ -187,25 +195,41 @@ func pattern(value constant.Value) uint64 {
 }
 
 // scalar reduces an expression whose value is an integer or a bool.
-func (l *lowering) scalar(e ast.Expr) Expression {
+func (l *lowering) scalar(e ast.Expr) Expression { return l.scalarAs(e, l.shape(l.TypeOf(e))) }
+
+// scalarAs takes the shape from where the value is used, which is known even if its own type isn't.
+func (l *lowering) scalarAs(e ast.Expr, shape Shape) Expression {
 	e = ast.Unparen(e)
-	shape := l.shape(l.TypeOf(e))
 	if value := l.Types[e].Value; value != nil {
-		if shape == "" {
-			shape = ShapeUint64 // Only a shift's count stays untyped.
-		}
 		return number(l.site(e), shape, pattern(value))
 	}
-	if shape == "" {
-		l.refuse(e, "isn't an integer or a bool")
+	if l.isScalar(l.TypeOf(e)) || gosource.IsLogical(e) {
+		if form := l.form(e, shape); form != nil {
+			return Expression{l.site(e), shape, form}
+		}
 	}
-	return Expression{l.site(e), shape, l.form(e, shape)}
+	return outside(l.site(e), shape, l.capture(func() { l.operands(e) }))
 }
 
+func (l *lowering) condition(e ast.Expr) Expression { return l.scalarAs(e, ShapeBool) }
+
+func outside(site Site, shape Shape, effects []Statement) Expression {
+	return Expression{site, shape, FormOutside{Outside{site.Text, effects}}}
+}
+
+// rightSide reduces the second operand of op, whose first has this shape.
+func (l *lowering) rightSide(op token.Token, e ast.Expr, shape Shape) Expression {
+	if op == token.SHL || op == token.SHR {
+		shape = cmp.Or(l.shape(l.TypeOf(e)), ShapeUint64) // A constant count may be untyped.
+	}
+	return l.scalarAs(e, shape)
+}
+
+// form returns nil if the value comes from outside.
 func (l *lowering) form(e ast.Expr, shape Shape) Form {
 	switch e := e.(type) {
 	case *ast.Ident:
-		if variable := l.Variable(e); l.routine.Owns(variable) {
+		if variable := l.Variable(e); l.isTracked(variable) {
 			return FormLocal{l.slot(variable)}
 		}
 	case *ast.UnaryExpr:
@@ -216,23 +240,102 @@ func (l *lowering) form(e ast.Expr, shape Shape) Form {
 			zero := number(l.site(e), shape, 0)
 			return FormBinary{Binary{Operator: OperatorSubtract{}, Left: zero, Right: l.scalar(e.X)}}
 		case token.XOR, token.NOT:
-			return FormInvert{l.scalar(e.X)}
+			return FormInvert{l.scalarAs(e.X, shape)}
 		}
 	case *ast.BinaryExpr:
 		if operator, ok := operators[e.Op]; ok {
-			return FormBinary{Binary{Operator: operator, Left: l.scalar(e.X), Right: l.scalar(e.Y)}}
+			return FormBinary{Binary{Operator: operator, Left: l.scalar(e.X), Right: l.rightSide(e.Op, e.Y, shape)}}
 		}
-		if relation, ok := relations[e.Op]; ok {
+		if relation, ok := relations[e.Op]; !ok {
+			return FormLogical{Logical{e.Op == token.LAND, l.condition(e.X), l.condition(e.Y)}}
+		} else if l.isScalar(l.TypeOf(e.X)) && l.isScalar(l.TypeOf(e.Y)) {
 			return FormCompare{Comparison{relation, l.scalar(e.X), l.scalar(e.Y)}}
 		}
-		return FormLogical{Logical{e.Op == token.LAND, l.scalar(e.X), l.scalar(e.Y)}}
 	case *ast.CallExpr:
-		if l.Types[e.Fun].IsType() {
+		if l.Types[e.Fun].IsType() && l.isScalar(l.TypeOf(e.Args[0])) {
 			return FormConvert{l.scalar(e.Args[0])}
 		}
 	}
-	l.refuse(e, "isn't supported")
 	return nil
+}
+
+// effects evaluates an expression of any type, whose value isn't followed any further.
+func (l *lowering) effects(expressions ...ast.Expr) {
+	for _, e := range expressions {
+		switch {
+		case e == nil || l.Types[e].Value != nil || l.Types[e].IsType():
+		case l.isScalar(l.TypeOf(e)):
+			l.emit(StatementDiscard{l.scalar(e)})
+		case gosource.IsLogical(e):
+			l.emit(StatementDiscard{l.condition(e)})
+		default:
+			l.operands(ast.Unparen(e))
+		}
+	}
+}
+
+// operands evaluates the parts of an expression, since they may hold packing code of their own.
+func (l *lowering) operands(e ast.Expr) {
+	switch e := e.(type) {
+	case *ast.CallExpr:
+		l.call(e)
+	case *ast.CompositeLit:
+		for i, element := range e.Elts {
+			label := fmt.Sprint("element ", i)
+			if pair, ok := element.(*ast.KeyValueExpr); ok {
+				if _, isName := pair.Key.(*ast.Ident); !isName {
+					l.effects(pair.Key)
+				}
+				label, element = "element "+l.Text(pair.Key), pair.Value
+			}
+			l.handOver(label, element)
+		}
+	case *ast.BinaryExpr:
+		if operators[e.Op] != nil {
+			l.requireNoBits(e, l.TypeOf(e))
+		}
+		l.effects(e.X, e.Y)
+	case *ast.UnaryExpr:
+		l.effects(e.X)
+	case *ast.IndexExpr:
+		l.effects(e.X, e.Index)
+	case *ast.SliceExpr:
+		l.effects(e.X, e.Low, e.High, e.Max)
+	case *ast.SelectorExpr:
+		l.effects(e.X)
+	case *ast.StarExpr:
+		l.effects(e.X)
+	case *ast.TypeAssertExpr:
+		l.effects(e.X)
+	}
+}
+
+// requireNoBits is for arithmetic that isn't traced, which is only safe to skip on floats and strings.
+func (l *lowering) requireNoBits(node ast.Node, t types.Type) {
+	basic, ok := t.Underlying().(*types.Basic)
+	if !ok || basic.Info()&(types.IsFloat|types.IsComplex|types.IsString) == 0 {
+		l.refuse(node, "has a type that's generic, or that comes from a package that wasn't loaded")
+	}
+}
+
+// handOver evaluates an expression whose value leaves the function other than as a result.
+func (l *lowering) handOver(label string, e ast.Expr) {
+	if l.isScalar(l.TypeOf(e)) {
+		l.emit(StatementOutput{Output{Label: label, Value: l.scalar(e)}})
+	} else {
+		l.effects(e)
+	}
+}
+
+func (l *lowering) call(e *ast.CallExpr) {
+	if l.Types[e.Fun].IsType() {
+		l.effects(e.Args...)
+		return
+	}
+	l.effects(e.Fun)
+	for i, argument := range e.Args {
+		l.handOver(fmt.Sprintf("argument %d of %s", i+1, l.Text(e.Fun)), argument)
+	}
 }
 
 // Assignments
@@ -240,69 +343,113 @@ func (l *lowering) form(e ast.Expr, shape Shape) Form {
 // A target is where an assignment puts a value.
 type target struct {
 	site  Site
-	shape Shape
-	slot  *int // It's nil for the blank identifier.
+	shape Shape // It's "" unless the value is an integer or a bool.
+	slot  *int  // It's nil unless the target is a tracked variable.
 }
 
 func (l *lowering) variableTarget(variable *types.Var, site Site) target {
-	slot := l.slot(variable)
-	return target{site: site, shape: l.shape(variable.Type()), slot: &slot}
+	to := target{site: site, shape: l.shape(variable.Type())}
+	if l.isTracked(variable) {
+		slot := l.slot(variable)
+		to.slot = &slot
+	}
+	return to
 }
 
+// target also evaluates the operands of an index or a field.
 func (l *lowering) target(e ast.Expr) target {
-	name, ok := ast.Unparen(e).(*ast.Ident)
-	if ok && name.Name == "_" {
-		return target{}
+	e = ast.Unparen(e)
+	if name, ok := e.(*ast.Ident); ok && name.Name == "_" {
+		return target{site: l.site(e)}
+	} else if ok && l.Variable(name) != nil {
+		return l.variableTarget(l.Variable(name), l.site(name))
 	}
-	if !ok || !l.routine.Owns(l.Variable(name)) || !l.isScalar(l.TypeOf(name)) {
-		l.refuse(e, "isn't a local integer or bool")
-	}
-	return l.variableTarget(l.Variable(name), l.site(name))
+	l.operands(e)
+	return target{site: l.site(e), shape: l.shape(l.TypeOf(e))}
 }
 
 func (l *lowering) write(to target, value Expression) {
-	if to.slot == nil {
-		l.emit(StatementDiscard{value})
-	} else {
+	if to.slot != nil {
 		l.emit(StatementSet{*to.slot, value})
+	} else {
+		l.emit(StatementOutput{Output{Label: to.site.Text, Value: value}})
 	}
 }
 
 func (l *lowering) read(from target) Expression {
-	return Expression{from.site, from.shape, FormLocal{*from.slot}}
+	if from.slot != nil {
+		return Expression{from.site, from.shape, FormLocal{*from.slot}}
+	}
+	return outside(from.site, from.shape, nil)
+}
+
+// writeUnknown gives a target a value that isn't followed.
+func (l *lowering) writeUnknown(to target) {
+	if to.shape != "" {
+		l.write(to, outside(to.site, to.shape, nil))
+	}
 }
 
 // declare gives a new variable its zero value.
 func (l *lowering) declare(variable *types.Var) {
-	if shape := l.shape(variable.Type()); shape != "" {
-		site := l.siteAt(variable.Pos(), variable.Name())
-		l.write(l.variableTarget(variable, site), number(site, shape, 0))
+	if to := l.variableTarget(variable, l.siteAt(variable.Pos(), variable.Name())); to.shape != "" {
+		l.write(to, number(to.site, to.shape, 0))
 	}
 }
 
 // assign evaluates every value before it changes any target.
 func (l *lowering) assign(targets []target, sources []ast.Expr) {
-	var values []Expression
-	for i, source := range sources {
-		value := l.scalar(source)
-		if binary, ok := value.Form.(FormBinary); ok && binary.Value.Left.Site.Text == targets[i].site.Text {
-			binary.Value.IsUpdate = true
-			value.Form = binary
+	if len(sources) < len(targets) {
+		l.operands(ast.Unparen(sources[0]))
+		for _, to := range targets {
+			l.writeUnknown(to)
 		}
-		if len(targets) > 1 {
-			value = l.pin(value)
+		return
+	}
+
+	values := make([]Expression, len(targets))
+	for i, to := range targets {
+		if to.shape == "" {
+			l.handOver(to.site.Text, sources[i])
+		} else if values[i] = l.valueFor(to, sources[i]); len(targets) > 1 {
+			values[i] = l.pin(values[i])
 		}
-		values = append(values, value)
 	}
 	for i, to := range targets {
-		l.write(to, values[i])
+		if to.shape == "" {
+			l.writeUnknown(to)
+		} else {
+			l.write(to, values[i])
+		}
 	}
 }
 
-// modify reduces `e op= operand`.
-func (l *lowering) modify(site Site, e ast.Expr, op token.Token, operand Expression, isUpdate bool) {
+func (l *lowering) valueFor(to target, source ast.Expr) Expression {
+	value := l.scalarAs(source, to.shape)
+	switch form := value.Form.(type) {
+	case FormBinary:
+		form.Value.IsUpdate = form.Value.Left.Site.Text == to.site.Text
+		value.Form = form
+	case FormOutside:
+		form.Value.Name = to.site.Text // After `temp := read()`, the input is known as temp.
+		value.Form = form
+	}
+	return value
+}
+
+// modify reduces `e op= operand`, or `e++` and `e--` if there's no operand.
+func (l *lowering) modify(site Site, e ast.Expr, op token.Token, operand ast.Expr) {
 	to := l.target(e)
-	binary := Binary{operators[op], l.read(to), operand, isUpdate}
+	if to.shape == "" {
+		l.requireNoBits(e, l.TypeOf(e))
+		l.effects(operand)
+		return
+	}
+	right := number(site, to.shape, 1)
+	if operand != nil {
+		right = l.rightSide(op, operand, to.shape)
+	}
+	binary := Binary{operators[op], l.read(to), right, operand != nil}
 	l.write(to, Expression{site, to.shape, FormBinary{binary}})
 }
 
@@ -329,12 +476,24 @@ func (l *lowering) statement(s ast.Stmt) {
 		l.assignment(s)
 	case *ast.IncDecStmt:
 		op := map[token.Token]token.Token{token.INC: token.ADD, token.DEC: token.SUB}[s.Tok]
-		l.modify(l.site(s), s.X, op, number(l.site(s), l.shape(l.TypeOf(s.X)), 1), false)
+		l.modify(l.site(s), s.X, op, nil)
+	case *ast.ExprStmt:
+		l.effects(s.X)
+		if l.Builtin(s.X) == "panic" {
+			l.emit(StatementPanic{})
+		}
+	case *ast.SendStmt:
+		l.effects(s.Chan)
+		l.handOver("value sent on "+l.Text(s.Chan), s.Value)
+	case *ast.GoStmt:
+		l.call(s.Call)
+	case *ast.DeferStmt:
+		l.call(s.Call)
 	case *ast.ReturnStmt:
 		l.returnStatement(s)
 	case *ast.IfStmt:
 		l.statement(s.Init)
-		l.branch(l.scalar(s.Cond), func() { l.statement(s.Body) }, func() { l.statement(s.Else) })
+		l.branch(l.condition(s.Cond), func() { l.statement(s.Body) }, func() { l.statement(s.Else) })
 	case *ast.SwitchStmt:
 		l.breakable(s, func() { l.switchStatement(s) })
 	case *ast.BranchStmt:
@@ -359,7 +518,7 @@ func (l *lowering) variables(spec *ast.ValueSpec) {
 func (l *lowering) assignment(s *ast.AssignStmt) {
 	if s.Tok != token.ASSIGN && s.Tok != token.DEFINE {
 		op := s.Tok - token.ADD_ASSIGN + token.ADD // go/token lists both kinds in the same order.
-		l.modify(l.siteAt(s.TokPos, l.Text(s)), s.Lhs[0], op, l.scalar(s.Rhs[0]), true)
+		l.modify(l.siteAt(s.TokPos, l.Text(s)), s.Lhs[0], op, s.Rhs[0])
 		return
 	}
 	var targets []target
@@ -372,7 +531,7 @@ func (l *lowering) assignment(s *ast.AssignStmt) {
 func (l *lowering) returnStatement(s *ast.ReturnStmt) {
 	var targets []target
 	for i, result := range l.routine.Results {
-		text := result.Name()
+		text := cmp.Or(result.Name(), l.routine.ResultLabel(i))
 		if len(s.Results) == len(l.routine.Results) {
 			text = l.Text(s.Results[i])
 		}
@@ -383,7 +542,7 @@ func (l *lowering) returnStatement(s *ast.ReturnStmt) {
 	}
 	for i, result := range targets {
 		if result.shape != "" {
-			l.emit(StatementOutput{Output{Label: l.routine.ResultLabel(i), Value: l.read(result)}})
+			l.emit(StatementOutput{Output{Label: l.routine.ResultLabel(i), Value: l.read(result), IsResult: true}})
 		}
 	}
 	l.emit(StatementFinish{})
@@ -415,15 +574,30 @@ func (l *lowering) jump(s *ast.BranchStmt) {
 	}
 }
 
+func (l *lowering) hasScalarCases(s *ast.SwitchStmt) bool {
+	for _, clause := range gosource.Clauses(s) {
+		if slices.ContainsFunc(clause.Values, func(e ast.Expr) bool { return types.IsInterface(l.TypeOf(e)) }) {
+			return false
+		}
+	}
+	return l.isScalar(l.TypeOf(s.Tag))
+}
+
 // switchStatement makes a chain of branches, with the default last wherever it's written.
 func (l *lowering) switchStatement(s *ast.SwitchStmt) {
 	l.statement(s.Init)
-	matches := l.scalar
-	if s.Tag != nil {
+	matches := l.condition
+	if s.Tag != nil && !l.hasScalarCases(s) {
+		l.effects(s.Tag)
+		matches = func(e ast.Expr) Expression {
+			site := l.siteAt(e.Pos(), l.Text(s.Tag)+" == "+l.Text(e))
+			return outside(site, ShapeBool, l.capture(func() { l.effects(e) }))
+		}
+	} else if s.Tag != nil {
 		tag := l.pin(l.scalar(s.Tag))
 		matches = func(e ast.Expr) Expression {
 			site := l.siteAt(e.Pos(), tag.Site.Text+" == "+l.Text(e))
-			return Expression{site, ShapeBool, FormCompare{Comparison{RelationEqual, tag, l.scalar(e)}}}
+			return Expression{site, ShapeBool, FormCompare{Comparison{RelationEqual, tag, l.scalarAs(e, tag.Shape)}}}
 		}
 	}
 

@@ -30,11 +30,16 @@ pub data Expression { site: Site, shape: Shape, form: Form }
 pub type Form =
   | constant(u64)
   | local(Slot)
+  | outside(Outside)
   | convert(Expression)
   | invert(Expression)
   | binary(Binary)
   | compare(Comparison)
   | logical(Logical)
+
+// A value that isn't followed back any further, such as a call's result, and so is an input. The
+// effects are whatever has to run to get it.
+pub data Outside { name: Text, effects: List<Statement> }
 
 pub type Operator = gate(Gate) | shift(Direction) | add | subtract | multiply | divide(Division)
 
@@ -56,11 +61,12 @@ pub type Statement =
   | block(Label, List<Statement>)
   | leave(Label)  // Goes to the end of that block.
   | finish
+  | panic
 
 pub data Branch { condition: Expression, if_true: List<Statement>, if_false: List<Statement> }
 
 // A value that leaves the function.
-pub data Output { label: Text, value: Expression }
+pub data Output { label: Text, value: Expression, is_result: Bool }
 
 pub data Lines { file: Size, first: Size, last: Size }
 

@@ -10,7 +10,8 @@ import ./losses { Cause }
 import ./operators
 import ./sources { Origin, Source, Sources }
 import ./syntax {
-  Binary, Branch, Comparison, Expression, Function, Label, Logical, Operator, Site, Slot, Statement,
+  Binary, Branch, Comparison, Expression, Function, Label, Logical, Operator, Output, Site, Slot,
+  Statement,
 }
 import ./value { Shape, Value }
 import ./widths { Declaration }
@@ -81,18 +82,36 @@ fn Tracer.run(edit self, statements: [Statement]) {
         traced = @evaluate(expression)
         @path.locals[slot] = Frozen.of(traced)
       }
-      :discard(expression) => _ = @evaluate(expression)
-      :output(output) => {
-        traced = @evaluate(output.value)
-        @inspector.delivered(output.value.site, traced, @sources)
-        @words.push(Word { label: output.label, site: output.value.site, value: traced })
+      :discard(expression) => {
+        traced = @evaluate(expression)
+        if not @is_passed_on(expression, traced) {
+          @inspector.losses.note_use(traced.wires(), @sources)
+        }
       }
+      :output(output) => @output(output)
       :branch(branch) => @branch(branch)
       :block(label, body) => @run_block(label, body)
       :leave(label) => @leave(label)
-      :finish => @path = Path { is_reachable: false }
+      :finish | :panic => @path = Path { is_reachable: false }
     }
   }
+}
+
+fn Tracer.output(edit self, output: Output) {
+  traced = @evaluate(output.value)
+  if not output.is_result and @is_passed_on(output.value, traced) { return }
+  @inspector.delivered(output.value.site, traced, @sources)
+
+  has_layout = traced.shape is not :bool and not traced.is_fixed() and not @sources.is_whole(traced)
+  if output.is_result or has_layout {
+    @words.push(Word { label: output.label, site: output.value.site, value: traced })
+  }
+}
+
+// Whether an input is just being passed on, as to a log. That mustn't hide that packing cuts it
+// off.
+fn Tracer.is_passed_on(self, expression: Expression, traced: Value) -> Bool {
+  expression.form is :local(_) and @sources.is_whole(traced)
 }
 
 // No bit of the result is `:unknown`, since such bits have been given a source.
@@ -100,6 +119,10 @@ fn Tracer.evaluate(edit self, expression: Expression) -> Value {
   match expression.form {
     :constant(n) => Value.constant(expression.shape, n)
     :local(slot) => @read_local(slot)
+    :outside(outside) => {
+      @run(outside.effects)
+      @input([outside.name, expression.site.text], expression.shape)
+    }
     :convert(operand) => @convert(operand, expression.shape, expression.site)
     :invert(operand) => @evaluate(operand).inverted()
     :binary(binary) => @calculate(binary, expression.site)

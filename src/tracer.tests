@@ -92,3 +92,57 @@ test "a switch tries its default last, falls through and breaks" {
   expect words(code) == ["result w = 7:3 always 0, 2 not quiet, 1 always 1, 0 not mode[0]"]
   expect findings(code) == ["comparison never succeeds: the left side is 0, and the right is 2"]
 }
+
+test "what comes from outside is an input, and its width can be declared" {
+  code = `
+    var read func() (uint8, error)
+    var clock func() uint8
+
+    //bits:width temp=4 clock()=2
+    func f(volts float64) uint8 {
+      temp, _ := read()
+      return clock()<<6 | uint8(volts*10)&3<<4 | temp
+    }
+    `
+  expect words(code) == ["result = 7:6 clock()[1:0], 5:4 uint8(volts*10)[1:0], 3:0 temp[3:0]"]
+  expect findings(code) == []
+}
+
+test "a word that's passed, sent or put in a literal is drawn, unless it has no layout" {
+  code = `
+    type frame struct{ low byte }
+
+    func f(w uint16, out chan byte, log func(...any)) {
+      log(w, 7, frame{low: byte(w)})
+      out <- byte(w >> 8)
+    }
+    `
+  expect words(code) == ["element low = 7:0 w[7:0]", "value sent on out = 7:0 w[15:8]"]
+  expect findings(code) == []
+}
+
+test "logging an input doesn't hide that it's cut off" {
+  expect findings(`func f(w uint16, log func(any)) byte { log(w); return byte(w) }`)
+    == ["cut off: no word gets w[15:8]"]
+}
+
+test "a collision is found inside code of any type" {
+  use = each(
+    "_ = table[a|b]",
+    "_ = float64(a|b) / 2",
+    "_ = table[a|b:]",
+    "defer print(a|b)",
+    "var _ any = a|b",
+  )
+  expect findings("func f(a, b uint8, table []string) \{ {use} }").size == 1
+}
+
+test "a variable that a pointer or a closure may change isn't taken as fixed" {
+  change = each("p := &w; *p = 1", "func() \{ w = 1 }()", "w.set()")
+  code = """
+    type word uint8
+    func (w *word) set() \{ *w = 1 }
+    func f() word \{ var w word; {change}; return w }
+    """
+  expect words(code).last() == "result = 7:0 w[7:0]"
+}

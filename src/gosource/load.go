@@ -23,17 +23,19 @@ type Package struct {
 	Syntax []*ast.File
 	Sizes  types.Sizes
 
-	files   []File
-	fileSet *token.FileSet
+	files    []File
+	fileSet  *token.FileSet
+	escaping map[*types.Var]bool
 }
 
 // Load fails with the first error in the files.
 func Load(files []File, arch string) (*Package, error) {
 	p := &Package{
 		Info: &types.Info{
-			Types: map[ast.Expr]types.TypeAndValue{},
-			Defs:  map[*ast.Ident]types.Object{},
-			Uses:  map[*ast.Ident]types.Object{},
+			Types:      map[ast.Expr]types.TypeAndValue{},
+			Defs:       map[*ast.Ident]types.Object{},
+			Uses:       map[*ast.Ident]types.Object{},
+			Selections: map[*ast.SelectorExpr]*types.Selection{},
 		},
 		Sizes:   types.SizesFor("gc", arch),
 		files:   files,
@@ -56,7 +58,39 @@ func Load(files []File, arch string) (*Package, error) {
 	if _, err := config.Check("", p.fileSet, p.Syntax, p.Info); err != nil {
 		return nil, err
 	}
+	p.findEscapes()
 	return p, nil
+}
+
+// TypeOf is never nil. An expression that the checker couldn't type has the invalid type.
+func (p *Package) TypeOf(e ast.Expr) types.Type {
+	if t := p.Info.TypeOf(e); t != nil {
+		return t
+	}
+	return types.Typ[types.Invalid]
+}
+
+// IsLogical reports whether e is made by &&, || or !, and so is a bool whatever its operands are.
+func IsLogical(e ast.Expr) bool {
+	switch e := ast.Unparen(e).(type) {
+	case *ast.BinaryExpr:
+		return e.Op == token.LAND || e.Op == token.LOR
+	case *ast.UnaryExpr:
+		return e.Op == token.NOT
+	}
+	return false
+}
+
+// Builtin returns the name of the built-in function that e calls, or "".
+func (p *Package) Builtin(e ast.Expr) string {
+	if call, ok := ast.Unparen(e).(*ast.CallExpr); ok {
+		if name, ok := ast.Unparen(call.Fun).(*ast.Ident); ok {
+			if builtin, ok := p.Uses[name].(*types.Builtin); ok {
+				return builtin.Name()
+			}
+		}
+	}
+	return ""
 }
 
 // Locate returns the index of the file that holds pos, and the line and column there.

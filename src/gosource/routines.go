@@ -58,9 +58,7 @@ func (p *Package) nameOf(decl *ast.FuncDecl) string {
 }
 
 // Owns reports whether a variable is declared in the routine.
-func (r *Routine) Owns(variable *types.Var) bool {
-	return variable != nil && r.node.Pos() <= variable.Pos() && variable.Pos() < r.node.End()
-}
+func (r *Routine) Owns(variable *types.Var) bool { return declares(r.node, variable) }
 
 // ResultLabel returns what the report calls the result at index i.
 func (r *Routine) ResultLabel(i int) string {

@@ -1,0 +1,79 @@
+package gosource
+
+import (
+	"go/ast"
+	"go/token"
+	"go/types"
+)
+
+// Escapes reports whether a variable may be changed through a pointer or by a closure.
+func (p *Package) Escapes(variable *types.Var) bool { return p.escaping[variable] }
+
+func (p *Package) findEscapes() {
+	p.escaping = map[*types.Var]bool{}
+	mark := func(e ast.Expr) {
+		if name, ok := ast.Unparen(e).(*ast.Ident); ok && p.Variable(name) != nil {
+			p.escaping[p.Variable(name)] = true
+		}
+	}
+	for _, file := range p.Syntax {
+		ast.Inspect(file, func(node ast.Node) bool {
+			switch node := node.(type) {
+			case *ast.UnaryExpr:
+				if node.Op == token.AND {
+					mark(node.X)
+				}
+			case *ast.SelectorExpr:
+				if p.takesAddress(node) {
+					mark(node.X)
+				}
+			case *ast.FuncLit:
+				for _, e := range assignedIn(node.Body) {
+					if name, ok := ast.Unparen(e).(*ast.Ident); ok && !declares(node, p.Variable(name)) {
+						mark(name)
+					}
+				}
+			}
+			return true
+		})
+	}
+}
+
+// takesAddress reports whether x.f means (&x).f.
+func (p *Package) takesAddress(e *ast.SelectorExpr) bool {
+	selection := p.Selections[e]
+	if selection == nil || selection.Kind() != types.MethodVal {
+		return false
+	}
+	receiver := selection.Obj().(*types.Func).Signature().Recv()
+	return receiver != nil && isPointer(receiver.Type()) && !isPointer(p.TypeOf(e.X))
+}
+
+func isPointer(t types.Type) bool {
+	_, ok := t.Underlying().(*types.Pointer)
+	return ok
+}
+
+func declares(node ast.Node, variable *types.Var) bool {
+	return variable != nil && node.Pos() <= variable.Pos() && variable.Pos() < node.End()
+}
+
+// assignedIn returns the left side of every assignment.
+func assignedIn(body *ast.BlockStmt) []ast.Expr {
+	var targets []ast.Expr
+	for node := range ast.Preorder(body) {
+		switch node := node.(type) {
+		case *ast.AssignStmt:
+			targets = append(targets, node.Lhs...)
+		case *ast.IncDecStmt:
+			targets = append(targets, node.X)
+		case *ast.RangeStmt:
+			for _, e := range []ast.Expr{node.Key, node.Value} {
+				if e != nil {
+					targets = append(targets, e)
+				}
+			}
+		}
+	}
+	return targets
+}
