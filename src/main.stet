@@ -2,12 +2,13 @@
 //
 // Draws the layout of the words that some Go code packs.
 import cli
+import exec
 import glue
 import io
 import printf
 import system
 import ./report { Report }
-import ./syntax { Go }
+import ./syntax { Go, Target }
 import ./widths
 
 type Files = List<cli.File> where it.size > 0
@@ -29,12 +30,21 @@ fn run(options: Options) -> u8 {
   })
 
   file_names = files.map(file => file.name)
-  code = Go.read(files, options.arch)
+  code = Go.read(files, Target { arch: options.arch, root: go_root() })
   declarations = widths.of_directives(code.directives, file_names)
     + options.widths.flat_map(text => widths.parse(text, none, "--width"))
   found = report.build(file_names, code.functions, declarations)
   print(found)
   found.exit_code()
+}
+
+// Without Go, the standard library is treated like any other package that can't be loaded, and a
+// function that needs its types is reported as not traced.
+fn go_root() -> Text {
+  // A go.mod in the working folder could otherwise have Go download another version of itself.
+  start = exec.Start { settings: [exec.EnvVar { name: "GOTOOLCHAIN", value: "local" }] }
+  output = exec.output("go env GOROOT", start, timeout: 30s) catch _ { return "" }
+  output.trim()
 }
 
 // The lines quote the traced code, which mustn't be able to control the terminal.

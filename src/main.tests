@@ -1,8 +1,9 @@
 // These tests run the real main on a simulated machine.
 import server/scenarios { CommandResult, run_command, write_file }
 
+// Go isn't installed on that machine, so test/run.sh covers the standard library.
 fn with_code(code: Str, scene: fn()) {
-  scenarios.run(main, autostart: false, () => {
+  scenarios.run(main, autostart: false, other_programs: _ => 127, () => {
     write_file("a.go", "package a\n{code}")
     scene()
   })
@@ -89,5 +90,20 @@ test "a collision is drawn and reported, and the exit code is 1" with scenarios 
 
         """,
     }
+  })
+}
+
+test "a package that isn't loaded only stops the functions that need its types" with scenarios {
+  code = `
+    import "example.com/go-rpio/v4"
+    func good(m uint8) { var t uint8 = rpio.Read(); if rpio.Ready() && m > 0 { rpio.Write(t<<4 | m&15) } }
+    func bad(m uint8) uint8 { return rpio.Read()<<4 | m }
+    `
+  with_code(code, () => {
+    result = run_command("a.go -w t=4")
+    expect result.stdout.contains("argument 1 of rpio.Write")
+      and result.stdout.contains("7:4  t[3:0]")
+    expect result.exit_code == 2
+      and result.stderr.starts_with("bittrace: a.go:4:34: bad isn't traced")
   })
 }

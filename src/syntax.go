@@ -15,12 +15,12 @@ import (
 )
 
 // Read returns the package's functions and directives, in the order that they're written.
-func Read(files []File, arch string) (Package, error) {
+func Read(files []File, target Target) (Package, error) {
 	var sources []gosource.File
 	for _, file := range files {
 		sources = append(sources, gosource.File(file))
 	}
-	p, err := gosource.Load(sources, arch)
+	p, err := gosource.Load(sources, gosource.Target(target))
 	if err != nil {
 		return Package{}, err
 	}

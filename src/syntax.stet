@@ -76,7 +76,13 @@ pub data Directive { site: Site, scope: Lines? }
 
 pub data Package { functions: List<Function>, directives: List<Directive> }
 
+pub data Target {
+  arch: Text = "amd64",  // A GOARCH, which sets the width of `int`.
+  // The GOROOT, which has the standard library's source. Without it, none is loaded.
+  root: Text = "",
+}
+
 pub port Go {
-  // Reads the files of one package. `arch` is a GOARCH, which sets the width of `int`.
-  read(files: [File], arch: Str) readonly -> Package fails glue.LibraryError
+  // Reads the files of one package.
+  read(files: [File], target: Target) readonly -> Package fails glue.LibraryError
 }

@@ -1,5 +1,7 @@
 fn read(code: Str, arch: Str = "amd64") -> List<Function> {
-  Go.read([File { name: "a.go", contents: concat(["package a\n", code]) }], arch).functions
+  Go.read([File { name: "a.go", contents: concat(["package a\n", code]) }], Target {
+    arch,
+  }).functions
 }
 
 test "a parameter has its type's exact shape, and int follows the architecture" {

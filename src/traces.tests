@@ -2,12 +2,12 @@
 import ./diagram
 import ./layout
 import ./sources { span }
-import ./syntax { File, Go }
+import ./syntax { File, Go, Target }
 import ./tracer { Trace }
 import ./widths
 
 fn trace(code: Str) -> Trace {
-  parsed = Go.read([File { name: "a.go", contents: concat(["package a\n", code]) }], "amd64")
+  parsed = Go.read([File { name: "a.go", contents: concat(["package a\n", code]) }], Target {})
   function = parsed.functions[parsed.functions.size - 1]
   expect function.obstacle is none
   tracer.trace(function, widths.of_directives(parsed.directives, ["a.go"]))

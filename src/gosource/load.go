@@ -17,6 +17,12 @@ type File struct {
 	Contents []byte
 }
 
+// A Target says what the code is checked against.
+type Target struct {
+	Arch string // A GOARCH.
+	Root string // The GOROOT, or "" if there's none.
+}
+
 // A Package is source code that has passed the type checker.
 type Package struct {
 	*types.Info
@@ -29,7 +35,7 @@ type Package struct {
 }
 
 // Load fails with the first error in the files.
-func Load(files []File, arch string) (*Package, error) {
+func Load(files []File, target Target) (*Package, error) {
 	p := &Package{
 		Info: &types.Info{
 			Types:      map[ast.Expr]types.TypeAndValue{},
@@ -37,12 +43,12 @@ func Load(files []File, arch string) (*Package, error) {
 			Uses:       map[*ast.Ident]types.Object{},
 			Selections: map[*ast.SelectorExpr]*types.Selection{},
 		},
-		Sizes:   types.SizesFor("gc", arch),
+		Sizes:   types.SizesFor("gc", target.Arch),
 		files:   files,
 		fileSet: token.NewFileSet(),
 	}
 	if p.Sizes == nil {
-		return nil, fmt.Errorf("Go has no architecture named %q", arch)
+		return nil, fmt.Errorf("Go has no architecture named %q", target.Arch)
 	}
 
 	for _, file := range files {
@@ -54,12 +60,28 @@ func Load(files []File, arch string) (*Package, error) {
 		p.Syntax = append(p.Syntax, syntax)
 	}
 
-	config := types.Config{Sizes: p.Sizes}
-	if _, err := config.Check("", p.fileSet, p.Syntax, p.Info); err != nil {
+	if err := p.check(target); err != nil {
 		return nil, err
 	}
 	p.findEscapes()
 	return p, nil
+}
+
+func (p *Package) check(target Target) (first error) {
+	buildContext.Lock()
+	defer buildContext.Unlock()
+
+	config := types.Config{
+		Sizes:    p.Sizes,
+		Importer: newImporter(p.fileSet, target),
+		Error: func(err error) {
+			if first == nil && isFatal(err) {
+				first = err
+			}
+		},
+	}
+	_, _ = config.Check("", p.fileSet, p.Syntax, p.Info) // Each error has gone to config.Error.
+	return first
 }
 
 // TypeOf is never nil. An expression that the checker couldn't type has the invalid type.
