@@ -1,6 +1,10 @@
 // Follows the ways through a function, and joins what's known where they meet.
 part of tracer
 
+// These limit only how exact a trace is. Past them, it takes a shortcut that's true of any run.
+const most_passes = 65  // One for each bit of the widest word, and one to find that the loop ends.
+const most_steps = 100_000
+
 // What's known at one point, on all of the ways that get there.
 type Path {
   is_reachable: Bool = true,
@@ -66,6 +70,49 @@ fn Tracer.run_block(edit self, label: Label, body: [Statement]) {
 fn Tracer.leave(edit self, label: Label) {
   left = replace(edit @path, Path { is_reachable: false })
   @leaving.get_or_insert(label, []).push(left)
+}
+
+// Runs the passes one by one for as long as they're sure to happen, and then one more that stands
+// for all of the rest, in which nothing is known of what the loop sets.
+fn Tracer.repeat(edit self, repeated: Loop) {
+  if repeated.condition is some(condition) {
+    for _ in 0..most_passes {
+      if @steps > most_steps { break }
+      outcome = @evaluate(condition).bits[0]
+      if outcome is :zero { return }
+      if outcome is not :one { break }
+      @pass(repeated)
+      if not @path.is_reachable { return }
+    }
+  }
+
+  @forget(repeated.assigned)
+  outcome = if repeated.condition is some(condition) {
+    @evaluate(condition).bits[0]
+  } else {
+    Bit.one
+  }
+
+  ended = @fork(outcome)
+  @pass(repeated)
+  @path = ended
+}
+
+fn Tracer.pass(edit self, repeated: Loop) {
+  @run(repeated.body)
+
+  // The `i += 2` of a loop inside a branch doesn't set a flag.
+  outer_flag = @flag.take()
+  @run(repeated.post)
+  @flag = outer_flag
+}
+
+fn Tracer.forget(edit self, slots: [Slot]) {
+  for slot in slots {
+    local = @function.locals[slot]
+    unknown = @sources.any_value(local.name, local.shape, :computed)
+    @path.locals[slot] = Frozen.of(unknown)
+  }
 }
 
 // Two ways that meet. `choice` is one on the first and zero on the second.

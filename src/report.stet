@@ -3,9 +3,10 @@ import ./diagram
 import ./layout
 import ./sources { Sources }
 import ./syntax { Function }
-import ./tracer { Word }
+import ./tracer
 import ./value { Shape }
 import ./widths { Declaration }
+import ./words { Word }
 
 pub data Report {
   lines: List<Text> = [],

@@ -45,12 +45,13 @@ func Read(files []File, target Target) (Package, error) {
 // A lowering is one function that's being reduced.
 type lowering struct {
 	*gosource.Package
-	routine *gosource.Routine
-	locals  []Local
-	slots   map[*types.Var]int
-	emitted []Statement
-	labels  int     // How many have been handed out.
-	scopes  []scope // The innermost is last.
+	routine  *gosource.Routine
+	locals   []Local
+	slots    map[*types.Var]int
+	emitted  []Statement
+	assigned []int   // The slot of each set statement so far.
+	labels   int     // How many have been handed out.
+	scopes   []scope // The innermost is last.
 }
 
 // An obstacle is the value of the panic that abandons a function.
@@ -88,6 +89,11 @@ func (l *lowering) refuse(node ast.Node, reason string) {
 }
 
 func (l *lowering) emit(statement Statement) { l.emitted = append(l.emitted, statement) }
+
+func (l *lowering) set(slot int, value Expression) {
+	l.assigned = append(l.assigned, slot)
+	l.emit(StatementSet{slot, value})
+}
 
 // capture returns the statements that build emits.
 func (l *lowering) capture(build func()) []Statement {
@@ -157,7 +163,7 @@ func (l *lowering) slot(variable *types.Var) int {
 // pin evaluates a value now, for use after later statements.
 func (l *lowering) pin(value Expression) Expression {
 	slot := l.newSlot(value.Site.Text, value.Shape)
-	l.emit(StatementSet{slot, value})
+	l.set(slot, value)
 	return Expression{value.Site, value.Shape, FormLocal{slot}}
 }
 
@@ -249,7 +255,7 @@ func (l *lowering) form(e ast.Expr, shape Shape) Form {
 		if relation, ok := relations[e.Op]; !ok {
 			return FormLogical{Logical{e.Op == token.LAND, l.condition(e.X), l.condition(e.Y)}}
 		} else if l.isScalar(l.TypeOf(e.X)) && l.isScalar(l.TypeOf(e.Y)) {
-			return FormCompare{Comparison{relation, l.scalar(e.X), l.scalar(e.Y)}}
+			return FormCompare{Comparison{relation, l.scalar(e.X), l.scalar(e.Y), true}}
 		}
 	case *ast.CallExpr:
 		if l.Types[e.Fun].IsType() && l.isScalar(l.TypeOf(e.Args[0])) {
@@ -358,6 +364,9 @@ func (l *lowering) variableTarget(variable *types.Var, site Site) target {
 
 // target also evaluates the operands of an index or a field.
 func (l *lowering) target(e ast.Expr) target {
+	if e == nil {
+		return target{}
+	}
 	e = ast.Unparen(e)
 	if name, ok := e.(*ast.Ident); ok && name.Name == "_" {
 		return target{site: l.site(e)}
@@ -370,7 +379,7 @@ func (l *lowering) target(e ast.Expr) target {
 
 func (l *lowering) write(to target, value Expression) {
 	if to.slot != nil {
-		l.emit(StatementSet{*to.slot, value})
+		l.set(*to.slot, value)
 	} else {
 		l.emit(StatementOutput{Output{Label: to.site.Text, Value: value}})
 	}
@@ -496,6 +505,12 @@ func (l *lowering) statement(s ast.Stmt) {
 		l.branch(l.condition(s.Cond), func() { l.statement(s.Body) }, func() { l.statement(s.Else) })
 	case *ast.SwitchStmt:
 		l.breakable(s, func() { l.switchStatement(s) })
+	case *ast.ForStmt:
+		l.breakable(s, func() { l.forStatement(s) })
+	case *ast.RangeStmt:
+		l.breakable(s, func() { l.rangeStatement(s) })
+	case *ast.LabeledStmt:
+		l.statement(s.Stmt)
 	case *ast.BranchStmt:
 		l.jump(s)
 	default:
@@ -554,6 +569,7 @@ func (l *lowering) returnStatement(s *ast.ReturnStmt) {
 type scope struct {
 	statement ast.Stmt
 	end       int // The label of the block around it.
+	next      int // The label of the block around its body, or 0 if it isn't a loop.
 }
 
 func (l *lowering) newLabel() int {
@@ -569,9 +585,81 @@ func (l *lowering) breakable(s ast.Stmt, build func()) {
 }
 
 func (l *lowering) jump(s *ast.BranchStmt) {
-	if s.Tok == token.BREAK {
-		l.emit(StatementLeave{l.scopes[len(l.scopes)-1].end})
+	if s.Tok == token.GOTO {
+		l.refuse(s, "isn't supported")
 	}
+	for _, around := range slices.Backward(l.scopes) {
+		switch {
+		case s.Label != nil && around.statement != l.Labeled(s.Label):
+		case s.Tok == token.BREAK:
+			l.emit(StatementLeave{around.end})
+			return
+		case s.Tok == token.CONTINUE && around.next != 0:
+			l.emit(StatementLeave{around.next})
+			return
+		}
+	}
+}
+
+// repeat emits the loop of the innermost scope. Its condition may return nil.
+func (l *lowering) repeat(condition func() *Expression, body, post func()) {
+	next := l.newLabel()
+	l.scopes[len(l.scopes)-1].next = next
+	first := len(l.assigned)
+	loop := Loop{
+		Condition: condition(),
+		Body:      []Statement{StatementBlock{next, l.capture(body)}},
+		Post:      l.capture(post),
+	}
+	loop.Assigned = slices.Compact(slices.Sorted(slices.Values(l.assigned[first:])))
+	l.emit(StatementRepeat{loop})
+}
+
+func (l *lowering) forStatement(s *ast.ForStmt) {
+	l.statement(s.Init)
+	condition := func() *Expression {
+		if s.Cond == nil {
+			return nil
+		}
+		reduced := l.condition(s.Cond)
+		return &reduced
+	}
+	l.repeat(condition, func() { l.statement(s.Body) }, func() { l.statement(s.Post) })
+}
+
+// rangeStatement counts the passes over an integer or an array. Of any other range, nothing is known.
+func (l *lowering) rangeStatement(s *ast.RangeStmt) {
+	site := l.siteAt(s.Range, "range "+l.Text(s.X))
+	var limit Expression
+	if l.isScalar(l.TypeOf(s.X)) {
+		limit = l.pin(l.scalar(s.X))
+	} else if length, ok := gosource.ArrayLength(l.TypeOf(s.X)); ok {
+		l.effects(s.X)
+		limit = number(site, l.shape(types.Typ[types.Int]), uint64(length))
+	} else {
+		l.effects(s.X)
+		more := outside(site, ShapeBool, nil)
+		l.repeat(func() *Expression { return &more }, func() { l.rangeBody(s, nil) }, func() {})
+		return
+	}
+
+	count := l.pin(number(site, limit.Shape, 0))
+	more := Expression{site, ShapeBool, FormCompare{Comparison{RelationLess, count, limit, false}}}
+	step := Binary{Operator: OperatorAdd{}, Left: count, Right: number(site, limit.Shape, 1)}
+	l.repeat(func() *Expression { return &more }, func() { l.rangeBody(s, &count) }, func() {
+		l.set(count.Form.(FormLocal).Value, Expression{site, limit.Shape, FormBinary{step}})
+	})
+}
+
+func (l *lowering) rangeBody(s *ast.RangeStmt, count *Expression) {
+	key, value := l.target(s.Key), l.target(s.Value)
+	if count != nil && key.shape != "" {
+		l.write(key, *count)
+	} else {
+		l.writeUnknown(key)
+	}
+	l.writeUnknown(value)
+	l.statement(s.Body)
 }
 
 func (l *lowering) hasScalarCases(s *ast.SwitchStmt) bool {
@@ -597,7 +685,7 @@ func (l *lowering) switchStatement(s *ast.SwitchStmt) {
 		tag := l.pin(l.scalar(s.Tag))
 		matches = func(e ast.Expr) Expression {
 			site := l.siteAt(e.Pos(), tag.Site.Text+" == "+l.Text(e))
-			return Expression{site, ShapeBool, FormCompare{Comparison{RelationEqual, tag, l.scalarAs(e, tag.Shape)}}}
+			return Expression{site, ShapeBool, FormCompare{Comparison{RelationEqual, tag, l.scalarAs(e, tag.Shape), true}}}
 		}
 	}
 

@@ -46,7 +46,8 @@ pub type Operator = gate(Gate) | shift(Direction) | add | subtract | multiply | 
 // It's an update if the result is assigned to its own left side, as in `w |= x` or `w = w | x`.
 pub data Binary { operator: Operator, left: Expression, right: Expression, is_update: Bool }
 
-pub data Comparison { relation: Relation, left: Expression, right: Expression }
+// It isn't written if it only stands for something else, such as the end of a range.
+pub data Comparison { relation: Relation, left: Expression, right: Expression, is_written: Bool }
 
 pub data Logical { is_and: Bool, left: Expression, right: Expression }
 
@@ -60,8 +61,16 @@ pub type Statement =
   | branch(Branch)
   | block(Label, List<Statement>)
   | leave(Label)  // Goes to the end of that block.
+  | repeat(Loop)
   | finish
   | panic
+
+pub data Loop {
+  condition: Expression?,
+  body: List<Statement>,
+  post: List<Statement>,
+  assigned: List<Slot>,  // Every variable that a pass may set.
+}
 
 pub data Branch { condition: Expression, if_true: List<Statement>, if_false: List<Statement> }
 

@@ -10,14 +10,12 @@ import ./losses { Cause }
 import ./operators
 import ./sources { Origin, Source, Sources }
 import ./syntax {
-  Binary, Branch, Comparison, Expression, Function, Label, Logical, Operator, Output, Site, Slot,
-  Statement,
+  Binary, Branch, Comparison, Expression, Function, Label, Logical, Loop, Operator, Output, Site,
+  Slot, Statement,
 }
 import ./value { Shape, Value }
 import ./widths { Declaration }
-
-// A value that leaves the function.
-pub data Word { label: Text, site: Site, value: Value }
+import ./words { Word, Words }
 
 pub data Trace {
   words: List<Word>,
@@ -33,7 +31,8 @@ type Tracer {
   widths_used: Set<(Int, Shape)> = Set(),
   sources: Sources = Sources(),
   inspector: Inspector = Inspector(),
-  words: List<Word> = [],
+  words: Words = Words(),
+  steps: Int = 0,  // How many expressions have been evaluated.
   meanings: Map<Size, Meaning> = Map(),
   path: Path = Path {},
   leaving: Map<Label, List<Path>> = Map(),  // The ways that are waiting at the end of each block.
@@ -50,7 +49,7 @@ pub fn trace(function: Function, declarations: [Declaration]) -> Trace {
 
   tracer.run(function.body)
   Trace {
-    words: tracer.words,
+    words: tracer.words.worth_drawing(tracer.sources),
     findings: tracer.inspector.findings(tracer.sources),
     sources: tracer.sources,
     widths_used: tracer.widths_used,
@@ -91,6 +90,7 @@ fn Tracer.run(edit self, statements: [Statement]) {
       :output(output) => @output(output)
       :branch(branch) => @branch(branch)
       :block(label, body) => @run_block(label, body)
+      :repeat(repeated) => @repeat(repeated)
       :leave(label) => @leave(label)
       :finish | :panic => @path = Path { is_reachable: false }
     }
@@ -99,13 +99,15 @@ fn Tracer.run(edit self, statements: [Statement]) {
 
 fn Tracer.output(edit self, output: Output) {
   traced = @evaluate(output.value)
-  if not output.is_result and @is_passed_on(output.value, traced) { return }
-  @inspector.delivered(output.value.site, traced, @sources)
-
-  has_layout = traced.shape is not :bool and not traced.is_fixed() and not @sources.is_whole(traced)
-  if output.is_result or has_layout {
-    @words.push(Word { label: output.label, site: output.value.site, value: traced })
+  site = output.value.site
+  if not @is_passed_on(output.value, traced) or output.is_result {
+    @inspector.delivered(site, traced, @sources)
   }
+
+  @words.add(
+    Word { label: output.label, site, value: traced, is_result: output.is_result },
+    edit @sources,
+  )
 }
 
 // Whether an input is just being passed on, as to a log. That mustn't hide that packing cuts it
@@ -116,6 +118,7 @@ fn Tracer.is_passed_on(self, expression: Expression, traced: Value) -> Bool {
 
 // No bit of the result is `:unknown`, since such bits have been given a source.
 fn Tracer.evaluate(edit self, expression: Expression) -> Value {
+  @steps += 1
   match expression.form {
     :constant(n) => Value.constant(expression.shape, n)
     :local(slot) => @read_local(slot)
@@ -228,6 +231,9 @@ fn Tracer.compare(edit self, parts: Comparison, site: Site) -> Value {
   left = @evaluate(parts.left)
   right = @evaluate(parts.right)
   outcome = comparison.compare(parts.relation, left, right)
-  @inspector.compared(site, parts.relation, left, right, outcome, @sources)
+  if parts.is_written {
+    @inspector.compared(site, parts.relation, left, right, outcome, @sources)
+  }
+
   @condition(outcome, site, :compares(parts.relation, Frozen.of(left), Frozen.of(right)))
 }

@@ -146,3 +146,49 @@ test "a variable that a pointer or a closure may change isn't taken as fixed" {
     """
   expect words(code).last() == "result = 7:0 w[7:0]"
 }
+
+test "a loop with a known count is followed pass by pass" {
+  header = each("i := 0; i < 4; i++", "i := range 4", "i := range [4]string\{}")
+  code = "func f(x uint8) (w uint8) \{ for {header} \{ w |= x >> i & 1 << (2 * i) }; return }"
+  expect words(code)
+    == ["result w = 7 always 0, 6 x[3], 5 always 0, 4 x[2], 3 always 0, 2 x[1], 1 always 0, 0 x[0]"]
+  expect findings(code) == []
+}
+
+test "after any other loop, what it sets is unknown" {
+  header = each("range n", "i := 0; i < 1000; i++", "range make([]int, n)")
+  code = "func f(n int) uint8 \{ a, b := uint8(1), uint8(1); for {header} \{ a = 3 - a }; return a<<4 | b }"
+  expect words(code) == ["result = 7:4 unknown: a[3:0], 3:1 always 0, 0 always 1"]
+}
+
+test "break and continue go to the loop that they name" {
+  code = `
+    func f(stop bool) (w uint8) {
+    rows:
+      for i := range 2 {
+        for j := range 4 {
+          switch { case j == 1: continue; case j == 3: continue rows }
+          if i == 1 && stop { break rows }
+          w |= 1 << (4*i + j)
+        }
+        w |= 0x80
+      }
+      return
+    }
+    `
+  expect words(code) == [
+    "result w = 7 always 0, 6 not stop, 5 always 0, 4 not stop, 3 always 0, 2 always 1, 1 always 0, 0 always 1",
+  ]
+  expect findings(code) == []
+}
+
+test "a word in a loop shows what's true of every pass" {
+  code = `
+    func f(read func() uint8, send func(uint16)) {
+      for i := range uint16(4) { send(i<<8 | uint16(read())) }
+    }
+    `
+  expect words(code) == [
+    "argument 1 of send = 15:10 always 0, 9:8 unknown: (i<<8 | uint16(read()))[9:8], 7:0 read()[7:0]",
+  ]
+}

@@ -32,6 +32,7 @@ type Package struct {
 	files    []File
 	fileSet  *token.FileSet
 	escaping map[*types.Var]bool
+	labeled  map[types.Object]ast.Stmt
 }
 
 // Load fails with the first error in the files.
@@ -64,6 +65,7 @@ func Load(files []File, target Target) (*Package, error) {
 		return nil, err
 	}
 	p.findEscapes()
+	p.findLabels()
 	return p, nil
 }
 
@@ -90,6 +92,17 @@ func (p *Package) TypeOf(e ast.Expr) types.Type {
 		return t
 	}
 	return types.Typ[types.Invalid]
+}
+
+// ArrayLength is for an array, or a pointer to one.
+func ArrayLength(t types.Type) (length int64, ok bool) {
+	if pointer, ok := t.Underlying().(*types.Pointer); ok {
+		t = pointer.Elem()
+	}
+	if array, ok := t.Underlying().(*types.Array); ok && array.Len() >= 0 {
+		return array.Len(), true
+	}
+	return 0, false
 }
 
 // IsLogical reports whether e is made by &&, || or !, and so is a bool whatever its operands are.

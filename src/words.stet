@@ -1,0 +1,42 @@
+// Collects the values that leave a function.
+import ./bit { Bit }
+import ./sources { Sources }
+import ./syntax { Site }
+import ./value { Value }
+
+pub data Word { label: Text, site: Site, value: Value, is_result: Bool }
+
+pub type Words { by_place: Map<(Text, Site), Word> = Map() }
+
+pub fn Words.new() -> Words { Words {} }
+
+// A loop may reach one place many times, and the word there keeps what's true every time.
+pub fn Words.add(edit self, word: Word, edit sources: Sources) {
+  edit known = @by_place.get_or_insert((word.label, word.site), word)
+  var bits = copy known.value.bits
+  for at in 0..64 {
+    if not reads_alike(bits[at], word.value.bits[at], sources) { bits[at] = :unknown }
+  }
+
+  known.value = sources.name_unknown(word.site.text, Value.of(word.value.shape, bits))
+}
+
+// Each pass takes a new reading of `temp`, and all of them are drawn as temp.
+fn reads_alike(a: Bit, b: Bit, sources: Sources) -> Bool {
+  if a is :input(x) and b is :input(y) {
+    return x.index == y.index and x.is_inverted == y.is_inverted and sources.of(x) == sources.of(y)
+  }
+
+  a == b
+}
+
+// The results, and those other words that have a layout, in the order of the source.
+pub fn Words.worth_drawing(self, sources: Sources) -> List<Word> {
+  @by_place.values()
+    .filter(word => word.is_result or has_layout(word.value, sources))
+    .sorted_by(word => word.site.line)
+}
+
+fn has_layout(traced: Value, sources: Sources) -> Bool {
+  traced.shape is not :bool and not traced.is_fixed() and not sources.is_whole(traced)
+}
