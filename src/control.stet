@@ -107,6 +107,12 @@ fn Tracer.pass(edit self, repeated: Loop) {
   @flag = outer_flag
 }
 
+// A goto may get here from anywhere, so nothing is known.
+fn Tracer.land(edit self) {
+  @path = Path {}
+  @forget(List.filled_by(@function.locals.size, slot => slot))
+}
+
 fn Tracer.forget(edit self, slots: [Slot]) {
   for slot in slots {
     local = @function.locals[slot]

@@ -510,7 +510,14 @@ func (l *lowering) statement(s ast.Stmt) {
 	case *ast.RangeStmt:
 		l.breakable(s, func() { l.rangeStatement(s) })
 	case *ast.LabeledStmt:
+		if l.IsGotoTarget(s.Label) {
+			l.emit(StatementLanding{})
+		}
 		l.statement(s.Stmt)
+	case *ast.TypeSwitchStmt:
+		l.breakable(s, func() { l.typeSwitch(s) })
+	case *ast.SelectStmt:
+		l.breakable(s, func() { l.anyClause(s.Body.List) })
 	case *ast.BranchStmt:
 		l.jump(s)
 	default:
@@ -586,7 +593,8 @@ func (l *lowering) breakable(s ast.Stmt, build func()) {
 
 func (l *lowering) jump(s *ast.BranchStmt) {
 	if s.Tok == token.GOTO {
-		l.refuse(s, "isn't supported")
+		l.emit(StatementJump{})
+		return
 	}
 	for _, around := range slices.Backward(l.scopes) {
 		switch {
@@ -708,4 +716,36 @@ func (l *lowering) switchStatement(s *ast.SwitchStmt) {
 		l.branch(condition, func() { l.statements(clause.Body) }, func() { chain(clauses[1:]) })
 	}
 	chain(gosource.Clauses(s))
+}
+
+func (l *lowering) typeSwitch(s *ast.TypeSwitchStmt) {
+	l.statement(s.Init)
+	switch guard := s.Assign.(type) {
+	case *ast.AssignStmt:
+		l.effects(guard.Rhs[0].(*ast.TypeAssertExpr).X)
+	case *ast.ExprStmt:
+		l.effects(guard.X.(*ast.TypeAssertExpr).X)
+	}
+	l.anyClause(s.Body.List)
+}
+
+// anyClause reduces the clauses of a select or a type switch, of which any one or none may run.
+func (l *lowering) anyClause(clauses []ast.Stmt) {
+	if len(clauses) == 0 {
+		return
+	}
+	_, line, _ := l.Locate(clauses[0].Pos())
+	isChosen := outside(l.siteAt(clauses[0].Pos(), fmt.Sprint("case on line ", line)), ShapeBool, nil)
+	l.branch(isChosen, func() {
+		switch clause := clauses[0].(type) {
+		case *ast.CommClause:
+			l.statement(clause.Comm)
+			l.statements(clause.Body)
+		case *ast.CaseClause:
+			if variable, ok := l.Implicits[clause].(*types.Var); ok {
+				l.writeUnknown(l.variableTarget(variable, l.siteAt(clause.Pos(), variable.Name())))
+			}
+			l.statements(clause.Body)
+		}
+	}, func() { l.anyClause(clauses[1:]) })
 }

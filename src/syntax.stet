@@ -62,6 +62,8 @@ pub type Statement =
   | block(Label, List<Statement>)
   | leave(Label)  // Goes to the end of that block.
   | repeat(Loop)
+  | jump  // A goto. It may go to any landing.
+  | landing
   | finish
   | panic
 

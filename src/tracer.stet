@@ -75,7 +75,7 @@ fn Tracer.input(edit self, names: [Str], shape: Shape) -> Value {
 
 fn Tracer.run(edit self, statements: [Statement]) {
   for statement in statements {
-    if not @path.is_reachable { continue }
+    if not @path.is_reachable and statement is not :landing { continue }
     match statement {
       :set(slot, expression) => {
         traced = @evaluate(expression)
@@ -92,7 +92,8 @@ fn Tracer.run(edit self, statements: [Statement]) {
       :block(label, body) => @run_block(label, body)
       :repeat(repeated) => @repeat(repeated)
       :leave(label) => @leave(label)
-      :finish | :panic => @path = Path { is_reachable: false }
+      :landing => @land()
+      :jump | :finish | :panic => @path = Path { is_reachable: false }
     }
   }
 }

@@ -192,3 +192,48 @@ test "a word in a loop shows what's true of every pass" {
     "argument 1 of send = 15:10 always 0, 9:8 unknown: (i<<8 | uint16(read()))[9:8], 7:0 read()[7:0]",
   ]
 }
+
+test "nothing is known where a goto lands" {
+  code = `
+    func f(n int) uint8 {
+      w := uint8(1)
+    again:
+      if n == 0 { return w & 3 }
+      w, n = 2, n-1
+      goto again
+    }
+    `
+  expect words(code) == ["result = 7:2 always 0, 1:0 unknown: w[1:0]"]
+}
+
+test "any clause of a select or a type switch may run" {
+  code = `
+    func f(in chan uint8, x any) (uint8, bool) {
+      select {
+      case got := <-in: return got << 4 >> 4, false
+      default:
+      }
+      switch v := x.(type) {
+      case uint8: return v >> 4, true
+      case string:
+      }
+      panic(x)
+    }
+    `
+  expect words(code) == [
+    "result 1 = 7:4 always 0, 3:0 got[3:0]",
+    "result 2 = 0 always 0",
+    "result 1 = 7:4 always 0, 3:0 v[7:4]",
+    "result 2 = 0 always 1",
+  ]
+}
+
+test "function literals and the initializers of package variables are traced too" {
+  code = `
+    var a, b uint8
+    var status = a | b
+    func f(x uint8) func(uint8) uint8 { return func(y uint8) uint8 { return x + y } }
+    `
+  expect findings(code, "var status") == ["collision: a[7:0] and b[7:0] are combined in bits 7:0"]
+  expect findings(code, "f.func1") == ["collision: x[7:0] and y[7:0] are combined in bits 7:0"]
+}

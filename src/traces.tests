@@ -1,4 +1,4 @@
-// Traces Go code for the tests. The function that's traced is the last one in the code.
+// Traces Go code for the tests. The function that's traced is the one named f.
 import ./diagram
 import ./layout
 import ./sources { span }
@@ -6,16 +6,16 @@ import ./syntax { File, Go, Target }
 import ./tracer { Trace }
 import ./widths
 
-fn trace(code: Str) -> Trace {
+fn trace(code: Str, name: Str) -> Trace {
   parsed = Go.read([File { name: "a.go", contents: concat(["package a\n", code]) }], Target {})
-  function = parsed.functions[parsed.functions.size - 1]
+  function = parsed.functions.first_where(each => each.site.text == name) else panic("no {name}")
   expect function.obstacle is none
   tracer.trace(function, widths.of_directives(parsed.directives, ["a.go"]))
 }
 
 // Each word's label and legend, on one line.
-pub fn words(code: Str) -> List<Text> {
-  found = trace(code)
+pub fn words(code: Str, name: Str = "f") -> List<Text> {
+  found = trace(code, name)
   found.words.map(word => {
     legend = layout.runs(word.value.own_bits()).reversed().map(run => {
       "{span(run.low, run.width)} {diagram.explain(run, found.sources)}"
@@ -25,6 +25,6 @@ pub fn words(code: Str) -> List<Text> {
   })
 }
 
-pub fn findings(code: Str) -> List<Text> {
-  trace(code).findings.map(finding => "{finding.kind.title}: {finding.message}")
+pub fn findings(code: Str, name: Str = "f") -> List<Text> {
+  trace(code, name).findings.map(finding => "{finding.kind.title}: {finding.message}")
 }

@@ -33,6 +33,7 @@ type Package struct {
 	fileSet  *token.FileSet
 	escaping map[*types.Var]bool
 	labeled  map[types.Object]ast.Stmt
+	jumpedTo map[types.Object]bool
 }
 
 // Load fails with the first error in the files.
@@ -42,6 +43,7 @@ func Load(files []File, target Target) (*Package, error) {
 			Types:      map[ast.Expr]types.TypeAndValue{},
 			Defs:       map[*ast.Ident]types.Object{},
 			Uses:       map[*ast.Ident]types.Object{},
+			Implicits:  map[ast.Node]types.Object{},
 			Selections: map[*ast.SelectorExpr]*types.Selection{},
 		},
 		Sizes:   types.SizesFor("gc", target.Arch),

@@ -15,21 +15,48 @@ type Routine struct {
 	Results    []*types.Var
 	Body       *ast.BlockStmt
 
-	node ast.Node
+	node ast.Node // It's nil for an initializer, which has no variables of its own.
 }
 
-// Routines returns the functions and methods that have bodies.
+// Routines returns the functions and methods that have bodies, the initializers of package
+// variables, and the function literals in any of those.
 func (p *Package) Routines() []*Routine {
 	var routines []*Routine
 	for _, file := range p.Syntax {
 		for _, decl := range file.Decls {
-			if decl, ok := decl.(*ast.FuncDecl); ok && decl.Body != nil {
-				signature := p.Defs[decl.Name].Type().(*types.Signature)
-				routines = append(routines, newRoutine(p.nameOf(decl), decl, signature, decl.Body))
+			if routine := p.routineOf(decl); routine != nil {
+				routines = append(append(routines, routine), p.literalsIn(routine)...)
 			}
 		}
 	}
 	return routines
+}
+
+func (p *Package) routineOf(decl ast.Decl) *Routine {
+	switch decl := decl.(type) {
+	case *ast.FuncDecl:
+		if decl.Body != nil {
+			return newRoutine(p.nameOf(decl), decl, p.Defs[decl.Name].Type().(*types.Signature), decl.Body)
+		}
+	case *ast.GenDecl:
+		if decl.Tok == token.VAR && len(decl.Specs) > 0 {
+			body := &ast.BlockStmt{List: []ast.Stmt{&ast.DeclStmt{Decl: decl}}}
+			return &Routine{Name: "var " + decl.Specs[0].(*ast.ValueSpec).Names[0].Name, Pos: decl.Pos(), Body: body}
+		}
+	}
+	return nil
+}
+
+func (p *Package) literalsIn(outer *Routine) []*Routine {
+	var literals []*Routine
+	for node := range ast.Preorder(outer.Body) {
+		if literal, ok := node.(*ast.FuncLit); ok {
+			name := fmt.Sprintf("%s.func%d", outer.Name, len(literals)+1)
+			signature := p.TypeOf(literal).(*types.Signature)
+			literals = append(literals, newRoutine(name, literal, signature, literal.Body))
+		}
+	}
+	return literals
 }
 
 func newRoutine(name string, node ast.Node, signature *types.Signature, body *ast.BlockStmt) *Routine {
@@ -58,7 +85,9 @@ func (p *Package) nameOf(decl *ast.FuncDecl) string {
 }
 
 // Owns reports whether a variable is declared in the routine.
-func (r *Routine) Owns(variable *types.Var) bool { return declares(r.node, variable) }
+func (r *Routine) Owns(variable *types.Var) bool {
+	return r.node != nil && declares(r.node, variable)
+}
 
 // ResultLabel returns what the report calls the result at index i.
 func (r *Routine) ResultLabel(i int) string {
