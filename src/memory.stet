@@ -1,0 +1,107 @@
+// What's known of the values that aren't in local variables: fields, elements, globals and whatever
+// a pointer leads to. Two names may be one place, so a store makes every possible alias unknown.
+import ./layout
+import ./value { Shape, Value }
+
+// How a location is reached from the one that contains it.
+type Kind = variable | field(Text) | element(Text, i128?) | pointee
+
+pub type Location {
+  pub readonly label: Text,
+  pub readonly key: Text,  // Two locations with one key are the same place.
+  root: Size,
+  kind: Kind,
+}
+
+pub fn Location.of_variable(root: Size, name: Str) -> Location {
+  Location { label: name, key: "{root}", root, kind: :variable }
+}
+
+pub fn Location.field(self, name: Str) -> Location {
+  Location { label: "{@label}.{name}", key: "{@key}.{name}", root: @root, kind: :field(name) }
+}
+
+pub fn Location.pointee(self) -> Location {
+  Location { label: "(*{@label})", key: "{@key}*", root: @root, kind: :pointee }
+}
+
+// `text` is how the index is written, for when its value isn't known.
+pub fn Location.element(self, index: Value, text: Str) -> Location {
+  number = index.as_number()
+  (shown, exact) = if number is some(n) {
+    ("{n}", "{n}")
+  } else {
+    ("{text}", "{layout.runs(index.own_bits())}")
+  }
+
+  Location {
+    label: "{@label}[{shown}]",
+    key: "{@key}[{exact}]",
+    root: @root,
+    kind: :element(@key, number),
+  }
+}
+
+fn may_be_same(a: Location, b: Location) -> Bool {
+  match (a.kind, b.kind) {
+    (:pointee, _) | (_, :pointee) => true
+    (:variable, :variable) => a.root == b.root
+    (:field(x), :field(y)) => x == y
+    (:element(x, some(i)), :element(y, some(j))) => x != y or i == j
+    (:element(_, _), :element(_, _)) => true
+    else => false
+  }
+}
+
+// The value is none once a store to an alias may have changed it.
+pub data Cell { location: Location, shape: Shape, value: Frozen<Value>? }
+
+// Covers the time since anything that isn't followed, such as a call, last had a chance to write.
+pub type Memory {
+  pub readonly epoch: Size,  // Names that time.
+  pub readonly cells: Map<Text, Cell> = Map(),  // What has been stored since, by key.
+  zeroed: Set<Size> = Set(),  // The variables that have been declared since, with all zeros.
+}
+
+pub type Contents = known(Frozen<Value>) | zero | untouched | uncertain
+
+pub fn Memory.new(epoch: Size) -> Memory { Memory { epoch } }
+
+pub fn Memory.look(self, location: Location, shape: Shape) -> Contents {
+  if @cells.get(location.key)?.value is some(stored) { return :known(stored) }
+  if @cells.any((_, cell) => may_change(cell, location, shape, @zeroed)) { return :uncertain }
+  if @zeroed.has(location.root) { :zero } else { :untouched }
+}
+
+fn may_change(cell: Cell, location: Location, shape: Shape, zeroed: Set<Size>) -> Bool {
+  (a, b) = (cell.location.root, location.root)
+  are_both_new = a != b and zeroed.has(a) and zeroed.has(b)
+  cell.shape == shape and not are_both_new and may_be_same(cell.location, location)
+}
+
+pub fn Memory.store(edit self, location: Location, stored: Value) {
+  for _, edit cell in @cells {
+    if may_change(cell, location, stored.shape, @zeroed) { cell.value = none }
+  }
+
+  @restore(location, stored)
+}
+
+// Records what a place already holds, which changes no other.
+pub fn Memory.restore(edit self, location: Location, held: Value) {
+  @cells[location.key] = Cell { location, shape: held.shape, value: Frozen.of(held) }
+}
+
+pub fn Memory.has_stores_in(self, root: Size) -> Bool {
+  @cells.any((_, cell) => cell.location.root == root)
+}
+
+pub fn Memory.declare_zeroed(edit self, root: Size) { @zeroed.add(root) }
+
+// What's true after either of the two, once every cell of both has been restored to it.
+pub fn Memory.shared_with(self, other: Memory, unused_epoch: Size) -> Memory {
+  Memory {
+    epoch: if @epoch == other.epoch { @epoch } else { unused_epoch },
+    zeroed: @zeroed.intersection(other.zeroed),
+  }
+}
