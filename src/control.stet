@@ -10,6 +10,8 @@ type Path {
   is_reachable: Bool = true,
   locals: Map<Slot, Frozen<Value>> = Map(),  // The facts are applied when these are read.
   facts: Facts = Facts(),
+  memory: Memory = Memory(0),
+  unfinished: Map<Text, Word> = Map(),  // Stored words that are still to be drawn, by location.
 }
 
 // Goes on where the condition is one, and returns the way where it's zero.
@@ -87,6 +89,7 @@ fn Tracer.repeat(edit self, repeated: Loop) {
   }
 
   @forget(repeated.assigned)
+  @disturb()
   outcome = if repeated.condition is some(condition) {
     @evaluate(condition).bits[0]
   } else {
@@ -95,6 +98,7 @@ fn Tracer.repeat(edit self, repeated: Loop) {
 
   ended = @fork(outcome)
   @pass(repeated)
+  @end_path()
   @path = ended
 }
 
@@ -107,9 +111,15 @@ fn Tracer.pass(edit self, repeated: Loop) {
   @flag = outer_flag
 }
 
+fn Tracer.end_path(edit self) {
+  @disturb()
+  @path = Path { is_reachable: false }
+}
+
 // A goto may get here from anywhere, so nothing is known.
 fn Tracer.land(edit self) {
-  @path = Path {}
+  @end_path()
+  @path = Path { memory: Memory(@new_epoch()) }
   @forget(List.filled_by(@function.locals.size, slot => slot))
 }
 
@@ -135,6 +145,8 @@ fn Tracer.join(edit self, take first: Path) {
   choice = first.facts.contrast_with(second.facts)
   junction = Junction { first: first.facts, second: second.facts, choice }
   @path.facts = first.facts.shared_with(second.facts)
+  @path.memory = @join_memory(junction, first.memory, second.memory)
+  @path.unfinished = @join_unfinished(junction, first.unfinished, second.unfinished)
   for slot, a in first.locals {
     b = second.locals.get(slot) else continue
     joined = if a == b {

@@ -213,6 +213,9 @@ func (l *lowering) scalarAs(e ast.Expr, shape Shape) Expression {
 		if form := l.form(e, shape); form != nil {
 			return Expression{l.site(e), shape, form}
 		}
+		if place := l.place(e, l.index); place != nil {
+			return Expression{l.site(e), shape, FormLoad{Load{*place, l.IsUnordered(e)}}}
+		}
 	}
 	return outside(l.site(e), shape, l.capture(func() { l.operands(e) }))
 }
@@ -222,6 +225,36 @@ func (l *lowering) condition(e ast.Expr) Expression { return l.scalarAs(e, Shape
 func outside(site Site, shape Shape, effects []Statement) Expression {
 	return Expression{site, shape, FormOutside{Outside{site.Text, effects}}}
 }
+
+// place returns nil if e isn't reached from a variable.
+func (l *lowering) place(e ast.Expr, index func(ast.Expr) Expression) *Place {
+	root, steps := l.Path(e)
+	if root == nil {
+		return nil
+	}
+	place := placeOf(root)
+	for _, step := range steps {
+		switch step := step.(type) {
+		case *ast.SelectorExpr:
+			place.Steps = append(place.Steps, StepField{step.Sel.Name})
+		case *ast.IndexExpr:
+			place.Steps = append(place.Steps, StepElement{index(step.Index)})
+		case *ast.StarExpr:
+			place.Steps = append(place.Steps, StepPointee{})
+		}
+	}
+	return place
+}
+
+func placeOf(variable *types.Var) *Place {
+	return &Place{Root: int(variable.Pos()), Name: variable.Name()}
+}
+
+func (l *lowering) index(e ast.Expr) Expression {
+	return l.scalarAs(e, cmp.Or(l.shape(l.TypeOf(e)), ShapeInt64))
+}
+
+func (l *lowering) pinnedIndex(e ast.Expr) Expression { return l.pin(l.index(e)) }
 
 // rightSide reduces the second operand of op, whose first has this shape.
 func (l *lowering) rightSide(op token.Token, e ast.Expr, shape Shape) Expression {
@@ -303,6 +336,7 @@ func (l *lowering) operands(e ast.Expr) {
 		l.effects(e.X, e.Y)
 	case *ast.UnaryExpr:
 		l.effects(e.X)
+		l.disturbIf(l.Disturbs(e))
 	case *ast.IndexExpr:
 		l.effects(e.X, e.Index)
 	case *ast.SliceExpr:
@@ -342,6 +376,13 @@ func (l *lowering) call(e *ast.CallExpr) {
 	for i, argument := range e.Args {
 		l.handOver(fmt.Sprintf("argument %d of %s", i+1, l.Text(e.Fun)), argument)
 	}
+	l.disturbIf(l.Disturbs(e))
+}
+
+func (l *lowering) disturbIf(condition bool) {
+	if condition {
+		l.emit(StatementDisturb{})
+	}
 }
 
 // Assignments
@@ -349,17 +390,27 @@ func (l *lowering) call(e *ast.CallExpr) {
 // A target is where an assignment puts a value.
 type target struct {
 	site  Site
-	shape Shape // It's "" unless the value is an integer or a bool.
-	slot  *int  // It's nil unless the target is a tracked variable.
+	shape Shape  // It's "" unless the value is an integer or a bool.
+	slot  *int   // It's nil unless the target is a tracked variable.
+	place *Place // It's nil for those too, and where the target isn't reached from a variable.
+
+	holdsPlaces bool
+	isNew       bool // The assignment declares it.
 }
 
 func (l *lowering) variableTarget(variable *types.Var, site Site) target {
-	to := target{site: site, shape: l.shape(variable.Type())}
+	to := l.typedTarget(variable.Type(), site)
 	if l.isTracked(variable) {
 		slot := l.slot(variable)
 		to.slot = &slot
+	} else if !l.ImportsUnsafe {
+		to.place = placeOf(variable)
 	}
 	return to
+}
+
+func (l *lowering) typedTarget(t types.Type, site Site) target {
+	return target{site: site, shape: l.shape(t), holdsPlaces: gosource.HoldsPlaces(t)}
 }
 
 // target also evaluates the operands of an index or a field.
@@ -371,38 +422,63 @@ func (l *lowering) target(e ast.Expr) target {
 	if name, ok := e.(*ast.Ident); ok && name.Name == "_" {
 		return target{site: l.site(e)}
 	} else if ok && l.Variable(name) != nil {
-		return l.variableTarget(l.Variable(name), l.site(name))
+		to := l.variableTarget(l.Variable(name), l.site(name))
+		to.isNew = l.Defs[name] != nil
+		return to
 	}
-	l.operands(e)
-	return target{site: l.site(e), shape: l.shape(l.TypeOf(e))}
+	to := l.typedTarget(l.TypeOf(e), l.site(e))
+	if !l.MayMove(e, l.routine) {
+		to.place = l.place(e, l.pinnedIndex)
+	}
+	if to.place == nil {
+		l.operands(e)
+	}
+	return to
 }
 
 func (l *lowering) write(to target, value Expression) {
-	if to.slot != nil {
+	switch {
+	case to.slot != nil:
 		l.set(*to.slot, value)
-	} else {
-		l.emit(StatementOutput{Output{Label: to.site.Text, Value: value}})
+	case to.place != nil:
+		l.emit(StatementStore{*to.place, value})
+	default:
+		l.emit(StatementOutput{Output{Label: "stored in " + to.site.Text, Value: value}})
+		l.emit(StatementDisturb{})
 	}
 }
 
-func (l *lowering) read(from target) Expression {
-	if from.slot != nil {
+func (l *lowering) read(from target, isUnordered bool) Expression {
+	switch {
+	case from.slot != nil:
 		return Expression{from.site, from.shape, FormLocal{*from.slot}}
+	case from.place != nil:
+		return Expression{from.site, from.shape, FormLoad{Load{*from.place, isUnordered}}}
+	default:
+		return outside(from.site, from.shape, nil)
 	}
-	return outside(from.site, from.shape, nil)
 }
 
-// writeUnknown gives a target a value that isn't followed.
-func (l *lowering) writeUnknown(to target) {
-	if to.shape != "" {
-		l.write(to, outside(to.site, to.shape, nil))
+// writeAll gives each scalar target its value, or an unknown one if that's nil. The other targets
+// come last, since one may be a pointer that a scalar is reached through.
+func (l *lowering) writeAll(targets []target, values []*Expression) {
+	for i, to := range targets {
+		if i < len(values) && values[i] != nil {
+			l.write(to, *values[i])
+		} else if to.shape != "" {
+			l.write(to, outside(to.site, to.shape, nil))
+		}
 	}
+	l.disturbIf(slices.ContainsFunc(targets, func(to target) bool { return to.holdsPlaces }))
 }
 
 // declare gives a new variable its zero value.
 func (l *lowering) declare(variable *types.Var) {
-	if to := l.variableTarget(variable, l.siteAt(variable.Pos(), variable.Name())); to.shape != "" {
+	to := l.variableTarget(variable, l.siteAt(variable.Pos(), variable.Name()))
+	if to.shape != "" {
 		l.write(to, number(to.site, to.shape, 0))
+	} else if to.place != nil {
+		l.emit(StatementDeclareZeroed{to.place.Root})
 	}
 }
 
@@ -410,27 +486,30 @@ func (l *lowering) declare(variable *types.Var) {
 func (l *lowering) assign(targets []target, sources []ast.Expr) {
 	if len(sources) < len(targets) {
 		l.operands(ast.Unparen(sources[0]))
-		for _, to := range targets {
-			l.writeUnknown(to)
-		}
+		l.writeAll(targets, nil)
 		return
 	}
 
-	values := make([]Expression, len(targets))
+	values := make([]*Expression, len(targets))
 	for i, to := range targets {
-		if to.shape == "" {
-			l.handOver(to.site.Text, sources[i])
-		} else if values[i] = l.valueFor(to, sources[i]); len(targets) > 1 {
-			values[i] = l.pin(values[i])
+		switch {
+		case to.shape != "":
+			value := l.valueFor(to, sources[i])
+			if len(targets) > 1 {
+				value = l.pin(value)
+			}
+			values[i] = &value
+		case len(targets) == 1 && to.isNew && to.place != nil && l.IsNewZero(sources[i]):
+			l.effects(sources[i])
+			l.emit(StatementDeclareZeroed{to.place.Root})
+			return
+		case to.site.Text == "_":
+			l.effects(sources[i])
+		default:
+			l.handOver("stored in "+to.site.Text, sources[i])
 		}
 	}
-	for i, to := range targets {
-		if to.shape == "" {
-			l.writeUnknown(to)
-		} else {
-			l.write(to, values[i])
-		}
-	}
+	l.writeAll(targets, values)
 }
 
 func (l *lowering) valueFor(to target, source ast.Expr) Expression {
@@ -458,7 +537,7 @@ func (l *lowering) modify(site Site, e ast.Expr, op token.Token, operand ast.Exp
 	if operand != nil {
 		right = l.rightSide(op, operand, to.shape)
 	}
-	binary := Binary{operators[op], l.read(to), right, operand != nil}
+	binary := Binary{operators[op], l.read(to, l.IsUnordered(e)), right, operand != nil}
 	l.write(to, Expression{site, to.shape, FormBinary{binary}})
 }
 
@@ -494,6 +573,7 @@ func (l *lowering) statement(s ast.Stmt) {
 	case *ast.SendStmt:
 		l.effects(s.Chan)
 		l.handOver("value sent on "+l.Text(s.Chan), s.Value)
+		l.emit(StatementDisturb{})
 	case *ast.GoStmt:
 		l.call(s.Call)
 	case *ast.DeferStmt:
@@ -562,9 +642,10 @@ func (l *lowering) returnStatement(s *ast.ReturnStmt) {
 	if len(s.Results) > 0 {
 		l.assign(targets, s.Results)
 	}
+	l.disturbIf(l.routine.HasDefer)
 	for i, result := range targets {
 		if result.shape != "" {
-			l.emit(StatementOutput{Output{Label: l.routine.ResultLabel(i), Value: l.read(result), IsResult: true}})
+			l.emit(StatementOutput{Output{Label: l.routine.ResultLabel(i), Value: l.read(result, false), IsResult: true}})
 		}
 	}
 	l.emit(StatementFinish{})
@@ -661,12 +742,18 @@ func (l *lowering) rangeStatement(s *ast.RangeStmt) {
 
 func (l *lowering) rangeBody(s *ast.RangeStmt, count *Expression) {
 	key, value := l.target(s.Key), l.target(s.Value)
+	values := make([]*Expression, 2)
 	if count != nil && key.shape != "" {
-		l.write(key, *count)
-	} else {
-		l.writeUnknown(key)
+		values[0] = count
 	}
-	l.writeUnknown(value)
+	if count != nil && value.shape != "" && gosource.IsPlainPath(s.X) {
+		if place := l.place(s.X, l.index); place != nil {
+			// The elements come from a copy of the array, which was made before the loop.
+			place.Steps = append(place.Steps, StepElement{*count})
+			values[1] = &Expression{value.site, value.shape, FormLoad{Load{*place, true}}}
+		}
+	}
+	l.writeAll([]target{key, value}, values)
 	l.statement(s.Body)
 }
 
@@ -743,7 +830,7 @@ func (l *lowering) anyClause(clauses []ast.Stmt) {
 			l.statements(clause.Body)
 		case *ast.CaseClause:
 			if variable, ok := l.Implicits[clause].(*types.Var); ok {
-				l.writeUnknown(l.variableTarget(variable, l.siteAt(clause.Pos(), variable.Name())))
+				l.writeAll([]target{l.variableTarget(variable, l.siteAt(clause.Pos(), variable.Name()))}, nil)
 			}
 			l.statements(clause.Body)
 		}

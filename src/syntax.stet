@@ -30,12 +30,20 @@ pub data Expression { site: Site, shape: Shape, form: Form }
 pub type Form =
   | constant(u64)
   | local(Slot)
+  | load(Load)
   | outside(Outside)
   | convert(Expression)
   | invert(Expression)
   | binary(Binary)
   | compare(Comparison)
   | logical(Logical)
+
+// A variable that isn't one of the locals, or something that's reached from one.
+pub data Place { root: Size, name: Text, steps: List<Step> }
+pub type Step = field(Text) | element(Expression) | pointee
+
+// It's unordered if the value may come from another time, before or after a change to the place.
+pub data Load { place: Place, is_unordered: Bool }
 
 // A value that isn't followed back any further, such as a call's result, and so is an input. The
 // effects are whatever has to run to get it.
@@ -56,6 +64,9 @@ pub type Label = Size
 
 pub type Statement =
   | set(Slot, Expression)
+  | store(Place, Expression)
+  | declare_zeroed(Size)  // All that's reached from this new root is zero.
+  | disturb               // Any memory may have been read or changed.
   | discard(Expression)
   | output(Output)
   | branch(Branch)

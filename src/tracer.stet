@@ -1,5 +1,5 @@
 // Runs a function on bits instead of numbers, and records the words that it makes.
-part control
+part control, places
 
 import ./bit { Bit }
 import ./comparison
@@ -7,11 +7,12 @@ import ./facts { Facts, Meaning }
 import ./findings { Finding, Inspector }
 import ./layout { Run }
 import ./losses { Cause }
+import ./memory { Cell, Contents, Location, Memory }
 import ./operators
 import ./sources { Origin, Source, Sources }
 import ./syntax {
-  Binary, Branch, Comparison, Expression, Function, Label, Logical, Loop, Operator, Output, Site,
-  Slot, Statement,
+  Binary, Branch, Comparison, Expression, Function, Label, Load, Logical, Loop, Operator, Output,
+  Place, Site, Slot, Statement,
 }
 import ./value { Shape, Value }
 import ./widths { Declaration }
@@ -32,7 +33,9 @@ type Tracer {
   sources: Sources = Sources(),
   inspector: Inspector = Inspector(),
   words: Words = Words(),
-  steps: Int = 0,  // How many expressions have been evaluated.
+  epochs: Size = 0,
+  first_reads: Map<(Size, Text), Value> = Map(),  // What a location held when an epoch began.
+  steps: Int = 0,                                 // How many expressions have been evaluated.
   meanings: Map<Size, Meaning> = Map(),
   path: Path = Path {},
   leaving: Map<Label, List<Path>> = Map(),  // The ways that are waiting at the end of each block.
@@ -81,6 +84,9 @@ fn Tracer.run(edit self, statements: [Statement]) {
         traced = @evaluate(expression)
         @path.locals[slot] = Frozen.of(traced)
       }
+      :store(place, expression) => @store(place, expression)
+      :declare_zeroed(root) => @declare_zeroed(root)
+      :disturb => @disturb()
       :discard(expression) => {
         traced = @evaluate(expression)
         if not @is_passed_on(expression, traced) {
@@ -93,7 +99,7 @@ fn Tracer.run(edit self, statements: [Statement]) {
       :repeat(repeated) => @repeat(repeated)
       :leave(label) => @leave(label)
       :landing => @land()
-      :jump | :finish | :panic => @path = Path { is_reachable: false }
+      :jump | :finish | :panic => @end_path()
     }
   }
 }
@@ -114,7 +120,7 @@ fn Tracer.output(edit self, output: Output) {
 // Whether an input is just being passed on, as to a log. That mustn't hide that packing cuts it
 // off.
 fn Tracer.is_passed_on(self, expression: Expression, traced: Value) -> Bool {
-  expression.form is :local(_) and @sources.is_whole(traced)
+  expression.form is :local(_) | :load(_) and @sources.is_whole(traced)
 }
 
 // No bit of the result is `:unknown`, since such bits have been given a source.
@@ -123,6 +129,7 @@ fn Tracer.evaluate(edit self, expression: Expression) -> Value {
   match expression.form {
     :constant(n) => Value.constant(expression.shape, n)
     :local(slot) => @read_local(slot)
+    :load(load) => @load(load, expression)
     :outside(outside) => {
       @run(outside.effects)
       @input([outside.name, expression.site.text], expression.shape)

@@ -237,3 +237,50 @@ test "function literals and the initializers of package variables are traced too
   expect findings(code, "var status") == ["collision: a[7:0] and b[7:0] are combined in bits 7:0"]
   expect findings(code, "f.func1") == ["collision: x[7:0] and y[7:0] are combined in bits 7:0"]
 }
+
+test "a word that's built up in a field is drawn once, from inputs that are fields" {
+  code = `
+    type bench struct { status, mode uint8; hot bool }
+
+    //bits:width b.mode=3
+    func f(b *bench) {
+      b.status = b.mode << 4
+      if b.hot { b.status |= 1 }
+      b.status |= 0x80
+    }
+    `
+  expect words(code) == ["stored in b.status = 7 always 1, 6:4 b.mode[2:0], 3:1 always 0, 0 b.hot"]
+  expect findings(code) == []
+}
+
+test "a new buffer starts as zeros, and each element is a word" {
+  buffer = each("var out [2]byte", "out := make([]byte, 2)", "out := &[2]byte\{}")
+  code = "func f(w uint16) \{ {buffer}; for i := range 2 \{ out[i] |= byte(w >> (8 * i)) } }"
+  expect words(code) == ["stored in out[0] = 7:0 w[7:0]", "stored in out[1] = 7:0 w[15:8]"]
+  expect findings(code) == []
+}
+
+test "the elements of an array are inputs" {
+  expect words(
+    `func f(on [2]bool) (w uint8) { for i, x := range on { if x { w |= 1 << i } }; return }`
+  ) == ["result w = 7:2 always 0, 1 on[1], 0 on[0]"]
+}
+
+test "a stored value isn't trusted after anything that may change it" {
+  change = each("q.x = 2", "*n = 2", "call()", "p = q", "*q = box\{}", "<-done", "for *n > 0 \{}")
+  code = """
+    type box struct\{ x uint8 }
+    func f(p, q *box, n *uint8, call func(), done chan int) uint8 \{ p.x = 1; {change}; return p.x }
+    """
+  expect words(code).last() == "result = 7:0 p.x[7:0]"
+}
+
+test "a global that's read beside a call may be read after it" {
+  expect words(`var g uint8; func f(call func() uint8) uint8 { g = 1; return g | call()&0 }`)
+    == ["result = 7:0 g[7:0]"]
+}
+
+test "a deferred function may change a result" {
+  expect words(`func f() (w uint8) { defer func() { w = 2 }(); return 1 }`)
+    == ["result w = 7:0 w[7:0]"]
+}

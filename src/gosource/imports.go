@@ -35,6 +35,9 @@ func newImporter(fileSet *token.FileSet, target Target) libraryImporter {
 // Import returns an empty package along with any error. go/types then goes on, and gives the
 // invalid type to whatever comes from that package.
 func (i libraryImporter) Import(path string) (*types.Package, error) {
+	if path == "unsafe" {
+		return types.Unsafe, nil
+	}
 	if i.source != nil && filepath.IsLocal(path) {
 		if _, err := os.Stat(filepath.Join(i.root, "src", path)); err == nil {
 			if loaded, err := i.source.Import(path); err == nil {

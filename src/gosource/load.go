@@ -29,11 +29,14 @@ type Package struct {
 	Syntax []*ast.File
 	Sizes  types.Sizes
 
-	files    []File
-	fileSet  *token.FileSet
-	escaping map[*types.Var]bool
-	labeled  map[types.Object]ast.Stmt
-	jumpedTo map[types.Object]bool
+	ImportsUnsafe bool
+
+	files     []File
+	fileSet   *token.FileSet
+	escaping  map[*types.Var]bool
+	labeled   map[types.Object]ast.Stmt
+	jumpedTo  map[types.Object]bool
+	unordered map[ast.Expr]bool
 }
 
 // Load fails with the first error in the files.
@@ -68,6 +71,7 @@ func Load(files []File, target Target) (*Package, error) {
 	}
 	p.findEscapes()
 	p.findLabels()
+	p.findUnordered()
 	return p, nil
 }
 
@@ -84,7 +88,8 @@ func (p *Package) check(target Target) (first error) {
 			}
 		},
 	}
-	_, _ = config.Check("", p.fileSet, p.Syntax, p.Info) // Each error has gone to config.Error.
+	checked, _ := config.Check("", p.fileSet, p.Syntax, p.Info) // Each error has gone to config.Error.
+	p.ImportsUnsafe = slices.Contains(checked.Imports(), types.Unsafe)
 	return first
 }
 

@@ -14,6 +14,7 @@ type Routine struct {
 	Parameters []*types.Var // A method's receiver is first.
 	Results    []*types.Var
 	Body       *ast.BlockStmt
+	HasDefer   bool
 
 	node ast.Node // It's nil for an initializer, which has no variables of its own.
 }
@@ -24,7 +25,7 @@ func (p *Package) Routines() []*Routine {
 	var routines []*Routine
 	for _, file := range p.Syntax {
 		for _, decl := range file.Decls {
-			if routine := p.routineOf(decl); routine != nil {
+			for _, routine := range p.routinesOf(decl) {
 				routines = append(append(routines, routine), p.literalsIn(routine)...)
 			}
 		}
@@ -32,19 +33,25 @@ func (p *Package) Routines() []*Routine {
 	return routines
 }
 
-func (p *Package) routineOf(decl ast.Decl) *Routine {
+func (p *Package) routinesOf(decl ast.Decl) []*Routine {
+	var routines []*Routine
 	switch decl := decl.(type) {
 	case *ast.FuncDecl:
 		if decl.Body != nil {
-			return newRoutine(p.nameOf(decl), decl, p.Defs[decl.Name].Type().(*types.Signature), decl.Body)
+			signature := p.Defs[decl.Name].Type().(*types.Signature)
+			routines = append(routines, newRoutine(p.nameOf(decl), decl, signature, decl.Body))
 		}
 	case *ast.GenDecl:
-		if decl.Tok == token.VAR && len(decl.Specs) > 0 {
-			body := &ast.BlockStmt{List: []ast.Stmt{&ast.DeclStmt{Decl: decl}}}
-			return &Routine{Name: "var " + decl.Specs[0].(*ast.ValueSpec).Names[0].Name, Pos: decl.Pos(), Body: body}
+		// Each is traced alone, since they don't run in the order that they're written.
+		for _, spec := range decl.Specs {
+			if spec, ok := spec.(*ast.ValueSpec); ok && decl.Tok == token.VAR {
+				alone := &ast.DeclStmt{Decl: &ast.GenDecl{Tok: token.VAR, Specs: []ast.Spec{spec}}}
+				body := &ast.BlockStmt{List: []ast.Stmt{alone}}
+				routines = append(routines, &Routine{Name: "var " + spec.Names[0].Name, Pos: spec.Pos(), Body: body})
+			}
 		}
 	}
-	return nil
+	return routines
 }
 
 func (p *Package) literalsIn(outer *Routine) []*Routine {
@@ -61,6 +68,11 @@ func (p *Package) literalsIn(outer *Routine) []*Routine {
 
 func newRoutine(name string, node ast.Node, signature *types.Signature, body *ast.BlockStmt) *Routine {
 	r := &Routine{Name: name, Pos: node.Pos(), Body: body, node: node}
+	for node := range ast.Preorder(body) {
+		if _, ok := node.(*ast.DeferStmt); ok {
+			r.HasDefer = true
+		}
+	}
 	if signature.Recv() != nil {
 		r.Parameters = append(r.Parameters, signature.Recv())
 	}

@@ -1,0 +1,91 @@
+package gosource
+
+import (
+	"go/ast"
+	"go/token"
+	"go/types"
+)
+
+// Path splits an expression such as b.regs[i] into its variable and the field selections, indexes
+// and dereferences that follow. The variable is nil if e isn't of that form.
+func (p *Package) Path(e ast.Expr) (root *types.Var, steps []ast.Expr) {
+	if p.ImportsUnsafe {
+		return nil, nil // Any two places might overlap.
+	}
+	var inner ast.Expr
+	switch e := ast.Unparen(e).(type) {
+	case *ast.Ident:
+		return p.Variable(e), nil
+	case *ast.SelectorExpr:
+		if p.Selections[e] == nil {
+			return p.Variable(e.Sel), nil // It's another package's variable, or has no type.
+		}
+		inner = e.X
+	case *ast.IndexExpr:
+		if !HasElements(p.TypeOf(e.X)) {
+			return nil, nil
+		}
+		inner = e.X
+	case *ast.StarExpr:
+		inner = e.X
+	default:
+		return nil, nil
+	}
+	root, steps = p.Path(inner)
+	return root, append(steps, ast.Unparen(e))
+}
+
+// MayMove reports whether a call beside an assignment could change which place its target is.
+func (p *Package) MayMove(target ast.Expr, routine *Routine) bool {
+	root, steps := p.Path(target)
+	if !p.IsUnordered(target) || len(steps) == 0 {
+		return false
+	}
+	field, _ := steps[0].(*ast.SelectorExpr)
+	isPromoted := field != nil && len(p.Selections[field].Index()) > 1
+	return len(steps) > 1 || isPromoted || !routine.Owns(root) || p.Escapes(root)
+}
+
+// IsPlainPath reports whether e is a name, followed by nothing but field names.
+func IsPlainPath(e ast.Expr) bool {
+	if field, ok := e.(*ast.SelectorExpr); ok {
+		return IsPlainPath(field.X)
+	}
+	_, ok := e.(*ast.Ident)
+	return ok
+}
+
+// HasElements reports whether t is a slice, an array or a pointer to an array.
+func HasElements(t types.Type) bool {
+	_, isSlice := t.Underlying().(*types.Slice)
+	_, isArray := ArrayLength(t)
+	return isSlice || isArray
+}
+
+// HoldsPlaces reports whether assigning a value of this type may change what some path reads.
+func HoldsPlaces(t types.Type) bool {
+	if _, isGeneric := types.Unalias(t).(*types.TypeParam); isGeneric {
+		return true
+	}
+	switch t := t.Underlying().(type) {
+	case *types.Basic:
+		return t.Kind() == types.Invalid
+	case *types.Interface, *types.Signature, *types.Map, *types.Chan:
+		return false
+	}
+	return true
+}
+
+// IsNewZero reports whether e makes something new that holds only zeros.
+func (p *Package) IsNewZero(e ast.Expr) bool {
+	switch e := ast.Unparen(e).(type) {
+	case *ast.CompositeLit:
+		return len(e.Elts) == 0
+	case *ast.UnaryExpr:
+		_, isLiteral := ast.Unparen(e.X).(*ast.CompositeLit)
+		return e.Op == token.AND && isLiteral && p.IsNewZero(e.X)
+	case *ast.CallExpr:
+		return p.Builtin(e) == "make" || p.Builtin(e) == "new" && p.Types[e.Args[0]].IsType()
+	}
+	return false
+}

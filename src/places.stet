@@ -1,0 +1,125 @@
+// Reads and writes memory, and draws what's stored there.
+part of tracer
+
+fn Tracer.locate(edit self, place: Place) -> Location {
+  var location = Location.of_variable(place.root, place.name)
+  for step in place.steps {
+    location = match step {
+      :field(name) => location.field(name)
+      :pointee => location.pointee()
+      :element(index) => location.element(@evaluate(index), index.site.text)
+    }
+  }
+
+  location
+}
+
+fn Tracer.load(edit self, load: Load, expression: Expression) -> Value {
+  location = @locate(load.place)
+  names = [location.label[..], expression.site.text]
+  if load.is_unordered { return @input(names, expression.shape) }
+  contents = @path.memory.look(location, expression.shape)
+  held = @contents_value(contents, @path.memory.epoch, location, names, expression.shape)
+  @path.facts.refine(held)
+}
+
+fn Tracer.contents_value(
+  edit self,
+  contents: Contents,
+  epoch: Size,
+  location: Location,
+  names: [Str],
+  shape: Shape,
+) -> Value {
+  match contents {
+    :known(stored) => stored.value
+    :zero => Value.constant(shape, 0)
+    :uncertain => @input(names, shape)
+    :untouched => {
+      if @first_reads.get((epoch, location.key)) is some(earlier) { return earlier }
+      traced = @input(names, shape)
+      @first_reads[(epoch, location.key)] = traced
+      traced
+    }
+  }
+}
+
+// A word is built up by several stores, so it isn't drawn until something else could read it.
+fn Tracer.store(edit self, place: Place, expression: Expression) {
+  location = @locate(place)
+  traced = @evaluate(expression)
+  @path.memory.store(location, traced)
+
+  word = Word {
+    label: "stored in {location.label}",
+    site: expression.site,
+    value: traced,
+    is_result: false,
+  }
+
+  is_update = expression.form is :binary(binary) and binary.is_update
+  if @path.unfinished.swap_remove(location.key) is some(earlier) and not is_update {
+    @finish_word(earlier)
+  }
+
+  @path.unfinished[location.key] = word
+}
+
+fn Tracer.finish_word(edit self, word: Word) {
+  if not @sources.is_whole(word.value) { @inspector.delivered(word.site, word.value, @sources) }
+  @words.add(word, edit @sources)
+}
+
+// Code that isn't followed may now read or write any memory.
+fn Tracer.disturb(edit self) {
+  for _, word in replace(edit @path.unfinished, Map()) { @finish_word(word) }
+  @path.memory = Memory(@new_epoch())
+}
+
+fn Tracer.new_epoch(edit self) -> Size {
+  @epochs += 1
+  @epochs
+}
+
+fn Tracer.declare_zeroed(edit self, root: Size) {
+  // In a loop, those stores were to the variable that an earlier pass declared.
+  if @path.memory.has_stores_in(root) { @disturb() }
+  @path.memory.declare_zeroed(root)
+}
+
+fn Tracer.join_memory(edit self, junction: Junction, first: Memory, second: Memory) -> Memory {
+  var joined = first.shared_with(second, @new_epoch())
+  for cell in first.cells.values() + second.cells.values() {
+    if joined.cells.has(cell.location.key) { continue }
+    a = @held_in(first, cell)
+    b = @held_in(second, cell)
+    joined.restore(cell.location, @merge(junction, a, b, cell.location.label))
+  }
+
+  joined
+}
+
+fn Tracer.held_in(edit self, side: Memory, cell: Cell) -> Value {
+  contents = side.look(cell.location, cell.shape)
+  @contents_value(contents, side.epoch, cell.location, [cell.location.label[..]], cell.shape)
+}
+
+// A word that only one of the ways stored is drawn as that way left it.
+fn Tracer.join_unfinished(
+  edit self,
+  junction: Junction,
+  first: Map<Text, Word>,
+  second: Map<Text, Word>,
+) -> Map<Text, Word> {
+  var joined = copy second
+  for key, a in first {
+    joined[key] = if second.get(key) is some(b) {
+      later = if a.site.line > b.site.line { a } else { b }
+      Word { ..later, value: @merge(junction, a.value, b.value, later.site.text) }
+    } else {
+      a
+    }
+  }
+
+  joined
+}
