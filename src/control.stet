@@ -65,13 +65,13 @@ fn Tracer.run_block(edit self, label: Label, body: [Statement]) {
   @run(body)
 
   // Each of these split off from the ones after it, so the last is joined first.
-  var leavers = @leaving.swap_remove(label) else []
+  var leavers = @frame.leaving.swap_remove(label) else []
   while leavers.pop() is some(earlier) { @join(earlier) }
 }
 
 fn Tracer.leave(edit self, label: Label) {
   left = replace(edit @path, Path { is_reachable: false })
-  @leaving.get_or_insert(label, []).push(left)
+  @frame.leaving.get_or_insert(label, []).push(left)
 }
 
 // Runs the passes one by one for as long as they're sure to happen, and then one more that stands
@@ -120,12 +120,12 @@ fn Tracer.end_path(edit self) {
 fn Tracer.land(edit self) {
   @end_path()
   @path = Path { memory: Memory(@new_epoch()) }
-  @forget(List.filled_by(@function.locals.size, slot => slot))
+  @forget(List.filled_by(@function().locals.size, slot => slot))
 }
 
 fn Tracer.forget(edit self, slots: [Slot]) {
   for slot in slots {
-    local = @function.locals[slot]
+    local = @function().locals[slot]
     unknown = @sources.any_value(local.name, local.shape, :computed)
     @path.locals[slot] = Frozen.of(unknown)
   }
@@ -152,7 +152,7 @@ fn Tracer.join(edit self, take first: Path) {
     joined = if a == b {
       a
     } else {
-      Frozen.of(@merge(junction, a.value, b.value, @function.locals[slot].name))
+      Frozen.of(@merge(junction, a.value, b.value, @function().locals[slot].name))
     }
 
     @path.locals[slot] = joined

@@ -16,14 +16,14 @@ pub data Report {
 
 pub fn build(file_names: [Text], functions: [Function], declarations: [Declaration]) -> Report {
   var report = Report {}, widths_used = Set<(Int, Shape)>()
-  for function in functions {
+  for index, function in functions {
     name = function.site.text
     if function.obstacle is some(obstacle) {
       report.problems.push("{obstacle.locate(file_names)}: {name} isn't traced: {obstacle.text}")
       continue
     }
 
-    trace = tracer.trace(function, declarations)
+    trace = tracer.trace(functions, index, declarations)
     widths_used.add_all(trace.widths_used)
     if trace.words.is_empty() and trace.findings.is_empty() { continue }
     report.add(["== {name} ({file_names[function.site.file]}:{function.site.line})"])

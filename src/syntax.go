@@ -26,7 +26,7 @@ func Read(files []File, target Target) (Package, error) {
 	}
 
 	var reduced Package
-	for _, routine := range p.Routines() {
+	for _, routine := range p.Routines {
 		reduced.Functions = append(reduced.Functions, lower(p, routine))
 	}
 	for _, comment := range p.Directives() {
@@ -77,6 +77,9 @@ func lower(p *gosource.Package, routine *gosource.Routine) (function Function) {
 	}
 	for _, result := range routine.Results {
 		l.declare(result)
+		if l.isTracked(result) {
+			function.Results = append(function.Results, l.slot(result))
+		}
 	}
 	l.statements(routine.Body.List)
 	l.emit(StatementFinish{})
@@ -155,7 +158,7 @@ func (l *lowering) newSlot(name string, shape Shape) int {
 
 func (l *lowering) slot(variable *types.Var) int {
 	if _, ok := l.slots[variable]; !ok {
-		l.slots[variable] = l.newSlot(variable.Name(), l.shape(variable.Type()))
+		l.slots[variable] = l.newSlot(cmp.Or(variable.Name(), l.routine.Name+"(…)"), l.shape(variable.Type()))
 	}
 	return l.slots[variable]
 }
@@ -294,6 +297,10 @@ func (l *lowering) form(e ast.Expr, shape Shape) Form {
 		if l.Types[e.Fun].IsType() && l.isScalar(l.TypeOf(e.Args[0])) {
 			return FormConvert{l.scalar(e.Args[0])}
 		}
+		var results []*Expression
+		if statements := l.capture(func() { results = l.callHelper(e) }); results != nil {
+			return FormAfter{statements, *results[0]}
+		}
 	}
 	return nil
 }
@@ -379,6 +386,40 @@ func (l *lowering) call(e *ast.CallExpr) {
 	l.disturbIf(l.Disturbs(e))
 }
 
+// callHelper returns a value for each result that's a scalar. If the call isn't one to trace in
+// place, it emits nothing and returns nil.
+func (l *lowering) callHelper(source ast.Expr) []*Expression {
+	e, ok := source.(*ast.CallExpr)
+	if !ok {
+		return nil
+	}
+	helper, arguments := l.Helper(e)
+	if helper == nil || !slices.ContainsFunc(helper.Results, l.holdsScalar) {
+		return nil
+	}
+
+	call := Call{Site: l.site(e), Function: helper.Index}
+	for i, parameter := range helper.Parameters {
+		if shape := l.shape(parameter.Type()); shape != "" {
+			call.Arguments = append(call.Arguments, l.pin(l.scalarAs(arguments[i], shape)))
+		} else {
+			l.effects(arguments[i])
+		}
+	}
+	results := make([]*Expression, len(helper.Results))
+	for i, result := range helper.Results {
+		if shape := l.shape(result.Type()); shape != "" {
+			slot := l.newSlot(call.Site.Text, shape)
+			call.Results, l.assigned = append(call.Results, slot), append(l.assigned, slot)
+			results[i] = &Expression{call.Site, shape, FormLocal{slot}}
+		}
+	}
+	l.emit(StatementCall{call})
+	return results
+}
+
+func (l *lowering) holdsScalar(variable *types.Var) bool { return l.isScalar(variable.Type()) }
+
 func (l *lowering) disturbIf(condition bool) {
 	if condition {
 		l.emit(StatementDisturb{})
@@ -463,9 +504,11 @@ func (l *lowering) read(from target, isUnordered bool) Expression {
 // come last, since one may be a pointer that a scalar is reached through.
 func (l *lowering) writeAll(targets []target, values []*Expression) {
 	for i, to := range targets {
-		if i < len(values) && values[i] != nil {
+		switch {
+		case to.shape == "":
+		case i < len(values) && values[i] != nil:
 			l.write(to, *values[i])
-		} else if to.shape != "" {
+		default:
 			l.write(to, outside(to.site, to.shape, nil))
 		}
 	}
@@ -485,8 +528,12 @@ func (l *lowering) declare(variable *types.Var) {
 // assign evaluates every value before it changes any target.
 func (l *lowering) assign(targets []target, sources []ast.Expr) {
 	if len(sources) < len(targets) {
-		l.operands(ast.Unparen(sources[0]))
-		l.writeAll(targets, nil)
+		source := ast.Unparen(sources[0])
+		results := l.callHelper(source)
+		if results == nil {
+			l.operands(source)
+		}
+		l.writeAll(targets, results)
 		return
 	}
 
@@ -742,10 +789,7 @@ func (l *lowering) rangeStatement(s *ast.RangeStmt) {
 
 func (l *lowering) rangeBody(s *ast.RangeStmt, count *Expression) {
 	key, value := l.target(s.Key), l.target(s.Value)
-	values := make([]*Expression, 2)
-	if count != nil && key.shape != "" {
-		values[0] = count
-	}
+	values := []*Expression{count, nil}
 	if count != nil && value.shape != "" && gosource.IsPlainPath(s.X) {
 		if place := l.place(s.X, l.index); place != nil {
 			// The elements come from a copy of the array, which was made before the loop.

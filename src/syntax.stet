@@ -21,6 +21,7 @@ pub data Function {
   site: Site,  // Its text is the function's name.
   locals: List<Local>,
   parameters: List<Slot>,
+  results: List<Slot>,
   body: List<Statement>,
   obstacle: Site?,  // Where the function can't be traced, with the reason as its text.
 }
@@ -32,6 +33,7 @@ pub type Form =
   | local(Slot)
   | load(Load)
   | outside(Outside)
+  | after(List<Statement>, Expression)
   | convert(Expression)
   | invert(Expression)
   | binary(Binary)
@@ -67,6 +69,7 @@ pub type Statement =
   | store(Place, Expression)
   | declare_zeroed(Size)  // All that's reached from this new root is zero.
   | disturb               // Any memory may have been read or changed.
+  | call(Call)
   | discard(Expression)
   | output(Output)
   | branch(Branch)
@@ -77,6 +80,10 @@ pub type Statement =
   | landing
   | finish
   | panic
+
+// A call of a function that changes no memory. It has only the integers and bools among the
+// arguments and results, and `function` is a position in the package's list.
+pub data Call { site: Site, function: Size, arguments: List<Expression>, results: List<Slot> }
 
 pub data Loop {
   condition: Expression?,

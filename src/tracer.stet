@@ -1,5 +1,5 @@
 // Runs a function on bits instead of numbers, and records the words that it makes.
-part control, places
+part calls, control, places
 
 import ./bit { Bit }
 import ./comparison
@@ -11,8 +11,8 @@ import ./memory { Cell, Contents, Location, Memory }
 import ./operators
 import ./sources { Origin, Source, Sources }
 import ./syntax {
-  Binary, Branch, Comparison, Expression, Function, Label, Load, Logical, Loop, Operator, Output,
-  Place, Site, Slot, Statement,
+  Binary, Branch, Call, Comparison, Expression, Function, Label, Load, Logical, Loop, Operator,
+  Output, Place, Site, Slot, Statement,
 }
 import ./value { Shape, Value }
 import ./widths { Declaration }
@@ -26,8 +26,16 @@ pub data Trace {
   widths_used: Set<(Int, Shape)>,
 }
 
+// The function that's running, which may be a helper of the one that's traced.
+type Frame {
+  function: Size,
+  call: Site? = none,  // For a helper, the call in the traced function that led to it.
+  leaving: Map<Label, List<Path>> = Map(),  // The ways that are waiting at the end of each block.
+}
+
 type Tracer {
-  function: read Function,
+  functions: [Function],
+  frame: Frame,
   declarations: [Declaration],
   widths_used: Set<(Int, Shape)> = Set(),
   sources: Sources = Sources(),
@@ -38,12 +46,12 @@ type Tracer {
   steps: Int = 0,                                 // How many expressions have been evaluated.
   meanings: Map<Size, Meaning> = Map(),
   path: Path = Path {},
-  leaving: Map<Label, List<Path>> = Map(),  // The ways that are waiting at the end of each block.
   flag: Bit? = none,  // The condition of the innermost branch that could go either way.
 }
 
-pub fn trace(function: Function, declarations: [Declaration]) -> Trace {
-  var tracer = Tracer { function, declarations }
+pub fn trace(functions: [Function], index: Size, declarations: [Declaration]) -> Trace {
+  function = functions[index]
+  var tracer = Tracer { functions, frame: Frame { function: index }, declarations }
   for slot in function.parameters {
     parameter = function.locals[slot]
     traced = tracer.input([parameter.name], parameter.shape)
@@ -59,12 +67,14 @@ pub fn trace(function: Function, declarations: [Declaration]) -> Trace {
   }
 }
 
+fn Tracer.function(self) -> read Function { @functions[@frame.function] }
+
 // A new value from outside the function. It's shown by its first name, and its width can be
 // declared by any of them.
 fn Tracer.input(edit self, names: [Str], shape: Shape) -> Value {
   var chosen: Declaration? = none
   for index, declaration in @declarations {
-    if not names.any(name => declaration.applies_to(name, @function.site)) { continue }
+    if not names.any(name => declaration.applies_to(name, @function().site)) { continue }
     @widths_used.add((index, shape))
     if declaration.fits(shape) { chosen = declaration }
   }
@@ -87,6 +97,7 @@ fn Tracer.run(edit self, statements: [Statement]) {
       :store(place, expression) => @store(place, expression)
       :declare_zeroed(root) => @declare_zeroed(root)
       :disturb => @disturb()
+      :call(call) => @call(call)
       :discard(expression) => {
         traced = @evaluate(expression)
         if not @is_passed_on(expression, traced) {
@@ -99,6 +110,7 @@ fn Tracer.run(edit self, statements: [Statement]) {
       :repeat(repeated) => @repeat(repeated)
       :leave(label) => @leave(label)
       :landing => @land()
+      :finish if @is_in_helper() => @leave(helper_end)
       :jump | :finish | :panic => @end_path()
     }
   }
@@ -106,6 +118,11 @@ fn Tracer.run(edit self, statements: [Statement]) {
 
 fn Tracer.output(edit self, output: Output) {
   traced = @evaluate(output.value)
+  if @is_in_helper() {
+    if not output.is_result { @inspector.losses.note_use(traced.wires(), @sources) }
+    return
+  }
+
   site = output.value.site
   if not @is_passed_on(output.value, traced) or output.is_result {
     @inspector.delivered(site, traced, @sources)
@@ -134,6 +151,10 @@ fn Tracer.evaluate(edit self, expression: Expression) -> Value {
       @run(outside.effects)
       @input([outside.name, expression.site.text], expression.shape)
     }
+    :after(statements, last) => {
+      @run(statements)
+      @evaluate(last)
+    }
     :convert(operand) => @convert(operand, expression.shape, expression.site)
     :invert(operand) => @evaluate(operand).inverted()
     :binary(binary) => @calculate(binary, expression.site)
@@ -151,7 +172,7 @@ fn Tracer.convert(edit self, operand: Expression, shape: Shape, site: Site) -> V
   before = @evaluate(operand)
   after = Value.of(shape, before.bits)
   @inspector.signs.note(before)
-  @inspector.losses.note_step(site, :too_narrow, before.wires(), after)
+  @inspector.losses.note_step(@blamed(site), :too_narrow, before.wires(), after)
   after
 }
 
@@ -167,13 +188,15 @@ fn Tracer.calculate(edit self, binary: Binary, site: Site) -> Value {
     :divide(division) => operators.divide(division, left, right)
   }
 
-  if binary.operator is :gate(:bit_and | :and_not) {
+  // A helper's masks and comparisons are there for other arguments too.
+  if binary.operator is :gate(:bit_and | :and_not) and not @is_in_helper() {
     @inspector.masked(site, left, right, answer, @sources)
   }
 
   if binary.operator is :shift(:right) { @inspector.signs.note(left) }
-  @note_losses(binary.operator, site, left, right, answer)
-  origin: Origin = if @collides(binary, site, left, right) { :collision } else { :computed }
+  blamed = @blamed(site)
+  @note_losses(binary.operator, blamed, left, right, answer)
+  origin: Origin = if @collides(binary, blamed, left, right) { :collision } else { :computed }
   if binary.operator is :gate(_) {
     return @sources.name_mix(answer, left, right, origin, site.text, (a, b) => "{a} with {b}")
   }
@@ -239,7 +262,7 @@ fn Tracer.compare(edit self, parts: Comparison, site: Site) -> Value {
   left = @evaluate(parts.left)
   right = @evaluate(parts.right)
   outcome = comparison.compare(parts.relation, left, right)
-  if parts.is_written {
+  if parts.is_written and not @is_in_helper() {
     @inspector.compared(site, parts.relation, left, right, outcome, @sources)
   }
 

@@ -284,3 +284,36 @@ test "a deferred function may change a result" {
   expect words(`func f() (w uint8) { defer func() { w = 2 }(); return 1 }`)
     == ["result w = 7:0 w[7:0]"]
 }
+
+const helpers = `
+  type Mode uint8
+  func (m Mode) code() uint8 { return uint8(m) & 3 }
+  func bit(on bool) uint8 { if on { return 1 }; return 0 }
+  func put(w, v uint8, at int) uint8 { if at > 7 { panic(at) }; return w | v<<at }
+  func halves(w uint8) (uint8, error, uint8) { return w >> 4, nil, w & 15 }
+  `
+
+test "bits are followed through helpers that only compute" {
+  code = """
+    {helpers}
+    func f(m Mode, hot bool, x uint8) uint8 \{
+      _, _, low := halves(x)
+      return put(put(low, m.code(), 4), bit(hot), 7)
+    }
+    """
+  expect words(code) == ["result = 7 hot, 6 always 0, 5:4 m[1:0], 3:0 x[3:0]"]
+  expect findings(code) == []
+}
+
+test "a collision inside a helper is reported for the caller" {
+  expect findings(
+    "{helpers}\nfunc f(m Mode, hot bool) uint8 \{ return put(m.code(), bit(hot), 1) }"
+  ) == ["collision: m[1] and hot are combined in bit 1"]
+}
+
+test "a function that calls itself or changes memory is a call like any other" {
+  callee =
+    each("if x == 0 \{ return 1 }; return h(x - 1)", "g = 2; return 1", "panic(x)", "panic(h(x))")
+  code = "var g uint8\nfunc h(x uint8) uint8 \{ {callee} }\nfunc f(x uint8) uint8 \{ return h(x) }"
+  expect words(code) == ["result = 7:0 h(x)[7:0]"]
+}

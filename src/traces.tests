@@ -8,9 +8,9 @@ import ./widths
 
 fn trace(code: Str, name: Str) -> Trace {
   parsed = Go.read([File { name: "a.go", contents: concat(["package a\n", code]) }], Target {})
-  function = parsed.functions.first_where(each => each.site.text == name) else panic("no {name}")
-  expect function.obstacle is none
-  tracer.trace(function, widths.of_directives(parsed.directives, ["a.go"]))
+  index = parsed.functions.find_where(each => each.site.text == name) else panic("no {name}")
+  expect parsed.functions[index].obstacle is none
+  tracer.trace(parsed.functions, index, widths.of_directives(parsed.directives, ["a.go"]))
 }
 
 // Each word's label and legend, on one line.

@@ -29,6 +29,7 @@ type Package struct {
 	Syntax []*ast.File
 	Sizes  types.Sizes
 
+	Routines      []*Routine
 	ImportsUnsafe bool
 
 	files     []File
@@ -37,6 +38,8 @@ type Package struct {
 	labeled   map[types.Object]ast.Stmt
 	jumpedTo  map[types.Object]bool
 	unordered map[ast.Expr]bool
+	declared  map[*types.Func]*Routine // Those that could be helpers.
+	purity    map[*Routine]bool
 }
 
 // Load fails with the first error in the files.
@@ -71,6 +74,7 @@ func Load(files []File, target Target) (*Package, error) {
 	}
 	p.findEscapes()
 	p.findLabels()
+	p.findRoutines()
 	p.findUnordered()
 	return p, nil
 }

@@ -16,7 +16,8 @@ func (p *Package) Disturbs(node ast.Node) bool {
 		if builtin := p.Builtin(node); builtin != "" {
 			return slices.Contains([]string{"append", "clear", "close", "copy"}, builtin)
 		}
-		return !p.Types[node.Fun].IsType() && !onlyComputes(p.callee(node))
+		helper, _ := p.Helper(node)
+		return !p.Types[node.Fun].IsType() && helper == nil && !onlyComputes(p.callee(node))
 	}
 	return false
 }

@@ -9,6 +9,7 @@ import (
 
 // A Routine is a piece of code that's traced by itself.
 type Routine struct {
+	Index      int // Its position in the package's Routines.
 	Name       string
 	Pos        token.Pos
 	Parameters []*types.Var // A method's receiver is first.
@@ -19,18 +20,20 @@ type Routine struct {
 	node ast.Node // It's nil for an initializer, which has no variables of its own.
 }
 
-// Routines returns the functions and methods that have bodies, the initializers of package
+// findRoutines lists the functions and methods that have bodies, the initializers of package
 // variables, and the function literals in any of those.
-func (p *Package) Routines() []*Routine {
-	var routines []*Routine
+func (p *Package) findRoutines() {
+	p.declared, p.purity = map[*types.Func]*Routine{}, map[*Routine]bool{}
 	for _, file := range p.Syntax {
 		for _, decl := range file.Decls {
 			for _, routine := range p.routinesOf(decl) {
-				routines = append(append(routines, routine), p.literalsIn(routine)...)
+				p.Routines = append(append(p.Routines, routine), p.literalsIn(routine)...)
 			}
 		}
 	}
-	return routines
+	for i, routine := range p.Routines {
+		routine.Index = i
+	}
 }
 
 func (p *Package) routinesOf(decl ast.Decl) []*Routine {
@@ -38,8 +41,12 @@ func (p *Package) routinesOf(decl ast.Decl) []*Routine {
 	switch decl := decl.(type) {
 	case *ast.FuncDecl:
 		if decl.Body != nil {
-			signature := p.Defs[decl.Name].Type().(*types.Signature)
+			function := p.Defs[decl.Name].(*types.Func)
+			signature := function.Signature()
 			routines = append(routines, newRoutine(p.nameOf(decl), decl, signature, decl.Body))
+			if !signature.Variadic() && signature.TypeParams() == nil && signature.RecvTypeParams() == nil {
+				p.declared[function] = routines[0]
+			}
 		}
 	case *ast.GenDecl:
 		// Each is traced alone, since they don't run in the order that they're written.
