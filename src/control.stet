@@ -149,10 +149,11 @@ fn Tracer.join(edit self, take first: Path) {
   @path.unfinished = @join_unfinished(junction, first.unfinished, second.unfinished)
   for slot, a in first.locals {
     b = second.locals.get(slot) else continue
+    local = @function().locals[slot]
     joined = if a == b {
       a
     } else {
-      Frozen.of(@merge(junction, a.value, b.value, @function().locals[slot].name))
+      Frozen.of(@merge(junction, a.value, b.value, local.name, keeps_name: local.is_extreme))
     }
 
     @path.locals[slot] = joined
@@ -160,7 +161,14 @@ fn Tracer.join(edit self, take first: Path) {
 }
 
 // The value that is `a` on the first way and `b` on the second.
-fn Tracer.merge(edit self, junction: Junction, a: Value, b: Value, name: Str) -> Value {
+fn Tracer.merge(
+  edit self,
+  junction: Junction,
+  a: Value,
+  b: Value,
+  name: Str,
+  keeps_name: Bool = false,
+) -> Value {
   on_first = junction.first.refine(a)
   on_second = junction.second.refine(b)
   var bits = value.select(junction.choice, on_first, on_second).bits
@@ -179,6 +187,7 @@ fn Tracer.merge(edit self, junction: Junction, a: Value, b: Value, name: Str) ->
 
   choice = @sources.name_run(Run { low: 0, width: 1, first: junction.choice, repeats: false })
   @sources.name_mix(Value.of(a.shape, bits), on_first, on_second, :computed, name, (x, y) => {
+    if keeps_name { return name }
     if junction.choice is :unknown { "{x} or {y}" } else { "{x} if {choice}, else {y}" }
   })
 }

@@ -152,7 +152,7 @@ func (l *lowering) isTracked(variable *types.Var) bool {
 }
 
 func (l *lowering) newSlot(name string, shape Shape) int {
-	l.locals = append(l.locals, Local{name, shape})
+	l.locals = append(l.locals, Local{Name: name, Shape: shape})
 	return len(l.locals) - 1
 }
 
@@ -297,12 +297,31 @@ func (l *lowering) form(e ast.Expr, shape Shape) Form {
 		if l.Types[e.Fun].IsType() && l.isScalar(l.TypeOf(e.Args[0])) {
 			return FormConvert{l.scalar(e.Args[0])}
 		}
+		if builtin := l.Builtin(e); builtin == "min" || builtin == "max" {
+			return l.extreme(e, shape, map[string]Relation{"min": RelationAtMost, "max": RelationAtLeast}[builtin])
+		}
 		var results []*Expression
 		if statements := l.capture(func() { results = l.callHelper(e) }); results != nil {
 			return FormAfter{statements, *results[0]}
 		}
 	}
 	return nil
+}
+
+// extreme reduces min or max to branches, so that it narrows a value as a written clamp does.
+func (l *lowering) extreme(e *ast.CallExpr, shape Shape, beats Relation) Form {
+	slot := l.newSlot(l.Text(e), shape)
+	l.locals[slot].IsExtreme = true
+	best := Expression{l.site(e), shape, FormLocal{slot}}
+	statements := l.capture(func() {
+		l.set(slot, l.scalarAs(e.Args[0], shape))
+		for _, argument := range e.Args[1:] {
+			next := l.pin(l.scalarAs(argument, shape))
+			stands := Expression{l.site(e), ShapeBool, FormCompare{Comparison{beats, best, next, false}}}
+			l.branch(stands, func() {}, func() { l.set(slot, next) })
+		}
+	})
+	return FormAfter{statements, best}
 }
 
 // effects evaluates an expression of any type, whose value isn't followed any further.

@@ -15,7 +15,8 @@ pub fn Site.locate(self, file_names: [Text]) -> Text { "{file_names[@file]}:{@li
 // A variable's position in its function's `locals`.
 pub type Slot = Size
 
-pub data Local { name: Text, shape: Shape }
+// A local that holds a min or a max is best described by its name, and not by its branches.
+pub data Local { name: Text, shape: Shape, is_extreme: Bool }
 
 pub data Function {
   site: Site,  // Its text is the function's name.

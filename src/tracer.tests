@@ -317,3 +317,10 @@ test "a function that calls itself or changes memory is a call like any other" {
   code = "var g uint8\nfunc h(x uint8) uint8 \{ {callee} }\nfunc f(x uint8) uint8 \{ return h(x) }"
   expect words(code) == ["result = 7:0 h(x)[7:0]"]
 }
+
+test "min and max narrow a value as a clamp does" {
+  code = `func f(t int, mode uint8) uint8 { return uint8(min(max(t, 0), 15)) | min(3, mode)<<4 }`
+  expect findings(code) == []
+  expect words(code)
+    == ["result = 7:6 always 0, 5:4 unknown: min(3, mode), 3:0 unknown: min(max(t, 0), 15)"]
+}
