@@ -61,7 +61,7 @@ fn Tracer.condition(edit self, outcome: Bit, site: Site, take meaning: Meaning) 
   named
 }
 
-fn Tracer.run_block(edit self, label: Label, body: [Statement]) {
+fn Tracer.run_block(edit self, label: Label, body: Body) {
   @run(body)
 
   // Each of these split off from the ones after it, so the last is joined first.

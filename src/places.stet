@@ -57,7 +57,7 @@ fn Tracer.store(edit self, place: Place, expression: Expression) {
     is_result: false,
   }
 
-  is_update = expression.form is :binary(binary) and binary.is_update
+  is_update = @form(expression) is :binary(binary) and binary.is_update
   if @path.unfinished.swap_remove(location.key) is some(earlier) and not is_update {
     @finish_word(earlier)
   }

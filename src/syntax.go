@@ -48,6 +48,8 @@ type lowering struct {
 	routine  *gosource.Routine
 	locals   []Local
 	slots    map[*types.Var]int
+	forms    []Form
+	bodies   [][]Statement
 	emitted  []Statement
 	assigned []int   // The slot of each set statement so far.
 	labels   int     // How many have been handed out.
@@ -58,7 +60,7 @@ type lowering struct {
 type obstacle Site
 
 func lower(p *gosource.Package, routine *gosource.Routine) (function Function) {
-	l := &lowering{Package: p, routine: routine, slots: map[*types.Var]int{}}
+	l := &lowering{Package: p, routine: routine, slots: map[*types.Var]int{}, bodies: [][]Statement{noEffects: nil}}
 	function.Site = l.siteAt(routine.Pos, routine.Name)
 	defer func() {
 		switch problem := recover().(type) {
@@ -83,7 +85,8 @@ func lower(p *gosource.Package, routine *gosource.Routine) (function Function) {
 	}
 	l.statements(routine.Body.List)
 	l.emit(StatementFinish{})
-	function.Locals, function.Body = l.locals, l.emitted
+	function.Locals, function.Forms = l.locals, l.forms
+	function.Body, function.Bodies = len(l.bodies), append(l.bodies, l.emitted)
 	return function
 }
 
@@ -98,15 +101,24 @@ func (l *lowering) set(slot int, value Expression) {
 	l.emit(StatementSet{slot, value})
 }
 
-// capture returns the statements that build emits.
-func (l *lowering) capture(build func()) []Statement {
+// The first body of every function is empty.
+const noEffects = 0
+
+// capture makes a body of the statements that build emits.
+func (l *lowering) capture(build func()) int {
 	outer := l.emitted
 	l.emitted = nil
 	build()
-	inner := l.emitted
-	l.emitted = outer
-	return inner
+	l.bodies, l.emitted = append(l.bodies, l.emitted), outer
+	return len(l.bodies) - 1
 }
+
+func (l *lowering) expression(site Site, shape Shape, form Form) Expression {
+	l.forms = append(l.forms, form)
+	return Expression{site, shape, len(l.forms) - 1}
+}
+
+func pointerTo(e Expression) *Expression { return &e }
 
 func (l *lowering) branch(condition Expression, ifTrue, ifFalse func()) {
 	l.emit(StatementBranch{Branch{condition, l.capture(ifTrue), l.capture(ifFalse)}})
@@ -167,7 +179,7 @@ func (l *lowering) slot(variable *types.Var) int {
 func (l *lowering) pin(value Expression) Expression {
 	slot := l.newSlot(value.Site.Text, value.Shape)
 	l.set(slot, value)
-	return Expression{value.Site, value.Shape, FormLocal{slot}}
+	return l.expression(value.Site, value.Shape, FormLocal{slot})
 }
 
 // Expressions
@@ -186,8 +198,8 @@ var relations = map[token.Token]Relation{
 	token.GTR: RelationGreater, token.GEQ: RelationAtLeast,
 }
 
-func number(site Site, shape Shape, n uint64) Expression {
-	return Expression{site, shape, FormConstant{n}}
+func (l *lowering) number(site Site, shape Shape, n uint64) Expression {
+	return l.expression(site, shape, FormConstant{n})
 }
 
 // pattern returns the low 64 bits of a constant, in two's complement.
@@ -210,23 +222,23 @@ func (l *lowering) scalar(e ast.Expr) Expression { return l.scalarAs(e, l.shape(
 func (l *lowering) scalarAs(e ast.Expr, shape Shape) Expression {
 	e = ast.Unparen(e)
 	if value := l.Types[e].Value; value != nil {
-		return number(l.site(e), shape, pattern(value))
+		return l.number(l.site(e), shape, pattern(value))
 	}
 	if l.isScalar(l.TypeOf(e)) || gosource.IsLogical(e) {
 		if form := l.form(e, shape); form != nil {
-			return Expression{l.site(e), shape, form}
+			return l.expression(l.site(e), shape, form)
 		}
 		if place := l.place(e, l.index); place != nil {
-			return Expression{l.site(e), shape, FormLoad{Load{*place, l.IsUnordered(e)}}}
+			return l.expression(l.site(e), shape, FormLoad{Load{*place, l.IsUnordered(e)}})
 		}
 	}
-	return outside(l.site(e), shape, l.capture(func() { l.operands(e) }))
+	return l.outside(l.site(e), shape, l.capture(func() { l.operands(e) }))
 }
 
 func (l *lowering) condition(e ast.Expr) Expression { return l.scalarAs(e, ShapeBool) }
 
-func outside(site Site, shape Shape, effects []Statement) Expression {
-	return Expression{site, shape, FormOutside{Outside{site.Text, effects}}}
+func (l *lowering) outside(site Site, shape Shape, effects int) Expression {
+	return l.expression(site, shape, FormOutside{Outside{site.Text, effects}})
 }
 
 // place returns nil if e isn't reached from a variable.
@@ -277,9 +289,9 @@ func (l *lowering) form(e ast.Expr, shape Shape) Form {
 	case *ast.UnaryExpr:
 		switch e.Op {
 		case token.ADD:
-			return l.scalar(e.X).Form
+			return l.forms[l.scalar(e.X).Form]
 		case token.SUB:
-			zero := number(l.site(e), shape, 0)
+			zero := l.number(l.site(e), shape, 0)
 			return FormBinary{Binary{Operator: OperatorSubtract{}, Left: zero, Right: l.scalar(e.X)}}
 		case token.XOR, token.NOT:
 			return FormInvert{l.scalarAs(e.X, shape)}
@@ -312,12 +324,12 @@ func (l *lowering) form(e ast.Expr, shape Shape) Form {
 func (l *lowering) extreme(e *ast.CallExpr, shape Shape, beats Relation) Form {
 	slot := l.newSlot(l.Text(e), shape)
 	l.locals[slot].IsExtreme = true
-	best := Expression{l.site(e), shape, FormLocal{slot}}
+	best := l.expression(l.site(e), shape, FormLocal{slot})
 	statements := l.capture(func() {
 		l.set(slot, l.scalarAs(e.Args[0], shape))
 		for _, argument := range e.Args[1:] {
 			next := l.pin(l.scalarAs(argument, shape))
-			stands := Expression{l.site(e), ShapeBool, FormCompare{Comparison{beats, best, next, false}}}
+			stands := l.expression(l.site(e), ShapeBool, FormCompare{Comparison{beats, best, next, false}})
 			l.branch(stands, func() {}, func() { l.set(slot, next) })
 		}
 	})
@@ -430,7 +442,7 @@ func (l *lowering) callHelper(source ast.Expr) []*Expression {
 		if shape := l.shape(result.Type()); shape != "" {
 			slot := l.newSlot(call.Site.Text, shape)
 			call.Results, l.assigned = append(call.Results, slot), append(l.assigned, slot)
-			results[i] = &Expression{call.Site, shape, FormLocal{slot}}
+			results[i] = pointerTo(l.expression(call.Site, shape, FormLocal{slot}))
 		}
 	}
 	l.emit(StatementCall{call})
@@ -511,11 +523,11 @@ func (l *lowering) write(to target, value Expression) {
 func (l *lowering) read(from target, isUnordered bool) Expression {
 	switch {
 	case from.slot != nil:
-		return Expression{from.site, from.shape, FormLocal{*from.slot}}
+		return l.expression(from.site, from.shape, FormLocal{*from.slot})
 	case from.place != nil:
-		return Expression{from.site, from.shape, FormLoad{Load{*from.place, isUnordered}}}
+		return l.expression(from.site, from.shape, FormLoad{Load{*from.place, isUnordered}})
 	default:
-		return outside(from.site, from.shape, nil)
+		return l.outside(from.site, from.shape, noEffects)
 	}
 }
 
@@ -528,7 +540,7 @@ func (l *lowering) writeAll(targets []target, values []*Expression) {
 		case i < len(values) && values[i] != nil:
 			l.write(to, *values[i])
 		default:
-			l.write(to, outside(to.site, to.shape, nil))
+			l.write(to, l.outside(to.site, to.shape, noEffects))
 		}
 	}
 	l.disturbIf(slices.ContainsFunc(targets, func(to target) bool { return to.holdsPlaces }))
@@ -538,7 +550,7 @@ func (l *lowering) writeAll(targets []target, values []*Expression) {
 func (l *lowering) declare(variable *types.Var) {
 	to := l.variableTarget(variable, l.siteAt(variable.Pos(), variable.Name()))
 	if to.shape != "" {
-		l.write(to, number(to.site, to.shape, 0))
+		l.write(to, l.number(to.site, to.shape, 0))
 	} else if to.place != nil {
 		l.emit(StatementDeclareZeroed{to.place.Root})
 	}
@@ -580,13 +592,13 @@ func (l *lowering) assign(targets []target, sources []ast.Expr) {
 
 func (l *lowering) valueFor(to target, source ast.Expr) Expression {
 	value := l.scalarAs(source, to.shape)
-	switch form := value.Form.(type) {
+	switch form := l.forms[value.Form].(type) {
 	case FormBinary:
 		form.Value.IsUpdate = form.Value.Left.Site.Text == to.site.Text
-		value.Form = form
+		l.forms[value.Form] = form
 	case FormOutside:
 		form.Value.Name = to.site.Text // After `temp := read()`, the input is known as temp.
-		value.Form = form
+		l.forms[value.Form] = form
 	}
 	return value
 }
@@ -599,12 +611,12 @@ func (l *lowering) modify(site Site, e ast.Expr, op token.Token, operand ast.Exp
 		l.effects(operand)
 		return
 	}
-	right := number(site, to.shape, 1)
+	right := l.number(site, to.shape, 1)
 	if operand != nil {
 		right = l.rightSide(op, operand, to.shape)
 	}
 	binary := Binary{operators[op], l.read(to, l.IsUnordered(e)), right, operand != nil}
-	l.write(to, Expression{site, to.shape, FormBinary{binary}})
+	l.write(to, l.expression(site, to.shape, FormBinary{binary}))
 }
 
 // Statements
@@ -763,7 +775,7 @@ func (l *lowering) repeat(condition func() *Expression, body, post func()) {
 	first := len(l.assigned)
 	loop := Loop{
 		Condition: condition(),
-		Body:      []Statement{StatementBlock{next, l.capture(body)}},
+		Body:      l.capture(func() { l.emit(StatementBlock{next, l.capture(body)}) }),
 		Post:      l.capture(post),
 	}
 	loop.Assigned = slices.Compact(slices.Sorted(slices.Values(l.assigned[first:])))
@@ -790,19 +802,19 @@ func (l *lowering) rangeStatement(s *ast.RangeStmt) {
 		limit = l.pin(l.scalar(s.X))
 	} else if length, ok := gosource.ArrayLength(l.TypeOf(s.X)); ok {
 		l.effects(s.X)
-		limit = number(site, l.shape(types.Typ[types.Int]), uint64(length))
+		limit = l.number(site, l.shape(types.Typ[types.Int]), uint64(length))
 	} else {
 		l.effects(s.X)
-		more := outside(site, ShapeBool, nil)
+		more := l.outside(site, ShapeBool, noEffects)
 		l.repeat(func() *Expression { return &more }, func() { l.rangeBody(s, nil) }, func() {})
 		return
 	}
 
-	count := l.pin(number(site, limit.Shape, 0))
-	more := Expression{site, ShapeBool, FormCompare{Comparison{RelationLess, count, limit, false}}}
-	step := Binary{Operator: OperatorAdd{}, Left: count, Right: number(site, limit.Shape, 1)}
+	count := l.pin(l.number(site, limit.Shape, 0))
+	more := l.expression(site, ShapeBool, FormCompare{Comparison{RelationLess, count, limit, false}})
+	step := Binary{Operator: OperatorAdd{}, Left: count, Right: l.number(site, limit.Shape, 1)}
 	l.repeat(func() *Expression { return &more }, func() { l.rangeBody(s, &count) }, func() {
-		l.set(count.Form.(FormLocal).Value, Expression{site, limit.Shape, FormBinary{step}})
+		l.set(l.forms[count.Form].(FormLocal).Value, l.expression(site, limit.Shape, FormBinary{step}))
 	})
 }
 
@@ -813,7 +825,7 @@ func (l *lowering) rangeBody(s *ast.RangeStmt, count *Expression) {
 		if place := l.place(s.X, l.index); place != nil {
 			// The elements come from a copy of the array, which was made before the loop.
 			place.Steps = append(place.Steps, StepElement{*count})
-			values[1] = &Expression{value.site, value.shape, FormLoad{Load{*place, true}}}
+			values[1] = pointerTo(l.expression(value.site, value.shape, FormLoad{Load{*place, true}}))
 		}
 	}
 	l.writeAll([]target{key, value}, values)
@@ -837,13 +849,13 @@ func (l *lowering) switchStatement(s *ast.SwitchStmt) {
 		l.effects(s.Tag)
 		matches = func(e ast.Expr) Expression {
 			site := l.siteAt(e.Pos(), l.Text(s.Tag)+" == "+l.Text(e))
-			return outside(site, ShapeBool, l.capture(func() { l.effects(e) }))
+			return l.outside(site, ShapeBool, l.capture(func() { l.effects(e) }))
 		}
 	} else if s.Tag != nil {
 		tag := l.pin(l.scalar(s.Tag))
 		matches = func(e ast.Expr) Expression {
 			site := l.siteAt(e.Pos(), tag.Site.Text+" == "+l.Text(e))
-			return Expression{site, ShapeBool, FormCompare{Comparison{RelationEqual, tag, l.scalarAs(e, tag.Shape), true}}}
+			return l.expression(site, ShapeBool, FormCompare{Comparison{RelationEqual, tag, l.scalarAs(e, tag.Shape), true}})
 		}
 	}
 
@@ -860,8 +872,8 @@ func (l *lowering) switchStatement(s *ast.SwitchStmt) {
 		condition := matches(clause.Values[0])
 		for _, e := range clause.Values[1:] {
 			next := matches(e)
-			site := l.siteAt(e.Pos(), condition.Site.Text+" || "+next.Site.Text)
-			condition = Expression{site, ShapeBool, FormLogical{Logical{false, condition, next}}}
+			site := l.siteAt(e.Pos(), gosource.Shorten([]byte(condition.Site.Text+" || "+next.Site.Text)))
+			condition = l.expression(site, ShapeBool, FormLogical{Logical{false, condition, next}})
 		}
 		l.branch(condition, func() { l.statements(clause.Body) }, func() { chain(clauses[1:]) })
 	}
@@ -885,7 +897,7 @@ func (l *lowering) anyClause(clauses []ast.Stmt) {
 		return
 	}
 	_, line, _ := l.Locate(clauses[0].Pos())
-	isChosen := outside(l.siteAt(clauses[0].Pos(), fmt.Sprint("case on line ", line)), ShapeBool, nil)
+	isChosen := l.outside(l.siteAt(clauses[0].Pos(), fmt.Sprint("case on line ", line)), ShapeBool, noEffects)
 	l.branch(isChosen, func() {
 		switch clause := clauses[0].(type) {
 		case *ast.CommClause:

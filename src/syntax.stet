@@ -18,23 +18,30 @@ pub type Slot = Size
 // A local that holds a min or a max is best described by its name, and not by its branches.
 pub data Local { name: Text, shape: Shape, is_extreme: Bool }
 
+// Positions in a function's `bodies` and `forms`. Code can nest deeper than a value that crosses
+// from Go may, so its parts refer to each other by number.
+pub type Body = Size
+pub type FormIndex = Size
+
 pub data Function {
   site: Site,  // Its text is the function's name.
   locals: List<Local>,
   parameters: List<Slot>,
   results: List<Slot>,
-  body: List<Statement>,
+  body: Body,
+  bodies: List<List<Statement>>,
+  forms: List<Form>,
   obstacle: Site?,  // Where the function can't be traced, with the reason as its text.
 }
 
-pub data Expression { site: Site, shape: Shape, form: Form }
+pub data Expression { site: Site, shape: Shape, form: FormIndex }
 
 pub type Form =
   | constant(u64)
   | local(Slot)
   | load(Load)
   | outside(Outside)
-  | after(List<Statement>, Expression)
+  | after(Body, Expression)
   | convert(Expression)
   | invert(Expression)
   | binary(Binary)
@@ -50,7 +57,7 @@ pub data Load { place: Place, is_unordered: Bool }
 
 // A value that isn't followed back any further, such as a call's result, and so is an input. The
 // effects are whatever has to run to get it.
-pub data Outside { name: Text, effects: List<Statement> }
+pub data Outside { name: Text, effects: Body }
 
 pub type Operator = gate(Gate) | shift(Direction) | add | subtract | multiply | divide(Division)
 
@@ -74,7 +81,7 @@ pub type Statement =
   | discard(Expression)
   | output(Output)
   | branch(Branch)
-  | block(Label, List<Statement>)
+  | block(Label, Body)
   | leave(Label)  // Goes to the end of that block.
   | repeat(Loop)
   | jump  // A goto. It may go to any landing.
@@ -88,12 +95,12 @@ pub data Call { site: Site, function: Size, arguments: List<Expression>, results
 
 pub data Loop {
   condition: Expression?,
-  body: List<Statement>,
-  post: List<Statement>,
+  body: Body,
+  post: Body,
   assigned: List<Slot>,  // Every variable that a pass may set.
 }
 
-pub data Branch { condition: Expression, if_true: List<Statement>, if_false: List<Statement> }
+pub data Branch { condition: Expression, if_true: Body, if_false: Body }
 
 // A value that leaves the function.
 pub data Output { label: Text, value: Expression, is_result: Bool }

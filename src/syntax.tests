@@ -14,13 +14,11 @@ test "a parameter has its type's exact shape, and int follows the architecture" 
 }
 
 test "an untyped constant in a shift takes its type from where it's used" {
-  :set(_, sum) = read("func f(n uint) \{ var x int8 = 1<<n + -2; _ = x }")[0].body[0] else {
-    panic("a declaration sets its variable")
-  }
-
-  expect sum.form is :binary(parts)
+  function = read("func f(n uint) \{ var x int8 = 1<<n + -2; _ = x }")[0]
+  :set(_, sum) = function.bodies[function.body][0] else panic("a declaration sets its variable")
+  expect function.forms[sum.form] is :binary(parts)
     and parts.left.shape == :int8
-    and parts.right.form == :constant(0xFFFF_FFFF_FFFF_FFFE)
+    and function.forms[parts.right.form] == :constant(0xFFFF_FFFF_FFFF_FFFE)
 }
 
 test "code that Go rejects is refused" {

@@ -11,8 +11,8 @@ import ./memory { Cell, Contents, Location, Memory }
 import ./operators
 import ./sources { Origin, Source, Sources }
 import ./syntax {
-  Binary, Branch, Call, Comparison, Expression, Function, Label, Load, Logical, Loop, Operator,
-  Output, Place, Site, Slot, Statement,
+  Binary, Body, Branch, Call, Comparison, Expression, Form, Function, Label, Load, Logical, Loop,
+  Operator, Output, Place, Site, Slot,
 }
 import ./value { Shape, Value }
 import ./widths { Declaration }
@@ -69,6 +69,8 @@ pub fn trace(functions: [Function], index: Size, declarations: [Declaration]) ->
 
 fn Tracer.function(self) -> read Function { @functions[@frame.function] }
 
+fn Tracer.form(self, expression: Expression) -> read Form { @function().forms[expression.form] }
+
 // A new value from outside the function. It's shown by its first name, and its width can be
 // declared by any of them.
 fn Tracer.input(edit self, names: [Str], shape: Shape) -> Value {
@@ -86,8 +88,9 @@ fn Tracer.input(edit self, names: [Str], shape: Shape) -> Value {
   traced
 }
 
-fn Tracer.run(edit self, statements: [Statement]) {
-  for statement in statements {
+fn Tracer.run(edit self, body: Body) {
+  functions = @functions
+  for statement in functions[@frame.function].bodies[body] {
     if not @path.is_reachable and statement is not :landing { continue }
     match statement {
       :set(slot, expression) => {
@@ -106,7 +109,7 @@ fn Tracer.run(edit self, statements: [Statement]) {
       }
       :output(output) => @output(output)
       :branch(branch) => @branch(branch)
-      :block(label, body) => @run_block(label, body)
+      :block(label, inner) => @run_block(label, inner)
       :repeat(repeated) => @repeat(repeated)
       :leave(label) => @leave(label)
       :landing => @land()
@@ -137,13 +140,14 @@ fn Tracer.output(edit self, output: Output) {
 // Whether an input is just being passed on, as to a log. That mustn't hide that packing cuts it
 // off.
 fn Tracer.is_passed_on(self, expression: Expression, traced: Value) -> Bool {
-  expression.form is :local(_) | :load(_) and @sources.is_whole(traced)
+  @form(expression) is :local(_) | :load(_) and @sources.is_whole(traced)
 }
 
 // No bit of the result is `:unknown`, since such bits have been given a source.
 fn Tracer.evaluate(edit self, expression: Expression) -> Value {
   @steps += 1
-  match expression.form {
+  functions = @functions
+  match functions[@frame.function].forms[expression.form] {
     :constant(n) => Value.constant(expression.shape, n)
     :local(slot) => @read_local(slot)
     :load(load) => @load(load, expression)

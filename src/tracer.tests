@@ -324,3 +324,13 @@ test "min and max narrow a value as a clamp does" {
   expect words(code)
     == ["result = 7:6 always 0, 5:4 unknown: min(3, mode), 3:0 unknown: min(max(t, 0), 15)"]
 }
+
+test "a long expression and a long switch are traced" {
+  terms = List.filled_by(300, i => "x&{i}").join(" | ")
+  expect words("func f(x uint16) uint16 \{ return {terms} }")
+    == ["result = 15:9 always 0, 8:0 x[8:0]"]
+
+  cases = List.filled_by(300, i => "case {i}: w = 1").join("; ")
+  expect words("func f(x int) (w uint8) \{ switch x \{ {cases}; default: w = 1 }; return }")
+    == ["result w = 7:1 always 0, 0 always 1"]
+}

@@ -148,18 +148,19 @@ func (p *Package) Locate(pos token.Pos) (file, line, column int) {
 	return file, position.Line, position.Column
 }
 
-// Text returns a node's source on one line, without its middle if it's long.
+// Text returns a node's source, shortened.
 func (p *Package) Text(node ast.Node) string {
-	const kept = 40 // Bytes at each end.
-
 	file, _, _ := p.Locate(node.Pos())
 	start := p.Syntax[file].FileStart
-	source := p.files[file].Contents[node.Pos()-start : node.End()-start]
-	text := ""
-	if len(source) <= 2*kept {
-		text = string(source)
-	} else {
-		text = string(source[:kept]) + " … " + string(source[len(source)-kept:])
+	return Shorten(p.files[file].Contents[node.Pos()-start : node.End()-start])
+}
+
+// Shorten puts code on one line, without its middle if it's long.
+func Shorten(source []byte) string {
+	const kept = 40 // Bytes at each end.
+
+	if len(source) > 2*kept {
+		source = slices.Concat(source[:kept], []byte(" … "), source[len(source)-kept:])
 	}
-	return strings.Join(strings.Fields(strings.ToValidUTF8(text, "")), " ")
+	return strings.Join(strings.Fields(strings.ToValidUTF8(string(source), "")), " ")
 }
