@@ -1,0 +1,228 @@
+#!/usr/bin/env python3
+"""Checks what $PROGRAM says of random functions against what they do once Go has compiled them.
+
+Usage: against_go.py [SEED [FUNCTIONS]]
+"""
+import collections
+import itertools
+import os
+import random
+import re
+import subprocess
+import sys
+
+TYPES = {f"{u}int{w}": (w, not u) for u in ("u", "") for w in (8, 16, 32, 64)}
+RUNS_PER_FUNCTION = 60
+PRELUDE = """package main
+type box struct{ x, y uint8; s [2]uint8 }
+var global uint8
+func bump() uint8 { global += 77; return global }
+func bit(on bool) uint8 { if on { return 1 }; return 0 }
+func put(w, v uint16, at uint8) uint16 { if v > 15 { v = 15 }; return w | v<<at }
+func swap(w uint8) (low, high uint8) { low = w & 15; for range 4 { w /= 2 }; return low, w }
+"""
+MEMORY = ["p.x", "q.x", "p.y", "*r", "global", "p.s[0]", "q.s[1]", "p.s[a&1]", "buf[0]", "buf[b&1]"]
+
+rng = random.Random(int(sys.argv[1]) if len(sys.argv) > 1 else 1)
+watch_ids = itertools.count()
+
+
+def bounds(width, is_signed):
+    return (-(1 << width - 1), (1 << width - 1) - 1) if is_signed else (0, (1 << width) - 1)
+
+
+def number(width, is_signed):
+    low, high = bounds(width, is_signed)
+    power = 1 << rng.randrange(width)
+    choices = [low, high, -1, power, power - 1, -power, rng.randrange(9), rng.randint(low, high)]
+    return rng.choice([n for n in choices if low <= n <= high])
+
+
+def watched(watcher, left, operator, right):
+    """An operation whose results the compiled copy records. See `plain` and `instrumented`."""
+    n = next(watch_ids)
+    return f"<{watcher}:{n}>({left} <@{n}>{operator} {right})</>"
+
+
+class Function:
+    def __init__(self, name):
+        self.name = name
+        self.variables = {v: rng.choice(list(TYPES)) for v in "abcuv"}
+        self.widths = {}
+        for v in "abc":
+            width, is_signed = TYPES[self.variables[v]]
+            self.widths[v] = (rng.choice([width, rng.randint(1, 8)]), is_signed)
+        self.result = rng.choice(list(TYPES))
+        self.labels = itertools.count()
+
+    def value(self, kind, depth):
+        """An expression that isn't constant, since Go rejects a constant that overflows."""
+        choice = rng.randrange(14) if depth > 0 else 0
+        inner = lambda of=kind: self.value(of, depth - 1)
+        if choice <= 1:
+            return f"{kind}({rng.choice(list(self.variables) * 8 + MEMORY + ['bump()'])})"
+        if choice == 2:
+            return f"{kind}({inner(rng.choice(list(TYPES)))})"
+        if choice == 3:
+            return f"({rng.choice('^-')}{inner()})"
+        if choice <= 6:
+            count = rng.choice([rng.randrange(9), rng.randrange(70), f"({inner('uint8')}&7)", inner("uint8")])
+            return f"({inner()} {rng.choice(['<<', '>>'])} {count})"
+        if choice <= 8:
+            return watched("mask", inner(), rng.choice(["&", "&^"]), self.operand(kind, depth - 1))
+        if choice <= 10:
+            return f"({inner()} {rng.choice('||^+-*')} {self.operand(kind, depth - 1)})"
+        if choice == 11:
+            return f"({inner()} {rng.choice('/%')} {rng.choice([4, 10, f'({inner()}|1)'])})"
+        if choice == 12:
+            return f"{rng.choice(['min', 'max'])}({inner()}, {self.operand(kind, depth - 1)})"
+        helper = rng.choice([f"bit({self.condition(depth - 1)})", f"put({inner('uint16')}, {inner('uint16')}, 5)"])
+        return f"{kind}({helper})"
+
+    def operand(self, kind, depth):
+        return f"({number(*TYPES[kind])})" if rng.random() < 0.6 else self.value(kind, depth)
+
+    def condition(self, depth):
+        if depth > 0 and rng.random() < 0.3:
+            operator = rng.choice(["&&", "||", "&& !", "!="])
+            return f"({self.condition(depth - 1)} {operator}{self.condition(depth - 1)})"
+        variable = rng.choice(list(self.variables))
+        kind = self.variables[variable]
+        left = rng.choice([variable, self.value(kind, depth)])
+        return watched("test", left, rng.choice("== != < <= > >=".split()), self.operand(kind, 0))
+
+    def block(self, depth, jumps):
+        return "".join(self.statement(depth, jumps) + "\n" for _ in range(rng.randint(1, 3)))
+
+    def statement(self, depth, jumps):
+        choice = rng.randrange(14 if depth > 0 else 8)
+        variable = rng.choice(list(self.variables) + ["u", "v"])
+        kind = self.variables[variable]
+        inner = lambda *more: self.block(depth - 1, jumps + list(more))
+        if choice <= 1:
+            return f"{variable} = {self.operand(kind, 2)}"
+        if choice <= 3:
+            return f"{variable} {rng.choice('| ^ + & &^'.split())}= {self.operand(kind, 2)}"
+        if choice <= 5:
+            return f"{rng.choice(MEMORY)} {rng.choice(['', '', '|'])}= {self.operand('uint8', 1)}"
+        if choice == 6:
+            return f"if {self.condition(1)} {{\n{rng.choice(jumps + [self.finish()])}\n}}"
+        if choice == 7:
+            return rng.choice(["p, q = q, p", "r = &buf[0]", "*q = box{y: 3}", "buf[1], p.y = swap(q.x)",
+                               "func() { global = 5 }()", "buf, p.s = p.s, buf", f"{variable}--"])
+        if choice <= 10:
+            return f"if {self.condition(1)} {{\n{inner()}}} else {{\n{rng.choice(['', inner()])}}}"
+        if choice == 11:
+            falls = rng.choice(["", "fallthrough\n"])
+            return (f"switch {self.value('uint8', 1)} & 3 {{\ncase 0, 5:\n{inner('break')}{falls}"
+                    f"default:\n{inner('break')}{falls}case 2:\n{inner('break')}}}")
+        label = f"loop{next(self.labels)}"
+        header = rng.choice(["i := range 3", "i := 0; i < 70; i++", "i := range a & 3", "_, i := range p.s"])
+        body = inner("break", "continue", f"break {label}", f"continue {label}")
+        return f"{label}:\nfor {header} {{\n{variable} ^= {kind}(i)\n{body}continue {label}\n}}"
+
+    def finish(self):
+        return f"return {self.value(self.result, 3)}, <line>"
+
+    def source(self):
+        parameters = ", ".join(f"{v} {self.variables[v]}" for v in "abc")
+        return (f"//bits:width {' '.join(f'{v}={w}' for v, (w, _) in self.widths.items())}\n"
+                f"func {self.name}({parameters}, p, q *box, r *uint8) ({self.result}, int) {{\n"
+                f"var u {self.variables['u']}\nvar v {self.variables['v']}\nvar buf [2]uint8\n_, _, _ = u, v, buf\n"
+                f"{self.block(2, [])}{self.finish()}\n}}\n")
+
+
+def plain(marked):
+    """Returns the code for the tracer, and the id of the watched operation at each position."""
+    lines, ids = [], {}
+    for row, line in enumerate(re.sub(r"<(mask|test):\d+>|</>", "", marked).split("\n"), 1):
+        while mark := re.search(r"<@(\d+)>", line):
+            ids[row, mark.start() + 1] = int(mark[1])
+            line = line[:mark.start()] + line[mark.end():]
+        lines.append(line)
+    return "\n".join(lines), ids
+
+
+def instrumented(marked):
+    return re.sub(r"<@\d+>", "", re.sub(r"<(mask|test):(\d+)>", r"\1(\2, ", marked)).replace("</>", ")")
+
+
+def driver(runs):
+    """Prints each run's result, and each outcome of a watched operation. The pointers often alias."""
+    calls = "".join(f"try({', '.join(str(n % (1 << 64)) for n in inputs)}, {f.name})\n" for f, inputs in runs)
+    return """package main
+import ("bufio"; "fmt"; "os")
+type integer interface{ int8 | int16 | int32 | int64 | uint8 | uint16 | uint32 | uint64 }
+var out, seen, count = bufio.NewWriter(os.Stdout), map[string]bool{}, 0
+func test(id int, holds bool) bool { seen[fmt.Sprint(id, " ", holds)] = true; return holds }
+func mask[T integer](id int, v T) T { test(id, v != 0); return v }
+func try[A, B, C, R integer](a, b, c uint64, f func(A, B, C, *box, *box, *uint8) (R, int)) {
+    count++
+    boxes := [2]box{{uint8(count * 37), uint8(count * 11), [2]uint8{uint8(count * 5), 200}}, {255, 1, [2]uint8{0, 255}}}
+    places := []*uint8{&boxes[0].x, &boxes[0].y, &global, &boxes[0].s[0], new(uint8)}
+    result, line := f(A(a), B(b), C(c), &boxes[0], &boxes[count%2], places[count%5])
+    fmt.Fprintln(out, "run", line, uint64(result))
+}
+func main() {
+""" + calls + 'for outcome := range seen { fmt.Fprintln(out, "saw", outcome) }\nout.Flush()\n}\n'
+
+
+def read_report(report):
+    """Returns what's said of each bit of the result at each line, and the outcomes said never to happen."""
+    claims, never, line = collections.defaultdict(dict), {}, None
+    for text in report.splitlines():
+        if heading := re.fullmatch(r"(.*) \((\w+), line (\d+)\)(?:: always (-?\d+))?.*", text):
+            line = int(heading[3]) if heading[1] == "result 1" else None
+            if line and heading[4]:
+                claims[line] = {at: int(heading[4]) >> at & 1 for at in range(TYPES[heading[2]][0])}
+        elif finding := re.match(r"a\.go:(\d+):(\d+): (mask erases|comparison never \w+)", text):
+            never[int(finding[1]), int(finding[2])] = "false" if finding[3].endswith("fails") else "true"
+        elif line and (entry := re.fullmatch(r" +(?:(\d+):)?(\d+)  (\D.*)", text)):
+            low = int(entry[2])
+            field = re.fullmatch(r"(copies of )?(not )?([abc])(?:\[(?:\d+:)?(\d+)\])?", entry[3])
+            for at in range(low, int(entry[1] or low) + 1):
+                if entry[3].startswith("always"):
+                    claims[line][at] = int(entry[3][-1])
+                elif field:
+                    index = int(field[4] or 0) + (0 if field[1] else at - low)
+                    claims[line][at] = ("abc".index(field[3]), index, int(bool(field[2])))
+    return claims, never
+
+
+def main():
+    functions = [Function(f"f{i}") for i in range(int(sys.argv[2]) if len(sys.argv) > 2 else 200)]
+    marked = PRELUDE + "".join(f.source() for f in functions)
+    marked = "\n".join(line.replace("<line>", str(row)) for row, line in enumerate(marked.split("\n"), 1))
+    code, ids = plain(marked)
+    runs = [(f, [number(*f.widths[v]) for v in "abc"]) for f in functions for _ in range(RUNS_PER_FUNCTION)]
+    for name, text in [("a.go", code), ("watched.go", instrumented(marked)), ("driver.go", driver(runs))]:
+        with open(name, "w") as file:
+            file.write(text)
+
+    traced = subprocess.run([os.environ["PROGRAM"], "a.go"], capture_output=True, encoding="utf-8")
+    assert traced.returncode == 1 and not traced.stderr, traced.stderr
+    claims, never = read_report(traced.stdout)
+    environment = dict(os.environ, GOCACHE=os.path.abspath("cache"), GOTOOLCHAIN="local")
+    output = subprocess.check_output(["go", "run", "watched.go", "driver.go"], env=environment, text=True)
+    records = [line.split() for line in output.splitlines()]
+
+    checked = collections.Counter()
+    for (function, inputs), (_, line, result) in zip(runs, records):
+        assert f", line {line})" in traced.stdout, f"the return on line {line} was reached, but isn't drawn"
+        for at, claim in claims[int(line)].items():
+            is_fixed = claim in (0, 1)
+            expected = claim if is_fixed else inputs[claim[0]] >> claim[1] & 1 ^ claim[2]
+            assert int(result) >> at & 1 == expected, f"{function.name}{inputs}: line {line}, bit {at}"
+            checked["fixed bits" if is_fixed else "input bits"] += 1
+
+    seen = {(int(record[1]), record[2]) for record in records[len(runs):]}
+    for position, outcome in never.items():
+        if position in ids:
+            assert (ids[position], outcome) not in seen, f"the finding at {position} is wrong"
+            checked["findings"] += 1
+
+    print(dict(checked))
+    assert len(checked) == 3 and min(checked.values()) >= len(functions) // 2, "too little was checked"
+
+
+main()
