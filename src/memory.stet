@@ -8,21 +8,34 @@ type Kind = variable | field(Text) | element(Text, i128?) | pointee
 
 pub type Location {
   pub readonly label: Text,
-  pub readonly key: Text,  // Two locations with one key are the same place.
+  pub readonly key: Text,        // Two locations with one key are the same place.
+  pub readonly last_name: Text,  // Of a variable or a field.
   root: Size,
   kind: Kind,
 }
 
 pub fn Location.of_variable(root: Size, name: Str) -> Location {
-  Location { label: name, key: "{root}", root, kind: :variable }
+  Location { label: name, key: "{root}", last_name: name, root, kind: :variable }
 }
 
 pub fn Location.field(self, name: Str) -> Location {
-  Location { label: "{@label}.{name}", key: "{@key}.{name}", root: @root, kind: :field(name) }
+  Location {
+    label: "{@label}.{name}",
+    key: "{@key}.{name}",
+    last_name: name,
+    root: @root,
+    kind: :field(name),
+  }
 }
 
 pub fn Location.pointee(self) -> Location {
-  Location { label: "(*{@label})", key: "{@key}*", root: @root, kind: :pointee }
+  Location {
+    label: "(*{@label})",
+    key: "{@key}*",
+    last_name: @last_name,
+    root: @root,
+    kind: :pointee,
+  }
 }
 
 // `text` is how the index is written, for when its value isn't known.
@@ -37,6 +50,7 @@ pub fn Location.element(self, index: Value, text: Str) -> Location {
   Location {
     label: "{@label}[{shown}]",
     key: "{@key}[{exact}]",
+    last_name: @last_name,
     root: @root,
     kind: :element(@key, number),
   }

@@ -17,7 +17,10 @@ fn Tracer.locate(edit self, place: Place) -> Location {
 fn Tracer.load(edit self, load: Load, expression: Expression) -> Value {
   location = @locate(load.place)
   names = [location.label[..], expression.site.text]
-  if load.is_unordered { return @input(names, expression.shape) }
+  if load.is_unordered {
+    return @input(names, expression.shape, is_declarable: not @is_changed(location))
+  }
+
   contents = @path.memory.look(location, expression.shape)
   held = @contents_value(contents, @path.memory.epoch, location, names, expression.shape)
   @path.facts.refine(held)
@@ -34,14 +37,20 @@ fn Tracer.contents_value(
   match contents {
     :known(stored) => stored.value
     :zero => Value.constant(shape, 0)
-    :uncertain => @input(names, shape)
+    :uncertain => @input(names, shape, is_declarable: false)
     :untouched => {
       if @first_reads.get((epoch, location.key)) is some(earlier) { return earlier }
-      traced = @input(names, shape)
+      traced = @input(names, shape, is_declarable: epoch == 0 or not @is_changed(location))
       @first_reads[(epoch, location.key)] = traced
       traced
     }
   }
+}
+
+// A declared width is for what comes from outside. If the traced function assigns to a place, then
+// only its first value is sure to.
+fn Tracer.is_changed(self, location: Location) -> Bool {
+  @functions[@traced].changed_names.has(location.last_name)
 }
 
 // A word is built up by several stores, so it isn't drawn until something else could read it.

@@ -83,6 +83,7 @@ func lower(p *gosource.Package, routine *gosource.Routine) (function Function) {
 			function.Results = append(function.Results, l.slot(result))
 		}
 	}
+	function.ChangedNames = p.ChangedNames(routine)
 	l.statements(routine.Body.List)
 	l.emit(StatementFinish{})
 	function.Locals, function.Forms = l.locals, l.forms
@@ -466,8 +467,25 @@ type target struct {
 	slot  *int   // It's nil unless the target is a tracked variable.
 	place *Place // It's nil for those too, and where the target isn't reached from a variable.
 
-	holdsPlaces bool
-	isNew       bool // The assignment declares it.
+	holdsPlaces   bool
+	isNew         bool // The assignment declares it.
+	hidesVariable bool // And another variable has its name.
+}
+
+// inputName makes the input in `temp := read()` known as temp. In `temp = read()` it isn't, or a
+// width that was declared for the earlier temp would apply to it.
+func (to target) inputName(otherwise string) string {
+	if to.isNew && !to.hidesVariable {
+		return to.site.Text
+	}
+	return otherwise
+}
+
+// inputSite is for the value at index i, of the several that source gives.
+func (to target) inputSite(source string, i int) Site {
+	site := to.site
+	site.Text = to.inputName(fmt.Sprint(source, "#", i+1))
+	return site
 }
 
 func (l *lowering) variableTarget(variable *types.Var, site Site) target {
@@ -496,6 +514,7 @@ func (l *lowering) target(e ast.Expr) target {
 	} else if ok && l.Variable(name) != nil {
 		to := l.variableTarget(l.Variable(name), l.site(name))
 		to.isNew = l.Defs[name] != nil
+		to.hidesVariable = gosource.HidesVariable(l.Variable(name))
 		return to
 	}
 	to := l.typedTarget(l.TypeOf(e), l.site(e))
@@ -531,16 +550,16 @@ func (l *lowering) read(from target, isUnordered bool) Expression {
 	}
 }
 
-// writeAll gives each scalar target its value, or an unknown one if that's nil. The other targets
-// come last, since one may be a pointer that a scalar is reached through.
-func (l *lowering) writeAll(targets []target, values []*Expression) {
+// writeAll gives each scalar target its value, or an input from source if that's nil. The other
+// targets come last, since one may be a pointer that a scalar is reached through.
+func (l *lowering) writeAll(targets []target, values []*Expression, source string) {
 	for i, to := range targets {
 		switch {
 		case to.shape == "":
 		case i < len(values) && values[i] != nil:
 			l.write(to, *values[i])
 		default:
-			l.write(to, l.outside(to.site, to.shape, noEffects))
+			l.write(to, l.outside(to.inputSite(source, i), to.shape, noEffects))
 		}
 	}
 	l.disturbIf(slices.ContainsFunc(targets, func(to target) bool { return to.holdsPlaces }))
@@ -564,7 +583,7 @@ func (l *lowering) assign(targets []target, sources []ast.Expr) {
 		if results == nil {
 			l.operands(source)
 		}
-		l.writeAll(targets, results)
+		l.writeAll(targets, results, l.Text(source))
 		return
 	}
 
@@ -587,7 +606,7 @@ func (l *lowering) assign(targets []target, sources []ast.Expr) {
 			l.handOver("stored in "+to.site.Text, sources[i])
 		}
 	}
-	l.writeAll(targets, values)
+	l.writeAll(targets, values, "")
 }
 
 func (l *lowering) valueFor(to target, source ast.Expr) Expression {
@@ -597,7 +616,7 @@ func (l *lowering) valueFor(to target, source ast.Expr) Expression {
 		form.Value.IsUpdate = form.Value.Left.Site.Text == to.site.Text
 		l.forms[value.Form] = form
 	case FormOutside:
-		form.Value.Name = to.site.Text // After `temp := read()`, the input is known as temp.
+		form.Value.Name = to.inputName(form.Value.Name)
 		l.forms[value.Form] = form
 	}
 	return value
@@ -825,10 +844,10 @@ func (l *lowering) rangeBody(s *ast.RangeStmt, count *Expression) {
 		if place := l.place(s.X, l.index); place != nil {
 			// The elements come from a copy of the array, which was made before the loop.
 			place.Steps = append(place.Steps, StepElement{*count})
-			values[1] = pointerTo(l.expression(value.site, value.shape, FormLoad{Load{*place, true}}))
+			values[1] = pointerTo(l.expression(value.inputSite(l.Text(s.X), 1), value.shape, FormLoad{Load{*place, true}}))
 		}
 	}
-	l.writeAll([]target{key, value}, values)
+	l.writeAll([]target{key, value}, values, l.Text(s.X))
 	l.statement(s.Body)
 }
 
@@ -905,7 +924,9 @@ func (l *lowering) anyClause(clauses []ast.Stmt) {
 			l.statements(clause.Body)
 		case *ast.CaseClause:
 			if variable, ok := l.Implicits[clause].(*types.Var); ok {
-				l.writeAll([]target{l.variableTarget(variable, l.siteAt(clause.Pos(), variable.Name()))}, nil)
+				to := l.variableTarget(variable, l.siteAt(clause.Pos(), variable.Name()))
+				to.isNew, to.hidesVariable = true, gosource.HidesVariable(variable)
+				l.writeAll([]target{to}, nil, variable.Name())
 			}
 			l.statements(clause.Body)
 		}

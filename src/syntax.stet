@@ -28,6 +28,7 @@ pub data Function {
   locals: List<Local>,
   parameters: List<Slot>,
   results: List<Slot>,
+  changed_names: List<Text>,  // The variables and fields that it changes after they're declared.
   body: Body,
   bodies: List<List<Statement>>,
   forms: List<Form>,

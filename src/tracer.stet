@@ -35,6 +35,7 @@ type Frame {
 
 type Tracer {
   functions: [Function],
+  traced: Size,
   frame: Frame,
   declarations: [Declaration],
   widths_used: Set<(Int, Shape)> = Set(),
@@ -51,7 +52,7 @@ type Tracer {
 
 pub fn trace(functions: [Function], index: Size, declarations: [Declaration]) -> Trace {
   function = functions[index]
-  var tracer = Tracer { functions, frame: Frame { function: index }, declarations }
+  var tracer = Tracer { functions, traced: index, frame: Frame { function: index }, declarations }
   for slot in function.parameters {
     parameter = function.locals[slot]
     traced = tracer.input([parameter.name], parameter.shape)
@@ -73,12 +74,12 @@ fn Tracer.form(self, expression: Expression) -> read Form { @function().forms[ex
 
 // A new value from outside the function. It's shown by its first name, and its width can be
 // declared by any of them.
-fn Tracer.input(edit self, names: [Str], shape: Shape) -> Value {
+fn Tracer.input(edit self, names: [Str], shape: Shape, is_declarable: Bool = true) -> Value {
   var chosen: Declaration? = none
   for index, declaration in @declarations {
     if not names.any(name => declaration.applies_to(name, @function().site)) { continue }
     @widths_used.add((index, shape))
-    if declaration.fits(shape) { chosen = declaration }
+    if is_declarable and declaration.fits(shape) { chosen = declaration }
   }
 
   declared = chosen else return @sources.any_value(names[0], shape, :input)

@@ -31,3 +31,38 @@ test "a malformed declaration is refused" {
   text = each("", "a", "=3", "a=", "a=0", "a=65", "a=-1", "a=s3", "a=99999999999999999999", "a=3 b")
   expect parse(text, none, "here") fails Invalid { .. }
 }
+
+test "a parameter's width isn't applied to a later value of that name" {
+  change = each(
+    "mode = turn(mode)",
+    "mode, _ = two()",
+    "poke(&mode)",
+    "for _, mode = range [1]uint8\{} \{}",
+  )
+  code = """
+    //bits:width mode=3
+    func f(mode uint8, turn func(uint8) uint8, two func() (uint8, bool), poke func(*uint8)) uint8 \{
+      {change}
+      return mode
+    }
+    """
+  expect words(code).last() is some(word) and word.starts_with("result = 7:0 ")
+}
+
+test "a field's width holds after a call, unless the function assigns to that field" {
+  code = `
+    type reading struct{ mode, gain uint8 }
+
+    //bits:width r.mode=3 r.gain=2
+    func f(r *reading, log func()) (uint8, uint8) {
+      r.mode <<= 4
+      log()
+      return r.mode, r.gain
+    }
+    `
+  expect words(code) == [
+    "stored in r.mode = 7 always 0, 6:4 r.mode[2:0], 3:0 always 0",
+    "result 1 = 7:0 r.mode[7:0]",
+    "result 2 = 7:2 always 0, 1:0 r.gain[1:0]",
+  ]
+}

@@ -4,6 +4,7 @@ import (
 	"go/ast"
 	"go/token"
 	"go/types"
+	"slices"
 )
 
 // Path splits an expression such as b.regs[i] into its variable and the field selections, indexes
@@ -88,4 +89,46 @@ func (p *Package) IsNewZero(e ast.Expr) bool {
 		return p.Builtin(e) == "make" || p.Builtin(e) == "new" && p.Types[e.Args[0]].IsType()
 	}
 	return false
+}
+
+// ChangedNames returns the last name in the target of each assignment that isn't a declaration, and
+// the name of each parameter that may be changed through a pointer or by a closure.
+func (p *Package) ChangedNames(routine *Routine) []string {
+	var names []string
+	for _, e := range assignedIn(routine.Body) {
+		if name := lastName(e); name != nil && p.Defs[name] == nil {
+			names = append(names, name.Name)
+		}
+	}
+	for _, parameter := range routine.Parameters {
+		if p.Escapes(parameter) {
+			names = append(names, parameter.Name())
+		}
+	}
+	slices.Sort(names)
+	return slices.Compact(names)
+}
+
+func lastName(e ast.Expr) *ast.Ident {
+	switch e := ast.Unparen(e).(type) {
+	case *ast.Ident:
+		return e
+	case *ast.SelectorExpr:
+		return e.Sel
+	case *ast.IndexExpr:
+		return lastName(e.X)
+	case *ast.StarExpr:
+		return lastName(e.X)
+	}
+	return nil
+}
+
+// HidesVariable reports whether the variable's name meant another variable where it was declared.
+func HidesVariable(variable *types.Var) bool {
+	if variable.Parent() == nil || variable.Parent().Parent() == nil {
+		return false
+	}
+	_, hidden := variable.Parent().Parent().LookupParent(variable.Name(), variable.Pos())
+	_, isVariable := hidden.(*types.Var)
+	return isVariable
 }
