@@ -72,6 +72,7 @@ func lower(p *gosource.Package, routine *gosource.Routine) (function Function) {
 		}
 	}()
 
+	l.disturbIf(routine.Outer != nil) // The function around it has already run for a while.
 	for _, parameter := range routine.Parameters {
 		if l.isTracked(parameter) {
 			function.Parameters = append(function.Parameters, l.slot(parameter))

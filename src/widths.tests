@@ -66,3 +66,15 @@ test "a field's width holds after a call, unless the function assigns to that fi
     "result 2 = 7:2 always 0, 1:0 r.gain[1:0]",
   ]
 }
+
+test "a closure gets the width of a parameter that isn't changed" {
+  code = `
+    //bits:width mode=3 gain=2
+    func f(mode, gain uint8) any {
+      mode <<= 4
+      return func() (uint8, uint8) { return mode, gain }
+    }
+    `
+  expect words(code, "f.func1")
+    == ["result 1 = 7:0 mode[7:0]", "result 2 = 7:2 always 0, 1:0 gain[1:0]"]
+}

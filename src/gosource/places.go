@@ -94,6 +94,13 @@ func (p *Package) IsNewZero(e ast.Expr) bool {
 // ChangedNames returns the last name in the target of each assignment that isn't a declaration, and
 // the name of each parameter that may be changed through a pointer or by a closure.
 func (p *Package) ChangedNames(routine *Routine) []string {
+	if routine.Outer != nil {
+		return slices.Concat(p.changedBy(routine), p.changedBy(routine.Outer))
+	}
+	return p.changedBy(routine)
+}
+
+func (p *Package) changedBy(routine *Routine) []string {
 	var names []string
 	for _, e := range assignedIn(routine.Body) {
 		if name := lastName(e); name != nil && p.Defs[name] == nil {

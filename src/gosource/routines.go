@@ -16,6 +16,7 @@ type Routine struct {
 	Results    []*types.Var
 	Body       *ast.BlockStmt
 	HasDefer   bool
+	Outer      *Routine // For a function literal, the declaration that it's in.
 
 	node ast.Node // It's nil for an initializer, which has no variables of its own.
 }
@@ -67,7 +68,9 @@ func (p *Package) literalsIn(outer *Routine) []*Routine {
 		if literal, ok := node.(*ast.FuncLit); ok {
 			name := fmt.Sprintf("%s.func%d", outer.Name, len(literals)+1)
 			signature := p.TypeOf(literal).(*types.Signature)
-			literals = append(literals, newRoutine(name, literal, signature, literal.Body))
+			routine := newRoutine(name, literal, signature, literal.Body)
+			routine.Outer = outer
+			literals = append(literals, routine)
 		}
 	}
 	return literals
