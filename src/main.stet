@@ -15,13 +15,17 @@ type Files = List<cli.File> where it.size > 0
 
 // Draws the layout of each word that Go code packs, and flags fields that overlap or get cut off.
 data Options {
-  files: Files,          // the source files of one Go package
-  widths: List<Text>,    // declare the width of an input, as in mode=3
-  arch: Text = "amd64",  // the GOARCH that the code runs on, which sets the width of int
+  files: Files,           // the source files of one Go package
+  functions: List<Text>,  // report only on this function, named as in Pack or Bench.Send
+  widths: List<Text>,     // declare the width of an input, as in mode=3
+  arch: Text = "amd64",   // the GOARCH that the code runs on, which sets the width of int
 }
 
 Options is cli.Cli {
-  files as "FILE", widths as "-w --width NAME=BITS", arch as "--arch NAME"
+  files as "FILE",
+  functions as "-f --func NAME",
+  widths as "-w --width NAME=BITS",
+  arch as "--arch NAME"
 }
 
 fn run(options: Options) -> u8 {
@@ -33,7 +37,7 @@ fn run(options: Options) -> u8 {
   code = Go.read(files, Target { arch: options.arch, root: go_root() })
   declarations = widths.of_directives(code.directives, file_names)
     + options.widths.flat_map(text => widths.parse(text, none, "--width"))
-  found = report.build(file_names, code.functions, declarations)
+  found = report.build(file_names, code.functions, declarations, options.functions)
   print(found)
   found.exit_code()
 }

@@ -107,3 +107,12 @@ test "a package that isn't loaded only stops the functions that need its types" 
       and result.stderr.starts_with("bittrace: a.go:4:34: bad isn't traced")
   })
 }
+
+test "--func leaves out the other functions and their findings" with scenarios {
+  with_code(`func any(a, b int) int { return a | b }; func on() bool { return true }`, () => {
+    expect run_command("a.go").exit_code == 1
+    expect run_command("a.go --func on")
+      == CommandResult { stdout: "== on (a.go:2)\n\nresult (bool, line 2): always 1\n" }
+    expect run_command("a.go --func off") == refusal("--func: there's no function named off")
+  })
+}

@@ -14,24 +14,38 @@ pub data Report {
   problems: List<Text> = [],  // Each is a reason that the report is incomplete.
 }
 
-pub fn build(file_names: [Text], functions: [Function], declarations: [Declaration]) -> Report {
+// If any functions are chosen, the others are still traced, to check the declarations against them.
+pub fn build(
+  file_names: [Text],
+  functions: [Function],
+  declarations: [Declaration],
+  chosen: [Text],
+) -> Report {
   var report = Report {}, widths_used = Set<(Int, Shape)>()
   for index, function in functions {
     name = function.site.text
+    is_shown = chosen.is_empty() or chosen.has(name)
     if function.obstacle is some(obstacle) {
+      if not is_shown { continue }
       report.problems.push("{obstacle.locate(file_names)}: {name} isn't traced: {obstacle.text}")
       continue
     }
 
     trace = tracer.trace(functions, index, declarations)
     widths_used.add_all(trace.widths_used)
-    if trace.words.is_empty() and trace.findings.is_empty() { continue }
+    if not is_shown or (trace.words.is_empty() and trace.findings.is_empty()) { continue }
     report.add(["== {name} ({file_names[function.site.file]}:{function.site.line})"])
     for word in trace.words { report.add(word_lines(word, trace.sources)) }
     for finding in trace.findings {
       heading = "{finding.site.locate(file_names)}: {finding.kind.title}: {finding.message}"
       report.add([heading, "    {finding.site.text}"])
       report.finding_count += 1
+    }
+  }
+
+  for name in chosen {
+    if not functions.any(function => function.site.text == name) {
+      report.problems.push("--func: there's no function named {name}")
     }
   }
 
