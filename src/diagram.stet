@@ -7,6 +7,7 @@ import ./value { Value }
 
 const bits_per_row = 16
 const columns_per_bit = 4  // One of them is for a box's edge.
+const least_room_for_text = 11
 
 pub fn draw(word: Value, sources: Sources) -> List<Text> {
   var lines = List<Text>()
@@ -42,9 +43,9 @@ fn label(run: Run, sources: Sources) -> Text {
   (full, short) = if sources.is_collision(run) {
     ("!! collision !!", "!!")
   } else if sources.is_unknown(run) {
-    ("? {name}", "?")
+    ("? {name}", if room >= least_room_for_text { "? {name}" } else { "?" })
   } else if run.first is :input(wire) {
-    (name, if wire.is_inverted or run.repeats { name } else { sources.of(wire).name })
+    (name, if wire.is_inverted or run.repeats { name } else { last_name(sources.of(wire).name) })
   } else {
     return List.filled(run.width, " {name} ").join(" ")
   }
@@ -52,6 +53,9 @@ fn label(run: Run, sources: Sources) -> Text {
   text = if unicode.display_width(full) <= room { full } else { unicode.truncate(short, room, "…") }
   unicode.center(text, room)
 }
+
+// Fields of one struct differ only after the dot.
+fn last_name(name: Str) -> Str { name.cut_last('.').1 else name }
 
 fn legend(word: Value, sources: Sources) -> List<Text> {
   layout.runs(word.own_bits()).reversed().map(run => {

@@ -2,7 +2,7 @@ import ./operators { bitwise }
 
 test "a box's label is shortened to fit, and the legend has it in full" {
   var sources = Sources()
-  flag = Value.of(:uint8, sources.any_value("overheat", :bool, :input).bits)
+  flag = Value.of(:uint8, sources.any_value("bench.overheat", :bool, :input).bits)
   mode = sources.any_value("mode", :uint8, :input).shifted_right(6)
   sum = sources.any_value("low + high", :uint8, :computed).shifted_left(6)
   word = bitwise(:bit_or, bitwise(:bit_or, flag, mode.shifted_left(1)), sum)
@@ -15,7 +15,7 @@ test "a box's label is shortened to fit, and the legend has it in full" {
     "     5  always 1",
     "   4:3  always 0",
     "   2:1  mode[7:6]",
-    "     0  overheat",
+    "     0  bench.overheat",
   ]
 }
 

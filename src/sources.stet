@@ -119,8 +119,9 @@ pub fn Sources.name_span(self, traced: Value, at: Span) -> Text {
 pub fn Sources.is_whole(self, traced: Value) -> Bool {
   :input(lowest) = traced.bits[0] else return false
   width = @of(lowest).width
-  traced == Value.of_source(traced.shape, lowest.source, width, traced.shape.is_signed)
-    and width <= traced.shape.width
+  width <= traced.shape.width and [false, traced.shape.is_signed].any(is_signed => {
+    traced == Value.of_source(traced.shape, lowest.source, width, is_signed)
+  })
 }
 
 pub fn Sources.is_collision(self, run: Run) -> Bool {

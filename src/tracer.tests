@@ -334,3 +334,9 @@ test "a long expression and a long switch are traced" {
   expect words("func f(x int) (w uint8) \{ switch x \{ {cases}; default: w = 1 }; return }")
     == ["result w = 7:1 always 0, 0 always 1"]
 }
+
+test "a counter that's printed has no layout, but a collision does" {
+  expect words(`func f(log func(any)) { for i := range 10 { log(i) } }`) == []
+  expect words(`func f(a, b uint8, log func(any)) { log(a | b) }`)
+    == ["argument 1 of log = 7:0 unknown, collision: a[7:0] with b[7:0]"]
+}

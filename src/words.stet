@@ -38,5 +38,6 @@ pub fn Words.worth_drawing(self, sources: Sources) -> List<Word> {
 }
 
 fn has_layout(traced: Value, sources: Sources) -> Bool {
+  if traced.wires().any(wire => sources.of(wire).origin is :collision) { return true }
   traced.shape is not :bool and not traced.is_fixed() and not sources.is_whole(traced)
 }
