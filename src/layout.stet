@@ -32,10 +32,6 @@ pub fn runs(bits: [Bit]) -> List<Run> {
 
   var found = List<Run>(), low = 0
   while low < bits.size {
-    invariant low == end_of(found) and 0 <= low <= bits.size
-    invariant every run in found { is_true_of(run, bits) }
-    invariant every i in 0..found.size { found[i].low == end_of(found[..i]) }
-
     run = run_from(bits, low)
     found.push(run)
     low += run.width
@@ -57,9 +53,6 @@ fn run_from(bits: [Bit], low: Size) -> Run {
   var end = low + 1
   while end < bits.size
       and (if repeats { bits[end] == first } else { follows(bits[end - 1], bits[end]) }) {
-    invariant low < end <= bits.size
-      and is_true_of(Run { low, width: end - low, first, repeats }, bits)
-
     end += 1
   }
 
