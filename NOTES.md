@@ -27,7 +27,8 @@ Words
 - Code that can't be reached within the declared widths isn't drawn or checked.
 
 Inputs
-- A field, an element or a global that's drawn as an input means its value when it was read.
+- A field, an element, a global or a variable whose address is taken is drawn as an input, which
+  means its value when it was read.
 - After `temp := read()` the input is named temp, unless that hides another variable. Otherwise it's
   named `read()`, or `read()#2` for a second result.
 - A declared width is a promise about every value that's read by that name. If the function assigns
