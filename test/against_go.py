@@ -52,7 +52,7 @@ class Function:
         for v in "abc":
             width, is_signed = TYPES[self.variables[v]]
             self.widths[v] = (rng.choice([width, rng.randint(1, 8)]), is_signed)
-        self.result = rng.choice(list(TYPES))
+        self.result = rng.choice(list(TYPES)) if type(self) is Function else "uint64"
         self.labels = itertools.count()
 
     def value(self, kind, depth):
@@ -132,6 +132,37 @@ class Function:
                 f"{self.block(2, [])}{self.finish()}\n}}\n")
 
 
+class MemoryFunction(Function):
+    """Stores constants and reads them back, so that a missed alias shows as a wrong fixed bit."""
+
+    def statement(self, depth, jumps):
+        if rng.random() < 0.4:
+            return super().statement(depth, jumps)
+        return "; ".join(f"{place} = {rng.randrange(256)}" for place in rng.sample(MEMORY, 2))
+
+    def finish(self):
+        places = rng.sample(MEMORY, 8)
+        return f"return {' | '.join(f'uint64({place})<<{8 * i}' for i, place in enumerate(places))}, <line>"
+
+
+class GuardFunction(Function):
+    """Returns the variables that it tests, so that a wrong conclusion from a condition shows."""
+
+    def condition(self, depth):
+        if depth > 0 and rng.random() < 0.6:
+            return f"{rng.choice(['', '!'])}({self.condition(depth - 1)} {rng.choice(['&&', '||'])} {self.condition(depth)})"
+        variable = rng.choice("abc")
+        return watched("test", variable, rng.choice("== != < <= > >=".split()), number(4, False))
+
+    def statement(self, depth, jumps):
+        variable = rng.choice("abc")
+        action = rng.choice([self.finish(), f"{variable} = {rng.randrange(16)}"])
+        return f"if {self.condition(1)} {{\n{action}\n}}"
+
+    def finish(self):
+        return "return uint64(uint16(a))<<32 | uint64(uint16(b))<<16 | uint64(uint16(c)), <line>"
+
+
 def plain(marked):
     """Returns the code for the tracer, and the id of the watched operation at each position."""
     lines, ids = [], {}
@@ -190,7 +221,8 @@ def read_report(report):
 
 
 def main():
-    functions = [Function(f"f{i}") for i in range(int(sys.argv[2]) if len(sys.argv) > 2 else 200)]
+    styles = [Function, Function, MemoryFunction, GuardFunction]
+    functions = [styles[i % 4](f"f{i}") for i in range(int(sys.argv[2]) if len(sys.argv) > 2 else 400)]
     marked = PRELUDE + "".join(f.source() for f in functions)
     marked = "\n".join(line.replace("<line>", str(row)) for row, line in enumerate(marked.split("\n"), 1))
     code, ids = plain(marked)
@@ -222,7 +254,7 @@ def main():
             checked["findings"] += 1
 
     print(dict(checked))
-    assert len(checked) == 3 and min(checked.values()) >= len(functions) // 2, "too little was checked"
+    assert len(checked) == 3 and min(checked.values()) >= len(functions) // 4, "too little was checked"
 
 
 main()
