@@ -116,3 +116,130 @@ test "--func leaves out the other functions and their findings" with scenarios {
     expect run_command("a.go --func off") == refusal("--func: there's no function named off")
   })
 }
+
+test "a field that clears its place collides with the field that was there" with scenarios {
+  code = `
+    //bits:width mode=3 gain=2
+    func Pack(mode, gain uint8) uint8 {
+    	var w uint8
+    	w = w&^0xC0 | gain<<6
+    	w = w&^0x70 | mode<<4
+    	return w
+    }
+    `
+  with_code(code, () => {
+    expect run_command("a.go") == CommandResult {
+      exit_code: 1,
+      stdout: """
+        == Pack (a.go:3)
+
+        result (uint8, line 7)
+          7   6   5   4   3   2   1   0
+        ┌───┬───────────┬───────────────┐
+        │ga…│ mode[2:0] │ 0   0   0   0 │
+        └───┴───────────┴───────────────┘
+             7  gain[1]
+           6:4  mode[2:0]
+           3:0  always 0
+
+        a.go:6:14: collision: gain[0] and mode[2] are combined in bit 6
+            w&^0x70 | mode<<4
+
+        """,
+    }
+  })
+}
+
+test "a field collides though a helper clears its place" with scenarios {
+  code = `
+    func put(w, v, mask uint8, at uint) uint8 { return w&^(mask<<at) | (v&mask)<<at }
+    func Pack(mode, gain uint8) uint8 {
+    	w := put(0, mode, 7, 4)
+    	return put(w, gain, 3, 6)
+    }
+    `
+  with_code(code, () => {
+    expect run_command("a.go --func Pack") == CommandResult {
+      exit_code: 1,
+      stdout: """
+        == Pack (a.go:3)
+
+        result (uint8, line 5)
+          7   6   5   4   3   2   1   0
+        ┌───────┬───────┬───────────────┐
+        │ gain  │ mode  │ 0   0   0   0 │
+        └───────┴───────┴───────────────┘
+           7:6  gain[1:0]
+           5:4  mode[1:0]
+           3:0  always 0
+
+        a.go:5:9: collision: mode[2] and gain[0] are combined in bit 6
+            put(w, gain, 3, 6), which runs w&^(mask<<at) | (v&mask)<<at
+
+        """,
+    }
+  })
+}
+
+test "bits that came with the word, were picked off or were sent may be replaced" with scenarios {
+  code = `
+    var reg uint8
+    func SetMode(m uint8) { reg = reg&^0x70 | (m&7)<<4 }
+    func Adc(hi, lo, ch uint8) uint16 {
+    	return (uint16(hi)<<8|uint16(lo))&0x3FF | uint16(ch&7)<<10
+    }
+    func Sent(out chan uint8, id, a, b uint8) {
+    	w := (id&15)<<4 | a&15
+    	out <- w
+    	w = w&^15 | b&15
+    	out <- w
+    }
+    `
+  with_code(code, () => {
+    expect run_command("a.go") == CommandResult {
+      stdout: """
+        == SetMode (a.go:3)
+
+        stored in reg (uint8, line 3)
+          7   6   5   4   3   2   1   0
+        ┌───┬───────────┬───────────────┐
+        │reg│  m[2:0]   │   reg[3:0]    │
+        └───┴───────────┴───────────────┘
+             7  reg[7]
+           6:4  m[2:0]
+           3:0  reg[3:0]
+
+        == Adc (a.go:4)
+
+        result (uint16, line 5)
+         15  14  13  12  11  10   9   8   7   6   5   4   3   2   1   0
+        ┌───────────┬───────────┬───────┬───────────────────────────────┐
+        │ 0   0   0 │  ch[2:0]  │hi[1:0]│            lo[7:0]            │
+        └───────────┴───────────┴───────┴───────────────────────────────┘
+         15:13  always 0
+         12:10  ch[2:0]
+           9:8  hi[1:0]
+           7:0  lo[7:0]
+
+        == Sent (a.go:7)
+
+        value sent on out (uint8, line 9)
+          7   6   5   4   3   2   1   0
+        ┌───────────────┬───────────────┐
+        │    id[3:0]    │    a[3:0]     │
+        └───────────────┴───────────────┘
+           7:4  id[3:0]
+           3:0  a[3:0]
+
+        value sent on out (uint8, line 11)
+          7   6   5   4   3   2   1   0
+        ┌───────────────┬───────────────┐
+        │    id[3:0]    │    b[3:0]     │
+        └───────────────┴───────────────┘
+           7:4  id[3:0]
+           3:0  b[3:0]
+
+        """,
+    }
+  })
+}
