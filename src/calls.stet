@@ -8,38 +8,42 @@ fn Tracer.call(edit self, call: Call) {
   arguments = call.arguments.map(argument => @evaluate(argument))
   traced = @run_helper(call, arguments)
   if traced is none {
-    for argument in arguments { @inspector.losses.note_use(argument.wires(), @sources) }
+    for argument in arguments {
+      @inspector.losses.note_use(argument.value.wires(), @sources)
+      @expose(argument)
+    }
   }
 
   for i, slot in call.results {
     answer = if traced is some(results) {
       results[i]
     } else {
-      @input([call.site.text[..]], @function().locals[slot].shape)
+      Traced { value: @input([call.site.text[..]], @function().locals[slot].shape) }
     }
 
-    @path.locals[slot] = Frozen.of(answer)
+    @set(slot, answer)
   }
 }
 
 // Returns none if the helper isn't traced after all, or never returns.
-fn Tracer.run_helper(edit self, call: Call, arguments: [Value]) -> List<Value>? {
+fn Tracer.run_helper(edit self, call: Call, arguments: [Traced]) -> List<Traced>? {
   functions = @functions
   helper = functions[call.function]
   if helper.obstacle is not none or @steps > most_steps { return none }
 
   // It changes no memory, so the caller's stands. It gets the caller's facts, and may add to them.
-  inner = Path { memory: Memory(@new_epoch()), facts: @path.facts }
+  inner = Path { memory: Memory(@new_epoch()), facts: @path.facts, exposures: @path.exposures }
   var outer = replace(edit @path, inner)
-  for i, slot in helper.parameters { @path.locals[slot] = Frozen.of(arguments[i]) }
   frame = Frame { function: call.function, call: @frame.call else call.site }
   outer_frame = replace(edit @frame, frame)
+  for i, slot in helper.parameters { @set(slot, arguments[i]) }
 
   @run_block(helper_end, helper.body)
-  var results: List<Value>? = none
+  var results: List<Traced>? = none
   if @path.is_reachable {
     results = helper.results.map(slot => @read_local(slot))
     outer.facts = @path.facts
+    outer.exposures = @path.exposures
   }
 
   @frame = outer_frame

@@ -8,10 +8,13 @@ const most_steps = 100_000
 // What's known at one point, on all of the ways that get there.
 type Path {
   is_reachable: Bool = true,
-  locals: Map<Slot, Frozen<Value>> = Map(),  // The facts are applied when these are read.
+  locals: Map<Slot, Frozen<Held>> = Map(),  // The facts are applied when these are read.
   facts: Facts = Facts(),
   memory: Memory = Memory(0),
   unfinished: Map<Text, Word> = Map(),  // Stored words that are still to be drawn, by location.
+  // What each location was last given. It outlasts the memory's knowledge of the bits.
+  stored: Map<Text, Frozen<Held>> = Map(),
+  exposures: Exposures = Exposures(),
 }
 
 // Goes on where the condition is one, and returns the way where it's zero.
@@ -29,7 +32,7 @@ fn Tracer.fork(edit self, condition: Bit) -> Path {
 }
 
 fn Tracer.branch(edit self, branch: Branch) {
-  condition = @evaluate(branch.condition).bits[0]
+  condition = @evaluate(branch.condition).value.bits[0]
   outer_flag = @flag
   if_false = @fork(condition)
   if not condition.is_fixed() { @flag = condition }
@@ -46,10 +49,10 @@ fn Tracer.branch(edit self, branch: Branch) {
 fn Tracer.connect(edit self, logical: Logical, site: Site) -> Value {
   // By De Morgan's law, `||` is `&&` with its sides and its result inverted.
   flip = Bit.of(not logical.is_and)
-  left = bit.differ(flip, @evaluate(logical.left).bits[0])
+  left = bit.differ(flip, @evaluate(logical.left).value.bits[0])
   if left is :zero { return Value.of(:bool, [flip; 64]) }
   decided = @fork(left)
-  right = bit.differ(flip, @evaluate(logical.right).bits[0])
+  right = bit.differ(flip, @evaluate(logical.right).value.bits[0])
   @join(decided)
   @condition(bit.differ(flip, bit.both(left, right)), site, :implies(logical.is_and, left, right))
 }
@@ -80,7 +83,7 @@ fn Tracer.repeat(edit self, repeated: Loop) {
   if repeated.condition is some(condition) {
     for _ in 0..most_passes {
       if @steps > most_steps { break }
-      outcome = @evaluate(condition).bits[0]
+      outcome = @evaluate(condition).value.bits[0]
       if outcome is :zero { return }
       if outcome is not :one { break }
       @pass(repeated)
@@ -91,7 +94,7 @@ fn Tracer.repeat(edit self, repeated: Loop) {
   @forget(repeated.assigned)
   @disturb()
   outcome = if repeated.condition is some(condition) {
-    @evaluate(condition).bits[0]
+    @evaluate(condition).value.bits[0]
   } else {
     Bit.one
   }
@@ -127,12 +130,12 @@ fn Tracer.forget(edit self, slots: [Slot]) {
   for slot in slots {
     local = @function().locals[slot]
     unknown = @sources.any_value(local.name, local.shape, :computed)
-    @path.locals[slot] = Frozen.of(unknown)
+    @set(slot, Traced { value: unknown })
   }
 }
 
 // Two ways that meet. `choice` is one on the first and zero on the second.
-data Junction { first: read Facts, second: read Facts, choice: Bit }
+data Junction { first: read Path, second: read Path, choice: Bit }
 
 fn Tracer.join(edit self, take first: Path) {
   if not first.is_reachable { return }
@@ -143,17 +146,21 @@ fn Tracer.join(edit self, take first: Path) {
   }
 
   choice = first.facts.contrast_with(second.facts)
-  junction = Junction { first: first.facts, second: second.facts, choice }
+  junction = Junction { first, second, choice }
   @path.facts = first.facts.shared_with(second.facts)
   @path.memory = @join_memory(junction, first.memory, second.memory)
   @path.unfinished = @join_unfinished(junction, first.unfinished, second.unfinished)
+  @path.stored = @join_stored(junction)
+  @path.exposures = first.exposures.shared_with(second.exposures)
   for slot, a in first.locals {
     b = second.locals.get(slot) else continue
     local = @function().locals[slot]
     joined = if a == b {
       a
     } else {
-      Frozen.of(@merge(junction, a.value, b.value, local.name, keeps_name: local.is_extreme))
+      merged =
+        @merge(junction, a.traced.value, b.traced.value, local.name, keeps_name: local.is_extreme)
+      @merge_held(junction, a.value, b.value, merged)
     }
 
     @path.locals[slot] = joined
@@ -169,14 +176,14 @@ fn Tracer.merge(
   name: Str,
   keeps_name: Bool = false,
 ) -> Value {
-  on_first = junction.first.refine(a)
-  on_second = junction.second.refine(b)
+  on_first = junction.first.facts.refine(a)
+  on_second = junction.second.facts.refine(b)
   var bits = value.select(junction.choice, on_first, on_second).bits
   for at in 0..a.shape.width {
     // One side's bit may be right on both ways, given what's known on the other.
-    if junction.first.refine_bit(b.bits[at]) == on_first.bits[at] {
+    if junction.first.facts.refine_bit(b.bits[at]) == on_first.bits[at] {
       bits[at] = b.bits[at]
-    } else if junction.second.refine_bit(a.bits[at]) == on_second.bits[at] {
+    } else if junction.second.facts.refine_bit(a.bits[at]) == on_second.bits[at] {
       bits[at] = a.bits[at]
     } else if bits[at] is :unknown {
       for side in [on_first.bits[at], on_second.bits[at]] {

@@ -2,6 +2,7 @@
 import ./bit { Bit }
 import ./collisions
 import ./comparison { Relation }
+import ./history { Replacement }
 import ./layout { Span }
 import ./losses { Loss, Losses }
 import ./signs { Signs, Spread }
@@ -41,12 +42,7 @@ pub fn Inspector.combined(
   right: Value,
   sources: Sources,
 ) -> Bool {
-  overlaps = collisions.find(operator, left, right)
-  for overlap in reverse overlaps {
-    fields = "{field(left, overlap, sources)} and {field(right, overlap, sources)}"
-    @add(site, :collision, "{fields} are combined in {positions(overlap)}")
-  }
-
+  overlaps = @add_collisions(site, operator, left, right, sources)
   if overlaps.is_empty() { return false }
   for spread in @signs.spreads(left) + @signs.spreads(right) {
     if not overlaps.any(overlap => overlap.meets(spread.at)) { continue }
@@ -55,6 +51,33 @@ pub fn Inspector.combined(
   }
 
   true
+}
+
+pub fn Inspector.replaced(edit self, site: Site, replacements: [Replacement], sources: Sources) {
+  var earlier = [Bit.zero; 64], later = [Bit.zero; 64]
+  for each in replacements {
+    earlier[each.at] = each.earlier.bit
+    later[each.at] = each.later.bit
+  }
+
+  _ = @add_collisions(site, :add, Value.of(:uint64, earlier), Value.of(:uint64, later), sources)
+}
+
+fn Inspector.add_collisions(
+  edit self,
+  site: Site,
+  operator: Operator,
+  left: Value,
+  right: Value,
+  sources: Sources,
+) -> List<Span> {
+  overlaps = collisions.find(operator, left, right)
+  for overlap in reverse overlaps {
+    fields = "{field(left, overlap, sources)} and {field(right, overlap, sources)}"
+    @add(site, :collision, "{fields} are combined in {positions(overlap)}")
+  }
+
+  overlaps
 }
 
 fn field(side: Value, at: Span, sources: Sources) -> Text {

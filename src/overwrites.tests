@@ -81,3 +81,73 @@ test "no field is replaced unnoticed, and nothing else is blamed" (home: Home, s
     """))
     == expected
 }
+
+// The collisions in a function that has this body, and then returns w.
+fn in_body(body: Str) -> List<Text> {
+  collisions("""
+    var reg, spare uint8
+    func keep(a uint8) uint8 \{ return a }
+    //bits:width a=4 b=4 id=4
+    func f(old, a, b, id uint8, c, d bool, log func(any), p, q *struct\{ w uint8 }) (w uint8) \{
+      {body}
+      return w
+    }
+    """)
+}
+
+const a_is_lost: List<Text> = ["a[3:0] and b[3:0] are combined in bits 3:0"]
+
+test "a field counts on either side of the join, and wherever its word has been" {
+  pack = each(
+    "w = id<<4 | a",
+    "w = a | id<<4",
+    "w = a; w |= id << 4",
+    "w = id; w = w<<4 | a",
+    "w = id*16 + a",
+    "w |= a &^ 0xF0",
+    "w |= a << 4; w >>= 4",
+    "w = uint8(uint16(id)<<4 | uint16(a))",
+    "w = keep(id<<4 | a)",
+    "log(a); w |= a",
+    "w |= a; log(w); w = 0; w |= a",
+    "if c \{ w |= a }",
+    "w |= a; if c \{ log(w) }",
+    "w = id<<4 | a; log(w >> 4)",
+  )
+  expect in_body("{pack}; w = w&^15 | b") == a_is_lost
+}
+
+test "either of two fields that a branch chooses can be lost" {
+  expect in_body(`if c { w |= a } else { w |= b }; w = w&^15 | a`)
+    == ["a[3:0] if c, else b[3:0] and a[3:0] are combined in bits 3:0"]
+  expect in_body(`if c { w |= a } else { w = w&^15 | b }`) == []
+  expect in_body(`w |= a; if a == 0 { w = w&^15 | b }`) == []
+}
+
+test "a store to what may be the same place doesn't hide a lost field" {
+  expect in_body(`p.w = id<<4 | a; q.w = 0; p.w = p.w&^15 | b`) == a_is_lost
+}
+
+test "the bits that a word came in with may be replaced, after any update" {
+  update = each("w = w&^0xF0 | id<<4", "w = w&15 | id<<4", "w &= 15; w |= id << 4", "w ^= 0x80")
+  expect in_body("w = {each("old", "reg")}; {update}; w = w&^15 | b") == []
+  expect in_body(`reg = reg&15 | id<<4; reg = reg&^15 | b`) == []
+  expect in_body(`w = (old&^0xF0 | id<<4)&^15 | b`) == []
+}
+
+test "a field that has got somewhere else may be replaced" {
+  exposure =
+    each("log(w)", "log(w & 15)", "spare = w", "p.w = w", "if c \{ log(w) } else \{ reg = w }")
+  expect in_body("w = id<<4 | a; {exposure}; w |= 0; w = w&^15 | b") == []
+  expect in_body("w = id<<4 | a; was := w; w &^= 15; log(was); w |= b") == []
+  expect in_body("w = id << 4; log(w); w |= a; w = w&^0xF0 | b<<4") == []
+  expect in_body("reg = id<<4 | a; log(0); reg = reg&^15 | b") == []
+  expect in_body("w = a<<4 | a; w = w&^15 | b") == []
+}
+
+test "a field doesn't replace itself, and a constant or a trimmed reading is no field" {
+  later = each("a", "w&15", "(w+1)&15", "(w-1)&15", "5")
+  expect in_body("w = id<<4 | a; w = w&^15 | {later}") == []
+  expect in_body(`w = (old+40)&^15 | b`) == []
+  expect in_body(`w = a << 2; w = w&^15 | b`) == []
+}

@@ -7,23 +7,30 @@ fn Tracer.locate(edit self, place: Place) -> Location {
     location = match step {
       :field(name) => location.field(name)
       :pointee => location.pointee()
-      :element(index) => location.element(@evaluate(index), index.site.text)
+      :element(index) => location.element(@evaluate(index).value, index.site.text)
     }
   }
 
   location
 }
 
-fn Tracer.load(edit self, load: Load, expression: Expression) -> Value {
+fn Tracer.load(edit self, load: Load, expression: Expression) -> Traced {
   location = @locate(load.place)
   names = [location.label[..], expression.site.text]
-  if load.is_unordered {
-    return @input(names, expression.shape, is_declarable: not @is_changed(location))
+  found = if load.is_unordered {
+    @input(names, expression.shape, is_declarable: not @is_changed(location))
+  } else {
+    contents = @path.memory.look(location, expression.shape)
+    @contents_value(contents, @path.memory.epoch, location, names, expression.shape)
   }
 
-  contents = @path.memory.look(location, expression.shape)
-  held = @contents_value(contents, @path.memory.epoch, location, names, expression.shape)
-  @path.facts.refine(held)
+  Traced { value: @path.facts.refine(found), history: @history_at(location, found) }
+}
+
+fn Tracer.history_at(self, location: Location, found: Value) -> History {
+  held = @path.stored.get(location.key) else return History()
+  known = @recall(held.value, @path.exposures).history
+  if found == held.traced.value { known } else { known.blurred() }
 }
 
 fn Tracer.contents_value(
@@ -56,8 +63,10 @@ fn Tracer.is_changed(self, location: Location) -> Bool {
 // A word is built up by several stores, so it isn't drawn until something else could read it.
 fn Tracer.store(edit self, place: Place, expression: Expression) {
   location = @locate(place)
-  traced = @evaluate(expression)
+  stored = @evaluate(expression)
+  traced = stored.value
   @path.memory.store(location, traced)
+  @set_stored(location, stored)
 
   word = Word {
     label: "stored in {location.label}",
@@ -82,6 +91,7 @@ fn Tracer.finish_word(edit self, word: Word) {
 // Code that isn't followed may now read or write any memory.
 fn Tracer.disturb(edit self) {
   for _, word in replace(edit @path.unfinished, Map()) { @finish_word(word) }
+  for _, held in replace(edit @path.stored, Map()) { @expose(held.traced) }
   @path.memory = Memory(@new_epoch())
 }
 
@@ -111,6 +121,31 @@ fn Tracer.join_memory(edit self, junction: Junction, first: Memory, second: Memo
 fn Tracer.held_in(edit self, side: Memory, cell: Cell) -> Value {
   contents = side.look(cell.location, cell.shape)
   @contents_value(contents, side.epoch, cell.location, [cell.location.label[..]], cell.shape)
+}
+
+// The memory has to be joined first.
+fn Tracer.join_stored(self, junction: Junction) -> Map<Text, Frozen<Held>> {
+  (first, second) = (junction.first.stored, junction.second.stored)
+  var joined = Map<Text, Frozen<Held>>()
+  for side in [first, second] {
+    for key, held in side {
+      if joined.has(key) { continue }
+      joined[key] = if first.get(key) == second.get(key) {
+        held
+      } else {
+        merged = @path.memory.cells.get(key)?.value else Frozen.of(held.traced.value)
+        untouched = @unknown_word(merged.value, History())
+        @merge_held(
+          junction,
+          (first.get(key) else untouched).value,
+          (second.get(key) else untouched).value,
+          merged.value,
+        )
+      }
+    }
+  }
+
+  joined
 }
 
 // A word that only one of the ways stored is drawn as that way left it.

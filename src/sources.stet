@@ -124,6 +124,20 @@ pub fn Sources.is_whole(self, traced: Value) -> Bool {
   })
 }
 
+// Whether the source of its lowest bit is as wide as its type.
+pub fn Sources.fills(self, traced: Value) -> Bool {
+  traced.bits[0] is :input(lowest) and @of(lowest).width == traced.shape.width
+}
+
+pub fn Sources.is_input_named(self, wanted: Bit, name: Str) -> Bool {
+  wanted is :input(wire) and @of(wire).origin.is_input and @of(wire).name == name
+}
+
+// Whether they're the same bit of one field, which may have been read or worked out twice.
+pub fn Sources.are_one_field(self, a: Bit, b: Bit) -> Bool {
+  a is :input(x) and b is :input(y) and x.index == y.index and @of(x).name == @of(y).name
+}
+
 pub fn Sources.is_collision(self, run: Run) -> Bool {
   run.first is :input(wire) and @of(wire).origin is :collision
 }

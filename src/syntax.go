@@ -224,6 +224,10 @@ func (l *lowering) scalar(e ast.Expr) Expression { return l.scalarAs(e, l.shape(
 func (l *lowering) scalarAs(e ast.Expr, shape Shape) Expression {
 	e = ast.Unparen(e)
 	if value := l.Types[e].Value; value != nil {
+		if inverse, ok := e.(*ast.UnaryExpr); ok && inverse.Op == token.XOR {
+			// Go has worked it out, but `w & ^m` clears bits where the same number might pick them.
+			return l.expression(l.site(e), shape, FormInvert{l.number(l.site(inverse.X), shape, ^pattern(value))})
+		}
 		return l.number(l.site(e), shape, pattern(value))
 	}
 	if l.isScalar(l.TypeOf(e)) || gosource.IsLogical(e) {

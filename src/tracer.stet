@@ -1,10 +1,12 @@
 // Runs a function on bits instead of numbers, and records the words that it makes.
-part calls, control, places
+part calls, control, packing, places
 
 import ./bit { Bit }
 import ./comparison
+import ./exposures { BitSet, Exposures }
 import ./facts { Facts, Meaning }
 import ./findings { Finding, Inspector }
+import ./history { History, Join, Traced }
 import ./layout { Run }
 import ./losses { Cause }
 import ./memory { Cell, Contents, Location, Memory }
@@ -45,6 +47,7 @@ type Tracer {
   epochs: Size = 0,
   first_reads: Map<(Size, Text), Value> = Map(),  // What a location held when an epoch began.
   steps: Int = 0,                                 // How many expressions have been evaluated.
+  time: Size = 0,                                 // How many values have been exposed.
   meanings: Map<Size, Meaning> = Map(),
   path: Path = Path {},
   flag: Bit? = none,  // The condition of the innermost branch that could go either way.
@@ -55,8 +58,7 @@ pub fn trace(functions: [Function], index: Size, declarations: [Declaration]) ->
   var tracer = Tracer { functions, traced: index, frame: Frame { function: index }, declarations }
   for slot in function.parameters {
     parameter = function.locals[slot]
-    traced = tracer.input([parameter.name], parameter.shape)
-    tracer.path.locals[slot] = Frozen.of(traced)
+    tracer.set(slot, Traced { value: tracer.input([parameter.name], parameter.shape) })
   }
 
   tracer.run(function.body)
@@ -94,16 +96,13 @@ fn Tracer.run(edit self, body: Body) {
   for statement in functions[@frame.function].bodies[body] {
     if not @path.is_reachable and statement is not :landing { continue }
     match statement {
-      :set(slot, expression) => {
-        traced = @evaluate(expression)
-        @path.locals[slot] = Frozen.of(traced)
-      }
+      :set(slot, expression) => @set(slot, @evaluate(expression))
       :store(place, expression) => @store(place, expression)
       :declare_zeroed(root) => @declare_zeroed(root)
       :disturb => @disturb()
       :call(call) => @call(call)
       :discard(expression) => {
-        traced = @evaluate(expression)
+        traced = @evaluate(expression).value
         if not @is_passed_on(expression, traced) {
           @inspector.losses.note_use(traced.wires(), @sources)
         }
@@ -121,7 +120,9 @@ fn Tracer.run(edit self, body: Body) {
 }
 
 fn Tracer.output(edit self, output: Output) {
-  traced = @evaluate(output.value)
+  leaving = @evaluate(output.value)
+  traced = leaving.value
+  if not (output.is_result and @is_in_helper()) { @expose(leaving) }
   if @is_in_helper() {
     if not output.is_result { @inspector.losses.note_use(traced.wires(), @sources) }
     return
@@ -145,45 +146,57 @@ fn Tracer.is_passed_on(self, expression: Expression, traced: Value) -> Bool {
 }
 
 // No bit of the result is `:unknown`, since such bits have been given a source.
-fn Tracer.evaluate(edit self, expression: Expression) -> Value {
+fn Tracer.evaluate(edit self, expression: Expression) -> Traced {
   @steps += 1
   functions = @functions
   match functions[@frame.function].forms[expression.form] {
-    :constant(n) => Value.constant(expression.shape, n)
+    :constant(n) => Traced { value: Value.constant(expression.shape, n) }
     :local(slot) => @read_local(slot)
     :load(load) => @load(load, expression)
     :outside(outside) => {
       @run(outside.effects)
-      @input([outside.name, expression.site.text], expression.shape)
+      Traced { value: @input([outside.name, expression.site.text], expression.shape) }
     }
     :after(statements, last) => {
       @run(statements)
       @evaluate(last)
     }
     :convert(operand) => @convert(operand, expression.shape, expression.site)
-    :invert(operand) => @evaluate(operand).inverted()
+    :invert(operand) => {
+      before = @evaluate(operand)
+      Traced { value: before.value.inverted(), history: before.history }
+    }
     :binary(binary) => @calculate(binary, expression.site)
-    :compare(parts) => @compare(parts, expression.site)
-    :logical(logical) => @connect(logical, expression.site)
+    :compare(parts) => Traced { value: @compare(parts, expression.site) }
+    :logical(logical) => Traced { value: @connect(logical, expression.site) }
   }
 }
 
-fn Tracer.read_local(self, slot: Slot) -> Value {
+fn Tracer.read_local(self, slot: Slot) -> Traced {
   stored = @path.locals.get(slot) else panic("a variable is set where it's declared")
-  @path.facts.refine(stored.value)
+  traced = @recall(stored.value, @path.exposures)
+  Traced { value: @path.facts.refine(traced.value), history: traced.history }
 }
 
-fn Tracer.convert(edit self, operand: Expression, shape: Shape, site: Site) -> Value {
-  before = @evaluate(operand)
+fn Tracer.convert(edit self, operand: Expression, shape: Shape, site: Site) -> Traced {
+  traced = @evaluate(operand)
+  before = traced.value
   after = Value.of(shape, before.bits)
   @inspector.signs.note(before)
   @inspector.losses.note_step(@blamed(site), :too_narrow, before.wires(), after)
-  after
+  Traced { value: after, history: traced.history.moved(0, shape.width) }
 }
 
-fn Tracer.calculate(edit self, binary: Binary, site: Site) -> Value {
-  left = @evaluate(binary.left)
+fn Tracer.calculate(edit self, binary: Binary, site: Site) -> Traced {
+  first = @evaluate(binary.left)
+  time = @time
   right = @evaluate(binary.right)
+  left = @released(first, @path.exposures.after(time))
+  answer = @operate(binary, site, left.value, right.value)
+  Traced { value: answer, history: @history_after(binary, @blamed(site), left, right, answer) }
+}
+
+fn Tracer.operate(edit self, binary: Binary, site: Site, left: Value, right: Value) -> Value {
   answer = match binary.operator {
     :gate(gate) => operators.bitwise(gate, left, right)
     :shift(direction) => operators.shift(direction, left, right)
@@ -264,8 +277,8 @@ fn without_fragments(answer: Value, left: Value, right: Value) -> Value {
 }
 
 fn Tracer.compare(edit self, parts: Comparison, site: Site) -> Value {
-  left = @evaluate(parts.left)
-  right = @evaluate(parts.right)
+  left = @evaluate(parts.left).value
+  right = @evaluate(parts.right).value
   outcome = comparison.compare(parts.relation, left, right)
   if parts.is_written and not @is_in_helper() {
     @inspector.compared(site, parts.relation, left, right, outcome, @sources)

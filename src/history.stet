@@ -1,0 +1,199 @@
+// Remembers which fields were joined into a word. Its bits can't show that once a mask has cleared
+// them, and the next field that goes there would seem to have the place to itself.
+import ./bit { Bit, Position }
+import ./exposures { BitSet }
+import ./value { Value }
+
+// A released field has got somewhere else, and so may be replaced.
+type State = in_place | cleared | released
+
+// The bit of a field that was joined in at one position.
+pub data Field { bit: Bit, state: State = :in_place }
+
+pub type History {
+  fields: Map<Int, Field> = Map(),  // By position.
+  // Any bit here that isn't a field's came with the word, and a join doesn't make a field of it.
+  own: u64 = 0,
+  has_room: Bool = false,  // The last step cleared some of it.
+}
+
+pub fn History.new() -> History { History {} }
+
+pub data Traced { value: Value, history: History = History() }
+
+// A position where a field was cleared, and another was then joined in.
+pub data Replacement { at: Position, earlier: Field, later: Field }
+
+fn is_set(mask: u64, at: Position) -> Bool { (mask >> at) & 1 == 1 }
+
+fn varying(traced: Value) -> u64 { traced.mask_of(each => not each.is_fixed()) }
+
+// For a shift to the left by `offset`, which may be negative or zero, into a word of this width.
+pub fn History.moved(self, offset: Int, width: Int) -> History {
+  var moved = History { own: if offset == 0 { @own } else { 0 }, has_room: @has_room }
+  for at, field in @fields {
+    if 0 <= at + offset < width { moved.fields[at + offset] = field }
+  }
+
+  moved
+}
+
+// The zeros of a constant that have ones both above and below them.
+pub fn gaps(mask: Value) -> u64 {
+  if not mask.is_fixed() { return 0 }
+  lowest = mask.own_bits().find(:one) else return 0
+  highest = mask.own_bits().find_last_where(each => each is :one) else return 0
+  var found: u64 = 0
+  for at in lowest..highest {
+    if mask.bits[at] is :zero { found |= u64(1) << at }
+  }
+
+  found
+}
+
+// For `&` with this mask. Its zeros clear the positions in `room`, and pick off the others.
+pub fn Traced.masked(self, mask: Value, room: u64) -> History {
+  var masked = History { own: @history.own, has_room: room != 0 }
+  for at in 0..@value.shape.width {
+    field = @history.fields.get(at) else {
+      // Making room among bits that no join put there is treating them as a word.
+      if is_set(room, at) and not @value.bits[at].is_fixed() { masked.own = u64.max_value() }
+      continue
+    }
+
+    if mask.bits[at] is not :zero {
+      masked.fields[at] = field
+    } else if is_set(room, at) and field.state is not :released {
+      masked.fields[at] = Field { ..field, state: :cleared }
+    }
+  }
+
+  masked.own &= mask.mask_of(each => each is not :zero)
+  masked
+}
+
+// The two sides of a `|`, `^` or `+`, and its result.
+pub data Join { left: read Traced, right: read Traced, answer: read Value, is_update: Bool }
+
+pub fn Join.history(self) -> History {
+  is_left_the_word = @is_update or @left.history.has_room or @left.history.own != 0
+  own = if is_left_the_word { @left.history.own } else { @right.history.own }
+  var joined = History { own: own & ~(varying(@left.value) & varying(@right.value)) }
+  from_left = arrivals(@left, @right.value) & ~if is_left_the_word { own } else { 0 }
+  from_right = arrivals(@right, @left.value) & ~if is_left_the_word { 0 } else { own }
+  for at, each in @answer.own_bits() {
+    if is_set(from_left | from_right, at) and not each.is_fixed() {
+      joined.fields[at] = Field { bit: each }
+    } else {
+      sides = if @left.value.bits[at] is :zero { (@right, @left) } else { (@left, @right) }
+      field = sides.0.history.fields.get(at) else sides.1.history.fields.get(at) else continue
+      joined.fields[at] = field
+    }
+  }
+
+  joined
+}
+
+// The positions where this side brings bits that aren't a field yet. A constant that lands on them,
+// as in `temp + 40`, changes a reading and doesn't join it into anything.
+fn arrivals(side: Traced, other: Value) -> u64 {
+  var found = varying(side.value)
+  if other.as_constant() is some(constant) and constant & found != 0 { return 0 }
+  for at in 0..64 {
+    if side.history.fields.get(at)?.state is some(:in_place | :released) {
+      found &= ~(u64(1) << at)
+    }
+  }
+
+  found
+}
+
+// `joined` is the result's history.
+pub fn Join.replacements(self, joined: History) -> List<Replacement> {
+  var found = List<Replacement>()
+  for at in 0..@answer.shape.width {
+    later = joined.fields.get(at) else continue
+    for side in [@left, @right] {
+      earlier = side.history.fields.get(at) else continue
+
+      // If the side may still have a bit there, it's a collision of the plain kind.
+      is_gone = earlier.state is :cleared and side.value.bits[at] is :zero
+      if is_gone and later.state is not :cleared and not joined.holds(earlier.bit) {
+        found.push(Replacement { at, earlier, later })
+      }
+    }
+  }
+
+  found
+}
+
+fn History.holds(self, wanted: Bit) -> Bool {
+  @fields.any((_, field) => field.state is not :cleared and field.bit == wanted)
+}
+
+// The bits of the fields that are still in the word.
+pub fn History.bits(self) -> List<Bit> {
+  @fields.filter_map((_, field) => if field.state is :cleared { none } else { field.bit })
+}
+
+pub fn History.is_empty(self) -> Bool { @fields.is_empty() }
+
+// The positions that have a field, or had one until it was cleared.
+pub fn History.positions(self) -> u64 {
+  var found: u64 = 0
+  for at in 0..64 {
+    if @fields.has(at) { found |= u64(1) << at }
+  }
+
+  found
+}
+
+// Bits that aren't a field yet are released too, if `is_placed`, so that a later join leaves them
+// be.
+pub fn Traced.release(edit self, exposed: BitSet, is_placed: Bool) {
+  for at, each in @value.own_bits() {
+    if edit @history.fields.get(at) is some(field) {
+      if not exposed.has(field.bit) { continue }
+      if field.state is :cleared {
+        @history.fields.swap_remove(at)
+      } else {
+        field.state = :released
+      }
+    } else if is_placed and exposed.has(each) {
+      @history.fields[at] = Field { bit: each, state: :released }
+    }
+  }
+}
+
+// Takes back the joins of bits that turn out to have come with the word.
+pub fn History.disown(edit self, is_own: fn(Bit) -> Bool) {
+  for at in 0..64 {
+    if @fields.get(at) is some(field) and is_own(field.bit) {
+      @fields.swap_remove(at)
+      @own |= u64(1) << at
+    }
+  }
+}
+
+// For a word whose bits are no longer known. They stand for whatever it held.
+pub fn History.blurred(self) -> History { History { fields: @fields, own: u64.max_value() } }
+
+// Where two ways meet in the value `merged`. A field counts if it could be lost on either.
+pub fn History.merged(self, other: History, merged: Value) -> History {
+  var both = History {
+    fields: @fields,
+    own: @own | other.own,
+    has_room: @has_room or other.has_room,
+  }
+
+  for at, theirs in other.fields {
+    edit mine = both.fields.get_or_insert(at, theirs)
+    if Int(theirs.state) < Int(mine.state) {
+      mine = theirs
+    } else if mine.state is :in_place and theirs.state is :in_place and mine.bit != theirs.bit {
+      mine.bit = merged.bits[at]
+    }
+  }
+
+  both
+}

@@ -1,0 +1,137 @@
+// Keeps each word's history through operators, variables and branches, and reports the fields that
+// are replaced.
+part of tracer
+
+// What a variable or a place was last given.
+type Held {
+  traced: Traced,
+  time: Size,    // Whatever is exposed after this is released when it's read.
+  came_in: u64,  // The positions of the bits that it began with.
+}
+
+fn Tracer.history_after(
+  edit self,
+  binary: Binary,
+  site: Site,
+  left: Traced,
+  right: Traced,
+  answer: Value,
+) -> History {
+  match binary.operator {
+    :gate(:bit_or | :bit_xor) | :add =>
+      @join_fields(site, Join { left, right, answer, is_update: binary.is_update })
+    :gate(:and_not) =>
+      left.masked(right.value.inverted(), right.value.mask_of(each => each is :one))
+    :gate(:bit_and) => if left.value.is_fixed() and not right.value.is_fixed() {
+      right.masked(left.value, @room_made(binary.left, left.value))
+    } else {
+      left.masked(right.value, @room_made(binary.right, right.value))
+    }
+    :shift(direction) => {
+      count = right.value.as_constant() else return History()
+      if count >= 64 { return History() }
+      left.history.moved(
+        if direction is :left { Int(count) } else { -Int(count) },
+        answer.shape.width,
+      )
+    }
+    :subtract => left.history
+    :multiply | :divide(_) => History()
+  }
+}
+
+// The positions that `&` with this mask clears.
+fn Tracer.room_made(self, expression: Expression, mask: Value) -> u64 {
+  if @form(expression) is :invert(_) {
+    mask.mask_of(each => each is :zero)
+  } else {
+    history.gaps(mask)
+  }
+}
+
+fn Tracer.join_fields(edit self, site: Site, join: Join) -> History {
+  joined = join.history()
+  replacements = join.replacements(joined).filter(each => {
+    @path.facts.refine_bit(each.earlier.bit) is not :zero
+      and not @sources.are_one_field(each.earlier.bit, each.later.bit)
+  })
+
+  if not replacements.is_empty() { @inspector.replaced(site, replacements, @sources) }
+  joined
+}
+
+// The value has been sent, stored or passed to a call that isn't followed.
+fn Tracer.expose(edit self, traced: Traced) {
+  @time += 1
+  @path.exposures.add(@time, BitSet.of(traced.history.bits() + traced.value.own_bits()))
+}
+
+// Releases what has been exposed since the value was made. An input that's logged before it's
+// packed isn't in any word yet.
+fn Tracer.released(self, take traced: Traced, exposed: BitSet) -> Traced {
+  var current = traced
+  if not exposed.is_empty() {
+    current.release(exposed, not @sources.is_whole(current.value))
+  }
+
+  current
+}
+
+fn Tracer.recall(self, held: Held, exposures: Exposures) -> Traced {
+  @released(held.traced, exposures.after(held.time))
+}
+
+// A variable begins with any input that fills it or has its name.
+fn Tracer.set(edit self, slot: Slot, take traced: Traced) {
+  name = @function().locals[slot].name
+  is_beginning = traced.history.is_empty()
+    and @sources.is_whole(traced.value)
+    and (@sources.fills(traced.value) or @sources.is_input_named(traced.value.bits[0], name))
+  own = if is_beginning {
+    BitSet.of(traced.value.own_bits())
+  } else {
+    own_bits(@path.locals.get(slot))
+  }
+
+  @path.locals[slot] = @hold(traced, each => own.has(each))
+}
+
+fn Tracer.set_stored(edit self, location: Location, take traced: Traced) {
+  // This releases the bits in every other word that has them.
+  @expose(traced)
+  own = own_bits(@path.stored.get(location.key))
+  @path.stored[location.key] =
+    @hold(traced, each => own.has(each) or @sources.is_input_named(each, location.label))
+}
+
+// Only the assignment shows that w is the word in `w = w&15 | x<<4`, and not a field.
+fn Tracer.hold(self, take traced: Traced, is_own: fn(Bit) -> Bool) -> Frozen<Held> {
+  var current = traced
+  current.history.disown(is_own)
+  came_in = current.value.mask_of(is_own) & ~current.history.positions()
+  Frozen.of(Held { traced: current, time: @time, came_in })
+}
+
+fn own_bits(before: Frozen<Held>?) -> BitSet {
+  held = before else return BitSet.of([])
+  var found = held.traced.value.bits
+  for at in 0..64 {
+    if (held.came_in >> at) & 1 == 0 { found[at] = :zero }
+  }
+
+  BitSet.of(found)
+}
+
+// What's held where two ways meet, if `merged` is its value there.
+fn Tracer.merge_held(self, junction: Junction, a: Held, b: Held, merged: Value) -> Frozen<Held> {
+  on_first = @recall(a, junction.first.exposures).history
+  both = on_first.merged(@recall(b, junction.second.exposures).history, merged)
+  came_in = (a.came_in | b.came_in) & ~both.positions()
+  Frozen.of(Held { traced: Traced { value: merged, history: both }, time: @time, came_in })
+}
+
+// A word whose bits have nothing to do with the traced code, but for the fields in its history.
+fn Tracer.unknown_word(self, bits: Value, known: History) -> Frozen<Held> {
+  traced = Traced { value: bits, history: known.blurred() }
+  Frozen.of(Held { traced, time: @time, came_in: ~known.positions() })
+}
