@@ -44,6 +44,7 @@ fn Tracer.run_helper(edit self, call: Call, arguments: [Traced]) -> List<Traced>
     results = helper.results.map(slot => @read_local(slot))
     outer.facts = @path.facts
     outer.exposures = @path.exposures
+    for each in @path.overwrites.waiting { outer.overwrites.add(each) }
   }
 
   @frame = outer_frame

@@ -15,6 +15,7 @@ type Path {
   // What each location was last given. It outlasts the memory's knowledge of the bits.
   stored: Map<Text, Frozen<Held>> = Map(),
   exposures: Exposures = Exposures(),
+  overwrites: Overwrites = Overwrites(),
 }
 
 // Goes on where the condition is one, and returns the way where it's zero.
@@ -116,7 +117,8 @@ fn Tracer.pass(edit self, repeated: Loop) {
 
 fn Tracer.end_path(edit self) {
   @disturb()
-  @path = Path { is_reachable: false }
+  ended = replace(edit @path, Path { is_reachable: false })
+  @report(ended.overwrites)
 }
 
 // A goto may get here from anywhere, so nothing is known.
@@ -152,6 +154,9 @@ fn Tracer.join(edit self, take first: Path) {
   @path.unfinished = @join_unfinished(junction, first.unfinished, second.unfinished)
   @path.stored = @join_stored(junction)
   @path.exposures = first.exposures.shared_with(second.exposures)
+  @path.overwrites = first.overwrites.shared_with(second.overwrites)
+  @report(first.overwrites)
+  @report(second.overwrites)
   for slot, a in first.locals {
     b = second.locals.get(slot) else continue
     local = @function().locals[slot]

@@ -7,8 +7,8 @@ import ./value { Value }
 // A released field has got somewhere else, and so may be replaced.
 type State = in_place | cleared | released
 
-// The bit of a field that was joined in at one position.
-pub data Field { bit: Bit, state: State = :in_place }
+// The bit of a field that was joined in at one position. `join` tells one join from another.
+pub data Field { bit: Bit, join: Int, state: State = :in_place }
 
 pub type History {
   fields: Map<Int, Field> = Map(),  // By position.
@@ -73,7 +73,13 @@ pub fn Traced.masked(self, mask: Value, room: u64) -> History {
 }
 
 // The two sides of a `|`, `^` or `+`, and its result.
-pub data Join { left: read Traced, right: read Traced, answer: read Value, is_update: Bool }
+pub data Join {
+  id: Int,
+  left: read Traced,
+  right: read Traced,
+  answer: read Value,
+  is_update: Bool,
+}
 
 pub fn Join.history(self) -> History {
   is_left_the_word = @is_update or @left.history.has_room or @left.history.own != 0
@@ -83,7 +89,7 @@ pub fn Join.history(self) -> History {
   from_right = arrivals(@right, @left.value) & ~if is_left_the_word { 0 } else { own }
   for at, each in @answer.own_bits() {
     if is_set(from_left | from_right, at) and not each.is_fixed() {
-      joined.fields[at] = Field { bit: each }
+      joined.fields[at] = Field { bit: each, join: @id }
     } else {
       sides = if @left.value.bits[at] is :zero { (@right, @left) } else { (@left, @right) }
       field = sides.0.history.fields.get(at) else sides.1.history.fields.get(at) else continue
@@ -131,6 +137,13 @@ fn History.holds(self, wanted: Bit) -> Bool {
   @fields.any((_, field) => field.state is not :cleared and field.bit == wanted)
 }
 
+// Whether it has that bit from that very join.
+pub fn History.has(self, wanted: Field) -> Bool {
+  @fields.any((_, field) => {
+    field.state is not :cleared and field.bit == wanted.bit and field.join == wanted.join
+  })
+}
+
 // The bits of the fields that are still in the word.
 pub fn History.bits(self) -> List<Bit> {
   @fields.filter_map((_, field) => if field.state is :cleared { none } else { field.bit })
@@ -160,7 +173,7 @@ pub fn Traced.release(edit self, exposed: BitSet, is_placed: Bool) {
         field.state = :released
       }
     } else if is_placed and exposed.has(each) {
-      @history.fields[at] = Field { bit: each, state: :released }
+      @history.fields[at] = Field { bit: each, join: 0, state: :released }
     }
   }
 }

@@ -151,3 +151,23 @@ test "a field doesn't replace itself, and a constant or a trimmed reading is no 
   expect in_body(`w = (old+40)&^15 | b`) == []
   expect in_body(`w = a << 2; w = w&^15 | b`) == []
 }
+
+test "a field that turns up again hasn't been lost" {
+  expect in_body(`w = id<<4 | a; w = w&^0xFF | w>>4 | w<<4`) == []
+  expect in_body(`w = id<<4 | a; low := w & 15; w = w&^15 | b; w = w&^0x0F0 | low<<4`)
+    == ["id[3:0] and a[3:0] are combined in bits 7:4"]
+  expect in_body(`first := id<<4 | a; w = first&^15 | b; log(first)`) == []
+}
+
+test "it has been lost if it only turns up on another way, or is joined afresh" {
+  expect in_body(`w = id<<4 | a; if c { w = w&^15 | b }`) == a_is_lost
+  expect in_body(`w = id<<4 | a; if c { return w&^15 | b }`) == a_is_lost
+  expect in_body(`first := id<<4 | a; w = first&^15 | b; if c { log(first) }`) == a_is_lost
+  expect in_body(`w = id<<4 | a; w = w&^15 | b; w = w&^15 | a`).size == 2
+}
+
+test "bits that are put back where they were read came with that word" {
+  expect in_body(`w = reg&15 | id<<4; w = w&^15 | b; reg = w`) == []
+  expect in_body(`old = (old&15 | id<<4)&^15 | b`) == []
+  expect in_body(`w = id<<4 | a; w = w&^15 | b; a = 0`) == a_is_lost
+}

@@ -19,7 +19,7 @@ fn Tracer.history_after(
 ) -> History {
   match binary.operator {
     :gate(:bit_or | :bit_xor) | :add =>
-      @join_fields(site, Join { left, right, answer, is_update: binary.is_update })
+      @join_fields(site, Join { id: @steps, left, right, answer, is_update: binary.is_update })
     :gate(:and_not) =>
       left.masked(right.value.inverted(), right.value.mask_of(each => each is :one))
     :gate(:bit_and) => if left.value.is_fixed() and not right.value.is_fixed() {
@@ -56,14 +56,24 @@ fn Tracer.join_fields(edit self, site: Site, join: Join) -> History {
       and not @sources.are_one_field(each.earlier.bit, each.later.bit)
   })
 
-  if not replacements.is_empty() { @inspector.replaced(site, replacements, @sources) }
+  if not replacements.is_empty() { @path.overwrites.add(Overwrite { site, replacements }) }
   joined
+}
+
+// Reports those that are no longer waiting.
+fn Tracer.report(edit self, overwrites: Overwrites) {
+  for each in overwrites.waiting {
+    if not @path.overwrites.waiting.has(each) {
+      @inspector.replaced(each.site, each.replacements, @sources)
+    }
+  }
 }
 
 // The value has been sent, stored or passed to a call that isn't followed.
 fn Tracer.expose(edit self, traced: Traced) {
   @time += 1
   @path.exposures.add(@time, BitSet.of(traced.history.bits() + traced.value.own_bits()))
+  @path.overwrites.excuse(each => traced.history.has(each.earlier))
 }
 
 // Releases what has been exposed since the value was made. An input that's logged before it's
@@ -93,23 +103,31 @@ fn Tracer.set(edit self, slot: Slot, take traced: Traced) {
     own_bits(@path.locals.get(slot))
   }
 
-  @path.locals[slot] = @hold(traced, each => own.has(each))
+  @path.locals[slot] = @hold(traced, own, none)
 }
 
 fn Tracer.set_stored(edit self, location: Location, take traced: Traced) {
   // This releases the bits in every other word that has them.
   @expose(traced)
   own = own_bits(@path.stored.get(location.key))
-  @path.stored[location.key] =
-    @hold(traced, each => own.has(each) or @sources.is_input_named(each, location.label))
+  @path.stored[location.key] = @hold(traced, own, location.label)
 }
 
-// Only the assignment shows that w is the word in `w = w&15 | x<<4`, and not a field.
-fn Tracer.hold(self, take traced: Traced, is_own: fn(Bit) -> Bool) -> Frozen<Held> {
+// Only the assignment shows that w is the word in `w = w&15 | x<<4`, and not a field. A place also
+// began with any input that has its label.
+fn Tracer.hold(edit self, take traced: Traced, own: BitSet, label: Str?) -> Frozen<Held> {
   var current = traced
-  current.history.disown(is_own)
-  came_in = current.value.mask_of(is_own) & ~current.history.positions()
+  @path.overwrites.excuse(
+    each => is_own(each.earlier.bit, own, label, @sources) and current.history.has(each.later)
+  )
+  current.history.disown(each => is_own(each, own, label, @sources))
+  came_in =
+    current.value.mask_of(each => is_own(each, own, label, @sources)) & ~current.history.positions()
   Frozen.of(Held { traced: current, time: @time, came_in })
+}
+
+fn is_own(wanted: Bit, own: BitSet, label: Str?, sources: Sources) -> Bool {
+  own.has(wanted) or (label is some(name) and sources.is_input_named(wanted, name))
 }
 
 fn own_bits(before: Frozen<Held>?) -> BitSet {

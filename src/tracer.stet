@@ -11,6 +11,7 @@ import ./layout { Run }
 import ./losses { Cause }
 import ./memory { Cell, Contents, Location, Memory }
 import ./operators
+import ./overwrites { Overwrite, Overwrites }
 import ./sources { Origin, Source, Sources }
 import ./syntax {
   Binary, Body, Branch, Call, Comparison, Expression, Form, Function, Label, Load, Logical, Loop,

@@ -1,0 +1,22 @@
+// Fields that have been replaced, and aren't reported yet. One may still turn up, as each does in
+// a swap, or turn out to have come with the word.
+import ./history { Replacement }
+import ./syntax { Site }
+
+pub data Overwrite { site: Site, replacements: List<Replacement> }
+
+pub type Overwrites { pub readonly waiting: List<Overwrite> = [] }
+
+pub fn Overwrites.new() -> Overwrites { Overwrites {} }
+
+pub fn Overwrites.add(edit self, take overwrite: Overwrite) { @waiting.push(overwrite) }
+
+pub fn Overwrites.excuse(edit self, is_harmless: fn(Replacement) -> Bool) {
+  for edit overwrite in @waiting { overwrite.replacements.retain(each => not is_harmless(each)) }
+  @waiting.retain(overwrite => not overwrite.replacements.is_empty())
+}
+
+// Those that are waiting on both ways.
+pub fn Overwrites.shared_with(self, other: Overwrites) -> Overwrites {
+  Overwrites { waiting: @waiting.filter(each => other.waiting.has(each)) }
+}
