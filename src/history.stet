@@ -7,7 +7,8 @@ import ./value { Value }
 // A released field has got somewhere else, and so may be replaced.
 type State = in_place | cleared | released
 
-// The bit of a field that was joined in at one position. `join` tells one join from another.
+// The bit of a field that was joined in at one position. `join` tells one join from another. A
+// constant's bit is `:one`, and becomes a field if it turns out to depend on a branch.
 pub data Field { bit: Bit, join: Int, state: State = :in_place }
 
 pub type History {
@@ -63,7 +64,7 @@ pub fn Traced.masked(self, mask: Value, room: u64) -> History {
 
     if mask.bits[at] is not :zero {
       masked.fields[at] = field
-    } else if is_set(room, at) and field.state is not :released {
+    } else if is_set(room, at) and field.state is not :released and not field.bit.is_fixed() {
       masked.fields[at] = Field { ..field, state: :cleared }
     }
   }
@@ -88,10 +89,16 @@ pub fn Join.history(self) -> History {
   from_left = arrivals(@left, @right.value) & ~if is_left_the_word { own } else { 0 }
   from_right = arrivals(@right, @left.value) & ~if is_left_the_word { 0 } else { own }
   for at, each in @answer.own_bits() {
-    if is_set(from_left | from_right, at) and not each.is_fixed() {
+    sides = if @left.value.bits[at] is :zero { (@right, @left) } else { (@left, @right) }
+    is_new = if each.is_fixed() {
+      each is :one and not sides.0.history.fields.has(at)
+    } else {
+      is_set(from_left | from_right, at)
+    }
+
+    if is_new {
       joined.fields[at] = Field { bit: each, join: @id }
     } else {
-      sides = if @left.value.bits[at] is :zero { (@right, @left) } else { (@left, @right) }
       field = sides.0.history.fields.get(at) else sides.1.history.fields.get(at) else continue
       joined.fields[at] = field
     }
@@ -144,6 +151,8 @@ pub fn History.has(self, wanted: Field) -> Bool {
   })
 }
 
+pub fn History.has_join(self, join: Int) -> Bool { @fields.any((_, field) => field.join == join) }
+
 // The bits of the fields that are still in the word.
 pub fn History.bits(self) -> List<Bit> {
   @fields.filter_map((_, field) => if field.state is :cleared { none } else { field.bit })
@@ -190,6 +199,19 @@ pub fn History.disown(edit self, is_own: fn(Bit) -> Bool) {
 
 // For a word whose bits are no longer known. They stand for whatever it held.
 pub fn History.blurred(self) -> History { History { fields: @fields, own: u64.max_value() } }
+
+// For one of two ways that meet in the value `merged`, where `flag` is one on this way. In
+// `if hot { w |= 8 }` the constant stands for the field `hot`.
+pub fn History.flagged(self, flag: Bit, merged: Value) -> History {
+  var named = copy self
+  for at, edit field in named.fields {
+    if field.bit is :one and not merged.bits[at].is_fixed() {
+      field.bit = if flag is :unknown { merged.bits[at] } else { flag }
+    }
+  }
+
+  named
+}
 
 // Where two ways meet in the value `merged`. A field counts if it could be lost on either.
 pub fn History.merged(self, other: History, merged: Value) -> History {

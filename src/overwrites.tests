@@ -171,3 +171,19 @@ test "bits that are put back where they were read came with that word" {
   expect in_body(`old = (old&15 | id<<4)&^15 | b`) == []
   expect in_body(`w = id<<4 | a; w = w&^15 | b; a = 0`) == a_is_lost
 }
+
+test "a constant that a branch sets is a field, whether it comes first or second" {
+  set = each("w |= 1", "w = w&^1 | 1", "w = keep(w | 1)")
+  expect in_body("if c \{ {set} }; w = w&^15 | b") == ["c and b[0] are combined in bit 0"]
+
+  replace = each("if d \{ w = w&^1 | 1 }", "w &^= 1; if d \{ w |= 1 }")
+  expect in_body("w |= a; {replace}") == ["a[0] and d are combined in bit 0"]
+  expect in_body("if c \{ {set} }; {replace}") == ["c and d are combined in bit 0"]
+}
+
+test "a default may be replaced, and a flag may be set twice" {
+  expect in_body(`w |= 5; if c { w = w&^15 | b }`) == []
+  expect in_body(`if c { w |= 5; w = w&^15 | b }`) == []
+  expect in_body(`if c { w |= 1 }; if c { w = w&^1 | 1 }`) == []
+  expect in_body(`if c { w |= 1 }; if !c { w = w&^15 | b }`) == []
+}

@@ -51,8 +51,14 @@ fn Tracer.room_made(self, expression: Expression, mask: Value) -> u64 {
 
 fn Tracer.join_fields(edit self, site: Site, join: Join) -> History {
   joined = join.history()
-  replacements = join.replacements(joined).filter(each => {
-    @path.facts.refine_bit(each.earlier.bit) is not :zero
+  var replacements = join.replacements(joined)
+  for edit each in replacements {
+    if each.later.bit is :one and @flag is some(flag) { each.later.bit = flag }
+  }
+
+  replacements.retain(each => {
+    not each.later.bit.is_fixed()
+      and @path.facts.refine_bit(each.earlier.bit) is not :zero
       and not @sources.are_one_field(each.earlier.bit, each.later.bit)
   })
 
@@ -118,7 +124,8 @@ fn Tracer.set_stored(edit self, location: Location, take traced: Traced) {
 fn Tracer.hold(edit self, take traced: Traced, own: BitSet, label: Str?) -> Frozen<Held> {
   var current = traced
   @path.overwrites.excuse(
-    each => is_own(each.earlier.bit, own, label, @sources) and current.history.has(each.later)
+    each => is_own(each.earlier.bit, own, label, @sources)
+      and current.history.has_join(each.later.join)
   )
   current.history.disown(each => is_own(each, own, label, @sources))
   came_in =
@@ -143,7 +150,9 @@ fn own_bits(before: Frozen<Held>?) -> BitSet {
 // What's held where two ways meet, if `merged` is its value there.
 fn Tracer.merge_held(self, junction: Junction, a: Held, b: Held, merged: Value) -> Frozen<Held> {
   on_first = @recall(a, junction.first.exposures).history
-  both = on_first.merged(@recall(b, junction.second.exposures).history, merged)
+  on_second = @recall(b, junction.second.exposures).history
+  both = on_first.flagged(junction.choice, merged)
+    .merged(on_second.flagged(junction.choice.inverted(), merged), merged)
   came_in = (a.came_in | b.came_in) & ~both.positions()
   Frozen.of(Held { traced: Traced { value: merged, history: both }, time: @time, came_in })
 }
