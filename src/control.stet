@@ -13,7 +13,7 @@ type Path {
   memory: Memory = Memory(0),
   unfinished: Map<Text, Word> = Map(),  // Stored words that are still to be drawn, by location.
   // What each location was last given. It outlasts the memory's knowledge of the bits.
-  stored: Map<Text, Frozen<Held>> = Map(),
+  stored: Map<Key, Frozen<Held>> = Map(),
   exposures: Exposures = Exposures(),
   overwrites: Overwrites = Overwrites(),
 }
@@ -93,7 +93,28 @@ fn Tracer.repeat(edit self, repeated: Loop) {
   }
 
   @forget(repeated.assigned)
-  @disturb()
+  @forget_memory()
+  start = copy @path
+  clearings = @clearings
+  outer_leavers = replace(edit @frame.leaving, Map())
+  var after_pass = @any_pass(repeated)
+
+  // What one pass clears may be a field that an earlier one joined.
+  if @clearings > clearings and @steps <= most_steps {
+    @frame.leaving.clear()
+    @path = start
+    @carry_fields(after_pass, repeated.assigned)
+    after_pass = @any_pass(repeated)
+  }
+
+  @carry_fields(after_pass, repeated.assigned)
+  for label, leavers in replace(edit @frame.leaving, outer_leavers) {
+    @frame.leaving.get_or_insert(label, []).extend(leavers)
+  }
+}
+
+// Goes on where the loop ends, and returns the way that took one more pass.
+fn Tracer.any_pass(edit self, repeated: Loop) -> Path {
   outcome = if repeated.condition is some(condition) {
     @evaluate(condition).value.bits[0]
   } else {
@@ -102,8 +123,10 @@ fn Tracer.repeat(edit self, repeated: Loop) {
 
   ended = @fork(outcome)
   @pass(repeated)
+  after_pass = copy @path
   @end_path()
   @path = ended
+  after_pass
 }
 
 fn Tracer.pass(edit self, repeated: Loop) {
@@ -132,7 +155,13 @@ fn Tracer.forget(edit self, slots: [Slot]) {
   for slot in slots {
     local = @function().locals[slot]
     unknown = @sources.any_value(local.name, local.shape, :computed)
-    @set(slot, Traced { value: unknown })
+    known = if @path.locals.get(slot) is some(held) {
+      @recall(held.value, @path.exposures).history
+    } else {
+      History()
+    }
+
+    @path.locals[slot] = @unknown_word(unknown, known)
   }
 }
 

@@ -4,7 +4,8 @@ import ./bit { Bit, Position }
 import ./exposures { BitSet }
 import ./value { Value }
 
-// A released field has got somewhere else, and so may be replaced.
+// A released field has got somewhere else, and so may be replaced. Where a field could be in either
+// of two states, the first of these counts.
 type State = in_place | cleared | released
 
 // The bit of a field that was joined in at one position. `join` tells one join from another. A
@@ -198,7 +199,20 @@ pub fn History.disown(edit self, is_own: fn(Bit) -> Bool) {
 }
 
 // For a word whose bits are no longer known. They stand for whatever it held.
-pub fn History.blurred(self) -> History { History { fields: @fields, own: u64.max_value() } }
+pub fn History.blurred(self) -> History {
+  History { fields: @fields.filter((_, field) => not field.bit.is_fixed()), own: u64.max_value() }
+}
+
+// For a word that may or may not have been through a pass of a loop, which left it as `after`.
+pub fn History.or_after(self, after: History) -> History {
+  var either = copy self
+  for at, theirs in after.fields {
+    edit mine = either.fields.get_or_insert(at, theirs)
+    if Int(theirs.state) <= Int(mine.state) { mine = theirs }
+  }
+
+  either
+}
 
 // For one of two ways that meet in the value `merged`, where `flag` is one on this way. In
 // `if hot { w |= 8 }` the constant stands for the field `hot`.

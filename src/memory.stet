@@ -18,6 +18,11 @@ pub fn Location.of_variable(root: Size, name: Str) -> Location {
   Location { label: name, key: "{root}", last_name: name, root, kind: :variable }
 }
 
+// A key that shows which variable the location is reached from.
+pub data Key { root: Size, key: Text }
+
+pub fn Location.rooted_key(self) -> Key { Key { root: @root, key: @key } }
+
 pub fn Location.field(self, name: Str) -> Location {
   Location {
     label: "{@label}.{name}",

@@ -187,3 +187,27 @@ test "a default may be replaced, and a flag may be set twice" {
   expect in_body(`if c { w |= 1 }; if c { w = w&^1 | 1 }`) == []
   expect in_body(`if c { w |= 1 }; if !c { w = w&^15 | b }`) == []
 }
+
+test "a field is lost though a loop of unknown length comes into it" {
+  word = each("w", "p.w")
+  (first, second) = ("{word} = {word}&^15 | a", "{word} = {word}&^15 | b")
+  body = each(
+    "{first}; for range old \{ {second} }",
+    "for range old \{ {first} }; {second}",
+    "for \{ if d \{ break }; {first} }; {second}",
+    "{first}; for range old \{}; {second}",
+    "{first}; for range []*int\{} \{ r := q; _ = r }; {second}",
+  )
+  expect in_body(body) == a_is_lost
+  expect in_body("for i := range old \{ if i > 9 \{ {first} } else \{ {second} } }").size == 2
+}
+
+test "a loop may refresh a field, and replace one that it has sent" {
+  expect in_body(`for range old { w = w&^15 | a; w = w&^0xF0 | id<<4 }`) == []
+  expect in_body(`for range old { w = w&^15 | a; log(w); w = w&^15 | b; log(w) }`) == []
+}
+
+test "a word's fields stay behind when its pointer moves on, or it's copied with its struct" {
+  between = each("p = q", "was := *p; _ = was")
+  expect in_body("p.w = id<<4 | a; {between}; p.w = p.w&^15 | b") == []
+}

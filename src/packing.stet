@@ -21,11 +21,11 @@ fn Tracer.history_after(
     :gate(:bit_or | :bit_xor) | :add =>
       @join_fields(site, Join { id: @steps, left, right, answer, is_update: binary.is_update })
     :gate(:and_not) =>
-      left.masked(right.value.inverted(), right.value.mask_of(each => each is :one))
+      @mask(left, right.value.inverted(), right.value.mask_of(each => each is :one))
     :gate(:bit_and) => if left.value.is_fixed() and not right.value.is_fixed() {
-      right.masked(left.value, @room_made(binary.left, left.value))
+      @mask(right, left.value, @room_made(binary.left, left.value))
     } else {
-      left.masked(right.value, @room_made(binary.right, right.value))
+      @mask(left, right.value, @room_made(binary.right, right.value))
     }
     :shift(direction) => {
       count = right.value.as_constant() else return History()
@@ -38,6 +38,11 @@ fn Tracer.history_after(
     :subtract => left.history
     :multiply | :divide(_) => History()
   }
+}
+
+fn Tracer.mask(edit self, word: Traced, mask: Value, room: u64) -> History {
+  if room != 0 { @clearings += 1 }
+  word.masked(mask, room)
 }
 
 // The positions that `&` with this mask clears.
@@ -62,7 +67,10 @@ fn Tracer.join_fields(edit self, site: Site, join: Join) -> History {
       and not @sources.are_one_field(each.earlier.bit, each.later.bit)
   })
 
-  if not replacements.is_empty() { @path.overwrites.add(Overwrite { site, replacements }) }
+  if not replacements.is_empty() {
+    @path.overwrites.add(Overwrite { site: @blamed(site), replacements })
+  }
+
   joined
 }
 
@@ -115,8 +123,8 @@ fn Tracer.set(edit self, slot: Slot, take traced: Traced) {
 fn Tracer.set_stored(edit self, location: Location, take traced: Traced) {
   // This releases the bits in every other word that has them.
   @expose(traced)
-  own = own_bits(@path.stored.get(location.key))
-  @path.stored[location.key] = @hold(traced, own, location.label)
+  own = own_bits(@path.stored.get(location.rooted_key()))
+  @path.stored[location.rooted_key()] = @hold(traced, own, location.label)
 }
 
 // Only the assignment shows that w is the word in `w = w&15 | x<<4`, and not a field. A place also
@@ -161,4 +169,32 @@ fn Tracer.merge_held(self, junction: Junction, a: Held, b: Held, merged: Value) 
 fn Tracer.unknown_word(self, bits: Value, known: History) -> Frozen<Held> {
   traced = Traced { value: bits, history: known.blurred() }
   Frozen.of(Held { traced, time: @time, came_in: ~known.positions() })
+}
+
+// Gives what a loop sets the fields that one of its passes may have left there.
+fn Tracer.carry_fields(edit self, after_pass: Path, assigned: [Slot]) {
+  if not (@path.is_reachable and after_pass.is_reachable) { return }
+  for slot in assigned {
+    left = after_pass.locals.get(slot) else continue
+    before = @path.locals.get(slot) else continue
+    @path.locals[slot] = @carried(before, left, after_pass.exposures)
+  }
+
+  for key, left in after_pass.stored {
+    before = @path.stored.get(key) else @unknown_word(left.traced.value, History())
+    if before != left {
+      @path.stored[key] = @carried(before, left, after_pass.exposures)
+    }
+  }
+}
+
+fn Tracer.carried(
+  self,
+  before: Frozen<Held>,
+  left: Frozen<Held>,
+  exposures: Exposures,
+) -> Frozen<Held> {
+  if left.traced.history.is_empty() { return before }
+  known = @recall(before.value, @path.exposures).history
+  @unknown_word(before.traced.value, known.or_after(@recall(left.value, exposures).history))
 }

@@ -28,7 +28,7 @@ fn Tracer.load(edit self, load: Load, expression: Expression) -> Traced {
 }
 
 fn Tracer.history_at(self, location: Location, found: Value) -> History {
-  held = @path.stored.get(location.key) else return History()
+  held = @path.stored.get(location.rooted_key()) else return History()
   known = @recall(held.value, @path.exposures).history
   if found == held.traced.value { known } else { known.blurred() }
 }
@@ -90,9 +90,18 @@ fn Tracer.finish_word(edit self, word: Word) {
 
 // Code that isn't followed may now read or write any memory.
 fn Tracer.disturb(edit self) {
-  for _, word in replace(edit @path.unfinished, Map()) { @finish_word(word) }
   for _, held in replace(edit @path.stored, Map()) { @expose(held.traced) }
+  @forget_memory()
+}
+
+fn Tracer.forget_memory(edit self) {
+  for _, word in replace(edit @path.unfinished, Map()) { @finish_word(word) }
   @path.memory = Memory(@new_epoch())
+}
+
+fn Tracer.reassign(edit self, root: Size) {
+  @path.stored.retain((key, _) => key.root != root)
+  @forget_memory()
 }
 
 fn Tracer.new_epoch(edit self) -> Size {
@@ -102,7 +111,8 @@ fn Tracer.new_epoch(edit self) -> Size {
 
 fn Tracer.declare_zeroed(edit self, root: Size) {
   // In a loop, those stores were to the variable that an earlier pass declared.
-  if @path.memory.has_stores_in(root) { @disturb() }
+  if @path.memory.has_stores_in(root) { @forget_memory() }
+  @path.stored.retain((key, _) => key.root != root)
   @path.memory.declare_zeroed(root)
 }
 
@@ -124,16 +134,16 @@ fn Tracer.held_in(edit self, side: Memory, cell: Cell) -> Value {
 }
 
 // The memory has to be joined first.
-fn Tracer.join_stored(self, junction: Junction) -> Map<Text, Frozen<Held>> {
+fn Tracer.join_stored(self, junction: Junction) -> Map<Key, Frozen<Held>> {
   (first, second) = (junction.first.stored, junction.second.stored)
-  var joined = Map<Text, Frozen<Held>>()
+  var joined = Map<Key, Frozen<Held>>()
   for side in [first, second] {
     for key, held in side {
       if joined.has(key) { continue }
       joined[key] = if first.get(key) == second.get(key) {
         held
       } else {
-        merged = @path.memory.cells.get(key)?.value else Frozen.of(held.traced.value)
+        merged = @path.memory.cells.get(key.key)?.value else Frozen.of(held.traced.value)
         untouched = @unknown_word(merged.value, History())
         @merge_held(
           junction,

@@ -473,6 +473,7 @@ type target struct {
 	place *Place // It's nil for those too, and where the target isn't reached from a variable.
 
 	holdsPlaces   bool
+	getsCopy      bool // It may be given a copy of a stored word, inside a struct or an array.
 	isNew         bool // The assignment declares it.
 	hidesVariable bool // And another variable has its name.
 }
@@ -567,7 +568,13 @@ func (l *lowering) writeAll(targets []target, values []*Expression, source strin
 			l.write(to, l.outside(to.inputSite(source, i), to.shape, noEffects))
 		}
 	}
-	l.disturbIf(slices.ContainsFunc(targets, func(to target) bool { return to.holdsPlaces }))
+	for _, to := range targets {
+		if to.holdsPlaces && to.place != nil && len(to.place.Steps) == 0 && !to.getsCopy {
+			l.emit(StatementReassign{to.place.Root})
+		} else {
+			l.disturbIf(to.holdsPlaces)
+		}
+	}
 }
 
 // declare gives a new variable its zero value.
@@ -609,6 +616,7 @@ func (l *lowering) assign(targets []target, sources []ast.Expr) {
 			l.effects(sources[i])
 		default:
 			l.handOver("stored in "+to.site.Text, sources[i])
+			targets[i].getsCopy = l.CopiesPlaces(sources[i])
 		}
 	}
 	l.writeAll(targets, values, "")

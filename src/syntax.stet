@@ -77,6 +77,7 @@ pub type Statement =
   | set(Slot, Expression)
   | store(Place, Expression)
   | declare_zeroed(Size)  // All that's reached from this new root is zero.
+  | reassign(Size)        // This root, which isn't an integer or a bool, has a new value.
   | disturb               // Any memory may have been read or changed.
   | call(Call)
   | discard(Expression)

@@ -9,7 +9,7 @@ import ./findings { Finding, Inspector }
 import ./history { History, Join, Traced }
 import ./layout { Run }
 import ./losses { Cause }
-import ./memory { Cell, Contents, Location, Memory }
+import ./memory { Cell, Contents, Key, Location, Memory }
 import ./operators
 import ./overwrites { Overwrite, Overwrites }
 import ./sources { Origin, Source, Sources }
@@ -49,6 +49,7 @@ type Tracer {
   first_reads: Map<(Size, Text), Value> = Map(),  // What a location held when an epoch began.
   steps: Int = 0,                                 // How many expressions have been evaluated.
   time: Size = 0,                                 // How many values have been exposed.
+  clearings: Size = 0,                            // How many masks have cleared bits.
   meanings: Map<Size, Meaning> = Map(),
   path: Path = Path {},
   flag: Bit? = none,  // The condition of the innermost branch that could go either way.
@@ -100,6 +101,7 @@ fn Tracer.run(edit self, body: Body) {
       :set(slot, expression) => @set(slot, @evaluate(expression))
       :store(place, expression) => @store(place, expression)
       :declare_zeroed(root) => @declare_zeroed(root)
+      :reassign(root) => @reassign(root)
       :disturb => @disturb()
       :call(call) => @call(call)
       :discard(expression) => {
@@ -194,7 +196,7 @@ fn Tracer.calculate(edit self, binary: Binary, site: Site) -> Traced {
   right = @evaluate(binary.right)
   left = @released(first, @path.exposures.after(time))
   answer = @operate(binary, site, left.value, right.value)
-  Traced { value: answer, history: @history_after(binary, @blamed(site), left, right, answer) }
+  Traced { value: answer, history: @history_after(binary, site, left, right, answer) }
 }
 
 fn Tracer.operate(edit self, binary: Binary, site: Site, left: Value, right: Value) -> Value {

@@ -77,6 +77,20 @@ func HoldsPlaces(t types.Type) bool {
 	return true
 }
 
+// CopiesPlaces reports whether e is a struct or an array that's already in memory.
+func (p *Package) CopiesPlaces(e ast.Expr) bool {
+	root, _ := p.Path(e)
+	return root != nil && isAggregate(p.TypeOf(e))
+}
+
+func isAggregate(t types.Type) bool {
+	switch t.Underlying().(type) {
+	case *types.Struct, *types.Array:
+		return true
+	}
+	return false
+}
+
 // IsNewZero reports whether e makes something new that holds only zeros.
 func (p *Package) IsNewZero(e ast.Expr) bool {
 	switch e := ast.Unparen(e).(type) {
