@@ -42,6 +42,15 @@ test "a constant collides with a field that it overwrites, but may set a bit of 
   expect findings(`func f(w uint8) uint8 { w |= 0x80; w = w | 1; return w ^ 6 }`) == []
 }
 
+test "a constant may set a bit of a word in place, however the word is written" {
+  word =
+    each("*p", "(*p)", "s.w", "(*s).w", "list[1]", "list[i]", "list[i+1]", "list[n]", "list[0x1]")
+  update = each("{word} |= 4", "{word} = {word} | 4")
+  expect findings(
+    "func f(p *uint8, s *struct\{ w uint8 }, list []uint8, n int) \{ i := 1; _ = i; {update} }"
+  ) == []
+}
+
 test "a mask that leaves nothing is reported" {
   expect findings(`func f(x uint8) uint16 { return uint16(x) << 8 & 0xFF }`)
     == ["mask erases everything: the left side has only x[7:0] in bits 15:8, and the right is 0xff"]
