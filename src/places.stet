@@ -63,7 +63,7 @@ fn Tracer.is_changed(self, location: Location) -> Bool {
 // A word is built up by several stores, so it isn't drawn until something else could read it.
 fn Tracer.store(edit self, place: Place, expression: Expression) {
   location = @locate(place)
-  stored = @evaluate(expression)
+  stored = @evaluate(expression, location.label)
   traced = stored.value
   @path.memory.store(location, traced)
   @set_stored(location, stored)

@@ -98,7 +98,8 @@ fn Tracer.run(edit self, body: Body) {
   for statement in functions[@frame.function].bodies[body] {
     if not @path.is_reachable and statement is not :landing { continue }
     match statement {
-      :set(slot, expression) => @set(slot, @evaluate(expression))
+      :set(slot, expression) =>
+        @set(slot, @evaluate(expression, functions[@frame.function].locals[slot].name))
       :store(place, expression) => @store(place, expression)
       :declare_zeroed(root) => @declare_zeroed(root)
       :reassign(root) => @reassign(root)
@@ -148,8 +149,9 @@ fn Tracer.is_passed_on(self, expression: Expression, traced: Value) -> Bool {
   @form(expression) is :local(_) | :load(_) and @sources.is_whole(traced)
 }
 
-// No bit of the result is `:unknown`, since such bits have been given a source.
-fn Tracer.evaluate(edit self, expression: Expression) -> Traced {
+// No bit of the result is `:unknown`, since such bits have been given a source. `target` is the
+// name of the variable or the label of the place that it's for.
+fn Tracer.evaluate(edit self, expression: Expression, target: Str = "") -> Traced {
   @steps += 1
   functions = @functions
   match functions[@frame.function].forms[expression.form] {
@@ -169,7 +171,7 @@ fn Tracer.evaluate(edit self, expression: Expression) -> Traced {
       before = @evaluate(operand)
       Traced { value: before.value.inverted(), history: before.history }
     }
-    :binary(binary) => @calculate(binary, expression.site)
+    :binary(binary) => @calculate(binary, expression.site, target)
     :compare(parts) => Traced { value: @compare(parts, expression.site) }
     :logical(logical) => Traced { value: @connect(logical, expression.site) }
   }
@@ -190,16 +192,23 @@ fn Tracer.convert(edit self, operand: Expression, shape: Shape, site: Site) -> T
   Traced { value: after, history: traced.history.moved(0, shape.width) }
 }
 
-fn Tracer.calculate(edit self, binary: Binary, site: Site) -> Traced {
+fn Tracer.calculate(edit self, binary: Binary, site: Site, target: Str) -> Traced {
   first = @evaluate(binary.left)
   time = @time
   right = @evaluate(binary.right)
   left = @released(first, @path.exposures.after(time))
-  answer = @operate(binary, site, left.value, right.value)
+  answer = @operate(binary, site, left.value, right.value, target)
   Traced { value: answer, history: @history_after(binary, site, left, right, answer) }
 }
 
-fn Tracer.operate(edit self, binary: Binary, site: Site, left: Value, right: Value) -> Value {
+fn Tracer.operate(
+  edit self,
+  binary: Binary,
+  site: Site,
+  left: Value,
+  right: Value,
+  target: Str,
+) -> Value {
   answer = match binary.operator {
     :gate(gate) => operators.bitwise(gate, left, right)
     :shift(direction) => operators.shift(direction, left, right)
@@ -217,7 +226,12 @@ fn Tracer.operate(edit self, binary: Binary, site: Site, left: Value, right: Val
   if binary.operator is :shift(:right) { @inspector.signs.note(left) }
   blamed = @blamed(site)
   @note_losses(binary.operator, blamed, left, right, answer)
-  origin: Origin = if @collides(binary, blamed, left, right) { :collision } else { :computed }
+  origin: Origin = if @collides(binary, blamed, left, right, target) {
+    :collision
+  } else {
+    :computed
+  }
+
   if binary.operator is :gate(_) {
     return @sources.name_mix(answer, left, right, origin, site.text, (a, b) => "{a} with {b}")
   }
@@ -247,7 +261,14 @@ fn Tracer.note_losses(
 
 // A constant that updates a variable needs a second look. In `if hot { w |= 8 }` it stands for the
 // field `hot`. In a plain `w |= 8`, setting one of w's own bits isn't overwriting a field.
-fn Tracer.collides(edit self, binary: Binary, site: Site, left: Value, right: Value) -> Bool {
+fn Tracer.collides(
+  edit self,
+  binary: Binary,
+  site: Site,
+  left: Value,
+  right: Value,
+  target: Str,
+) -> Bool {
   sets_bits = binary.operator is :gate(:bit_or | :bit_xor) | :add
   if not (sets_bits and binary.is_update and right.is_fixed()) {
     return @inspector.combined(site, binary.operator, left, right, @sources)
@@ -260,7 +281,9 @@ fn Tracer.collides(edit self, binary: Binary, site: Site, left: Value, right: Va
 
   var bits = right.bits
   for at, each in left.bits {
-    if each is :input(wire) and @sources.of(wire).name == binary.left.site.text { bits[at] = :zero }
+    :input(wire) = each else continue
+    name = @sources.of(wire).name
+    if name == target or name == binary.left.site.text { bits[at] = :zero }
   }
 
   @inspector.combined(site, binary.operator, left, Value.of(right.shape, bits), @sources)
