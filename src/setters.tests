@@ -1,0 +1,94 @@
+// Words that are built by the package's own functions and methods.
+import ./traces { findings, words }
+
+// What the caller and its setter call the word, and how the setter is declared and called.
+table Home | word: Str | inner: Str | declaration: Str   | call: Str {
+  global   | "status"  | "status"   | "set#("            | "set#("
+  receiver | "s.w"     | "r.w"      | "(r *box) set#("   | "s.set#("
+  nested   | "o.in.w"  | "r.w"      | "(r *box) set#("   | "o.in.set#("
+  embedded | "o.w"     | "r.w"      | "(r *box) set#("   | "o.set#("
+  address  | "s.w"     | "*r"       | "set#(r *uint8, "  | "set#(&s.w, "
+  element  | "list[2]" | "r[1]"     | "set#(r []uint8, " | "set#(list[1:], "
+  local    | "w"       | "*r"       | "set#(r *uint8, "  | "set#(&w, "
+}
+
+type Width = Int where 1 <= it <= 4
+type Offset = Int where 0 <= it <= 6
+type Action = join(Width, Offset) | replace(Width, Offset) | raise(Offset) | reset | send | log
+type Depth = written_out | in_setter | in_setter_of_setter
+data Step { action: Action, is_conditional: Bool, depth: Depth }
+type Steps = List<Step> where it.size <= 4
+
+fn statement(action: Action, word: Str, input: Str) -> Text {
+  match action {
+    :join(width, offset) => "{word} |= ({input}&{(1 << width) - 1})<<{offset}"
+    :replace(width, offset) => {
+      ones = (1 << width) - 1
+      "{word} = {word}&^{(ones << offset) & 0xFF} | ({input}&{ones})<<{offset}"
+    }
+    :raise(offset) => "{word} |= {1 << offset}"
+    :reset => "{word} = 0"
+    :send => "out <- {word}"
+    :log => "log()"
+  }
+}
+
+fn program(home: Home, steps: Steps, has_setters: Bool) -> Text {
+  var setters = "", body = ""
+  for i, step in steps {
+    var line = statement(step.action, home.word, "v{i}")
+    if has_setters and step.depth is not :written_out {
+      // The count makes it a setter, whatever else it does.
+      inside = statement(step.action, home.inner, "v{i}")
+      setters.add(
+        "func {home.declaration.replace("#", "{i}")}v{i} uint8) \{ calls = 1; {inside} }\n"
+      )
+      line = "{home.call.replace("#", "{i}")}v{i})"
+      if step.depth is :in_setter_of_setter {
+        onward = home.call.replace("#", "{i}").replace("&w", "w")
+        setters.add(
+          "func via{i}(s *box, o *outer, list []uint8, w *uint8, v{i} uint8) \{ {onward}v{i}) }\n"
+        )
+        line = "via{i}(s, o, list, {if home is :local { "&w" } else { "nil" }}, v{i})"
+      }
+    }
+
+    body.add(if step.is_conditional { "if c{i} \{ {line} }\n" } else { "{line}\n" })
+  }
+
+  """
+    type box struct\{ w uint8 }
+    type outer struct\{ box; in *box }
+    var status uint8
+    var calls int
+    var out chan uint8
+    var log func()
+    {setters}
+    func f(s *box, o *outer, list []uint8, v0, v1, v2, v3 uint8, c0, c1, c2, c3 bool) uint8 \{
+      var w uint8
+      {body}
+      return w
+    }
+    """
+}
+
+// Bits with a long description are named after their code, which has the setter's name for the
+// word.
+fn in_callers_words(home: Home, lines: [Text]) -> List<Text> {
+  lines.map(line => {
+    line.replace("{home.inner} |=", "{home.word} |=").replace("{home.inner}&^", "{home.word}&^")
+  })
+}
+
+// A setter's masks are checked when it's traced alone.
+fn collisions_and_cuts(code: Str) -> List<Text> {
+  findings(code).filter(each => not each.starts_with("mask"))
+}
+
+test "a caller gets what it would with its setters written out" (home: Home, steps: Steps) {
+  called = program(home, steps, has_setters: true)
+  written = program(home, steps, has_setters: false)
+  expect in_callers_words(home, words(called)) == words(written)
+  expect in_callers_words(home, collisions_and_cuts(called)).sorted()
+    == collisions_and_cuts(written).sorted()
+}
