@@ -11,7 +11,7 @@ type Path {
   locals: Map<Slot, Frozen<Held>> = Map(),  // The facts are applied when these are read.
   facts: Facts = Facts(),
   memory: Memory = Memory(0),
-  unfinished: Map<Text, Word> = Map(),  // Stored words that are still to be drawn, by location.
+  unfinished: Map<Key, Draft> = Map(),
   // What each location was last given. It outlasts the memory's knowledge of the bits.
   stored: Map<Key, Frozen<Held>> = Map(),
   exposures: Exposures = Exposures(),

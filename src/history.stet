@@ -21,7 +21,15 @@ pub type History {
 
 pub fn History.new() -> History { History {} }
 
-pub data Traced { value: Value, history: History = History() }
+pub data Traced {
+  value: Value,
+  history: History = History(),
+  made_from: List<Size> = [],  // The versions of the stored words that it was worked out from.
+}
+
+pub fn Traced.origins_with(self, other: Traced) -> List<Size> {
+  @made_from + other.made_from.filter(version => not @made_from.has(version))
+}
 
 // A position where a field was cleared, and another was then joined in.
 pub data Replacement { at: Position, earlier: Field, later: Field }

@@ -162,7 +162,11 @@ fn Tracer.merge_held(self, junction: Junction, a: Held, b: Held, merged: Value) 
   both = on_first.flagged(junction.choice, merged)
     .merged(on_second.flagged(junction.choice.inverted(), merged), merged)
   came_in = (a.came_in | b.came_in) & ~both.positions()
-  Frozen.of(Held { traced: Traced { value: merged, history: both }, time: @time, came_in })
+  Frozen.of(Held {
+    traced: Traced { value: merged, history: both, made_from: a.traced.origins_with(b.traced) },
+    time: @time,
+    came_in,
+  })
 }
 
 // A word whose bits have nothing to do with the traced code, but for the fields in its history.

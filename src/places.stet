@@ -1,6 +1,9 @@
 // Reads and writes memory, and draws what's stored there.
 part of tracer
 
+// A stored word that's still to be drawn.
+data Draft { word: Word, version: Size }
+
 fn Tracer.locate(edit self, place: Place) -> Location {
   var location = Location.of_variable(place.root, place.name)
   for step in place.steps {
@@ -24,7 +27,12 @@ fn Tracer.load(edit self, load: Load, expression: Expression) -> Traced {
     @contents_value(contents, @path.memory.epoch, location, names, expression.shape)
   }
 
-  Traced { value: @path.facts.refine(found), history: @history_at(location, found) }
+  var traced = Traced { value: @path.facts.refine(found), history: @history_at(location, found) }
+  if not load.is_unordered and @path.unfinished.get(location.rooted_key()) is some(draft) {
+    traced.made_from.push(draft.version)
+  }
+
+  traced
 }
 
 fn Tracer.history_at(self, location: Location, found: Value) -> History {
@@ -75,12 +83,18 @@ fn Tracer.store(edit self, place: Place, expression: Expression) {
     is_result: false,
   }
 
-  is_update = @form(expression) is :binary(binary) and binary.is_update
-  if @path.unfinished.swap_remove(location.key) is some(earlier) and not is_update {
-    @finish_word(earlier)
+  key = location.rooted_key()
+  if @path.unfinished.swap_remove(key) is some(earlier)
+      and not stored.made_from.has(earlier.version) {
+    @finish_word(earlier.word)
   }
 
-  @path.unfinished[location.key] = word
+  @path.unfinished[key] = @draft(word)
+}
+
+fn Tracer.draft(edit self, take word: Word) -> Draft {
+  @time += 1
+  Draft { word, version: @time }
 }
 
 fn Tracer.finish_word(edit self, word: Word) {
@@ -95,7 +109,7 @@ fn Tracer.disturb(edit self) {
 }
 
 fn Tracer.forget_memory(edit self) {
-  for _, word in replace(edit @path.unfinished, Map()) { @finish_word(word) }
+  for _, draft in replace(edit @path.unfinished, Map()) { @finish_word(draft.word) }
   @path.memory = Memory(@new_epoch())
 }
 
@@ -162,16 +176,17 @@ fn Tracer.join_stored(self, junction: Junction) -> Map<Key, Frozen<Held>> {
 fn Tracer.join_unfinished(
   edit self,
   junction: Junction,
-  first: Map<Text, Word>,
-  second: Map<Text, Word>,
-) -> Map<Text, Word> {
+  first: Map<Key, Draft>,
+  second: Map<Key, Draft>,
+) -> Map<Key, Draft> {
   var joined = copy second
-  for key, a in first {
-    joined[key] = if second.get(key) is some(b) {
+  for key, draft in first {
+    joined[key] = if second.get(key) is some(other) and other.version != draft.version {
+      (a, b) = (draft.word, other.word)
       later = if a.site.line > b.site.line { a } else { b }
-      Word { ..later, value: @merge(junction, a.value, b.value, later.site.text) }
+      @draft(Word { ..later, value: @merge(junction, a.value, b.value, later.site.text) })
     } else {
-      a
+      draft
     }
   }
 

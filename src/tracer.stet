@@ -47,9 +47,9 @@ type Tracer {
   words: Words = Words(),
   epochs: Size = 0,
   first_reads: Map<(Size, Text), Value> = Map(),  // What a location held when an epoch began.
-  steps: Int = 0,                                 // How many expressions have been evaluated.
-  time: Size = 0,                                 // How many values have been exposed.
-  clearings: Size = 0,                            // How many masks have cleared bits.
+  steps: Int = 0,  // How many expressions have been evaluated.
+  time: Size = 0,  // Moves on at each exposure, and at each version of a stored word.
+  clearings: Size = 0,  // How many masks have cleared bits.
   meanings: Map<Size, Meaning> = Map(),
   path: Path = Path {},
   flag: Bit? = none,  // The condition of the innermost branch that could go either way.
@@ -169,7 +169,7 @@ fn Tracer.evaluate(edit self, expression: Expression, target: Str = "") -> Trace
     :convert(operand) => @convert(operand, expression.shape, expression.site)
     :invert(operand) => {
       before = @evaluate(operand)
-      Traced { value: before.value.inverted(), history: before.history }
+      Traced { ..before, value: before.value.inverted() }
     }
     :binary(binary) => @calculate(binary, expression.site, target)
     :compare(parts) => Traced { value: @compare(parts, expression.site) }
@@ -180,7 +180,7 @@ fn Tracer.evaluate(edit self, expression: Expression, target: Str = "") -> Trace
 fn Tracer.read_local(self, slot: Slot) -> Traced {
   stored = @path.locals.get(slot) else panic("a variable is set where it's declared")
   traced = @recall(stored.value, @path.exposures)
-  Traced { value: @path.facts.refine(traced.value), history: traced.history }
+  Traced { ..traced, value: @path.facts.refine(traced.value) }
 }
 
 fn Tracer.convert(edit self, operand: Expression, shape: Shape, site: Site) -> Traced {
@@ -189,7 +189,7 @@ fn Tracer.convert(edit self, operand: Expression, shape: Shape, site: Site) -> T
   after = Value.of(shape, before.bits)
   @inspector.signs.note(before)
   @inspector.losses.note_step(@blamed(site), :too_narrow, before.wires(), after)
-  Traced { value: after, history: traced.history.moved(0, shape.width) }
+  Traced { ..traced, value: after, history: traced.history.moved(0, shape.width) }
 }
 
 fn Tracer.calculate(edit self, binary: Binary, site: Site, target: Str) -> Traced {
@@ -198,7 +198,11 @@ fn Tracer.calculate(edit self, binary: Binary, site: Site, target: Str) -> Trace
   right = @evaluate(binary.right)
   left = @released(first, @path.exposures.after(time))
   answer = @operate(binary, site, left.value, right.value, target)
-  Traced { value: answer, history: @history_after(binary, site, left, right, answer) }
+  Traced {
+    value: answer,
+    history: @history_after(binary, site, left, right, answer),
+    made_from: left.origins_with(right),
+  }
 }
 
 fn Tracer.operate(

@@ -253,6 +253,25 @@ test "a word that's built up in a field is drawn once, from inputs that are fiel
   expect findings(code) == []
 }
 
+test "a stored word that's rebuilt from its own value is drawn once" {
+  rebuild = each(
+    "status = status&^15 | b&15",
+    "status = b&15 | status&0xF0",
+    "w := status; w &^= 15; status = w | b&15",
+    "status = with(status, b)",
+  )
+  start = """
+    var status uint8
+    func with(w, v uint8) uint8 \{ return w&^15 | v&15 }
+    func f(a, b uint8) \{ status = (a&15) << 4
+    """
+  expect words("{start}; {rebuild} }") == ["stored in status = 7:4 a[3:0], 3:0 b[3:0]"]
+
+  // These replace it with another word.
+  expect words("{start}; status = b & 15 }").size == 2
+  expect words("{start}; was := status; status = b & 15; status = was | 1 }").size == 3
+}
+
 test "a new buffer starts as zeros, and each element is a word" {
   buffer = each("var out [2]byte", "out := make([]byte, 2)", "out := &[2]byte\{}")
   code = "func f(w uint16) \{ {buffer}; for i := range 2 \{ out[i] |= byte(w >> (8 * i)) } }"
