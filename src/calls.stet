@@ -6,8 +6,10 @@ const helper_end: Label = 0
 
 fn Tracer.call(edit self, call: Call) {
   arguments = call.arguments.map(argument => @evaluate(argument))
-  traced = @run_helper(call, arguments)
-  if traced is none {
+  is_followed = @functions[call.function].obstacle is none and @steps <= most_steps
+  traced = if is_followed { @run_helper(call, arguments) } else { none }
+  if traced is none and call.is_setter { @disturb() }
+  if traced is none and not (is_followed and call.is_setter) {
     for argument in arguments {
       @inspector.losses.note_use(argument.value.wires(), @sources)
       @expose(argument)
@@ -15,36 +17,49 @@ fn Tracer.call(edit self, call: Call) {
   }
 
   for i, slot in call.results {
-    answer = if traced is some(results) {
-      results[i]
-    } else {
-      Traced { value: @input([call.site.text[..]], @function().locals[slot].shape) }
-    }
-
-    @set(slot, answer)
+    @set(slot, @result(call, slot, traced.map(results => results[i])))
   }
 }
 
-// Returns none if the helper isn't traced after all, or never returns.
+// A setter may also be what takes a reading, so a width that's declared for its result counts.
+fn Tracer.result(edit self, call: Call, slot: Slot, take traced: Traced?) -> Traced {
+  local = copy @function().locals[slot]
+  names = [if call.is_setter { local.name[..] } else { call.site.text[..] }, call.site.text[..]]
+  if traced is some(found) {
+    if not call.is_setter or @declaration_of(names, @frame.function, local.shape) is none {
+      return found
+    }
+
+    @inspector.losses.note_use(found.value.wires(), @sources)
+  }
+
+  Traced { value: @input(names, local.shape) }
+}
+
+// Returns none if it isn't known how the helper returns.
 fn Tracer.run_helper(edit self, call: Call, arguments: [Traced]) -> List<Traced>? {
   functions = @functions
   helper = functions[call.function]
-  if helper.obstacle is not none or @steps > most_steps { return none }
+  if call.is_setter { @steps += 1 }
 
-  // It changes no memory, so the caller's stands. It gets the caller's facts, and may add to them.
-  inner = Path { memory: Memory(@new_epoch()), facts: @path.facts, exposures: @path.exposures }
-  var outer = replace(edit @path, inner)
-  frame = Frame { function: call.function, call: @frame.call else call.site }
+  var outer = @hand_over(call.is_setter)
+  frame = Frame {
+    function: call.function,
+    calls: @frame.calls + [call.site],
+    is_setter: call.is_setter,
+  }
+
   outer_frame = replace(edit @frame, frame)
   for i, slot in helper.parameters { @set(slot, arguments[i]) }
-
   @run_block(helper_end, helper.body)
+
+  // A deferred call may recover from a panic, so the ways that returned needn't be all of them.
   var results: List<Traced>? = none
-  if @path.is_reachable {
+  if @path.is_reachable and not helper.has_defer {
     results = helper.results.map(slot => @read_local(slot))
-    outer.facts = @path.facts
-    outer.exposures = @path.exposures
-    for each in @path.overwrites.waiting { outer.overwrites.add(each) }
+    @take_back(edit outer, call.is_setter)
+  } else {
+    @end_path()
   }
 
   @frame = outer_frame
@@ -52,10 +67,38 @@ fn Tracer.run_helper(edit self, call: Call, arguments: [Traced]) -> List<Traced>
   results
 }
 
-fn Tracer.is_in_helper(self) -> Bool { @frame.call is not none }
+// Begins a helper's way, and returns what's left of the caller's. The helper gets the caller's
+// facts, and may add to them. A setter takes its memory too.
+fn Tracer.hand_over(edit self, is_setter: Bool) -> Path {
+  inner = Path { memory: Memory(@new_epoch()), facts: @path.facts, exposures: @path.exposures }
+  var outer = replace(edit @path, inner)
+  if is_setter { swap_memory(edit outer, edit @path) }
+  outer
+}
+
+fn Tracer.take_back(edit self, edit outer: Path, is_setter: Bool) {
+  swap(edit outer.facts, edit @path.facts)
+  swap(edit outer.exposures, edit @path.exposures)
+  if is_setter {
+    swap_memory(edit outer, edit @path)
+  } else {
+    for each in @path.overwrites.waiting { outer.overwrites.add(each) }
+  }
+}
+
+fn swap_memory(edit a: Path, edit b: Path) {
+  swap(edit a.memory, edit b.memory)
+  swap(edit a.unfinished, edit b.unfinished)
+  swap(edit a.stored, edit b.stored)
+  swap(edit a.overwrites, edit b.overwrites)
+}
+
+fn Tracer.is_in_helper(self) -> Bool { not @frame.calls.is_empty() }
+
+fn Tracer.blamed(self, site: Site) -> Site { blame(@frame.calls, site) }
 
 // What goes wrong inside a helper is reported at its call, since the arguments are the cause.
-fn Tracer.blamed(self, site: Site) -> Site {
-  call = @frame.call else return site
+fn blame(calls: [Site], site: Site) -> Site {
+  call = calls.first() else return site
   Site { ..call, text: "{call.text}, which runs {site.text}" }
 }

@@ -6,20 +6,23 @@ import ./value { Shape, Value }
 // How a location is reached from the one that contains it.
 type Kind = variable | field(Text) | element(Text, i128?) | pointee
 
+// Names a variable. It's negative for one of a helper's own, which are new at each call.
+pub type Root = Int
+
 pub type Location {
   pub readonly label: Text,
   pub readonly key: Text,        // Two locations with one key are the same place.
   pub readonly last_name: Text,  // Of a variable or a field.
-  root: Size,
+  pub readonly root: Root,
   kind: Kind,
 }
 
-pub fn Location.of_variable(root: Size, name: Str) -> Location {
+pub fn Location.of_variable(root: Root, name: Str) -> Location {
   Location { label: name, key: "{root}", last_name: name, root, kind: :variable }
 }
 
 // A key that shows which variable the location is reached from.
-pub data Key { root: Size, key: Text }
+pub data Key { root: Root, key: Text }
 
 pub fn Location.rooted_key(self) -> Key { Key { root: @root, key: @key } }
 
@@ -79,7 +82,7 @@ pub data Cell { location: Location, shape: Shape, value: Frozen<Value>? }
 pub type Memory {
   pub readonly epoch: Size,  // Names that time.
   pub readonly cells: Map<Text, Cell> = Map(),  // What has been stored since, by key.
-  zeroed: Set<Size> = Set(),  // The variables that have been declared since, with all zeros.
+  zeroed: Set<Root> = Set(),  // The variables that have been declared since, with all zeros.
 }
 
 pub type Contents = known(Frozen<Value>) | zero | untouched | uncertain
@@ -92,7 +95,7 @@ pub fn Memory.look(self, location: Location, shape: Shape) -> Contents {
   if @zeroed.has(location.root) { :zero } else { :untouched }
 }
 
-fn may_change(cell: Cell, location: Location, shape: Shape, zeroed: Set<Size>) -> Bool {
+fn may_change(cell: Cell, location: Location, shape: Shape, zeroed: Set<Root>) -> Bool {
   (a, b) = (cell.location.root, location.root)
   are_both_new = a != b and zeroed.has(a) and zeroed.has(b)
   cell.shape == shape and not are_both_new and may_be_same(cell.location, location)
@@ -111,11 +114,11 @@ pub fn Memory.restore(edit self, location: Location, held: Value) {
   @cells[location.key] = Cell { location, shape: held.shape, value: Frozen.of(held) }
 }
 
-pub fn Memory.has_stores_in(self, root: Size) -> Bool {
+pub fn Memory.has_stores_in(self, root: Root) -> Bool {
   @cells.any((_, cell) => cell.location.root == root)
 }
 
-pub fn Memory.declare_zeroed(edit self, root: Size) { @zeroed.add(root) }
+pub fn Memory.declare_zeroed(edit self, root: Root) { @zeroed.add(root) }
 
 // What's true after either of the two, once every cell of both has been restored to it.
 pub fn Memory.shared_with(self, other: Memory, unused_epoch: Size) -> Memory {

@@ -5,7 +5,7 @@ part of tracer
 data Draft { word: Word, version: Size }
 
 fn Tracer.locate(edit self, place: Place) -> Location {
-  var location = Location.of_variable(place.root, place.name)
+  var location = @variable(place)
   for step in place.steps {
     location = match step {
       :field(name) => location.field(name)
@@ -17,11 +17,28 @@ fn Tracer.locate(edit self, place: Place) -> Location {
   location
 }
 
+fn Tracer.variable(edit self, place: Place) -> Location {
+  if not @frame.is_setter { return Location.of_variable(place.root, place.name) }
+  if not place.is_own {
+    is_hidden = @functions[@traced].hidden_globals.has(place.name)
+    return Location.of_variable(
+      place.root,
+      if is_hidden { "global {place.name}" } else { place.name },
+    )
+  }
+
+  if not @frame.variables.has(place.root) {
+    @frame.variables[place.root] = Location.of_variable(-@new_epoch(), place.name)
+  }
+
+  @frame.variables[place.root]
+}
+
 fn Tracer.load(edit self, load: Load, expression: Expression) -> Traced {
   location = @locate(load.place)
   names = [location.label[..], expression.site.text]
   found = if load.is_unordered {
-    @input(names, expression.shape, is_declarable: not @is_changed(location))
+    @stored_input(location, names, expression.shape, is_declarable: not @is_changed(location))
   } else {
     contents = @path.memory.look(location, expression.shape)
     @contents_value(contents, @path.memory.epoch, location, names, expression.shape)
@@ -41,6 +58,10 @@ fn Tracer.history_at(self, location: Location, found: Value) -> History {
   if found == held.traced.value { known } else { known.blurred() }
 }
 
+// Stands for what a location held when an epoch began. A width that a setter declares for it is no
+// promise to anyone else.
+data FirstRead { epoch: Size, key: Text, setters_declaration: Size? }
+
 fn Tracer.contents_value(
   edit self,
   contents: Contents,
@@ -52,20 +73,53 @@ fn Tracer.contents_value(
   match contents {
     :known(stored) => stored.value
     :zero => Value.constant(shape, 0)
-    :uncertain => @input(names, shape, is_declarable: false)
+    :uncertain => @stored_input(location, names, shape, is_declarable: false)
     :untouched => {
-      if @first_reads.get((epoch, location.key)) is some(earlier) { return earlier }
-      traced = @input(names, shape, is_declarable: epoch == 0 or not @is_changed(location))
-      @first_reads[(epoch, location.key)] = traced
+      setters_declaration = @setters_declaration(location, names, shape)
+      first_read = FirstRead { epoch, key: location.key, setters_declaration }
+      if @first_reads.get(first_read) is some(earlier) { return earlier }
+      traced = @stored_input(
+        location,
+        names,
+        shape,
+        is_declarable: epoch == 0 or not @is_changed(location),
+      )
+      @first_reads[first_read] = traced
       traced
     }
   }
+}
+
+// `names` are what the running function calls the location.
+fn Tracer.stored_input(
+  edit self,
+  location: Location,
+  names: [Str],
+  shape: Shape,
+  is_declarable: Bool,
+) -> Value {
+  if not @frame.is_setter { return @input(names, shape, is_declarable) }
+  declaration =
+    @setters_declaration(location, names, shape) else @callers_declaration(location, shape)
+  @declared_input(location.label, shape, if is_declarable { declaration } else { none })
+}
+
+fn Tracer.callers_declaration(edit self, location: Location, shape: Shape) -> Size? {
+  if location.root < 0 { none } else { @declaration_of([location.label[..]], @traced, shape) }
+}
+
+// Returns none unless a setter is running, and its declaration beats the traced function's.
+fn Tracer.setters_declaration(edit self, location: Location, names: [Str], shape: Shape) -> Size? {
+  if not @frame.is_setter { return none }
+  own = try @declaration_of(names, @frame.function, shape)
+  if @callers_declaration(location, shape) is some(callers) and callers >= own { none } else { own }
 }
 
 // A declared width is for what comes from outside. If the traced function assigns to a place, then
 // only its first value is sure to.
 fn Tracer.is_changed(self, location: Location) -> Bool {
   @functions[@traced].changed_names.has(location.last_name)
+    or (location.root < 0 and @function().changed_names.has(location.last_name))
 }
 
 // A word is built up by several stores, so it isn't drawn until something else could read it.
@@ -78,7 +132,9 @@ fn Tracer.store(edit self, place: Place, expression: Expression) {
 
   word = Word {
     label: "stored in {location.label}",
+    calls: @frame.calls,
     site: expression.site,
+    step: @steps,
     value: traced,
     is_result: false,
   }
@@ -98,8 +154,15 @@ fn Tracer.draft(edit self, take word: Word) -> Draft {
 }
 
 fn Tracer.finish_word(edit self, word: Word) {
-  if not @sources.is_whole(word.value) { @inspector.delivered(word.site, word.value, @sources) }
-  @words.add(word, edit @sources)
+  if not @sources.is_whole(word.value) {
+    @inspector.delivered(blame(word.calls, word.site), word.value, @sources)
+  }
+
+  // A setter's words share the line of its call, and go in the order that it stored them.
+  @words.add(
+    if word.calls.is_empty() { Word { ..word, step: @steps } } else { word },
+    edit @sources,
+  )
 }
 
 // Code that isn't followed may now read or write any memory.
@@ -113,7 +176,7 @@ fn Tracer.forget_memory(edit self) {
   @path.memory = Memory(@new_epoch())
 }
 
-fn Tracer.reassign(edit self, root: Size) {
+fn Tracer.reassign(edit self, root: Root) {
   @path.stored.retain((key, _) => key.root != root)
   @forget_memory()
 }
@@ -123,7 +186,7 @@ fn Tracer.new_epoch(edit self) -> Size {
   @epochs
 }
 
-fn Tracer.declare_zeroed(edit self, root: Size) {
+fn Tracer.declare_zeroed(edit self, root: Root) {
   // In a loop, those stores were to the variable that an earlier pass declared.
   if @path.memory.has_stores_in(root) { @forget_memory() }
   @path.stored.retain((key, _) => key.root != root)
@@ -183,7 +246,7 @@ fn Tracer.join_unfinished(
   for key, draft in first {
     joined[key] = if second.get(key) is some(other) and other.version != draft.version {
       (a, b) = (draft.word, other.word)
-      later = if a.site.line > b.site.line { a } else { b }
+      later = if a.line() > b.line() { a } else { b }
       @draft(Word { ..later, value: @merge(junction, a.value, b.value, later.site.text) })
     } else {
       draft

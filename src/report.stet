@@ -83,7 +83,7 @@ pub fn Report.exit_code(self) -> u8 {
 // A bool or a constant has no layout to draw, and so takes one line.
 fn word_lines(word: Word, sources: Sources) -> List<Text> {
   bits = word.value.own_bits()
-  heading = "{word.label} ({word.value.shape.name}, line {word.site.line})"
+  heading = "{word.label} ({word.value.shape.name}, line {word.line()})"
   if word.value.shape is :bool {
     return ["{heading}: {diagram.explain(layout.runs(bits)[0], sources)}"]
   }

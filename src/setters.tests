@@ -92,3 +92,76 @@ test "a caller gets what it would with its setters written out" (home: Home, ste
   expect in_callers_words(home, collisions_and_cuts(called)).sorted()
     == collisions_and_cuts(written).sorted()
 }
+
+test "a setter's result is followed, unless its width is declared" {
+  code = `
+    var count, adc uint8
+    func read() uint8 { count = 2; return adc >> 1 }
+    `
+  caller = "func f() uint8 \{ temp := read(); return temp }"
+  expect words("{code}\n{caller}") == ["result = 7 always 0, 6:0 adc[7:1]"]
+  expect words("{code}\n//bits:width {each("temp", "read()")}=3\n{caller}")
+    == ["result = 7:3 always 0, 2:0 temp[2:0]"]
+}
+
+test "a setter reads with its caller's declared widths and with its own, which don't leak" {
+  code = `
+    var status, mode, gain uint8
+
+    //bits:width gain=2
+    func pack() { status = gain<<6 | mode }
+
+    //bits:width mode=3
+    func f(on bool) uint8 { status = 0; if on { pack() }; return gain }
+    `
+  expect findings(code) == []
+  expect words(code).has("result = 7:0 gain[7:0]")
+}
+
+test "a width isn't applied to a global that a parameter hides, or that a setter has changed" {
+  code = `
+    var status, mode uint8
+    func pack() { status = mode >> 1 }
+    func grow() { mode <<= 4 }
+
+    //bits:width mode=3
+    func hides(mode uint8) { pack() }
+
+    //bits:width mode=3
+    func f(log func()) uint8 { grow(); log(); return mode }
+    `
+  expect words(code, "hides") == ["stored in status = 7 always 0, 6:0 (global mode)[7:1]"]
+  expect words(code).last() == "result = 7:0 mode[7:0]"
+}
+
+test "each word that a setter sends is drawn, in order" {
+  code = `
+    var status uint8
+    var out chan uint8
+    func put(v uint8) { status = 0; out <- v << 4 >> 4 }
+    func both(a, b uint8) {
+      put(a & 15)
+      put(b & 15)
+    }
+    func f(a, b uint8) { both(a, b) }
+    `
+  expect words(code) == [
+    "value sent on out = 7:4 always 0, 3:0 a[3:0]",
+    "value sent on out = 7:4 always 0, 3:0 b[3:0]",
+  ]
+}
+
+test "nothing is taken for granted after a setter that may recover from a panic" {
+  code = `
+    var status uint8
+    var rescue func()
+    func set(v uint8) uint8 { defer rescue(); if v > 3 { panic(v) }; status = v << 4; return 1 }
+    func f(v uint8) (uint8, uint8, uint8) { return set(v), v, status }
+    `
+  expect words(code) == [
+    "stored in status = 7:6 always 0, 5:4 v[1:0], 3:0 always 0",
+    "result 1 = 7:0 set(v)[7:0]",
+    "result 2 = 7:0 v[7:0]",
+    "result 3 = 7:0 status[7:0]",
+  ]
+}

@@ -84,7 +84,8 @@ func lower(p *gosource.Package, routine *gosource.Routine) (function Function) {
 			function.Results = append(function.Results, l.slot(result))
 		}
 	}
-	function.ChangedNames = p.ChangedNames(routine)
+	function.ChangedNames, function.HiddenGlobals = p.ChangedNames(routine), p.HiddenGlobals(routine)
+	function.HasDefer = routine.HasDefer
 	l.statements(routine.Body.List)
 	l.emit(StatementFinish{})
 	function.Locals, function.Forms = l.locals, l.forms
@@ -253,7 +254,7 @@ func (l *lowering) place(e ast.Expr, index func(ast.Expr) Expression) *Place {
 	if root == nil {
 		return nil
 	}
-	place := placeOf(root)
+	place := l.placeOf(root)
 	for _, step := range steps {
 		switch step := step.(type) {
 		case *ast.SelectorExpr:
@@ -267,8 +268,8 @@ func (l *lowering) place(e ast.Expr, index func(ast.Expr) Expression) *Place {
 	return place
 }
 
-func placeOf(variable *types.Var) *Place {
-	return &Place{Root: int(variable.Pos()), Name: variable.Name()}
+func (l *lowering) placeOf(variable *types.Var) *Place {
+	return &Place{Root: int(variable.Pos()), Name: variable.Name(), IsOwn: l.routine.Owns(variable)}
 }
 
 func (l *lowering) index(e ast.Expr) Expression {
@@ -361,7 +362,11 @@ func (l *lowering) effects(expressions ...ast.Expr) {
 func (l *lowering) operands(e ast.Expr) {
 	switch e := e.(type) {
 	case *ast.CallExpr:
-		l.call(e)
+		if setter, _ := l.Setter(e); setter != nil {
+			l.callHelper(e)
+		} else {
+			l.call(e)
+		}
 	case *ast.CompositeLit:
 		for i, element := range e.Elts {
 			label := fmt.Sprint("element ", i)
@@ -430,12 +435,15 @@ func (l *lowering) callHelper(source ast.Expr) []*Expression {
 	if !ok {
 		return nil
 	}
-	helper, arguments := l.Helper(e)
-	if helper == nil || !slices.ContainsFunc(helper.Results, l.holdsScalar) {
-		return nil
+	helper, arguments := l.Setter(e)
+	call := Call{Site: l.site(e), IsSetter: helper != nil}
+	if !call.IsSetter {
+		if helper, arguments = l.Helper(e); helper == nil || !slices.ContainsFunc(helper.Results, l.holdsScalar) {
+			return nil
+		}
 	}
 
-	call := Call{Site: l.site(e), Function: helper.Index}
+	call.Function = helper.Index
 	for i, parameter := range helper.Parameters {
 		if shape := l.shape(parameter.Type()); shape != "" {
 			call.Arguments = append(call.Arguments, l.pin(l.scalarAs(arguments[i], shape)))
@@ -500,7 +508,7 @@ func (l *lowering) variableTarget(variable *types.Var, site Site) target {
 		slot := l.slot(variable)
 		to.slot = &slot
 	} else if !l.ImportsUnsafe {
-		to.place = placeOf(variable)
+		to.place = l.placeOf(variable)
 	}
 	return to
 }
@@ -570,7 +578,7 @@ func (l *lowering) writeAll(targets []target, values []*Expression, source strin
 	}
 	for _, to := range targets {
 		if to.holdsPlaces && to.place != nil && len(to.place.Steps) == 0 && !to.getsCopy {
-			l.emit(StatementReassign{to.place.Root})
+			l.emit(StatementReassign{*to.place})
 		} else {
 			l.disturbIf(to.holdsPlaces)
 		}
@@ -583,7 +591,7 @@ func (l *lowering) declare(variable *types.Var) {
 	if to.shape != "" {
 		l.write(to, l.number(to.site, to.shape, 0))
 	} else if to.place != nil {
-		l.emit(StatementDeclareZeroed{to.place.Root})
+		l.emit(StatementDeclareZeroed{*to.place})
 	}
 }
 
@@ -594,6 +602,11 @@ func (l *lowering) assign(targets []target, sources []ast.Expr) {
 		results := l.callHelper(source)
 		if results == nil {
 			l.operands(source)
+		}
+		for i, result := range results {
+			if result != nil {
+				l.nameResult(*result, targets[i].inputSite(l.Text(source), i).Text)
+			}
 		}
 		l.writeAll(targets, results, l.Text(source))
 		return
@@ -610,7 +623,7 @@ func (l *lowering) assign(targets []target, sources []ast.Expr) {
 			values[i] = &value
 		case len(targets) == 1 && to.isNew && to.place != nil && l.IsNewZero(sources[i]):
 			l.effects(sources[i])
-			l.emit(StatementDeclareZeroed{to.place.Root})
+			l.emit(StatementDeclareZeroed{*to.place})
 			return
 		case to.site.Text == "_":
 			l.effects(sources[i])
@@ -631,8 +644,17 @@ func (l *lowering) valueFor(to target, source ast.Expr) Expression {
 	case FormOutside:
 		form.Value.Name = to.inputName(form.Value.Name)
 		l.forms[value.Form] = form
+	case FormAfter:
+		l.nameResult(form.Expression, to.inputName(value.Site.Text))
 	}
 	return value
+}
+
+// nameResult says what a setter's result is called if it has to be taken as an input.
+func (l *lowering) nameResult(result Expression, name string) {
+	if local := &l.locals[l.forms[result.Form].(FormLocal).Value]; !local.IsExtreme {
+		local.Name = name
+	}
 }
 
 // modify reduces `e op= operand`, or `e++` and `e--` if there's no operand.
@@ -747,7 +769,9 @@ func (l *lowering) returnStatement(s *ast.ReturnStmt) {
 		if len(s.Results) == len(l.routine.Results) {
 			text = l.Text(s.Results[i])
 		}
-		targets = append(targets, l.variableTarget(result, l.siteAt(s.Pos(), text)))
+		to := l.variableTarget(result, l.siteAt(s.Pos(), text))
+		to.holdsPlaces = to.holdsPlaces && result.Name() != "" // No path can begin at it.
+		targets = append(targets, to)
 	}
 	if len(s.Results) > 0 {
 		l.assign(targets, s.Results)

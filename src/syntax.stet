@@ -28,7 +28,9 @@ pub data Function {
   locals: List<Local>,
   parameters: List<Slot>,
   results: List<Slot>,
-  changed_names: List<Text>,  // The variables and fields that it changes after they're declared.
+  changed_names: List<Text>,   // The variables and fields that it changes after they're declared.
+  hidden_globals: List<Text>,  // The package's variables that have the name of one of its own.
+  has_defer: Bool,
   body: Body,
   bodies: List<List<Statement>>,
   forms: List<Form>,
@@ -49,8 +51,9 @@ pub type Form =
   | compare(Comparison)
   | logical(Logical)
 
-// A variable that isn't one of the locals, or something that's reached from one.
-pub data Place { root: Size, name: Text, steps: List<Step> }
+// A variable that isn't one of the locals, or something that's reached from one. The variable
+// `is_own` if the function declares it.
+pub data Place { root: Size, name: Text, is_own: Bool, steps: List<Step> }
 pub type Step = field(Text) | element(Expression) | pointee
 
 // It's unordered if the value may come from another time, before or after a change to the place.
@@ -76,9 +79,9 @@ pub type Label = Size
 pub type Statement =
   | set(Slot, Expression)
   | store(Place, Expression)
-  | declare_zeroed(Size)  // All that's reached from this new root is zero.
-  | reassign(Size)        // This root, which isn't an integer or a bool, has a new value.
-  | disturb               // Any memory may have been read or changed.
+  | declare_zeroed(Place)  // All that's reached from this new root is zero.
+  | reassign(Place)        // This root, which isn't an integer or a bool, has a new value.
+  | disturb                // Any memory may have been read or changed.
   | call(Call)
   | discard(Expression)
   | output(Output)
@@ -91,9 +94,15 @@ pub type Statement =
   | finish
   | panic
 
-// A call of a function that changes no memory. It has only the integers and bools among the
-// arguments and results, and `function` is a position in the package's list.
-pub data Call { site: Site, function: Size, arguments: List<Expression>, results: List<Slot> }
+// A call that's traced in place. It has only the integers and bools among the arguments and
+// results.
+pub data Call {
+  site: Site,
+  function: Size,   // A position in the package's list.
+  is_setter: Bool,  // Otherwise it changes no memory.
+  arguments: List<Expression>,
+  results: List<Slot>,
+}
 
 pub data Loop {
   condition: Expression?,

@@ -9,7 +9,7 @@ import ./findings { Finding, Inspector }
 import ./history { History, Join, Traced }
 import ./layout { Run }
 import ./losses { Cause }
-import ./memory { Cell, Contents, Key, Location, Memory }
+import ./memory { Cell, Contents, Key, Location, Memory, Root }
 import ./operators
 import ./overwrites { Overwrite, Overwrites }
 import ./sources { Origin, Source, Sources }
@@ -32,7 +32,9 @@ pub data Trace {
 // The function that's running, which may be a helper of the one that's traced.
 type Frame {
   function: Size,
-  call: Site? = none,  // For a helper, the call in the traced function that led to it.
+  calls: List<Site> = [],  // Those that led to it from the traced function.
+  is_setter: Bool = false,  // A setter works on its caller's memory, and other helpers change none.
+  variables: Map<Size, Location> = Map(),  // Where a setter's own roots are.
   leaving: Map<Label, List<Path>> = Map(),  // The ways that are waiting at the end of each block.
 }
 
@@ -46,9 +48,9 @@ type Tracer {
   inspector: Inspector = Inspector(),
   words: Words = Words(),
   epochs: Size = 0,
-  first_reads: Map<(Size, Text), Value> = Map(),  // What a location held when an epoch began.
-  steps: Int = 0,  // How many expressions have been evaluated.
-  time: Size = 0,  // Moves on at each exposure, and at each version of a stored word.
+  first_reads: Map<FirstRead, Value> = Map(),
+  steps: Int = 0,       // How many expressions have been evaluated.
+  time: Size = 0,       // Moves on at each exposure, and at each version of a stored word.
   clearings: Size = 0,  // How many masks have cleared bits.
   meanings: Map<Size, Meaning> = Map(),
   path: Path = Path {},
@@ -79,15 +81,27 @@ fn Tracer.form(self, expression: Expression) -> read Form { @function().forms[ex
 // A new value from outside the function. It's shown by its first name, and its width can be
 // declared by any of them.
 fn Tracer.input(edit self, names: [Str], shape: Shape, is_declarable: Bool = true) -> Value {
-  var chosen: Declaration? = none
+  declaration = @declaration_of(names, @frame.function, shape)
+  @declared_input(names[0], shape, if is_declarable { declaration } else { none })
+}
+
+// The position of the declaration that counts for an input of that function.
+fn Tracer.declaration_of(edit self, names: [Str], function: Size, shape: Shape) -> Size? {
+  var chosen: Size? = none
   for index, declaration in @declarations {
-    if not names.any(name => declaration.applies_to(name, @function().site)) { continue }
+    if not names.any(name => declaration.applies_to(name, @functions[function].site)) { continue }
     @widths_used.add((index, shape))
-    if is_declarable and declaration.fits(shape) { chosen = declaration }
+    if declaration.fits(shape) { chosen = index }
   }
 
-  declared = chosen else return @sources.any_value(names[0], shape, :input)
-  source = @sources.add(Source { name: names[0], width: declared.bits, origin: :declared_input })
+  chosen
+}
+
+fn Tracer.declared_input(edit self, name: Str, shape: Shape, declaration: Size?) -> Value {
+  index = declaration else return @sources.any_value(name, shape, :input)
+  declarations = @declarations
+  declared = declarations[index]
+  source = @sources.add(Source { name, width: declared.bits, origin: :declared_input })
   traced = Value.of_source(shape, source, declared.bits, declared.is_signed(shape))
   @inspector.signs.note(traced)
   traced
@@ -101,8 +115,8 @@ fn Tracer.run(edit self, body: Body) {
       :set(slot, expression) =>
         @set(slot, @evaluate(expression, functions[@frame.function].locals[slot].name))
       :store(place, expression) => @store(place, expression)
-      :declare_zeroed(root) => @declare_zeroed(root)
-      :reassign(root) => @reassign(root)
+      :declare_zeroed(variable) => @declare_zeroed(@locate(variable).root)
+      :reassign(variable) => @reassign(@locate(variable).root)
       :disturb => @disturb()
       :call(call) => @call(call)
       :discard(expression) => {
@@ -126,19 +140,26 @@ fn Tracer.run(edit self, body: Body) {
 fn Tracer.output(edit self, output: Output) {
   leaving = @evaluate(output.value)
   traced = leaving.value
-  if not (output.is_result and @is_in_helper()) { @expose(leaving) }
-  if @is_in_helper() {
-    if not output.is_result { @inspector.losses.note_use(traced.wires(), @sources) }
-    return
+  if output.is_result and @is_in_helper() { return }
+  @expose(leaving)
+  if @is_in_helper() and not @frame.is_setter {
+    return @inspector.losses.note_use(traced.wires(), @sources)
   }
 
   site = output.value.site
   if not @is_passed_on(output.value, traced) or output.is_result {
-    @inspector.delivered(site, traced, @sources)
+    @inspector.delivered(@blamed(site), traced, @sources)
   }
 
   @words.add(
-    Word { label: output.label, site, value: traced, is_result: output.is_result },
+    Word {
+      label: output.label,
+      calls: @frame.calls,
+      site,
+      step: @steps,
+      value: traced,
+      is_result: output.is_result,
+    },
     edit @sources,
   )
 }

@@ -330,10 +330,9 @@ test "a collision inside a helper is reported for the caller" {
   ) == ["collision: m[1] and hot are combined in bit 1"]
 }
 
-test "a function that calls itself or changes memory is a call like any other" {
-  callee =
-    each("if x == 0 \{ return 1 }; return h(x - 1)", "g = 2; return 1", "panic(x)", "panic(h(x))")
-  code = "var g uint8\nfunc h(x uint8) uint8 \{ {callee} }\nfunc f(x uint8) uint8 \{ return h(x) }"
+test "a function that calls itself or never returns is a call like any other" {
+  callee = each("if x == 0 \{ return 1 }; return h(x - 1)", "panic(x)", "panic(h(x))")
+  code = "func h(x uint8) uint8 \{ {callee} }\nfunc f(x uint8) uint8 \{ return h(x) }"
   expect words(code) == ["result = 7:0 h(x)[7:0]"]
 }
 

@@ -4,15 +4,25 @@ import ./sources { Sources }
 import ./syntax { Site }
 import ./value { Value }
 
-pub data Word { label: Text, site: Site, value: Value, is_result: Bool }
+pub data Word {
+  label: Text,
+  calls: List<Site>,  // These lead from the traced function to the site, if that's in a setter.
+  site: Site,
+  step: Int,  // Orders the words of one line.
+  value: Value,
+  is_result: Bool,
+}
 
-pub type Words { by_place: Map<(Text, Site), Word> = Map() }
+// The line in the traced function.
+pub fn Word.line(self) -> Size { (@calls.first() else @site).line }
+
+pub type Words { by_place: Map<(Text, List<Site>, Site), Word> = Map() }
 
 pub fn Words.new() -> Words { Words {} }
 
 // A loop may reach one place many times, and the word there keeps what's true every time.
 pub fn Words.add(edit self, word: Word, edit sources: Sources) {
-  edit known = @by_place.get_or_insert((word.label, word.site), word)
+  edit known = @by_place.get_or_insert((word.label, word.calls, word.site), word)
   var bits = copy known.value.bits
   for at in 0..64 {
     if not reads_alike(bits[at], word.value.bits[at], sources) { bits[at] = :unknown }
@@ -34,7 +44,7 @@ fn reads_alike(a: Bit, b: Bit, sources: Sources) -> Bool {
 pub fn Words.worth_drawing(self, sources: Sources) -> List<Word> {
   @by_place.values()
     .filter(word => word.is_result or has_layout(word.value, sources))
-    .sorted_by(word => word.site.line)
+    .sorted_by(word => (word.line(), word.step))
 }
 
 fn has_layout(traced: Value, sources: Sources) -> Bool {

@@ -40,6 +40,10 @@ type Package struct {
 	unordered map[ast.Expr]bool
 	declared  map[*types.Func]*Routine // Those that could be helpers.
 	purity    map[*Routine]bool
+	setters   map[*Routine]bool
+	changes   map[*Routine]changes
+	postponed map[*ast.CallExpr]bool // The calls of go and defer statements.
+	borrowed  map[*types.Var]int     // See outsideDepth.
 }
 
 // Load fails with the first error in the files.
@@ -75,6 +79,7 @@ func Load(files []File, target Target) (*Package, error) {
 	p.findEscapes()
 	p.findLabels()
 	p.findRoutines()
+	p.prepareSetters()
 	p.findUnordered()
 	return p, nil
 }

@@ -105,8 +105,9 @@ func (p *Package) IsNewZero(e ast.Expr) bool {
 	return false
 }
 
-// ChangedNames returns the last name in the target of each assignment that isn't a declaration, and
-// the name of each parameter that may be changed through a pointer or by a closure.
+// ChangedNames returns the last name in the target of each assignment that isn't a declaration,
+// also in a setter, and the name of each parameter that may be changed through a pointer or by a
+// closure.
 func (p *Package) ChangedNames(routine *Routine) []string {
 	if routine.Outer != nil {
 		return slices.Concat(p.changedBy(routine), p.changedBy(routine.Outer))
@@ -119,6 +120,13 @@ func (p *Package) changedBy(routine *Routine) []string {
 	for _, e := range assignedIn(routine.Body) {
 		if name := lastName(e); name != nil && p.Defs[name] == nil {
 			names = append(names, name.Name)
+		}
+	}
+	for c := range p.setterChanges(routine.calls...) {
+		if c.name != "" {
+			names = append(names, c.name)
+		} else if c.root != nil {
+			names = append(names, c.root.Name())
 		}
 	}
 	for _, parameter := range routine.Parameters {
@@ -138,10 +146,29 @@ func lastName(e ast.Expr) *ast.Ident {
 		return e.Sel
 	case *ast.IndexExpr:
 		return lastName(e.X)
+	case *ast.SliceExpr:
+		return lastName(e.X)
 	case *ast.StarExpr:
 		return lastName(e.X)
 	}
 	return nil
+}
+
+// HiddenGlobals returns the names of the package's variables that one of the routine's hides.
+func (p *Package) HiddenGlobals(routine *Routine) []string {
+	var names []string
+	variables := slices.Clone(routine.Parameters)
+	for target := range assignmentsIn(routine) {
+		variables = append(variables, p.reach(target).root)
+	}
+	for _, variable := range variables {
+		if routine.Owns(variable) {
+			if _, isHidden := variable.Pkg().Scope().Lookup(variable.Name()).(*types.Var); isHidden {
+				names = append(names, variable.Name())
+			}
+		}
+	}
+	return names
 }
 
 // HidesVariable reports whether the variable's name meant another variable where it was declared.

@@ -18,7 +18,8 @@ type Routine struct {
 	HasDefer   bool
 	Outer      *Routine // For a function literal, the declaration that it's in.
 
-	node ast.Node // It's nil for an initializer, which has no variables of its own.
+	node  ast.Node // It's nil for an initializer, which has no variables of its own.
+	calls []*ast.CallExpr
 }
 
 // findRoutines lists the functions and methods that have bodies, the initializers of package

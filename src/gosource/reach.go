@@ -1,0 +1,178 @@
+package gosource
+
+import (
+	"go/ast"
+	"go/token"
+	"go/types"
+	"slices"
+)
+
+// A reach says how a value is got at: from a variable, through so many pointers, slices and maps.
+// An address is one less deep than what it points to. The root is nil if it isn't known.
+type reach struct {
+	root  *types.Var
+	depth int
+}
+
+func (r reach) deeper(by int) reach { return reach{r.root, r.depth + by} }
+
+func (p *Package) reach(e ast.Expr) reach {
+	switch e := ast.Unparen(e).(type) {
+	case *ast.Ident:
+		return reach{root: p.Variable(e)}
+	case *ast.SelectorExpr:
+		if p.Selections[e] == nil {
+			return p.reach(e.Sel)
+		}
+		holder := p.holder(e)
+		return p.reachOf(holder).deeper(count(isPointer(p.typeOfArgument(holder))))
+	case *ast.IndexExpr:
+		return p.reach(e.X).deeper(count(!isAggregate(p.TypeOf(e.X))))
+	case *ast.SliceExpr:
+		return p.reach(e.X).deeper(-count(isAggregate(p.TypeOf(e.X))))
+	case *ast.StarExpr:
+		return p.reach(e.X).deeper(1)
+	case *ast.UnaryExpr:
+		if e.Op == token.AND {
+			return p.reach(e.X).deeper(-1)
+		}
+	case *ast.CallExpr:
+		if p.Types[e.Fun].IsType() {
+			return p.reach(e.Args[0])
+		}
+	}
+	return reach{}
+}
+
+func count(isSo bool) int {
+	if isSo {
+		return 1
+	}
+	return 0
+}
+
+// An argument may be a receiver, which Go gets from what's written by way of any embedded fields,
+// and then by taking its address or following it.
+type argument struct {
+	written  ast.Expr
+	embedded []*types.Var
+	adjust   int // -1 takes the address, and 1 follows the pointer.
+}
+
+// holder returns the value that really has the field or the method that e selects.
+func (p *Package) holder(e *ast.SelectorExpr) argument {
+	holder := argument{written: e.X}
+	if selection := p.Selections[e]; selection != nil {
+		for _, i := range selection.Index()[:len(selection.Index())-1] {
+			fields, _ := pointee(p.typeOfArgument(holder)).Underlying().(*types.Struct)
+			holder.embedded = append(holder.embedded, fields.Field(i))
+		}
+	}
+	return holder
+}
+
+// typeOfArgument leaves out the adjustment.
+func (p *Package) typeOfArgument(a argument) types.Type {
+	if len(a.embedded) > 0 {
+		return a.embedded[len(a.embedded)-1].Type()
+	}
+	return p.TypeOf(a.written)
+}
+
+func (p *Package) reachOf(a argument) reach {
+	found, t := p.reach(a.written), p.TypeOf(a.written)
+	for _, field := range a.embedded {
+		found, t = found.deeper(count(isPointer(t))), field.Type()
+	}
+	return found.deeper(a.adjust)
+}
+
+// pointee returns t itself if it isn't a pointer.
+func pointee(t types.Type) types.Type {
+	if pointer, ok := t.Underlying().(*types.Pointer); ok {
+		return pointer.Elem()
+	}
+	return t
+}
+
+// receiver reports false unless e is a method that's selected from a value.
+func (p *Package) receiver(e ast.Expr) (argument, bool) {
+	method, ok := ast.Unparen(e).(*ast.SelectorExpr)
+	if !ok || p.Selections[method] == nil || p.Selections[method].Kind() != types.MethodVal {
+		return argument{}, false
+	}
+	holder := p.holder(method)
+	if wanted := p.Selections[method].Obj().(*types.Func).Signature().Recv(); wanted != nil {
+		holder.adjust = count(isPointer(p.typeOfArgument(holder))) - count(isPointer(wanted.Type()))
+	}
+	return holder, true
+}
+
+// arguments begins with any receiver.
+func (p *Package) arguments(call *ast.CallExpr) []argument {
+	var arguments []argument
+	if receiver, ok := p.receiver(call.Fun); ok {
+		arguments = append(arguments, receiver)
+	}
+	for _, e := range call.Args {
+		arguments = append(arguments, argument{written: e})
+	}
+	return arguments
+}
+
+// isPrivate reports whether r leads to memory that the routine made itself.
+func (p *Package) isPrivate(r reach, routine *Routine) bool {
+	return routine.Owns(r.root) && r.depth < p.outsideDepth(r.root, routine)
+}
+
+// No depth beyond this one is told apart, so that a recursive function's changes are finite.
+const deepest = 3
+
+// outsideDepth returns the least depth at which a variable may lead to memory that isn't private.
+func (p *Package) outsideDepth(variable *types.Var, routine *Routine) int {
+	if !routine.Owns(variable) || slices.Contains(routine.Parameters, variable) {
+		return 1
+	}
+	if depth, ok := p.borrowed[variable]; ok {
+		return depth
+	}
+	return deepest + 1
+}
+
+// findBorrowed finds the variables that are given pointers which come from outside their routine.
+func (p *Package) findBorrowed(routine *Routine) {
+	for target, source := range assignmentsIn(routine) {
+		to := p.reach(target)
+		if !routine.Owns(to.root) || source == nil || !p.mentionsOutside(source, routine) {
+			continue
+		}
+		// What `&T{p}` points to is new, and only what's beyond that is borrowed.
+		address, _ := ast.Unparen(source).(*ast.UnaryExpr)
+		isNew := address != nil && p.reach(address).root == nil
+		p.borrowed[to.root] = min(to.depth+1+count(isNew), p.outsideDepth(to.root, routine))
+	}
+}
+
+func (p *Package) mentionsOutside(source ast.Expr, routine *Routine) (found bool) {
+	ast.Inspect(source, func(node ast.Node) bool {
+		e, ok := node.(ast.Expr)
+		if !ok || found {
+			return !found
+		}
+		if p.Builtin(e) == "append" {
+			found = p.mentionsOutside(ast.Unparen(e).(*ast.CallExpr).Args[0], routine)
+			return false
+		}
+		if root := p.reach(e).root; root != nil && !root.IsField() && !isScalar(p.TypeOf(e)) {
+			found = p.outsideDepth(root, routine) <= deepest
+			return false
+		}
+		return !isScalar(p.TypeOf(e))
+	})
+	return found
+}
+
+func isScalar(t types.Type) bool {
+	basic, ok := t.Underlying().(*types.Basic)
+	return ok && basic.Info()&(types.IsInteger|types.IsBoolean) != 0
+}

@@ -1,0 +1,98 @@
+package gosource
+
+import (
+	"go/ast"
+	"go/types"
+	"maps"
+	"slices"
+)
+
+// Setter returns the routine that a call runs, if that changes a word and can be traced in place.
+// It also returns the call's arguments, with any receiver first.
+func (p *Package) Setter(call *ast.CallExpr) (*Routine, []ast.Expr) {
+	routine, arguments := p.declared[p.callee(call)], p.arguments(call)
+	if routine == nil || p.postponed[call] || len(arguments) != len(routine.Parameters) || !p.isSetter(routine) {
+		return nil, nil
+	}
+	for c := range p.changesOf(routine) {
+		// The word would be traced under the setter's name for it, apart from the caller's.
+		if c.isWord && (c.root == nil || routine.Owns(c.root)) {
+			return nil, nil
+		}
+	}
+	var written []ast.Expr
+	for _, a := range arguments {
+		written = append(written, a.written)
+	}
+	return routine, written
+}
+
+func (p *Package) isSetter(routine *Routine) bool {
+	if _, isKnown := p.setters[routine]; !isKnown {
+		p.setters[routine] = p.canBeFollowed(routine) &&
+			slices.ContainsFunc(slices.Collect(maps.Keys(p.changesOf(routine))), func(c change) bool { return c.isWord })
+	}
+	return p.setters[routine]
+}
+
+func (p *Package) canBeFollowed(routine *Routine) bool {
+	for _, variable := range slices.Concat(routine.Parameters, routine.Results) {
+		if isScalar(variable.Type()) && p.Escapes(variable) {
+			return false // It has no slot to be passed in.
+		}
+	}
+	return !p.ImportsUnsafe && !p.mayCall(routine, routine, map[*Routine]bool{})
+}
+
+func (p *Package) mayCall(from, to *Routine, seen map[*Routine]bool) bool {
+	for _, call := range from.calls {
+		if next := p.declared[p.callee(call)]; next != nil && !seen[next] {
+			if seen[next] = true; next == to || p.mayCall(next, to, seen) {
+				return true
+			}
+		}
+	}
+	return false
+}
+
+// changesOf returns what's seen to change for a caller that follows the routine.
+func (p *Package) changesOf(routine *Routine) changes {
+	if p.changes[routine] == nil {
+		p.changes[routine] = p.outlasting(p.tracedChanges(routine), routine)
+	}
+	return p.changes[routine]
+}
+
+// tracedChanges returns the changes that the routine and its setters make.
+func (p *Package) tracedChanges(routine *Routine) changes {
+	found := p.assignedBy(routine)
+	maps.Copy(found, p.setterChanges(routine.calls...))
+	return found
+}
+
+func (p *Package) setterChanges(calls ...*ast.CallExpr) changes {
+	found := changes{}
+	for _, call := range calls {
+		if setter, _ := p.Setter(call); setter != nil {
+			p.seenFrom(found, setter, p.changesOf(setter), p.arguments(call))
+		}
+	}
+	return found
+}
+
+func (p *Package) prepareSetters() {
+	p.setters, p.changes = map[*Routine]bool{}, map[*Routine]changes{}
+	p.postponed, p.borrowed = map[*ast.CallExpr]bool{}, map[*types.Var]int{}
+	for _, routine := range p.Routines {
+		routine.calls = callsIn(routine)
+		p.findBorrowed(routine)
+		for node := range nodesIn(routine) {
+			switch s := node.(type) {
+			case *ast.DeferStmt:
+				p.postponed[s.Call] = true
+			case *ast.GoStmt:
+				p.postponed[s.Call] = true
+			}
+		}
+	}
+}
