@@ -42,11 +42,13 @@ fn Tracer.run_helper(edit self, call: Call, arguments: [Traced]) -> List<Traced>
   helper = functions[call.function]
   if call.is_setter { @steps += 1 }
 
+  variables = Map.of(call.references, each => (each.parameter, @refer(each)))
   var outer = @hand_over(call.is_setter)
   frame = Frame {
     function: call.function,
     calls: @frame.calls + [call.site],
     is_setter: call.is_setter,
+    variables,
   }
 
   outer_frame = replace(edit @frame, frame)

@@ -24,7 +24,16 @@ pub fn Location.of_variable(root: Root, name: Str) -> Location {
 // A key that shows which variable the location is reached from.
 pub data Key { root: Root, key: Text }
 
-pub fn Location.rooted_key(self) -> Key { Key { root: @root, key: @key } }
+pub fn Location.rooted_key(self) -> Key { Key { root: @root, key: @key.cut_last('@').1 else @key } }
+
+// Where this led before a pointer on the way was perhaps changed. It's drawn as the same word, but
+// isn't known to be the same place. `id` tells one such pointer from another.
+pub fn Location.moved(self, id: Size) -> Location {
+  kind: Kind = if @kind is :element(list, index) { :element("{id}@{list}", index) } else { @kind }
+  Location { ..self, key: "{id}@{@key}", kind }
+}
+
+pub fn Location.embedded(self, name: Str) -> Location { Location { ..self, key: "{@key}.{name}" } }
 
 pub fn Location.field(self, name: Str) -> Location {
   Location {
@@ -48,19 +57,28 @@ pub fn Location.pointee(self) -> Location {
 
 // `text` is how the index is written, for when its value isn't known.
 pub fn Location.element(self, index: Value, text: Str) -> Location {
-  number = index.as_number()
-  (shown, exact) = if number is some(n) {
-    ("{n}", "{n}")
-  } else {
-    ("{text}", "{layout.runs(index.own_bits())}")
-  }
-
+  (shown, exact) = spellings(index, text)
   Location {
     label: "{@label}[{shown}]",
     key: "{@key}[{exact}]",
     last_name: @last_name,
     root: @root,
-    kind: :element(@key, number),
+    kind: :element(@key, index.as_number()),
+  }
+}
+
+// The elements from this index on.
+pub fn Location.slice(self, index: Value, text: Str) -> Location {
+  (shown, exact) = spellings(index, text)
+  Location { ..self, label: "{@label}[{shown}:]", key: "{@key}[{exact}:]" }
+}
+
+// An index as it's written in a label, and in a key.
+fn spellings(index: Value, text: Str) -> (Text, Text) {
+  if index.as_number() is some(n) {
+    ("{n}", "{n}")
+  } else {
+    ("{text}", "{layout.runs(index.own_bits())}")
   }
 }
 

@@ -4,36 +4,6 @@ part of tracer
 // A stored word that's still to be drawn.
 data Draft { word: Word, version: Size }
 
-fn Tracer.locate(edit self, place: Place) -> Location {
-  var location = @variable(place)
-  for step in place.steps {
-    location = match step {
-      :field(name) => location.field(name)
-      :pointee => location.pointee()
-      :element(index) => location.element(@evaluate(index).value, index.site.text)
-    }
-  }
-
-  location
-}
-
-fn Tracer.variable(edit self, place: Place) -> Location {
-  if not @frame.is_setter { return Location.of_variable(place.root, place.name) }
-  if not place.is_own {
-    is_hidden = @functions[@traced].hidden_globals.has(place.name)
-    return Location.of_variable(
-      place.root,
-      if is_hidden { "global {place.name}" } else { place.name },
-    )
-  }
-
-  if not @frame.variables.has(place.root) {
-    @frame.variables[place.root] = Location.of_variable(-@new_epoch(), place.name)
-  }
-
-  @frame.variables[place.root]
-}
-
 fn Tracer.load(edit self, load: Load, expression: Expression) -> Traced {
   location = @locate(load.place)
   names = [location.label[..], expression.site.text]
@@ -124,8 +94,9 @@ fn Tracer.is_changed(self, location: Location) -> Bool {
 
 // A word is built up by several stores, so it isn't drawn until something else could read it.
 fn Tracer.store(edit self, place: Place, expression: Expression) {
-  location = @locate(place)
-  stored = @evaluate(expression, location.label)
+  target = @follow(place)
+  stored = @evaluate(expression, target.location.label)
+  location = @settled(target)
   traced = stored.value
   @path.memory.store(location, traced)
   @set_stored(location, stored)

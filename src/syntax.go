@@ -258,7 +258,7 @@ func (l *lowering) place(e ast.Expr, index func(ast.Expr) Expression) *Place {
 	for _, step := range steps {
 		switch step := step.(type) {
 		case *ast.SelectorExpr:
-			place.Steps = append(place.Steps, StepField{step.Sel.Name})
+			place.Steps = append(append(place.Steps, embeddedSteps(l.EmbeddedIn(step), false)...), StepField{step.Sel.Name})
 		case *ast.IndexExpr:
 			place.Steps = append(place.Steps, StepElement{index(step.Index)})
 		case *ast.StarExpr:
@@ -266,6 +266,17 @@ func (l *lowering) place(e ast.Expr, index func(ast.Expr) Expression) *Place {
 		}
 	}
 	return place
+}
+
+func embeddedSteps(fields []gosource.Embedded, mayShow bool) (steps []Step) {
+	for _, field := range fields {
+		if mayShow && field.IsShown {
+			steps = append(steps, StepField{field.Name})
+		} else {
+			steps = append(steps, StepEmbedded{field.Name})
+		}
+	}
+	return steps
 }
 
 func (l *lowering) placeOf(variable *types.Var) *Place {
@@ -447,6 +458,8 @@ func (l *lowering) callHelper(source ast.Expr) []*Expression {
 	for i, parameter := range helper.Parameters {
 		if shape := l.shape(parameter.Type()); shape != "" {
 			call.Arguments = append(call.Arguments, l.pin(l.scalarAs(arguments[i], shape)))
+		} else if r, ok := l.Reference(e, i, l.routine); ok && call.IsSetter {
+			call.References = append(call.References, l.reference(r))
 		} else {
 			l.effects(arguments[i])
 		}
@@ -461,6 +474,22 @@ func (l *lowering) callHelper(source ast.Expr) []*Expression {
 	}
 	l.emit(StatementCall{call})
 	return results
+}
+
+func (l *lowering) reference(r gosource.Reference) Reference {
+	place := l.place(r.Path, l.pinnedIndex)
+	place.Steps = append(place.Steps, embeddedSteps(r.Embedded, true)...)
+	if r.IsPointee {
+		place.Steps = append(place.Steps, StepPointee{})
+	}
+	reduced := Reference{int(r.Parameter.Pos()), *place, nil, r.IsAddress, r.IsFixed, l.IsUnordered(r.Path)}
+	if r.Slice != nil {
+		if r.Slice.Low != nil {
+			reduced.Offset = pointerTo(l.pinnedIndex(r.Slice.Low))
+		}
+		l.effects(r.Slice.High, r.Slice.Max)
+	}
+	return reduced
 }
 
 func (l *lowering) holdsScalar(variable *types.Var) bool { return l.isScalar(variable.Type()) }

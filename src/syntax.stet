@@ -54,7 +54,12 @@ pub type Form =
 // A variable that isn't one of the locals, or something that's reached from one. The variable
 // `is_own` if the function declares it.
 pub data Place { root: Size, name: Text, is_own: Bool, steps: List<Step> }
-pub type Step = field(Text) | element(Expression) | pointee
+
+pub type Step =
+  | field(Text)
+  | embedded(Text)  // A field that labels leave out.
+  | element(Expression)
+  | pointee
 
 // It's unordered if the value may come from another time, before or after a change to the place.
 pub data Load { place: Place, is_unordered: Bool }
@@ -102,6 +107,17 @@ pub data Call {
   is_setter: Bool,  // Otherwise it changes no memory.
   arguments: List<Expression>,
   results: List<Slot>,
+  references: List<Reference>,
+}
+
+// The place of the caller's that a pointer, slice, struct or array parameter stands for.
+pub data Reference {
+  parameter: Size,  // Its root.
+  place: Place,
+  offset: Expression?,  // For a slice of the place.
+  is_address: Bool,     // It points to the place. Otherwise it has the place's value.
+  is_fixed: Bool,       // No change to memory can make it another place.
+  is_unordered: Bool,
 }
 
 pub data Loop {

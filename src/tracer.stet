@@ -1,5 +1,5 @@
 // Runs a function on bits instead of numbers, and records the words that it makes.
-part calls, control, packing, places
+part calls, control, packing, places, references
 
 import ./bit { Bit }
 import ./comparison
@@ -15,7 +15,7 @@ import ./overwrites { Overwrite, Overwrites }
 import ./sources { Origin, Source, Sources }
 import ./syntax {
   Binary, Body, Branch, Call, Comparison, Expression, Form, Function, Label, Load, Logical, Loop,
-  Operator, Output, Place, Site, Slot,
+  Operator, Output, Place, Reference, Site, Slot,
 }
 import ./value { Shape, Value }
 import ./widths { Declaration }
@@ -34,7 +34,7 @@ type Frame {
   function: Size,
   calls: List<Site> = [],  // Those that led to it from the traced function.
   is_setter: Bool = false,  // A setter works on its caller's memory, and other helpers change none.
-  variables: Map<Size, Location> = Map(),  // Where a setter's own roots are.
+  variables: Map<Size, Referent> = Map(),  // What a setter's own roots stand for.
   leaving: Map<Label, List<Path>> = Map(),  // The ways that are waiting at the end of each block.
 }
 

@@ -138,7 +138,7 @@ test "a collision is found inside code of any type" {
 }
 
 test "a variable that a pointer or a closure may change isn't taken as fixed" {
-  change = each("p := &w; *p = 1", "func() \{ w = 1 }()", "w.set()")
+  change = each("p := &w; *p = 1", "func() \{ w = 1 }()", "set := w.set; set()")
   code = """
     type word uint8
     func (w *word) set() \{ *w = 1 }

@@ -23,6 +23,10 @@ type spot struct {
 
 var anywhere, element = spot{}, spot{field: "[]"}
 
+func (c change) mayMeet(other change) bool {
+	return c.spot == other.spot || c.spot == anywhere || other.spot == anywhere
+}
+
 type changes map[change]bool
 
 // nodesIn leaves out the code of function literals.

@@ -42,6 +42,7 @@ type Package struct {
 	purity    map[*Routine]bool
 	setters   map[*Routine]bool
 	changes   map[*Routine]changes
+	varying   map[*types.Var]bool
 	postponed map[*ast.CallExpr]bool // The calls of go and defer statements.
 	borrowed  map[*types.Var]int     // See outsideDepth.
 }

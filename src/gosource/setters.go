@@ -14,9 +14,14 @@ func (p *Package) Setter(call *ast.CallExpr) (*Routine, []ast.Expr) {
 	if routine == nil || p.postponed[call] || len(arguments) != len(routine.Parameters) || !p.isSetter(routine) {
 		return nil, nil
 	}
+
+	// Each word has to be the caller's, or it would be traced apart under the setter's name for it.
+	isTied := map[*types.Var]bool{}
+	for i, parameter := range routine.Parameters {
+		_, isTied[parameter] = p.refer(call, routine, i)
+	}
 	for c := range p.changesOf(routine) {
-		// The word would be traced under the setter's name for it, apart from the caller's.
-		if c.isWord && (c.root == nil || routine.Owns(c.root)) {
+		if c.isWord && (c.root == nil || routine.Owns(c.root) && !isTied[c.root]) {
 			return nil, nil
 		}
 	}
@@ -82,10 +87,11 @@ func (p *Package) setterChanges(calls ...*ast.CallExpr) changes {
 
 func (p *Package) prepareSetters() {
 	p.setters, p.changes = map[*Routine]bool{}, map[*Routine]changes{}
-	p.postponed, p.borrowed = map[*ast.CallExpr]bool{}, map[*types.Var]int{}
+	p.postponed, p.borrowed, p.varying = map[*ast.CallExpr]bool{}, map[*types.Var]int{}, map[*types.Var]bool{}
 	for _, routine := range p.Routines {
 		routine.calls = callsIn(routine)
 		p.findBorrowed(routine)
+		p.findVarying(routine)
 		for node := range nodesIn(routine) {
 			switch s := node.(type) {
 			case *ast.DeferStmt:

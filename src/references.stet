@@ -1,0 +1,105 @@
+// Finds the location that a place stands for, which in a setter may be one of its caller's.
+part of tracer
+
+// What a variable stands for, or a place that's reached from it.
+data Referent {
+  location: Location,
+  is_address: Bool = false,  // It points to the location. Otherwise it has the location's value.
+  offset: i128 = 0,          // It's a slice from this index on.
+  lease: Lease? = none,
+}
+
+// The way to a location leads through a pointer that's in memory, as in `b.reg.set()`. A setter
+// keeps the pointer that it was given, so the caller's name is only sure to mean the same in one
+// epoch.
+data Lease { id: Size, epoch: Size? }
+
+fn Tracer.locate(edit self, place: Place) -> Location { @settled(@follow(place)) }
+
+fn Tracer.settled(self, referent: Referent) -> Location {
+  if referent.lease is some(lease) and lease.epoch != @path.memory.epoch {
+    referent.location.moved(lease.id)
+  } else {
+    referent.location
+  }
+}
+
+fn Tracer.follow(edit self, place: Place) -> Referent {
+  var at = @variable(place)
+  for step in place.steps {
+    location = match step {
+      :field(name) => at.location.field(name)
+      :embedded(name) => at.location.embedded(name)
+      :pointee => if at.is_address { at.location } else { at.location.pointee() }
+      :element(index) => {
+        number = @evaluate(index).value
+        if number.as_number() is some(n) {
+          at.location.element(index_of(at.offset + n), "")
+        } else {
+          at.elements().element(number, @index_text(number, index))
+        }
+      }
+    }
+
+    at = Referent { location, lease: at.lease }
+  }
+
+  at
+}
+
+fn index_of(n: i128) -> Value { Value.constant(:int64, u64.wrap(n)) }
+
+fn Referent.elements(self) -> Location {
+  if @offset == 0 { @location } else { @location.slice(index_of(@offset), "") }
+}
+
+// A setter's name for an index means nothing to its caller.
+fn Tracer.index_text(self, number: Value, index: Expression) -> Text {
+  if @frame.is_setter and @sources.is_whole(number) and number.bits[0] is :input(wire) {
+    @sources.of(wire).name
+  } else {
+    index.site.text
+  }
+}
+
+fn Tracer.variable(edit self, place: Place) -> Referent {
+  if @frame.is_setter and place.is_own {
+    if not @frame.variables.has(place.root) {
+      location = Location.of_variable(-@new_epoch(), place.name)
+      @frame.variables[place.root] = Referent { location }
+    }
+
+    return @frame.variables[place.root]
+  }
+
+  is_hidden = @frame.is_setter and @functions[@traced].hidden_globals.has(place.name)
+  Referent {
+    location: Location.of_variable(
+      place.root,
+      if is_hidden { "global {place.name}" } else { place.name },
+    ),
+  }
+}
+
+// What a parameter stands for in the call that's about to be made.
+fn Tracer.refer(edit self, reference: Reference) -> Referent {
+  var passed = @follow(reference.place)
+  passed.is_address = passed.is_address or reference.is_address
+  if reference.offset is some(offset) {
+    number = @evaluate(offset).value
+    if number.as_number() is some(n) {
+      passed.offset += n
+    } else {
+      passed.location = passed.elements().slice(number, @index_text(number, offset))
+      passed.offset = 0
+    }
+  }
+
+  if not reference.is_fixed {
+    passed.location = @settled(passed)
+    epoch: Size? = if reference.is_unordered { none } else { @path.memory.epoch }
+    passed.lease = Lease { id: @new_epoch(), epoch }
+  }
+
+  passed
+}
