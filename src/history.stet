@@ -1,6 +1,6 @@
 // Remembers which fields were joined into a word. Its bits can't show that once a mask has cleared
 // them, and the next field that goes there would seem to have the place to itself.
-import ./bit { Bit, Position }
+import ./bit { Bit, Position, Wire }
 import ./exposures { BitSet }
 import ./value { Value }
 
@@ -80,6 +80,17 @@ pub fn Traced.masked(self, mask: Value, room: u64) -> History {
 
   masked.own &= mask.mask_of(each => each is not :zero)
   masked
+}
+
+// The bits that came with the word, and that `&` with this mask removes.
+pub fn Traced.own_wires_under(self, mask: Value) -> List<Wire> {
+  var found = List<Wire>()
+  for at, each in @value.own_bits() {
+    is_own = is_set(@history.own, at) and not @history.fields.has(at)
+    if is_own and mask.bits[at] is :zero and each is :input(wire) { found.push(wire) }
+  }
+
+  found
 }
 
 // The two sides of a `|`, `^` or `+`, and its result.

@@ -211,3 +211,10 @@ test "a word's fields stay behind when its pointer moves on, or it's copied with
   between = each("p = q", "was := *p; _ = was")
   expect in_body("p.w = id<<4 | a; {between}; p.w = p.w&^15 | b") == []
 }
+
+test "replacing all of the bits that a word came in with cuts nothing off" {
+  word = each("w", "reg")
+  (high, low) = each(("&^0xF0", "&^15"), ("&15", "&0xF0"))
+  updates = "{word} = {word}{high} | (a&15)<<4; {word} = {word}{low} | b&15"
+  expect findings("var reg uint8\nfunc f(w, a, b uint8) uint8 \{ {updates}; return {word} }") == []
+}

@@ -42,6 +42,11 @@ fn Tracer.history_after(
 
 fn Tracer.mask(edit self, word: Traced, mask: Value, room: u64) -> History {
   if room != 0 { @clearings += 1 }
+
+  // They may be replaced freely, so they aren't cut off, unless a width says that they all matter.
+  dropped =
+    word.own_wires_under(mask).filter(wire => @sources.of(wire).origin is not :declared_input)
+  @inspector.losses.note_use(dropped, @sources)
   word.masked(mask, room)
 }
 
