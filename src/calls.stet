@@ -43,12 +43,14 @@ fn Tracer.run_helper(edit self, call: Call, arguments: [Traced]) -> List<Traced>
   if call.is_setter { @steps += 1 }
 
   variables = Map.of(call.references, each => (each.parameter, @refer(each)))
-  var outer = @hand_over(call.is_setter)
+  storing: Size? = if call.is_setter { none } else { @frame.storing else @suspended.size }
+  @hand_over(call.is_setter)
   frame = Frame {
     function: call.function,
     calls: @frame.calls + [call.site],
     is_setter: call.is_setter,
     variables,
+    storing,
   }
 
   outer_frame = replace(edit @frame, frame)
@@ -59,26 +61,27 @@ fn Tracer.run_helper(edit self, call: Call, arguments: [Traced]) -> List<Traced>
   var results: List<Traced>? = none
   if @path.is_reachable and not helper.has_defer {
     results = helper.results.map(slot => @read_local(slot))
-    @take_back(edit outer, call.is_setter)
+    @take_back(call.is_setter)
   } else {
     @end_path()
   }
 
   @frame = outer_frame
-  @path = outer
+  @path = @suspended.pop() else panic("hand_over pushed it")
   results
 }
 
-// Begins a helper's way, and returns what's left of the caller's. The helper gets the caller's
+// Begins a helper's way, and suspends the caller's. The helper gets the caller's
 // facts, and may add to them. A setter takes its memory too.
-fn Tracer.hand_over(edit self, is_setter: Bool) -> Path {
+fn Tracer.hand_over(edit self, is_setter: Bool) {
   inner = Path { memory: Memory(@new_epoch()), facts: @path.facts, exposures: @path.exposures }
   var outer = replace(edit @path, inner)
   if is_setter { swap_memory(edit outer, edit @path) }
-  outer
+  @suspended.push(outer)
 }
 
-fn Tracer.take_back(edit self, edit outer: Path, is_setter: Bool) {
+fn Tracer.take_back(edit self, is_setter: Bool) {
+  edit outer = @suspended.last() else panic("hand_over pushed it")
   swap(edit outer.facts, edit @path.facts)
   swap(edit outer.exposures, edit @path.exposures)
   if is_setter {

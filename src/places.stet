@@ -4,18 +4,36 @@ part of tracer
 // A stored word that's still to be drawn.
 data Draft { word: Word, version: Size }
 
+// The way that has the traced function's memory.
+fn Tracer.storing(self) -> read Path {
+  if @frame.storing is some(at) { @suspended[at] } else { @path }
+}
+
 fn Tracer.load(edit self, load: Load, expression: Expression) -> Traced {
-  location = @locate(load.place)
-  names = [location.label[..], expression.site.text]
+  turns = @turns(load.place)
+  shared = @settled(@variable(load.place).after(turns))
+  contents = @storing().memory.look(shared, expression.shape)
+
+  // A helper that changes no memory sees what its caller has stored, and the rest by its own names.
+  is_apart =
+    @frame.storing is not none and (load.is_unordered or contents is :untouched | :uncertain)
+  location = if is_apart { unbound(load.place).after(turns).location } else { copy shared }
+  own_label = if @frame.is_setter {
+    unbound(load.place).after(turns).location.label
+  } else {
+    location.label
+  }
+
+  names = [own_label[..], expression.site.text]
   found = if load.is_unordered {
     @stored_input(location, names, expression.shape, is_declarable: not @is_changed(location))
   } else {
-    contents = @path.memory.look(location, expression.shape)
-    @contents_value(contents, @path.memory.epoch, location, names, expression.shape)
+    seen = if is_apart { @path.memory.look(location, expression.shape) } else { contents }
+    @contents_value(seen, @path.memory.epoch, location, names, expression.shape)
   }
 
-  var traced = Traced { value: @path.facts.refine(found), history: @history_at(location, found) }
-  if not load.is_unordered and @path.unfinished.get(location.rooted_key()) is some(draft) {
+  var traced = Traced { value: @path.facts.refine(found), history: @history_at(shared, found) }
+  if not load.is_unordered and @storing().unfinished.get(shared.rooted_key()) is some(draft) {
     traced.made_from.push(draft.version)
   }
 
@@ -23,7 +41,7 @@ fn Tracer.load(edit self, load: Load, expression: Expression) -> Traced {
 }
 
 fn Tracer.history_at(self, location: Location, found: Value) -> History {
-  held = @path.stored.get(location.rooted_key()) else return History()
+  held = @storing().stored.get(location.rooted_key()) else return History()
   known = @recall(held.value, @path.exposures).history
   if found == held.traced.value { known } else { known.blurred() }
 }
@@ -178,7 +196,13 @@ fn Tracer.join_memory(edit self, junction: Junction, first: Memory, second: Memo
 
 fn Tracer.held_in(edit self, side: Memory, cell: Cell) -> Value {
   contents = side.look(cell.location, cell.shape)
-  @contents_value(contents, side.epoch, cell.location, [cell.location.label[..]], cell.shape)
+  names: List<Str> = if @frame.is_setter and cell.location.root >= 0 {
+    []
+  } else {
+    [cell.location.label]
+  }
+
+  @contents_value(contents, side.epoch, cell.location, names, cell.shape)
 }
 
 // The memory has to be joined first.

@@ -1,4 +1,4 @@
-// Finds the location that a place stands for, which in a setter may be one of its caller's.
+// Finds the location that a place stands for, which in a helper may be one of its caller's.
 part of tracer
 
 // What a variable stands for, or a place that's reached from it.
@@ -14,30 +14,37 @@ data Referent {
 // epoch.
 data Lease { id: Size, epoch: Size? }
 
-fn Tracer.locate(edit self, place: Place) -> Location { @settled(@follow(place)) }
+// A step of a place, once any index has been evaluated.
+type Turn = field(Text) | embedded(Text) | pointee | element(Value, Text)
 
-fn Tracer.settled(self, referent: Referent) -> Location {
-  if referent.lease is some(lease) and lease.epoch != @path.memory.epoch {
-    referent.location.moved(lease.id)
-  } else {
-    referent.location
-  }
+fn Tracer.turns(edit self, place: Place) -> List<Turn> {
+  place.steps.map(step => match step {
+    :field(name) => :field(name)
+    :embedded(name) => :embedded(name)
+    :pointee => :pointee
+    :element(index) => {
+      number = @evaluate(index).value
+      :element(number, @index_text(number, index))
+    }
+  })
 }
 
 fn Tracer.follow(edit self, place: Place) -> Referent {
-  var at = @variable(place)
-  for step in place.steps {
-    location = match step {
+  turns = @turns(place)
+  @variable(place).after(turns)
+}
+
+fn Referent.after(self, turns: [Turn]) -> Referent {
+  var at = copy self
+  for turn in turns {
+    location = match turn {
       :field(name) => at.location.field(name)
       :embedded(name) => at.location.embedded(name)
       :pointee => if at.is_address { at.location } else { at.location.pointee() }
-      :element(index) => {
-        number = @evaluate(index).value
-        if number.as_number() is some(n) {
-          at.location.element(index_of(at.offset + n), "")
-        } else {
-          at.elements().element(number, @index_text(number, index))
-        }
+      :element(index, text) => if index.as_number() is some(n) {
+        at.location.element(index_of(at.offset + n), text)
+      } else {
+        at.elements().element(index, text)
       }
     }
 
@@ -45,6 +52,24 @@ fn Tracer.follow(edit self, place: Place) -> Referent {
   }
 
   at
+}
+
+// As the running function alone would see it.
+fn unbound(place: Place) -> Referent {
+  Referent { location: Location.of_variable(place.root, place.name) }
+}
+
+// Names the variable in the memory that the running function has.
+fn Tracer.root_of(edit self, variable: Place) -> Root {
+  if @frame.is_setter { @variable(variable).location.root } else { variable.root }
+}
+
+fn Tracer.settled(self, referent: Referent) -> Location {
+  if referent.lease is some(lease) and lease.epoch != @storing().memory.epoch {
+    referent.location.moved(lease.id)
+  } else {
+    referent.location
+  }
 }
 
 fn index_of(n: i128) -> Value { Value.constant(:int64, u64.wrap(n)) }
@@ -63,7 +88,7 @@ fn Tracer.index_text(self, number: Value, index: Expression) -> Text {
 }
 
 fn Tracer.variable(edit self, place: Place) -> Referent {
-  if @frame.is_setter and place.is_own {
+  if @is_in_helper() and place.is_own {
     if not @frame.variables.has(place.root) {
       location = Location.of_variable(-@new_epoch(), place.name)
       @frame.variables[place.root] = Referent { location }
@@ -97,7 +122,7 @@ fn Tracer.refer(edit self, reference: Reference) -> Referent {
 
   if not reference.is_fixed {
     passed.location = @settled(passed)
-    epoch: Size? = if reference.is_unordered { none } else { @path.memory.epoch }
+    epoch: Size? = if reference.is_unordered { none } else { @storing().memory.epoch }
     passed.lease = Lease { id: @new_epoch(), epoch }
   }
 

@@ -241,3 +241,19 @@ test "a variable has what its own method stores in it" {
     `
   expect words(code) == ["result = 7:1 always 0, 0 always 1"]
 }
+
+test "a helper that only reads sees what has been stored" {
+  code = `
+    type reg struct{ bits uint8 }
+    func (r *reg) get() uint8 { return r.bits }
+    func (r *reg) set(v uint8) { r.bits = v }
+    func (r *reg) replace(v, mask uint8, at int) { r.set(r.get()&^(mask<<at) | (v&mask)<<at) }
+    func f(x *struct{ ctl reg }, mode, gain uint8) {
+      x.ctl.set(0)
+      x.ctl.replace(gain, 3, 6)
+      x.ctl.replace(mode, 7, 4)
+    }
+    `
+  expect words(code) == ["stored in x.ctl.bits = 7 gain[1], 6:4 mode[2:0], 3:0 always 0"]
+  expect findings(code) == ["collision: gain[0] and mode[2] are combined in bit 6"]
+}

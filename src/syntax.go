@@ -458,7 +458,7 @@ func (l *lowering) callHelper(source ast.Expr) []*Expression {
 	for i, parameter := range helper.Parameters {
 		if shape := l.shape(parameter.Type()); shape != "" {
 			call.Arguments = append(call.Arguments, l.pin(l.scalarAs(arguments[i], shape)))
-		} else if r, ok := l.Reference(e, i, l.routine); ok && call.IsSetter {
+		} else if r, ok := l.Reference(e, i, l.routine); ok {
 			call.References = append(call.References, l.reference(r))
 		} else {
 			l.effects(arguments[i])

@@ -34,7 +34,9 @@ type Frame {
   function: Size,
   calls: List<Site> = [],  // Those that led to it from the traced function.
   is_setter: Bool = false,  // A setter works on its caller's memory, and other helpers change none.
-  variables: Map<Size, Referent> = Map(),  // What a setter's own roots stand for.
+  variables: Map<Size, Referent> = Map(),  // What a helper's own roots stand for.
+  // For a helper that changes no memory, the position in `suspended` of the way that has it.
+  storing: Size? = none,
   leaving: Map<Label, List<Path>> = Map(),  // The ways that are waiting at the end of each block.
 }
 
@@ -54,7 +56,8 @@ type Tracer {
   clearings: Size = 0,  // How many masks have cleared bits.
   meanings: Map<Size, Meaning> = Map(),
   path: Path = Path {},
-  flag: Bit? = none,  // The condition of the innermost branch that could go either way.
+  suspended: List<Path> = [],  // What's left of each caller's way.
+  flag: Bit? = none,           // The condition of the innermost branch that could go either way.
 }
 
 pub fn trace(functions: [Function], index: Size, declarations: [Declaration]) -> Trace {
@@ -115,8 +118,8 @@ fn Tracer.run(edit self, body: Body) {
       :set(slot, expression) =>
         @set(slot, @evaluate(expression, functions[@frame.function].locals[slot].name))
       :store(place, expression) => @store(place, expression)
-      :declare_zeroed(variable) => @declare_zeroed(@locate(variable).root)
-      :reassign(variable) => @reassign(@locate(variable).root)
+      :declare_zeroed(variable) => @declare_zeroed(@root_of(variable))
+      :reassign(variable) => @reassign(@root_of(variable))
       :disturb => @disturb()
       :call(call) => @call(call)
       :discard(expression) => {
