@@ -6,9 +6,14 @@ const helper_end: Label = 0
 
 fn Tracer.call(edit self, call: Call) {
   arguments = call.arguments.map(argument => @evaluate(argument))
+  borrowed = @loans(call)
   is_followed = @functions[call.function].obstacle is none and @steps <= most_steps
-  traced = if is_followed { @run_helper(call, arguments) } else { none }
-  if traced is none and call.is_setter { @disturb() }
+  traced = if is_followed { @run_helper(call, arguments, borrowed) } else { none }
+  if traced is none and call.is_setter {
+    @disturb()
+    @forget(borrowed.map(each => each.callers_slot))
+  }
+
   if traced is none and not (is_followed and call.is_setter) {
     for argument in arguments {
       @inspector.losses.note_use(argument.value.wires(), @sources)
@@ -37,23 +42,29 @@ fn Tracer.result(edit self, call: Call, slot: Slot, take traced: Traced?) -> Tra
 }
 
 // Returns none if it isn't known how the helper returns.
-fn Tracer.run_helper(edit self, call: Call, arguments: [Traced]) -> List<Traced>? {
+fn Tracer.run_helper(
+  edit self,
+  call: Call,
+  arguments: [Traced],
+  borrowed: [Borrowed],
+) -> List<Traced>? {
   functions = @functions
   helper = functions[call.function]
   if call.is_setter { @steps += 1 }
 
   variables = Map.of(call.references, each => (each.parameter, @refer(each)))
   storing: Size? = if call.is_setter { none } else { @frame.storing else @suspended.size }
-  @hand_over(call.is_setter)
   frame = Frame {
     function: call.function,
     calls: @frame.calls + [call.site],
     is_setter: call.is_setter,
     variables,
+    borrowed,
     storing,
   }
 
   outer_frame = replace(edit @frame, frame)
+  @hand_over()
   for i, slot in helper.parameters { @set(slot, arguments[i]) }
   @run_block(helper_end, helper.body)
 
@@ -61,7 +72,7 @@ fn Tracer.run_helper(edit self, call: Call, arguments: [Traced]) -> List<Traced>
   var results: List<Traced>? = none
   if @path.is_reachable and not helper.has_defer {
     results = helper.results.map(slot => @read_local(slot))
-    @take_back(call.is_setter)
+    @take_back()
   } else {
     @end_path()
   }
@@ -73,19 +84,27 @@ fn Tracer.run_helper(edit self, call: Call, arguments: [Traced]) -> List<Traced>
 
 // Begins a helper's way, and suspends the caller's. The helper gets the caller's
 // facts, and may add to them. A setter takes its memory too.
-fn Tracer.hand_over(edit self, is_setter: Bool) {
+fn Tracer.hand_over(edit self) {
   inner = Path { memory: Memory(@new_epoch()), facts: @path.facts, exposures: @path.exposures }
   var outer = replace(edit @path, inner)
-  if is_setter { swap_memory(edit outer, edit @path) }
+  if @frame.is_setter { swap_memory(edit outer, edit @path) }
+  for i, slot in @borrowed_slots() {
+    @path.locals[slot] = outer.locals[@frame.borrowed[i].callers_slot]
+  }
+
   @suspended.push(outer)
 }
 
-fn Tracer.take_back(edit self, is_setter: Bool) {
+fn Tracer.take_back(edit self) {
+  slots = @borrowed_slots()
   edit outer = @suspended.last() else panic("hand_over pushed it")
   swap(edit outer.facts, edit @path.facts)
   swap(edit outer.exposures, edit @path.exposures)
-  if is_setter {
+  if @frame.is_setter {
     swap_memory(edit outer, edit @path)
+    for i, slot in slots {
+      outer.locals[@frame.borrowed[i].callers_slot] = @path.locals[slot]
+    }
   } else {
     for each in @path.overwrites.waiting { outer.overwrites.add(each) }
   }

@@ -92,7 +92,8 @@ fn Tracer.repeat(edit self, repeated: Loop) {
     }
   }
 
-  @forget(repeated.assigned)
+  assigned = repeated.assigned + if @frame.is_setter { @borrowed_slots() } else { [] }
+  @forget(assigned)
   @forget_memory()
   start = copy @path
   clearings = @clearings
@@ -103,11 +104,11 @@ fn Tracer.repeat(edit self, repeated: Loop) {
   if @clearings > clearings and @steps <= most_steps {
     @frame.leaving.clear()
     @path = start
-    @carry_fields(after_pass, repeated.assigned)
+    @carry_fields(after_pass, assigned)
     after_pass = @any_pass(repeated)
   }
 
-  @carry_fields(after_pass, repeated.assigned)
+  @carry_fields(after_pass, assigned)
   for label, leavers in replace(edit @frame.leaving, outer_leavers) {
     @frame.leaving.get_or_insert(label, []).extend(leavers)
   }
@@ -148,12 +149,12 @@ fn Tracer.end_path(edit self) {
 fn Tracer.land(edit self) {
   @end_path()
   @path = Path { memory: Memory(@new_epoch()) }
-  @forget(List.filled_by(@function().locals.size, slot => slot))
+  @forget(List.filled_by(@function().locals.size, slot => slot) + @borrowed_slots())
 }
 
 fn Tracer.forget(edit self, slots: [Slot]) {
   for slot in slots {
-    local = @function().locals[slot]
+    local = @local(slot)
     unknown = @sources.any_value(local.name, local.shape, :computed)
     known = if @path.locals.get(slot) is some(held) {
       @recall(held.value, @path.exposures).history
@@ -188,7 +189,7 @@ fn Tracer.join(edit self, take first: Path) {
   @report(second.overwrites)
   for slot, a in first.locals {
     b = second.locals.get(slot) else continue
-    local = @function().locals[slot]
+    local = @local(slot)
     joined = if a == b {
       a
     } else {

@@ -112,7 +112,7 @@ fn Tracer.recall(self, held: Held, exposures: Exposures) -> Traced {
 
 // A variable begins with any input that fills it or has its name.
 fn Tracer.set(edit self, slot: Slot, take traced: Traced) {
-  name = @function().locals[slot].name
+  name = @local(slot).name
   is_beginning = traced.history.is_empty()
     and @sources.is_whole(traced.value)
     and (@sources.fills(traced.value) or @sources.is_input_named(traced.value.bits[0], name))

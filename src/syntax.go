@@ -161,9 +161,9 @@ func (l *lowering) shape(t types.Type) Shape {
 func (l *lowering) isScalar(t types.Type) bool { return l.shape(t) != "" }
 
 // isTracked reports whether a variable has a slot, which means that only this routine's own
-// assignments can change it.
+// assignments can change it, or those of a setter that it's lent to.
 func (l *lowering) isTracked(variable *types.Var) bool {
-	return l.routine.Owns(variable) && l.isScalar(variable.Type()) && !l.Escapes(variable)
+	return l.routine.Owns(variable) && l.isScalar(variable.Type()) && (!l.Escapes(variable) || l.IsOnlyLent(variable))
 }
 
 func (l *lowering) newSlot(name string, shape Shape) int {
@@ -458,10 +458,13 @@ func (l *lowering) callHelper(source ast.Expr) []*Expression {
 	for i, parameter := range helper.Parameters {
 		if shape := l.shape(parameter.Type()); shape != "" {
 			call.Arguments = append(call.Arguments, l.pin(l.scalarAs(arguments[i], shape)))
-		} else if r, ok := l.Reference(e, i, l.routine); ok {
-			call.References = append(call.References, l.reference(r))
-		} else {
+		} else if r, ok := l.Reference(e, i, l.routine); !ok {
 			l.effects(arguments[i])
+		} else if name, ok := r.Path.(*ast.Ident); ok && l.isTracked(l.Variable(name)) {
+			slot := l.slot(l.Variable(name))
+			call.Loans, l.assigned = append(call.Loans, Loan{int(parameter.Pos()), slot}), append(l.assigned, slot)
+		} else {
+			call.References = append(call.References, l.reference(r))
 		}
 	}
 	results := make([]*Expression, len(helper.Results))

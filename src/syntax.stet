@@ -108,7 +108,11 @@ pub data Call {
   arguments: List<Expression>,
   results: List<Slot>,
   references: List<Reference>,
+  loans: List<Loan>,
 }
+
+// A parameter, by its root, that points to one of the caller's locals.
+pub data Loan { parameter: Size, slot: Slot }
 
 // The place of the caller's that a pointer, slice, struct or array parameter stands for.
 pub data Reference {

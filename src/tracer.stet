@@ -1,5 +1,5 @@
 // Runs a function on bits instead of numbers, and records the words that it makes.
-part calls, control, packing, places, references
+part calls, control, loans, packing, places, references
 
 import ./bit { Bit }
 import ./comparison
@@ -14,8 +14,8 @@ import ./operators
 import ./overwrites { Overwrite, Overwrites }
 import ./sources { Origin, Source, Sources }
 import ./syntax {
-  Binary, Body, Branch, Call, Comparison, Expression, Form, Function, Label, Load, Logical, Loop,
-  Operator, Output, Place, Reference, Site, Slot,
+  Binary, Body, Branch, Call, Comparison, Expression, Form, Function, Label, Load, Loan, Local,
+  Logical, Loop, Operator, Output, Place, Reference, Site, Slot,
 }
 import ./value { Shape, Value }
 import ./widths { Declaration }
@@ -35,6 +35,7 @@ type Frame {
   calls: List<Site> = [],  // Those that led to it from the traced function.
   is_setter: Bool = false,  // A setter works on its caller's memory, and other helpers change none.
   variables: Map<Size, Referent> = Map(),  // What a helper's own roots stand for.
+  borrowed: List<Borrowed> = [],
   // For a helper that changes no memory, the position in `suspended` of the way that has it.
   storing: Size? = none,
   leaving: Map<Label, List<Path>> = Map(),  // The ways that are waiting at the end of each block.
@@ -115,9 +116,12 @@ fn Tracer.run(edit self, body: Body) {
   for statement in functions[@frame.function].bodies[body] {
     if not @path.is_reachable and statement is not :landing { continue }
     match statement {
-      :set(slot, expression) =>
-        @set(slot, @evaluate(expression, functions[@frame.function].locals[slot].name))
-      :store(place, expression) => @store(place, expression)
+      :set(slot, expression) => @assign(slot, expression)
+      :store(place, expression) => if @borrowed_slot(place) is some(slot) {
+        @assign(slot, expression)
+      } else {
+        @store(place, expression)
+      }
       :declare_zeroed(variable) => @declare_zeroed(@root_of(variable))
       :reassign(variable) => @reassign(@root_of(variable))
       :disturb => @disturb()
@@ -181,7 +185,11 @@ fn Tracer.evaluate(edit self, expression: Expression, target: Str = "") -> Trace
   match functions[@frame.function].forms[expression.form] {
     :constant(n) => Traced { value: Value.constant(expression.shape, n) }
     :local(slot) => @read_local(slot)
-    :load(load) => @load(load, expression)
+    :load(load) => if @borrowed_slot(load.place) is some(slot) {
+      @read_local(slot)
+    } else {
+      @load(load, expression)
+    }
     :outside(outside) => {
       @run(outside.effects)
       Traced { value: @input([outside.name, expression.site.text], expression.shape) }
@@ -199,6 +207,11 @@ fn Tracer.evaluate(edit self, expression: Expression, target: Str = "") -> Trace
     :compare(parts) => Traced { value: @compare(parts, expression.site) }
     :logical(logical) => Traced { value: @connect(logical, expression.site) }
   }
+}
+
+fn Tracer.assign(edit self, slot: Slot, expression: Expression) {
+  name = copy @local(slot).name
+  @set(slot, @evaluate(expression, name))
 }
 
 fn Tracer.read_local(self, slot: Slot) -> Traced {

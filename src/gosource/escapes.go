@@ -7,13 +7,13 @@ import (
 )
 
 // Escapes reports whether a variable may be changed through a pointer or by a closure.
-func (p *Package) Escapes(variable *types.Var) bool { return p.escaping[variable] }
+func (p *Package) Escapes(variable *types.Var) bool { return p.escapes[variable] > 0 }
 
 func (p *Package) findEscapes() {
-	p.escaping = map[*types.Var]bool{}
+	p.escapes = map[*types.Var]int{}
 	mark := func(e ast.Expr) {
 		if name, ok := ast.Unparen(e).(*ast.Ident); ok && p.Variable(name) != nil {
-			p.escaping[p.Variable(name)] = true
+			p.escapes[p.Variable(name)]++
 		}
 	}
 	for _, file := range p.Syntax {

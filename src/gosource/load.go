@@ -34,7 +34,7 @@ type Package struct {
 
 	files     []File
 	fileSet   *token.FileSet
-	escaping  map[*types.Var]bool
+	escapes   map[*types.Var]int // How many places may let each be changed from elsewhere.
 	labeled   map[types.Object]ast.Stmt
 	jumpedTo  map[types.Object]bool
 	unordered map[ast.Expr]bool
@@ -45,6 +45,10 @@ type Package struct {
 	varying   map[*types.Var]bool
 	postponed map[*ast.CallExpr]bool // The calls of go and defer statements.
 	borrowed  map[*types.Var]int     // See outsideDepth.
+
+	loans        map[*types.Var]int // How many of its escapes are only loans.
+	lentToSetter map[*types.Var]bool
+	returning    map[*types.Var]bool // See givesBack.
 }
 
 // Load fails with the first error in the files.
@@ -81,6 +85,7 @@ func Load(files []File, target Target) (*Package, error) {
 	p.findLabels()
 	p.findRoutines()
 	p.prepareSetters()
+	p.findLoans()
 	p.findUnordered()
 	return p, nil
 }
