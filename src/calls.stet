@@ -8,6 +8,10 @@ fn Tracer.call(edit self, call: Call) {
   arguments = call.arguments.map(argument => @evaluate(argument))
   borrowed = @loans(call)
   is_followed = @functions[call.function].obstacle is none and @steps <= most_steps
+  if not is_followed and call.is_setter and @is_packing(call) {
+    @unfollowed = @unfollowed else @blamed(call.site)
+  }
+
   traced = if is_followed { @run_helper(call, arguments, borrowed) } else { none }
   if traced is none and call.is_setter {
     @disturb()
@@ -58,6 +62,7 @@ fn Tracer.run_helper(
     function: call.function,
     calls: @frame.calls + [call.site],
     is_setter: call.is_setter,
+    is_packing: @is_packing(call),
     variables,
     borrowed,
     storing,
@@ -115,6 +120,11 @@ fn swap_memory(edit a: Path, edit b: Path) {
   swap(edit a.unfinished, edit b.unfinished)
   swap(edit a.stored, edit b.stored)
   swap(edit a.overwrites, edit b.overwrites)
+}
+
+// Only the traced function's own call shows what that function is packing.
+fn Tracer.is_packing(self, call: Call) -> Bool {
+  if @is_in_helper() { @frame.is_packing } else { call.is_packing }
 }
 
 fn Tracer.is_in_helper(self) -> Bool { not @frame.calls.is_empty() }

@@ -33,6 +33,12 @@ pub fn build(
 
     trace = tracer.trace(functions, index, declarations)
     widths_used.add_all(trace.widths_used)
+    if is_shown and trace.unfollowed is some(call) {
+      reason = "`{call.text}` may change a word that's being packed, and isn't followed"
+      report.problems.push("{call.locate(file_names)}: {name} isn't traced: {reason}")
+      continue
+    }
+
     if not is_shown or (trace.words.is_empty() and trace.findings.is_empty()) { continue }
     report.add(["== {name} ({file_names[function.site.file]}:{function.site.line})"])
     for word in trace.words { report.add(word_lines(word, trace.sources)) }

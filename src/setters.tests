@@ -1,5 +1,5 @@
 // Words that are built by the package's own functions and methods.
-import ./traces { findings, words }
+import ./traces { findings, unfollowed, words }
 
 // What the caller and its setter call the word, and how the setter is declared and called.
 table Home | word: Str | inner: Str | declaration: Str   | call: Str {
@@ -88,6 +88,7 @@ fn collisions_and_cuts(code: Str) -> List<Text> {
 test "a caller gets what it would with its setters written out" (home: Home, steps: Steps) {
   called = program(home, steps, has_setters: true)
   written = program(home, steps, has_setters: false)
+  expect unfollowed(called) is none
   expect in_callers_words(home, words(called)) == words(written)
   expect in_callers_words(home, collisions_and_cuts(called)).sorted()
     == collisions_and_cuts(written).sorted()

@@ -86,6 +86,13 @@ func lower(p *gosource.Package, routine *gosource.Routine) (function Function) {
 	}
 	function.ChangedNames, function.HiddenGlobals = p.ChangedNames(routine), p.HiddenGlobals(routine)
 	function.HasDefer = routine.HasDefer
+	if call, inner := p.Unfollowed(routine); call != nil {
+		site := l.site(call)
+		if inner != call {
+			site.Text += ", which runs " + l.Text(inner)
+		}
+		function.Unfollowed = &site
+	}
 	l.statements(routine.Body.List)
 	l.emit(StatementFinish{})
 	function.Locals, function.Forms = l.locals, l.forms
@@ -454,7 +461,7 @@ func (l *lowering) callHelper(source ast.Expr) []*Expression {
 		}
 	}
 
-	call.Function = helper.Index
+	call.Function, call.IsPacking = helper.Index, call.IsSetter && l.Packs(e, l.routine)
 	for i, parameter := range helper.Parameters {
 		if shape := l.shape(parameter.Type()); shape != "" {
 			call.Arguments = append(call.Arguments, l.pin(l.scalarAs(arguments[i], shape)))

@@ -27,12 +27,14 @@ pub data Trace {
   sources: Sources,
   // A declaration's position, and the type of an input that it's for.
   widths_used: Set<(Int, Shape)>,
+  unfollowed: Site?,  // A call that may have changed a word unseen, so that the rest is incomplete.
 }
 
 // The function that's running, which may be a helper of the one that's traced.
 type Frame {
   function: Size,
   calls: List<Site> = [],  // Those that led to it from the traced function.
+  is_packing: Bool = false,  // Whether the first of those is.
   is_setter: Bool = false,  // A setter works on its caller's memory, and other helpers change none.
   variables: Map<Size, Referent> = Map(),  // What a helper's own roots stand for.
   borrowed: List<Borrowed> = [],
@@ -47,6 +49,7 @@ type Tracer {
   frame: Frame,
   declarations: [Declaration],
   widths_used: Set<(Int, Shape)> = Set(),
+  unfollowed: Site? = none,
   sources: Sources = Sources(),
   inspector: Inspector = Inspector(),
   words: Words = Words(),
@@ -75,6 +78,7 @@ pub fn trace(functions: [Function], index: Size, declarations: [Declaration]) ->
     findings: tracer.inspector.findings(tracer.sources),
     sources: tracer.sources,
     widths_used: tracer.widths_used,
+    unfollowed: function.unfollowed else tracer.unfollowed,
   }
 }
 

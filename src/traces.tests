@@ -25,6 +25,9 @@ pub fn words(code: Str, name: Str = "f") -> List<Text> {
   })
 }
 
+// The call that keeps the function from being traced.
+pub fn unfollowed(code: Str) -> Text? { trace(code, "f").unfollowed?.text }
+
 pub fn findings(code: Str, name: Str = "f") -> List<Text> {
   trace(code, name).findings.map(finding => "{finding.kind.title}: {finding.message}")
 }

@@ -2,6 +2,7 @@ package gosource
 
 import (
 	"go/ast"
+	"go/token"
 	"go/types"
 	"iter"
 	"slices"
@@ -13,6 +14,7 @@ type change struct {
 	spot   spot
 	name   string // The last name in the target, or "" if that's the root's.
 	isWord bool   // It isn't a bool.
+	work   work
 }
 
 // Two changes may be to one place if they have the same spot, or if either is anywhere.
@@ -50,17 +52,24 @@ func callsIn(routine *Routine) []*ast.CallExpr {
 	return calls
 }
 
-// assignmentsIn yields each target, with the expression that its value comes from, if it has one.
-func assignmentsIn(routine *Routine) iter.Seq2[ast.Expr, ast.Expr] {
-	return func(yield func(target, source ast.Expr) bool) {
+type assignment struct {
+	target   ast.Expr
+	source   ast.Expr // What its value comes from, or nil.
+	isUpdate bool     // It's like `+=`.
+}
+
+func assignmentsIn(routine *Routine) iter.Seq[assignment] {
+	return func(yield func(assignment) bool) {
 		for node := range nodesIn(routine) {
 			targets, sources := sidesOf(node)
+			s, ok := node.(*ast.AssignStmt)
+			isUpdate := ok && s.Tok != token.ASSIGN && s.Tok != token.DEFINE
 			for i, target := range targets {
 				var source ast.Expr
 				if len(sources) > 0 {
 					source = sources[min(i, len(sources)-1)]
 				}
-				if target != nil && !yield(target, source) {
+				if target != nil && !yield(assignment{target, source, isUpdate}) {
 					return
 				}
 			}
@@ -128,16 +137,16 @@ func partsOf(t types.Type, whole change) []change {
 // assignedBy returns the changes that are written in the routine itself.
 func (p *Package) assignedBy(routine *Routine) changes {
 	found := changes{}
-	for target := range assignmentsIn(routine) {
-		name, isName := ast.Unparen(target).(*ast.Ident)
-		if isName && (name.Name == "_" || routine.Owns(p.Variable(name)) && !p.Escapes(p.Variable(name))) {
+	for a := range assignmentsIn(routine) {
+		name, isName := ast.Unparen(a.target).(*ast.Ident)
+		if isName && (name.Name == "_" || p.Variable(name) == nil || routine.Owns(p.Variable(name)) && !p.Escapes(p.Variable(name))) {
 			continue
 		}
-		whole := change{reach: p.reach(target), spot: p.spotOf(target)}
-		if last := lastName(target); last != nil && p.Variable(last) != whole.root {
+		whole := change{reach: p.reach(a.target), spot: p.spotOf(a.target), work: p.workOf(a, routine)}
+		if last := lastName(a.target); last != nil && p.Variable(last) != whole.root {
 			whole.name = last.Name
 		}
-		for _, part := range partsOf(p.TypeOf(target), whole) {
+		for _, part := range partsOf(p.TypeOf(a.target), whole) {
 			found[part] = true
 		}
 	}

@@ -40,15 +40,11 @@ type Package struct {
 	unordered map[ast.Expr]bool
 	declared  map[*types.Func]*Routine // Those that could be helpers.
 	purity    map[*Routine]bool
-	setters   map[*Routine]bool
-	changes   map[*Routine]changes
-	varying   map[*types.Var]bool
-	postponed map[*ast.CallExpr]bool // The calls of go and defer statements.
-	borrowed  map[*types.Var]int     // See outsideDepth.
+	bodies    map[*types.Func]*Routine
+	literals  map[*ast.FuncLit]*Routine
+	methods   map[string][]*types.Func // Those that have bodies, by name.
 
-	loans        map[*types.Var]int // How many of its escapes are only loans.
-	lentToSetter map[*types.Var]bool
-	returning    map[*types.Var]bool // See givesBack.
+	effects
 }
 
 // Load fails with the first error in the files.
@@ -84,8 +80,7 @@ func Load(files []File, target Target) (*Package, error) {
 	p.findEscapes()
 	p.findLabels()
 	p.findRoutines()
-	p.prepareSetters()
-	p.findLoans()
+	p.findEffects()
 	p.findUnordered()
 	return p, nil
 }

@@ -122,7 +122,7 @@ func (p *Package) changedBy(routine *Routine) []string {
 			names = append(names, name.Name)
 		}
 	}
-	for c := range p.setterChanges(routine.calls...) {
+	for c := range p.setterChanges(routine) {
 		if c.name != "" {
 			names = append(names, c.name)
 		} else if c.root != nil {
@@ -158,8 +158,8 @@ func lastName(e ast.Expr) *ast.Ident {
 func (p *Package) HiddenGlobals(routine *Routine) []string {
 	var names []string
 	variables := slices.Clone(routine.Parameters)
-	for target := range assignmentsIn(routine) {
-		variables = append(variables, p.reach(target).root)
+	for a := range assignmentsIn(routine) {
+		variables = append(variables, p.reach(a.target).root)
 	}
 	for _, variable := range variables {
 		if routine.Owns(variable) {

@@ -141,13 +141,13 @@ func (p *Package) outsideDepth(variable *types.Var, routine *Routine) int {
 
 // findBorrowed finds the variables that are given pointers which come from outside their routine.
 func (p *Package) findBorrowed(routine *Routine) {
-	for target, source := range assignmentsIn(routine) {
-		to := p.reach(target)
-		if !routine.Owns(to.root) || source == nil || !p.mentionsOutside(source, routine) {
+	for a := range assignmentsIn(routine) {
+		to := p.reach(a.target)
+		if !routine.Owns(to.root) || a.source == nil || !p.mentionsOutside(a.source, routine) {
 			continue
 		}
 		// What `&T{p}` points to is new, and only what's beyond that is borrowed.
-		address, _ := ast.Unparen(source).(*ast.UnaryExpr)
+		address, _ := ast.Unparen(a.source).(*ast.UnaryExpr)
 		isNew := address != nil && p.reach(address).root == nil
 		p.borrowed[to.root] = min(to.depth+1+count(isNew), p.outsideDepth(to.root, routine))
 	}

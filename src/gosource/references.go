@@ -101,9 +101,9 @@ func isPromoted(inner, outer types.Type) bool {
 
 // findVarying finds the variables that may not keep their first value.
 func (p *Package) findVarying(routine *Routine) {
-	for target := range assignmentsIn(routine) {
-		name, _ := target.(*ast.Ident)
-		if got := p.reach(target); got.depth == 0 && p.Defs[name] == nil {
+	for a := range assignmentsIn(routine) {
+		name, _ := a.target.(*ast.Ident)
+		if got := p.reach(a.target); got.depth == 0 && p.Defs[name] == nil {
 			p.varying[got.root] = true
 		}
 	}

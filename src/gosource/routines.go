@@ -26,6 +26,7 @@ type Routine struct {
 // variables, and the function literals in any of those.
 func (p *Package) findRoutines() {
 	p.declared, p.purity = map[*types.Func]*Routine{}, map[*Routine]bool{}
+	p.bodies, p.literals, p.methods = map[*types.Func]*Routine{}, map[*ast.FuncLit]*Routine{}, map[string][]*types.Func{}
 	for _, file := range p.Syntax {
 		for _, decl := range file.Decls {
 			for _, routine := range p.routinesOf(decl) {
@@ -46,6 +47,10 @@ func (p *Package) routinesOf(decl ast.Decl) []*Routine {
 			function := p.Defs[decl.Name].(*types.Func)
 			signature := function.Signature()
 			routines = append(routines, newRoutine(p.nameOf(decl), decl, signature, decl.Body))
+			p.bodies[function] = routines[0]
+			if signature.Recv() != nil {
+				p.methods[function.Name()] = append(p.methods[function.Name()], function)
+			}
 			if !signature.Variadic() && signature.TypeParams() == nil && signature.RecvTypeParams() == nil {
 				p.declared[function] = routines[0]
 			}
@@ -70,7 +75,7 @@ func (p *Package) literalsIn(outer *Routine) []*Routine {
 			name := fmt.Sprintf("%s.func%d", outer.Name, len(literals)+1)
 			signature := p.TypeOf(literal).(*types.Signature)
 			routine := newRoutine(name, literal, signature, literal.Body)
-			routine.Outer = outer
+			routine.Outer, p.literals[literal] = outer, routine
 			literals = append(literals, routine)
 		}
 	}

@@ -62,22 +62,25 @@ func (p *Package) mayCall(from, to *Routine, seen map[*Routine]bool) bool {
 
 // changesOf returns what's seen to change for a caller that follows the routine.
 func (p *Package) changesOf(routine *Routine) changes {
-	if p.changes[routine] == nil {
-		p.changes[routine] = p.outlasting(p.tracedChanges(routine), routine)
+	if p.lasting[routine] == nil {
+		p.lasting[routine] = p.outlasting(p.tracedChanges(routine), routine)
 	}
-	return p.changes[routine]
+	return p.lasting[routine]
 }
 
 // tracedChanges returns the changes that the routine and its setters make.
 func (p *Package) tracedChanges(routine *Routine) changes {
-	found := p.assignedBy(routine)
-	maps.Copy(found, p.setterChanges(routine.calls...))
-	return found
+	if p.traced[routine] == nil {
+		found := p.assignedBy(routine)
+		maps.Copy(found, p.setterChanges(routine))
+		p.traced[routine] = found
+	}
+	return p.traced[routine]
 }
 
-func (p *Package) setterChanges(calls ...*ast.CallExpr) changes {
+func (p *Package) setterChanges(routine *Routine) changes {
 	found := changes{}
-	for _, call := range calls {
+	for _, call := range routine.calls {
 		if setter, _ := p.Setter(call); setter != nil {
 			p.seenFrom(found, setter, p.changesOf(setter), p.arguments(call))
 		}
@@ -85,13 +88,35 @@ func (p *Package) setterChanges(calls ...*ast.CallExpr) changes {
 	return found
 }
 
-func (p *Package) prepareSetters() {
-	p.setters, p.changes = map[*Routine]bool{}, map[*Routine]changes{}
+// effects holds what's been worked out about the memory that each routine changes.
+type effects struct {
+	postponed map[*ast.CallExpr]bool // The calls of go and defer statements.
+	borrowed  map[*types.Var]int     // See outsideDepth.
+	varying   map[*types.Var]bool
+
+	setters                   map[*Routine]bool
+	traced, lasting, possible map[*Routine]changes
+	hidden                    map[*Routine][]hidden
+	work                      map[*Routine]work
+
+	functionValues []ast.Expr
+	firstValues    map[*types.Var]ast.Expr
+
+	loans        map[*types.Var]int // How many of its escapes are only loans.
+	lentToSetter map[*types.Var]bool
+	returning    map[*types.Var]bool // See givesBack.
+}
+
+func (p *Package) findEffects() {
 	p.postponed, p.borrowed, p.varying = map[*ast.CallExpr]bool{}, map[*types.Var]int{}, map[*types.Var]bool{}
+	p.traced, p.lasting, p.possible = map[*Routine]changes{}, map[*Routine]changes{}, map[*Routine]changes{}
+	p.setters, p.hidden, p.work = map[*Routine]bool{}, map[*Routine][]hidden{}, map[*Routine]work{}
+	p.firstValues = map[*types.Var]ast.Expr{}
 	for _, routine := range p.Routines {
 		routine.calls = callsIn(routine)
 		p.findBorrowed(routine)
 		p.findVarying(routine)
+		p.findFunctionValues(routine)
 		for node := range nodesIn(routine) {
 			switch s := node.(type) {
 			case *ast.DeferStmt:
@@ -101,4 +126,6 @@ func (p *Package) prepareSetters() {
 			}
 		}
 	}
+	p.findPossible()
+	p.findLoans()
 }

@@ -1,0 +1,84 @@
+package gosource
+
+import (
+	"go/ast"
+	"go/types"
+)
+
+// routinesFor returns those of the package's routines that e may stand for.
+func (p *Package) routinesFor(e ast.Expr) []*Routine {
+	signature, isFunction := p.TypeOf(e).Underlying().(*types.Signature)
+	if !isFunction || p.Types[e].IsType() || p.Types[e].IsBuiltin() {
+		return nil
+	}
+	if found, ok := p.named(e); ok {
+		return found
+	}
+	if name, ok := ast.Unparen(e).(*ast.Ident); ok && !p.varying[p.Variable(name)] {
+		if found, ok := p.named(p.firstValues[p.Variable(name)]); ok {
+			return found
+		}
+	}
+	var found []*Routine
+	for _, value := range p.functionValues {
+		if types.Identical(p.TypeOf(value).Underlying(), signature) {
+			routines, _ := p.named(value)
+			found = append(found, routines...)
+		}
+	}
+	return found
+}
+
+// named reports false unless e is a function literal, or names a function or a method.
+func (p *Package) named(e ast.Expr) ([]*Routine, bool) {
+	switch e := ast.Unparen(e).(type) {
+	case *ast.FuncLit:
+		return []*Routine{p.literals[e]}, true
+	case *ast.IndexExpr:
+		return p.named(e.X)
+	case *ast.IndexListExpr:
+		return p.named(e.X)
+	}
+	function := p.callee(&ast.CallExpr{Fun: e})
+	if function == nil {
+		return nil, false
+	}
+	if routine := p.bodies[function.Origin()]; routine != nil {
+		return []*Routine{routine}, true
+	}
+	var methods []*Routine // It may be an interface's.
+	for _, method := range p.methods[function.Name()] {
+		if method.Pkg() == function.Pkg() && method.Signature().Params().Len() == function.Signature().Params().Len() {
+			methods = append(methods, p.bodies[method])
+		}
+	}
+	return methods, true
+}
+
+// findFunctionValues finds the functions that are used other than by being called.
+func (p *Package) findFunctionValues(routine *Routine) {
+	isTaken := map[ast.Expr]bool{}
+	for node := range nodesIn(routine) {
+		e, _ := node.(ast.Expr)
+		if _, ok := p.named(e); ok && !isTaken[e] {
+			p.functionValues = append(p.functionValues, e)
+		}
+		switch e := e.(type) {
+		case *ast.CallExpr:
+			isTaken[e.Fun] = true
+		case *ast.ParenExpr:
+			isTaken[e.X] = true
+		case *ast.SelectorExpr:
+			isTaken[e.Sel] = true
+		case *ast.IndexExpr:
+			isTaken[e.X] = true
+		case *ast.IndexListExpr:
+			isTaken[e.X] = true
+		}
+	}
+	for a := range assignmentsIn(routine) {
+		if name, ok := a.target.(*ast.Ident); ok && p.Defs[name] != nil {
+			p.firstValues[p.Variable(name)] = a.source
+		}
+	}
+}

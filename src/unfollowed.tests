@@ -1,0 +1,68 @@
+// Calls of the package's own code that aren't traced in place.
+import ./traces { unfollowed }
+
+const callees = `
+  import "example.com/elsewhere"
+  type box struct{ w uint8; visits int; hook func(uint8) }
+  type setter interface{ set(uint8) }
+  var status uint8
+  var total int
+  func (s *box) set(v uint8) { s.w |= v }
+  func (s *box) again(v uint8) { if v > 0 { s.w |= v; s.again(v - 1) } }
+  func (s *box) clear(n int) { if n > 0 { s.w = 0; s.clear(n - 1) } }
+  func (s *box) all(v ...uint8) { for _, each := range v { s.set(each) } }
+  func (s *box) through(v uint8) { status = 1; s.clear(2) }
+  func (s *box) aside(v uint8) { w := &s.w; *w |= v }
+  func (s *box) foreign() { s.w |= uint8(elsewhere.Read() << 1) }
+  func (s *box) hooked() { s.hook = func(v uint8) { s.w |= v } }
+  func generic[T any](w *uint8, v uint8, _ T) { *w |= v }
+  func find() *box { return nil }
+  func (s *box) walk(n int) { if n > 0 { s.visits++; total += n; s.walk(n - 1) } }
+  func depth(n uint8) uint8 { if n == 0 { return 0 }; return depth(n>>1) | 1 }
+  func unwrap(x any) any { switch x := x.(type) { case []any: return unwrap(x[0]) }; return x }
+  func encode(s *box) (out []byte) { out = append(out, 0); out[0] |= s.w; return }
+  func build(v uint8) *box { s := &box{}; s.again(v); return s }
+  `
+
+fn in_body(body: Str) -> Text? {
+  unfollowed("{callees}\nfunc f(s *box, a uint8, log func(any)) (w uint8) \{ {body}; return }")
+}
+
+test "a call that may pack a word unseen is named" {
+  (before, call) = each(
+    ("", "s.again(a)"),
+    ("", "s.all(a, 4)"),
+    ("", "s.aside(a)"),
+    ("", "s.foreign()"),
+    ("", "s.hook(a)"),
+    ("", "find().set(a)"),
+    ("", "generic(&w, a, 0)"),
+    ("", "setter(s).set(a)"),
+    ("", "elsewhere.Each(s.set)"),
+    ("", "func() \{ w |= a }()"),
+    ("defer", "s.set(a)"),
+    ("go", "s.set(a)"),
+    ("set := s.set;", "set(a)"),
+    ("add := func() \{ w += a };", "add()"),
+    ("s.w = a << 4;", "s.clear(1)"),
+  )
+  expect in_body("{before} {call}") == call
+}
+
+test "so is one that a setter makes" {
+  expect in_body(`s.w = a << 4; s.through(a)`) == "s.through(a), which runs s.clear(2)"
+}
+
+test "a call that leaves the packed words alone doesn't stop the trace" {
+  call = each(
+    "s.walk(3)",
+    "depth(a)",
+    "unwrap(s)",
+    "encode(s)",
+    "build(a)",
+    "log(s)",
+    "elsewhere.Fill(&s.w)",
+    "n := 0; func() \{ n++ }()",
+  )
+  expect in_body("s.w = a << 4; {call}; w = a >> 1") is none
+}
