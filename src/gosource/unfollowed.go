@@ -167,17 +167,19 @@ func (p *Package) findPossible() {
 	for hasGrown := true; hasGrown; {
 		hasGrown = false
 		for _, routine := range p.Routines {
-			known := len(p.possible[routine])
 			for _, call := range routine.calls {
-				p.mayChange(routine, p.possibleIn(call, routine))
+				hasGrown = p.mayChange(routine, p.possibleIn(call, routine)) || hasGrown
 			}
-			hasGrown = hasGrown || len(p.possible[routine]) > known
 		}
 	}
 }
 
+// No other change matters beside this one.
+var packsAnything = change{isWord: true, work: packs}
+
 // mayChange keeps only what isPacking looks at, since a large package has a great many changes.
-func (p *Package) mayChange(routine *Routine, found changes) {
+func (p *Package) mayChange(routine *Routine, found changes) (hasGrown bool) {
+	known := p.possible[routine]
 	for c := range p.outlasting(found, routine) {
 		if c.name = ""; c.work == computes {
 			c.work = p.computedBy(routine) // It may be storing what this one has packed.
@@ -188,8 +190,12 @@ func (p *Package) mayChange(routine *Routine, found changes) {
 		if c.root == nil || c.root.Parent() == c.root.Pkg().Scope() {
 			c.reach = reach{}
 		}
-		if c.isWord {
-			p.possible[routine][c] = true
+		if c.isWord && !known[c] && !known[packsAnything] {
+			if c == packsAnything {
+				clear(known)
+			}
+			known[c], hasGrown = true, true
 		}
 	}
+	return hasGrown
 }
