@@ -291,3 +291,16 @@ test "a lent local isn't taken as fixed if it may have changed unseen" {
     and word.starts_with("result w = 7:0 ")
     and not word.contains("always")
 }
+
+test "setters may be chained" {
+  code = `
+    type reg struct{ w uint8 }
+    func (r *reg) gain(v uint8) *reg { r.w = r.w&^0xC0 | (v&3)<<6; return r }
+    func (r *reg) mode(v uint8) *reg { r.w = r.w&^0x70 | (v&7)<<4; return r }
+    func (r *reg) word() uint8 { return r.w }
+    func f(g, m uint8) uint8 { var x reg; return x.gain(g).mode(m).word() }
+    `
+  layout = "7 g[1], 6:4 m[2:0], 3:0 always 0"
+  expect words(code) == ["stored in x.w = {layout}", "result = {layout}"]
+  expect findings(code) == ["collision: g[0] and m[2] are combined in bit 6"]
+}

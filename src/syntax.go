@@ -487,12 +487,15 @@ func (l *lowering) callHelper(source ast.Expr) []*Expression {
 }
 
 func (l *lowering) reference(r gosource.Reference) Reference {
+	if r.Earlier != nil {
+		l.operands(r.Earlier)
+	}
 	place := l.place(r.Path, l.pinnedIndex)
 	place.Steps = append(place.Steps, embeddedSteps(r.Embedded, true)...)
 	if r.IsPointee {
 		place.Steps = append(place.Steps, StepPointee{})
 	}
-	reduced := Reference{int(r.Parameter.Pos()), *place, nil, r.IsAddress, r.IsFixed, l.IsUnordered(r.Path)}
+	reduced := Reference{int(r.Parameter.Pos()), *place, nil, r.IsAddress, r.IsFixed, l.IsUnordered(r.Path) || r.Earlier != nil}
 	if r.Slice != nil {
 		if r.Slice.Low != nil {
 			reduced.Offset = pointerTo(l.pinnedIndex(r.Slice.Low))

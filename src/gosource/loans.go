@@ -40,7 +40,7 @@ func (p *Package) eachLoan(routine *Routine, visit func(r Reference, variable *t
 		for i := 0; callee != nil && i < len(callee.Parameters); i++ {
 			r, ok := p.refer(call, callee, i)
 			name, isName := r.Path.(*ast.Ident)
-			if ok && isName && len(r.Embedded) == 0 && p.givesBack(callee, r.Parameter) {
+			if ok && isName && r.Earlier == nil && len(r.Embedded) == 0 && p.givesBack(callee, r.Parameter) {
 				visit(r, p.Variable(name), setter != nil)
 			}
 		}

@@ -40,8 +40,33 @@ func (p *Package) reach(e ast.Expr) reach {
 		if p.Types[e.Fun].IsType() {
 			return p.reach(e.Args[0])
 		}
+		if i := p.handedBack(e); i >= 0 {
+			return p.reachOf(p.arguments(e)[i])
+		}
 	}
 	return reach{}
+}
+
+// handedBack returns the index of the pointer argument that a call always returns, as each does in
+// `b.Mode(m).Gain(g)`, or -1.
+func (p *Package) handedBack(call *ast.CallExpr) int {
+	routine := p.declared[p.callee(call)]
+	if routine == nil || routine.HasDefer || len(routine.Results) != 1 || !isPointer(routine.Results[0].Type()) ||
+		len(p.arguments(call)) != len(routine.Parameters) {
+		return -1
+	}
+	return slices.IndexFunc(routine.Parameters, func(parameter *types.Var) bool {
+		isParameter := func(e ast.Expr) bool {
+			name, ok := ast.Unparen(e).(*ast.Ident)
+			return ok && p.Variable(name) == parameter
+		}
+		for node := range nodesIn(routine) {
+			if s, ok := node.(*ast.ReturnStmt); ok && !slices.ContainsFunc(s.Results, isParameter) {
+				return false
+			}
+		}
+		return isPointer(parameter.Type()) && !p.Escapes(parameter) && !slices.ContainsFunc(assignedIn(routine.Body), isParameter)
+	})
 }
 
 func count(isSo bool) int {

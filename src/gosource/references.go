@@ -16,6 +16,8 @@ type Reference struct {
 	IsAddress bool
 	Slice     *ast.SliceExpr // It's nil unless the path is sliced.
 
+	Earlier *ast.CallExpr // The call that's given the path, and hands it back for this one.
+
 	// Nothing that's in memory has a say in which place it is.
 	IsFixed bool
 }
@@ -52,6 +54,14 @@ func (p *Package) refer(call *ast.CallExpr, callee *Routine, i int) (Reference, 
 		r.Path = ast.Unparen(conversion.Args[0])
 	}
 	switch e := r.Path.(type) {
+	case *ast.CallExpr:
+		back := p.handedBack(e)
+		if back < 0 || len(a.embedded) > 0 || r.IsPointee {
+			return r, false
+		}
+		r, ok := p.refer(e, p.declared[p.callee(e)], back)
+		r.Parameter, r.Earlier = parameter, e
+		return r, ok && IsPlainPath(r.Path)
 	case *ast.SliceExpr:
 		r.Path, r.Slice = ast.Unparen(e.X), e
 	case *ast.UnaryExpr:
