@@ -4,10 +4,15 @@ part of tracer
 // The block that a helper's `return` leaves. The labels of its own blocks begin at 1.
 const helper_end: Label = 0
 
+// Skipping a setter may mean giving up on its caller, so loops take their shortcut well before
+// that.
+const most_steps_for_setters = 2 * most_steps
+
 fn Tracer.call(edit self, call: Call) {
   arguments = call.arguments.map(argument => @evaluate(argument))
   borrowed = @loans(call)
-  is_followed = @functions[call.function].obstacle is none and @steps <= most_steps
+  limit = if call.is_setter { most_steps_for_setters } else { most_steps }
+  is_followed = @functions[call.function].obstacle is none and @steps <= limit
   if not is_followed and call.is_setter and @is_packing(call) {
     @unfollowed = @unfollowed else @blamed(call.site)
   }

@@ -14,14 +14,29 @@ import sys
 TYPES = {f"{u}int{w}": (w, not u) for u in ("u", "") for w in (8, 16, 32, 64)}
 RUNS_PER_FUNCTION = 60
 PRELUDE = """package main
+import "fmt"
 type box struct{ x, y uint8; s [2]uint8 }
 var global uint8
+var cursor *box
+func scan() { fmt.Sscan("5", &global) }
+func (p *box) low(v uint8) *box { p.x = p.x&^15 | v&15; return p }
+func (p *box) get() uint8 { return p.x }
+func store(w *uint8, v uint8) { *w = v }
+func both(w, z *uint8) { *w = 1; *z = *w + 130 }
+func fill(s []uint8, v uint8) { s[0] = v }
+func move(p, q *box) { cursor = q; p.x = 9 }
+func copied(p box, q *box) { q.x = 3; q.y = p.x }
+func maybe(w *uint8, v uint8) { if v&1 == 0 { return }; *w = 6 }
+func spin(w *uint8, n uint8) { for range n & 3 { *w += 64 } }
+func guarded(w *uint8, v uint8) { defer func() { recover() }(); if v > 3 { panic(v) }; *w = 7 }
+func nested(p *box, w *uint8) { p.low(*w); scan(); store(w, p.get()); p.y = 4 }
 func bump() uint8 { global += 77; return global }
 func bit(on bool) uint8 { if on { return 1 }; return 0 }
 func put(w, v uint16, at uint8) uint16 { if v > 15 { v = 15 }; return w | v<<at }
 func swap(w uint8) (low, high uint8) { low = w & 15; for range 4 { w /= 2 }; return low, w }
 """
 MEMORY = ["p.x", "q.x", "p.y", "*r", "global", "p.s[0]", "q.s[1]", "p.s[a&1]", "buf[0]", "buf[b&1]"]
+CLOSURE = "func() { global = 5 }()"  # It isn't followed, so its caller may be refused.
 
 rng = random.Random(int(sys.argv[1]) if len(sys.argv) > 1 else 1)
 watch_ids = itertools.count()
@@ -109,7 +124,7 @@ class Function:
             return f"if {self.condition(1)} {{\n{rng.choice(jumps + [self.finish()])}\n}}"
         if choice == 7:
             return rng.choice(["p, q = q, p", "r = &buf[0]", "*q = box{y: 3}", "buf[1], p.y = swap(q.x)",
-                               "func() { global = 5 }()", "buf, p.s = p.s, buf", f"{variable}--"])
+                               CLOSURE, "scan()", "buf, p.s = p.s, buf", f"{variable}--"])
         if choice <= 10:
             return f"if {self.condition(1)} {{\n{inner()}}} else {{\n{rng.choice(['', inner()])}}}"
         if choice == 11:
@@ -128,21 +143,44 @@ class Function:
         parameters = ", ".join(f"{v} {self.variables[v]}" for v in "abc")
         return (f"//bits:width {' '.join(f'{v}={w}' for v, (w, _) in self.widths.items())}\n"
                 f"func {self.name}({parameters}, p, q *box, r *uint8) ({self.result}, int) {{\n"
-                f"var u {self.variables['u']}\nvar v {self.variables['v']}\nvar buf [2]uint8\n_, _, _ = u, v, buf\n"
+                f"var u {self.variables['u']}\nvar v {self.variables['v']}\nvar buf [2]uint8\nvar w uint8\n_, _, _, _ = u, v, buf, w\n"
                 f"{self.block(2, [])}{self.finish()}\n}}\n")
 
 
 class MemoryFunction(Function):
     """Stores constants and reads them back, so that a missed alias shows as a wrong fixed bit."""
 
+    places = MEMORY
+
     def statement(self, depth, jumps):
         if rng.random() < 0.4:
             return super().statement(depth, jumps)
-        return "; ".join(f"{place} = {rng.randrange(256)}" for place in rng.sample(MEMORY, 2))
+        return "; ".join(f"{place} = {rng.randrange(256)}" for place in rng.sample(self.places, 2))
 
     def finish(self):
-        places = rng.sample(MEMORY, 8)
+        places = rng.sample(self.places, 8)
         return f"return {' | '.join(f'uint64({place})<<{8 * i}' for i, place in enumerate(places))}, <line>"
+
+
+class SetterFunction(MemoryFunction):
+    """Does the same through setters, whose pointers may lead to one word or be moved meanwhile."""
+
+    places = MEMORY + ["w", "w", "cursor.x", "cursor.y"]
+
+    def statement(self, depth, jumps):
+        calls = "; ".join(self.call() for _ in range(rng.randint(1, 3)))
+        return rng.choice([calls, f"{super().statement(depth, jumps)}\n{calls}"])
+
+    def call(self):
+        box = lambda: rng.choice(["p", "q", "cursor"])
+        word = lambda: rng.choice(["r", "&w", f"&{rng.choice(self.places)}"])
+        value = rng.choice([rng.randrange(256), "uint8(a)", f"{box()}.get()", "bump()"])
+        row = rng.choice(["buf[:]", "buf[1:]", "p.s[1:]", "cursor.s[b&1:]"])
+        return rng.choice([
+            f"{box()}.low({value})", f"{box()}.low(3).low({value})", f"store({word()}, {value})",
+            f"both({word()}, {word()})", f"fill({row}, {value})", f"move({box()}, {box()})",
+            f"copied(*{box()}, {box()})", f"{rng.choice(['maybe', 'spin', 'guarded'])}({word()}, {value})",
+            f"nested({box()}, {word()})"])
 
 
 class GuardFunction(Function):
@@ -191,6 +229,7 @@ func try[A, B, C, R integer](a, b, c uint64, f func(A, B, C, *box, *box, *uint8)
     count++
     boxes := [2]box{{uint8(count * 37), uint8(count * 11), [2]uint8{uint8(count * 5), 200}}, {255, 1, [2]uint8{0, 255}}}
     places := []*uint8{&boxes[0].x, &boxes[0].y, &global, &boxes[0].s[0], new(uint8)}
+    cursor = &boxes[count/2%2]
     result, line := f(A(a), B(b), C(c), &boxes[0], &boxes[count%2], places[count%5])
     fmt.Fprintln(out, "run", line, uint64(result))
 }
@@ -221,8 +260,8 @@ def read_report(report):
 
 
 def main():
-    styles = [Function, Function, MemoryFunction, GuardFunction]
-    functions = [styles[i % 4](f"f{i}") for i in range(int(sys.argv[2]) if len(sys.argv) > 2 else 400)]
+    styles = [Function, Function, MemoryFunction, GuardFunction, SetterFunction, SetterFunction]
+    functions = [styles[i % len(styles)](f"f{i}") for i in range(int(sys.argv[2]) if len(sys.argv) > 2 else 600)]
     marked = PRELUDE + "".join(f.source() for f in functions)
     marked = "\n".join(line.replace("<line>", str(row)) for row, line in enumerate(marked.split("\n"), 1))
     code, ids = plain(marked)
@@ -232,7 +271,9 @@ def main():
             file.write(text)
 
     traced = subprocess.run([os.environ["PROGRAM"], "a.go"], capture_output=True, encoding="utf-8")
-    assert traced.returncode == 1 and not traced.stderr, traced.stderr
+    refused = re.findall(rf"(\w+) isn't traced: `{re.escape(CLOSURE)}` may change", traced.stderr)
+    assert len(refused) == len(traced.stderr.splitlines()) <= len(functions) // 10, traced.stderr
+    assert traced.returncode == (2 if refused else 1)
     claims, never = read_report(traced.stdout)
     environment = dict(os.environ, GOCACHE=os.path.abspath("cache"), GOTOOLCHAIN="local")
     output = subprocess.check_output(["go", "run", "watched.go", "driver.go"], env=environment, text=True)
@@ -240,6 +281,8 @@ def main():
 
     checked = collections.Counter()
     for (function, inputs), (_, line, result) in zip(runs, records):
+        if function.name in refused:
+            continue
         assert f", line {line})" in traced.stdout, f"the return on line {line} was reached, but isn't drawn"
         for at, claim in claims[int(line)].items():
             is_fixed = claim in (0, 1)

@@ -26,3 +26,30 @@ test "$(grep -c ': collision: a\[0\] and b\[7\]' out)" = 2000
 } > deep.go
 "$PROGRAM" --func f deep.go > out
 grep -qxF '   7:4  always 0' out
+
+# 2,000 callers, whose setters share a bit.
+{
+  echo 'package a'
+  echo 'type reg struct{ w uint8 }'
+  echo 'func (r *reg) put(v, mask uint8, at int) { r.w = r.w&^(mask<<at) | (v&mask)<<at }'
+  for i in $(seq 2000); do echo "func f$i(r *reg, a, b uint8) { r.put(a, 3, 6); r.put(b, 7, 4) }"; done
+} > callers.go
+code=0
+"$PROGRAM" callers.go > out || code=$?
+test "$code" = 1
+test "$(grep -c ': collision: a\[0\] and b\[2\]' out)" = 2000
+
+# Setters that call the next twice can't all be followed. Those in loops that nest still are.
+{
+  echo 'package a'
+  echo 'var status uint8'
+  echo 'func s0() { status |= 4 }'
+  for i in $(seq 20); do echo "func s$i() { s$((i - 1))(); s$((i - 1))() }"; done
+  echo 'func f(x uint8) { for range 60 { for range 60 { for range 60 { s0() } } }; status = x >> 4; s0() }'
+} > setters.go
+code=0
+"$PROGRAM" --func f --func s20 setters.go > out 2> err || code=$?
+test "$code" = 2
+test "$(grep -c "isn't traced" err)" = 1
+grep -q "s20 isn't traced" err
+grep -qxF '   7:4  always 0' out
