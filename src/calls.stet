@@ -65,7 +65,6 @@ fn Tracer.run_helper(
   storing: Size? = if call.is_setter { none } else { @frame.storing else @suspended.size }
   frame = Frame {
     function: call.function,
-    calls: @frame.calls + [call.site],
     is_setter: call.is_setter,
     is_packing: @is_packing(call),
     variables,
@@ -74,29 +73,34 @@ fn Tracer.run_helper(
   }
 
   outer_frame = replace(edit @frame, frame)
+  @calls.push(call.site)
   @hand_over()
   for i, slot in helper.parameters { @set(slot, arguments[i]) }
   @run_block(helper_end, helper.body)
 
   // A deferred call may recover from a panic, so the ways that returned needn't be all of them.
+  var outer = @suspended.pop() else panic("hand_over pushed it")
   var results: List<Traced>? = none
   if @path.is_reachable and not helper.has_defer {
     results = helper.results.map(slot => @read_local(slot))
-    @take_back()
+    @take_back(edit outer)
   } else {
+    outer.exposures = @path.exposures
     @end_path()
   }
 
   @frame = outer_frame
-  @path = @suspended.pop() else panic("hand_over pushed it")
+  @calls.truncate(@calls.size - 1)
+  @path = outer
   results
 }
 
-// Begins a helper's way, and suspends the caller's. The helper gets the caller's
-// facts, and may add to them. A setter takes its memory too.
+// Begins a helper's way, and suspends the caller's. The helper gets the caller's facts, and may add
+// to them. A setter takes its memory too.
 fn Tracer.hand_over(edit self) {
-  inner = Path { memory: Memory(@new_epoch()), facts: @path.facts, exposures: @path.exposures }
+  inner = Path { memory: Memory(@new_epoch()), facts: @path.facts }
   var outer = replace(edit @path, inner)
+  swap(edit outer.exposures, edit @path.exposures)
   if @frame.is_setter { swap_memory(edit outer, edit @path) }
   for i, slot in @borrowed_slots() {
     @path.locals[slot] = outer.locals[@frame.borrowed[i].callers_slot]
@@ -105,18 +109,17 @@ fn Tracer.hand_over(edit self) {
   @suspended.push(outer)
 }
 
-fn Tracer.take_back(edit self) {
-  slots = @borrowed_slots()
-  edit outer = @suspended.last() else panic("hand_over pushed it")
+fn Tracer.take_back(edit self, edit outer: Path) {
   swap(edit outer.facts, edit @path.facts)
   swap(edit outer.exposures, edit @path.exposures)
   if @frame.is_setter {
     swap_memory(edit outer, edit @path)
-    for i, slot in slots {
+    for i, slot in @borrowed_slots() {
       outer.locals[@frame.borrowed[i].callers_slot] = @path.locals[slot]
     }
   } else {
-    for each in @path.overwrites.waiting { outer.overwrites.add(each) }
+    for each in replace(edit @path.overwrites, outer.overwrites).waiting { @wait(each) }
+    outer.overwrites = @path.overwrites
   }
 }
 
@@ -132,9 +135,9 @@ fn Tracer.is_packing(self, call: Call) -> Bool {
   if @is_in_helper() { @frame.is_packing } else { call.is_packing }
 }
 
-fn Tracer.is_in_helper(self) -> Bool { not @frame.calls.is_empty() }
+fn Tracer.is_in_helper(self) -> Bool { not @calls.is_empty() }
 
-fn Tracer.blamed(self, site: Site) -> Site { blame(@frame.calls, site) }
+fn Tracer.blamed(self, site: Site) -> Site { blame(@calls, site) }
 
 // What goes wrong inside a helper is reported at its call, since the arguments are the cause.
 fn blame(calls: [Site], site: Site) -> Site {

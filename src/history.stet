@@ -13,7 +13,7 @@ type State = in_place | cleared | released
 pub data Field { bit: Bit, join: Int, state: State = :in_place }
 
 pub type History {
-  fields: Map<Int, Field> = Map(),  // By position.
+  fields: Map<Position, Field> = Map(),  // By position.
   // Any bit here that isn't a field's came with the word, and a join doesn't make a field of it.
   own: u64 = 0,
   has_room: Bool = false,  // The last step cleared some of it.
@@ -132,10 +132,8 @@ pub fn Join.history(self) -> History {
 fn arrivals(side: Traced, other: Value) -> u64 {
   var found = varying(side.value)
   if other.as_constant() is some(constant) and constant & found != 0 { return 0 }
-  for at in 0..64 {
-    if side.history.fields.get(at)?.state is some(:in_place | :released) {
-      found &= ~(u64(1) << at)
-    }
+  for at, field in side.history.fields {
+    if field.state is not :cleared { found &= ~(u64(1) << at) }
   }
 
   found
@@ -183,9 +181,7 @@ pub fn History.is_empty(self) -> Bool { @fields.is_empty() }
 // The positions that have a field, or had one until it was cleared.
 pub fn History.positions(self) -> u64 {
   var found: u64 = 0
-  for at in 0..64 {
-    if @fields.has(at) { found |= u64(1) << at }
-  }
+  for at, _ in @fields { found |= u64(1) << at }
 
   found
 }
@@ -209,12 +205,9 @@ pub fn Traced.release(edit self, exposed: BitSet, is_placed: Bool) {
 
 // Takes back the joins of bits that turn out to have come with the word.
 pub fn History.disown(edit self, is_own: fn(Bit) -> Bool) {
-  for at in 0..64 {
-    if @fields.get(at) is some(field) and is_own(field.bit) {
-      @fields.swap_remove(at)
-      @own |= u64(1) << at
-    }
-  }
+  before = @positions()
+  @fields.retain((_, field) => not is_own(field.bit))
+  @own |= before & ~@positions()
 }
 
 // For a word whose bits are no longer known. They stand for whatever it held.

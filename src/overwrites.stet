@@ -9,7 +9,14 @@ pub type Overwrites { pub readonly waiting: List<Overwrite> = [] }
 
 pub fn Overwrites.new() -> Overwrites { Overwrites {} }
 
-pub fn Overwrites.add(edit self, take overwrite: Overwrite) { @waiting.push(overwrite) }
+// Each branch copies those that wait. Past this many, the oldest has had its chance.
+const most_waiting = 16
+
+// Returns any that can't wait longer.
+pub fn Overwrites.add(edit self, take overwrite: Overwrite) -> Overwrite? {
+  @waiting.push(overwrite)
+  if @waiting.size > most_waiting { @waiting.remove(0) } else { none }
+}
 
 pub fn Overwrites.excuse(edit self, is_harmless: fn(Replacement) -> Bool) {
   for edit overwrite in @waiting { overwrite.replacements.retain(each => not is_harmless(each)) }

@@ -72,11 +72,14 @@ fn Tracer.join_fields(edit self, site: Site, join: Join) -> History {
       and not @sources.are_one_field(each.earlier.bit, each.later.bit)
   })
 
-  if not replacements.is_empty() {
-    @path.overwrites.add(Overwrite { site: @blamed(site), replacements })
-  }
+  if not replacements.is_empty() { @wait(Overwrite { site: @blamed(site), replacements }) }
 
   joined
+}
+
+fn Tracer.wait(edit self, take overwrite: Overwrite) {
+  oldest = @path.overwrites.add(overwrite) else return
+  @inspector.replaced(oldest.site, oldest.replacements, @sources)
 }
 
 // Reports those that are no longer waiting.
@@ -107,22 +110,24 @@ fn Tracer.released(self, take traced: Traced, exposed: BitSet) -> Traced {
 }
 
 fn Tracer.recall(self, held: Held, exposures: Exposures) -> Traced {
-  @released(held.traced, exposures.after(held.time))
+  is_bare = held.traced.history.is_empty()
+    and (held.traced.value.is_fixed() or held.traced.value.is_one_source())
+  if is_bare { held.traced } else { @released(held.traced, exposures.after(held.time)) }
 }
 
 // A variable begins with any input that fills it or has its name.
 fn Tracer.set(edit self, slot: Slot, take traced: Traced) {
-  name = @local(slot).name
   is_beginning = traced.history.is_empty()
-    and @sources.is_whole(traced.value)
-    and (@sources.fills(traced.value) or @sources.is_input_named(traced.value.bits[0], name))
-  own = if is_beginning {
-    BitSet.of(traced.value.own_bits())
+    and (traced.value.is_one_source()
+      or @sources.is_input_named(traced.value.bits[0], @local(slot).name)
+        and @sources.is_whole(traced.value))
+  held = if is_beginning {
+    Frozen.of(Held { traced, time: @time, came_in: u64.max_value() })
   } else {
-    own_bits(@path.locals.get(slot))
+    @hold(traced, own_bits(@path.locals.get(slot)), none)
   }
 
-  @path.locals[slot] = @hold(traced, own, none)
+  @path.locals[slot] = held
 }
 
 fn Tracer.set_stored(edit self, location: Location, take traced: Traced) {
@@ -152,6 +157,7 @@ fn is_own(wanted: Bit, own: BitSet, label: Str?, sources: Sources) -> Bool {
 
 fn own_bits(before: Frozen<Held>?) -> BitSet {
   held = before else return BitSet.of([])
+  if held.came_in == 0 { return BitSet.of([]) }
   var found = held.traced.value.bits
   for at in 0..64 {
     if (held.came_in >> at) & 1 == 0 { found[at] = :zero }

@@ -121,7 +121,7 @@ fn Tracer.store(edit self, place: Place, expression: Expression) {
 
   word = Word {
     label: "stored in {location.label}",
-    calls: @frame.calls,
+    calls: @calls,
     site: expression.site,
     step: @steps,
     value: traced,

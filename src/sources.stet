@@ -124,11 +124,6 @@ pub fn Sources.is_whole(self, traced: Value) -> Bool {
   })
 }
 
-// Whether the source of its lowest bit is as wide as its type.
-pub fn Sources.fills(self, traced: Value) -> Bool {
-  traced.bits[0] is :input(lowest) and @of(lowest).width == traced.shape.width
-}
-
 pub fn Sources.is_input_named(self, wanted: Bit, name: Str) -> Bool {
   wanted is :input(wire) and @of(wire).origin.is_input and @of(wire).name == name
 }

@@ -33,8 +33,7 @@ pub data Trace {
 // The function that's running, which may be a helper of the one that's traced.
 type Frame {
   function: Size,
-  calls: List<Site> = [],  // Those that led to it from the traced function.
-  is_packing: Bool = false,  // Whether the first of those is.
+  is_packing: Bool = false,  // Whether the traced function's call that led to it is.
   is_setter: Bool = false,  // A setter works on its caller's memory, and other helpers change none.
   variables: Map<Size, Referent> = Map(),  // What a helper's own roots stand for.
   borrowed: List<Borrowed> = [],
@@ -47,6 +46,7 @@ type Tracer {
   functions: [Function],
   traced: Size,
   frame: Frame,
+  calls: List<Site> = [],  // Those that led to the running function from the traced one.
   declarations: [Declaration],
   widths_used: Set<(Int, Shape)> = Set(),
   unfollowed: Site? = none,
@@ -165,7 +165,7 @@ fn Tracer.output(edit self, output: Output) {
   @words.add(
     Word {
       label: output.label,
-      calls: @frame.calls,
+      calls: @calls,
       site,
       step: @steps,
       value: traced,

@@ -114,6 +114,16 @@ pub fn Value.wires(self) -> List<Wire> {
 
 pub fn Value.is_fixed(self) -> Bool { @own_bits().all(each => each.is_fixed()) }
 
+// Whether one source fills it, with each bit where it began.
+pub fn Value.is_one_source(self) -> Bool {
+  :input(lowest) = @bits[0] else return false
+  for index in 0..@shape.width {
+    if @bits[index] != :input(Wire { source: lowest.source, index }) { return false }
+  }
+
+  true
+}
+
 // The value's 64-bit pattern, if it's the same in every run.
 pub fn Value.as_constant(self) -> u64? {
   if @is_fixed() { @mask_of(each => each is :one) } else { none }

@@ -53,3 +53,22 @@ test "$code" = 2
 test "$(grep -c "isn't traced" err)" = 1
 grep -q "s20 isn't traced" err
 grep -qxF '   7:4  always 0' out
+
+# Thousands of fields, of which each replaces the one before.
+cat > replaced.go <<'GO'
+package a
+
+func f(x *[60][60]uint16, hot bool) (w uint32) {
+	for i := range 60 {
+		for j := range 60 {
+			w = w&^0xFFFF | uint32(x[i][j])
+			if hot { w = w&^(1<<20) | 1<<20 }
+		}
+	}
+	return
+}
+GO
+code=0
+"$PROGRAM" replaced.go > out || code=$?
+test "$code" = 1
+test "$(grep -c ': collision: ' out)" = 3599
