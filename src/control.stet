@@ -142,7 +142,7 @@ fn Tracer.pass(edit self, repeated: Loop) {
 fn Tracer.end_path(edit self) {
   @disturb()
   ended = replace(edit @path, Path { is_reachable: false })
-  @report(ended.overwrites)
+  @stop_waiting(ended.overwrites, :unknown)
 }
 
 // A goto may get here from anywhere, so nothing is known.
@@ -185,8 +185,8 @@ fn Tracer.join(edit self, take first: Path) {
   @path.stored = @join_stored(junction)
   @path.exposures = first.exposures.shared_with(second.exposures)
   @path.overwrites = first.overwrites.shared_with(second.overwrites)
-  @report(first.overwrites)
-  @report(second.overwrites)
+  @stop_waiting(first.overwrites, choice)
+  @stop_waiting(second.overwrites, choice.inverted())
   for slot, a in first.locals {
     b = second.locals.get(slot) else continue
     local = @local(slot)

@@ -1,9 +1,20 @@
 // Fields that have been replaced, and aren't reported yet. One may still turn up, as each does in
 // a swap, or turn out to have come with the word.
+import ./bit { Bit }
 import ./history { Replacement }
 import ./syntax { Site }
 
 pub data Overwrite { site: Site, replacements: List<Replacement> }
+
+// A constant that's only joined where `flag` is one stands for that flag.
+pub fn Overwrite.flagged(self, flag: Bit) -> Overwrite {
+  var named = copy self
+  for edit each in named.replacements {
+    if each.later.bit is :one and flag is :input(_) { each.later.bit = flag }
+  }
+
+  named
+}
 
 pub type Overwrites { pub readonly waiting: List<Overwrite> = [] }
 

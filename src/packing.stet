@@ -61,34 +61,32 @@ fn Tracer.room_made(self, expression: Expression, mask: Value) -> u64 {
 
 fn Tracer.join_fields(edit self, site: Site, join: Join) -> History {
   joined = join.history()
-  var replacements = join.replacements(joined)
-  for edit each in replacements {
-    if each.later.bit is :one and @flag is some(flag) { each.later.bit = flag }
+  replacements =
+    join.replacements(joined).filter(each => @path.facts.refine_bit(each.earlier.bit) is not :zero)
+  if not replacements.is_empty() {
+    @wait(Overwrite { site: @blamed(site), replacements }.flagged(@flag else :unknown))
   }
-
-  replacements.retain(each => {
-    not each.later.bit.is_fixed()
-      and @path.facts.refine_bit(each.earlier.bit) is not :zero
-      and not @sources.are_one_field(each.earlier.bit, each.later.bit)
-  })
-
-  if not replacements.is_empty() { @wait(Overwrite { site: @blamed(site), replacements }) }
 
   joined
 }
 
 fn Tracer.wait(edit self, take overwrite: Overwrite) {
-  oldest = @path.overwrites.add(overwrite) else return
-  @inspector.replaced(oldest.site, oldest.replacements, @sources)
+  if @path.overwrites.add(overwrite) is some(oldest) { @report(oldest) }
 }
 
-// Reports those that are no longer waiting.
-fn Tracer.report(edit self, overwrites: Overwrites) {
+// Reports those of another way's that don't wait on this one. `flag` is one on that way alone.
+fn Tracer.stop_waiting(edit self, overwrites: Overwrites, flag: Bit) {
   for each in overwrites.waiting {
-    if not @path.overwrites.waiting.has(each) {
-      @inspector.replaced(each.site, each.replacements, @sources)
-    }
+    if not @path.overwrites.waiting.has(each) { @report(each.flagged(flag)) }
   }
+}
+
+fn Tracer.report(edit self, overwrite: Overwrite) {
+  by_other_fields = overwrite.replacements.filter(each => {
+    each.later.bit is :input(_) and not @sources.are_one_field(each.earlier.bit, each.later.bit)
+  })
+
+  @inspector.replaced(overwrite.site, by_other_fields, @sources)
 }
 
 // The value has been sent, stored or passed to a call that isn't followed.

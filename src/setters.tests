@@ -304,3 +304,13 @@ test "setters may be chained" {
   expect words(code) == ["stored in x.w = {layout}", "result = {layout}"]
   expect findings(code) == ["collision: g[0] and m[2] are combined in bit 6"]
 }
+
+test "a flag collides though its setter returns early when it's off" {
+  code = `
+    var status uint8
+    func set(on bool) { status &^= 4; if !on { return }; status |= 4 }
+    `
+  caller = "func f(hot, low bool) \{ status = 1; set(hot);"
+  expect findings("{code}\n{caller} set(low) }") == ["collision: hot and low are combined in bit 2"]
+  expect findings("{code}\n{caller} set(hot) }") == []
+}
