@@ -17,14 +17,9 @@ fn Tracer.load(edit self, load: Load, expression: Expression) -> Traced {
   // A helper that changes no memory sees what its caller has stored, and the rest by its own names.
   is_apart =
     @frame.storing is not none and (load.is_unordered or contents is :untouched | :uncertain)
-  location = if is_apart { unbound(load.place).after(turns).location } else { copy shared }
-  own_label = if @frame.is_setter {
-    unbound(load.place).after(turns).location.label
-  } else {
-    location.label
-  }
-
-  names = [own_label[..], expression.site.text]
+  own = if @is_in_helper() { unbound(load.place).after(turns).location } else { copy shared }
+  location = if is_apart { own } else { shared }
+  names = [own.label[..], expression.site.text]
   found = if load.is_unordered {
     @stored_input(location, names, expression.shape, is_declarable: not @is_changed(location))
   } else {

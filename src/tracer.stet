@@ -33,7 +33,7 @@ pub data Trace {
 // The function that's running, which may be a helper of the one that's traced.
 type Frame {
   function: Size,
-  is_packing: Bool = false,  // Whether the traced function's call that led to it is.
+  is_packing: Bool = false,  // As the traced function's own call says.
   is_setter: Bool = false,  // A setter works on its caller's memory, and other helpers change none.
   variables: Map<Size, Referent> = Map(),  // What a helper's own roots stand for.
   borrowed: List<Borrowed> = [],
