@@ -1,19 +1,21 @@
 # Notes
 
 ## Open questions about the spec
-- **How is a width declared?** The spec doesn't say. An input is as wide as its Go type, unless a
-  `//bits:width` comment or the `--width` option narrows it.
-- **Which operators "combine" fields?** `|`, `^`, `&`, `&^` and `+` are taken to, so a deliberate
-  sum or checksum is reported too, and nothing silences it. `-`, `*`, `/` and `%` are taken to
-  compute a new reading.
-- **When is a constant a field?** In `if hot { w |= 8 }` it stands for the field `hot`, and so with
-  `^=`, `+=` and `w = w + 8`. That also flags `if cold { temp += 40 }`. Any other constant only
-  collides by overwriting a field with `|`, and `++` never does.
+- **Does a constant replace a field?** After `w |= gain<<6`, `w = w&^0x70 | 0x50` loses gain[0]. It's
+  taken not to collide, since a constant is only a field where a branch sets it.
+- **Is a field that's only assigned joined?** In `w := gain<<6; w = w&^0x70 | mode<<4` no `|`, `^` or
+  `+` has put gain in, so the mask is taken to trim it.
+- **When must a field be sent, to be replaced freely?** It's taken to be after it was put in its
+  place. Logging an input before packing it excuses nothing, and nor does sending an earlier word.
+- **Are a setter's masks and comparisons checked for each caller?** They're taken not to be, as a
+  helper's aren't, since they're there for other arguments too.
 
 ## Rules that must always hold
 1. A bit that's drawn as 0 or 1 has that value for every input within the declared widths.
-2. A bit that's drawn as an input's bit is that bit, for every such input.
-3. Two fields that are combined into the same position are always reported.
+2. A bit that's drawn as an input's bit is that bit, for every such input. Both hold when two
+   pointers lead to one word.
+3. Two fields that are put into the same position are always reported, also when the second clears
+   its place first or a setter puts it there. README.md says what counts as clearing.
 4. Shifts and conversions follow the exact width and signedness of their Go types.
 5. A comparison that's said never to succeed can't succeed, and a mask that's said to erase
    everything does.
@@ -22,25 +24,41 @@
 ## Other rules
 Words
 - Each `return` has its own diagram, which is true of the runs that end there.
-- A stored word is drawn after its last update, when a call or a return could next expose it.
+- A stored word is drawn after its last update, when a call or a return could next expose it. An
+  update is any store that's worked out from the word's own value.
+- A word that a setter stores, sends or passes on has the caller's name for it, and the call's line.
+  A global that one of the caller's variables hides is called `global NAME`.
 - A word in a loop shows what's true of every pass.
 - Code that can't be reached within the declared widths isn't drawn or checked.
 
 Inputs
 - A field, an element, a global or a variable whose address is taken is drawn as an input, which
-  means its value when it was read.
+  means its value when it was read. A local whose address is only lent to setters, each called in a
+  statement of its own, stays a local.
 - After `temp := read()` the input is named temp, unless that hides another variable. Otherwise it's
   named `read()`, or `read()#2` for a second result.
 - A declared width is a promise about every value that's read by that name. If the function assigns
   to that field or variable, it's only about the value that it has on entry.
 - A function's declaration beats the package's, and of two alike the later wins. One that names no
   input, or is wider than the input's type, is an error.
+- What a setter reads has the widths that it or the traced function declares. Its result is followed,
+  unless the caller declares a width for it.
 
 Findings
+- `|`, `^`, `&`, `&^` and `+` combine fields, so a deliberate sum or checksum is reported too, and
+  nothing silences it. `-`, `*`, `/` and `%` compute a new reading.
+- In `if hot { w |= 8 }` the constant stands for the field `hot`, and so with `^=`, `+=` and
+  `w = w + 8`. That also flags `if cold { temp += 40 }`. Any other constant only collides by
+  overwriting a field with `|`, and `++` never does.
 - A plain `w |= 0x80`, on bits that w came in with, isn't a collision.
+- A word came in with the bits that were read from its own variable or place, or from an input that
+  filled it. It also did with any that it had, unjoined, when some of those were cleared.
+- A field doesn't replace itself, even if it has been read again or had a constant added.
+- A field that's replaced on any way through the branches collides, unless it's zero on that way.
+  It doesn't if an earlier copy of the word gets out after all, before that way meets another.
 - Top bits are cut off if a left shift, a product or a conversion drops them, and they get to no word
   and no other calculation. A mask cuts off only an input with a declared width. A field that's
-  dropped whole is cut off either way.
+  dropped whole is cut off either way, but the bits that a word came in with may all be masked away.
 - Taking bits from the middle of a value, as `byte(w >> 8)` does, isn't a cut, unless its width is
   declared. With a mask it never is.
 - A signed word that's just one number, widened, isn't a spreading sign.
@@ -50,8 +68,12 @@ Findings
 
 How far code is followed
 - A helper is followed if it changes no memory and isn't recursive, generic or variadic. Its collisions
-  and cuts are reported at the call. It's also traced alone, with its own declared widths.
+  and cuts are reported at the call. It's also traced alone, with its own declared widths. It
+  sees what its caller has stored, and reads the rest by its own names.
+- A setter is followed in the same way. It's a function that changes an integer which outlasts the
+  call. Where it may recover from a panic, its results and all memory are unknown afterwards.
 - Any other call may change all memory, except into math, math/bits or errors.New.
 - A loop is followed for up to 65 passes that are sure to happen. After that, or after a function has
   taken 100,000 steps, what the loop sets is unknown. So is everything where a `goto` lands.
-- In a package that imports unsafe, nothing is remembered about memory.
+  Setters are followed for 200,000 steps.
+- In a package that imports unsafe, nothing is remembered about memory, and no setter is followed.

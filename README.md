@@ -39,7 +39,44 @@ Pass all the files of one package. `int` has 64 bits, unless you name another ma
 refused or the report is incomplete.
 
 It draws each integer that a function returns, and each packed one that it stores, sends or passes
-on. It follows branches, loops, struct fields, arrays and the package's own helpers.
+on. It follows branches, loops, struct fields, arrays and the package's own helpers. A word that's
+built by setters is drawn for their caller, as if their code were written out at each call.
+
+## A field that clears its place
+```go
+w = w&^0xC0 | gain<<6
+w = w&^0x70 | mode<<4 // collision: gain[0] and mode[2] are combined in bit 6
+```
+
+Code can't always show whether a mask makes room or trims a reading, so there's a rule. It's a
+collision when a field that was joined into a word by `|`, `^` or `+` has bits cleared, and a
+different field is then joined into those positions. Clearing means `&^ m`, `& ^m`, or `&` with a
+constant that has ones both above and below those bits. Bits that the word came in with may be
+replaced freely. So may bits that are still elsewhere in it, or that were first sent, stored
+somewhere else or exposed to a call that isn't followed.
+
+The rule has limits:
+- Any other mask picks part of a value, so `w&0x3F | gain<<6` isn't reported, whatever it drops.
+  Trimming a packed value with `&^`, and then filling the gap, is reported even if it's meant.
+- Any call that isn't followed exposes every word in memory, even `mu.Lock()`. So does a send, copying
+  a struct or an array, and assigning to a pointer that's in one.
+- A word's fields are lost track of where a `goto` lands, and if it's changed under two names. They
+  aren't kept for a map's elements, or for any memory in a package that imports unsafe.
+
+## Calls that aren't followed
+A setter isn't followed if it's recursive, generic or variadic, is run by `go` or `defer`, or is called
+through an interface or a function value, such as a closure. Nor is it if its word can't be tied to
+a place of the caller's, as with `find().set(v)`, or when it makes a pointer of its own to that word.
+
+If such code of the package's may change a word that's being packed, the caller is reported as not
+traced, with the call, and the exit code is 2. An integer that the code assigns is being packed if
+that code uses bit operators, or if the caller assigns or declares it too. Storing constants and
+counting with `++` or `--` isn't enough, if that's all that either does to it.
+
+This goes by names, and takes a function value to be any of the package's that has its type. So it
+can refuse a caller whose word is safe. It misses a word that's packed only by `+`, and never
+assigned by the caller. It also misses one that a function gets from a call which is passed no
+pointer, as in `r := device(); r.w |= 4`.
 
 ## Declaring widths
 An input is as wide as its type. To say that it's narrower, put a comment above the function:
@@ -72,6 +109,8 @@ the option, which overrides the comments:
 - The runs that a diagram is made of cover each bit once, and say just what that bit is.
 
 **Only tested:** everything that joins those steps. That's reading the Go, `*`, `/` and `%`, branches,
-loops, memory, helpers, deciding what to flag, and the printed text. test/against_go.py compiles
-random functions with Go and runs them. It checks the bits that are drawn as fixed or as a
-parameter's in their results, and the findings about masks and comparisons.
+loops, memory, helpers, setters, fields that clear their place, deciding what to flag or refuse, and
+the printed text. test/against_go.py compiles random functions with Go and runs them. It checks the
+bits that are drawn as fixed or as a parameter's in their results, and the findings about masks and
+comparisons. Generated tests compare cleared fields with a model, and callers of setters with the
+same code written out.
