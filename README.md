@@ -56,7 +56,7 @@ replaced freely. So may bits that are still elsewhere in it, or that were first 
 somewhere else or exposed to a call that isn't followed.
 
 The rule has limits:
-- Any other mask picks part of a value, so `w&0x3F | gain<<6` isn't reported, whatever it drops.
+- Any other mask picks part of a value, so `w&0x3F | gain<<6` isn't a collision, whatever it drops.
   Trimming a packed value with `&^`, and then filling the gap, is reported even if it's meant.
 - Any call that isn't followed exposes every word in memory, even `mu.Lock()`. So does a send, copying
   a struct or an array, and assigning to a pointer that's in one.
@@ -75,8 +75,8 @@ counting with `++` or `--` isn't enough, if that's all that either does to it.
 
 This goes by names, and takes a function value to be any of the package's that has its type. So it
 can refuse a caller whose word is safe. It misses a word that's packed only by `+`, and never
-assigned by the caller. It also misses one that a function gets from a call which is passed no
-pointer, as in `r := device(); r.w |= 4`.
+assigned by the caller. In `r := device(); r.w |= 4` it takes r to be new memory, unless device is
+passed a pointer or itself returns a package variable.
 
 ## Declaring widths
 An input is as wide as its type. To say that it's narrower, put a comment above the function:

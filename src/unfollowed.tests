@@ -16,7 +16,9 @@ const callees = `
   func (s *box) foreign() { s.w |= uint8(elsewhere.Read() << 1) }
   func (s *box) hooked() { s.hook = func(v uint8) { s.w |= v } }
   func generic[T any](w *uint8, v uint8, _ T) { *w |= v }
-  func find() *box { return nil }
+  var only box
+  func find() *box { return &only }
+  func found(v uint8) { s := find(); s.w |= v }
   func (s *box) walk(n int) { if n > 0 { s.visits++; total += n; s.walk(n - 1) } }
   func depth(n uint8) uint8 { if n == 0 { return 0 }; return depth(n>>1) | 1 }
   func unwrap(x any) any { switch x := x.(type) { case []any: return unwrap(x[0]) }; return x }
@@ -36,6 +38,7 @@ test "a call that may pack a word unseen is named" {
     ("", "s.foreign()"),
     ("", "s.hook(a)"),
     ("", "find().set(a)"),
+    ("", "found(a)"),
     ("", "generic(&w, a, 0)"),
     ("", "setter(s).set(a)"),
     ("", "elsewhere.Each(s.set)"),

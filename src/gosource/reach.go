@@ -192,9 +192,29 @@ func (p *Package) mentionsOutside(source ast.Expr, routine *Routine) (found bool
 			found = p.outsideDepth(root, routine) <= deepest
 			return false
 		}
+		if call, ok := e.(*ast.CallExpr); ok && !isScalar(p.TypeOf(e)) {
+			found = p.returnsGlobal(p.declared[p.callee(call)])
+		}
 		return !isScalar(p.TypeOf(e))
 	})
 	return found
+}
+
+// returnsGlobal reports whether a routine may return a way into one of the package's variables.
+func (p *Package) returnsGlobal(routine *Routine) bool {
+	if routine == nil {
+		return false
+	}
+	isGlobal := func(e ast.Expr) bool {
+		root := p.reach(e).root
+		return root != nil && !routine.Owns(root) && HoldsPlaces(p.TypeOf(e))
+	}
+	for node := range nodesIn(routine) {
+		if s, ok := node.(*ast.ReturnStmt); ok && slices.ContainsFunc(s.Results, isGlobal) {
+			return true
+		}
+	}
+	return false
 }
 
 func isScalar(t types.Type) bool {
