@@ -22,6 +22,7 @@ const callees = `
   func (s *box) walk(n int) { if n > 0 { s.visits++; total += n; s.walk(n - 1) } }
   func depth(n uint8) uint8 { if n == 0 { return 0 }; return depth(n>>1) | 1 }
   func unwrap(x any) any { switch x := x.(type) { case []any: return unwrap(x[0]) }; return x }
+  func closed(s *box) { own := func(any) { s.w |= 1 }; own(0) }
   func encode(s *box) (out []byte) { out = append(out, 0); out[0] |= s.w; return }
   func build(v uint8) *box { s := &box{}; s.again(v); return s }
   `
@@ -46,6 +47,7 @@ test "a call that may pack a word unseen is named" {
     ("defer", "s.set(a)"),
     ("go", "s.set(a)"),
     ("set := s.set;", "set(a)"),
+    ("set := func() \{ w |= a }; all := []func()\{set};", "all[0]()"),
     ("add := func() \{ w += a };", "add()"),
     ("s.w = a << 4;", "s.clear(1)"),
   )

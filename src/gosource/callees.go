@@ -21,12 +21,18 @@ func (p *Package) routinesFor(e ast.Expr) []*Routine {
 	}
 	var found []*Routine
 	for _, value := range p.functionValues {
-		if types.Identical(p.TypeOf(value).Underlying(), signature) {
+		if !p.isOnlyCalled(value) && types.Identical(p.TypeOf(value).Underlying(), signature) {
 			routines, _ := p.named(value)
 			found = append(found, routines...)
 		}
 	}
 	return found
+}
+
+// isOnlyCalled reports whether a function goes into a variable that's never passed on.
+func (p *Package) isOnlyCalled(value ast.Expr) bool {
+	holder := p.firstHolders[value]
+	return holder != nil && !p.varying[holder] && !p.passedOn[holder]
 }
 
 // named reports false unless e is a function literal, or names a function or a method.
@@ -64,6 +70,8 @@ func (p *Package) findFunctionValues(routine *Routine) {
 			p.functionValues = append(p.functionValues, e)
 		}
 		switch e := e.(type) {
+		case *ast.Ident:
+			p.passedOn[p.Uses[e]] = p.passedOn[p.Uses[e]] || !isTaken[e]
 		case *ast.CallExpr:
 			isTaken[e.Fun] = true
 		case *ast.ParenExpr:
@@ -78,7 +86,7 @@ func (p *Package) findFunctionValues(routine *Routine) {
 	}
 	for a := range assignmentsIn(routine) {
 		if name, ok := a.target.(*ast.Ident); ok && p.Defs[name] != nil {
-			p.firstValues[p.Variable(name)] = a.source
+			p.firstValues[p.Variable(name)], p.firstHolders[a.source] = a.source, p.Variable(name)
 		}
 	}
 }

@@ -101,6 +101,8 @@ type effects struct {
 
 	functionValues []ast.Expr
 	firstValues    map[*types.Var]ast.Expr
+	firstHolders   map[ast.Expr]*types.Var
+	passedOn       map[types.Object]bool // It's used other than by being called.
 
 	loans        map[*types.Var]int // How many of its escapes are only loans.
 	lentToSetter map[*types.Var]bool
@@ -111,7 +113,7 @@ func (p *Package) findEffects() {
 	p.postponed, p.borrowed, p.varying = map[*ast.CallExpr]bool{}, map[*types.Var]int{}, map[*types.Var]bool{}
 	p.traced, p.lasting, p.possible = map[*Routine]changes{}, map[*Routine]changes{}, map[*Routine]changes{}
 	p.setters, p.hidden, p.work = map[*Routine]bool{}, map[*Routine][]hidden{}, map[*Routine]work{}
-	p.firstValues = map[*types.Var]ast.Expr{}
+	p.firstValues, p.firstHolders, p.passedOn = map[*types.Var]ast.Expr{}, map[ast.Expr]*types.Var{}, map[types.Object]bool{}
 	for _, routine := range p.Routines {
 		routine.calls = callsIn(routine)
 		p.findBorrowed(routine)
