@@ -1,15 +1,16 @@
 // Words that are built by the package's own functions and methods.
 import ./traces { findings, unfollowed, words }
 
-// What the caller and its setter call the word, and how the setter is declared and called.
-table Home | word: Str | inner: Str | declaration: Str   | call: Str {
-  global   | "status"  | "status"   | "set#("            | "set#("
-  receiver | "s.w"     | "r.w"      | "(r *box) set#("   | "s.set#("
-  nested   | "o.in.w"  | "r.w"      | "(r *box) set#("   | "o.in.set#("
-  embedded | "o.w"     | "r.w"      | "(r *box) set#("   | "o.set#("
-  address  | "s.w"     | "*r"       | "set#(r *uint8, "  | "set#(&s.w, "
-  element  | "list[2]" | "r[1]"     | "set#(r []uint8, " | "set#(list[1:], "
-  local    | "w"       | "*r"       | "set#(r *uint8, "  | "set#(&w, "
+// What the caller and its setter call the word, and how the setter is declared and called. The two
+// names are equally long, since the length of a description decides whether it's shortened.
+table Home | word: Str | inner: Str | declaration: Str      | call: Str {
+  global   | "status"  | "status"   | "set#("               | "set#("
+  receiver | "s.w"     | "r.w"      | "(r *box) set#("      | "s.set#("
+  nested   | "o.in.w"  | "self.w"   | "(self *box) set#("   | "o.in.set#("
+  embedded | "o.w"     | "r.w"      | "(r *box) set#("      | "o.set#("
+  address  | "s.w"     | "*to"      | "set#(to *uint8, "    | "set#(&s.w, "
+  element  | "list[2]" | "rest[1]"  | "set#(rest []uint8, " | "set#(list[1:], "
+  local    | "own"     | "*to"      | "set#(to *uint8, "    | "set#(&own, "
 }
 
 type Width = Int where 1 <= it <= 4
@@ -45,11 +46,11 @@ fn program(home: Home, steps: Steps, has_setters: Bool) -> Text {
       )
       line = "{home.call.replace("#", "{i}")}v{i})"
       if step.depth is :in_setter_of_setter {
-        onward = home.call.replace("#", "{i}").replace("&w", "w")
+        onward = home.call.replace("#", "{i}").replace("&own", "w")
         setters.add(
           "func via{i}(s *box, o *outer, list []uint8, w *uint8, v{i} uint8) \{ {onward}v{i}) }\n"
         )
-        line = "via{i}(s, o, list, {if home is :local { "&w" } else { "nil" }}, v{i})"
+        line = "via{i}(s, o, list, {if home is :local { "&own" } else { "nil" }}, v{i})"
       }
     }
 
@@ -65,9 +66,9 @@ fn program(home: Home, steps: Steps, has_setters: Bool) -> Text {
     var log func()
     {setters}
     func f(s *box, o *outer, list []uint8, v0, v1, v2, v3 uint8, c0, c1, c2, c3 bool) uint8 \{
-      var w uint8
+      var own uint8
       {body}
-      return w
+      return own
     }
     """
 }
