@@ -377,6 +377,11 @@ test "a setter's field collides though it clears its place" with scenarios {
   })
 }
 
+fn warning(at: Str, function: Str, call: Str) -> Text {
+  reason = "`{call}` may change a word that's being packed, and isn't followed"
+  "bittrace: a.go:{at}: {function} isn't fully traced: {reason}\n"
+}
+
 test "a caller whose setter isn't followed isn't passed off as clean" with scenarios {
   code = `
     var status uint8
@@ -384,8 +389,104 @@ test "a caller whose setter isn't followed isn't passed off as clean" with scena
     func Pack(a, b uint8) { status = 0; set(a); set(b) }
     `
   with_code(code, () => {
-    expect run_command("a.go --func Pack") == refusal(
-      "a.go:4:37: Pack isn't traced: `set(a)` may change a word that's being packed, and isn't followed"
+    expect run_command("a.go --func Pack")
+      == CommandResult { exit_code: 2, stderr: warning("4:37", "Pack", "set(a)") }
+  })
+}
+
+test "a function that reads a sensor keeps its report" with scenarios {
+  code = `
+    type Sensor interface{ Read() uint16 }
+    type adc struct{ hi, lo uint8; last uint16 }
+    func (a *adc) Read() uint16 {
+    	a.last = uint16(a.hi)<<8 | uint16(a.lo)
+    	return a.last
+    }
+    func Sample(s Sensor, ch uint8) uint8 {
+    	v := s.Read()
+    	return (ch&3)<<5 | uint8(v&63)
+    }
+    `
+  with_code(code, () => {
+    expect run_command("a.go --func Sample") == CommandResult {
+      exit_code: 2,
+      stderr: warning("9:7", "Sample", "s.Read()"),
+      stdout: """
+        == Sample (a.go:8)
+
+        result (uint8, line 10)
+          7   6   5   4   3   2   1   0
+        ┌───┬───┬───┬───────────────────┐
+        │ 0 │ch │!! │      v[4:0]       │
+        └───┴───┴───┴───────────────────┘
+             7  always 0
+             6  ch[1]
+             5  unknown, collision: ch[0] with v[5]
+           4:0  v[4:0]
+
+        a.go:10:19: collision: ch[0] and v[5] are combined in bit 5
+            (ch&3)<<5 | uint8(v&63)
+
+        """,
+    }
+  })
+}
+
+test "what an unfollowed call may change isn't known afterwards" with scenarios {
+  code = `
+    type Setter interface{ Set(uint8) }
+    var reg uint8
+    type low struct{}
+    func (low) Set(v uint8) { reg |= v & 31 }
+    func Pack(s Setter, a, b uint8) uint8 {
+    	reg = (a & 15) << 4
+    	s.Set(b)
+    	return reg
+    }
+    `
+  with_code(code, () => {
+    expect run_command("a.go --func Pack") == CommandResult {
+      exit_code: 2,
+      stderr: warning("8:2", "Pack", "s.Set(b)"),
+      stdout: """
+        == Pack (a.go:6)
+
+        stored in reg (uint8, line 7)
+          7   6   5   4   3   2   1   0
+        ┌───────────────┬───────────────┐
+        │    a[3:0]     │ 0   0   0   0 │
+        └───────────────┴───────────────┘
+           7:4  a[3:0]
+           3:0  always 0
+
+        result (uint8, line 9)
+          7   6   5   4   3   2   1   0
+        ┌───────────────────────────────┐
+        │           reg[7:0]            │
+        └───────────────────────────────┘
+           7:0  reg[7:0]
+
+        """,
+    }
+  })
+}
+
+test "the callers of a function that's partly traced keep their reports too" with scenarios {
+  code = `
+    type Sensor interface{ Read() uint8 }
+    type adc struct{ last uint8 }
+    func (a *adc) Read() uint8 { a.last |= 1; return a.last }
+    func Sample(s Sensor) uint8 { return s.Read() >> 1 }
+    func Status(s Sensor, id uint8) uint8 { return Sample(s)&15 | (id&31)<<3 }
+    `
+  with_code(code, () => {
+    result = run_command("a.go")
+    expect result.exit_code == 2
+    expect result.stderr
+      == warning("5:38", "Sample", "s.Read()") + warning("6:48", "Status", "Sample(s)")
+    expect result.stdout.contains("   7:4  id[4:1]\n")
+    expect result.stdout.contains(
+      "a.go:6:61: collision: Sample(s)[3] and id[0] are combined in bit 3"
     )
   })
 }
