@@ -18,6 +18,8 @@ import "fmt"
 type box struct{ x, y uint8; s [2]uint8 }
 var global uint8
 var cursor *box
+//bits:width level=3
+var level uint8
 func scan() { fmt.Sscan("5", &global) }
 func (p *box) low(v uint8) *box { p.x = p.x&^15 | v&15; return p }
 func (p *box) get() uint8 { return p.x }
@@ -30,13 +32,19 @@ func maybe(w *uint8, v uint8) { if v&1 == 0 { return }; *w = 6 }
 func spin(w *uint8, n uint8) { for range n & 3 { *w += 64 } }
 func guarded(w *uint8, v uint8) { defer func() { recover() }(); if v > 3 { panic(v) }; *w = 7 }
 func nested(p *box, w *uint8) { p.low(*w); scan(); store(w, p.get()); p.y = 4 }
+type sensor interface{ read() uint8 }
+func (p *box) read() uint8 { p.y = p.y<<1 | 1; return p.y }
+func again(w *uint8, n int) { if n > 0 { *w ^= 0x81; again(w, n-1) } }
+func all(s []uint8, v ...uint8) { for _, each := range v { s[0] |= each } }
+func widen(n int) { if n > 0 { level |= 0xF0; widen(n - 1) } }
+func relay(s sensor) uint8 { return s.read() }
 func bump() uint8 { global += 77; return global }
 func bit(on bool) uint8 { if on { return 1 }; return 0 }
 func put(w, v uint16, at uint8) uint16 { if v > 15 { v = 15 }; return w | v<<at }
 func swap(w uint8) (low, high uint8) { low = w & 15; for range 4 { w /= 2 }; return low, w }
 """
 MEMORY = ["p.x", "q.x", "p.y", "*r", "global", "p.s[0]", "q.s[1]", "p.s[a&1]", "buf[0]", "buf[b&1]"]
-CLOSURE = "func() { global = 5 }()"  # It isn't followed, so its caller may be refused.
+CLOSURE = "func() { global = 5 }()"  # It isn't followed, so its caller may get a warning.
 
 rng = random.Random(int(sys.argv[1]) if len(sys.argv) > 1 else 1)
 watch_ids = itertools.count()
@@ -183,6 +191,25 @@ class SetterFunction(MemoryFunction):
             f"nested({box()}, {word()})"])
 
 
+class UnfollowedFunction(MemoryFunction):
+    """Does the same around calls that pack words unseen. Its first line has a collision."""
+
+    places = MEMORY + ["w", "level"]
+
+    def block(self, depth, jumps):
+        return "w = p.x&3 | (q.y&1)<<1 // collides at <line>\n" + super().block(depth, jumps)
+
+    def statement(self, depth, jumps):
+        place = rng.choice(MEMORY + ["w"])
+        return f"{place} = {rng.randrange(256)}; {self.call()}"
+
+    def call(self):
+        place = rng.choice(self.places)
+        return rng.choice([
+            "sensor(p).read()", "w |= relay(q)", f"again(&{place}, 1)", "all(buf[:], 3, 48)", "widen(1)",
+            f"func() {{ {place} ^= 0x18 }}()", f"defer again(&{place}, 1)", "{ low := q.low; low(9) }"])
+
+
 class GuardFunction(Function):
     """Returns the variables that it tests, so that a wrong conclusion from a condition shows."""
 
@@ -229,7 +256,7 @@ func try[A, B, C, R integer](a, b, c uint64, f func(A, B, C, *box, *box, *uint8)
     count++
     boxes := [2]box{{uint8(count * 37), uint8(count * 11), [2]uint8{uint8(count * 5), 200}}, {255, 1, [2]uint8{0, 255}}}
     places := []*uint8{&boxes[0].x, &boxes[0].y, &global, &boxes[0].s[0], new(uint8)}
-    cursor = &boxes[count/2%2]
+    cursor, level = &boxes[count/2%2], uint8(count%8)
     result, line := f(A(a), B(b), C(c), &boxes[0], &boxes[count%2], places[count%5])
     fmt.Fprintln(out, "run", line, uint64(result))
 }
@@ -260,8 +287,8 @@ def read_report(report):
 
 
 def main():
-    styles = [Function, Function, MemoryFunction, GuardFunction, SetterFunction, SetterFunction]
-    functions = [styles[i % len(styles)](f"f{i}") for i in range(int(sys.argv[2]) if len(sys.argv) > 2 else 600)]
+    styles = [Function, Function, MemoryFunction, GuardFunction, SetterFunction, SetterFunction, UnfollowedFunction]
+    functions = [styles[i % len(styles)](f"f{i}") for i in range(int(sys.argv[2]) if len(sys.argv) > 2 else 700)]
     marked = PRELUDE + "".join(f.source() for f in functions)
     marked = "\n".join(line.replace("<line>", str(row)) for row, line in enumerate(marked.split("\n"), 1))
     code, ids = plain(marked)
@@ -271,9 +298,14 @@ def main():
             file.write(text)
 
     traced = subprocess.run([os.environ["PROGRAM"], "a.go"], capture_output=True, encoding="utf-8")
-    refused = re.findall(rf"(\w+) isn't traced: `{re.escape(CLOSURE)}` may change", traced.stderr)
-    assert len(refused) == len(traced.stderr.splitlines()) <= len(functions) // 10, traced.stderr
-    assert traced.returncode == (2 if refused else 1)
+    warned = set(re.findall(r"(\w+) isn't fully traced: `.*` may change", traced.stderr))
+    hiding = {f.name for f in functions if type(f) is UnfollowedFunction} | {"again", "widen", "relay"}
+    closing = set(re.findall(rf"func (f\d+)(?:(?!\nfunc f).)*?{re.escape(CLOSURE)}", code, re.DOTALL))
+    assert len(warned) == len(traced.stderr.splitlines()), traced.stderr
+    assert hiding <= warned <= hiding | closing and len(warned - hiding) <= len(functions) // 10, traced.stderr
+    assert traced.returncode == 2
+    for line in re.findall(r"collides at (\d+)", code):
+        assert f"a.go:{line}:11: collision: p.x[1] and q.y[0]" in traced.stdout, f"line {line} collides"
     claims, never = read_report(traced.stdout)
     environment = dict(os.environ, GOCACHE=os.path.abspath("cache"), GOTOOLCHAIN="local")
     output = subprocess.check_output(["go", "run", "watched.go", "driver.go"], env=environment, text=True)
@@ -281,8 +313,6 @@ def main():
 
     checked = collections.Counter()
     for (function, inputs), (_, line, result) in zip(runs, records):
-        if function.name in refused:
-            continue
         assert f", line {line})" in traced.stdout, f"the return on line {line} was reached, but isn't drawn"
         for at, claim in claims[int(line)].items():
             is_fixed = claim in (0, 1)
