@@ -13,9 +13,10 @@
 ## Rules that must always hold
 1. A bit that's drawn as 0 or 1 has that value for every input within the declared widths.
 2. A bit that's drawn as an input's bit is that bit, for every such input. Both hold when two
-   pointers lead to one word.
+   pointers lead to one word, and whatever a call that isn't followed does.
 3. Two fields that are put into the same position are always reported, also when the second clears
-   its place first or a setter puts it there. README.md says what counts as clearing.
+   its place first or a setter puts it there, and in a function that's only partly traced. README.md
+   says what counts as clearing.
 4. Shifts and conversions follow the exact width and signedness of their Go types.
 5. A comparison that's said never to succeed can't succeed, and a mask that's said to erase
    everything does.
@@ -38,7 +39,8 @@ Inputs
 - After `temp := read()` the input is named temp, unless that hides another variable. Otherwise it's
   named `read()`, or `read()#2` for a second result.
 - A declared width is a promise about every value that's read by that name. If the function assigns
-  to that field or variable, it's only about the value that it has on entry.
+  to that field or variable, it's only about the value that it has on entry. So it is in a function
+  that isn't fully traced, if its calls assign to that name or are lent it.
 - A function's declaration beats the package's, and of two alike the later wins. One that names no
   input, or is wider than the input's type, is an error.
 - What a setter reads has the widths that it or the traced function declares. Its result is followed,

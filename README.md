@@ -68,13 +68,17 @@ A setter isn't followed if it's recursive, generic or variadic, is run by `go` o
 through an interface or a function value, such as a closure. Nor is it if its word can't be tied to
 a place of the caller's, as with `find().set(v)`, or when it makes a pointer of its own to that word.
 
-If such code of the package's may change a word that's being packed, the caller is reported as not
-traced, with the call, and the exit code is 2. An integer that the code assigns is being packed if
-that code uses bit operators, or if the caller assigns or declares it too. Storing constants and
-counting with `++` or `--` isn't enough, if that's all that either does to it.
+If such code of the package's may change a word that's being packed, the caller "isn't fully
+traced". Standard error says so and names the call, and the exit code is 2, even if something is
+flagged. The caller still gets its diagrams and findings, in which whatever the call may change isn't
+known afterwards. Its own callers are treated in the same way.
+
+An integer that the code assigns is being packed if that code uses bit operators, or if the caller
+assigns or declares it too. Storing constants and counting with `++` or `--` isn't enough, if that's
+all that either does to it.
 
 This goes by names, and takes a function value to be any of the package's that has its type. So it
-can refuse a caller whose word is safe. It misses a word that's packed only by `+`, and never
+can warn of a call that's harmless. It misses a word that's packed only by `+`, and never
 assigned by the caller. In `r := device(); r.w |= 4` it takes r to be new memory, unless device is
 passed a pointer or itself returns a package variable.
 

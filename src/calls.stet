@@ -4,8 +4,8 @@ part of tracer
 // The block that a helper's `return` leaves. The labels of its own blocks begin at 1.
 const helper_end: Label = 0
 
-// Skipping a setter may mean giving up on its caller, so loops take their shortcut well before
-// that.
+// Skipping a setter may leave its caller only partly traced, so loops take their shortcut well
+// before that.
 const most_steps_for_setters = 2 * most_steps
 
 fn Tracer.call(edit self, call: Call) {

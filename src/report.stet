@@ -35,8 +35,7 @@ pub fn build(
     widths_used.add_all(trace.widths_used)
     if is_shown and trace.unfollowed is some(call) {
       reason = "`{call.text}` may change a word that's being packed, and isn't followed"
-      report.problems.push("{call.locate(file_names)}: {name} isn't traced: {reason}")
-      continue
+      report.problems.push("{call.locate(file_names)}: {name} isn't fully traced: {reason}")
     }
 
     if not is_shown or (trace.words.is_empty() and trace.findings.is_empty()) { continue }

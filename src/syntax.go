@@ -92,6 +92,7 @@ func lower(p *gosource.Package, routine *gosource.Routine) (function Function) {
 			site.Text += ", which runs " + l.Text(inner)
 		}
 		function.Unfollowed = &site
+		function.ChangedNames = append(function.ChangedNames, p.ChangedUnseen(routine)...)
 	}
 	l.statements(routine.Body.List)
 	l.emit(StatementFinish{})

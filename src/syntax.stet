@@ -35,8 +35,8 @@ pub data Function {
   bodies: List<List<Statement>>,
   forms: List<Form>,
   obstacle: Site?,  // Where the function can't be traced, with the reason as its text.
-  // A call that isn't followed and may change a word that's being packed, so that a trace would
-  // mislead.
+  // A call that isn't followed and may change a word that's being packed, so that the trace is
+  // incomplete.
   unfollowed: Site?,
 }
 
@@ -108,7 +108,7 @@ pub data Call {
   site: Site,
   function: Size,    // A position in the package's list.
   is_setter: Bool,   // Otherwise it changes no memory.
-  is_packing: Bool,  // The caller can't be traced without following it.
+  is_packing: Bool,  // The caller isn't fully traced without following it.
   arguments: List<Expression>,
   results: List<Slot>,
   references: List<Reference>,

@@ -25,7 +25,7 @@ pub fn words(code: Str, name: Str = "f") -> List<Text> {
   })
 }
 
-// The call that keeps the function from being traced.
+// The call that keeps the function from being fully traced.
 pub fn unfollowed(code: Str) -> Text? { trace(code, "f").unfollowed?.text }
 
 pub fn findings(code: Str, name: Str = "f") -> List<Text> {

@@ -1,5 +1,5 @@
 // Calls of the package's own code that aren't traced in place.
-import ./traces { unfollowed }
+import ./traces { unfollowed, words }
 
 const callees = `
   import "example.com/elsewhere"
@@ -58,7 +58,7 @@ test "so is one that a setter makes" {
   expect in_body(`s.w = a << 4; s.through(a)`) == "s.through(a), which runs s.clear(2)"
 }
 
-test "a call that leaves the packed words alone doesn't stop the trace" {
+test "a call that leaves the packed words alone gets no warning" {
   call = each(
     "s.walk(3)",
     "depth(a)",
@@ -70,4 +70,27 @@ test "a call that leaves the packed words alone doesn't stop the trace" {
     "n := 0; func() \{ n++ }()",
   )
   expect in_body("s.w = a << 4; {call}; w = a >> 1") is none
+}
+
+test "a declared width isn't relied on once such a call may have changed that word" {
+  (call, word) = each(
+    ("s.again(a)", "s.w"),
+    ("setter(s).set(a)", "s.w"),
+    ("s.all(a)", "s.w"),
+    ("generic(&status, a, 0)", "status"),
+  )
+  found = words("""
+    {callees}
+    //bits:width {word}=4 s.visits=u2
+    func f(s *box, a uint8) (uint8, uint8, uint8) \{
+      before := {word}
+      {call}
+      return before, {word}, uint8(s.visits)
+    }
+    """)
+  expect found == [
+    "result 1 = 7:4 always 0, 3:0 {word}[3:0]",
+    "result 2 = 7:0 {word}[7:0]",
+    "result 3 = 7:2 always 0, 1:0 s.visits[1:0]",
+  ]
 }

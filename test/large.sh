@@ -50,8 +50,8 @@ test "$(grep -c ': collision: a\[0\] and b\[2\]' out)" = 2000
 code=0
 "$PROGRAM" --func f --func s20 setters.go > out 2> err || code=$?
 test "$code" = 2
-test "$(grep -c "isn't traced" err)" = 1
-grep -q "s20 isn't traced" err
+test "$(grep -c "isn't fully traced" err)" = 1
+grep -q "s20 isn't fully traced" err
 grep -qxF '   7:4  always 0' out
 
 # Thousands of fields, of which each replaces the one before.

@@ -31,6 +31,19 @@ func (c change) mayMeet(other change) bool {
 
 type changes map[change]bool
 
+// names returns the last name in each one's target.
+func (all changes) names() []string {
+	var names []string
+	for c := range all {
+		if c.name != "" {
+			names = append(names, c.name)
+		} else if c.root != nil {
+			names = append(names, c.root.Name())
+		}
+	}
+	return names
+}
+
 // nodesIn leaves out the code of function literals.
 func nodesIn(routine *Routine) iter.Seq[ast.Node] {
 	var nodes []ast.Node

@@ -122,13 +122,7 @@ func (p *Package) changedBy(routine *Routine) []string {
 			names = append(names, name.Name)
 		}
 	}
-	for c := range p.setterChanges(routine) {
-		if c.name != "" {
-			names = append(names, c.name)
-		} else if c.root != nil {
-			names = append(names, c.root.Name())
-		}
-	}
+	names = append(names, p.setterChanges(routine).names()...)
 	for _, parameter := range routine.Parameters {
 		if p.Escapes(parameter) {
 			names = append(names, parameter.Name())
@@ -150,6 +144,10 @@ func lastName(e ast.Expr) *ast.Ident {
 		return lastName(e.X)
 	case *ast.StarExpr:
 		return lastName(e.X)
+	case *ast.UnaryExpr:
+		if e.Op == token.AND {
+			return lastName(e.X)
+		}
 	}
 	return nil
 }

@@ -97,6 +97,7 @@ type effects struct {
 	setters                   map[*Routine]bool
 	traced, lasting, possible map[*Routine]changes
 	hidden                    map[*Routine][]hidden
+	called                    map[*Routine]called
 	work                      map[*Routine]work
 
 	functionValues []ast.Expr
@@ -113,6 +114,7 @@ func (p *Package) findEffects() {
 	p.postponed, p.borrowed, p.varying = map[*ast.CallExpr]bool{}, map[*types.Var]int{}, map[*types.Var]bool{}
 	p.traced, p.lasting, p.possible = map[*Routine]changes{}, map[*Routine]changes{}, map[*Routine]changes{}
 	p.setters, p.hidden, p.work = map[*Routine]bool{}, map[*Routine][]hidden{}, map[*Routine]work{}
+	p.called = map[*Routine]called{}
 	p.firstValues, p.firstHolders, p.passedOn = map[*types.Var]ast.Expr{}, map[ast.Expr]*types.Var{}, map[types.Object]bool{}
 	for _, routine := range p.Routines {
 		routine.calls = callsIn(routine)

@@ -4,6 +4,7 @@ import (
 	"go/ast"
 	"go/token"
 	"maps"
+	"slices"
 )
 
 // Unfollowed returns the first call that may change a word that's being packed, in code of the
@@ -22,6 +23,59 @@ func (p *Package) Unfollowed(routine *Routine) (call, inner *ast.CallExpr) {
 // Packs reports whether a setter's call would be one of those, if it weren't followed after all.
 func (p *Package) Packs(call *ast.CallExpr, routine *Routine) bool {
 	return p.isPacking(p.possibleIn(call, routine), routine)
+}
+
+// ChangedUnseen returns the last name of each word that the package's own code may change during
+// the routine's calls, however deep.
+func (p *Package) ChangedUnseen(routine *Routine) []string {
+	names, isReached := map[string]bool{}, map[*Routine]bool{routine: true}
+	for waiting := []*Routine{routine}; len(waiting) > 0; waiting = waiting[1:] {
+		next := p.calledBy(waiting[0])
+		maps.Copy(names, next.names)
+		for callee := range next.routines {
+			if !isReached[callee] {
+				isReached[callee], waiting = true, append(waiting, callee)
+			}
+		}
+	}
+	return slices.Sorted(maps.Keys(names))
+}
+
+// The routines that one routine may run, if they may change a word, and the names of the words that
+// they assign or are lent.
+type called struct {
+	routines map[*Routine]bool
+	names    map[string]bool
+}
+
+func (p *Package) calledBy(routine *Routine) called {
+	if found, isKnown := p.called[routine]; isKnown {
+		return found
+	}
+	found := called{map[*Routine]bool{}, map[string]bool{}}
+	for _, call := range routine.calls {
+		for _, e := range append([]ast.Expr{call.Fun}, call.Args...) {
+			for _, callee := range p.routinesFor(e) {
+				if len(p.possible[callee]) > 0 {
+					found.routines[callee] = true
+				}
+			}
+		}
+		if len(p.possibleIn(call, routine)) > 0 {
+			for _, a := range p.arguments(call) {
+				if name := lastName(a.written); name != nil && (a.adjust < 0 || HoldsPlaces(p.TypeOf(a.written))) {
+					found.names[name.Name] = true
+				}
+			}
+		}
+	}
+	for callee := range found.routines {
+		for _, name := range p.outlasting(p.assignedBy(callee), callee).names() {
+			found.names[name] = true
+		}
+	}
+	p.called[routine] = found
+	return found
 }
 
 // isPacking is the one rule. A word is being packed if bit operators may go into a change to it, or
