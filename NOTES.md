@@ -1,14 +1,7 @@
 # Notes
 
 ## Open questions about the spec
-- **Does a constant replace a field?** After `w |= gain<<6`, `w = w&^0x70 | 0x50` loses gain[0]. It's
-  taken not to collide, since a constant is only a field where a branch sets it.
-- **Is a field that's only assigned joined?** In `w := gain<<6; w = w&^0x70 | mode<<4` no `|`, `^` or
-  `+` has put gain in, so the mask is taken to trim it.
-- **When must a field be sent, to be replaced freely?** It's taken to be after it was put in its
-  place. Logging an input before packing it excuses nothing, and nor does sending an earlier word.
-- **Are a setter's masks and comparisons checked for each caller?** They're taken not to be, as a
-  helper's aren't, since they're there for other arguments too.
+None.
 
 ## Rules that must always hold
 1. A bit that's drawn as 0 or 1 has that value for every input within the declared widths.
@@ -55,6 +48,8 @@ Findings
 - A plain `w |= 0x80`, on bits that w came in with, isn't a collision.
 - A word came in with the bits that were read from its own variable or place, or from an input that
   filled it. It also did with any that it had, unjoined, when some of those were cleared.
+- To be replaced freely, a field has to be sent after it was put in its place. Logging an input before
+  packing it excuses nothing, and nor does sending an earlier word.
 - A field doesn't replace itself, even if it has been read again or had a constant added.
 - A field that's replaced on any way through the branches collides, unless it's zero on that way.
   It doesn't if an earlier copy of the word gets out after all, before that way meets another.
@@ -66,6 +61,8 @@ Findings
 - A signed word that's just one number, widened, isn't a spreading sign.
 - A `!=` that always holds is reported, as "comparison never fails".
 - A mask or a comparison in a loop is only reported if it's at fault on every pass.
+- A helper's or a setter's masks and comparisons aren't checked for each caller, since they're there
+  for other arguments too.
 - Expressions made only of constants are worked out by Go, and aren't checked.
 
 How far code is followed

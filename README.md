@@ -62,6 +62,10 @@ The rule has limits:
   a struct or an array, and assigning to a pointer that's in one.
 - A word's fields are lost track of where a `goto` lands, and if it's changed under two names. They
   aren't kept for a map's elements, or for any memory in a package that imports unsafe.
+- A constant doesn't replace a field, unless a branch sets it. After `w |= gain<<6`,
+  `w = w&^0x70 | 0x50` loses gain[0] without a finding.
+- A field that's only assigned hasn't been joined, so a mask is taken to trim it.
+  `w := gain<<6; w = w&^0x70 | mode<<4` loses gain[0] without a finding too.
 
 ## Calls that aren't followed
 A setter isn't followed if it's recursive, generic or variadic, is run by `go` or `defer`, or is called
