@@ -47,7 +47,7 @@ fn Tracer.result(edit self, call: Call, slot: Slot, take traced: Traced?) -> Tra
     @inspector.losses.note_use(found.value.wires(), @sources)
   }
 
-  Traced { value: @input(names, local.shape) }
+  Traced.of_input(@input(names, local.shape))
 }
 
 // Returns none if it isn't known how the helper returns.
@@ -74,12 +74,15 @@ fn Tracer.run_helper(
 
   outer_frame = replace(edit @frame, frame)
   @calls.push(call.site)
+  first_setting = @flags.settings.size
   @hand_over()
   for i, slot in helper.parameters { @set(slot, arguments[i]) }
   @run_block(helper_end, helper.body)
 
   // A deferred call may recover from a panic, so the ways that returned needn't be all of them.
   var outer = @suspended.pop() else panic("hand_over pushed it")
+  if @path.is_reachable { outer.way = @path.way }
+  @flags.drop_locals(first_setting, @calls.size)
   var results: List<Traced>? = none
   if @path.is_reachable and not helper.has_defer {
     results = helper.results.map(slot => @read_local(slot))
@@ -98,7 +101,7 @@ fn Tracer.run_helper(
 // Begins a helper's way, and suspends the caller's. The helper gets the caller's facts, and may add
 // to them. A setter takes its memory too.
 fn Tracer.hand_over(edit self) {
-  inner = Path { memory: Memory(@new_epoch()), facts: @path.facts }
+  inner = Path { memory: Memory(@new_epoch()), facts: @path.facts, way: @path.way }
   var outer = replace(edit @path, inner)
   swap(edit outer.exposures, edit @path.exposures)
   if @frame.is_setter { swap_memory(edit outer, edit @path) }

@@ -16,6 +16,7 @@ type Path {
   stored: Map<Key, Frozen<Held>> = Map(),
   exposures: Exposures = Exposures(),
   overwrites: Overwrites = Overwrites(),
+  way: Way = 0,
 }
 
 // Goes on where the condition is one, and returns the way where it's zero.
@@ -27,6 +28,8 @@ fn Tracer.fork(edit self, condition: Bit) -> Path {
       var other = copy @path
       other.facts.assume(condition.inverted(), @meanings)
       @path.facts.assume(condition, @meanings)
+      other.way = @flags.fork(other.way)
+      @path.way = @flags.fork(@path.way)
       other
     }
   }
@@ -35,15 +38,23 @@ fn Tracer.fork(edit self, condition: Bit) -> Path {
 fn Tracer.branch(edit self, branch: Branch) {
   condition = @evaluate(branch.condition).value.bits[0]
   outer_flag = @flag
+  outer_branches = @frame.branches
+  opening = @opening()
   if_false = @fork(condition)
-  if not condition.is_fixed() { @flag = condition }
+  if not condition.is_fixed() {
+    @flag = condition
+    @frame.branches += 1
+  }
+
   @run(branch.if_true)
 
   after_true = replace(edit @path, if_false)
   if not condition.is_fixed() { @flag = condition.inverted() }
   @run(branch.if_false)
   @flag = outer_flag
+  @frame.branches = outer_branches
   @join(after_true)
+  @close_flags(opening)
 }
 
 // For `&&` and `||`, whose right side is only evaluated if the left doesn't decide.
@@ -66,11 +77,13 @@ fn Tracer.condition(edit self, outcome: Bit, site: Site, take meaning: Meaning) 
 }
 
 fn Tracer.run_block(edit self, label: Label, body: Body) {
+  opening = @opening()
   @run(body)
 
   // Each of these split off from the ones after it, so the last is joined first.
   var leavers = @frame.leaving.swap_remove(label) else []
-  while leavers.pop() is some(earlier) { @join(earlier) }
+  while leavers.pop() is some(earlier) { @join(earlier, is_return: label == helper_end) }
+  @close_flags(opening)
 }
 
 fn Tracer.leave(edit self, label: Label) {
@@ -162,14 +175,14 @@ fn Tracer.forget(edit self, slots: [Slot]) {
       History()
     }
 
-    @path.locals[slot] = @unknown_word(unknown, known)
+    @path.locals[slot] = @unknown_word(unknown, known, Marks {})
   }
 }
 
 // Two ways that meet. `choice` is one on the first and zero on the second.
 data Junction { first: read Path, second: read Path, choice: Bit }
 
-fn Tracer.join(edit self, take first: Path) {
+fn Tracer.join(edit self, take first: Path, is_return: Bool = false) {
   if not first.is_reachable { return }
   second = replace(edit @path, Path {})
   if not second.is_reachable {
@@ -185,6 +198,11 @@ fn Tracer.join(edit self, take first: Path) {
   @path.stored = @join_stored(junction)
   @path.exposures = first.exposures.shared_with(second.exposures)
   @path.overwrites = first.overwrites.shared_with(second.overwrites)
+  results = copy @function().results
+  @path.way = @join_ways(first.way, second.way, slot => {
+    if is_return { results.has(slot) } else { first.locals.has(slot) and second.locals.has(slot) }
+  })
+
   @stop_waiting(first.overwrites, choice)
   @stop_waiting(second.overwrites, choice.inverted())
   for slot, a in first.locals {

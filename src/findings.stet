@@ -2,9 +2,11 @@
 import ./bit { Bit }
 import ./collisions
 import ./comparison { Relation }
+import ./flags { Flags }
 import ./history { Replacement }
 import ./layout { Span }
 import ./losses { Loss, Losses }
+import ./operators
 import ./signs { Signs, Spread }
 import ./sources { Sources, span }
 import ./syntax { Operator, Site }
@@ -24,26 +26,41 @@ pub data Finding { site: Site, kind: Kind, message: Text }
 // A mask or a comparison may be reached many times, and is only at fault if it is every time.
 type Verdict = at_fault(Text) | cleared
 
+// A collision that's reported unless its setting turns out to be a flag's.
+data Doubt { site: Site, left: Value, right: Value, setting: Size }
+
+// The findings of one site are listed as they were met, so a doubt keeps its turn among them.
+type Entry = sure(Finding) | doubtful(Size)
+
 pub type Inspector {
   pub losses: Losses = Losses(),
   pub signs: Signs = Signs(),
-  found: Set<Finding> = Set(),
+  found: Set<Entry> = Set(),
+  doubts: List<Doubt> = [],
   verdicts: Map<(Site, Kind), Verdict> = Map(),
 }
 
 pub fn Inspector.new() -> Inspector { Inspector {} }
 
-// Returns whether the two collide.
+// Returns whether the two collide. `setting` is for a `|` that may yet be excused.
 pub fn Inspector.combined(
   edit self,
   site: Site,
   operator: Operator,
   left: Value,
   right: Value,
+  setting: Size?,
   sources: Sources,
 ) -> Bool {
-  overlaps = @add_collisions(site, operator, left, right, sources)
+  overlaps = collisions.find(operator, left, right)
   if overlaps.is_empty() { return false }
+  if setting is some(id) {
+    @found.add(:doubtful(@doubts.size))
+    @doubts.push(Doubt { site, left, right, setting: id })
+  } else {
+    for each in described(site, overlaps, left, right, sources) { @found.add(:sure(each)) }
+  }
+
   for spread in @signs.spreads(left) + @signs.spreads(right) {
     if not overlaps.any(overlap => overlap.meets(spread.at)) { continue }
     @add_spread(site, spread, sources)
@@ -60,24 +77,28 @@ pub fn Inspector.replaced(edit self, site: Site, replacements: [Replacement], so
     later[each.at] = each.later.bit
   }
 
-  _ = @add_collisions(site, :add, Value.of(:uint64, earlier), Value.of(:uint64, later), sources)
+  (left, right) = (Value.of(:uint64, earlier), Value.of(:uint64, later))
+  for each in described(site, collisions.find(:add, left, right), left, right, sources) {
+    @found.add(:sure(each))
+  }
 }
 
-fn Inspector.add_collisions(
-  edit self,
+fn described(
   site: Site,
-  operator: Operator,
+  overlaps: [Span],
   left: Value,
   right: Value,
   sources: Sources,
-) -> List<Span> {
-  overlaps = collisions.find(operator, left, right)
-  for overlap in reverse overlaps {
+) -> List<Finding> {
+  overlaps.reversed().map(overlap => {
     fields = "{field(left, overlap, sources)} and {field(right, overlap, sources)}"
-    @add(site, :collision, "{fields} are combined in {positions(overlap)}")
-  }
+    Finding { site, kind: :collision, message: "{fields} are combined in {positions(overlap)}" }
+  })
+}
 
-  overlaps
+fn Doubt.findings(self, excused: u64, sources: Sources) -> List<Finding> {
+  rest = operators.bitwise(:and_not, @right, Value.constant(@right.shape, excused))
+  described(@site, collisions.find(:gate(:bit_or), @left, rest), @left, rest, sources)
 }
 
 fn field(side: Value, at: Span, sources: Sources) -> Text {
@@ -165,12 +186,22 @@ fn positions(bits: Span) -> Text {
 }
 
 fn Inspector.add(edit self, site: Site, kind: Kind, message: Str) {
-  @found.add(Finding { site, kind, message })
+  @found.add(:sure(Finding { site, kind, message }))
 }
 
 // In the order of the source.
-pub fn Inspector.findings(self, sources: Sources) -> List<Finding> {
-  var all = @found
+pub fn Inspector.findings(self, flags: Flags, sources: Sources) -> List<Finding> {
+  var all = Set<Finding>()
+  for entry in @found {
+    match entry {
+      :sure(finding) => all.add(finding)
+      :doubtful(index) => {
+        doubt = @doubts[index]
+        all.extend(doubt.findings(flags.settings[doubt.setting].excused(), sources))
+      }
+    }
+  }
+
   for loss in @losses.all(sources) {
     all.add(Finding { site: loss.site, kind: :cut_off, message: loss_message(loss, sources) })
   }

@@ -5,12 +5,12 @@ fn collisions(code: Str) -> List<Text> {
   findings(code).filter_map(each => each.strip_prefix("collision: ").map(rest => copy rest))
 }
 
-table Home  | word: Str | start: Str {
-  parameter | "old"     | ""
-  copied    | "w"       | "w := old"
-  global    | "status"  | ""
-  field     | "s.w"     | ""
-  pointee   | "*p"      | ""
+table Storage | word: Str | start: Str {
+  parameter   | "old"     | ""
+  copied      | "w"       | "w := old"
+  global      | "status"  | ""
+  field       | "s.w"     | ""
+  pointee     | "*p"      | ""
 }
 
 // What's done to the word before the flag in bit 2 is switched. # stands for the word.
@@ -96,7 +96,7 @@ fn switching(word: Str, actions: [Action], form: Form, depth: Depth) -> (Text, T
 
 // One way that isn't the last sets the flag, and the others do anything.
 test "a flag collides just if a field has its bit, or some way leaves that bit undecided" (
-  home: Home,
+  storage: Storage,
   earlier: Earlier,
   before: Actions,
   after: Actions,
@@ -105,18 +105,86 @@ test "a flag collides just if a field has its bit, or some way leaves that bit u
   depth: Depth,
 ) {
   actions = before + [Action.set] + after + [last]
-  (code, callees) = switching(home.word, actions, form, depth)
+  (code, callees) = switching(storage.word, actions, form, depth)
   found = collisions("""
     var status uint8
     var calls int
     {callees}
     func f(old, m uint8, s *struct\{ w uint8 }, p *uint8, d bool, {inputs}) uint8 \{
-      {home.start}
-      {earlier.code.replace("#", home.word)}
+      {storage.start}
+      {earlier.code.replace("#", storage.word)}
       {code}
-      return {home.word}
+      return {storage.word}
     }
     """)
   is_harmless = not earlier.takes_the_bit and actions.all(action => action.decides_the_bit)
   expect found.is_empty() == is_harmless
+}
+
+// The collisions in a function that has this body, and then returns w.
+fn in_body(body: Str) -> List<Text> {
+  collisions("""
+    var reg, spare uint8
+    var out chan uint8
+    var log func(any)
+    func fan(on bool) \{ if on \{ reg |= 4 } else \{ reg &^= 4 } }
+    func with(v, bit uint8, on bool) uint8 \{ if on \{ return v | bit }; return v &^ bit }
+    //bits:width narrow=4
+    func f(w, m, narrow uint8, on, c bool, many [3]bool, n int) uint8 \{
+      {body}
+      return w
+    }
+    """)
+}
+
+fn switched(word: Str) -> Text { "if on \{ {word} |= 4 } else \{ {word} &^= 4 }" }
+
+test "a flag may be switched in a word that's returned, sent or assigned to another" {
+  body = each(
+    `if !on { return w & 0x7B }; return w | 4`,
+    `if on { w |= 4; return w }; return w &^ 4`,
+    `if on { w |= 4 } else { return w &^ 4 }`,
+    `if c { return 0 }; if on { return w | 4 }; return w & 3`,
+    `if on { out <- w | 4 } else { out <- w &^ 4 }`,
+    `if on { spare = w | 4 } else { spare = w &^ 4 }`,
+    `if on { v := reg; v |= 4; reg = v } else { reg &^= 4 }`,
+    `if on { reg |= 4; log(1) } else { reg &^= 4; log(0); reg &^= 1 }`,
+    `switch n { case 0: w |= 4; break; case 1: w &^= 4; default: panic(n) }`,
+    `return with(with(w, 4, on), 8, c)`,
+  )
+  expect in_body(body) == []
+}
+
+test "the other way has to decide the bit in that same word" {
+  other = each("spare = w &^ 4", "m &^= 4", "log(w &^ 4)", "v := w; w &^= 4; w = v")
+  expect in_body("if on \{ w |= 4; log(w) } else \{ {other} }")
+    == ["w[2] and on are combined in bit 2"]
+  expect in_body(`if on { reg |= 4 } else { return reg &^ 4 }`)
+    == ["reg[2] and on are combined in bit 2"]
+  expect in_body("if c \{ return {each("0", "m & 3", "w")} }; return 4 | w")
+    == ["constant 1 and w[2] are combined in bit 2"]
+}
+
+test "only the bits that every way decides are excused, and only for a `|`" {
+  expect in_body(`if on { w |= 6 } else { w &^= 4 }`) == ["w[1] and on are combined in bit 1"]
+  expect in_body("if on \{ w {each("^", "+")}= 4 } else \{ w &^= 4 }")
+    == ["w[2] and on are combined in bit 2"]
+}
+
+test "a branch around the flag's counts, but an earlier return or a caller's branch doesn't" {
+  expect in_body("if c \{ {switched("reg")} }") == ["reg[2] and on are combined in bit 2"]
+  expect in_body("if c \{ return 0 }; {switched("reg")}") == []
+  expect in_body(`if c { fan(on) }`) == []
+}
+
+test "an input that doesn't fill the word is a field, unless it's put back where it was read" {
+  start = each("v := m & 15", "v := narrow", "v := m<<4 | narrow", "m &= 15; v := m", "v := m / 3")
+  expect in_body("{start}; {switched("v")}; w = v").size == 1
+  expect in_body("{switched("narrow")}") == []
+  expect in_body("v := reg&15 | m<<4; {switched("v")}; reg = v") == []
+}
+
+test "a flag doesn't replace itself" {
+  expect in_body(`fan(on); fan(on)`) == []
+  expect in_body(`fan(on); fan(c)`) == ["on and c are combined in bit 2"]
 }

@@ -2,6 +2,7 @@
 // them, and the next field that goes there would seem to have the place to itself.
 import ./bit { Bit, Position, Wire }
 import ./exposures { BitSet }
+import ./marks { Marks }
 import ./value { Value }
 
 // A released field has got somewhere else, and so may be replaced. Where a field could be in either
@@ -16,7 +17,7 @@ pub type History {
   fields: Map<Position, Field> = Map(),  // By position.
   // Any bit here that isn't a field's came with the word, and a join doesn't make a field of it.
   own: u64 = 0,
-  has_room: Bool = false,  // The last step cleared some of it.
+  pub readonly has_room: Bool = false,  // The last step cleared some of it.
 }
 
 pub fn History.new() -> History { History {} }
@@ -25,7 +26,10 @@ pub data Traced {
   value: Value,
   history: History = History(),
   made_from: List<Size> = [],  // The versions of the stored words that it was worked out from.
+  marks: Marks = Marks {},
 }
+
+pub fn Traced.of_input(input: Value) -> Traced { Traced { value: input, marks: Marks.of_input() } }
 
 pub fn Traced.origins_with(self, other: Traced) -> List<Size> {
   @made_from + other.made_from.filter(version => not @made_from.has(version))
@@ -179,9 +183,13 @@ pub fn History.bits(self) -> List<Bit> {
 pub fn History.is_empty(self) -> Bool { @fields.is_empty() }
 
 // The positions that have a field, or had one until it was cleared.
-pub fn History.positions(self) -> u64 {
+pub fn History.positions(self) -> u64 { @positions_where(_ => true) }
+
+pub fn History.positions_where(self, passes: fn(Field) -> Bool) -> u64 {
   var found: u64 = 0
-  for at, _ in @fields { found |= u64(1) << at }
+  for at, field in @fields {
+    if passes(field) { found |= u64(1) << at }
+  }
 
   found
 }

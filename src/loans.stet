@@ -4,6 +4,7 @@ part of tracer
 data Borrowed {
   local: Local,
   callers_slot: Slot,
+  home: Home,
   parameters: List<Size>,  // The roots of those that point to it.
 }
 
@@ -31,7 +32,13 @@ fn Tracer.loans(self, call: Call) -> List<Borrowed> {
 
   var by_slot = Map<Slot, Borrowed>()
   for loan in call.loans + passed_on {
-    borrowed = Borrowed { local: @local(loan.slot), callers_slot: loan.slot, parameters: [] }
+    borrowed = Borrowed {
+      local: @local(loan.slot),
+      callers_slot: loan.slot,
+      home: @home_of(loan.slot),
+      parameters: [],
+    }
+
     by_slot.get_or_insert(loan.slot, borrowed).parameters.push(loan.parameter)
   }
 

@@ -114,7 +114,9 @@ fn Tracer.recall(self, held: Held, exposures: Exposures) -> Traced {
 }
 
 // A variable begins with any input that fills it or has its name.
-fn Tracer.set(edit self, slot: Slot, take traced: Traced) {
+fn Tracer.set(edit self, slot: Slot, take given: Traced) {
+  var traced = given
+  traced.marks = @put_local(slot, traced)
   is_beginning = traced.history.is_empty()
     and (traced.value.is_one_source()
       or @sources.is_input_named(traced.value.bits[0], @local(slot).name)
@@ -166,21 +168,26 @@ fn own_bits(before: Frozen<Held>?) -> BitSet {
 
 // What's held where two ways meet, if `merged` is its value there.
 fn Tracer.merge_held(self, junction: Junction, a: Held, b: Held, merged: Value) -> Frozen<Held> {
-  on_first = @recall(a, junction.first.exposures).history
-  on_second = @recall(b, junction.second.exposures).history
-  both = on_first.flagged(junction.choice, merged)
-    .merged(on_second.flagged(junction.choice.inverted(), merged), merged)
+  on_first = @recall(a, junction.first.exposures)
+  on_second = @recall(b, junction.second.exposures)
+  both = on_first.history.flagged(junction.choice, merged)
+    .merged(on_second.history.flagged(junction.choice.inverted(), merged), merged)
   came_in = (a.came_in | b.came_in) & ~both.positions()
   Frozen.of(Held {
-    traced: Traced { value: merged, history: both, made_from: a.traced.origins_with(b.traced) },
+    traced: Traced {
+      value: merged,
+      history: both,
+      made_from: a.traced.origins_with(b.traced),
+      marks: on_first.marks.merged(on_second.marks),
+    },
     time: @time,
     came_in,
   })
 }
 
 // A word whose bits have nothing to do with the traced code, but for the fields in its history.
-fn Tracer.unknown_word(self, bits: Value, known: History) -> Frozen<Held> {
-  traced = Traced { value: bits, history: known.blurred() }
+fn Tracer.unknown_word(self, bits: Value, known: History, marks: Marks) -> Frozen<Held> {
+  traced = Traced { value: bits, history: known.blurred(), marks }
   Frozen.of(Held { traced, time: @time, came_in: ~known.positions() })
 }
 
@@ -194,7 +201,8 @@ fn Tracer.carry_fields(edit self, after_pass: Path, assigned: [Slot]) {
   }
 
   for key, left in after_pass.stored {
-    before = @path.stored.get(key) else @unknown_word(left.traced.value, History())
+    before =
+      @path.stored.get(key) else @unknown_word(left.traced.value, History(), Marks.of_input())
     if before != left {
       @path.stored[key] = @carried(before, left, after_pass.exposures)
     }
@@ -209,5 +217,9 @@ fn Tracer.carried(
 ) -> Frozen<Held> {
   if left.traced.history.is_empty() { return before }
   known = @recall(before.value, @path.exposures).history
-  @unknown_word(before.traced.value, known.or_after(@recall(left.value, exposures).history))
+  @unknown_word(
+    before.traced.value,
+    known.or_after(@recall(left.value, exposures).history),
+    Marks {},
+  )
 }

@@ -27,7 +27,12 @@ fn Tracer.load(edit self, load: Load, expression: Expression) -> Traced {
     @contents_value(seen, @path.memory.epoch, location, names, expression.shape)
   }
 
-  var traced = Traced { value: @path.facts.refine(found), history: @history_at(shared, found) }
+  var traced = Traced {
+    value: @path.facts.refine(found),
+    history: @history_at(shared, found),
+    marks: @marks_at(shared.rooted_key()),
+  }
+
   if not load.is_unordered and @storing().unfinished.get(shared.rooted_key()) is some(draft) {
     traced.made_from.push(draft.version)
   }
@@ -108,8 +113,9 @@ fn Tracer.is_changed(self, location: Location) -> Bool {
 // A word is built up by several stores, so it isn't drawn until something else could read it.
 fn Tracer.store(edit self, place: Place, expression: Expression) {
   target = @follow(place)
-  stored = @evaluate(expression, target.location.label)
+  var stored = @assigned(expression, target.location.label)
   location = @settled(target)
+  stored.marks = @put_stored(location, stored)
   traced = stored.value
   @path.memory.store(location, traced)
   @set_stored(location, stored)
@@ -211,7 +217,7 @@ fn Tracer.join_stored(self, junction: Junction) -> Map<Key, Frozen<Held>> {
         held
       } else {
         merged = @path.memory.cells.get(key.key)?.value else Frozen.of(held.traced.value)
-        untouched = @unknown_word(merged.value, History())
+        untouched = @unknown_word(merged.value, History(), Marks.of_input())
         @merge_held(
           junction,
           (first.get(key) else untouched).value,

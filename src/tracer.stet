@@ -1,14 +1,16 @@
 // Runs a function on bits instead of numbers, and records the words that it makes.
-part calls, control, loans, packing, places, references
+part calls, control, loans, packing, places, references, switching
 
 import ./bit { Bit }
 import ./comparison
 import ./exposures { BitSet, Exposures }
 import ./facts { Facts, Meaning }
 import ./findings { Finding, Inspector }
+import ./flags { Change, Flags, Home, Setting, Way }
 import ./history { History, Join, Traced }
 import ./layout { Run }
 import ./losses { Cause }
+import ./marks { Marks }
 import ./memory { Cell, Contents, Key, Location, Memory, Root }
 import ./operators
 import ./overwrites { Overwrite, Overwrites }
@@ -40,6 +42,7 @@ type Frame {
   // For a helper that changes no memory, the position in `suspended` of the way that has it.
   storing: Size? = none,
   leaving: Map<Label, List<Path>> = Map(),  // The ways that are waiting at the end of each block.
+  branches: Size = 0,  // How many that could go either way are around the running statement.
 }
 
 type Tracer {
@@ -62,6 +65,8 @@ type Tracer {
   path: Path = Path {},
   suspended: List<Path> = [],  // What's left of each caller's way.
   flag: Bit? = none,           // The condition of the innermost branch that could go either way.
+  flags: Flags = Flags(),
+  ended: List<Way> = [],  // The ways that have returned from the traced function, or taken a goto.
 }
 
 pub fn trace(functions: [Function], index: Size, declarations: [Declaration]) -> Trace {
@@ -69,13 +74,14 @@ pub fn trace(functions: [Function], index: Size, declarations: [Declaration]) ->
   var tracer = Tracer { functions, traced: index, frame: Frame { function: index }, declarations }
   for slot in function.parameters {
     parameter = function.locals[slot]
-    tracer.set(slot, Traced { value: tracer.input([parameter.name], parameter.shape) })
+    tracer.set(slot, Traced.of_input(tracer.input([parameter.name], parameter.shape)))
   }
 
   tracer.run(function.body)
+  tracer.meet_at_end()
   Trace {
     words: tracer.words.worth_drawing(tracer.sources),
-    findings: tracer.inspector.findings(tracer.sources),
+    findings: tracer.inspector.findings(tracer.flags, tracer.sources),
     sources: tracer.sources,
     widths_used: tracer.widths_used,
     unfollowed: function.unfollowed else tracer.unfollowed,
@@ -143,7 +149,11 @@ fn Tracer.run(edit self, body: Body) {
       :leave(label) => @leave(label)
       :landing => @land()
       :finish if @is_in_helper() => @leave(helper_end)
-      :jump | :finish | :panic => @end_path()
+      :jump | :finish => {
+        @ended.push(@path.way)
+        @end_path()
+      }
+      :panic => @end_path()
     }
   }
 }
@@ -153,6 +163,7 @@ fn Tracer.output(edit self, output: Output) {
   traced = leaving.value
   if output.is_result and @is_in_helper() { return }
   @expose(leaving)
+  if not output.is_result { _ = @put(:passed(output.label), :nothing, Marks {}, leaving) }
   if @is_in_helper() and not @frame.is_setter {
     return @inspector.losses.note_use(traced.wires(), @sources)
   }
@@ -196,7 +207,7 @@ fn Tracer.evaluate(edit self, expression: Expression, target: Str = "") -> Trace
     }
     :outside(outside) => {
       @run(outside.effects)
-      Traced { value: @input([outside.name, expression.site.text], expression.shape) }
+      Traced.of_input(@input([outside.name, expression.site.text], expression.shape))
     }
     :after(statements, last) => {
       @run(statements)
@@ -215,7 +226,7 @@ fn Tracer.evaluate(edit self, expression: Expression, target: Str = "") -> Trace
 
 fn Tracer.assign(edit self, slot: Slot, expression: Expression) {
   name = copy @local(slot).name
-  @set(slot, @evaluate(expression, name))
+  @set(slot, @assigned(expression, name))
 }
 
 fn Tracer.read_local(self, slot: Slot) -> Traced {
@@ -230,7 +241,11 @@ fn Tracer.convert(edit self, operand: Expression, shape: Shape, site: Site) -> T
   after = Value.of(shape, before.bits)
   @inspector.signs.note(before)
   @inspector.losses.note_step(@blamed(site), :too_narrow, before.wires(), after)
-  Traced { ..traced, value: after, history: traced.history.moved(0, shape.width) }
+  var converted = Traced { ..traced, value: after, history: traced.history.moved(0, shape.width) }
+
+  // It's a field of the wider word.
+  if shape.width > before.shape.width { converted.marks.spare = 0 }
+  converted
 }
 
 fn Tracer.calculate(edit self, binary: Binary, site: Site, target: Str) -> Traced {
@@ -238,12 +253,24 @@ fn Tracer.calculate(edit self, binary: Binary, site: Site, target: Str) -> Trace
   time = @time
   right = @evaluate(binary.right)
   left = @released(first, @path.exposures.after(time))
-  answer = @operate(binary, site, left.value, right.value, target)
-  Traced {
+  setting: Size? = if may_set_flag(binary.operator, left.value, right.value) {
+    @flags.settings.size
+  } else {
+    none
+  }
+
+  collides = @collides(binary, @blamed(site), left.value, right.value, target, setting)
+  answer =
+    @operate(binary, site, left.value, right.value, if collides { :collision } else { :computed })
+  var traced = Traced {
     value: answer,
     history: @history_after(binary, site, left, right, answer),
     made_from: left.origins_with(right),
   }
+
+  traced.marks = @marks_after(binary, left, right, traced)
+  if collides and setting is not none { @note_setting(left, right, edit traced) }
+  traced
 }
 
 fn Tracer.operate(
@@ -252,7 +279,7 @@ fn Tracer.operate(
   site: Site,
   left: Value,
   right: Value,
-  target: Str,
+  origin: Origin,
 ) -> Value {
   answer = match binary.operator {
     :gate(gate) => operators.bitwise(gate, left, right)
@@ -269,14 +296,7 @@ fn Tracer.operate(
   }
 
   if binary.operator is :shift(:right) { @inspector.signs.note(left) }
-  blamed = @blamed(site)
-  @note_losses(binary.operator, blamed, left, right, answer)
-  origin: Origin = if @collides(binary, blamed, left, right, target) {
-    :collision
-  } else {
-    :computed
-  }
-
+  @note_losses(binary.operator, @blamed(site), left, right, answer)
   if binary.operator is :gate(_) {
     return @sources.name_mix(answer, left, right, origin, site.text, (a, b) => "{a} with {b}")
   }
@@ -313,15 +333,16 @@ fn Tracer.collides(
   left: Value,
   right: Value,
   target: Str,
+  setting: Size?,
 ) -> Bool {
   sets_bits = binary.operator is :gate(:bit_or | :bit_xor) | :add
   if not (sets_bits and binary.is_update and right.is_fixed()) {
-    return @inspector.combined(site, binary.operator, left, right, @sources)
+    return @inspector.combined(site, binary.operator, left, right, setting, @sources)
   }
 
   if @flag is some(flag) {
     field = value.select(flag, right, Value.constant(right.shape, 0))
-    return @inspector.combined(site, :gate(:bit_or), left, field, @sources)
+    return @inspector.combined(site, :gate(:bit_or), left, field, setting, @sources)
   }
 
   var bits = right.bits
@@ -331,7 +352,7 @@ fn Tracer.collides(
     if name == target or name == binary.left.site.text { bits[at] = :zero }
   }
 
-  @inspector.combined(site, binary.operator, left, Value.of(right.shape, bits), @sources)
+  @inspector.combined(site, binary.operator, left, Value.of(right.shape, bits), setting, @sources)
 }
 
 // The low bits of `temp + 40` are temp's own, but a reader thinks of the sum as one field. So when
