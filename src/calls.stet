@@ -130,6 +130,7 @@ fn swap_memory(edit a: Path, edit b: Path) {
   swap(edit a.memory, edit b.memory)
   swap(edit a.unfinished, edit b.unfinished)
   swap(edit a.stored, edit b.stored)
+  swap(edit a.left_fields, edit b.left_fields)
   swap(edit a.overwrites, edit b.overwrites)
 }
 

@@ -14,6 +14,8 @@ type Path {
   unfinished: Map<Key, Draft> = Map(),
   // What each location was last given. It outlasts the memory's knowledge of the bits.
   stored: Map<Key, Frozen<Held>> = Map(),
+  // Where stored words had fields when code that isn't followed last ran.
+  left_fields: Map<Key, u64> = Map(),
   exposures: Exposures = Exposures(),
   overwrites: Overwrites = Overwrites(),
   way: Way = 0,
@@ -160,8 +162,10 @@ fn Tracer.end_path(edit self) {
 
 // A goto may get here from anywhere, so nothing is known.
 fn Tracer.land(edit self) {
+  @disturb()
+  left_fields = copy @path.left_fields
   @end_path()
-  @path = Path { memory: Memory(@new_epoch()) }
+  @path = Path { memory: Memory(@new_epoch()), left_fields }
   @forget(List.filled_by(@function().locals.size, slot => slot) + @borrowed_slots())
 }
 
@@ -196,6 +200,8 @@ fn Tracer.join(edit self, take first: Path, is_return: Bool = false) {
   @path.memory = @join_memory(junction, first.memory, second.memory)
   @path.unfinished = @join_unfinished(junction, first.unfinished, second.unfinished)
   @path.stored = @join_stored(junction)
+  @path.left_fields = first.left_fields
+  @add_left_fields(second.left_fields)
   @path.exposures = first.exposures.shared_with(second.exposures)
   @path.overwrites = first.overwrites.shared_with(second.overwrites)
   results = copy @function().results

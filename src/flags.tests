@@ -188,3 +188,12 @@ test "a flag doesn't replace itself" {
   expect in_body(`fan(on); fan(on)`) == []
   expect in_body(`fan(on); fan(c)`) == ["on and c are combined in bit 2"]
 }
+
+test "a call that isn't followed frees an earlier flag's bit, but not a field's" {
+  between = each("log(0)", "out <- reg", "if c \{ log(0) }", "log(0); reg &^= 16; log(1)")
+  expect in_body("reg = reg&^7 | m&7; {between}; fan(on)").size == 1
+  expect in_body("reg = reg&^3 | m&3; {between}; fan(on)") == []
+  expect in_body("reg = m & 7; {between}; reg = spare; fan(on)") == []
+  expect in_body("reg = m & 7; again: fan(on); if c \{ goto again }").size == 1
+  expect in_body("{each("fan(c)", "if n > 0 \{ fan(c) }")}; log(0); fan(on)") == []
+}

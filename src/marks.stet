@@ -4,7 +4,8 @@ import ./value { Value }
 pub data Marks {
   // No field is lost here. The bit came with the word, is zero, or is a flag that has been sent.
   spare: u64 = 0,
-  chosen: u64 = 0,            // The bit is a constant on each way, as a flag is.
+  flagged: u64 = 0,           // The bit may be a flag or a constant, and is otherwise spare.
+  chosen: u64 = 0,            // The bit is a constant on each way.
   settings: List<Size> = [],  // The ids of those that went into the word. See flags.stet.
 }
 
@@ -25,6 +26,7 @@ pub fn unchanged(before: Value, after: Value) -> u64 {
 // Adds what `other` says of these positions.
 pub fn Marks.inherit(edit self, other: Marks, positions: u64) {
   @spare |= other.spare & positions
+  @flagged |= other.flagged & positions
   @chosen |= other.chosen & positions
 }
 
@@ -32,12 +34,17 @@ pub fn Marks.inherit(edit self, other: Marks, positions: u64) {
 pub fn Marks.note_constants(edit self, word: Value) {
   @spare |= word.mask_of(each => each is :zero)
   @chosen |= word.mask_of(each => each.is_fixed())
+  @flagged |= @chosen
 }
+
+// The positions that are still taken once the word has been sent.
+pub fn Marks.fields(self) -> u64 { ~(@spare | @flagged) }
 
 // What's true whichever of the two the word is.
 pub fn Marks.merged(self, other: Marks) -> Marks {
   Marks {
     spare: @spare & other.spare,
+    flagged: (@flagged | other.flagged) & ~(@fields() | other.fields()),
     chosen: @chosen & other.chosen,
     settings: @settings_with(other),
   }

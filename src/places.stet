@@ -157,7 +157,11 @@ fn Tracer.finish_word(edit self, word: Word) {
 
 // Code that isn't followed may now read or write any memory.
 fn Tracer.disturb(edit self) {
-  for _, held in replace(edit @path.stored, Map()) { @expose(held.traced) }
+  for key, held in replace(edit @path.stored, Map()) {
+    @expose(held.traced)
+    @leave_fields(key, held.traced.marks.fields())
+  }
+
   @forget_memory()
 }
 
@@ -167,8 +171,13 @@ fn Tracer.forget_memory(edit self) {
 }
 
 fn Tracer.reassign(edit self, root: Root) {
-  @path.stored.retain((key, _) => key.root != root)
+  @forget_words(root)
   @forget_memory()
+}
+
+fn Tracer.forget_words(edit self, root: Root) {
+  @path.stored.retain((key, _) => key.root != root)
+  @path.left_fields.retain((key, _) => key.root != root)
 }
 
 fn Tracer.new_epoch(edit self) -> Size {
@@ -179,7 +188,7 @@ fn Tracer.new_epoch(edit self) -> Size {
 fn Tracer.declare_zeroed(edit self, root: Root) {
   // In a loop, those stores were to the variable that an earlier pass declared.
   if @path.memory.has_stores_in(root) { @forget_memory() }
-  @path.stored.retain((key, _) => key.root != root)
+  @forget_words(root)
   @path.memory.declare_zeroed(root)
 }
 

@@ -106,12 +106,31 @@ fn Tracer.put_stored(edit self, location: Location, traced: Traced) -> Marks {
     :zero | :untouched | :uncertain => :input(location.label)
   }
 
-  @put(:stored(location.rooted_key()), contained, @marks_at(location.rooted_key()), traced)
+  key = location.rooted_key()
+  before = @marks_at(key)
+  _ = @path.left_fields.swap_remove(key)
+  @put(:stored(key), contained, before, traced)
 }
 
 fn Tracer.marks_at(self, key: Key) -> Marks {
-  held = @storing().stored.get(key) else return Marks.of_input()
-  @recall(held.value, @path.exposures).marks
+  var found = if @storing().stored.get(key) is some(held) {
+    @recall(held.value, @path.exposures).marks
+  } else {
+    Marks.of_input()
+  }
+
+  found.spare &= ~(@storing().left_fields.get(key) else 0)
+  found
+}
+
+// A call that isn't followed most likely leaves these where they are, so a flag would replace them.
+// A setter's own variables are left out, since each of its calls has new ones.
+fn Tracer.leave_fields(edit self, key: Key, positions: u64) {
+  if positions != 0 and key.root >= 0 { @path.left_fields.get_or_insert(key, 0) |= positions }
+}
+
+fn Tracer.add_left_fields(edit self, others: Map<Key, u64>) {
+  for key, positions in others { @leave_fields(key, positions) }
 }
 
 // `live` has the running function's locals that can be read once the two ways have met.
