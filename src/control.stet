@@ -112,11 +112,14 @@ fn Tracer.repeat(edit self, repeated: Loop) {
   @forget_memory()
   start = copy @path
   clearings = @clearings
+  first_setting = @flags.settings.size
   outer_leavers = replace(edit @frame.leaving, Map())
   var after_pass = @any_pass(repeated)
 
-  // What one pass clears may be a field that an earlier one joined.
-  if @clearings > clearings and @steps <= most_steps {
+  // What one pass clears, or switches as a flag, may be a field that an earlier one joined.
+  if @steps > most_steps {
+    @flags.give_up(first_setting)
+  } else if @clearings > clearings or @flags.may_excuse(first_setting) {
     @frame.leaving.clear()
     @path = start
     @carry_fields(after_pass, assigned)
@@ -125,7 +128,8 @@ fn Tracer.repeat(edit self, repeated: Loop) {
 
   @carry_fields(after_pass, assigned)
   for label, leavers in replace(edit @frame.leaving, outer_leavers) {
-    @frame.leaving.get_or_insert(label, []).extend(leavers)
+    carried = leavers.map(leaver => @after_earlier_passes(leaver, after_pass, assigned))
+    @frame.leaving.get_or_insert(label, []).append(carried)
   }
 }
 
@@ -146,7 +150,12 @@ fn Tracer.any_pass(edit self, repeated: Loop) -> Path {
 }
 
 fn Tracer.pass(edit self, repeated: Loop) {
+  // Each pass is a case of its own for its flags, whatever the ways that end the loop do.
+  first_setting = @flags.settings.size
+  outer_branches = replace(edit @frame.branches, 0)
   @run(repeated.body)
+  @frame.branches = outer_branches
+  @flags.close(first_setting)
 
   // The `i += 2` of a loop inside a branch doesn't set a flag.
   outer_flag = @flag.take()
@@ -174,12 +183,12 @@ fn Tracer.forget(edit self, slots: [Slot]) {
     local = @local(slot)
     unknown = @sources.any_value(local.name, local.shape, :computed)
     known = if @path.locals.get(slot) is some(held) {
-      @recall(held.value, @path.exposures).history
+      @recall(held.value, @path.exposures)
     } else {
-      History()
+      Traced { value: unknown }
     }
 
-    @path.locals[slot] = @unknown_word(unknown, known, Marks {})
+    @path.locals[slot] = @unknown_word(unknown, known.history, known.marks)
   }
 }
 
@@ -201,7 +210,7 @@ fn Tracer.join(edit self, take first: Path, is_return: Bool = false) {
   @path.unfinished = @join_unfinished(junction, first.unfinished, second.unfinished)
   @path.stored = @join_stored(junction)
   @path.left_fields = first.left_fields
-  @add_left_fields(second.left_fields)
+  @path.add_left_fields(second.left_fields)
   @path.exposures = first.exposures.shared_with(second.exposures)
   @path.overwrites = first.overwrites.shared_with(second.overwrites)
   results = copy @function().results

@@ -176,6 +176,15 @@ pub fn Flags.close(edit self, first: Size) {
   for edit setting in @settings[first..] { setting.is_closed = setting.is_met }
 }
 
+pub fn Flags.may_excuse(self, first: Size) -> Bool {
+  @settings[first..].any(setting => setting.bits != 0)
+}
+
+// The settings from `first` on are all reported.
+pub fn Flags.give_up(edit self, first: Size) {
+  for edit setting in @settings[first..] { setting.bits = 0 }
+}
+
 // The positions where it's no collision after all.
 pub fn Setting.excused(self) -> u64 {
   if @is_met { @bits & @spare } else { 0 }

@@ -197,3 +197,47 @@ test "a call that isn't followed frees an earlier flag's bit, but not a field's"
   expect in_body("reg = m & 7; again: fan(on); if c \{ goto again }").size == 1
   expect in_body("{each("fan(c)", "if n > 0 \{ fan(c) }")}; log(0); fan(on)") == []
 }
+
+// Each has a flag named on.
+fn any_loop(body: Str) -> Text {
+  header = each(
+    "for _, on := range many \{",
+    "for _, on := range many[:n] \{",
+    "for \{ on := <-out > 0; if c \{ break };",
+    "for range 3 \{",
+    "for range n \{",
+  )
+  "{header} {body} }"
+}
+
+test "a flag may be switched in a loop that sends the word on each pass" {
+  word = each("w", "reg")
+  pass = each(
+    "{switched(word)}; out <- {word}",
+    "out <- {word}; {switched(word)}",
+    "if on \{ {word} |= 0x80 } else \{ {word} &= 0x7F }; out <- {word}",
+    "if on \{ {word} |= 4; out <- {word} } else \{ {word} &^= 4; out <- {word} }",
+    "{word} = with({word}, 4, on); spare = {word}",
+  )
+  expect in_body("{each("", "{word} = 0;")} {any_loop(pass)}") == []
+}
+
+test "a loop doesn't hide a field that's put in the flag's place, before it or in any pass" {
+  word = each("w", "reg")
+  field = each("{word} = (m&15) << 1", "{word} = {word}&0xF8 | m&7")
+  flag = "if on \{ {word} |= 4 } else \{ {word} &= 3 }; out <- {word}"
+  body = match each(0..3) {
+    0 => "{field}; {any_loop(flag)}"
+    1 => any_loop("{flag}; {field}; {each("", "log(0)")}")
+    else => "{any_loop("_ = on; {field}")}; {flag}"
+  }
+
+  expect in_body(body).any(each => each.ends_with("combined in bit 2"))
+}
+
+test "a flag that's replaced before it's sent is lost" {
+  expect in_body("for _, on := range many \{ {switched(each("w", "reg"))} }").size == 2
+  expect in_body("for _, on := range many[:n] \{ if on \{ w |= 4 } else \{ w &= 3 } }").size == 1
+  expect in_body("w = with(w, 4, c); out <- w; {switched("w")}; w = w&^7 | m&7")
+    == ["on and m[2] are combined in bit 2"]
+}

@@ -198,6 +198,7 @@ pub fn History.positions_where(self, passes: fn(Field) -> Bool) -> u64 {
 // be.
 pub fn Traced.release(edit self, exposed: BitSet, is_placed: Bool) {
   for at, each in @value.own_bits() {
+    if is_set(@marks.flagged, at) and exposed.has(each) { @marks.spare |= u64(1) << at }
     if edit @history.fields.get(at) is some(field) {
       if not exposed.has(field.bit) { continue }
       if field.state is :cleared {
@@ -208,6 +209,13 @@ pub fn Traced.release(edit self, exposed: BitSet, is_placed: Bool) {
     } else if is_placed and exposed.has(each) {
       @history.fields[at] = Field { bit: each, join: 0, state: :released }
     }
+  }
+}
+
+// A constant has taken these positions from any flags that were sent.
+pub fn History.renew(edit self, positions: u64, join: Int) {
+  for at, edit field in @fields {
+    if is_set(positions, at) and field.state is :released { field = Field { bit: :one, join } }
   }
 }
 

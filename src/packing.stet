@@ -9,6 +9,10 @@ type Held {
   came_in: u64,  // The positions of the bits that it began with.
 }
 
+fn Held.with_marks(self, take changed: Marks) -> Frozen<Held> {
+  Frozen.of(Held { ..self, traced: Traced { ..@traced, marks: changed } })
+}
+
 fn Tracer.history_after(
   edit self,
   binary: Binary,
@@ -194,6 +198,7 @@ fn Tracer.unknown_word(self, bits: Value, known: History, marks: Marks) -> Froze
 // Gives what a loop sets the fields that one of its passes may have left there.
 fn Tracer.carry_fields(edit self, after_pass: Path, assigned: [Slot]) {
   if not (@path.is_reachable and after_pass.is_reachable) { return }
+  @path.add_left_fields(after_pass.left_fields)
   for slot in assigned {
     left = after_pass.locals.get(slot) else continue
     before = @path.locals.get(slot) else continue
@@ -215,11 +220,9 @@ fn Tracer.carried(
   left: Frozen<Held>,
   exposures: Exposures,
 ) -> Frozen<Held> {
-  if left.traced.history.is_empty() { return before }
-  known = @recall(before.value, @path.exposures).history
-  @unknown_word(
-    before.traced.value,
-    known.or_after(@recall(left.value, exposures).history),
-    Marks {},
-  )
+  known = @recall(before.value, @path.exposures)
+  after = @recall(left.value, exposures)
+  either = known.marks.merged(after.marks)
+  if left.traced.history.is_empty() { return before.with_marks(either) }
+  @unknown_word(before.traced.value, known.history.or_after(after.history), either)
 }

@@ -159,7 +159,7 @@ fn Tracer.finish_word(edit self, word: Word) {
 fn Tracer.disturb(edit self) {
   for key, held in replace(edit @path.stored, Map()) {
     @expose(held.traced)
-    @leave_fields(key, held.traced.marks.fields())
+    @path.leave_fields(key, held.traced.marks.fields())
   }
 
   @forget_memory()

@@ -17,6 +17,7 @@ fn Tracer.note_setting(edit self, left: Traced, right: Traced, edit answer: Trac
 
   // A flag doesn't replace itself.
   spare = word.marks.spare | word.history.positions_where(field => field.bit == @flag)
+  answer.history.renew(bits & spare & word.marks.flagged, @steps)
   answer.marks.settings.push(@flags.settings.size)
   @flags.add(@path.way, Setting { word: Frozen.of(word.value), bits, spare })
 }
@@ -112,6 +113,15 @@ fn Tracer.put_stored(edit self, location: Location, traced: Traced) -> Marks {
   @put(:stored(key), contained, before, traced)
 }
 
+// The bit that `if on { w |= 4; out <- w }` sends is a constant there, which exposures don't show.
+fn Tracer.note_sent(edit self, label: Str, expression: Expression, traced: Traced) {
+  _ = @put(:passed(label), :nothing, Marks {}, traced)
+  :local(slot) = @form(expression) else return
+  edit held = @path.locals[slot]
+  unsent = held.traced.marks.flagged & ~held.traced.marks.spare
+  if unsent != 0 { held.edit_value(sent => sent.traced.marks.spare |= unsent) }
+}
+
 fn Tracer.marks_at(self, key: Key) -> Marks {
   var found = if @storing().stored.get(key) is some(held) {
     @recall(held.value, @path.exposures).marks
@@ -125,12 +135,31 @@ fn Tracer.marks_at(self, key: Key) -> Marks {
 
 // A call that isn't followed most likely leaves these where they are, so a flag would replace them.
 // A setter's own variables are left out, since each of its calls has new ones.
-fn Tracer.leave_fields(edit self, key: Key, positions: u64) {
-  if positions != 0 and key.root >= 0 { @path.left_fields.get_or_insert(key, 0) |= positions }
+fn Path.leave_fields(edit self, key: Key, positions: u64) {
+  if positions != 0 and key.root >= 0 { @left_fields.get_or_insert(key, 0) |= positions }
 }
 
-fn Tracer.add_left_fields(edit self, others: Map<Key, u64>) {
+fn Path.add_left_fields(edit self, others: Map<Key, u64>) {
   for key, positions in others { @leave_fields(key, positions) }
+}
+
+// A way that breaks out of a loop may have been through whole passes first.
+fn Tracer.after_earlier_passes(self, leaver: Path, after_pass: Path, assigned: [Slot]) -> Path {
+  var carried = copy leaver
+  if not after_pass.is_reachable { return carried }
+  for slot in assigned {
+    held = leaver.locals.get(slot) else continue
+    left = @recall((after_pass.locals.get(slot) else continue).value, after_pass.exposures)
+    carried.locals[slot] = held.with_marks(held.traced.marks.merged(left.marks))
+  }
+
+  carried.add_left_fields(after_pass.left_fields)
+  for key, left in after_pass.stored {
+    if leaver.stored.get(key) == left { continue }
+    carried.leave_fields(key, ~@recall(left.value, after_pass.exposures).marks.spare)
+  }
+
+  carried
 }
 
 // `live` has the running function's locals that can be read once the two ways have met.

@@ -163,7 +163,7 @@ fn Tracer.output(edit self, output: Output) {
   traced = leaving.value
   if output.is_result and @is_in_helper() { return }
   @expose(leaving)
-  if not output.is_result { _ = @put(:passed(output.label), :nothing, Marks {}, leaving) }
+  if not output.is_result { @note_sent(output.label, output.value, leaving) }
   if @is_in_helper() and not @frame.is_setter {
     return @inspector.losses.note_use(traced.wires(), @sources)
   }
