@@ -241,3 +241,17 @@ test "a flag that's replaced before it's sent is lost" {
   expect in_body("w = with(w, 4, c); out <- w; {switched("w")}; w = w&^7 | m&7")
     == ["on and m[2] are combined in bit 2"]
 }
+
+test "a flag may be switched in a word that nothing else is remembered of" {
+  (start, word) = each(("", "regs[1]"), (`import "unsafe"; var _ unsafe.Pointer`, "reg"))
+  (body, count) = each(
+    (switched(word), 0),
+    ("for \{ {switched(word)}; out <- {word} }", 0),
+    ("{word} = {word}&^0xF0 | m<<4; {switched(word)}", 0),
+    ("{word} = {word}&^7 | m&7; {switched(word)}", 1),
+    ("m &= 7; {word} = m; {switched(word)}", 1),
+    ("{switched(word)}; on = m > 9; {switched(word)}", 1),
+  )
+  code = "{start}\nvar reg uint8\nfunc f(regs map[int]uint8, m uint8, on bool, out chan uint8) \{ {body} }"
+  expect collisions(code).size == count
+}

@@ -24,6 +24,10 @@ pub fn Location.of_variable(root: Root, name: Str) -> Location {
 // A key that shows which variable the location is reached from.
 pub data Key { root: Root, key: Text }
 
+// For a word that has no location, such as a map's element, and is only known by how it's written.
+// No variable has this root.
+pub fn Key.of_text(text: Str) -> Key { Key { root: 0, key: text } }
+
 pub fn Location.rooted_key(self) -> Key { Key { root: @root, key: @key.cut_last('@').1 else @key } }
 
 // Where this led before a pointer on the way was perhaps changed. It's drawn as the same word, but

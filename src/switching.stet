@@ -113,10 +113,27 @@ fn Tracer.put_stored(edit self, location: Location, traced: Traced) -> Marks {
   @put(:stored(key), contained, before, traced)
 }
 
-// The bit that `if on { w |= 4; out <- w }` sends is a constant there, which exposures don't show.
-fn Tracer.note_sent(edit self, label: Str, expression: Expression, traced: Traced) {
-  _ = @put(:passed(label), :nothing, Marks {}, traced)
-  :local(slot) = @form(expression) else return
+fn Tracer.note_output(edit self, output: Output, traced: Traced) {
+  target = output.target else {
+    _ = @put(:passed(output.label), :nothing, Marks {}, traced)
+    return @note_sent(output.value)
+  }
+
+  // Nothing else is remembered of such a word, so its flags are kept along with its fields.
+  key = Key.of_text(target)
+  after = @put(:stored(key), :input(target), @marks_at(key), traced)
+  _ = @path.left_fields.swap_remove(key)
+  @path.leave_fields(key, ~after.spare)
+}
+
+// Frees the flags that exposures don't show: those in a word that has no location, and the constant
+// that `if on { w |= 4; out <- w }` sends.
+fn Tracer.note_sent(edit self, word: Expression) {
+  if @form(word) is :outside(_) {
+    _ = @path.left_fields.swap_remove(Key.of_text(word.site.text))
+  }
+
+  :local(slot) = @form(word) else return
   edit held = @path.locals[slot]
   unsent = held.traced.marks.flagged & ~held.traced.marks.spare
   if unsent != 0 { held.edit_value(sent => sent.traced.marks.spare |= unsent) }

@@ -591,7 +591,7 @@ func (l *lowering) write(to target, value Expression) {
 	case to.place != nil:
 		l.emit(StatementStore{*to.place, value})
 	default:
-		l.emit(StatementOutput{Output{Label: "stored in " + to.site.Text, Value: value}})
+		l.emit(StatementOutput{Output{Label: "stored in " + to.site.Text, Value: value, Target: &to.site.Text}})
 		l.emit(StatementDisturb{})
 	}
 }

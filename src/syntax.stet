@@ -137,8 +137,9 @@ pub data Loop {
 
 pub data Branch { condition: Expression, if_true: Body, if_false: Body }
 
-// A value that leaves the function.
-pub data Output { label: Text, value: Expression, is_result: Bool }
+// A value that leaves the function. It has a target if it's assigned to something that isn't a
+// Place, such as a map's element.
+pub data Output { label: Text, value: Expression, is_result: Bool, target: Text? }
 
 pub data Lines { file: Size, first: Size, last: Size }
 

@@ -159,11 +159,16 @@ fn Tracer.run(edit self, body: Body) {
 }
 
 fn Tracer.output(edit self, output: Output) {
-  leaving = @evaluate(output.value)
+  leaving = if output.target is some(target) {
+    @assigned(output.value, target)
+  } else {
+    @evaluate(output.value)
+  }
+
   traced = leaving.value
   if output.is_result and @is_in_helper() { return }
   @expose(leaving)
-  if not output.is_result { @note_sent(output.label, output.value, leaving) }
+  if not output.is_result { @note_output(output, leaving) }
   if @is_in_helper() and not @frame.is_setter {
     return @inspector.losses.note_use(traced.wires(), @sources)
   }
@@ -207,7 +212,10 @@ fn Tracer.evaluate(edit self, expression: Expression, target: Str = "") -> Trace
     }
     :outside(outside) => {
       @run(outside.effects)
-      Traced.of_input(@input([outside.name, expression.site.text], expression.shape))
+      Traced {
+        value: @input([outside.name, expression.site.text], expression.shape),
+        marks: @marks_at(Key.of_text(expression.site.text)),
+      }
     }
     :after(statements, last) => {
       @run(statements)
