@@ -49,6 +49,7 @@ pub type Way = Size
 
 type Stretch {
   previous: Way = 0,  // It's always a lower number, but for the first.
+  is_possible: Bool = true,
   changes: Map<Home, Change> = Map(),
   settings: Set<Size> = Set(),
 }
@@ -62,9 +63,12 @@ pub fn Flags.new() -> Flags { Flags {} }
 
 // Begins one of the ways that part at the end of this one.
 pub fn Flags.fork(edit self, way: Way) -> Way {
-  @stretches.push(Stretch { previous: way })
+  @stretches.push(Stretch { previous: way, is_possible: @stretches[way].is_possible })
   @stretches.size - 1
 }
+
+// No run takes this way, so it doesn't count against a flag.
+pub fn Flags.rule_out(edit self, way: Way) { @stretches[way].is_possible = false }
 
 pub fn Flags.add(edit self, way: Way, take setting: Setting) {
   @stretches[way].settings.add(@settings.size)
@@ -101,6 +105,8 @@ pub fn Flags.join(
   is_live: fn(Home) -> Bool,
   is_same_word: fn(Setting, [Size]) -> Bool,
 ) -> Way {
+  if not @stretches[first].is_possible { return second }
+  if not @stretches[second].is_possible { return first }
   var a = first, b = second, to_first = List<Way>(), to_second = List<Way>()
   while a != b {
     if a > b {

@@ -255,3 +255,12 @@ test "a flag may be switched in a word that nothing else is remembered of" {
   code = "{start}\nvar reg uint8\nfunc f(regs map[int]uint8, m uint8, on bool, out chan uint8) \{ {body} }"
   expect collisions(code).size == count
 }
+
+test "a select, or a type switch with a default, always takes one of its ways" {
+  expect in_body(`select { case <-out: w |= 4; case out <- 0: w &^= 4 }`) == []
+  expect in_body(`switch any(n).(type) { default: w &^= 4; case int: w |= 4 }`) == []
+  expect in_body(`switch any(n).(type) { case bool: w &^= 4; case int: w |= 4 }`).size == 1
+
+  command = "case v := <-out: on = v > 0; {switched("reg")}; out <- reg"
+  expect in_body("for \{ select \{ {command}; case <-out: return 0 } }") == []
+}

@@ -772,7 +772,7 @@ func (l *lowering) statement(s ast.Stmt) {
 	case *ast.TypeSwitchStmt:
 		l.breakable(s, func() { l.typeSwitch(s) })
 	case *ast.SelectStmt:
-		l.breakable(s, func() { l.anyClause(s.Body.List) })
+		l.breakable(s, func() { l.anyClause(s.Body.List, true) })
 	case *ast.BranchStmt:
 		l.jump(s)
 	default:
@@ -987,12 +987,16 @@ func (l *lowering) typeSwitch(s *ast.TypeSwitchStmt) {
 	case *ast.ExprStmt:
 		l.effects(guard.X.(*ast.TypeAssertExpr).X)
 	}
-	l.anyClause(s.Body.List)
+	isDefault := func(clause ast.Stmt) bool { return clause.(*ast.CaseClause).List == nil }
+	l.anyClause(s.Body.List, slices.ContainsFunc(s.Body.List, isDefault))
 }
 
 // anyClause reduces the clauses of a select or a type switch, of which any one or none may run.
-func (l *lowering) anyClause(clauses []ast.Stmt) {
+func (l *lowering) anyClause(clauses []ast.Stmt, takesOne bool) {
 	if len(clauses) == 0 {
+		if takesOne {
+			l.emit(StatementNoClause{})
+		}
 		return
 	}
 	_, line, _ := l.Locate(clauses[0].Pos())
@@ -1010,5 +1014,5 @@ func (l *lowering) anyClause(clauses []ast.Stmt) {
 			}
 			l.statements(clause.Body)
 		}
-	}, func() { l.anyClause(clauses[1:]) })
+	}, func() { l.anyClause(clauses[1:], takesOne) })
 }
