@@ -18,7 +18,7 @@ type Path {
   left_fields: Map<Key, u64> = Map(),
   exposures: Exposures = Exposures(),
   overwrites: Overwrites = Overwrites(),
-  way: Way = 0,
+  way: Way = first_way,
 }
 
 // Goes on where the condition is one, and returns the way where it's zero.

@@ -47,8 +47,11 @@ pub data Setting {
 // copies nothing.
 pub type Way = Size
 
+// All the others part from it, so none needs to know what it did.
+pub const first_way: Way = 0
+
 type Stretch {
-  previous: Way = 0,  // It's always a lower number, but for the first.
+  previous: Way = first_way,  // It's always a lower number, but for the first.
   is_possible: Bool = true,
   changes: Map<Home, Change> = Map(),
   settings: Set<Size> = Set(),

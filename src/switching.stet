@@ -87,11 +87,22 @@ fn Tracer.put(edit self, home: Home, contained: Contained, before: Marks, traced
     @flags.note_home(id, home, @kept(contained, @flags.settings[id].word.value), before.spare)
   }
 
-  decided = traced.value.mask_of(each => each.is_fixed()) | after.chosen & ~after.spare
-  var sources = List<Size>()
-  for wire in traced.value.wires() { sources.push_unique(wire.source) }
-  @flags.note_change(@path.way, home, Change { decided, spoiled: ~(decided | kept), sources })
+  if @path.way != first_way {
+    @flags.note_change(@path.way, home, change_to(traced.value, after, kept))
+  }
+
   after
+}
+
+// For a home that's given this word, and has its own bits at `kept`.
+fn change_to(word: Value, marks: Marks, kept: u64) -> Change {
+  decided = word.mask_of(each => each.is_fixed()) | marks.chosen & ~marks.spare
+  var sources = List<Size>()
+  for each in word.own_bits() {
+    if each is :input(wire) { sources.push_unique(wire.source) }
+  }
+
+  Change { decided, spoiled: ~(decided | kept), sources }
 }
 
 fn Tracer.put_local(edit self, slot: Slot, traced: Traced) -> Marks {

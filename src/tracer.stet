@@ -6,7 +6,7 @@ import ./comparison
 import ./exposures { BitSet, Exposures }
 import ./facts { Facts, Meaning }
 import ./findings { Finding, Inspector }
-import ./flags { Change, Flags, Home, Setting, Way }
+import ./flags { Change, Flags, Home, Setting, Way, first_way }
 import ./history { History, Join, Traced }
 import ./layout { Run }
 import ./losses { Cause }

@@ -28,50 +28,47 @@ func (p *Package) Packs(call *ast.CallExpr, routine *Routine) bool {
 // ChangedUnseen returns the last name of each word that the package's own code may change during
 // the routine's calls, however deep.
 func (p *Package) ChangedUnseen(routine *Routine) []string {
-	names, isReached := map[string]bool{}, map[*Routine]bool{routine: true}
+	names, isReached := map[string]bool{}, make([]bool, len(p.Routines))
 	for waiting := []*Routine{routine}; len(waiting) > 0; waiting = waiting[1:] {
 		next := p.calledBy(waiting[0])
-		maps.Copy(names, next.names)
-		for callee := range next.routines {
-			if !isReached[callee] {
-				isReached[callee], waiting = true, append(waiting, callee)
+		for _, name := range next.names {
+			names[name] = true
+		}
+		for _, callee := range next.routines {
+			if !isReached[callee.Index] {
+				isReached[callee.Index], waiting = true, append(waiting, callee)
 			}
 		}
 	}
-	return slices.Sorted(maps.Keys(names))
+	return slices.Collect(maps.Keys(names))
 }
 
 // The routines that one routine may run, if they may change a word, and the names of the words that
-// they assign or are lent.
+// it assigns or lends to them.
 type called struct {
-	routines map[*Routine]bool
-	names    map[string]bool
+	routines []*Routine
+	names    []string
 }
 
 func (p *Package) calledBy(routine *Routine) called {
 	if found, isKnown := p.called[routine]; isKnown {
 		return found
 	}
-	found := called{map[*Routine]bool{}, map[string]bool{}}
+	found := called{names: p.outlasting(p.assignedBy(routine), routine).names()}
 	for _, call := range routine.calls {
+		before := len(found.routines)
 		for _, e := range append([]ast.Expr{call.Fun}, call.Args...) {
 			for _, callee := range p.routinesFor(e) {
 				if len(p.possible[callee]) > 0 {
-					found.routines[callee] = true
+					found.routines = append(found.routines, callee)
 				}
 			}
 		}
-		if len(p.possibleIn(call, routine)) > 0 {
-			for _, a := range p.arguments(call) {
-				if name := lastName(a.written); name != nil && (a.adjust < 0 || HoldsPlaces(p.TypeOf(a.written))) {
-					found.names[name.Name] = true
-				}
+		for _, a := range p.arguments(call) {
+			isLent := len(found.routines) > before && (a.adjust < 0 || HoldsPlaces(p.TypeOf(a.written)))
+			if name := lastName(a.written); isLent && name != nil {
+				found.names = append(found.names, name.Name)
 			}
-		}
-	}
-	for callee := range found.routines {
-		for _, name := range p.outlasting(p.assignedBy(callee), callee).names() {
-			found.names[name] = true
 		}
 	}
 	p.called[routine] = found
