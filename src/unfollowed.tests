@@ -94,3 +94,17 @@ test "a declared width isn't relied on once such a call may have changed that wo
     "result 3 = 7:2 always 0, 1:0 s.visits[1:0]",
   ]
 }
+
+test "nor is it where nothing is remembered of memory, whoever changes the word" {
+  (start, word) = each(("", "regs[1]"), (`import "unsafe"; var _ unsafe.Pointer`, "reg"))
+  found = words("""
+    {start}
+    var reg uint8
+    var regs map[int]uint8
+    func set(n int) \{ if n > 0 \{ {word} |= 0xF0; set(n - 1) } }
+    //bits:width {word}=4
+    func f() (uint8, uint8) \{ before := {word}; {each("set(1)", "{word} |= 0xF0")}; return before, {word} }
+    """)
+  expect found.last_items(2)
+    == ["result 1 = 7:4 always 0, 3:0 before[3:0]", "result 2 = 7:0 {word}[7:0]"]
+}
