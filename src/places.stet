@@ -110,6 +110,11 @@ fn Tracer.is_changed(self, location: Location) -> Bool {
     or (location.root < 0 and @function().changed_names.has(location.last_name))
 }
 
+fn Tracer.may_have_changed(self, unplaced: Unplaced) -> Bool {
+  (unplaced.is_unordered or @path.memory.epoch != 0)
+    and @functions[@traced].changed_names.has(unplaced.last_name)
+}
+
 // A word is built up by several stores, so it isn't drawn until something else could read it.
 fn Tracer.store(edit self, place: Place, expression: Expression) {
   target = @follow(place)

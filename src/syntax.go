@@ -247,13 +247,22 @@ func (l *lowering) scalarAs(e ast.Expr, shape Shape) Expression {
 			return l.expression(l.site(e), shape, FormLoad{Load{*place, l.IsUnordered(e)}})
 		}
 	}
-	return l.outside(l.site(e), shape, l.capture(func() { l.operands(e) }))
+	effects := l.capture(func() { l.operands(e) })
+	return l.expression(l.site(e), shape, FormOutside{Outside{l.Text(e), effects, l.unplaced(e)}})
+}
+
+// unplaced returns nil if e doesn't name any memory.
+func (l *lowering) unplaced(e ast.Expr) *Unplaced {
+	if name := gosource.LastName(e); name != nil {
+		return &Unplaced{name.Name, l.IsUnordered(e)}
+	}
+	return nil
 }
 
 func (l *lowering) condition(e ast.Expr) Expression { return l.scalarAs(e, ShapeBool) }
 
 func (l *lowering) outside(site Site, shape Shape, effects int) Expression {
-	return l.expression(site, shape, FormOutside{Outside{site.Text, effects}})
+	return l.expression(site, shape, FormOutside{Outside{Name: site.Text, Effects: effects}})
 }
 
 // place returns nil if e isn't reached from a variable.
@@ -523,6 +532,8 @@ type target struct {
 	slot  *int   // It's nil unless the target is a tracked variable.
 	place *Place // It's nil for those too, and where the target isn't reached from a variable.
 
+	unplaced *Unplaced // What a read is of, if there's neither.
+
 	holdsPlaces   bool
 	getsCopy      bool // It may be given a copy of a stored word, inside a struct or an array.
 	isNew         bool // The assignment declares it.
@@ -571,7 +582,7 @@ func (l *lowering) target(e ast.Expr) target {
 	} else if ok && l.Variable(name) != nil {
 		to := l.variableTarget(l.Variable(name), l.site(name))
 		to.isNew = l.Defs[name] != nil
-		to.hidesVariable = gosource.HidesVariable(l.Variable(name))
+		to.hidesVariable, to.unplaced = gosource.HidesVariable(l.Variable(name)), l.unplaced(e)
 		return to
 	}
 	to := l.typedTarget(l.TypeOf(e), l.site(e))
@@ -580,6 +591,7 @@ func (l *lowering) target(e ast.Expr) target {
 	}
 	if to.place == nil {
 		l.operands(e)
+		to.unplaced = l.unplaced(e)
 	}
 	return to
 }
@@ -603,7 +615,7 @@ func (l *lowering) read(from target, isUnordered bool) Expression {
 	case from.place != nil:
 		return l.expression(from.site, from.shape, FormLoad{Load{*from.place, isUnordered}})
 	default:
-		return l.outside(from.site, from.shape, noEffects)
+		return l.expression(from.site, from.shape, FormOutside{Outside{from.site.Text, noEffects, from.unplaced}})
 	}
 }
 

@@ -69,7 +69,10 @@ pub data Load { place: Place, is_unordered: Bool }
 
 // A value that isn't followed back any further, such as a call's result, and so is an input. The
 // effects are whatever has to run to get it.
-pub data Outside { name: Text, effects: Body }
+pub data Outside { name: Text, effects: Body, unplaced: Unplaced? }
+
+// Memory that's read, and isn't a Place.
+pub data Unplaced { last_name: Text, is_unordered: Bool }
 
 pub type Operator = gate(Gate) | shift(Direction) | add | subtract | multiply | divide(Division)
 

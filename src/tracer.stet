@@ -17,7 +17,7 @@ import ./overwrites { Overwrite, Overwrites }
 import ./sources { Origin, Source, Sources }
 import ./syntax {
   Binary, Body, Branch, Call, Comparison, Expression, Form, Function, Label, Load, Loan, Local,
-  Logical, Loop, Operator, Output, Place, Reference, Site, Slot,
+  Logical, Loop, Operator, Output, Outside, Place, Reference, Site, Slot, Unplaced,
 }
 import ./value { Shape, Value }
 import ./widths { Declaration }
@@ -211,13 +211,7 @@ fn Tracer.evaluate(edit self, expression: Expression, target: Str = "") -> Trace
     } else {
       @load(load, expression)
     }
-    :outside(outside) => {
-      @run(outside.effects)
-      Traced {
-        value: @input([outside.name, expression.site.text], expression.shape),
-        marks: @marks_at(Key.of_text(expression.site.text)),
-      }
-    }
+    :outside(outside) => @read_outside(outside, expression)
     :after(statements, last) => {
       @run(statements)
       @evaluate(last)
@@ -230,6 +224,25 @@ fn Tracer.evaluate(edit self, expression: Expression, target: Str = "") -> Trace
     :binary(binary) => @calculate(binary, expression.site, target)
     :compare(parts) => Traced { value: @compare(parts, expression.site) }
     :logical(logical) => Traced { value: @connect(logical, expression.site) }
+  }
+}
+
+fn Tracer.read_outside(edit self, outside: Outside, expression: Expression) -> Traced {
+  @run(outside.effects)
+  (text, shape) = (expression.site.text[..], expression.shape)
+  var declaration = @declaration_of([outside.name[..], text], @frame.function, shape)
+  if outside.unplaced is some(unplaced) and @may_have_changed(unplaced) {
+    // Only a width that's declared for the temp of `temp := reg` still holds.
+    declaration = if outside.name == text {
+      none
+    } else {
+      @declaration_of([outside.name[..]], @frame.function, shape)
+    }
+  }
+
+  Traced {
+    value: @declared_input(outside.name, shape, declaration),
+    marks: @marks_at(Key.of_text(text)),
   }
 }
 

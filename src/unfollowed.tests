@@ -101,10 +101,18 @@ test "nor is it where nothing is remembered of memory, whoever changes the word"
     {start}
     var reg uint8
     var regs map[int]uint8
-    func set(n int) \{ if n > 0 \{ {word} |= 0xF0; set(n - 1) } }
-    //bits:width {word}=4
-    func f() (uint8, uint8) \{ before := {word}; {each("set(1)", "{word} |= 0xF0")}; return before, {word} }
+    func set(n int) \{ if n > 0 \{ {word} |= 0x30; set(n - 1) } }
+    //bits:width {word}=4 after=6
+    func f() (uint8, uint8, uint8) \{
+      before := {word}
+      {each("set(1)", "{word} |= 0x30")}
+      after := {word}
+      return before, {word}, after
+    }
     """)
-  expect found.last_items(2)
-    == ["result 1 = 7:4 always 0, 3:0 before[3:0]", "result 2 = 7:0 {word}[7:0]"]
+  expect found.last_items(3) == [
+    "result 1 = 7:4 always 0, 3:0 before[3:0]",
+    "result 2 = 7:0 {word}[7:0]",
+    "result 3 = 7:6 always 0, 5:0 after[5:0]",
+  ]
 }

@@ -156,7 +156,7 @@ func (p *Package) assignedBy(routine *Routine) changes {
 			continue
 		}
 		whole := change{reach: p.reach(a.target), spot: p.spotOf(a.target), work: p.workOf(a, routine)}
-		if last := lastName(a.target); last != nil && p.Variable(last) != whole.root {
+		if last := LastName(a.target); last != nil && p.Variable(last) != whole.root {
 			whole.name = last.Name
 		}
 		for _, part := range partsOf(p.TypeOf(a.target), whole) {
@@ -201,7 +201,7 @@ func (p *Package) through(c change, a argument) change {
 	c.reach = p.reachOf(a).deeper(c.depth)
 	if c.name == "" && len(a.embedded) > 0 {
 		c.name = a.embedded[len(a.embedded)-1].Name()
-	} else if last := lastName(passed); c.name == "" && last != nil && p.Variable(last) != c.root {
+	} else if last := LastName(passed); c.name == "" && last != nil && p.Variable(last) != c.root {
 		c.name = last.Name
 	}
 	return c

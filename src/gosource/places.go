@@ -118,7 +118,7 @@ func (p *Package) ChangedNames(routine *Routine) []string {
 func (p *Package) changedBy(routine *Routine) []string {
 	var names []string
 	for _, e := range assignedIn(routine.Body) {
-		if name := lastName(e); name != nil && p.Defs[name] == nil {
+		if name := LastName(e); name != nil && p.Defs[name] == nil {
 			names = append(names, name.Name)
 		}
 	}
@@ -132,21 +132,22 @@ func (p *Package) changedBy(routine *Routine) []string {
 	return slices.Compact(names)
 }
 
-func lastName(e ast.Expr) *ast.Ident {
+// LastName returns the variable or the field that a path ends in, or nil.
+func LastName(e ast.Expr) *ast.Ident {
 	switch e := ast.Unparen(e).(type) {
 	case *ast.Ident:
 		return e
 	case *ast.SelectorExpr:
 		return e.Sel
 	case *ast.IndexExpr:
-		return lastName(e.X)
+		return LastName(e.X)
 	case *ast.SliceExpr:
-		return lastName(e.X)
+		return LastName(e.X)
 	case *ast.StarExpr:
-		return lastName(e.X)
+		return LastName(e.X)
 	case *ast.UnaryExpr:
 		if e.Op == token.AND {
-			return lastName(e.X)
+			return LastName(e.X)
 		}
 	}
 	return nil
