@@ -131,9 +131,8 @@ pub fn Flags.join(
     }
 
     for home, change in side.changes {
-      if is_live(home) {
-        joined.changes[home] = change.or_else(other.changes.get(home) else Change {})
-      }
+      either = change.or_else(other.changes.get(home) else Change {})
+      if either.decided != 0 or is_live(home) { joined.changes[home] = either }
     }
   }
 

@@ -144,6 +144,7 @@ test "a flag may be switched in a word that's returned, sent or assigned to anot
     `if !on { return w & 0x7B }; return w | 4`,
     `if on { w |= 4; return w }; return w &^ 4`,
     `if on { w |= 4 } else { return w &^ 4 }`,
+    `if on { w |= 4; return w }; if c { w = 0; return w }; w = 0`,
     `if c { return 0 }; if on { return w | 4 }; return w & 3`,
     `if on { out <- w | 4 } else { out <- w &^ 4 }`,
     `if on { spare = w | 4 } else { spare = w &^ 4 }`,
