@@ -72,3 +72,21 @@ code=0
 "$PROGRAM" replaced.go > out || code=$?
 test "$code" = 1
 test "$(grep -c ': collision: ' out)" = 3599
+
+# Thousands of flags, in the ways of one switch and one after another. Only the very last collides.
+{
+  echo 'package a'
+  echo 'var reg uint8'
+  echo 'func fan(on bool) { if on { reg |= 4 } else { reg &^= 4 } }'
+  echo 'func f(w uint8, n int) uint8 { switch n {'
+  for i in $(seq 1000); do echo "case $i: w |= 4"; done
+  echo 'default: w &^= 4 }; return w }'
+  echo 'func g(on []bool, out chan uint8) {'
+  for i in $(seq 3000); do echo "out <- reg; fan(on[$i])"; done
+  echo 'fan(on[0]) }'
+} > flags.go
+code=0
+"$PROGRAM" flags.go > out || code=$?
+test "$code" = 1
+test "$(grep -c ': collision: ' out)" = 1
+grep -qF 'collision: on[3000] and on[0]' out
