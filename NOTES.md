@@ -1,7 +1,15 @@
 # Notes
 
 ## Open questions about the spec
-None.
+- **Which ways count against a switched flag?** They're taken to be those of the whole statement
+  that it's in, so `if ready { if on { reg |= 4 } else { reg &^= 4 } }` is still reported. If some of
+  those leave early, all of the function's returns count. Otherwise an earlier return doesn't, and nor
+  does a caller's `if ready { SetFan(on) }`, a panic, or a way that ends a loop.
+- **Does returning something else make the bit zero?** It's taken not to, so in
+  `if bad { return 0 }; return 0x80 | temp` the collision stays. Some other way has to mask or set the
+  same word. Assigning to the word itself, as in `else { reg = 0 }`, is enough.
+- **Does a field that has been sent still collide with a switched flag?** It's taken to, also after a
+  call that isn't followed, although `reg &^= 4; if on { reg |= 4 }` may then replace it freely.
 
 ## Rules that must always hold
 1. A bit that's drawn as 0 or 1 has that value for every input within the declared widths.
@@ -46,8 +54,11 @@ Findings
   `w = w + 8`. That also flags `if cold { temp += 40 }`. Any other constant only collides by
   overwriting a field with `|`, and `++` never does.
 - A plain `w |= 0x80`, on bits that w came in with, isn't a collision.
+- A switched flag may also take a bit that's zero before a loop, or that has that same flag. A 1 that
+  the function put there collides with it, until the word is sent.
 - A word came in with the bits that were read from its own variable or place, or from an input that
-  filled it. It also did with any that it had, unjoined, when some of those were cleared.
+  filled it. It also did with any that it had, unjoined, when some of those were cleared. For a
+  switched flag, that's only so of an input that was cleared as it was read, as in `w := old &^ 3`.
 - To be replaced freely, a field has to be sent after it was put in its place. Logging an input before
   packing it excuses nothing, and nor does sending an earlier word.
 - A field doesn't replace itself, even if it has been read again or had a constant added.

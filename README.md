@@ -67,6 +67,23 @@ The rule has limits:
 - A field that's only assigned hasn't been joined, so a mask is taken to trim it.
   `w := gain<<6; w = w&^0x70 | mode<<4` loses gain[0] without a finding too.
 
+## A flag that's switched on or off
+```go
+if on { reg |= 4 } else { reg &^= 4 } // no finding
+if on { reg |= 4 }                    // collision: reg[2] and on are combined in bit 2
+```
+
+Setting a bit that the word came in with, by `|` and a constant, is no collision if every other way
+through the branches also sets that bit or makes it zero, by any mask. The ways may be a switch's, may
+return early, and may go through helpers and setters. A field that was put in that position still
+collides with the flag. So does an earlier flag, unless it has been sent, as on each pass of a loop.
+
+The rule has limits:
+- The ways are taken as they're written. A switch needs a default, unless it's on a single bit, and
+  `if on { w |= 4 }; if !on { w &^= 4 }` is still reported. So is a local's flag after a `goto` lands.
+- A field isn't seen if it was put there under another name for the word, or by code that isn't
+  followed, or if it's in memory and only gets to the flag by a `goto`.
+
 ## Calls that aren't followed
 A setter isn't followed if it's recursive, generic or variadic, is run by `go` or `defer`, or is called
 through an interface or a function value, such as a closure. Nor is it if its word can't be tied to
@@ -117,8 +134,8 @@ the option, which overrides the comments:
 - The runs that a diagram is made of cover each bit once, and say just what that bit is.
 
 **Only tested:** everything that joins those steps. That's reading the Go, `*`, `/` and `%`, branches,
-loops, memory, helpers, setters, fields that clear their place, deciding what to flag or refuse, and
-the printed text. test/against_go.py compiles random functions with Go and runs them. It checks the
-bits that are drawn as fixed or as a parameter's in their results, and the findings about masks and
-comparisons. Generated tests compare cleared fields with a model, and callers of setters with the
-same code written out.
+loops, memory, helpers, setters, fields that clear their place, switched flags, deciding what to flag,
+warn of or refuse, and the printed text. test/against_go.py compiles random functions with Go and runs
+them, including ones that are only partly traced. It checks the bits that are drawn as fixed or as a
+parameter's in their results, and the findings about masks and comparisons. Generated tests compare
+cleared fields and switched flags with models, and callers of setters with the same code written out.
