@@ -89,6 +89,8 @@ fn Tracer.run_helper(
     @take_back(edit outer)
   } else {
     outer.exposures = @path.exposures
+    @disturb()
+    if call.is_setter { swap(edit outer.left_fields, edit @path.left_fields) }
     @end_path()
   }
 

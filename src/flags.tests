@@ -128,6 +128,7 @@ fn in_body(body: Str) -> List<Text> {
     var out chan uint8
     var log func(any)
     func fan(on bool) \{ if on \{ reg |= 4 } else \{ reg &^= 4 } }
+    func locked(v uint8) \{ defer log(0); reg = reg&^7 | v&7 }
     func with(v, bit uint8, on bool) uint8 \{ if on \{ return v | bit }; return v &^ bit }
     //bits:width narrow=4
     func f(w, m, narrow uint8, on, c bool, many [3]bool, n int) uint8 \{
@@ -195,6 +196,7 @@ test "a call that isn't followed frees an earlier flag's bit, but not a field's"
   expect in_body("reg = reg&^7 | m&7; {between}; fan(on)").size == 1
   expect in_body("reg = reg&^3 | m&3; {between}; fan(on)") == []
   expect in_body("reg = m & 7; {between}; reg = spare; fan(on)") == []
+  expect in_body(`locked(m); fan(on)`) == ["reg[2] and on are combined in bit 2"]
   expect in_body("reg = m & 7; again: fan(on); if c \{ goto again }").size == 1
   expect in_body("{each("fan(c)", "if n > 0 \{ fan(c) }")}; log(0); fan(on)") == []
 }

@@ -28,7 +28,7 @@ pub data Function {
   locals: List<Local>,
   parameters: List<Slot>,
   results: List<Slot>,
-  changed_names: List<Text>,   // The variables and fields that it changes after they're declared.
+  changed_names: List<Text>,   // The variables and fields that it or its calls may change.
   hidden_globals: List<Text>,  // The package's variables that have the name of one of its own.
   has_defer: Bool,
   body: Body,
