@@ -117,6 +117,54 @@ test "--func leaves out the other functions and their findings" with scenarios {
   })
 }
 
+test "--arch sets the width of int, uint and uintptr" with scenarios {
+  kind = each("int", "uint", "uintptr")
+  sign = if kind == "int" { "" } else { "u" }
+  with_code("func f(x uint8) {kind} \{ return {kind}(x) << 28 }", () => {
+    wide = run_command("a.go")
+    expect wide.exit_code == 0 and wide.stdout.contains("result ({sign}int64, line 2)")
+    expect wide.stdout.ends_with(" 63:36  always 0\n 35:28  x[7:0]\n  27:0  always 0\n")
+    for arch in ["amd64", "arm64", "riscv64"] { expect run_command("a.go --arch {arch}") == wide }
+
+    narrow = run_command("a.go --arch arm")
+    expect narrow.exit_code == 1 and narrow.stdout.contains("result ({sign}int32, line 2)")
+    expect narrow.stdout.contains("┘\n 31:28  x[3:0]\n  27:0  always 0\n")
+    expect narrow.stdout.contains("cut off: no word gets x[7:4]\n")
+    for arch in ["386", "mips"] { expect run_command("a.go --arch {arch}") == narrow }
+  })
+}
+
+test "--arch sets where an int has its sign" with scenarios {
+  code = `
+    func f(x uint32) uint64 { return uint64(int(x)) }
+    func g(x uint32) bool { return int(x) < 0 }
+    `
+  with_code(code, () => {
+    expect run_command("a.go -f f").exit_code == 0
+    expect run_command("a.go -f f --arch arm").stdout
+      .contains("sign spreads: the sign bit x[31] is copied into bits 63:32")
+    expect run_command("a.go -f g").stdout.contains("comparison never succeeds")
+    expect run_command("a.go -f g --arch arm")
+      == CommandResult { stdout: "== g (a.go:3)\n\nresult (bool, line 3): x[31]\n" }
+  })
+}
+
+test "constants and declared widths have to fit the machine that --arch names" with scenarios {
+  with_code(`func f(x int) uint { return ^uint(0) }`, () => {
+    expect run_command("a.go -w x=33").stdout.ends_with("always 18446744073709551615\n")
+    expect run_command("a.go -w x=32 --arch arm").stdout.ends_with("always 4294967295\n")
+    too_wide = run_command("a.go -w x=33 --arch arm")
+    expect too_wide.exit_code == 2
+    expect too_wide.stderr == "bittrace: --width: x is declared wider than its type, int32\n"
+  })
+}
+
+test "a machine that Go doesn't have is refused" with scenarios {
+  with_code(`func f() {}`, () => {
+    expect run_command("a.go --arch z80") == refusal(`Go has no architecture named "z80"`)
+  })
+}
+
 test "a field that clears its place collides with the field that was there" with scenarios {
   code = `
     //bits:width mode=3 gain=2
