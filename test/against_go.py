@@ -42,12 +42,32 @@ func bump() uint8 { global += 77; return global }
 func bit(on bool) uint8 { if on { return 1 }; return 0 }
 func put(w, v uint16, at uint8) uint16 { if v > 15 { v = 15 }; return w | v<<at }
 func swap(w uint8) (low, high uint8) { low = w & 15; for range 4 { w /= 2 }; return low, w }
+var status8, posted uint8
+var status16 int16
+var status32 uint32
+var status64 int64
+var coins [4]bool
+var wire, table, anything = make(chan any, 4096), map[int]uint16{}, any(nil)
+func sink(v any) { if v == nil { fmt.Println() } }
+func post(v uint16) { posted = 1; sink(v) }
 """
 MEMORY = ["p.x", "q.x", "p.y", "*r", "global", "p.s[0]", "q.s[1]", "p.s[a&1]", "buf[0]", "buf[b&1]"]
+STATUS = {"status8": "uint8", "status16": "int16", "status32": "uint32", "status64": "int64"}
+# Ways for a word to get out, each with the word's type if that's fixed, and its diagram's label.
+EXITS = [
+    ("wire <- {}", None, "value sent on wire"), ("sink({})", None, "argument 1 of sink"),
+    ("defer sink({})", None, "argument 1 of sink"), ("post({})", "uint16", "argument 1 of sink"),
+    ("sink(box{{y: {}}})", "uint8", "element y"), ("table[1] = {}", "uint16", "stored in table[1]"),
+    ("anything = {}", None, "stored in anything")]
 CLOSURE = "func() { global = 5 }()"  # It isn't followed, so its caller may get a warning.
 
 rng = random.Random(int(sys.argv[1]) if len(sys.argv) > 1 else 1)
 watch_ids = itertools.count()
+
+# A word that leaves a function. Its diagram's label begins with `label`, and is for one of the
+# `lines` lines that end where it's recorded. If it `has_layout`, it has to be drawn once it varies.
+Exit = collections.namedtuple("Exit", "label lines has_layout")
+exits = {}
 
 
 def bounds(width, is_signed):
@@ -65,6 +85,13 @@ def watched(watcher, left, operator, right):
     """An operation whose results the compiled copy records. See `plain` and `instrumented`."""
     n = next(watch_ids)
     return f"<{watcher}:{n}>({left} <@{n}>{operator} {right})</>"
+
+
+def recorded(word, exit):
+    """A word whose values the compiled copy records."""
+    n = next(watch_ids)
+    exits[n] = exit
+    return f"<word:{n}>({word})</>"
 
 
 class Function:
@@ -228,10 +255,62 @@ class GuardFunction(Function):
         return "return uint64(uint16(a))<<32 | uint64(uint16(b))<<16 | uint64(uint16(c)), <line>"
 
 
+class OutputFunction(Function):
+    """Stores, sends and passes on its words, from anywhere among its branches and loops."""
+
+    def statement(self, depth, jumps):
+        choice = rng.randrange(4)
+        if choice == 0:
+            return self.hand_over()
+        return self.build_up(bool(jumps)) if choice == 1 else super().statement(depth, jumps)
+
+    def hand_over(self):
+        code, kind, label = rng.choice(EXITS)
+        word = self.value(kind or rng.choice(list(TYPES)), 3)
+        has_layout = rng.random() < 0.5
+        return code.format(recorded(f"{word} << 1" if has_layout else word, Exit(label, 1, has_layout)))
+
+    def build_up(self, is_retraced):
+        """Stores a word and updates it, and then lets something see it. It's drawn once, as it ends up.
+
+        Code in a loop, or that a switch falls into, is traced more than once. A word would rightly have
+        two diagrams if its index or one of its branches were settled only some of those times, or if a
+        branch settled its index. So there it has a plain place, or a coin has a say in its branches.
+        """
+        place = rng.choice([each for each in MEMORY if not (is_retraced and "&" in each)] + list(STATUS) * 3)
+        kind = STATUS.get(place, "uint8")
+        lines = [f"{place} {rng.choice(['', '', '|'])}= {self.operand(kind, 2)}"]
+        for _ in range(rng.randrange(4)):
+            update = lambda: self.update(place, kind)
+            coin = f"coins[{len(lines) % 4}] != " if is_retraced or "&" in place else ""
+            condition = coin + self.condition(1)
+            lines += rng.choice([[update()], [f"if {condition} {{", update(), "}"],
+                                 [f"if {condition} {{", update(), "} else {", update(), "}"]])
+        has_layout = rng.random() < 0.3
+        lines += [f"{place} <<= 1"] * has_layout
+        record = recorded(place, Exit("stored in ", len(lines) + 1, has_layout))
+        return "\n".join(lines + [f"<unseen>{record}</unseen>", rng.choice(["scan()", "sink(0)", "wire <- 0"])])
+
+    def update(self, place, kind):
+        operand = self.operand(kind, 2)
+        updates = [f"{place} {rng.choice('| ^ + - * & &^'.split())}= {operand}",
+                   f"{place} = {place}&^({number(*TYPES[kind])}) | {operand}",
+                   f"{place} {rng.choice(['<<', '>>'])}= {rng.randrange(9)}"]
+        if kind == "uint8":
+            updates.append(f"store(&{place}, {place} | {operand})")
+        return rng.choice(updates + [f"p.low({operand})"] * 3 * (place == "p.x"))
+
+    def value(self, kind, depth):
+        """It stores nothing, so that each diagram among a word's lines is that word's."""
+        if depth > 1 and rng.random() < 0.3:
+            return f"({kind}({rng.choice('abc')})<<{rng.randrange(8)} | {kind}({rng.choice('abc')})&7)"
+        return super().value(kind, depth).replace("bump()", "global")
+
+
 def plain(marked):
     """Returns the code for the tracer, and the id of the watched operation at each position."""
     lines, ids = [], {}
-    for row, line in enumerate(re.sub(r"<(mask|test):\d+>|</>", "", marked).split("\n"), 1):
+    for row, line in enumerate(re.sub(r"<unseen>.*</unseen>|<(mask|test|word):\d+>|</>", "", marked).split("\n"), 1):
         while mark := re.search(r"<@(\d+)>", line):
             ids[row, mark.start() + 1] = int(mark[1])
             line = line[:mark.start()] + line[mark.end():]
@@ -240,11 +319,11 @@ def plain(marked):
 
 
 def instrumented(marked):
-    return re.sub(r"<@\d+>", "", re.sub(r"<(mask|test):(\d+)>", r"\1(\2, ", marked)).replace("</>", ")")
+    return re.sub(r"<@\d+>|</?unseen>", "", re.sub(r"<(mask|test|word):(\d+)>", r"\1(\2, ", marked)).replace("</>", ")")
 
 
 def driver(runs):
-    """Prints each run's result, and each outcome of a watched operation. The pointers often alias."""
+    """Prints each run's words and result, and each outcome of a watched operation. The pointers often alias."""
     calls = "".join(f"try({', '.join(str(n % (1 << 64)) for n in inputs)}, {f.name})\n" for f, inputs in runs)
     return """package main
 import ("bufio"; "fmt"; "os")
@@ -252,43 +331,98 @@ type integer interface{ int8 | int16 | int32 | int64 | uint8 | uint16 | uint32 |
 var out, seen, count = bufio.NewWriter(os.Stdout), map[string]bool{}, 0
 func test(id int, holds bool) bool { seen[fmt.Sprint(id, " ", holds)] = true; return holds }
 func mask[T integer](id int, v T) T { test(id, v != 0); return v }
+var printed = map[[2]uint64]bool{}
+func word[T integer](id uint64, v T) T {
+    if key := [2]uint64{id, uint64(v)}; !printed[key] { printed[key] = true; fmt.Fprintln(out, "word", count, id, key[1]) }
+    return v
+}
 func try[A, B, C, R integer](a, b, c uint64, f func(A, B, C, *box, *box, *uint8) (R, int)) {
     count++
     boxes := [2]box{{uint8(count * 37), uint8(count * 11), [2]uint8{uint8(count * 5), 200}}, {255, 1, [2]uint8{0, 255}}}
     places := []*uint8{&boxes[0].x, &boxes[0].y, &global, &boxes[0].s[0], new(uint8)}
     cursor, level = &boxes[count/2%2], uint8(count%8)
+    coins = [4]bool{count%2 == 0, count%3 == 0, count%5 < 2, count%7 < 3}
+    clear(printed)
     result, line := f(A(a), B(b), C(c), &boxes[0], &boxes[count%2], places[count%5])
-    fmt.Fprintln(out, "run", line, uint64(result))
+    fmt.Fprintln(out, "run", count, line, uint64(result))
 }
 func main() {
+go func() { for range wire {} }()
 """ + calls + 'for outcome := range seen { fmt.Fprintln(out, "saw", outcome) }\nout.Flush()\n}\n'
 
 
 def read_report(report):
-    """Returns what's said of each bit of the result at each line, and the outcomes said never to happen."""
-    claims, never, line = collections.defaultdict(dict), {}, None
-    for text in report.splitlines():
-        if heading := re.fullmatch(r"(.*) \((\w+), line (\d+)\)(?:: always (-?\d+))?.*", text):
-            line = int(heading[3]) if heading[1] == "result 1" else None
-            if line and heading[4]:
-                claims[line] = {at: int(heading[4]) >> at & 1 for at in range(TYPES[heading[2]][0])}
-        elif finding := re.match(r"a\.go:(\d+):(\d+): (mask erases|comparison never \w+)", text):
+    """Returns each line's diagrams by their labels, and the outcomes that are said never to happen.
+
+    A diagram gives what's said of each bit: 0, 1, or a parameter, an index and whether it's inverted.
+    """
+    diagrams, never = collections.defaultdict(dict), {}
+    for paragraph in report.split("\n\n"):
+        if finding := re.match(r"a\.go:(\d+):(\d+): (mask erases|comparison never \w+)", paragraph):
             never[int(finding[1]), int(finding[2])] = "false" if finding[3].endswith("fails") else "true"
-        elif line and (entry := re.fullmatch(r" +(?:(\d+):)?(\d+)  (\D.*)", text)):
-            low = int(entry[2])
-            field = re.fullmatch(r"(copies of )?(not )?([abc])(?:\[(?:\d+:)?(\d+)\])?", entry[3])
-            for at in range(low, int(entry[1] or low) + 1):
-                if entry[3].startswith("always"):
-                    claims[line][at] = int(entry[3][-1])
-                elif field:
-                    index = int(field[4] or 0) + (0 if field[1] else at - low)
-                    claims[line][at] = ("abc".index(field[3]), index, int(bool(field[2])))
-    return claims, never
+        elif heading := re.match(r"(.*) \((u?int\d+), line (\d+)\)(?:: always (-?\d+))?", paragraph):
+            if heading[4]:
+                claims = {at: int(heading[4]) >> at & 1 for at in range(TYPES[heading[2]][0])}
+            else:
+                claims = read_legend(paragraph)
+                assert read_boxes(paragraph) == {at: c for at, c in claims.items() if c in (0, 1)}, paragraph
+            diagrams[int(heading[3])][heading[1]] = claims
+    return diagrams, never
+
+
+def read_legend(diagram):
+    claims = {}
+    for high, low, text in re.findall(r"^ +(?:(\d+):)?(\d+)  ([^\d ].*)", diagram, re.MULTILINE):
+        field = re.fullmatch(r"(copies of )?(not )?([abc])(?:\[(?:\d+:)?(\d+)\])?", text)
+        for at in range(int(low), int(high or low) + 1):
+            if text.startswith("always"):
+                claims[at] = int(text[-1])
+            elif field:
+                index = int(field[4] or 0) + (0 if field[1] else at - int(low))
+                claims[at] = ("abc".index(field[3]), index, int(bool(field[2])))
+    return claims
+
+
+def read_boxes(diagram):
+    """Returns each digit that's drawn in a box of digits, by the number that's above it."""
+    fixed = {}
+    for ruler, row in re.findall(r"^([ \d]+)\n┌.*\n(│.*)", diagram, re.MULTILINE):
+        for box in re.finditer(r"(?<=│) [01](   [01])* (?=│)", row):
+            for column in range(box.start() + 1, box.end(), 4):
+                fixed[int(ruler[column - 1:column + 1])] = int(row[column])
+    return fixed
+
+
+def check_word(word, claims, inputs, where):
+    """Returns how many fixed bits were checked, and how many of a parameter's."""
+    fixed = 0
+    for at, claim in claims.items():
+        expected = claim if claim in (0, 1) else inputs[claim[0]] >> claim[1] & 1 ^ claim[2]
+        assert word >> at & 1 == expected, f"{where}, bit {at}, for the inputs {inputs}"
+        fixed += claim in (0, 1)
+    return fixed, len(claims) - fixed
+
+
+def check_exits(marked, diagrams, runs, words, checked):
+    """Holds each word that was stored, sent or passed on to its diagram."""
+    for row, line in enumerate(marked.split("\n"), 1):
+        for n in map(int, re.findall(r"<word:(\d+)>", line)):
+            exit = exits[n]
+            drawn = [claims for at in range(row - exit.lines + 1, row + 1)
+                     for label, claims in diagrams[at].items() if label.startswith(exit.label)]
+            assert len(drawn) <= 1, f"the word on line {row} is drawn {len(drawn)} times"
+            varies = len({word for _, word in words[n]}) > 1
+            assert drawn or not (exit.has_layout and varies), f"the word on line {row} isn't drawn"
+            for claims, (run, word) in itertools.product(drawn, words[n]):
+                fixed, moved = check_word(word, claims, runs[run - 1][1], f"the word on line {row}")
+                kind = exit.label.strip() if exit.lines == 1 else "built up"
+                checked.update({f"{kind}: fixed bits": fixed, f"{kind}: input bits": moved})
 
 
 def main():
-    styles = [Function, Function, MemoryFunction, GuardFunction, SetterFunction, SetterFunction, UnfollowedFunction]
-    functions = [styles[i % len(styles)](f"f{i}") for i in range(int(sys.argv[2]) if len(sys.argv) > 2 else 700)]
+    styles = [Function, Function, MemoryFunction, GuardFunction, SetterFunction, SetterFunction, UnfollowedFunction,
+              OutputFunction, OutputFunction, OutputFunction]
+    functions = [styles[i % len(styles)](f"f{i}") for i in range(int(sys.argv[2]) if len(sys.argv) > 2 else 1000)]
     marked = PRELUDE + "".join(f.source() for f in functions)
     marked = "\n".join(line.replace("<line>", str(row)) for row, line in enumerate(marked.split("\n"), 1))
     code, ids = plain(marked)
@@ -306,28 +440,34 @@ def main():
     assert traced.returncode == 2
     for line in re.findall(r"collides at (\d+)", code):
         assert f"a.go:{line}:11: collision: p.x[1] and q.y[0]" in traced.stdout, f"line {line} collides"
-    claims, never = read_report(traced.stdout)
+    diagrams, never = read_report(traced.stdout)
     environment = dict(os.environ, GOCACHE=os.path.abspath("cache"), GOTOOLCHAIN="local")
     output = subprocess.check_output(["go", "run", "watched.go", "driver.go"], env=environment, text=True)
     records = [line.split() for line in output.splitlines()]
+    results = [map(int, record[1:]) for record in records if record[0] == "run"]
+    assert len(results) == len(runs)
 
     checked = collections.Counter()
-    for (function, inputs), (_, line, result) in zip(runs, records):
-        assert f", line {line})" in traced.stdout, f"the return on line {line} was reached, but isn't drawn"
-        for at, claim in claims[int(line)].items():
-            is_fixed = claim in (0, 1)
-            expected = claim if is_fixed else inputs[claim[0]] >> claim[1] & 1 ^ claim[2]
-            assert int(result) >> at & 1 == expected, f"{function.name}{inputs}: line {line}, bit {at}"
-            checked["fixed bits" if is_fixed else "input bits"] += 1
+    for (_, inputs), (_, line, result) in zip(runs, results):
+        assert "result 1" in diagrams[line], f"the return on line {line} was reached, but isn't drawn"
+        fixed, moved = check_word(result, diagrams[line]["result 1"], inputs, f"the result on line {line}")
+        checked.update({"result: fixed bits": fixed, "result: input bits": moved})
 
-    seen = {(int(record[1]), record[2]) for record in records[len(runs):]}
+    words = collections.defaultdict(list)
+    for run, n, word in (map(int, record[1:]) for record in records if record[0] == "word"):
+        words[n].append((run, word))
+    check_exits(marked, diagrams, runs, words, checked)
+
+    seen = {(int(record[1]), record[2]) for record in records if record[0] == "saw"}
     for position, outcome in never.items():
         if position in ids:
             assert (ids[position], outcome) not in seen, f"the finding at {position} is wrong"
             checked["findings"] += 1
 
     print(dict(checked))
-    assert len(checked) == 3 and min(checked.values()) >= len(functions) // 4, "too little was checked"
+    kinds = {"result", "built up"} | {label for _, _, label in EXITS}
+    assert len(checked) == 2 * len(kinds) + 1, "a kind of word wasn't checked"
+    assert min(checked.values()) >= len(functions) // 4, "too little was checked"
 
 
 main()
