@@ -1,7 +1,7 @@
 #!/usr/bin/env python3
 """Checks what $PROGRAM says of random functions against what they do once Go has compiled them.
 
-Usage: against_go.py [SEED [FUNCTIONS]]
+Usage: against_go.py [SEED [FUNCTIONS [ARCH]]], where ARCH is a GOARCH whose int has 32 bits.
 """
 import collections
 import itertools
@@ -11,7 +11,10 @@ import re
 import subprocess
 import sys
 
+ARCH = sys.argv[3] if len(sys.argv) > 3 else None
+INT_WIDTH = 32 if ARCH else 64
 TYPES = {f"{u}int{w}": (w, not u) for u in ("u", "") for w in (8, 16, 32, 64)}
+TYPES |= {"int": (INT_WIDTH, True), "uint": (INT_WIDTH, False), "uintptr": (INT_WIDTH, False)}
 RUNS_PER_FUNCTION = 60
 PRELUDE = """package main
 import "fmt"
@@ -327,7 +330,7 @@ def driver(runs):
     calls = "".join(f"try({', '.join(str(n % (1 << 64)) for n in inputs)}, {f.name})\n" for f, inputs in runs)
     return """package main
 import ("bufio"; "fmt"; "os")
-type integer interface{ int8 | int16 | int32 | int64 | uint8 | uint16 | uint32 | uint64 }
+type integer interface{ int8 | int16 | int32 | int64 | uint8 | uint16 | uint32 | uint64 | int | uint | uintptr }
 var out, seen, count = bufio.NewWriter(os.Stdout), map[string]bool{}, 0
 func test(id int, holds bool) bool { seen[fmt.Sprint(id, " ", holds)] = true; return holds }
 func mask[T integer](id int, v T) T { test(id, v != 0); return v }
@@ -431,7 +434,8 @@ def main():
         with open(name, "w") as file:
             file.write(text)
 
-    traced = subprocess.run([os.environ["PROGRAM"], "a.go"], capture_output=True, encoding="utf-8")
+    options = ["--arch", ARCH] if ARCH else []
+    traced = subprocess.run([os.environ["PROGRAM"], "a.go", *options], capture_output=True, encoding="utf-8")
     warned = set(re.findall(r"(\w+) isn't fully traced: `.*` may change", traced.stderr))
     hiding = {f.name for f in functions if type(f) is UnfollowedFunction} | {"again", "widen", "relay"}
     closing = set(re.findall(rf"func (f\d+)(?:(?!\nfunc f).)*?{re.escape(CLOSURE)}", code, re.DOTALL))
@@ -441,7 +445,7 @@ def main():
     for line in re.findall(r"collides at (\d+)", code):
         assert f"a.go:{line}:11: collision: p.x[1] and q.y[0]" in traced.stdout, f"line {line} collides"
     diagrams, never = read_report(traced.stdout)
-    environment = dict(os.environ, GOCACHE=os.path.abspath("cache"), GOTOOLCHAIN="local")
+    environment = dict(os.environ, GOCACHE=os.path.abspath("cache"), GOTOOLCHAIN="local", GOARCH=ARCH or "")
     output = subprocess.check_output(["go", "run", "watched.go", "driver.go"], env=environment, text=True)
     records = [line.split() for line in output.splitlines()]
     results = [map(int, record[1:]) for record in records if record[0] == "run"]
