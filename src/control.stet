@@ -261,8 +261,12 @@ fn Tracer.merge(
   }
 
   choice = @sources.name_run(Run { low: 0, width: 1, first: junction.choice, repeats: false })
-  @sources.name_mix(Value.of(a.shape, bits), on_first, on_second, :computed, name, (x, y) => {
+  mixed = Value.of(a.shape, bits)
+  merged = @sources.name_mix(mixed, on_first, on_second, :computed, name, (x, y) => {
     if keeps_name { return name }
     if junction.choice is :unknown { "{x} or {y}" } else { "{x} if {choice}, else {y}" }
   })
+
+  for side in [on_first, on_second] { @inspector.signs.note_merge(side, mixed, merged) }
+  merged
 }

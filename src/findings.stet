@@ -106,10 +106,16 @@ fn field(side: Value, at: Span, sources: Sources) -> Text {
   if side.bits[at.low].is_fixed() { "constant {name}" } else { name }
 }
 
-// For a value that leaves the function.
-pub fn Inspector.delivered(edit self, site: Site, word: Value, sources: Sources) {
+// For a value that leaves the function. One that's only passed on hasn't got its bits into a word.
+pub fn Inspector.delivered(
+  edit self,
+  site: Site,
+  word: Value,
+  is_passed_on: Bool,
+  sources: Sources,
+) {
   if word.shape is :bool { return }
-  @losses.note_use(word.wires(), sources)
+  if not is_passed_on { @losses.note_use(word.wires(), sources) }
   if signs.is_widened_number(word) { return }
   for spread in @signs.spreads(word) { @add_spread(site, spread, sources) }
 }

@@ -149,9 +149,8 @@ fn Tracer.draft(edit self, take word: Word) -> Draft {
 }
 
 fn Tracer.finish_word(edit self, word: Word) {
-  if not @sources.is_whole(word.value) {
-    @inspector.delivered(blame(word.calls, word.site), word.value, @sources)
-  }
+  is_passed_on = @sources.is_whole(word.value)
+  @inspector.delivered(blame(word.calls, word.site), word.value, is_passed_on, @sources)
 
   // A setter's words share the line of its call, and go in the order that it stored them.
   @words.add(

@@ -1,6 +1,6 @@
 // Finds copies of a sign bit. They're harmless until they hit another field or end up in a word,
 // since a later mask may still remove them.
-import ./bit { Wire }
+import ./bit { Bit, Wire }
 import ./layout { Span }
 import ./value { Value }
 
@@ -9,7 +9,11 @@ pub data Spread { sign: Wire, at: Span }
 
 // The bits that have been the sign of something. Other bits get repeated too, as when a flag sets
 // several positions, and that's no fault.
-pub type Signs { seen: Set<Wire> = Set() }
+pub type Signs {
+  seen: Set<Wire> = Set(),
+  // The bits that were named where two ways met, and that are a spreading sign on one of those.
+  stand_ins: Map<Wire, Wire> = Map(),
+}
 
 pub fn Signs.new() -> Signs { Signs {} }
 
@@ -19,15 +23,38 @@ pub fn Signs.note(edit self, traced: Value) {
 
 pub fn Signs.forget(edit self, sign: Wire) { _ = @seen.swap_remove(sign) }
 
+// `side` is what a value is on one of two ways. Where they meet it's `mixed`, and then `named` once
+// its unknown bits have a source. A signed number needs its copies, so those aren't followed.
+pub fn Signs.note_merge(edit self, side: Value, mixed: Value, named: Value) {
+  if @seen.is_empty() or mixed == named or is_widened_number(side) { return }
+  spreading = @spreads(side).map(spread => spread.sign)
+  if spreading.is_empty() { return }
+  for at, each in @unmerged(side) {
+    (:input(sign), :unknown, :input(stand_in)) =
+      (each, mixed.bits[at], named.bits[at]) else continue
+    if spreading.has(upright(sign)) { _ = @stand_ins.get_or_insert(stand_in, sign) }
+  }
+}
+
+// The value's bits, with each stand-in replaced by its sign.
+fn Signs.unmerged(self, traced: Value) -> List<Bit> {
+  traced.own_bits().map(each => {
+    :input(wire) = each else return each
+    sign = @stand_ins.get(upright(wire)) else return each
+    :input(if wire.is_inverted { sign.inverted() } else { sign })
+  })
+}
+
 fn upright(wire: Wire) -> Wire { Wire { ..wire, is_inverted: false } }
 
 // The lowest position that holds a sign bit counts as the bit itself, and the rest as copies.
 pub fn Signs.spreads(self, traced: Value) -> List<Spread> {
   var found = List<Spread>()
-  for at, each in traced.own_bits() {
+  bits = @unmerged(traced)
+  for at, each in bits {
     :input(wire) = each else continue
     sign = upright(wire)
-    if not @seen.has(sign) or not traced.bits[..at].has(each) { continue }
+    if not @seen.has(sign) or not bits[..at].has(each) { continue }
     if edit found.last() is some(last) and last.sign == sign and last.at.low + last.at.width == at {
       last.at.width += 1
     } else {

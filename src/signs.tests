@@ -21,3 +21,31 @@ test "copies that are masked off, or that only widen a signed number, are harmle
   expect findings(`func f(t int8) uint16 { return uint16(uint8(t)) }`) == []
   expect findings(`func f(t int8) int { return int(t) }`) == []
 }
+
+test "a sign that spreads on only one way through a branch is reported" {
+  body = each(
+    "var w uint16; if ok \{ w |= uint16(t) }; return w",
+    "w := uint16(t); if ok \{ w = uint16(m) }; return w",
+    "var w uint16; if ok \{ w = uint16(t) }; if m > 3 \{ w = 0 }; return ^w",
+  )
+  expect findings("func f(t int8, m uint8, ok bool) uint16 \{ {body} }")
+    == ["sign spreads: the sign bit t[7] is copied into bits 15:8"]
+}
+
+test "copies that are masked off after a branch, or that widen a number in it, are harmless" {
+  body = each(
+    "var w uint16; if ok \{ w = uint16(t) }; return int(w & 0xFF)",
+    "var w uint16; if ok \{ w = uint16(t) }; return int(w >> 15)",
+    "n := int(t); if ok \{ n = int(m) }; return n",
+  )
+  expect findings("func f(t int8, m uint8, ok bool) int \{ {body} }")
+      .filter(each => each.starts_with("sign"))
+    == []
+}
+
+test "a sign is reported though a branch leaves nothing else to draw of its word" {
+  leaving = each("*p = w", "out <- w")
+  body = "var w uint16; if ok \{ w = uint16(t) }; {leaving}"
+  expect findings("func f(t int8, ok bool, p *uint16, out chan uint16) \{ {body} }")
+    == ["sign spreads: the sign bit t[7] is copied into bits 15:8"]
+}

@@ -175,10 +175,8 @@ fn Tracer.output(edit self, output: Output) {
   }
 
   site = output.value.site
-  if not @is_passed_on(output.value, traced) or output.is_result {
-    @inspector.delivered(@blamed(site), traced, @sources)
-  }
-
+  is_passed_on = not output.is_result and @is_passed_on(output.value, traced)
+  @inspector.delivered(@blamed(site), traced, is_passed_on, @sources)
   @words.add(
     Word {
       label: output.label,
