@@ -62,18 +62,34 @@ pub fn Losses.all(self, sources: Sources) -> List<Loss> {
   var dropped_anywhere = Map<Size, u64>()
   for cut in @cuts { dropped_anywhere.get_or_insert(cut.source, 0) |= cut.dropped }
 
-  @cuts.filter_map(cut => {
+  var found = @cuts.filter_map(cut => {
     source = sources.at(cut.source)
     used = @used_of(source)
 
     if cut.dropped & ~used == 0 or is_deliberate(cut.cause, source, used) { return none }
     if cut.survivor is some(wire) and not @is_last_used(wire, sources) { return none }
-
-    // An earlier step may have dropped higher bits, and they're part of the same loss.
-    lowest = cut.dropped.trailing_zeros()
-    dropped = dropped_anywhere.get(cut.source) else panic("every cut was added above")
-    Loss { site: cut.site, source: cut.source, lost: (dropped >> lowest << lowest) & ~used }
+    cut.loss(dropped_anywhere, used)
   })
+
+  // A field that's dropped whole is lost even if a later step cuts into the one below it.
+  var reported = Set.of(found.map(loss => loss.source))
+  for cut in reverse @cuts {
+    below = cut.survivor else continue
+    if reported.has(cut.source) or @used_of(sources.at(cut.source)) != 0 { continue }
+    if reported.has(below.source) or @used_of(sources.of(below)) != 0 {
+      found.push(cut.loss(dropped_anywhere, 0))
+      reported.add(cut.source)
+    }
+  }
+
+  found
+}
+
+// An earlier step may have dropped higher bits, and they're part of the same loss.
+fn Cut.loss(self, dropped_anywhere: Map<Size, u64>, used: u64) -> Loss {
+  lowest = @dropped.trailing_zeros()
+  dropped = dropped_anywhere.get(@source) else panic("every cut has been added")
+  Loss { site: @site, source: @source, lost: (dropped >> lowest << lowest) & ~used }
 }
 
 // Whether the bit is used, and the next one of its source isn't.

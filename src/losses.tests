@@ -1,3 +1,4 @@
+import ./pipelines { InputBit, Pipeline, span_mask }
 import ./traces { findings }
 
 test "bits that a shift, a product or a conversion pushes out are cut off" {
@@ -38,4 +39,36 @@ test "a split that leaves out the top of a field cuts it off" {
 test "a field that's cut twice has one finding" {
   expect findings("//bits:width x=10\nfunc f(x uint16) uint8 \{ return uint8(x) & 0x7F }")
     == ["cut off: no word gets x[9:7]"]
+}
+
+test "a field that's dropped whole is cut off, though a later step trims the one below it" {
+  packed = "uint16(uint32(hi)<<16 | uint32(lo))"
+  expect findings("func f(hi, lo uint16) uint16 \{ return {packed} & 0xFFF }")
+    == ["cut off: no word gets hi[15:0]"]
+  expect findings("func f(hi, lo uint16) uint8 \{ return uint8({packed}) }")
+    == ["cut off: no word gets lo[15:8]", "cut off: no word gets hi[15:0]"]
+  expect findings("func f(hi, lo uint16) bool \{ return {packed} == 3 }") == []
+}
+
+fn is_named_in(messages: [Text], input: InputBit) -> Bool {
+  messages.any(message => message.trim_prefix("no word gets ").split_text(", ").any(part => {
+    span = part.strip_prefix("{input.name}[") else return false
+    (span_mask(span.trim_suffix("]")) >> input.index) & 1 == 1
+  }))
+}
+
+test "a declared bit is cut off just when it's lost off the top of a word" (pipeline: Pipeline) {
+  cuts = pipeline.messages("cut off")
+  is_erased = not pipeline.messages("mask erases everything").is_empty()
+  inputs = pipeline.input_bits()
+  for at, input in inputs {
+    if input.reach != 0 {
+      expect not is_named_in(cuts, input)
+    } else if not is_erased
+        and (not pipeline.shifts_right() or inputs[at - input.index].reach != 0) {
+      // A shift to the right drops low bits on purpose, and what's left is then a part that's
+      // picked.
+      expect is_named_in(cuts, input)
+    }
+  }
 }

@@ -1,3 +1,4 @@
+import ./pipelines { Pipeline, span_mask }
 import ./traces { findings }
 
 test "a sign that spreads over another field is reported once, beside the collision" {
@@ -48,4 +49,26 @@ test "a sign is reported though a branch leaves nothing else to draw of its word
   body = "var w uint16; if ok \{ w = uint16(t) }; {leaving}"
   expect findings("func f(t int8, ok bool, p *uint16, out chan uint16) \{ {body} }")
     == ["sign spreads: the sign bit t[7] is copied into bits 15:8"]
+}
+
+test "a sign spreads just where an input's bit gets to a second position" (pipeline: Pipeline) {
+  spreads = pipeline.messages("sign spreads")
+  kept = pipeline.input_bits().filter(input => input.reach != 0)
+  is_one_number = pipeline.has_signed_result()
+    and kept.first() is some(lowest)
+    and lowest.index == 0
+    and lowest.reach & 1 == 1
+    and kept.all(input => input.name == lowest.name)
+    and kept.sum(input => input.reach.count_ones()) == pipeline.result_width()
+
+  for input in pipeline.input_bits() {
+    var reported: u64 = 0
+    for message in spreads {
+      positions = message.strip_prefix("the sign bit {input.name}[{input.index}] ") else continue
+      reported |= span_mask(positions.cut_last(' ').1 else positions)
+    }
+
+    copies = input.reach & (input.reach -% 1)
+    expect reported == if is_one_number { 0 } else { copies }
+  }
 }
