@@ -267,6 +267,12 @@ fn Tracer.merge(
     if junction.choice is :unknown { "{x} or {y}" } else { "{x} if {choice}, else {y}" }
   })
 
-  for side in [on_first, on_second] { @inspector.signs.note_merge(side, mixed, merged) }
+  edit signs = @inspector.signs
+  if signs.is_number(a) and signs.is_number(b) {
+    signs.note_number(merged)
+  } else {
+    for side in [on_first, on_second] { signs.note_merge(side, mixed, merged) }
+  }
+
   merged
 }

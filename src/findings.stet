@@ -116,7 +116,7 @@ pub fn Inspector.delivered(
 ) {
   if word.shape is :bool { return }
   if not is_passed_on { @losses.note_use(word.wires(), sources) }
-  if signs.is_widened_number(word) { return }
+  if @signs.is_number(word) { return }
   for spread in @signs.spreads(word) { @add_spread(site, spread, sources) }
 }
 

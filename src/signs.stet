@@ -13,6 +13,7 @@ pub type Signs {
   seen: Set<Wire> = Set(),
   // The bits that were named where two ways met, and that are a spreading sign on one of those.
   stand_ins: Map<Wire, Wire> = Map(),
+  numbers: Set<Value> = Set(),  // Those that are one signed number or another, as after a clamp.
 }
 
 pub fn Signs.new() -> Signs { Signs {} }
@@ -23,10 +24,20 @@ pub fn Signs.note(edit self, traced: Value) {
 
 pub fn Signs.forget(edit self, sign: Wire) { _ = @seen.swap_remove(sign) }
 
+// Whether it's a signed number and no packed word, so that it needs the copies of its sign.
+pub fn Signs.is_number(self, traced: Value) -> Bool {
+  traced.shape.is_signed
+    and (traced.is_fixed() or is_widened_number(traced) or @numbers.has(traced))
+}
+
+pub fn Signs.note_number(edit self, traced: Value) {
+  if not @is_number(traced) { @numbers.add(traced) }
+}
+
 // `side` is what a value is on one of two ways. Where they meet it's `mixed`, and then `named` once
-// its unknown bits have a source. A signed number needs its copies, so those aren't followed.
+// its unknown bits have a source.
 pub fn Signs.note_merge(edit self, side: Value, mixed: Value, named: Value) {
-  if @seen.is_empty() or mixed == named or is_widened_number(side) { return }
+  if @seen.is_empty() or mixed == named or @is_number(side) { return }
   spreading = @spreads(side).map(spread => spread.sign)
   if spreading.is_empty() { return }
   for at, each in @unmerged(side) {
@@ -65,8 +76,8 @@ pub fn Signs.spreads(self, traced: Value) -> List<Spread> {
   found
 }
 
-// Whether it's just one signed number in a wider signed type, which needs its copies.
-pub fn is_widened_number(traced: Value) -> Bool {
+// Whether it's just one signed number in a wider signed type.
+fn is_widened_number(traced: Value) -> Bool {
   :input(lowest) = traced.bits[0] else return false
   traced.shape.is_signed
     and lowest.index == 0

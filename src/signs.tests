@@ -72,3 +72,14 @@ test "a sign spreads just where an input's bit gets to a second position" (pipel
     expect reported == if is_one_number { 0 } else { copies }
   }
 }
+
+test "a signed number that's clamped is still just a number" {
+  body = each(
+    "return max(int(t), -3)",
+    "return min(max(int(t), -40), 87)",
+    "n := int(t); if n > 100 \{ n = 100 }; return n",
+  )
+  expect findings("func f(t int8) int \{ {body} }") == []
+  expect findings(`func f(t int8) uint16 { return uint16(max(int16(t), -3)) }`)
+    == ["sign spreads: the sign bit t[7] is copied into bits 15:8"]
+}
