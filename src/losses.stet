@@ -76,7 +76,9 @@ pub fn Losses.all(self, sources: Sources) -> List<Loss> {
   for cut in reverse @cuts {
     below = cut.survivor else continue
     if reported.has(cut.source) or @used_of(sources.at(cut.source)) != 0 { continue }
-    if reported.has(below.source) or @used_of(sources.of(below)) != 0 {
+    used = @used_of(sources.of(below))
+    trimmed = (dropped_anywhere.get(below.source) else 0) & ~used
+    if (trimmed >> below.index) & 1 == 1 and (used != 0 or reported.has(below.source)) {
       found.push(cut.loss(dropped_anywhere, 0))
       reported.add(cut.source)
     }

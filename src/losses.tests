@@ -50,6 +50,11 @@ test "a field that's dropped whole is cut off, though a later step trims the one
   expect findings("func f(hi, lo uint16) bool \{ return {packed} == 3 }") == []
 }
 
+test "testing one bit of a packed word cuts nothing off, wherever that field's other bits go" {
+  body = "w := uint16(hi)<<8 | uint16(lo); return w&1 == 0, lo >> 4"
+  expect findings("func f(hi, lo uint8) (bool, uint8) \{ {body} }") == []
+}
+
 fn is_named_in(messages: [Text], input: InputBit) -> Bool {
   messages.any(message => message.trim_prefix("no word gets ").split_text(", ").any(part => {
     span = part.strip_prefix("{input.name}[") else return false
