@@ -1,4 +1,6 @@
 // Go's binary operators, on values that are only partly known.
+part proofs/products
+
 import ./bit { Bit, describes }
 import ./value { Shape, Value, describe_all, go_convert, go_shift_left, go_shift_right, low_bits }
 
@@ -71,15 +73,44 @@ pub fn subtract(a: Value, b: Value) -> Value {
 
 // Long multiplication, which moves each bit exactly if either side is a power of two.
 pub fn multiply(a: Value, b: Value) -> Value {
-  (factor, digits) = if a.is_fixed() { (b, a) } else { (a, b) }
-  zero = Value.constant(a.shape, 0)
+  claim every sources: [u64], x: u64, y: u64 {
+    if describe_all(a.bits, sources, x)
+        and describe_all(b.bits, sources, y)
+        and a.shape == b.shape {
+      describe_all(result.bits, sources, go_convert(x *% y, a.shape))
+    }
+  }
+
+  if a.is_fixed() { multiply_by_digits(b, a) } else { multiply_by_digits(a, b) }
+}
+
+fn multiply_by_digits(factor: Value, digits: Value) -> Value {
+  claim result.shape == factor.shape
+  claim every sources: [u64], x: u64, y: u64 {
+    if describe_all(factor.bits, sources, x) and describe_all(digits.bits, sources, y) {
+      describe_all(result.bits, sources, go_convert(x *% y, factor.shape))
+    }
+  }
+
+  shape = factor.shape
+  zero = Value.constant(shape, 0)
   var total = zero
-  for i, digit in digits.own_bits() {
+  for i in 0..shape.width {
+    invariant total.shape == shape
+    invariant every sources: [u64], x: u64, y: u64 {
+      if describe_all(factor.bits, sources, x) and describe_all(digits.bits, sources, y) {
+        describe_all(total.bits, sources, go_convert(partial_product(x, y, i), shape))
+      }
+    }
+
+    proof multiply_next_digit(shape, i)
+    digit = digits.bits[i]
     if digit is not :zero {
       total = add(total, value.select(digit, factor.shifted_left(i), zero))
     }
   }
 
+  proof high_digits_drop_out(shape)
   total
 }
 

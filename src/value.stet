@@ -80,6 +80,7 @@ pub fn Value.of(shape: Shape, bits: [Bit; 64]) -> Value {
 }
 
 pub fn Value.constant(shape: Shape, n: u64) -> Value {
+  claim result.shape == shape
   claim every sources: [u64] { describe_all(result.bits, sources, go_convert(n, shape)) }
 
   var bits = [Bit.zero; 64]
