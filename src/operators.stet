@@ -1,8 +1,11 @@
 // Go's binary operators, on values that are only partly known.
-part proofs/products
+part proofs/products, proofs/quotients
 
 import ./bit { Bit, describes }
-import ./value { Shape, Value, describe_all, go_convert, go_shift_left, go_shift_right, low_bits }
+import ./value {
+  Shape, Value, describe_all, go_convert, go_is_negative, go_number, go_shift_left, go_shift_right,
+  low_bits,
+}
 
 pub type Gate = bit_and | bit_or | bit_xor | and_not
 
@@ -163,30 +166,75 @@ pub fn shift(direction: Direction, a: Value, count: Value) -> Value {
 
 pub type Division = quotient | remainder
 
+// Go rounds toward zero, as Stet does. Only the least number divided by -1 has to wrap.
+pub spec fn go_divide(division: Division, x: u64, y: u64, shape: Shape) -> u64 {
+  if y == 0 { return 0 }
+  (dividend, divisor) = (go_number(x, shape), go_number(y, shape))
+  exact = if division is :quotient { dividend / divisor } else { dividend % divisor }
+  go_convert(u64(exact.floor_mod(1 << 64)), shape)
+}
+
 // Dividing by zero panics in Go, so whatever is said of its result is true.
 pub fn divide(division: Division, a: Value, b: Value) -> Value {
+  claim every sources: [u64], x: u64, y: u64 {
+    if describe_all(a.bits, sources, x)
+        and describe_all(b.bits, sources, y)
+        and a.shape == b.shape
+        and y != 0 {
+      describe_all(result.bits, sources, go_divide(division, x, y, a.shape))
+    }
+  }
+
   if a.as_number() is some(x) and b.as_number() is some(y) and y != 0 {
     return Value.constant(a.shape, u64.wrap(if division is :quotient { x / y } else { x % y }))
   }
 
   if a.sign() is not :zero or b.sign() is not :zero { return any_up_to(u64.max_value(), a.shape) }
+  proof divides_plainly(division, a.shape)
+  divide_plainly(division, a, b)
+}
+
+// For operands that are never negative.
+fn divide_plainly(division: Division, a: Value, b: Value) -> Value {
+  claim every sources: [u64], x: u64, y: u64 {
+    if describe_all(a.bits, sources, x)
+        and describe_all(b.bits, sources, y)
+        and not go_is_negative(x, a.shape)
+        and y != 0 {
+      describe_all(result.bits, sources, go_convert(plain_divide(division, x, y), a.shape))
+    }
+  }
+
   if b.as_constant() is some(y) and y.is_power_of_two() {
+    proof divides_by_power(y, a.shape)
     return match division {
       :quotient => a.shifted_right(y.trailing_zeros())
       :remainder => bitwise(:bit_and, a, Value.constant(a.shape, y - 1))
     }
   }
 
-  largest = a.mask_of(each => each is not :zero)
   limit = match division {
-    :quotient => largest / max(b.mask_of(each => each is :one), 1)
-    :remainder => min(largest, max(b.mask_of(each => each is not :zero), 1) - 1)
+    :quotient => a.most() / max(b.least(), 1)
+    :remainder => min(a.most(), max(b.most(), 1) - 1)
+  }
+
+  prove every sources: [u64], x: u64, y: u64 {
+    if describe_all(a.bits, sources, x) and describe_all(b.bits, sources, y) and y != 0 {
+      plain_divide(division, x, y) <= limit
+    }
+  } by {
+    division_is_bounded(x, y, a.most(), b.least(), b.most())
   }
 
   any_up_to(limit, a.shape)
 }
 
 fn any_up_to(limit: u64, shape: Shape) -> Value {
+  claim every sources: [u64], n: u64 {
+    if n <= limit { describe_all(result.bits, sources, go_convert(n, shape)) }
+  }
+
+  proof has_no_higher_bits(limit)
   var bits = [Bit.zero; 64]
   for i in 0..limit.bit_width() { bits[i] = :unknown }
   Value.of(shape, bits)

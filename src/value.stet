@@ -1,4 +1,6 @@
 // What is known about each bit of a Go integer or bool, and the operations that move or mask bits.
+import lemmas
+import masks
 import ./bit { Bit, Wire, describes }
 
 // The Go types whose values are traced. `int`, `uint` and `uintptr` are read as one of these.
@@ -39,6 +41,11 @@ pub spec fn go_convert(n: u64, shape: Shape) -> u64 {
 
 pub spec fn go_is_negative(n: u64, shape: Shape) -> Bool {
   shape is :int8 | :int16 | :int32 | :int64 and has_bit(n, 63)
+}
+
+// The number that the 64 bits stand for.
+pub spec fn go_number(n: u64, shape: Shape) -> Int {
+  if go_is_negative(n, shape) { Int(n) - (1 << 64) } else { Int(n) }
 }
 
 // In Go a count of any size is allowed, and isn't reduced by the width.
@@ -127,23 +134,48 @@ pub fn Value.is_one_source(self) -> Bool {
 
 // The value's 64-bit pattern, if it's the same in every run.
 pub fn Value.as_constant(self) -> u64? {
-  if @is_fixed() { @mask_of(each => each is :one) } else { none }
+  claim every sources: [u64], x: u64 {
+    if describe_all(@bits, sources, x) and result is some(n) { n == x }
+  }
+
+  if not @bits.all(each => each.is_fixed()) { return none }
+  proof lemmas.same_bits_are_equal(@least(), @most())
+  @least()
+}
+
+// The bits that are set in every run.
+pub fn Value.least(self) -> u64 {
+  claim every i in 0..64 { has_bit(result, i) == (@bits[i] is :one) }
+  claim every sources: [u64], x: u64 {
+    if describe_all(@bits, sources, x) { result & ~x == 0 }
+  }
+
+  @mask_of(each => each is :one)
+}
+
+// The bits that may be set in some run.
+pub fn Value.most(self) -> u64 {
+  claim every i in 0..64 { has_bit(result, i) == (@bits[i] is not :zero) }
+  claim every sources: [u64], x: u64 {
+    if describe_all(@bits, sources, x) { x & ~result == 0 }
+  }
+
+  @mask_of(each => each is not :zero)
 }
 
 // The same as a number, which may be negative.
 pub fn Value.as_number(self) -> i128? {
+  claim every sources: [u64], x: u64 {
+    if describe_all(@bits, sources, x) and result is some(n) { n == go_number(x, @shape) }
+  }
+
   pattern = try @as_constant()
   if @shape.is_signed { i128(Int.wrap(pattern)) } else { i128(pattern) }
 }
 
 // Has a bit set at each of the 64 positions whose bit passes the test.
 pub fn Value.mask_of(self, passes: fn(Bit) -> Bool) -> u64 {
-  var mask: u64 = 0
-  for i in 0..64 {
-    if passes(@bits[i]) { mask |= u64(1) << i }
-  }
-
-  mask
+  masks.bitmask_x64(i => passes(@bits[i]))
 }
 
 pub fn Value.inverted(self) -> Value {
