@@ -21,8 +21,20 @@ type Path {
   way: Way = first_way,
 }
 
+// Whether a run where the sources have these values may be on this way.
+spec fn Path.admits(self, sources: [u64]) -> Bool { @is_reachable and @facts.hold(sources) }
+
 // Goes on where the condition is one, and returns the way where it's zero.
 fn Tracer.fork(edit self, condition: Bit) -> Path {
+  // Each run goes on by the way that it really takes, and all that's assumed there is true of it.
+  claim every sources: [u64], outcome: Bool {
+    if (old @path).admits(sources)
+        and facts.are_true(old @meanings, sources)
+        and bit.describes(condition, sources, outcome) {
+      if outcome { @path.admits(sources) } else { result.admits(sources) }
+    }
+  }
+
   match condition {
     :one => Path { is_reachable: false }
     :zero => replace(edit @path, Path { is_reachable: false })
