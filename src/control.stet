@@ -256,24 +256,16 @@ fn Tracer.merge(
   name: Str,
   keeps_name: Bool = false,
 ) -> Value {
-  on_first = junction.first.facts.refine(a)
-  on_second = junction.second.facts.refine(b)
-  var bits = value.select(junction.choice, on_first, on_second).bits
-  for at in 0..a.shape.width {
-    // One side's bit may be right on both ways, given what's known on the other.
-    if junction.first.facts.refine_bit(b.bits[at]) == on_first.bits[at] {
-      bits[at] = b.bits[at]
-    } else if junction.second.facts.refine_bit(a.bits[at]) == on_second.bits[at] {
-      bits[at] = a.bits[at]
-    } else if bits[at] is :unknown {
-      for side in [on_first.bits[at], on_second.bits[at]] {
-        if side is :input(wire) { @inspector.losses.note_use([wire], @sources) }
-      }
+  Merge { on_first, on_second, mixed } =
+    junction.first.facts.merge(junction.second.facts, junction.choice, a, b)
+  for at, each in mixed.own_bits() {
+    if each is not :unknown { continue }
+    for side in [on_first.bits[at], on_second.bits[at]] {
+      if side is :input(wire) { @inspector.losses.note_use([wire], @sources) }
     }
   }
 
   choice = @sources.name_run(Run { low: 0, width: 1, first: junction.choice, repeats: false })
-  mixed = Value.of(a.shape, bits)
   merged = @sources.name_mix(mixed, on_first, on_second, :computed, name, (x, y) => {
     if keeps_name { return name }
     if junction.choice is :unknown { "{x} or {y}" } else { "{x} if {choice}, else {y}" }

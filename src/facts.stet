@@ -191,8 +191,16 @@ fn Facts.settle(self, wire: Wire, relation: Relation, a: Value, b: Value, outcom
 
 // What holds whichever of the two ways was taken.
 pub fn Facts.shared_with(self, other: Facts) -> Facts {
+  claim every sources: [u64] {
+    if @hold(sources) or other.hold(sources) { result.hold(sources) }
+  }
+
   var by_source = Map<Size, Known>()
   for source, mine in @by_source {
+    invariant every wire: Wire {
+      if Facts { by_source }.say_one(wire) { @say_one(wire) and other.say_one(wire) }
+    }
+
     theirs = other.by_source.get(source) else continue
     known = Known { zeros: mine.zeros & theirs.zeros, ones: mine.ones & theirs.ones }
     if known != Known {} { by_source[source] = known }
@@ -203,13 +211,67 @@ pub fn Facts.shared_with(self, other: Facts) -> Facts {
 
 // A bit that is one on this way and zero on the other, or else unknown.
 pub fn Facts.contrast_with(self, other: Facts) -> Bit {
+  claim every sources: [u64] {
+    if @hold(sources) { describes(result, sources, true) }
+  }
+
+  claim every sources: [u64] {
+    if other.hold(sources) { describes(result, sources, false) }
+  }
+
   for source, mine in @by_source {
     theirs = other.by_source.get(source) else continue
     opposed = mine.ones & theirs.zeros | mine.zeros & theirs.ones
     if opposed == 0 { continue }
     index = opposed.trailing_zeros()
-    return :input(Wire { source, index, is_inverted: (mine.zeros >> index) & 1 == 1 })
+    wire = Wire { source, index, is_inverted: ((mine.zeros & theirs.ones) >> index) & 1 == 1 }
+    prove @say_one(wire) and other.say_one(wire.inverted())
+    return :input(wire)
   }
 
   :unknown
+}
+
+// A value on each of two ways, given what's known there, and where they meet.
+pub data Merge { on_first: Value, on_second: Value, mixed: Value }
+
+// For a value that is `a` on this way and `b` on the other. `choice` is their contrast.
+pub fn Facts.merge(self, other: Facts, choice: Bit, a: Value, b: Value) -> Merge {
+  claim result.mixed.shape == a.shape
+  claim every sources: [u64], x: u64 {
+    if @hold(sources) and describes(choice, sources, true) and stands_for(a, sources, x) {
+      stands_for(result.mixed, sources, x)
+    }
+  }
+
+  claim every sources: [u64], y: u64 {
+    if other.hold(sources)
+        and describes(choice, sources, false)
+        and stands_for(b, sources, y)
+        and a.shape == b.shape {
+      stands_for(result.mixed, sources, y)
+    }
+  }
+
+  on_first = @refine(a)
+  on_second = other.refine(b)
+  var bits = [Bit.unknown; 64]
+  for at in 0..a.shape.width { bits[at] = @merge_bit(other, choice, a.bits[at], b.bits[at]) }
+
+  Merge { on_first, on_second, mixed: Value.of(a.shape, bits) }
+}
+
+fn Facts.merge_bit(self, other: Facts, choice: Bit, a: Bit, b: Bit) -> Bit {
+  claim every sources: [u64], x: Bool {
+    if @hold(sources) and describes(choice, sources, true) and describes(a, sources, x)
+        or other.hold(sources) and describes(choice, sources, false) and describes(b, sources, x) {
+      describes(result, sources, x)
+    }
+  }
+
+  (on_first, on_second) = (@refine_bit(a), other.refine_bit(b))
+
+  // One side's bit may be right on both ways, given what's known on the other.
+  if @refine_bit(b) == on_first { return b }
+  if other.refine_bit(a) == on_second { a } else { bit.select(choice, on_first, on_second) }
 }

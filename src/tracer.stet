@@ -4,7 +4,7 @@ part calls, control, loans, packing, places, references, switching
 import ./bit { Bit }
 import ./comparison
 import ./exposures { BitSet, Exposures }
-import ./facts { Facts, Meaning }
+import ./facts { Facts, Meaning, Merge }
 import ./findings { Finding, Inspector }
 import ./flags { Change, Flags, Home, Setting, Way, first_way }
 import ./history { History, Join, Traced }
