@@ -256,6 +256,18 @@ fn Tracer.merge(
   name: Str,
   keeps_name: Bool = false,
 ) -> Value {
+  claim every sources: [u64], x: u64 {
+    if junction.first.facts.hold(sources)
+          and bit.describes(junction.choice, sources, true)
+          and value.stands_for(a, sources, x)
+        or junction.second.facts.hold(sources)
+          and bit.describes(junction.choice, sources, false)
+          and value.stands_for(b, sources, x)
+          and a.shape == b.shape {
+      is_true_or_new(result, (old @sources).count(), sources, x)
+    }
+  }
+
   Merge { on_first, on_second, mixed } =
     junction.first.facts.merge(junction.second.facts, junction.choice, a, b)
   for at, each in mixed.own_bits() {

@@ -8,17 +8,12 @@ pub type Meaning =
   | compares(Relation, Frozen<Value>, Frozen<Value>)
   | implies(Bool, Bit, Bit)  // If the source has this value, both bits are one.
 
-// Whether the value is a true description of `n`, which is a number of its type.
-pub spec fn stands_for(traced: Value, sources: [u64], n: u64) -> Bool {
-  describe_all(traced.bits, sources, n) and n == go_convert(n, traced.shape)
-}
-
 spec fn is_one(wire: Wire, sources: [u64]) -> Bool { describes(:input(wire), sources, true) }
 
 spec fn comes_out(relation: Relation, a: Value, b: Value, sources: [u64], outcome: Bool) -> Bool {
   any x: u64, y: u64 {
-    stands_for(a, sources, x)
-      and stands_for(b, sources, y)
+    value.stands_for(a, sources, x)
+      and value.stands_for(b, sources, y)
       and go_compare(relation, x, y, a.shape) == outcome
   }
 }
@@ -76,7 +71,9 @@ pub fn Facts.refine_bit(self, traced: Bit) -> Bit {
 pub fn Facts.refine(self, traced: Value) -> Value {
   claim result.shape == traced.shape
   claim every sources: [u64], x: u64 {
-    if @hold(sources) and stands_for(traced, sources, x) { stands_for(result, sources, x) }
+    if @hold(sources) and value.stands_for(traced, sources, x) {
+      value.stands_for(result, sources, x)
+    }
   }
 
   var bits = traced.bits
@@ -239,17 +236,17 @@ pub data Merge { on_first: Value, on_second: Value, mixed: Value }
 pub fn Facts.merge(self, other: Facts, choice: Bit, a: Value, b: Value) -> Merge {
   claim result.mixed.shape == a.shape
   claim every sources: [u64], x: u64 {
-    if @hold(sources) and describes(choice, sources, true) and stands_for(a, sources, x) {
-      stands_for(result.mixed, sources, x)
+    if @hold(sources) and describes(choice, sources, true) and value.stands_for(a, sources, x) {
+      value.stands_for(result.mixed, sources, x)
     }
   }
 
   claim every sources: [u64], y: u64 {
     if other.hold(sources)
         and describes(choice, sources, false)
-        and stands_for(b, sources, y)
+        and value.stands_for(b, sources, y)
         and a.shape == b.shape {
-      stands_for(result.mixed, sources, y)
+      value.stands_for(result.mixed, sources, y)
     }
   }
 

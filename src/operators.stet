@@ -19,6 +19,7 @@ pub spec fn go_gate(gate: Gate, x: u64, y: u64) -> u64 {
 }
 
 pub fn bitwise(gate: Gate, a: Value, b: Value) -> Value {
+  claim result.shape == a.shape
   claim every sources: [u64], x: u64, y: u64 {
     if describe_all(a.bits, sources, x) and describe_all(b.bits, sources, y) {
       describe_all(result.bits, sources, go_convert(go_gate(gate, x, y), a.shape))

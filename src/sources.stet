@@ -2,7 +2,7 @@
 //
 // Bits that an operator leaves unknown become a new source. They're still reported as unknown, but
 // they can then be followed through later shifts and masks, just as an input's can.
-import ./bit { Bit, Wire }
+import ./bit { Bit, Wire, describes }
 import ./layout { Run, Span }
 import ./value { Shape, Value }
 
@@ -36,6 +36,33 @@ pub fn Sources.any_value(edit self, name: Str, shape: Shape, origin: Origin) -> 
   Value.of_source(shape, source, shape.width, shape.is_signed)
 }
 
+pub spec fn Sources.count(self) -> Int { @all.size }
+
+// Whether `after` is `before`, but for a different bit of a new source in place of each unknown
+// one.
+pub spec fn only_names(before: Value, after: Value, first_new: Int) -> Bool {
+  after.shape == before.shape and every i in 0..before.shape.width {
+    if before.bits[i] is :unknown {
+      after.bits[i] is :input(wire)
+        and wire.source >= first_new
+        and not wire.is_inverted
+        and every k in 0..i {
+          before.bits[k] is not :unknown or after.bits[k] != after.bits[i]
+        }
+    } else {
+      after.bits[i] == before.bits[i]
+    }
+  }
+}
+
+// Whether each bit is true of `n`, or else is a new source's, which is reported as unknown.
+pub spec fn is_true_or_new(traced: Value, first_new: Int, sources: [u64], n: u64) -> Bool {
+  every i in 0..traced.shape.width {
+    describes(traced.bits[i], sources, has_bit(n, i))
+      or traced.bits[i] is :input(wire) and wire.source >= first_new
+  }
+}
+
 // Makes a source of the value's unknown bits, which keep their positions.
 pub fn Sources.name_unknown(
   edit self,
@@ -43,10 +70,21 @@ pub fn Sources.name_unknown(
   traced: Value,
   origin: Origin = :computed,
 ) -> Value {
+  claim only_names(traced, result, (old self).count())
+
   highest = traced.own_bits().find_last_where(each => each is :unknown) else return traced
   source = @add(Source { name, width: highest + 1, origin })
   var bits = traced.bits
-  for index in 0..=highest {
+  for index in 0..highest + 1 {
+    invariant every k in 0..64 {
+      bits[k]
+        == if k < index and traced.bits[k] is :unknown {
+          :input(Wire { source, index: k })
+        } else {
+          traced.bits[k]
+        }
+    }
+
     if bits[index] is :unknown { bits[index] = :input(Wire { source, index }) }
   }
 
@@ -64,9 +102,30 @@ pub fn Sources.name_mix(
   fallback: Str,
   join: fn(Str, Str) -> Text,
 ) -> Value {
+  claim only_names(mixed, result, (old self).count())
+
   var marks = [false; 64], bits = mixed.bits
-  for at, each in mixed.own_bits() { marks[at] = each is :unknown }
-  for stretch in layout.spans(marks, a.bits, b.bits) {
+  for at, each in mixed.own_bits() {
+    invariant every k in 0..64 { marks[k] == (k < at and mixed.bits[k] is :unknown) }
+
+    marks[at] = each is :unknown
+  }
+
+  spec first_new = @all.size
+  stretches = layout.spans(marks, a.bits, b.bits)
+  for done, stretch in stretches {
+    invariant @all.size == first_new + done
+    invariant every k in 0..64 {
+      if any earlier in stretches[..done] { earlier.low <= k < earlier.low + earlier.width } {
+        bits[k] is :input(wire)
+          and not wire.is_inverted
+          and first_new <= wire.source < @all.size
+          and stretches[wire.source - first_new].low + wire.index == k
+      } else {
+        bits[k] == mixed.bits[k]
+      }
+    }
+
     joined = join(@name_span(a, stretch), @name_span(b, stretch))
     name: Text = if joined.size <= longest_name { joined } else { fallback }
     source = @add(Source { name, width: stretch.width, origin })

@@ -14,12 +14,12 @@ import ./marks { Marks }
 import ./memory { Cell, Contents, Key, Location, Memory, Root }
 import ./operators
 import ./overwrites { Overwrite, Overwrites }
-import ./sources { Origin, Source, Sources }
+import ./sources { Origin, Source, Sources, is_true_or_new }
 import ./syntax {
   Binary, Body, Branch, Call, Comparison, Expression, Form, Function, Label, Load, Loan, Local,
   Logical, Loop, Operator, Output, Outside, Place, Reference, Site, Slot, Unplaced,
 }
-import ./value { Shape, Value }
+import ./value { Shape, Value, describe_all, go_convert }
 import ./widths { Declaration }
 import ./words { Word, Words }
 
@@ -293,6 +293,18 @@ fn Tracer.calculate(edit self, binary: Binary, site: Site, target: Str) -> Trace
   traced
 }
 
+// What Go gives for the operator, or none if it panics.
+spec fn go_operate(operator: Operator, x: u64, y: u64, shape: Shape) -> u64? {
+  match operator {
+    :gate(gate) => go_convert(operators.go_gate(gate, x, y), shape)
+    :shift(direction) => operators.go_shift(direction, x, min(Int(y), 64), shape)
+    :add => go_convert(x +% y, shape)
+    :subtract => go_convert(x -% y, shape)
+    :multiply => go_convert(x *% y, shape)
+    :divide(division) => if y == 0 { none } else { operators.go_divide(division, x, y, shape) }
+  }
+}
+
 fn Tracer.operate(
   edit self,
   binary: Binary,
@@ -301,14 +313,16 @@ fn Tracer.operate(
   right: Value,
   origin: Origin,
 ) -> Value {
-  answer = match binary.operator {
-    :gate(gate) => operators.bitwise(gate, left, right)
-    :shift(direction) => operators.shift(direction, left, right)
-    :add => operators.add(left, right)
-    :subtract => operators.subtract(left, right)
-    :multiply => operators.multiply(left, right)
-    :divide(division) => operators.divide(division, left, right)
+  claim every sources: [u64], x: u64, y: u64 {
+    if value.stands_for(left, sources, x)
+        and value.stands_for(right, sources, y)
+        and (binary.operator is :shift(_) or left.shape == right.shape)
+        and go_operate(binary.operator, x, y, left.shape) is some(real) {
+      is_true_or_new(result, (old @sources).count(), sources, real)
+    }
   }
+
+  answer = apply(binary.operator, left, right)
 
   // A helper's masks and comparisons are there for other arguments too.
   if binary.operator is :gate(:bit_and | :and_not) and not @is_in_helper() {
@@ -322,6 +336,26 @@ fn Tracer.operate(
   }
 
   @sources.name_unknown(site.text, without_fragments(answer, left, right), origin)
+}
+
+fn apply(operator: Operator, left: Value, right: Value) -> Value {
+  claim every sources: [u64], x: u64, y: u64 {
+    if value.stands_for(left, sources, x)
+        and value.stands_for(right, sources, y)
+        and (operator is :shift(_) or left.shape == right.shape)
+        and go_operate(operator, x, y, left.shape) is some(real) {
+      describe_all(result.bits, sources, real)
+    }
+  }
+
+  match operator {
+    :gate(gate) => operators.bitwise(gate, left, right)
+    :shift(direction) => operators.shift(direction, left, right)
+    :add => operators.add(left, right)
+    :subtract => operators.subtract(left, right)
+    :multiply => operators.multiply(left, right)
+    :divide(division) => operators.divide(division, left, right)
+  }
 }
 
 fn Tracer.note_losses(
@@ -378,6 +412,11 @@ fn Tracer.collides(
 // The low bits of `temp + 40` are temp's own, but a reader thinks of the sum as one field. So when
 // arithmetic on a single source leaves any bit unknown, all that vary are treated that way.
 fn without_fragments(answer: Value, left: Value, right: Value) -> Value {
+  claim result.shape == answer.shape
+  claim every i in 0..answer.shape.width {
+    result.bits[i] is :unknown or result.bits[i] == answer.bits[i]
+  }
+
   involved = Set.of((left.wires() + right.wires()).map(wire => wire.source))
   if involved.size > 1 or not answer.own_bits().has(:unknown) { return answer }
   var bits = answer.bits

@@ -39,6 +39,11 @@ pub spec fn go_convert(n: u64, shape: Shape) -> u64 {
   }
 }
 
+// Whether the value is a true description of `n`, which is a number of its type.
+pub spec fn stands_for(traced: Value, sources: [u64], n: u64) -> Bool {
+  describe_all(traced.bits, sources, n) and n == go_convert(n, traced.shape)
+}
+
 pub spec fn go_is_negative(n: u64, shape: Shape) -> Bool {
   shape is :int8 | :int16 | :int32 | :int64 and has_bit(n, 63)
 }

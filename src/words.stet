@@ -22,6 +22,12 @@ pub fn Words.new() -> Words { Words {} }
 
 // A loop may reach one place many times, and the word there keeps what's true every time.
 pub fn Words.add(edit self, word: Word, edit sources: Sources) {
+  // A bit is only drawn as fixed if it has that value this time, and had it every time before.
+  claim @value_at(word) is some(drawn) and fixes_no_more(drawn, word.value)
+  claim if (old self).value_at(word) is some(earlier) {
+    @value_at(word) is some(drawn) and fixes_no_more(drawn, earlier)
+  }
+
   edit known = @by_place.get_or_insert((word.label, word.calls, word.site), word)
   var bits = copy known.value.bits
   for at in 0..64 {
@@ -29,6 +35,16 @@ pub fn Words.add(edit self, word: Word, edit sources: Sources) {
   }
 
   known.value = sources.name_unknown(word.site.text, Value.of(word.value.shape, bits))
+}
+
+spec fn Words.value_at(self, place: Word) -> Value? {
+  @by_place.get((place.label, place.calls, place.site))?.value
+}
+
+spec fn fixes_no_more(drawn: Value, traced: Value) -> Bool {
+  every i in 0..drawn.shape.width {
+    drawn.bits[i] is :input(_) or drawn.bits[i] == traced.bits[i]
+  }
 }
 
 // Each pass takes a new reading of `temp`, and all of them are drawn as temp.
