@@ -4,11 +4,18 @@ import ./layout { Span }
 import ./syntax { Operator }
 import ./value { Value }
 
-spec fn are_two_fields(a: Bit, b: Bit) -> Bool {
+pub spec fn are_two_fields(a: Bit, b: Bit) -> Bool {
   a is :input(_) | :unknown and b is :input(_) | :unknown and (a is :unknown or a != b)
 }
 
-spec fn is_covered(spans: [Span], at: Int) -> Bool {
+// Whether `|` would lose one of the two.
+pub spec fn overwrites(a: Bit, b: Bit) -> Bool {
+  are_two_fields(a, b)
+    or a is :one and b is :input(_) | :unknown
+    or b is :one and a is :input(_) | :unknown
+}
+
+pub spec fn is_covered(spans: [Span], at: Int) -> Bool {
   any span in spans { span.low <= at < span.low + span.width }
 }
 
@@ -17,6 +24,13 @@ pub fn find(operator: Operator, a: Value, b: Value) -> List<Span> {
   claim if operator is :gate(_) | :add {
     every at in 0..a.shape.width {
       if are_two_fields(a.bits[at], b.bits[at]) { is_covered(result, at) }
+    }
+  }
+
+  // So is a constant that overwrites a field.
+  claim if operator is :gate(:bit_or) {
+    every at in 0..a.shape.width {
+      if overwrites(a.bits[at], b.bits[at]) { is_covered(result, at) }
     }
   }
 

@@ -1,44 +1,27 @@
 // Watches a function being traced, and works out what's wrong with it.
-import ./bit { Bit }
-import ./collisions
+import ./bit { Bit, Position }
+import ./collisions { are_two_fields, overwrites }
 import ./comparison { Relation }
 import ./flags { Flags }
 import ./history { Replacement }
 import ./layout { Span }
+import ./ledger { Doubt, Finding, Kind, Ledger, has_collision, positions }
 import ./losses { Loss, Losses }
-import ./operators
 import ./signs { Signs, Spread }
-import ./sources { Sources, span }
+import ./sources { Sources }
 import ./syntax { Operator, Site }
 import ./value { Value }
-
-pub table Kind | title: Str {
-  collision    | "collision"
-  cut_off      | "cut off"
-  erased       | "mask erases everything"
-  sign_spread  | "sign spreads"
-  never_true   | "comparison never succeeds"
-  always_true  | "comparison never fails"
-}
-
-pub data Finding { site: Site, kind: Kind, message: Text }
 
 // A mask or a comparison may be reached many times, and is only at fault if it is every time.
 type Verdict = at_fault(Text) | cleared
 
-// A collision that's reported unless its setting turns out to be a flag's.
-data Doubt { site: Site, left: Value, right: Value, setting: Size }
-
-// The findings of one site are listed as they were met, so a doubt keeps its turn among them.
-type Entry = sure(Finding) | doubtful(Size)
-
 pub type Inspector {
   pub losses: Losses = Losses(),
   pub signs: Signs = Signs(),
-  found: Set<Entry> = Set(),
-  doubts: List<Doubt> = [],
+  pub readonly ledger: Ledger = Ledger(),
   verdicts: Map<(Site, Kind), Verdict> = Map(),
 }
+  claim every method { @ledger.keeps(old @ledger) }
 
 pub fn Inspector.new() -> Inspector { Inspector {} }
 
@@ -52,13 +35,25 @@ pub fn Inspector.combined(
   setting: Size?,
   sources: Sources,
 ) -> Bool {
+  claim every at in 0..min(left.shape.width, right.shape.width) {
+    spec (a, b) = (left.bits[at], right.bits[at])
+    if operator is :gate(_) | :add and are_two_fields(a, b)
+        or operator is :gate(:bit_or) and overwrites(a, b) {
+      result
+        and if setting is some(id) {
+          @ledger.suspects(site, at, id)
+        } else {
+          @ledger.is_sure_of(site, at)
+        }
+    }
+  }
+
   overlaps = collisions.find(operator, left, right)
   if overlaps.is_empty() { return false }
   if setting is some(id) {
-    @found.add(:doubtful(@doubts.size))
-    @doubts.push(Doubt { site, left, right, setting: id })
+    @ledger.add_doubt(Doubt { site, left, right, setting: id })
   } else {
-    for each in described(site, overlaps, left, right, sources) { @found.add(:sure(each)) }
+    @ledger.add_collisions(site, overlaps, left, right, sources)
   }
 
   for spread in @signs.spreads(left) + @signs.spreads(right) {
@@ -71,39 +66,24 @@ pub fn Inspector.combined(
 }
 
 pub fn Inspector.replaced(edit self, site: Site, replacements: [Replacement], sources: Sources) {
+  claim if every each in replacements { are_two_fields(each.earlier.bit, each.later.bit) } {
+    every each in replacements { @ledger.is_sure_of(site, each.at) }
+  }
+
   var earlier = [Bit.zero; 64], later = [Bit.zero; 64]
-  for each in replacements {
+  for done, each in replacements {
+    invariant if every any_one in replacements {
+      are_two_fields(any_one.earlier.bit, any_one.later.bit)
+    } {
+      every past in replacements[..done] { are_two_fields(earlier[past.at], later[past.at]) }
+    }
+
     earlier[each.at] = each.earlier.bit
     later[each.at] = each.later.bit
   }
 
   (left, right) = (Value.of(:uint64, earlier), Value.of(:uint64, later))
-  for each in described(site, collisions.find(:add, left, right), left, right, sources) {
-    @found.add(:sure(each))
-  }
-}
-
-fn described(
-  site: Site,
-  overlaps: [Span],
-  left: Value,
-  right: Value,
-  sources: Sources,
-) -> List<Finding> {
-  overlaps.reversed().map(overlap => {
-    fields = "{field(left, overlap, sources)} and {field(right, overlap, sources)}"
-    Finding { site, kind: :collision, message: "{fields} are combined in {positions(overlap)}" }
-  })
-}
-
-fn Doubt.findings(self, excused: u64, sources: Sources) -> List<Finding> {
-  rest = operators.bitwise(:and_not, @right, Value.constant(@right.shape, excused))
-  described(@site, collisions.find(:gate(:bit_or), @left, rest), @left, rest, sources)
-}
-
-fn field(side: Value, at: Span, sources: Sources) -> Text {
-  name = sources.name_span(side, at)
-  if side.bits[at.low].is_fixed() { "constant {name}" } else { name }
+  @ledger.add_collisions(site, collisions.find(:add, left, right), left, right, sources)
 }
 
 // For a value that leaves the function. One that's only passed on hasn't got its bits into a word.
@@ -122,7 +102,8 @@ pub fn Inspector.delivered(
 
 fn Inspector.add_spread(edit self, site: Site, spread: Spread, sources: Sources) {
   sign = sources.of(spread.sign).part(spread.sign.index, 1)
-  @add(site, :sign_spread, "the sign bit {sign} is copied into {positions(spread.at)}")
+  message = "the sign bit {sign} is copied into {positions(spread.at)}"
+  @ledger.add(Finding { site, kind: :sign_spread, message })
 }
 
 // For `&` and `&^`.
@@ -187,35 +168,42 @@ fn contents(side: Value, sources: Sources) -> Text {
   "has only {parts.join(" and ")}"
 }
 
-fn positions(bits: Span) -> Text {
-  "{if bits.width == 1 { "bit" } else { "bits" }} {span(bits.low, bits.width)}"
-}
-
-fn Inspector.add(edit self, site: Site, kind: Kind, message: Str) {
-  @found.add(:sure(Finding { site, kind, message }))
-}
-
 // In the order of the source.
 pub fn Inspector.findings(self, flags: Flags, sources: Sources) -> List<Finding> {
-  var all = Set<Finding>()
-  for entry in @found {
-    match entry {
-      :sure(finding) => all.add(finding)
-      :doubtful(index) => {
-        doubt = @doubts[index]
-        all.extend(doubt.findings(flags.settings[doubt.setting].excused(), sources))
-      }
+  // A collision is only left out where a switched flag excuses it.
+  claim every site: Site, at: Position {
+    if @ledger.is_sure_of(site, at) { has_collision(result, site, at) }
+  }
+
+  claim every site: Site, at: Position, id: Size {
+    if @ledger.suspects(site, at, id) and not flags.excuses(id, at) {
+      has_collision(result, site, at)
     }
   }
 
-  for loss in @losses.all(sources) {
-    all.add(Finding { site: loss.site, kind: :cut_off, message: loss_message(loss, sources) })
-  }
+  entered = @ledger.findings(flags, sources)
+  in_order(entered, @others(sources))
+}
+
+// The findings that aren't in the ledger, since they're only settled once the function has ended.
+fn Inspector.others(self, sources: Sources) -> List<Finding> {
+  var found = @losses.all(sources).map(loss => {
+    Finding { site: loss.site, kind: :cut_off, message: loss_message(loss, sources) }
+  })
 
   for (site, kind), verdict in @verdicts {
-    if verdict is :at_fault(message) { all.add(Finding { site, kind, message }) }
+    if verdict is :at_fault(message) { found.push(Finding { site, kind, message }) }
   }
 
+  found
+}
+
+fn in_order(first: [Finding], second: [Finding]) -> List<Finding> {
+  claim every finding in first { result.has(finding) }
+  claim every finding in second { result.has(finding) }
+
+  var all = Set.of(first)
+  all.extend(second)
   all.keys().sorted_by(each => (each.site.line, each.site.column))
 }
 

@@ -193,6 +193,12 @@ pub fn Flags.give_up(edit self, first: Size) {
   for edit setting in @settings[first..] { setting.bits = 0 }
 }
 
+pub spec fn Flags.excuses(self, id: Size, at: Int) -> Bool {
+  @settings.get(id) is some(setting)
+    and setting.is_met
+    and has_bit(setting.bits & setting.spare, at)
+}
+
 // The positions where it's no collision after all.
 pub fn Setting.excused(self) -> u64 {
   if @is_met { @bits & @spare } else { 0 }

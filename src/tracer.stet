@@ -5,10 +5,11 @@ import ./bit { Bit }
 import ./comparison
 import ./exposures { BitSet, Exposures }
 import ./facts { Facts, Meaning, Merge }
-import ./findings { Finding, Inspector }
+import ./findings { Inspector }
 import ./flags { Change, Flags, Home, Setting, Way, first_way }
 import ./history { History, Join, Traced }
 import ./layout { Run }
+import ./ledger { Finding }
 import ./losses { Cause }
 import ./marks { Marks }
 import ./memory { Cell, Contents, Key, Location, Memory, Root }
