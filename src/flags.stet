@@ -157,14 +157,43 @@ fn Flags.total(self, ways: [Way]) -> Stretch {
   total
 }
 
+spec fn decides(changes: Map<Home, Change>, home: Home, at: Int) -> Bool {
+  changes.get(home) is some(change) and has_bit(change.decided, at)
+}
+
 fn Setting.meet(
   edit self,
   changes: Map<Home, Change>,
   is_live: fn(Home) -> Bool,
   is_same_word: fn(Setting, [Size]) -> Bool,
 ) {
+  // A bit stays excusable only if the other way decides it somewhere, and wherever the old bit was.
+  claim every at in 0..64 {
+    if has_bit(@bits, at) {
+      has_bit(old @bits, at)
+        and (any home, _ in @homes { decides(changes, home, at) })
+        and every home, is_in_place in @homes {
+          if is_in_place and is_live(home) { decides(changes, home, at) }
+        }
+    }
+  }
+
   var in_some: u64 = 0, in_each_place = u64.max_value(), is_met = @is_met
   for home, is_in_place in @homes {
+    invariant every at in 0..64 {
+      if has_bit(in_some, at) {
+        any other, _ in @homes { decides(changes, other, at) }
+      }
+    }
+
+    invariant every at in 0..64 {
+      every other, was_there in @homes {
+        if has_bit(in_each_place, at) and not _rest.has(other) and was_there and is_live(other) {
+          decides(changes, other, at)
+        }
+      }
+    }
+
     change = changes.get(home) else Change {}
     in_some |= change.decided
     if is_in_place and is_live(home) { in_each_place &= change.decided }

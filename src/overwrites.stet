@@ -25,6 +25,9 @@ const most_waiting = 16
 
 // Returns any that can't wait longer.
 pub fn Overwrites.add(edit self, take overwrite: Overwrite) -> Overwrite? {
+  claim old @waiting + [overwrite]
+    == if result is some(oldest) { [oldest] + @waiting } else { @waiting }
+
   @waiting.push(overwrite)
   if @waiting.size > most_waiting { @waiting.remove(0) } else { none }
 }

@@ -86,6 +86,15 @@ fn Tracer.stop_waiting(edit self, overwrites: Overwrites, flag: Bit) {
 }
 
 fn Tracer.report(edit self, overwrite: Overwrite) {
+  claim if every each in overwrite.replacements { not each.earlier.bit.is_fixed() } {
+    every each in overwrite.replacements {
+      if each.later.bit is :input(_)
+          and not (old @sources).are_one_field(each.earlier.bit, each.later.bit) {
+        @inspector.ledger.is_sure_of(overwrite.site, each.at)
+      }
+    }
+  }
+
   by_other_fields = overwrite.replacements.filter(each => {
     each.later.bit is :input(_) and not @sources.are_one_field(each.earlier.bit, each.later.bit)
   })

@@ -1,9 +1,10 @@
 // Traces a package's functions, and writes up what was found.
 import ./diagram
 import ./layout
+import ./ledger { Finding }
 import ./sources { Sources }
 import ./syntax { Function }
-import ./tracer
+import ./tracer { Trace }
 import ./value { Shape }
 import ./widths { Declaration }
 import ./words { Word }
@@ -14,6 +15,10 @@ pub data Report {
   problems: List<Text> = [],  // Each is a reason that the report is incomplete.
 }
 
+spec fn is_chosen(function: Function, chosen: [Text]) -> Bool {
+  chosen.size == 0 or chosen.has(function.site.text)
+}
+
 // If any functions are chosen, the others are still traced, to check the declarations against them.
 pub fn build(
   file_names: [Text],
@@ -21,8 +26,42 @@ pub fn build(
   declarations: [Declaration],
   chosen: [Text],
 ) -> Report {
+  // Code that couldn't be traced, or only partly, is never passed off as clean.
+  claim every index, function in functions {
+    if is_chosen(function, chosen)
+        and (function.obstacle is not none
+          or tracer.trace(functions, index, declarations).unfollowed is not none) {
+      result.exit_code() == 2
+    }
+  }
+
+  // Each finding has its line, and the exit code says that there's one.
+  claim every index, function in functions {
+    if is_chosen(function, chosen) and function.obstacle is none {
+      every finding in tracer.trace(functions, index, declarations).findings {
+        result.lines.has(finding_line(finding, file_names)) and result.exit_code() != 0
+      }
+    }
+  }
+
   var report = Report {}, widths_used = Set<(Int, Shape)>()
   for index, function in functions {
+    invariant every done in 0..index {
+      if is_chosen(functions[done], chosen)
+          and (functions[done].obstacle is not none
+            or tracer.trace(functions, done, declarations).unfollowed is not none) {
+        not report.problems.is_empty()
+      }
+    }
+
+    invariant every done in 0..index {
+      if is_chosen(functions[done], chosen) and functions[done].obstacle is none {
+        every finding in tracer.trace(functions, done, declarations).findings {
+          report.lines.has(finding_line(finding, file_names)) and report.finding_count > 0
+        }
+      }
+    }
+
     name = function.site.text
     is_shown = chosen.is_empty() or chosen.has(name)
     if function.obstacle is some(obstacle) {
@@ -40,12 +79,7 @@ pub fn build(
 
     if not is_shown or (trace.words.is_empty() and trace.findings.is_empty()) { continue }
     report.add(["== {name} ({file_names[function.site.file]}:{function.site.line})"])
-    for word in trace.words { report.add(word_lines(word, trace.sources)) }
-    for finding in trace.findings {
-      heading = "{finding.site.locate(file_names)}: {finding.kind.title}: {finding.message}"
-      report.add([heading, "    {finding.site.text}"])
-      report.finding_count += 1
-    }
+    report.add_trace(trace, file_names)
   }
 
   for name in chosen {
@@ -74,6 +108,24 @@ fn width_problems(declarations: [Declaration], used: Set<(Int, Shape)>) -> List<
   }
 
   problems
+}
+
+fn Report.add_trace(edit self, trace: Trace, file_names: [Text]) {
+  claim (old @lines).is_prefix_of(@lines) and @problems == old @problems
+  claim @finding_count == old @finding_count + trace.findings.size
+  claim every finding in trace.findings { @lines.has(finding_line(finding, file_names)) }
+
+  for word in trace.words { @add(word_lines(word, trace.sources)) }
+  for finding in trace.findings {
+    @add([finding_line(finding, file_names), "    {finding.site.text}"])
+    @finding_count += 1
+  }
+}
+
+fn finding_line(finding: Finding, file_names: [Text]) -> Text {
+  claim result.ends_with(finding.message)
+
+  "{finding.site.locate(file_names)}: {finding.kind.title}: {finding.message}"
 }
 
 fn Report.add(edit self, take paragraph: List<Text>) {

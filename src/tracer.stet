@@ -2,6 +2,7 @@
 part calls, control, loans, packing, places, references, switching
 
 import ./bit { Bit }
+import ./collisions { are_two_fields }
 import ./comparison
 import ./exposures { BitSet, Exposures }
 import ./facts { Facts, Meaning, Merge }
@@ -390,6 +391,31 @@ fn Tracer.collides(
   target: Str,
   setting: Size?,
 ) -> Bool {
+  proved require setting is none or left.is_fixed() or right.is_fixed()
+
+  // Two fields in one position are reported, and no branch, name or flag can excuse that.
+  claim every at in 0..min(left.shape.width, right.shape.width) {
+    if binary.operator is :gate(_) | :add and are_two_fields(left.bits[at], right.bits[at]) {
+      @inspector.ledger.is_sure_of(site, at)
+    }
+  }
+
+  // A constant that a branch sets counts as a field, though it may yet be a switched flag.
+  claim every at in 0..min(left.shape.width, right.shape.width) {
+    if binary.operator is :gate(:bit_or | :bit_xor) | :add
+        and binary.is_update
+        and right.is_fixed()
+        and right.bits[at] is :one
+        and old @flag is some(flag)
+        and are_two_fields(left.bits[at], flag) {
+      if setting is some(id) {
+        @inspector.ledger.suspects(site, at, id)
+      } else {
+        @inspector.ledger.is_sure_of(site, at)
+      }
+    }
+  }
+
   sets_bits = binary.operator is :gate(:bit_or | :bit_xor) | :add
   if not (sets_bits and binary.is_update and right.is_fixed()) {
     return @inspector.combined(site, binary.operator, left, right, setting, @sources)
