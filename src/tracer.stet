@@ -70,6 +70,8 @@ type Tracer {
   flags: Flags = Flags(),
   ended: List<Way> = [],  // The ways that have returned from the traced function, or taken a goto.
 }
+  // A finding outlasts whatever is traced after it.
+  claim every method { @inspector.ledger.keeps(old @inspector.ledger) }
 
 pub fn trace(functions: [Function], index: Size, declarations: [Declaration]) -> Trace {
   function = functions[index]
