@@ -1,5 +1,5 @@
 // Watches a function being traced, and works out what's wrong with it.
-import ./bit { Bit, Position }
+import ./bit { Bit, Position, describes }
 import ./collisions { are_two_fields, overwrites }
 import ./comparison { Relation }
 import ./flags { Flags }
@@ -10,7 +10,7 @@ import ./losses { Loss, Losses }
 import ./signs { Signs, Spread }
 import ./sources { Sources }
 import ./syntax { Operator, Site }
-import ./value { Value }
+import ./value { Value, describe_all }
 
 // A mask or a comparison may be reached many times, and is only at fault if it is every time.
 type Verdict = at_fault(Text) | cleared
@@ -22,6 +22,14 @@ pub type Inspector {
   verdicts: Map<(Site, Kind), Verdict> = Map(),
 }
   claim every method { @ledger.keeps(old @ledger) }
+  // A mask or a comparison that has once been seen to work is never accused.
+  claim every method {
+    every key, verdict in old @verdicts { verdict is not :cleared or @verdicts.get(key) == verdict }
+  }
+
+spec fn Inspector.has_cleared(self, site: Site, kind: Kind) -> Bool {
+  @verdicts.get((site, kind)) is some(:cleared)
+}
 
 pub fn Inspector.new() -> Inspector { Inspector {} }
 
@@ -115,6 +123,10 @@ pub fn Inspector.masked(
   answer: Value,
   sources: Sources,
 ) {
+  claim every values: [u64], n: u64 {
+    if describe_all(answer.bits, values, n) and n != 0 { @has_cleared(site, :erased) }
+  }
+
   if answer.as_constant() != 0 {
     @verdicts[(site, :erased)] = :cleared
   } else if not (left.is_fixed() and right.is_fixed()) {
@@ -131,6 +143,12 @@ pub fn Inspector.compared(
   outcome: Bit,
   sources: Sources,
 ) {
+  claim every values: [u64], holds: Bool {
+    if describes(outcome, values, holds) {
+      @has_cleared(site, if holds { :never_true } else { :always_true })
+    }
+  }
+
   if outcome is :zero {
     @accuse(site, :never_true, sides(left, right, sources))
   } else {
@@ -181,12 +199,20 @@ pub fn Inspector.findings(self, flags: Flags, sources: Sources) -> List<Finding>
     }
   }
 
+  claim every finding in result {
+    finding.is_final() or finding.kind is :cut_off or not @has_cleared(finding.site, finding.kind)
+  }
+
   entered = @ledger.findings(flags, sources)
   in_order(entered, @others(sources))
 }
 
 // The findings that aren't in the ledger, since they're only settled once the function has ended.
 fn Inspector.others(self, sources: Sources) -> List<Finding> {
+  claim every finding in result {
+    finding.kind is :cut_off or not @has_cleared(finding.site, finding.kind)
+  }
+
   var found = @losses.all(sources).map(loss => {
     Finding { site: loss.site, kind: :cut_off, message: loss_message(loss, sources) }
   })
@@ -201,6 +227,7 @@ fn Inspector.others(self, sources: Sources) -> List<Finding> {
 fn in_order(first: [Finding], second: [Finding]) -> List<Finding> {
   claim every finding in first { result.has(finding) }
   claim every finding in second { result.has(finding) }
+  claim every finding in result { first.has(finding) or second.has(finding) }
 
   var all = Set.of(first)
   all.extend(second)

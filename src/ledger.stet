@@ -27,6 +27,9 @@ pub spec fn Finding.is_collision(self, site: Site, at: Int) -> Bool {
   }
 }
 
+// The other kinds depend on what the rest of the function does.
+pub spec fn Finding.is_final(self) -> Bool { @kind is :collision | :sign_spread }
+
 pub spec fn has_collision(findings: [Finding], site: Site, at: Int) -> Bool {
   any finding in findings { finding.is_collision(site, at) }
 }
@@ -43,6 +46,9 @@ pub spec fn Doubt.overwrites_at(self, at: Int) -> Bool {
 type Entry = sure(Finding) | doubtful(Size)
 
 pub type Ledger { entries: Set<Entry> = Set(), doubts: List<Doubt> = [] }
+  claim every entry in @entries {
+    if entry is :sure(finding) { finding.is_final() }
+  }
   claim every method { @keeps(old self) }
 
 // Whether it has a collision that will be reported, whatever else happens.
@@ -67,7 +73,11 @@ pub spec fn Ledger.keeps(self, earlier: Ledger) -> Bool {
 
 pub fn Ledger.new() -> Ledger { Ledger {} }
 
-pub fn Ledger.add(edit self, take finding: Finding) { @entries.add(:sure(finding)) }
+pub fn Ledger.add(edit self, take finding: Finding) {
+  proved require finding.is_final()
+
+  @entries.add(:sure(finding))
+}
 
 pub fn Ledger.add_collisions(
   edit self,
@@ -109,6 +119,8 @@ pub fn Ledger.findings(self, flags: Flags, sources: Sources) -> List<Finding> {
     if @suspects(site, at, id) and not flags.excuses(id, at) { has_collision(result, site, at) }
   }
 
+  claim every finding in result { finding.is_final() }
+
   var all = List<Finding>()
   for entry in @entries {
     invariant every done in @entries {
@@ -138,6 +150,8 @@ fn Doubt.findings(self, flags: Flags, sources: Sources) -> List<Finding> {
     if @overwrites_at(at) and not flags.excuses(@setting, at) { has_collision(result, @site, at) }
   }
 
+  claim every finding in result { finding.kind is :collision }
+
   excused = Value.constant(@right.shape, flags.settings[@setting].excused())
   rest = operators.bitwise(:and_not, @right, excused)
   described(@site, collisions.find(:gate(:bit_or), @left, rest), @left, rest, sources)
@@ -153,6 +167,8 @@ fn described(
   claim every at in 0..64 {
     if is_covered(overlaps, at) { has_collision(result, site, at) }
   }
+
+  claim every finding in result { finding.kind is :collision }
 
   var findings = List<Finding>()
   for done, overlap in reverse overlaps {
