@@ -36,3 +36,9 @@ test "a field that crosses rows is split in the boxes, and whole in the legend" 
     "  11:0  always 0",
   ]
 }
+
+test "a label that's shortened still says that its bits are inverted" {
+  var sources = Sources()
+  low = sources.any_value("bench.mode", :uint8, :input).inverted().shifted_right(5)
+  expect draw(low, sources)[2] == "│ 0   0   0   0   0 │not bench.…│"
+}

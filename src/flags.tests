@@ -267,3 +267,14 @@ test "a select, or a type switch with a default, always takes one of its ways" {
   command = "case v := <-out: on = v > 0; {switched("reg")}; out <- reg"
   expect in_body("for \{ select \{ {command}; case <-out: return 0 } }") == []
 }
+
+test "a select whose clauses all return doesn't hide the branch beside it" {
+  clauses = "select \{ case <-out: reg &^= 4; return 0; case out <- 0: reg |= 4; return 0 }"
+  expect in_body("if on \{ {clauses} } else \{ reg &^= 4 }") == []
+  expect in_body("if on \{ {clauses} } else \{ reg &^= 1 }").size == 1
+}
+
+test "a field that an earlier pass left in memory collides, though the loop ends by a break" {
+  passes = "for \{ if n > 3 \{ break }; n++; reg = m >> 6 << 1; log(0) }"
+  expect in_body("{passes}; {switched("reg")}") == ["reg[2] and on are combined in bit 2"]
+}

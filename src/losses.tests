@@ -77,3 +77,7 @@ test "a declared bit is cut off just when it's lost off the top of a word" (pipe
     }
   }
 }
+
+test "a field of 64 bits that keeps its top isn't cut off" {
+  expect findings("//bits:width x=64\nfunc f(x uint64) uint64 \{ return x &^ 0xF0 }") == []
+}

@@ -117,6 +117,14 @@ test "--func leaves out the other functions and their findings" with scenarios {
   })
 }
 
+test "--func leaves out another function that can't be traced" with scenarios {
+  with_code(`func f[T ~uint8](a, b T) T { return a | b }; func on() bool { return true }`, () => {
+    expect run_command("a.go --func on")
+      == CommandResult { stdout: "== on (a.go:2)\n\nresult (bool, line 2): always 1\n" }
+    expect run_command("a.go --func f").exit_code == 2
+  })
+}
+
 test "--arch sets the width of int, uint and uintptr" with scenarios {
   kind = each("int", "uint", "uintptr")
   sign = if kind == "int" { "" } else { "u" }

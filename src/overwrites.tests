@@ -218,3 +218,26 @@ test "replacing all of the bits that a word came in with cuts nothing off" {
   updates = "{word} = {word}{high} | (a&15)<<4; {word} = {word}{low} | b&15"
   expect findings("var reg uint8\nfunc f(w, a, b uint8) uint8 \{ {updates}; return {word} }") == []
 }
+
+test "a mask clears a field from either side of the `&`" {
+  mask = each("0xCF", "^uint8(0x30)")
+  expect collisions("func f(a, b uint8) (w uint8) \{ w |= a&3<<4; return {mask}&w | b&3<<4 }")
+    == ["a[1:0] and b[1:0] are combined in bits 5:4"]
+}
+
+test "one part of an input doesn't get to replace another" {
+  expect collisions(`func f(a uint8) (w uint8) { w |= a & 3; return w&^3 | a>>2&3 }`)
+    == ["a[1:0] and a[3:2] are combined in bits 1:0"]
+}
+
+test "a constant is a field even if no one condition sets it" {
+  body = "for range 1 \{ if a \{ if b \{ break } }; w |= 8 }; return w&^8 | x&1<<3"
+  expect collisions("func f(a, b bool, x uint8) (w uint8) \{ {body} }")
+    == ["0 or 1 and x[0] are combined in bit 3"]
+}
+
+test "each of more replaced fields than can wait is reported" {
+  body = "for i := range 20 \{ w = w&^0xFF | uint16(x[i]) }; return"
+  expect collisions("func f(x [20]uint8) (w uint16) \{ {body} }")
+    == List.filled_by(19, i => "x[{i}][7:0] and x[{i + 1}][7:0] are combined in bits 7:0")
+}

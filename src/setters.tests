@@ -315,3 +315,61 @@ test "a flag collides though its setter returns early when it's off" {
   expect findings("{code}\n{caller} set(low) }") == ["collision: hot and low are combined in bit 2"]
   expect findings("{code}\n{caller} set(hot) }") == []
 }
+
+test "a setter's element isn't taken for the caller's, once the slice may begin elsewhere" {
+  moved = `
+    type box struct{ row []uint8 }
+    func set(b *box, s []uint8) { b.row = b.row[1:]; b.row[0] = 1; s[1] = 7 }
+    func f(b *box) uint8 { set(b, b.row); return b.row[0] }
+    `
+  expect words(moved) == ["result = 7:0 b.row[0][7:0]"]
+
+  offset = `
+    func set(s []uint8, i int) { s[i] = 7 }
+    func f(row []uint8, i int) uint8 { row[i] = 1; set(row[1:], i); return row[i] }
+    `
+  expect words(offset) == ["result = 7:0 row[i][7:0]"]
+}
+
+test "of a setter's width and its caller's for one input, the later wins" {
+  setter = "//bits:width r.g=4\nfunc set(r *box) \{ status = r.g << 1 }"
+  caller = "//bits:width r.g=2\nfunc f(r *box) \{ set(r) }"
+  start = "var status uint8\ntype box struct\{ g uint8 }"
+  expect words("{start}\n{setter}\n{caller}")
+    == ["stored in status = 7:3 always 0, 2:1 r.g[1:0], 0 always 0"]
+  expect words("{start}\n{caller}\n{setter}")
+    == ["stored in status = 7:5 always 0, 4:1 r.g[3:0], 0 always 0"]
+}
+
+test "a setter's width isn't applied to a variable of its own that it has changed" {
+  code = `
+    var status uint8
+    var scan func()
+
+    //bits:width t.g=2
+    func set() { var t struct{ g uint8 }; t.g = 255; scan(); status = t.g << 1 }
+
+    func f() { set() }
+    `
+  expect words(code) == ["stored in status = 7:1 t.g[6:0], 0 always 0"]
+}
+
+test "a local that's lent to a setter which can't be traced isn't known afterwards" {
+  code = `
+    import "example.com/pins"
+    func set(w *uint8) { _ = pins.Mask | 1; *w |= 4 }
+    func f() uint8 { var w uint8; set(&w); return w }
+    `
+  expect words(code) == ["result = 7:0 unknown: w"]
+  expect unfollowed(code) == "set(&w)"
+}
+
+test "a helper's helper sees what has been stored too" {
+  code = `
+    type box struct{ g uint8 }
+    func inner(r *box) uint8 { return r.g }
+    func outer(r *box) uint8 { return inner(r) }
+    func f(r *box) uint8 { r.g = 5; return outer(r) }
+    `
+  expect words(code) == ["result = 7:3 always 0, 2 always 1, 1 always 0, 0 always 1"]
+}

@@ -83,3 +83,11 @@ test "a signed number that's clamped is still just a number" {
   expect findings(`func f(t int8) uint16 { return uint16(max(int16(t), -3)) }`)
     == ["sign spreads: the sign bit t[7] is copied into bits 15:8"]
 }
+
+test "a branch doesn't change which of a word's bits count as copies" {
+  set = each("w = uint16(t)", "if ok \{ w = uint16(t) }")
+  expect findings("func f(t int8, ok bool) (w uint16) \{ {set}; return w ^ 0xF000 }") == [
+    "sign spreads: the sign bit t[7] is copied into bits 11:8",
+    "sign spreads: the sign bit t[7] is copied into bits 15:13",
+  ]
+}

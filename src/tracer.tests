@@ -358,3 +358,14 @@ test "a counter that's printed has no layout, but a collision does" {
   expect words(`func f(a, b uint8, log func(any)) { log(a | b) }`)
     == ["argument 1 of log = 7:0 unknown, collision: a[7:0] with b[7:0]"]
 }
+
+test "a variable that a loop declares is zero again on each pass" {
+  body = "for range 2 \{ var s struct\{ x uint8 }; r = s.x; s.x = 5 }; return"
+  expect words("func f() (r uint8) \{ {body} }") == ["result r = 7:0 always 0"]
+}
+
+test "a word in a loop only shows an input's bit if every pass has that very bit there" {
+  next = each("x = ^x", "x >>= 4")
+  expect words("func f(x uint8, out chan uint8) \{ for range 2 \{ out <- x << 4; {next} } }")
+    == ["value sent on out = 7:4 unknown: (x << 4)[7:4], 3:0 always 0"]
+}

@@ -90,3 +90,22 @@ code=0
 test "$code" = 1
 test "$(grep -c ': collision: ' out)" = 1
 grep -qF 'collision: on[3000] and on[0]' out
+
+# The steps run out before this loop, so its second pass isn't traced. The flag can't then be excused,
+# since the pass before may have put a field in its place.
+cat > spent.go <<'GO'
+package a
+
+func f(w, x, mode uint8, on bool, more func() bool) uint8 {
+	for range 60 { for range 60 { for range 60 { x++ } } }
+	for more() {
+		if on { w |= 4 } else { w &= 3 }
+		w = mode & 15 << 1
+	}
+	return w
+}
+GO
+code=0
+"$PROGRAM" spent.go > out || code=$?
+test "$code" = 1
+grep -q '^spent.go:6:13: collision: .* and on are combined in bit 2$' out
