@@ -1,7 +1,7 @@
 // What the conditions on the way to some point say about the sources' bits.
 import ./bit { Bit, Wire, describes }
 import ./comparison { Relation, go_compare }
-import ./value { Value, describe_all, go_convert }
+import ./value { Value, stands_for }
 
 // What a source that stands for a condition means.
 pub type Meaning =
@@ -12,8 +12,8 @@ spec fn is_one(wire: Wire, sources: [u64]) -> Bool { describes(:input(wire), sou
 
 spec fn comes_out(relation: Relation, a: Value, b: Value, sources: [u64], outcome: Bool) -> Bool {
   any x: u64, y: u64 {
-    value.stands_for(a, sources, x)
-      and value.stands_for(b, sources, y)
+    stands_for(a, sources, x)
+      and stands_for(b, sources, y)
       and go_compare(relation, x, y, a.shape) == outcome
   }
 }
@@ -61,7 +61,8 @@ pub fn Facts.refine_bit(self, traced: Bit) -> Bit {
   }
 
   :input(wire) = traced else return traced
-  prove @say_one(wire) or not @say_one(wire)
+
+  // Names the wire that zeros are about.
   prove @say_one(wire.inverted()) or not @say_one(wire.inverted())
   known = @by_source.get(wire.source) else return traced
   if (known.ones >> wire.index) & 1 == 1 { return Bit.of(not wire.is_inverted) }
@@ -71,9 +72,7 @@ pub fn Facts.refine_bit(self, traced: Bit) -> Bit {
 pub fn Facts.refine(self, traced: Value) -> Value {
   claim result.shape == traced.shape
   claim every sources: [u64], x: u64 {
-    if @hold(sources) and value.stands_for(traced, sources, x) {
-      value.stands_for(result, sources, x)
-    }
+    if @hold(sources) and stands_for(traced, sources, x) { stands_for(result, sources, x) }
   }
 
   var bits = traced.bits
@@ -86,8 +85,6 @@ fn Facts.set(edit self, wire: Wire) {
     @say_one(other) == (other == wire or (old self).say_one(other))
   }
 
-  proof set_bit_if(@by_source.get(wire.source)?.zeros else 0, wire.index, true)
-  proof set_bit_if(@by_source.get(wire.source)?.ones else 0, wire.index, true)
   edit known = @by_source.get_or_insert(wire.source, Known {})
   if wire.is_inverted {
     known.zeros |= u64(1) << wire.index
@@ -151,17 +148,7 @@ fn Facts.assume_comparison(edit self, relation: Relation, a: Value, b: Value, ou
   }
 
   for side in [a, b] {
-    invariant every sources: [u64] {
-      if (old self).hold(sources) and comes_out(relation, a, b, sources, outcome) { @hold(sources) }
-    }
-
     for wire in reverse side.wires() {
-      invariant every sources: [u64] {
-        if (old self).hold(sources) and comes_out(relation, a, b, sources, outcome) {
-          @hold(sources)
-        }
-      }
-
       if @refine_bit(:input(wire)).is_fixed() { continue }
       @set(@settle(wire, relation, a, b, outcome) else break)
     }
@@ -236,17 +223,17 @@ pub data Merge { on_first: Value, on_second: Value, mixed: Value }
 pub fn Facts.merge(self, other: Facts, choice: Bit, a: Value, b: Value) -> Merge {
   claim result.mixed.shape == a.shape
   claim every sources: [u64], x: u64 {
-    if @hold(sources) and describes(choice, sources, true) and value.stands_for(a, sources, x) {
-      value.stands_for(result.mixed, sources, x)
+    if @hold(sources) and describes(choice, sources, true) and stands_for(a, sources, x) {
+      stands_for(result.mixed, sources, x)
     }
   }
 
   claim every sources: [u64], y: u64 {
     if other.hold(sources)
         and describes(choice, sources, false)
-        and value.stands_for(b, sources, y)
+        and stands_for(b, sources, y)
         and a.shape == b.shape {
-      value.stands_for(result.mixed, sources, y)
+      stands_for(result.mixed, sources, y)
     }
   }
 

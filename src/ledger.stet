@@ -93,7 +93,6 @@ pub fn Ledger.add_collisions(
 
   found = described(site, overlaps, left, right, sources)
   for done, each in found {
-    invariant @keeps(old self)
     invariant every finding in found[..done] { @entries.has(:sure(finding)) }
 
     @add(each)

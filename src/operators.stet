@@ -191,7 +191,6 @@ pub fn divide(division: Division, a: Value, b: Value) -> Value {
   }
 
   if a.sign() is not :zero or b.sign() is not :zero { return any_up_to(u64.max_value(), a.shape) }
-  proof divides_plainly(division, a.shape)
   divide_plainly(division, a, b)
 }
 

@@ -76,15 +76,6 @@ pub fn Sources.name_unknown(
   source = @add(Source { name, width: highest + 1, origin })
   var bits = traced.bits
   for index in 0..highest + 1 {
-    invariant every k in 0..64 {
-      bits[k]
-        == if k < index and traced.bits[k] is :unknown {
-          :input(Wire { source, index: k })
-        } else {
-          traced.bits[k]
-        }
-    }
-
     if bits[index] is :unknown { bits[index] = :input(Wire { source, index }) }
   }
 

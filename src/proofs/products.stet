@@ -56,14 +56,8 @@ proof fn drop_high_digits(shape: Shape, x: u64, y: u64) {
   if width < 64 {
     prove y == low_bits(y, width) +% ((y >> width) <<% width)
     distribute(x, low_bits(y, width), (y >> width) <<% width)
-    shift_product(x, y >> width, width)
     high_bits_convert(shape, partial_product(x, y, width), x *% (y >> width))
   }
-}
-
-proof fn shift_product(x: u64, y: u64, count: Int) {
-  require count == 1 or count == 8 or count == 16 or count == 32
-  claim x *% (y <<% count) == (x *% y) <<% count
 }
 
 proof fn high_bits_convert(shape: Shape, p: u64, q: u64) {

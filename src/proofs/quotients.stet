@@ -5,22 +5,12 @@ spec fn plain_divide(division: Division, x: u64, y: u64) -> u64 {
   if y == 0 { 0 } else if division is :quotient { x / y } else { x % y }
 }
 
-proof fn divides_plainly(division: Division, shape: Shape) {
-  claim every x: u64, y: u64 {
-    if not go_is_negative(x, shape) and not go_is_negative(y, shape) and y != 0 {
-      go_divide(division, x, y, shape) == go_convert(plain_divide(division, x, y), shape)
-    }
-  }
-}
-
 proof fn divides_by_power(y: u64, shape: Shape) {
   require y.is_power_of_two()
   claim every x: u64 {
     go_is_negative(x, shape)
       or go_convert(plain_divide(:quotient, x, y), shape)
         == go_shift_right(x, y.trailing_zeros(), shape)
-  } by {
-    prove plain_divide(:quotient, x, y) == x >> y.trailing_zeros()
   }
 
   claim every x: u64 {
@@ -37,13 +27,6 @@ proof fn division_is_bounded(x: u64, y: u64, most_x: u64, least_y: u64, most_y: 
   claim plain_divide(:remainder, x, y) <= min(most_x, max(most_y, 1) - 1)
 
   prove x <= most_x and least_y <= y <= most_y
-
-  quotient_grows(x, y, most_x, max(least_y, 1))
-}
-
-proof fn quotient_grows(x: Int, y: Int, larger_x: Int, smaller_y: Int) {
-  require 0 <= x <= larger_x, 1 <= smaller_y <= y
-  claim x / y <= larger_x / smaller_y
 }
 
 proof fn has_no_higher_bits(limit: u64) {
