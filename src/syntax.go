@@ -54,6 +54,9 @@ type lowering struct {
 	assigned []int   // The slot of each set statement so far.
 	labels   int     // How many have been handed out.
 	scopes   []scope // The innermost is last.
+
+	// The operands that a select has already evaluated, each with its value if that's a scalar.
+	evaluated map[ast.Expr]*Expression
 }
 
 // An obstacle is the value of the panic that abandons a function.
@@ -61,6 +64,7 @@ type obstacle Site
 
 func lower(p *gosource.Package, routine *gosource.Routine) (function Function) {
 	l := &lowering{Package: p, routine: routine, slots: map[*types.Var]int{}, bodies: [][]Statement{noEffects: nil}}
+	l.evaluated = map[ast.Expr]*Expression{}
 	function.Site = l.siteAt(routine.Pos, routine.Name)
 	defer func() {
 		switch problem := recover().(type) {
@@ -231,6 +235,9 @@ func (l *lowering) scalar(e ast.Expr) Expression { return l.scalarAs(e, l.shape(
 
 // scalarAs takes the shape from where the value is used, which is known even if its own type isn't.
 func (l *lowering) scalarAs(e ast.Expr, shape Shape) Expression {
+	if pinned := l.evaluated[e]; pinned != nil {
+		return *pinned
+	}
 	e = ast.Unparen(e)
 	if value := l.Types[e].Value; value != nil {
 		if inverse, ok := e.(*ast.UnaryExpr); ok && inverse.Op == token.XOR {
@@ -374,8 +381,9 @@ func (l *lowering) extreme(e *ast.CallExpr, shape Shape, beats Relation) Form {
 // effects evaluates an expression of any type, whose value isn't followed any further.
 func (l *lowering) effects(expressions ...ast.Expr) {
 	for _, e := range expressions {
+		_, isEvaluated := l.evaluated[e]
 		switch {
-		case e == nil || l.Types[e].Value != nil || l.Types[e].IsType():
+		case e == nil || isEvaluated || l.Types[e].Value != nil || l.Types[e].IsType():
 		case l.isScalar(l.TypeOf(e)):
 			l.emit(StatementDiscard{l.scalar(e)})
 		case gosource.IsLogical(e):
@@ -784,7 +792,7 @@ func (l *lowering) statement(s ast.Stmt) {
 	case *ast.TypeSwitchStmt:
 		l.breakable(s, func() { l.typeSwitch(s) })
 	case *ast.SelectStmt:
-		l.breakable(s, func() { l.anyClause(s.Body.List, true) })
+		l.breakable(s, func() { l.selectStatement(s) })
 	case *ast.BranchStmt:
 		l.jump(s)
 	default:
@@ -1001,6 +1009,26 @@ func (l *lowering) typeSwitch(s *ast.TypeSwitchStmt) {
 	}
 	isDefault := func(clause ast.Stmt) bool { return clause.(*ast.CaseClause).List == nil }
 	l.anyClause(s.Body.List, slices.ContainsFunc(s.Body.List, isDefault))
+}
+
+// selectStatement follows Go in evaluating the operands of all the clauses before it takes one. If
+// none of them can change anything, each is left to its own clause.
+func (l *lowering) selectStatement(s *ast.SelectStmt) {
+	operands := gosource.SelectOperands(s)
+	if slices.ContainsFunc(operands, l.HasDisturbance) {
+		for _, e := range operands {
+			if l.isScalar(l.TypeOf(e)) {
+				l.evaluated[e] = pointerTo(l.pin(l.scalar(e)))
+			} else {
+				l.effects(e)
+				l.evaluated[e] = nil
+			}
+		}
+	}
+	l.anyClause(s.Body.List, true)
+	for _, e := range operands {
+		delete(l.evaluated, e) // A switch that falls through may have it reduced again.
+	}
 }
 
 // anyClause reduces the clauses of a select or a type switch, of which any one or none may run.

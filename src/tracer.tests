@@ -369,3 +369,26 @@ test "a word in a loop only shows an input's bit if every pass has that very bit
   expect words("func f(x uint8, out chan uint8) \{ for range 2 \{ out <- x << 4; {next} } }")
     == ["value sent on out = 7:4 unknown: (x << 4)[7:4], 3:0 always 0"]
 }
+
+const selecting = `
+  var status uint8
+  var read func() uint8
+  func next() uint8 { status++; return status }
+  func port() chan uint8 { status++; return nil }
+  `
+
+fn after_select(clause: Str) -> List<Text> {
+  body = "status = 1; select \{ {clause}: panic(0); default: return status }"
+  words("{selecting}\nfunc f(out chan uint8) uint8 \{ {body} }")
+}
+
+test "a select evaluates each clause's operands once, whichever clause it takes" {
+  clause = each("case out <- next()", "case port() <- 3", "case <-(port())", "case _, _ = <-port()")
+  expect after_select(clause) == ["result = 7:2 always 0, 1 always 1, 0 always 0"]
+  expect after_select("case out <- read()") == ["result = 7:0 status[7:0]"]
+  expect after_select("case out <- status") == ["result = 7:1 always 0, 0 always 1"]
+
+  sending = "status = 1; select \{ case out <- next()<<6 | x>>4: case <-port(): }"
+  expect words("{selecting}\nfunc f(out chan uint8, x uint8) \{ {sending} }")
+    == ["value sent on out = 7 always 1, 6:4 always 0, 3:0 x[7:4]"]
+}

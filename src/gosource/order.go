@@ -22,6 +22,16 @@ func (p *Package) Disturbs(node ast.Node) bool {
 	return false
 }
 
+// HasDisturbance reports whether anything in e disturbs memory.
+func (p *Package) HasDisturbance(e ast.Expr) bool {
+	for node := range ast.Preorder(e) {
+		if p.Disturbs(node) {
+			return true
+		}
+	}
+	return false
+}
+
 // callee returns the function or method that a call names, or nil.
 func (p *Package) callee(call *ast.CallExpr) *types.Func {
 	var function *types.Func

@@ -42,3 +42,19 @@ func fallsThrough(body []ast.Stmt) bool {
 	}
 	return false
 }
+
+// SelectOperands returns a select's channels and the values that it may send, in order.
+func SelectOperands(s *ast.SelectStmt) (operands []ast.Expr) {
+	channel := func(receive ast.Expr) ast.Expr { return ast.Unparen(receive).(*ast.UnaryExpr).X }
+	for _, clause := range s.Body.List {
+		switch comm := clause.(*ast.CommClause).Comm.(type) {
+		case *ast.SendStmt:
+			operands = append(operands, comm.Chan, comm.Value)
+		case *ast.ExprStmt:
+			operands = append(operands, channel(comm.X))
+		case *ast.AssignStmt:
+			operands = append(operands, channel(comm.Rhs[0]))
+		}
+	}
+	return operands
+}
