@@ -839,7 +839,7 @@ func (l *lowering) returnStatement(s *ast.ReturnStmt) {
 	if len(s.Results) > 0 {
 		l.assign(targets, s.Results)
 	}
-	l.disturbIf(l.routine.HasDefer)
+	l.disturbIf(l.routine.HasDefer || slices.ContainsFunc(l.scopes, l.isIterating))
 	for i, result := range targets {
 		if result.shape != "" {
 			l.emit(StatementOutput{Output{Label: l.routine.ResultLabel(i), Value: l.read(result, false), IsResult: true}})
@@ -875,16 +875,23 @@ func (l *lowering) jump(s *ast.BranchStmt) {
 		return
 	}
 	for _, around := range slices.Backward(l.scopes) {
-		switch {
-		case s.Label != nil && around.statement != l.Labeled(s.Label):
-		case s.Tok == token.BREAK:
-			l.emit(StatementLeave{around.end})
-			return
-		case s.Tok == token.CONTINUE && around.next != 0:
+		isNamed := s.Label == nil || around.statement == l.Labeled(s.Label)
+		if isNamed && s.Tok == token.CONTINUE && around.next != 0 {
 			l.emit(StatementLeave{around.next})
 			return
 		}
+		l.disturbIf(s.Tok != token.FALLTHROUGH && l.isIterating(around))
+		if isNamed && s.Tok == token.BREAK {
+			l.emit(StatementLeave{around.end})
+			return
+		}
 	}
+}
+
+// isIterating reports whether it may be a loop over a function, which runs on after the loop is left.
+func (l *lowering) isIterating(around scope) bool {
+	loop, ok := around.statement.(*ast.RangeStmt)
+	return ok && gosource.MayBeFunction(l.TypeOf(loop.X))
 }
 
 // repeat emits the loop of the innermost scope. Its condition may return nil.

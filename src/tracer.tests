@@ -392,3 +392,18 @@ test "a select evaluates each clause's operands once, whichever clause it takes"
   expect words("{selecting}\nfunc f(out chan uint8, x uint8) \{ {sending} }")
     == ["value sent on out = 7 always 1, 6:4 always 0, 3:0 x[7:4]"]
 }
+
+test "an iterator may change memory after its loop has been left" {
+  start = "var status uint8\nfunc each(yield func() bool) \{ yield(); status = 9 }"
+  body = each(
+    "outer: for \{ for range each \{ status = 5; break outer } }; return status",
+    "outer: for range 1 \{ for range each \{ status = 5; continue outer }; status = 5 }; return status",
+    "set(); return status",
+  )
+  setter = "func set() \{ for range each \{ status = 5; return }; status = 5 }"
+  expect words("{start}\n{setter}\nfunc f() uint8 \{ {body} }") is [result]
+    and not result.contains("always")
+
+  returning = "for range func(yield func() bool) \{ yield(); r = 4 } \{ return 1 }; panic(0)"
+  expect words("func f() (r uint8) \{ {returning} }") == ["result r = 7:0 r[7:0]"]
+}

@@ -51,6 +51,8 @@ var status32 uint32
 var status64 int64
 var coins [4]bool
 var wire, table, anything = make(chan any, 4096), map[int]uint16{}, any(nil)
+func ticks(yield func(uint8) bool) { _ = yield(1) && yield(2); global ^= 0x55; cursor.x++ }
+func idle() chan uint8 { global += 3; cursor.y = 17; return nil }
 func sink(v any) { if v == nil { fmt.Println() } }
 func post(v uint16) { posted = 1; sink(v) }
 """
@@ -240,6 +242,23 @@ class UnfollowedFunction(MemoryFunction):
             f"func() {{ {place} ^= 0x18 }}()", f"defer again(&{place}, 1)", "{ low := q.low; low(9) }"])
 
 
+class DetourFunction(SetterFunction):
+    """Does the same around the statements that run code, or skip it, where that's easily missed."""
+
+    def statement(self, depth, jumps):
+        stores = lambda: MemoryFunction.statement(self, 0, jumps) + "\n"
+        ending = lambda *more: stores() + rng.choice(["", self.finish(), *jumps, *more]) + "\n"
+        label = f"detour{next(self.labels)}"
+        operand = rng.choice(["<-idle()", "idle() <- 1", "chan uint8(nil) <- bump()", "w = <-idle()", "<-chan int(nil)"])
+        clauses = [f"case {operand}:\n{ending()}", f"default:\n{ending('break')}"]
+        return stores() + rng.choice([
+            f"select {{\n{''.join(rng.sample(clauses, 2))}}}",
+            f"{label}:\nfor range 1 {{\nfor range ticks {{\n{ending('break')}}}\n{stores()}continue {label}\n}}",
+            f"{label}:\nfor {{\nfor range ticks {{\n{stores()}break {label}\n}}\n}}",
+            f"switch any(bump()).(type) {{\ncase int:\n{ending()}case uint8:\n{ending('break')}}}",
+            f"if {self.condition(1)} {{ goto {label} }}\n{stores()}{label}:\n{self.call()}"])
+
+
 class GuardFunction(Function):
     """Returns the variables that it tests, so that a wrong conclusion from a condition shows."""
 
@@ -424,8 +443,8 @@ def check_exits(marked, diagrams, runs, words, checked):
 
 def main():
     styles = [Function, Function, MemoryFunction, GuardFunction, SetterFunction, SetterFunction, UnfollowedFunction,
-              OutputFunction, OutputFunction, OutputFunction]
-    functions = [styles[i % len(styles)](f"f{i}") for i in range(int(sys.argv[2]) if len(sys.argv) > 2 else 1000)]
+              OutputFunction, OutputFunction, OutputFunction, DetourFunction]
+    functions = [styles[i % len(styles)](f"f{i}") for i in range(int(sys.argv[2]) if len(sys.argv) > 2 else 1100)]
     marked = PRELUDE + "".join(f.source() for f in functions)
     marked = "\n".join(line.replace("<line>", str(row)) for row, line in enumerate(marked.split("\n"), 1))
     code, ids = plain(marked)

@@ -122,6 +122,15 @@ func ArrayLength(t types.Type) (length int64, ok bool) {
 	return 0, false
 }
 
+// MayBeFunction is also true of a type that's generic, or that wasn't loaded.
+func MayBeFunction(t types.Type) bool {
+	switch t.Underlying().(type) {
+	case *types.Signature, *types.Interface:
+		return true
+	}
+	return t.Underlying() == types.Typ[types.Invalid]
+}
+
 // IsLogical reports whether e is made by &&, || or !, and so is a bool whatever its operands are.
 func IsLogical(e ast.Expr) bool {
 	switch e := ast.Unparen(e).(type) {
