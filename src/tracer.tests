@@ -407,3 +407,40 @@ test "an iterator may change memory after its loop has been left" {
   returning = "for range func(yield func() bool) \{ yield(); r = 4 } \{ return 1 }; panic(0)"
   expect words("func f() (r uint8) \{ {returning} }") == ["result r = 7:0 r[7:0]"]
 }
+
+fn words_after(body: Str) -> List<Text> {
+  words("""
+    var status uint8
+    var cursor *struct\{ x uint8 }
+    func set() uint8 \{ status = 2; return 0 }
+    func move() uint8 \{ cursor = new(struct\{ x uint8 }); return 5 }
+    func f(s []uint8) (r uint8) \{ {body} }
+    """)
+}
+
+test "a built-in function may change a slice's elements" {
+  call = each("_ = append(s[:1], 7)", "clear(s)", `copy(s, "ab")`)
+  expect words_after("s[1] = 1; {call}; return s[1]") == ["result r = 7:0 s[1][7:0]"]
+}
+
+test "a store isn't taken for granted where Go may make it late, elsewhere or not at all" {
+  expect words_after(`status = 1; go set(); return status`) == ["result r = 7:0 status[7:0]"]
+  expect words_after(`cursor.x = move(); return cursor.x`) == ["result r = 7:0 cursor.x[7:0]"]
+  expect words_after(`var k uint8; func() { for k = range uint8(3) {} }(); return k`)
+    == ["result r = 7:0 k[7:0]"]
+}
+
+test "a loop over an array doesn't see what it stores there" {
+  expect words_after(`var b [2]uint8; for _, v := range b { b[1] = 9; r = v }; return`)
+    == ["result r = 7:0 b[1][7:0]"]
+}
+
+test "a condition may read a variable before or after the call beside it" {
+  choice = each(
+    "if status+set() == 1 \{ return 1 }",
+    "for status+set() == 1 \{ return 1 }",
+    "switch status + set() \{ case 1: return 1 }",
+  )
+  expect words_after("status = 1; {choice}; return 0")
+    == ["result r = 7:1 always 0, 0 always 1", "result r = 7:0 always 0"]
+}
