@@ -284,11 +284,7 @@ fn Tracer.merge(
   })
 
   edit signs = @inspector.signs
-  if signs.is_number(a) and signs.is_number(b) {
-    signs.note_number(merged)
-  } else {
-    for side in [on_first, on_second] { signs.note_merge(side, mixed, merged) }
-  }
-
+  if signs.is_number(a) and signs.is_number(b) { signs.note_number(merged) }
+  for side in [on_first, on_second] { signs.note_merge(side, mixed, merged) }
   merged
 }

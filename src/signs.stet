@@ -7,12 +7,16 @@ import ./value { Value }
 // Neighboring positions that hold copies of one sign bit.
 pub data Spread { sign: Wire, at: Span }
 
+// If it's from a signed number, it's only taken for the sign once it's in an unsigned word. A
+// signed one may well be that number still, or some other.
+data StandIn { sign: Wire, is_from_number: Bool }
+
 // The bits that have been the sign of something. Other bits get repeated too, as when a flag sets
 // several positions, and that's no fault.
 pub type Signs {
   seen: Set<Wire> = Set(),
   // The bits that were named where two ways met, and that are a spreading sign on one of those.
-  stand_ins: Map<Wire, Wire> = Map(),
+  stand_ins: Map<Wire, StandIn> = Map(),
   numbers: Set<Value> = Set(),  // Those that are one signed number or another, as after a clamp.
 }
 
@@ -31,19 +35,22 @@ pub fn Signs.is_number(self, traced: Value) -> Bool {
 }
 
 pub fn Signs.note_number(edit self, traced: Value) {
-  if not @is_number(traced) { @numbers.add(traced) }
+  if traced.shape.is_signed and not @is_number(traced) { @numbers.add(traced) }
 }
 
 // `side` is what a value is on one of two ways. Where they meet it's `mixed`, and then `named` once
 // its unknown bits have a source.
 pub fn Signs.note_merge(edit self, side: Value, mixed: Value, named: Value) {
-  if @seen.is_empty() or mixed == named or @is_number(side) { return }
+  if @seen.is_empty() or mixed == named { return }
   spreading = @spreads(side).map(spread => spread.sign)
   if spreading.is_empty() { return }
+  is_from_number = @is_number(side)
   for at, each in @unmerged(side) {
     (:input(sign), :unknown, :input(stand_in)) =
       (each, mixed.bits[at], named.bits[at]) else continue
-    if spreading.has(upright(sign)) { _ = @stand_ins.get_or_insert(stand_in, sign) }
+    if spreading.has(upright(sign)) {
+      _ = @stand_ins.get_or_insert(stand_in, StandIn { sign, is_from_number })
+    }
   }
 }
 
@@ -51,8 +58,9 @@ pub fn Signs.note_merge(edit self, side: Value, mixed: Value, named: Value) {
 fn Signs.unmerged(self, traced: Value) -> List<Bit> {
   traced.own_bits().map(each => {
     :input(wire) = each else return each
-    sign = @stand_ins.get(upright(wire)) else return each
-    :input(if wire.is_inverted { sign.inverted() } else { sign })
+    stand_in = @stand_ins.get(upright(wire)) else return each
+    if stand_in.is_from_number and traced.shape.is_signed { return each }
+    :input(if wire.is_inverted { stand_in.sign.inverted() } else { stand_in.sign })
   })
 }
 
@@ -76,10 +84,13 @@ pub fn Signs.spreads(self, traced: Value) -> List<Spread> {
   found
 }
 
-// Whether it's just one signed number in a wider signed type.
+// Whether it's just one number in a wider signed type, with zeros above it if it has no sign.
 fn is_widened_number(traced: Value) -> Bool {
   :input(lowest) = traced.bits[0] else return false
-  traced.shape.is_signed
-    and lowest.index == 0
-    and traced.own_bits().all(each => each is :input(wire) and wire.source == lowest.source)
+  bits = traced.own_bits()
+  top = bits.find_where(each => not (each is :input(wire) and wire.source == lowest.source))
+    else bits.size
+  lowest.index == 0
+    and bits[top..].all(each => each is :zero)
+    and (top == bits.size or bits[top - 1] == :input(Wire { ..lowest, index: top - 1 }))
 }

@@ -91,3 +91,10 @@ test "a branch doesn't change which of a word's bits count as copies" {
     "sign spreads: the sign bit t[7] is copied into bits 15:13",
   ]
 }
+
+test "a signed number that a branch chooses still spreads its sign once it's packed" {
+  start = "n := int16(t); if bad \{ n = {each("0", "int16(m)")} }"
+  expect findings("func f(t int8, m uint8, bad bool) uint16 \{ {start}; return uint16(n) }")
+    == ["sign spreads: the sign bit t[7] is copied into bits 15:8"]
+  expect findings("func f(t int8, m uint8, bad bool) int \{ {start}; return int(n) }") == []
+}

@@ -264,6 +264,7 @@ fn Tracer.convert(edit self, operand: Expression, shape: Shape, site: Site) -> T
   before = traced.value
   after = Value.of(shape, before.bits)
   @inspector.signs.note(before)
+  if @inspector.signs.is_number(before) { @inspector.signs.note_number(after) }
   @inspector.losses.note_step(@blamed(site), :too_narrow, before.wires(), after)
   var converted = Traced { ..traced, value: after, history: traced.history.moved(0, shape.width) }
 
