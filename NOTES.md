@@ -69,7 +69,9 @@ Findings
   dropped whole is cut off either way, but the bits that a word came in with may all be masked away.
 - Taking bits from the middle of a value, as `byte(w >> 8)` does, isn't a cut, unless its width is
   declared. With a mask it never is.
-- A signed word that's just one number, widened, isn't a spreading sign.
+- A signed word that's just one number, widened, clamped or chosen by a branch, isn't a spreading sign.
+- A sign that spreads on any way through the branches is reported, even if that's meant, as when
+  `^(x >> 31)` saturates a value.
 - A `!=` that always holds is reported, as "comparison never fails".
 - A mask or a comparison in a loop is only reported if it's at fault on every pass.
 - A helper's or a setter's masks and comparisons aren't checked for each caller, since they're there
@@ -82,7 +84,8 @@ How far code is followed
   sees what its caller has stored, and reads the rest by its own names.
 - A setter is followed in the same way. It's a function that changes an integer which outlasts the
   call. Where it may recover from a panic, its results and all memory are unknown afterwards.
-- Any other call may change all memory, except into math, math/bits or errors.New.
+- Any other call may change all memory, except into math, math/bits or errors.New. So may an iterator,
+  before each pass of its loop and once that's left.
 - A loop is followed for up to 65 passes that are sure to happen. After that, or after a function has
   taken 100,000 steps, what the loop sets is unknown. So is everything where a `goto` lands.
   Setters are followed for 200,000 steps.

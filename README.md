@@ -121,21 +121,43 @@ the option, which overrides the comments:
   on a type from any other package, or on a generic type, is reported as not traced.
 - It knows bits and not ranges. `if t > 255 { t = 255 }` narrows an unsigned t to 8 bits, but a check
   for -40 to 87 narrows nothing. It may then flag what can't happen, or miss a comparison that can't succeed.
+- It loses sight of a sign's copies in arithmetic, in a loop that it can't count, and where a branch
+  chooses a signed number that's then packed into a signed word.
 - It assumes that no other goroutine or device changes a variable between one call and the next.
 - An expression with some 10,000 operators overflows its stack, and it stops with a panic.
 
 ## What's proved, and what's tested
-**Proved,** for every integer type and every value within the declared widths:
-- Whatever is said of a bit is true after one conversion, shift, `&`, `|`, `^`, `&^`, `+`, `-` or
-  comparison, if what was said of its operands was. The proofs use Go's widths and signs. They would
-  allow the answer "unknown", so that bits are kept where they can be is only tested.
-- Given the two sides of a `|`, `^`, `&`, `&^` or `+`, every position where both hold different
-  varying bits is found. Where none is found, `|` loses no bit of either side.
-- The runs that a diagram is made of cover each bit once, and say just what that bit is.
+**Proved,** for every integer type and every value within the declared widths. Each proof is about one
+step of a trace, and the proofs of bits would allow the answer "unknown".
+- **Operators.** Whatever is said of a bit is true after one conversion, comparison, shift, `&`, `|`,
+  `^`, `&^`, `+`, `-`, `*`, `/` or `%`, if what was said of its operands was. The proofs use Go's widths
+  and signs, and leave out dividing by zero. Giving unknown bits a name changes no other bit.
+- **Branches.** No run is kept from the way that it really takes, and a bit that a condition narrows
+  really has that value there. Where two ways meet, what's kept of a value is true on both. That
+  each condition is recorded as it's written, and that every variable is merged, is only tested.
+- **Diagrams.** A word that's reached many times only has a fixed bit if it had that one each time.
+  The runs that a diagram is made of cover each bit once, and say just what that bit is.
+- **Collisions.** If the two sides of a `|`, `^`, `&`, `&^` or `+` hold different varying bits in one
+  position, a collision that names it is recorded. No later step takes it back, and the list of
+  findings has it. Where none is found, `|` loses no bit of either side.
+- **Flags.** The same goes for a constant that a branch sets on a field, unless a switched flag excuses
+  that position. The position then has to be marked as spare, and it stops being excusable on meeting a
+  way that doesn't decide it. Which positions are spare, which ways meet and what they decide is only
+  tested. So is finding a field that was cleared and replaced, and excusing one that got out.
+- **Masks and comparisons.** One isn't reported if, any time it was checked, its result could have
+  been other than the finding says.
+- **The report.** It has a line for each finding of each function that's shown, and the exit code then
+  isn't 0. It's 2 if such a function is marked as not traced, or not fully. Marking it is only tested.
 
-**Only tested:** everything that joins those steps. That's reading the Go, `*`, `/` and `%`, branches,
-loops, memory, helpers, setters, fields that clear their place, switched flags, deciding what to flag,
-warn of or refuse, and the printed text. test/against_go.py compiles random functions with Go and runs
-them, including ones that are only partly traced. It checks the bits that are drawn as fixed or as a
-parameter's in their results, and the findings about masks and comparisons. Generated tests compare
-cleared fields and switched flags with models, and callers of setters with the same code written out.
+**Only tested:** everything that joins those steps, and that bits are kept where they can be. That's
+reading the Go, `--arch`, loops, memory, helpers, setters, cuts, spreading signs, deciding what to warn
+of or refuse, the names in messages, and the printed text.
+- test/against_go.py compiles random functions with Go and runs them, including ones that are only
+  partly traced. It checks the bits that are drawn as fixed or as a parameter's in the words that they
+  return, store, send and pass on, and the findings about masks and comparisons. It runs again for a
+  32-bit machine, where this one can run such programs. Bits that are drawn as a field's or a global's
+  are only checked by examples.
+- test/findings_against_go.py has Go show where each input bit of a random packing function ends up,
+  and checks the collisions, cuts and spreading signs against that. Those functions have no loops.
+- Generated tests compare cleared fields, switched flags, cuts and signs with models, and callers of
+  setters with the same code written out.
