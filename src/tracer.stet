@@ -425,7 +425,7 @@ fn Tracer.collides(
   }
 
   if @flag is some(flag) {
-    field = value.select(flag, right, Value.constant(right.shape, 0))
+    field = as_field(flag, right)
     return @inspector.combined(site, :gate(:bit_or), left, field, setting, @sources)
   }
 
@@ -437,6 +437,21 @@ fn Tracer.collides(
   }
 
   @inspector.combined(site, binary.operator, left, Value.of(right.shape, bits), setting, @sources)
+}
+
+// The constant, with the flag in place of each of its ones.
+fn as_field(flag: Bit, constant: Value) -> Value {
+  claim result.shape == constant.shape
+  claim every at in 0..constant.shape.width {
+    if constant.bits[at] is :one { result.bits[at] == flag }
+  }
+
+  var bits = constant.bits
+  for edit each in bits {
+    if each is :one { each = flag }
+  }
+
+  Value.of(constant.shape, bits)
 }
 
 // The low bits of `temp + 40` are temp's own, but a reader thinks of the sum as one field. So when

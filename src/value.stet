@@ -1,5 +1,4 @@
 // What is known about each bit of a Go integer or bool, and the operations that move or mask bits.
-import lemmas
 import masks
 import ./bit { Bit, Wire, describes }
 
@@ -144,7 +143,7 @@ pub fn Value.as_constant(self) -> u64? {
   }
 
   if not @bits.all(each => each.is_fixed()) { return none }
-  proof lemmas.same_bits_are_equal(@least(), @most())
+  proof same_bits(@least(), @most())
   @least()
 }
 
@@ -265,4 +264,8 @@ pub fn select(condition: Bit, if_set: Value, if_clear: Value) -> Value {
   }
 
   Value { shape: if_set.shape, bits }
+}
+
+proof fn same_bits(a: u64, b: u64) {
+  claim if every i in 0..64 { has_bit(a, i) == has_bit(b, i) } { a == b } by bits
 }
