@@ -96,11 +96,7 @@ pub fn Sources.name_mix(
   claim only_names(mixed, result, (old self).count())
 
   var marks = [false; 64], bits = mixed.bits
-  for at, each in mixed.own_bits() {
-    invariant every k in 0..64 { marks[k] == (k < at and mixed.bits[k] is :unknown) }
-
-    marks[at] = each is :unknown
-  }
+  for at, each in mixed.own_bits() { marks[at] = each is :unknown }
 
   spec first_new = @all.size
   stretches = layout.spans(marks, a.bits, b.bits)
