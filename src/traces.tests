@@ -6,12 +6,15 @@ import ./syntax { File, Go, Target }
 import ./tracer { Trace }
 import ./widths
 
-fn trace(code: Str, name: Str) -> Trace {
+// Returns none if the function can't be traced.
+pub fn attempt(code: Str, name: Str = "f") -> Trace? {
   parsed = Go.read([File { name: "a.go", contents: concat(["package a\n", code]) }], Target {})
   index = parsed.functions.find_where(each => each.site.text == name) else panic("no {name}")
-  expect parsed.functions[index].obstacle is none
+  if parsed.functions[index].obstacle is not none { return none }
   tracer.trace(parsed.functions, index, widths.of_directives(parsed.directives, ["a.go"]))
 }
+
+fn trace(code: Str, name: Str) -> Trace { attempt(code, name) else panic("{name} isn't traced") }
 
 // Each word's label and legend, on one line.
 pub fn words(code: Str, name: Str = "f") -> List<Text> {
