@@ -7,3 +7,44 @@ test "a constant that's copied from such a package isn't taken for zero" {
   code = "{imports}\nconst ready uint8 = hw.Ready\nfunc f(x uint8) uint8 \{ return x&3 | ready }"
   expect attempt(code) is none
 }
+
+// The same code, with the package's names declared in its own.
+fn loaded(code: Str, n: u8) -> Text {
+  """
+    const hw_N, hw_Name = {n}, "{"x".repeat(Int(n))}"
+    {code.replace("hw.", "hw_")}
+    """
+}
+
+// f has one result and one return.
+fn expect_true_once_loaded(code: Str, n: u8) {
+  real = attempt(loaded(code, n)) else panic("all of it is loaded")
+  guessed = attempt("{imports}\n{code}") else return
+  (some(drawn), some(actual)) = (guessed.words.last(), real.words.last()) else panic("no result")
+  for at, each in drawn.value.own_bits() {
+    if each.is_fixed() { expect actual.value.bits[at] == each }
+  }
+}
+
+test "a bit that's drawn as fixed is so whatever that package's constants are" (n: u8) {
+  declaration = each(
+    "const c uint8 = hw.N",
+    "const c = uint8(hw.N)",
+    "const one, c uint8 = 1, hw.N",
+    "const ( _ uint8 = hw.N >> iota; c )",
+    "type flag = uint8; const a flag = hw.N; const c = ^a",
+    "const a int = hw.N; const c uint8 = 1 << (a % 8)",
+    "const a uint8 = hw.N; const c = max(a, 3)",
+    "const a float64 = hw.N; const c uint8 = a",
+    "const s string = hw.Name; const c uint8 = uint8(len(s))",
+    "const s string = hw.Name; var list [len(s)]bool; const c = uint8(len(list))",
+  )
+  use = each(
+    "w = c",
+    "w = x & c",
+    "w |= c",
+    "if c > 9 \{ w = 1 }",
+    "const on bool = c > 9; if on \{ w = 1 }",
+  )
+  expect_true_once_loaded("{declaration}\nfunc f(x uint8) (w uint8) \{ {use}; return }", n)
+}
