@@ -35,7 +35,7 @@ test "a bit that's drawn as fixed is so whatever that package's constants are" (
     "type flag = uint8; const a flag = hw.N; const c = ^a",
     "const a int = hw.N; const c uint8 = 1 << (a % 8)",
     "const a uint8 = hw.N; const c = max(a, 3)",
-    "const a float64 = hw.N; const c uint8 = a",
+    "const a float64 = hw.N; const c = uint8(a)",
     "const s string = hw.Name; const c uint8 = uint8(len(s))",
     "const s string = hw.Name; var list [len(s)]bool; const c = uint8(len(list))",
   )

@@ -50,13 +50,6 @@ type Package struct {
 // Load fails with the first error in the files.
 func Load(files []File, target Target) (*Package, error) {
 	p := &Package{
-		Info: &types.Info{
-			Types:      map[ast.Expr]types.TypeAndValue{},
-			Defs:       map[*ast.Ident]types.Object{},
-			Uses:       map[*ast.Ident]types.Object{},
-			Implicits:  map[ast.Node]types.Object{},
-			Selections: map[*ast.SelectorExpr]*types.Selection{},
-		},
 		Sizes:   types.SizesFor("gc", target.Arch),
 		files:   files,
 		fileSet: token.NewFileSet(),
@@ -85,13 +78,29 @@ func Load(files []File, target Target) (*Package, error) {
 	return p, nil
 }
 
-func (p *Package) check(target Target) (first error) {
+func (p *Package) check(target Target) error {
 	buildContext.Lock()
 	defer buildContext.Unlock()
 
+	importer := newImporter(p.fileSet, target)
+	for {
+		if err := p.checkOnce(importer); err != nil || !p.untypeUnknownConstants() {
+			return err
+		}
+	}
+}
+
+func (p *Package) checkOnce(importer types.Importer) (first error) {
+	p.Info = &types.Info{
+		Types:      map[ast.Expr]types.TypeAndValue{},
+		Defs:       map[*ast.Ident]types.Object{},
+		Uses:       map[*ast.Ident]types.Object{},
+		Implicits:  map[ast.Node]types.Object{},
+		Selections: map[*ast.SelectorExpr]*types.Selection{},
+	}
 	config := types.Config{
 		Sizes:    p.Sizes,
-		Importer: newImporter(p.fileSet, target),
+		Importer: importer,
 		Error: func(err error) {
 			if first == nil && isFatal(err) {
 				first = err
