@@ -48,3 +48,13 @@ test "a bit that's drawn as fixed is so whatever that package's constants are" (
   )
   expect_true_once_loaded("{declaration}\nfunc f(x uint8) (w uint8) \{ {use}; return }", n)
 }
+
+test "a table of functions that has such a package's keys doesn't stop the program" {
+  code = "{imports}\nvar on = map[hw.Pin]func()\{hw.Fan: func() \{}}\nfunc f(x uint8) uint8 \{ return x }"
+  expect attempt(code) is not none
+}
+
+test "a variable that a loop over such a package's values assigns doesn't keep its bits" {
+  code = "{imports}\nfunc f() (w uint8) \{ for w = range hw.Readings \{}; return }"
+  expect attempt(code) is none
+}
