@@ -12,6 +12,11 @@ test "a constant that's copied from such a package isn't taken for zero" {
 fn loaded(code: Str, n: u8) -> Text {
   """
     const hw_N, hw_Name = {n}, "{"x".repeat(Int(n))}"
+    type hw_Pin int
+    type hw_List []uint8
+    type hw_Table map[*uint8]int
+    var hw_Readings map[uint8]uint8
+    var hw_Run func(...any)
     {code.replace("hw.", "hw_")}
     """
 }
@@ -57,4 +62,32 @@ test "a table of functions that has such a package's keys doesn't stop the progr
 test "a variable that a loop over such a package's values assigns doesn't keep its bits" {
   code = "{imports}\nfunc f() (w uint8) \{ for w = range hw.Readings \{}; return }"
   expect attempt(code) is none
+}
+
+test "a bit that's drawn as fixed is so, whatever is written beside that package's names" {
+  change =
+    each("&w", "&(w)", "(*word)(&w).set", "set(&w)", "func() *uint8 \{ w = 1; return nil }()")
+  statement = each(
+    "hw.Run({change})",
+    "hw.Run(map[hw.Pin]any\{hw.N: {change}})",
+    "hw.Run([]map[hw.Pin]any\{\{hw.N: {change}}})",
+    "hw.Run(hw.Table\{any({change}).(*uint8): 1})",
+    "hw.Run(make(hw.List, len([]any\{{change}})))",
+    "for w = range hw.Readings \{}",
+    "for _, w = range hw.Readings \{}",
+    "for w = range uint8(hw.N) \{}",
+  )
+  code = """
+    type word uint8
+    func (w *word) set() \{ *w = 1 }
+    func set(w *uint8) *uint8 \{ *w = 1; return nil }
+    func keep(w *uint8) *uint8 \{ *w = 0; hw.Run(map[hw.Pin]any\{hw.N: w}); return nil }
+    func f() (w uint8) \{ {each("", "keep(&w); w = 0;")} {statement}; hw.Run(); return }
+    """
+  expect_true_once_loaded(code, 2)
+}
+
+test "a function that only reads a number there is still traced" {
+  use = each("make(hw.List, w)", "map[hw.Pin]uint8\{hw.N: w}", "hw.Frame\{w: w, f: 1}")
+  expect attempt("{imports}\nfunc f(w uint8) any \{ return {use} }") is not none
 }
