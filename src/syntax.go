@@ -76,6 +76,9 @@ func lower(p *gosource.Package, routine *gosource.Routine) (function Function) {
 		}
 	}()
 
+	if routine.Unchecked != nil {
+		l.refuse(routine.Unchecked, "can't be checked beside a name from a package that wasn't loaded")
+	}
 	l.disturbIf(routine.Outer != nil) // The function around it has already run for a while.
 	for _, parameter := range routine.Parameters {
 		if l.isTracked(parameter) {

@@ -34,6 +34,7 @@ type Package struct {
 
 	files     []File
 	fileSet   *token.FileSet
+	scope     *types.Scope
 	escapes   map[*types.Var]int // How many places may let each be changed from elsewhere.
 	labeled   map[types.Object]ast.Stmt
 	jumpedTo  map[types.Object]bool
@@ -108,7 +109,7 @@ func (p *Package) checkOnce(importer types.Importer) (first error) {
 		},
 	}
 	checked, _ := config.Check("", p.fileSet, p.Syntax, p.Info) // Each error has gone to config.Error.
-	p.ImportsUnsafe = slices.Contains(checked.Imports(), types.Unsafe)
+	p.scope, p.ImportsUnsafe = checked.Scope(), slices.Contains(checked.Imports(), types.Unsafe)
 	return first
 }
 

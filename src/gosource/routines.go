@@ -5,6 +5,7 @@ import (
 	"go/ast"
 	"go/token"
 	"go/types"
+	"maps"
 )
 
 // A Routine is a piece of code that's traced by itself.
@@ -17,6 +18,7 @@ type Routine struct {
 	Body       *ast.BlockStmt
 	HasDefer   bool
 	Outer      *Routine // For a function literal, the declaration that it's in.
+	Unchecked  ast.Node // Code that go/types skipped, so that the routine can't be traced.
 
 	node  ast.Node // It's nil for an initializer, which has no variables of its own.
 	calls []*ast.CallExpr
@@ -35,8 +37,9 @@ func (p *Package) findRoutines() {
 		}
 	}
 	for i, routine := range p.Routines {
-		routine.Index = i
+		routine.Index, routine.Unchecked = i, p.findUnchecked(routine.Body)
 	}
+	maps.DeleteFunc(p.declared, func(_ *types.Func, routine *Routine) bool { return routine.Unchecked != nil })
 }
 
 func (p *Package) routinesOf(decl ast.Decl) []*Routine {
@@ -71,7 +74,7 @@ func (p *Package) routinesOf(decl ast.Decl) []*Routine {
 func (p *Package) literalsIn(outer *Routine) []*Routine {
 	var literals []*Routine
 	for node := range ast.Preorder(outer.Body) {
-		if literal, ok := node.(*ast.FuncLit); ok {
+		if literal, ok := node.(*ast.FuncLit); ok && p.isChecked(literal) {
 			name := fmt.Sprintf("%s.func%d", outer.Name, len(literals)+1)
 			signature := p.TypeOf(literal).(*types.Signature)
 			routine := newRoutine(name, literal, signature, literal.Body)
