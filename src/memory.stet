@@ -37,6 +37,8 @@ pub fn Location.moved(self, id: Size) -> Location {
   Location { ..self, key: "{id}@{@key}", kind }
 }
 
+pub fn Location.labeled(self, label: Str) -> Location { Location { ..self, label } }
+
 pub fn Location.embedded(self, name: Str) -> Location { Location { ..self, key: "{@key}.{name}" } }
 
 pub fn Location.field(self, name: Str) -> Location {

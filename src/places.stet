@@ -11,33 +11,38 @@ fn Tracer.storing(self) -> read Path {
 
 fn Tracer.load(edit self, load: Load, expression: Expression) -> Traced {
   turns = @turns(load.place)
-  shared = @settled(@variable(load.place).after(turns))
-  contents = @storing().memory.look(shared, expression.shape)
-
-  // A helper that changes no memory sees what its caller has stored, and the rest by its own names.
-  is_apart =
-    @frame.storing is not none and (load.is_unordered or contents is :untouched | :uncertain)
-  own = if @is_in_helper() { unbound(load.place).after(turns).location } else { copy shared }
-  location = if is_apart { own } else { shared }
+  location = @settled(@variable(load.place).after(turns))
+  own = if @is_in_helper() { unbound(load.place).after(turns).location } else { copy location }
   names = [own.label[..], expression.site.text]
   found = if load.is_unordered {
     @stored_input(location, names, expression.shape, is_declarable: not @is_changed(location))
   } else {
-    seen = if is_apart { @path.memory.look(location, expression.shape) } else { contents }
-    @contents_value(seen, @path.memory.epoch, location, names, expression.shape)
+    (contents, epoch) = @look(location, expression.shape)
+    @contents_value(contents, epoch, location, names, expression.shape)
   }
 
   var traced = Traced {
     value: @path.facts.refine(found),
-    history: @history_at(shared, found),
-    marks: @marks_at(shared.rooted_key()),
+    history: @history_at(location, found),
+    marks: @marks_at(location.rooted_key()),
   }
 
-  if not load.is_unordered and @storing().unfinished.get(shared.rooted_key()) is some(draft) {
+  if not load.is_unordered and @storing().unfinished.get(location.rooted_key()) is some(draft) {
     traced.made_from.push(draft.version)
   }
 
   traced
+}
+
+// Also returns the epoch that the answer is for. A helper that changes no memory reads its
+// caller's, but may still point a variable of its own somewhere else.
+fn Tracer.look(self, location: Location, shape: Shape) -> (Contents, Size) {
+  contents = @storing().memory.look(location, shape)
+  if @frame.storing is not none and location.root < 0 and contents is :untouched | :uncertain {
+    (@path.memory.look(location, shape), @path.memory.epoch)
+  } else {
+    (contents, @storing().memory.epoch)
+  }
 }
 
 fn Tracer.history_at(self, location: Location, found: Value) -> History {
@@ -46,9 +51,9 @@ fn Tracer.history_at(self, location: Location, found: Value) -> History {
   if found == held.traced.value { known } else { known.blurred() }
 }
 
-// Stands for what a location held when an epoch began. A width that a setter declares for it is no
+// Stands for what a location held when an epoch began. A width that a helper declares for it is no
 // promise to anyone else.
-data FirstRead { epoch: Size, key: Text, setters_declaration: Size? }
+data FirstRead { epoch: Size, key: Text, helpers_declaration: Size? }
 
 fn Tracer.contents_value(
   edit self,
@@ -63,8 +68,8 @@ fn Tracer.contents_value(
     :zero => Value.constant(shape, 0)
     :uncertain => @stored_input(location, names, shape, is_declarable: false)
     :untouched => {
-      setters_declaration = @setters_declaration(location, names, shape)
-      first_read = FirstRead { epoch, key: location.key, setters_declaration }
+      helpers_declaration = @helpers_declaration(location, names, shape)
+      first_read = FirstRead { epoch, key: location.key, helpers_declaration }
       if @first_reads.get(first_read) is some(earlier) { return earlier }
       traced = @stored_input(
         location,
@@ -86,9 +91,9 @@ fn Tracer.stored_input(
   shape: Shape,
   is_declarable: Bool,
 ) -> Value {
-  if not @frame.is_setter { return @input(names, shape, is_declarable) }
+  if not @is_in_helper() { return @input(names, shape, is_declarable) }
   declaration =
-    @setters_declaration(location, names, shape) else @callers_declaration(location, shape)
+    @helpers_declaration(location, names, shape) else @callers_declaration(location, shape)
   @declared_input(location.label, shape, if is_declarable { declaration } else { none })
 }
 
@@ -96,9 +101,9 @@ fn Tracer.callers_declaration(edit self, location: Location, shape: Shape) -> Si
   if location.root < 0 { none } else { @declaration_of([location.label[..]], @traced, shape) }
 }
 
-// Returns none unless a setter is running, and its declaration beats the traced function's.
-fn Tracer.setters_declaration(edit self, location: Location, names: [Str], shape: Shape) -> Size? {
-  if not @frame.is_setter { return none }
+// Returns none unless a helper is running, and its declaration beats the traced function's.
+fn Tracer.helpers_declaration(edit self, location: Location, names: [Str], shape: Shape) -> Size? {
+  if not @is_in_helper() { return none }
   own = try @declaration_of(names, @frame.function, shape)
   if @callers_declaration(location, shape) is some(callers) and callers >= own { none } else { own }
 }

@@ -59,10 +59,7 @@ fn unbound(place: Place) -> Referent {
   Referent { location: Location.of_variable(place.root, place.name) }
 }
 
-// Names the variable in the memory that the running function has.
-fn Tracer.root_of(edit self, variable: Place) -> Root {
-  if @frame.is_setter { @variable(variable).location.root } else { variable.root }
-}
+fn Tracer.root_of(edit self, variable: Place) -> Root { @variable(variable).location.root }
 
 fn Tracer.settled(self, referent: Referent) -> Location {
   if referent.lease is some(lease) and lease.epoch != @storing().memory.epoch {
@@ -78,9 +75,9 @@ fn Referent.elements(self) -> Location {
   if @offset == 0 { @location } else { @location.slice(index_of(@offset), "") }
 }
 
-// A setter's name for an index means nothing to its caller.
+// A helper's name for an index means nothing to its caller.
 fn Tracer.index_text(self, number: Value, index: Expression) -> Text {
-  if @frame.is_setter and @sources.is_whole(number) and number.bits[0] is :input(wire) {
+  if @is_in_helper() and @sources.is_whole(number) and number.bits[0] is :input(wire) {
     @sources.of(wire).name
   } else {
     index.site.text
@@ -88,22 +85,21 @@ fn Tracer.index_text(self, number: Value, index: Expression) -> Text {
 }
 
 fn Tracer.variable(edit self, place: Place) -> Referent {
-  if @is_in_helper() and place.is_own {
-    if not @frame.variables.has(place.root) {
-      location = Location.of_variable(-@new_epoch(), place.name)
-      @frame.variables[place.root] = Referent { location }
-    }
-
-    return @frame.variables[place.root]
+  if not @is_in_helper() { return unbound(place) }
+  if not place.is_own { return @helpers_variable(place.root, place.name, "global") }
+  if not @frame.variables.has(place.root) {
+    root = -@new_epoch()
+    @frame.variables[place.root] = @helpers_variable(root, place.name, "{@function().site.text}'s")
   }
 
-  is_hidden = @frame.is_setter and @functions[@traced].hidden_globals.has(place.name)
-  Referent {
-    location: Location.of_variable(
-      place.root,
-      if is_hidden { "global {place.name}" } else { place.name },
-    ),
-  }
+  @frame.variables[place.root]
+}
+
+// Its label says whose it is, if it could be taken for a variable of the traced function's.
+fn Tracer.helpers_variable(self, root: Root, name: Str, owner: Str) -> Referent {
+  location = Location.of_variable(root, name)
+  is_hidden = @functions[@traced].own_names.has(name)
+  Referent { location: if is_hidden { location.labeled("{owner} {name}") } else { location } }
 }
 
 // What a parameter stands for in the call that's about to be made.

@@ -91,7 +91,7 @@ func lower(p *gosource.Package, routine *gosource.Routine) (function Function) {
 			function.Results = append(function.Results, l.slot(result))
 		}
 	}
-	function.ChangedNames, function.HiddenGlobals = p.ChangedNames(routine), p.HiddenGlobals(routine)
+	function.ChangedNames, function.OwnNames = p.ChangedNames(routine), p.OwnNames(routine)
 	function.HasDefer = routine.HasDefer
 	if call, inner := p.Unfollowed(routine); call != nil {
 		site := l.site(call)

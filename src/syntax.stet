@@ -28,8 +28,8 @@ pub data Function {
   locals: List<Local>,
   parameters: List<Slot>,
   results: List<Slot>,
-  changed_names: List<Text>,   // The variables and fields that it or its calls may change.
-  hidden_globals: List<Text>,  // The package's variables that have the name of one of its own.
+  changed_names: List<Text>,  // The variables and fields that it or its calls may change.
+  own_names: List<Text>,      // Those of its variables.
   has_defer: Bool,
   body: Body,
   bodies: List<List<Statement>>,

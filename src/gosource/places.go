@@ -153,21 +153,20 @@ func LastName(e ast.Expr) *ast.Ident {
 	return nil
 }
 
-// HiddenGlobals returns the names of the package's variables that one of the routine's hides.
-func (p *Package) HiddenGlobals(routine *Routine) []string {
+// OwnNames returns the names of the routine's own variables.
+func (p *Package) OwnNames(routine *Routine) []string {
 	var names []string
-	variables := slices.Clone(routine.Parameters)
+	variables := slices.Concat(routine.Parameters, routine.Results)
 	for a := range assignmentsIn(routine) {
 		variables = append(variables, p.reach(a.target).root)
 	}
 	for _, variable := range variables {
 		if routine.Owns(variable) {
-			if _, isHidden := variable.Pkg().Scope().Lookup(variable.Name()).(*types.Var); isHidden {
-				names = append(names, variable.Name())
-			}
+			names = append(names, variable.Name())
 		}
 	}
-	return names
+	slices.Sort(names)
+	return slices.Compact(names)
 }
 
 // HidesVariable reports whether the variable's name meant another variable where it was declared.
