@@ -31,12 +31,18 @@ fn Tracer.call(edit self, call: Call) {
   }
 
   for i, slot in call.results {
-    @set(slot, @result(call, slot, traced.map(results => results[i])))
+    @set(slot, @result(call, arguments, slot, traced.map(results => results[i])))
   }
 }
 
 // A setter may also be what takes a reading, so a width that's declared for its result counts.
-fn Tracer.result(edit self, call: Call, slot: Slot, take traced: Traced?) -> Traced {
+fn Tracer.result(
+  edit self,
+  call: Call,
+  arguments: [Traced],
+  slot: Slot,
+  take traced: Traced?,
+) -> Traced {
   local = copy @function().locals[slot]
   names = [if call.is_setter { local.name[..] } else { call.site.text[..] }, call.site.text[..]]
   if traced is some(found) {
@@ -47,7 +53,25 @@ fn Tracer.result(edit self, call: Call, slot: Slot, take traced: Traced?) -> Tra
     @inspector.losses.note_use(found.value.wires(), @sources)
   }
 
-  Traced.of_input(@input(names, local.shape))
+  context = @frame.objects + [@sources.bases.of(call.site.text)] + @bases_of(arguments)
+  Traced.of_input(@input(names, local.shape, context))
+}
+
+fn Tracer.bases_of(edit self, arguments: [Traced]) -> List<Basis> {
+  arguments.map(argument => @sources.basis_of(argument.value))
+}
+
+// For a call's arguments that aren't integers or bools. Those that are only known by how they're
+// written may stand for any of the running function's own.
+fn Tracer.objects(edit self, call: Call, referents: [Referent]) -> List<Basis> {
+  var objects = call.others.map(text => @sources.bases.of(text))
+  if not objects.is_empty() { objects.extend(@frame.objects) }
+  for referent in referents {
+    objects.push(@sources.bases.of(referent.elements().label))
+    objects.extend(referent.location.context)
+  }
+
+  objects
 }
 
 // Returns none if it isn't known how the helper returns.
@@ -62,6 +86,8 @@ fn Tracer.run_helper(
   if call.is_setter { @steps += 1 }
 
   variables = Map.of(call.references, each => (each.parameter, @refer(each)))
+  objects = @objects(call, variables.values())
+  given = objects + [@sources.bases.of(helper.site.text)] + @bases_of(arguments)
   storing: Size? = if call.is_setter { none } else { @frame.storing else @suspended.size }
   frame = Frame {
     function: call.function,
@@ -69,6 +95,8 @@ fn Tracer.run_helper(
     is_packing: @is_packing(call),
     variables,
     borrowed,
+    objects,
+    given: @sources.bases.joint(given),
     storing,
   }
 

@@ -85,7 +85,12 @@ fn Tracer.connect(edit self, logical: Logical, site: Site) -> Value {
 
 // Makes a bool of the outcome. If it's unknown, a later branch on it can use its meaning.
 fn Tracer.condition(edit self, outcome: Bit, site: Site, take meaning: Meaning) -> Value {
-  named = @sources.name_unknown(site.text, Value.of(:bool, [outcome; 64]))
+  operands = match meaning {
+    :compares(_, a, b) => [a.value, b.value]
+    :implies(_, a, b) => [Value.of(:bool, [a; 64]), Value.of(:bool, [b; 64])]
+  }
+
+  named = @sources.name_unknown(site.text, Value.of(:bool, [outcome; 64]), operands: operands)
   if outcome is :unknown and named.bits[0] is :input(wire) { @meanings[wire.source] = meaning }
   named
 }
@@ -192,8 +197,9 @@ fn Tracer.land(edit self) {
 
 fn Tracer.forget(edit self, slots: [Slot]) {
   for slot in slots {
+    context = [@frame.given, @sources.bases.of("{slot}")]
     local = @local(slot)
-    unknown = @sources.any_value(local.name, local.shape, :computed)
+    unknown = @sources.any_value(local.name, local.shape, :computed, context)
     known = if @path.locals.get(slot) is some(held) {
       @recall(held.value, @path.exposures)
     } else {
@@ -278,7 +284,13 @@ fn Tracer.merge(
   }
 
   choice = @sources.name_run(Run { low: 0, width: 1, first: junction.choice, repeats: false })
-  merged = @sources.name_mix(mixed, on_first, on_second, :computed, name, (x, y) => {
+  decider = if junction.choice is :unknown {
+    @frame.given
+  } else {
+    @sources.basis_of_bits([junction.choice])
+  }
+
+  merged = @sources.name_mix(mixed, on_first, on_second, :computed, name, [decider], (x, y) => {
     if keeps_name { return name }
     if junction.choice is :unknown { "{x} or {y}" } else { "{x} if {choice}, else {y}" }
   })

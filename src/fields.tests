@@ -23,11 +23,11 @@ table Getter  | code: Str {
   sum         | "v := in#; x := v + 40"
   parts       | "v := uint8(wide >> (8 * #)); x := v + v>>1"
   product     | "k := uint8(3 + 2*#); x := in0 * k"
-  clamped     | "v := in#; x := min(v, 200)"
+  clamped     | "v := in#; x := min(v, limit)"
   element     | "i := in#; x := list[i+1]"
   ranged      | "for _, x := range list# \{ % }"
   calibrated  | "x := calibrate(in#)"
-  counted     | "x := ones(in#)"
+  counted     | "x := last(in#)"
   sampled     | "x := sample(#)"
   by_text     | `x := lookUp("sensor #")`
   by_receiver | "x := s#.take()"
@@ -52,13 +52,13 @@ fn program(getter: Getter, readings: [Int; 2], uses: [Str; 2]) -> Text {
     var tryADC func(int) (uint8, error)
     var named func(string) uint8
     func calibrate(v uint8) uint8 \{ return v*3 + 1 }
-    func ones(v uint8) (n uint8) \{ for ; v != 0; v >>= 1 \{ n += v & 1 }; return }
+    func last(v uint8) (n uint8) \{ for i := range v \{ n = i }; return }
     func sample(i int) uint8 \{ busy = 1; v := adc(i); return v }
     func lookUp(name string) uint8 \{ busy = 1; v := named(name); return v }
     func (s *sensor) take() uint8 \{ busy = 1; return s.read() }
     func (s sensor) get() uint8 \{ return s.v }
     func fill(s *sensor) uint8 \{ busy = 1; var buf [1]uint8; s.into(buf[:]); return buf[0] }
-    func f(in0, in1 uint8, wide uint16, list, list0, list1 []uint8, s0, s1 *sensor) (w uint16) \{
+    func f(in0, in1, limit uint8, wide uint16, list, list0, list1 []uint8, s0, s1 *sensor) (w uint16) \{
       {blocks.join("\n")}
       return
     }

@@ -3,7 +3,7 @@
 // Dropping bits is no fault in itself, as in `byte(w>>8), byte(w)`. So each cut is kept until the
 // function ends, and only counts if the bits that it dropped went nowhere else.
 import ./bit { Wire }
-import ./sources { Source, Sources }
+import ./sources { FieldId, Source, Sources }
 import ./syntax { Site }
 import ./value { Value }
 
@@ -22,8 +22,8 @@ pub data Loss { site: Site, source: Size, lost: u64 }
 
 pub type Losses {
   cuts: List<Cut> = [],
-  // By the source's name, since reading one field twice may give two sources.
-  used: Map<Text, u64> = Map(),
+  // By field, since reading one twice may give two sources.
+  used: Map<FieldId, u64> = Map(),
 }
 
 pub fn Losses.new() -> Losses { Losses {} }
@@ -31,7 +31,7 @@ pub fn Losses.new() -> Losses { Losses {} }
 // These bits got to a word, or into a calculation that can't be followed bit by bit.
 pub fn Losses.note_use(edit self, wires: [Wire], sources: Sources) {
   for wire in wires {
-    @used.get_or_insert(sources.of(wire).name, 0) |= u64(1) << wire.index
+    @used.get_or_insert(sources.of(wire).field(), 0) |= u64(1) << wire.index
   }
 }
 
@@ -99,7 +99,7 @@ fn Losses.is_last_used(self, wire: Wire, sources: Sources) -> Bool {
   (@used_of(sources.of(wire)) >> wire.index) & 3 == 1
 }
 
-fn Losses.used_of(self, source: Source) -> u64 { @used.get(source.name) else 0 }
+fn Losses.used_of(self, source: Source) -> u64 { @used.get(source.field()) else 0 }
 
 // Whether the code is picking part of a value, as `mode & 7` and `uint8(w >> 8)` are. A declared
 // width says that all of those bits matter.

@@ -1,5 +1,6 @@
 // What's known of the values that aren't in local variables: fields, elements, globals and whatever
 // a pointer leads to. Two names may be one place, so a store makes every possible alias unknown.
+import ./bases { Basis }
 import ./layout
 import ./value { Shape, Value }
 
@@ -14,6 +15,7 @@ pub type Location {
   pub readonly key: Text,        // Two locations with one key are the same place.
   pub readonly last_name: Text,  // Of a variable or a field.
   pub readonly root: Root,
+  pub readonly context: List<Basis> = [],  // What its label leaves out, such as an index's value.
   kind: Kind,
 }
 
@@ -39,6 +41,10 @@ pub fn Location.moved(self, id: Size) -> Location {
 
 pub fn Location.labeled(self, label: Str) -> Location { Location { ..self, label } }
 
+pub fn Location.given(self, more: [Basis]) -> Location {
+  Location { ..self, context: @context + more }
+}
+
 pub fn Location.embedded(self, name: Str) -> Location { Location { ..self, key: "{@key}.{name}" } }
 
 pub fn Location.field(self, name: Str) -> Location {
@@ -47,6 +53,7 @@ pub fn Location.field(self, name: Str) -> Location {
     key: "{@key}.{name}",
     last_name: name,
     root: @root,
+    context: @context,
     kind: :field(name),
   }
 }
@@ -57,6 +64,7 @@ pub fn Location.pointee(self) -> Location {
     key: "{@key}*",
     last_name: @last_name,
     root: @root,
+    context: @context,
     kind: :pointee,
   }
 }
@@ -69,6 +77,7 @@ pub fn Location.element(self, index: Value, text: Str) -> Location {
     key: "{@key}[{exact}]",
     last_name: @last_name,
     root: @root,
+    context: @context,
     kind: :element(@key, index.as_number()),
   }
 }

@@ -91,10 +91,13 @@ fn Tracer.stored_input(
   shape: Shape,
   is_declarable: Bool,
 ) -> Value {
-  if not @is_in_helper() { return @input(names, shape, is_declarable) }
+  // A helper's own variable has a new root at each call, and its location's context tells them
+  // apart.
+  context = location.context + [@sources.bases.of("{max(location.root, 0)}")]
+  if not @is_in_helper() { return @input(names, shape, context, is_declarable) }
   declaration =
     @helpers_declaration(location, names, shape) else @callers_declaration(location, shape)
-  @declared_input(location.label, shape, if is_declarable { declaration } else { none })
+  @declared_input(location.label, shape, context, if is_declarable { declaration } else { none })
 }
 
 fn Tracer.callers_declaration(edit self, location: Location, shape: Shape) -> Size? {

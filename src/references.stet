@@ -15,7 +15,7 @@ data Referent {
 data Lease { id: Size, epoch: Size? }
 
 // A step of a place, once any index has been evaluated.
-type Turn = field(Text) | embedded(Text) | pointee | element(Value, Text)
+type Turn = field(Text) | embedded(Text) | pointee | element(Value, Text, Basis)
 
 fn Tracer.turns(edit self, place: Place) -> List<Turn> {
   place.steps.map(step => match step {
@@ -24,7 +24,7 @@ fn Tracer.turns(edit self, place: Place) -> List<Turn> {
     :pointee => :pointee
     :element(index) => {
       number = @evaluate(index).value
-      :element(number, @index_text(number, index))
+      :element(number, @index_text(number, index), @sources.basis_of(number))
     }
   })
 }
@@ -41,10 +41,10 @@ fn Referent.after(self, turns: [Turn]) -> Referent {
       :field(name) => at.location.field(name)
       :embedded(name) => at.location.embedded(name)
       :pointee => if at.is_address { at.location } else { at.location.pointee() }
-      :element(index, text) => if index.as_number() is some(n) {
+      :element(index, text, basis) => if index.as_number() is some(n) {
         at.location.element(index_of(at.offset + n), text)
       } else {
-        at.elements().element(index, text)
+        at.elements().element(index, text).given([basis])
       }
     }
 
@@ -86,20 +86,24 @@ fn Tracer.index_text(self, number: Value, index: Expression) -> Text {
 
 fn Tracer.variable(edit self, place: Place) -> Referent {
   if not @is_in_helper() { return unbound(place) }
-  if not place.is_own { return @helpers_variable(place.root, place.name, "global") }
+  if not place.is_own {
+    return Referent { location: @helpers_variable(place.root, place.name, "global") }
+  }
+
   if not @frame.variables.has(place.root) {
     root = -@new_epoch()
-    @frame.variables[place.root] = @helpers_variable(root, place.name, "{@function().site.text}'s")
+    location = @helpers_variable(root, place.name, "{@function().site.text}'s")
+    @frame.variables[place.root] = Referent { location: location.given([@frame.given]) }
   }
 
   @frame.variables[place.root]
 }
 
 // Its label says whose it is, if it could be taken for a variable of the traced function's.
-fn Tracer.helpers_variable(self, root: Root, name: Str, owner: Str) -> Referent {
+fn Tracer.helpers_variable(self, root: Root, name: Str, owner: Str) -> Location {
   location = Location.of_variable(root, name)
   is_hidden = @functions[@traced].own_names.has(name)
-  Referent { location: if is_hidden { location.labeled("{owner} {name}") } else { location } }
+  if is_hidden { location.labeled("{owner} {name}") } else { location }
 }
 
 // What a parameter stands for in the call that's about to be made.
@@ -111,7 +115,8 @@ fn Tracer.refer(edit self, reference: Reference) -> Referent {
     if number.as_number() is some(n) {
       passed.offset += n
     } else {
-      passed.location = passed.elements().slice(number, @index_text(number, offset))
+      basis = @sources.basis_of(number)
+      passed.location = passed.elements().slice(number, @index_text(number, offset)).given([basis])
       passed.offset = 0
     }
   }

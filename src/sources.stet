@@ -2,6 +2,7 @@
 //
 // Bits that an operator leaves unknown become a new source. They're still reported as unknown, but
 // they can then be followed through later shifts and masks, just as an input's can.
+import ./bases { Bases, Basis }
 import ./bit { Bit, Wire, describes }
 import ./layout { Run, Span }
 import ./value { Shape, Value }
@@ -15,9 +16,15 @@ pub table Origin | is_input: Bool {
   collision      | false
 }
 
-pub data Source { name: Text, width: Int, origin: Origin }
+pub data Source { name: Text, width: Int, origin: Origin, basis: Basis }
 
-pub type Sources { all: List<Source> = [] }
+// Two sources are one field, which has been read or worked out twice, if they have the same of
+// this.
+pub data FieldId { name: Text, basis: Basis }
+
+pub fn Source.field(self) -> FieldId { FieldId { name: @name, basis: @basis } }
+
+pub type Sources { all: List<Source> = [], pub bases: Bases = Bases() }
 
 pub fn Sources.new() -> Sources { Sources {} }
 
@@ -25,15 +32,48 @@ pub fn Sources.at(self, source: Size) -> read Source { @all[source] }
 
 pub fn Sources.of(self, wire: Wire) -> read Source { @all[wire.source] }
 
-pub fn Sources.add(edit self, take source: Source) -> Size {
+fn Sources.add(edit self, take source: Source) -> Size {
   @all.push(source)
   @all.size - 1
 }
 
+// Adds a source that isn't worked out from others. `context` tells it from those with its name.
+pub fn Sources.add_reading(
+  edit self,
+  name: Str,
+  width: Int,
+  origin: Origin,
+  context: [Basis],
+) -> Size {
+  named = @bases.of(name)
+  basis = @bases.joint(context + [named])
+  @add(Source { name, width, origin, basis })
+}
+
 // A value that may be anything that its type can hold.
-pub fn Sources.any_value(edit self, name: Str, shape: Shape, origin: Origin) -> Value {
-  source = @add(Source { name, width: shape.width, origin })
+pub fn Sources.any_value(
+  edit self,
+  name: Str,
+  shape: Shape,
+  origin: Origin,
+  context: [Basis] = [],
+) -> Value {
+  source = @add_reading(name, shape.width, origin, context)
   Value.of_source(shape, source, shape.width, shape.is_signed)
+}
+
+pub fn Sources.basis_of(edit self, traced: Value) -> Basis {
+  if @is_whole(traced) and traced.bits[0] is :input(wire) { return @of(wire).basis }
+  @basis_of_bits(traced.own_bits())
+}
+
+pub fn Sources.basis_of_bits(edit self, bits: [Bit]) -> Basis {
+  runs = layout.runs(bits).map(run => {
+    :input(wire) = run.first else return run
+    Run { ..run, first: :input(Wire { ..wire, source: @of(wire).basis }) }
+  })
+
+  @bases.of("{runs}")
 }
 
 pub spec fn Sources.count(self) -> Int { @all.size }
@@ -69,11 +109,14 @@ pub fn Sources.name_unknown(
   name: Str,
   traced: Value,
   origin: Origin = :computed,
+  operands: [Value] = [],
 ) -> Value {
   claim only_names(traced, result, (old self).count())
 
   highest = traced.own_bits().find_last_where(each => each is :unknown) else return traced
-  source = @add(Source { name, width: highest + 1, origin })
+  parts = operands.map(operand => @basis_of(operand))
+  basis = @bases.joint(parts)
+  source = @add(Source { name, width: highest + 1, origin, basis })
   var bits = traced.bits
   for index in 0..highest + 1 {
     if bits[index] is :unknown { bits[index] = :input(Wire { source, index }) }
@@ -84,6 +127,7 @@ pub fn Sources.name_unknown(
 
 // The same for a value that mixes `a` and `b` bit by bit. Each stretch of unknown bits is named
 // after the two parts that it's made of, or `fallback` if that name would be too long to read.
+// `context` is for whatever else decides them.
 pub fn Sources.name_mix(
   edit self,
   mixed: Value,
@@ -91,6 +135,7 @@ pub fn Sources.name_mix(
   b: Value,
   origin: Origin,
   fallback: Str,
+  context: [Basis],
   join: fn(Str, Str) -> Text,
 ) -> Value {
   claim only_names(mixed, result, (old self).count())
@@ -115,7 +160,10 @@ pub fn Sources.name_mix(
 
     joined = join(@name_span(a, stretch), @name_span(b, stretch))
     name: Text = if joined.size <= longest_name { joined } else { fallback }
-    source = @add(Source { name, width: stretch.width, origin })
+    of_a = @basis_of_bits(a.bits[stretch.low..stretch.low + stretch.width])
+    of_b = @basis_of_bits(b.bits[stretch.low..stretch.low + stretch.width])
+    basis = @bases.joint(context + [of_a, of_b])
+    source = @add(Source { name, width: stretch.width, origin, basis })
     for index in 0..stretch.width { bits[stretch.low + index] = :input(Wire { source, index }) }
   }
 
@@ -176,7 +224,7 @@ pub fn Sources.is_input_named(self, wanted: Bit, name: Str) -> Bool {
 
 // Whether they're the same bit of one field, which may have been read or worked out twice.
 pub fn Sources.are_one_field(self, a: Bit, b: Bit) -> Bool {
-  a is :input(x) and b is :input(y) and x.index == y.index and @of(x).name == @of(y).name
+  a is :input(x) and b is :input(y) and x.index == y.index and @of(x).field() == @of(y).field()
 }
 
 pub fn Sources.is_collision(self, run: Run) -> Bool {

@@ -258,7 +258,17 @@ func (l *lowering) scalarAs(e ast.Expr, shape Shape) Expression {
 		}
 	}
 	effects := l.capture(func() { l.operands(e) })
-	return l.expression(l.site(e), shape, FormOutside{Outside{l.Text(e), effects, l.unplaced(e)}})
+	return l.expression(l.site(e), shape, FormOutside{Outside{l.Text(e), l.written(e), effects, l.unplaced(e)}})
+}
+
+func (l *lowering) written(e ast.Expr) Written {
+	found := Written{Text: l.Text(e)}
+	for node := range ast.Preorder(e) {
+		if name, ok := node.(*ast.Ident); ok && l.isTracked(l.Variable(name)) {
+			found.Locals = append(found.Locals, l.slot(l.Variable(name)))
+		}
+	}
+	return found
 }
 
 // unplaced returns nil if e doesn't name any memory.
@@ -271,8 +281,8 @@ func (l *lowering) unplaced(e ast.Expr) *Unplaced {
 
 func (l *lowering) condition(e ast.Expr) Expression { return l.scalarAs(e, ShapeBool) }
 
-func (l *lowering) outside(site Site, shape Shape, effects int) Expression {
-	return l.expression(site, shape, FormOutside{Outside{Name: site.Text, Effects: effects}})
+func (l *lowering) outside(site Site, shape Shape, source Written, effects int) Expression {
+	return l.expression(site, shape, FormOutside{Outside{site.Text, source, effects, nil}})
 }
 
 // place returns nil if e isn't reached from a variable.
@@ -488,6 +498,7 @@ func (l *lowering) callHelper(source ast.Expr) []*Expression {
 			call.Arguments = append(call.Arguments, l.pin(l.scalarAs(arguments[i], shape)))
 		} else if r, ok := l.Reference(e, i, l.routine); !ok {
 			l.effects(arguments[i])
+			call.Others = append(call.Others, l.Text(arguments[i]))
 		} else if name, ok := r.Path.(*ast.Ident); ok && l.isTracked(l.Variable(name)) {
 			slot := l.slot(l.Variable(name))
 			call.Loans, l.assigned = append(call.Loans, Loan{int(parameter.Pos()), slot}), append(l.assigned, slot)
@@ -626,20 +637,20 @@ func (l *lowering) read(from target, isUnordered bool) Expression {
 	case from.place != nil:
 		return l.expression(from.site, from.shape, FormLoad{Load{*from.place, isUnordered}})
 	default:
-		return l.expression(from.site, from.shape, FormOutside{Outside{from.site.Text, noEffects, from.unplaced}})
+		return l.expression(from.site, from.shape, FormOutside{Outside{from.site.Text, Written{Text: from.site.Text}, noEffects, from.unplaced}})
 	}
 }
 
 // writeAll gives each scalar target its value, or an input from source if that's nil. The other
 // targets come last, since one may be a pointer that a scalar is reached through.
-func (l *lowering) writeAll(targets []target, values []*Expression, source string) {
+func (l *lowering) writeAll(targets []target, values []*Expression, source Written) {
 	for i, to := range targets {
 		switch {
 		case to.shape == "":
 		case i < len(values) && values[i] != nil:
 			l.write(to, *values[i])
 		default:
-			l.write(to, l.outside(to.inputSite(source, i), to.shape, noEffects))
+			l.write(to, l.outside(to.inputSite(source.Text, i), to.shape, source, noEffects))
 		}
 	}
 	for _, to := range targets {
@@ -674,7 +685,7 @@ func (l *lowering) assign(targets []target, sources []ast.Expr) {
 				l.nameResult(*result, targets[i].inputSite(l.Text(source), i).Text)
 			}
 		}
-		l.writeAll(targets, results, l.Text(source))
+		l.writeAll(targets, results, l.written(source))
 		return
 	}
 
@@ -698,7 +709,7 @@ func (l *lowering) assign(targets []target, sources []ast.Expr) {
 			targets[i].getsCopy = l.CopiesPlaces(sources[i])
 		}
 	}
-	l.writeAll(targets, values, "")
+	l.writeAll(targets, values, Written{})
 }
 
 func (l *lowering) valueFor(to target, source ast.Expr) Expression {
@@ -934,7 +945,7 @@ func (l *lowering) rangeStatement(s *ast.RangeStmt) {
 		limit = l.number(site, l.shape(types.Typ[types.Int]), uint64(length))
 	} else {
 		l.effects(s.X)
-		more := l.outside(site, ShapeBool, noEffects)
+		more := l.outside(site, ShapeBool, l.written(s.X), noEffects)
 		l.repeat(func() *Expression { return &more }, func() { l.rangeBody(s, nil) }, func() {})
 		return
 	}
@@ -957,7 +968,7 @@ func (l *lowering) rangeBody(s *ast.RangeStmt, count *Expression) {
 			values[1] = pointerTo(l.expression(value.inputSite(l.Text(s.X), 1), value.shape, FormLoad{Load{*place, true}}))
 		}
 	}
-	l.writeAll([]target{key, value}, values, l.Text(s.X))
+	l.writeAll([]target{key, value}, values, l.written(s.X))
 	l.statement(s.Body)
 }
 
@@ -978,7 +989,7 @@ func (l *lowering) switchStatement(s *ast.SwitchStmt) {
 		l.effects(s.Tag)
 		matches = func(e ast.Expr) Expression {
 			site := l.siteAt(e.Pos(), l.Text(s.Tag)+" == "+l.Text(e))
-			return l.outside(site, ShapeBool, l.capture(func() { l.effects(e) }))
+			return l.outside(site, ShapeBool, l.written(e), l.capture(func() { l.effects(e) }))
 		}
 	} else if s.Tag != nil {
 		tag := l.pin(l.scalar(s.Tag))
@@ -1050,7 +1061,7 @@ func (l *lowering) anyClause(clauses []ast.Stmt, takesOne bool) {
 		return
 	}
 	_, line, _ := l.Locate(clauses[0].Pos())
-	isChosen := l.outside(l.siteAt(clauses[0].Pos(), fmt.Sprint("case on line ", line)), ShapeBool, noEffects)
+	isChosen := l.outside(l.siteAt(clauses[0].Pos(), fmt.Sprint("case on line ", line)), ShapeBool, Written{}, noEffects)
 	l.branch(isChosen, func() {
 		switch clause := clauses[0].(type) {
 		case *ast.CommClause:
@@ -1060,7 +1071,7 @@ func (l *lowering) anyClause(clauses []ast.Stmt, takesOne bool) {
 			if variable, ok := l.Implicits[clause].(*types.Var); ok {
 				to := l.variableTarget(variable, l.siteAt(clause.Pos(), variable.Name()))
 				to.isNew, to.hidesVariable = true, gosource.HidesVariable(variable)
-				l.writeAll([]target{to}, nil, variable.Name())
+				l.writeAll([]target{to}, nil, Written{Text: variable.Name()})
 			}
 			l.statements(clause.Body)
 		}

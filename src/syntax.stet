@@ -69,7 +69,10 @@ pub data Load { place: Place, is_unordered: Bool }
 
 // A value that isn't followed back any further, such as a call's result, and so is an input. The
 // effects are whatever has to run to get it.
-pub data Outside { name: Text, effects: Body, unplaced: Unplaced? }
+pub data Outside { name: Text, written: Written, effects: Body, unplaced: Unplaced? }
+
+// The code that gives a value, and the locals that it mentions.
+pub data Written { text: Text, locals: List<Slot> }
 
 // Memory that's read, and isn't a Place.
 pub data Unplaced { last_name: Text, is_unordered: Bool }
@@ -117,6 +120,7 @@ pub data Call {
   results: List<Slot>,
   references: List<Reference>,
   loans: List<Loan>,
+  others: List<Text>,  // How the arguments that are none of those are written.
 }
 
 // A parameter, by its root, that points to one of the caller's locals.

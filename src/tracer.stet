@@ -1,6 +1,7 @@
 // Runs a function on bits instead of numbers, and records the words that it makes.
 part calls, control, loans, packing, places, references, switching
 
+import ./bases { Basis }
 import ./bit { Bit }
 import ./collisions { are_two_fields }
 import ./comparison
@@ -16,10 +17,10 @@ import ./marks { Marks }
 import ./memory { Cell, Contents, Key, Location, Memory, Root }
 import ./operators
 import ./overwrites { Overwrite, Overwrites }
-import ./sources { Origin, Source, Sources, is_true_or_new }
+import ./sources { Origin, Sources, is_true_or_new }
 import ./syntax {
   Binary, Body, Branch, Call, Comparison, Expression, Form, Function, Label, Load, Loan, Local,
-  Logical, Loop, Operator, Output, Outside, Place, Reference, Site, Slot, Unplaced,
+  Logical, Loop, Operator, Output, Outside, Place, Reference, Site, Slot, Unplaced, Written,
 }
 import ./value { Shape, Value, describe_all, go_convert }
 import ./widths { Declaration }
@@ -41,6 +42,9 @@ type Frame {
   is_setter: Bool = false,  // A setter works on its caller's memory, and other helpers change none.
   variables: Map<Size, Referent> = Map(),  // What a helper's own roots stand for.
   borrowed: List<Borrowed> = [],
+  // These tell what one call of a helper reads and works out from what another does.
+  objects: List<Basis> = [],     // Its arguments that aren't integers or bools.
+  given: Basis = bases.nothing,  // The helper itself, and all of its arguments.
   // For a helper that changes no memory, the position in `suspended` of the way that has it.
   storing: Size? = none,
   leaving: Map<Label, List<Path>> = Map(),  // The ways that are waiting at the end of each block.
@@ -78,7 +82,7 @@ pub fn trace(functions: [Function], index: Size, declarations: [Declaration]) ->
   var tracer = Tracer { functions, traced: index, frame: Frame { function: index }, declarations }
   for slot in function.parameters {
     parameter = function.locals[slot]
-    tracer.set(slot, Traced.of_input(tracer.input([parameter.name], parameter.shape)))
+    tracer.set(slot, Traced.of_input(tracer.input([parameter.name], parameter.shape, [])))
   }
 
   tracer.run(function.body)
@@ -98,9 +102,15 @@ fn Tracer.form(self, expression: Expression) -> read Form { @function().forms[ex
 
 // A new value from outside the function. It's shown by its first name, and its width can be
 // declared by any of them.
-fn Tracer.input(edit self, names: [Str], shape: Shape, is_declarable: Bool = true) -> Value {
+fn Tracer.input(
+  edit self,
+  names: [Str],
+  shape: Shape,
+  context: [Basis],
+  is_declarable: Bool = true,
+) -> Value {
   declaration = @declaration_of(names, @frame.function, shape)
-  @declared_input(names[0], shape, if is_declarable { declaration } else { none })
+  @declared_input(names[0], shape, context, if is_declarable { declaration } else { none })
 }
 
 // The position of the declaration that counts for an input of that function.
@@ -115,11 +125,17 @@ fn Tracer.declaration_of(edit self, names: [Str], function: Size, shape: Shape) 
   chosen
 }
 
-fn Tracer.declared_input(edit self, name: Str, shape: Shape, declaration: Size?) -> Value {
-  index = declaration else return @sources.any_value(name, shape, :input)
+fn Tracer.declared_input(
+  edit self,
+  name: Str,
+  shape: Shape,
+  context: [Basis],
+  declaration: Size?,
+) -> Value {
+  index = declaration else return @sources.any_value(name, shape, :input, context)
   declarations = @declarations
   declared = declarations[index]
-  source = @sources.add(Source { name, width: declared.bits, origin: :declared_input })
+  source = @sources.add_reading(name, declared.bits, :declared_input, context)
   traced = Value.of_source(shape, source, declared.bits, declared.is_signed(shape))
   @inspector.signs.note(traced)
   traced
@@ -242,10 +258,21 @@ fn Tracer.read_outside(edit self, outside: Outside, expression: Expression) -> T
     }
   }
 
+  context = @context_of(outside.written)
   Traced {
-    value: @declared_input(outside.name, shape, declaration),
+    value: @declared_input(outside.name, shape, context, declaration),
     marks: @marks_at(Key.of_text(text)),
   }
+}
+
+fn Tracer.context_of(edit self, written: Written) -> List<Basis> {
+  var context = @frame.objects + [@sources.bases.of(written.text)]
+  for slot in written.locals {
+    held = @path.locals.get(slot) else continue
+    context.push(@sources.basis_of(held.traced.value))
+  }
+
+  context
 }
 
 fn Tracer.assign(edit self, slot: Slot, expression: Expression) {
@@ -337,10 +364,13 @@ fn Tracer.operate(
   if binary.operator is :shift(:right) { @inspector.signs.note(left) }
   @note_losses(binary.operator, @blamed(site), left, right, answer)
   if binary.operator is :gate(_) {
-    return @sources.name_mix(answer, left, right, origin, site.text, (a, b) => "{a} with {b}")
+    return @sources.name_mix(answer, left, right, origin, site.text, [], (a, b) => "{a} with {b}")
   }
 
-  @sources.name_unknown(site.text, without_fragments(answer, left, right), origin)
+  // Adding a constant to a field doesn't make another of it.
+  operands =
+    [left, right].filter(each => not (binary.operator is :add | :subtract and each.is_fixed()))
+  @sources.name_unknown(site.text, without_fragments(answer, left, right), origin, operands)
 }
 
 fn apply(operator: Operator, left: Value, right: Value) -> Value {

@@ -50,7 +50,9 @@ spec fn fixes_no_more(drawn: Value, traced: Value) -> Bool {
 // Each pass takes a new reading of `temp`, and all of them are drawn as temp.
 fn reads_alike(a: Bit, b: Bit, sources: Sources) -> Bool {
   if a is :input(x) and b is :input(y) {
-    return x.index == y.index and x.is_inverted == y.is_inverted and sources.of(x) == sources.of(y)
+    (p, q) = (sources.of(x), sources.of(y))
+    is_named_alike = p.name == q.name and p.width == q.width and p.origin == q.origin
+    return x.index == y.index and x.is_inverted == y.is_inverted and is_named_alike
   }
 
   a == b
