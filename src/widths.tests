@@ -78,3 +78,13 @@ test "a closure gets the width of a parameter that isn't changed" {
   expect words(code, "f.func1")
     == ["result 1 = 7:0 mode[7:0]", "result 2 = 7:2 always 0, 1:0 gain[1:0]"]
 }
+
+test "a field's width isn't applied to what the function stores with the whole struct" {
+  code = `
+    type reading struct{ gain uint8 }
+
+    //bits:width r.gain=2
+    func f(r *reading) uint8 { *r = reading{gain: 200}; return r.gain }
+    `
+  expect words(code) == ["result = 7:0 r.gain[7:0]"]
+}
