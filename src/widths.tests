@@ -88,3 +88,55 @@ test "a field's width isn't applied to what the function stores with the whole s
     `
   expect words(code) == ["result = 7:0 r.gain[7:0]"]
 }
+
+test "a width is only for the value on entry, however the function then assigns that word" {
+  (word, changes) = each(
+    (
+      "b.in.gain",
+      ["b.in.gain = 200", "b.in = high.in", "*b = high", "b.in, n = high.in, 1", "reset(b)"],
+    ),
+    (
+      "b.rows[1].gain",
+      [
+        "b.rows[n] = high.in",
+        "b.rows = high.rows",
+        "*b = high",
+        "for _, b.rows[1] = range high.rows \{}",
+        "reset(b)",
+      ],
+    ),
+    (
+      "b.raw[1]",
+      ["b.raw[n] = 200", "b.raw = high.raw", "*b = high", "func() \{ *b = high }()", "reset(b)"],
+    ),
+  )
+  found = words("""
+    type reading struct\{ gain uint8 }
+    type bench struct \{ in reading; rows [2]reading; raw [2]uint8 }
+    var high bench
+    func reset(b *bench) \{ *b = high }
+
+    //bits:width {word}=2
+    func f(b *bench, n int, log func()) (uint8, uint8) \{
+      before := {word}
+      {changes[each(0..5)]}
+      log()
+      return before, {word}
+    }
+    """)
+  expect found == ["result 1 = 7:2 always 0, 1:0 {word}[1:0]", "result 2 = 7:0 {word}[7:0]"]
+}
+
+test "a field keeps its width when its struct is copied elsewhere, or is a new reading" {
+  code = """
+    type reading struct\{ gain uint8 }
+    var last reading
+
+    //bits:width r.gain=2
+    func f(r *reading, read func() reading, in chan reading) uint8 \{
+      {each("last = *r", "last = reading\{gain: 200}", "*r = read()", "*r = <-in", "r = &last")}
+      return r.gain
+    }
+    """
+  expect words(code) == ["result = 7:2 always 0, 1:0 r.gain[1:0]"]
+}
