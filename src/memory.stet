@@ -12,15 +12,15 @@ pub type Root = Int
 
 pub type Location {
   pub readonly label: Text,
-  pub readonly key: Text,        // Two locations with one key are the same place.
-  pub readonly last_name: Text,  // Of a variable or a field.
+  pub readonly key: Text,          // Two locations with one key are the same place.
+  pub readonly names: List<Text>,  // Of the variable and the fields that lead to it.
   pub readonly root: Root,
   pub readonly context: List<Basis> = [],  // What its label leaves out, such as an index's value.
   kind: Kind,
 }
 
 pub fn Location.of_variable(root: Root, name: Str) -> Location {
-  Location { label: name, key: "{root}", last_name: name, root, kind: :variable }
+  Location { label: name, key: "{root}", names: [name], root, kind: :variable }
 }
 
 // A key that shows which variable the location is reached from.
@@ -45,13 +45,15 @@ pub fn Location.given(self, more: [Basis]) -> Location {
   Location { ..self, context: @context + more }
 }
 
-pub fn Location.embedded(self, name: Str) -> Location { Location { ..self, key: "{@key}.{name}" } }
+pub fn Location.embedded(self, name: Str) -> Location {
+  Location { ..self, key: "{@key}.{name}", names: @names + [name] }
+}
 
 pub fn Location.field(self, name: Str) -> Location {
   Location {
     label: "{@label}.{name}",
     key: "{@key}.{name}",
-    last_name: name,
+    names: @names + [name],
     root: @root,
     context: @context,
     kind: :field(name),
@@ -62,7 +64,7 @@ pub fn Location.pointee(self) -> Location {
   Location {
     label: "(*{@label})",
     key: "{@key}*",
-    last_name: @last_name,
+    names: @names,
     root: @root,
     context: @context,
     kind: :pointee,
@@ -75,7 +77,7 @@ pub fn Location.element(self, index: Value, text: Str) -> Location {
   Location {
     label: "{@label}[{shown}]",
     key: "{@key}[{exact}]",
-    last_name: @last_name,
+    names: @names,
     root: @root,
     context: @context,
     kind: :element(@key, index.as_number()),

@@ -114,13 +114,12 @@ fn Tracer.helpers_declaration(edit self, location: Location, names: [Str], shape
 // A declared width is for what comes from outside. If the traced function assigns to a place, then
 // only its first value is sure to.
 fn Tracer.is_changed(self, location: Location) -> Bool {
-  @functions[@traced].changed_names.has(location.last_name)
-    or (location.root < 0 and @function().changed_names.has(location.last_name))
+  @functions[@traced].changes(location.names)
+    or (location.root < 0 and @function().changes(location.names))
 }
 
 fn Tracer.may_have_changed(self, unplaced: Unplaced) -> Bool {
-  (unplaced.is_unordered or @path.memory.epoch != 0)
-    and @functions[@traced].changed_names.has(unplaced.last_name)
+  (unplaced.is_unordered or @path.memory.epoch != 0) and @functions[@traced].changes(unplaced.names)
 }
 
 // A word is built up by several stores, so it isn't drawn until something else could read it.

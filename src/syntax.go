@@ -92,7 +92,7 @@ func lower(p *gosource.Package, routine *gosource.Routine) (function Function) {
 		}
 	}
 	function.ChangedNames, function.OwnNames = p.ChangedNames(routine), p.OwnNames(routine)
-	function.HasDefer = routine.HasDefer
+	function.ReplacedNames, function.HasDefer = p.ReplacedNames(routine), routine.HasDefer
 	if call, inner := p.Unfollowed(routine); call != nil {
 		site := l.site(call)
 		if inner != call {
@@ -273,8 +273,8 @@ func (l *lowering) written(e ast.Expr) Written {
 
 // unplaced returns nil if e doesn't name any memory.
 func (l *lowering) unplaced(e ast.Expr) *Unplaced {
-	if name := gosource.LastName(e); name != nil {
-		return &Unplaced{name.Name, l.IsUnordered(e)}
+	if names := gosource.NamesIn(e); names != nil {
+		return &Unplaced{names, l.IsUnordered(e)}
 	}
 	return nil
 }

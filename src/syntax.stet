@@ -28,8 +28,9 @@ pub data Function {
   locals: List<Local>,
   parameters: List<Slot>,
   results: List<Slot>,
-  changed_names: List<Text>,  // The variables and fields that it or its calls may change.
-  own_names: List<Text>,      // Those of its variables.
+  changed_names: List<Text>,   // The variables and fields that it or its calls may change.
+  replaced_names: List<Text>,  // The structs and arrays that it assigns whole.
+  own_names: List<Text>,       // Those of its variables.
   has_defer: Bool,
   body: Body,
   bodies: List<List<Statement>>,
@@ -74,8 +75,17 @@ pub data Outside { name: Text, written: Written, effects: Body, unplaced: Unplac
 // The code that gives a value, and the locals that it mentions.
 pub data Written { text: Text, locals: List<Slot> }
 
+// The variable and the fields that lead to some memory.
+pub type Names = List<Text>
+
+// Whether the function may assign to the memory that has these names.
+pub fn Function.changes(self, names: Names) -> Bool {
+  (names.last() is some(last) and @changed_names.has(last))
+    or names.any(name => @replaced_names.has(name))
+}
+
 // Memory that's read, and isn't a Place.
-pub data Unplaced { last_name: Text, is_unordered: Bool }
+pub data Unplaced { names: Names, is_unordered: Bool }
 
 pub type Operator = gate(Gate) | shift(Direction) | add | subtract | multiply | divide(Division)
 

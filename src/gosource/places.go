@@ -1,6 +1,7 @@
 package gosource
 
 import (
+	"cmp"
 	"go/ast"
 	"go/token"
 	"go/types"
@@ -132,6 +133,35 @@ func (p *Package) changedBy(routine *Routine) []string {
 	return slices.Compact(names)
 }
 
+// ReplacedNames returns the last name of each struct or array that's assigned whole, other than by
+// its declaration. One that's assigned from a call or a channel is left out, as a new reading.
+func (p *Package) ReplacedNames(routine *Routine) []string {
+	var names []string
+	whole := cmp.Or(routine.Outer, routine)
+	for _, part := range p.Routines[whole.Index:] {
+		if part != whole && part.Outer != whole {
+			break
+		}
+		for a := range assignmentsIn(part) {
+			name := LastName(a.target)
+			if name != nil && p.Defs[name] == nil && isAggregate(p.TypeOf(a.target)) && !isReading(a.source) {
+				names = append(names, name.Name)
+			}
+		}
+	}
+	return names
+}
+
+func isReading(e ast.Expr) bool {
+	switch e := ast.Unparen(e).(type) {
+	case *ast.CallExpr:
+		return true
+	case *ast.UnaryExpr:
+		return e.Op == token.ARROW
+	}
+	return false
+}
+
 // LastName returns the variable or the field that a path ends in, or nil.
 func LastName(e ast.Expr) *ast.Ident {
 	switch e := ast.Unparen(e).(type) {
@@ -151,6 +181,20 @@ func LastName(e ast.Expr) *ast.Ident {
 		}
 	}
 	return nil
+}
+
+// NamesIn returns the variable and the fields that a path goes through, in order.
+func NamesIn(e ast.Expr) []string {
+	last := LastName(e)
+	if last == nil {
+		return nil
+	}
+	for node := range ast.Preorder(e) {
+		if field, ok := node.(*ast.SelectorExpr); ok && field.Sel == last {
+			return append(NamesIn(field.X), last.Name)
+		}
+	}
+	return []string{last.Name}
 }
 
 // OwnNames returns the names of the routine's own variables.
