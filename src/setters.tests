@@ -373,3 +373,12 @@ test "a helper's helper sees what has been stored too" {
     `
   expect words(code) == ["result = 7:3 always 0, 2 always 1, 1 always 0, 0 always 1"]
 }
+
+test "two parts of a slice that are passed as arrays aren't taken for one" {
+  code = `
+    func set(p *[2]uint8) { (*p)[0] = 1 }
+    func get(p *[2]uint8) uint8 { return (*p)[0] }
+    func f(s []uint8) uint8 { set((*[2]uint8)(s[0:])); return get((*[2]uint8)(s[2:])) }
+    `
+  expect words(code) == ["result = 7:0 s[2][7:0]"]
+}
