@@ -382,3 +382,31 @@ test "two parts of a slice that are passed as arrays aren't taken for one" {
     `
   expect words(code) == ["result = 7:0 s[2][7:0]"]
 }
+
+// A way to pass the elements of `all` from index # on, and to reach the second of them.
+table Window | parameter: Str | argument: Str          | element: Str {
+  slice      | "[]uint8"      | "all[#:]"              | "p[1]"
+  pointer    | "*[2]uint8"    | "(*[2]uint8)(all[#:])" | "p[1]"
+  followed   | "*[2]uint8"    | "(*[2]uint8)(all[#:])" | "(*p)[1]"
+}
+
+test "an element has what's stored through any window onto it, and through no other" {
+  (setter, getter) = (each(Window.all), each(Window.all))
+  (stored_at, read_at) = (each(0, 2), each(0, 2))
+  found = words("""
+    func set(p {setter.parameter}) \{ {setter.element} = 1 }
+    func get(p {getter.parameter}) uint8 \{ return {getter.element} }
+    func f(all {each("[]uint8", "[4]uint8", "*[4]uint8")}) uint8 \{
+      set({setter.argument.replace("#", "{stored_at}")})
+      return get({getter.argument.replace("#", "{read_at}")})
+    }
+    """)
+  is_stored = stored_at == read_at
+  expect found == [
+    if is_stored {
+      "result = 7:1 always 0, 0 always 1"
+    } else {
+      "result = 7:0 all[{read_at + 1}][7:0]"
+    },
+  ]
+}
