@@ -5,7 +5,7 @@ part of tracer
 data Referent {
   location: Location,
   is_address: Bool = false,  // It points to the location. Otherwise it has the location's value.
-  offset: i128 = 0,          // It's a slice from this index on.
+  offset: i128 = 0,          // It has the elements from this index on.
   lease: Lease? = none,
 }
 
@@ -48,7 +48,11 @@ fn Referent.after(self, turns: [Turn]) -> Referent {
       }
     }
 
-    at = Referent { location, lease: at.lease }
+    at = Referent {
+      location,
+      offset: if turn is :pointee { at.offset } else { 0 },
+      lease: at.lease,
+    }
   }
 
   at

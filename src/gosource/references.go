@@ -52,6 +52,9 @@ func (p *Package) refer(call *ast.CallExpr, callee *Routine, i int) (Reference, 
 	r.IsAddress, r.IsPointee = a.adjust < 0, a.adjust > 0 && !isAggregate(t)
 	if conversion, ok := r.Path.(*ast.CallExpr); ok && p.Types[conversion.Fun].IsType() && HoldsPlaces(p.TypeOf(conversion.Args[0])) {
 		r.Path = ast.Unparen(conversion.Args[0])
+		if _, isSlice := p.TypeOf(r.Path).Underlying().(*types.Slice); isSlice && isPointer(p.TypeOf(conversion)) {
+			r.IsAddress = true // It points to the slice's own elements.
+		}
 	}
 	switch e := r.Path.(type) {
 	case *ast.CallExpr:
