@@ -444,3 +444,10 @@ test "a condition may read a variable before or after the call beside it" {
   expect words_after("status = 1; {choice}; return 0")
     == ["result r = 7:1 always 0, 0 always 1", "result r = 7:0 always 0"]
 }
+
+test "a shift's count may be a shift of an untyped constant" {
+  expect words(`func f(x uint8) uint8 { for i := range 2 { x >>= 1 << i }; return x }`)
+    == ["result = 7:5 always 0, 4:0 x[7:3]"]
+  expect words(`func f(x uint8) uint8 { n := 1; return x >> (1 << n) }`)
+    == ["result = 7:6 always 0, 5:0 x[7:2]"]
+}
