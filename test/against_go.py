@@ -121,7 +121,8 @@ class Function:
         if choice == 3:
             return f"({rng.choice('^-')}{inner()})"
         if choice <= 6:
-            count = rng.choice([rng.randrange(9), rng.randrange(70), f"({inner('uint8')}&7)", inner("uint8")])
+            count = rng.choice([rng.randrange(9), rng.randrange(70), f"({inner('uint8')}&7)", inner("uint8"),
+                                self.untyped_count(inner("uint8"))])
             return f"({inner()} {rng.choice(['<<', '>>'])} {count})"
         if choice <= 8:
             return watched("mask", inner(), rng.choice(["&", "&^"]), self.operand(kind, depth - 1))
@@ -133,6 +134,11 @@ class Function:
             return f"{rng.choice(['min', 'max'])}({inner()}, {self.operand(kind, depth - 1)})"
         helper = rng.choice([f"bit({self.condition(depth - 1)})", f"put({inner('uint16')}, {inner('uint16')}, 5)"])
         return f"{kind}({helper})"
+
+    def untyped_count(self, n):
+        """A count whose type nothing in the code gives, so that its width and sign are Go's choice."""
+        return rng.choice([f"(1 << ({n}&3))", f"(9 - 1 << ({n}&3))", f"(3 << ({n}&63) >> {rng.choice([29, 61])})",
+                           f"(^(1 << {n}) & 5)", f"(-(1.0 << ({n}&1)) + 4)"])
 
     def operand(self, kind, depth):
         return f"({number(*TYPES[kind])})" if rng.random() < 0.6 else self.value(kind, depth)
