@@ -71,6 +71,7 @@ func Load(files []File, target Target) (*Package, error) {
 	if err := p.check(target); err != nil {
 		return nil, err
 	}
+	p.typeCounts()
 	p.findEscapes()
 	p.findLabels()
 	p.findRoutines()
