@@ -106,3 +106,19 @@ test "a helper reads with its caller's declared widths, and with its own" {
     "result 2 = 7:0 now.gain[7:0]",
   ]
 }
+
+test "a field isn't replaced unnoticed by a helper that checks its input" {
+  code = `
+    var failure func(string) error
+    func with(w, v uint8, at int) (uint8, error) {
+      if v > 3 { return w, failure("too wide") }
+      return w&^(3<<at) | v<<at, nil
+    }
+    func f(gain, mode uint8) uint8 {
+      w, _ := with(0, gain&3, 6)
+      w, _ = with(w, mode&3, 5)
+      return w
+    }
+    `
+  expect findings(code) == ["collision: gain[0] and mode[1] are combined in bit 6"]
+}
