@@ -1,5 +1,5 @@
 // Words that are built from what the package's own functions read and work out.
-import ./traces { findings, words }
+import ./traces { findings, unfollowed, words }
 
 test "what a helper reads is drawn as the place that it was given" {
   code = `
@@ -121,4 +121,67 @@ test "a field isn't replaced unnoticed by a helper that checks its input" {
     }
     `
   expect findings(code) == ["collision: gain[0] and mode[1] are combined in bit 6"]
+}
+
+// Ways to have the package's own code put a field into a word and hand that back. In the
+// declaration `%` is the new word, and in the call `#` is the field and its position.
+table Rewriter | is_followed: Bool | declaration: Str                                         | call: Str {
+  plain        | true              | "func put(w, v, at uint8) uint8 \{ return % }"           | "w = put(w, #)"
+  logging      | true              | "func put(w, v, at uint8) uint8 \{ log(); return % }"    | "w = put(w, #)"
+  checking     | true              | "func put(w, v, at uint8) (uint8, error) \{ if at > 7 \{ return 0, log() }; return %, nil }" | "w, _ = put(w, #)"
+  relayed      | true              | "func in(w, v, at uint8) uint8 \{ return % }; func put(w, v, at uint8) uint8 \{ log(); return in(w, v, at) }" | "w = put(w, #)"
+  deferring    | false             | "func put(w, v, at uint8) uint8 \{ defer log(); return % }" | "w = put(w, #)"
+  recursive    | false             | "func put(w, v, at uint8) uint8 \{ if at > 7 \{ return put(w, v, at-8) }; return % }" | "w = put(w, #)"
+  variadic     | false             | "func put(w, v, at uint8, _ ...any) uint8 \{ return % }" | "w = put(w, #)"
+  generic      | false             | "func put[T ~uint8](w, v, at T) T \{ return % }"         | "w = put(w, #)"
+  literal      | false             | "var put = func(w, v, at uint8) uint8 \{ return % }"     | "w = put(w, #)"
+  untraced     | false             | "func put(w, v, at uint8) uint8 \{ _ = hw.Mask | 1; return % }" | "w = put(w, #)"
+  builder      | false             | "func (s box) put(v, at uint8) box \{ w := s.w; s.w = %; return s }" | "s = s.put(#)"
+  new_box      | false             | "func (s box) put(v, at uint8) box \{ w := s.w; return box\{%} }" | "s = s.put(#)"
+  boxed_inside | false             | "func (s box) in(v, at uint8) box \{ w := s.w; return box\{%} }; func put(w, v, at uint8) uint8 \{ return box\{w}.in(v, at).w }" | "w = put(w, #)"
+}
+
+test "a word that's handed back is either followed, or isn't passed off as clean" {
+  rewriter = each(Rewriter.all)
+  new_word = each("w&^(3<<at) | (v&3)<<at", "(v&3)<<at + w & ^(3<<at)")
+  position = each(4, 5)
+  overlap: List<Text> = if position == 5 {
+    ["collision: gain[0] and mode[1] are combined in bit 6"]
+  } else {
+    []
+  }
+
+  code = """
+    import "example.com/hw"
+    type box struct\{ w uint8 }
+    var log func() error
+    {rewriter.declaration.replace("%", new_word)}
+    func f(gain, mode uint8, s box) (w uint8) \{
+      {rewriter.call.replace("#", "gain, 6")}
+      {rewriter.call.replace("#", "mode, {position}")}
+      return
+    }
+    """
+  expect (unfollowed(code) is none) == rewriter.is_followed
+  if rewriter.is_followed { expect findings(code) == overlap }
+}
+
+test "a constant with ones on both sides of a field clears it there too" {
+  code = `
+    var log func()
+    func put(w, v uint8) uint8 { log(); return w&0x8F | v&7<<4 }
+    func f(a, b uint8) uint8 { return put(put(0, a), b) }
+    `
+  expect findings(code) == ["collision: a[2:0] and b[2:0] are combined in bits 6:4"]
+}
+
+test "a call that clears no field of a word that it's given stays an input" {
+  callee = each(
+    "func get(x uint8) uint8 \{ return read(x)&0x7F | 1 }",
+    "func get(x uint8) uint8 \{ if x == 0 \{ return 0 }; return get(x>>1) << 1 }",
+    "func get(_ any) uint8 \{ return read(0) &^ 0x70 }",
+  )
+  code = "var read func(uint8) uint8\n{callee}\nfunc f(x uint8) uint8 \{ return get(x) }"
+  expect words(code) == ["result = 7:0 get(x)[7:0]"]
+  expect unfollowed(code) is none
 }
