@@ -13,7 +13,7 @@ fn Tracer.call(edit self, call: Call) {
   borrowed = @loans(call)
   limit = if call.is_setter { most_steps_for_setters } else { most_steps }
   is_followed = @functions[call.function].obstacle is none and @steps <= limit
-  if not is_followed and call.is_setter and @is_packing(call) {
+  if not is_followed and (call.rewrites or call.is_setter and @is_packing(call)) {
     @unfollowed = @unfollowed else @blamed(call.site)
   }
 

@@ -6,7 +6,6 @@ import (
 	"cmp"
 	"fmt"
 	"go/ast"
-	"go/constant"
 	"go/token"
 	"go/types"
 	"slices"
@@ -220,19 +219,6 @@ func (l *lowering) number(site Site, shape Shape, n uint64) Expression {
 	return l.expression(site, shape, FormConstant{n})
 }
 
-// pattern returns the low 64 bits of a constant, in two's complement.
-func pattern(value constant.Value) uint64 {
-	if value.Kind() == constant.Bool {
-		if constant.BoolVal(value) {
-			return 1
-		}
-		return 0
-	}
-	low := constant.BinaryOp(constant.ToInt(value), token.AND, constant.MakeUint64(1<<64-1))
-	n, _ := constant.Uint64Val(low)
-	return n
-}
-
 // scalar reduces an expression whose value is an integer or a bool.
 func (l *lowering) scalar(e ast.Expr) Expression { return l.scalarAs(e, l.shape(l.TypeOf(e))) }
 
@@ -245,9 +231,9 @@ func (l *lowering) scalarAs(e ast.Expr, shape Shape) Expression {
 	if value := l.Types[e].Value; value != nil {
 		if inverse, ok := e.(*ast.UnaryExpr); ok && inverse.Op == token.XOR {
 			// Go has worked it out, but `w & ^m` clears bits where the same number might pick them.
-			return l.expression(l.site(e), shape, FormInvert{l.number(l.site(inverse.X), shape, ^pattern(value))})
+			return l.expression(l.site(e), shape, FormInvert{l.number(l.site(inverse.X), shape, ^gosource.Pattern(value))})
 		}
-		return l.number(l.site(e), shape, pattern(value))
+		return l.number(l.site(e), shape, gosource.Pattern(value))
 	}
 	if l.isScalar(l.TypeOf(e)) || gosource.IsLogical(e) {
 		if form := l.form(e, shape); form != nil {
@@ -493,6 +479,7 @@ func (l *lowering) callHelper(source ast.Expr) []*Expression {
 	}
 
 	call.Function, call.IsPacking = helper.Index, call.IsSetter && l.Packs(e, l.routine)
+	call.Rewrites = l.Rewrites(helper)
 	for i, parameter := range helper.Parameters {
 		if shape := l.shape(parameter.Type()); shape != "" {
 			call.Arguments = append(call.Arguments, l.pin(l.scalarAs(arguments[i], shape)))

@@ -126,6 +126,7 @@ pub data Call {
   function: Size,    // A position in the package's list.
   is_setter: Bool,   // Otherwise it changes no memory.
   is_packing: Bool,  // The caller isn't fully traced without following it.
+  rewrites: Bool,    // Nor is it if this may replace a field in a word that it hands back.
   arguments: List<Expression>,
   results: List<Slot>,
   references: List<Reference>,

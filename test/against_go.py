@@ -35,6 +35,7 @@ func maybe(w *uint8, v uint8) { if v&1 == 0 { return }; *w = 6 }
 func spin(w *uint8, n uint8) { for range n & 3 { *w += 64 } }
 func guarded(w *uint8, v uint8) { defer func() { recover() }(); if v > 3 { panic(v) }; *w = 7 }
 func nested(p *box, w *uint8) { p.low(*w); scan(); store(w, p.get()); p.y = 4 }
+func checked(w, v uint8) (uint8, bool) { if v > 200 { scan(); return 0, false }; return w&^0x70 | v<<4, true }
 type sensor interface{ read() uint8 }
 func (p *box) read() uint8 { p.y = p.y<<1 | 1; return p.y }
 func again(w *uint8, n int) { if n > 0 { *w ^= 0x81; again(w, n-1) } }
@@ -226,7 +227,7 @@ class SetterFunction(MemoryFunction):
             f"{box()}.low({value})", f"{box()}.low(3).low({value})", f"store({word()}, {value})",
             f"both({word()}, {word()})", f"fill({row}, {value})", f"move({box()}, {box()})",
             f"copied(*{box()}, {box()})", f"{rng.choice(['maybe', 'spin', 'guarded'])}({word()}, {value})",
-            f"nested({box()}, {word()})"])
+            f"nested({box()}, {word()})", f"w, _ = checked(w, {value})"])
 
 
 class UnfollowedFunction(MemoryFunction):

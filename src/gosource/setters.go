@@ -7,8 +7,8 @@ import (
 	"slices"
 )
 
-// Setter returns the routine that a call runs, if that changes a word and can be traced in place.
-// It also returns the call's arguments, with any receiver first.
+// Setter returns the routine that a call runs, if that changes or rewrites a word and can be traced
+// in place. It also returns the call's arguments, with any receiver first.
 func (p *Package) Setter(call *ast.CallExpr) (*Routine, []ast.Expr) {
 	routine, arguments := p.declared[p.callee(call)], p.arguments(call)
 	if routine == nil || p.postponed[call] || len(arguments) != len(routine.Parameters) || !p.isSetter(routine) {
@@ -34,10 +34,13 @@ func (p *Package) Setter(call *ast.CallExpr) (*Routine, []ast.Expr) {
 
 func (p *Package) isSetter(routine *Routine) bool {
 	if _, isKnown := p.setters[routine]; !isKnown {
-		p.setters[routine] = p.canBeFollowed(routine) &&
-			slices.ContainsFunc(slices.Collect(maps.Keys(p.changesOf(routine))), func(c change) bool { return c.isWord })
+		p.setters[routine] = p.canBeFollowed(routine) && (p.changesWord(routine) || p.Rewrites(routine) && !p.isPure(routine))
 	}
 	return p.setters[routine]
+}
+
+func (p *Package) changesWord(routine *Routine) bool {
+	return slices.ContainsFunc(slices.Collect(maps.Keys(p.changesOf(routine))), func(c change) bool { return c.isWord })
 }
 
 func (p *Package) canBeFollowed(routine *Routine) bool {
@@ -94,8 +97,9 @@ type effects struct {
 	borrowed  map[*types.Var]int     // See outsideDepth.
 	varying   map[*types.Var]bool
 
-	setters                   map[*Routine]bool
+	setters, rewriters        map[*Routine]bool
 	traced, lasting, possible map[*Routine]changes
+	lost                      map[*Routine]*ast.CallExpr // See lostIn.
 	hidden                    map[*Routine][]hidden
 	called                    map[*Routine]called
 	work                      map[*Routine]work
@@ -114,7 +118,7 @@ func (p *Package) findEffects() {
 	p.postponed, p.borrowed, p.varying = map[*ast.CallExpr]bool{}, map[*types.Var]int{}, map[*types.Var]bool{}
 	p.traced, p.lasting, p.possible = map[*Routine]changes{}, map[*Routine]changes{}, map[*Routine]changes{}
 	p.setters, p.hidden, p.work = map[*Routine]bool{}, map[*Routine][]hidden{}, map[*Routine]work{}
-	p.called = map[*Routine]called{}
+	p.called, p.rewriters, p.lost = map[*Routine]called{}, map[*Routine]bool{}, map[*Routine]*ast.CallExpr{}
 	p.firstValues, p.firstHolders, p.passedOn = map[*types.Var]ast.Expr{}, map[ast.Expr]*types.Var{}, map[types.Object]bool{}
 	for _, routine := range p.Routines {
 		routine.calls = callsIn(routine)

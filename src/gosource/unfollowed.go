@@ -16,6 +16,9 @@ func (p *Package) Unfollowed(routine *Routine) (call, inner *ast.CallExpr) {
 				return call, hidden.call
 			}
 		}
+		if lost := p.lostIn(call); lost != nil {
+			return call, lost
+		}
 	}
 	return nil, nil
 }
