@@ -278,3 +278,8 @@ test "a field that an earlier pass left in memory collides, though the loop ends
   passes = "for \{ if n > 3 \{ break }; n++; reg = m >> 6 << 1; log(0) }"
   expect in_body("{passes}; {switched("reg")}") == ["reg[2] and on are combined in bit 2"]
 }
+
+test "a flag that a select returns from each clause is no collision" {
+  clauses = "select \{ case <-out: return w | 4; case out <- 0: return w &^ 4 }"
+  expect in_body("if on \{ {clauses} } else \{ w &^= 4 }") == []
+}
