@@ -283,3 +283,25 @@ test "a flag that a select returns from each clause is no collision" {
   clauses = "select \{ case <-out: return w | 4; case out <- 0: return w &^ 4 }"
   expect in_body("if on \{ {clauses} } else \{ w &^= 4 }") == []
 }
+
+test "a statement that has to take one of its clauses has the collisions of an if and its else" {
+  word = each("w", "reg")
+  actions = [
+    "{word} |= 4",
+    "{word} &^= 4",
+    "return {word} | 4",
+    "return {word} &^ 4",
+    "return {word}",
+  ]
+  (first, second) = (actions[each(0..5)], actions[each(0..5)])
+  clauses = each(
+    "select \{ case <-out: {first}; default: {second} }",
+    "switch any(n).(type) \{ default: {first}; case int: {second} }",
+  )
+  around = each("%", "if on \{ % } else \{ {word} &^= 4 }")
+  counts = [clauses, "if c \{ {first} } else \{ {second} }"].map(choice => {
+    in_body(around.replace("%", choice)).size
+  })
+
+  expect counts[0] == counts[1]
+}
