@@ -52,7 +52,6 @@ pub const first_way: Way = 0
 
 type Stretch {
   previous: Way = first_way,  // It's always a lower number, but for the first.
-  is_possible: Bool = true,
   changes: Map<Home, Change> = Map(),
   settings: Set<Size> = Set(),
 }
@@ -66,12 +65,9 @@ pub fn Flags.new() -> Flags { Flags {} }
 
 // Begins one of the ways that part at the end of this one.
 pub fn Flags.fork(edit self, way: Way) -> Way {
-  @stretches.push(Stretch { previous: way, is_possible: @stretches[way].is_possible })
+  @stretches.push(Stretch { previous: way })
   @stretches.size - 1
 }
-
-// No run takes this way, so it doesn't count against a flag.
-pub fn Flags.rule_out(edit self, way: Way) { @stretches[way].is_possible = false }
 
 pub fn Flags.add(edit self, way: Way, take setting: Setting) {
   @stretches[way].settings.add(@settings.size)
@@ -108,8 +104,6 @@ pub fn Flags.join(
   is_live: fn(Home) -> Bool,
   is_same_word: fn(Setting, [Size]) -> Bool,
 ) -> Way {
-  if not @stretches[first].is_possible { return second }
-  if not @stretches[second].is_possible { return first }
   var a = first, b = second, to_first = List<Way>(), to_second = List<Way>()
   while a != b {
     if a > b {

@@ -1034,33 +1034,39 @@ func (l *lowering) selectStatement(s *ast.SelectStmt) {
 		}
 	}
 	l.anyClause(s.Body.List, true)
+	if len(s.Body.List) == 0 {
+		l.emit(StatementPanic{}) // It waits forever, so no run goes on from here either.
+	}
 	for _, e := range operands {
 		delete(l.evaluated, e) // A switch that falls through may have it reduced again.
 	}
 }
 
-// anyClause reduces the clauses of a select or a type switch, of which any one or none may run.
+// anyClause reduces the clauses of a select or a type switch, of which any one may run. So may none,
+// unless the statement takesOne.
 func (l *lowering) anyClause(clauses []ast.Stmt, takesOne bool) {
-	if len(clauses) == 0 {
-		if takesOne {
-			l.emit(StatementNoClause{})
-		}
-		return
+	switch {
+	case len(clauses) == 0:
+	case len(clauses) == 1 && takesOne:
+		l.clause(clauses[0])
+	default:
+		_, line, _ := l.Locate(clauses[0].Pos())
+		isChosen := l.outside(l.siteAt(clauses[0].Pos(), fmt.Sprint("case on line ", line)), ShapeBool, Written{}, noEffects)
+		l.branch(isChosen, func() { l.clause(clauses[0]) }, func() { l.anyClause(clauses[1:], takesOne) })
 	}
-	_, line, _ := l.Locate(clauses[0].Pos())
-	isChosen := l.outside(l.siteAt(clauses[0].Pos(), fmt.Sprint("case on line ", line)), ShapeBool, Written{}, noEffects)
-	l.branch(isChosen, func() {
-		switch clause := clauses[0].(type) {
-		case *ast.CommClause:
-			l.statement(clause.Comm)
-			l.statements(clause.Body)
-		case *ast.CaseClause:
-			if variable, ok := l.Implicits[clause].(*types.Var); ok {
-				to := l.variableTarget(variable, l.siteAt(clause.Pos(), variable.Name()))
-				to.isNew, to.hidesVariable = true, gosource.HidesVariable(variable)
-				l.writeAll([]target{to}, nil, Written{Text: variable.Name()})
-			}
-			l.statements(clause.Body)
+}
+
+func (l *lowering) clause(clause ast.Stmt) {
+	switch clause := clause.(type) {
+	case *ast.CommClause:
+		l.statement(clause.Comm)
+		l.statements(clause.Body)
+	case *ast.CaseClause:
+		if variable, ok := l.Implicits[clause].(*types.Var); ok {
+			to := l.variableTarget(variable, l.siteAt(clause.Pos(), variable.Name()))
+			to.isNew, to.hidesVariable = true, gosource.HidesVariable(variable)
+			l.writeAll([]target{to}, nil, Written{Text: variable.Name()})
 		}
-	}, func() { l.anyClause(clauses[1:], takesOne) })
+		l.statements(clause.Body)
+	}
 }

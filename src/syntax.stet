@@ -115,7 +115,6 @@ pub type Statement =
   | repeat(Loop)
   | jump  // A goto. It may go to any landing.
   | landing
-  | no_clause  // No run gets here: it's past all the clauses of a statement that has to take one.
   | finish
   | panic
 

@@ -168,7 +168,6 @@ fn Tracer.run(edit self, body: Body) {
       :repeat(repeated) => @repeat(repeated)
       :leave(label) => @leave(label)
       :landing => @land()
-      :no_clause => @flags.rule_out(@path.way)
       :finish if @is_in_helper() => @leave(helper_end)
       :jump | :finish => {
         @ended.push(@path.way)
