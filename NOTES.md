@@ -1,6 +1,14 @@
 # Notes
 
 ## Open questions about the spec
+- **Should a field that's only shifted into place count as joined?** It's taken not to, so
+  `w := gain<<6; w = w&^0x70 | mode<<4` loses gain[0] and exits with 0. The spec says "always reported".
+  Counting it would also report code that scales a reading, trims it with `&^` and fills the gap.
+- **Should every call that isn't followed expose the words in memory?** It's taken to, so a `mu.Lock()`
+  or a log line between two setters hides their overlap. If only calls that can reach the word counted,
+  a word that's sent by code that isn't seen would be reported when it's next filled.
+- **Is a struct that's assigned from a call or a channel a new reading?** It's taken to be, so after
+  `*r = read()` a width that's declared for r.Gain still holds. It wouldn't after `r.Gain = read()`.
 - **Which ways count against a switched flag?** They're taken to be those of the whole statement
   that it's in, so `if ready { if on { reg |= 4 } else { reg &^= 4 } }` is still reported. If some of
   those leave early, all of the function's returns count. Otherwise an earlier return doesn't, and nor
@@ -29,7 +37,8 @@ Words
 - A stored word is drawn after its last update, when a call or a return could next expose it. An
   update is any store that's worked out from the word's own value.
 - A word that a setter stores, sends or passes on has the caller's name for it, and the call's line.
-  A global that one of the caller's variables hides is called `global NAME`.
+- A place that a helper or a setter reads has the caller's name too. If one of the caller's variables
+  has the same name, a global is called `global NAME`, and a helper's own variable `HELPER's NAME`.
 - A word in a loop shows what's true of every pass.
 - Code that can't be reached within the declared widths isn't drawn or checked.
 
@@ -40,12 +49,13 @@ Inputs
 - After `temp := read()` the input is named temp, unless that hides another variable. Otherwise it's
   named `read()`, or `read()#2` for a second result.
 - A declared width is a promise about every value that's read by that name. If the function assigns
-  to that field or variable, it's only about the value that it has on entry. So it is in a function
-  that isn't fully traced, if its calls assign to that name or are lent it.
+  to that field or variable, or to a struct or an array around it, it's only about the value that it
+  has on entry. So it is in a function that isn't fully traced, if its calls assign to that name or are
+  lent it.
 - A function's declaration beats the package's, and of two alike the later wins. One that names no
   input, or is wider than the input's type, is an error.
-- What a setter reads has the widths that it or the traced function declares. Its result is followed,
-  unless the caller declares a width for it.
+- What a helper or a setter reads has the widths that it or the traced function declares. A setter's
+  result is followed, unless the caller declares a width for it.
 
 Findings
 - `|`, `^`, `&`, `&^` and `+` combine fields, so a deliberate sum or checksum is reported too, and
@@ -62,6 +72,8 @@ Findings
 - To be replaced freely, a field has to be sent after it was put in its place. Logging an input before
   packing it excuses nothing, and nor does sending an earlier word.
 - A field doesn't replace itself, even if it has been read again or had a constant added.
+- Two values are one field only if they have one name and come from the same inputs, or from the same
+  code with the same arguments. So `adc(i)` is another field for each i, and `read()` twice is one.
 - A field that's replaced on any way through the branches collides, unless it's zero on that way.
   It doesn't if an earlier copy of the word gets out after all, before that way meets another.
 - Top bits are cut off if a left shift, a product or a conversion drops them, and they get to no word
@@ -80,10 +92,10 @@ Findings
 
 How far code is followed
 - A helper is followed if it changes no memory and isn't recursive, generic or variadic. Its collisions
-  and cuts are reported at the call. It's also traced alone, with its own declared widths. It
-  sees what its caller has stored, and reads the rest by its own names.
+  and cuts are reported at the call. It's also traced alone, with its own declared widths.
 - A setter is followed in the same way. It's a function that changes an integer which outlasts the
-  call. Where it may recover from a panic, its results and all memory are unknown afterwards.
+  call, or one that isn't a helper, clears bits, and returns a type that it's given. Where it may
+  recover from a panic, its results and all memory are unknown afterwards.
 - Any other call may change all memory, except into math, math/bits or errors.New. So may an iterator,
   before each pass of its loop and once that's left.
 - A loop is followed for up to 65 passes that are sure to happen. After that, or after a function has

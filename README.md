@@ -89,6 +89,10 @@ A setter isn't followed if it's recursive, generic or variadic, is run by `go` o
 through an interface or a function value, such as a closure. Nor is it if its word can't be tied to
 a place of the caller's, as with `find().set(v)`, or when it makes a pointer of its own to that word.
 
+A function that's given a word, clears some of its bits and returns it is followed too, even if it
+logs or makes an error. It isn't in the cases above, or if it has a `defer`, or if the word is in a
+struct or an array that's passed by value, as in `s = s.WithMode(m)`.
+
 If such code of the package's may change a word that's being packed, the caller "isn't fully
 traced". Standard error says so and names the call, and the exit code is 2, even if something is
 flagged. The caller still gets its diagrams and findings, in which whatever the call may change isn't
@@ -101,7 +105,8 @@ all that either does to it.
 This goes by names, and takes a function value to be any of the package's that has its type. So it
 can warn of a call that's harmless. It misses a word that's packed only by `+`, and never
 assigned by the caller. In `r := device(); r.w |= 4` it takes r to be new memory, unless device is
-passed a pointer or itself returns a package variable.
+passed a pointer or itself returns a package variable. With `--func`, there's no warning for a call of
+any other function that only returns a value and can't be traced. Its result is drawn as an input.
 
 ## Declaring widths
 An input is as wide as its type. To say that it's narrower, put a comment above the function:
@@ -118,7 +123,12 @@ the option, which overrides the comments:
 
 ## What it can't see
 - Only the standard library is loaded, from the Go that's installed. A function that does arithmetic
-  on a type from any other package, or on a generic type, is reported as not traced.
+  on a type or a constant from any other package, or on a generic type, is reported as not traced. So is
+  one with a call, a pointer or a function literal where Go's checker then gives up, as in the values
+  of `map[hw.Pin]func(){…}`. Using a field of such a type that's embedded in yours is an error.
+- Packing that a library does, such as `atomic.OrUint32`, isn't seen.
+- A helper's name is drawn for a reading that it takes, as in `v := read()`, and for all that it reads
+  in a package that imports unsafe. So two different inputs in a diagram can have the same name.
 - It knows bits and not ranges. `if t > 255 { t = 255 }` narrows an unsigned t to 8 bits, but a check
   for -40 to 87 narrows nothing. It may then flag what can't happen, or miss a comparison that can't succeed.
 - It loses sight of a sign's copies in arithmetic, in a loop that it can't count, and where a branch
@@ -143,9 +153,10 @@ step of a trace, and the proofs of bits would allow the answer "unknown".
 - **Flags.** The same goes for a constant that a branch sets on a field, unless a switched flag excuses
   that position. The position then has to be marked as spare, and it stops being excusable on meeting a
   way that doesn't decide it. Which positions are spare, which ways meet and what they decide is only
-  tested. So is finding a field that was cleared and replaced, and excusing one that got out.
+  tested. So is finding a field that was cleared and replaced, telling it from the one that replaces
+  it, and excusing one that got out.
 - **Masks and comparisons.** One isn't reported if, any time it was checked, its result could have
-  been other than the finding says.
+  been other than the finding says. That a faulty one is reported is only tested.
 - **The report.** It has a line for each finding of each function that's shown, and the exit code then
   isn't 0. It's 2 if such a function is marked as not traced, or not fully. Marking it is only tested.
 
@@ -160,4 +171,5 @@ of or refuse, the names in messages, and the printed text.
 - test/findings_against_go.py has Go show where each input bit of a random packing function ends up,
   and checks the collisions, cuts and spreading signs against that. Those functions have no loops.
 - Generated tests compare cleared fields, switched flags, cuts and signs with models, and callers of
-  setters with the same code written out.
+  setters and helpers with the same code written out. Code that uses a package which isn't loaded is
+  compared with the same code once it is.

@@ -91,8 +91,7 @@ fn Tracer.stored_input(
   shape: Shape,
   is_declarable: Bool,
 ) -> Value {
-  // A helper's own variable has a new root at each call, and its location's context tells them
-  // apart.
+  // A helper's own variable has a new root at each call, so only its location's context counts.
   context = location.context + [@sources.bases.of("{max(location.root, 0)}")]
   if not @is_in_helper() { return @input(names, shape, context, is_declarable) }
   declaration =

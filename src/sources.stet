@@ -18,8 +18,7 @@ pub table Origin | is_input: Bool {
 
 pub data Source { name: Text, width: Int, origin: Origin, basis: Basis }
 
-// Two sources are one field, which has been read or worked out twice, if they have the same of
-// this.
+// It's equal for two sources that are one field, read or worked out twice.
 pub data FieldId { name: Text, basis: Basis }
 
 pub fn Source.field(self) -> FieldId { FieldId { name: @name, basis: @basis } }

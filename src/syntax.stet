@@ -125,7 +125,7 @@ pub data Call {
   function: Size,    // A position in the package's list.
   is_setter: Bool,   // Otherwise it changes no memory.
   is_packing: Bool,  // The caller isn't fully traced without following it.
-  rewrites: Bool,    // Nor is it if this may replace a field in a word that it hands back.
+  rewrites: Bool,    // It may replace a field in a word that it's given and returns.
   arguments: List<Expression>,
   results: List<Slot>,
   references: List<Reference>,
