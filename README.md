@@ -90,8 +90,8 @@ through an interface or a function value, such as a closure. Nor is it if its wo
 a place of the caller's, as with `find().set(v)`, or when it makes a pointer of its own to that word.
 
 A function that's given a word, clears some of its bits and returns it is followed too, even if it
-logs or makes an error. It isn't in the cases above, or if it has a `defer`, or if the word is in a
-struct or an array that's passed by value, as in `s = s.WithMode(m)`.
+logs or makes an error. The same limits apply to it. Nor is its word followed if it has a `defer`, or
+if the word is in a struct or an array that's passed by value, as in `s = s.WithMode(m)`.
 
 If such code of the package's may change a word that's being packed, the caller "isn't fully
 traced". Standard error says so and names the call, and the exit code is 2, even if something is
