@@ -704,3 +704,182 @@ test "a switched flag collides with a field that was put in its place" with scen
     }
   })
 }
+
+test "setters that each take a lock still collide" with scenarios {
+  code = """
+
+    import "sync"
+
+    type Dev struct \{
+    	mu     sync.Mutex
+    	status uint8
+    }
+
+    func (d *Dev) SetMode(m uint8) \{
+    	d.mu.Lock()
+    	defer d.mu.Unlock()
+    	d.status = d.status&^0x70 | (m&7)<<4
+    }
+
+    func (d *Dev) SetGain(g uint8) \{
+    	d.mu.Lock()
+    	defer d.mu.Unlock()
+    	d.status = d.status&^0xC0 | (g&3)<<6
+    }
+
+    func (d *Dev) Setup(m, g uint8) \{
+    	d.SetMode(m)
+    	d.SetGain(g)
+    }
+    """
+  with_code(code, () => {
+    expect run_command("a.go --func Dev.Setup") == CommandResult {
+      exit_code: 1,
+      stdout: """
+        == Dev.Setup (a.go:22)
+
+        stored in d.status (uint8, line 23)
+          7   6   5   4   3   2   1   0
+        ┌───┬───────────┬───────────────┐
+        │st…│  m[2:0]   │ d.status[3:0] │
+        └───┴───────────┴───────────────┘
+             7  d.status[7]
+           6:4  m[2:0]
+           3:0  d.status[3:0]
+
+        stored in d.status (uint8, line 24)
+          7   6   5   4   3   2   1   0
+        ┌───────┬───────────────────────┐
+        │g[1:0] │     d.status[5:0]     │
+        └───────┴───────────────────────┘
+           7:6  g[1:0]
+           5:0  d.status[5:0]
+
+        a.go:24:2: collision: m[2] and g[0] are combined in bit 6
+            d.SetGain(g), which runs d.status&^0xC0 | (g&3)<<6
+
+        """,
+    }
+  })
+}
+
+test "a log line and a reading don't hide a collision" with scenarios {
+  code = """
+
+    import (
+    	"fmt"
+    	"log"
+    )
+
+    var status uint8
+
+    func readGain() uint8 \{
+    	var n uint8
+    	fmt.Scan(&n)
+    	return n
+    }
+
+    func Poll(m uint8) \{
+    	status = status&^0x70 | (m&7)<<4
+    	log.Println("mode set")
+    	g := readGain()
+    	status = status&^0xC0 | (g&3)<<6
+    }
+    """
+  with_code(code, () => {
+    expect run_command("a.go --func Poll") == CommandResult {
+      exit_code: 1,
+      stdout: """
+        == Poll (a.go:16)
+
+        stored in status (uint8, line 17)
+          7   6   5   4   3   2   1   0
+        ┌───┬───────────┬───────────────┐
+        │st…│  m[2:0]   │  status[3:0]  │
+        └───┴───────────┴───────────────┘
+             7  status[7]
+           6:4  m[2:0]
+           3:0  status[3:0]
+
+        stored in status (uint8, line 20)
+          7   6   5   4   3   2   1   0
+        ┌───────┬───────────────────────┐
+        │g[1:0] │      status[5:0]      │
+        └───────┴───────────────────────┘
+           7:6  g[1:0]
+           5:0  status[5:0]
+
+        a.go:20:24: collision: m[2] and g[0] are combined in bit 6
+            status&^0xC0 | (g&3)<<6
+
+        """,
+    }
+  })
+}
+
+test "a field may be replaced after a call that may read its word" with scenarios {
+  code = """
+
+    import "fmt"
+
+    type Dev struct\{ status uint8 }
+
+    func (d *Dev) flush() \{ fmt.Println(d.status) }
+
+    func (d *Dev) Shown(m, g uint8) \{
+    	d.status = d.status&^0x70 | (m&7)<<4
+    	d.flush()
+    	d.status = d.status&^0xC0 | (g&3)<<6
+    }
+
+    func (d *Dev) Lent(m, g uint8) \{
+    	d.status = d.status&^0x70 | (m&7)<<4
+    	fmt.Println(d)
+    	d.status = d.status&^0xC0 | (g&3)<<6
+    }
+    """
+  with_code(code, () => {
+    expect run_command("a.go --func Dev.Shown --func Dev.Lent") == CommandResult {
+      stdout: """
+        == Dev.Shown (a.go:9)
+
+        stored in d.status (uint8, line 10)
+          7   6   5   4   3   2   1   0
+        ┌───┬───────────┬───────────────┐
+        │st…│  m[2:0]   │ d.status[3:0] │
+        └───┴───────────┴───────────────┘
+             7  d.status[7]
+           6:4  m[2:0]
+           3:0  d.status[3:0]
+
+        stored in d.status (uint8, line 12)
+          7   6   5   4   3   2   1   0
+        ┌───────┬───────────────────────┐
+        │g[1:0] │     d.status[5:0]     │
+        └───────┴───────────────────────┘
+           7:6  g[1:0]
+           5:0  d.status[5:0]
+
+        == Dev.Lent (a.go:15)
+
+        stored in d.status (uint8, line 16)
+          7   6   5   4   3   2   1   0
+        ┌───┬───────────┬───────────────┐
+        │st…│  m[2:0]   │ d.status[3:0] │
+        └───┴───────────┴───────────────┘
+             7  d.status[7]
+           6:4  m[2:0]
+           3:0  d.status[3:0]
+
+        stored in d.status (uint8, line 18)
+          7   6   5   4   3   2   1   0
+        ┌───────┬───────────────────────┐
+        │g[1:0] │     d.status[5:0]     │
+        └───────┴───────────────────────┘
+           7:6  g[1:0]
+           5:0  d.status[5:0]
+
+        """,
+    }
+  })
+}
