@@ -4,9 +4,6 @@
 - **Should a field that's only shifted into place count as joined?** It's taken not to, so
   `w := gain<<6; w = w&^0x70 | mode<<4` loses gain[0] and exits with 0. The spec says "always reported".
   Counting it would also report code that scales a reading, trims it with `&^` and fills the gap.
-- **Should every call that isn't followed expose the words in memory?** It's taken to, so a `mu.Lock()`
-  or a log line between two setters hides their overlap. If only calls that can reach the word counted,
-  a word that's sent by code that isn't seen would be reported when it's next filled.
 - **Is a struct that's assigned from a call or a channel a new reading?** It's taken to be, so after
   `*r = read()` a width that's declared for r.Gain still holds. It wouldn't after `r.Gain = read()`.
 - **Which ways count against a switched flag?** They're taken to be those of the whole statement
@@ -24,8 +21,8 @@
 2. A bit that's drawn as an input's bit is that bit, for every such input. Both hold when two
    pointers lead to one word, and whatever a call that isn't followed does.
 3. Two fields that are put into the same position are always reported, also when the second clears
-   its place first or a setter puts it there, and in a function that's only partly traced. README.md
-   says what counts as clearing.
+   its place first or a setter puts it there, with a lock between them, and in a function that's only
+   partly traced. README.md says what counts as clearing.
 4. Shifts and conversions follow the exact width and signedness of their Go types.
 5. A comparison that's said never to succeed can't succeed, and a mask that's said to erase
    everything does.
@@ -71,6 +68,8 @@ Findings
   switched flag, that's only so of an input that was cleared as it was read, as in `w := old &^ 3`.
 - To be replaced freely, a field has to be sent after it was put in its place. Logging an input before
   packing it excuses nothing, and nor does sending an earlier word.
+- A deferred call reads its words when the function returns. Code that only assigns to a word doesn't
+  read it.
 - A field doesn't replace itself, even if it has been read again or had a constant added.
 - Two values are one field only if they have one name and come from the same inputs, or from the same
   code with the same arguments. So `adc(i)` is another field for each i, and `read()` twice is one.

@@ -53,19 +53,37 @@ collision when a field that was joined into a word by `|`, `^` or `+` has bits c
 different field is then joined into those positions. Clearing means `&^ m`, `& ^m`, or `&` with a
 constant that has ones both above and below those bits. Bits that the word came in with may be
 replaced freely. So may bits that are still elsewhere in it, or that were first sent, stored
-somewhere else or exposed to a call that isn't followed.
+somewhere else or exposed to a call that may read them.
 
 The rule has limits:
 - Any other mask picks part of a value, so `w&0x3F | gain<<6` isn't a collision, whatever it drops.
   Trimming a packed value with `&^`, and then filling the gap, is reported even if it's meant.
-- Any call that isn't followed exposes every word in memory, even `mu.Lock()`. So does a send, copying
-  a struct or an array, and assigning to a pointer that's in one.
+- A send or a receive exposes every word in memory. So does copying a struct or an array, and
+  assigning to a struct, a slice or a pointer that's in one.
 - A word's fields are lost track of where a `goto` lands, and if it's changed under two names. They
   aren't kept for a map's elements, or for any memory in a package that imports unsafe.
 - A constant doesn't replace a field, unless a branch sets it. After `w |= gain<<6`,
   `w = w&^0x70 | 0x50` loses gain[0] without a finding.
 - A field that's only assigned hasn't been joined, so a mask is taken to trim it.
   `w := gain<<6; w = w&^0x70 | mode<<4` loses gain[0] without a finding too.
+
+## A call between two updates
+After a call that isn't followed, a word in memory has unknown bits. Its fields still count as being
+there, unless the call may read it. So a lock, a log line or a reading hides no collision.
+
+A call may read a word if its receiver or arguments name that word, or a variable or a field that
+leads to it, or have a type of the package's that holds a field of its name. It also may if it can run
+code of the package's that mentions any of those. A method that only takes or releases a lock reads
+nothing. Being given an input that went into the word, as in `log.Println(mode)`, isn't reading it.
+
+The rule has limits:
+- It goes by names. A call that's given `other.status`, `regs[0]` or any `*Dev` is taken to read
+  `d.status`, `regs[1]` or all of a Dev, whether it does or not, and so can hide a collision. An
+  interface's method is taken to be any of the package's that has its name.
+- A call may read a word unnoticed, and its fields are then reported when they're replaced. That's so
+  if the call has kept a pointer or a function from earlier, or gets to the word through a field or a
+  parameter that's an interface, or through a pointer to a lone integer that's kept in a field.
+- An index that's in memory isn't known after the call, so `regs[d.bank]` is then another word.
 
 ## A flag that's switched on or off
 ```go

@@ -19,14 +19,14 @@ fn Tracer.call(edit self, call: Call) {
 
   traced = if is_followed { @run_helper(call, arguments, borrowed) } else { none }
   if traced is none and call.is_setter {
-    @disturb()
+    if is_followed { @forget_memory() } else { @run_unseen(call.reads) }
     @forget(borrowed.map(each => each.callers_slot))
   }
 
   if traced is none and not (is_followed and call.is_setter) {
     for argument in arguments {
       @inspector.losses.note_use(argument.value.wires(), @sources)
-      @expose(argument)
+      @expose(argument, is_given: true)
     }
   }
 
@@ -106,6 +106,11 @@ fn Tracer.run_helper(
   @hand_over()
   for i, slot in helper.parameters { @set(slot, arguments[i]) }
   @run_block(helper_end, helper.body)
+  for root, referent in copy @frame.variables {
+    if not call.references.any(each => each.parameter == root) {
+      @forget_words(referent.location.root)
+    }
+  }
 
   // A deferred call may recover from a panic, so the ways that returned needn't be all of them.
   var outer = @suspended.pop() else panic("hand_over pushed it")
@@ -117,8 +122,11 @@ fn Tracer.run_helper(
     @take_back(edit outer)
   } else {
     outer.exposures = @path.exposures
-    @disturb()
-    if call.is_setter { swap(edit outer.left_fields, edit @path.left_fields) }
+    if call.is_setter {
+      swap(edit outer.stored, edit @path.stored)
+      swap(edit outer.left_fields, edit @path.left_fields)
+    }
+
     @end_path()
   }
 

@@ -191,14 +191,18 @@ test "a flag doesn't replace itself" {
   expect in_body(`fan(on); fan(c)`) == ["on and c are combined in bit 2"]
 }
 
-test "a call that isn't followed frees an earlier flag's bit, but not a field's" {
-  between = each("log(0)", "out <- reg", "if c \{ log(0) }", "log(0); reg &^= 16; log(1)")
+test "a call that may read the word frees an earlier flag's bit, but not a field's" {
+  between =
+    each("log(0)", "log(&reg)", "out <- reg", "if c \{ log(0) }", "log(0); reg &^= 16; log(1)")
   expect in_body("reg = reg&^7 | m&7; {between}; fan(on)").size == 1
   expect in_body("reg = reg&^3 | m&3; {between}; fan(on)") == []
   expect in_body("reg = m & 7; {between}; reg = spare; fan(on)") == []
   expect in_body(`locked(m); fan(on)`) == ["reg[2] and on are combined in bit 2"]
   expect in_body("reg = m & 7; again: fan(on); if c \{ goto again }").size == 1
-  expect in_body("{each("fan(c)", "if n > 0 \{ fan(c) }")}; log(0); fan(on)") == []
+
+  earlier = each("fan(c)", "if n > 0 \{ fan(c) }")
+  expect in_body("{earlier}; log(&reg); fan(on)") == []
+  expect in_body("{earlier}; log(0); fan(on)") == ["reg[2] and on are combined in bit 2"]
 }
 
 // Each has a flag named on.

@@ -1,7 +1,7 @@
 // Remembers which fields were joined into a word. Its bits can't show that once a mask has cleared
 // them, and the next field that goes there would seem to have the place to itself.
 import ./bit { Bit, Position, Wire }
-import ./exposures { BitSet }
+import ./exposures { Exposed }
 import ./marks { Marks }
 import ./value { Value }
 
@@ -11,7 +11,7 @@ type State = in_place | cleared | released
 
 // The bit of a field that was joined in at one position. `join` tells one join from another. A
 // constant's bit is `:one`, and becomes a field if it turns out to depend on a branch.
-pub data Field { bit: Bit, join: Int, state: State = :in_place }
+pub data Field { bit: Bit, join: Int, state: State = :in_place, is_stored: Bool = false }
 
 pub type History {
   fields: Map<Position, Field> = Map(),  // By position.
@@ -196,8 +196,9 @@ pub fn History.positions_where(self, passes: fn(Field) -> Bool) -> u64 {
 
 // Bits that aren't a field yet are released too, if `is_placed`, so that a later join leaves them
 // be.
-pub fn Traced.release(edit self, exposed: BitSet, is_placed: Bool) {
+pub fn Traced.release(edit self, all: Exposed, is_placed: Bool) {
   for at, each in @value.own_bits() {
+    exposed = if @history.fields.get(at)?.is_stored == true { all.in_words } else { all.bits }
     if is_set(@marks.flagged, at) and exposed.has(each) { @marks.spare |= u64(1) << at }
     if edit @history.fields.get(at) is some(field) {
       if not exposed.has(field.bit) { continue }
@@ -210,6 +211,11 @@ pub fn Traced.release(edit self, exposed: BitSet, is_placed: Bool) {
       @history.fields[at] = Field { bit: each, join: 0, state: :released }
     }
   }
+}
+
+// The word has been put in memory.
+pub fn History.store(edit self) {
+  for _, edit field in @fields { field.is_stored = true }
 }
 
 // A constant has taken these positions from any flags that were sent.

@@ -39,6 +39,11 @@ pub fn Location.moved(self, id: Size) -> Location {
   Location { ..self, key: "{id}@{@key}", kind }
 }
 
+// Whether the other is this one or is reached from it, as far as their names show.
+pub fn Location.leads_to(self, other: Location) -> Bool {
+  @root == other.root and other.names.first_items(@names.size) == @names[..]
+}
+
 pub fn Location.labeled(self, label: Str) -> Location { Location { ..self, label } }
 
 pub fn Location.given(self, more: [Basis]) -> Location {

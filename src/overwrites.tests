@@ -141,7 +141,7 @@ test "a field that has got somewhere else may be replaced" {
   expect in_body("w = id<<4 | a; {exposure}; w |= 0; w = w&^15 | b") == []
   expect in_body("w = id<<4 | a; was := w; w &^= 15; log(was); w |= b") == []
   expect in_body("w = id << 4; log(w); w |= a; w = w&^0xF0 | b<<4") == []
-  expect in_body("reg = id<<4 | a; log(0); reg = reg&^15 | b") == []
+  expect in_body("reg = id<<4 | a; log(&reg); reg = reg&^15 | b") == []
   expect in_body("w = a<<4 | a; w = w&^15 | b") == []
 }
 

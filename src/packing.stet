@@ -102,18 +102,24 @@ fn Tracer.report(edit self, overwrite: Overwrite) {
   @inspector.replaced(overwrite.site, by_other_fields, @sources)
 }
 
-// The value has been sent, stored or passed to a call that isn't followed.
-fn Tracer.expose(edit self, traced: Traced) {
+// The value has been sent, stored or given to a call that isn't followed.
+fn Tracer.expose(edit self, traced: Traced, is_given: Bool = false) {
   @time += 1
-  @path.exposures.add(@time, BitSet.of(traced.history.bits() + traced.value.own_bits()))
+  fields = traced.history.bits()
+  bits = BitSet.of(fields + traced.value.own_bits())
+  @path.exposures.add(@time, Exposed {
+    bits,
+    in_words: if is_given { BitSet.of(fields) } else { bits },
+  })
+
   @path.overwrites.excuse(each => traced.history.has(each.earlier))
 }
 
 // Releases what has been exposed since the value was made. An input that's logged before it's
 // packed isn't in any word yet.
-fn Tracer.released(self, take traced: Traced, exposed: BitSet) -> Traced {
+fn Tracer.released(self, take traced: Traced, exposed: Exposed) -> Traced {
   var current = traced
-  if not exposed.is_empty() {
+  if not exposed.bits.is_empty() {
     current.release(exposed, not @sources.is_whole(current.value))
   }
 
@@ -146,8 +152,10 @@ fn Tracer.set(edit self, slot: Slot, take given: Traced) {
 fn Tracer.set_stored(edit self, location: Location, take traced: Traced) {
   // This releases the bits in every other word that has them.
   @expose(traced)
-  own = own_bits(@path.stored.get(location.rooted_key()))
-  @path.stored[location.rooted_key()] = @hold(traced, own, location.label)
+  traced.history.store()
+  key = location.rooted_key()
+  @path.stored[key] = @hold(traced, own_bits(@path.stored.get(key)), location.label)
+  @locations[key] = location
 }
 
 // Only the assignment shows that w is the word in `w = w&15 | x<<4`, and not a field. A place also

@@ -21,17 +21,21 @@ fn Tracer.load(edit self, load: Load, expression: Expression) -> Traced {
     @contents_value(contents, epoch, location, names, expression.shape)
   }
 
-  var traced = Traced {
-    value: @path.facts.refine(found),
-    history: @history_at(location, found),
-    marks: @marks_at(location.rooted_key()),
-  }
-
+  var traced = @with_fields(location, found)
   if not load.is_unordered and @storing().unfinished.get(location.rooted_key()) is some(draft) {
     traced.made_from.push(draft.version)
   }
 
   traced
+}
+
+// For a value that has been read from the location.
+fn Tracer.with_fields(self, location: Location, found: Value) -> Traced {
+  Traced {
+    value: @path.facts.refine(found),
+    history: @history_at(location, found),
+    marks: @marks_at(location.rooted_key()),
+  }
 }
 
 // Also returns the epoch that the answer is for. A helper that changes no memory reads its
@@ -124,12 +128,11 @@ fn Tracer.may_have_changed(self, unplaced: Unplaced) -> Bool {
 // A word is built up by several stores, so it isn't drawn until something else could read it.
 fn Tracer.store(edit self, place: Place, expression: Expression) {
   target = @follow(place)
-  var stored = @assigned(expression, target.location.label)
+  stored = @assigned(expression, target.location.label)
   location = @settled(target)
-  stored.marks = @put_stored(location, stored)
   traced = stored.value
+  @keep_fields(location, stored)
   @path.memory.store(location, traced)
-  @set_stored(location, stored)
 
   word = Word {
     label: "stored in {location.label}",
@@ -147,6 +150,11 @@ fn Tracer.store(edit self, place: Place, expression: Expression) {
   }
 
   @path.unfinished[key] = @draft(word)
+}
+
+fn Tracer.keep_fields(edit self, location: Location, stored: Traced) {
+  marks = @put_stored(location, stored)
+  @set_stored(location, Traced { ..stored, marks })
 }
 
 fn Tracer.draft(edit self, take word: Word) -> Draft {
@@ -167,12 +175,45 @@ fn Tracer.finish_word(edit self, word: Word) {
 
 // Code that isn't followed may now read or write any memory.
 fn Tracer.disturb(edit self) {
-  for key, held in replace(edit @path.stored, Map()) {
-    @expose(held.traced)
-    @path.leave_fields(key, held.traced.marks.fields())
+  for key, held in replace(edit @path.stored, Map()) { @give_away(key, held.value) }
+  @forget_memory()
+}
+
+// It may write any, but the words that it can't read keep their fields.
+fn Tracer.run_unseen(edit self, reads: Reads) {
+  for key in @path.stored.keys() {
+    if @readers.may_read(reads, @route_to(@locations[key]), @functions) { @give_word(key) }
   }
 
   @forget_memory()
+}
+
+// A setter has names of its own for what it has been given.
+fn Tracer.route_to(self, word: Location) -> Route {
+  given = @frame.variables.filter_map((root, referent) => {
+    if referent.location.leads_to(word) { root } else { none }
+  })
+
+  Route { variables: given + [word.root], fields: copy word.names[1..] }
+}
+
+// A call is given a variable's value, which may be a copy of a stored word.
+fn Tracer.give_copy(edit self, given: Value) {
+  copied = @path.stored.filter_map((key, held) => {
+    if @path.facts.refine(held.traced.value) == given { key } else { none }
+  })
+
+  for key in copied { @give_word(key) }
+}
+
+fn Tracer.give_word(edit self, key: Key) {
+  held = @path.stored.swap_remove(key) else panic("it's one of those that are stored")
+  @give_away(key, held.value)
+}
+
+fn Tracer.give_away(edit self, key: Key, word: Held) {
+  @expose(word.traced, is_given: true)
+  @path.leave_fields(key, word.traced.marks.fields())
 }
 
 fn Tracer.forget_memory(edit self) {
@@ -226,7 +267,7 @@ fn Tracer.held_in(edit self, side: Memory, cell: Cell) -> Value {
 }
 
 // The memory has to be joined first.
-fn Tracer.join_stored(self, junction: Junction) -> Map<Key, Frozen<Held>> {
+fn Tracer.join_stored(edit self, junction: Junction) -> Map<Key, Frozen<Held>> {
   (first, second) = (junction.first.stored, junction.second.stored)
   var joined = Map<Key, Frozen<Held>>()
   for side in [first, second] {
@@ -235,19 +276,31 @@ fn Tracer.join_stored(self, junction: Junction) -> Map<Key, Frozen<Held>> {
       joined[key] = if first.get(key) == second.get(key) {
         held
       } else {
-        merged = @path.memory.cells.get(key.key)?.value else Frozen.of(held.traced.value)
-        untouched = @unknown_word(merged.value, History(), Marks.of_input())
+        merged = @merged_word(junction, key, held.traced.value)
+        untouched = @unknown_word(merged, History(), Marks.of_input())
         @merge_held(
           junction,
           (first.get(key) else untouched).value,
           (second.get(key) else untouched).value,
-          merged.value,
+          merged,
         )
       }
     }
   }
 
   joined
+}
+
+// Once a call has left the bits unknown, only the words that were stored show where the ways
+// differ. `either` is one of those.
+fn Tracer.merged_word(edit self, junction: Junction, key: Key, either: Value) -> Value {
+  if @path.memory.cells.get(key.key)?.value is some(known) { return known.value }
+  sides = [junction.first.stored.get(key), junction.second.stored.get(key)]
+  if sides.all(side => side is none or side?.traced.history.is_empty() == true) { return either }
+  label = copy @locations[key].label
+  words =
+    sides.map(side => side?.traced.value else @sources.any_value(label, either.shape, :computed))
+  @merge(junction, words[0], words[1], label)
 }
 
 // A word that only one of the ways stored is drawn as that way left it.

@@ -53,6 +53,7 @@ type lowering struct {
 	assigned []int   // The slot of each set statement so far.
 	labels   int     // How many have been handed out.
 	scopes   []scope // The innermost is last.
+	deferred []ast.Expr
 
 	// The operands that a select has already evaluated, each with its value if that's a scalar.
 	evaluated map[ast.Expr]*Expression
@@ -63,8 +64,8 @@ type obstacle Site
 
 func lower(p *gosource.Package, routine *gosource.Routine) (function Function) {
 	l := &lowering{Package: p, routine: routine, slots: map[*types.Var]int{}, bodies: [][]Statement{noEffects: nil}}
-	l.evaluated = map[ast.Expr]*Expression{}
-	function.Site = l.siteAt(routine.Pos, routine.Name)
+	l.evaluated, l.deferred = map[ast.Expr]*Expression{}, gosource.Deferred(routine)
+	function.Site, function.Reads = l.siteAt(routine.Pos, routine.Name), Reads(p.ReadsOf(routine))
 	defer func() {
 		switch problem := recover().(type) {
 		case nil:
@@ -101,6 +102,7 @@ func lower(p *gosource.Package, routine *gosource.Routine) (function Function) {
 		function.ChangedNames = append(function.ChangedNames, p.ChangedUnseen(routine)...)
 	}
 	l.statements(routine.Body.List)
+	l.beforeReturn()
 	l.emit(StatementFinish{})
 	function.Locals, function.Forms = l.locals, l.forms
 	function.Body, function.Bodies = len(l.bodies), append(l.bodies, l.emitted)
@@ -260,7 +262,7 @@ func (l *lowering) written(e ast.Expr) Written {
 // unplaced returns nil if e doesn't name any memory.
 func (l *lowering) unplaced(e ast.Expr) *Unplaced {
 	if names := gosource.NamesIn(e); names != nil {
-		return &Unplaced{names, l.IsUnordered(e)}
+		return &Unplaced{Names: names, IsUnordered: l.IsUnordered(e)}
 	}
 	return nil
 }
@@ -411,7 +413,7 @@ func (l *lowering) operands(e ast.Expr) {
 				}
 				label, element = "element "+l.Text(pair.Key), pair.Value
 			}
-			l.handOver(label, element)
+			l.handOver(Output{Label: label}, element)
 		}
 	case *ast.BinaryExpr:
 		if operators[e.Op] != nil {
@@ -443,9 +445,10 @@ func (l *lowering) requireNoBits(node ast.Node, t types.Type) {
 }
 
 // handOver evaluates an expression whose value leaves the function other than as a result.
-func (l *lowering) handOver(label string, e ast.Expr) {
+func (l *lowering) handOver(output Output, e ast.Expr) {
 	if l.isScalar(l.TypeOf(e)) {
-		l.emit(StatementOutput{Output{Label: label, Value: l.scalar(e)}})
+		output.Value = l.scalar(e)
+		l.emit(StatementOutput{output})
 	} else {
 		l.effects(e)
 	}
@@ -458,9 +461,13 @@ func (l *lowering) call(e *ast.CallExpr) {
 	}
 	l.effects(e.Fun)
 	for i, argument := range e.Args {
-		l.handOver(fmt.Sprintf("argument %d of %s", i+1, l.Text(e.Fun)), argument)
+		l.handOver(Output{Label: fmt.Sprintf("argument %d of %s", i+1, l.Text(e.Fun)), IsArgument: true}, argument)
 	}
-	l.disturbIf(l.Disturbs(e))
+	if l.Disturbs(e) && slices.Contains(l.deferred, ast.Expr(e)) {
+		l.runUnseen() // It reads nothing until the function returns.
+	} else if l.Disturbs(e) {
+		l.runUnseen(e)
+	}
 }
 
 // callHelper returns a value for each result that's a scalar. If the call isn't one to trace in
@@ -480,6 +487,9 @@ func (l *lowering) callHelper(source ast.Expr) []*Expression {
 
 	call.Function, call.IsPacking = helper.Index, call.IsSetter && l.Packs(e, l.routine)
 	call.Rewrites = l.Rewrites(helper)
+	if call.IsSetter {
+		call.Reads = Reads(l.ReadsIn(e))
+	}
 	for i, parameter := range helper.Parameters {
 		if shape := l.shape(parameter.Type()); shape != "" {
 			call.Arguments = append(call.Arguments, l.pin(l.scalarAs(arguments[i], shape)))
@@ -531,6 +541,8 @@ func (l *lowering) disturbIf(condition bool) {
 		l.emit(StatementDisturb{})
 	}
 }
+
+func (l *lowering) runUnseen(code ...ast.Expr) { l.emit(StatementRunUnseen{Reads(l.ReadsIn(code...))}) }
 
 // Assignments
 
@@ -600,7 +612,9 @@ func (l *lowering) target(e ast.Expr) target {
 	}
 	if to.place == nil {
 		l.operands(e)
-		to.unplaced = l.unplaced(e)
+		if to.unplaced = l.unplaced(e); to.unplaced != nil && !l.HasDisturbance(e) {
+			to.unplaced.WrittenAs = l.place(e, l.index)
+		}
 	}
 	return to
 }
@@ -611,6 +625,9 @@ func (l *lowering) write(to target, value Expression) {
 		l.set(*to.slot, value)
 	case to.place != nil:
 		l.emit(StatementStore{*to.place, value})
+	case to.unplaced != nil && to.unplaced.WrittenAs != nil:
+		l.emit(StatementOutput{Output{Label: "stored in " + to.site.Text, Value: value, Target: &to.site.Text, WrittenAs: to.unplaced.WrittenAs}})
+		l.runUnseen()
 	default:
 		l.emit(StatementOutput{Output{Label: "stored in " + to.site.Text, Value: value, Target: &to.site.Text}})
 		l.emit(StatementDisturb{})
@@ -692,7 +709,7 @@ func (l *lowering) assign(targets []target, sources []ast.Expr) {
 		case to.site.Text == "_":
 			l.effects(sources[i])
 		default:
-			l.handOver("stored in "+to.site.Text, sources[i])
+			l.handOver(Output{Label: "stored in " + to.site.Text}, sources[i])
 			targets[i].getsCopy = l.CopiesPlaces(sources[i])
 		}
 	}
@@ -768,7 +785,7 @@ func (l *lowering) statement(s ast.Stmt) {
 		}
 	case *ast.SendStmt:
 		l.effects(s.Chan)
-		l.handOver("value sent on "+l.Text(s.Chan), s.Value)
+		l.handOver(Output{Label: "value sent on " + l.Text(s.Chan)}, s.Value)
 		l.emit(StatementDisturb{})
 	case *ast.GoStmt:
 		l.call(s.Call)
@@ -840,13 +857,23 @@ func (l *lowering) returnStatement(s *ast.ReturnStmt) {
 	if len(s.Results) > 0 {
 		l.assign(targets, s.Results)
 	}
-	l.disturbIf(l.routine.HasDefer || slices.ContainsFunc(l.scopes, l.isIterating))
+	l.beforeReturn()
 	for i, result := range targets {
 		if result.shape != "" {
 			l.emit(StatementOutput{Output{Label: l.routine.ResultLabel(i), Value: l.read(result, false), IsResult: true}})
 		}
 	}
 	l.emit(StatementFinish{})
+}
+
+// beforeReturn runs the rest of any iterators, and the deferred calls.
+func (l *lowering) beforeReturn() {
+	for _, around := range l.scopes {
+		l.leaveIterator(around)
+	}
+	if l.routine.HasDefer {
+		l.runUnseen(l.deferred...)
+	}
 }
 
 // Control flow
@@ -881,7 +908,9 @@ func (l *lowering) jump(s *ast.BranchStmt) {
 			l.emit(StatementLeave{around.next})
 			return
 		}
-		l.disturbIf(s.Tok != token.FALLTHROUGH && l.isIterating(around))
+		if s.Tok != token.FALLTHROUGH {
+			l.leaveIterator(around)
+		}
 		if isNamed && s.Tok == token.BREAK {
 			l.emit(StatementLeave{around.end})
 			return
@@ -889,10 +918,11 @@ func (l *lowering) jump(s *ast.BranchStmt) {
 	}
 }
 
-// isIterating reports whether it may be a loop over a function, which runs on after the loop is left.
-func (l *lowering) isIterating(around scope) bool {
-	loop, ok := around.statement.(*ast.RangeStmt)
-	return ok && gosource.MayBeFunction(l.TypeOf(loop.X))
+// leaveIterator is for what may be a loop over a function, which runs on after the loop is left.
+func (l *lowering) leaveIterator(around scope) {
+	if loop, ok := around.statement.(*ast.RangeStmt); ok && gosource.MayBeFunction(l.TypeOf(loop.X)) {
+		l.runUnseen(loop.X)
+	}
 }
 
 // repeat emits the loop of the innermost scope. Its condition may return nil.

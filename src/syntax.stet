@@ -32,6 +32,7 @@ pub data Function {
   replaced_names: List<Text>,  // The structs and arrays that it assigns whole.
   own_names: List<Text>,       // Those of its variables.
   has_defer: Bool,
+  reads: Reads,  // For where it isn't followed.
   body: Body,
   bodies: List<List<Statement>>,
   forms: List<Form>,
@@ -40,6 +41,10 @@ pub data Function {
   // incomplete.
   unfollowed: Site?,
 }
+
+// What code that isn't followed may read. That's all that's reached through these variables and
+// fields, and whatever the functions that it runs may read.
+pub data Reads { variables: List<Size>, fields: List<Text>, runs: List<Size> }
 
 pub data Expression { site: Site, shape: Shape, form: FormIndex }
 
@@ -84,8 +89,8 @@ pub fn Function.changes(self, names: Names) -> Bool {
     or names.any(name => @replaced_names.has(name))
 }
 
-// Memory that's read, and isn't a Place.
-pub data Unplaced { names: Names, is_unordered: Bool }
+// Memory whose bits aren't remembered. Its fields still are, if it's written as a place.
+pub data Unplaced { names: Names, is_unordered: Bool, written_as: Place? }
 
 pub type Operator = gate(Gate) | shift(Direction) | add | subtract | multiply | divide(Division)
 
@@ -106,6 +111,7 @@ pub type Statement =
   | declare_zeroed(Place)  // All that's reached from this new root is zero.
   | reassign(Place)        // This root, which isn't an integer or a bool, has a new value.
   | disturb                // Any memory may have been read or changed.
+  | run_unseen(Reads)      // Any memory may have been changed, but only this was read.
   | call(Call)
   | discard(Expression)
   | output(Output)
@@ -126,6 +132,7 @@ pub data Call {
   is_setter: Bool,   // Otherwise it changes no memory.
   is_packing: Bool,  // The caller isn't fully traced without following it.
   rewrites: Bool,    // It may replace a field in a word that it's given and returns.
+  reads: Reads,      // For a setter that can't be followed after all.
   arguments: List<Expression>,
   results: List<Slot>,
   references: List<Reference>,
@@ -157,7 +164,14 @@ pub data Branch { condition: Expression, if_true: Body, if_false: Body }
 
 // A value that leaves the function. It has a target if it's assigned to something that isn't a
 // Place, such as a map's element.
-pub data Output { label: Text, value: Expression, is_result: Bool, target: Text? }
+pub data Output {
+  label: Text,
+  value: Expression,
+  is_result: Bool,
+  is_argument: Bool,
+  target: Text?,
+  written_as: Place?,  // As for `Unplaced`.
+}
 
 pub data Lines { file: Size, first: Size, last: Size }
 

@@ -5,7 +5,7 @@ import ./bases { Basis }
 import ./bit { Bit }
 import ./collisions { are_two_fields }
 import ./comparison
-import ./exposures { BitSet, Exposures }
+import ./exposures { BitSet, Exposed, Exposures }
 import ./facts { Facts, Meaning, Merge }
 import ./findings { Inspector }
 import ./flags { Change, Flags, Home, Setting, Way, first_way }
@@ -17,10 +17,11 @@ import ./marks { Marks }
 import ./memory { Cell, Contents, Key, Location, Memory, Root }
 import ./operators
 import ./overwrites { Overwrite, Overwrites }
+import ./reads { Readers, Route }
 import ./sources { Origin, Sources, is_true_or_new }
 import ./syntax {
   Binary, Body, Branch, Call, Comparison, Expression, Form, Function, Label, Load, Loan, Local,
-  Logical, Loop, Operator, Output, Outside, Place, Reference, Site, Slot, Unplaced, Written,
+  Logical, Loop, Operator, Output, Outside, Place, Reads, Reference, Site, Slot, Unplaced, Written,
 }
 import ./value { Shape, Value, describe_all, go_convert }
 import ./widths { Declaration }
@@ -64,6 +65,8 @@ type Tracer {
   words: Words = Words(),
   epochs: Size = 0,
   first_reads: Map<FirstRead, Value> = Map(),
+  locations: Map<Key, Location> = Map(),  // Of each word that has been stored, on any way.
+  readers: Readers = Readers(),
   steps: Int = 0,       // How many expressions have been evaluated.
   time: Size = 0,       // Moves on at each exposure, and at each version of a stored word.
   clearings: Size = 0,  // How many masks have cleared bits.
@@ -155,6 +158,7 @@ fn Tracer.run(edit self, body: Body) {
       :declare_zeroed(variable) => @declare_zeroed(@root_of(variable))
       :reassign(variable) => @reassign(@root_of(variable))
       :disturb => @disturb()
+      :run_unseen(reads) => @run_unseen(reads)
       :call(call) => @call(call)
       :discard(expression) => {
         traced = @evaluate(expression).value
@@ -187,8 +191,14 @@ fn Tracer.output(edit self, output: Output) {
 
   traced = leaving.value
   if output.is_result and @is_in_helper() { return }
-  @expose(leaving)
-  if not output.is_result { @note_output(output, leaving) }
+  if output.written_as is some(place) {
+    @keep_fields(@settled(@follow(place)), leaving)
+  } else {
+    @expose(leaving, is_given: output.is_argument)
+    if not output.is_result { @note_output(output, leaving) }
+  }
+
+  if output.is_argument and @form(output.value) is :local(_) { @give_copy(traced) }
   if @is_in_helper() and not @frame.is_setter {
     return @inspector.losses.note_use(traced.wires(), @sources)
   }
@@ -258,10 +268,12 @@ fn Tracer.read_outside(edit self, outside: Outside, expression: Expression) -> T
   }
 
   context = @context_of(outside.written)
-  Traced {
-    value: @declared_input(outside.name, shape, context, declaration),
-    marks: @marks_at(Key.of_text(text)),
+  found = @declared_input(outside.name, shape, context, declaration)
+  if outside.unplaced is some(unplaced) and unplaced.written_as is some(place) {
+    return @with_fields(@settled(@follow(place)), found)
   }
+
+  Traced { value: found, marks: @marks_at(Key.of_text(text)) }
 }
 
 fn Tracer.context_of(edit self, written: Written) -> List<Basis> {

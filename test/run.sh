@@ -37,3 +37,39 @@ grep -qxF 'result 2 (uint64, line 8): always 9223372036854775807' out
 "$PROGRAM" c.go --arch arm > out
 grep -qxF 'result 1 (uint8, line 8): always 32' out
 grep -qxF 'result 2 (uint64, line 8): always 2147483647' out
+
+# The standard library's locks and logs read no word, even where their own fields have its name.
+cat > d.go <<'GO'
+package a
+
+import (
+	"fmt"
+	"log"
+	"os"
+	"sync"
+	"time"
+)
+
+type Dev struct {
+	sync.Mutex
+	out   *log.Logger
+	state uint8
+}
+
+func (d *Dev) Setup(m, g uint8) {
+	d.Lock()
+	d.state = d.state&^0x70 | (m&7)<<4
+	d.Unlock()
+	d.out.Printf("mode %d at %v", m, time.Now())
+	if _, err := fmt.Fprintln(os.Stderr, "set"); err != nil {
+		log.Println(err)
+	}
+	d.Lock()
+	defer d.Unlock()
+	d.state = d.state&^0xC0 | (g&3)<<6
+}
+GO
+code=0
+"$PROGRAM" d.go > out || code=$?
+test "$code" = 1
+grep -qF 'collision: m[2] and g[0] are combined in bit 6' out

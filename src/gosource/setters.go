@@ -96,6 +96,7 @@ type effects struct {
 	postponed map[*ast.CallExpr]bool // The calls of go and defer statements.
 	borrowed  map[*types.Var]int     // See outsideDepth.
 	varying   map[*types.Var]bool
+	sources   map[*types.Var][]ast.Expr // See findSources.
 
 	setters, rewriters        map[*Routine]bool
 	traced, lasting, possible map[*Routine]changes
@@ -120,10 +121,12 @@ func (p *Package) findEffects() {
 	p.setters, p.hidden, p.work = map[*Routine]bool{}, map[*Routine][]hidden{}, map[*Routine]work{}
 	p.called, p.rewriters, p.lost = map[*Routine]called{}, map[*Routine]bool{}, map[*Routine]*ast.CallExpr{}
 	p.firstValues, p.firstHolders, p.passedOn = map[*types.Var]ast.Expr{}, map[ast.Expr]*types.Var{}, map[types.Object]bool{}
+	p.sources = map[*types.Var][]ast.Expr{}
 	for _, routine := range p.Routines {
 		routine.calls = callsIn(routine)
 		p.findBorrowed(routine)
 		p.findVarying(routine)
+		p.findSources(routine)
 		p.findFunctionValues(routine)
 		for node := range nodesIn(routine) {
 			switch s := node.(type) {
