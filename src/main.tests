@@ -883,3 +883,37 @@ test "a field may be replaced after a call that may read its word" with scenario
     }
   })
 }
+
+test "`(*r).w` is the same word as `r.w`" with scenarios {
+  code = """
+
+    type Reg struct\{ w uint8 }
+
+    func Fill(r *Reg, m, g uint8) \{
+    	r.w = 0
+    	(*r).w |= (g & 3) << 6
+    	r.w = r.w&^0x70 | (m&7)<<4
+    }
+    """
+  with_code(code, () => {
+    expect run_command("a.go") == CommandResult {
+      exit_code: 1,
+      stdout: """
+        == Fill (a.go:5)
+
+        stored in r.w (uint8, line 8)
+          7   6   5   4   3   2   1   0
+        ┌───┬───────────┬───────────────┐
+        │ g │  m[2:0]   │ 0   0   0   0 │
+        └───┴───────────┴───────────────┘
+             7  g[1]
+           6:4  m[2:0]
+           3:0  always 0
+
+        a.go:8:18: collision: g[0] and m[2] are combined in bit 6
+            r.w&^0x70 | (m&7)<<4
+
+        """,
+    }
+  })
+}
