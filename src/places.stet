@@ -13,7 +13,7 @@ fn Tracer.load(edit self, load: Load, expression: Expression) -> Traced {
   turns = @turns(load.place)
   location = @settled(@variable(load.place).after(turns))
   own = if @is_in_helper() { unbound(load.place).after(turns).location } else { copy location }
-  names = [own.label[..], expression.site.text]
+  names = [own.label[..], load.as_written]
   found = if load.is_unordered {
     @stored_input(location, names, expression.shape, is_declarable: not @is_changed(location))
   } else {

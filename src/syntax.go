@@ -149,8 +149,11 @@ func (l *lowering) siteAt(pos token.Pos, text string) Site {
 }
 
 func (l *lowering) site(node ast.Node) Site {
-	if binary, ok := node.(*ast.BinaryExpr); ok {
-		return l.siteAt(binary.OpPos, l.Text(node))
+	switch e := node.(type) {
+	case *ast.BinaryExpr:
+		return l.siteAt(e.OpPos, l.Text(e))
+	case *ast.SelectorExpr, *ast.IndexExpr, *ast.StarExpr:
+		return l.siteAt(e.Pos(), l.Spelling(e.(ast.Expr)))
 	}
 	return l.siteAt(node.Pos(), l.Text(node))
 }
@@ -242,15 +245,15 @@ func (l *lowering) scalarAs(e ast.Expr, shape Shape) Expression {
 			return l.expression(l.site(e), shape, form)
 		}
 		if place := l.place(e, l.index); place != nil {
-			return l.expression(l.site(e), shape, FormLoad{Load{*place, l.IsUnordered(e)}})
+			return l.expression(l.site(e), shape, FormLoad{Load{*place, l.Text(e), l.IsUnordered(e)}})
 		}
 	}
 	effects := l.capture(func() { l.operands(e) })
-	return l.expression(l.site(e), shape, FormOutside{Outside{l.Text(e), l.written(e), effects, l.unplaced(e)}})
+	return l.expression(l.site(e), shape, FormOutside{Outside{l.Spelling(e), l.written(e), effects, l.unplaced(e)}})
 }
 
 func (l *lowering) written(e ast.Expr) Written {
-	found := Written{Text: l.Text(e)}
+	found := Written{Text: l.Spelling(e)}
 	for node := range ast.Preorder(e) {
 		if name, ok := node.(*ast.Ident); ok && l.isTracked(l.Variable(name)) {
 			found.Locals = append(found.Locals, l.slot(l.Variable(name)))
@@ -549,6 +552,7 @@ func (l *lowering) runUnseen(code ...ast.Expr) { l.emit(StatementRunUnseen{Reads
 // A target is where an assignment puts a value.
 type target struct {
 	site  Site
+	text  string // As it's written.
 	shape Shape  // It's "" unless the value is an integer or a bool.
 	slot  *int   // It's nil unless the target is a tracked variable.
 	place *Place // It's nil for those too, and where the target isn't reached from a variable.
@@ -589,7 +593,7 @@ func (l *lowering) variableTarget(variable *types.Var, site Site) target {
 }
 
 func (l *lowering) typedTarget(t types.Type, site Site) target {
-	return target{site: site, shape: l.shape(t), holdsPlaces: gosource.HoldsPlaces(t)}
+	return target{site: site, text: site.Text, shape: l.shape(t), holdsPlaces: gosource.HoldsPlaces(t)}
 }
 
 // target also evaluates the operands of an index or a field.
@@ -607,6 +611,7 @@ func (l *lowering) target(e ast.Expr) target {
 		return to
 	}
 	to := l.typedTarget(l.TypeOf(e), l.site(e))
+	to.text = l.Text(e)
 	if !l.MayMove(e, l.routine) {
 		to.place = l.place(e, l.pinnedIndex)
 	}
@@ -639,7 +644,7 @@ func (l *lowering) read(from target, isUnordered bool) Expression {
 	case from.slot != nil:
 		return l.expression(from.site, from.shape, FormLocal{*from.slot})
 	case from.place != nil:
-		return l.expression(from.site, from.shape, FormLoad{Load{*from.place, isUnordered}})
+		return l.expression(from.site, from.shape, FormLoad{Load{*from.place, from.text, isUnordered}})
 	default:
 		return l.expression(from.site, from.shape, FormOutside{Outside{from.site.Text, Written{Text: from.site.Text}, noEffects, from.unplaced}})
 	}
@@ -982,7 +987,8 @@ func (l *lowering) rangeBody(s *ast.RangeStmt, count *Expression) {
 		if place := l.place(s.X, l.index); place != nil {
 			// The elements come from a copy of the array, which was made before the loop.
 			place.Steps = append(place.Steps, StepElement{*count})
-			values[1] = pointerTo(l.expression(value.inputSite(l.Text(s.X), 1), value.shape, FormLoad{Load{*place, true}}))
+			site := value.inputSite(l.Text(s.X), 1)
+			values[1] = pointerTo(l.expression(site, value.shape, FormLoad{Load{*place, site.Text, true}}))
 		}
 	}
 	l.writeAll([]target{key, value}, values, l.written(s.X))

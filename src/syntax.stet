@@ -71,7 +71,7 @@ pub type Step =
   | pointee
 
 // It's unordered if the value may come from another time, before or after a change to the place.
-pub data Load { place: Place, is_unordered: Bool }
+pub data Load { place: Place, as_written: Text, is_unordered: Bool }
 
 // A value that isn't followed back any further, such as a call's result, and so is an input. The
 // effects are whatever has to run to get it.

@@ -27,6 +27,8 @@ func (p *Package) findEscapes() {
 				if p.takesAddress(node) {
 					mark(node.X)
 				}
+				_, isOfName := p.container(node.X).(*ast.Ident)
+				return !isOfName || p.Variable(node.Sel) == nil // The address in `(&r).w` goes nowhere.
 			case *ast.FuncLit:
 				for _, e := range assignedIn(node.Body) {
 					if name, ok := ast.Unparen(e).(*ast.Ident); ok && !declares(node, p.Variable(name)) {

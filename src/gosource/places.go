@@ -15,26 +15,26 @@ func (p *Package) Path(e ast.Expr) (root *types.Var, steps []ast.Expr) {
 		return nil, nil // Any two places might overlap.
 	}
 	var inner ast.Expr
-	switch e := ast.Unparen(e).(type) {
+	switch e := plain(e).(type) {
 	case *ast.Ident:
 		return p.Variable(e), nil
 	case *ast.SelectorExpr:
 		if p.Selections[e] == nil {
 			return p.Variable(e.Sel), nil // It's another package's variable, or has no type.
 		}
-		inner = e.X
+		inner = p.container(e.X)
 	case *ast.IndexExpr:
 		if !HasElements(p.TypeOf(e.X)) {
 			return nil, nil
 		}
-		inner = e.X
+		inner = p.container(e.X)
 	case *ast.StarExpr:
 		inner = e.X
 	default:
 		return nil, nil
 	}
 	root, steps = p.Path(inner)
-	return root, append(steps, ast.Unparen(e))
+	return root, append(steps, plain(e))
 }
 
 // MayMove reports whether a call beside an assignment could change which place its target is.

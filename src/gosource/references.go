@@ -72,6 +72,9 @@ func (p *Package) refer(call *ast.CallExpr, callee *Routine, i int) (Reference, 
 			r.Path, r.IsAddress = ast.Unparen(e.X), r.IsAddress || a.adjust == 0 && len(a.embedded) == 0
 		}
 	}
+	if isAggregate(p.TypeOf(r.Path)) {
+		r.Path = p.container(r.Path)
+	}
 	root, _ := p.Path(r.Path)
 	return r, root != nil
 }
