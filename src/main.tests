@@ -917,3 +917,50 @@ test "`(*r).w` is the same word as `r.w`" with scenarios {
     }
   })
 }
+
+test "a map's element is a word, as a slice's is" with scenarios {
+  code = """
+
+    func Wrong(regs map[int]uint8, m, g uint8) \{
+    	regs[3] = regs[3]&^0xC0 | (g&3)<<6
+    	regs[3] = regs[3]&^0x70 | (m&7)<<4
+    }
+
+    func Right(regs map[int]uint8, m, g uint8) \{
+    	regs[4] = (g & 3) << 6
+    	regs[4] |= m & 7
+    }
+    """
+  with_code(code, () => {
+    expect run_command("a.go") == CommandResult {
+      exit_code: 1,
+      stdout: """
+        == Wrong (a.go:3)
+
+        stored in regs[3] (uint8, line 5)
+          7   6   5   4   3   2   1   0
+        ┌───┬───────────┬───────────────┐
+        │ g │  m[2:0]   │ regs[3][3:0]  │
+        └───┴───────────┴───────────────┘
+             7  g[1]
+           6:4  m[2:0]
+           3:0  regs[3][3:0]
+
+        a.go:5:26: collision: g[0] and m[2] are combined in bit 6
+            regs[3]&^0x70 | (m&7)<<4
+
+        == Right (a.go:8)
+
+        stored in regs[4] (uint8, line 10)
+          7   6   5   4   3   2   1   0
+        ┌───────┬───────────┬───────────┐
+        │g[1:0] │ 0   0   0 │  m[2:0]   │
+        └───────┴───────────┴───────────┘
+           7:6  g[1:0]
+           5:3  always 0
+           2:0  m[2:0]
+
+        """,
+    }
+  })
+}
