@@ -43,6 +43,8 @@ Inputs
 - A field, an element, a global or a variable whose address is taken is drawn as an input, which
   means its value when it was read. A local whose address is only lent to setters, each called in a
   statement of its own, stays a local.
+- A map counts as memory if the package assigns to an integer or a bool in any map of its type, and
+  `delete` then stores a zero. Any other map is a table, and what's looked up in it is a reading.
 - `(*r).w` and `(&r).w` are the word r.w, and are drawn as that.
 - After `temp := read()` the input is named temp, unless that hides another variable. Otherwise it's
   named `read()`, or `read()#2` for a second result.

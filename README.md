@@ -39,7 +39,7 @@ Pass all the files of one package. `int` has 64 bits, unless you name another ma
 refused or the report is incomplete.
 
 It draws each integer that a function returns, and each packed one that it stores, sends or passes
-on. It follows branches, loops, struct fields, arrays and the package's own helpers. A word that's
+on. It follows branches, loops, struct fields, arrays, maps and the package's own helpers. A word that's
 built by setters is drawn for their caller, as if their code were written out at each call.
 
 ## A field that clears its place
@@ -61,7 +61,8 @@ The rule has limits:
 - A send or a receive exposes every word in memory. So does copying a struct or an array, and
   assigning to a struct, a slice or a pointer that's in one.
 - A word's fields are lost track of where a `goto` lands, and if it's changed under two names. They
-  aren't kept for a map's elements, or for any memory in a package that imports unsafe.
+  aren't kept for a word that's reached from a call, as `find().w` is, or for any memory in a package
+  that imports unsafe.
 - A constant doesn't replace a field, unless a branch sets it. After `w |= gain<<6`,
   `w = w&^0x70 | 0x50` loses gain[0] without a finding.
 - A field that's only assigned hasn't been joined, so a mask is taken to trim it.
@@ -147,6 +148,9 @@ the option, which overrides the comments:
 - Packing that a library does, such as `atomic.OrUint32`, isn't seen.
 - A helper's name is drawn for a reading that it takes, as in `v := read()`, and for all that it reads
   in a package that imports unsafe. So two different inputs in a diagram can have the same name.
+- A map's element is followed as a slice's is if its key is an integer, a bool, or a string that's a
+  constant or a local. With any other key its bits aren't remembered, so `|=` collides with them, and
+  its fields are only found again by a key that's written the same way.
 - It knows bits and not ranges. `if t > 255 { t = 255 }` narrows an unsigned t to 8 bits, but a check
   for -40 to 87 narrows nothing. It may then flag what can't happen, or miss a comparison that can't succeed.
 - It loses sight of a sign's copies in arithmetic, in a loop that it can't count, and where a branch

@@ -26,7 +26,7 @@ pub fn Location.of_variable(root: Root, name: Str) -> Location {
 // A key that shows which variable the location is reached from.
 pub data Key { root: Root, key: Text }
 
-// For a word that has no location, such as a map's element, and is only known by how it's written.
+// For a word that has no location, such as `find().w`, and is only known by how it's written.
 // No variable has this root.
 pub fn Key.of_text(text: Str) -> Key { Key { root: 0, key: text } }
 
@@ -79,13 +79,19 @@ pub fn Location.pointee(self) -> Location {
 // `text` is how the index is written, for when its value isn't known.
 pub fn Location.element(self, index: Value, text: Str) -> Location {
   (shown, exact) = spellings(index, text)
+  @entry(shown, exact, index.as_number())
+}
+
+// Takes the index as it's written in a label and in a key. Two numbers that differ are two
+// elements.
+pub fn Location.entry(self, shown: Str, exact: Str, number: i128?) -> Location {
   Location {
     label: "{@label}[{shown}]",
     key: "{@key}[{exact}]",
     names: @names,
     root: @root,
     context: @context,
-    kind: :element(@key, index.as_number()),
+    kind: :element(@key, number),
   }
 }
 

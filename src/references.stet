@@ -15,18 +15,50 @@ data Referent {
 data Lease { id: Size, epoch: Size? }
 
 // A step of a place, once any index has been evaluated.
-type Turn = field(Text) | embedded(Text) | pointee | element(Value, Text, Basis)
+type Turn =
+  | field(Text)
+  | embedded(Text)
+  | pointee
+  | element(Value, Text, Basis)
+  | entry(shown: Text, exact: Text, number: i128?)
 
 fn Tracer.turns(edit self, place: Place) -> List<Turn> {
   place.steps.map(step => match step {
     :field(name) => :field(name)
     :embedded(name) => :embedded(name)
     :pointee => :pointee
-    :element(index) => {
-      number = @evaluate(index).value
-      :element(number, @index_text(number, index), @sources.basis_of(number))
+    :element(index) => @indexed(@evaluate(index).value, index)
+    :entry(key, is_string) => @keyed(key, is_string)
+    :written_entry(written) => {
+      basis = @sources.bases.joint(@context_of(written))
+      :entry(written.text, "written {basis}", none)
     }
   })
+}
+
+fn Tracer.indexed(edit self, number: Value, index: Expression) -> Turn {
+  :element(number, @index_text(number, index), @sources.basis_of(number))
+}
+
+fn Tracer.keyed(edit self, key: Expression, is_string: Bool) -> Turn {
+  number = @evaluate(key).value
+  n = number.as_number() else return @indexed(number, key)
+  shown: Text = if is_string {
+    @strings.get(n) else key.site.text
+  } else if key.shape is :bool {
+    "{n == 1}"
+  } else {
+    "{n}"
+  }
+
+  :entry(shown, "{n}", n)
+}
+
+// Each string has a number of its own.
+fn Tracer.number_of(edit self, string: Str) -> Value {
+  n = @sources.bases.of(string)
+  @strings[i128(n)] = string
+  Value.constant(:uint64, u64(n))
 }
 
 fn Tracer.follow(edit self, place: Place) -> Referent {
@@ -41,6 +73,7 @@ fn Referent.after(self, turns: [Turn]) -> Referent {
       :field(name) => at.location.field(name)
       :embedded(name) => at.location.embedded(name)
       :pointee => if at.is_address { at.location } else { at.location.pointee() }
+      :entry(shown, exact, number) => at.location.entry(shown, exact, number)
       :element(index, text, basis) => if index.as_number() is some(n) {
         at.location.element(index_of(at.offset + n), text)
       } else {

@@ -6,6 +6,7 @@ import (
 	"cmp"
 	"fmt"
 	"go/ast"
+	"go/constant"
 	"go/token"
 	"go/types"
 	"slices"
@@ -81,7 +82,7 @@ func lower(p *gosource.Package, routine *gosource.Routine) (function Function) {
 	}
 	l.disturbIf(routine.Outer != nil) // The function around it has already run for a while.
 	for _, parameter := range routine.Parameters {
-		if l.isTracked(parameter) {
+		if l.isTracked(parameter) || l.IsKey(parameter) {
 			function.Parameters = append(function.Parameters, l.slot(parameter))
 		}
 	}
@@ -192,10 +193,13 @@ func (l *lowering) newSlot(name string, shape Shape) int {
 
 func (l *lowering) slot(variable *types.Var) int {
 	if _, ok := l.slots[variable]; !ok {
-		l.slots[variable] = l.newSlot(cmp.Or(variable.Name(), l.routine.Name+"(…)"), l.shape(variable.Type()))
+		l.slots[variable] = l.newSlot(cmp.Or(variable.Name(), l.routine.Name+"(…)"), cmp.Or(l.shape(variable.Type()), keyShape))
 	}
 	return l.slots[variable]
 }
+
+// A string that's a map's key is followed as a number that stands for it.
+const keyShape = ShapeUint64
 
 // pin evaluates a value now, for use after later statements.
 func (l *lowering) pin(value Expression) Expression {
@@ -264,10 +268,15 @@ func (l *lowering) written(e ast.Expr) Written {
 
 // unplaced returns nil if e doesn't name any memory.
 func (l *lowering) unplaced(e ast.Expr) *Unplaced {
-	if names := gosource.NamesIn(e); names != nil {
-		return &Unplaced{Names: names, IsUnordered: l.IsUnordered(e)}
+	names := gosource.NamesIn(e)
+	if names == nil {
+		return nil
 	}
-	return nil
+	found := &Unplaced{Names: names, IsUnordered: l.IsUnordered(e)}
+	if root, steps := l.WrittenPath(e); !l.HasDisturbance(e) {
+		found.WrittenAs = l.placeAt(root, steps, l.index)
+	}
+	return found
 }
 
 func (l *lowering) condition(e ast.Expr) Expression { return l.scalarAs(e, ShapeBool) }
@@ -279,6 +288,10 @@ func (l *lowering) outside(site Site, shape Shape, source Written, effects int) 
 // place returns nil if e isn't reached from a variable.
 func (l *lowering) place(e ast.Expr, index func(ast.Expr) Expression) *Place {
 	root, steps := l.Path(e)
+	return l.placeAt(root, steps, index)
+}
+
+func (l *lowering) placeAt(root *types.Var, steps []ast.Expr, index func(ast.Expr) Expression) *Place {
 	if root == nil {
 		return nil
 	}
@@ -288,7 +301,14 @@ func (l *lowering) place(e ast.Expr, index func(ast.Expr) Expression) *Place {
 		case *ast.SelectorExpr:
 			place.Steps = append(append(place.Steps, embeddedSteps(l.EmbeddedIn(step), false)...), StepField{step.Sel.Name})
 		case *ast.IndexExpr:
-			place.Steps = append(place.Steps, StepElement{index(step.Index)})
+			switch {
+			case !l.IsWordMap(l.TypeOf(step.X)):
+				place.Steps = append(place.Steps, StepElement{index(step.Index)})
+			case l.KnowsKey(step):
+				place.Steps = append(place.Steps, StepEntry{index(step.Index), !l.isScalar(l.TypeOf(step.Index))})
+			default:
+				place.Steps = append(place.Steps, StepWrittenEntry{l.written(step.Index)})
+			}
 		case *ast.StarExpr:
 			place.Steps = append(place.Steps, StepPointee{})
 		}
@@ -312,7 +332,26 @@ func (l *lowering) placeOf(variable *types.Var) *Place {
 }
 
 func (l *lowering) index(e ast.Expr) Expression {
+	if gosource.IsString(l.TypeOf(e)) {
+		return l.key(e)
+	}
 	return l.scalarAs(e, cmp.Or(l.shape(l.TypeOf(e)), ShapeInt64))
+}
+
+// key returns the number that stands for a string, and doesn't evaluate it.
+func (l *lowering) key(e ast.Expr) Expression {
+	e = ast.Unparen(e)
+	if value := l.Types[e].Value; value != nil && value.Kind() == constant.String {
+		return l.expression(l.site(e), keyShape, FormString{value.ExactString()})
+	}
+	if name, ok := e.(*ast.Ident); ok && l.isOwnKey(l.Variable(name)) {
+		return l.expression(l.site(e), keyShape, FormLocal{l.slot(l.Variable(name))})
+	}
+	return l.outside(l.site(e), keyShape, l.written(e), noEffects)
+}
+
+func (l *lowering) isOwnKey(variable *types.Var) bool {
+	return l.IsKey(variable) && l.routine.Owns(variable)
 }
 
 func (l *lowering) pinnedIndex(e ast.Expr) Expression { return l.pin(l.index(e)) }
@@ -466,7 +505,9 @@ func (l *lowering) call(e *ast.CallExpr) {
 	for i, argument := range e.Args {
 		l.handOver(Output{Label: fmt.Sprintf("argument %d of %s", i+1, l.Text(e.Fun)), IsArgument: true}, argument)
 	}
-	if l.Disturbs(e) && slices.Contains(l.deferred, ast.Expr(e)) {
+	if deleted := l.Deleted(e); deleted != nil {
+		l.emit(StatementStore{*l.place(deleted, l.index), l.number(l.site(e), l.shape(l.TypeOf(deleted)), 0)})
+	} else if l.Disturbs(e) && slices.Contains(l.deferred, ast.Expr(e)) {
 		l.runUnseen() // It reads nothing until the function returns.
 	} else if l.Disturbs(e) {
 		l.runUnseen(e)
@@ -496,6 +537,9 @@ func (l *lowering) callHelper(source ast.Expr) []*Expression {
 	for i, parameter := range helper.Parameters {
 		if shape := l.shape(parameter.Type()); shape != "" {
 			call.Arguments = append(call.Arguments, l.pin(l.scalarAs(arguments[i], shape)))
+		} else if l.IsKey(parameter) {
+			l.effects(arguments[i])
+			call.Arguments = append(call.Arguments, l.pin(l.key(arguments[i])))
 		} else if r, ok := l.Reference(e, i, l.routine); !ok {
 			l.effects(arguments[i])
 			call.Others = append(call.Others, l.Text(arguments[i]))
@@ -551,11 +595,12 @@ func (l *lowering) runUnseen(code ...ast.Expr) { l.emit(StatementRunUnseen{Reads
 
 // A target is where an assignment puts a value.
 type target struct {
-	site  Site
-	text  string // As it's written.
-	shape Shape  // It's "" unless the value is an integer or a bool.
-	slot  *int   // It's nil unless the target is a tracked variable.
-	place *Place // It's nil for those too, and where the target isn't reached from a variable.
+	site    Site
+	written ast.Expr // It's nil for a variable.
+	shape   Shape    // It's "" unless the value is an integer or a bool.
+	slot    *int     // It's nil unless the target is a tracked variable.
+	key     *int     // The slot of a string that's a key.
+	place   *Place   // It's nil for those too, and where the target isn't reached from a variable.
 
 	unplaced *Unplaced // What a read is of, if there's neither.
 
@@ -586,6 +631,9 @@ func (l *lowering) variableTarget(variable *types.Var, site Site) target {
 	if l.isTracked(variable) {
 		slot := l.slot(variable)
 		to.slot = &slot
+	} else if l.IsKey(variable) {
+		slot := l.slot(variable)
+		to.key = &slot
 	} else if !l.ImportsUnsafe {
 		to.place = l.placeOf(variable)
 	}
@@ -593,7 +641,7 @@ func (l *lowering) variableTarget(variable *types.Var, site Site) target {
 }
 
 func (l *lowering) typedTarget(t types.Type, site Site) target {
-	return target{site: site, text: site.Text, shape: l.shape(t), holdsPlaces: gosource.HoldsPlaces(t)}
+	return target{site: site, shape: l.shape(t), holdsPlaces: l.HoldsPlaces(t)}
 }
 
 // target also evaluates the operands of an index or a field.
@@ -611,15 +659,13 @@ func (l *lowering) target(e ast.Expr) target {
 		return to
 	}
 	to := l.typedTarget(l.TypeOf(e), l.site(e))
-	to.text = l.Text(e)
+	to.written = e
 	if !l.MayMove(e, l.routine) {
 		to.place = l.place(e, l.pinnedIndex)
 	}
 	if to.place == nil {
 		l.operands(e)
-		if to.unplaced = l.unplaced(e); to.unplaced != nil && !l.HasDisturbance(e) {
-			to.unplaced.WrittenAs = l.place(e, l.index)
-		}
+		to.unplaced = l.unplaced(e)
 	}
 	return to
 }
@@ -644,10 +690,17 @@ func (l *lowering) read(from target, isUnordered bool) Expression {
 	case from.slot != nil:
 		return l.expression(from.site, from.shape, FormLocal{*from.slot})
 	case from.place != nil:
-		return l.expression(from.site, from.shape, FormLoad{Load{*from.place, from.text, isUnordered}})
+		return l.expression(from.site, from.shape, FormLoad{Load{*from.place, l.asWritten(from), isUnordered}})
 	default:
 		return l.expression(from.site, from.shape, FormOutside{Outside{from.site.Text, Written{Text: from.site.Text}, noEffects, from.unplaced}})
 	}
+}
+
+func (l *lowering) asWritten(to target) string {
+	if to.written == nil {
+		return to.site.Text
+	}
+	return l.Text(to.written)
 }
 
 // writeAll gives each scalar target its value, or an input from source if that's nil. The other
@@ -655,6 +708,10 @@ func (l *lowering) read(from target, isUnordered bool) Expression {
 func (l *lowering) writeAll(targets []target, values []*Expression, source Written) {
 	for i, to := range targets {
 		switch {
+		case to.key != nil && i < len(values) && values[i] != nil:
+			l.set(*to.key, *values[i])
+		case to.key != nil:
+			l.changeKey(to)
 		case to.shape == "":
 		case i < len(values) && values[i] != nil:
 			l.write(to, *values[i])
@@ -665,10 +722,17 @@ func (l *lowering) writeAll(targets []target, values []*Expression, source Writt
 	for _, to := range targets {
 		if to.holdsPlaces && to.place != nil && len(to.place.Steps) == 0 && !to.getsCopy {
 			l.emit(StatementReassign{*to.place})
+		} else if to.written != nil && l.IsWordMap(l.TypeOf(to.written)) {
+			l.runUnseen(to.written) // Only the words in that map are left behind.
 		} else {
 			l.disturbIf(to.holdsPlaces)
 		}
 	}
+}
+
+// changeKey gives a key a value that isn't known.
+func (l *lowering) changeKey(to target) {
+	l.set(*to.key, l.outside(to.site, keyShape, Written{Text: to.site.Text}, noEffects))
 }
 
 // declare gives a new variable its zero value.
@@ -676,6 +740,8 @@ func (l *lowering) declare(variable *types.Var) {
 	to := l.variableTarget(variable, l.siteAt(variable.Pos(), variable.Name()))
 	if to.shape != "" {
 		l.write(to, l.number(to.site, to.shape, 0))
+	} else if to.key != nil {
+		l.changeKey(to)
 	} else if to.place != nil {
 		l.emit(StatementDeclareZeroed{*to.place})
 	}
@@ -686,7 +752,10 @@ func (l *lowering) assign(targets []target, sources []ast.Expr) {
 	if len(sources) < len(targets) {
 		source := ast.Unparen(sources[0])
 		results := l.callHelper(source)
-		if results == nil {
+		if element := l.LookedUp(source); element != nil {
+			shape, load := l.shape(element), Load{*l.place(source, l.index), l.Text(source), l.IsUnordered(source)}
+			results = []*Expression{pointerTo(l.pin(l.expression(l.site(source), shape, FormLoad{load})))}
+		} else if results == nil {
 			l.operands(source)
 		}
 		for i, result := range results {
@@ -707,6 +776,9 @@ func (l *lowering) assign(targets []target, sources []ast.Expr) {
 				value = l.pin(value)
 			}
 			values[i] = &value
+		case to.key != nil:
+			l.effects(sources[i])
+			values[i] = pointerTo(l.pin(l.key(sources[i])))
 		case len(targets) == 1 && to.isNew && to.place != nil && l.IsNewZero(sources[i]):
 			l.effects(sources[i])
 			l.emit(StatementDeclareZeroed{*to.place})
@@ -749,6 +821,9 @@ func (l *lowering) modify(site Site, e ast.Expr, op token.Token, operand ast.Exp
 	if to.shape == "" {
 		l.requireNoBits(e, l.TypeOf(e))
 		l.effects(operand)
+		if to.key != nil {
+			l.changeKey(to)
+		}
 		return
 	}
 	right := l.number(site, to.shape, 1)

@@ -50,6 +50,7 @@ pub data Expression { site: Site, shape: Shape, form: FormIndex }
 
 pub type Form =
   | constant(u64)
+  | string(Text)  // A number that stands for this key of a map, which is in quotes.
   | local(Slot)
   | load(Load)
   | outside(Outside)
@@ -68,6 +69,8 @@ pub type Step =
   | field(Text)
   | embedded(Text)  // A field that labels leave out.
   | element(Expression)
+  | entry(key: Expression, is_string: Bool)  // A map's element.
+  | written_entry(Written)  // One whose key isn't followed. Only `written_as` has these.
   | pointee
 
 // It's unordered if the value may come from another time, before or after a change to the place.
@@ -163,7 +166,7 @@ pub data Loop {
 pub data Branch { condition: Expression, if_true: Body, if_false: Body }
 
 // A value that leaves the function. It has a target if it's assigned to something that isn't a
-// Place, such as a map's element.
+// Place, such as a field of a call's result.
 pub data Output {
   label: Text,
   value: Expression,

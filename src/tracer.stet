@@ -66,6 +66,7 @@ type Tracer {
   epochs: Size = 0,
   first_reads: Map<FirstRead, Value> = Map(),
   locations: Map<Key, Location> = Map(),  // Of each word that has been stored, on any way.
+  strings: Map<i128, Text> = Map(),       // The keys of maps, by the numbers that stand for them.
   readers: Readers = Readers(),
   steps: Int = 0,       // How many expressions have been evaluated.
   time: Size = 0,       // Moves on at each exposure, and at each version of a stored word.
@@ -232,6 +233,7 @@ fn Tracer.evaluate(edit self, expression: Expression, target: Str = "") -> Trace
   functions = @functions
   match functions[@frame.function].forms[expression.form] {
     :constant(n) => Traced { value: Value.constant(expression.shape, n) }
+    :string(quoted) => Traced { value: @number_of(quoted) }
     :local(slot) => @read_local(slot)
     :load(load) => if @borrowed_slot(load.place) is some(slot) {
       @read_local(slot)

@@ -100,7 +100,7 @@ test "nor is it where nothing is remembered of memory, whoever changes the word"
   found = words("""
     {start}
     var reg uint8
-    var regs map[int]uint8
+    var regs map[any]uint8
     func set(n int) \{ if n > 0 \{ {word} |= 0x30; set(n - 1) } }
     //bits:width {word}=4 after=6
     func f() (uint8, uint8, uint8) \{

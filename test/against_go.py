@@ -56,6 +56,13 @@ func ticks(yield func(uint8) bool) { _ = yield(1) && yield(2); global ^= 0x55; c
 func idle() chan uint8 { global += 3; cursor.y = 17; return nil }
 func sink(v any) { if v == nil { fmt.Println() } }
 func post(v uint16) { posted = 1; sink(v) }
+func lookup() map[int]uint16 { return table }
+var regs, spare, named, floats = map[int]uint8{}, map[int]uint8{}, map[string]uint8{}, map[float64]uint8{}
+var names, ratio = [2]string{"a", "b"}, 0.0
+func poke(to map[int]uint8, at int, v uint8) { to[at] = v }
+func trade(to map[int]uint8) { regs = spare; to[1] = 3 }
+func name(key string, v uint8) { named[key] = v }
+func drop(key string) { posted = 2; delete(named, key) }
 """
 MEMORY = ["p.x", "q.x", "p.y", "*r", "global", "p.s[0]", "q.s[1]", "p.s[a&1]", "buf[0]", "buf[b&1]"]
 STATUS = {"status8": "uint8", "status16": "int16", "status32": "uint32", "status64": "int64"}
@@ -63,7 +70,7 @@ STATUS = {"status8": "uint8", "status16": "int16", "status32": "uint32", "status
 EXITS = [
     ("wire <- {}", None, "value sent on wire"), ("sink({})", None, "argument 1 of sink"),
     ("defer sink({})", None, "argument 1 of sink"), ("post({})", "uint16", "argument 1 of sink"),
-    ("sink(box{{y: {}}})", "uint8", "element y"), ("table[1] = {}", "uint16", "stored in table[1]"),
+    ("sink(box{{y: {}}})", "uint8", "element y"), ("lookup()[1] = {}", "uint16", "stored in lookup()[1]"),
     ("anything = {}", None, "stored in anything")]
 CLOSURE = "func() { global = 5 }()"  # It isn't followed, so its caller may get a warning.
 
@@ -230,6 +237,26 @@ class SetterFunction(MemoryFunction):
             f"nested({box()}, {word()})", f"w, _ = checked(w, {value})"])
 
 
+class MapFunction(MemoryFunction):
+    """Does the same in maps, which may be one map, and by keys that may be equal or be changed meanwhile."""
+
+    numbered = ["regs[0]", "regs[1]", "regs[int(a&1)]", "spare[1]", "own[0]", "own[1]"]
+    places = numbered + ['named["a"]', 'named["b"]', "named[key]", "named[names[1]]", "floats[ratio/ratio]"]
+
+    def source(self):
+        start = 'var w uint8\nown, key := map[int]uint8{}, names[b&1]\n_, _ = own, key\n'
+        return super().source().replace("var w uint8\n", start, 1)
+
+    def statement(self, depth, jumps):
+        key, regs = rng.choice(['"a"', '"b"', "key", "names[1]"]), rng.choice(["regs", "spare", "own"])
+        change = rng.choice([
+            f"delete({regs}, {rng.choice(['0', '1', 'int(b&1)'])})", f"delete(named, {key})", f"drop({key})",
+            f"clear({regs})", f"{regs} = {rng.choice(['regs', 'spare', 'own'])}", f"key = {key}", 'key += "a"',
+            f"for _, key = range names {{ named[key] = uint8(c); named[{key}] = 9 }}", f"poke({regs}, 1, 77)",
+            f"trade({regs})", f"name({key}, 200)", f"w, _ = {regs}[1]; own[0] = w"])
+        return f"{super().statement(depth, jumps)}\n{rng.choice([change, f'if {self.condition(0)} {{ {change} }}'])}"
+
+
 class UnfollowedFunction(MemoryFunction):
     """Does the same around calls that pack words unseen. Its first line has a collision."""
 
@@ -371,6 +398,9 @@ func try[A, B, C, R integer](a, b, c uint64, f func(A, B, C, *box, *box, *uint8)
     places := []*uint8{&boxes[0].x, &boxes[0].y, &global, &boxes[0].s[0], new(uint8)}
     cursor, level = &boxes[count/2%2], uint8(count%8)
     coins = [4]bool{count%2 == 0, count%3 == 0, count%5 < 2, count%7 < 3}
+    regs, spare, named = map[int]uint8{0: 1, 1: 254}, map[int]uint8{1: 128}, map[string]uint8{"a": 85}
+    if count%3 == 0 { spare = regs }
+    clear(floats)
     clear(printed)
     result, line := f(A(a), B(b), C(c), &boxes[0], &boxes[count%2], places[count%5])
     fmt.Fprintln(out, "run", count, line, uint64(result))
@@ -450,8 +480,8 @@ def check_exits(marked, diagrams, runs, words, checked):
 
 def main():
     styles = [Function, Function, MemoryFunction, GuardFunction, SetterFunction, SetterFunction, UnfollowedFunction,
-              OutputFunction, OutputFunction, OutputFunction, DetourFunction]
-    functions = [styles[i % len(styles)](f"f{i}") for i in range(int(sys.argv[2]) if len(sys.argv) > 2 else 1100)]
+              OutputFunction, OutputFunction, OutputFunction, DetourFunction, MapFunction]
+    functions = [styles[i % len(styles)](f"f{i}") for i in range(int(sys.argv[2]) if len(sys.argv) > 2 else 1200)]
     marked = PRELUDE + "".join(f.source() for f in functions)
     marked = "\n".join(line.replace("<line>", str(row)) for row, line in enumerate(marked.split("\n"), 1))
     code, ids = plain(marked)

@@ -44,6 +44,9 @@ type Package struct {
 	bodies    map[*types.Func]*Routine
 	literals  map[*ast.FuncLit]*Routine
 	methods   map[string][]*types.Func // Those that have bodies, by name.
+	wordMaps  []types.Type
+	keys      map[*types.Var]bool
+	keyUses   map[ast.Expr]bool // The names that stand for those, in their own routines.
 
 	effects
 }
@@ -75,6 +78,8 @@ func Load(files []File, target Target) (*Package, error) {
 	p.findEscapes()
 	p.findLabels()
 	p.findRoutines()
+	p.findWordMaps()
+	p.findKeys()
 	p.findEffects()
 	p.findUnordered()
 	return p, nil

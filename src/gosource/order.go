@@ -14,7 +14,7 @@ func (p *Package) Disturbs(node ast.Node) bool {
 		return node.Op == token.ARROW
 	case *ast.CallExpr:
 		if builtin := p.Builtin(node); builtin != "" {
-			return slices.Contains([]string{"append", "clear", "close", "copy"}, builtin)
+			return slices.Contains([]string{"append", "clear", "close", "copy"}, builtin) || p.deletesWord(node)
 		}
 		helper, _ := p.Helper(node)
 		return !p.Types[node.Fun].IsType() && helper == nil && !onlyComputes(p.callee(node))

@@ -11,6 +11,17 @@ import (
 // Path splits an expression such as b.regs[i] into its variable and the field selections, indexes
 // and dereferences that follow. The variable is nil if e isn't of that form.
 func (p *Package) Path(e ast.Expr) (root *types.Var, steps []ast.Expr) {
+	root, steps = p.WrittenPath(e)
+	for _, step := range steps {
+		if index, ok := step.(*ast.IndexExpr); ok && p.IsWordMap(p.TypeOf(index.X)) && !p.KnowsKey(index) {
+			return nil, nil
+		}
+	}
+	return root, steps
+}
+
+// WrittenPath also allows a map's key that's only known by how it's written.
+func (p *Package) WrittenPath(e ast.Expr) (root *types.Var, steps []ast.Expr) {
 	if p.ImportsUnsafe {
 		return nil, nil // Any two places might overlap.
 	}
@@ -24,7 +35,7 @@ func (p *Package) Path(e ast.Expr) (root *types.Var, steps []ast.Expr) {
 		}
 		inner = p.container(e.X)
 	case *ast.IndexExpr:
-		if !HasElements(p.TypeOf(e.X)) {
+		if !HasElements(p.TypeOf(e.X)) && !p.IsWordMap(p.TypeOf(e.X)) {
 			return nil, nil
 		}
 		inner = p.container(e.X)
@@ -33,7 +44,7 @@ func (p *Package) Path(e ast.Expr) (root *types.Var, steps []ast.Expr) {
 	default:
 		return nil, nil
 	}
-	root, steps = p.Path(inner)
+	root, steps = p.WrittenPath(inner)
 	return root, append(steps, plain(e))
 }
 
@@ -65,14 +76,16 @@ func HasElements(t types.Type) bool {
 }
 
 // HoldsPlaces reports whether assigning a value of this type may change what some path reads.
-func HoldsPlaces(t types.Type) bool {
+func (p *Package) HoldsPlaces(t types.Type) bool {
 	if _, isGeneric := types.Unalias(t).(*types.TypeParam); isGeneric {
 		return true
 	}
 	switch t := t.Underlying().(type) {
 	case *types.Basic:
 		return t.Kind() == types.Invalid
-	case *types.Interface, *types.Signature, *types.Map, *types.Chan:
+	case *types.Map:
+		return p.IsWordMap(t)
+	case *types.Interface, *types.Signature, *types.Chan:
 		return false
 	}
 	return true

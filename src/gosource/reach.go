@@ -207,7 +207,7 @@ func (p *Package) returnsGlobal(routine *Routine) bool {
 	}
 	isGlobal := func(e ast.Expr) bool {
 		root := p.reach(e).root
-		return root != nil && !routine.Owns(root) && HoldsPlaces(p.TypeOf(e))
+		return root != nil && !routine.Owns(root) && p.HoldsPlaces(p.TypeOf(e))
 	}
 	for node := range nodesIn(routine) {
 		if s, ok := node.(*ast.ReturnStmt); ok && slices.ContainsFunc(s.Results, isGlobal) {

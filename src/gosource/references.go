@@ -44,13 +44,13 @@ func (p *Package) refer(call *ast.CallExpr, callee *Routine, i int) (Reference, 
 	parameter, a := callee.Parameters[i], p.arguments(call)[i]
 	t := parameter.Type()
 	isAsWritten := a.adjust != 0 || types.Identical(t.Underlying(), p.typeOfArgument(a).Underlying())
-	if !isAsWritten || !HoldsPlaces(t) || p.varying[parameter] || isAggregate(t) && p.mayChangeOriginal(call, callee, t) {
+	if !isAsWritten || !p.HoldsPlaces(t) || p.varying[parameter] || isAggregate(t) && p.mayChangeOriginal(call, callee, t) {
 		return Reference{}, false
 	}
 
 	r := Reference{Parameter: parameter, Path: ast.Unparen(a.written), Embedded: p.embedded(a)}
 	r.IsAddress, r.IsPointee = a.adjust < 0, a.adjust > 0 && !isAggregate(t)
-	if conversion, ok := r.Path.(*ast.CallExpr); ok && p.Types[conversion.Fun].IsType() && HoldsPlaces(p.TypeOf(conversion.Args[0])) {
+	if conversion, ok := r.Path.(*ast.CallExpr); ok && p.Types[conversion.Fun].IsType() && p.HoldsPlaces(p.TypeOf(conversion.Args[0])) {
 		r.Path = ast.Unparen(conversion.Args[0])
 		if _, isSlice := p.TypeOf(r.Path).Underlying().(*types.Slice); isSlice && isPointer(p.TypeOf(conversion)) {
 			r.IsAddress = true // It points to the slice's own elements.

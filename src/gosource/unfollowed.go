@@ -68,7 +68,7 @@ func (p *Package) calledBy(routine *Routine) called {
 			}
 		}
 		for _, a := range p.arguments(call) {
-			isLent := len(found.routines) > before && (a.adjust < 0 || HoldsPlaces(p.TypeOf(a.written)))
+			isLent := len(found.routines) > before && (a.adjust < 0 || p.HoldsPlaces(p.TypeOf(a.written)))
 			if name := LastName(a.written); isLent && name != nil {
 				found.names = append(found.names, name.Name)
 			}
