@@ -101,6 +101,8 @@ How far code is followed
 - Any other call may change all memory, except into math, math/bits or errors.New. So may an iterator,
   before each pass of its loop and once that's left.
 - A loop is followed for up to 65 passes that are sure to happen. After that, or after a function has
-  taken 100,000 steps, what the loop sets is unknown. So is everything where a `goto` lands.
-  Setters are followed for 200,000 steps.
+  taken 100,000 steps, what the loop sets is unknown. Setters are followed for 200,000 steps.
+- All bits are unknown where a `goto` lands, but fields are carried there. A function that clears bits
+  is traced again for each label that a `goto` goes back to, and isn't fully traced if that would take
+  it past 100,000 steps.
 - In a package that imports unsafe, nothing is remembered about memory, and no setter is followed.

@@ -60,9 +60,8 @@ The rule has limits:
   Trimming a packed value with `&^`, and then filling the gap, is reported even if it's meant.
 - A send or a receive exposes every word in memory. So does copying a struct or an array, and
   assigning to a struct, a slice or a pointer that's in one.
-- A word's fields are lost track of where a `goto` lands, and if it's changed under two names. They
-  aren't kept for a word that's reached from a call, as `find().w` is, or for any memory in a package
-  that imports unsafe.
+- A word's fields are lost track of if it's changed under two names. They aren't kept for a word
+  that's reached from a call, as `find().w` is, or for any memory in a package that imports unsafe.
 - A constant doesn't replace a field, unless a branch sets it. After `w |= gain<<6`,
   `w = w&^0x70 | 0x50` loses gain[0] without a finding.
 - A field that's only assigned hasn't been joined, so a mask is taken to trim it.
@@ -101,7 +100,7 @@ The rule has limits:
 - The ways are taken as they're written. A switch needs a default, unless it's on a single bit, and
   `if on { w |= 4 }; if !on { w &^= 4 }` is still reported. So is a local's flag after a `goto` lands.
 - A field isn't seen if it was put there under another name for the word, or by code that isn't
-  followed, or if it's in memory and only gets to the flag by a `goto`.
+  followed.
 
 ## Calls that aren't followed
 A setter isn't followed if it's recursive, generic or variadic, is run by `go` or `defer`, or is called

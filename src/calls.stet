@@ -105,7 +105,7 @@ fn Tracer.run_helper(
   first_setting = @flags.settings.size
   @hand_over()
   for i, slot in helper.parameters { @set(slot, arguments[i]) }
-  @run_block(helper_end, helper.body)
+  @run_function()
   for root, referent in copy @frame.variables {
     if not call.references.any(each => each.parameter == root) {
       @forget_words(referent.location.root)

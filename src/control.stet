@@ -186,15 +186,6 @@ fn Tracer.end_path(edit self) {
   @stop_waiting(ended.overwrites, :unknown)
 }
 
-// A goto may get here from anywhere, so nothing is known.
-fn Tracer.land(edit self) {
-  @disturb()
-  left_fields = copy @path.left_fields
-  @end_path()
-  @path = Path { memory: Memory(@new_epoch()), left_fields }
-  @forget(List.filled_by(@function().locals.size, slot => slot) + @borrowed_slots())
-}
-
 fn Tracer.forget(edit self, slots: [Slot]) {
   for slot in slots {
     context = [@frame.given, @sources.bases.of("{slot}")]

@@ -26,13 +26,13 @@ fn statement(action: Action, word: Str, i: Int) -> Text {
 }
 
 // The same code with a goto and without one. A, B and C stand for statements.
-table Route | by_goto: Str                                         | plain: Str {
-  retry     | "A; l: B; if ok() \{ goto l }; C"                    | "A; for \{ B; if !ok() \{ break } }; C"
-  skip      | "A; if c \{ goto l }; B; l: C"                       | "A; if !c \{ B }; C"
-  only_by   | "if c \{ A; goto l }; B; return w; l: C"             | "if c \{ A; C } else \{ B }"
-  back      | "A; l: if ok() \{ B; goto l }; C"                    | "A; for ok() \{ B }; C"
-  upward    | "A; goto m; l: C; return w; m: B; goto l"            | "A; B; C"
-  twice     | "goto n; l: C; return w; m: B; goto l; n: A; goto m" | "A; B; C"
+table Detour | by_goto: Str                                         | plain: Str {
+  retry      | "A; l: B; if ok() \{ goto l }; C"                    | "A; for \{ B; if !ok() \{ break } }; C"
+  skip       | "A; if c \{ goto l }; B; l: C"                       | "A; if !c \{ B }; C"
+  only_by    | "if c \{ A; goto l }; B; return w; l: C"             | "if c \{ A; C } else \{ B }"
+  back       | "A; l: if ok() \{ B; goto l }; C"                    | "A; for ok() \{ B }; C"
+  upward     | "A; goto m; l: C; return w; m: B; goto l"            | "A; B; C"
+  twice      | "goto n; l: C; return w; m: B; goto l; n: A; goto m" | "A; B; C"
 }
 
 fn has_collision(code: Str) -> Bool {
@@ -41,13 +41,13 @@ fn has_collision(code: Str) -> Bool {
 }
 
 test "code with a goto has a collision just if the same code without one has" (
-  route: Route,
+  detour: Detour,
   actions: [Action; 3],
   is_stored: Bool,
   is_in_setter: Bool,
 ) {
   word = if is_stored { "reg" } else { "w" }
-  found = [route.by_goto, route.plain].map(shape => {
+  found = [detour.by_goto, detour.plain].map(shape => {
     var body = copy shape
     for i, mark in ["A", "B", "C"] { body = body.replace(mark, statement(actions[i], word, i)) }
     has_collision(if is_in_setter { in_setter(body) } else { program(body) })
@@ -74,6 +74,11 @@ test "a goto that only refreshes a field leaves its diagram as it was, and gets 
   code = program("{each("", "{put};")} again: {put}; if !ok() \{ goto again }")
   expect words(code) == ["result = 7 unknown: w[7], 6:4 unknown: mode[2:0], 3:0 unknown: w[3:0]"]
   expect findings(code) == [] and unfollowed(code) is none
+}
+
+test "nor does a flag replace itself by way of a goto" {
+  flag = each("if c \{ reg |= 4 } else \{ reg &^= 4 }", "if c \{ reg = reg&^4 | 4 }")
+  expect not has_collision(program("again: {flag}; if !ok() \{ goto again }"))
 }
 
 test "a function isn't fully traced if it's too long to follow a goto back" {

@@ -65,8 +65,10 @@ fn Tracer.room_made(self, expression: Expression, mask: Value) -> u64 {
 
 fn Tracer.join_fields(edit self, site: Site, join: Join) -> History {
   joined = join.history()
-  replacements =
-    join.replacements(joined).filter(each => @path.facts.refine_bit(each.earlier.bit) is not :zero)
+  replacements = join.replacements(joined).filter(each => {
+    @path.facts.refine_bit(each.earlier.bit) is not :zero and not @replaces_itself(each)
+  })
+
   if not replacements.is_empty() {
     @wait(Overwrite { site: @blamed(site), replacements }.flagged(@flag else :unknown))
   }

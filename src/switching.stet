@@ -16,7 +16,9 @@ fn Tracer.note_setting(edit self, left: Traced, right: Traced, edit answer: Trac
     left.value.mask_of(each => each is not :zero) & right.value.mask_of(each => each is not :zero)
 
   // A flag doesn't replace itself.
-  spare = word.marks.spare | word.history.positions_where(field => field.bit == @flag)
+  flag = @flag.map(each => @before_landings(each))
+  spare =
+    word.marks.spare | word.history.positions_where(field => @before_landings(field.bit) == flag)
   answer.history.renew(bits & spare & word.marks.flagged, @steps)
   answer.marks.settings.push(@flags.settings.size)
   @flags.add(@path.way, Setting { word: Frozen.of(word.value), bits, spare })

@@ -55,6 +55,7 @@ type lowering struct {
 	labels   int     // How many have been handed out.
 	scopes   []scope // The innermost is last.
 	deferred []ast.Expr
+	hasGoto  bool
 
 	// The operands that a select has already evaluated, each with its value if that's a scalar.
 	evaluated map[ast.Expr]*Expression
@@ -105,7 +106,7 @@ func lower(p *gosource.Package, routine *gosource.Routine) (function Function) {
 	l.statements(routine.Body.List)
 	l.beforeReturn()
 	l.emit(StatementFinish{})
-	function.Locals, function.Forms = l.locals, l.forms
+	function.Locals, function.Forms, function.HasGoto = l.locals, l.forms, l.hasGoto
 	function.Body, function.Bodies = len(l.bodies), append(l.bodies, l.emitted)
 	return function
 }
@@ -884,7 +885,7 @@ func (l *lowering) statement(s ast.Stmt) {
 		l.breakable(s, func() { l.rangeStatement(s) })
 	case *ast.LabeledStmt:
 		if l.IsGotoTarget(s.Label) {
-			l.emit(StatementLanding{})
+			l.emit(StatementLanding{int(s.Label.Pos())})
 		}
 		l.statement(s.Stmt)
 	case *ast.TypeSwitchStmt:
@@ -979,7 +980,8 @@ func (l *lowering) breakable(s ast.Stmt, build func()) {
 
 func (l *lowering) jump(s *ast.BranchStmt) {
 	if s.Tok == token.GOTO {
-		l.emit(StatementJump{})
+		l.hasGoto = true
+		l.emit(StatementJump{int(l.Uses[s.Label].Pos()), l.site(s)})
 		return
 	}
 	for _, around := range slices.Backward(l.scopes) {

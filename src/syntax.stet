@@ -32,6 +32,7 @@ pub data Function {
   replaced_names: List<Text>,  // The structs and arrays that it assigns whole.
   own_names: List<Text>,       // Those of its variables.
   has_defer: Bool,
+  has_goto: Bool,
   reads: Reads,  // For where it isn't followed.
   body: Body,
   bodies: List<List<Statement>>,
@@ -105,7 +106,7 @@ pub data Comparison { relation: Relation, left: Expression, right: Expression, i
 
 pub data Logical { is_and: Bool, left: Expression, right: Expression }
 
-// Names a block within its function.
+// Names a block or a landing within its function.
 pub type Label = Size
 
 pub type Statement =
@@ -122,8 +123,8 @@ pub type Statement =
   | block(Label, Body)
   | leave(Label)  // Goes to the end of that block.
   | repeat(Loop)
-  | jump  // A goto. It may go to any landing.
-  | landing
+  | jump(Label, Site)  // A goto.
+  | landing(Label)
   | finish
   | panic
 

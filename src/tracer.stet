@@ -1,5 +1,5 @@
 // Runs a function on bits instead of numbers, and records the words that it makes.
-part calls, control, loans, packing, places, references, switching
+part calls, control, gotos, loans, packing, places, references, switching
 
 import ./bases { Basis }
 import ./bit { Bit }
@@ -9,7 +9,7 @@ import ./exposures { BitSet, Exposed, Exposures }
 import ./facts { Facts, Meaning, Merge }
 import ./findings { Inspector }
 import ./flags { Change, Flags, Home, Setting, Way, first_way }
-import ./history { History, Join, Traced }
+import ./history { History, Join, Replacement, Traced }
 import ./layout { Run }
 import ./ledger { Finding }
 import ./losses { Cause }
@@ -49,6 +49,7 @@ type Frame {
   // For a helper that changes no memory, the position in `suspended` of the way that has it.
   storing: Size? = none,
   leaving: Map<Label, List<Path>> = Map(),  // The ways that are waiting at the end of each block.
+  jumps: Jumps = Jumps {},
   branches: Size = 0,  // How many that could go either way are around the running statement.
 }
 
@@ -66,7 +67,8 @@ type Tracer {
   epochs: Size = 0,
   first_reads: Map<FirstRead, Value> = Map(),
   locations: Map<Key, Location> = Map(),  // Of each word that has been stored, on any way.
-  strings: Map<i128, Text> = Map(),       // The keys of maps, by the numbers that stand for them.
+  strings: Map<i128, Text> = Map(),  // The keys of maps, by the numbers that stand for them.
+  landed_bits: Map<Size, List<Bit>> = Map(),  // What a source stands for, if a landing made it.
   readers: Readers = Readers(),
   steps: Int = 0,       // How many expressions have been evaluated.
   time: Size = 0,       // Moves on at each exposure, and at each version of a stored word.
@@ -89,8 +91,7 @@ pub fn trace(functions: [Function], index: Size, declarations: [Declaration]) ->
     tracer.set(slot, Traced.of_input(tracer.input([parameter.name], parameter.shape, [])))
   }
 
-  tracer.run(function.body)
-  tracer.meet_at_end()
+  tracer.run_function()
   Trace {
     words: tracer.words.worth_drawing(tracer.sources),
     findings: tracer.inspector.findings(tracer.flags, tracer.sources),
@@ -148,7 +149,7 @@ fn Tracer.declared_input(
 fn Tracer.run(edit self, body: Body) {
   functions = @functions
   for statement in functions[@frame.function].bodies[body] {
-    if not @path.is_reachable and statement is not :landing { continue }
+    if not @path.is_reachable and statement is not :landing(_) { continue }
     match statement {
       :set(slot, expression) => @assign(slot, expression)
       :store(place, expression) => if @borrowed_slot(place) is some(slot) {
@@ -172,9 +173,10 @@ fn Tracer.run(edit self, body: Body) {
       :block(label, inner) => @run_block(label, inner)
       :repeat(repeated) => @repeat(repeated)
       :leave(label) => @leave(label)
-      :landing => @land()
+      :jump(label, site) => @jump(label, site)
+      :landing(label) => @land(label)
       :finish if @is_in_helper() => @leave(helper_end)
-      :jump | :finish => {
+      :finish => {
         @ended.push(@path.way)
         @end_path()
       }
