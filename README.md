@@ -60,8 +60,8 @@ The rule has limits:
   Trimming a packed value with `&^`, and then filling the gap, is reported even if it's meant.
 - A send or a receive exposes every word in memory. So does copying a struct or an array, and
   assigning to a struct, a slice or a pointer that's in one.
-- A word's fields are lost track of if it's changed under two names. They aren't kept for a word
-  that's reached from a call, as `find().w` is, or for any memory in a package that imports unsafe.
+- Fields aren't kept for a word that's reached from a call, as `find().w` is, or for any memory in a
+  package that imports unsafe.
 - A constant doesn't replace a field, unless a branch sets it. After `w |= gain<<6`,
   `w = w&^0x70 | 0x50` loses gain[0] without a finding.
 - A field that's only assigned hasn't been joined, so a mask is taken to trim it.
@@ -99,8 +99,7 @@ collides with the flag. So does an earlier flag, unless it has been sent, as on 
 The rule has limits:
 - The ways are taken as they're written. A switch needs a default, unless it's on a single bit, and
   `if on { w |= 4 }; if !on { w &^= 4 }` is still reported. So is a local's flag after a `goto` lands.
-- A field isn't seen if it was put there under another name for the word, or by code that isn't
-  followed.
+- A field isn't seen if it was put there by code that isn't followed.
 
 ## Calls that aren't followed
 A setter isn't followed if it's recursive, generic or variadic, is run by `go` or `defer`, or is called
@@ -125,6 +124,20 @@ can warn of a call that's harmless. It misses a word that's packed only by `+`, 
 assigned by the caller. In `r := device(); r.w |= 4` it takes r to be new memory, unless device is
 passed a pointer or itself returns a package variable. With `--func`, there's no warning for a call of
 any other function that only returns a value and can't be traced. Its result is drawn as an input.
+
+## One word under two names
+```go
+r.w = r.w&^0xC0 | gain<<6
+p := &r.w
+*p = *p&^0x70 | mode<<4 // may replace a field that was put in the same word under another name
+```
+
+If a function assigns a pointer, a slice or a map, and a field may then be replaced under another name
+for its word, the function "isn't fully traced". A pointer that comes from a call, a loop or a slice
+with an offset may lead to anything that its source does, so two words can be taken for one. Two
+pointers that are passed in separately are taken to be two words. So is one that has come by way of an
+interface, a channel, a copied struct or a call that's given nothing and doesn't itself return a
+package variable.
 
 ## Declaring widths
 An input is as wide as its type. To say that it's narrower, put a comment above the function:

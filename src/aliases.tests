@@ -61,6 +61,7 @@ const two_words: List<(Text, Text, Text)> = [
   ("p := &r.w; p = &r.x", "r.w", "*p"),
   ("q := r; r = s", "r.w", "q.w"),
   ("q := *r", "r.w", "q.w"),
+  ("var q reg; for _, q = range d.all \{}", "d.all[0].w", "q.w"),
   ("list := d.raw", "d.raw[1]", "list[0]"),
   ("list := make([]uint8, len(d.raw))", "d.raw[1]", "list[1]"),
   ("q, t := open(d.port), open(d.port)", "q.a.w", "t.a.w"),
@@ -113,4 +114,14 @@ test "a loop may pack each of several words through one pointer" {
     "for n, q := range [2]*reg\{r, s} \{",
   )
   expect is_clean(program("{header}\nq.w = q.w&^7 | d.raw[n]&7 }"))
+}
+
+test "a word may be read by any of its names" {
+  (start, word, given) = each(
+    ("p := &r.w", "*p", "r"),
+    ("p := &r.w", "r.w", "p"),
+    ("list := []uint8\{1}", "list[0]", "list"),
+  )
+  body = "{start}; {field(word, "gain", 6)}; log({given}); {field(word, "mode", 5)}"
+  expect is_clean(program(body))
 }

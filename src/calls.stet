@@ -14,7 +14,7 @@ fn Tracer.call(edit self, call: Call) {
   limit = if call.is_setter { most_steps_for_setters } else { most_steps }
   is_followed = @functions[call.function].obstacle is none and @steps <= limit
   if not is_followed and (call.rewrites or call.is_setter and @is_packing(call)) {
-    @unfollowed = @unfollowed else @blamed(call.site)
+    @note_gap(call.site, :call)
   }
 
   traced = if is_followed { @run_helper(call, arguments, borrowed) } else { none }
@@ -109,6 +109,7 @@ fn Tracer.run_helper(
   for root, referent in copy @frame.variables {
     if not call.references.any(each => each.parameter == root) {
       @forget_words(referent.location.root)
+      @path.links.forget(referent.location.root)
     }
   }
 
@@ -124,6 +125,7 @@ fn Tracer.run_helper(
     outer.exposures = @path.exposures
     if call.is_setter {
       swap(edit outer.stored, edit @path.stored)
+      swap(edit outer.links, edit @path.links)
       swap(edit outer.left_fields, edit @path.left_fields)
     }
 
@@ -168,6 +170,7 @@ fn swap_memory(edit a: Path, edit b: Path) {
   swap(edit a.memory, edit b.memory)
   swap(edit a.unfinished, edit b.unfinished)
   swap(edit a.stored, edit b.stored)
+  swap(edit a.links, edit b.links)
   swap(edit a.left_fields, edit b.left_fields)
   swap(edit a.overwrites, edit b.overwrites)
 }

@@ -14,6 +14,7 @@ type Path {
   unfinished: Map<Key, Draft> = Map(),
   // What each location was last given. It outlasts the memory's knowledge of the bits.
   stored: Map<Key, Frozen<Held>> = Map(),
+  links: Links = Links(),
   // Where stored words had fields when code that isn't followed last ran.
   left_fields: Map<Key, u64> = Map(),
   exposures: Exposures = Exposures(),
@@ -218,6 +219,8 @@ fn Tracer.join(edit self, take first: Path, is_return: Bool = false) {
   @path.memory = @join_memory(junction, first.memory, second.memory)
   @path.unfinished = @join_unfinished(junction, first.unfinished, second.unfinished)
   @path.stored = @join_stored(junction)
+  @path.links = first.links
+  @path.links.add(second.links)
   @path.left_fields = first.left_fields
   @path.add_left_fields(second.left_fields)
   @path.exposures = first.exposures.shared_with(second.exposures)

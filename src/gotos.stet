@@ -18,11 +18,7 @@ fn Tracer.run_function(edit self) {
   if @clearings == clearings { return }
   cost = @steps - steps
   for goto in @frame.jumps.backward.values() {
-    if @steps + cost > most_steps {
-      @unfollowed = @unfollowed else @blamed(goto)
-      return
-    }
-
+    if @steps + cost > most_steps { return @note_gap(goto, :call) }
     @path = start else panic("it has a goto")
     @run_body()
   }

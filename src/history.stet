@@ -11,7 +11,13 @@ type State = in_place | cleared | released
 
 // The bit of a field that was joined in at one position. `join` tells one join from another. A
 // constant's bit is `:one`, and becomes a field if it turns out to depend on a branch.
-pub data Field { bit: Bit, join: Int, state: State = :in_place, is_stored: Bool = false }
+pub data Field {
+  bit: Bit,
+  join: Int,
+  state: State = :in_place,
+  is_stored: Bool = false,
+  is_doubtful: Bool = false,  // It was put in a word that has another name, and may be this one.
+}
 
 pub type History {
   fields: Map<Position, Field> = Map(),  // By position.
@@ -177,7 +183,11 @@ pub fn History.has_join(self, join: Int) -> Bool { @fields.any((_, field) => fie
 
 // The bits of the fields that are still in the word.
 pub fn History.bits(self) -> List<Bit> {
-  @fields.filter_map((_, field) => if field.state is :cleared { none } else { field.bit })
+  @fields.filter_map((_, field) => if field.state is :cleared or field.is_doubtful {
+    none
+  } else {
+    field.bit
+  })
 }
 
 pub fn History.is_empty(self) -> Bool { @fields.is_empty() }
@@ -216,6 +226,15 @@ pub fn Traced.release(edit self, all: Exposed, is_placed: Bool) {
 // The word has been put in memory.
 pub fn History.store(edit self) {
   for _, edit field in @fields { field.is_stored = true }
+}
+
+// The other word may be this one.
+pub fn History.add_doubts(edit self, other: History) {
+  for at, theirs in other.fields {
+    if theirs.state is :released or theirs.bit.is_fixed() { continue }
+    if @fields.get(at) is some(mine) and mine.state is not :released { continue }
+    @fields[at] = Field { ..theirs, is_doubtful: true }
+  }
 }
 
 // A constant has taken these positions from any flags that were sent.

@@ -39,9 +39,9 @@ pub fn Location.moved(self, id: Size) -> Location {
   Location { ..self, key: "{id}@{@key}", kind }
 }
 
-// Whether the other is this one or is reached from it, as far as their names show.
-pub fn Location.leads_to(self, other: Location) -> Bool {
-  @root == other.root and other.names.first_items(@names.size) == @names[..]
+// Whether the memory that has these names is this location, or is reached from it.
+pub fn Location.leads_to(self, root: Root, names: [Text]) -> Bool {
+  @root == root and names.first_items(@names.size) == @names[..]
 }
 
 pub fn Location.labeled(self, label: Str) -> Location { Location { ..self, label } }
@@ -110,7 +110,7 @@ fn spellings(index: Value, text: Str) -> (Text, Text) {
   }
 }
 
-fn may_be_same(a: Location, b: Location) -> Bool {
+pub fn may_be_same(a: Location, b: Location) -> Bool {
   match (a.kind, b.kind) {
     (:pointee, _) | (_, :pointee) => true
     (:variable, :variable) => a.root == b.root

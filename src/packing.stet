@@ -7,6 +7,12 @@ type Held {
   traced: Traced,
   time: Size,    // Whatever is exposed after this is released when it's read.
   came_in: u64,  // The positions of the bits that it began with.
+  // Where it may be, if it's in memory.
+  aliases: List<Alias> = [],
+}
+
+fn Held.with_aliases(self, aliases: [Alias]) -> Frozen<Held> {
+  Frozen.of(Held { ..self, aliases: Set.of(aliases).keys() })
 }
 
 fn Held.with_marks(self, take changed: Marks) -> Frozen<Held> {
@@ -65,10 +71,17 @@ fn Tracer.room_made(self, expression: Expression, mask: Value) -> u64 {
 
 fn Tracer.join_fields(edit self, site: Site, join: Join) -> History {
   joined = join.history()
-  replacements = join.replacements(joined).filter(each => {
+  var replacements = join.replacements(joined).filter(each => {
     @path.facts.refine_bit(each.earlier.bit) is not :zero and not @replaces_itself(each)
   })
 
+  if replacements.any(
+    each => each.earlier.is_doubtful and (each.later.bit is not :one or @flag is not none)
+  ) {
+    @note_gap(site, :two_names)
+  }
+
+  replacements.retain(each => not each.earlier.is_doubtful)
   if not replacements.is_empty() {
     @wait(Overwrite { site: @blamed(site), replacements }.flagged(@flag else :unknown))
   }
@@ -156,7 +169,8 @@ fn Tracer.set_stored(edit self, location: Location, take traced: Traced) {
   @expose(traced)
   traced.history.store()
   key = location.rooted_key()
-  @path.stored[key] = @hold(traced, own_bits(@path.stored.get(key)), location.label)
+  held = @hold(traced, own_bits(@path.stored.get(key)), location.label)
+  @path.stored[key] = held.with_aliases(@path.links.aliases(location))
   @locations[key] = location
 }
 
@@ -205,6 +219,7 @@ fn Tracer.merge_held(self, junction: Junction, a: Held, b: Held, merged: Value) 
     },
     time: @time,
     came_in,
+    aliases: Set.of(a.aliases + b.aliases).keys(),
   })
 }
 
@@ -218,6 +233,7 @@ fn Tracer.unknown_word(self, bits: Value, known: History, marks: Marks) -> Froze
 fn Tracer.carry_fields(edit self, after_pass: Path, assigned: [Slot]) {
   if not (@path.is_reachable and after_pass.is_reachable) { return }
   @path.add_left_fields(after_pass.left_fields)
+  @path.links.add(after_pass.links)
   for slot in assigned {
     left = after_pass.locals.get(slot) else continue
     before = @path.locals.get(slot) else continue
@@ -228,7 +244,8 @@ fn Tracer.carry_fields(edit self, after_pass: Path, assigned: [Slot]) {
     before =
       @path.stored.get(key) else @unknown_word(left.traced.value, History(), Marks.of_input())
     if before != left {
-      @path.stored[key] = @carried(before, left, after_pass.exposures)
+      aliases = left.aliases + before.aliases
+      @path.stored[key] = @carried(before, left, after_pass.exposures).with_aliases(aliases)
     }
   }
 }

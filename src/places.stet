@@ -31,11 +31,14 @@ fn Tracer.load(edit self, load: Load, expression: Expression) -> Traced {
 
 // For a value that has been read from the location.
 fn Tracer.with_fields(self, location: Location, found: Value) -> Traced {
-  Traced {
+  var word = Traced {
     value: @path.facts.refine(found),
     history: @history_at(location, found),
     marks: @marks_at(location.rooted_key()),
   }
+
+  @add_doubts(location, edit word)
+  word
 }
 
 // Also returns the epoch that the answer is for. A helper that changes no memory reads its
@@ -181,26 +184,34 @@ fn Tracer.disturb(edit self) {
 
 // It may write any, but the words that it can't read keep their fields.
 fn Tracer.run_unseen(edit self, reads: Reads) {
-  for key in @path.stored.keys() {
-    if @readers.may_read(reads, @route_to(@locations[key]), @functions) { @give_word(key) }
+  if reads != Reads { variables: [], fields: [], runs: [] } {
+    for key, held in copy @path.stored {
+      route = @route_to([Alias.of(@locations[key])] + held.aliases)
+      if @readers.may_read(reads, route, @functions) { @give_word(key) }
+    }
   }
 
   @forget_memory()
 }
 
 // A setter has names of its own for what it has been given.
-fn Tracer.route_to(self, word: Location) -> Route {
+fn Tracer.route_to(self, word: [Alias]) -> Route {
   given = @frame.variables.filter_map((root, referent) => {
-    if referent.location.leads_to(word) { root } else { none }
+    if word.any(each => referent.location.leads_to(each.root, each.names)) { root } else { none }
   })
 
-  Route { variables: given + [word.root], fields: copy word.names[1..] }
+  Route {
+    variables: given + word.map(each => each.root),
+    fields: word.flat_map(each => copy each.names[1..]),
+  }
 }
 
-// A call is given a variable's value, which may be a copy of a stored word.
+// A call is given a variable's value, which may be a copy of a stored word. Exposing it frees that
+// word's fields, but not its constants.
 fn Tracer.give_copy(edit self, given: Value) {
   copied = @path.stored.filter_map((key, held) => {
-    if @path.facts.refine(held.traced.value) == given { key } else { none }
+    has_constants = held.traced.marks.flagged & ~held.traced.marks.spare != 0
+    if has_constants and @path.facts.refine(held.traced.value) == given { key } else { none }
   })
 
   for key in copied { @give_word(key) }

@@ -72,9 +72,9 @@ pub fn build(
 
     trace = tracer.trace(functions, index, declarations)
     widths_used.add_all(trace.widths_used)
-    if is_shown and trace.unfollowed is some(call) {
-      reason = "`{call.text}` may change a word that's being packed, and isn't followed"
-      report.problems.push("{call.locate(file_names)}: {name} isn't fully traced: {reason}")
+    if is_shown and trace.unfollowed is some(gap) {
+      reason = "`{gap.site.text}` {gap.cause.reason}"
+      report.problems.push("{gap.site.locate(file_names)}: {name} isn't fully traced: {reason}")
     }
 
     if not is_shown or (trace.words.is_empty() and trace.findings.is_empty()) { continue }

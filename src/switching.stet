@@ -10,15 +10,19 @@ fn may_set_flag(operator: Operator, left: Value, right: Value) -> Bool {
 }
 
 // For one that has collided. `answer` is its result.
-fn Tracer.note_setting(edit self, left: Traced, right: Traced, edit answer: Traced) {
+fn Tracer.note_setting(edit self, site: Site, left: Traced, right: Traced, edit answer: Traced) {
   word = if right.value.is_fixed() { left } else { right }
   bits =
     left.value.mask_of(each => each is not :zero) & right.value.mask_of(each => each is not :zero)
 
   // A flag doesn't replace itself.
   flag = @flag.map(each => @before_landings(each))
-  spare =
-    word.marks.spare | word.history.positions_where(field => @before_landings(field.bit) == flag)
+  itself = word.history.positions_where(field => @before_landings(field.bit) == flag)
+  spare = word.marks.spare | itself
+  if word.history.positions_where(field => field.is_doubtful) & bits & ~itself != 0 {
+    @note_gap(site, :two_names)
+  }
+
   answer.history.renew(bits & spare & word.marks.flagged, @steps)
   answer.marks.settings.push(@flags.settings.size)
   @flags.add(@path.way, Setting { word: Frozen.of(word.value), bits, spare })

@@ -597,7 +597,7 @@ func (l *lowering) runUnseen(code ...ast.Expr) { l.emit(StatementRunUnseen{Reads
 // A target is where an assignment puts a value.
 type target struct {
 	site    Site
-	written ast.Expr // It's nil for a variable.
+	written ast.Expr // It's nil unless the code names it.
 	shape   Shape    // It's "" unless the value is an integer or a bool.
 	slot    *int     // It's nil unless the target is a tracked variable.
 	key     *int     // The slot of a string that's a key.
@@ -655,7 +655,7 @@ func (l *lowering) target(e ast.Expr) target {
 		return target{site: l.site(e)}
 	} else if ok && l.Variable(name) != nil {
 		to := l.variableTarget(l.Variable(name), l.site(name))
-		to.isNew = l.Defs[name] != nil
+		to.written, to.isNew = name, l.Defs[name] != nil
 		to.hidesVariable, to.unplaced = gosource.HidesVariable(l.Variable(name)), l.unplaced(e)
 		return to
 	}
@@ -723,7 +723,7 @@ func (l *lowering) writeAll(targets []target, values []*Expression, source Writt
 	for _, to := range targets {
 		if to.holdsPlaces && to.place != nil && len(to.place.Steps) == 0 && !to.getsCopy {
 			l.emit(StatementReassign{*to.place})
-		} else if to.written != nil && l.IsWordMap(l.TypeOf(to.written)) {
+		} else if to.holdsPlaces && to.written != nil && l.IsWordMap(l.TypeOf(to.written)) {
 			l.runUnseen(to.written) // Only the words in that map are left behind.
 		} else {
 			l.disturbIf(to.holdsPlaces)
@@ -764,6 +764,7 @@ func (l *lowering) assign(targets []target, sources []ast.Expr) {
 				l.nameResult(*result, targets[i].inputSite(l.Text(source), i).Text)
 			}
 		}
+		l.link(targets, sources)
 		l.writeAll(targets, results, l.written(source))
 		return
 	}
@@ -791,7 +792,36 @@ func (l *lowering) assign(targets []target, sources []ast.Expr) {
 			targets[i].getsCopy = l.CopiesPlaces(sources[i])
 		}
 	}
+	l.link(targets, sources)
 	l.writeAll(targets, values, Written{})
+}
+
+// link says where the targets that aren't integers or bools are about to lead. One source may be
+// for all of them.
+func (l *lowering) link(targets []target, sources []ast.Expr) {
+	var links []Link
+	for i, to := range targets {
+		if to.place == nil || to.written == nil || !l.MayLead(l.TypeOf(to.written)) {
+			continue
+		}
+		link := Link{Pointer: *to.place}
+		for _, lead := range l.Leads(to.written, sources[min(i, len(sources)-1)]) {
+			reduced := Lead{Place: *l.place(lead.Path, l.index), IsAddress: lead.IsAddress}
+			if lead.IsGuess {
+				reduced.Fields = &lead.Fields
+			}
+			link.Leads = append(link.Leads, reduced)
+		}
+		if !gosource.IsAggregate(l.TypeOf(to.written)) {
+			links = append(links, link)
+		} else if link.Leads != nil {
+			link.Leads = append(link.Leads, Lead{Place: *to.place}) // Its own words stay where they are.
+			links = append(links, link)
+		}
+	}
+	if links != nil {
+		l.emit(StatementLink{links})
+	}
 }
 
 func (l *lowering) valueFor(to target, source ast.Expr) Expression {
@@ -1068,6 +1098,7 @@ func (l *lowering) rangeBody(s *ast.RangeStmt, count *Expression) {
 			values[1] = pointerTo(l.expression(site, value.shape, FormLoad{Load{*place, site.Text, true}}))
 		}
 	}
+	l.link([]target{key, value}, []ast.Expr{s.X})
 	l.writeAll([]target{key, value}, values, l.written(s.X))
 	l.statement(s.Body)
 }

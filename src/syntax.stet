@@ -114,8 +114,9 @@ pub type Statement =
   | store(Place, Expression)
   | declare_zeroed(Place)  // All that's reached from this new root is zero.
   | reassign(Place)        // This root, which isn't an integer or a bool, has a new value.
-  | disturb                // Any memory may have been read or changed.
-  | run_unseen(Reads)      // Any memory may have been changed, but only this was read.
+  | link(List<Link>)
+  | disturb            // Any memory may have been read or changed.
+  | run_unseen(Reads)  // Any memory may have been changed, but only this was read.
   | call(Call)
   | discard(Expression)
   | output(Output)
@@ -155,6 +156,17 @@ pub data Reference {
   is_address: Bool,     // It points to the place. Otherwise it has the place's value.
   is_fixed: Bool,       // No change to memory can make it another place.
   is_unordered: Bool,
+}
+
+// A pointer, a slice or a map that's assigned, or a struct that holds one. With no leads, it gets
+// new memory.
+pub data Link { pointer: Place, leads: List<Lead> }
+
+pub data Lead {
+  place: Place,
+  is_address: Bool,  // It points to the place. Otherwise it leads where the place does.
+  // If it has these, it may lead to anything that's reached from the place, which is these fields.
+  fields: List<Text>?,
 }
 
 pub data Loop {

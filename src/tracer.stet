@@ -1,5 +1,5 @@
 // Runs a function on bits instead of numbers, and records the words that it makes.
-part calls, control, gotos, loans, packing, places, references, switching
+part aliasing, calls, control, gotos, loans, packing, places, references, switching
 
 import ./bases { Basis }
 import ./bit { Bit }
@@ -12,6 +12,7 @@ import ./flags { Change, Flags, Home, Setting, Way, first_way }
 import ./history { History, Join, Replacement, Traced }
 import ./layout { Run }
 import ./ledger { Finding }
+import ./links { Alias, Guess, Links }
 import ./losses { Cause }
 import ./marks { Marks }
 import ./memory { Cell, Contents, Key, Location, Memory, Root }
@@ -20,8 +21,9 @@ import ./overwrites { Overwrite, Overwrites }
 import ./reads { Readers, Route }
 import ./sources { Origin, Sources, is_true_or_new }
 import ./syntax {
-  Binary, Body, Branch, Call, Comparison, Expression, Form, Function, Label, Load, Loan, Local,
-  Logical, Loop, Operator, Output, Outside, Place, Reads, Reference, Site, Slot, Unplaced, Written,
+  Binary, Body, Branch, Call, Comparison, Expression, Form, Function, Label, Lead, Link, Load, Loan,
+  Local, Logical, Loop, Operator, Output, Outside, Place, Reads, Reference, Site, Slot, Unplaced,
+  Written,
 }
 import ./value { Shape, Value, describe_all, go_convert }
 import ./widths { Declaration }
@@ -33,7 +35,15 @@ pub data Trace {
   sources: Sources,
   // A declaration's position, and the type of an input that it's for.
   widths_used: Set<(Int, Shape)>,
-  unfollowed: Site?,  // A call that may have changed a word unseen, so that the rest is incomplete.
+  unfollowed: Gap?,
+}
+
+// Code that may have done something to a word unseen, so that the rest of a trace is incomplete.
+pub data Gap { site: Site, cause: GapCause }
+
+pub table GapCause | reason: Str {
+  call             | "may change a word that's being packed, and isn't followed"
+  two_names        | "may replace a field that was put in the same word under another name"
 }
 
 // The function that's running, which may be a helper of the one that's traced.
@@ -60,7 +70,7 @@ type Tracer {
   calls: List<Site> = [],  // Those that led to the running function from the traced one.
   declarations: [Declaration],
   widths_used: Set<(Int, Shape)> = Set(),
-  unfollowed: Site? = none,
+  unfollowed: Gap? = none,
   sources: Sources = Sources(),
   inspector: Inspector = Inspector(),
   words: Words = Words(),
@@ -97,8 +107,13 @@ pub fn trace(functions: [Function], index: Size, declarations: [Declaration]) ->
     findings: tracer.inspector.findings(tracer.flags, tracer.sources),
     sources: tracer.sources,
     widths_used: tracer.widths_used,
-    unfollowed: function.unfollowed else tracer.unfollowed,
+    unfollowed: function.unfollowed.map(site => Gap { site, cause: :call }) else tracer.unfollowed,
   }
+}
+
+// Only the first is kept.
+fn Tracer.note_gap(edit self, site: Site, cause: GapCause) {
+  if @unfollowed is none { @unfollowed = Gap { site: @blamed(site), cause } }
 }
 
 fn Tracer.function(self) -> read Function { @functions[@frame.function] }
@@ -159,6 +174,7 @@ fn Tracer.run(edit self, body: Body) {
       }
       :declare_zeroed(variable) => @declare_zeroed(@root_of(variable))
       :reassign(variable) => @reassign(@root_of(variable))
+      :link(links) => @link(links)
       :disturb => @disturb()
       :run_unseen(reads) => @run_unseen(reads)
       :call(call) => @call(call)
@@ -336,7 +352,7 @@ fn Tracer.calculate(edit self, binary: Binary, site: Site, target: Str) -> Trace
   }
 
   traced.marks = @marks_after(binary, left, right, traced)
-  if collides and setting is not none { @note_setting(left, right, edit traced) }
+  if collides and setting is not none { @note_setting(site, left, right, edit traced) }
   traced
 }
 

@@ -28,8 +28,8 @@ pub fn words(code: Str, name: Str = "f") -> List<Text> {
   })
 }
 
-// The call that keeps the function from being fully traced.
-pub fn unfollowed(code: Str) -> Text? { trace(code, "f").unfollowed?.text }
+// The code that keeps the function from being fully traced.
+pub fn unfollowed(code: Str) -> Text? { trace(code, "f").unfollowed?.site.text }
 
 pub fn findings(code: Str, name: Str = "f") -> List<Text> {
   trace(code, name).findings.map(finding => "{finding.kind.title}: {finding.message}")

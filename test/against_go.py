@@ -73,6 +73,7 @@ EXITS = [
     ("sink(box{{y: {}}})", "uint8", "element y"), ("lookup()[1] = {}", "uint16", "stored in lookup()[1]"),
     ("anything = {}", None, "stored in anything")]
 CLOSURE = "func() { global = 5 }()"  # It isn't followed, so its caller may get a warning.
+ASSIGNS_POINTER = r"p, q = q, p|r = &buf|move\("  # A word may then have two names, which may get one too.
 
 rng = random.Random(int(sys.argv[1]) if len(sys.argv) > 1 else 1)
 watch_ids = itertools.count()
@@ -495,7 +496,10 @@ def main():
     warned = set(re.findall(r"(\w+) isn't fully traced: `.*` may change", traced.stderr))
     hiding = {f.name for f in functions if type(f) is UnfollowedFunction} | {"again", "widen", "relay"}
     closing = set(re.findall(rf"func (f\d+)(?:(?!\nfunc f).)*?{re.escape(CLOSURE)}", code, re.DOTALL))
-    assert len(warned) == len(traced.stderr.splitlines()), traced.stderr
+    renamed = set(re.findall(r"(\w+) isn't fully traced: `.*` may replace a field .* another name", traced.stderr))
+    pointing = set(re.findall(rf"func (f\d+)(?:(?!\nfunc f).)*?(?:{ASSIGNS_POINTER})", code, re.DOTALL))
+    assert renamed <= pointing and len(renamed) <= len(functions) // 100, traced.stderr
+    assert len(warned) + len(renamed) == len(traced.stderr.splitlines()), traced.stderr
     assert hiding <= warned <= hiding | closing and len(warned - hiding) <= len(functions) // 10, traced.stderr
     assert traced.returncode == 2
     for line in re.findall(r"collides at (\d+)", code):

@@ -94,10 +94,11 @@ func (p *Package) HoldsPlaces(t types.Type) bool {
 // CopiesPlaces reports whether e is a struct or an array that's already in memory.
 func (p *Package) CopiesPlaces(e ast.Expr) bool {
 	root, _ := p.Path(e)
-	return root != nil && isAggregate(p.TypeOf(e))
+	return root != nil && IsAggregate(p.TypeOf(e))
 }
 
-func isAggregate(t types.Type) bool {
+// IsAggregate reports whether t is a struct or an array.
+func IsAggregate(t types.Type) bool {
 	switch t.Underlying().(type) {
 	case *types.Struct, *types.Array:
 		return true
@@ -157,7 +158,7 @@ func (p *Package) ReplacedNames(routine *Routine) []string {
 		}
 		for a := range assignmentsIn(part) {
 			name := LastName(a.target)
-			if name != nil && p.Defs[name] == nil && isAggregate(p.TypeOf(a.target)) && !isReading(a.source) {
+			if name != nil && p.Defs[name] == nil && IsAggregate(p.TypeOf(a.target)) && !isReading(a.source) {
 				names = append(names, name.Name)
 			}
 		}

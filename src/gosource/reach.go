@@ -27,9 +27,9 @@ func (p *Package) reach(e ast.Expr) reach {
 		holder := p.holder(e)
 		return p.reachOf(holder).deeper(count(isPointer(p.typeOfArgument(holder))))
 	case *ast.IndexExpr:
-		return p.reach(e.X).deeper(count(!isAggregate(p.TypeOf(e.X))))
+		return p.reach(e.X).deeper(count(!IsAggregate(p.TypeOf(e.X))))
 	case *ast.SliceExpr:
-		return p.reach(e.X).deeper(-count(isAggregate(p.TypeOf(e.X))))
+		return p.reach(e.X).deeper(-count(IsAggregate(p.TypeOf(e.X))))
 	case *ast.StarExpr:
 		return p.reach(e.X).deeper(1)
 	case *ast.UnaryExpr:

@@ -131,6 +131,8 @@ func (r reader) use(variable *types.Var, t types.Type) {
 		return
 	case variable.IsField():
 		r.fields[variable.Name()] = true
+	case isScalar(variable.Type()) && !r.Escapes(variable) && variable.Parent() != variable.Pkg().Scope():
+		// It's a local, and isn't in memory.
 	case !r.variables[variable]:
 		r.variables[variable] = true
 		for _, source := range r.sources[variable] {

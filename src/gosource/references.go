@@ -32,9 +32,9 @@ type Embedded struct {
 // can't be tied to a place of the caller's.
 func (p *Package) Reference(call *ast.CallExpr, i int, caller *Routine) (Reference, bool) {
 	r, ok := p.refer(call, p.declared[p.callee(call)], i)
-	if ok && !isAggregate(r.Parameter.Type()) {
+	if ok && !IsAggregate(r.Parameter.Type()) {
 		got := p.reachOf(p.arguments(call)[i])
-		isOwnPointer := !isAggregate(got.root.Type()) && caller.Owns(got.root) && !p.Escapes(got.root)
+		isOwnPointer := !IsAggregate(got.root.Type()) && caller.Owns(got.root) && !p.Escapes(got.root)
 		r.IsFixed = got.depth < 0 || got.depth == 0 && isOwnPointer
 	}
 	return r, ok
@@ -44,12 +44,12 @@ func (p *Package) refer(call *ast.CallExpr, callee *Routine, i int) (Reference, 
 	parameter, a := callee.Parameters[i], p.arguments(call)[i]
 	t := parameter.Type()
 	isAsWritten := a.adjust != 0 || types.Identical(t.Underlying(), p.typeOfArgument(a).Underlying())
-	if !isAsWritten || !p.HoldsPlaces(t) || p.varying[parameter] || isAggregate(t) && p.mayChangeOriginal(call, callee, t) {
+	if !isAsWritten || !p.HoldsPlaces(t) || p.varying[parameter] || IsAggregate(t) && p.mayChangeOriginal(call, callee, t) {
 		return Reference{}, false
 	}
 
 	r := Reference{Parameter: parameter, Path: ast.Unparen(a.written), Embedded: p.embedded(a)}
-	r.IsAddress, r.IsPointee = a.adjust < 0, a.adjust > 0 && !isAggregate(t)
+	r.IsAddress, r.IsPointee = a.adjust < 0, a.adjust > 0 && !IsAggregate(t)
 	if conversion, ok := r.Path.(*ast.CallExpr); ok && p.Types[conversion.Fun].IsType() && p.HoldsPlaces(p.TypeOf(conversion.Args[0])) {
 		r.Path = ast.Unparen(conversion.Args[0])
 		if _, isSlice := p.TypeOf(r.Path).Underlying().(*types.Slice); isSlice && isPointer(p.TypeOf(conversion)) {
@@ -72,7 +72,7 @@ func (p *Package) refer(call *ast.CallExpr, callee *Routine, i int) (Reference, 
 			r.Path, r.IsAddress = ast.Unparen(e.X), r.IsAddress || a.adjust == 0 && len(a.embedded) == 0
 		}
 	}
-	if isAggregate(p.TypeOf(r.Path)) {
+	if IsAggregate(p.TypeOf(r.Path)) {
 		r.Path = p.container(r.Path)
 	}
 	root, _ := p.Path(r.Path)

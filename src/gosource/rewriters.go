@@ -84,7 +84,7 @@ func (p *Package) lostIn(call *ast.CallExpr) *ast.CallExpr {
 		followed, _ = p.Setter(call)
 	}
 	for _, callee := range p.routinesFor(call.Fun) {
-		isLost := callee != followed || callee.HasDefer || slices.ContainsFunc(returnedWords(callee), isAggregate)
+		isLost := callee != followed || callee.HasDefer || slices.ContainsFunc(returnedWords(callee), IsAggregate)
 		if isLost && p.Rewrites(callee) && !p.postponed[call] {
 			return call
 		}

@@ -21,7 +21,7 @@ func plain(e ast.Expr) ast.Expr {
 func (p *Package) container(e ast.Expr) ast.Expr {
 	switch e := plain(e).(type) {
 	case *ast.StarExpr:
-		if isAggregate(p.TypeOf(e)) {
+		if IsAggregate(p.TypeOf(e)) {
 			return p.container(e.X)
 		}
 	case *ast.UnaryExpr:
