@@ -964,3 +964,53 @@ test "a map's element is a word, as a slice's is" with scenarios {
     }
   })
 }
+
+test "packing by sync/atomic isn't passed off as clean" with scenarios {
+  code = """
+
+    import "sync/atomic"
+
+    var status uint32
+
+    func Mark(m, g uint32) \{
+    	atomic.OrUint32(&status, (g&3)<<6)
+    	atomic.OrUint32(&status, (m&7)<<4)
+    }
+    """
+  with_code(code, () => {
+    expect run_command("a.go") == CommandResult {
+      exit_code: 2,
+      stderr: warning("8:2", "Mark", "atomic.OrUint32(&status, (g&3)<<6)"),
+      stdout: """
+        == Mark (a.go:7)
+
+        argument 2 of atomic.OrUint32 (uint32, line 8)
+         31  30  29  28  27  26  25  24  23  22  21  20  19  18  17  16
+        ┌───────────────────────────────────────────────────────────────┐
+        │ 0   0   0   0   0   0   0   0   0   0   0   0   0   0   0   0 │
+        └───────────────────────────────────────────────────────────────┘
+         15  14  13  12  11  10   9   8   7   6   5   4   3   2   1   0
+        ┌───────────────────────────────┬───────┬───────────────────────┐
+        │ 0   0   0   0   0   0   0   0 │g[1:0] │ 0   0   0   0   0   0 │
+        └───────────────────────────────┴───────┴───────────────────────┘
+          31:8  always 0
+           7:6  g[1:0]
+           5:0  always 0
+
+        argument 2 of atomic.OrUint32 (uint32, line 9)
+         31  30  29  28  27  26  25  24  23  22  21  20  19  18  17  16
+        ┌───────────────────────────────────────────────────────────────┐
+        │ 0   0   0   0   0   0   0   0   0   0   0   0   0   0   0   0 │
+        └───────────────────────────────────────────────────────────────┘
+         15  14  13  12  11  10   9   8   7   6   5   4   3   2   1   0
+        ┌───────────────────────────────────┬───────────┬───────────────┐
+        │ 0   0   0   0   0   0   0   0   0 │  m[2:0]   │ 0   0   0   0 │
+        └───────────────────────────────────┴───────────┴───────────────┘
+          31:7  always 0
+           6:4  m[2:0]
+           3:0  always 0
+
+        """,
+    }
+  })
+}
