@@ -116,3 +116,38 @@ test "nor is it where nothing is remembered of memory, whoever changes the word"
     "result 3 = 7:6 always 0, 5:0 after[5:0]",
   ]
 }
+
+fn with_atomic(body: Str) -> Text {
+  """
+    import at "sync/atomic"
+    var status uint32
+    var flags at.Uint32
+    type marker interface\{ mark() }
+    type dev struct\{ n int }
+    func (d *dev) mark() \{ at.AndUint32(&status, 1) }
+    func (d *dev) count() \{ d.n++; d.mark() }
+    func again(n int) \{ if n > 0 \{ again(n - 1) } else \{ flags.Or(1) } }
+    //bits:width status=4
+    func f(d *dev, run func(func())) uint32 \{ {body}; return status }
+    """
+}
+
+test "a call that may run an Or or an And of sync/atomic is named, even if Go isn't installed" {
+  (call, inner) = each(
+    ("at.OrUint32(&status, 1)", ""),
+    ("flags.And(1)", ""),
+    ("d.mark()", "at.AndUint32(&status, 1)"),
+    ("d.count()", "at.AndUint32(&status, 1)"),
+    ("marker(d).mark()", "at.AndUint32(&status, 1)"),
+    ("run(d.mark)", "at.AndUint32(&status, 1)"),
+    ("again(2)", "flags.Or(1)"),
+  )
+  expect unfollowed(with_atomic(call))
+    == if inner == "" { call } else { "{call}, which runs {inner}" }
+  expect unfollowed(with_atomic("at.AddUint32(&status, 1); flags.Store(1)")) is none
+}
+
+test "a declared width isn't relied on once one of those may have changed the word" {
+  expect words(with_atomic(each("at.OrUint32(&status, 0x30)", "d.count()")))
+    == ["result = 31:0 status[31:0]"]
+}
