@@ -119,6 +119,8 @@ An integer that the code assigns is being packed if that code uses bit operators
 assigns or declares it too. Storing constants and counting with `++` or `--` isn't enough, if that's
 all that either does to it.
 
+A function that calls any Or or And of sync/atomic isn't fully traced either, and nor are its callers.
+
 This goes by names, and takes a function value to be any of the package's that has its type. So it
 can warn of a call that's harmless. It misses a word that's packed only by `+`, and never
 assigned by the caller. In `r := device(); r.w |= 4` it takes r to be new memory, unless device is
@@ -157,7 +159,7 @@ the option, which overrides the comments:
   on a type or a constant from any other package, or on a generic type, is reported as not traced. So is
   one with a call, a pointer or a function literal where Go's checker then gives up, as in the values
   of `map[hw.Pin]func(){…}`. Using a field of such a type that's embedded in yours is an error.
-- Packing that a library does, such as `atomic.OrUint32`, isn't seen.
+- Packing that a library does isn't seen, and only sync/atomic's Or and And get a warning.
 - A helper's name is drawn for a reading that it takes, as in `v := read()`, and for all that it reads
   in a package that imports unsafe. So two different inputs in a diagram can have the same name.
 - A map's element is followed as a slice's is if its key is an integer, a bool, or a string that's a

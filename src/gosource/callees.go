@@ -6,24 +6,44 @@ import (
 )
 
 // routinesFor returns those of the package's routines that e may stand for.
-func (p *Package) routinesFor(e ast.Expr) []*Routine {
+func (p *Package) routinesFor(e ast.Expr) (found []*Routine) {
+	for _, value := range p.valuesFor(e) {
+		routines, _ := p.named(value)
+		found = append(found, routines...)
+	}
+	return found
+}
+
+// MayRun returns the routines that a call may be to, and those that it's handed.
+func (p *Package) MayRun(call *ast.CallExpr) []*Routine {
+	found := p.routinesFor(call.Fun)
+	if p.Builtin(call) == "" && !p.Types[call.Fun].IsType() {
+		for _, e := range call.Args {
+			found = append(found, p.routinesFor(e)...)
+		}
+	}
+	return found
+}
+
+// valuesFor returns the function literals and the names of functions that e may stand for.
+func (p *Package) valuesFor(e ast.Expr) []ast.Expr {
 	signature, isFunction := p.TypeOf(e).Underlying().(*types.Signature)
 	if !isFunction || p.Types[e].IsType() || p.Types[e].IsBuiltin() {
 		return nil
 	}
-	if found, ok := p.named(e); ok {
-		return found
+	if _, ok := p.named(e); ok {
+		return []ast.Expr{e}
 	}
 	if name, ok := ast.Unparen(e).(*ast.Ident); ok && !p.varying[p.Variable(name)] {
-		if found, ok := p.named(p.firstValues[p.Variable(name)]); ok {
-			return found
+		first := p.firstValues[p.Variable(name)]
+		if _, ok := p.named(first); ok {
+			return []ast.Expr{first}
 		}
 	}
-	var found []*Routine
+	var found []ast.Expr
 	for _, value := range p.functionValues {
 		if !p.isOnlyCalled(value) && types.Identical(p.TypeOf(value).Underlying(), signature) {
-			routines, _ := p.named(value)
-			found = append(found, routines...)
+			found = append(found, value)
 		}
 	}
 	return found

@@ -35,6 +35,7 @@ type Package struct {
 	files     []File
 	fileSet   *token.FileSet
 	scope     *types.Scope
+	atomic    *types.Package     // It's nil unless sync/atomic is imported.
 	escapes   map[*types.Var]int // How many places may let each be changed from elsewhere.
 	labeled   map[types.Object]ast.Stmt
 	jumpedTo  map[types.Object]bool
@@ -116,6 +117,11 @@ func (p *Package) checkOnce(importer types.Importer) (first error) {
 	}
 	checked, _ := config.Check("", p.fileSet, p.Syntax, p.Info) // Each error has gone to config.Error.
 	p.scope, p.ImportsUnsafe = checked.Scope(), slices.Contains(checked.Imports(), types.Unsafe)
+	for _, imported := range checked.Imports() {
+		if imported.Path() == "sync/atomic" {
+			p.atomic = imported
+		}
+	}
 	return first
 }
 

@@ -101,6 +101,7 @@ type effects struct {
 	setters, rewriters        map[*Routine]bool
 	traced, lasting, possible map[*Routine]changes
 	lost                      map[*Routine]*ast.CallExpr // See lostIn.
+	atomics                   map[*Routine]*ast.CallExpr // See atomicIn.
 	hidden                    map[*Routine][]hidden
 	called                    map[*Routine]called
 	work                      map[*Routine]work
@@ -139,4 +140,5 @@ func (p *Package) findEffects() {
 	}
 	p.findPossible()
 	p.findLoans()
+	p.findAtomics()
 }

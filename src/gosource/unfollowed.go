@@ -8,7 +8,8 @@ import (
 )
 
 // Unfollowed returns the first call that may change a word that's being packed, in code of the
-// package's own that isn't traced in place. If that's in a setter, inner is the call there.
+// package's own that isn't traced in place. If that's in a setter, inner is the call there. Failing
+// that, it returns the first that leads to an Or or an And of sync/atomic, which is then inner.
 func (p *Package) Unfollowed(routine *Routine) (call, inner *ast.CallExpr) {
 	for _, call := range routine.calls {
 		for _, hidden := range p.hiddenIn(call, routine) {
@@ -18,6 +19,11 @@ func (p *Package) Unfollowed(routine *Routine) (call, inner *ast.CallExpr) {
 		}
 		if lost := p.lostIn(call); lost != nil {
 			return call, lost
+		}
+	}
+	for _, call := range routine.calls {
+		if atomic := p.atomicIn(call); atomic != nil {
+			return call, atomic
 		}
 	}
 	return nil, nil
@@ -62,13 +68,14 @@ func (p *Package) calledBy(routine *Routine) called {
 		before := len(found.routines)
 		for _, e := range append([]ast.Expr{call.Fun}, call.Args...) {
 			for _, callee := range p.routinesFor(e) {
-				if len(p.possible[callee]) > 0 {
+				if len(p.possible[callee]) > 0 || p.atomics[callee] != nil {
 					found.routines = append(found.routines, callee)
 				}
 			}
 		}
+		mayChange := len(found.routines) > before || p.isAtomic(call)
 		for _, a := range p.arguments(call) {
-			isLent := len(found.routines) > before && (a.adjust < 0 || p.HoldsPlaces(p.TypeOf(a.written)))
+			isLent := mayChange && (a.adjust < 0 || p.HoldsPlaces(p.TypeOf(a.written)))
 			if name := LastName(a.written); isLent && name != nil {
 				found.names = append(found.names, name.Name)
 			}
