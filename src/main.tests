@@ -1014,3 +1014,35 @@ test "packing by sync/atomic isn't passed off as clean" with scenarios {
     }
   })
 }
+
+test "the word of a function that isn't traced isn't passed off as clean" with scenarios {
+  code = """
+
+    import "example.com/hw"
+
+    func pack(m, g uint8) uint8 \{ return uint8(hw.Level()) | hw.Ready | (g&3)<<6 | (m&7)<<4 }
+
+    func Status(m, g uint8) uint8 \{
+    	w := pack(m, g)
+    	return w
+    }
+    """
+  reason = "`pack(m, g)` gives an integer from a function that isn't traced"
+  with_code(code, () => {
+    expect run_command("a.go --func Status") == CommandResult {
+      exit_code: 2,
+      stderr: "bittrace: a.go:8:7: Status isn't fully traced: {reason}\n",
+      stdout: """
+        == Status (a.go:7)
+
+        result (uint8, line 9)
+          7   6   5   4   3   2   1   0
+        ┌───────────────────────────────┐
+        │            w[7:0]             │
+        └───────────────────────────────┘
+           7:0  w[7:0]
+
+        """,
+    }
+  })
+}
