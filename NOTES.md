@@ -105,4 +105,6 @@ How far code is followed
 - All bits are unknown where a `goto` lands, but fields are carried there. A function that clears bits
   is traced again for each label that a `goto` goes back to, and isn't fully traced if that would take
   it past 100,000 steps.
+- An untraced function's result counts as an integer if its type wasn't loaded, unless it's written as
+  a pointer. It's used unless it's dropped, or assigned to `_`.
 - In a package that imports unsafe, nothing is remembered about memory, and no setter is followed.

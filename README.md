@@ -119,13 +119,15 @@ An integer that the code assigns is being packed if that code uses bit operators
 assigns or declares it too. Storing constants and counting with `++` or `--` isn't enough, if that's
 all that either does to it.
 
-A function that calls any Or or And of sync/atomic isn't fully traced either, and nor are its callers.
-
 This goes by names, and takes a function value to be any of the package's that has its type. So it
 can warn of a call that's harmless. It misses a word that's packed only by `+`, and never
 assigned by the caller. In `r := device(); r.w |= 4` it takes r to be new memory, unless device is
-passed a pointer or itself returns a package variable. With `--func`, there's no warning for a call of
-any other function that only returns a value and can't be traced. Its result is drawn as an input.
+passed a pointer or itself returns a package variable.
+
+Two other kinds of function aren't fully traced, and nor are their callers. One calls any Or or And of
+sync/atomic. The other uses an integer that's returned by a function of the package's which isn't
+traced, and declares no width for it. An integer that's returned inside a struct, an array or a slice
+gets no warning.
 
 ## One word under two names
 ```go

@@ -26,8 +26,19 @@ func Read(files []File, target Target) (Package, error) {
 	}
 
 	var reduced Package
-	for _, routine := range p.Routines {
-		reduced.Functions = append(reduced.Functions, lower(p, routine))
+	isUntraced := map[*gosource.Routine]bool{}
+	for i, routine := range p.Routines {
+		if reduced.Functions = append(reduced.Functions, lower(p, routine)); reduced.Functions[i].Obstacle != nil {
+			isUntraced[routine] = true
+		}
+	}
+	for routine, dependences := range p.Dependences(isUntraced) {
+		function := &reduced.Functions[routine.Index]
+		for _, each := range dependences {
+			file, line, column := p.Locate(each.Call.Pos())
+			site := Site{file, line, column, p.Text(each.Call)}
+			function.Dependences = append(function.Dependences, Dependence{site, each.Uses, each.Runs})
+		}
 	}
 	for _, comment := range p.Directives() {
 		file, line, column := p.Locate(comment.Pos)

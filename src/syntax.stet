@@ -41,6 +41,14 @@ pub data Function {
   // A call that isn't followed and may change a word that's being packed, so that the trace is
   // incomplete.
   unfollowed: Site?,
+  dependences: List<Dependence>,
+}
+
+// A call that gives an integer from a function that isn't traced, or may run code which uses one.
+pub data Dependence {
+  site: Site,
+  uses: List<List<Text>>,  // For each such integer, the names that its width may be declared by.
+  runs: List<Size>,        // The functions that have dependences themselves.
 }
 
 // What code that isn't followed may read. That's all that's reached through these variables and

@@ -25,6 +25,7 @@ import ./syntax {
   Local, Logical, Loop, Operator, Output, Outside, Place, Reads, Reference, Site, Slot, Unplaced,
   Written,
 }
+import ./untraced
 import ./value { Shape, Value, describe_all, go_convert }
 import ./widths { Declaration }
 import ./words { Word, Words }
@@ -44,6 +45,7 @@ pub data Gap { site: Site, cause: GapCause }
 pub table GapCause | reason: Str {
   call             | "may change a word that's being packed, and isn't followed"
   two_names        | "may replace a field that was put in the same word under another name"
+  untraced         | "gives an integer from a function that isn't traced"
 }
 
 // The function that's running, which may be a helper of the one that's traced.
@@ -102,6 +104,10 @@ pub fn trace(functions: [Function], index: Size, declarations: [Declaration]) ->
   }
 
   tracer.run_function()
+  if untraced.first_use(functions, index, declarations) is some(call) {
+    tracer.note_gap(call, :untraced)
+  }
+
   Trace {
     words: tracer.words.worth_drawing(tracer.sources),
     findings: tracer.inspector.findings(tracer.flags, tracer.sources),
