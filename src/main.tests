@@ -1046,3 +1046,40 @@ test "the word of a function that isn't traced isn't passed off as clean" with s
     }
   })
 }
+
+test "a method of an embedded type that isn't loaded doesn't refuse the package" with scenarios {
+  code = """
+
+    import "example.com/serial"
+
+    type Bench struct \{
+    	*serial.Port
+    }
+
+    func (b *Bench) Start() \{ b.Write([]byte("go")) }
+
+    func Pack(m, g uint8) uint8 \{ return (g&3)<<6 | (m&7)<<4 }
+    """
+  with_code(code, () => {
+    expect run_command("a.go") == CommandResult {
+      exit_code: 1,
+      stdout: """
+        == Pack (a.go:11)
+
+        result (uint8, line 11)
+          7   6   5   4   3   2   1   0
+        ┌───┬───┬───────┬───────────────┐
+        │ g │!! │m[1:0] │ 0   0   0   0 │
+        └───┴───┴───────┴───────────────┘
+             7  g[1]
+             6  unknown, collision: g[0] with m[2]
+           5:4  m[1:0]
+           3:0  always 0
+
+        a.go:11:47: collision: g[0] and m[2] are combined in bit 6
+            (g&3)<<6 | (m&7)<<4
+
+        """,
+    }
+  })
+}
