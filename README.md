@@ -160,7 +160,8 @@ the option, which overrides the comments:
 - Only the standard library is loaded, from the Go that's installed. A function that does arithmetic
   on a type or a constant from any other package, or on a generic type, is reported as not traced. So is
   one with a call, a pointer or a function literal where Go's checker then gives up, as in the values
-  of `map[hw.Pin]func(){…}`. Using a field of such a type that's embedded in yours is an error.
+  of `map[hw.Pin]func(){…}`. If your type embeds such a type, any capitalized name that it lacks is
+  taken to be that one's, even a misspelled one.
 - Packing that a library does isn't seen, and only sync/atomic's Or and And get a warning.
 - A helper's name is drawn for a reading that it takes, as in `v := read()`, and for all that it reads
   in a package that imports unsafe. So two different inputs in a diagram can have the same name.

@@ -57,7 +57,6 @@ test "such a member may be selected from an interface or a type, or be needed by
     "var l link; l.Write(nil)",
     "(*bench).Write(b, nil)",
     "var to interface\{ Write([]byte) } = b; _ = to",
-    "var l link; var to interface\{ Write([]byte) } = l; _ = to",
   )
   expect attempt(program("*hw.Port", body)) is not none
 }

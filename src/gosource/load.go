@@ -92,13 +92,23 @@ func (p *Package) check(target Target) error {
 
 	importer := newImporter(p.fileSet, target)
 	for {
-		if err := p.checkOnce(importer); err != nil || !p.untypeUnknownConstants() {
-			return err
+		problems := p.checkOnce(importer)
+		members, hasChanged := p.selectUnloaded()
+		if hasChanged {
+			continue
+		}
+		for _, err := range problems {
+			if problem, ok := err.(types.Error); !ok || !members[problem.Pos] {
+				return err
+			}
+		}
+		if !p.untypeUnknownConstants() {
+			return nil
 		}
 	}
 }
 
-func (p *Package) checkOnce(importer types.Importer) (first error) {
+func (p *Package) checkOnce(importer types.Importer) (problems []error) {
 	p.Info = &types.Info{
 		Types:      map[ast.Expr]types.TypeAndValue{},
 		Defs:       map[*ast.Ident]types.Object{},
@@ -110,8 +120,8 @@ func (p *Package) checkOnce(importer types.Importer) (first error) {
 		Sizes:    p.Sizes,
 		Importer: importer,
 		Error: func(err error) {
-			if first == nil && isFatal(err) {
-				first = err
+			if isFatal(err) {
+				problems = append(problems, err)
 			}
 		},
 	}
@@ -122,7 +132,7 @@ func (p *Package) checkOnce(importer types.Importer) (first error) {
 			p.atomic = imported
 		}
 	}
-	return first
+	return problems
 }
 
 // TypeOf is never nil. An expression that the checker couldn't type has the invalid type.

@@ -43,6 +43,9 @@ func (p *Package) Spelling(e ast.Expr) string {
 	}
 	switch e := plain(e).(type) {
 	case *ast.SelectorExpr:
+		if isImplied(e) {
+			return before(e.X)
+		}
 		return Shorten([]byte(before(e.X) + "." + e.Sel.Name))
 	case *ast.IndexExpr:
 		return Shorten([]byte(before(e.X) + "[" + p.Text(e.Index) + "]"))
