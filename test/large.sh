@@ -130,3 +130,27 @@ nested() {
 }
 nested 12000 'func f(x int) int { return x' ' | x' '' '' ' }'
 nested 30000 'func f(x int) (w uint8) { switch x {' 'case %d: w = 1\n' '' '' '}; return }'
+
+# The same for each way that code can nest, at sizes on both sides of what's traced.
+for count in 1000 3300 5000 10000 40000; do
+  nested $count 'func f(x int) int { return ' 'x | (' 'x' ')' ' }'
+  nested $count 'func f(x bool) bool { return x' ' && x' '' '' ' }'
+  nested $count 'func f(x int) int { return ' '^' 'x' '' ' }'
+  nested $count 'func f(a []int) int { return ' 'a[' '0' ']' ' }'
+  nested $count 'func f(c bool) (w int) { ' 'if c {' 'w = 1' '}' '; return }'
+  nested $count 'func f(c bool) (w int) { ' 'for c {' 'w = 1' '}' '; return }'
+done
+for count in 3300 9000; do
+  nested $count 'func f() int { return ' 'read(' '0' ')' ' }'
+done
+nested 30000 'func f(x int) (w int) { switch x { case -1' ', %d' '' '' ': w = 1 }; return }'
+
+# Each of these helpers could be traced alone, but not inside the others.
+helper="func h%d(x int) int { return $(printf '^%.0s' $(seq 4000))h%d(x) }\n"
+nested 20 '' "$helper" 'func h20(x int) int { return x }; func f(x int) int { return h0(x) }' '' ''
+
+# What's merely long is still traced.
+nested 12000 'func f(x int) int { return x' ' | x' '' '' ' }'
+test "$code" = 1
+nested 10000 'func f(x int) (w uint8) { switch x {' 'case %d: w = 1\n' '' '' '}; return }'
+test "$code" = 1
