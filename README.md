@@ -173,7 +173,9 @@ the option, which overrides the comments:
 - It loses sight of a sign's copies in arithmetic, in a loop that it can't count, and where a branch
   chooses a signed number that's then packed into a signed word.
 - It assumes that no other goroutine or device changes a variable between one call and the next.
-- An expression with some 10,000 operators overflows its stack, and it stops with a panic.
+- A function isn't traced if it has a switch of more than some 10,000 cases, or nests thousands of
+  levels deep, counting its helpers. That allows for the usual stack of 8 MiB. go/parser refuses a file
+  that has an expression of 100,000 operators.
 
 ## What's proved, and what's tested
 **Proved,** for every integer type and every value within the declared widths. Each proof is about one

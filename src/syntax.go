@@ -26,9 +26,10 @@ func Read(files []File, target Target) (Package, error) {
 	}
 
 	var reduced Package
-	isUntraced := map[*gosource.Routine]bool{}
-	for i, routine := range p.Routines {
-		if reduced.Functions = append(reduced.Functions, lower(p, routine)); reduced.Functions[i].Obstacle != nil {
+	all, isUntraced := lowerings{}, map[*gosource.Routine]bool{}
+	for _, routine := range p.Routines {
+		function := all.of(p, routine).function
+		if reduced.Functions = append(reduced.Functions, function); function.Obstacle != nil {
 			isUntraced[routine] = true
 		}
 	}
@@ -56,6 +57,7 @@ func Read(files []File, target Target) (Package, error) {
 // A lowering is one function that's being reduced.
 type lowering struct {
 	*gosource.Package
+	others   lowerings
 	routine  *gosource.Routine
 	locals   []Local
 	slots    map[*types.Var]int
@@ -68,6 +70,8 @@ type lowering struct {
 	deferred []ast.Expr
 	hasGoto  bool
 
+	depth, deepest int // See mostDepth.
+
 	// The operands that a select has already evaluated, each with its value if that's a scalar.
 	evaluated map[ast.Expr]*Expression
 }
@@ -75,8 +79,30 @@ type lowering struct {
 // An obstacle is the value of the panic that abandons a function.
 type obstacle Site
 
-func lower(p *gosource.Package, routine *gosource.Routine) (function Function) {
-	l := &lowering{Package: p, routine: routine, slots: map[*types.Var]int{}, bodies: [][]Statement{noEffects: nil}}
+// The tracer recurses for each level of a function's nesting, and of its helpers'. A level takes
+// some 600 bytes, so this many leave a quarter of the usual 8 MiB of stack.
+const mostDepth = 10240
+
+// How many levels each of these takes.
+const bodyDepth, operandDepth, callDepth = 1, 2, 8
+
+type lowered struct {
+	function Function
+	depth    int
+}
+
+type lowerings map[*gosource.Routine]lowered
+
+func (all lowerings) of(p *gosource.Package, routine *gosource.Routine) lowered {
+	if _, isKnown := all[routine]; !isKnown {
+		function, depth := lower(p, all, routine)
+		all[routine] = lowered{function, depth}
+	}
+	return all[routine]
+}
+
+func lower(p *gosource.Package, others lowerings, routine *gosource.Routine) (function Function, depth int) {
+	l := &lowering{Package: p, others: others, routine: routine, slots: map[*types.Var]int{}, bodies: [][]Statement{noEffects: nil}}
 	l.evaluated, l.deferred = map[ast.Expr]*Expression{}, gosource.Deferred(routine)
 	function.Site, function.Reads = l.siteAt(routine.Pos, routine.Name), Reads(p.ReadsOf(routine))
 	defer func() {
@@ -119,7 +145,17 @@ func lower(p *gosource.Package, routine *gosource.Routine) (function Function) {
 	l.emit(StatementFinish{})
 	function.Locals, function.Forms, function.HasGoto = l.locals, l.forms, l.hasGoto
 	function.Body, function.Bodies = len(l.bodies), append(l.bodies, l.emitted)
-	return function
+	return function, l.deepest
+}
+
+func (l *lowering) ascend(levels int) { l.depth -= levels }
+
+// descend abandons the function if it would nest too deeply.
+func (l *lowering) descend(levels int) {
+	l.depth += levels
+	if l.deepest = max(l.deepest, l.depth); l.depth > mostDepth {
+		panic(obstacle(l.siteAt(l.routine.Pos, "it has too many cases in a switch, or its code nests too deeply")))
+	}
 }
 
 func (l *lowering) refuse(node ast.Node, reason string) {
@@ -140,7 +176,9 @@ const noEffects = 0
 func (l *lowering) capture(build func()) int {
 	outer := l.emitted
 	l.emitted = nil
+	l.descend(bodyDepth)
 	build()
+	l.ascend(bodyDepth)
 	l.bodies, l.emitted = append(l.bodies, l.emitted), outer
 	return len(l.bodies) - 1
 }
@@ -248,6 +286,8 @@ func (l *lowering) scalarAs(e ast.Expr, shape Shape) Expression {
 	if pinned := l.evaluated[e]; pinned != nil {
 		return *pinned
 	}
+	l.descend(operandDepth)
+	defer l.ascend(operandDepth)
 	e = ast.Unparen(e)
 	if value := l.Types[e].Value; value != nil {
 		if inverse, ok := e.(*ast.UnaryExpr); ok && inverse.Op == token.XOR {
@@ -395,7 +435,10 @@ func (l *lowering) form(e ast.Expr, shape Shape) Form {
 		}
 	case *ast.BinaryExpr:
 		if operator, ok := operators[e.Op]; ok {
-			return FormBinary{Binary{Operator: operator, Left: l.scalar(e.X), Right: l.rightSide(e.Op, e.Y, shape)}}
+			l.ascend(operandDepth) // The tracer takes `a | b | c` in a loop.
+			left := l.scalar(e.X)
+			l.descend(operandDepth)
+			return FormBinary{Binary{Operator: operator, Left: left, Right: l.rightSide(e.Op, e.Y, shape)}}
 		}
 		if relation, ok := relations[e.Op]; !ok {
 			return FormLogical{Logical{e.Op == token.LAND, l.condition(e.X), l.condition(e.Y)}}
@@ -543,6 +586,9 @@ func (l *lowering) callHelper(source ast.Expr) []*Expression {
 
 	call.Function, call.IsPacking = helper.Index, call.IsSetter && l.Packs(e, l.routine)
 	call.Rewrites = l.Rewrites(helper)
+	levels := callDepth + l.others.of(l.Package, helper).depth
+	l.descend(levels)
+	l.ascend(levels)
 	if call.IsSetter {
 		call.Reads = Reads(l.ReadsIn(e))
 	}
@@ -1151,12 +1197,15 @@ func (l *lowering) switchStatement(s *ast.SwitchStmt) {
 			l.statements(clause.Body)
 			return
 		}
+		levels := operandDepth * (len(clause.Values) - 1) // They're joined by `||`.
+		l.descend(levels)
 		condition := matches(clause.Values[0])
 		for _, e := range clause.Values[1:] {
 			next := matches(e)
 			site := l.siteAt(e.Pos(), gosource.Shorten([]byte(condition.Site.Text+" || "+next.Site.Text)))
 			condition = l.expression(site, ShapeBool, FormLogical{Logical{false, condition, next}})
 		}
+		l.ascend(levels)
 		l.branch(condition, func() { l.statements(clause.Body) }, func() { chain(clauses[1:]) })
 	}
 	chain(gosource.Clauses(s))

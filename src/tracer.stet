@@ -337,8 +337,30 @@ fn Tracer.convert(edit self, operand: Expression, shape: Shape, site: Site) -> T
   converted
 }
 
+// A chain such as `a | b | c` may be too long to recurse down.
 fn Tracer.calculate(edit self, binary: Binary, site: Site, target: Str) -> Traced {
-  first = @evaluate(binary.left)
+  functions = @functions
+  forms = functions[@frame.function].forms
+  var earlier = List<(read Binary, read Site)>(), first: read Expression = binary.left
+  while forms[first.form] is :binary(inner) {
+    @steps += 1
+    earlier.push((inner, first.site))
+    first = inner.left
+  }
+
+  var left = @evaluate(first)
+  while earlier.pop() is some((inner, inner_site)) { left = @combine(inner, inner_site, left, "") }
+  @combine(binary, site, left, target)
+}
+
+// `first` is the value of the left side.
+fn Tracer.combine(
+  edit self,
+  binary: Binary,
+  site: Site,
+  take first: Traced,
+  target: Str,
+) -> Traced {
   time = @time
   right = @evaluate(binary.right)
   left = @released(first, @path.exposures.after(time))

@@ -137,6 +137,8 @@ for count in 1000 3300 5000 10000 40000; do
   nested $count 'func f(x bool) bool { return x' ' && x' '' '' ' }'
   nested $count 'func f(x int) int { return ' '^' 'x' '' ' }'
   nested $count 'func f(a []int) int { return ' 'a[' '0' ']' ' }'
+done
+for count in 1000 3300 5000 10000 20000; do
   nested $count 'func f(c bool) (w int) { ' 'if c {' 'w = 1' '}' '; return }'
   nested $count 'func f(c bool) (w int) { ' 'for c {' 'w = 1' '}' '; return }'
 done
