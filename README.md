@@ -83,7 +83,8 @@ The rule has limits:
 - A call may read a word unnoticed, and its fields are then reported when they're replaced. That's so
   if the call has kept a pointer or a function from earlier, or gets to the word through a field or a
   parameter that's an interface, or through a pointer to a lone integer that's kept in a field.
-- An index that's in memory isn't known after the call, so `regs[d.bank]` is then another word.
+- `regs[d.bank]` is taken to be the same word after the call, unless the function or its setters
+  assign to d.bank. With an index that's worked out from memory, as in `regs[d.bank+1]`, it's another.
 
 ## A flag that's switched on or off
 ```go

@@ -71,8 +71,9 @@ fn report(store: Store, steps: Steps) -> List<Text> {
   }
 
   code = program(store, body)
-  expect unfollowed(code) is none
-  (words(code) + findings(code)).map(line => {
+  gap = unfollowed(code)
+  expect gap is none or steps.any(step => step.action is :move)  // A word then has two names.
+  (words(code) + findings(code) + [gap else ""]).map(line => {
     line.replace(store.first, Store.slice.first).replace(store.second, Store.slice.second)
   })
 }

@@ -100,10 +100,19 @@ fn Tracer.stored_input(
 ) -> Value {
   // A helper's own variable has a new root at each call, so only its location's context counts.
   context = location.context + [@sources.bases.of("{max(location.root, 0)}")]
-  if not @is_in_helper() { return @input(names, shape, context, is_declarable) }
-  declaration =
-    @helpers_declaration(location, names, shape) else @callers_declaration(location, shape)
-  @declared_input(location.label, shape, context, if is_declarable { declaration } else { none })
+  found = if @is_in_helper() {
+    declaration =
+      @helpers_declaration(location, names, shape) else @callers_declaration(location, shape)
+    @declared_input(location.label, shape, context, if is_declarable { declaration } else { none })
+  } else {
+    @input(names, shape, context, is_declarable)
+  }
+
+  is_steady = location.root >= 0
+    and location.context.is_empty()
+    and @functions[@traced].leaves_alone(location.names)
+  if is_steady and found.bits[0] is :input(wire) { @steady.add(wire.source) }
+  found
 }
 
 fn Tracer.callers_declaration(edit self, location: Location, shape: Shape) -> Size? {
@@ -305,7 +314,7 @@ fn Tracer.join_stored(edit self, junction: Junction) -> Map<Key, Frozen<Held>> {
 // Once a call has left the bits unknown, only the words that were stored show where the ways
 // differ. `either` is one of those.
 fn Tracer.merged_word(edit self, junction: Junction, key: Key, either: Value) -> Value {
-  if @path.memory.cells.get(key.key)?.value is some(known) { return known.value }
+  if @path.memory.cells.get(@locations[key].key)?.value is some(known) { return known.value }
   sides = [junction.first.stored.get(key), junction.second.stored.get(key)]
   if sides.all(side => side is none or side?.traced.history.is_empty() == true) { return either }
   label = copy @locations[key].label

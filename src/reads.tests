@@ -4,7 +4,7 @@ import ./traces { findings, words }
 const declarations = `
   import "example.com/hw"
   type reg struct{ w uint8 }
-  type dev struct { mu hw.Mutex; port hw.Port; ctl reg; next *reg; raw [4]uint8; temp, mode uint8 }
+  type dev struct { mu hw.Mutex; port hw.Port; ctl reg; next *reg; raw [4]uint8; temp, mode, bank uint8 }
   type sensor interface{ read() uint8 }
   type adc struct{ last uint8 }
   func (a *adc) read() uint8 { hw.Wait(); return a.last }
@@ -30,32 +30,34 @@ fn collisions(code: Str) -> List<Text> {
 }
 
 // A word, and the pointer or slice by which it's usually handed on.
-table Home | word: Str     | holder: Str {
-  global   | "status"      | "&status"
-  field    | "d.ctl.w"     | "d"
-  pointed  | "d.next.w"    | "d.next"
-  fixture  | "bench.ctl.w" | "&bench.ctl"
-  element  | "d.raw[1]"    | "d.raw[:]"
-  pointee  | "*p"          | "p"
-  listed   | "list[2]"     | "list"
+table Home | word: Str       | holder: Str {
+  global   | "status"        | "&status"
+  field    | "d.ctl.w"       | "d"
+  pointed  | "d.next.w"      | "d.next"
+  fixture  | "bench.ctl.w"   | "&bench.ctl"
+  element  | "d.raw[1]"      | "d.raw[:]"
+  banked   | "d.raw[d.bank]" | "d"
+  pointee  | "*p"            | "p"
+  listed   | "list[2]"       | "list"
 }
 
 // Calls that can't read any of those words.
-table Aside | code: Str {
-  nothing   | ""
-  lock      | "d.mu.Lock()"
-  own_lock  | "d.lock()"
-  log       | "hw.Log(\"set\")"
-  log_input | "hw.Log(v0, v1, v2, v3, v4, c0, c1, c2, c3, c4)"
-  log_other | "hw.Log(d.mode, d.heat())"
-  reading   | "_ = sample()"
-  stored    | "bench.temp = sample()"
-  interface | "_ = s.read()"
-  buffer    | "\{ var buf [2]uint8; d.port.Read(buf[:]) }"
-  closure   | "func() \{ hw.Wait() }()"
-  at_times  | "if sample() > 9 \{ hw.Wait() }"
-  waiting   | "for hw.IsBusy() \{ hw.Wait() }"
-  deferred  | "defer d.mu.Unlock()"
+table Aside  | code: Str {
+  nothing    | ""
+  lock       | "d.mu.Lock()"
+  own_lock   | "d.lock()"
+  log        | "hw.Log(\"set\")"
+  log_input  | "hw.Log(v0, v1, v2, v3, v4, c0, c1, c2, c3, c4)"
+  log_struct | "hw.Log(reg\{w: v0}, []any\{v1, v2, v3, v4, c0, c1, c2, c3, c4})"
+  log_other  | "hw.Log(d.mode, d.heat())"
+  reading    | "_ = sample()"
+  stored     | "bench.temp = sample()"
+  interface  | "_ = s.read()"
+  buffer     | "\{ var buf [2]uint8; d.port.Read(buf[:]) }"
+  closure    | "func() \{ hw.Wait() }()"
+  at_times   | "if sample() > 9 \{ hw.Wait() }"
+  waiting    | "for hw.IsBusy() \{ hw.Wait() }"
+  deferred   | "defer d.mu.Unlock()"
 }
 
 type Offset = Int where 0 <= it <= 5
@@ -133,6 +135,7 @@ test "a field may be replaced after a call that's given its word, or a way to it
     "hw.Log(float64(#))",
     "hw.Log([]uint8\{#})",
     "v := #; hw.Wait(); hw.Log(v)",
+    "v := float64(#); hw.Log(v)",
     "hw.Log(&#)",
     "hw.Log(%)",
     "go hw.Log(%)",
@@ -184,4 +187,14 @@ test "a constant that has been passed to a call makes way for a flag" {
   sent = each("hw.Log(status)", "v := status; hw.Wait(); hw.Log(v)", "hw.Log(&status)")
   flag = "if c0 \{ status |= 4 } else \{ status &^= 4 }"
   expect collisions(program("status = 0x44; {sent}; {flag}")) == []
+}
+
+test "an index in memory picks another word once it may have been assigned" {
+  body = each(
+    around("list[d.bank]", "d.bank++; hw.Wait()"),
+    around("list[d.bank]", "d = &bench"),
+    around("list[d.raw[v2]]", "v2++; hw.Wait()"),
+    "for i, r := range [2]reg\{} \{ list[r.w] = list[r.w]&^7 | d.raw[i]&7; hw.Wait() }",
+  )
+  expect collisions(program(body)) == []
 }

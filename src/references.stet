@@ -20,6 +20,7 @@ type Turn =
   | embedded(Text)
   | pointee
   | element(Value, Text, Basis)
+  | steady_element(source: Size, text: Text, basis: Basis)
   | entry(shown: Text, exact: Text, number: i128?)
 
 fn Tracer.turns(edit self, place: Place) -> List<Turn> {
@@ -37,7 +38,13 @@ fn Tracer.turns(edit self, place: Place) -> List<Turn> {
 }
 
 fn Tracer.indexed(edit self, number: Value, index: Expression) -> Turn {
-  :element(number, @index_text(number, index), @sources.basis_of(number))
+  (text, basis) = (@index_text(number, index), @sources.basis_of(number))
+  sources = Set.of(number.wires().map(wire => wire.source)).keys()
+  if sources is [only] and @steady.has(only) {
+    return :steady_element(only, text, @sources.basis_of_bits(number.own_bits()))
+  }
+
+  :element(number, text, basis)
 }
 
 fn Tracer.keyed(edit self, key: Expression, is_string: Bool) -> Turn {
@@ -74,6 +81,9 @@ fn Referent.after(self, turns: [Turn]) -> Referent {
       :embedded(name) => at.location.embedded(name)
       :pointee => if at.is_address { at.location } else { at.location.pointee() }
       :entry(shown, exact, number) => at.location.entry(shown, exact, number)
+      // Each read of `d.bank` may give other bits, but most likely picks the same word.
+      :steady_element(source, text, basis) =>
+        at.elements().entry(text, "steady {basis}", none).given([basis]).moved(source)
       :element(index, text, basis) => if index.as_number() is some(n) {
         at.location.element(index_of(at.offset + n), text)
       } else {

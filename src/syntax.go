@@ -70,6 +70,7 @@ type lowering struct {
 	deferred []ast.Expr
 	hasGoto  bool
 
+	arguments      int // How many calls' arguments are being reduced.
 	depth, deepest int // See mostDepth.
 
 	// The operands that a select has already evaluated, each with its value if that's a scalar.
@@ -131,6 +132,7 @@ func lower(p *gosource.Package, others lowerings, routine *gosource.Routine) (fu
 		}
 	}
 	function.ChangedNames, function.OwnNames = p.ChangedNames(routine), p.OwnNames(routine)
+	function.DeclaredNames = p.DeclaredNames(routine)
 	function.ReplacedNames, function.HasDefer = p.ReplacedNames(routine), routine.HasDefer
 	if call, inner := p.Unfollowed(routine); call != nil {
 		site := l.site(call)
@@ -510,7 +512,7 @@ func (l *lowering) operands(e ast.Expr) {
 				}
 				label, element = "element "+l.Text(pair.Key), pair.Value
 			}
-			l.handOver(Output{Label: label}, element)
+			l.handOver(label, element)
 		}
 	case *ast.BinaryExpr:
 		if operators[e.Op] != nil {
@@ -542,10 +544,9 @@ func (l *lowering) requireNoBits(node ast.Node, t types.Type) {
 }
 
 // handOver evaluates an expression whose value leaves the function other than as a result.
-func (l *lowering) handOver(output Output, e ast.Expr) {
+func (l *lowering) handOver(label string, e ast.Expr) {
 	if l.isScalar(l.TypeOf(e)) {
-		output.Value = l.scalar(e)
-		l.emit(StatementOutput{output})
+		l.emit(StatementOutput{Output{Label: label, Value: l.scalar(e), IsArgument: l.arguments > 0}})
 	} else {
 		l.effects(e)
 	}
@@ -557,9 +558,11 @@ func (l *lowering) call(e *ast.CallExpr) {
 		return
 	}
 	l.effects(e.Fun)
+	l.arguments++
 	for i, argument := range e.Args {
-		l.handOver(Output{Label: fmt.Sprintf("argument %d of %s", i+1, l.Text(e.Fun)), IsArgument: true}, argument)
+		l.handOver(fmt.Sprintf("argument %d of %s", i+1, l.Text(e.Fun)), argument)
 	}
+	l.arguments--
 	if deleted := l.Deleted(e); deleted != nil {
 		l.emit(StatementStore{*l.place(deleted, l.index), l.number(l.site(e), l.shape(l.TypeOf(deleted)), 0)})
 	} else if l.Disturbs(e) && slices.Contains(l.deferred, ast.Expr(e)) {
@@ -845,7 +848,7 @@ func (l *lowering) assign(targets []target, sources []ast.Expr) {
 		case to.site.Text == "_":
 			l.effects(sources[i])
 		default:
-			l.handOver(Output{Label: "stored in " + to.site.Text}, sources[i])
+			l.handOver("stored in "+to.site.Text, sources[i])
 			targets[i].getsCopy = l.CopiesPlaces(sources[i])
 		}
 	}
@@ -953,7 +956,7 @@ func (l *lowering) statement(s ast.Stmt) {
 		}
 	case *ast.SendStmt:
 		l.effects(s.Chan)
-		l.handOver(Output{Label: "value sent on " + l.Text(s.Chan)}, s.Value)
+		l.handOver("value sent on "+l.Text(s.Chan), s.Value)
 		l.emit(StatementDisturb{})
 	case *ast.GoStmt:
 		l.call(s.Call)

@@ -31,6 +31,7 @@ pub data Function {
   changed_names: List<Text>,   // The variables and fields that it or its calls may change.
   replaced_names: List<Text>,  // The structs and arrays that it assigns whole.
   own_names: List<Text>,       // Those of its variables.
+  declared_names: List<Text>,  // Those that its body declares.
   has_defer: Bool,
   has_goto: Bool,
   reads: Reads,  // For where it isn't followed.
@@ -99,6 +100,11 @@ pub type Names = List<Text>
 pub fn Function.changes(self, names: Names) -> Bool {
   (names.last() is some(last) and @changed_names.has(last))
     or names.any(name => @replaced_names.has(name))
+}
+
+// Whether nothing on the way to it is assigned or declared.
+pub fn Function.leaves_alone(self, names: Names) -> Bool {
+  not @declared_names.has(names[0]) and not names.any(name => @changed_names.has(name))
 }
 
 // Memory whose bits aren't remembered. Its fields still are, if it's written as a place.
@@ -192,7 +198,7 @@ pub data Output {
   label: Text,
   value: Expression,
   is_result: Bool,
-  is_argument: Bool,
+  is_argument: Bool,  // Or it's part of one.
   target: Text?,
   written_as: Place?,  // As for `Unplaced`.
 }

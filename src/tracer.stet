@@ -81,6 +81,8 @@ type Tracer {
   locations: Map<Key, Location> = Map(),  // Of each word that has been stored, on any way.
   strings: Map<i128, Text> = Map(),  // The keys of maps, by the numbers that stand for them.
   landed_bits: Map<Size, List<Bit>> = Map(),  // What a source stands for, if a landing made it.
+  // The sources that were read from memory which the code never assigns.
+  steady: Set<Size> = Set(),
   readers: Readers = Readers(),
   steps: Int = 0,       // How many expressions have been evaluated.
   time: Size = 0,       // Moves on at each exposure, and at each version of a stored word.

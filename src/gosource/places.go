@@ -227,6 +227,16 @@ func (p *Package) OwnNames(routine *Routine) []string {
 	return slices.Compact(names)
 }
 
+// DeclaredNames returns those of the variables that the routine's body declares.
+func (p *Package) DeclaredNames(routine *Routine) (names []string) {
+	for a := range assignmentsIn(routine) {
+		if name, ok := a.target.(*ast.Ident); ok && p.Defs[name] != nil {
+			names = append(names, name.Name)
+		}
+	}
+	return names
+}
+
 // HidesVariable reports whether the variable's name meant another variable where it was declared.
 func HidesVariable(variable *types.Var) bool {
 	if variable.Parent() == nil || variable.Parent().Parent() == nil {

@@ -72,14 +72,17 @@ func (r reader) result() Reads {
 
 // walk goes into calls that disturb memory only if it's deep.
 func (r reader) walk(code ast.Node, isDeep bool) {
-	isPartOfPath := map[ast.Expr]bool{}
+	isUnread := map[ast.Expr]bool{} // It's only part of a longer path, or is only written.
 	ast.Inspect(code, func(node ast.Node) bool {
 		e, _ := node.(ast.Expr)
 		switch node := node.(type) {
 		case *ast.AssignStmt:
 			for _, target := range node.Lhs {
-				isPartOfPath[target] = node.Tok == token.ASSIGN && isScalar(r.TypeOf(target)) // It's only written.
+				isUnread[target] = node.Tok == token.ASSIGN && isScalar(r.TypeOf(target))
 			}
+		case *ast.KeyValueExpr:
+			name, ok := node.Key.(*ast.Ident)
+			isUnread[node.Key] = ok && r.Variable(name) != nil && r.Variable(name).IsField()
 		case *ast.FuncLit:
 			r.run(node)
 			return false
@@ -93,13 +96,13 @@ func (r reader) walk(code ast.Node, isDeep bool) {
 				r.given(receiver, isDeep)
 				return false
 			}
-			isPartOfPath[node.Sel] = true
+			isUnread[node.Sel] = true
 		}
 		if name := LastName(e); name != nil {
-			if !isPartOfPath[e] {
+			if !isUnread[e] {
 				r.use(r.Variable(name), r.TypeOf(e))
 			}
-			isPartOfPath[operandOf(e)] = true
+			isUnread[operandOf(e)] = true
 		}
 		return true
 	})
@@ -253,7 +256,7 @@ func (r reader) runMethod(method *types.Func) {
 func (p *Package) findSources(routine *Routine) {
 	for a := range assignmentsIn(routine) {
 		name, ok := ast.Unparen(a.target).(*ast.Ident)
-		if _, isBasic := p.TypeOf(a.target).Underlying().(*types.Basic); ok && !isBasic && a.source != nil {
+		if ok && !isScalar(p.TypeOf(name)) && a.source != nil {
 			p.sources[p.Variable(name)] = append(p.sources[p.Variable(name)], a.source)
 		}
 	}
