@@ -103,6 +103,15 @@ pub fn Traced.own_wires_under(self, mask: Value) -> List<Wire> {
   found
 }
 
+// The same for the bits where a stored word has fields, if it has been read afresh since.
+pub fn Traced.reread_wires_under(self, mask: Value) -> List<Wire> {
+  @history.fields.filter_map((at, field) => {
+    :input(wire) = @value.bits[at] else return none
+    is_reread = field.is_stored and wire.index == at and @value.bits[at] != field.bit
+    if is_reread and mask.bits[at] is :zero { wire } else { none }
+  })
+}
+
 // The two sides of a `|`, `^` or `+`, and its result.
 pub data Join {
   id: Int,

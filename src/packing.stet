@@ -56,7 +56,9 @@ fn Tracer.mask(edit self, word: Traced, mask: Value, room: u64) -> History {
   // They may be replaced freely, so they aren't cut off, unless a width says that they all matter.
   dropped =
     word.own_wires_under(mask).filter(wire => @sources.of(wire).origin is not :declared_input)
-  @inspector.losses.note_use(dropped, @sources)
+  reread = word.reread_wires_under(mask)
+    .filter(wire => @sources.of(wire).origin is :input and @sources.of(wire).width > 1)
+  @inspector.losses.note_use(dropped + reread, @sources)
   word.masked(mask, room)
 }
 

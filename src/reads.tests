@@ -198,3 +198,9 @@ test "an index in memory picks another word once it may have been assigned" {
   )
   expect collisions(program(body)) == []
 }
+
+test "fields that are refreshed after a call cut nothing off the word that's read again" {
+  (high, low) = each(("&^0xF0", "&^15"), ("&15", "&0xF0"))
+  both = "status = status{high} | v0&15<<4; status = status{low} | v1&15"
+  expect findings(program("status = v0&15<<4 | v1&15; hw.Wait(); {both}")) == []
+}
