@@ -106,6 +106,8 @@ fn Tracer.run_helper(
   @hand_over()
   for i, slot in helper.parameters { @set(slot, arguments[i]) }
   @run_function()
+
+  // The helper's own variables end here, and so do the words and second names that they lead to.
   for root, referent in copy @frame.variables {
     if not call.references.any(each => each.parameter == root) {
       @forget_words(referent.location.root)
