@@ -1,20 +1,12 @@
 # Notes
 
 ## Open questions about the spec
-- **Should a field that's only shifted into place count as joined?** It's taken not to, so
-  `w := gain<<6; w = w&^0x70 | mode<<4` loses gain[0] and exits with 0. The spec says "always reported".
-  Counting it would also report code that scales a reading, trims it with `&^` and fills the gap.
-- **Is a struct that's assigned from a call or a channel a new reading?** It's taken to be, so after
-  `*r = read()` a width that's declared for r.Gain still holds. It wouldn't after `r.Gain = read()`.
-- **Which ways count against a switched flag?** They're taken to be those of the whole statement
-  that it's in, so `if ready { if on { reg |= 4 } else { reg &^= 4 } }` is still reported. If some of
-  those leave early, all of the function's returns count. Otherwise an earlier return doesn't, and nor
-  does a caller's `if ready { SetFan(on) }`, a panic, or a way that ends a loop.
-- **Does returning something else make the bit zero?** It's taken not to, so in
-  `if bad { return 0 }; return 0x80 | temp` the collision stays. Some other way has to mask or set the
-  same word. Assigning to the word itself, as in `else { reg = 0 }`, is enough.
-- **Does a field that has been sent still collide with a switched flag?** It's taken to, also after a
-  call that isn't followed, although `reg &^= 4; if on { reg |= 4 }` may then replace it freely.
+- **Does a method that only takes a lock read its receiver's words?** The ticket says that a call which
+  is given a way to a word may read it, and also that a lock never hides a collision. For `d.lock()`
+  the second is taken to win. Any other method of d's that isn't followed is taken to read them.
+- **Should a receive, or an assignment such as `d.when = time.Now()`, still expose every word?** It's
+  taken to, since the ticket only changes the rule for calls. So either one between two setters hides
+  their overlap, and so does `d.log = append(d.log, line)`.
 
 ## Rules that must always hold
 1. A bit that's drawn as 0 or 1 has that value for every input within the declared widths.
@@ -22,7 +14,8 @@
    pointers lead to one word, and whatever a call that isn't followed does.
 3. Two fields that are put into the same position are always reported, also when the second clears
    its place first or a setter puts it there, with a lock between them, and in a function that's only
-   partly traced. README.md says what counts as clearing.
+   partly traced. README.md says what counts as clearing. Where the word has two names, the function is
+   said not to be fully traced instead.
 4. Shifts and conversions follow the exact width and signedness of their Go types.
 5. A comparison that's said never to succeed can't succeed, and a mask that's said to erase
    everything does.
@@ -50,8 +43,9 @@ Inputs
   named `read()`, or `read()#2` for a second result.
 - A declared width is a promise about every value that's read by that name. If the function assigns
   to that field or variable, or to a struct or an array around it, it's only about the value that it
-  has on entry. So it is in a function that isn't fully traced, if its calls assign to that name or are
-  lent it.
+  has on entry. So it is in a function with a call that may pack a word unseen, if its calls assign to
+  that name or are lent it. A struct that's assigned from a call or a channel is a new reading, so
+  after `*r = read()` a width for r.Gain still holds.
 - A function's declaration beats the package's, and of two alike the later wins. One that names no
   input, or is wider than the input's type, is an error.
 - What a helper or a setter reads has the widths that it or the traced function declares. A setter's
@@ -63,6 +57,14 @@ Findings
 - In `if hot { w |= 8 }` the constant stands for the field `hot`, and so with `^=`, `+=` and
   `w = w + 8`. That also flags `if cold { temp += 40 }`. Any other constant only collides by
   overwriting a field with `|`, and `++` never does.
+- The ways that count against a switched flag are those of the whole statement that it's in, so
+  `if ready { if on { reg |= 4 } else { reg &^= 4 } }` is reported. If some of those leave early, all of
+  the function's returns count. Otherwise an earlier return doesn't, and nor does a caller's
+  `if ready { SetFan(on) }`, a panic, or a way that ends a loop.
+- Returning something else doesn't make a flag's bit zero, so `if bad { return 0 }; return 0x80 | temp`
+  collides. Assigning to the word itself, as in `else { reg = 0 }`, does.
+- A field that has been sent or read still collides with a switched flag, although
+  `reg &^= 4; if on { reg |= 4 }` may then replace it freely.
 - A plain `w |= 0x80`, on bits that w came in with, isn't a collision.
 - A switched flag may also take a bit that's zero before a loop, or that has that same flag. A 1 that
   the function put there collides with it, until the word is sent.

@@ -203,8 +203,9 @@ step of a trace, and the proofs of bits would allow the answer "unknown".
   isn't 0. It's 2 if such a function is marked as not traced, or not fully. Marking it is only tested.
 
 **Only tested:** everything that joins those steps, and that bits are kept where they can be. That's
-reading the Go, `--arch`, loops, memory, helpers, setters, cuts, spreading signs, deciding what to warn
-of or refuse, the names in messages, and the printed text.
+reading the Go, `--arch`, loops, gotos, memory, maps, what a call may read, second names for a word,
+helpers, setters, cuts, spreading signs, deciding what to warn of or refuse, the names in messages, and
+the printed text.
 - test/against_go.py compiles random functions with Go and runs them, including ones that are only
   partly traced. It checks the bits that are drawn as fixed or as a parameter's in the words that they
   return, store, send and pass on, and the findings about masks and comparisons. It runs again for a
@@ -214,4 +215,5 @@ of or refuse, the names in messages, and the printed text.
   and checks the collisions, cuts and spreading signs against that. Those functions have no loops.
 - Generated tests compare cleared fields, switched flags, cuts and signs with models, and callers of
   setters and helpers with the same code written out. Code that uses a package which isn't loaded is
-  compared with the same code once it is.
+  compared with the same code once it is. Code with a lock or a log line, a `goto`, a map or an embedded
+  port is compared with the same code with none, or with a slice or a named field.
