@@ -1,12 +1,12 @@
 # Notes
 
 ## Open questions about the spec
-- **Does a method that only takes a lock read its receiver's words?** The ticket says that a call which
-  is given a way to a word may read it, and also that a lock never hides a collision. For `d.lock()`
-  the second is taken to win. Any other method of d's that isn't followed is taken to read them.
-- **Should a receive, or an assignment such as `d.when = time.Now()`, still expose every word?** It's
-  taken to, since the ticket only changes the rule for calls. So either one between two setters hides
-  their overlap, and so does `d.log = append(d.log, line)`.
+- **Is the constant in `reg = reg&^0x70 | 0x50` a field?** It's taken to be, as `set` at bits 6 and 4,
+  since `|` joins it to what's left of the word. So it collides with a mode at 6:4.
+- **Can another package call an exported general setter?** It's taken to, so no bit that it could set is
+  `always 0`. If this package calls it too, those calls give its fields, and the layout is complete.
+- **Is `reg = hw.Read(x)` a word that's loaded, or one that a library may pack?** It's taken to be packed,
+  so that the layout is incomplete, if the call is given an integer or a bool that isn't a constant.
 
 ## Rules that must always hold
 1. A bit that's drawn as 0 or 1 has that value for every input within the declared widths.
@@ -20,6 +20,10 @@
 5. A comparison that's said never to succeed can't succeed, and a mask that's said to erase
    everything does.
 6. Code that couldn't be traced is never passed off as clean.
+7. With `--word`, two fields that the package's code puts in one position of the word are always
+   reported, unless they were given one name.
+8. A bit that a layout draws as always 0 is 0, whichever of the package's functions run, in any order.
+9. A layout that may be missing a field is never passed off as complete.
 
 ## Other rules
 Words
@@ -73,6 +77,9 @@ Findings
   switched flag, that's only so of an input that was cleared as it was read, as in `w := old &^ 3`.
 - To be replaced freely, a field has to be sent after it was put in its place. Logging an input before
   packing it excuses nothing, and nor does sending an earlier word.
+- A method of d's that isn't followed is taken to read d's words, unless it only takes or releases a lock.
+- A receive between two setters hides their overlap. So does an assignment such as `d.when = time.Now()`
+  or `d.log = append(d.log, line)`.
 - A deferred call reads its words when the function returns. Code that only assigns to a word doesn't
   read it.
 - A field doesn't replace itself, even if it has been read again or had a constant added.
@@ -110,3 +117,17 @@ How far code is followed
 - An untraced function's result counts as an integer if its type wasn't loaded, unless it's written as
   a pointer. It's used unless it's dropped, or assigned to `_`.
 - In a package that imports unsafe, nothing is remembered about memory, and no setter is followed.
+
+One word's layout (`--word`)
+- NAME is a package variable, or a field that a struct type of the package's declares itself. A promoted
+  field goes by the type that declares it. One bad NAME refuses the whole command.
+- Each store counts, even if the next one moves or masks its bits. The same field of another value of
+  the type is the word too, so copying it adds nothing.
+- The word's own bits are a field if they're moved, and none if they're only inverted or counted up.
+- A whole word that's worked out from one input, as in `reg = raw + 1`, is loaded from it.
+- A reading that's clamped or adjusted by a branch is one field. Two that a branch chooses between are two.
+- A flag is named by the innermost condition that it depends on, which may be that of an earlier return.
+  A bit that's only cleared is no flag. One that the two ways of an `if` assign as 1 and as 0 is.
+- A `//bits:field` entry for a word that wasn't asked for is only checked for its form and its word's
+  name. Of two entries for one field, the later wins. A function's entries cover its function literals.
+- A declared width that names no input is still an error, unless it's for a function that isn't traced.
