@@ -69,6 +69,8 @@ fn follows(previous: Bit, next: Bit) -> Bool {
 
 pub data Span { low: Size, width: Size }
 
+pub fn Span.high(self) -> Int { @low + @width - 1 }
+
 pub fn Span.meets(self, other: Span) -> Bool {
   @low < other.low + other.width and other.low < @low + @width
 }
