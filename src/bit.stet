@@ -7,6 +7,8 @@ pub data Wire { source: Size, index: Position, is_inverted: Bool = false }
 
 pub fn Wire.inverted(self) -> Wire { Wire { ..self, is_inverted: not @is_inverted } }
 
+pub fn Wire.upright(self) -> Wire { Wire { ..self, is_inverted: false } }
+
 pub type Bit = zero | one | input(Wire) | unknown
 
 // Whether `bit` is a true description of `actual`, in a run where the sources have these values.

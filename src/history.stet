@@ -232,6 +232,15 @@ pub fn Traced.release(edit self, all: Exposed, is_placed: Bool) {
   }
 }
 
+// For a word that has been given other bits, which stand for the ones that it had.
+pub fn History.rename(edit self, before: Value, after: Value) {
+  for at, edit field in @fields {
+    if field.state is not :cleared and before.bits[at] != after.bits[at] {
+      field.bit = after.bits[at]
+    }
+  }
+}
+
 // The word has been put in memory.
 pub fn History.store(edit self) {
   for _, edit field in @fields { field.is_stored = true }

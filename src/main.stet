@@ -17,13 +17,15 @@ type Files = List<cli.File> where it.size > 0
 data Options {
   files: Files,           // the source files of one Go package
   functions: List<Text>,  // report only on this function, named as in Pack or Bench.Send
+  words: List<Text>,      // draw this word's layout from all that write it, as in Dev.status
   widths: List<Text>,     // declare the width of an input, as in mode=3
   arch: Text = "amd64",   // the GOARCH that the code runs on, which sets the width of int
-}
+} where functions.is_empty() or words.is_empty(), "--word can't be used with --func"
 
 Options is cli.Cli {
   files as "FILE",
   functions as "-f --func NAME",
+  words as "--word NAME",
   widths as "-w --width NAME=BITS",
   arch as "--arch NAME"
 }
@@ -34,12 +36,26 @@ fn run(options: Options) -> u8 {
   })
 
   file_names = files.map(file => file.name)
-  code = Go.read(files, Target { arch: options.arch, root: go_root() })
-  declarations = widths.of_directives(code.directives, file_names)
-    + options.widths.flat_map(text => widths.parse(text, none, "--width"))
-  found = report.build(file_names, code.functions, declarations, options.functions)
+  target = Target { arch: options.arch, root: go_root() }
+  found = if options.words.is_empty() {
+    code = Go.read(files, target)
+    report.build(file_names, code.functions, declared(code, file_names, options), options.functions)
+  } else {
+    code = Go.read_words(files, target, options.words)
+    report.of_words(file_names, code, declared(code.whole, file_names, options))
+  }
+
   print(found)
   found.exit_code()
+}
+
+fn declared(
+  code: syntax.Package,
+  file_names: [Text],
+  options: Options,
+) -> List<widths.Declaration> {
+  widths.of_directives(code.directives, file_names)
+    + options.widths.flat_map(text => widths.parse(text, none, "--width"))
 }
 
 // Without Go, the standard library is treated like any other package that can't be loaded, and a

@@ -1083,3 +1083,83 @@ test "a method of an embedded type that isn't loaded doesn't refuse the package"
     }
   })
 }
+
+test "--word finds the overlap of setters that are never called together" with scenarios {
+  code = """
+
+    import (
+      "sync"
+      "time"
+    )
+
+    type Dev struct \{
+      mu     sync.Mutex
+      status uint16
+      when   time.Time
+    }
+
+    func (d *Dev) SetMode(m uint8) \{
+      d.mu.Lock()
+      defer d.mu.Unlock()
+      d.status = d.status&^0x70 | uint16(m&7)<<4
+      d.when = time.Now()
+    }
+
+    func (d *Dev) SetGain(g uint8) \{
+      d.mu.Lock()
+      defer d.mu.Unlock()
+      d.status = d.status&^0xC0 | uint16(g&3)<<6
+      d.when = time.Now()
+    }
+
+    func (d *Dev) Menu(key byte, v uint8) \{
+      switch key \{
+      case 'm':
+        d.SetMode(v)
+      case 'g':
+        d.SetGain(v)
+      }
+    }
+    """
+  with_code(code, () => {
+    expect run_command("a.go --word Dev.status") == CommandResult {
+      exit_code: 1,
+      stdout: """
+        == Dev.status (uint16, a.go:10)
+         15  14  13  12  11  10   9   8   7   6   5   4   3   2   1   0
+        ┌───────────────────────────────┬───┬───┬───────┬───────────────┐
+        │ 0   0   0   0   0   0   0   0 │ g │!! │   m   │ 0   0   0   0 │
+        └───────────────────────────────┴───┴───┴───────┴───────────────┘
+          15:8  always 0
+           7:6  g (Dev.SetGain)
+           6:4  m (Dev.SetMode)
+           3:0  always 0
+
+        collision: g (Dev.SetGain) and m (Dev.SetMode) share bit 6
+
+        """,
+    }
+  })
+}
+
+test "a --word that names no word is refused, and so is --func beside it" with scenarios {
+  code = """
+    type Dev struct\{ status uint8; on bool }
+    type Bench struct\{ Dev }
+    var dev Dev
+    var on bool
+    const top = 3
+    func (d *Dev) SetMode(m uint8) \{ d.status = d.status&^0x70 | (m&7)<<4 }
+    """
+  with_code(code, () => {
+    name =
+      each("Dev.state", "Dev.on", "Dev", "dev.status", "Bench.status", "status", "on", "top", "m")
+    expect run_command("a.go --word Dev.status --word {name}") == refusal(
+      "--word: {name} isn't an integer that's a package variable or a struct type's field"
+    )
+
+    both = run_command("a.go --word Dev.status --func Dev.SetMode")
+    expect both.exit_code == 2 and both.stdout == ""
+    expect both.stderr.contains("--word can't be used with --func")
+  })
+}

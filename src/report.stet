@@ -3,7 +3,8 @@ import ./diagram
 import ./layout
 import ./ledger { Finding }
 import ./sources { Sources }
-import ./syntax { Function }
+import ./surveys { Survey }
+import ./syntax { Function, WordPackage }
 import ./tracer { Trace }
 import ./value { Shape }
 import ./widths { Declaration }
@@ -90,6 +91,44 @@ pub fn build(
 
   report.problems.append(width_problems(declarations, widths_used))
   report
+}
+
+// Has the layout of each word, in place of the functions' diagrams and findings.
+pub fn of_words(file_names: [Text], code: WordPackage, declarations: [Declaration]) -> Report {
+  var report = Report {}
+  for word in code.words {
+    place = "{file_names[word.site.file]}:{word.site.line}"
+    heading = "== {word.site.text} ({word.shape.name}, {place})"
+    report.add_survey(heading, surveys.of(word, declarations))
+  }
+
+  report.problems.append(unused_widths(code.whole.functions, declarations))
+  report
+}
+
+fn Report.add_survey(edit self, heading: Str, survey: Survey) {
+  @add([Text(heading)] + survey.chart.draw())
+  collisions = survey.chart.collisions()
+  @finding_count += collisions.size
+  if not collisions.is_empty() { @add(collisions) }
+}
+
+// Those of a function that isn't traced can't be checked, and have no effect on a layout.
+fn unused_widths(functions: [Function], declarations: [Declaration]) -> List<Text> {
+  checked = declarations.filter(each => {
+    each.scope is none
+      or not functions.any(f => f.obstacle is not none and each.applies_to(each.name, f.site))
+  })
+
+  if checked.is_empty() { return [] }
+  var used = Set<(Int, Shape)>()
+  for index, function in functions {
+    if function.obstacle is none {
+      used.add_all(tracer.trace(functions, index, checked).widths_used)
+    }
+  }
+
+  width_problems(checked, used)
 }
 
 // A declaration that has no effect is probably misspelled, and the user would still be relying on

@@ -23,7 +23,7 @@ pub type Signs {
 pub fn Signs.new() -> Signs { Signs {} }
 
 pub fn Signs.note(edit self, traced: Value) {
-  if traced.sign() is :input(wire) { @seen.add(upright(wire)) }
+  if traced.sign() is :input(wire) { @seen.add(wire.upright()) }
 }
 
 pub fn Signs.forget(edit self, sign: Wire) { _ = @seen.swap_remove(sign) }
@@ -48,7 +48,7 @@ pub fn Signs.note_merge(edit self, side: Value, mixed: Value, named: Value) {
   for at, each in @unmerged(side) {
     (:input(sign), :unknown, :input(stand_in)) =
       (each, mixed.bits[at], named.bits[at]) else continue
-    if spreading.has(upright(sign)) {
+    if spreading.has(sign.upright()) {
       _ = @stand_ins.get_or_insert(stand_in, StandIn { sign, is_from_number })
     }
   }
@@ -58,13 +58,11 @@ pub fn Signs.note_merge(edit self, side: Value, mixed: Value, named: Value) {
 fn Signs.unmerged(self, traced: Value) -> List<Bit> {
   traced.own_bits().map(each => {
     :input(wire) = each else return each
-    stand_in = @stand_ins.get(upright(wire)) else return each
+    stand_in = @stand_ins.get(wire.upright()) else return each
     if stand_in.is_from_number and traced.shape.is_signed { return each }
     :input(if wire.is_inverted { stand_in.sign.inverted() } else { stand_in.sign })
   })
 }
-
-fn upright(wire: Wire) -> Wire { Wire { ..wire, is_inverted: false } }
 
 // The lowest position that holds a sign bit counts as the bit itself, and the rest as copies.
 pub fn Signs.spreads(self, traced: Value) -> List<Spread> {
@@ -72,7 +70,7 @@ pub fn Signs.spreads(self, traced: Value) -> List<Spread> {
   bits = @unmerged(traced)
   for at, each in bits {
     :input(wire) = each else continue
-    sign = upright(wire)
+    sign = wire.upright()
     if not @seen.has(sign) or not bits[..at].has(each) { continue }
     if edit found.last() is some(last) and last.sign == sign and last.at.low + last.at.width == at {
       last.at.width += 1

@@ -16,17 +16,41 @@ import (
 
 // Read returns the package's functions and directives, in the order that they're written.
 func Read(files []File, target Target) (Package, error) {
+	p, err := load(files, target)
+	if err != nil {
+		return Package{}, err
+	}
+	return reduce(p), nil
+}
+
+// ReadWords also reduces the package once for each of these words.
+func ReadWords(files []File, target Target, names []string) (WordPackage, error) {
+	p, err := load(files, target)
+	if err != nil {
+		return WordPackage{}, err
+	}
+	reduced := WordPackage{Whole: reduce(p)}
+	for _, name := range names {
+		word, err := p.FindWord(name)
+		if err != nil {
+			return WordPackage{}, err
+		}
+		reduced.Words = append(reduced.Words, reduceFor(word, name))
+	}
+	return reduced, nil
+}
+
+func load(files []File, target Target) (*gosource.Package, error) {
 	var sources []gosource.File
 	for _, file := range files {
 		sources = append(sources, gosource.File(file))
 	}
-	p, err := gosource.Load(sources, gosource.Target(target))
-	if err != nil {
-		return Package{}, err
-	}
+	return gosource.Load(sources, gosource.Target(target))
+}
 
+func reduce(p *gosource.Package) Package {
 	var reduced Package
-	all, isUntraced := lowerings{}, map[*gosource.Routine]bool{}
+	all, isUntraced := newLowerings(nil), map[*gosource.Routine]bool{}
 	for _, routine := range p.Routines {
 		function := all.of(p, routine).function
 		if reduced.Functions = append(reduced.Functions, function); function.Obstacle != nil {
@@ -51,13 +75,30 @@ func Read(files []File, target Target) (Package, error) {
 		}
 		reduced.Directives = append(reduced.Directives, directive)
 	}
-	return reduced, nil
+	return reduced
+}
+
+func reduceFor(word *gosource.Word, name string) WordCode {
+	l, all := &lowering{Package: word.Package}, newLowerings(word)
+	code := WordCode{Site: l.siteAt(word.Declared.Pos(), name), Shape: l.shape(word.Declared.Type())}
+	for _, routine := range word.Routines {
+		if word.Writers[routine] && all.of(word.Package, routine).function.Obstacle == nil {
+			code.Writers = append(code.Writers, Writer{routine.Index})
+		}
+	}
+	for _, routine := range word.Routines {
+		function := all.known[routine].function
+		function.Site = l.siteAt(routine.Pos, routine.Name)
+		code.Functions = append(code.Functions, function)
+	}
+	return code
 }
 
 // A lowering is one function that's being reduced.
 type lowering struct {
 	*gosource.Package
 	others   lowerings
+	word     *gosource.Word // It's nil unless the code is reduced for one word.
 	routine  *gosource.Routine
 	locals   []Local
 	slots    map[*types.Var]int
@@ -92,18 +133,25 @@ type lowered struct {
 	depth    int
 }
 
-type lowerings map[*gosource.Routine]lowered
+type lowerings struct {
+	word  *gosource.Word
+	known map[*gosource.Routine]lowered
+}
+
+func newLowerings(word *gosource.Word) lowerings {
+	return lowerings{word, map[*gosource.Routine]lowered{}}
+}
 
 func (all lowerings) of(p *gosource.Package, routine *gosource.Routine) lowered {
-	if _, isKnown := all[routine]; !isKnown {
+	if _, isKnown := all.known[routine]; !isKnown {
 		function, depth := lower(p, all, routine)
-		all[routine] = lowered{function, depth}
+		all.known[routine] = lowered{function, depth}
 	}
-	return all[routine]
+	return all.known[routine]
 }
 
 func lower(p *gosource.Package, others lowerings, routine *gosource.Routine) (function Function, depth int) {
-	l := &lowering{Package: p, others: others, routine: routine, slots: map[*types.Var]int{}, bodies: [][]Statement{noEffects: nil}}
+	l := &lowering{Package: p, others: others, word: others.word, routine: routine, slots: map[*types.Var]int{}, bodies: [][]Statement{noEffects: nil}}
 	l.evaluated, l.deferred = map[ast.Expr]*Expression{}, gosource.Deferred(routine)
 	function.Site, function.Reads = l.siteAt(routine.Pos, routine.Name), Reads(p.ReadsOf(routine))
 	defer func() {
@@ -285,6 +333,26 @@ func (l *lowering) scalar(e ast.Expr) Expression { return l.scalarAs(e, l.shape(
 
 // scalarAs takes the shape from where the value is used, which is known even if its own type isn't.
 func (l *lowering) scalarAs(e ast.Expr, shape Shape) Expression {
+	return l.ofWord(e, l.unmarked(e, shape))
+}
+
+// ofWord marks a value that's read from e, if that's the word.
+func (l *lowering) ofWord(e ast.Expr, value Expression) Expression {
+	if l.word == nil || !l.word.Is(e) {
+		return value
+	}
+	return l.expression(value.Site, value.Shape, FormOfWord{value})
+}
+
+// intoWord marks a value that's stored in e, if that's the word.
+func (l *lowering) intoWord(e ast.Expr, value Expression) Expression {
+	if l.word == nil || !l.word.Is(e) {
+		return value
+	}
+	return l.expression(value.Site, value.Shape, FormIntoWord{value})
+}
+
+func (l *lowering) unmarked(e ast.Expr, shape Shape) Expression {
 	if pinned := l.evaluated[e]; pinned != nil {
 		return *pinned
 	}
@@ -512,7 +580,12 @@ func (l *lowering) operands(e ast.Expr) {
 				}
 				label, element = "element "+l.Text(pair.Key), pair.Value
 			}
-			l.handOver(label, element)
+			if l.word != nil && element == l.word.ValueIn(e) {
+				value := l.scalarAs(element, l.shape(l.word.Declared.Type()))
+				l.emit(StatementDiscard{l.expression(value.Site, value.Shape, FormIntoWord{value})})
+			} else {
+				l.handOver(label, element)
+			}
 		}
 	case *ast.BinaryExpr:
 		if operators[e.Op] != nil {
@@ -732,6 +805,7 @@ func (l *lowering) target(e ast.Expr) target {
 }
 
 func (l *lowering) write(to target, value Expression) {
+	value = l.intoWord(to.written, value)
 	switch {
 	case to.slot != nil:
 		l.set(*to.slot, value)
@@ -921,7 +995,7 @@ func (l *lowering) modify(site Site, e ast.Expr, op token.Token, operand ast.Exp
 	if operand != nil {
 		right = l.rightSide(op, operand, to.shape)
 	}
-	binary := Binary{operators[op], l.read(to, l.IsUnordered(e)), right, operand != nil}
+	binary := Binary{operators[op], l.ofWord(e, l.read(to, l.IsUnordered(e))), right, operand != nil}
 	l.write(to, l.expression(site, to.shape, FormBinary{binary}))
 }
 

@@ -70,6 +70,9 @@ pub type Form =
   | binary(Binary)
   | compare(Comparison)
   | logical(Logical)
+  // Only a `WordCode` has these, for a value that's read from its word and one that's stored there.
+  | of_word(Expression)
+  | into_word(Expression)
 
 // A variable that isn't one of the locals, or something that's reached from one. The variable
 // `is_own` if the function declares it.
@@ -211,6 +214,19 @@ pub data Directive { site: Site, scope: Lines? }
 
 pub data Package { functions: List<Function>, directives: List<Directive> }
 
+// The package's code, reduced again to show where it reads and stores one word.
+pub data WordCode {
+  site: Site,  // Where the word is declared. Its text is the word's name.
+  shape: Shape,
+  functions: List<Function>,  // Those that no writer runs have nothing but their sites.
+  writers: List<Writer>,
+}
+
+// A function that's traced, and that may store the word, itself or by its calls.
+pub data Writer { function: Size }
+
+pub data WordPackage { whole: Package, words: List<WordCode> }
+
 pub data Target {
   arch: Text = "amd64",  // A GOARCH, which sets the width of `int`.
   // The GOROOT, which has the standard library's source. Without it, none is loaded.
@@ -220,4 +236,8 @@ pub data Target {
 pub port Go {
   // Reads the files of one package.
   read(files: [File], target: Target) readonly -> Package fails glue.LibraryError
+
+  // Also fails if a name isn't that of a word, as `reg` and `Dev.status` may be.
+  read_words(files: [File], target: Target, names: [Text]) readonly -> WordPackage
+    fails glue.LibraryError
 }

@@ -1,5 +1,5 @@
 // Runs a function on bits instead of numbers, and records the words that it makes.
-part aliasing, calls, control, gotos, loans, packing, places, references, switching
+part aliasing, calls, control, gotos, loans, packing, places, references, switching, watching
 
 import ./bases { Basis }
 import ./bit { Bit }
@@ -15,11 +15,13 @@ import ./ledger { Finding }
 import ./links { Alias, Guess, Links }
 import ./losses { Cause }
 import ./marks { Marks }
+import ./mixes { Holding, Mix, Mixes }
 import ./memory { Cell, Contents, Key, Location, Memory, Root }
 import ./operators
 import ./overwrites { Overwrite, Overwrites }
 import ./reads { Readers, Route }
 import ./sources { Origin, Sources, is_true_or_new }
+import ./stores { Store }
 import ./syntax {
   Binary, Body, Branch, Call, Comparison, Expression, Form, Function, Label, Lead, Link, Load, Loan,
   Local, Logical, Loop, Operator, Output, Outside, Place, Reads, Reference, Site, Slot, Unplaced,
@@ -93,6 +95,7 @@ type Tracer {
   flag: Bit? = none,           // The condition of the innermost branch that could go either way.
   flags: Flags = Flags(),
   ended: List<Way> = [],  // The ways that have returned from the traced function, or taken a goto.
+  watch: Watch = Watch {},
 }
   // A finding outlasts whatever is traced after it.
   claim every method { @inspector.ledger.keeps(old @inspector.ledger) }
@@ -100,12 +103,7 @@ type Tracer {
 pub fn trace(functions: [Function], index: Size, declarations: [Declaration]) -> Trace {
   function = functions[index]
   var tracer = Tracer { functions, traced: index, frame: Frame { function: index }, declarations }
-  for slot in function.parameters {
-    parameter = function.locals[slot]
-    tracer.set(slot, Traced.of_input(tracer.input([parameter.name], parameter.shape, [])))
-  }
-
-  tracer.run_function()
+  tracer.run_alone()
   if untraced.first_use(functions, index, declarations) is some(call) {
     tracer.note_gap(call, :untraced)
   }
@@ -117,6 +115,17 @@ pub fn trace(functions: [Function], index: Size, declarations: [Declaration]) ->
     widths_used: tracer.widths_used,
     unfollowed: function.unfollowed.map(site => Gap { site, cause: :call }) else tracer.unfollowed,
   }
+}
+
+// Runs the traced function, whose parameters are the first sources.
+fn Tracer.run_alone(edit self) {
+  functions = @functions
+  for slot in functions[@traced].parameters {
+    parameter = functions[@traced].locals[slot]
+    @set(slot, Traced.of_input(@input([parameter.name], parameter.shape, [])))
+  }
+
+  @run_function()
 }
 
 // Only the first is kept.
@@ -279,6 +288,8 @@ fn Tracer.evaluate(edit self, expression: Expression, target: Str = "") -> Trace
     :binary(binary) => @calculate(binary, expression.site, target)
     :compare(parts) => Traced { value: @compare(parts, expression.site) }
     :logical(logical) => Traced { value: @connect(logical, expression.site) }
+    :of_word(read_value) => @read_word(read_value)
+    :into_word(stored) => @store_word(stored, target)
   }
 }
 

@@ -1,6 +1,7 @@
 // Traces Go code for the tests. The function that's traced is the one named f.
 import ./diagram
 import ./layout
+import ./report
 import ./sources { span }
 import ./syntax { File, Go, Target }
 import ./tracer { Trace }
@@ -33,4 +34,14 @@ pub fn unfollowed(code: Str) -> Text? { trace(code, "f").unfollowed?.site.text }
 
 pub fn findings(code: Str, name: Str = "f") -> List<Text> {
   trace(code, name).findings.map(finding => "{finding.kind.title}: {finding.message}")
+}
+
+// A word's legend and collisions, and then whatever goes to standard error.
+pub fn layout_of(code: Str, word: Str = "reg") -> List<Text> {
+  file = File { name: "a.go", contents: concat(["package a\n", code]) }
+  parsed = Go.read_words([file], Target {}, [word])
+  found = report.of_words(["a.go"], parsed, widths.of_directives(parsed.whole.directives, ["a.go"]))
+  boxes_end = found.lines.find_last_where(line => line.starts_with("└")) else panic("it's drawn")
+  lines = found.lines[boxes_end + 1..] + found.problems
+  lines.filter(line => not line.is_empty()).map(line => line.words().list().join(" "))
 }

@@ -1,0 +1,177 @@
+package gosource
+
+import (
+	"fmt"
+	"go/ast"
+	"go/types"
+	"strings"
+)
+
+// A Word is an integer whose layout is wanted: a package variable, or a field of a struct type in
+// every value of that type.
+type Word struct {
+	*Package
+	Declared *types.Var
+	Writers  map[*Routine]bool // Those that may store it, also by the functions that they call.
+
+	owner   types.Type // It's nil for a package variable.
+	parents map[ast.Node]ast.Node
+}
+
+// FindWord takes a name such as reg or Dev.status.
+func (p *Package) FindWord(name string) (*Word, error) {
+	declared, owner := p.lookUpWord(name)
+	if declared == nil {
+		return nil, fmt.Errorf("--word: %s isn't an integer that's a package variable or a struct type's field", name)
+	}
+	w := &Word{Package: p, Declared: declared, owner: owner}
+	w.findParents()
+	w.findWriters()
+	return w, nil
+}
+
+func (p *Package) lookUpWord(name string) (declared *types.Var, owner types.Type) {
+	first, fieldName, isField := strings.Cut(name, ".")
+	object := p.scope.Lookup(first)
+	if !isField {
+		declared, _ = object.(*types.Var)
+	} else if _, isType := object.(*types.TypeName); isType {
+		owner = origin(object.Type())
+		fields, ok := owner.Underlying().(*types.Struct)
+		for i := 0; ok && i < fields.NumFields(); i++ {
+			if fields.Field(i).Name() == fieldName {
+				declared = fields.Field(i)
+			}
+		}
+	}
+	if declared == nil || declared.Name() == "_" || declared.Pkg() != object.Pkg() || !isInteger(declared.Type()) {
+		return nil, nil
+	}
+	return declared, owner
+}
+
+func isInteger(t types.Type) bool {
+	basic, ok := t.Underlying().(*types.Basic)
+	return ok && basic.Info()&types.IsInteger != 0
+}
+
+// origin is the same for a generic type and all of its instances.
+func origin(t types.Type) types.Type {
+	if named, ok := types.Unalias(t).(*types.Named); ok {
+		return named.Origin()
+	}
+	return t
+}
+
+// The field's own object isn't enough to go by, since `type B A` gives B the fields of A.
+func (w *Word) isOwner(t types.Type) bool {
+	return w.owner != nil && types.Identical(origin(t), w.owner)
+}
+
+func (w *Word) findParents() {
+	w.parents = map[ast.Node]ast.Node{}
+	for _, file := range w.Syntax {
+		var around []ast.Node
+		ast.Inspect(file, func(node ast.Node) bool {
+			if node == nil {
+				around = around[:len(around)-1]
+				return false
+			}
+			if len(around) > 0 {
+				w.parents[node] = around[len(around)-1]
+			}
+			around = append(around, node)
+			return true
+		})
+	}
+}
+
+// user returns the node that e is a part of, other than parentheses, and that part.
+func (w *Word) user(e ast.Expr) (ast.Node, ast.Expr) {
+	if parentheses, ok := w.parents[e].(*ast.ParenExpr); ok {
+		return w.user(parentheses)
+	}
+	return w.parents[e], e
+}
+
+// Is reports whether e is the word.
+func (w *Word) Is(e ast.Expr) bool {
+	switch e := plain(e).(type) {
+	case *ast.Ident:
+		return w.owner == nil && w.Variable(e) == w.Declared
+	case *ast.SelectorExpr:
+		return e.Sel.Name == w.Declared.Name() && w.Selections[e] != nil && w.isOwner(pointee(w.typeOfArgument(w.holder(e))))
+	}
+	return false
+}
+
+// ValueIn returns the value that a struct literal gives the word, or nil.
+func (w *Word) ValueIn(literal *ast.CompositeLit) ast.Expr {
+	if !w.isOwner(pointee(w.TypeOf(literal))) {
+		return nil
+	}
+	for i, element := range literal.Elts {
+		name := w.owner.Underlying().(*types.Struct).Field(i).Name()
+		if pair, ok := element.(*ast.KeyValueExpr); ok {
+			name, element = pair.Key.(*ast.Ident).Name, pair.Value
+		}
+		if name == w.Declared.Name() {
+			return element
+		}
+	}
+	return nil
+}
+
+func (w *Word) isAssigned(e ast.Expr) bool {
+	user, part := w.user(e)
+	targets, sources := sidesOf(user)
+	if _, isDeclaration := user.(*ast.ValueSpec); isDeclaration && sources == nil {
+		return false
+	}
+	for _, target := range targets {
+		if target == part {
+			return true
+		}
+	}
+	return false
+}
+
+// isStore reports whether a node is the target of a store to the word, or a literal that sets it.
+func (w *Word) isStore(node ast.Node) bool {
+	switch e := node.(type) {
+	case *ast.CompositeLit:
+		return w.ValueIn(e) != nil
+	case *ast.Ident, *ast.SelectorExpr, *ast.StarExpr:
+		return w.Is(e.(ast.Expr)) && w.isAssigned(e.(ast.Expr))
+	}
+	return false
+}
+
+func (w *Word) findWriters() {
+	w.Writers = w.withCallers(func(call *ast.CallExpr) []*Routine { return []*Routine{w.declared[w.callee(call)]} }, w.isStore)
+}
+
+// withCallers returns the routines that have a node which passes the test, and those that lead to them.
+func (p *Package) withCallers(callees func(*ast.CallExpr) []*Routine, test func(ast.Node) bool) map[*Routine]bool {
+	found, callers := map[*Routine]bool{}, map[*Routine][]*Routine{}
+	var waiting []*Routine
+	for _, routine := range p.Routines {
+		for _, call := range routine.calls {
+			for _, callee := range callees(call) {
+				callers[callee] = append(callers[callee], routine)
+			}
+		}
+		for node := range nodesIn(routine) {
+			if node != nil && test(node) {
+				waiting = append(waiting, routine)
+				break
+			}
+		}
+	}
+	for ; len(waiting) > 0; waiting = waiting[1:] {
+		if routine := waiting[0]; !found[routine] {
+			found[routine], waiting = true, append(waiting, callers[routine]...)
+		}
+	}
+	return found
+}

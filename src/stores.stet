@@ -1,0 +1,81 @@
+// Finds the fields in a value that's stored in a word.
+import ./layout { Span }
+import ./mixes { Mixes }
+import ./sources { FieldId, Sources }
+import ./syntax { Site }
+import ./value { Value }
+
+pub data Store {
+  path: List<Site>,  // The calls that lead to it from the traced function, and then its own site.
+  value: Value,
+}
+
+// Neighboring positions that are filled from one reading.
+pub data Piece {
+  reading: FieldId,
+  bits: Span,
+  indexes: [u8; 64],    // Which of the reading's bits each position has.
+  order: (Size, Size),  // That of the store that fills its top bit, and its own in that store.
+}
+
+// What a store does to the word.
+pub data Effect { pieces: List<Piece>, settable: u64 }
+
+// `number` is the store's place among those of its trace.
+pub fn Store.effect(self, number: Size, mixes: Mixes, sources: Sources) -> Effect {
+  var settable: u64 = 0, single_bits = List<Piece>()
+  for at, each in @value.own_bits() {
+    makeup = mixes.makeup(each, at)
+    if makeup.may_set { settable |= u64(1) << at }
+    for rank, wire in makeup.readings {
+      single_bits.push(Piece {
+        reading: sources.of(wire).field(),
+        bits: Span { low: at, width: 1 },
+        indexes: [u8(wire.index); 64],
+        order: (number, rank),
+      })
+    }
+  }
+
+  // Bits that were shifted together are joined first, in case a reading is also there a second
+  // time.
+  pieces = joined_by(single_bits, piece => (piece.reading, piece.shift()))
+  Effect { pieces: pieces.filter(piece => piece.bits.width < @value.shape.width), settable }
+}
+
+fn Piece.shift(self) -> Int { @bits.low - Int(@indexes[@bits.low]) }
+
+// The fields that one function's pieces make up, in the order of its code.
+pub fn fields_of(pieces: [Piece]) -> List<Piece> {
+  joined_by(pieces, piece => piece.reading).sorted_by(piece => piece.order)
+}
+
+fn joined_by<K: Key + Copy>(pieces: [Piece], key: fn(Piece) -> K) -> List<Piece> {
+  var groups = Map<K, List<Piece>>()
+  for piece in pieces {
+    edit group = groups.get_or_insert(key(piece), [])
+    var grown = copy piece, others = List<Piece>()
+    for other in group {
+      if grown.fits_with(other) { grown = grown.joined(other) } else { others.push(other) }
+    }
+
+    others.push(grown)
+    group = others
+  }
+
+  groups.values().flat_map(group => copy group)
+}
+
+// Whether the two touch, and have the same bits wherever they overlap.
+fn Piece.fits_with(self, other: Piece) -> Bool {
+  (low, high) = (max(@bits.low, other.bits.low), min(@bits.high(), other.bits.high()))
+  low == high + 1 or low <= high and @indexes[low..high + 1] == other.indexes[low..high + 1]
+}
+
+fn Piece.joined(self, other: Piece) -> Piece {
+  var indexes = @indexes
+  for at in other.bits.low..=other.bits.high() { indexes[at] = other.indexes[at] }
+  top = if (-@bits.high(), @order) < (-other.bits.high(), other.order) { self } else { other }
+  low = min(@bits.low, other.bits.low)
+  Piece { ..top, bits: Span { low, width: top.bits.high() - low + 1 }, indexes }
+}

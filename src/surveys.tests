@@ -1,0 +1,98 @@
+import ./traces { layout_of }
+
+// For a package whose word is `var reg uint8`, on one line.
+fn summary(code: Str) -> Text { layout_of("var reg uint8\n{code}").join("; ") }
+
+test "each function's field is in the layout, and its callers add none" {
+  code = `
+    func SetMode(m uint8) { reg = reg&^0x70 | (m&7)<<4 }
+    func SetGain(g uint8) { reg &^= 0xC0; println(); reg = reg&0x3F | g<<6 }
+    func Setup(a, b uint8) { SetMode(a); SetGain(b); reg = reg&^1 | a&1 }
+    `
+  expect layout_of("var reg uint8\n{code}") == [
+    "7:6 g (SetGain)",
+    "6:4 m (SetMode)",
+    "3:1 always 0",
+    "0 a (Setup)",
+    "collision: g (SetGain) and m (SetMode) share bit 6",
+  ]
+}
+
+test "a store counts by whatever path it takes" {
+  store = each(
+    "d.w = m&7",
+    "(*d).w = m&7",
+    "b.devs[m].w = m&7",
+    "b.w = m&7",
+    "b.byName[\"x\"].w = m&7",
+    "find().w = m&7",
+    "d.w, m = m&7, 0",
+    "_ = Dev\{w: m&7}",
+    "_ = &Dev\{0, m&7}",
+    "_ = []*Dev\{\{w: m&7}}",
+    "_ = Bench\{devs: [2]Dev\{1: \{w: m&7}}}",
+    "_ = Alias\{w: m&7}",
+  )
+
+  code = """
+    {each("", `import "unsafe"`)}
+    type Dev struct\{ id int; w uint8 }
+    type Alias = Dev
+    type Bench struct\{ *Dev; devs [2]Dev; byName map[string]*Dev }
+    var find func() *Dev
+    func f(d *Dev, b *Bench, m uint8) \{ {store} }
+    """
+  expect layout_of(code, "Dev.w") == ["7:3 always 0", "2:0 m (f)"]
+}
+
+test "another type's field, or a local, isn't the word" {
+  code = `
+    type Dev struct{ w uint8 }
+    type Twin struct{ w uint8 }
+    type Copy Dev
+    func f(t *Twin, c *Copy, m uint8) { t.w = m&7; c.w = m&3; _ = Copy{w: 1} }
+    `
+  expect layout_of(code, "Dev.w") == ["7:0 always 0"]
+  expect summary(`func f(m uint8) uint8 { reg := m&7; return reg }`) == "7:0 always 0"
+}
+
+test "an initial value, a function literal and a generic type's method count too" {
+  expect layout_of("var id uint8\nvar reg = 0x80 | id&3")
+    == ["7 no field", "6:2 always 0", "1:0 id (var reg)"]
+  expect summary(`func f() any { return func(m uint8) { reg = m&7 } }`)
+    == "7:3 always 0; 2:0 m (f.func1)"
+  code = "type Dev[T any] struct\{ w uint8 }\nfunc (d *Dev[T]) Set(m uint8) \{ d.w = m&7 }"
+  expect layout_of(code, "Dev.w") == ["7:3 always 0", "2:0 m (Dev[T].Set)"]
+}
+
+test "a field is a run of adjacent bits from one reading" {
+  expect summary(`func f(x uint8) { reg = x&3 | (x>>2&3)<<6 }`)
+    == "7:6 x (f); 5:2 always 0; 1:0 x (f)"
+  expect summary(`func f(x uint8) { reg = (x&3)<<2 | x>>2&3 }`) == "7:4 always 0; 3:0 x (f)"
+  expect summary(`func f(x uint8) { reg = reg&^3 | x&3; reg = reg&^12 | x&12 }`)
+    == "7:4 always 0; 3:0 x (f)"
+  expect summary("//bits:width t=3\nfunc f(t int8) \{ reg = uint8(t)<<1 }")
+    == "7:1 t (f); 0 always 0"
+}
+
+test "constants, the word's own bits and a whole input are no field" {
+  expect summary(`func f() { reg = 0x90 }`) == "7 no field; 6:5 always 0; 4 no field; 3:0 always 0"
+  expect summary(`func f() { reg &^= 1; old := reg; reg = 0; reg = old }`) == "7:0 always 0"
+  expect summary(`func f() { reg ^= 0x0F }`) == "7:4 always 0; 3:0 no field"
+  expect summary("func f(raw []uint16) \{ reg = uint8(raw[0] >> {each(0, 8)}) }") == "7:0 no field"
+  expect summary(`func f(raw, m uint8) { reg = raw; reg = reg&^7 | m&7 }`)
+    == "7:3 no field; 2:0 m (f)"
+  expect layout_of("type D struct\{ w uint8 }\nfunc f(a, b *D) \{ a.w = b.w }", "D.w")
+    == ["7:0 always 0"]
+}
+
+test "the word's own bits are a field once they're moved" {
+  expect summary(`func f() { reg >>= 4 }`) == "7:4 always 0; 3:0 reg (f)"
+}
+
+test "a width that names no input is an error, unless its function isn't traced" {
+  expect summary("//bits:width y=3\nfunc f(x uint8) \{}")
+    == "7:0 always 0; a.go:3:1: no input named y is read"
+  expect summary("//bits:width x=3\nfunc f[T ~uint8](x uint8, a T) T \{ return a | a }")
+    == "7:0 always 0"
+}
