@@ -234,17 +234,23 @@ fn Tracer.join(edit self, take first: Path, is_return: Bool = false) {
   @stop_waiting(second.overwrites, choice.inverted())
   for slot, a in first.locals {
     b = second.locals.get(slot) else continue
-    local = @local(slot)
     joined = if a == b {
       a
     } else {
-      merged =
-        @merge(junction, a.traced.value, b.traced.value, local.name, keeps_name: local.is_extreme)
+      merged = @merge_local(junction, slot, a.traced.value, b.traced.value)
       @merge_held(junction, a.value, b.value, merged)
     }
 
     @path.locals[slot] = joined
   }
+}
+
+fn Tracer.merge_local(edit self, junction: Junction, slot: Slot, a: Value, b: Value) -> Value {
+  local = copy @local(slot)
+  first_new = @sources.size()
+  merged = @merge(junction, a, b, local.name, keeps_name: local.is_extreme)
+  is_pick = @watch.is_on and @is_pick(a) and @is_pick(b)
+  if is_pick { @as_pick(merged, local.name, first_new) } else { merged }
 }
 
 // The value that is `a` on the first way and `b` on the second.
@@ -288,6 +294,10 @@ fn Tracer.merge(
     if keeps_name { return name }
     if junction.choice is :unknown { "{x} or {y}" } else { "{x} if {choice}, else {y}" }
   })
+
+  if @watch.is_on and not keeps_name {
+    note_choices(edit @watch.mixes, on_first, on_second, mixed, merged)
+  }
 
   edit signs = @inspector.signs
   if signs.is_number(a) and signs.is_number(b) { signs.note_number(merged) }

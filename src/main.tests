@@ -1163,3 +1163,53 @@ test "a --word that names no word is refused, and so is --func beside it" with s
     expect both.stderr.contains("--word can't be used with --func")
   })
 }
+
+test "each word's layout is printed, in the order asked" with scenarios {
+  code = """
+
+    type Dev struct\{ status uint8 }
+    type Bench struct\{ devs [4]Dev }
+
+    var trim uint16
+
+    func New(id uint8) Dev \{ return Dev\{status: (id & 3) << 6} }
+
+    func (d *Dev) Load(raw uint8) \{ d.status = raw }
+
+    func (b *Bench) SetLevel(i int, level uint8) \{
+      b.devs[i].status = b.devs[i].status&^7 | level
+    }
+
+    //bits:width offset=4
+    func SetOffset(offset int8) \{ trim = trim&^0xF0 | uint16(offset)<<4 }
+
+    func SetProbe(probe uint8) \{ trim = trim&^0xF00 | uint16(probe&15)<<8 }
+    """
+  with_code(code, () => {
+    expect run_command("a.go --word trim --word Dev.status --width level=3") == CommandResult {
+      exit_code: 1,
+      stdout: """
+        == trim (uint16, a.go:6)
+         15  14  13  12  11  10   9   8   7   6   5   4   3   2   1   0
+        ┌───────────────┬───────────────┬───────────────┬───────────────┐
+        │    offset     │!! collision !!│    offset     │ 0   0   0   0 │
+        └───────────────┴───────────────┴───────────────┴───────────────┘
+          15:4  offset (SetOffset)
+          11:8  probe (SetProbe)
+           3:0  always 0
+
+        collision: offset (SetOffset) and probe (SetProbe) share bits 11:8
+
+        == Dev.status (uint8, a.go:3)
+          7   6   5   4   3   2   1   0
+        ┌───────┬───────────┬───────────┐
+        │  id   │           │   level   │
+        └───────┴───────────┴───────────┘
+           7:6  id (New)
+           5:3  no field
+           2:0  level (Bench.SetLevel)
+
+        """,
+    }
+  })
+}

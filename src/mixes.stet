@@ -1,9 +1,23 @@
 // What a trace's unknown bits are made of. A diagram only needs their names, but a word's layout
 // needs each reading that went into them.
 import ./bit { Bit, Position, Wire }
+import ./sources { FieldId, Sources }
 import ./value { Value }
 
-pub type Mix = word(Bit)  // The word's own bit, at the position that's the wire's index.
+pub type Mix =
+  | word(Bit)  // The word's own bit, at the position that's the wire's index.
+  | joined(Bit, Bit)
+  | sum(Bit, Bit)                       // The same, but a carry may come in.
+  | replaced(earlier: Bit, later: Bit)  // The earlier was cleared to make room.
+  | chosen(List<Bit>)                   // It's one of these, by the way that was taken.
+
+fn Mix.parts(self) -> List<Bit> {
+  match self {
+    :word(held) => [held]
+    :joined(a, b) | :sum(a, b) | :replaced(a, b) => [a, b]
+    :chosen(each) => each
+  }
+}
 
 // How much of the word some bits have. A later case includes the earlier ones.
 pub type Holding = nothing | overwritten | came_in
@@ -11,15 +25,30 @@ pub type Holding = nothing | overwritten | came_in
 pub type Mixes {
   by_wire: Map<Wire, Mix> = Map(),       // No key is inverted.
   holdings: Map<Size, Holding> = Map(),  // By source.
+  // For a source that's worked out from just one other, as `temp + 40` is, the first of that line.
+  bases: Map<Size, Size> = Map(),
 }
 
 pub fn Mixes.new() -> Mixes { Mixes {} }
 
+pub fn Mixes.note(edit self, named: Bit, take mix: Mix) {
+  :input(wire) = named else panic("the mix has been given a source")
+  holding = @holding(mix.parts() + [named])
+  if holding is not :nothing { @holdings[wire.source] = holding }
+  @by_wire[wire.upright()] = mix
+}
+
 pub fn Mixes.note_word(edit self, named: Bit, held: Bit, holding: Holding) {
   :input(wire) = named else panic("the word has been given a source")
-  @by_wire[wire] = :word(held)
+  @by_wire[wire.upright()] = :word(held)
   @holdings[wire.source] = holding
 }
+
+pub fn Mixes.note_base(edit self, source: Size, operand: Size) {
+  @bases[source] = @base_of(operand)
+}
+
+pub fn Mixes.base_of(self, source: Size) -> Size { @bases.get(source) else source }
 
 pub fn Mixes.holding(self, bits: [Bit]) -> Holding {
   var most = Holding.nothing
@@ -35,35 +64,101 @@ pub fn Mixes.holding(self, bits: [Bit]) -> Holding {
 // Whatever is read from the word came in with it, unless the traced code is known to have stored
 // it.
 pub fn Mixes.holding_when_read(self, found: Value) -> Holding {
-  is_stored = found.wires().all(wire => @holding([:input(wire)]) is :overwritten)
+  if @holding(found.own_bits()) is :came_in { return :came_in }
+  is_stored = found.wires().all(wire => {
+    @choices(wire).all(each => each.is_fixed() or @holding([each]) is :overwritten)
+  })
+
   if is_stored { :overwritten } else { :came_in }
 }
 
-// All that goes into one position of a value that's stored in the word.
-pub data Makeup {
-  readings: List<Wire> = [],
-  may_set: Bool = false,  // It may be one, though the word's own bit there is zero.
+// The bits that this one may be, through any number of branches.
+fn Mixes.choices(self, first: Wire) -> List<Bit> {
+  var found = List<Bit>(), seen = Set<Bit>(), waiting: List<Bit> = [:input(first)]
+  while waiting.pop() is some(next) {
+    if seen.has(next) { continue }
+    seen.add(next)
+    if next is :input(wire) and @by_wire.get(wire.upright()) is some(:chosen(parts)) {
+      for part in reverse parts {
+        waiting.push(if wire.is_inverted { part.inverted() } else { part })
+      }
+    } else {
+      found.push(next)
+    }
+  }
+
+  found
 }
 
-pub fn Mixes.makeup(self, stored: Bit, at: Position) -> Makeup {
-  var found = Makeup {}, waiting: List<Bit> = [stored]
-  while waiting.pop() is some(next) {
+// Of the choices that are versions of one reading, as `t` and `-t` are, only one is kept.
+fn Mixes.distinct(self, choices: [Bit], sources: Sources) -> List<Bit> {
+  var found = List<Bit>(), places = Map<FieldId, Size>()
+  for each in choices {
+    :input(wire) = each else continue
+    base = @base_of(wire.source)
+    if @by_wire.has(wire.upright()) {
+      found.push(each)
+    } else if places.get(sources.at(base).field()) is some(place) {
+      if base == wire.source { found[place] = each }
+    } else {
+      places[sources.at(base).field()] = found.size
+      found.push(each)
+    }
+  }
+
+  found
+}
+
+// A bit of a reading. It's joined if something else that varies is in the same position.
+pub data Reading { wire: Wire, is_joined: Bool }
+
+// All that goes into one position of a value that's stored in the word.
+pub data Makeup {
+  readings: List<Reading> = [],  // In the order of the code.
+  may_set: Bool = false,         // It may be one, though the word's own bit there is zero.
+}
+
+pub fn Mixes.makeup(self, stored: Bit, at: Position, sources: Sources) -> Makeup {
+  var found = Makeup {}, carry: Reading? = none
+  var seen = Set<(Bit, Bool)>(), waiting: List<(Bit, Bool)> = [(stored, false)]
+  while waiting.pop() is some((next, is_joined)) {
+    if seen.has((next, is_joined)) { continue }
+    seen.add((next, is_joined))
     :input(wire) = next else {
       found.may_set = found.may_set or next is not :zero
       continue
     }
 
+    itself = Reading { wire, is_joined }
     found.may_set = found.may_set or wire.is_inverted
     mix = @by_wire.get(wire.upright()) else {
-      found.readings.push(wire)
-      found.may_set = true
+      found.readings.push(itself)
       continue
     }
 
     match mix {
-      :word(held) => if wire.index != at { waiting.push(held) }
+      :word(held) => if wire.index != at { waiting.push((held, is_joined)) }
+      :joined(a, b) | :sum(a, b) => {
+        meet = is_joined or not (a.is_fixed() or b.is_fixed())
+        waiting.extend([(b, meet), (a, meet)])
+        if mix is :sum(_, _) {
+          found.may_set = true
+          if carry is none and @holding([next]) is :nothing { carry = itself }
+        }
+      }
+      :replaced(earlier, later) => waiting.extend([(later, is_joined), (earlier, true)])
+      :chosen(_) => {
+        choices = @choices(wire.upright())
+        varying = @distinct(choices, sources)
+        found.may_set = found.may_set or choices.has(:one)
+        if varying.is_empty() and choices.has(:one) { found.readings.push(itself) }
+        for each in reverse varying { waiting.push((each, is_joined)) }
+      }
     }
   }
 
+  // The top bits of a sum are a reading of their own.
+  if found.readings.is_empty() and carry is some(top) { found.readings.push(top) }
+  found.may_set = found.may_set or not found.readings.is_empty()
   found
 }

@@ -27,6 +27,8 @@ pub type Sources { all: List<Source> = [], pub bases: Bases = Bases() }
 
 pub fn Sources.new() -> Sources { Sources {} }
 
+pub fn Sources.size(self) -> Size { @all.size }
+
 pub fn Sources.at(self, source: Size) -> read Source { @all[source] }
 
 pub fn Sources.of(self, wire: Wire) -> read Source { @all[wire.source] }

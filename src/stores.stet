@@ -14,6 +14,8 @@ pub data Store {
 pub data Piece {
   reading: FieldId,
   bits: Span,
+  base: Size,  // The source that the reading is, or is worked out from alone.
+  is_joined: Bool,
   indexes: [u8; 64],    // Which of the reading's bits each position has.
   order: (Size, Size),  // That of the store that fills its top bit, and its own in that store.
 }
@@ -25,12 +27,15 @@ pub data Effect { pieces: List<Piece>, settable: u64 }
 pub fn Store.effect(self, number: Size, mixes: Mixes, sources: Sources) -> Effect {
   var settable: u64 = 0, single_bits = List<Piece>()
   for at, each in @value.own_bits() {
-    makeup = mixes.makeup(each, at)
+    makeup = mixes.makeup(each, at, sources)
     if makeup.may_set { settable |= u64(1) << at }
-    for rank, wire in makeup.readings {
+    for rank, reading in makeup.readings {
+      wire = reading.wire
       single_bits.push(Piece {
         reading: sources.of(wire).field(),
         bits: Span { low: at, width: 1 },
+        base: mixes.base_of(wire.source),
+        is_joined: reading.is_joined,
         indexes: [u8(wire.index); 64],
         order: (number, rank),
       })
@@ -40,7 +45,14 @@ pub fn Store.effect(self, number: Size, mixes: Mixes, sources: Sources) -> Effec
   // Bits that were shifted together are joined first, in case a reading is also there a second
   // time.
   pieces = joined_by(single_bits, piece => (piece.reading, piece.shift()))
-  Effect { pieces: pieces.filter(piece => piece.bits.width < @value.shape.width), settable }
+  Effect { pieces: pieces.filter(piece => not @is_load(piece, sources)), settable }
+}
+
+// Whether the whole word is loaded from one input.
+fn Store.is_load(self, piece: Piece, sources: Sources) -> Bool {
+  piece.bits.width == @value.shape.width
+    and not piece.is_joined
+    and sources.at(piece.base).origin.is_input
 }
 
 fn Piece.shift(self) -> Int { @bits.low - Int(@indexes[@bits.low]) }
@@ -77,5 +89,6 @@ fn Piece.joined(self, other: Piece) -> Piece {
   for at in other.bits.low..=other.bits.high() { indexes[at] = other.indexes[at] }
   top = if (-@bits.high(), @order) < (-other.bits.high(), other.order) { self } else { other }
   low = min(@bits.low, other.bits.low)
-  Piece { ..top, bits: Span { low, width: top.bits.high() - low + 1 }, indexes }
+  bits = Span { low, width: top.bits.high() - low + 1 }
+  Piece { ..top, bits, is_joined: @is_joined or other.is_joined, indexes }
 }

@@ -96,3 +96,68 @@ test "a width that names no input is an error, unless its function isn't traced"
   expect summary("//bits:width x=3\nfunc f[T ~uint8](x uint8, a T) T \{ return a | a }")
     == "7:0 always 0"
 }
+
+test "two fields that one function combines keep their whole ranges" {
+  body = each(
+    "reg = (g&3)<<6 | (m&7)<<4",
+    "reg = (g&3)<<6 ^ (m&7)<<4",
+    "reg = (g&3)<<6 + (m&7)<<4",
+    "reg |= (g&3)<<6; reg |= (m&7)<<4",
+    "reg = reg&^0xC0 | g<<6; reg = reg&^0x70 | (m&7)<<4",
+    "w := reg; w = w&^0xC0 | g<<6; w = w&^0x70 | (m&7)<<4; reg = w",
+    "w := reg; if on \{ w |= g<<6 } else \{ w |= (m&7)<<4 }; reg = w",
+    "reg = with(with(reg, 0xC0, g<<6), 0x70, (m&7)<<4)",
+  )
+
+  code = "func with(w, mask, v uint8) uint8 \{ return w&^mask | v }"
+  expect summary("{code}\nfunc f(g, m uint8, on bool) \{ {body} }")
+    == "7:6 g (f); 6:4 m (f); 3:0 always 0; collision: g (f) and m (f) share bit 6"
+}
+
+test "a reading that isn't narrowed fills the word, and collides" {
+  expect summary(`func f(m, level uint8) { reg = (m&7)<<4 | level }`)
+    == "7:0 level (f); 6:4 m (f); collision: level (f) and m (f) share bits 6:4"
+  expect summary(`func f(level uint8) { reg = reg&^7 | level }`) == "7:0 level (f)"
+  expect summary(`func f(level uint8) { reg &^= 7; reg |= level }`) == "7:0 level (f)"
+}
+
+test "a reading collides with itself in another position" {
+  expect summary(`func f(m uint8) { reg = m&7 | (m&7)<<1 }`)
+    == "7:4 always 0; 3:1 m (f); 2:0 m (f); collision: m (f) and m (f) share bits 2:1"
+}
+
+test "fields that tie are in the order of the code" {
+  expect summary(`func f(a, b uint8) { reg = b&2 | a&3 }; func e(c uint8) { reg = c&2 }`)
+    .starts_with("7:2 always 0; 1 b (f); 1:0 a (f); 1 c (e); ")
+}
+
+test "a constant that overwrites a field doesn't split it" {
+  expect summary(`func f(m uint8) { reg = m&7 | 2 }`) == "7:3 always 0; 2:0 m (f)"
+}
+
+test "a reading that's clamped or adjusted is one field" {
+  change =
+    each("if t > 7 \{ t = 7 }", "if on \{ t = -t }", "if on \{ t >>= 1 }", "if on \{ t *= 3 }")
+  expect summary("func f(t uint8, on bool) \{ {change}; reg = reg&^0x70 | (t&7)<<4 }")
+    == "7 always 0; 6:4 t (f); 3:0 always 0"
+}
+
+test "arithmetic makes a reading, and a whole word of it is loaded if it has one input" {
+  expect summary(`func f(t uint8) { reg = (t+40)&15 }`) == "7:4 always 0; 3:0 t+40 (f)"
+  expect summary(`func f(t uint8) { reg = t+40 }; func g() { reg++ }`) == "7:0 no field"
+  expect summary(`func f(a, b uint8) { reg = a*b }`) == "7:0 a*b (f)"
+  expect summary(`func f(m uint8) { reg += (m&7)<<4 }`) == "7 no field; 6:4 m (f); 3:0 always 0"
+  expect summary(`func f(a, b uint8) { reg = (a&15 + b&15)>>4 }`)
+    == "7:1 always 0; 0 a&15 + b&15 (f)"
+}
+
+test "a variable that gets one of several constants is one reading" {
+  code = `
+    func f(mode string) {
+      var code uint8
+      switch mode { case "a": code = 1; case "b": code = 2; case "c": code = 4 }
+      reg = reg&^0x70 | code<<4
+    }
+    `
+  expect summary(code) == "7 always 0; 6:4 code (f); 3:0 always 0"
+}

@@ -2,7 +2,7 @@
 part aliasing, calls, control, gotos, loans, packing, places, references, switching, watching
 
 import ./bases { Basis }
-import ./bit { Bit }
+import ./bit { Bit, Wire }
 import ./collisions { are_two_fields }
 import ./comparison
 import ./exposures { BitSet, Exposed, Exposures }
@@ -384,6 +384,7 @@ fn Tracer.combine(
   }
 
   collides = @collides(binary, @blamed(site), left.value, right.value, target, setting)
+  first_new = @sources.size()
   answer =
     @operate(binary, site, left.value, right.value, if collides { :collision } else { :computed })
   var traced = Traced {
@@ -394,6 +395,10 @@ fn Tracer.combine(
 
   traced.marks = @marks_after(binary, left, right, traced)
   if collides and setting is not none { @note_setting(site, left, right, edit traced) }
+  if @watch.is_on {
+    @explain(binary, Operands { left, right, first_new }, edit traced)
+  }
+
   traced
 }
 

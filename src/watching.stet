@@ -2,7 +2,12 @@
 part of tracer
 
 // Unless it's on, it stays empty and makes no difference to a trace.
-type Watch { is_on: Bool = false, mixes: Mixes = Mixes(), stores: List<Store> = [] }
+type Watch {
+  is_on: Bool = false,
+  mixes: Mixes = Mixes(),
+  stores: List<Store> = [],
+  picks: Set<Value> = Set(),  // The values that are one constant or another, by the way taken.
+}
 
 pub data Watched { stores: List<Store>, mixes: Mixes, sources: Sources }
 
@@ -42,13 +47,91 @@ fn Tracer.as_word(edit self, take traced: Traced, name: Str, holding: Holding) -
     }
   }
 
-  with_bits(traced, bits)
+  var word = traced
+  give_bits(edit word, bits)
+  word
 }
 
-fn with_bits(take traced: Traced, bits: [Bit; 64]) -> Traced {
+fn give_bits(edit traced: Traced, bits: [Bit; 64]) {
   after = Value.of(traced.value.shape, bits)
-  var renamed = traced
-  renamed.history.rename(renamed.value, after)
-  renamed.value = after
-  renamed
+  traced.history.rename(traced.value, after)
+  traced.value = after
+}
+
+// `first_new` is the first source that the operator made, if it made any.
+data Operands { left: read Traced, right: read Traced, first_new: Size }
+
+// Records what an operator's answer is made of. A bit that hides some of that gets a new source.
+fn Tracer.explain(edit self, binary: Binary, operands: Operands, edit answer: Traced) {
+  (left, right) = (operands.left.value, operands.right.value)
+  involved = Set.of((left.wires() + right.wires()).map(wire => wire.source)).keys()
+  var bits = copy answer.value.bits
+  for at, each in answer.value.own_bits() {
+    (a, b) = (left.bits[at], right.bits[at])
+    if each is :input(wire) and wire.source >= operands.first_new {
+      if binary.operator is :gate(_) {
+        @watch.mixes.note(each, :joined(a, b))
+      } else if involved is [only] {
+        @watch.mixes.note_base(wire.source, only)
+      } else if binary.operator is :add and not (a.is_fixed() and b.is_fixed()) {
+        @watch.mixes.note(each, :sum(a, b))
+      }
+    } else if binary.operator is :gate(:bit_or)
+        and each is :one
+        and not (a.is_fixed() and b.is_fixed()) {
+      bits[at] = @mixed_bit(:joined(a, b))
+    }
+  }
+
+  if binary.operator is :gate(:bit_or | :bit_xor) | :add {
+    join = Join {
+      id: @steps,
+      left: operands.left,
+      right: operands.right,
+      answer: answer.value,
+      is_update: binary.is_update,
+    }
+
+    for each in join.replacements(answer.history) {
+      if bits[each.at].is_fixed() or @replaces_itself(each) { continue }
+      bits[each.at] = @mixed_bit(:replaced(each.earlier.bit, bits[each.at]))
+    }
+  }
+
+  give_bits(edit answer, bits)
+}
+
+fn Tracer.mixed_bit(edit self, take mix: Mix) -> Bit {
+  source = @sources.add_reading("mix {@sources.size()}", 1, :computed, [])
+  named = Bit.input(Wire { source, index: 0 })
+  @watch.mixes.note(named, mix)
+  named
+}
+
+// Where two ways meet, a value is `mixed`, and then `named` once its unknown bits have a source.
+fn note_choices(edit mixes: Mixes, on_first: Value, on_second: Value, mixed: Value, named: Value) {
+  for at, each in mixed.own_bits() {
+    if each is :unknown {
+      mixes.note(named.bits[at], :chosen([on_first.bits[at], on_second.bits[at]]))
+    }
+  }
+}
+
+fn Tracer.is_pick(self, traced: Value) -> Bool { traced.is_fixed() or @watch.picks.has(traced) }
+
+// A variable that gets one of several constants is one reading, unless its bits are all conditions.
+// Those that aren't have sources from `first_new` on.
+fn Tracer.as_pick(edit self, merged: Value, name: Str, first_new: Size) -> Value {
+  var bits = merged.bits
+  if merged.wires().any(wire => wire.source >= first_new) {
+    context = [@sources.basis_of(merged)]
+    reading = @sources.any_value(name, merged.shape, :computed, context)
+    for at, each in merged.own_bits() {
+      if not each.is_fixed() { bits[at] = reading.bits[at] }
+    }
+  }
+
+  pick = Value.of(merged.shape, bits)
+  @watch.picks.add(pick)
+  pick
 }
