@@ -53,21 +53,32 @@ fn Tracer.fork(edit self, condition: Bit) -> Path {
 fn Tracer.branch(edit self, branch: Branch) {
   condition = @evaluate(branch.condition).value.bits[0]
   outer_flag = @flag
+  outer_condition = @watch.condition
   outer_branches = @frame.branches
   opening = @opening()
   if_false = @fork(condition)
   if not condition.is_fixed() {
     @flag = condition
+    @watch.condition = condition
     @frame.branches += 1
   }
 
   @run(branch.if_true)
 
   after_true = replace(edit @path, if_false)
-  if not condition.is_fixed() { @flag = condition.inverted() }
+  if not condition.is_fixed() {
+    @flag = condition.inverted()
+    @watch.condition = condition.inverted()
+  }
+
   @run(branch.if_false)
   @flag = outer_flag
   @frame.branches = outer_branches
+  if not condition.is_fixed() {
+    @watch.condition = outer_condition
+    if @watch.is_on { @note_early_exit(opening, condition, after_true) }
+  }
+
   @join(after_true)
   @close_flags(opening)
 }
@@ -98,7 +109,9 @@ fn Tracer.condition(edit self, outcome: Bit, site: Site, take meaning: Meaning) 
 
 fn Tracer.run_block(edit self, label: Label, body: Body) {
   opening = @opening()
+  outer_condition = @watch.condition
   @run(body)
+  @watch.condition = outer_condition
 
   // Each of these split off from the ones after it, so the last is joined first.
   var leavers = @frame.leaving.swap_remove(label) else []

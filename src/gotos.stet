@@ -41,6 +41,7 @@ fn Tracer.jump(edit self, label: Label, site: Site) {
 
 fn Tracer.land(edit self, label: Label) {
   @frame.jumps.landed.add(label)
+  @watch.condition = @flag
   arrivals = (@frame.jumps.ways.get(label) else []) + [@path]
   @disturb()
   left_fields = copy @path.left_fields

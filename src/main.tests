@@ -1213,3 +1213,49 @@ test "each word's layout is printed, in the order asked" with scenarios {
     }
   })
 }
+
+test "a layout has flags, set bits, and bits that no field fills" with scenarios {
+  code = """
+
+    var reg uint8 = 0x80
+
+    func Reset() \{ reg = 0x90 }
+    func Start() \{ reg |= 1 }
+    func Stop()  \{ reg &^= 1 }
+
+    func SetRange(r uint8) \{ reg = reg&^0x30 | (r&3)<<4 }
+
+    func SetFan(on bool) \{
+      if on \{
+        reg |= 4
+      } else \{
+        reg &^= 4
+      }
+    }
+
+    func Check(celsius int) \{
+      if celsius > 90 \{
+        reg |= 8
+      }
+    }
+    """
+  with_code(code, () => {
+    expect run_command("a.go --word reg") == CommandResult {
+      stdout: """
+        == reg (uint8, a.go:3)
+          7   6   5   4   3   2   1   0
+        ┌───┬───┬───────┬───┬───┬───┬───┐
+        │   │ 0 │   r   │ce…│on │ 0 │set│
+        └───┴───┴───────┴───┴───┴───┴───┘
+             7  no field
+             6  always 0
+           5:4  r (SetRange)
+             3  celsius > 90 (Check)
+             2  on (SetFan)
+             1  always 0
+             0  set (Start)
+
+        """,
+    }
+  })
+}

@@ -9,11 +9,12 @@ pub type Mix =
   | joined(Bit, Bit)
   | sum(Bit, Bit)                       // The same, but a carry may come in.
   | replaced(earlier: Bit, later: Bit)  // The earlier was cleared to make room.
+  | flag(under: Bit, condition: Wire)   // A constant's one, which stands for the condition.
   | chosen(List<Bit>)                   // It's one of these, by the way that was taken.
 
 fn Mix.parts(self) -> List<Bit> {
   match self {
-    :word(held) => [held]
+    :word(held) | :flag(held, _) => [held]
     :joined(a, b) | :sum(a, b) | :replaced(a, b) => [a, b]
     :chosen(each) => each
   }
@@ -119,7 +120,7 @@ pub data Makeup {
 }
 
 pub fn Mixes.makeup(self, stored: Bit, at: Position, sources: Sources) -> Makeup {
-  var found = Makeup {}, carry: Reading? = none
+  var found = Makeup {}, carry: Reading? = none, flags = List<Reading>()
   var seen = Set<(Bit, Bool)>(), waiting: List<(Bit, Bool)> = [(stored, false)]
   while waiting.pop() is some((next, is_joined)) {
     if seen.has((next, is_joined)) { continue }
@@ -147,6 +148,12 @@ pub fn Mixes.makeup(self, stored: Bit, at: Position, sources: Sources) -> Makeup
         }
       }
       :replaced(earlier, later) => waiting.extend([(later, is_joined), (earlier, true)])
+      :flag(under, condition) => {
+        found.may_set = true
+        is_toggle = condition.index == at and @by_wire.get(condition.upright()) is some(:word(_))
+        if not is_toggle { flags.push(Reading { wire: condition, is_joined: true }) }
+        waiting.push((under, is_joined))
+      }
       :chosen(_) => {
         choices = @choices(wire.upright())
         varying = @distinct(choices, sources)
@@ -159,6 +166,7 @@ pub fn Mixes.makeup(self, stored: Bit, at: Position, sources: Sources) -> Makeup
 
   // The top bits of a sum are a reading of their own.
   if found.readings.is_empty() and carry is some(top) { found.readings.push(top) }
+  found.readings.extend(flags.reversed())
   found.may_set = found.may_set or not found.readings.is_empty()
   found
 }

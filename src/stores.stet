@@ -1,6 +1,7 @@
 // Finds the fields in a value that's stored in a word.
+import ./bit { Bit, Wire }
 import ./layout { Span }
-import ./mixes { Mixes }
+import ./mixes { Mixes, Reading }
 import ./sources { FieldId, Sources }
 import ./syntax { Site }
 import ./value { Value }
@@ -8,6 +9,7 @@ import ./value { Value }
 pub data Store {
   path: List<Site>,  // The calls that lead to it from the traced function, and then its own site.
   value: Value,
+  condition: Bit?,  // The innermost that it depends on.
 }
 
 // Neighboring positions that are filled from one reading.
@@ -23,11 +25,30 @@ pub data Piece {
 // What a store does to the word.
 pub data Effect { pieces: List<Piece>, settable: u64 }
 
-// `number` is the store's place among those of its trace.
-pub fn Store.effect(self, number: Size, mixes: Mixes, sources: Sources) -> Effect {
+// Has the effect of each of one function's stores.
+pub fn effects(all: [Store], mixes: Mixes, sources: Sources) -> List<Effect> {
+  var zeroed = Map<Bit, u64>()
+  for store in all {
+    if store.condition is some(condition) {
+      zeroed.get_or_insert(condition, 0) |= store.value.mask_of(each => each is :zero)
+    }
+  }
+
+  List.filled_by(all.size, number => {
+    opposite = all[number].condition.map(each => zeroed.get(each.inverted()) else 0)
+    all[number].effect(number, opposite else 0, mixes, sources)
+  })
+}
+
+// A one is a flag where it's `zeroed` on the other way through its branch.
+fn Store.effect(self, number: Size, zeroed: u64, mixes: Mixes, sources: Sources) -> Effect {
   var settable: u64 = 0, single_bits = List<Piece>()
   for at, each in @value.own_bits() {
-    makeup = mixes.makeup(each, at, sources)
+    var makeup = mixes.makeup(each, at, sources)
+    if each is :one and (zeroed >> at) & 1 == 1 and @condition is some(:input(wire)) {
+      makeup.readings.push(Reading { wire, is_joined: true })
+    }
+
     if makeup.may_set { settable |= u64(1) << at }
     for rank, reading in makeup.readings {
       wire = reading.wire

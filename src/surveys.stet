@@ -12,9 +12,8 @@ pub fn of(word: WordCode, declarations: [Declaration]) -> Survey {
   for writer in word.writers {
     watched = tracer.watch(word.functions, writer.function, declarations)
     var pieces = List<Piece>()
-    for number, store in watched.stores {
-      if store.path.size > 1 { continue }  // It's another function's.
-      effect = store.effect(number, watched.mixes, watched.sources)
+    own = watched.stores.filter(store => store.path.size == 1)
+    for effect in stores.effects(own, watched.mixes, watched.sources) {
       settable |= effect.settable
       pieces.extend(effect.pieces)
     }

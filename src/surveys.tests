@@ -161,3 +161,67 @@ test "a variable that gets one of several constants is one reading" {
     `
   expect summary(code) == "7 always 0; 6:4 code (f); 3:0 always 0"
 }
+
+test "a flag has its condition's name, however it's written" {
+  body = each(
+    "if on \{ reg |= 6 }",
+    "if on \{ reg = 6 | reg }",
+    "if on \{ reg ^= 6 }",
+    "if on \{ reg |= 6 } else \{ reg &^= 6 }",
+    "if !on \{ reg &^= 6; return }; reg |= 6",
+    "if on \{ reg = 6 } else \{ reg = 0 }",
+    "if ready \{ if on \{ reg |= 6 } }",
+    "reg = 0; if on \{ reg |= 6 }",
+    "w := reg; if on \{ w |= 6 }; reg = w",
+    "var w uint8; if on \{ w += 6 }; reg = w",
+    "var w uint8; if on \{ w = 6 }; reg = reg&^6 | w",
+    "switch \{ case on: reg |= 6; default: reg &^= 6 }",
+  )
+
+  expect summary("func f(on, ready bool) \{ {body} }") == "7:3 always 0; 2:1 on (f); 0 always 0"
+}
+
+test "a flag collides with a field or another flag of its own function" {
+  body = each(
+    "w := m&1; if on \{ w |= 1 }; reg = w",
+    "reg = m&1; if on \{ reg |= 1 }",
+    "var w uint8; if !on \{ w |= m&1 } else \{ w |= 1 }; reg = w",
+    "w := reg | m&1; w &^= 1; if on \{ w |= 1 }; reg = w",
+  )
+
+  expect summary("func f(m uint8, on bool) \{ {body} }")
+    == "7:1 always 0; 0 m (f); 0 on (f); collision: m (f) and on (f) share bit 0"
+  expect summary(`func f(a, b bool) { w := reg; if a { w |= 1 }; if b { w |= 1 }; reg = w }`)
+    .ends_with("collision: a (f) and b (f) share bit 0")
+}
+
+test "ones that are always joined to the word's own bits are named set" {
+  body = each(
+    "reg |= 0x30",
+    "reg = reg&^0x30 | 0x30",
+    "w := reg; w |= 0x30; reg = w",
+    "if bad \{ panic(0) }; reg |= 0x30",
+    "for bad \{ if more() \{ break } }; reg |= 0x30",
+    "if bad \{ reg = 0 }; reg |= 0x30",
+  )
+
+  expect summary("func f(bad bool, more func() bool) \{ {body} }")
+    == "7:6 always 0; 5:4 set (f); 3:0 always 0"
+}
+
+test "other constants are no field" {
+  body = each(
+    "reg = 0x80 | m&1",
+    "reg = m&1; reg |= 0x80",
+    "reg = m&1; if on \{ reg = 0x80 }",
+    "reg = m&1; if on \{ reg &^= 2 }; reg ^= 0x80",
+    "if reg&0x80 == 0 \{ reg |= 0x80 } else \{ reg &^= 0x80 }; reg = reg&^1 | m&1",
+  )
+
+  expect summary("func f(m uint8, on bool) \{ {body} }") == "7 no field; 6:1 always 0; 0 m (f)"
+}
+
+test "a branch that adds to a reading sets no flag" {
+  expect summary(`func f(t uint8, cold bool) { if cold { t += 40 }; reg = t&63 }`)
+    == "7:6 always 0; 5:0 t (f)"
+}

@@ -6,6 +6,7 @@ type Watch {
   is_on: Bool = false,
   mixes: Mixes = Mixes(),
   stores: List<Store> = [],
+  condition: Bit? = none,     // The innermost that the running statement depends on.
   picks: Set<Value> = Set(),  // The values that are one constant or another, by the way taken.
 }
 
@@ -26,7 +27,8 @@ fn Tracer.read_word(edit self, expression: Expression) -> Traced {
 
 fn Tracer.store_word(edit self, expression: Expression, target: Str) -> Traced {
   stored = @evaluate(expression, target)
-  @watch.stores.push(Store { path: @calls + [expression.site], value: stored.value })
+  path = @calls + [expression.site]
+  @watch.stores.push(Store { path, value: stored.value, condition: @watch.condition })
 
   // A word also came in with an input that filled it.
   came_in =
@@ -63,42 +65,94 @@ data Operands { left: read Traced, right: read Traced, first_new: Size }
 
 // Records what an operator's answer is made of. A bit that hides some of that gets a new source.
 fn Tracer.explain(edit self, binary: Binary, operands: Operands, edit answer: Traced) {
+  @explain_unknowns(binary.operator, operands, answer.value)
+  if binary.operator is not :gate(:bit_or | :bit_xor) | :add { return }
+  var bits = @explain_ones(binary, operands.left.value, operands.right.value, answer.value)
+  join = Join {
+    id: @steps,
+    left: operands.left,
+    right: operands.right,
+    answer: answer.value,
+    is_update: binary.is_update,
+  }
+
+  for each in join.replacements(answer.history) {
+    if bits[each.at].is_fixed() or @replaces_itself(each) { continue }
+    bits[each.at] = @mixed_bit(:replaced(each.earlier.bit, bits[each.at]))
+  }
+
+  give_bits(edit answer, bits)
+}
+
+fn Tracer.explain_unknowns(edit self, operator: Operator, operands: Operands, answer: Value) {
   (left, right) = (operands.left.value, operands.right.value)
   involved = Set.of((left.wires() + right.wires()).map(wire => wire.source)).keys()
-  var bits = copy answer.value.bits
-  for at, each in answer.value.own_bits() {
+  for at, each in answer.own_bits() {
+    :input(wire) = each else continue
+    if wire.source < operands.first_new { continue }
     (a, b) = (left.bits[at], right.bits[at])
-    if each is :input(wire) and wire.source >= operands.first_new {
-      if binary.operator is :gate(_) {
-        @watch.mixes.note(each, :joined(a, b))
-      } else if involved is [only] {
-        @watch.mixes.note_base(wire.source, only)
-      } else if binary.operator is :add and not (a.is_fixed() and b.is_fixed()) {
-        @watch.mixes.note(each, :sum(a, b))
-      }
-    } else if binary.operator is :gate(:bit_or)
-        and each is :one
-        and not (a.is_fixed() and b.is_fixed()) {
+    if operator is :gate(_) {
+      @watch.mixes.note(each, :joined(a, b))
+    } else if involved is [only] {
+      @watch.mixes.note_base(wire.source, only)
+    } else if operator is :add and not (a.is_fixed() and b.is_fixed()) {
+      @watch.mixes.note(each, :sum(a, b))
+    }
+  }
+}
+
+// A one that's joined in may stand for a flag, and with `|` it hides what the other side has there.
+fn Tracer.explain_ones(
+  edit self,
+  binary: Binary,
+  left: Value,
+  right: Value,
+  answer: Value,
+) -> [Bit; 64] {
+  is_or = binary.operator is :gate(:bit_or)
+  is_word_last = is_or
+    and @watch.mixes.holding(left.own_bits()) is :nothing
+    and @watch.mixes.holding(right.own_bits()) is not :nothing
+  (word, ones) = if is_word_last { (right, left) } else { (left, right) }
+  flag = if ones.own_bits().has(:one) { @flag_for(binary, word, ones) } else { none }
+  var bits = answer.bits
+  for at in 0..answer.shape.width {
+    (a, b) = (word.bits[at], ones.bits[at])
+    if b is :one and flag is some(condition) {
+      bits[at] = @mixed_bit(:flag(if is_or { a } else { bits[at] }, condition))
+    } else if is_or and bits[at] is :one and not (a.is_fixed() and b.is_fixed()) {
       bits[at] = @mixed_bit(:joined(a, b))
     }
   }
 
-  if binary.operator is :gate(:bit_or | :bit_xor) | :add {
-    join = Join {
-      id: @steps,
-      left: operands.left,
-      right: operands.right,
-      answer: answer.value,
-      is_update: binary.is_update,
-    }
+  bits
+}
 
-    for each in join.replacements(answer.history) {
-      if bits[each.at].is_fixed() or @replaces_itself(each) { continue }
-      bits[each.at] = @mixed_bit(:replaced(each.earlier.bit, bits[each.at]))
-    }
+// What the ones stand for, if they're a field once they're joined to `word`.
+fn Tracer.flag_for(edit self, binary: Binary, word: Value, ones: Value) -> Wire? {
+  is_or = binary.operator is :gate(:bit_or)
+  is_switch = binary.is_update and ones.is_fixed()
+  holding = @watch.mixes.holding(word.own_bits())
+  if holding is :nothing {
+    // A branch that adds to a count or to a reading only changes that.
+    is_packed = not word.is_fixed() and not @sources.is_whole(word)
+    :input(wire) = try @flag else return none
+    return if is_switch and (is_or or is_packed) { wire } else { none }
   }
 
-  give_bits(edit answer, bits)
+  if @watch.condition is some(:input(wire)) {
+    return if is_or or is_switch { wire } else { none }
+  }
+
+  if not (is_or and holding is :came_in) { return none }
+  Wire { source: @sources.add_reading("set", 1, :computed, [@sources.bases.of("|")]), index: 0 }
+}
+
+// What follows `if bad { return }` depends on that condition too. A panic doesn't count.
+fn Tracer.note_early_exit(edit self, opening: Opening, condition: Bit, after_true: Path) {
+  if after_true.is_reachable != @path.is_reachable and @departures() > opening.departures {
+    @watch.condition = if @path.is_reachable { condition.inverted() } else { condition }
+  }
 }
 
 fn Tracer.mixed_bit(edit self, take mix: Mix) -> Bit {
