@@ -139,13 +139,16 @@ fn Tracer.repeat(edit self, repeated: Loop) {
   }
 
   assigned = repeated.assigned + if @frame.is_setter { @borrowed_slots() } else { [] }
+  before: Path? = if @watch.is_on { @path } else { none }
   @forget(assigned)
   @forget_memory()
   start = copy @path
+  if before is some(entry) { note_arrival(edit @watch.mixes, start, entry, assigned) }
   clearings = @clearings
   first_setting = @flags.settings.size
   outer_leavers = replace(edit @frame.leaving, Map())
   var after_pass = @any_pass(repeated)
+  if @watch.is_on { note_arrival(edit @watch.mixes, start, after_pass, assigned) }
 
   // What one pass clears, or switches as a flag, may be a field that an earlier one joined.
   if @steps > most_steps {
@@ -155,6 +158,7 @@ fn Tracer.repeat(edit self, repeated: Loop) {
     @path = start
     @carry_fields(after_pass, assigned)
     after_pass = @any_pass(repeated)
+    if @watch.is_on { note_arrival(edit @watch.mixes, start, after_pass, assigned) }
   }
 
   @carry_fields(after_pass, assigned)

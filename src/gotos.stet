@@ -7,6 +7,7 @@ type Jumps {
   landed: Set<Label> = Set(),
   // Those that have gone to a landing which was already traced.
   backward: Map<Label, Site> = Map(),
+  watched: Map<Label, Path> = Map(),  // The way on from each landing, if a word is being watched.
 }
 
 // A goto that goes back may take a field to code that clears it. So the function is then traced
@@ -35,6 +36,10 @@ fn Tracer.jump(edit self, label: Label, site: Site) {
   edit jumps = @frame.jumps
   jumps.ways.get_or_insert(label, []).push(@path)
   if jumps.landed.has(label) { jumps.backward[label] = site }
+  if jumps.watched.get(label) is some(start) {
+    note_arrival(edit @watch.mixes, start, @path, start.locals.keys())
+  }
+
   @ended.push(@path.way)
   @end_path()
 }
@@ -51,6 +56,9 @@ fn Tracer.land(edit self, label: Label) {
   @forget(slots)
   for arrival in arrivals { @carry_fields(arrival, slots) }
   for slot in slots { @note_unchanged(slot, arrivals) }
+  if not @watch.is_on { return }
+  for arrival in arrivals { note_arrival(edit @watch.mixes, @path, arrival, slots) }
+  @frame.jumps.watched[label] = @path
 }
 
 // If a local is the same on all the ways to a landing, its new bits are still the same fields.

@@ -45,6 +45,21 @@ pub fn Mixes.note_word(edit self, named: Bit, held: Bit, holding: Holding) {
   @holdings[wire.source] = holding
 }
 
+// For a variable whose bits were forgotten, and a value that it may really have there. The first is
+// the one that it had before.
+pub fn Mixes.add_choice(edit self, forgotten: Value, choice: Value) {
+  :input(lowest) = forgotten.bits[0] else panic("it has been given a source")
+  if not @by_wire.has(lowest) and sources_of([choice]) is [only] { @note_base(lowest.source, only) }
+  for at, each in forgotten.own_bits() {
+    earlier = @by_wire.get(Wire { ..lowest, index: at })?.parts() else []
+    @note(each, :chosen(earlier + [choice.bits[at]]))
+  }
+}
+
+pub fn sources_of(values: [Value]) -> List<Size> {
+  Set.of(values.flat_map(each => each.wires()).map(wire => wire.source)).keys()
+}
+
 pub fn Mixes.note_base(edit self, source: Size, operand: Size) {
   @bases[source] = @base_of(operand)
 }
@@ -89,6 +104,10 @@ fn Mixes.choices(self, first: Wire) -> List<Bit> {
   }
 
   found
+}
+
+fn Mixes.is_made_from(self, traced: Bit, base: Size) -> Bool {
+  traced is :input(wire) and @bases.get(wire.source) == base and not @by_wire.has(wire.upright())
 }
 
 // Of the choices that are versions of one reading, as `t` and `-t` are, only one is kept.
@@ -155,10 +174,12 @@ pub fn Mixes.makeup(self, stored: Bit, at: Position, sources: Sources) -> Makeup
         waiting.push((under, is_joined))
       }
       :chosen(_) => {
+        // A variable that's only a constant or a count of its own is a reading itself.
         choices = @choices(wire.upright())
-        varying = @distinct(choices, sources)
-        found.may_set = found.may_set or choices.has(:one)
-        if varying.is_empty() and choices.has(:one) { found.readings.push(itself) }
+        varying = @distinct(choices.filter(each => not @is_made_from(each, wire.source)), sources)
+        is_own = choices.any(each => each is :one or @is_made_from(each, wire.source))
+        found.may_set = found.may_set or is_own
+        if is_own and varying.is_empty() { found.readings.push(itself) }
         for each in reverse varying { waiting.push((each, is_joined)) }
       }
     }

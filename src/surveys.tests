@@ -225,3 +225,33 @@ test "a branch that adds to a reading sets no flag" {
   expect summary(`func f(t uint8, cold bool) { if cold { t += 40 }; reg = t&63 }`)
     == "7:6 always 0; 5:0 t (f)"
 }
+
+test "a local keeps its fields through a loop or a goto" {
+  body = each(
+    "for more() \{ w |= (m&7)<<4 }",
+    "for \{ w = w&^0x70 | (m&7)<<4; if more() \{ break } }",
+    "for more() \{ for more() \{ w ^= (m&7)<<4 } }",
+    "next := w; for more() \{ w = next; next |= (m&7)<<4 }",
+    "w |= (m&7)<<4; if more() \{ goto done }; println(); done:",
+    "again: if more() \{ w |= (m&7)<<4; goto again }",
+  )
+
+  code = "func f(g, m uint8, more func() bool) \{ w := {each("uint8(0)", "reg")}; w |= g<<6; {body}\nreg = w }"
+  expect summary(code)
+    == "7:6 g (f); 6:4 m (f); 3:0 always 0; collision: g (f) and m (f) share bit 6"
+}
+
+test "a loop's passes fill one field with one reading" {
+  expect summary(
+    `func f(xs []uint8) { var w uint8; for _, x := range xs { w = w<<4 | x&3 }; reg = w }`
+  ) == "7:6 always 0; 5:4 x (f); 3:2 always 0; 1:0 x (f)"
+  expect summary(`func f(n uint8) { for n > 100 { n /= 3 }; reg = n&3 }`)
+    == "7:2 always 0; 1:0 n (f)"
+  expect summary(`func f(more func() bool) { var n uint8; for more() { n++ }; reg |= n&3 }`)
+    == "7:2 always 0; 1:0 n (f)"
+}
+
+test "a loop that moves the word's own bits may set the others" {
+  expect summary(`func f(more func() bool) { w := reg&1; for more() { w <<= 1 }; reg = w }`)
+    == "7:1 reg (f); 0 always 0"
+}

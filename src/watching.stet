@@ -86,7 +86,7 @@ fn Tracer.explain(edit self, binary: Binary, operands: Operands, edit answer: Tr
 
 fn Tracer.explain_unknowns(edit self, operator: Operator, operands: Operands, answer: Value) {
   (left, right) = (operands.left.value, operands.right.value)
-  involved = Set.of((left.wires() + right.wires()).map(wire => wire.source)).keys()
+  involved = mixes.sources_of([left, right])
   for at, each in answer.own_bits() {
     :input(wire) = each else continue
     if wire.source < operands.first_new { continue }
@@ -163,11 +163,19 @@ fn Tracer.mixed_bit(edit self, take mix: Mix) -> Bit {
 }
 
 // Where two ways meet, a value is `mixed`, and then `named` once its unknown bits have a source.
-fn note_choices(edit mixes: Mixes, on_first: Value, on_second: Value, mixed: Value, named: Value) {
+fn note_choices(edit known: Mixes, on_first: Value, on_second: Value, mixed: Value, named: Value) {
   for at, each in mixed.own_bits() {
     if each is :unknown {
-      mixes.note(named.bits[at], :chosen([on_first.bits[at], on_second.bits[at]]))
+      known.note(named.bits[at], :chosen([on_first.bits[at], on_second.bits[at]]))
     }
+  }
+}
+
+// The locals that were forgotten on the way `start` may have what they had on the way `arrival`.
+fn note_arrival(edit known: Mixes, start: Path, arrival: Path, slots: [Slot]) {
+  for slot in slots {
+    held = arrival.locals.get(slot) else continue
+    known.add_choice(start.locals[slot].traced.value, arrival.facts.refine(held.traced.value))
   }
 }
 
