@@ -11,12 +11,14 @@ pub type Mix =
   | replaced(earlier: Bit, later: Bit)  // The earlier was cleared to make room.
   | flag(under: Bit, condition: Wire)   // A constant's one, which stands for the condition.
   | chosen(List<Bit>)                   // It's one of these, by the way that was taken.
+  | open                                // It comes of a mask or a shift that isn't a constant.
 
 fn Mix.parts(self) -> List<Bit> {
   match self {
     :word(held) | :flag(held, _) => [held]
     :joined(a, b) | :sum(a, b) | :replaced(a, b) => [a, b]
     :chosen(each) => each
+    :open => []
   }
 }
 
@@ -136,6 +138,7 @@ pub data Reading { wire: Wire, is_joined: Bool }
 pub data Makeup {
   readings: List<Reading> = [],  // In the order of the code.
   may_set: Bool = false,         // It may be one, though the word's own bit there is zero.
+  is_open: Bool = false,
 }
 
 pub fn Mixes.makeup(self, stored: Bit, at: Position, sources: Sources) -> Makeup {
@@ -173,6 +176,7 @@ pub fn Mixes.makeup(self, stored: Bit, at: Position, sources: Sources) -> Makeup
         if not is_toggle { flags.push(Reading { wire: condition, is_joined: true }) }
         waiting.push((under, is_joined))
       }
+      :open => found.is_open = true
       :chosen(_) => {
         // A variable that's only a constant or a count of its own is a reading itself.
         choices = @choices(wire.upright())
@@ -188,6 +192,6 @@ pub fn Mixes.makeup(self, stored: Bit, at: Position, sources: Sources) -> Makeup
   // The top bits of a sum are a reading of their own.
   if found.readings.is_empty() and carry is some(top) { found.readings.push(top) }
   found.readings.extend(flags.reversed())
-  found.may_set = found.may_set or not found.readings.is_empty()
+  found.may_set = found.may_set or found.is_open or not found.readings.is_empty()
   found
 }

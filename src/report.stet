@@ -4,7 +4,7 @@ import ./layout
 import ./ledger { Finding }
 import ./sources { Sources }
 import ./surveys { Survey }
-import ./syntax { Function, WordPackage }
+import ./syntax { Function, WordCode, WordPackage }
 import ./tracer { Trace }
 import ./value { Shape }
 import ./widths { Declaration }
@@ -97,20 +97,23 @@ pub fn build(
 pub fn of_words(file_names: [Text], code: WordPackage, declarations: [Declaration]) -> Report {
   var report = Report {}
   for word in code.words {
-    place = "{file_names[word.site.file]}:{word.site.line}"
-    heading = "== {word.site.text} ({word.shape.name}, {place})"
-    report.add_survey(heading, surveys.of(word, declarations))
+    report.add_survey(word, surveys.of(word, declarations), file_names)
   }
 
   report.problems.append(unused_widths(code.whole.functions, declarations))
   report
 }
 
-fn Report.add_survey(edit self, heading: Str, survey: Survey) {
-  @add([Text(heading)] + survey.chart.draw())
+fn Report.add_survey(edit self, word: WordCode, survey: Survey, file_names: [Text]) {
+  (name, place) = (word.site.text[..], "{file_names[word.site.file]}:{word.site.line}")
+  @add(["== {name} ({word.shape.name}, {place})"] + survey.chart.draw())
   collisions = survey.chart.collisions()
   @finding_count += collisions.size
   if not collisions.is_empty() { @add(collisions) }
+  for gap in survey.gaps {
+    reason = "`{gap.site.text}` in {gap.function} {gap.cause.reason}"
+    @problems.push("{gap.site.locate(file_names)}: {name} isn't fully traced: {reason}")
+  }
 }
 
 // Those of a function that isn't traced can't be checked, and have no effect on a layout.

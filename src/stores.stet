@@ -1,5 +1,5 @@
 // Finds the fields in a value that's stored in a word.
-import ./bit { Bit, Wire }
+import ./bit { Bit, Position }
 import ./layout { Span }
 import ./mixes { Mixes, Reading }
 import ./sources { FieldId, Sources }
@@ -16,80 +16,111 @@ pub data Store {
 pub data Piece {
   reading: FieldId,
   bits: Span,
-  base: Size,  // The source that the reading is, or is worked out from alone.
-  is_joined: Bool,
+  base: Size,           // The source that the reading is, or is worked out from alone.
+  joined: u64,          // The positions where it meets something else that varies.
   indexes: [u8; 64],    // Which of the reading's bits each position has.
   order: (Size, Size),  // That of the store that fills its top bit, and its own in that store.
 }
 
-// What a store does to the word.
-pub data Effect { pieces: List<Piece>, settable: u64 }
+// What one function stores, also by its calls.
+pub data Watched {
+  stores: List<Store>,
+  mixes: Mixes,
+  sources: Sources,
+  parameter_count: Size,  // The parameters are the first sources.
+}
 
-// Has the effect of each of one function's stores.
-pub fn effects(all: [Store], mixes: Mixes, sources: Sources) -> List<Effect> {
+// Whether a store says where its fields go. If it doesn't, a caller may.
+pub type Placing =
+  | fixed
+  | handed  // Its whole value is a parameter.
+  | open    // It has a mask or a shift that isn't a constant.
+
+// What a store does to the word.
+pub data Effect { path: List<Site>, pieces: List<Piece>, settable: u64, placing: Placing }
+
+pub fn Watched.effects(self) -> List<Effect> {
   var zeroed = Map<Bit, u64>()
-  for store in all {
+  for store in @stores {
     if store.condition is some(condition) {
       zeroed.get_or_insert(condition, 0) |= store.value.mask_of(each => each is :zero)
     }
   }
 
-  List.filled_by(all.size, number => {
-    opposite = all[number].condition.map(each => zeroed.get(each.inverted()) else 0)
-    all[number].effect(number, opposite else 0, mixes, sources)
+  List.filled_by(@stores.size, number => {
+    opposite = @stores[number].condition.map(each => zeroed.get(each.inverted()) else 0)
+    @effect(number, opposite else 0)
   })
 }
 
 // A one is a flag where it's `zeroed` on the other way through its branch.
-fn Store.effect(self, number: Size, zeroed: u64, mixes: Mixes, sources: Sources) -> Effect {
-  var settable: u64 = 0, single_bits = List<Piece>()
-  for at, each in @value.own_bits() {
-    var makeup = mixes.makeup(each, at, sources)
-    if each is :one and (zeroed >> at) & 1 == 1 and @condition is some(:input(wire)) {
+fn Watched.effect(self, number: Size, zeroed: u64) -> Effect {
+  store = @stores[number]
+  var settable: u64 = 0, is_open = false, single_bits = List<Piece>()
+  for at, each in store.value.own_bits() {
+    var makeup = @mixes.makeup(each, at, @sources)
+    if each is :one and (zeroed >> at) & 1 == 1 and store.condition is some(:input(wire)) {
       makeup.readings.push(Reading { wire, is_joined: true })
     }
 
     if makeup.may_set { settable |= u64(1) << at }
-    for rank, reading in makeup.readings {
-      wire = reading.wire
-      single_bits.push(Piece {
-        reading: sources.of(wire).field(),
-        bits: Span { low: at, width: 1 },
-        base: mixes.base_of(wire.source),
-        is_joined: reading.is_joined,
-        indexes: [u8(wire.index); 64],
-        order: (number, rank),
-      })
-    }
+    is_open = is_open or makeup.is_open
+    for rank, reading in makeup.readings { single_bits.push(@piece(reading, at, (number, rank))) }
   }
 
-  // Bits that were shifted together are joined first, in case a reading is also there a second
-  // time.
-  pieces = joined_by(single_bits, piece => (piece.reading, piece.shift()))
-  Effect { pieces: pieces.filter(piece => not @is_load(piece, sources)), settable }
+  // Bits that were shifted together are merged first, in case their reading is there twice.
+  pieces = merged_by(single_bits, piece => (piece.reading, piece.shift()))
+  is_open = is_open or pieces.any(piece => @is_mask(piece, store))
+  placing: Placing = if is_open {
+    :open
+  } else if pieces.any(piece => @is_load(piece, store) and piece.base < @parameter_count) {
+    :handed
+  } else {
+    :fixed
+  }
+
+  fields = pieces.filter(piece => not (@is_load(piece, store) or is_open and piece.fills(store)))
+  Effect { path: store.path, pieces: fields, settable, placing }
 }
 
+fn Watched.piece(self, reading: Reading, at: Position, order: (Size, Size)) -> Piece {
+  Piece {
+    reading: @sources.of(reading.wire).field(),
+    bits: Span { low: at, width: 1 },
+    base: @mixes.base_of(reading.wire.source),
+    joined: if reading.is_joined { u64(1) << at } else { 0 },
+    indexes: [u8(reading.wire.index); 64],
+    order,
+  }
+}
+
+fn Piece.fills(self, store: Store) -> Bool { @bits.width == store.value.shape.width }
+
 // Whether the whole word is loaded from one input.
-fn Store.is_load(self, piece: Piece, sources: Sources) -> Bool {
-  piece.bits.width == @value.shape.width
-    and not piece.is_joined
-    and sources.at(piece.base).origin.is_input
+fn Watched.is_load(self, piece: Piece, store: Store) -> Bool {
+  piece.fills(store) and piece.joined == 0 and @sources.at(piece.base).origin.is_input
+}
+
+// In `reg |= bits`, nothing makes room for a field, and nothing says which bits are meant.
+fn Watched.is_mask(self, piece: Piece, store: Store) -> Bool {
+  piece.joined.count_ones() == store.value.shape.width
+    and @mixes.holding(store.value.own_bits()) is :came_in
 }
 
 fn Piece.shift(self) -> Int { @bits.low - Int(@indexes[@bits.low]) }
 
 // The fields that one function's pieces make up, in the order of its code.
 pub fn fields_of(pieces: [Piece]) -> List<Piece> {
-  joined_by(pieces, piece => piece.reading).sorted_by(piece => piece.order)
+  merged_by(pieces, piece => piece.reading).sorted_by(piece => piece.order)
 }
 
-fn joined_by<K: Key + Copy>(pieces: [Piece], key: fn(Piece) -> K) -> List<Piece> {
+fn merged_by<K: Key + Copy>(pieces: [Piece], key: fn(Piece) -> K) -> List<Piece> {
   var groups = Map<K, List<Piece>>()
   for piece in pieces {
     edit group = groups.get_or_insert(key(piece), [])
     var grown = copy piece, others = List<Piece>()
     for other in group {
-      if grown.fits_with(other) { grown = grown.joined(other) } else { others.push(other) }
+      if grown.fits_with(other) { grown = grown.merged(other) } else { others.push(other) }
     }
 
     others.push(grown)
@@ -105,11 +136,11 @@ fn Piece.fits_with(self, other: Piece) -> Bool {
   low == high + 1 or low <= high and @indexes[low..high + 1] == other.indexes[low..high + 1]
 }
 
-fn Piece.joined(self, other: Piece) -> Piece {
+fn Piece.merged(self, other: Piece) -> Piece {
   var indexes = @indexes
   for at in other.bits.low..=other.bits.high() { indexes[at] = other.indexes[at] }
   top = if (-@bits.high(), @order) < (-other.bits.high(), other.order) { self } else { other }
   low = min(@bits.low, other.bits.low)
   bits = Span { low, width: top.bits.high() - low + 1 }
-  Piece { ..top, bits, is_joined: @is_joined or other.is_joined, indexes }
+  Piece { ..top, bits, joined: @joined | other.joined, indexes }
 }

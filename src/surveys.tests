@@ -255,3 +255,80 @@ test "a loop that moves the word's own bits may set the others" {
   expect summary(`func f(more func() bool) { w := reg&1; for more() { w <<= 1 }; reg = w }`)
     == "7:1 reg (f); 0 always 0"
 }
+
+const general_setters = `
+  func put(mask uint8, at uint, v uint8) { reg = reg&^mask | v<<at&mask }
+  func inSteps(mask, v uint8) { reg &^= mask; reg |= v }
+  func write(v uint8) { println(v); reg = v }
+  func nibble(at uint, v uint8) { put(15<<at, at, v) }
+  func raise(bits uint8) { reg |= bits }
+  func bit(n int) { reg |= 1<<n }
+  func none() { put(0, 0, 0); inSteps(0, 0); write(0); nibble(8, 0); raise(0); bit(8) }
+  `
+
+test "a general setter counts for its callers, and theirs add none" {
+  call = each(
+    "put(0x70, 4, m)",
+    "inSteps(0x70, (m&7)<<4)",
+    "write(reg&^0x70 | (m&7)<<4)",
+    "nibble(4, m&7)",
+    "raise((m&7)<<4)",
+  )
+
+  code = "{general_setters}\nfunc f(m uint8) \{ {call} }\nfunc menu(v uint8) \{ f(v); f(5) }"
+  expect summary(code) == "7 always 0; 6:4 m (f); 3:0 always 0"
+}
+
+test "a general setter's constants are its caller's flags and set bits" {
+  call = each("put(4, 2, 1)", "write(reg | 4)", "raise(4)", "bit(2)")
+  expect summary("{general_setters}\nfunc f() \{ {call} }\nfunc g(on bool) \{ if on \{ {call} } }")
+    == "7:3 always 0; 2 set (f); 2 on (g); 1:0 always 0; collision: set (f) and on (g) share bit 2"
+}
+
+test "a store that a general setter fixes itself is its own" {
+  code = `
+    func put(mask, v uint8) { reg = reg&^mask | v&mask; reg |= 0x80 }
+    func f(a uint8) { put(3, a) }
+    func g(b uint8) { put(12, b<<2) }
+    `
+  expect summary(code) == "7 set (put); 6:4 always 0; 3:2 b (g); 1:0 a (f)"
+}
+
+test "a constructor, and a setter of a word that comes from a call, count for their callers" {
+  code = `
+    type Dev struct{ w uint8 }
+    var find func() *Dev
+    func literal(w uint8) *Dev { return &Dev{w} }
+    func logged(w uint8) *Dev { println(); d := new(Dev); d.w = w; return d }
+    func (d *Dev) put(at uint, v uint8) { d.w |= v<<at }
+    func f(a, b, c uint8) { literal(a&1); _ = logged(b&2); find().put(2, c&1) }
+    `
+  expect layout_of(code, "Dev.w") == ["7:3 always 0", "2 c (f)", "1 b (f)", "0 a (f)"]
+}
+
+test "another package may hand an exported general setter anything" {
+  expect summary(
+    `func Put(at uint, v uint8) { reg |= v<<at&0x7F }; func f(m uint8) { Put(0, m&7) }`
+  ) == "7 always 0; 6:3 no field; 2:0 m (f)"
+}
+
+test "a mask or a shift that's left open makes the layout incomplete" {
+  (store, quoted) = each(
+    ("reg |= 1<<n", "reg |= 1<<n"),
+    ("reg |= 0x80>>n", "reg |= 0x80>>n"),
+    ("reg |= n", "reg |= n"),
+    ("reg &^= n", "reg &^= n"),
+    ("raise(n)", "raise(n), which runs reg |= bits"),
+    ("put(n, 0, m)", "put(n, 0, m), which runs reg&^mask | v<<at&mask"),
+  )
+
+  found = layout_of("var reg uint8\n{general_setters}\nfunc f(m, n uint8) \{ reg |= m&3; {store} }")
+  expect found[..2] == ["7:2 no field", "1:0 m (f)"] and found.size == 3
+  expect found[2].ends_with(
+    "reg isn't fully traced: `{quoted}` in f has a mask or a shift that's left open"
+  )
+}
+
+test "a reading that's picked out by any shift is still one field" {
+  expect summary(`func f(x, n uint8) { reg = reg&^3 | x>>n&3 }`) == "7:2 always 0; 1:0 x>>n (f)"
+}

@@ -82,12 +82,16 @@ func reduceFor(word *gosource.Word, name string) WordCode {
 	l, all := &lowering{Package: word.Package}, newLowerings(word)
 	code := WordCode{Site: l.siteAt(word.Declared.Pos(), name), Shape: l.shape(word.Declared.Type())}
 	for _, routine := range word.Routines {
-		if word.Writers[routine] && all.of(word.Package, routine).function.Obstacle == nil {
-			code.Writers = append(code.Writers, Writer{routine.Index})
+		if word.Writers[routine] {
+			all.of(word.Package, routine)
 		}
 	}
+	isCalled := word.Callees(all.followed)
 	for _, routine := range word.Routines {
 		function := all.known[routine].function
+		if word.Writers[routine] && function.Obstacle == nil {
+			code.Writers = append(code.Writers, Writer{routine.Index, isCalled[routine], routine.IsExported()})
+		}
 		function.Site = l.siteAt(routine.Pos, routine.Name)
 		code.Functions = append(code.Functions, function)
 	}
@@ -110,6 +114,7 @@ type lowering struct {
 	scopes   []scope // The innermost is last.
 	deferred []ast.Expr
 	hasGoto  bool
+	followed []ast.Node // See lowerings.
 
 	arguments      int // How many calls' arguments are being reduced.
 	depth, deepest int // See mostDepth.
@@ -136,10 +141,12 @@ type lowered struct {
 type lowerings struct {
 	word  *gosource.Word
 	known map[*gosource.Routine]lowered
+
+	followed map[ast.Node]bool // The calls that are traced in place, by functions that are traced.
 }
 
 func newLowerings(word *gosource.Word) lowerings {
-	return lowerings{word, map[*gosource.Routine]lowered{}}
+	return lowerings{word, map[*gosource.Routine]lowered{}, map[ast.Node]bool{}}
 }
 
 func (all lowerings) of(p *gosource.Package, routine *gosource.Routine) lowered {
@@ -195,6 +202,9 @@ func lower(p *gosource.Package, others lowerings, routine *gosource.Routine) (fu
 	l.emit(StatementFinish{})
 	function.Locals, function.Forms, function.HasGoto = l.locals, l.forms, l.hasGoto
 	function.Body, function.Bodies = len(l.bodies), append(l.bodies, l.emitted)
+	for _, node := range l.followed {
+		others.followed[node] = true
+	}
 	return function, l.deepest
 }
 
@@ -566,7 +576,7 @@ func (l *lowering) effects(expressions ...ast.Expr) {
 func (l *lowering) operands(e ast.Expr) {
 	switch e := e.(type) {
 	case *ast.CallExpr:
-		if setter, _ := l.Setter(e); setter != nil {
+		if setter, _ := l.setter(e); setter != nil {
 			l.callHelper(e)
 		} else {
 			l.call(e)
@@ -645,6 +655,13 @@ func (l *lowering) call(e *ast.CallExpr) {
 	}
 }
 
+func (l *lowering) setter(e *ast.CallExpr) (*gosource.Routine, []ast.Expr) {
+	if l.word != nil {
+		return l.word.Setter(e)
+	}
+	return l.Setter(e)
+}
+
 // callHelper returns a value for each result that's a scalar. If the call isn't one to trace in
 // place, it emits nothing and returns nil.
 func (l *lowering) callHelper(source ast.Expr) []*Expression {
@@ -652,7 +669,7 @@ func (l *lowering) callHelper(source ast.Expr) []*Expression {
 	if !ok {
 		return nil
 	}
-	helper, arguments := l.Setter(e)
+	helper, arguments := l.setter(e)
 	call := Call{Site: l.site(e), IsSetter: helper != nil}
 	if !call.IsSetter {
 		if helper, arguments = l.Helper(e); helper == nil || !slices.ContainsFunc(helper.Results, l.holdsScalar) {
@@ -693,6 +710,7 @@ func (l *lowering) callHelper(source ast.Expr) []*Expression {
 		}
 	}
 	l.emit(StatementCall{call})
+	l.followed = append(l.followed, e)
 	return results
 }
 

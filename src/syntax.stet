@@ -223,7 +223,11 @@ pub data WordCode {
 }
 
 // A function that's traced, and that may store the word, itself or by its calls.
-pub data Writer { function: Size }
+pub data Writer {
+  function: Size,
+  is_called: Bool,  // A call of it is followed, in a function that's traced.
+  is_exported: Bool,
+}
 
 pub data WordPackage { whole: Package, words: List<WordCode> }
 

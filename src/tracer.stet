@@ -21,7 +21,7 @@ import ./operators
 import ./overwrites { Overwrite, Overwrites }
 import ./reads { Readers, Route }
 import ./sources { Origin, Sources, is_true_or_new }
-import ./stores { Store }
+import ./stores { Store, Watched }
 import ./syntax {
   Binary, Body, Branch, Call, Comparison, Expression, Form, Function, Label, Lead, Link, Load, Loan,
   Local, Logical, Loop, Operator, Output, Outside, Place, Reads, Reference, Site, Slot, Unplaced,

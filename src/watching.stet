@@ -10,14 +10,17 @@ type Watch {
   picks: Set<Value> = Set(),  // The values that are one constant or another, by the way taken.
 }
 
-pub data Watched { stores: List<Store>, mixes: Mixes, sources: Sources }
-
 // For the functions of a `WordCode`.
 pub fn watch(functions: [Function], index: Size, declarations: [Declaration]) -> Watched {
   var tracer = Tracer { functions, traced: index, frame: Frame { function: index }, declarations }
   tracer.watch.is_on = true
   tracer.run_alone()
-  Watched { stores: tracer.watch.stores, mixes: tracer.watch.mixes, sources: tracer.sources }
+  Watched {
+    stores: tracer.watch.stores,
+    mixes: tracer.watch.mixes,
+    sources: tracer.sources,
+    parameter_count: functions[index].parameters.size,
+  }
 }
 
 fn Tracer.read_word(edit self, expression: Expression) -> Traced {
@@ -91,13 +94,24 @@ fn Tracer.explain_unknowns(edit self, operator: Operator, operands: Operands, an
     :input(wire) = each else continue
     if wire.source < operands.first_new { continue }
     (a, b) = (left.bits[at], right.bits[at])
-    if operator is :gate(_) {
+    if is_open(operator, left, right) {
+      @watch.mixes.note(each, :open)
+    } else if operator is :gate(_) {
       @watch.mixes.note(each, :joined(a, b))
     } else if involved is [only] {
       @watch.mixes.note_base(wire.source, only)
     } else if operator is :add and not (a.is_fixed() and b.is_fixed()) {
       @watch.mixes.note(each, :sum(a, b))
     }
+  }
+}
+
+// For an operator that leaves bits unknown. A shift to the right only picks from a reading.
+fn is_open(operator: Operator, left: Value, right: Value) -> Bool {
+  match operator {
+    :gate(gate) => gate is :bit_and | :and_not
+    :shift(direction) => not right.is_fixed() and (direction is :left or left.is_fixed())
+    :add | :subtract | :multiply | :divide(_) => false
   }
 }
 

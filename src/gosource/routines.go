@@ -120,6 +120,12 @@ func (r *Routine) Owns(variable *types.Var) bool {
 	return r.node != nil && declares(r.node, variable)
 }
 
+// IsExported reports whether another package may call the routine by its name.
+func (r *Routine) IsExported() bool {
+	decl, ok := r.node.(*ast.FuncDecl)
+	return ok && decl.Name.IsExported()
+}
+
 // ResultLabel returns what the report calls the result at index i.
 func (r *Routine) ResultLabel(i int) string {
 	switch name := r.Results[i].Name(); {

@@ -25,11 +25,14 @@ func (p *Package) Setter(call *ast.CallExpr) (*Routine, []ast.Expr) {
 			return nil, nil
 		}
 	}
-	var written []ast.Expr
+	return routine, asWritten(arguments)
+}
+
+func asWritten(arguments []argument) (written []ast.Expr) {
 	for _, a := range arguments {
 		written = append(written, a.written)
 	}
-	return routine, written
+	return written
 }
 
 func (p *Package) isSetter(routine *Routine) bool {

@@ -16,6 +16,7 @@ type Word struct {
 
 	owner   types.Type // It's nil for a package variable.
 	parents map[ast.Node]ast.Node
+	follows map[*Routine]bool
 }
 
 // FindWord takes a name such as reg or Dev.status.
@@ -24,7 +25,7 @@ func (p *Package) FindWord(name string) (*Word, error) {
 	if declared == nil {
 		return nil, fmt.Errorf("--word: %s isn't an integer that's a package variable or a struct type's field", name)
 	}
-	w := &Word{Package: p, Declared: declared, owner: owner}
+	w := &Word{Package: p, Declared: declared, owner: owner, follows: map[*Routine]bool{}}
 	w.findParents()
 	w.findWriters()
 	return w, nil
@@ -151,6 +152,22 @@ func (w *Word) findWriters() {
 	w.Writers = w.withCallers(func(call *ast.CallExpr) []*Routine { return []*Routine{w.declared[w.callee(call)]} }, w.isStore)
 }
 
+// Setter is like the package's. It also follows any other writer that can be, such as a constructor,
+// and needn't tie a word to its caller's name for it.
+func (w *Word) Setter(call *ast.CallExpr) (*Routine, []ast.Expr) {
+	routine, arguments := w.declared[w.callee(call)], w.arguments(call)
+	if routine == nil || w.postponed[call] || len(arguments) != len(routine.Parameters) {
+		return nil, nil
+	}
+	if _, isKnown := w.follows[routine]; !isKnown {
+		w.follows[routine] = w.isSetter(routine) || w.Writers[routine] && w.canBeFollowed(routine)
+	}
+	if !w.follows[routine] {
+		return nil, nil
+	}
+	return routine, asWritten(arguments)
+}
+
 // withCallers returns the routines that have a node which passes the test, and those that lead to them.
 func (p *Package) withCallers(callees func(*ast.CallExpr) []*Routine, test func(ast.Node) bool) map[*Routine]bool {
 	found, callers := map[*Routine]bool{}, map[*Routine][]*Routine{}
@@ -171,6 +188,17 @@ func (p *Package) withCallers(callees func(*ast.CallExpr) []*Routine, test func(
 	for ; len(waiting) > 0; waiting = waiting[1:] {
 		if routine := waiting[0]; !found[routine] {
 			found[routine], waiting = true, append(waiting, callers[routine]...)
+		}
+	}
+	return found
+}
+
+// Callees returns the routines that the calls among these nodes name.
+func (p *Package) Callees(nodes map[ast.Node]bool) map[*Routine]bool {
+	found := map[*Routine]bool{}
+	for node := range nodes {
+		if call, ok := node.(*ast.CallExpr); ok {
+			found[p.declared[p.callee(call)]] = true
 		}
 	}
 	return found
