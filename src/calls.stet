@@ -95,6 +95,7 @@ fn Tracer.run_helper(
     is_packing: @is_packing(call),
     variables,
     borrowed,
+    word_pointers: @word_pointers(call),
     objects,
     given: @sources.bases.joint(given),
     storing,

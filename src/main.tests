@@ -1259,3 +1259,50 @@ test "a layout has flags, set bits, and bits that no field fills" with scenarios
     }
   })
 }
+
+test "a setter that's handed a mask, a shift or an address counts for its callers" with scenarios {
+  code = """
+
+    type Dev struct\{ status uint16 }
+
+    func (d *Dev) put(mask uint16, at uint, v uint8) \{
+      d.status = d.status&^mask | uint16(v)<<at&mask
+    }
+
+    func flag(w *uint16, bit uint16, yes bool) \{
+      if yes \{
+        *w |= bit
+      } else \{
+        *w &^= bit
+      }
+    }
+
+    func (d *Dev) SetChannel(ch uint8) \{ d.put(0xF00, 8, ch) }
+    func (d *Dev) SetMode(mode uint8)  \{ d.put(0x70, 4, mode) }
+    func (d *Dev) SetFan(on bool)      \{ flag(&d.status, 4, on) }
+    func (d *Dev) SetDoor(on bool)     \{ flag(&d.status, 4, on) }
+    """
+  with_code(code, () => {
+    expect run_command("a.go --word Dev.status") == CommandResult {
+      exit_code: 1,
+      stdout: """
+        == Dev.status (uint16, a.go:3)
+         15  14  13  12  11  10   9   8   7   6   5   4   3   2   1   0
+        ┌───────────────┬───────────────┬───┬───────────┬───┬───┬───────┐
+        │ 0   0   0   0 │      ch       │ 0 │   mode    │ 0 │!! │ 0   0 │
+        └───────────────┴───────────────┴───┴───────────┴───┴───┴───────┘
+         15:12  always 0
+          11:8  ch (Dev.SetChannel)
+             7  always 0
+           6:4  mode (Dev.SetMode)
+             3  always 0
+             2  on (Dev.SetFan)
+             2  on (Dev.SetDoor)
+           1:0  always 0
+
+        collision: on (Dev.SetFan) and on (Dev.SetDoor) share bit 2
+
+        """,
+    }
+  })
+}

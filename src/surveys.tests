@@ -332,3 +332,32 @@ test "a mask or a shift that's left open makes the layout incomplete" {
 test "a reading that's picked out by any shift is still one field" {
   expect summary(`func f(x, n uint8) { reg = reg&^3 | x>>n&3 }`) == "7:2 always 0; 1:0 x>>n (f)"
 }
+
+test "a store through a pointer to the word counts for the function that takes its address" {
+  body = each(
+    "p := &d.Status; *p = *p&^0x70 | Status(m&7)<<4",
+    "*cursor = *cursor&^0x70 | Status(m&7)<<4",
+    "*&d.Status |= Status(m&7)<<4",
+    "d.Status.SetMode(m)",
+    "d.SetMode(m)",
+    "cursor.SetMode(m)",
+    "d.Locked(m)",
+    "d.Status = d.WithMode(m)",
+    "setMode((*uint8)(&d.Status), m)",
+    "setMode((*uint8)(&find().Status), m)",
+  )
+
+  code = `
+    type Status uint8
+    type Dev struct{ Status; other Status }
+    var find func() *Dev
+    var cursor = &find().Status
+    func setMode(w *uint8, v uint8) { *w = *w&^0x70 | (v&7)<<4 }
+    func (s Status) WithMode(v uint8) Status { return s&^0x70 | Status(v&7)<<4 }
+    func (s *Status) SetMode(v uint8) { *s = s.WithMode(v) }
+    func (s *Status) Locked(v uint8) { defer println(); s.SetMode(v) }
+    func other(d *Dev, x uint8) { d.other.SetMode(x); p := &d.other; *p = 1 }
+    `
+  expect layout_of("{code}\nfunc f(d *Dev, m uint8) \{ {body} }", "Dev.Status")
+    == ["7 always 0", "6:4 m (f)", "3:0 always 0"]
+}

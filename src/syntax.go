@@ -343,23 +343,39 @@ func (l *lowering) scalar(e ast.Expr) Expression { return l.scalarAs(e, l.shape(
 
 // scalarAs takes the shape from where the value is used, which is known even if its own type isn't.
 func (l *lowering) scalarAs(e ast.Expr, shape Shape) Expression {
-	return l.ofWord(e, l.unmarked(e, shape))
+	return l.ofWord(l.accessTo(e), l.unmarked(e, shape))
 }
 
-// ofWord marks a value that's read from e, if that's the word.
-func (l *lowering) ofWord(e ast.Expr, value Expression) Expression {
-	if l.word == nil || !l.word.Is(e) {
-		return value
+// accessTo says no, unless the code is reduced for a word.
+func (l *lowering) accessTo(e ast.Expr) gosource.Access {
+	if l.word == nil {
+		return gosource.Access{}
 	}
-	return l.expression(value.Site, value.Shape, FormOfWord{value})
+	return l.word.Access(e)
 }
 
-// intoWord marks a value that's stored in e, if that's the word.
-func (l *lowering) intoWord(e ast.Expr, value Expression) Expression {
-	if l.word == nil || !l.word.Is(e) {
+// ofWord marks a value that may be read from the word.
+func (l *lowering) ofWord(access gosource.Access, value Expression) Expression {
+	if !access.May {
 		return value
 	}
-	return l.expression(value.Site, value.Shape, FormIntoWord{value})
+	return l.expression(value.Site, value.Shape, FormOfWord{Access{value, through(access)}})
+}
+
+// intoWord marks a value that may be stored in the word.
+func (l *lowering) intoWord(access gosource.Access, value Expression) Expression {
+	if !access.May {
+		return value
+	}
+	return l.expression(value.Site, value.Shape, FormIntoWord{Access{value, through(access)}})
+}
+
+func through(access gosource.Access) *int {
+	if access.Through == nil {
+		return nil
+	}
+	root := int(access.Through.Pos())
+	return &root
 }
 
 func (l *lowering) unmarked(e ast.Expr, shape Shape) Expression {
@@ -592,7 +608,7 @@ func (l *lowering) operands(e ast.Expr) {
 			}
 			if l.word != nil && element == l.word.ValueIn(e) {
 				value := l.scalarAs(element, l.shape(l.word.Declared.Type()))
-				l.emit(StatementDiscard{l.expression(value.Site, value.Shape, FormIntoWord{value})})
+				l.emit(StatementDiscard{l.intoWord(gosource.Access{May: true}, value)})
 			} else {
 				l.handOver(label, element)
 			}
@@ -686,8 +702,15 @@ func (l *lowering) callHelper(source ast.Expr) []*Expression {
 		call.Reads = Reads(l.ReadsIn(e))
 	}
 	for i, parameter := range helper.Parameters {
+		var passed gosource.Access
+		if l.word != nil {
+			passed = l.word.Passed(e, i)
+		}
+		if passed.May && !l.isScalar(parameter.Type()) {
+			call.WordPointers = append(call.WordPointers, WordPointer{int(parameter.Pos()), through(passed)})
+		}
 		if shape := l.shape(parameter.Type()); shape != "" {
-			call.Arguments = append(call.Arguments, l.pin(l.scalarAs(arguments[i], shape)))
+			call.Arguments = append(call.Arguments, l.pin(l.ofWord(passed, l.unmarked(arguments[i], shape))))
 		} else if l.IsKey(parameter) {
 			l.effects(arguments[i])
 			call.Arguments = append(call.Arguments, l.pin(l.key(arguments[i])))
@@ -823,7 +846,7 @@ func (l *lowering) target(e ast.Expr) target {
 }
 
 func (l *lowering) write(to target, value Expression) {
-	value = l.intoWord(to.written, value)
+	value = l.intoWord(l.accessTo(to.written), value)
 	switch {
 	case to.slot != nil:
 		l.set(*to.slot, value)
@@ -1013,7 +1036,7 @@ func (l *lowering) modify(site Site, e ast.Expr, op token.Token, operand ast.Exp
 	if operand != nil {
 		right = l.rightSide(op, operand, to.shape)
 	}
-	binary := Binary{operators[op], l.ofWord(e, l.read(to, l.IsUnordered(e))), right, operand != nil}
+	binary := Binary{operators[op], l.ofWord(l.accessTo(e), l.read(to, l.IsUnordered(e))), right, operand != nil}
 	l.write(to, l.expression(site, to.shape, FormBinary{binary}))
 }
 

@@ -71,8 +71,11 @@ pub type Form =
   | compare(Comparison)
   | logical(Logical)
   // Only a `WordCode` has these, for a value that's read from its word and one that's stored there.
-  | of_word(Expression)
-  | into_word(Expression)
+  | of_word(Access)
+  | into_word(Access)
+
+// If it's `through` a parameter, by its root, it's only the word in calls where that points to it.
+pub data Access { value: Expression, through: Size? }
 
 // A variable that isn't one of the locals, or something that's reached from one. The variable
 // `is_own` if the function declares it.
@@ -160,7 +163,11 @@ pub data Call {
   references: List<Reference>,
   loans: List<Loan>,
   others: List<Text>,  // How the arguments that are none of those are written.
+  word_pointers: List<WordPointer>,
 }
+
+// A parameter, by its root, that's given the address of a `WordCode`'s word. See `Access`.
+pub data WordPointer { parameter: Size, through: Size? }
 
 // A parameter, by its root, that points to one of the caller's locals.
 pub data Loan { parameter: Size, slot: Slot }

@@ -23,9 +23,9 @@ import ./reads { Readers, Route }
 import ./sources { Origin, Sources, is_true_or_new }
 import ./stores { Store, Watched }
 import ./syntax {
-  Binary, Body, Branch, Call, Comparison, Expression, Form, Function, Label, Lead, Link, Load, Loan,
-  Local, Logical, Loop, Operator, Output, Outside, Place, Reads, Reference, Site, Slot, Unplaced,
-  Written,
+  Access, Binary, Body, Branch, Call, Comparison, Expression, Form, Function, Label, Lead, Link,
+  Load, Loan, Local, Logical, Loop, Operator, Output, Outside, Place, Reads, Reference, Site, Slot,
+  Unplaced, Written,
 }
 import ./untraced
 import ./value { Shape, Value, describe_all, go_convert }
@@ -57,9 +57,10 @@ type Frame {
   is_setter: Bool = false,  // A setter works on its caller's memory, and other helpers change none.
   variables: Map<Size, Referent> = Map(),  // What a helper's own roots stand for.
   borrowed: List<Borrowed> = [],
+  word_pointers: List<Size> = [],  // The roots of the parameters that point to a watched word.
   // These tell what one call of a helper reads and works out from what another does.
-  objects: List<Basis> = [],     // Its arguments that aren't integers or bools.
-  given: Basis = bases.nothing,  // The helper itself, and all of its arguments.
+  objects: List<Basis> = [],       // Its arguments that aren't integers or bools.
+  given: Basis = bases.nothing,    // The helper itself, and all of its arguments.
   // For a helper that changes no memory, the position in `suspended` of the way that has it.
   storing: Size? = none,
   leaving: Map<Label, List<Path>> = Map(),  // The ways that are waiting at the end of each block.
@@ -288,8 +289,8 @@ fn Tracer.evaluate(edit self, expression: Expression, target: Str = "") -> Trace
     :binary(binary) => @calculate(binary, expression.site, target)
     :compare(parts) => Traced { value: @compare(parts, expression.site) }
     :logical(logical) => Traced { value: @connect(logical, expression.site) }
-    :of_word(read_value) => @read_word(read_value)
-    :into_word(stored) => @store_word(stored, target)
+    :of_word(access) => @read_word(access)
+    :into_word(access) => @store_word(access, target)
   }
 }
 

@@ -23,14 +23,24 @@ pub fn watch(functions: [Function], index: Size, declarations: [Declaration]) ->
   }
 }
 
-fn Tracer.read_word(edit self, expression: Expression) -> Traced {
-  found = @evaluate(expression)
-  @as_word(found, expression.site.text, @watch.mixes.holding_when_read(found.value))
+fn Tracer.leads_to_word(self, through: Size?) -> Bool {
+  @frame.word_pointers.has(through else return true)
 }
 
-fn Tracer.store_word(edit self, expression: Expression, target: Str) -> Traced {
-  stored = @evaluate(expression, target)
-  path = @calls + [expression.site]
+fn Tracer.word_pointers(self, call: Call) -> List<Size> {
+  call.word_pointers.filter(each => @leads_to_word(each.through)).map(each => each.parameter)
+}
+
+fn Tracer.read_word(edit self, access: Access) -> Traced {
+  found = @evaluate(access.value)
+  if not @leads_to_word(access.through) { return found }
+  @as_word(found, access.value.site.text, @watch.mixes.holding_when_read(found.value))
+}
+
+fn Tracer.store_word(edit self, access: Access, target: Str) -> Traced {
+  stored = @evaluate(access.value, target)
+  if not @leads_to_word(access.through) { return stored }
+  path = @calls + [access.value.site]
   @watch.stores.push(Store { path, value: stored.value, condition: @watch.condition })
 
   // A word also came in with an input that filled it.

@@ -17,6 +17,9 @@ type Word struct {
 	owner   types.Type // It's nil for a package variable.
 	parents map[ast.Node]ast.Node
 	follows map[*Routine]bool
+
+	parameters map[*types.Var]bool
+	holders    map[*types.Var]bool // See findHolders.
 }
 
 // FindWord takes a name such as reg or Dev.status.
@@ -27,6 +30,7 @@ func (p *Package) FindWord(name string) (*Word, error) {
 	}
 	w := &Word{Package: p, Declared: declared, owner: owner, follows: map[*Routine]bool{}}
 	w.findParents()
+	w.findHolders()
 	w.findWriters()
 	return w, nil
 }
@@ -95,8 +99,8 @@ func (w *Word) user(e ast.Expr) (ast.Node, ast.Expr) {
 	return w.parents[e], e
 }
 
-// Is reports whether e is the word.
-func (w *Word) Is(e ast.Expr) bool {
+// isNamed reports whether e is the word, and ends in its name.
+func (w *Word) isNamed(e ast.Expr) bool {
 	switch e := plain(e).(type) {
 	case *ast.Ident:
 		return w.owner == nil && w.Variable(e) == w.Declared
@@ -143,13 +147,14 @@ func (w *Word) isStore(node ast.Node) bool {
 	case *ast.CompositeLit:
 		return w.ValueIn(e) != nil
 	case *ast.Ident, *ast.SelectorExpr, *ast.StarExpr:
-		return w.Is(e.(ast.Expr)) && w.isAssigned(e.(ast.Expr))
+		return w.Access(e.(ast.Expr)).isSure() && w.isAssigned(e.(ast.Expr))
 	}
 	return false
 }
 
 func (w *Word) findWriters() {
-	w.Writers = w.withCallers(func(call *ast.CallExpr) []*Routine { return []*Routine{w.declared[w.callee(call)]} }, w.isStore)
+	callee := func(call *ast.CallExpr) []*Routine { return []*Routine{w.declared[w.callee(call)]} }
+	w.Writers = w.withCallers(callee, func(node ast.Node) bool { return w.isStore(node) || w.lends(node) })
 }
 
 // Setter is like the package's. It also follows any other writer that can be, such as a constructor,
