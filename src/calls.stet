@@ -17,10 +17,14 @@ fn Tracer.call(edit self, call: Call) {
     @note_gap(call.site, :call)
   }
 
+  if not is_followed and @watch.is_on { @note_skip(call) }
   traced = if is_followed { @run_helper(call, arguments, borrowed) } else { none }
   if traced is none and call.is_setter {
     if is_followed { @forget_memory() } else { @run_unseen(call.reads) }
     @forget(borrowed.map(each => each.callers_slot))
+    for each in borrowed {
+      @note_packer(@read_local(each.callers_slot).value, call.site)
+    }
   }
 
   if traced is none and not (is_followed and call.is_setter) {
@@ -54,7 +58,9 @@ fn Tracer.result(
   }
 
   context = @frame.objects + [@sources.bases.of(call.site.text)] + @bases_of(arguments)
-  Traced.of_input(@input(names, local.shape, context))
+  reading = @input(names, local.shape, context)
+  @note_packer(reading, call.site)
+  Traced.of_input(reading)
 }
 
 fn Tracer.bases_of(edit self, arguments: [Traced]) -> List<Basis> {

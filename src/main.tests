@@ -1306,3 +1306,34 @@ test "a setter that's handed a mask, a shift or an address counts for its caller
     }
   })
 }
+
+test "a layout that a library may add to is printed, and isn't passed off as complete"
+    with scenarios {
+  code = """
+
+    import "fmt"
+
+    var reg uint8
+
+    func SetMode(m uint8) \{ reg = reg&^0x70 | (m&7)<<4 }
+
+    func Restore(line string) \{ fmt.Sscan(line, &reg) }
+    """
+  with_code(code, () => {
+    expect run_command("a.go --word reg") == CommandResult {
+      exit_code: 2,
+      stdout: """
+        == reg (uint8, a.go:5)
+          7   6   5   4   3   2   1   0
+        ┌───┬───────────┬───────────────┐
+        │   │     m     │               │
+        └───┴───────────┴───────────────┘
+             7  no field
+           6:4  m (SetMode)
+           3:0  no field
+
+        """,
+      stderr: "bittrace: a.go:9:29: reg isn't fully traced: `fmt.Sscan(line, &reg)` in Restore may write it, and isn't traced or followed\n",
+    }
+  })
+}

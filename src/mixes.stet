@@ -2,6 +2,7 @@
 // needs each reading that went into them.
 import ./bit { Bit, Position, Wire }
 import ./sources { FieldId, Sources }
+import ./syntax { Site }
 import ./value { Value }
 
 pub type Mix =
@@ -30,6 +31,7 @@ pub type Mixes {
   holdings: Map<Size, Holding> = Map(),  // By source.
   // For a source that's worked out from just one other, as `temp + 40` is, the first of that line.
   bases: Map<Size, Size> = Map(),
+  packers: Map<Size, Site> = Map(),  // For an input, code that may have packed it unseen.
 }
 
 pub fn Mixes.new() -> Mixes { Mixes {} }
@@ -67,6 +69,12 @@ pub fn Mixes.note_base(edit self, source: Size, operand: Size) {
 }
 
 pub fn Mixes.base_of(self, source: Size) -> Size { @bases.get(source) else source }
+
+pub fn Mixes.note_packer(edit self, source: Size, code: Site) {
+  _ = @packers.get_or_insert(source, code)
+}
+
+pub fn Mixes.packer_of(self, source: Size) -> Site? { @packers.get(source) }
 
 pub fn Mixes.holding(self, bits: [Bit]) -> Holding {
   var most = Holding.nothing

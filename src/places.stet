@@ -21,6 +21,10 @@ fn Tracer.load(edit self, load: Load, expression: Expression) -> Traced {
     @contents_value(contents, epoch, location, names, expression.shape)
   }
 
+  if load.place.packer is not none and @sources.is_input_named(found.bits[0], location.label) {
+    @note_packer(found, load.place.packer)
+  }
+
   var traced = @with_fields(location, found)
   if not load.is_unordered and @storing().unfinished.get(location.rooted_key()) is some(draft) {
     traced.made_from.push(draft.version)
@@ -108,6 +112,7 @@ fn Tracer.stored_input(
     @input(names, shape, context, is_declarable)
   }
 
+  if @watch.is_on and not is_declarable and @is_changed(location) { @note_lost(found, location) }
   is_steady = location.root >= 0
     and location.context.is_empty()
     and @functions[@traced].leaves_alone(location.names)

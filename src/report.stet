@@ -111,8 +111,9 @@ fn Report.add_survey(edit self, word: WordCode, survey: Survey, file_names: [Tex
   @finding_count += collisions.size
   if not collisions.is_empty() { @add(collisions) }
   for gap in survey.gaps {
-    reason = "`{gap.site.text}` in {gap.function} {gap.cause.reason}"
-    @problems.push("{gap.site.locate(file_names)}: {name} isn't fully traced: {reason}")
+    (site, function) = (gap.code.site, word.functions[gap.code.function].site.text[..])
+    reason = "`{site.text}` in {function} {gap.cause.reason}"
+    @problems.push("{site.locate(file_names)}: {name} isn't fully traced: {reason}")
   }
 }
 

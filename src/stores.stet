@@ -28,7 +28,11 @@ pub data Watched {
   mixes: Mixes,
   sources: Sources,
   parameter_count: Size,  // The parameters are the first sources.
+  skipped: List<Skip>,
 }
+
+// A call that wasn't followed after all, as when the trace had taken too many steps.
+pub data Skip { site: Site, function: Size, is_given_word: Bool }
 
 // Whether a store says where its fields go. If it doesn't, a caller may.
 pub type Placing =
@@ -37,7 +41,13 @@ pub type Placing =
   | open    // It has a mask or a shift that isn't a constant.
 
 // What a store does to the word.
-pub data Effect { path: List<Site>, pieces: List<Piece>, settable: u64, placing: Placing }
+pub data Effect {
+  path: List<Site>,
+  pieces: List<Piece>,
+  settable: u64,
+  placing: Placing,
+  packers: List<Site>,  // Code that isn't followed, and may have packed the whole value.
+}
 
 pub fn Watched.effects(self) -> List<Effect> {
   var zeroed = Map<Bit, u64>()
@@ -80,7 +90,10 @@ fn Watched.effect(self, number: Size, zeroed: u64) -> Effect {
   }
 
   fields = pieces.filter(piece => not (@is_load(piece, store) or is_open and piece.fills(store)))
-  Effect { path: store.path, pieces: fields, settable, placing }
+  packers = pieces
+    .filter(piece => @is_whole_value(piece, pieces, store))
+    .filter_map(piece => @mixes.packer_of(piece.base))
+  Effect { path: store.path, pieces: fields, settable, placing, packers }
 }
 
 fn Watched.piece(self, reading: Reading, at: Position, order: (Size, Size)) -> Piece {
@@ -95,6 +108,15 @@ fn Watched.piece(self, reading: Reading, at: Position, order: (Size, Size)) -> P
 }
 
 fn Piece.fills(self, store: Store) -> Bool { @bits.width == store.value.shape.width }
+
+// Whether it fills the word, or is unshifted and all that the store puts there.
+fn Watched.is_whole_value(self, piece: Piece, all: [Piece], store: Store) -> Bool {
+  piece.fills(store)
+    or piece.shift() == 0
+      and piece.bits.low == 0
+      and all.all(other => other.base == piece.base)
+      and @mixes.holding(store.value.own_bits()) is :nothing
+}
 
 // Whether the whole word is loaded from one input.
 fn Watched.is_load(self, piece: Piece, store: Store) -> Bool {

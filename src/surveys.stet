@@ -1,45 +1,106 @@
 // Traces each function that writes a word, and gathers their fields into one chart.
 import ./charts { Chart, Field }
-import ./stores { Effect }
-import ./syntax { Site, WordCode }
+import ./stores { Effect, Watched }
+import ./syntax { Code, Site, WordCode, Writer }
 import ./tracer
 import ./widths { Declaration }
 
-// Code that may put a field in the word unseen. The site's text quotes it.
-pub data Gap { site: Site, function: Text, cause: GapCause }
+// Code that may put a field in the word unseen.
+pub data Gap { code: Code, cause: GapCause }
 
 pub table GapCause | reason: Str {
+  unseen           | "may write it, and isn't traced or followed"
+  packed           | "may pack its whole value, in a way that isn't followed"
   open             | "has a mask or a shift that's left open"
 }
 
 pub data Survey { chart: Chart, gaps: List<Gap> }
 
-pub fn of(word: WordCode, declarations: [Declaration]) -> Survey {
-  traces = word.writers.map(each => tracer.watch(word.functions, each.function, declarations))
-  effects = traces.map(trace => trace.effects())
-  fixed = fixed_paths(effects)
-  var fields = List<Field>(), gaps = Set<Gap>(), settable: u64 = 0
-  for index, writer in word.writers {
-    function = word.functions[writer.function].site.text
-    own = effects[index].filter(effect => not is_callees(effect.path, fixed))
+// The effects of one function's stores, without those that belong to the functions that it calls.
+data Share { writer: Writer, watched: Watched, fixed: List<Effect>, general: List<Effect> }
 
-    // A general setter counts for its callers, if it has any.
-    counted = own.filter(effect => fixed.has(effect.path) or not writer.is_called)
-    for effect in if writer.is_exported { own } else { counted } { settable |= effect.settable }
-    for effect in counted {
-      if effect.placing is :open {
-        gaps.add(Gap { site: quoted(effect.path), function, cause: :open })
-      }
+pub fn of(word: WordCode, declarations: [Declaration]) -> Survey {
+  shares = shares_of(word, declarations)
+  var fields = List<Field>(), settable: u64 = 0
+  for share in shares {
+    counted = share.counted()
+    for effect in counted { settable |= effect.settable }
+    if share.writer.is_exported {
+      for effect in share.general { settable |= effect.settable }
     }
 
+    function = word.functions[share.writer.function].site.text
     for piece in stores.fields_of(counted.flat_map(effect => copy effect.pieces)) {
       fields.push(Field { name: piece.reading.name, functions: [function], bits: piece.bits })
     }
   }
 
   fields.sort_by(field => -field.bits.high())
-  chart = Chart { width: word.shape.width, fields, settable, is_complete: gaps.is_empty() }
-  Survey { chart, gaps: gaps.keys() }
+  gaps = gaps_in(word, shares)
+  Survey {
+    chart: Chart { width: word.shape.width, fields, settable, is_complete: gaps.is_empty() },
+    gaps,
+  }
+}
+
+// A general setter's stores count for its callers, if it has any.
+fn Share.counted(self) -> List<Effect> {
+  if @writer.is_called { @fixed } else { @fixed + @general }
+}
+
+fn shares_of(word: WordCode, declarations: [Declaration]) -> List<Share> {
+  traces = word.writers.map(each => tracer.watch(word.functions, each.function, declarations))
+  effects = traces.map(trace => trace.effects())
+  fixed = fixed_paths(effects)
+  var shares = List<Share>()
+  for index, watched in take traces {
+    own = effects[index].filter(effect => not is_callees(effect.path, fixed))
+    shares.push(Share {
+      writer: word.writers[index],
+      watched,
+      fixed: own.filter(effect => fixed.has(effect.path)),
+      general: own.filter(effect => not fixed.has(effect.path)),
+    })
+  }
+
+  shares
+}
+
+// In the order of the source.
+fn gaps_in(word: WordCode, shares: [Share]) -> List<Gap> {
+  general = Set.of(shares.filter_map(each => if each.general.is_empty() {
+    none
+  } else {
+    each.writer.function
+  }))
+
+  var gaps = word.unseen.map(code => Gap { code, cause: :unseen })
+  for share in shares {
+    function = share.writer.function
+    if general.has(function) {
+      for code in share.writer.unfollowed_runs { gaps.push(Gap { code, cause: :unseen }) }
+    }
+
+    for skip in share.watched.skipped {
+      if skip.is_given_word or general.has(skip.function) {
+        gaps.push(Gap { code: Code { site: skip.site, function }, cause: :unseen })
+      }
+    }
+
+    for effect in share.counted() {
+      for site in effect.packers {
+        gaps.push(Gap { code: Code { site, function }, cause: :packed })
+      }
+
+      if effect.placing is :open {
+        gaps.push(Gap { code: Code { site: quoted(effect.path), function }, cause: :open })
+      }
+    }
+  }
+
+  Set.of(gaps)
+    .keys()
+    .sorted_by(gap => (gap.code.site.file, gap.code.site.line, gap.code.site.column))
 }
 
 // The paths to the stores whose fields are fixed every time, by the function where the path begins.

@@ -5,8 +5,9 @@ fn summary(code: Str) -> Text { layout_of("var reg uint8\n{code}").join("; ") }
 
 test "each function's field is in the layout, and its callers add none" {
   code = `
+    var log func()
     func SetMode(m uint8) { reg = reg&^0x70 | (m&7)<<4 }
-    func SetGain(g uint8) { reg &^= 0xC0; println(); reg = reg&0x3F | g<<6 }
+    func SetGain(g uint8) { reg &^= 0xC0; log(); reg = reg&0x3F | g<<6 }
     func Setup(a, b uint8) { SetMode(a); SetGain(b); reg = reg&^1 | a&1 }
     `
   expect layout_of("var reg uint8\n{code}") == [

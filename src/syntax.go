@@ -86,16 +86,24 @@ func reduceFor(word *gosource.Word, name string) WordCode {
 			all.of(word.Package, routine)
 		}
 	}
-	isCalled := word.Callees(all.followed)
+	code.Unseen = l.codes(word.Unseen(all.followed))
+	isCalled, runs := word.Callees(all.followed), word.UnfollowedRuns(all.followed)
 	for _, routine := range word.Routines {
 		function := all.known[routine].function
 		if word.Writers[routine] && function.Obstacle == nil {
-			code.Writers = append(code.Writers, Writer{routine.Index, isCalled[routine], routine.IsExported()})
+			code.Writers = append(code.Writers, Writer{routine.Index, isCalled[routine], routine.IsExported(), l.codes(runs[routine])})
 		}
 		function.Site = l.siteAt(routine.Pos, routine.Name)
 		code.Functions = append(code.Functions, function)
 	}
 	return code
+}
+
+func (l *lowering) codes(all []gosource.Code) (reduced []Code) {
+	for _, code := range all {
+		reduced = append(reduced, Code{l.siteAt(code.Pos(), l.Text(code)), code.Routine.Index})
+	}
+	return reduced
 }
 
 // A lowering is one function that's being reduced.
@@ -142,7 +150,8 @@ type lowerings struct {
 	word  *gosource.Word
 	known map[*gosource.Routine]lowered
 
-	followed map[ast.Node]bool // The calls that are traced in place, by functions that are traced.
+	// The calls that are traced in place, and the stores to the word, in functions that are traced.
+	followed map[ast.Node]bool
 }
 
 func newLowerings(word *gosource.Word) lowerings {
@@ -269,6 +278,14 @@ func (l *lowering) site(node ast.Node) Site {
 	return l.siteAt(node.Pos(), l.Text(node))
 }
 
+func (l *lowering) optionalSite(node ast.Node) *Site {
+	if node == nil {
+		return nil
+	}
+	site := l.site(node)
+	return &site
+}
+
 // Types and variables
 
 // shape returns "" unless t is an integer type or a bool type.
@@ -362,11 +379,12 @@ func (l *lowering) ofWord(access gosource.Access, value Expression) Expression {
 	return l.expression(value.Site, value.Shape, FormOfWord{Access{value, through(access)}})
 }
 
-// intoWord marks a value that may be stored in the word.
-func (l *lowering) intoWord(access gosource.Access, value Expression) Expression {
+// intoWord marks a value that may be stored in the word, by this target or literal.
+func (l *lowering) intoWord(store ast.Expr, access gosource.Access, value Expression) Expression {
 	if !access.May {
 		return value
 	}
+	l.followed = append(l.followed, store)
 	return l.expression(value.Site, value.Shape, FormIntoWord{Access{value, through(access)}})
 }
 
@@ -406,6 +424,9 @@ func (l *lowering) unmarked(e ast.Expr, shape Shape) Expression {
 
 func (l *lowering) written(e ast.Expr) Written {
 	found := Written{Text: l.Spelling(e)}
+	if l.word != nil {
+		found.Packer = l.optionalSite(l.word.Packer(e))
+	}
 	for node := range ast.Preorder(e) {
 		if name, ok := node.(*ast.Ident); ok && l.isTracked(l.Variable(name)) {
 			found.Locals = append(found.Locals, l.slot(l.Variable(name)))
@@ -476,7 +497,11 @@ func embeddedSteps(fields []gosource.Embedded, mayShow bool) (steps []Step) {
 }
 
 func (l *lowering) placeOf(variable *types.Var) *Place {
-	return &Place{Root: int(variable.Pos()), Name: variable.Name(), IsOwn: l.routine.Owns(variable)}
+	place := &Place{Root: int(variable.Pos()), Name: variable.Name(), IsOwn: l.routine.Owns(variable)}
+	if l.word != nil {
+		place.Packer = l.optionalSite(l.word.PackerOf(variable))
+	}
+	return place
 }
 
 func (l *lowering) index(e ast.Expr) Expression {
@@ -608,7 +633,7 @@ func (l *lowering) operands(e ast.Expr) {
 			}
 			if l.word != nil && element == l.word.ValueIn(e) {
 				value := l.scalarAs(element, l.shape(l.word.Declared.Type()))
-				l.emit(StatementDiscard{l.intoWord(gosource.Access{May: true}, value)})
+				l.emit(StatementDiscard{l.intoWord(e, gosource.Access{May: true}, value)})
 			} else {
 				l.handOver(label, element)
 			}
@@ -846,7 +871,7 @@ func (l *lowering) target(e ast.Expr) target {
 }
 
 func (l *lowering) write(to target, value Expression) {
-	value = l.intoWord(l.accessTo(to.written), value)
+	value = l.intoWord(to.written, l.accessTo(to.written), value)
 	switch {
 	case to.slot != nil:
 		l.set(*to.slot, value)

@@ -79,7 +79,10 @@ pub data Access { value: Expression, through: Size? }
 
 // A variable that isn't one of the locals, or something that's reached from one. The variable
 // `is_own` if the function declares it.
-pub data Place { root: Size, name: Text, is_own: Bool, steps: List<Step> }
+pub data Place { root: Size, name: Text, is_own: Bool, steps: List<Step>, packer: Packer }
+
+// In a `WordCode`, code that isn't followed and that may have packed what's taken as an input.
+pub type Packer = Site?
 
 pub type Step =
   | field(Text)
@@ -97,7 +100,7 @@ pub data Load { place: Place, as_written: Text, is_unordered: Bool }
 pub data Outside { name: Text, written: Written, effects: Body, unplaced: Unplaced? }
 
 // The code that gives a value, and the locals that it mentions.
-pub data Written { text: Text, locals: List<Slot> }
+pub data Written { text: Text, locals: List<Slot>, packer: Packer }
 
 // The variable and the fields that lead to some memory.
 pub type Names = List<Text>
@@ -227,13 +230,17 @@ pub data WordCode {
   shape: Shape,
   functions: List<Function>,  // Those that no writer runs have nothing but their sites.
   writers: List<Writer>,
+  unseen: List<Code>,  // What may write the word without showing in a trace.
 }
+
+pub data Code { site: Site, function: Size }
 
 // A function that's traced, and that may store the word, itself or by its calls.
 pub data Writer {
   function: Size,
   is_called: Bool,  // A call of it is followed, in a function that's traced.
   is_exported: Bool,
+  unfollowed_runs: List<Code>,
 }
 
 pub data WordPackage { whole: Package, words: List<WordCode> }

@@ -21,11 +21,11 @@ import ./operators
 import ./overwrites { Overwrite, Overwrites }
 import ./reads { Readers, Route }
 import ./sources { Origin, Sources, is_true_or_new }
-import ./stores { Store, Watched }
+import ./stores { Skip, Store, Watched }
 import ./syntax {
   Access, Binary, Body, Branch, Call, Comparison, Expression, Form, Function, Label, Lead, Link,
-  Load, Loan, Local, Logical, Loop, Operator, Output, Outside, Place, Reads, Reference, Site, Slot,
-  Unplaced, Written,
+  Load, Loan, Local, Logical, Loop, Operator, Output, Outside, Packer, Place, Reads, Reference,
+  Site, Slot, Unplaced, Written,
 }
 import ./untraced
 import ./value { Shape, Value, describe_all, go_convert }
@@ -309,6 +309,7 @@ fn Tracer.read_outside(edit self, outside: Outside, expression: Expression) -> T
 
   context = @context_of(outside.written)
   found = @declared_input(outside.name, shape, context, declaration)
+  @note_packer(found, outside.written.packer)
   if outside.unplaced is some(unplaced) and unplaced.written_as is some(place) {
     return @with_fields(@settled(@follow(place)), found)
   }

@@ -6,6 +6,7 @@ type Watch {
   is_on: Bool = false,
   mixes: Mixes = Mixes(),
   stores: List<Store> = [],
+  skipped: Set<Skip> = Set(),
   condition: Bit? = none,     // The innermost that the running statement depends on.
   picks: Set<Value> = Set(),  // The values that are one constant or another, by the way taken.
 }
@@ -20,6 +21,7 @@ pub fn watch(functions: [Function], index: Size, declarations: [Declaration]) ->
     mixes: tracer.watch.mixes,
     sources: tracer.sources,
     parameter_count: functions[index].parameters.size,
+    skipped: tracer.watch.skipped.keys(),
   }
 }
 
@@ -29,6 +31,29 @@ fn Tracer.leads_to_word(self, through: Size?) -> Bool {
 
 fn Tracer.word_pointers(self, call: Call) -> List<Size> {
   call.word_pointers.filter(each => @leads_to_word(each.through)).map(each => each.parameter)
+}
+
+// One that can't be traced has already been searched for what it may write.
+fn Tracer.note_skip(edit self, call: Call) {
+  if @functions[call.function].obstacle is not none { return }
+  is_given_word = not @word_pointers(call).is_empty()
+  @watch.skipped.add(Skip { site: @blamed(call.site), function: call.function, is_given_word })
+}
+
+// An input with a declared width is a reading, whatever made it.
+fn Tracer.note_packer(edit self, input: Value, code: Packer) {
+  if @watch.is_on
+      and code is some(site)
+      and input.bits[0] is :input(wire)
+      and @sources.of(wire).origin is not :declared_input {
+    @watch.mixes.note_packer(wire.source, @blamed(site))
+  }
+}
+
+// For memory that the traced function may have changed, in a way that's no longer known.
+fn Tracer.note_lost(edit self, input: Value, location: Location) {
+  function = @functions[@traced]
+  @note_packer(input, function.unfollowed else Site { ..function.site, text: location.label })
 }
 
 fn Tracer.read_word(edit self, access: Access) -> Traced {

@@ -20,7 +20,7 @@ func (w *Word) Access(e ast.Expr) Access {
 	if star, ok := plain(e).(*ast.StarExpr); ok {
 		return w.address(star.X)
 	}
-	return Access{May: w.isNamed(e)}
+	return Access{May: w.isNamed(e) || w.isGetterCall(e)}
 }
 
 // address is for what e points to.
@@ -100,4 +100,30 @@ func (w *Word) lends(node ast.Node) bool {
 	}
 	receiver, isMethod := w.receiver(e)
 	return w.address(e).isSure() || isMethod && receiver.adjust < 0 && w.passed(receiver).isSure()
+}
+
+// isGetterCall reports whether e calls a function that does nothing to the word but return it, as one that
+// takes a lock first may.
+func (w *Word) isGetterCall(e ast.Expr) bool {
+	call, ok := ast.Unparen(e).(*ast.CallExpr)
+	if !ok {
+		return false
+	}
+	getter := w.declared[w.callee(call)]
+	if getter == nil || len(getter.Results) != 1 || getter.Results[0].Name() != "" || !types.Identical(getter.Results[0].Type(), w.Declared.Type()) {
+		return false
+	}
+	for node := range nodesIn(getter) {
+		if s, ok := node.(*ast.ReturnStmt); ok && !w.isCopy(s.Results[0]) {
+			return false
+		}
+	}
+	return true
+}
+
+func (w *Word) isCopy(e ast.Expr) bool {
+	if name, ok := e.(*ast.Ident); ok && !w.isNamed(e) && !w.varying[w.Variable(name)] && w.routineAt(e).Owns(w.Variable(name)) {
+		e = w.firstValues[w.Variable(name)]
+	}
+	return w.isNamed(e)
 }

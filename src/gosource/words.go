@@ -14,12 +14,15 @@ type Word struct {
 	Declared *types.Var
 	Writers  map[*Routine]bool // Those that may store it, also by the functions that they call.
 
-	owner   types.Type // It's nil for a package variable.
-	parents map[ast.Node]ast.Node
-	follows map[*Routine]bool
+	owner    types.Type // It's nil for a package variable.
+	parents  map[ast.Node]ast.Node
+	routines map[ast.Node]*Routine // By their bodies, or the specs of initializers.
+	follows  map[*Routine]bool
 
 	parameters map[*types.Var]bool
 	holders    map[*types.Var]bool // See findHolders.
+
+	packers
 }
 
 // FindWord takes a name such as reg or Dev.status.
@@ -32,6 +35,7 @@ func (p *Package) FindWord(name string) (*Word, error) {
 	w.findParents()
 	w.findHolders()
 	w.findWriters()
+	w.findPackers()
 	return w, nil
 }
 
@@ -74,7 +78,14 @@ func (w *Word) isOwner(t types.Type) bool {
 }
 
 func (w *Word) findParents() {
-	w.parents = map[ast.Node]ast.Node{}
+	w.parents, w.routines = map[ast.Node]ast.Node{}, map[ast.Node]*Routine{}
+	for _, routine := range w.Routines {
+		if routine.node != nil {
+			w.routines[routine.Body] = routine
+		} else {
+			w.routines[routine.Body.List[0].(*ast.DeclStmt).Decl.(*ast.GenDecl).Specs[0]] = routine
+		}
+	}
 	for _, file := range w.Syntax {
 		var around []ast.Node
 		ast.Inspect(file, func(node ast.Node) bool {
