@@ -199,6 +199,11 @@ pub fn History.bits(self) -> List<Bit> {
   })
 }
 
+// That of the field which is in this position, or was cleared from it without getting out.
+pub fn History.bit_at(self, at: Position) -> Bit {
+  if @fields.get(at) is some(field) and field.state is not :released { field.bit } else { :zero }
+}
+
 pub fn History.is_empty(self) -> Bool { @fields.is_empty() }
 
 // The positions that have a field, or had one until it was cleared.

@@ -1337,3 +1337,71 @@ test "a layout that a library may add to is printed, and isn't passed off as com
     }
   })
 }
+
+test "without --word, a comment that names fields is only a comment" with scenarios {
+  with_code("//bits:field nonsense\nfunc f() \{}", () => {
+    expect run_command("a.go") == CommandResult {}
+  })
+}
+
+test "fields that are given one name don't collide, and the others still do" with scenarios {
+  code = """
+
+    var reg uint8
+
+    //bits:field reg[6:4]=mode
+    func Init(m, g uint8) \{ reg = (m&7)<<4 | g&3 }
+
+    //bits:field reg[6:4]=mode
+    func SetMode(v uint8) \{ reg = reg&^0x70 | (v&7)<<4 }
+
+    func SetGain(g uint8) \{ reg = reg&^3 | g&3 }
+    """
+  with_code(code, () => {
+    expect run_command("a.go --word reg") == CommandResult {
+      exit_code: 1,
+      stdout: """
+        == reg (uint8, a.go:3)
+          7   6   5   4   3   2   1   0
+        ┌───┬───────────┬───────┬───────┐
+        │ 0 │   mode    │ 0   0 │  !!   │
+        └───┴───────────┴───────┴───────┘
+             7  always 0
+           6:4  mode (Init, SetMode)
+           3:2  always 0
+           1:0  g (Init)
+           1:0  g (SetGain)
+
+        collision: g (Init) and g (SetGain) share bits 1:0
+
+        """,
+    }
+  })
+}
+
+test "an entry that names no field is quoted, and the layout is still printed" with scenarios {
+  code = """
+
+    var reg uint8
+
+    //bits:field reg[5:3]=mode
+    func SetMode(m uint8) \{ reg = reg&^0x70 | (m&7)<<4 }
+    """
+  with_code(code, () => {
+    expect run_command("a.go --word reg") == CommandResult {
+      exit_code: 2,
+      stdout: """
+        == reg (uint8, a.go:3)
+          7   6   5   4   3   2   1   0
+        ┌───┬───────────┬───────────────┐
+        │ 0 │     m     │ 0   0   0   0 │
+        └───┴───────────┴───────────────┘
+             7  always 0
+           6:4  m (SetMode)
+           3:0  always 0
+
+        """,
+      stderr: "bittrace: a.go:5:1: `reg[5:3]=mode` isn't exactly a field of that function's\n",
+    }
+  })
+}

@@ -203,3 +203,19 @@ pub fn Mixes.makeup(self, stored: Bit, at: Position, sources: Sources) -> Makeup
   found.may_set = found.may_set or found.is_open or not found.readings.is_empty()
   found
 }
+
+// All that went into a bit, also by earlier stores to the word.
+pub fn Mixes.readings_in(self, first: Bit, sources: Sources) -> Set<FieldId> {
+  var found = Set<FieldId>(), seen = Set<Wire>(), waiting: List<Bit> = [first]
+  while waiting.pop() is some(next) {
+    :input(wire) = next else continue
+    if seen.has(wire) { continue }
+    seen.add(wire)
+    found.add(sources.of(wire).field())
+    mix = @by_wire.get(wire.upright()) else continue
+    if mix is :flag(_, condition) { found.add(sources.of(condition).field()) }
+    waiting.extend(mix.parts())
+  }
+
+  found
+}

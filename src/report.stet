@@ -2,6 +2,7 @@
 import ./diagram
 import ./layout
 import ./ledger { Finding }
+import ./namings { Naming }
 import ./sources { Sources }
 import ./surveys { Survey }
 import ./syntax { Function, WordCode, WordPackage }
@@ -96,8 +97,23 @@ pub fn build(
 // Has the layout of each word, in place of the functions' diagrams and findings.
 pub fn of_words(file_names: [Text], code: WordPackage, declarations: [Declaration]) -> Report {
   var report = Report {}
+  given = namings.of_directives(code.namings)
+  var ignored = given.entries.filter(each => not code.word_names.has(each.word))
   for word in code.words {
-    report.add_survey(word, surveys.of(word, declarations), file_names)
+    survey =
+      surveys.of(word, declarations, given.entries.filter(each => each.word == word.site.text))
+    report.add_survey(word, survey, file_names)
+    ignored.extend(survey.unused)
+  }
+
+  for site in given.malformed {
+    expected = "expected WORD[HIGH:LOW]=NAME above a function"
+    report.problems.push("{site.locate(file_names)}: {expected}, but got `{site.text}`")
+  }
+
+  for Naming { written, .. } in Set.of(ignored) {
+    reason = "isn't exactly a field of that function's"
+    report.problems.push("{written.locate(file_names)}: `{written.text}` {reason}")
   }
 
   report.problems.append(unused_widths(code.whole.functions, declarations))

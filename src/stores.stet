@@ -29,6 +29,20 @@ pub data Watched {
   sources: Sources,
   parameter_count: Size,  // The parameters are the first sources.
   skipped: List<Skip>,
+  meetings: List<(Bit, Bit)>,  // The bits that were combined in one position.
+}
+
+// The pairs of readings that the function combines, each both ways round.
+pub fn Watched.combinations(self) -> Set<(FieldId, FieldId)> {
+  var found = Set<(FieldId, FieldId)>()
+  for (earlier, later) in @meetings {
+    others = @mixes.readings_in(later, @sources)
+    for a in @mixes.readings_in(earlier, @sources) {
+      for b in others { found.extend([(a, b), (b, a)]) }
+    }
+  }
+
+  found
 }
 
 // A call that wasn't followed after all, as when the trace had taken too many steps.

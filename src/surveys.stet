@@ -1,5 +1,7 @@
 // Traces each function that writes a word, and gathers their fields into one chart.
-import ./charts { Chart, Field }
+import ./charts { Chart }
+import ./namings { Naming }
+import ./rosters { Roster }
 import ./stores { Effect, Watched }
 import ./syntax { Code, Site, WordCode, Writer }
 import ./tracer
@@ -14,14 +16,14 @@ pub table GapCause | reason: Str {
   open             | "has a mask or a shift that's left open"
 }
 
-pub data Survey { chart: Chart, gaps: List<Gap> }
+pub data Survey { chart: Chart, gaps: List<Gap>, unused: List<Naming> }
 
 // The effects of one function's stores, without those that belong to the functions that it calls.
 data Share { writer: Writer, watched: Watched, fixed: List<Effect>, general: List<Effect> }
 
-pub fn of(word: WordCode, declarations: [Declaration]) -> Survey {
+pub fn of(word: WordCode, declarations: [Declaration], namings: [Naming]) -> Survey {
   shares = shares_of(word, declarations)
-  var fields = List<Field>(), settable: u64 = 0
+  var roster = Roster(namings), settable: u64 = 0
   for share in shares {
     counted = share.counted()
     for effect in counted { settable |= effect.settable }
@@ -29,18 +31,14 @@ pub fn of(word: WordCode, declarations: [Declaration]) -> Survey {
       for effect in share.general { settable |= effect.settable }
     }
 
-    function = word.functions[share.writer.function].site.text
-    for piece in stores.fields_of(counted.flat_map(effect => copy effect.pieces)) {
-      fields.push(Field { name: piece.reading.name, functions: [function], bits: piece.bits })
-    }
+    pieces = stores.fields_of(counted.flat_map(effect => copy effect.pieces))
+    roster.add(word.functions[share.writer.function].site, pieces, share.watched)
   }
 
-  fields.sort_by(field => -field.bits.high())
+  fields = roster.fields.sorted_by(field => -field.bits.high())
   gaps = gaps_in(word, shares)
-  Survey {
-    chart: Chart { width: word.shape.width, fields, settable, is_complete: gaps.is_empty() },
-    gaps,
-  }
+  chart = Chart { width: word.shape.width, fields, settable, is_complete: gaps.is_empty() }
+  Survey { chart, gaps, unused: roster.unused() }
 }
 
 // A general setter's stores count for its callers, if it has any.

@@ -29,7 +29,7 @@ func ReadWords(files []File, target Target, names []string) (WordPackage, error)
 	if err != nil {
 		return WordPackage{}, err
 	}
-	reduced := WordPackage{Whole: reduce(p)}
+	reduced := WordPackage{Whole: reduce(p), Namings: directives(p, "bits:field"), WordNames: p.WordNames()}
 	for _, name := range names {
 		word, err := p.FindWord(name)
 		if err != nil {
@@ -65,7 +65,12 @@ func reduce(p *gosource.Package) Package {
 			function.Dependences = append(function.Dependences, Dependence{site, each.Uses, each.Runs})
 		}
 	}
-	for _, comment := range p.Directives() {
+	reduced.Directives = directives(p, "bits:width")
+	return reduced
+}
+
+func directives(p *gosource.Package, keyword string) (found []Directive) {
+	for _, comment := range p.Directives(keyword) {
 		file, line, column := p.Locate(comment.Pos)
 		directive := Directive{Site: Site{file, line, column, comment.Text}}
 		if comment.Function != nil {
@@ -73,9 +78,9 @@ func reduce(p *gosource.Package) Package {
 			_, last, _ := p.Locate(comment.Function.End())
 			directive.Scope = &Lines{file, first, last}
 		}
-		reduced.Directives = append(reduced.Directives, directive)
+		found = append(found, directive)
 	}
-	return reduced
+	return found
 }
 
 func reduceFor(word *gosource.Word, name string) WordCode {

@@ -218,8 +218,12 @@ pub data Output {
 
 pub data Lines { file: Size, first: Size, last: Size }
 
-// A `//bits:width` comment. The site's text is what follows that word, and the scope is the
-// function that the comment is above or inside.
+pub fn Lines.contain(self, site: Site) -> Bool {
+  @file == site.file and @first <= site.line <= @last
+}
+
+// A `//bits:width` or `//bits:field` comment. The site's text is what follows that word, and the
+// scope is the function that the comment is above or inside.
 pub data Directive { site: Site, scope: Lines? }
 
 pub data Package { functions: List<Function>, directives: List<Directive> }
@@ -243,7 +247,12 @@ pub data Writer {
   unfollowed_runs: List<Code>,
 }
 
-pub data WordPackage { whole: Package, words: List<WordCode> }
+pub data WordPackage {
+  whole: Package,
+  words: List<WordCode>,
+  namings: List<Directive>,
+  word_names: List<Text>,  // Of all that could have been asked for.
+}
 
 pub data Target {
   arch: Text = "amd64",  // A GOARCH, which sets the width of `int`.

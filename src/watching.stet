@@ -7,6 +7,7 @@ type Watch {
   mixes: Mixes = Mixes(),
   stores: List<Store> = [],
   skipped: Set<Skip> = Set(),
+  meetings: Set<(Bit, Bit)> = Set(),
   condition: Bit? = none,     // The innermost that the running statement depends on.
   picks: Set<Value> = Set(),  // The values that are one constant or another, by the way taken.
 }
@@ -22,6 +23,7 @@ pub fn watch(functions: [Function], index: Size, declarations: [Declaration]) ->
     sources: tracer.sources,
     parameter_count: functions[index].parameters.size,
     skipped: tracer.watch.skipped.keys(),
+    meetings: tracer.watch.meetings.keys(),
   }
 }
 
@@ -59,11 +61,13 @@ fn Tracer.note_lost(edit self, input: Value, location: Location) {
 fn Tracer.read_word(edit self, access: Access) -> Traced {
   found = @evaluate(access.value)
   if not @leads_to_word(access.through) { return found }
-  @as_word(found, access.value.site.text, @watch.mixes.holding_when_read(found.value))
+  holding = @watch.mixes.holding_when_read(found.value)
+  bits = @as_word(found.value, access.value.site.text, :input, holding)
+  Traced { ..found, value: Value.of(found.value.shape, bits) }
 }
 
 fn Tracer.store_word(edit self, access: Access, target: Str) -> Traced {
-  stored = @evaluate(access.value, target)
+  var stored = @evaluate(access.value, target)
   if not @leads_to_word(access.through) { return stored }
   path = @calls + [access.value.site]
   @watch.stores.push(Store { path, value: stored.value, condition: @watch.condition })
@@ -71,15 +75,24 @@ fn Tracer.store_word(edit self, access: Access, target: Str) -> Traced {
   // A word also came in with an input that filled it.
   came_in =
     @watch.mixes.holding(stored.value.own_bits()) is :came_in or stored.value.is_one_source()
-  @as_word(stored, target, if came_in { :came_in } else { :overwritten })
+
+  // If these bits were an input's, its history would take them for its own and forget their fields.
+  bits = @as_word(stored.value, target, :computed, if came_in { :came_in } else { :overwritten })
+  give_bits(edit stored, bits)
+  stored
 }
 
 // Gives the word's bits a source of their own, so that a later store which leaves them in place
 // doesn't count them again. The room that has been made among those that it came in with stays.
-fn Tracer.as_word(edit self, take traced: Traced, name: Str, holding: Holding) -> Traced {
-  before = traced.value
-  var bits = @sources.any_value(name, before.shape, :input).bits
-  for at, each in before.own_bits() {
+fn Tracer.as_word(
+  edit self,
+  held: Value,
+  name: Str,
+  origin: Origin,
+  holding: Holding,
+) -> [Bit; 64] {
+  var bits = @sources.any_value(name, held.shape, origin).bits
+  for at, each in held.own_bits() {
     if each is :zero and holding is :came_in {
       bits[at] = :zero
     } else {
@@ -87,9 +100,7 @@ fn Tracer.as_word(edit self, take traced: Traced, name: Str, holding: Holding) -
     }
   }
 
-  var word = traced
-  give_bits(edit word, bits)
-  word
+  bits
 }
 
 fn give_bits(edit traced: Traced, bits: [Bit; 64]) {
@@ -106,6 +117,7 @@ fn Tracer.explain(edit self, binary: Binary, operands: Operands, edit answer: Tr
   @explain_unknowns(binary.operator, operands, answer.value)
   if binary.operator is not :gate(:bit_or | :bit_xor) | :add { return }
   var bits = @explain_ones(binary, operands.left.value, operands.right.value, answer.value)
+  @note_meetings(operands, bits)
   join = Join {
     id: @steps,
     left: operands.left,
@@ -115,11 +127,25 @@ fn Tracer.explain(edit self, binary: Binary, operands: Operands, edit answer: Tr
   }
 
   for each in join.replacements(answer.history) {
-    if bits[each.at].is_fixed() or @replaces_itself(each) { continue }
+    if bits[each.at].is_fixed() or each.earlier.is_doubtful or @replaces_itself(each) { continue }
     bits[each.at] = @mixed_bit(:replaced(each.earlier.bit, bits[each.at]))
   }
 
   give_bits(edit answer, bits)
+}
+
+// Notes the positions where both sides have a field, or where one had before it was cleared.
+fn Tracer.note_meetings(edit self, operands: Operands, answer: [Bit; 64]) {
+  (left, right) = (operands.left, operands.right)
+  for at in 0..left.value.shape.width {
+    for (word, other) in [(left, right), (right, left)] {
+      // A constant's one has no bit of its own, and is in the answer's if it's a flag.
+      later = if other.value.bits[at] is :one { answer[at] } else { other.value.bits[at] }
+      for earlier in [word.value.bits[at], word.history.bit_at(at)] {
+        if not (earlier.is_fixed() or later.is_fixed()) { @watch.meetings.add((earlier, later)) }
+      }
+    }
+  }
 }
 
 fn Tracer.explain_unknowns(edit self, operator: Operator, operands: Operands, answer: Value) {

@@ -32,9 +32,7 @@ fn parse_one(word: Str, scope: Lines?, origin: Str) -> Declaration? {
 // Whether it's for an input that has this name, in the function that starts at `function`.
 pub fn Declaration.applies_to(self, name: Str, function: Site) -> Bool {
   lines = @scope else return @name == name.replace(" ", "")
-  lines.file == function.file
-    and lines.first <= function.line <= lines.last
-    and @name == name.replace(" ", "")
+  lines.contain(function) and @name == name.replace(" ", "")
 }
 
 pub fn Declaration.is_signed(self, shape: Shape) -> Bool {

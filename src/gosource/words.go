@@ -4,6 +4,7 @@ import (
 	"fmt"
 	"go/ast"
 	"go/types"
+	"slices"
 	"strings"
 )
 
@@ -37,6 +38,21 @@ func (p *Package) FindWord(name string) (*Word, error) {
 	w.findWriters()
 	w.findPackers()
 	return w, nil
+}
+
+// WordNames returns each name that FindWord accepts.
+func (p *Package) WordNames() []string {
+	names := p.scope.Names()
+	for _, name := range p.scope.Names() {
+		fields, ok := p.scope.Lookup(name).Type().Underlying().(*types.Struct)
+		for i := 0; ok && i < fields.NumFields(); i++ {
+			names = append(names, name+"."+fields.Field(i).Name())
+		}
+	}
+	return slices.DeleteFunc(names, func(name string) bool {
+		declared, _ := p.lookUpWord(name)
+		return declared == nil
+	})
 }
 
 func (p *Package) lookUpWord(name string) (declared *types.Var, owner types.Type) {
@@ -144,12 +160,7 @@ func (w *Word) isAssigned(e ast.Expr) bool {
 	if _, isDeclaration := user.(*ast.ValueSpec); isDeclaration && sources == nil {
 		return false
 	}
-	for _, target := range targets {
-		if target == part {
-			return true
-		}
-	}
-	return false
+	return slices.Contains(targets, part)
 }
 
 // isStore reports whether a node is the target of a store to the word, or a literal that sets it.
