@@ -11,13 +11,18 @@ import (
 // packers holds what's needed to tell a plain reading from a value that may have been packed.
 type packers struct {
 	assignments map[*types.Var][]assignment // To each variable, or to what's reached from it.
+	passedFor   map[*types.Var][]ast.Expr   // What the package's calls give each parameter, unless it's a pointer.
 	variadic    map[*types.Var]bool
 	packing     map[*Routine]bool
 }
 
 func (w *Word) findPackers() {
 	w.assignments, w.variadic = map[*types.Var][]assignment{}, map[*types.Var]bool{}
+	w.passedFor = map[*types.Var][]ast.Expr{}
 	for _, routine := range w.Routines {
+		for _, call := range routine.calls {
+			w.notePassed(call)
+		}
 		for a := range assignmentsIn(routine) {
 			root := w.reach(a.target).root
 			w.assignments[root] = append(w.assignments[root], a)
@@ -31,6 +36,17 @@ func (w *Word) findPackers() {
 		}
 	}
 	w.packing = w.withCallers(w.MayRun, w.mayPack)
+}
+
+func (w *Word) notePassed(call *ast.CallExpr) {
+	arguments := w.arguments(call)
+	for _, callee := range w.routinesFor(call.Fun) {
+		for i := range min(len(arguments), len(callee.Parameters)) {
+			if parameter := callee.Parameters[i]; !isPointer(parameter.Type()) {
+				w.passedFor[parameter] = append(w.passedFor[parameter], arguments[i].written)
+			}
+		}
+	}
 }
 
 // mayPack reports whether a node works out an integer, or chooses one by a branch.
@@ -142,15 +158,18 @@ func (w *Word) firstPacker(all []ast.Expr, seen map[*types.Var]bool) ast.Node {
 	return nil
 }
 
-// A package variable is an input, and so is whatever a parameter leads to. A parameter that's an
-// integer itself only gets here if no caller's value for it is followed.
+// A package variable is an input, and so is whatever a parameter points to. A parameter that's an
+// integer only gets here if no caller's value for it is followed.
 func (w *Word) packerOf(variable *types.Var, seen map[*types.Var]bool) ast.Node {
 	if variable == nil || seen[variable] || variable.IsField() || variable.Parent() == variable.Pkg().Scope() {
 		return nil
 	}
 	seen[variable] = true
+	if w.parameters[variable] && (isInteger(variable.Type()) || w.variadic[variable] || isAny(variable.Type())) {
+		return &ast.Ident{NamePos: variable.Pos(), Name: variable.Name()}
+	}
 	if w.parameters[variable] {
-		return unless(!isInteger(variable.Type()) && !w.variadic[variable] && !isAny(variable.Type()), &ast.Ident{NamePos: variable.Pos(), Name: variable.Name()})
+		return w.firstPacker(w.passedFor[variable], seen)
 	}
 	for _, a := range w.assignments[variable] {
 		if a.isUpdate {
