@@ -23,6 +23,10 @@ spec fn covers(field: Field, at: Int) -> Bool {
   field.bits.low <= at < field.bits.low + field.bits.width
 }
 
+pub spec fn share_a_bit(a: Field, b: Field) -> Bool {
+  any at: Int { covers(a, at) and covers(b, at) }
+}
+
 fn Chart.use_of(self, at: Position) -> Use {
   // A bit is only always 0 if nothing may set it, and no code has been missed.
   claim (result is :always_zero)
@@ -87,17 +91,40 @@ fn Chart.legend(self) -> List<Text> {
 
 // A line for each pair of fields that share a bit.
 pub fn Chart.collisions(self) -> List<Text> {
+  claim every j in 0..@fields.size {
+    every i in 0..j {
+      if share_a_bit(@fields[i], @fields[j]) { result.has(collision_line(@fields[i], @fields[j])) }
+    }
+  }
+
   var lines = List<Text>()
   for index, first in @fields {
-    for second in @fields[index + 1..] {
-      if first.bits.meets(second.bits) { lines.push(collision_line(first, second)) }
+    invariant every j in 0..@fields.size {
+      every i in 0..min(j, index) {
+        if share_a_bit(@fields[i], @fields[j]) { lines.has(collision_line(@fields[i], @fields[j])) }
+      }
     }
+
+    lines.append(collisions_with(first, @fields[index + 1..]))
   }
 
   lines
 }
 
-fn collision_line(first: Field, second: Field) -> Text {
+fn collisions_with(first: Field, others: [Field]) -> List<Text> {
+  claim every second in others {
+    if share_a_bit(first, second) { result.has(collision_line(first, second)) }
+  }
+
+  var lines = List<Text>()
+  for second in others {
+    if first.bits.meets(second.bits) { lines.push(collision_line(first, second)) }
+  }
+
+  lines
+}
+
+pub fn collision_line(first: Field, second: Field) -> Text {
   low = max(first.bits.low, second.bits.low)
   width = min(first.bits.high(), second.bits.high()) - low + 1
   noun = if width == 1 { "bit" } else { "bits" }

@@ -1,4 +1,5 @@
 // Traces a package's functions, and writes up what was found.
+import ./charts
 import ./diagram
 import ./layout
 import ./ledger { Finding }
@@ -121,6 +122,23 @@ pub fn of_words(file_names: [Text], code: WordPackage, declarations: [Declaratio
 }
 
 fn Report.add_survey(edit self, word: WordCode, survey: Survey, file_names: [Text]) {
+  claim (old @lines).is_prefix_of(@lines) and (old @problems).is_prefix_of(@problems)
+  claim @finding_count >= old @finding_count
+
+  // A layout that may be missing a field is never passed off as complete.
+  claim if not survey.gaps.is_empty() { @exit_code() == 2 }
+
+  // Any two fields that share a bit have their line, and the exit code says so.
+  claim every j in 0..survey.chart.fields.size {
+    every i in 0..j {
+      spec a = survey.chart.fields[i]
+      spec b = survey.chart.fields[j]
+      if charts.share_a_bit(a, b) {
+        @lines.has(charts.collision_line(a, b)) and @exit_code() != 0
+      }
+    }
+  }
+
   (name, place) = (word.site.text[..], "{file_names[word.site.file]}:{word.site.line}")
   @add(["== {name} ({word.shape.name}, {place})"] + survey.chart.draw())
   collisions = survey.chart.collisions()

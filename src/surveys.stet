@@ -22,6 +22,10 @@ pub data Survey { chart: Chart, gaps: List<Gap>, unused: List<Naming> }
 data Share { writer: Writer, watched: Watched, fixed: List<Effect>, general: List<Effect> }
 
 pub fn of(word: WordCode, declarations: [Declaration], namings: [Naming]) -> Survey {
+  // No bit is drawn as always 0 if there's a gap, and code that may write the word unseen is one.
+  claim result.chart.is_complete == result.gaps.is_empty()
+  claim if not word.unseen.is_empty() { not result.gaps.is_empty() }
+
   shares = shares_of(word, declarations)
   var roster = Roster(namings), settable: u64 = 0
   for share in shares {
