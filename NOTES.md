@@ -126,7 +126,12 @@ One word's layout (`--word`)
 - The word's own bits are a field if they're moved, and none if they're only inverted or counted up.
 - A whole word that's worked out from one input, as in `reg = raw + 1`, is loaded from it.
 - A reading that's clamped or adjusted by a branch is one field. Two that a branch chooses between are two.
+- A variable that gets one of several constants, as from a switch, is one reading with its name.
+  Constants that a switch joins to the word itself are a flag for each case, and may collide.
+- A reading that's put in twice, so that it overlaps itself, is two fields.
+- A function that only returns the word gives its own bits, even if it isn't followed.
 - A flag is named by the innermost condition that it depends on, which may be that of an earlier return.
+  It has no `!`, and one that tests a bit of s is named s.
   A bit that's only cleared is no flag. One that the two ways of an `if` assign as 1 and as 0 is.
 - A `//bits:field` entry for a word that wasn't asked for is only checked for its form and its word's
   name. Of two entries for one field, the later wins. A function's entries cover its function literals.

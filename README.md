@@ -42,6 +42,74 @@ It draws each integer that a function returns, and each packed one that it store
 on. It follows branches, loops, struct fields, arrays, maps and the package's own helpers. A word that's
 built by setters is drawn for their caller, as if their code were written out at each call.
 
+## One layout for a word
+`--word NAME` draws a word's layout from all the code that writes it, in place of the usual report.
+NAME is an integer that's a package variable, or a struct type's field. It can be repeated.
+
+    tmp/main driver.go --word Dev.status
+
+```text
+== Dev.status (uint8, driver.go:3)
+  7   6   5   4   3   2   1   0
+┌───┬───┬───────┬───┬───┬───────┐
+│ g │!! │   m   │   │on │ 0   0 │
+└───┴───┴───────┴───┴───┴───────┘
+   7:6  g (Dev.SetGain)
+   6:4  m (Dev.SetMode)
+     3  no field
+     2  on (Dev.SetFan)
+   1:0  always 0
+
+collision: g (Dev.SetGain) and m (Dev.SetMode) share bit 6
+```
+
+Every store counts, and so do initial values and struct literals. A field is a run of bits that a
+function fills from one reading. A flag has its condition's name, and the ones in a plain `reg |= 1`
+are named `set`. Other constants are no field, and nor are the word's own bits or a whole word that's
+loaded from one input. A bit outside every field is `always 0` if nothing in the package can set it.
+
+Any two fields that share a bit collide, and the exit code is then 1. Other findings are left to the
+usual report. If two functions rightly write one field, give it one name above each:
+
+```go
+//bits:field Dev.status[6:4]=mode reg[2]=fan
+```
+
+Two fields that one function combines still collide. An entry that's malformed, or isn't exactly a
+field of that function's, is quoted and ignored, and the exit code is 2.
+
+### General setters
+A field belongs to the function that fixes its word and position. A store is general, and counts for
+the callers instead, if its function alone doesn't show where it goes. That's so if it's through a
+pointer parameter, its whole value is a parameter, it has a mask or a left shift that isn't a constant,
+or it joins a value of the word's full width to all of the word's own bits, as `reg |= bits` does.
+
+The rule has limits:
+- It goes by whole stores. In `reg = reg&^mask | v&mask | 0x80`, each caller gets a `set` of its own.
+- A parameter that's narrower than the word, is masked by a constant, or is joined to a word that has
+  had room made in it, is a field of that function's. So `reg = v & 0x7F` has the field v, and whatever
+  its callers pack into v isn't seen.
+- A reading that's as wide as the word is taken for a mask in `reg |= level`. Declare its width.
+- Any `&` of two values that vary is an open mask. So is a mask that's kept in a variable of the
+  package's, or in a struct.
+- Another package may call an exported general setter, so no bit that it could set is `always 0`.
+
+### An incomplete layout
+The word "isn't fully traced" if code that isn't traced or followed may write it or pack its whole
+value, or if a general setter's mask or shift is left open, as it is when nothing calls it. Standard
+error names that code, no bit is `always 0`, and the exit code is 2.
+
+- The word's address is followed into setters, and through a variable that only ever points to it.
+  Printing it, encoding it or loading it with sync/atomic is harmless. Any other use may write it.
+- A struct's word may be written by a conversion from another type, or by way of unsafe. If it's
+  exported, it also may by a package that isn't loaded, by reflect, or by a library function that reads,
+  scans or decodes. An `any` that such code is given is taken to hold the struct.
+- A call that isn't followed may pack its result if it's given an integer or a bool that isn't a
+  constant, or runs code of the package's that does arithmetic. Declare a width to make it a reading.
+- A whole word that's read from a channel, a package variable or through a pointer parameter is loaded
+  from one input, even if another function packed it there. Ask for that word's layout too.
+- A field that a local loses on its way to the word only counts whole by the rule in the next section.
+
 ## A field that clears its place
 ```go
 w = w&^0xC0 | gain<<6
@@ -201,6 +269,10 @@ step of a trace, and the proofs of bits would allow the answer "unknown".
   been other than the finding says. That a faulty one is reported is only tested.
 - **The report.** It has a line for each finding of each function that's shown, and the exit code then
   isn't 0. It's 2 if such a function is marked as not traced, or not fully. Marking it is only tested.
+- **Layouts.** Of the fields that were found for a word, each pair that shares a bit has a line in the
+  report, and the exit code then isn't 0. It's 2 once a gap has been found. A position only counts as
+  always 0 if there's no gap, no field has it, and no store was found that may set it. Finding the
+  fields, those stores and the gaps is only tested. So is naming fields, and drawing the layout.
 
 **Only tested:** everything that joins those steps, and that bits are kept where they can be. That's
 reading the Go, `--arch`, loops, gotos, memory, maps, what a call may read, second names for a word,
@@ -213,6 +285,9 @@ the printed text.
   are only checked by examples.
 - test/findings_against_go.py has Go show where each input bit of a random packing function ends up,
   and checks the collisions, cuts and spreading signs against that. Those functions have no loops.
+- test/layouts_against_go.py has Go run the functions of random drivers in a random order. No bit that's
+  drawn as always 0 may be set. In a complete layout, a bit that depends on a function's argument has to
+  be in a field of that function's, and two functions that share such a bit have to collide.
 - Generated tests compare cleared fields, switched flags, cuts and signs with models, and callers of
   setters and helpers with the same code written out. Code that uses a package which isn't loaded is
   compared with the same code once it is. Code with a lock or a log line, a `goto`, a map or an embedded
