@@ -222,6 +222,12 @@ test "other constants are no field" {
   expect summary("func f(m uint8, on bool) \{ {body} }") == "7 no field; 6:1 always 0; 0 m (f)"
 }
 
+test "a flag that tests a bit has the name of what it tests" {
+  expect summary(`func f(s uint8) { if s&4 != 0 { reg |= 1 } }`) == "7:1 always 0; 0 s (f)"
+  expect summary(`func f(on bool) { w := reg; if on { w |= 1; if w&1 != 0 { w |= 2 } }; reg = w }`)
+    == "7:2 always 0; 1 w (f); 0 on (f)"
+}
+
 test "a branch that adds to a reading sets no flag" {
   expect summary(`func f(t uint8, cold bool) { if cold { t += 40 }; reg = t&63 }`)
     == "7:6 always 0; 5:0 t (f)"

@@ -1,7 +1,7 @@
 // Records what a function stores in the one word that its code has been reduced for.
 part of tracer
 
-// Unless it's on, it stays empty and makes no difference to a trace.
+// Unless it's on, it makes no difference to a trace.
 type Watch {
   is_on: Bool = false,
   mixes: Mixes = Mixes(),
@@ -128,7 +128,7 @@ fn Tracer.explain(edit self, binary: Binary, operands: Operands, edit answer: Tr
 
   for each in join.replacements(answer.history) {
     if bits[each.at].is_fixed() or each.earlier.is_doubtful or @replaces_itself(each) { continue }
-    bits[each.at] = @mixed_bit(:replaced(each.earlier.bit, bits[each.at]))
+    bits[each.at] = @mixed_bit(binary, :replaced(each.earlier.bit, bits[each.at]))
   }
 
   give_bits(edit answer, bits)
@@ -194,9 +194,9 @@ fn Tracer.explain_ones(
   for at in 0..answer.shape.width {
     (a, b) = (word.bits[at], ones.bits[at])
     if b is :one and flag is some(condition) {
-      bits[at] = @mixed_bit(:flag(if is_or { a } else { bits[at] }, condition))
+      bits[at] = @mixed_bit(binary, :flag(if is_or { a } else { bits[at] }, condition))
     } else if is_or and bits[at] is :one and not (a.is_fixed() and b.is_fixed()) {
-      bits[at] = @mixed_bit(:joined(a, b))
+      bits[at] = @mixed_bit(binary, :joined(a, b))
     }
   }
 
@@ -230,8 +230,10 @@ fn Tracer.note_early_exit(edit self, opening: Opening, condition: Bit, after_tru
   }
 }
 
-fn Tracer.mixed_bit(edit self, take mix: Mix) -> Bit {
-  source = @sources.add_reading("mix {@sources.size()}", 1, :computed, [])
+// Its name only shows if it's tested, and so becomes a flag's condition.
+fn Tracer.mixed_bit(edit self, binary: Binary, take mix: Mix) -> Bit {
+  unique = @sources.bases.of("mix {@sources.size()}")
+  source = @sources.add_reading(binary.left.site.text, 1, :computed, [unique])
   named = Bit.input(Wire { source, index: 0 })
   @watch.mixes.note(named, mix)
   named
