@@ -6,7 +6,7 @@ import ./ledger { Finding }
 import ./namings { Naming }
 import ./sources { Sources }
 import ./surveys { Survey }
-import ./syntax { Function, WordCode, WordPackage }
+import ./syntax { Function, Site, WordCode, WordPackage }
 import ./tracer { Trace }
 import ./value { Shape }
 import ./widths { Declaration }
@@ -97,47 +97,51 @@ pub fn build(
 
 // Has the layout of each word, in place of the functions' diagrams and findings.
 pub fn of_words(file_names: [Text], code: WordPackage, declarations: [Declaration]) -> Report {
+  claim every word in code.words {
+    result.shows(surveys.of(word, declarations, namings.of_directives(code.namings).entries))
+  }
+
   var report = Report {}
   given = namings.of_directives(code.namings)
   var ignored = given.entries.filter(each => not code.word_names.has(each.word))
-  for word in code.words {
-    survey =
-      surveys.of(word, declarations, given.entries.filter(each => each.word == word.site.text))
+  for index, word in code.words {
+    invariant every done in code.words[..index] {
+      report.shows(surveys.of(done, declarations, given.entries))
+    }
+
+    survey = surveys.of(word, declarations, given.entries)
     report.add_survey(word, survey, file_names)
     ignored.extend(survey.unused)
   }
 
-  for site in given.malformed {
-    expected = "expected WORD[HIGH:LOW]=NAME above a function"
-    report.problems.push("{site.locate(file_names)}: {expected}, but got `{site.text}`")
-  }
-
-  for Naming { written, .. } in Set.of(ignored) {
-    reason = "isn't exactly a field of that function's"
-    report.problems.push("{written.locate(file_names)}: `{written.text}` {reason}")
-  }
-
+  report.problems.append(naming_problems(given.malformed, Set.of(ignored).keys(), file_names))
   report.problems.append(unused_widths(code.whole.functions, declarations))
   report
 }
 
-fn Report.add_survey(edit self, word: WordCode, survey: Survey, file_names: [Text]) {
-  claim (old @lines).is_prefix_of(@lines) and (old @problems).is_prefix_of(@problems)
-  claim @finding_count >= old @finding_count
-
-  // A layout that may be missing a field is never passed off as complete.
-  claim if not survey.gaps.is_empty() { @exit_code() == 2 }
-
-  // Any two fields that share a bit have their line, and the exit code says so.
-  claim every j in 0..survey.chart.fields.size {
+// A layout that may be missing a field is never passed off as complete. Any two fields that share a
+// bit have their line, and the exit code says so.
+spec fn Report.shows(self, survey: Survey) -> Bool {
+  fields = survey.chart.fields
+  (survey.gaps.size == 0 or @exit_code() == 2) and every j in 0..fields.size {
     every i in 0..j {
-      spec a = survey.chart.fields[i]
-      spec b = survey.chart.fields[j]
-      if charts.share_a_bit(a, b) {
-        @lines.has(charts.collision_line(a, b)) and @exit_code() != 0
+      if charts.share_a_bit(fields[i], fields[j]) {
+        @lines.has(charts.collision_line(fields[i], fields[j])) and @exit_code() != 0
       }
     }
   }
+}
+
+fn naming_problems(malformed: [Site], ignored: [Naming], file_names: [Text]) -> List<Text> {
+  expected = "expected WORD[HIGH:LOW]=NAME above a function"
+  reason = "isn't exactly a field of that function's"
+  malformed.map(site => "{site.locate(file_names)}: {expected}, but got `{site.text}`")
+    + ignored.map(each => "{each.written.locate(file_names)}: `{each.written.text}` {reason}")
+}
+
+fn Report.add_survey(edit self, word: WordCode, survey: Survey, file_names: [Text]) {
+  claim (old @lines).is_prefix_of(@lines) and (old @problems).is_prefix_of(@problems)
+  claim @finding_count >= old @finding_count and @shows(survey)
 
   (name, place) = (word.site.text[..], "{file_names[word.site.file]}:{word.site.line}")
   @add(["== {name} ({word.shape.name}, {place})"] + survey.chart.draw())

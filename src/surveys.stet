@@ -21,13 +21,15 @@ pub data Survey { chart: Chart, gaps: List<Gap>, unused: List<Naming> }
 // The effects of one function's stores, without those that belong to the functions that it calls.
 data Share { writer: Writer, watched: Watched, fixed: List<Effect>, general: List<Effect> }
 
+// The namings may be for other words too.
 pub fn of(word: WordCode, declarations: [Declaration], namings: [Naming]) -> Survey {
   // No bit is drawn as always 0 if there's a gap, and code that may write the word unseen is one.
   claim result.chart.is_complete == result.gaps.is_empty()
   claim if not word.unseen.is_empty() { not result.gaps.is_empty() }
 
   shares = shares_of(word, declarations)
-  var roster = Roster(namings), settable: u64 = 0
+  own_namings = namings.filter(each => each.word == word.site.text)
+  var roster = Roster(own_namings), settable: u64 = 0
   for share in shares {
     counted = share.counted()
     for effect in counted { settable |= effect.settable }
