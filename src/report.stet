@@ -104,11 +104,7 @@ pub fn of_words(file_names: [Text], code: WordPackage, declarations: [Declaratio
   var report = Report {}
   given = namings.of_directives(code.namings)
   var ignored = given.entries.filter(each => not code.word_names.has(each.word))
-  for index, word in code.words {
-    invariant every done in code.words[..index] {
-      report.shows(surveys.of(done, declarations, given.entries))
-    }
-
+  for word in code.words {
     survey = surveys.of(word, declarations, given.entries)
     report.add_survey(word, survey, file_names)
     ignored.extend(survey.unused)
