@@ -131,8 +131,8 @@ One word's layout (`--word`)
 - A reading that's put in twice, so that it overlaps itself, is two fields.
 - A function that only returns the word gives its own bits, even if it isn't followed.
 - A flag is named by the innermost condition that it depends on, which may be that of an earlier return.
-  It has no `!`, and one that tests a bit of s is named s.
-  A bit that's only cleared is no flag. One that the two ways of an `if` assign as 1 and as 0 is.
+  The name has no `!`, and a flag that tests one bit of s is named s.
+- A bit that's only cleared is no flag. One that the two ways of an `if` assign as 1 and as 0 is.
 - A `//bits:field` entry for a word that wasn't asked for is only checked for its form and its word's
   name. Of two entries for one field, the later wins. A function's entries cover its function literals.
 - A declared width that names no input is still an error, unless it's for a function that isn't traced.
