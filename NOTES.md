@@ -1,12 +1,11 @@
 # Notes
 
 ## Open questions about the spec
-- **Is the constant in `reg = reg&^0x70 | 0x50` a field?** It's taken to be, as `set` at bits 6 and 4,
-  since `|` joins it to what's left of the word. So it collides with a mode at 6:4.
-- **Can another package call an exported general setter?** It's taken to, so no bit that it could set is
-  `always 0`. If this package calls it too, those calls give its fields, and the layout is complete.
-- **Is `reg = hw.Read(x)` a word that's loaded, or one that a library may pack?** It's taken to be packed,
-  so that the layout is incomplete, if the call is given an integer or a bool that isn't a constant.
+- **Does an entry make one field of two that its function combines in the same bit?** It's taken not to,
+  since rule 3 outranks it. So `if a { reg |= 0x10 }; if b { reg |= 0x30 }` still collides under
+  `reg[6:4]=mode`, and so does a constant that's joined to a reading or replaces it.
+- **Is a default combined with what replaces it?** It's taken not to be, as in the usual report. So under
+  that entry, `reg = reg&^0x70 | 0x10; if fast { reg = reg&^0x70 | 0x50 }` is one field.
 
 ## Rules that must always hold
 1. A bit that's drawn as 0 or 1 has that value for every input within the declared widths.
@@ -24,6 +23,8 @@
    reported, unless they were given one name.
 8. A bit that a layout draws as always 0 is 0, whichever of the package's functions run, in any order.
 9. A layout that may be missing a field is never passed off as complete.
+10. Taking in constants changes no answer for code that has no `//bits:field` entry.
+11. An entry changes nothing outside its own bits, and takes nothing from a function that it isn't above.
 
 ## Other rules
 Words
@@ -127,12 +128,20 @@ One word's layout (`--word`)
 - A whole word that's worked out from one input, as in `reg = raw + 1`, is loaded from it.
 - A reading that's clamped or adjusted by a branch is one field. Two that a branch chooses between are two.
 - A variable that gets one of several constants, as from a switch, is one reading with its name.
-  Constants that a switch joins to the word itself are a flag for each case, and may collide.
+  Constants that a switch joins to the word itself are a flag for each case, and may collide until an
+  entry takes them in.
+- The constant in `reg = reg&^0x70 | 0x50` is a field, as `set` at bits 6 and 4.
 - A reading that's put in twice, so that it overlaps itself, is two fields.
 - A function that only returns the word gives its own bits, even if it isn't followed.
 - A flag is named by the innermost condition that it depends on, which may be that of an earlier return.
   The name has no `!`, and a flag that tests one bit of s is named s.
 - A bit that's only cleared is no flag. One that the two ways of an `if` assign as 1 and as 0 is.
 - A `//bits:field` entry for a word that wasn't asked for is only checked for its form and its word's
-  name. Of two entries for one field, the later wins. A function's entries cover its function literals.
+  name. A function's entries cover its function literals, and no other function on the same line.
+- An entry takes in its function's flags and `set` fields as far as they lie within its bits, and a
+  reading only if that has exactly its bits. It's then drawn with all of its bits.
+- Of two entries that could take a reading, or a bit of a constant, the later does. One that's left with
+  nothing that way isn't drawn, and is no error.
+- An entry that has nothing to take, or runs past the word's top bit, is an error and takes nothing.
+- Where a flag and a reading of one name are drawn as one field, an entry may take them together or apart.
 - A declared width that names no input is still an error, unless it's for a function that isn't traced.
