@@ -66,3 +66,12 @@ test "so is one that isn't exactly a field of that function's" {
   expect summary(code)
     == "7 set (g); 6:3 always 0; 2:0 x (f); a.go:3:1: `{entry}` isn't exactly a field of that function's"
 }
+
+test "an entry covers its function's literals, and no other function on the same line" {
+  code = `
+    //bits:field reg[0]=n
+    func f(a uint8) any { reg = a&1; return func(b uint8) { reg = b&1 } }; func g(c uint8) { reg = c&1 }
+    `
+  expect summary(code)
+    == "7:1 always 0; 0 n (f, f.func1); 0 c (g); collision: n (f, f.func1) and c (g) share bit 0"
+}

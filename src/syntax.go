@@ -74,9 +74,9 @@ func directives(p *gosource.Package, keyword string) (found []Directive) {
 		file, line, column := p.Locate(comment.Pos)
 		directive := Directive{Site: Site{file, line, column, comment.Text}}
 		if comment.Function != nil {
-			_, first, _ := p.Locate(comment.Function.Pos())
-			_, last, _ := p.Locate(comment.Function.End())
-			directive.Scope = &Lines{file, first, last}
+			_, first, start := p.Locate(comment.Function.Pos())
+			_, last, end := p.Locate(comment.Function.End())
+			directive.Scope = &Lines{file, first, last, start, end}
 		}
 		found = append(found, directive)
 	}

@@ -216,10 +216,17 @@ pub data Output {
   written_as: Place?,  // As for `Unplaced`.
 }
 
-pub data Lines { file: Size, first: Size, last: Size }
+// It starts at `start_column` in its first line, and ends before `end_column` in its last.
+pub data Lines { file: Size, first: Size, last: Size, start_column: Size, end_column: Size }
 
 pub fn Lines.contain(self, site: Site) -> Bool {
   @file == site.file and @first <= site.line <= @last
+}
+
+// The same, but without the other code that's on those lines.
+pub fn Lines.enclose(self, site: Site) -> Bool {
+  place = (site.line, site.column)
+  @file == site.file and (@first, @start_column) <= place < (@last, @end_column)
 }
 
 // A `//bits:width` or `//bits:field` comment. The site's text is what follows that word, and the
