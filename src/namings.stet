@@ -4,6 +4,14 @@ import ./syntax { Directive, Lines, Site }
 
 pub data Naming { word: Text, bits: Span, name: Text, scope: Lines, written: Site }
 
+// An entry that's well formed, but has no effect.
+pub data Ignored { written: Site, fault: Fault }
+
+pub table Fault | reason: Str {
+  unmatched     | "isn't exactly a field of that function's"
+  too_high      | "runs past the word's top bit"
+}
+
 // Each site's text is an entry.
 pub data Namings { entries: List<Naming> = [], malformed: List<Site> = [] }
 

@@ -3,7 +3,7 @@ import ./charts
 import ./diagram
 import ./layout
 import ./ledger { Finding }
-import ./namings { Naming }
+import ./namings { Ignored }
 import ./sources { Sources }
 import ./surveys { Survey }
 import ./syntax { Function, Site, WordCode, WordPackage }
@@ -103,11 +103,13 @@ pub fn of_words(file_names: [Text], code: WordPackage, declarations: [Declaratio
 
   var report = Report {}
   given = namings.of_directives(code.namings)
-  var ignored = given.entries.filter(each => not code.word_names.has(each.word))
+  var ignored = given.entries
+    .filter(each => not code.word_names.has(each.word))
+    .map(each => Ignored { written: each.written, fault: :unmatched })
   for word in code.words {
     survey = surveys.of(word, declarations, given.entries)
     report.add_survey(word, survey, file_names)
-    ignored.extend(survey.unused)
+    ignored.extend(survey.ignored)
   }
 
   report.problems.append(naming_problems(given.malformed, Set.of(ignored).keys(), file_names))
@@ -128,11 +130,12 @@ spec fn Report.shows(self, survey: Survey) -> Bool {
   }
 }
 
-fn naming_problems(malformed: [Site], ignored: [Naming], file_names: [Text]) -> List<Text> {
+fn naming_problems(malformed: [Site], ignored: [Ignored], file_names: [Text]) -> List<Text> {
   expected = "expected WORD[HIGH:LOW]=NAME above a function"
-  reason = "isn't exactly a field of that function's"
   malformed.map(site => "{site.locate(file_names)}: {expected}, but got `{site.text}`")
-    + ignored.map(each => "{each.written.locate(file_names)}: `{each.written.text}` {reason}")
+    + ignored.map(
+      each => "{each.written.locate(file_names)}: `{each.written.text}` {each.fault.reason}"
+    )
 }
 
 fn Report.add_survey(edit self, word: WordCode, survey: Survey, file_names: [Text]) {

@@ -1,28 +1,35 @@
 // Lists a word's fields, and makes one of those that have been given the same name and bits.
 import ./charts { Field }
 import ./layout { Span }
-import ./namings { Naming }
+import ./namings { Ignored, Naming }
 import ./sources { FieldId }
 import ./stores { Piece, Watched }
 import ./syntax { Site }
 
 pub type Roster {
   namings: [Naming],
+  width: Int,  // The word's.
   pub readonly fields: List<Field> = [],
   named: Map<(Text, Span), List<Size>> = Map(),  // The places of the fields that have given names.
   used: Set<Size> = Set(),  // The places of the namings that have found a field.
 }
 
-pub fn Roster.new(namings: [Naming]) -> Roster { Roster { namings } }
+pub fn Roster.new(namings: [Naming], width: Int) -> Roster { Roster { namings, width } }
 
-pub fn Roster.unused(self) -> List<Naming> {
-  var found = List<Naming>()
+pub fn Roster.ignored(self) -> List<Ignored> {
+  var found = List<Ignored>()
   for index, naming in @namings {
-    if not @used.has(index) { found.push(naming) }
+    if @used.has(index) { continue }
+    found.push(Ignored {
+      written: naming.written,
+      fault: if @fits(naming) { :unmatched } else { :too_high },
+    })
   }
 
   found
 }
+
+fn Roster.fits(self, naming: Naming) -> Bool { naming.bits.high() < @width }
 
 // Adds one function's fields. The functions come in the order of the source.
 pub fn Roster.add(edit self, function: Site, pieces: [Piece], watched: Watched) {

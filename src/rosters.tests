@@ -61,7 +61,7 @@ test "a malformed entry is quoted and ignored, and the others still count" {
 }
 
 test "so is one that isn't exactly a field of that function's" {
-  entry = each("reg[1:0]=m", "reg[3:0]=m", "reg[7]=m", "reg[70]=m", "rag[2:0]=m")
+  entry = each("reg[1:0]=m", "reg[3:0]=m", "reg[7]=m", "rag[2:0]=m")
   code = "//bits:field {entry}\nfunc f(x uint8) \{ reg = x&7; g() }\nfunc g() \{ reg |= 0x80 }"
   expect summary(code)
     == "7 set (g); 6:3 always 0; 2:0 x (f); a.go:3:1: `{entry}` isn't exactly a field of that function's"
@@ -74,4 +74,10 @@ test "an entry covers its function's literals, and no other function on the same
     `
   expect summary(code)
     == "7:1 always 0; 0 n (f, f.func1); 0 c (g); collision: n (f, f.func1) and c (g) share bit 0"
+}
+
+test "an entry that runs past the word's top bit is quoted and ignored" {
+  entry = each("reg[8:4]=m", "reg[8]=m", "reg[70]=m", "reg[255:0]=m")
+  expect summary("//bits:field reg[7:4]=top {entry}\nfunc f() \{ reg |= 0xF0 }")
+    == "7:4 top (f); 3:0 always 0; a.go:3:1: `{entry}` runs past the word's top bit"
 }

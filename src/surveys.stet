@@ -1,6 +1,6 @@
 // Traces each function that writes a word, and gathers their fields into one chart.
 import ./charts { Chart }
-import ./namings { Naming }
+import ./namings { Ignored, Naming }
 import ./rosters { Roster }
 import ./stores { Effect, Watched }
 import ./syntax { Code, Site, WordCode, Writer }
@@ -16,7 +16,7 @@ pub table GapCause | reason: Str {
   open             | "has a mask or a shift that's left open"
 }
 
-pub data Survey { chart: Chart, gaps: List<Gap>, unused: List<Naming> }
+pub data Survey { chart: Chart, gaps: List<Gap>, ignored: List<Ignored> }
 
 // The effects of one function's stores, without those that belong to the functions that it calls.
 data Share { writer: Writer, watched: Watched, fixed: List<Effect>, general: List<Effect> }
@@ -29,7 +29,7 @@ pub fn of(word: WordCode, declarations: [Declaration], namings: [Naming]) -> Sur
 
   shares = shares_of(word, declarations)
   own_namings = namings.filter(each => each.word == word.site.text)
-  var roster = Roster(own_namings), settable: u64 = 0
+  var roster = Roster(own_namings, word.shape.width), settable: u64 = 0
   for share in shares {
     counted = share.counted()
     for effect in counted { settable |= effect.settable }
@@ -44,7 +44,7 @@ pub fn of(word: WordCode, declarations: [Declaration], namings: [Naming]) -> Sur
   fields = roster.fields.sorted_by(field => -field.bits.high())
   gaps = gaps_in(word, shares)
   chart = Chart { width: word.shape.width, fields, settable, is_complete: gaps.is_empty() }
-  Survey { chart, gaps, unused: roster.unused() }
+  Survey { chart, gaps, ignored: roster.ignored() }
 }
 
 // A general setter's stores count for its callers, if it has any.
