@@ -71,6 +71,12 @@ pub data Span { low: Size, width: Size }
 
 pub fn Span.high(self) -> Int { @low + @width - 1 }
 
+pub fn Span.mask(self) -> u64 {
+  require 0 < @width and @low + @width <= 64
+
+  (u64.max_value() >> (64 - @width)) << @low
+}
+
 pub fn Span.meets(self, other: Span) -> Bool {
   @low < other.low + other.width and other.low < @low + @width
 }
@@ -100,6 +106,13 @@ pub fn spans(marks: [Bool; 64], a: [Bit; 64], b: [Bit; 64]) -> List<Span> {
   }
 
   found
+}
+
+// The runs of ones in a mask.
+pub fn spans_in(mask: u64) -> List<Span> {
+  var marks = [false; 64]
+  for at in 0..64 { marks[at] = (mask >> at) & 1 == 1 }
+  spans(marks, [Bit.zero; 64], [Bit.zero; 64])
 }
 
 fn source_of(each: Bit) -> Size? {

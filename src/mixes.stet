@@ -140,7 +140,11 @@ fn Mixes.distinct(self, choices: [Bit], sources: Sources) -> List<Bit> {
 }
 
 // A bit of a reading. It's joined if something else that varies is in the same position.
-pub data Reading { wire: Wire, is_joined: Bool }
+pub data Reading {
+  wire: Wire,
+  is_joined: Bool,
+  is_constant: Bool = false,  // What goes into the word is a constant, and this decides which.
+}
 
 // All that goes into one position of a value that's stored in the word.
 pub data Makeup {
@@ -181,7 +185,10 @@ pub fn Mixes.makeup(self, stored: Bit, at: Position, sources: Sources) -> Makeup
       :flag(under, condition) => {
         found.may_set = true
         is_toggle = condition.index == at and @by_wire.get(condition.upright()) is some(:word(_))
-        if not is_toggle { flags.push(Reading { wire: condition, is_joined: true }) }
+        if not is_toggle {
+          flags.push(Reading { wire: condition, is_joined: true, is_constant: true })
+        }
+
         waiting.push((under, is_joined))
       }
       :open => found.is_open = true

@@ -43,8 +43,3 @@ fn parse(written: Site, scope: Lines?) -> Naming? {
 }
 
 fn position(digits: Str) -> u8? { u8.of(try digits.parse_digits(10)) }
-
-// Whether it's for the field that has these bits, in the function that starts at `function`.
-pub fn Naming.applies_to(self, bits: Span, function: Site) -> Bool {
-  @bits == bits and @scope.enclose(function)
-}

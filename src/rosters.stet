@@ -1,9 +1,10 @@
 // Lists a word's fields, and makes one of those that have been given the same name and bits.
 import ./charts { Field }
+import ./fillings { Filling }
 import ./layout { Span }
 import ./namings { Ignored, Naming }
 import ./sources { FieldId }
-import ./stores { Piece, Watched }
+import ./stores { Combinations, Piece, Watched }
 import ./syntax { Site }
 
 pub type Roster {
@@ -11,7 +12,7 @@ pub type Roster {
   width: Int,  // The word's.
   pub readonly fields: List<Field> = [],
   named: Map<(Text, Span), List<Size>> = Map(),  // The places of the fields that have given names.
-  used: Set<Size> = Set(),  // The places of the namings that have found a field.
+  used: Set<Size> = Set(),  // The places of the namings that could take something.
 }
 
 pub fn Roster.new(namings: [Naming], width: Int) -> Roster { Roster { namings, width } }
@@ -31,45 +32,70 @@ pub fn Roster.ignored(self) -> List<Ignored> {
 
 fn Roster.fits(self, naming: Naming) -> Bool { naming.bits.high() < @width }
 
+// What the entries have taken so far from one function.
+type Intake {
+  places: Set<Size> = Set(),
+  bits: Map<FieldId, List<(Size, u64)>> = Map(),  // For each reading, its bits in each place.
+  combinations: Combinations? = none,             // They're only worked out if they could matter.
+}
+
 // Adds one function's fields. The functions come in the order of the source.
 pub fn Roster.add(edit self, function: Site, pieces: [Piece], watched: Watched) {
-  var members = Map<Size, List<FieldId>>()  // This function's readings, in each named field.
-  var combined: Set<(FieldId, FieldId)>? = none
+  var own = List<Size>(), intake = Intake {}
+  for index, naming in @namings {
+    if @fits(naming) and naming.scope.enclose(function) { own.push(index) }
+  }
+
+  entries = own.map(index => @namings[index].bits.mask())
   for piece in pieces {
-    name = @given_name(piece.bits, function) else {
-      @fields.push(Field { name: piece.reading.name, functions: [function.text], bits: piece.bits })
-      continue
+    field = Filling { bits: piece.bits.mask(), varying: piece.varying() }
+    division = field.divide(entries)
+    for at, taken in division.taken {
+      if field.open_to(entries[at]) != 0 { @used.add(own[at]) }
+      if taken == 0 { continue }
+      place = @place_for(@namings[own[at]], piece.reading, taken, edit intake, watched)
+      if not intake.places.has(place) { @fields[place].functions.push(function.text) }
+      intake.places.add(place)
+      intake.bits.get_or_insert(piece.reading, []).push((place, taken))
     }
 
-    edit places = @named.get_or_insert((name, piece.bits), [])
-    if combined is none and places.any(each => members.has(each)) {
-      combined = watched.combinations()
+    for bits in layout.spans_in(division.left) {
+      @fields.push(Field { name: piece.reading.name, functions: [function.text], bits })
     }
-
-    // Two that the function combines stay apart.
-    fitting = places.filter(each => {
-      (members.get(each) else []).all(other => combined?.has((other, piece.reading)) != true)
-    })
-
-    place = fitting.first() else @fields.size
-    if place == @fields.size {
-      places.push(place)
-      @fields.push(Field { name, functions: [], bits: piece.bits })
-    }
-
-    if not members.has(place) { @fields[place].functions.push(function.text) }
-    members.get_or_insert(place, []).push(piece.reading)
   }
 }
 
-// Of two that apply, the later wins.
-fn Roster.given_name(edit self, bits: Span, function: Site) -> Text? {
-  var name: Text? = none
-  for index, naming in @namings {
-    if not naming.applies_to(bits, function) { continue }
-    @used.add(index)
-    name = naming.name
+// Finds or adds the field for the bits that an entry has taken of a reading. Two that the function
+// combines in one position stay apart.
+fn Roster.place_for(
+  edit self,
+  naming: Naming,
+  reading: FieldId,
+  taken: u64,
+  edit intake: Intake,
+  watched: Watched,
+) -> Size {
+  edit places = @named.get_or_insert((naming.name, naming.bits), [])
+  if intake.combinations is none and places.any(each => intake.places.has(each)) {
+    intake.combinations = watched.combinations()
   }
 
-  name
+  rivals = intake.rivals(reading, taken)
+  if places.first_where(each => not rivals.has(each)) is some(place) { return place }
+  places.push(@fields.size)
+  @fields.push(Field { name: naming.name, functions: [], bits: naming.bits })
+  @fields.size - 1
+}
+
+// The places where any of these bits has something that's combined with the reading.
+fn Intake.rivals(self, reading: FieldId, taken: u64) -> Set<Size> {
+  var found = Set<Size>()
+  others = @combinations?.get(reading) else return found
+  for other in others {
+    for (place, bits) in @bits.get(other) else [] {
+      if bits & taken != 0 { found.add(place) }
+    }
+  }
+
+  found
 }

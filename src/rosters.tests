@@ -60,7 +60,7 @@ test "a malformed entry is quoted and ignored, and the others still count" {
   expect summary("//bits:field\nfunc f() \{}").ends_with("but got ``")
 }
 
-test "so is one that isn't exactly a field of that function's" {
+test "so is one that has no constant to take, and isn't exactly a reading of that function's" {
   entry = each("reg[1:0]=m", "reg[3:0]=m", "reg[7]=m", "rag[2:0]=m")
   code = "//bits:field {entry}\nfunc f(x uint8) \{ reg = x&7; g() }\nfunc g() \{ reg |= 0x80 }"
   expect summary(code)
@@ -80,4 +80,96 @@ test "an entry that runs past the word's top bit is quoted and ignored" {
   entry = each("reg[8:4]=m", "reg[8]=m", "reg[70]=m", "reg[255:0]=m")
   expect summary("//bits:field reg[7:4]=top {entry}\nfunc f() \{ reg |= 0xF0 }")
     == "7:4 top (f); 3:0 always 0; a.go:3:1: `{entry}` runs past the word's top bit"
+}
+
+// For a function f that has these entries.
+fn with_entries(entries: Str, body: Str) -> Text {
+  summary("var log func()\n//bits:field {entries}\nfunc f(m, n uint8, x, y bool) \{ {body} }")
+}
+
+test "an entry takes in flags and set bits, and is drawn with all of its own" {
+  body = each(
+    "reg = reg&^0x70 | 0x50",
+    "reg |= 0x20",
+    "if x \{ reg |= 0x10 }; if y \{ reg |= 0x40 }",
+    "if x \{ reg = 0x50 } else \{ reg = 0 }",
+    "reg = reg&^0x70 | 0x10; if x \{ reg |= 0x40 }",
+    "switch n \{ case 1: reg |= 0x10; case 2: reg |= 0x30; default: reg |= 0x50 }",
+    "w := reg&^0x70; switch n \{ case 1, 2: w |= 0x10; case 3: w |= 0x30 }; reg = w",
+    "if x \{ reg = reg&^0x70 | 0x50; return }; reg = reg&^0x70 | (m&7)<<4",
+  )
+
+  expect with_entries("reg[6:4]=mode", body) == "7 always 0; 6:4 mode (f); 3:0 always 0"
+}
+
+test "an entry can have every bit of the widest word" {
+  expect layout_of("var reg int64\n//bits:field reg[63:0]=all\nfunc f() \{ reg |= -1<<63 | 5 }")
+    == ["63:0 all (f)"]
+}
+
+test "the parts of a constant that are outside stay fields, under the old name" {
+  (body, name) = each(("reg |= 0xFC", "set"), ("if x \{ reg |= 0xFC }", "x"))
+  expect with_entries("reg[6:4]=mode", body)
+    == "7 {name} (f); 6:4 mode (f); 3:2 {name} (f); 1:0 always 0"
+}
+
+test "a reading that lies within an entry isn't taken with the constants" {
+  expect with_entries("reg[6:4]=mode", "reg = reg&^0x70 | 0x40 | (m&3)<<4")
+    == "7 always 0; 6:4 mode (f); 5:4 m (f); 3:0 always 0; collision: mode (f) and m (f) share bits 5:4"
+}
+
+test "a flag and a reading that are drawn as one field can be taken together or apart" {
+  body = "reg |= (m&7)<<4; if m&8 != 0 \{ reg |= 0x80 }"
+  expect with_entries("reg[7:4]=all", body) == "7:4 all (f); 3:0 always 0"
+  expect with_entries("reg[7]=top", body) == "7 top (f); 6:4 m (f); 3:0 always 0"
+  expect with_entries("reg[6:4]=mode", body) == "7 m (f); 6:4 mode (f); 3:0 always 0"
+}
+
+test "the later entry takes a bit, and one that's left with nothing is no error" {
+  body = "reg |= 0x50"
+  expect with_entries("reg[4]=low reg[6:4]=mode", body) == "7 always 0; 6:4 mode (f); 3:0 always 0"
+  expect with_entries("reg[6:4]=mode reg[6]=high reg[4]=low", body)
+    == "7 always 0; 6 high (f); 5 always 0; 4 low (f); 3:0 always 0"
+  expect with_entries("reg[6:4]=mode reg[4]=low", body)
+    == "7 always 0; 6:4 mode (f); 4 low (f); 3:0 always 0; collision: mode (f) and low (f) share bit 4"
+  expect with_entries("reg[6:4]=mode reg[6:4]=mode", body)
+    == "7 always 0; 6:4 mode (f); 3:0 always 0"
+}
+
+test "an entry that runs past the top bit takes nothing from an earlier one" {
+  expect with_entries("reg[6:4]=mode reg[8:4]=wide", "reg |= 0x50")
+    == "7 always 0; 6:4 mode (f); 3:0 always 0; a.go:4:1: `reg[8:4]=wide` runs past the word's top bit"
+}
+
+test "a function that only clears the bits, or assigns a constant, has nothing to take" {
+  (body, bits) = each(("reg &^= 0xFF", "always 0"), ("reg = 0xFF", "no field"))
+  expect with_entries("reg[6:4]=mode", body)
+    == "7:0 {bits}; a.go:4:1: `reg[6:4]=mode` isn't exactly a field of that function's"
+}
+
+test "an entry takes nothing from a function that its own calls" {
+  code = "//bits:field reg[6:4]=mode\nfunc f() \{ reg |= 0x10; g() }\nfunc g() \{ reg |= 0x40 }"
+  expect summary(code)
+    == "7 always 0; 6:4 mode (f); 6 set (g); 3:0 always 0; collision: mode (f) and set (g) share bit 6"
+}
+
+const combined = "7 always 0; 6:4 mode (f); 6:4 mode (f); 3:0 always 0; collision: mode (f) and mode (f) share bits 6:4"
+
+test "a constant that's combined with another field in one position still collides" {
+  body = each(
+    "reg |= (m&7)<<4; reg |= 0x50",
+    "reg |= 0x50; log(); reg |= (m&7)<<4",
+    "reg = reg&^0x70 | (m&7)<<4; if x \{ reg |= 0x40 }",
+    "reg = reg&^0x70 | (m&7)<<4; if x \{ reg = reg&^0x70 | 0x50 }",
+    "reg = reg&^0x70 | (m&7)<<4; reg = reg&^0x70 | 0x50",
+    "reg = reg&^0x70 | 0x10; if x \{ reg |= 0x50 }",
+    "if x \{ reg |= 0x10 }; if y \{ reg |= 0x30 }",
+  )
+
+  expect with_entries("reg[6:4]=mode", body) == combined
+}
+
+test "two flags that only meet outside an entry are one field inside it" {
+  expect with_entries("reg[6:4]=mode", "if x \{ reg |= 0x90 }; if y \{ reg |= 0xA0 }")
+    == "7 x (f); 7 y (f); 6:4 mode (f); 3:0 always 0; collision: x (f) and y (f) share bit 7"
 }

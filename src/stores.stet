@@ -18,6 +18,7 @@ pub data Piece {
   bits: Span,
   base: Size,           // The source that the reading is, or is worked out from alone.
   joined: u64,          // The positions where it meets something else that varies.
+  constant: u64,        // Those where it's only a flag or `set`, and not the reading's own bits.
   indexes: [u8; 64],    // Which of the reading's bits each position has.
   order: (Size, Size),  // That of the store that fills its top bit, and its own in that store.
 }
@@ -32,13 +33,18 @@ pub data Watched {
   meetings: List<(Bit, Bit)>,  // The bits that were combined in one position.
 }
 
-// The pairs of readings that the function combines, each both ways round.
-pub fn Watched.combinations(self) -> Set<(FieldId, FieldId)> {
-  var found = Set<(FieldId, FieldId)>()
+// For each reading, those that the function combines with it.
+pub type Combinations = Map<FieldId, Set<FieldId>>
+
+pub fn Watched.combinations(self) -> Combinations {
+  var found = Map<FieldId, Set<FieldId>>()
   for (earlier, later) in @meetings {
     others = @mixes.readings_in(later, @sources)
     for a in @mixes.readings_in(earlier, @sources) {
-      for b in others { found.extend([(a, b), (b, a)]) }
+      for b in others {
+        found.get_or_insert(a, Set()).add(b)
+        found.get_or_insert(b, Set()).add(a)
+      }
     }
   }
 
@@ -84,7 +90,7 @@ fn Watched.effect(self, number: Size, zeroed: u64) -> Effect {
   for at, each in store.value.own_bits() {
     var makeup = @mixes.makeup(each, at, @sources)
     if each is :one and (zeroed >> at) & 1 == 1 and store.condition is some(:input(wire)) {
-      makeup.readings.push(Reading { wire, is_joined: true })
+      makeup.readings.push(Reading { wire, is_joined: true, is_constant: true })
     }
 
     if makeup.may_set { settable |= u64(1) << at }
@@ -116,6 +122,7 @@ fn Watched.piece(self, reading: Reading, at: Position, order: (Size, Size)) -> P
     bits: Span { low: at, width: 1 },
     base: @mixes.base_of(reading.wire.source),
     joined: if reading.is_joined { u64(1) << at } else { 0 },
+    constant: if reading.is_constant { u64(1) << at } else { 0 },
     indexes: [u8(reading.wire.index); 64],
     order,
   }
@@ -142,6 +149,9 @@ fn Watched.is_mask(self, piece: Piece, store: Store) -> Bool {
   piece.joined.count_ones() == store.value.shape.width
     and @mixes.holding(store.value.own_bits()) is :came_in
 }
+
+// The positions that have the reading's own bits.
+pub fn Piece.varying(self) -> u64 { @bits.mask() & ~@constant }
 
 fn Piece.shift(self) -> Int { @bits.low - Int(@indexes[@bits.low]) }
 
@@ -178,5 +188,6 @@ fn Piece.merged(self, other: Piece) -> Piece {
   top = if (-@bits.high(), @order) < (-other.bits.high(), other.order) { self } else { other }
   low = min(@bits.low, other.bits.low)
   bits = Span { low, width: top.bits.high() - low + 1 }
-  Piece { ..top, bits, joined: @joined | other.joined, indexes }
+  constant = bits.mask() & ~(@varying() | other.varying())
+  Piece { ..top, bits, joined: @joined | other.joined, constant, indexes }
 }
