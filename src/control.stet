@@ -314,6 +314,7 @@ fn Tracer.merge(
 
   if @watch.is_on and not keeps_name {
     note_choices(edit @watch.mixes, on_first, on_second, mixed, merged)
+    @watch.mixes.note_constants(a, b, merged)
   }
 
   edit signs = @inspector.signs

@@ -32,6 +32,8 @@ pub type Mixes {
   // For a source that's worked out from just one other, as `temp + 40` is, the first of that line.
   bases: Map<Size, Size> = Map(),
   packers: Map<Size, Site> = Map(),  // For an input, code that may have packed it unseen.
+  // The bits that a branch has made of two constants. Each is usually the branch's own condition.
+  constants: Set<Wire> = Set(),
 }
 
 pub fn Mixes.new() -> Mixes { Mixes {} }
@@ -58,6 +60,20 @@ pub fn Mixes.add_choice(edit self, forgotten: Value, choice: Value) {
     earlier = @by_wire.get(Wire { ..lowest, index: at })?.parts() else []
     @note(each, :chosen(earlier + [choice.bits[at]]))
   }
+}
+
+// For a value that's `a` on one way and `b` on the other.
+pub fn Mixes.note_constants(edit self, a: Value, b: Value, merged: Value) {
+  if merged.shape is :bool { return }
+  for at, each in merged.own_bits() {
+    if each is :input(wire) and @is_constant(a.bits[at]) and @is_constant(b.bits[at]) {
+      @constants.add(wire.upright())
+    }
+  }
+}
+
+fn Mixes.is_constant(self, traced: Bit) -> Bool {
+  if traced is :input(wire) { @constants.has(wire.upright()) } else { traced.is_fixed() }
 }
 
 pub fn sources_of(values: [Value]) -> List<Size> {
@@ -155,8 +171,8 @@ pub data Makeup {
 
 pub fn Mixes.makeup(self, stored: Bit, at: Position, sources: Sources) -> Makeup {
   var found = Makeup {}, carry: Reading? = none, flags = List<Reading>()
-  var seen = Set<(Bit, Bool)>(), waiting: List<(Bit, Bool)> = [(stored, false)]
-  while waiting.pop() is some((next, is_joined)) {
+  var seen = Set<(Bit, Bool)>(), waiting: List<(Bit, Bool, Bool)> = [(stored, false, false)]
+  while waiting.pop() is some((next, is_joined, is_in_constant)) {
     if seen.has((next, is_joined)) { continue }
     seen.add((next, is_joined))
     :input(wire) = next else {
@@ -164,7 +180,8 @@ pub fn Mixes.makeup(self, stored: Bit, at: Position, sources: Sources) -> Makeup
       continue
     }
 
-    itself = Reading { wire, is_joined }
+    is_constant = is_in_constant or @is_constant(next)
+    itself = Reading { wire, is_joined, is_constant }
     found.may_set = found.may_set or wire.is_inverted
     mix = @by_wire.get(wire.upright()) else {
       found.readings.push(itself)
@@ -172,16 +189,17 @@ pub fn Mixes.makeup(self, stored: Bit, at: Position, sources: Sources) -> Makeup
     }
 
     match mix {
-      :word(held) => if wire.index != at { waiting.push((held, is_joined)) }
+      :word(held) => if wire.index != at { waiting.push((held, is_joined, is_constant)) }
       :joined(a, b) | :sum(a, b) => {
         meet = is_joined or not (a.is_fixed() or b.is_fixed())
-        waiting.extend([(b, meet), (a, meet)])
+        waiting.extend([(b, meet, is_constant), (a, meet, is_constant)])
         if mix is :sum(_, _) {
           found.may_set = true
           if carry is none and @holding([next]) is :nothing { carry = itself }
         }
       }
-      :replaced(earlier, later) => waiting.extend([(later, is_joined), (earlier, true)])
+      :replaced(earlier, later) =>
+        waiting.extend([(later, is_joined, is_constant), (earlier, true, is_constant)])
       :flag(under, condition) => {
         found.may_set = true
         is_toggle = condition.index == at and @by_wire.get(condition.upright()) is some(:word(_))
@@ -189,7 +207,7 @@ pub fn Mixes.makeup(self, stored: Bit, at: Position, sources: Sources) -> Makeup
           flags.push(Reading { wire: condition, is_joined: true, is_constant: true })
         }
 
-        waiting.push((under, is_joined))
+        waiting.push((under, is_joined, is_constant))
       }
       :open => found.is_open = true
       :chosen(_) => {
@@ -199,7 +217,7 @@ pub fn Mixes.makeup(self, stored: Bit, at: Position, sources: Sources) -> Makeup
         is_own = choices.any(each => each is :one or @is_made_from(each, wire.source))
         found.may_set = found.may_set or is_own
         if is_own and varying.is_empty() { found.readings.push(itself) }
-        for each in reverse varying { waiting.push((each, is_joined)) }
+        for each in reverse varying { waiting.push((each, is_joined, is_constant)) }
       }
     }
   }

@@ -173,3 +173,35 @@ test "two flags that only meet outside an entry are one field inside it" {
   expect with_entries("reg[6:4]=mode", "if x \{ reg |= 0x90 }; if y \{ reg |= 0xA0 }")
     == "7 x (f); 7 y (f); 6:4 mode (f); 3:0 always 0; collision: x (f) and y (f) share bit 7"
 }
+
+test "a flag is taken in when it comes by way of a variable or a helper" {
+  body = each(
+    "w := uint8(0x10); if x \{ w = 0x40 }; reg = reg&^0x70 | w",
+    "w := uint8(1); if m&8 != 0 \{ w = 2 }; reg = reg&^0x70 | w<<4",
+    "w := uint8(0x10); if reg&1 != 0 \{ w = 0x40 }; reg = reg&^0x70 | w",
+    "reg = reg&^0x70 | one(x)<<4 | one(m > 9)<<6",
+    "if x \{ other = 1 } else \{ other = 2 }; reg = reg&^0x70 | other<<4",
+    "switch n \{ case 1: other = 1; case 2: other = 2; default: other = 3 }; reg |= other<<4",
+  )
+
+  code = "func one(is bool) uint8 \{ if is \{ return 1 }; return 0 }\n//bits:field reg[6:4]=mode"
+  expect summary("{code}\nfunc f(m, n uint8, x bool) \{ {body} }")
+    == "7 always 0; 6:4 mode (f); 3:0 always 0"
+}
+
+test "a reading stays one when it's tested, clamped or picked from several constants" {
+  body = each(
+    "if m&1 != 0 \{ other = 1 } else \{ other = 2 }; reg |= (m&3)<<4",
+    "if m > 3 \{ m = 3 }; reg |= m<<4",
+    "switch n \{ case 1: m = 1; case 2: m = 2; default: m = 3 }; reg |= m<<4",
+  )
+
+  expect with_entries("reg[6:4]=mode", body)
+    == "7:6 always 0; 5:4 m (f); 3:0 always 0; a.go:4:1: `reg[6:4]=mode` isn't exactly a field of that function's"
+}
+
+test "a reading of one bit isn't a flag" {
+  body = each("", "if m&1 != 0 \{ log() }", "if m&1 != 0 \{ x = true } else \{ x = false }")
+  expect with_entries("reg[6:4]=mode", "{body}; reg |= (m&1)<<4")
+    == "7:5 always 0; 4 m (f); 3:0 always 0; a.go:4:1: `reg[6:4]=mode` isn't exactly a field of that function's"
+}

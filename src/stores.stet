@@ -99,7 +99,14 @@ fn Watched.effect(self, number: Size, zeroed: u64) -> Effect {
   }
 
   // Bits that were shifted together are merged first, in case their reading is there twice.
-  pieces = merged_by(single_bits, piece => (piece.reading, piece.shift()))
+  var pieces = merged_by(single_bits, piece => (piece.reading, piece.shift()))
+
+  // A bit that lies in its place among the reading's others is no flag, whatever else has tested
+  // it.
+  for edit piece in pieces {
+    if piece.varying() != 0 { piece.constant = 0 }
+  }
+
   is_open = is_open or pieces.any(piece => @is_mask(piece, store))
   placing: Placing = if is_open {
     :open
