@@ -34,6 +34,9 @@ pub type Mixes {
   packers: Map<Size, Site> = Map(),  // For an input, code that may have packed it unseen.
   // The bits that a branch has made of two constants. Each is usually the branch's own condition.
   constants: Set<Wire> = Set(),
+  // A field that a bit of the word stands for, though it isn't made of it. Whatever is joined to
+  // that bit is combined with the field.
+  behind: Map<Wire, Bit> = Map(),
 }
 
 pub fn Mixes.new() -> Mixes { Mixes {} }
@@ -49,6 +52,10 @@ pub fn Mixes.note_word(edit self, named: Bit, held: Bit, holding: Holding) {
   :input(wire) = named else panic("the word has been given a source")
   @by_wire[wire.upright()] = :word(held)
   @holdings[wire.source] = holding
+}
+
+pub fn Mixes.note_behind(edit self, named: Bit, field: Bit) {
+  if named is :input(wire) { @behind[wire.upright()] = field }
 }
 
 // For a variable whose bits were forgotten, and a value that it may really have there. The first is
@@ -237,6 +244,7 @@ pub fn Mixes.readings_in(self, first: Bit, sources: Sources) -> Set<FieldId> {
     if seen.has(wire) { continue }
     seen.add(wire)
     found.add(sources.of(wire).field())
+    if @behind.get(wire.upright()) is some(field) { waiting.push(field) }
     mix = @by_wire.get(wire.upright()) else continue
     if mix is :flag(_, condition) { found.add(sources.of(condition).field()) }
     waiting.extend(mix.parts())

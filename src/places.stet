@@ -25,6 +25,7 @@ fn Tracer.load(edit self, load: Load, expression: Expression) -> Traced {
     @note_packer(found, load.place.packer)
   }
 
+  if @watch.is_on { @note_reread(found, location) }
   var traced = @with_fields(location, found)
   if not load.is_unordered and @storing().unfinished.get(location.rooted_key()) is some(draft) {
     traced.made_from.push(draft.version)

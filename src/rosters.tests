@@ -205,3 +205,15 @@ test "a reading of one bit isn't a flag" {
   expect with_entries("reg[6:4]=mode", "{body}; reg |= (m&1)<<4")
     == "7:5 always 0; 4 m (f); 3:0 always 0; a.go:4:1: `reg[6:4]=mode` isn't exactly a field of that function's"
 }
+
+test "a field that's assigned is combined with what's then joined to it, even after a call" {
+  body = each(
+    "if x \{ reg = 0x10 } else \{ reg = 0 }; reg |= m<<4",
+    "if x \{ reg = 0x10 } else \{ reg = 0 }; log(); if y \{ reg |= 0x30 }",
+    "reg = m<<4; log(); reg |= 0x40",
+    "reg = m<<4; log(); reg |= 0x80; log(); reg &^= 0x80; if x \{ reg |= 0x10 }",
+  )
+
+  expect with_entries("reg[7:4]=mode", body)
+    .ends_with("collision: mode (f) and mode (f) share bits 7:4")
+}

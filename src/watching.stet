@@ -58,6 +58,14 @@ fn Tracer.note_lost(edit self, input: Value, location: Location) {
   @note_packer(input, function.unfollowed else Site { ..function.site, text: location.label })
 }
 
+// A call that can't read the word leaves its bits unknown, but its fields still count as being
+// there.
+fn Tracer.note_reread(edit self, found: Value, location: Location) {
+  stored = @storing().stored.get(location.rooted_key())?.traced.value else return
+  if found == stored or not @sources.is_input_named(found.bits[0], location.label) { return }
+  for at, each in found.own_bits() { @watch.mixes.note_behind(each, stored.bits[at]) }
+}
+
 fn Tracer.read_word(edit self, access: Access) -> Traced {
   found = @evaluate(access.value)
   if not @leads_to_word(access.through) { return found }
@@ -78,6 +86,14 @@ fn Tracer.store_word(edit self, access: Access, target: Str) -> Traced {
 
   // If these bits were an input's, its history would take them for its own and forget their fields.
   bits = @as_word(stored.value, target, :computed, if came_in { :came_in } else { :overwritten })
+
+  // A one that a branch assigns may turn out to be a flag.
+  if @watch.condition is some(condition) {
+    for at, each in stored.value.own_bits() {
+      if each is :one { @watch.mixes.note_behind(bits[at], condition) }
+    }
+  }
+
   give_bits(edit stored, bits)
   stored
 }
