@@ -204,6 +204,8 @@ pub fn History.bit_at(self, at: Position) -> Bit {
   if @fields.get(at) is some(field) and field.state is not :released { field.bit } else { :zero }
 }
 
+pub fn History.is_cleared(self, at: Position) -> Bool { @fields.get(at)?.state == :cleared }
+
 pub fn History.is_empty(self) -> Bool { @fields.is_empty() }
 
 // The positions that have a field, or had one until it was cleared.

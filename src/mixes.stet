@@ -99,6 +99,15 @@ pub fn Mixes.note_packer(edit self, source: Size, code: Site) {
 
 pub fn Mixes.packer_of(self, source: Size) -> Site? { @packers.get(source) }
 
+// The condition that a bit stands for, or zero if it's no flag.
+pub fn Mixes.flag_at(self, traced: Bit) -> Bit {
+  if traced is :input(wire) and @by_wire.get(wire) is some(:flag(_, condition)) {
+    :input(condition)
+  } else {
+    :zero
+  }
+}
+
 pub fn Mixes.holding(self, bits: [Bit]) -> Holding {
   var most = Holding.nothing
   for each in bits {

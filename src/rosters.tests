@@ -163,6 +163,7 @@ test "a constant that's combined with another field in one position still collid
     "reg = reg&^0x70 | (m&7)<<4; if x \{ reg = reg&^0x70 | 0x50 }",
     "reg = reg&^0x70 | (m&7)<<4; reg = reg&^0x70 | 0x50",
     "reg = reg&^0x70 | 0x10; if x \{ reg |= 0x50 }",
+    "reg |= 0x10; reg = reg&^0x70 | 0x10; if x \{ reg |= 0x50 }",
     "if x \{ reg |= 0x10 }; if y \{ reg |= 0x30 }",
   )
 
@@ -216,4 +217,23 @@ test "a field that's assigned is combined with what's then joined to it, even af
 
   expect with_entries("reg[7:4]=mode", body)
     .ends_with("collision: mode (f) and mode (f) share bits 7:4")
+}
+
+test "a default isn't combined with what replaces it" {
+  body = each(
+    "if x \{ reg = reg&^0x70 | 0x50 }",
+    "reg = reg&^0x70 | (m&7)<<4",
+    "log(); reg &^= 0x70; log(); reg |= (m&7)<<4",
+    "switch n \{ case 1: reg = reg&^0x70 | 0x30; case 2: reg = reg&^0x70 | 0x50 }",
+  )
+
+  expect with_entries("reg[6:4]=mode", "reg = reg&^0x70 | 0x10; {body}")
+    == "7 always 0; 6:4 mode (f); 3:0 always 0"
+}
+
+test "a switch's cases aren't combined with each other by what comes after them" {
+  cases = "switch n \{ case 1: reg |= 0x10; case 2: reg |= 0x30; case 3: reg |= 0x50 }"
+  expect with_entries("reg[6:4]=mode", "{cases}; reg ^= 0x10")
+    == "7 always 0; 6:4 mode (f); 3:0 always 0"
+  expect with_entries("reg[6:4]=mode", "{cases}; if x \{ reg |= 0x10 }") == combined
 }

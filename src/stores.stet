@@ -30,17 +30,23 @@ pub data Watched {
   sources: Sources,
   parameter_count: Size,  // The parameters are the first sources.
   skipped: List<Skip>,
-  meetings: List<(Bit, Bit)>,  // The bits that were combined in one position.
+  meetings: List<Meeting>,
+  set: FieldId?,  // What its `set` fields go by, if it has any.
 }
+
+// Two bits that were combined in one position. The earlier may have been cleared to make room.
+pub data Meeting { earlier: Bit, later: Bit, is_cleared: Bool }
 
 // For each reading, those that the function combines with it.
 pub type Combinations = Map<FieldId, Set<FieldId>>
 
 pub fn Watched.combinations(self) -> Combinations {
   var found = Map<FieldId, Set<FieldId>>()
-  for (earlier, later) in @meetings {
-    others = @mixes.readings_in(later, @sources)
-    for a in @mixes.readings_in(earlier, @sources) {
+  for meeting in @meetings {
+    others = @mixes.readings_in(meeting.later, @sources)
+    for a in @mixes.readings_in(meeting.earlier, @sources) {
+      // A plain constant that's replaced was only a default, so nothing is lost.
+      if meeting.is_cleared and @set == a { continue }
       for b in others {
         found.get_or_insert(a, Set()).add(b)
         found.get_or_insert(b, Set()).add(a)

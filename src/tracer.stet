@@ -20,8 +20,8 @@ import ./memory { Cell, Contents, Key, Location, Memory, Root }
 import ./operators
 import ./overwrites { Overwrite, Overwrites }
 import ./reads { Readers, Route }
-import ./sources { Origin, Sources, is_true_or_new }
-import ./stores { Skip, Store, Watched }
+import ./sources { FieldId, Origin, Sources, is_true_or_new }
+import ./stores { Meeting, Skip, Store, Watched }
 import ./syntax {
   Access, Binary, Body, Branch, Call, Comparison, Expression, Form, Function, Label, Lead, Link,
   Load, Loan, Local, Logical, Loop, Operator, Output, Outside, Packer, Place, Reads, Reference,

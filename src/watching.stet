@@ -7,7 +7,8 @@ type Watch {
   mixes: Mixes = Mixes(),
   stores: List<Store> = [],
   skipped: Set<Skip> = Set(),
-  meetings: Set<(Bit, Bit)> = Set(),
+  meetings: Set<Meeting> = Set(),
+  set: FieldId? = none,
   condition: Bit? = none,     // The innermost that the running statement depends on.
   picks: Set<Value> = Set(),  // The values that are one constant or another, by the way taken.
 }
@@ -24,6 +25,7 @@ pub fn watch(functions: [Function], index: Size, declarations: [Declaration]) ->
     parameter_count: functions[index].parameters.size,
     skipped: tracer.watch.skipped.keys(),
     meetings: tracer.watch.meetings.keys(),
+    set: tracer.watch.set,
   }
 }
 
@@ -155,10 +157,18 @@ fn Tracer.note_meetings(edit self, operands: Operands, answer: [Bit; 64]) {
   (left, right) = (operands.left, operands.right)
   for at in 0..left.value.shape.width {
     for (word, other) in [(left, right), (right, left)] {
-      // A constant's one has no bit of its own, and is in the answer's if it's a flag.
-      later = if other.value.bits[at] is :one { answer[at] } else { other.value.bits[at] }
-      for earlier in [word.value.bits[at], word.history.bit_at(at)] {
-        if not (earlier.is_fixed() or later.is_fixed()) { @watch.meetings.add((earlier, later)) }
+      // A constant's one has no bit of its own, and only counts if it has become a flag or `set`.
+      later = if other.value.bits[at] is :one {
+        @watch.mixes.flag_at(answer[at])
+      } else {
+        other.value.bits[at]
+      }
+
+      remembered = (word.history.bit_at(at), word.history.is_cleared(at))
+      for (earlier, is_cleared) in [(word.value.bits[at], false), remembered] {
+        if not (earlier.is_fixed() or later.is_fixed()) {
+          @watch.meetings.add(Meeting { earlier, later, is_cleared })
+        }
       }
     }
   }
@@ -236,7 +246,9 @@ fn Tracer.flag_for(edit self, binary: Binary, word: Value, ones: Value) -> Wire?
   }
 
   if not (is_or and holding is :came_in) { return none }
-  Wire { source: @sources.add_reading("set", 1, :computed, [@sources.bases.of("|")]), index: 0 }
+  source = @sources.add_reading("set", 1, :computed, [@sources.bases.of("|")])
+  @watch.set = @sources.at(source).field()
+  Wire { source, index: 0 }
 }
 
 // What follows `if bad { return }` depends on that condition too. A panic doesn't count.
