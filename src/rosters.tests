@@ -237,3 +237,101 @@ test "a switch's cases aren't combined with each other by what comes after them"
     == "7 always 0; 6:4 mode (f); 3:0 always 0"
   expect with_entries("reg[6:4]=mode", "{cases}; if x \{ reg |= 0x10 }") == combined
 }
+
+type At = Int where 0 <= it <= 7
+type Top = Int where 0 <= it <= 8  // The highest is past the word's top bit.
+
+// An entry, whose ends may come in either order.
+data Entry { end: Top, other_end: At, is_mode: Bool }
+
+fn Entry.low(self) -> Int { min(@end, @other_end) }
+
+fn Entry.high(self) -> Int { max(@end, @other_end) }
+
+fn Entry.name(self) -> Str {
+  if @is_mode { "mode" } else { "gain" }
+}
+
+fn Entry.text(self) -> Text { "reg[{@high()}:{@low()}]={@name()}" }
+
+// A function that either joins a constant to the word, or else a reading.
+data Setter { ones: u8, reading: (At, At), entries: [Entry?; 3] }
+
+fn Setter.given(self) -> List<Entry> { @entries.filter_map(each => each) }
+
+fn Setter.reading_ends(self) -> (Int, Int) {
+  (min(@reading.0, @reading.1), max(@reading.0, @reading.1))
+}
+
+fn Setter.code(self, name: Str) -> Text {
+  (low, high) = @reading_ends()
+  mask = (2 << high) - (1 << low)
+  comments = @given().map(entry => "//bits:field {entry.text()}\n").join("")
+  """
+    {comments}func {name}(on bool, m uint8) \{
+      if on \{ reg |= {@ones} } else \{ reg = reg&^{mask} | m&{mask} }
+    }
+    """
+}
+
+// A slow model of what the entries take, a bit at a time.
+type Model {
+  named: Map<Text, List<Text>> = Map(),  // The functions of each named field, by its bits and name.
+  others: List<Text> = [],
+  quoted: List<Text> = [],
+}
+
+fn range_text(low: Int, high: Int) -> Text {
+  if low == high { "{low}" } else { "{high}:{low}" }
+}
+
+fn Model.take_in(edit self, entry: Entry, function: Str) {
+  key = "{range_text(entry.low(), entry.high())} {entry.name()}"
+  @named.get_or_insert(key, []).push_unique(function)
+}
+
+fn Model.add(edit self, setter: Setter, function: Str) {
+  (low, high) = setter.reading_ends()
+
+  // A whole word that's loaded from one input is no field.
+  reading: (Int, Int)? = if (low, high) == (0, 7) { none } else { (low, high) }
+  is_one = List.filled_by(8, at => (setter.ones >> at) & 1 == 1)
+  for entry in setter.given() {
+    if entry.high() > 7
+        or not (is_one[entry.low()..=entry.high()].has(true)
+          or (entry.low(), entry.high()) == reading) {
+      @quoted.push(entry.text())
+    }
+  }
+
+  entries = setter.given().filter(entry => entry.high() <= 7)
+  if entries.last_where(entry => (entry.low(), entry.high()) == reading) is some(entry) {
+    @take_in(entry, function)
+  } else if reading is not none {
+    @others.push("{range_text(low, high)} m ({function})")
+  }
+
+  var start = 0
+  for at in 0..=8 {
+    if at < 8 and is_one[at] {
+      taker = entries.last_where(entry => entry.low() <= at <= entry.high()) else continue
+      @take_in(taker, function)
+    }
+
+    if start < at { @others.push("{range_text(start, at - 1)} on ({function})") }
+    start = at + 1
+  }
+}
+
+test "the fields and the quoted entries are a model's" (first: Setter, second: Setter) {
+  var model = Model {}
+  model.add(first, "f")
+  model.add(second, "g")
+  lines = layout_of("var reg uint8\n{first.code("f")}\n{second.code("g")}")
+  fields = lines.filter(line => line[0].is_digit() and line.ends_with(")"))
+  named = model.named.map((field, functions) => "{field} ({functions.join(", ")})")
+  expect fields.sorted() == (named + model.others).sorted()
+  quoted =
+    lines.filter(line => line.starts_with("a.go:")).filter_map(line => line.split('`').get(1))
+  expect quoted.join(" ") == model.quoted.join(" ")
+}

@@ -29,6 +29,22 @@ test "$(grep -c '^collision: ' out)" = $((64 * 32 * 31 / 2))
 "$PROGRAM" flags.go --word reg > out
 grep -qxF '     2  fan (f)' out
 
+# Thousands of constants in one switch, and in as many functions, which entries divide in two.
+{
+  echo 'package a'
+  echo 'var reg uint32'
+  entries='//bits:field reg[15:8]=range reg[7:0]=mode'
+  echo "$entries"
+  echo 'func f(n int) { switch n {'
+  for i in $(seq 2000); do echo "case $i: reg = reg&^0xFFFF | $((i * 21845 % 65536))"; done
+  echo '} }'
+  for i in $(seq 2000); do printf '%s\nfunc g%d() { reg = reg&^0xFFFF | 0x5555 }\n' "$entries" "$i"; done
+} > modes.go
+"$PROGRAM" modes.go --word reg > out
+functions="f$(printf ', g%d' $(seq 2000))"
+grep -qxF "  15:8  range ($functions)" out
+grep -qxF "   7:0  mode ($functions)" out
+
 # Hundreds of fields, of which each replaces the one before on its way to the word.
 cat > replaced.go <<'GO'
 package a
