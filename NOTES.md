@@ -144,4 +144,5 @@ One word's layout (`--word`)
   nothing that way isn't drawn, and is no error.
 - An entry that has nothing to take, or runs past the word's top bit, is an error and takes nothing.
 - Where a flag and a reading of one name are drawn as one field, an entry may take them together or apart.
+  A flag that one store puts just where that bit of the reading would go is part of the reading.
 - A declared width that names no input is still an error, unless it's for a function that isn't traced.

@@ -75,8 +75,33 @@ usual report. If two functions rightly write one field, give it one name above e
 //bits:field Dev.status[6:4]=mode reg[2]=fan
 ```
 
-Two fields that one function combines still collide. An entry that's malformed, or isn't exactly a
-field of that function's, is quoted and ignored, and the exit code is 2.
+An entry takes a reading of that function's which has exactly its bits. It also takes in the function's
+flags and `set` fields, as far as they lie within its bits, so a mode can be written as constants:
+
+```go
+//bits:field reg[6:4]=mode
+func Fast() { reg = reg&^0x70 | 0x50 }
+
+//bits:field reg[6:4]=mode
+func Slow() { reg = reg&^0x70 | 0x10 }
+
+func Off() { reg &^= 0x70 } // has no field, and needs no entry
+```
+
+That's drawn as `6:4  mode (Fast, Slow)`. Any part of a constant that's outside the entry stays a field,
+under its old name. If two entries could take the same bit, the later does. An entry that's malformed,
+has nothing to take or runs past the word's top bit is quoted and ignored, and the exit code is 2.
+
+Entries have limits:
+- Two fields that one function combines in the same position still collide, and the name is then drawn
+  twice. That goes for `if a { reg |= 0x10 }; if b { reg |= 0x30 }`, so choose a mode with `else` or a
+  switch. A plain constant that's cleared and replaced is only a default, and doesn't collide.
+- A variable that gets its constant from a switch, or from more than one `if`, is a reading. An entry
+  needs exactly the bits that it's drawn with.
+- A reading is taken for a flag if the function also tests each of its bits to choose between constants,
+  as it may with a reading of one bit.
+- A loop that replaces one flag with another, and doesn't send the word in between, is taken to combine
+  them. It can also get a field with the word's own name, which isn't a constant.
 
 ### General setters
 A field belongs to the function that fixes its word and position. A store is general, and counts for
@@ -272,7 +297,11 @@ step of a trace, and the proofs of bits would allow the answer "unknown".
 - **Layouts.** Of the fields that were found for a word, each pair that shares a bit has a line in the
   report, and the exit code then isn't 0. It's 2 once a gap has been found. A position only counts as
   always 0 if there's no gap, no field has it, and no store was found that may set it. Finding the
-  fields, those stores and the gaps is only tested. So is naming fields, and drawing the layout.
+  fields, those stores and the gaps is only tested. So is drawing the layout.
+- **Entries.** When a field is divided among its function's entries, each bit of a constant goes to the
+  last entry that has that bit. A field that's all a reading only goes to one that has exactly its bits.
+  A bit that's outside every entry stays, and no bit is dropped. Telling constants from readings, finding
+  a function's entries, making fields of what they take and keeping combined ones apart are only tested.
 
 **Only tested:** everything that joins those steps, and that bits are kept where they can be. That's
 reading the Go, `--arch`, loops, gotos, memory, maps, what a call may read, second names for a word,
@@ -288,7 +317,7 @@ the printed text.
 - test/layouts_against_go.py has Go run the functions of random drivers in a random order. No bit that's
   drawn as always 0 may be set. In a complete layout, a bit that depends on a function's argument has to
   be in a field of that function's, and two functions that share such a bit have to collide.
-- Generated tests compare cleared fields, switched flags, cuts and signs with models, and callers of
-  setters and helpers with the same code written out. Code that uses a package which isn't loaded is
+- Generated tests compare cleared fields, switched flags, cuts, signs and entries with models, and callers
+  of setters and helpers with the same code written out. Code that uses a package which isn't loaded is
   compared with the same code once it is. Code with a lock or a log line, a `goto`, a map or an embedded
   port is compared with the same code with none, or with a slice or a named field.
