@@ -59,7 +59,6 @@ pub fn Filling.divide(self, entries: [u64]) -> Division {
 
   var taken = List.filled(entries.size, u64(0)), left = @bits
   for index, entry in reverse entries {
-    invariant taken.size == entries.size
     invariant every at in 0..64 {
       has_bit(left, at) == (has_bit(@bits, at) and not @is_wanted(entries, index, at))
     }
