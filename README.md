@@ -277,36 +277,36 @@ step of a trace, and the proofs of bits would allow the answer "unknown".
 - **Operators.** Whatever is said of a bit is true after one conversion, comparison, shift, `&`, `|`,
   `^`, `&^`, `+`, `-`, `*`, `/` or `%`, if what was said of its operands was. The proofs use Go's widths
   and signs, and leave out dividing by zero. Giving unknown bits a name changes no other bit.
-- **Branches.** No run is kept from the way that it really takes, and a bit that a condition narrows
+- **Branches.** The way that a run really takes is never ruled out, and a bit that a condition narrows
   really has that value there. Where two ways meet, what's kept of a value is true on both. That
   each condition is recorded as it's written, and that every variable is merged, is only tested.
 - **Diagrams.** A word that's reached many times only has a fixed bit if it had that one each time.
-  The runs that a diagram is made of cover each bit once, and say just what that bit is.
+  Grouping its bits into a diagram's boxes covers each bit once, and changes none.
 - **Collisions.** If the two sides of a `|`, `^`, `&`, `&^` or `+` hold different varying bits in one
-  position, a collision that names it is recorded. No later step takes it back, and the list of
-  findings has it. Where none is found, `|` loses no bit of either side.
-- **Flags.** The same goes for a constant that a branch sets on a field, unless a switched flag excuses
-  that position. The position then has to be marked as spare, and it stops being excusable on meeting a
-  way that doesn't decide it. Which positions are spare, which ways meet and what they decide is only
-  tested. So is finding a field that was cleared and replaced, telling it from the one that replaces
-  it, and excusing one that got out.
+  position, the function's findings have a collision there. A bit that a condition has fixed, as g's are
+  inside `if g == 1`, doesn't count as varying. Finding a field that's overwritten by a constant, or
+  that's cleared and replaced, is only tested. A plain `w |= 0x80` overwrites w's own bit with no finding.
+- **Flags.** A constant that's joined to a field inside a branch collides with it, unless it's excused as
+  a flag that's switched on or off. That's proved for `w |= 8`, `w ^= 8` and `w += 8`, also when written
+  as `w = w + 8`, but not for `return w + 8`, which gets no finding. Which flags are excused is mostly
+  only tested.
 - **Masks and comparisons.** One isn't reported if, any time it was checked, its result could have
   been other than the finding says. That a faulty one is reported is only tested.
 - **The report.** It has a line for each finding of each function that's shown, and the exit code then
   isn't 0. It's 2 if such a function is marked as not traced, or not fully. Marking it is only tested.
 - **Layouts.** Of the fields that were found for a word, each pair that shares a bit has a line in the
-  report, and the exit code then isn't 0. It's 2 once a gap has been found. A position only counts as
-  always 0 if there's no gap, no field has it, and no store was found that may set it. Finding the
-  fields, those stores and the gaps is only tested. So is drawing the layout.
-- **Entries.** When a field is divided among its function's entries, each bit of a constant goes to the
-  last entry that has that bit. A field that's all a reading only goes to one that has exactly its bits.
-  A bit that's outside every entry stays, and no bit is dropped. Telling constants from readings, finding
-  a function's entries, making fields of what they take and keeping combined ones apart are only tested.
+  report, and the exit code then isn't 0. It's 2 if the word is marked as not fully traced, and no bit is
+  then always 0. Nor is a bit that a field has, or that's marked as one that a store may set. Finding the
+  fields and making those marks is only tested, so no proof says that a layout has every field.
+- **Entries.** Each bit of a constant goes to the last of its function's entries that has that bit. A
+  field that's all a reading only goes to one that has exactly its bits. A bit that's outside every entry
+  stays in its field, and no bit is dropped. Telling constants from readings, finding a function's
+  entries, and deciding whether what an entry takes is one field or a collision are only tested.
 
 **Only tested:** everything that joins those steps, and that bits are kept where they can be. That's
-reading the Go, `--arch`, loops, gotos, memory, maps, what a call may read, second names for a word,
-helpers, setters, cuts, spreading signs, deciding what to warn of or refuse, the names in messages, and
-the printed text.
+reading the Go, declared widths and `--arch`, loops, gotos, memory, maps, what a call may read, second
+names for a word, helpers, setters, cuts, spreading signs, deciding what to warn of or refuse, the names
+in messages, and the printed diagrams, layouts and text.
 - test/against_go.py compiles random functions with Go and runs them, including ones that are only
   partly traced. It checks the bits that are drawn as fixed or as a parameter's in the words that they
   return, store, send and pass on, and the findings about masks and comparisons. It runs again for a
