@@ -127,3 +127,150 @@ With `--word`, these set bit 6 and don't collide with bug 1's SetGain, so the ex
 - `saved = m&7<<4` in one function, and `reg = saved` in another.
 
 Under an entry, `if m == 0 { reg |= 0x10 }; if m == 1 { reg |= 0x30 }` collides, though only one can run.
+
+## 2027-01-09, second review, at bceea8d
+This looked where the first didn't: `--arch`, declared widths, cuts, signs, masks and comparisons,
+indexes and literals, methods on a word's own type, packages that aren't loaded, several files, and names
+that aren't ASCII. That was some 300 small functions by hand, and 23 large ones such as CRCs, fonts and
+frame buffers, of which the slowest took 10 s. Go also ran 18,000 random functions that store through
+pointers, slices, maps, embedded structs and setters that overlap. They had no declared widths, and no
+bit that was drawn as fixed in their results was wrong. The first review's bugs are all still open.
+
+### Bugs, worst first
+Each input begins with `package p`, and is run with no options unless it says so.
+
+**7. An element loses its fields if its index is worked out, or is tested between two updates.**
+
+```go
+func Set(b []byte, i int, g, m uint8) {
+	b[i+1] = b[i+1]&^0xC0 | g&3<<6
+	b[i+1] = b[i+1]&^0x70 | m&7<<4
+}
+```
+
+- Right: g[0] and m[2] collide in bit 6, and the exit code is 1, by SPEC.md and rule 3. That's the
+  answer with `j := i+1` and `b[j]`. README.md only excuses such an index after a call.
+- Got: two diagrams, no finding, no warning, and exit code 0.
+- So too with `b[3*i]`, `b[i%8]` and `b[len(b)-1]`, and with two setters that each use `d.regs[c-1]`.
+- So too with a plain `b[i]`, if `if i < 0 { return }` comes between the two lines, or if each line is
+  in its own `for i := range b`. Those loops do collide if b is a `*[4]byte`.
+- Correct code is accused too. `b[i+1] = g&3<<6; b[i+1] |= m&3<<4` gets a collision in bits 5:4.
+
+**8. With `--arch arm`, much of the standard library isn't loaded, and trying can take minutes.**
+
+```go
+import "time"
+
+func Start(g, m uint8) uint8 { time.Sleep(5 * time.Millisecond); return g&3<<6 | m&7<<4 }
+```
+
+- Right: the collision in bit 6, and exit code 1, as with amd64 or arm64. README.md says that the standard
+  library is loaded, and `--arch arm` is its own example.
+- Got: no diagram and exit code 2, since `5 * time.Millisecond` "has a type that's generic, or that comes
+  from a package that wasn't loaded". So too with 386, mips and wasm, and with
+  `binary.BigEndian.Uint16(b) >> 12`. This was with Go 1.26.8, whose `GOARCH=arm go vet` accepts the latter.
+- A file with one small function takes 36 s under `--arch arm` if it has `import _ "log"`, and 1 s without
+  the option. With `import _ "net/http"` it was stopped after 9 minutes, and takes 3 s without.
+
+**9. A word that begins in a literal loses its fields and its zeros.**
+
+```go
+func Cmd(g, m uint8) []byte {
+	b := []byte{0xA5, 1 | g&3<<6}
+	b[1] = b[1]&^0x70 | m&7<<4
+	return b
+}
+```
+
+- Right: g[0] and m[2] collide in bit 6, by rule 3, since the word hasn't been anywhere but b[1]. That's
+  the answer if b comes from `make`, and its two bytes are then assigned.
+- Got: no finding, and exit code 0. So too with `f := Frame{id: 1, w: 1 | g&3<<6}` and `f.w`.
+- Correct code is accused too. `b := []byte{0xA5, 0}; b[1] |= g&3<<6` gets "collision: b[1][7:6] and
+  g[1:0]", and exit code 1, though b[1] is written as 0. So do `d := &Dev{name: "x"}; d.w |= g&3<<6`, and
+  `b = make([]byte, 2); b[1] |= g&3<<6` where b is a named result. README.md lists no such limit.
+
+**10. A word loses its fields if a value method is called on a pointer to it, or on a struct that embeds it.**
+
+```go
+type Reg uint8
+
+func (r Reg) WithGain(g uint8) Reg { return r&^0xC0 | Reg(g&3)<<6 }
+func (r Reg) WithMode(m uint8) Reg { return r&^0x70 | Reg(m&7)<<4 }
+func (r *Reg) Setup(g, m uint8)    { *r = r.WithGain(g); *r = r.WithMode(m) }
+```
+
+- Right: g[0] and m[2] collide in bit 6, as they do with `(*r).WithGain(g)` and `(*r).WithMode(m)`. In Go
+  that's the same code.
+- Got: no finding, no warning, and exit code 0.
+- So too with `type Dev struct{ Reg }` and `d.Reg = d.WithGain(g); d.Reg = d.WithMode(m)`. The diagram
+  then has `d[5:0]`, though d is a pointer to a struct.
+
+**11. A loop's counter is no field if the passes can be counted.**
+
+```go
+func Scan(adc, out []uint16) { for ch := range uint16(16) { out[ch] = ch<<12 + adc[ch]&0x1FFF } }
+```
+
+- Right: ch[0] and the reading's bit 12 collide, by SPEC.md. That's the answer with `range n`, for a
+  parameter n. Channel 0 with a reading of 0x1000 gives the same word as channel 1 with 0.
+- Got: no finding, and exit code 0. So too with `^` for `+`. With `|` it's reported.
+- With `ch<<13 | adc[ch]&0x1FFF`, channels 8 to 15 get the numbers of 0 to 7. That's README.md's own
+  example of a cut, but there's no finding, with either bound.
+
+**12. A declared width outlasts an assignment through a pointer, so bits are wrongly drawn as fixed.**
+
+```go
+type Cfg struct{ gain uint8 }
+type Dev struct{ cfg Cfg }
+
+//bits:width d.cfg.gain=3
+func Reset(d *Dev) bool { c := &d.cfg; *c = Cfg{gain: 0xFF}; return d.cfg.gain == 0xFF }
+```
+
+- Right: no finding, as with `d.cfg = Cfg{gain: 0xFF}`. In Go it returns true. NOTES.md says that a width
+  is only about the value on entry if the function assigns to a struct around the field.
+- Got: `always 0`, "comparison never succeeds", and exit code 1, against rules 1 and 5.
+- So too under `d.mode=3`, where `p := &d.mode; *p <<= 4; log.Println(); return d.mode` is drawn with
+  `7:3 always 0`.
+
+**13. After a long loop, helpers aren't followed, and nothing says so.**
+
+```go
+//bits:width hi=4 lo=4
+func nibbles(hi, lo uint8) uint8 { return hi<<4 | lo }
+
+func Frame(px *[64][64][3]uint8, g, m uint8) (w, peak uint8) {
+	for y := range 64 { for x := range 64 { for c := range 3 { peak = max(peak, px[y][x][c]) } } }
+	return nibbles(g&15, m&31), peak
+}
+```
+
+- Right: g[0] and m[4] collide in bit 4, as they do with 32 for each 64. Or else Frame "isn't fully
+  traced", by rule 6. NOTES.md limits the steps for loops and setters, and not for helpers.
+- Got: w is drawn as one reading, with no finding, no warning, and exit code 0.
+
+**14. Logging a field through a conversion hides that it's cut off.**
+
+```go
+import "log"
+
+//bits:width ch=4 v=13
+func Pack(ch, v uint16) uint16 { log.Println(int(ch)); return ch<<13 | v }
+```
+
+- Right: "cut off: no word gets ch[3]", and exit code 1, as with `log.Println(ch)`. The bit gets to no
+  word that's drawn, and to no calculation.
+- Got: no finding, and exit code 0. So too with `fmt.Errorf("ch %d", int(ch))` in an early return.
+
+### For the owner to decide
+These follow from README.md or NOTES.md. Each was tried, and loses or overlaps a field with exit code 0.
+
+- Under bug 14's widths, ch[3] isn't said to be cut off if anything else uses it. `if ch%3 == 0 {…}` hides
+  the cut, and so does another branch that returns `uint32(ch)<<13 | uint32(v)`.
+- If bug 13's nibbles logs its arguments, it isn't followed, and `nibbles(g&15, m&31)` isn't reported even
+  without the loop. Nothing checks an argument against the width that's declared for it.
+- Bug 7's two updates of a `d.w` don't collide if `d.next = nil` comes between them, or if they go through
+  a getter and a setter that each take a lock. Nor do they if the second clears by `d.w - d.w&0x70`.
+- After `c.w |= g&3<<6; e := c`, `e.w = e.w&^0x70 | m&7<<4` loses g[0], even if only e is returned.
+- With `--word`, a flag that's active low is no field in `d.w = 0x4F; if on { d.w &^= 0x40 }`, so it
+  collides with nothing. It is one if the same is done to a local that's then stored.
