@@ -73,3 +73,39 @@ code=0
 "$PROGRAM" d.go > out || code=$?
 test "$code" = 1
 grep -qF 'collision: m[2] and g[0] are combined in bit 6' out
+
+# Another machine's standard library has its types too.
+cat > e.go <<'GO'
+package bench
+
+import (
+	"log"
+	"time"
+)
+
+func Start(g, m uint8) uint8 {
+	log.Println("starting")
+	time.Sleep(5 * time.Millisecond)
+	return (g&3)<<6 | (m&7)<<4
+}
+GO
+cat > expected <<'TEXT'
+== Start (e.go:8)
+
+result (uint8, line 11)
+  7   6   5   4   3   2   1   0
+┌───┬───┬───────┬───────────────┐
+│ g │!! │m[1:0] │ 0   0   0   0 │
+└───┴───┴───────┴───────────────┘
+     7  g[1]
+     6  unknown, collision: g[0] with m[2]
+   5:4  m[1:0]
+   3:0  always 0
+
+e.go:11:18: collision: g[0] and m[2] are combined in bit 6
+    (g&3)<<6 | (m&7)<<4
+TEXT
+code=0
+"$PROGRAM" e.go --arch arm > out || code=$?
+test "$code" = 1
+diff expected out
