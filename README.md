@@ -256,6 +256,9 @@ the option, which overrides the comments:
   one with a call, a pointer or a function literal where Go's checker then gives up, as in the values
   of `map[hw.Pin]func(){…}`. If your type embeds such a type, any capitalized name that it lacks is
   taken to be that one's, even a misspelled one.
+- The library is loaded for the machine that `--arch` names, and for your operating system if Go has that
+  for it. Otherwise it's Linux's, or js's for wasm. Go has none for amd64p32 or sparc64, which get those
+  of 386 and mips64.
 - Packing that a library does isn't seen, and only sync/atomic's Or and And get a warning.
 - A helper's name is drawn for a reading that it takes, as in `v := read()`, and for all that it reads
   in a package that imports unsafe. So two different inputs in a diagram can have the same name.
