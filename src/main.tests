@@ -1686,3 +1686,35 @@ test "an entry that runs past the top bit leaves the constants as they were" wit
     }
   })
 }
+
+test "a declared width doesn't outlast a store through a pointer" with scenarios {
+  code = """
+
+    type Dev struct\{ mode uint8 }
+
+    func settle()
+
+    //bits:width d.mode=3
+    func Raise(d *Dev) uint8 \{
+    \tp := &d.mode
+    \t*p = 0xFF
+    \tsettle()
+    \treturn d.mode
+    }
+    """
+  with_code(code, () => {
+    expect run_command("a.go") == CommandResult {
+      stdout: """
+        == Raise (a.go:8)
+
+        result (uint8, line 12)
+          7   6   5   4   3   2   1   0
+        ┌───────────────────────────────┐
+        │          d.mode[7:0]          │
+        └───────────────────────────────┘
+           7:0  d.mode[7:0]
+
+        """,
+    }
+  })
+}
