@@ -140,3 +140,136 @@ test "a field keeps its width when its struct is copied elsewhere, or is a new r
     """
   expect words(code) == ["result = 7:2 always 0, 1:0 r.gain[1:0]"]
 }
+
+// A word that has a declared width, and a pointer by which it can be assigned.
+table Target | word: Str        | kind: Str  | pointer: Str         | value: Str {
+  field      | "b.in.gain"      | "uint8"    | "&b.in.gain"         | "200"
+  around     | "b.in.gain"      | "reading"  | "&b.in"              | "high.in"
+  whole      | "b.in.gain"      | "bench"    | "b"                  | "high"
+  row        | "b.rows[1].gain" | "reading"  | "&b.rows[n]"         | "reading\{200}"
+  element    | "b.raw[1]"       | "uint8"    | "&b.raw[n]"          | "200"
+  array      | "b.raw[1]"       | "[2]uint8" | "&b.raw"             | "high.raw"
+  converted  | "b.level"        | "uint8"    | "(*uint8)(&b.level)" | "200"
+  global     | "last"           | "uint8"    | "&last"              | "200"
+}
+
+// Ways to hand a pointer on, from # to %. Its type is *T.
+table Hop  | code: Str {
+  copied   | "% := #"
+  assigned | "var % *T; % = #"
+  chosen   | "% := new(T); if n > 0 \{ % = # }"
+  held     | "h% := holder\{#}; % := h%.to"
+  put      | "var h% holder; h%.to = #; % := h%.to"
+  kept     | "var h% holder; h%.keep(#); % := h%.to"
+  listed   | "var % *T; for _, % = range append([]*T\{}, #) \{}"
+  indirect | "var % *T; h% := &%; *h% = #"
+  returned | "% := same(#)"
+  closed   | "h% := #; % := func() (p *T) \{ p = h%; return }()"
+  boxed    | "% := any(#).(*T)"
+  switched | "var % *T; switch h% := any(#).(type) \{ case *T: % = h% }"
+  sent     | "h% := make(chan *T, 1); h% <- #; % := <-h%"
+}
+
+// Ways to store % through #.
+table Poke  | code: Str {
+  plain     | "*# = %"
+  paired    | "*#, n = %, 1"
+  in_loop   | "for range n \{ *# = % }"
+  by_call   | "*same(#) = %"
+  by_setter | "set(#, %)"
+  captured  | "func() \{ *# = % }()"
+  given     | "func(p *T) \{ *p = % }(#)"
+}
+
+type Hops = List<Hop> where it.size <= 3
+
+// The legends of the word and of another, after the pointer has been handed on and then used.
+fn after_use(target: Target, hops: [Hop], use: Str) -> List<Text> {
+  var body = "p0 := {target.pointer}\n"
+  for i, hop in hops {
+    body.add("{hop.code.replace("#", "p{i}").replace("%", "p{i + 1}")}\n")
+  }
+
+  found = words("""
+    type reading struct\{ gain uint8 }
+    type level uint8
+    type bench struct \{ in reading; rows [2]reading; raw [2]uint8; level level }
+    type T = {target.kind}
+    type holder struct\{ to *T }
+    func (h *holder) keep(p *T) \{ h.to = p }
+    func same(p *T) *T \{ return p }
+    func set(p *T, v T) \{ *p = v }
+    var high bench
+    var last, other uint8
+
+    //bits:width {target.word}=2 other=2
+    func f(b *bench, n int, log func()) (uint8, uint8) \{
+      {body}{use.replace("#", "p{hops.size}").replace("%", target.value)}
+      spare := &other
+      _ = *spare
+      log()
+      return uint8({target.word}), other
+    }
+    """)
+  found.filter(word => word.starts_with("result"))
+}
+
+const other_width = "result 2 = 7:2 always 0, 1:0 other[1:0]"
+
+test "a store through any pointer to a word, or around it, ends its width" (
+  target: Target,
+  hops: Hops,
+  poke: Poke,
+) {
+  expect after_use(target, hops, poke.code) == ["result 1 = 7:0 {target.word}[7:0]", other_width]
+}
+
+test "a pointer that's only read leaves the width" (target: Target, hops: Hops) {
+  expect after_use(target, hops, "_ = *#")
+    == ["result 1 = 7:2 always 0, 1:0 {target.word}[1:0]", other_width]
+}
+
+test "a width also ends by a slice, a method's pointer, a callee's own pointer or unsafe" {
+  (imports, body) = each(
+    ("", "s := b.raw[1:]; s[0] = 200"),
+    ("", "s := b.raw[:]; t := s[:2]; t[1]++"),
+    ("", "*b.second() = 200"),
+    ("", "b.raise()"),
+    ("", "p := &b.raw[1]; again(p, 1)"),
+    (`import "unsafe"`, "p := &b.raw[1]; *p = 200"),
+    (`import "unsafe"`, "*(*uint16)(unsafe.Pointer(b)) = 0xFFFF"),
+  )
+
+  found = words("""
+    {imports}
+    type bench struct\{ raw [2]uint8 }
+    func (b *bench) second() *uint8 \{ return &b.raw[1] }
+    func (b *bench) raise() \{ p := &b.raw[1]; *p = 200 }
+    func again(p *uint8, n int) \{ if n > 0 \{ *p |= 200; again(p, n-1) } }
+
+    //bits:width b.raw[1]=2
+    func f(b *bench, log func()) uint8 \{ {body}; log(); return b.raw[1] }
+    """)
+  expect found.last() == "result = 7:0 b.raw[1][7:0]"
+}
+
+test "a width outlasts a store to a copy, or through a pointer that leads elsewhere" {
+  body = each(
+    "c := b.raw; c[1] = 200",
+    "c := append([]uint8\{}, b.raw[:]...); c[1] = 200",
+    "c := b; c.list[1] = 200",
+    "*given = 200",
+    "p := &b.raw[1]; scan(p)",
+    "p := b; *p = read()",
+  )
+
+  found = words("""
+    type bench struct\{ raw [2]uint8; list []uint8 }
+    var read func() bench
+    func caller(b *bench) \{ f(b, &b.raw[1], nil) }
+
+    //bits:width b.raw[1]=2
+    func f(b *bench, given *uint8, scan func(*uint8)) uint8 \{ {body}; scan(nil); return b.raw[1] }
+    """)
+  expect found.last() == "result = 7:2 always 0, 1:0 b.raw[1][1:0]"
+}
