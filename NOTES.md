@@ -46,11 +46,13 @@ Inputs
 - `(*r).w` and `(&r).w` are the word r.w, and are drawn as that.
 - After `temp := read()` the input is named temp, unless that hides another variable. Otherwise it's
   named `read()`, or `read()#2` for a second result.
-- A declared width is a promise about every value that's read by that name. If the function assigns
-  to that field or variable, or to a struct or an array around it, it's only about the value that it
-  has on entry. So it is in a function with a call that may pack a word unseen, if its calls assign to
-  that name or are lent it. A struct that's assigned from a call or a channel is a new reading, so
-  after `*r = read()` a width for r.Gain still holds.
+- A declared width is a promise about every value that's read by that name. If the function assigns to
+  that field or variable, or to a struct or an array around it, it's only about the value that it has on
+  entry. So it is if the function or its setters may do that through a pointer or a slice that the
+  package made, however it was handed on. One that the function is given as a parameter is taken to lead
+  elsewhere. So it is too in a function with a call that may pack a word unseen, if its calls assign to
+  that name or are lent it. A struct that's assigned from a call or a channel is a new reading, so after
+  `*r = read()` a width for r.Gain still holds.
 - A function's declaration beats the package's, and of two alike the later wins. One that names no
   input, or is wider than the input's type, is an error.
 - What a helper or a setter reads has the widths that it or the traced function declares. A setter's

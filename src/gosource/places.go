@@ -121,8 +121,8 @@ func (p *Package) IsNewZero(e ast.Expr) bool {
 }
 
 // ChangedNames returns the last name in the target of each assignment that isn't a declaration,
-// also in a setter, and the name of each parameter that may be changed through a pointer or by a
-// closure.
+// also in a setter or by way of a pointer, and the name of each parameter that may be changed through
+// a pointer or by a closure.
 func (p *Package) ChangedNames(routine *Routine) []string {
 	if routine.Outer != nil {
 		return slices.Concat(p.changedBy(routine), p.changedBy(routine.Outer))
@@ -137,7 +137,7 @@ func (p *Package) changedBy(routine *Routine) []string {
 			names = append(names, name.Name)
 		}
 	}
-	names = append(names, p.setterChanges(routine).names()...)
+	names = slices.Concat(names, p.setterChanges(routine).names(), p.pointedBy(routine).changed)
 	for _, parameter := range routine.Parameters {
 		if p.Escapes(parameter) {
 			names = append(names, parameter.Name())
@@ -150,12 +150,8 @@ func (p *Package) changedBy(routine *Routine) []string {
 // ReplacedNames returns the last name of each struct or array that's assigned whole, other than by
 // its declaration. One that's assigned from a call or a channel is left out, as a new reading.
 func (p *Package) ReplacedNames(routine *Routine) []string {
-	var names []string
-	whole := cmp.Or(routine.Outer, routine)
-	for _, part := range p.Routines[whole.Index:] {
-		if part != whole && part.Outer != whole {
-			break
-		}
+	names := slices.Clone(p.pointedBy(routine).replaced)
+	for _, part := range p.withLiterals(cmp.Or(routine.Outer, routine)) {
 		for a := range assignmentsIn(part) {
 			name := LastName(a.target)
 			if name != nil && p.Defs[name] == nil && IsAggregate(p.TypeOf(a.target)) && !isReading(a.source) {

@@ -85,6 +85,15 @@ func (p *Package) literalsIn(outer *Routine) []*Routine {
 	return literals
 }
 
+// withLiterals returns a routine that isn't a function literal, and then those that are in it.
+func (p *Package) withLiterals(whole *Routine) []*Routine {
+	end := whole.Index + 1
+	for end < len(p.Routines) && p.Routines[end].Outer == whole {
+		end++
+	}
+	return p.Routines[whole.Index:end]
+}
+
 func newRoutine(name string, node ast.Node, signature *types.Signature, body *ast.BlockStmt) *Routine {
 	r := &Routine{Name: name, Pos: node.Pos(), Body: body, node: node}
 	for node := range ast.Preorder(body) {

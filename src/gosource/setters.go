@@ -100,6 +100,8 @@ type effects struct {
 	borrowed  map[*types.Var]int     // See outsideDepth.
 	varying   map[*types.Var]bool
 	sources   map[*types.Var][]ast.Expr // See findSources.
+	flows     map[*types.Var][]flow
+	pointed   map[*Routine]pointed
 
 	setters, rewriters        map[*Routine]bool
 	traced, lasting, possible map[*Routine]changes
@@ -144,4 +146,5 @@ func (p *Package) findEffects() {
 	p.findPossible()
 	p.findLoans()
 	p.findAtomics()
+	p.findFlows()
 }

@@ -63,7 +63,7 @@ func (p *Package) calledBy(routine *Routine) called {
 	if found, isKnown := p.called[routine]; isKnown {
 		return found
 	}
-	found := called{names: p.outlasting(p.assignedBy(routine), routine).names()}
+	found := called{names: append(p.outlasting(p.assignedBy(routine), routine).names(), p.pointedBy(routine).changed...)}
 	for _, call := range routine.calls {
 		before := len(found.routines)
 		for _, e := range append([]ast.Expr{call.Fun}, call.Args...) {
@@ -78,6 +78,11 @@ func (p *Package) calledBy(routine *Routine) called {
 			isLent := mayChange && (a.adjust < 0 || p.HoldsPlaces(p.TypeOf(a.written)))
 			if name := LastName(a.written); isLent && name != nil {
 				found.names = append(found.names, name.Name)
+			}
+			if t := innermost(p.TypeOf(a.written)); isLent && isScalar(t) {
+				for variable := range p.pointees(a.written, t, nil) {
+					found.names = append(found.names, variable.Name())
+				}
 			}
 		}
 	}
