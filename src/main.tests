@@ -1718,3 +1718,85 @@ test "a declared width doesn't outlast a store through a pointer" with scenarios
     }
   })
 }
+
+test "fields collide in an element whose index is worked out" with scenarios {
+  code = """
+
+    func Set(b []byte, i int, g, m uint8) \{
+    \tb[i+1] = b[i+1]&^0xC0 | (g&3)<<6
+    \tb[i+1] = b[i+1]&^0x70 | (m&7)<<4
+    }
+    """
+  with_code(code, () => {
+    expect run_command("a.go") == CommandResult {
+      exit_code: 1,
+      stdout: """
+        == Set (a.go:3)
+
+        stored in b[i+1] (uint8, line 5)
+          7   6   5   4   3   2   1   0
+        ┌───┬───────────┬───────────────┐
+        │ g │  m[2:0]   │  b[i+1][3:0]  │
+        └───┴───────────┴───────────────┘
+             7  g[1]
+           6:4  m[2:0]
+           3:0  b[i+1][3:0]
+
+        a.go:5:24: collision: g[0] and m[2] are combined in bit 6
+            b[i+1]&^0x70 | (m&7)<<4
+
+        """,
+    }
+  })
+}
+
+test "one such index is one element, and another is another" with scenarios {
+  code = """
+
+    func Fill(b []byte, i int, g, m uint8) \{
+    \tb[3*i] = (g & 3) << 6
+    \tb[3*i] |= (m & 3) << 4
+    }
+
+    func Next(b []byte, i int, g, m uint8) \{
+    \tb[i+1] = b[i+1]&^0xC0 | (g&3)<<6
+    \tb[i+2] = b[i+2]&^0x70 | (m&7)<<4
+    }
+    """
+  with_code(code, () => {
+    expect run_command("a.go") == CommandResult {
+      stdout: """
+        == Fill (a.go:3)
+
+        stored in b[3*i] (uint8, line 5)
+          7   6   5   4   3   2   1   0
+        ┌───────┬───────┬───────────────┐
+        │g[1:0] │m[1:0] │ 0   0   0   0 │
+        └───────┴───────┴───────────────┘
+           7:6  g[1:0]
+           5:4  m[1:0]
+           3:0  always 0
+
+        == Next (a.go:8)
+
+        stored in b[i+1] (uint8, line 9)
+          7   6   5   4   3   2   1   0
+        ┌───────┬───────────────────────┐
+        │g[1:0] │      b[i+1][5:0]      │
+        └───────┴───────────────────────┘
+           7:6  g[1:0]
+           5:0  b[i+1][5:0]
+
+        stored in b[i+2] (uint8, line 10)
+          7   6   5   4   3   2   1   0
+        ┌───┬───────────┬───────────────┐
+        │b[…│  m[2:0]   │  b[i+2][3:0]  │
+        └───┴───────────┴───────────────┘
+             7  b[i+2][7]
+           6:4  m[2:0]
+           3:0  b[i+2][3:0]
+
+        """,
+    }
+  })
+}
