@@ -63,6 +63,10 @@ func poke(to map[int]uint8, at int, v uint8) { to[at] = v }
 func trade(to map[int]uint8) { regs = spare; to[1] = 3 }
 func name(key string, v uint8) { named[key] = v }
 func drop(key string) { posted = 2; delete(named, key) }
+var long, slots = make([]uint8, 16), map[uint8]uint8{1: 5, 2: 6, 3: 7}
+func slot(n uint8) uint8 { if n > 3 { return n / 2 }; return n + 1 }
+func (p *box) next() uint8 { if p.x > 99 { return 0 }; return p.x + 1 }
+func setAt(s []uint8, n, v uint8) { s[(n+1)&7] = v }
 """
 MEMORY = ["p.x", "q.x", "p.y", "*r", "global", "p.s[0]", "q.s[1]", "p.s[a&1]", "buf[0]", "buf[b&1]"]
 STATUS = {"status8": "uint8", "status16": "int16", "status32": "uint32", "status64": "int64"}
@@ -258,6 +262,35 @@ class MapFunction(MemoryFunction):
         return f"{super().statement(depth, jumps)}\n{rng.choice([change, f'if {self.condition(0)} {{ {change} }}'])}"
 
 
+class IndexFunction(MemoryFunction):
+    """Does the same in one slice, by indexes that are worked out from what's tested and changed meanwhile."""
+
+    indexes = ["i+1", "i+2", "j+1", "1-i", "3*i", "i", "j", "i/2", "min(i, 5)", "max(i, 5)", "slot(i)", "slot(j)", "p.x+1",
+               "p.next()", "q.next()", "slots[i]", "uint8(len(part))", "uint8(cap(part))", "uint8(len(text))", "3"]
+
+    def source(self):
+        self.chosen = rng.sample(self.indexes, rng.randint(1, 2))
+        start = 'var w uint8\ni, j, part, text := uint8(a)&3, uint8(b), long[:2], names[0]\n_, _, _, _ = i, j, part, text\n'
+        return super().source().replace("var w uint8\n", start, 1)
+
+    def place(self):
+        return f"long[({rng.choice(self.chosen)})&7]"
+
+    def statement(self, depth, jumps):
+        n = rng.randrange(256)
+        store = rng.choice([f"{self.place()} = {n}"] * 3 + [f"setAt(long, i, {n})", f"fill(long[({self.chosen[0]})&7:], {n})"])
+        change = rng.choice(["", "", "i++", "i, j = j, i", "q.x++", "*r = 1", "scan()", "part = long[1:4]", 'text += "a"',
+                             "part = make([]uint8, i&3)", "slots = nil", f"if i == {n % 4} {{ {store} }}"])
+        return rng.choice([
+            f"{store}; {change}", f"{store}; {change}", f"if i == {n % 4} {{ {store}; {change} }}",
+            f"if i > 1 {{ {change} }} else {{ {store} }}", f"if j < 8 {{ {store}; {self.finish()} }}",
+            f"for k := range 2 {{ part, text := make([]uint8, k), names[0][k:]; _, _ = part, text; w = {self.place()}; {store} }}",
+            f"for range j&3 {{ {store}; {change} }}"])
+
+    def finish(self):
+        return f"return uint64(w)<<16 | uint64({self.place()})<<8 | uint64({self.place()}), <line>"
+
+
 class UnfollowedFunction(MemoryFunction):
     """Does the same around calls that pack words unseen. Its first line has a collision."""
 
@@ -401,6 +434,8 @@ func try[A, B, C, R integer](a, b, c uint64, f func(A, B, C, *box, *box, *uint8)
     coins = [4]bool{count%2 == 0, count%3 == 0, count%5 < 2, count%7 < 3}
     regs, spare, named = map[int]uint8{0: 1, 1: 254}, map[int]uint8{1: 128}, map[string]uint8{"a": 85}
     if count%3 == 0 { spare = regs }
+    slots = map[uint8]uint8{1: 5, 2: 6, 3: 7}
+    for i := range long { long[i] = uint8(count * (i + 3)) }
     clear(floats)
     clear(printed)
     result, line := f(A(a), B(b), C(c), &boxes[0], &boxes[count%2], places[count%5])
@@ -481,8 +516,8 @@ def check_exits(marked, diagrams, runs, words, checked):
 
 def main():
     styles = [Function, Function, MemoryFunction, GuardFunction, SetterFunction, SetterFunction, UnfollowedFunction,
-              OutputFunction, OutputFunction, OutputFunction, DetourFunction, MapFunction]
-    functions = [styles[i % len(styles)](f"f{i}") for i in range(int(sys.argv[2]) if len(sys.argv) > 2 else 1200)]
+              OutputFunction, OutputFunction, OutputFunction, DetourFunction, MapFunction, IndexFunction]
+    functions = [styles[i % len(styles)](f"f{i}") for i in range(int(sys.argv[2]) if len(sys.argv) > 2 else 1300)]
     marked = PRELUDE + "".join(f.source() for f in functions)
     marked = "\n".join(line.replace("<line>", str(row)) for row, line in enumerate(marked.split("\n"), 1))
     code, ids = plain(marked)
