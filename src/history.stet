@@ -33,6 +33,17 @@ pub data Traced {
   history: History = History(),
   made_from: List<Size> = [],  // The versions of the stored words that it was worked out from.
   marks: Marks = Marks {},
+  known_as: Frozen<Value>? = none,  // Its identity, unless that's its value. See identities.stet.
+}
+
+pub fn Traced.identity(self) -> read Value {
+  if @known_as is some(identity) { identity.value } else { @value }
+}
+
+// The same number, with the bits that it has on some way.
+pub fn Traced.narrow(edit self, take bits: Value) {
+  if @known_as is none and bits != @value { @known_as = Frozen.of(@value) }
+  @value = bits
 }
 
 pub fn Traced.of_input(input: Value) -> Traced { Traced { value: input, marks: Marks.of_input() } }

@@ -1,7 +1,6 @@
 // What's known of the values that aren't in local variables: fields, elements, globals and whatever
 // a pointer leads to. Two names may be one place, so a store makes every possible alias unknown.
 import ./bases { Basis }
-import ./layout
 import ./value { Shape, Value }
 
 // How a location is reached from the one that contains it.
@@ -12,7 +11,8 @@ pub type Root = Int
 
 pub type Location {
   pub readonly label: Text,
-  pub readonly key: Text,          // Two locations with one key are the same place.
+  pub readonly key: Text,  // Two locations with one key are the same place.
+  word: Text,  // Two that have this in common most likely are, and are drawn as one word.
   pub readonly names: List<Text>,  // Of the variable and the fields that lead to it.
   pub readonly root: Root,
   pub readonly context: List<Basis> = [],  // What its label leaves out, such as an index's value.
@@ -20,7 +20,7 @@ pub type Location {
 }
 
 pub fn Location.of_variable(root: Root, name: Str) -> Location {
-  Location { label: name, key: "{root}", names: [name], root, kind: :variable }
+  Location { label: name, key: "{root}", word: "{root}", names: [name], root, kind: :variable }
 }
 
 // A key that shows which variable the location is reached from.
@@ -30,7 +30,7 @@ pub data Key { root: Root, key: Text }
 // No variable has this root.
 pub fn Key.of_text(text: Str) -> Key { Key { root: 0, key: text } }
 
-pub fn Location.rooted_key(self) -> Key { Key { root: @root, key: @key.cut_last('@').1 else @key } }
+pub fn Location.rooted_key(self) -> Key { Key { root: @root, key: @word } }
 
 // Where this led before a pointer on the way was perhaps changed. It's drawn as the same word, but
 // isn't known to be the same place. `id` tells one such pointer from another.
@@ -51,13 +51,14 @@ pub fn Location.given(self, more: [Basis]) -> Location {
 }
 
 pub fn Location.embedded(self, name: Str) -> Location {
-  Location { ..self, key: "{@key}.{name}", names: @names + [name] }
+  Location { ..self, key: "{@key}.{name}", word: "{@word}.{name}", names: @names + [name] }
 }
 
 pub fn Location.field(self, name: Str) -> Location {
   Location {
     label: "{@label}.{name}",
     key: "{@key}.{name}",
+    word: "{@word}.{name}",
     names: @names + [name],
     root: @root,
     context: @context,
@@ -69,6 +70,7 @@ pub fn Location.pointee(self) -> Location {
   Location {
     label: "(*{@label})",
     key: "{@key}*",
+    word: "{@word}*",
     names: @names,
     root: @root,
     context: @context,
@@ -76,37 +78,39 @@ pub fn Location.pointee(self) -> Location {
   }
 }
 
-// `text` is how the index is written, for when its value isn't known.
-pub fn Location.element(self, index: Value, text: Str) -> Location {
-  (shown, exact) = spellings(index, text)
-  @entry(shown, exact, index.as_number())
+// An element's index, or a map's key.
+pub data Index {
+  shown: Text,           // In a label.
+  exact: Text,           // Two indexes that have this in common are equal.
+  likely: Text,          // They most likely are if they have this.
+  number: i128? = none,  // Two numbers that differ are two elements.
+  context: List<Basis> = [],
 }
 
-// Takes the index as it's written in a label and in a key. Two numbers that differ are two
-// elements.
-pub fn Location.entry(self, shown: Str, exact: Str, number: i128?) -> Location {
+pub fn Index.of(n: i128) -> Index {
+  Index { shown: "{n}", exact: "{n}", likely: "{n}", number: n }
+}
+
+pub fn Location.element(self, index: Index) -> Location {
   Location {
-    label: "{@label}[{shown}]",
-    key: "{@key}[{exact}]",
+    label: "{@label}[{index.shown}]",
+    key: "{@key}[{index.exact}]",
+    word: "{@word}[{index.likely}]",
     names: @names,
     root: @root,
-    context: @context,
-    kind: :element(@key, number),
+    context: @context + index.context,
+    kind: :element(@key, index.number),
   }
 }
 
 // The elements from this index on.
-pub fn Location.slice(self, index: Value, text: Str) -> Location {
-  (shown, exact) = spellings(index, text)
-  Location { ..self, label: "{@label}[{shown}:]", key: "{@key}[{exact}:]" }
-}
-
-// An index as it's written in a label, and in a key.
-fn spellings(index: Value, text: Str) -> (Text, Text) {
-  if index.as_number() is some(n) {
-    ("{n}", "{n}")
-  } else {
-    ("{text}", "{layout.runs(index.own_bits())}")
+pub fn Location.slice(self, index: Index) -> Location {
+  Location {
+    ..self,
+    label: "{@label}[{index.shown}:]",
+    key: "{@key}[{index.exact}:]",
+    word: "{@word}[{index.likely}:]",
+    context: @context + index.context,
   }
 }
 

@@ -2,9 +2,7 @@ const byte = Value.constant(:uint8, 7)
 
 fn variable(root: Size) -> Location { Location.of_variable(root, "v") }
 
-fn at(root: Size, index: u64) -> Location {
-  variable(root).element(Value.constant(:int64, index), "i")
-}
+fn at(root: Size, index: i128) -> Location { variable(root).element(Index.of(index)) }
 
 fn after_store(stored: Location, read: Location) -> Contents {
   var memory = Memory(0)

@@ -218,6 +218,7 @@ fn Tracer.merge_held(self, junction: Junction, a: Held, b: Held, merged: Value) 
       history: both,
       made_from: a.traced.origins_with(b.traced),
       marks: on_first.marks.merged(on_second.marks),
+      known_as: if a.traced.known_as == b.traced.known_as { a.traced.known_as } else { none },
     },
     time: @time,
     came_in,

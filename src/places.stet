@@ -37,11 +37,12 @@ fn Tracer.load(edit self, load: Load, expression: Expression) -> Traced {
 // For a value that has been read from the location.
 fn Tracer.with_fields(self, location: Location, found: Value) -> Traced {
   var word = Traced {
-    value: @path.facts.refine(found),
+    value: found,
     history: @history_at(location, found),
     marks: @marks_at(location.rooted_key()),
   }
 
+  word.narrow(@path.facts.refine(found))
   @add_doubts(location, edit word)
   word
 }
@@ -114,10 +115,10 @@ fn Tracer.stored_input(
   }
 
   if @watch.is_on and not is_declarable and @is_changed(location) { @note_lost(found, location) }
-  is_steady = location.root >= 0
-    and location.context.is_empty()
-    and @functions[@traced].leaves_alone(location.names)
-  if is_steady and found.bits[0] is :input(wire) { @steady.add(wire.source) }
+  if location.root >= 0 and @functions[@traced].leaves_alone(location.names) {
+    @identities.note_steady(found, @sources.bases.of(location.rooted_key().key))
+  }
+
   found
 }
 

@@ -15,50 +15,44 @@ data Referent {
 data Lease { id: Size, epoch: Size? }
 
 // A step of a place, once any index has been evaluated.
-type Turn =
-  | field(Text)
-  | embedded(Text)
-  | pointee
-  | element(Value, Text, Basis)
-  | steady_element(source: Size, text: Text, basis: Basis)
-  | entry(shown: Text, exact: Text, number: i128?)
+type Turn = field(Text) | embedded(Text) | pointee | element(Index)
 
 fn Tracer.turns(edit self, place: Place) -> List<Turn> {
   place.steps.map(step => match step {
     :field(name) => :field(name)
     :embedded(name) => :embedded(name)
     :pointee => :pointee
-    :element(index) => @indexed(@evaluate(index).value, index)
-    :entry(key, is_string) => @keyed(key, is_string)
+    :element(index) => :element(@index(index))
+    :entry(key, is_string) => :element(@key(key, is_string))
     :written_entry(written) => {
-      basis = @sources.bases.joint(@context_of(written))
-      :entry(written.text, "written {basis}", none)
+      exact = "written {@sources.bases.joint(@context_of(written))}"
+      :element(Index { shown: written.text, exact, likely: exact })
     }
   })
 }
 
-fn Tracer.indexed(edit self, number: Value, index: Expression) -> Turn {
-  (text, basis) = (@index_text(number, index), @sources.basis_of(number))
-  sources = Set.of(number.wires().map(wire => wire.source)).keys()
-  if sources is [only] and @steady.has(only) {
-    return :steady_element(only, text, @sources.basis_of_bits(number.own_bits()))
+fn Tracer.index(edit self, expression: Expression) -> Index {
+  number = @evaluate(expression)
+  if number.value.as_number() is some(n) { return Index.of(n) }
+  identity = number.identity()
+  Index {
+    shown: @index_text(number, expression),
+    exact: "{layout.runs(identity.own_bits())}",
+    likely: @identities.likeness(identity),
+    context: [@sources.basis_of(number.value)],
   }
-
-  :element(number, text, basis)
 }
 
-fn Tracer.keyed(edit self, key: Expression, is_string: Bool) -> Turn {
-  number = @evaluate(key).value
-  n = number.as_number() else return @indexed(number, key)
-  shown: Text = if is_string {
-    @strings.get(n) else key.site.text
+fn Tracer.key(edit self, key: Expression, is_string: Bool) -> Index {
+  var index = @index(key)
+  n = index.number else return index
+  if is_string {
+    index.shown = @strings.get(n) else key.site.text
   } else if key.shape is :bool {
-    "{n == 1}"
-  } else {
-    "{n}"
+    index.shown = "{n == 1}"
   }
 
-  :entry(shown, "{n}", n)
+  index
 }
 
 // Each string has a number of its own.
@@ -80,14 +74,10 @@ fn Referent.after(self, turns: [Turn]) -> Referent {
       :field(name) => at.location.field(name)
       :embedded(name) => at.location.embedded(name)
       :pointee => if at.is_address { at.location } else { at.location.pointee() }
-      :entry(shown, exact, number) => at.location.entry(shown, exact, number)
-      // Each read of `d.bank` may give other bits, but most likely picks the same word.
-      :steady_element(source, text, basis) =>
-        at.elements().entry(text, "steady {basis}", none).given([basis]).moved(source)
-      :element(index, text, basis) => if index.as_number() is some(n) {
-        at.location.element(index_of(at.offset + n), text)
+      :element(index) => if index.number is some(n) and at.offset != 0 {
+        at.location.element(Index.of(at.offset + n))
       } else {
-        at.elements().element(index, text).given([basis])
+        at.elements().element(index)
       }
     }
 
@@ -116,16 +106,32 @@ fn Tracer.settled(self, referent: Referent) -> Location {
   }
 }
 
-fn index_of(n: i128) -> Value { Value.constant(:int64, u64.wrap(n)) }
-
 fn Referent.elements(self) -> Location {
-  if @offset == 0 { @location } else { @location.slice(index_of(@offset), "") }
+  if @offset == 0 { @location } else { @location.slice(Index.of(@offset)) }
+}
+
+// It has the elements from this index on.
+fn Referent.skip(edit self, index: Index) {
+  if index.number is some(n) {
+    @offset += n
+  } else {
+    @location = @elements().slice(index)
+    @offset = 0
+  }
 }
 
 // A helper's name for an index means nothing to its caller.
-fn Tracer.index_text(self, number: Value, index: Expression) -> Text {
-  if @is_in_helper() and @sources.is_whole(number) and number.bits[0] is :input(wire) {
-    @sources.of(wire).name
+fn Tracer.index_text(self, number: Traced, index: Expression) -> Text {
+  if not @is_in_helper() { return index.site.text }
+  if @sources.is_whole(number.value) and number.value.bits[0] is :input(wire) {
+    return @sources.of(wire).name
+  }
+
+  // It may be an input that a condition has narrowed.
+  :input(wire) = number.identity().bits[0] else return index.site.text
+  source = @sources.of(wire)
+  if source.origin.is_input and @sources.is_whole(number.identity()) {
+    source.name
   } else {
     index.site.text
   }
@@ -157,17 +163,7 @@ fn Tracer.helpers_variable(self, root: Root, name: Str, owner: Str) -> Location 
 fn Tracer.refer(edit self, reference: Reference) -> Referent {
   var passed = @follow(reference.place)
   passed.is_address = passed.is_address or reference.is_address
-  if reference.offset is some(offset) {
-    number = @evaluate(offset).value
-    if number.as_number() is some(n) {
-      passed.offset += n
-    } else {
-      basis = @sources.basis_of(number)
-      passed.location = passed.elements().slice(number, @index_text(number, offset)).given([basis])
-      passed.offset = 0
-    }
-  }
-
+  if reference.offset is some(offset) { passed.skip(@index(offset)) }
   if not reference.is_fixed {
     passed.location = @settled(passed)
     epoch: Size? = if reference.is_unordered { none } else { @storing().memory.epoch }

@@ -10,13 +10,14 @@ import ./facts { Facts, Meaning, Merge }
 import ./findings { Inspector }
 import ./flags { Change, Flags, Home, Setting, Way, first_way }
 import ./history { History, Join, Replacement, Traced }
+import ./identities { Identities, Outcome }
 import ./layout { Run }
 import ./ledger { Finding }
 import ./links { Alias, Guess, Links }
 import ./losses { Cause }
 import ./marks { Marks }
 import ./mixes { Holding, Mix, Mixes }
-import ./memory { Cell, Contents, Key, Location, Memory, Root }
+import ./memory { Cell, Contents, Index, Key, Location, Memory, Root }
 import ./operators
 import ./overwrites { Overwrite, Overwrites }
 import ./reads { Readers, Route }
@@ -84,8 +85,7 @@ type Tracer {
   locations: Map<Key, Location> = Map(),  // Of each word that has been stored, on any way.
   strings: Map<i128, Text> = Map(),  // The keys of maps, by the numbers that stand for them.
   landed_bits: Map<Size, List<Bit>> = Map(),  // What a source stands for, if a landing made it.
-  // The sources that were read from memory which the code never assigns.
-  steady: Set<Size> = Set(),
+  identities: Identities = Identities(),
   readers: Readers = Readers(),
   steps: Int = 0,       // How many expressions have been evaluated.
   time: Size = 0,       // Moves on at each exposure, and at each version of a stored word.
@@ -282,10 +282,7 @@ fn Tracer.evaluate(edit self, expression: Expression, target: Str = "") -> Trace
       @evaluate(last)
     }
     :convert(operand) => @convert(operand, expression.shape, expression.site)
-    :invert(operand) => {
-      before = @evaluate(operand)
-      Traced { ..before, value: before.value.inverted() }
-    }
+    :invert(operand) => @invert(operand)
     :binary(binary) => @calculate(binary, expression.site, target)
     :compare(parts) => Traced { value: @compare(parts, expression.site) }
     :logical(logical) => Traced { value: @connect(logical, expression.site) }
@@ -334,8 +331,15 @@ fn Tracer.assign(edit self, slot: Slot, expression: Expression) {
 
 fn Tracer.read_local(self, slot: Slot) -> Traced {
   stored = @path.locals.get(slot) else panic("a variable is set where it's declared")
-  traced = @recall(stored.value, @path.exposures)
-  Traced { ..traced, value: @path.facts.refine(traced.value) }
+  var traced = @recall(stored.value, @path.exposures)
+  traced.narrow(@path.facts.refine(traced.value))
+  traced
+}
+
+fn Tracer.invert(edit self, operand: Expression) -> Traced {
+  before = @evaluate(operand)
+  known_as = before.known_as.map(identity => Frozen.of(identity.inverted()))
+  Traced { ..before, value: before.value.inverted(), known_as }
 }
 
 fn Tracer.convert(edit self, operand: Expression, shape: Shape, site: Site) -> Traced {
@@ -346,6 +350,7 @@ fn Tracer.convert(edit self, operand: Expression, shape: Shape, site: Site) -> T
   if @inspector.signs.is_number(before) { @inspector.signs.note_number(after) }
   @inspector.losses.note_step(@blamed(site), :too_narrow, before.wires(), after)
   var converted = Traced { ..traced, value: after, history: traced.history.moved(0, shape.width) }
+  converted.known_as = traced.known_as.map(identity => Frozen.of(Value.of(shape, identity.bits)))
 
   // It's a field of the wider word.
   if shape.width > before.shape.width { converted.marks.spare = 0 }
@@ -393,6 +398,7 @@ fn Tracer.combine(
     value: answer,
     history: @history_after(binary, site, left, right, answer),
     made_from: left.origins_with(right),
+    known_as: @identify(binary.operator, site, Operands { left, right, first_new }, answer),
   }
 
   traced.marks = @marks_after(binary, left, right, traced)
@@ -402,6 +408,29 @@ fn Tracer.combine(
   }
 
   traced
+}
+
+// The identity of an operator's answer, unless that's the answer itself.
+fn Tracer.identify(
+  edit self,
+  operator: Operator,
+  site: Site,
+  operands: Operands,
+  answer: Value,
+) -> Frozen<Value>? {
+  (left, right) = (operands.left, operands.right)
+  is_exact = left.known_as is none and right.known_as is none
+  if is_exact {
+    if @sources.size() == operands.first_new { return none }
+  } else {
+    bits = apply(operator, left.identity(), right.identity())
+    if not bits.own_bits().has(:unknown) {
+      return if bits == answer { none } else { Frozen.of(bits) }
+    }
+  }
+
+  outcome = Outcome { name: site.text, value: answer, is_exact }
+  @identities.of("{operator}", [left.identity(), right.identity()], outcome, edit @sources)
 }
 
 // What Go gives for the operator, or none if it panics.

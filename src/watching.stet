@@ -124,7 +124,7 @@ fn Tracer.as_word(
 fn give_bits(edit traced: Traced, bits: [Bit; 64]) {
   after = Value.of(traced.value.shape, bits)
   traced.history.rename(traced.value, after)
-  traced.value = after
+  traced.narrow(after)
 }
 
 // `first_new` is the first source that the operator made, if it made any.
