@@ -18,7 +18,13 @@ fn Tracer.call(edit self, call: Call) {
   }
 
   if not is_followed and @watch.is_on { @note_skip(call) }
-  traced = if is_followed { @run_helper(call, arguments, borrowed) } else { none }
+  first_intake = @intakes.size
+  var traced = if is_followed { @run_helper(call, arguments, borrowed) } else { none }
+  if not call.is_setter and edit traced is some(results) {
+    @identify_results(call, arguments, first_intake, edit results)
+  }
+
+  if @frame.storing is none { @intakes.clear() }
   if traced is none and call.is_setter {
     if is_followed { @forget_memory() } else { @run_unseen(call.reads) }
     @forget(borrowed.map(each => each.callers_slot))
@@ -60,7 +66,9 @@ fn Tracer.result(
   context = @frame.objects + [@sources.bases.of(call.site.text)] + @bases_of(arguments)
   reading = @input(names, local.shape, context)
   @note_packer(reading, call.site)
-  Traced.of_input(reading)
+  taken = Traced.of_input(reading)
+  @note_intake(call.site, taken)
+  taken
 }
 
 fn Tracer.bases_of(edit self, arguments: [Traced]) -> List<Basis> {

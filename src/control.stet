@@ -255,7 +255,9 @@ fn Tracer.join(edit self, take first: Path, is_return: Bool = false) {
       a
     } else {
       merged = @merge_local(junction, slot, a.traced.value, b.traced.value)
-      @merge_held(junction, a.value, b.value, merged)
+      var held = @merge_held(junction, a.value, b.value, merged)
+      held.edit_value(best => @identify_extreme(slot, a.traced, b.traced, edit best.traced))
+      held
     }
 
     @path.locals[slot] = joined
@@ -265,7 +267,7 @@ fn Tracer.join(edit self, take first: Path, is_return: Bool = false) {
 fn Tracer.merge_local(edit self, junction: Junction, slot: Slot, a: Value, b: Value) -> Value {
   local = copy @local(slot)
   first_new = @sources.size()
-  merged = @merge(junction, a, b, local.name, keeps_name: local.is_extreme)
+  merged = @merge(junction, a, b, local.name, keeps_name: local.extreme is not none)
   is_pick = @watch.is_on and @is_pick(a) and @is_pick(b)
   if is_pick { @as_pick(merged, local.name, first_new) } else { merged }
 }

@@ -55,7 +55,13 @@ fn Tracer.land(edit self, label: Label) {
   slots: List<Slot> = List.filled_by(@function().locals.size, slot => slot) + @borrowed_slots()
   @forget(slots)
   for arrival in arrivals { @carry_fields(arrival, slots) }
-  for slot in slots { @note_unchanged(slot, arrivals) }
+  for slot in slots {
+    @note_unchanged(slot, arrivals)
+    if slot < @function().locals.size and @local(slot).is_set_once {
+      @keep_identity(slot, arrivals)
+    }
+  }
+
   if not @watch.is_on { return }
   for arrival in arrivals { note_arrival(edit @watch.mixes, @path, arrival, slots) }
   @frame.jumps.watched[label] = @path
@@ -71,6 +77,15 @@ fn Tracer.note_unchanged(edit self, slot: Slot, arrivals: [Path]) {
   first = before.first() else return
   if before.all(each => each == first) and @path.locals[slot].traced.value.bits[0] is :input(wire) {
     @landed_bits[wire.source] = first
+  }
+}
+
+// No goto that has yet to be traced can bring another value for such a local.
+fn Tracer.keep_identity(edit self, slot: Slot, arrivals: [Path]) {
+  before = arrivals.filter_map(arrival => copy (try arrival.locals.get(slot)).traced.identity())
+  first = before.first() else return
+  if before.all(each => each == first) {
+    @path.locals[slot].edit_value(held => held.traced.known_as = Frozen.of(first))
   }
 }
 

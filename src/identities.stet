@@ -76,3 +76,13 @@ pub fn Identities.of(
 
   @results.get_or_insert(calculation, Frozen.of(identity))
 }
+
+// A number that stands for something which isn't one. The two texts are as for a memory.Index.
+pub fn Identities.of_subject(edit self, exact: Str, likely: Str, edit sources: Sources) -> Value {
+  calculation = Calculation { work: exact, operands: [] }
+  if @results.get(calculation) is some(earlier) { return earlier.value }
+  identity = sources.any_value("", :uint64, :computed)
+  @note_steady(identity, sources.bases.of(likely))
+  @results[calculation] = Frozen.of(identity)
+  identity
+}

@@ -111,6 +111,12 @@ test "so does the start of a slice that a setter is given" {
   expect findings(program(body)).has(overlap[0])
 }
 
+test "a variable that's never assigned again picks the same element where a goto lands" {
+  element = "b[{each("i", "i+1", "k")}]"
+  jump = each("goto on; on:", "again: if hw.IsBusy() \{ goto again }")
+  expect findings(program("k := j/2; _ = k; {both(element, jump, element)}")) == overlap
+}
+
 test "an index is the same element where a condition gives its very value" {
   gain = "b[i] = b[i]&^0xC0 | (v0&3)<<6"
   mode = "b[i] = b[i]&^0x70 | (v1&7)<<4"

@@ -31,6 +31,7 @@ fn Tracer.load(edit self, load: Load, expression: Expression) -> Traced {
     traced.made_from.push(draft.version)
   }
 
+  @note_intake(expression.site, traced)
   traced
 }
 

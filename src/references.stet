@@ -6,6 +6,7 @@ data Referent {
   location: Location,
   is_address: Bool = false,  // It points to the location. Otherwise it has the location's value.
   offset: i128 = 0,          // It has the elements from this index on.
+  part: Size? = none,        // It may end before the last of them, and this stands for where.
   lease: Lease? = none,
 }
 
@@ -84,6 +85,7 @@ fn Referent.after(self, turns: [Turn]) -> Referent {
     at = Referent {
       location,
       offset: if turn is :pointee { at.offset } else { 0 },
+      part: if turn is :pointee { at.part } else { none },
       lease: at.lease,
     }
   }
@@ -164,6 +166,7 @@ fn Tracer.refer(edit self, reference: Reference) -> Referent {
   var passed = @follow(reference.place)
   passed.is_address = passed.is_address or reference.is_address
   if reference.offset is some(offset) { passed.skip(@index(offset)) }
+  if reference.is_part { passed.part = @new_epoch() }
   if not reference.is_fixed {
     passed.location = @settled(passed)
     epoch: Size? = if reference.is_unordered { none } else { @storing().memory.epoch }

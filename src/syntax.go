@@ -214,12 +214,23 @@ func lower(p *gosource.Package, others lowerings, routine *gosource.Routine) (fu
 	l.statements(routine.Body.List)
 	l.beforeReturn()
 	l.emit(StatementFinish{})
+	l.markSetOnce(function.Parameters)
 	function.Locals, function.Forms, function.HasGoto = l.locals, l.forms, l.hasGoto
 	function.Body, function.Bodies = len(l.bodies), append(l.bodies, l.emitted)
 	for _, node := range l.followed {
 		others.followed[node] = true
 	}
 	return function, l.deepest
+}
+
+func (l *lowering) markSetOnce(parameters []int) {
+	counts := make([]int, len(l.locals))
+	for _, slot := range slices.Concat(parameters, l.assigned) {
+		counts[slot]++
+	}
+	for slot, count := range counts {
+		l.locals[slot].IsSetOnce = count == 1
+	}
 }
 
 func (l *lowering) ascend(levels int) { l.depth -= levels }
@@ -424,7 +435,14 @@ func (l *lowering) unmarked(e ast.Expr, shape Shape) Expression {
 		}
 	}
 	effects := l.capture(func() { l.operands(e) })
-	return l.expression(l.site(e), shape, FormOutside{Outside{l.Spelling(e), l.written(e), effects, l.unplaced(e)}})
+	return l.expression(l.site(e), shape, FormOutside{Outside{l.Spelling(e), l.written(e), effects, l.unplaced(e), l.formula(e)}})
+}
+
+func (l *lowering) formula(e ast.Expr) *Formula {
+	if work, subject := l.Formula(e); work != "" {
+		return &Formula{work, l.place(subject, l.index), gosource.HasElements(l.TypeOf(subject))}
+	}
+	return nil
 }
 
 func (l *lowering) written(e ast.Expr) Written {
@@ -456,7 +474,7 @@ func (l *lowering) unplaced(e ast.Expr) *Unplaced {
 func (l *lowering) condition(e ast.Expr) Expression { return l.scalarAs(e, ShapeBool) }
 
 func (l *lowering) outside(site Site, shape Shape, source Written, effects int) Expression {
-	return l.expression(site, shape, FormOutside{Outside{site.Text, source, effects, nil}})
+	return l.expression(site, shape, FormOutside{Outside{site.Text, source, effects, nil, nil}})
 }
 
 // place returns nil if e isn't reached from a variable.
@@ -589,7 +607,7 @@ func (l *lowering) form(e ast.Expr, shape Shape) Form {
 // extreme reduces min or max to branches, so that it narrows a value as a written clamp does.
 func (l *lowering) extreme(e *ast.CallExpr, shape Shape, beats Relation) Form {
 	slot := l.newSlot(l.Text(e), shape)
-	l.locals[slot].IsExtreme = true
+	l.locals[slot].Extreme = &beats
 	best := l.expression(l.site(e), shape, FormLocal{slot})
 	statements := l.capture(func() {
 		l.set(slot, l.scalarAs(e.Args[0], shape))
@@ -776,7 +794,7 @@ func (l *lowering) reference(r gosource.Reference) Reference {
 	if r.IsPointee {
 		place.Steps = append(place.Steps, StepPointee{})
 	}
-	reduced := Reference{int(r.Parameter.Pos()), *place, nil, r.IsAddress, r.IsFixed, l.IsUnordered(r.Path) || r.Earlier != nil}
+	reduced := Reference{int(r.Parameter.Pos()), *place, nil, r.IsPart, r.IsAddress, r.IsFixed, l.IsUnordered(r.Path) || r.Earlier != nil}
 	if r.Slice != nil {
 		if r.Slice.Low != nil {
 			reduced.Offset = pointerTo(l.pinnedIndex(r.Slice.Low))
@@ -807,9 +825,11 @@ type target struct {
 	key     *int     // The slot of a string that's a key.
 	place   *Place   // It's nil for those too, and where the target isn't reached from a variable.
 
-	unplaced *Unplaced // What a read is of, if there's neither.
+	unplaced *Unplaced  // What a read is of, if there's neither.
+	variable *types.Var // It's nil unless the target is a whole variable.
 
 	holdsPlaces   bool
+	isSubject     bool // A formula may depend on it.
 	getsCopy      bool // It may be given a copy of a stored word, inside a struct or an array.
 	isNew         bool // The assignment declares it.
 	hidesVariable bool // And another variable has its name.
@@ -833,6 +853,7 @@ func (to target) inputSite(source string, i int) Site {
 
 func (l *lowering) variableTarget(variable *types.Var, site Site) target {
 	to := l.typedTarget(variable.Type(), site)
+	to.variable = variable
 	if l.isTracked(variable) {
 		slot := l.slot(variable)
 		to.slot = &slot
@@ -846,7 +867,7 @@ func (l *lowering) variableTarget(variable *types.Var, site Site) target {
 }
 
 func (l *lowering) typedTarget(t types.Type, site Site) target {
-	return target{site: site, shape: l.shape(t), holdsPlaces: l.HoldsPlaces(t)}
+	return target{site: site, shape: l.shape(t), holdsPlaces: l.HoldsPlaces(t), isSubject: l.MayHoldSubject(t)}
 }
 
 // target also evaluates the operands of an index or a field.
@@ -898,7 +919,7 @@ func (l *lowering) read(from target, isUnordered bool) Expression {
 	case from.place != nil:
 		return l.expression(from.site, from.shape, FormLoad{Load{*from.place, l.asWritten(from), isUnordered}})
 	default:
-		return l.expression(from.site, from.shape, FormOutside{Outside{from.site.Text, Written{Text: from.site.Text}, noEffects, from.unplaced}})
+		return l.expression(from.site, from.shape, FormOutside{Outside{from.site.Text, Written{Text: from.site.Text}, noEffects, from.unplaced, nil}})
 	}
 }
 
@@ -926,6 +947,7 @@ func (l *lowering) writeAll(targets []target, values []*Expression, source Writt
 		}
 	}
 	for _, to := range targets {
+		l.change(to)
 		if to.holdsPlaces && to.place != nil && len(to.place.Steps) == 0 && !to.getsCopy {
 			l.emit(StatementReassign{*to.place})
 		} else if to.holdsPlaces && to.written != nil && l.IsWordMap(l.TypeOf(to.written)) {
@@ -933,6 +955,20 @@ func (l *lowering) writeAll(targets []target, values []*Expression, source Writt
 		} else {
 			l.disturbIf(to.holdsPlaces)
 		}
+	}
+}
+
+// change is for any target that has been given a value.
+func (l *lowering) change(to target) {
+	if !to.isSubject {
+		return
+	}
+	if to.variable != nil {
+		l.emit(StatementChange{SubjectVariable{*l.placeOf(to.variable)}})
+	} else if field, ok := to.written.(*ast.SelectorExpr); ok && l.Selections[field] != nil {
+		l.emit(StatementChange{SubjectField{field.Sel.Name}})
+	} else {
+		l.emit(StatementChange{SubjectUnnamed{}})
 	}
 }
 
@@ -944,6 +980,7 @@ func (l *lowering) changeKey(to target) {
 // declare gives a new variable its zero value.
 func (l *lowering) declare(variable *types.Var) {
 	to := l.variableTarget(variable, l.siteAt(variable.Pos(), variable.Name()))
+	l.change(to)
 	if to.shape != "" {
 		l.write(to, l.number(to.site, to.shape, 0))
 	} else if to.key != nil {
@@ -988,6 +1025,7 @@ func (l *lowering) assign(targets []target, sources []ast.Expr) {
 			values[i] = pointerTo(l.pin(l.key(sources[i])))
 		case len(targets) == 1 && to.isNew && to.place != nil && l.IsNewZero(sources[i]):
 			l.effects(sources[i])
+			l.change(to)
 			l.emit(StatementDeclareZeroed{*to.place})
 			return
 		case to.site.Text == "_":
@@ -1046,7 +1084,7 @@ func (l *lowering) valueFor(to target, source ast.Expr) Expression {
 
 // nameResult says what a setter's result is called if it has to be taken as an input.
 func (l *lowering) nameResult(result Expression, name string) {
-	if local := &l.locals[l.forms[result.Form].(FormLocal).Value]; !local.IsExtreme {
+	if local := &l.locals[l.forms[result.Form].(FormLocal).Value]; local.Extreme == nil {
 		local.Name = name
 	}
 }
@@ -1057,6 +1095,7 @@ func (l *lowering) modify(site Site, e ast.Expr, op token.Token, operand ast.Exp
 	if to.shape == "" {
 		l.requireNoBits(e, l.TypeOf(e))
 		l.effects(operand)
+		l.change(to)
 		if to.key != nil {
 			l.changeKey(to)
 		}

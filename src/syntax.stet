@@ -15,8 +15,14 @@ pub fn Site.locate(self, file_names: [Text]) -> Text { "{file_names[@file]}:{@li
 // A variable's position in its function's `locals`.
 pub type Slot = Size
 
-// A local that holds a min or a max is best described by its name, and not by its branches.
-pub data Local { name: Text, shape: Shape, is_extreme: Bool }
+pub data Local {
+  name: Text,
+  shape: Shape,
+  // If it holds a min or a max, how it compares with the rest. It's then best described by its
+  // name, and not by its branches.
+  extreme: Relation?,
+  is_set_once: Bool,  // Only its declaration gives it a value.
+}
 
 // Positions in a function's `bodies` and `forms`. Code can nest deeper than a value that crosses
 // from Go may, so its parts refer to each other by number.
@@ -97,7 +103,17 @@ pub data Load { place: Place, as_written: Text, is_unordered: Bool }
 
 // A value that isn't followed back any further, such as a call's result, and so is an input. The
 // effects are whatever has to run to get it.
-pub data Outside { name: Text, written: Written, effects: Body, unplaced: Unplaced? }
+pub data Outside {
+  name: Text,
+  written: Written,
+  effects: Body,
+  unplaced: Unplaced?,
+  formula: Formula?,
+}
+
+// Work such as `len(b)` or `table[i]`, which gives the same again for the same subject and
+// operands. Those that aren't constants are the values in its effects.
+pub data Formula { work: Text, subject: Place?, is_slice: Bool }
 
 // The code that gives a value, and the locals that it mentions.
 pub data Written { text: Text, locals: List<Slot>, packer: Packer }
@@ -137,6 +153,7 @@ pub type Statement =
   | store(Place, Expression)
   | declare_zeroed(Place)  // All that's reached from this new root is zero.
   | reassign(Place)        // This root, which isn't an integer or a bool, has a new value.
+  | change(Subject)        // So has this, which a `Formula` may depend on.
   | link(List<Link>)
   | disturb            // Any memory may have been read or changed.
   | run_unseen(Reads)  // Any memory may have been changed, but only this was read.
@@ -151,6 +168,8 @@ pub type Statement =
   | landing(Label)
   | finish
   | panic
+
+pub type Subject = variable(Place) | field(Text) | unnamed
 
 // A call that's traced in place. It has only the integers and bools among the arguments and
 // results.
@@ -180,6 +199,7 @@ pub data Reference {
   parameter: Size,  // Its root.
   place: Place,
   offset: Expression?,  // For a slice of the place.
+  is_part: Bool,        // It may end before the place does.
   is_address: Bool,     // It points to the place. Otherwise it has the place's value.
   is_fixed: Bool,       // No change to memory can make it another place.
   is_unordered: Bool,

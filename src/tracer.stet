@@ -1,5 +1,15 @@
 // Runs a function on bits instead of numbers, and records the words that it makes.
-part aliasing, calls, control, gotos, loans, packing, places, references, switching, watching
+part aliasing
+part calls
+part control
+part formulas
+part gotos
+part loans
+part packing
+part places
+part references
+part switching
+part watching
 
 import ./bases { Basis }
 import ./bit { Bit, Wire }
@@ -24,9 +34,9 @@ import ./reads { Readers, Route }
 import ./sources { FieldId, Origin, Sources, is_true_or_new }
 import ./stores { Meeting, Skip, Store, Watched }
 import ./syntax {
-  Access, Binary, Body, Branch, Call, Comparison, Expression, Form, Function, Label, Lead, Link,
-  Load, Loan, Local, Logical, Loop, Operator, Output, Outside, Packer, Place, Reads, Reference,
-  Site, Slot, Unplaced, Written,
+  Access, Binary, Body, Branch, Call, Comparison, Expression, Form, Formula, Function, Label, Lead,
+  Link, Load, Loan, Local, Logical, Loop, Operator, Output, Outside, Packer, Place, Reads,
+  Reference, Site, Slot, Subject, Unplaced, Written,
 }
 import ./untraced
 import ./value { Shape, Value, describe_all, go_convert }
@@ -86,6 +96,8 @@ type Tracer {
   strings: Map<i128, Text> = Map(),  // The keys of maps, by the numbers that stand for them.
   landed_bits: Map<Size, List<Bit>> = Map(),  // What a source stands for, if a landing made it.
   identities: Identities = Identities(),
+  intakes: List<Intake> = [],          // Since the outermost helper that changes no memory began.
+  changes: Map<Changed, Int> = Map(),  // How often each has been assigned, on any way.
   readers: Readers = Readers(),
   steps: Int = 0,       // How many expressions have been evaluated.
   time: Size = 0,       // Moves on at each exposure, and at each version of a stored word.
@@ -192,17 +204,13 @@ fn Tracer.run(edit self, body: Body) {
       }
       :declare_zeroed(variable) => @declare_zeroed(@root_of(variable))
       :reassign(variable) => @reassign(@root_of(variable))
+      :change(subject) => @change(subject)
       :link(links) => @link(links)
       :disturb => @disturb()
       :run_unseen(reads) => @run_unseen(reads)
       :call(call) => @call(call)
-      :discard(expression) => {
-        traced = @evaluate(expression).value
-        if not @is_passed_on(expression, traced) {
-          @inspector.losses.note_use(traced.wires(), @sources)
-        }
-      }
-      :output(output) => @output(output)
+      :discard(expression) => _ = @discard(expression)
+      :output(output) => _ = @output(output)
       :branch(branch) => @branch(branch)
       :block(label, inner) => @run_block(label, inner)
       :repeat(repeated) => @repeat(repeated)
@@ -219,13 +227,27 @@ fn Tracer.run(edit self, body: Body) {
   }
 }
 
-fn Tracer.output(edit self, output: Output) {
+fn Tracer.discard(edit self, expression: Expression) -> Traced {
+  traced = @evaluate(expression)
+  if not @is_passed_on(expression, traced.value) {
+    @inspector.losses.note_use(traced.value.wires(), @sources)
+  }
+
+  traced
+}
+
+fn Tracer.output(edit self, output: Output) -> Traced {
   leaving = if output.target is some(target) {
     @assigned(output.value, target)
   } else {
     @evaluate(output.value)
   }
 
+  @deliver(output, leaving)
+  leaving
+}
+
+fn Tracer.deliver(edit self, output: Output, leaving: Traced) {
   traced = leaving.value
   if output.is_result and @is_in_helper() { return }
   if output.written_as is some(place) {
@@ -292,7 +314,24 @@ fn Tracer.evaluate(edit self, expression: Expression, target: Str = "") -> Trace
 }
 
 fn Tracer.read_outside(edit self, outside: Outside, expression: Expression) -> Traced {
-  @run(outside.effects)
+  var operands = List<Value>()
+  if outside.formula is none {
+    @run(outside.effects)
+  } else {
+    operands = @run_operands(outside.effects)
+  }
+
+  traced = @outside_input(outside, expression, operands)
+  @note_intake(expression.site, traced)
+  traced
+}
+
+fn Tracer.outside_input(
+  edit self,
+  outside: Outside,
+  expression: Expression,
+  operands: [Value],
+) -> Traced {
   (text, shape) = (expression.site.text[..], expression.shape)
   var declaration = @declaration_of([outside.name[..], text], @frame.function, shape)
   if outside.unplaced is some(unplaced) and @may_have_changed(unplaced) {
@@ -311,7 +350,12 @@ fn Tracer.read_outside(edit self, outside: Outside, expression: Expression) -> T
     return @with_fields(@settled(@follow(place)), found)
   }
 
-  Traced { value: found, marks: @marks_at(Key.of_text(text)) }
+  var traced = Traced { value: found, marks: @marks_at(Key.of_text(text)) }
+  if outside.formula is some(formula) {
+    traced.known_as = @identify_formula(formula, operands, Outcome { name: text, value: found })
+  }
+
+  traced
 }
 
 fn Tracer.context_of(edit self, written: Written) -> List<Basis> {
@@ -408,29 +452,6 @@ fn Tracer.combine(
   }
 
   traced
-}
-
-// The identity of an operator's answer, unless that's the answer itself.
-fn Tracer.identify(
-  edit self,
-  operator: Operator,
-  site: Site,
-  operands: Operands,
-  answer: Value,
-) -> Frozen<Value>? {
-  (left, right) = (operands.left, operands.right)
-  is_exact = left.known_as is none and right.known_as is none
-  if is_exact {
-    if @sources.size() == operands.first_new { return none }
-  } else {
-    bits = apply(operator, left.identity(), right.identity())
-    if not bits.own_bits().has(:unknown) {
-      return if bits == answer { none } else { Frozen.of(bits) }
-    }
-  }
-
-  outcome = Outcome { name: site.text, value: answer, is_exact }
-  @identities.of("{operator}", [left.identity(), right.identity()], outcome, edit @sources)
 }
 
 // What Go gives for the operator, or none if it panics.

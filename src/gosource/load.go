@@ -32,22 +32,23 @@ type Package struct {
 	Routines      []*Routine
 	ImportsUnsafe bool
 
-	files     []File
-	fileSet   *token.FileSet
-	scope     *types.Scope
-	atomic    *types.Package     // It's nil unless sync/atomic is imported.
-	escapes   map[*types.Var]int // How many places may let each be changed from elsewhere.
-	labeled   map[types.Object]ast.Stmt
-	jumpedTo  map[types.Object]bool
-	unordered map[ast.Expr]bool
-	declared  map[*types.Func]*Routine // Those that could be helpers.
-	purity    map[*Routine]bool
-	bodies    map[*types.Func]*Routine
-	literals  map[*ast.FuncLit]*Routine
-	methods   map[string][]*types.Func // Those that have bodies, by name.
-	wordMaps  []types.Type
-	keys      map[*types.Var]bool
-	keyUses   map[ast.Expr]bool // The names that stand for those, in their own routines.
+	files      []File
+	fileSet    *token.FileSet
+	scope      *types.Scope
+	atomic     *types.Package     // It's nil unless sync/atomic is imported.
+	escapes    map[*types.Var]int // How many places may let each be changed from elsewhere.
+	labeled    map[types.Object]ast.Stmt
+	jumpedTo   map[types.Object]bool
+	unordered  map[ast.Expr]bool
+	declared   map[*types.Func]*Routine // Those that could be helpers.
+	purity     map[*Routine]bool
+	bodies     map[*types.Func]*Routine
+	literals   map[*ast.FuncLit]*Routine
+	methods    map[string][]*types.Func // Those that have bodies, by name.
+	wordMaps   []types.Type
+	shrunkMaps []types.Type // Those that the package deletes from.
+	keys       map[*types.Var]bool
+	keyUses    map[ast.Expr]bool // The names that stand for those, in their own routines.
 
 	effects
 }

@@ -14,6 +14,11 @@ func (p *Package) IsWordMap(t types.Type) bool {
 
 func (p *Package) findWordMaps() {
 	for _, routine := range p.Routines {
+		for _, call := range callsIn(routine) {
+			if p.Builtin(call) == "delete" {
+				p.shrunkMaps = append(p.shrunkMaps, p.TypeOf(call.Args[0]).Underlying())
+			}
+		}
 		for a := range assignmentsIn(routine) {
 			for e := a.target; e != nil && isScalar(p.TypeOf(a.target)); e = operandOf(e) {
 				if m, ok := p.TypeOf(e).Underlying().(*types.Map); ok && !p.IsWordMap(m) {

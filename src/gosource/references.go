@@ -15,6 +15,7 @@ type Reference struct {
 	IsPointee bool       // And it then follows the pointer.
 	IsAddress bool
 	Slice     *ast.SliceExpr // It's nil unless the path is sliced.
+	IsPart    bool           // It may end before the path's value does.
 
 	Earlier *ast.CallExpr // The call that's given the path, and hands it back for this one.
 
@@ -53,7 +54,7 @@ func (p *Package) refer(call *ast.CallExpr, callee *Routine, i int) (Reference, 
 	if conversion, ok := r.Path.(*ast.CallExpr); ok && p.Types[conversion.Fun].IsType() && p.HoldsPlaces(p.TypeOf(conversion.Args[0])) {
 		r.Path = ast.Unparen(conversion.Args[0])
 		if _, isSlice := p.TypeOf(r.Path).Underlying().(*types.Slice); isSlice && isPointer(p.TypeOf(conversion)) {
-			r.IsAddress = true // It points to the slice's own elements.
+			r.IsAddress, r.IsPart = true, true // It points to the slice's own elements.
 		}
 	}
 	switch e := r.Path.(type) {
@@ -66,7 +67,7 @@ func (p *Package) refer(call *ast.CallExpr, callee *Routine, i int) (Reference, 
 		r.Parameter, r.Earlier = parameter, e
 		return r, ok && IsPlainPath(r.Path)
 	case *ast.SliceExpr:
-		r.Path, r.Slice = ast.Unparen(e.X), e
+		r.Path, r.Slice, r.IsPart = ast.Unparen(e.X), e, r.IsPart || e.High != nil
 	case *ast.UnaryExpr:
 		if e.Op == token.AND {
 			r.Path, r.IsAddress = ast.Unparen(e.X), r.IsAddress || a.adjust == 0 && len(a.embedded) == 0
