@@ -34,6 +34,8 @@ Words
 - A word that a setter stores, sends or passes on has the caller's name for it, and the call's line.
 - A place that a helper or a setter reads has the caller's name too. If one of the caller's variables
   has the same name, a global is called `global NAME`, and a helper's own variable `HELPER's NAME`.
+- Where a condition fixes an index, as `i == 3` does, its element is drawn as b[3], unless it has already
+  been stored as b[i]. Either way it's the b[i] of the code around that condition.
 - A word in a loop shows what's true of every pass.
 - Code that can't be reached within the declared widths isn't drawn or checked.
 

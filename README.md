@@ -177,7 +177,25 @@ The rule has limits:
   if the call has kept a pointer or a function from earlier, or gets to the word through a field or a
   parameter that's an interface, or through a pointer to a lone integer that's kept in a field.
 - `regs[d.bank]` is taken to be the same word after the call, unless the function or its setters
-  assign to d.bank. With an index that's worked out from memory, as in `regs[d.bank+1]`, it's another.
+  assign to d.bank. So are `regs[d.bank+1]` and `regs[len(d.regs)-1]`.
+
+## Elements and their indexes
+An index that's written the same way, from values that haven't changed, picks the same element. So
+`b[i+1]` gets the answer that `b[j]` does, also in a setter, and whatever is tested of i in between. An
+index may be worked out by operators, conversions, `min`, `max`, `len`, `cap`, math/bits and the package's
+helpers, and from variables, fields, elements, a string's bytes and tables.
+
+The rule has limits. With any other index, an element is taken for another word. A field that's replaced
+there is missed, and `|=` collides with bits that were in fact zero.
+- Each loop has an index of its own, unless its passes can be counted. So two separate loops of
+  `for i := range b` share no element of a slice. Update a byte in one loop.
+- `b[i+1]` and `b[1+i]` aren't written the same way, and `b[i+1]` isn't the `b[i]` that follows `i++`.
+- Each call that isn't followed gives another index, as in `b[next()]`. So does a helper that's given a
+  string, or reads memory in a loop that can't be counted, and a map that the package deletes from.
+- A field or a global that the function assigns anywhere is taken to have changed during any call that
+  isn't followed. So is a local that it assigns twice, where a `goto` lands.
+- After a store to one element, the bits of those that may be the same aren't known, though their fields
+  are. So `b[i] = 0; b[i+1] = 0; b[i] |= 4*g` collides with b[i]'s own bits, as it does with `b[j]`.
 
 ## A flag that's switched on or off
 ```go

@@ -4,7 +4,7 @@ part of tracer
 
 // The values are all worked out before any pointer changes.
 fn Tracer.link(edit self, links: [Link]) {
-  found = links.map(link => (@settled(@follow(link.pointer)), @targets(link.leads)))
+  found = links.map(link => (@chosen(@follow(link.pointer)), @targets(link.leads)))
   for i, (pointer, targets) in found {
     // A pointer that steps along, as in `n = n.next`, leaves its words behind for good.
     link = links[i]
@@ -17,8 +17,8 @@ fn Tracer.targets(edit self, leads: [Lead]) -> List<Alias> {
   if leads.is_empty() { return [Alias.of(Location.of_variable(-@new_epoch(), ""))] }
   leads.flat_map(lead => {
     referent = @follow(lead.place)
-    is_guess = lead.fields is not none or referent.offset != 0
-    @path.links.aliases(referent.location).map(place => Alias {
+    is_guess = lead.fields is not none or referent.narrowed().offset != 0
+    @path.links.aliases(@chosen(referent)).map(place => Alias {
       ..place,
       is_address: place.is_address or referent.is_address or lead.is_address,
       guess: place.guess else if is_guess { Guess { fields: lead.fields } } else { none },

@@ -80,7 +80,8 @@ fn Tracer.bases_of(edit self, arguments: [Traced]) -> List<Basis> {
 fn Tracer.objects(edit self, call: Call, referents: [Referent]) -> List<Basis> {
   var objects = call.others.map(text => @sources.bases.of(text))
   if not objects.is_empty() { objects.extend(@frame.objects) }
-  for referent in referents {
+  for each in referents {
+    referent = each.narrowed()
     objects.push(@sources.bases.of(referent.elements().label))
     objects.extend(referent.location.context)
   }

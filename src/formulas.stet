@@ -103,7 +103,7 @@ fn Tracer.change(edit self, subject: Subject) {
 // followed may change that, but most likely doesn't.
 fn Tracer.subject(edit self, place: Place, is_slice: Bool) -> Value {
   referent = @follow(place)
-  location = @settled(Referent { ..referent, location: referent.elements() })
+  location = @settled(referent.inner(referent.elements()))
   way: List<Changed> = [Changed.unnamed, Changed.variable(location.root)]
     + location.names[1..].map(name => Changed.field(name))
   version = "{way.map(each => @changes.get(each) else 0)} {referent.part else 0}"

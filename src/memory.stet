@@ -164,6 +164,11 @@ pub fn Memory.restore(edit self, location: Location, held: Value) {
   @cells[location.key] = Cell { location, shape: held.shape, value: Frozen.of(held) }
 }
 
+// Whether the two are known to hold the same.
+pub fn Memory.are_alike(self, a: Location, b: Location) -> Bool {
+  @cells.get(a.key)?.value is some(held) and @cells.get(b.key)?.value == held
+}
+
 pub fn Memory.has_stores_in(self, root: Root) -> Bool {
   @cells.any((_, cell) => cell.location.root == root)
 }

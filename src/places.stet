@@ -11,8 +11,13 @@ fn Tracer.storing(self) -> read Path {
 
 fn Tracer.load(edit self, load: Load, expression: Expression) -> Traced {
   turns = @turns(load.place)
-  location = @settled(@variable(load.place).after(turns))
-  own = if @is_in_helper() { unbound(load.place).after(turns).location } else { copy location }
+  location = @locate(@variable(load.place).after(turns))
+  own = if @is_in_helper() {
+    copy unbound(load.place).after(turns).narrowed().location
+  } else {
+    copy location
+  }
+
   names = [own.label[..], load.as_written]
   found = if load.is_unordered {
     @stored_input(location, names, expression.shape, is_declarable: not @is_changed(location))
@@ -148,11 +153,12 @@ fn Tracer.may_have_changed(self, unplaced: Unplaced) -> Bool {
 // A word is built up by several stores, so it isn't drawn until something else could read it.
 fn Tracer.store(edit self, place: Place, expression: Expression) {
   target = @follow(place)
-  stored = @assigned(expression, target.location.label)
-  location = @settled(target)
+  stored = @assigned(expression, @chosen(target).label)
+  location = @locate(target)
   traced = stored.value
-  @keep_fields(location, stored)
+  @keep_fields(target, location, stored)
   @path.memory.store(location, traced)
+  @store_twin(target, location, traced)
 
   word = Word {
     label: "stored in {location.label}",
@@ -172,8 +178,9 @@ fn Tracer.store(edit self, place: Place, expression: Expression) {
   @path.unfinished[key] = @draft(word)
 }
 
-fn Tracer.keep_fields(edit self, location: Location, stored: Traced) {
-  marks = @put_stored(location, stored)
+// `location` is the one that's chosen for the target.
+fn Tracer.keep_fields(edit self, target: Referent, location: Location, stored: Traced) {
+  marks = @put_stored(:stored(target.location.rooted_key()), location, stored)
   @set_stored(location, Traced { ..stored, marks })
 }
 

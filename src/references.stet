@@ -8,6 +8,7 @@ data Referent {
   offset: i128 = 0,          // It has the elements from this index on.
   part: Size? = none,        // It may end before the last of them, and this stands for where.
   lease: Lease? = none,
+  twin: Frozen<Referent>? = none,  // The same by its narrowed indexes. See twins.stet.
 }
 
 // The way to a location leads through a pointer that's in memory, as in `b.reg.set()`. A setter
@@ -16,44 +17,58 @@ data Referent {
 data Lease { id: Size, epoch: Size? }
 
 // A step of a place, once any index has been evaluated.
-type Turn = field(Text) | embedded(Text) | pointee | element(Index)
+type Turn = field(Text) | embedded(Text) | pointee | element(Pick)
 
 fn Tracer.turns(edit self, place: Place) -> List<Turn> {
   place.steps.map(step => match step {
     :field(name) => :field(name)
     :embedded(name) => :embedded(name)
     :pointee => :pointee
-    :element(index) => :element(@index(index))
-    :entry(key, is_string) => :element(@key(key, is_string))
+    :element(index) => :element(@pick(index))
+    :entry(key, is_string) => :element(@pick_key(key, is_string))
     :written_entry(written) => {
       exact = "written {@sources.bases.joint(@context_of(written))}"
-      :element(Index { shown: written.text, exact, likely: exact })
+      :element(Pick { index: Index { shown: written.text, exact, likely: exact } })
     }
   })
 }
 
-fn Tracer.index(edit self, expression: Expression) -> Index {
+// An index by its identity. Where that isn't all that's known of it, as inside `if i == 3`, it's
+// also the index that its bits make.
+data Pick { index: Index, narrowed: Index? = none }
+
+fn Tracer.pick(edit self, expression: Expression) -> Pick {
   number = @evaluate(expression)
-  if number.value.as_number() is some(n) { return Index.of(n) }
-  identity = number.identity()
-  Index {
-    shown: @index_text(number, expression),
-    exact: "{layout.runs(identity.own_bits())}",
-    likely: @identities.likeness(identity),
-    context: [@sources.basis_of(number.value)],
+  (bits, identity) = (number.value, number.identity())
+  shown = @index_text(number, expression)
+  basis = @sources.basis_of(if bits.is_fixed() { identity } else { bits })
+  var found = Pick { index: @index_of(identity, shown, basis) }
+
+  // No other index has the bits of a calculation that has been made again.
+  sources = identity.wires().map(wire => wire.source)
+  if bits != identity
+      and bits.wires().all(wire => sources.has(wire.source) or @sources.of(wire).origin.is_input) {
+    found.narrowed = @index_of(bits, shown, basis)
   }
+
+  found
 }
 
-fn Tracer.key(edit self, key: Expression, is_string: Bool) -> Index {
-  var index = @index(key)
-  n = index.number else return index
-  if is_string {
-    index.shown = @strings.get(n) else key.site.text
-  } else if key.shape is :bool {
-    index.shown = "{n == 1}"
+fn Tracer.index_of(self, number: Value, shown: Str, basis: Basis) -> Index {
+  if number.as_number() is some(n) { return Index.of(n) }
+  exact = "{layout.runs(number.own_bits())}"
+  Index { shown, exact, likely: @identities.likeness(number), context: [basis] }
+}
+
+fn Tracer.pick_key(edit self, key: Expression, is_string: Bool) -> Pick {
+  var found = @pick(key)
+  edit index = if edit found.narrowed is some(narrowed) { narrowed } else { found.index }
+  if index.number is some(n) {
+    if is_string { index.shown = @strings.get(n) else key.site.text }
+    if key.shape is :bool { index.shown = "{n == 1}" }
   }
 
-  index
+  found
 }
 
 // Each string has a number of its own.
@@ -71,26 +86,32 @@ fn Tracer.follow(edit self, place: Place) -> Referent {
 fn Referent.after(self, turns: [Turn]) -> Referent {
   var at = copy self
   for turn in turns {
-    location = match turn {
-      :field(name) => at.location.field(name)
-      :embedded(name) => at.location.embedded(name)
-      :pointee => if at.is_address { at.location } else { at.location.pointee() }
-      :element(index) => if index.number is some(n) and at.offset != 0 {
-        at.location.element(Index.of(at.offset + n))
-      } else {
-        at.elements().element(index)
-      }
-    }
-
-    at = Referent {
-      location,
-      offset: if turn is :pointee { at.offset } else { 0 },
-      part: if turn is :pointee { at.part } else { none },
-      lease: at.lease,
+    at = match turn {
+      :field(name) => at.with_twin(each => each.inner(each.location.field(name)))
+      :embedded(name) => at.with_twin(each => each.inner(each.location.embedded(name)))
+      :pointee => at.with_twin(each => each.pointee())
+      :element(pick) => at.by_both(pick, (each, index) => each.element(index))
     }
   }
 
   at
+}
+
+fn Referent.inner(self, take location: Location) -> Referent {
+  Referent { location, lease: @lease }
+}
+
+fn Referent.pointee(self) -> Referent {
+  location = if @is_address { copy @location } else { @location.pointee() }
+  Referent { location, offset: @offset, part: @part, lease: @lease }
+}
+
+fn Referent.element(self, index: Index) -> Referent {
+  if index.number is some(n) and @offset != 0 {
+    @inner(@location.element(Index.of(@offset + n)))
+  } else {
+    @inner(@elements().element(index))
+  }
 }
 
 // As the running function alone would see it.
@@ -112,14 +133,10 @@ fn Referent.elements(self) -> Location {
   if @offset == 0 { @location } else { @location.slice(Index.of(@offset)) }
 }
 
-// It has the elements from this index on.
-fn Referent.skip(edit self, index: Index) {
-  if index.number is some(n) {
-    @offset += n
-  } else {
-    @location = @elements().slice(index)
-    @offset = 0
-  }
+// The elements from this index on.
+fn Referent.slice(self, index: Index) -> Referent {
+  n = index.number else return Referent { ..self, location: @elements().slice(index), offset: 0 }
+  Referent { ..self, offset: @offset + n }
 }
 
 // A helper's name for an index means nothing to its caller.
@@ -164,14 +181,18 @@ fn Tracer.helpers_variable(self, root: Root, name: Str, owner: Str) -> Location 
 // What a parameter stands for in the call that's about to be made.
 fn Tracer.refer(edit self, reference: Reference) -> Referent {
   var passed = @follow(reference.place)
-  passed.is_address = passed.is_address or reference.is_address
-  if reference.offset is some(offset) { passed.skip(@index(offset)) }
-  if reference.is_part { passed.part = @new_epoch() }
-  if not reference.is_fixed {
-    passed.location = @settled(passed)
-    epoch: Size? = if reference.is_unordered { none } else { @storing().memory.epoch }
-    passed.lease = Lease { id: @new_epoch(), epoch }
+  if reference.offset is some(offset) {
+    passed = passed.by_both(@pick(offset), (each, index) => each.slice(index))
   }
 
-  passed
+  part: Size? = if reference.is_part { @new_epoch() } else { passed.part }
+  epoch: Size? = if reference.is_unordered { none } else { @storing().memory.epoch }
+  lease: Lease? = if reference.is_fixed { passed.lease } else { Lease { id: @new_epoch(), epoch } }
+  passed.with_twin(each => Referent {
+    location: if reference.is_fixed { each.location } else { @settled(each) },
+    is_address: each.is_address or reference.is_address,
+    offset: each.offset,
+    part,
+    lease,
+  })
 }

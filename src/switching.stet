@@ -118,7 +118,7 @@ fn Tracer.put_local(edit self, slot: Slot, traced: Traced) -> Marks {
 }
 
 // The memory mustn't have the word yet.
-fn Tracer.put_stored(edit self, location: Location, traced: Traced) -> Marks {
+fn Tracer.put_stored(edit self, home: Home, location: Location, traced: Traced) -> Marks {
   contained: Contained = match @path.memory.look(location, traced.value.shape) {
     :known(before) => :bits(before.value)
     :zero | :untouched | :uncertain => :input(location.label)
@@ -127,7 +127,7 @@ fn Tracer.put_stored(edit self, location: Location, traced: Traced) -> Marks {
   key = location.rooted_key()
   before = @marks_at(key)
   _ = @path.left_fields.swap_remove(key)
-  @put(:stored(key), contained, before, traced)
+  @put(home, contained, before, traced)
 }
 
 fn Tracer.note_output(edit self, output: Output, traced: Traced) {

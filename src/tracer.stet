@@ -9,6 +9,7 @@ part packing
 part places
 part references
 part switching
+part twins
 part watching
 
 import ./bases { Basis }
@@ -93,6 +94,7 @@ type Tracer {
   epochs: Size = 0,
   first_reads: Map<FirstRead, Value> = Map(),
   locations: Map<Key, Location> = Map(),  // Of each word that has been stored, on any way.
+  twins: Map<Key, Twin> = Map(),
   strings: Map<i128, Text> = Map(),  // The keys of maps, by the numbers that stand for them.
   landed_bits: Map<Size, List<Bit>> = Map(),  // What a source stands for, if a landing made it.
   identities: Identities = Identities(),
@@ -251,7 +253,8 @@ fn Tracer.deliver(edit self, output: Output, leaving: Traced) {
   traced = leaving.value
   if output.is_result and @is_in_helper() { return }
   if output.written_as is some(place) {
-    @keep_fields(@settled(@follow(place)), leaving)
+    written = @follow(place)
+    @keep_fields(written, @locate(written), leaving)
   } else {
     @expose(leaving, is_given: output.is_argument)
     if not output.is_result { @note_output(output, leaving) }
@@ -347,7 +350,7 @@ fn Tracer.outside_input(
   found = @declared_input(outside.name, shape, context, declaration)
   @note_packer(found, outside.written.packer)
   if outside.unplaced is some(unplaced) and unplaced.written_as is some(place) {
-    return @with_fields(@settled(@follow(place)), found)
+    return @with_fields(@locate(@follow(place)), found)
   }
 
   var traced = Traced { value: found, marks: @marks_at(Key.of_text(text)) }
