@@ -1800,3 +1800,94 @@ test "one such index is one element, and another is another" with scenarios {
     }
   })
 }
+
+test "fields collide in a word that begins in a literal" with scenarios {
+  code = """
+
+    func Cmd(g, m uint8) []byte \{
+    \tb := []byte\{0xA5, 1 | (g&3)<<6}
+    \tb[1] = b[1]&^0x70 | (m&7)<<4
+    \treturn b
+    }
+    """
+  with_code(code, () => {
+    expect run_command("a.go") == CommandResult {
+      exit_code: 1,
+      stdout: """
+        == Cmd (a.go:3)
+
+        element 1 (uint8, line 4)
+          7   6   5   4   3   2   1   0
+        ┌───────┬───────────────────┬───┐
+        │g[1:0] │ 0   0   0   0   0 │ 1 │
+        └───────┴───────────────────┴───┘
+           7:6  g[1:0]
+           5:1  always 0
+             0  always 1
+
+        stored in b[1] (uint8, line 5)
+          7   6   5   4   3   2   1   0
+        ┌───┬───────────┬───────────┬───┐
+        │ g │  m[2:0]   │ 0   0   0 │ 1 │
+        └───┴───────────┴───────────┴───┘
+             7  g[1]
+           6:4  m[2:0]
+           3:1  always 0
+             0  always 1
+
+        a.go:5:20: collision: g[0] and m[2] are combined in bit 6
+            b[1]&^0x70 | (m&7)<<4
+
+        """,
+    }
+  })
+}
+
+test "a literal's zeros and constants are known" with scenarios {
+  code = """
+
+    type Dev struct \{
+    \tname string
+    \tw    uint8
+    }
+
+    func Cmd(g uint8) []byte \{
+    \tb := []byte\{0xA5, 0x01}
+    \tb[1] |= (g & 3) << 6
+    \treturn b
+    }
+
+    func New(g uint8) *Dev \{
+    \td := &Dev\{name: "x"}
+    \td.w |= (g & 3) << 6
+    \treturn d
+    }
+    """
+  with_code(code, () => {
+    expect run_command("a.go") == CommandResult {
+      stdout: """
+        == Cmd (a.go:8)
+
+        stored in b[1] (uint8, line 10)
+          7   6   5   4   3   2   1   0
+        ┌───────┬───────────────────┬───┐
+        │g[1:0] │ 0   0   0   0   0 │ 1 │
+        └───────┴───────────────────┴───┘
+           7:6  g[1:0]
+           5:1  always 0
+             0  always 1
+
+        == New (a.go:14)
+
+        stored in d.w (uint8, line 16)
+          7   6   5   4   3   2   1   0
+        ┌───────┬───────────────────────┐
+        │g[1:0] │ 0   0   0   0   0   0 │
+        └───────┴───────────────────────┘
+           7:6  g[1:0]
+           5:0  always 0
+
+        """,
+    }
+  })
+}
