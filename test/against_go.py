@@ -66,6 +66,9 @@ func drop(key string) { posted = 2; delete(named, key) }
 var long, slots = make([]uint8, 16), map[uint8]uint8{1: 5, 2: 6, 3: 7}
 func slot(n uint8) uint8 { if n > 3 { return n / 2 }; return n + 1 }
 func (p *box) next() uint8 { if p.x > 99 { return 0 }; return p.x + 1 }
+type crate struct{ box; list []uint8; to *box; rows [2]box }
+func (p *box) start(v uint8) { *p = box{y: v, s: [2]uint8{1: 9}} }
+func wipe(s *[1]uint8) { *s = [1]uint8{} }
 func setAt(s []uint8, n, v uint8) { s[(n+1)&7] = v }
 """
 MEMORY = ["p.x", "q.x", "p.y", "*r", "global", "p.s[0]", "q.s[1]", "p.s[a&1]", "buf[0]", "buf[b&1]"]
@@ -289,6 +292,43 @@ class IndexFunction(MemoryFunction):
 
     def finish(self):
         return f"return uint64(w)<<16 | uint64({self.place()})<<8 | uint64({self.place()}), <line>"
+
+
+class LiteralFunction(MemoryFunction):
+    """Does the same in memory that literals make or overwrite, and that may lead to other memory."""
+
+    places = MEMORY + ["t.x", "t.y", "t.s[0]", "t.list[0]", "t.list[1]", "t.list[a&1]", "t.to.x", "t.to.y", "t.rows[0].x",
+                       "t.rows[1].x", "t.rows[b&1].y", "row[0]", "row[1]", "row[b&1]"]
+
+    def source(self):
+        start = f"var w uint8\nrow := {self.row('buf[:]')}\nt := &{self.crate()}\n_, _ = t, row\n"
+        return super().source().replace("var w uint8\n", start, 1)
+
+    def byte(self):
+        return rng.choice([rng.randrange(256), rng.randrange(256), "uint8(a)", "p.x", "bump()"])
+
+    def row(self, *others):
+        return rng.choice([f"[]uint8{{{self.byte()}, {self.byte()}}}", f"[]uint8{{1: {self.byte()}}}", "make([]uint8, 2)", *others])
+
+    def box(self):
+        return rng.choice([f"box{{x: {self.byte()}}}", f"box{{{self.byte()}, 5, [2]uint8{{{self.byte()}}}}}", "box{}"])
+
+    def crate(self):
+        to, inner = rng.choice(["p", "new(box)", f"&{self.box()}"]), rng.choice(["*q", self.box()])
+        rows = rng.choice(["", f"{{y: {self.byte()}}}", f"1: {inner}", f"{self.box()}, *p"])
+        return f"crate{{box: {inner}, list: {self.row('row', 'p.s[:]')}, to: {to}, rows: [2]box{{{rows}}}}}"
+
+    def statement(self, depth, jumps):
+        begin = lambda: rng.choice([
+            f"row = {self.row('t.list')}", f"t = &{self.crate()}", f"*t = {self.crate()}", f"t.list = {self.row()}",
+            f"*t.to = {self.box()}", f"t.rows[b&1] = {self.box()}", f"*p = {self.box()}", f"q = &{self.box()}",
+            f"buf = [2]uint8{{buf[1], {self.byte()}}}", f"t.to.start({self.byte()})", "wipe((*[1]uint8)(row))",
+            f"t.box, t.x = {self.box()}, 3", f"row, q = {self.row()}, &{self.box()}", f"{rng.choice(self.places)} = 77"])
+        return rng.choice([
+            begin(), f"{begin()}; {rng.choice(self.places)} = {self.byte()}",
+            f"if {self.condition(0)} {{ {begin()} }} else {{ {rng.choice(['', begin()])} }}",
+            f"if b&2 == 0 {{ row := {self.row()}; t := {self.crate()}; _, _ = row, t; {self.finish()} }}",
+            f"for k := range uint8(2) {{ row := []uint8{{k, k + 4}}; if k == 1 && row[b&1] != w {{ {self.finish()} }}; w = row[b&1] }}"])
 
 
 class UnfollowedFunction(MemoryFunction):
@@ -516,8 +556,9 @@ def check_exits(marked, diagrams, runs, words, checked):
 
 def main():
     styles = [Function, Function, MemoryFunction, GuardFunction, SetterFunction, SetterFunction, UnfollowedFunction,
-              OutputFunction, OutputFunction, OutputFunction, DetourFunction, MapFunction, IndexFunction]
-    functions = [styles[i % len(styles)](f"f{i}") for i in range(int(sys.argv[2]) if len(sys.argv) > 2 else 1300)]
+              OutputFunction, OutputFunction, OutputFunction, DetourFunction, MapFunction, IndexFunction,
+              LiteralFunction]
+    functions = [styles[i % len(styles)](f"f{i}") for i in range(int(sys.argv[2]) if len(sys.argv) > 2 else 1400)]
     marked = PRELUDE + "".join(f.source() for f in functions)
     marked = "\n".join(line.replace("<line>", str(row)) for row, line in enumerate(marked.split("\n"), 1))
     code, ids = plain(marked)

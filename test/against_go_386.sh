@@ -8,4 +8,4 @@ if ! GOARCH=386 GOCACHE="$PWD/cache" GOTOOLCHAIN=local go run empty.go; then
   exit 0
 fi
 
-exec python3 "$(dirname "$0")/against_go.py" 2 650 386
+exec python3 "$(dirname "$0")/against_go.py" 2 700 386
