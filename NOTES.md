@@ -136,6 +136,7 @@ One word's layout (`--word`)
   entry takes them in.
 - The constant in `reg = reg&^0x70 | 0x50` is a field, as `set` at bits 6 and 4.
 - A reading that's put in twice, so that it overlaps itself, is two fields.
+- The word has its own bits after a literal that isn't empty, so `d := &Dev{id: 1}; d.w |= 0x10` has a `set`.
 - A function that only returns the word gives its own bits, even if it isn't followed.
 - A flag is named by the innermost condition that it depends on, which may be that of an earlier return.
   The name has no `!`, and a flag that tests one bit of s is named s.

@@ -197,6 +197,23 @@ there is missed, and `|=` collides with bits that were in fact zero.
 - After a store to one element, the bits of those that may be the same aren't known, though their fields
   are. So `b[i] = 0; b[i+1] = 0; b[i] |= 4*g` collides with b[i]'s own bits, as it does with `b[j]`.
 
+## A word that begins in a literal
+```go
+b := []byte{0xA5, 1 | gain<<6}
+b[1] = b[1]&^0x70 | mode<<4 // collision: gain[0] and mode[2] are combined in bit 6
+```
+
+A slice, array or struct literal that's assigned counts as zeroed memory whose elements are then assigned.
+So it does behind `&`, or inside another. What `make` and `new` give is zeroed too, wherever it's assigned.
+Each element still has its own diagram.
+
+The rule has limits:
+- What a literal is given from elsewhere, as in `Dev{bus: bus}`, isn't known. Nor is a literal that's
+  converted, sliced or appended to before it's assigned, or a map's whose keys aren't constants.
+- Where one statement assigns several values, it only counts if they all go to variables.
+- As for any memory, the bits aren't known after a call that isn't followed, in a loop that can't be
+  counted, or once a pointer, a slice or a struct has been assigned. The fields still are.
+
 ## A flag that's switched on or off
 ```go
 if on { reg |= 4 } else { reg &^= 4 } // no finding

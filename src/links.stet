@@ -1,6 +1,6 @@
 // Where the pointers, slices and maps that a function assigns may lead, so that a word which it
 // reaches by two names can be told from two words.
-import ./memory { Location, Root }
+import ./memory { Location, Root, is_step_end }
 
 // Somewhere that a location may be. It's written with no pointer that the function has assigned, so
 // later assignments don't change its meaning.
@@ -86,8 +86,6 @@ pub fn Links.aliases(self, location: Location) -> List<Alias> {
 
   if found.is_empty() { [Alias.of(location)] } else { found }
 }
-
-fn is_step_end(key: Str, at: Int) -> Bool { at == key.size or key[at] is '.' | '[' | '*' }
 
 pub fn Alias.is_within(self, other: Alias) -> Bool {
   @key.starts_with(other.key) and is_step_end(@key, other.key.size)

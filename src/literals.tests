@@ -102,6 +102,8 @@ test "what a literal leaves out is zero, and so is what's made afresh" {
     ("b := []frame\{\{id: 1}, \{id: 2}}", "b[i].w"),
     ("r := &packet\{name: \"x\", next: q}", "r.w"),
     ("r := packet\{raw: make([]uint8, 4), next: nil}", "r.raw[i]"),
+    ("b := []uint8\{0, 0}", "b[i]"),
+    ("b := []frame\{\{id: 1}, \{id: 2}}; b[0].w = 1", "b[1].w"),
     ("made = make([]uint8, 2)", "made[1]"),
     ("q = new(frame)", "q.w"),
     ("p.frame = frame\{}", "p.w"),
@@ -149,4 +151,9 @@ test "a constant that's joined to a word after its literal is a field of the lay
   start = each("d := &Dev\{id: 1}", "d := Dev\{w: 0}", "var d *Dev; d = new(Dev)")
   code = "type Dev struct\{ id int; w uint8 }\nfunc f() any \{ {start}; d.w |= 0x10; return d }"
   expect layout_of(code, "Dev.w") == ["7:5 always 0", "4 set (f)", "3:0 always 0"]
+}
+
+test "a field that comes by way of a literal is in the layout" {
+  code = "var reg uint8\nfunc f(m uint8) \{ s := struct\{ w uint8 }\{m<<4}; reg = s.w }"
+  expect layout_of(code) == ["7:4 m (f)", "3:0 always 0"]
 }

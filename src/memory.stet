@@ -125,14 +125,60 @@ pub fn may_be_same(a: Location, b: Location) -> Bool {
   }
 }
 
-// The value is none once a store to an alias may have changed it.
-pub data Cell { location: Location, shape: Shape, value: Frozen<Value>? }
+// The value is none once a store to an alias may have changed it. `since` is the latest region that
+// had begun when it was stored.
+pub data Cell { location: Location, shape: Shape, value: Frozen<Value>?, since: Size = 0 }
+
+// What's reached from a place that a declaration or a literal has filled. It began as zeros, but
+// for its elements, and for whatever is reached by way of the unknown fields.
+pub type Region {
+  id: Size,  // A later one's is higher.
+  start: Location,
+  unknown: List<Text>,  // If "" is among them, nothing is known.
+  elements: Map<Text, Cell> = Map(),
+}
+
+pub fn Region.new(id: Size, start: Location, unknown: [Text]) -> Region {
+  Region { id, start, unknown }
+}
+
+pub fn Region.put(edit self, location: Location, element: Value) {
+  if @covers(location) {
+    @elements[location.key] = Cell { location, shape: element.shape, value: Frozen.of(element) }
+  }
+}
+
+fn Region.covers(self, location: Location) -> Bool {
+  location.key.starts_with(@start.key)
+    and is_step_end(location.key, @start.key.size)
+    and not @unknown.has("")
+    and not location.names[@start.names.size..].any(name => @unknown.has(name))
+}
+
+pub fn is_step_end(key: Str, at: Int) -> Bool { at == key.size or key[at] is '.' | '[' | '*' }
+
+// Whether the way from its start to the location has an index that isn't a constant.
+fn Region.has_open_index(self, location: Location) -> Bool {
+  location.context.size > @start.context.size
+}
+
+// What it began with, at a location that it covers.
+fn Region.look(self, location: Location, shape: Shape) -> Contents {
+  if @elements.get(location.key)?.value is some(element) { return :known(element) }
+  may_be_element = @has_open_index(location) and @elements.any((_, cell) => {
+    cell.shape == shape and may_be_same(cell.location, location) and cell.value?.as_constant() != 0
+  })
+
+  if may_be_element { :untouched } else { :zero }
+}
 
 // Covers the time since anything that isn't followed, such as a call, last had a chance to write.
 pub type Memory {
-  pub readonly epoch: Size,  // Names that time.
+  pub readonly epoch: Size,                     // Names that time.
   pub readonly cells: Map<Text, Cell> = Map(),  // What has been stored since, by key.
-  zeroed: Set<Root> = Set(),  // The variables that have been declared since, with all zeros.
+  // Those that have begun since. No two overlap, since all but the first are new memory.
+  regions: Map<Root, Frozen<Region>> = Map(),
+  latest: Size = 0,  // The id of the last of them.
 }
 
 pub type Contents = known(Frozen<Value>) | zero | untouched | uncertain
@@ -141,19 +187,45 @@ pub fn Memory.new(epoch: Size) -> Memory { Memory { epoch } }
 
 pub fn Memory.look(self, location: Location, shape: Shape) -> Contents {
   if @cells.get(location.key)?.value is some(stored) { return :known(stored) }
-  if @cells.any((_, cell) => may_change(cell, location, shape, @zeroed)) { return :uncertain }
-  if @zeroed.has(location.root) { :zero } else { :untouched }
+  region = region_of(@regions, location)
+  begun = region?.id else 0
+  if @cells.any((_, cell) => cell.since >= begun and may_change(cell, location, shape, @regions)) {
+    return :uncertain
+  }
+
+  if region is some(around) { around.look(location, shape) } else { :untouched }
 }
 
-fn may_change(cell: Cell, location: Location, shape: Shape, zeroed: Set<Root>) -> Bool {
-  (a, b) = (cell.location.root, location.root)
-  are_both_new = a != b and zeroed.has(a) and zeroed.has(b)
-  cell.shape == shape and not are_both_new and may_be_same(cell.location, location)
+fn region_of(regions: Map<Root, Frozen<Region>>, location: Location) -> read Region? {
+  region = try regions.get(location.root)
+  if region.covers(location) { region.value } else { none }
+}
+
+pub fn Memory.has_made(self, location: Location) -> Bool {
+  region_of(@regions, location) is not none
+}
+
+fn may_change(
+  cell: Cell,
+  location: Location,
+  shape: Shape,
+  regions: Map<Root, Frozen<Region>>,
+) -> Bool {
+  other = cell.location
+  if cell.shape != shape or not may_be_same(other, location) { return false }
+  region = region_of(regions, location) else return true
+  if region_of(regions, other) is none { return true }
+
+  // Each place in a region is reached in just one way.
+  other.root == location.root
+    and (other.key == location.key
+      or region.has_open_index(other)
+      or region.has_open_index(location))
 }
 
 pub fn Memory.store(edit self, location: Location, stored: Value) {
   for _, edit cell in @cells {
-    if may_change(cell, location, stored.shape, @zeroed) { cell.value = none }
+    if may_change(cell, location, stored.shape, @regions) { cell.value = none }
   }
 
   @restore(location, stored)
@@ -161,7 +233,12 @@ pub fn Memory.store(edit self, location: Location, stored: Value) {
 
 // Records what a place already holds, which changes no other.
 pub fn Memory.restore(edit self, location: Location, held: Value) {
-  @cells[location.key] = Cell { location, shape: held.shape, value: Frozen.of(held) }
+  @cells[location.key] = Cell {
+    location,
+    shape: held.shape,
+    value: Frozen.of(held),
+    since: @latest,
+  }
 }
 
 // Whether the two are known to hold the same.
@@ -173,12 +250,55 @@ pub fn Memory.has_stores_in(self, root: Root) -> Bool {
   @cells.any((_, cell) => cell.location.root == root)
 }
 
-pub fn Memory.declare_zeroed(edit self, root: Root) { @zeroed.add(root) }
+pub fn Memory.begin(edit self, take region: Region) {
+  @latest = region.id
+  root = region.start.root
+  @regions[root] = Frozen.of(region)
+}
 
-// What's true after either of the two, once every cell of both has been restored to it.
+// What's true after either of the two, once all of `cells_beside` have been restored to it.
 pub fn Memory.shared_with(self, other: Memory, unused_epoch: Size) -> Memory {
-  Memory {
+  var shared = Memory {
     epoch: if @epoch == other.epoch { @epoch } else { unused_epoch },
-    zeroed: @zeroed.intersection(other.zeroed),
+    latest: max(@latest, other.latest),
   }
+
+  for root, mine in @regions {
+    theirs = other.regions.get(root) else continue
+    if mine.id == theirs.id {
+      shared.regions[root] = mine
+    } else if mine.start.key == theirs.start.key {
+      unknown = Set.of(mine.unknown + theirs.unknown).keys()
+      shared.regions[root] = Frozen.of(Region(min(mine.id, theirs.id), mine.start, unknown))
+    }
+  }
+
+  shared
+}
+
+// The places that may differ between the two.
+pub fn Memory.cells_beside(self, other: Memory) -> List<Cell> {
+  var listed = @cells.values() + other.cells.values()
+  for root, mine in @regions {
+    theirs = other.regions.get(root) else continue
+    if mine.id != theirs.id and mine.start.key == theirs.start.key {
+      for cell in mine.elements.values() + theirs.elements.values() {
+        listed.push(Cell { ..cell, since: max(mine.id, theirs.id) })
+      }
+    }
+  }
+
+  var found = Map<Text, Cell>()
+  for cell in take listed {
+    (key, since) = (copy cell.location.key, cell.since)
+    edit known = found.get_or_insert(key, cell)
+    known.since = max(known.since, since)
+  }
+
+  found.values()
+}
+
+// For one of `cells_beside`, which has this value where the ways meet.
+pub fn Memory.restore_merged(edit self, cell: Cell, merged: Value) {
+  @cells[cell.location.key] = Cell { ..cell, value: Frozen.of(merged) }
 }

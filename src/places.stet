@@ -10,7 +10,7 @@ fn Tracer.storing(self) -> read Path {
 }
 
 fn Tracer.load(edit self, load: Load, expression: Expression) -> Traced {
-  turns = @turns(load.place)
+  turns = @turns(load.place.steps)
   location = @locate(@variable(load.place).after(turns))
   own = if @is_in_helper() {
     copy unbound(load.place).after(turns).narrowed().location
@@ -36,7 +36,8 @@ fn Tracer.load(edit self, load: Load, expression: Expression) -> Traced {
     traced.made_from.push(draft.version)
   }
 
-  @note_intake(expression.site, traced)
+  // A helper's own literal holds nothing that it hasn't taken in already.
+  if not @path.memory.has_made(location) { @note_intake(expression.site, traced) }
   traced
 }
 
@@ -65,7 +66,8 @@ fn Tracer.look(self, location: Location, shape: Shape) -> (Contents, Size) {
 }
 
 fn Tracer.history_at(self, location: Location, found: Value) -> History {
-  held = @storing().stored.get(location.rooted_key()) else return History()
+  key = location.rooted_key()
+  held = @path.stored.get(key) else @storing().stored.get(key) else return History()
   known = @recall(held.value, @path.exposures).history
   if found == held.traced.value { known } else { known.blurred() }
 }
@@ -271,20 +273,12 @@ fn Tracer.new_epoch(edit self) -> Size {
   @epochs
 }
 
-fn Tracer.declare_zeroed(edit self, root: Root) {
-  // In a loop, those stores were to the variable that an earlier pass declared.
-  if @path.memory.has_stores_in(root) { @forget_memory() }
-  @forget_words(root)
-  @path.memory.declare_zeroed(root)
-}
-
 fn Tracer.join_memory(edit self, junction: Junction, first: Memory, second: Memory) -> Memory {
   var joined = first.shared_with(second, @new_epoch())
-  for cell in first.cells.values() + second.cells.values() {
-    if joined.cells.has(cell.location.key) { continue }
+  for cell in first.cells_beside(second) {
     a = @held_in(first, cell)
     b = @held_in(second, cell)
-    joined.restore(cell.location, @merge(junction, a, b, cell.location.label))
+    joined.restore_merged(cell, @merge(junction, a, b, cell.location.label))
   }
 
   joined

@@ -19,12 +19,13 @@ data Lease { id: Size, epoch: Size? }
 // A step of a place, once any index has been evaluated.
 type Turn = field(Text) | embedded(Text) | pointee | element(Pick)
 
-fn Tracer.turns(edit self, place: Place) -> List<Turn> {
-  place.steps.map(step => match step {
+fn Tracer.turns(edit self, steps: [Step]) -> List<Turn> {
+  steps.map(step => match step {
     :field(name) => :field(name)
     :embedded(name) => :embedded(name)
     :pointee => :pointee
     :element(index) => :element(@pick(index))
+    :position(n) => :element(Pick { index: Index.of(n) })
     :entry(key, is_string) => :element(@pick_key(key, is_string))
     :written_entry(written) => {
       exact = "written {@sources.bases.joint(@context_of(written))}"
@@ -79,7 +80,7 @@ fn Tracer.number_of(edit self, string: Str) -> Value {
 }
 
 fn Tracer.follow(edit self, place: Place) -> Referent {
-  turns = @turns(place)
+  turns = @turns(place.steps)
   @variable(place).after(turns)
 }
 

@@ -646,17 +646,10 @@ func (l *lowering) operands(e ast.Expr) {
 			l.call(e)
 		}
 	case *ast.CompositeLit:
-		for i, element := range e.Elts {
-			label := fmt.Sprint("element ", i)
-			if pair, ok := element.(*ast.KeyValueExpr); ok {
-				if _, isName := pair.Key.(*ast.Ident); !isName {
-					l.effects(pair.Key)
-				}
-				label, element = "element "+l.Text(pair.Key), pair.Value
-			}
-			if l.word != nil && element == l.word.ValueIn(e) {
-				value := l.scalarAs(element, l.shape(l.word.Declared.Type()))
-				l.emit(StatementDiscard{l.intoWord(e, gosource.Access{May: true}, value)})
+		for i := range e.Elts {
+			label, element := l.element(e, i)
+			if l.givesWord(e, element) {
+				l.emit(StatementDiscard{l.elementValue(e, element, l.shape(l.word.Declared.Type()))})
 			} else {
 				l.handOver(label, element)
 			}
@@ -680,6 +673,26 @@ func (l *lowering) operands(e ast.Expr) {
 	case *ast.TypeAssertExpr:
 		l.effects(e.X)
 	}
+}
+
+// element evaluates the key of a literal's element, and returns its label and its value.
+func (l *lowering) element(literal *ast.CompositeLit, i int) (label string, value ast.Expr) {
+	pair, ok := literal.Elts[i].(*ast.KeyValueExpr)
+	if !ok {
+		return fmt.Sprint("element ", i), literal.Elts[i]
+	}
+	if _, isName := pair.Key.(*ast.Ident); !isName {
+		l.effects(pair.Key)
+	}
+	return "element " + l.Text(pair.Key), pair.Value
+}
+
+func (l *lowering) givesWord(literal *ast.CompositeLit, value ast.Expr) bool {
+	return l.word != nil && value == l.word.ValueIn(literal)
+}
+
+func (l *lowering) elementValue(literal *ast.CompositeLit, value ast.Expr, shape Shape) Expression {
+	return l.intoWord(literal, gosource.Access{May: l.givesWord(literal, value)}, l.scalarAs(value, shape))
 }
 
 // requireNoBits is for arithmetic that isn't traced, which is only safe to skip on floats and strings.
@@ -986,7 +999,7 @@ func (l *lowering) declare(variable *types.Var) {
 	} else if to.key != nil {
 		l.changeKey(to)
 	} else if to.place != nil {
-		l.emit(StatementDeclareZeroed{*to.place})
+		l.emit(StatementBegin{Fresh{Place: *to.place, IsDeclared: true}})
 	}
 }
 
@@ -1012,6 +1025,7 @@ func (l *lowering) assign(targets []target, sources []ast.Expr) {
 	}
 
 	values := make([]*Expression, len(targets))
+	var begun []Fresh
 	for i, to := range targets {
 		switch {
 		case to.shape != "":
@@ -1026,8 +1040,11 @@ func (l *lowering) assign(targets []target, sources []ast.Expr) {
 		case len(targets) == 1 && to.isNew && to.place != nil && l.IsNewZero(sources[i]):
 			l.effects(sources[i])
 			l.change(to)
-			l.emit(StatementDeclareZeroed{*to.place})
+			l.emit(StatementBegin{Fresh{Place: *to.place, IsDeclared: true}})
 			return
+		case l.canBegin(targets, i) && l.IsFresh(sources[i], l.TypeOf(to.written)):
+			fresh := l.fresh(to, sources[i])
+			begun, targets[i].holdsPlaces = append(begun, fresh), !fresh.IsDeclared
 		case to.site.Text == "_":
 			l.effects(sources[i])
 		default:
@@ -1037,6 +1054,81 @@ func (l *lowering) assign(targets []target, sources []ast.Expr) {
 	}
 	l.link(targets, sources)
 	l.writeAll(targets, values, Written{})
+	for _, fresh := range begun {
+		l.emit(StatementBegin{fresh})
+	}
+}
+
+// canBegin reports whether a target's place is sure to hold what it's given, once all are assigned.
+func (l *lowering) canBegin(targets []target, i int) bool {
+	to := targets[i]
+	if to.place == nil || to.written == nil {
+		return false
+	}
+	if len(targets) == 1 {
+		return !l.MayRedirect(to.written)
+	}
+	for j, other := range targets {
+		if j != i && other.site.Text != "_" && (other.variable == nil || other.variable == to.variable) {
+			return false
+		}
+	}
+	return to.variable != nil
+}
+
+// fresh evaluates a literal or a new zero that's assigned.
+func (l *lowering) fresh(to target, source ast.Expr) Fresh {
+	fresh := Fresh{Place: *to.place, IsDeclared: to.isNew}
+	if _, isPointee := to.written.(*ast.StarExpr); isPointee && gosource.IsAggregate(l.TypeOf(to.written)) {
+		if last := len(fresh.Place.Steps) - 1; last >= 0 && fresh.Place.Steps[last] == (StepPointee{}) {
+			fresh.Place.Steps = fresh.Place.Steps[:last] // The fields of *p are p's.
+		}
+	}
+
+	// The ones in `reg |= 1` are only a field if reg's other bits aren't known, so for a layout those of
+	// the word stay unknown, and so do those of all other memory.
+	if l.word != nil {
+		fresh.IsDeclared, fresh.Unknown = false, []string{l.word.Declared.Name()}
+	}
+	l.fill(&fresh, nil, "", source)
+	return fresh
+}
+
+// fill is for a value that's fresh, and lies at the end of these steps and of a field of this name.
+func (l *lowering) fill(fresh *Fresh, steps []Step, name string, source ast.Expr) {
+	literal, parts := l.Literal(source)
+	if literal == nil {
+		l.effects(source)
+	}
+	if gosource.HasPointee(l.TypeOf(source)) {
+		steps = append(slices.Clone(steps), StepPointee{})
+	}
+	for i, part := range parts {
+		label, value := l.element(literal, i)
+		inner, innerName := append(slices.Clone(steps), l.stepTo(part)), cmp.Or(part.Field, name)
+		if shape := l.shape(part.Type); shape != "" {
+			element := l.elementValue(literal, value, shape)
+			l.emit(StatementOutput{Output{Label: label, Value: element, IsElement: true}})
+			fresh.Elements = append(fresh.Elements, Element{inner, element.Form})
+		} else if l.IsFresh(value, part.Type) {
+			l.fill(fresh, inner, innerName, value)
+		} else {
+			l.handOver(label, value)
+			if l.HoldsPlaces(part.Type) && !l.Types[value].IsNil() && !slices.Contains(fresh.Unknown, innerName) {
+				fresh.Unknown = append(fresh.Unknown, innerName)
+			}
+		}
+	}
+}
+
+func (l *lowering) stepTo(part gosource.Part) Step {
+	switch {
+	case part.Field != "":
+		return StepField{part.Field}
+	case part.Key != nil:
+		return StepEntry{l.index(part.Key), gosource.IsString(l.TypeOf(part.Key))}
+	}
+	return StepPosition{part.Index}
 }
 
 // link says where the targets that aren't integers or bools are about to lead. One source may be

@@ -94,6 +94,7 @@ pub type Step =
   | field(Text)
   | embedded(Text)  // A field that labels leave out.
   | element(Expression)
+  | position(Size)  // An element of a literal's.
   | entry(key: Expression, is_string: Bool)  // A map's element.
   | written_entry(Written)  // One whose key isn't followed. Only `written_as` has these.
   | pointee
@@ -151,9 +152,9 @@ pub type Label = Size
 pub type Statement =
   | set(Slot, Expression)
   | store(Place, Expression)
-  | declare_zeroed(Place)  // All that's reached from this new root is zero.
-  | reassign(Place)        // This root, which isn't an integer or a bool, has a new value.
-  | change(Subject)        // So has this, which a `Formula` may depend on.
+  | begin(Fresh)
+  | reassign(Place)  // This root, which isn't an integer or a bool, has a new value.
+  | change(Subject)  // So has this, which a `Formula` may depend on.
   | link(List<Link>)
   | disturb            // Any memory may have been read or changed.
   | run_unseen(Reads)  // Any memory may have been changed, but only this was read.
@@ -168,6 +169,18 @@ pub type Statement =
   | landing(Label)
   | finish
   | panic
+
+// All that's reached from the place is now zero, but for these elements and whatever is reached by
+// way of the unknown fields. If "" is among those, nothing is known.
+pub data Fresh {
+  place: Place,
+  is_declared: Bool,  // It's a new variable. Otherwise, all memory has just been forgotten.
+  elements: List<Element>,
+  unknown: List<Text>,
+}
+
+// Its value is that of an earlier `Output`.
+pub data Element { steps: List<Step>, value: FormIndex }
 
 pub type Subject = variable(Place) | field(Text) | unnamed
 
@@ -232,6 +245,7 @@ pub data Output {
   value: Expression,
   is_result: Bool,
   is_argument: Bool,  // Or it's part of one.
+  is_element: Bool,   // A `Fresh` will have it.
   target: Text?,
   written_as: Place?,  // As for `Unplaced`.
 }

@@ -4,6 +4,7 @@ part calls
 part control
 part formulas
 part gotos
+part literals
 part loans
 part packing
 part places
@@ -28,16 +29,16 @@ import ./links { Alias, Guess, Links }
 import ./losses { Cause }
 import ./marks { Marks }
 import ./mixes { Holding, Mix, Mixes }
-import ./memory { Cell, Contents, Index, Key, Location, Memory, Root }
+import ./memory { Cell, Contents, Index, Key, Location, Memory, Region, Root }
 import ./operators
 import ./overwrites { Overwrite, Overwrites }
 import ./reads { Readers, Route }
 import ./sources { FieldId, Origin, Sources, is_true_or_new }
 import ./stores { Meeting, Skip, Store, Watched }
 import ./syntax {
-  Access, Binary, Body, Branch, Call, Comparison, Expression, Form, Formula, Function, Label, Lead,
-  Link, Load, Loan, Local, Logical, Loop, Operator, Output, Outside, Packer, Place, Reads,
-  Reference, Site, Slot, Subject, Unplaced, Written,
+  Access, Binary, Body, Branch, Call, Comparison, Expression, Form, FormIndex, Formula, Fresh,
+  Function, Label, Lead, Link, Load, Loan, Local, Logical, Loop, Operator, Output, Outside, Packer,
+  Place, Reads, Reference, Site, Slot, Step, Subject, Unplaced, Written,
 }
 import ./untraced
 import ./value { Shape, Value, describe_all, go_convert }
@@ -76,6 +77,7 @@ type Frame {
   // For a helper that changes no memory, the position in `suspended` of the way that has it.
   storing: Size? = none,
   leaving: Map<Label, List<Path>> = Map(),  // The ways that are waiting at the end of each block.
+  elements: Map<FormIndex, Held> = Map(),   // Of the literals that are being worked out.
   jumps: Jumps = Jumps {},
   branches: Size = 0,  // How many that could go either way are around the running statement.
 }
@@ -94,6 +96,7 @@ type Tracer {
   epochs: Size = 0,
   first_reads: Map<FirstRead, Value> = Map(),
   locations: Map<Key, Location> = Map(),  // Of each word that has been stored, on any way.
+  declared: Map<Root, Size> = Map(),      // The epoch in which each variable last was.
   twins: Map<Key, Twin> = Map(),
   strings: Map<i128, Text> = Map(),  // The keys of maps, by the numbers that stand for them.
   landed_bits: Map<Size, List<Bit>> = Map(),  // What a source stands for, if a landing made it.
@@ -204,7 +207,7 @@ fn Tracer.run(edit self, body: Body) {
       } else {
         @store(place, expression)
       }
-      :declare_zeroed(variable) => @declare_zeroed(@root_of(variable))
+      :begin(fresh) => @begin(fresh)
       :reassign(variable) => @reassign(@root_of(variable))
       :change(subject) => @change(subject)
       :link(links) => @link(links)
@@ -241,11 +244,14 @@ fn Tracer.discard(edit self, expression: Expression) -> Traced {
 fn Tracer.output(edit self, output: Output) -> Traced {
   leaving = if output.target is some(target) {
     @assigned(output.value, target)
+  } else if output.is_element {
+    @assigned(output.value, output.label)
   } else {
     @evaluate(output.value)
   }
 
   @deliver(output, leaving)
+  if output.is_element { @keep_element(output, leaving) }
   leaving
 }
 

@@ -137,7 +137,7 @@ test "a whole value that may be packed unseen leaves the layout incomplete" {
     ("reg = hw.Pack(m)", "hw.Pack(m)"),
     ("reg = framed(m).w", "framed(m)"),
     ("s := framed(m); reg = s.w", "framed(m)"),
-    ("s := frame\{m<<4}; reg = s.w", "m<<4"),
+    ("s := frame\{m<<4}; hw.Log(); reg = s.w", "m<<4"),
     ("var w uint8; fill(&w, m); reg = w", "fill(&w, m)"),
     ("var w uint8; untraced(&w); reg = w", "untraced(&w)"),
     ("w := m<<4; defer func() \{ reg = w }()", "m<<4"),

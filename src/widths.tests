@@ -84,9 +84,14 @@ test "a field's width isn't applied to what the function stores with the whole s
     type reading struct{ gain uint8 }
 
     //bits:width r.gain=2
-    func f(r *reading) uint8 { *r = reading{gain: 200}; return r.gain }
+    func f(r *reading, log func()) (uint8, uint8) {
+      *r = reading{gain: 255}
+      stored := r.gain
+      log()
+      return stored, r.gain
+    }
     `
-  expect words(code) == ["result = 7:0 r.gain[7:0]"]
+  expect words(code) == ["result 1 = 7:0 always 1", "result 2 = 7:0 r.gain[7:0]"]
 }
 
 test "a width is only for the value on entry, however the function then assigns that word" {
