@@ -1891,3 +1891,47 @@ test "a literal's zeros and constants are known" with scenarios {
     }
   })
 }
+
+test "a flag that's set unless it's already set is a field" with scenarios {
+  code = """
+
+    var reg uint8
+
+    func SetGain(g uint8) \{ reg = reg&^0xC0 | g<<6 }
+
+    func Enable() \{
+    \tif reg&0x40 != 0 \{
+    \t\treturn
+    \t}
+    \treg |= 0x40
+    }
+
+    func Fan(on bool) \{
+    \tif !on \{
+    \t\treg &^= 4
+    \t} else if reg&4 == 0 \{
+    \t\treg |= 4
+    \t}
+    }
+    """
+  with_code(code, () => {
+    expect run_command("a.go --word reg") == CommandResult {
+      exit_code: 1,
+      stdout: """
+        == reg (uint8, a.go:3)
+          7   6   5   4   3   2   1   0
+        ┌───┬───┬───────────┬───┬───────┐
+        │ g │!! │ 0   0   0 │on │ 0   0 │
+        └───┴───┴───────────┴───┴───────┘
+           7:6  g (SetGain)
+             6  set (Enable)
+           5:3  always 0
+             2  on (Fan)
+           1:0  always 0
+
+        collision: g (SetGain) and set (Enable) share bit 6
+
+        """,
+    }
+  })
+}
