@@ -140,6 +140,9 @@ One word's layout (`--word`)
 - A function that only returns the word gives its own bits, even if it isn't followed.
 - A flag is named by the innermost condition that it depends on, which may be that of an earlier return.
   The name has no `!`, and a flag that tests one bit of s is named s.
+- A test doesn't count for that if it holds whenever the constant's ones are clear in the word, and fails
+  for a word that's just the constant. So `if on && reg&4 == 0 { reg |= 4 }` has the flag `on`. Under such
+  a test, `^=` and `+=` set a flag too, and `reg |= ^reg&4` is a `set` anywhere.
 - A bit that's only cleared is no flag. One that the two ways of an `if` assign as 1 and as 0 is.
 - A `//bits:field` entry for a word that wasn't asked for is only checked for its form and its word's
   name. A function's entries cover its function literals, and no other function on the same line.

@@ -68,6 +68,9 @@ function fills from one reading. A flag has its condition's name, and the ones i
 are named `set`. Other constants are no field, and nor are the word's own bits or a whole word that's
 loaded from one input. A bit outside every field is `always 0` if nothing in the package can set it.
 
+A flag that's set unless it's already set, as in `if reg&0x40 == 0 { reg |= 0x40 }`, is the field that it
+is without that test. If the test's other way clears it, the bit is only inverted, and is no field.
+
 Any two fields that share a bit collide, and the exit code is then 1. Other findings are left to the
 usual report. If two functions rightly write one field, give it one name above each:
 

@@ -53,13 +53,14 @@ fn Tracer.fork(edit self, condition: Bit) -> Path {
 fn Tracer.branch(edit self, branch: Branch) {
   condition = @evaluate(branch.condition).value.bits[0]
   outer_flag = @flag
-  outer_condition = @watch.condition
+  outer_conditions = @watch.conditions.size
   outer_branches = @frame.branches
   opening = @opening()
+  @note_stale_test(condition)
   if_false = @fork(condition)
   if not condition.is_fixed() {
     @flag = condition
-    @watch.condition = condition
+    @depend_on(condition)
     @frame.branches += 1
   }
 
@@ -68,14 +69,15 @@ fn Tracer.branch(edit self, branch: Branch) {
   after_true = replace(edit @path, if_false)
   if not condition.is_fixed() {
     @flag = condition.inverted()
-    @watch.condition = condition.inverted()
+    @watch.conditions.truncate(outer_conditions)
+    @depend_on(condition.inverted())
   }
 
   @run(branch.if_false)
   @flag = outer_flag
   @frame.branches = outer_branches
   if not condition.is_fixed() {
-    @watch.condition = outer_condition
+    @watch.conditions.truncate(outer_conditions)
     if @watch.is_on { @note_early_exit(opening, condition, after_true) }
   }
 
@@ -109,9 +111,9 @@ fn Tracer.condition(edit self, outcome: Bit, site: Site, take meaning: Meaning) 
 
 fn Tracer.run_block(edit self, label: Label, body: Body) {
   opening = @opening()
-  outer_condition = @watch.condition
+  outer_conditions = @watch.conditions.size
   @run(body)
-  @watch.condition = outer_condition
+  @watch.conditions.truncate(outer_conditions)
 
   // Each of these split off from the ones after it, so the last is joined first.
   var leavers = @frame.leaving.swap_remove(label) else []
@@ -268,6 +270,7 @@ fn Tracer.merge_local(edit self, junction: Junction, slot: Slot, a: Value, b: Va
   local = copy @local(slot)
   first_new = @sources.size()
   merged = @merge(junction, a, b, local.name, keeps_name: local.extreme is not none)
+  if @watch.is_on { @watch.mixes.note_inversions(junction.choice, a, b) }
   is_pick = @watch.is_on and @is_pick(a) and @is_pick(b)
   if is_pick { @as_pick(merged, local.name, first_new) } else { merged }
 }

@@ -33,7 +33,7 @@ pub spec fn are_true(meanings: Map<Size, Meaning>, sources: [u64]) -> Bool {
   }
 }
 
-data Known { zeros: u64 = 0, ones: u64 = 0 }
+pub data Known { zeros: u64 = 0, ones: u64 = 0 }
 
 pub type Facts { by_source: Map<Size, Known> = Map() }
 

@@ -46,7 +46,8 @@ fn Tracer.jump(edit self, label: Label, site: Site) {
 
 fn Tracer.land(edit self, label: Label) {
   @frame.jumps.landed.add(label)
-  @watch.condition = @flag
+  @depend_on(:one)
+  @depend_on(@flag else :one)
   arrivals = (@frame.jumps.ways.get(label) else []) + [@path]
   @disturb()
   left_fields = copy @path.left_fields

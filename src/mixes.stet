@@ -1,6 +1,7 @@
 // What a trace's unknown bits are made of. A diagram only needs their names, but a word's layout
 // needs each reading that went into them.
 import ./bit { Bit, Position, Wire }
+import ./facts { Known }
 import ./sources { FieldId, Sources }
 import ./syntax { Site }
 import ./value { Value }
@@ -10,9 +11,17 @@ pub type Mix =
   | joined(Bit, Bit)
   | sum(Bit, Bit)                       // The same, but a carry may come in.
   | replaced(earlier: Bit, later: Bit)  // The earlier was cleared to make room.
-  | flag(under: Bit, condition: Wire)   // A constant's one, which stands for the condition.
+  | flag(under: Bit, flag: Flag)        // A constant's one.
   | chosen(List<Bit>)                   // It's one of these, by the way that was taken.
   | open                                // It comes of a mask or a shift that isn't a constant.
+
+// A constant that stands for a condition. It may also be under a test that it isn't set yet.
+pub data Flag { condition: Wire, retest: Wire? = none }
+
+// Those that it may turn out to be named by.
+pub fn Flag.wires(self) -> List<Wire> {
+  if @retest is some(test) { [@condition, test] } else { [@condition] }
+}
 
 fn Mix.parts(self) -> List<Bit> {
   match self {
@@ -34,9 +43,11 @@ pub type Mixes {
   packers: Map<Size, Site> = Map(),  // For an input, code that may have packed it unseen.
   // The bits that a branch has made of two constants. Each is usually the branch's own condition.
   constants: Set<Wire> = Set(),
-  // A field that a bit of the word stands for, though it isn't made of it. Whatever is joined to
-  // that bit is combined with the field.
-  behind: Map<Wire, Bit> = Map(),
+  // The fields that a bit of the word stands for, though it isn't made of them. Whatever is joined
+  // to that bit is combined with them.
+  behind: Map<Wire, List<Bit>> = Map(),
+  // The word's positions that are cleared where a condition is one.
+  cleared: Map<Bit, u64> = Map(),
 }
 
 pub fn Mixes.new() -> Mixes { Mixes {} }
@@ -54,8 +65,58 @@ pub fn Mixes.note_word(edit self, named: Bit, held: Bit, holding: Holding) {
   @holdings[wire.source] = holding
 }
 
-pub fn Mixes.note_behind(edit self, named: Bit, field: Bit) {
-  if named is :input(wire) { @behind[wire.upright()] = field }
+pub fn Mixes.note_behind(edit self, named: Bit, fields: [Bit]) {
+  if named is :input(wire) { @behind[wire.upright()] = fields }
+}
+
+pub fn Mixes.note_cleared(edit self, condition: Bit, positions: u64) {
+  @cleared.get_or_insert(condition, 0) |= positions
+}
+
+// For a value that's `a` where the choice is one, and `b` where it's zero. A flag that's set on one
+// way because it was clear, and is zero on the other, has been inverted.
+pub fn Mixes.note_inversions(edit self, choice: Bit, a: Value, b: Value) {
+  for (way, set, other) in [(choice, a, b), (choice.inverted(), b, a)] {
+    :input(test) = way else continue
+    for at, each in set.own_bits() {
+      if other.bits[at] is :zero and @flag_at(@as_stored(each))?.retest == test {
+        @note_cleared(way.inverted(), u64(1) << at)
+      }
+    }
+  }
+}
+
+// What a bit of the word was given.
+fn Mixes.as_stored(self, traced: Bit) -> Bit {
+  var found = traced
+  while found is :input(wire) and @by_wire.get(wire) is some(:word(held)) { found = held }
+  found
+}
+
+pub fn Mixes.is_word(self, wire: Wire) -> Bool { @by_wire.get(wire.upright()) is some(:word(_)) }
+
+// What a wire would be, if this were known of the word. A constant that `|` joins to it is one.
+pub fn Mixes.supposing(self, wire: Wire, word: Known) -> Bit {
+  match @by_wire.get(wire) {
+    some(:word(_)) if (word.zeros >> wire.index) & 1 == 1 => :zero
+    some(:word(_)) if (word.ones >> wire.index) & 1 == 1 => :one
+    some(:flag(:input(under), _)) if not under.is_inverted and @is_word(under) => :one
+    else => :input(wire)
+  }
+}
+
+fn Mixes.is_own_bit(self, wire: Wire, at: Position) -> Bool {
+  wire.index == at and not wire.is_inverted and @is_word(wire)
+}
+
+// Whether the other value has a one just where the word's own bit is zero, as `^reg & 4` has.
+pub fn Mixes.fills_in(self, word: Value, other: Value, at: Position) -> Bool {
+  if not (word.bits[at] is :input(own) and @is_own_bit(own, at)) { return false }
+  :input(first) = other.bits[at] else return false
+  varying = @choices(first).filter(each => each is not :zero)
+  not varying.is_empty() and varying.all(each => {
+    each is :input(wire) and @is_own_bit((@flag_at(each)?.condition else wire).inverted(), at)
+  })
 }
 
 // For a variable whose bits were forgotten, and a value that it may really have there. The first is
@@ -99,13 +160,20 @@ pub fn Mixes.note_packer(edit self, source: Size, code: Site) {
 
 pub fn Mixes.packer_of(self, source: Size) -> Site? { @packers.get(source) }
 
-// The condition that a bit stands for, or zero if it's no flag.
-pub fn Mixes.flag_at(self, traced: Bit) -> Bit {
-  if traced is :input(wire) and @by_wire.get(wire) is some(:flag(_, condition)) {
-    :input(condition)
+pub fn Mixes.flag_at(self, traced: Bit) -> Flag? {
+  if traced is :input(wire) and @by_wire.get(wire) is some(:flag(_, flag)) { flag } else { none }
+}
+
+// What a flag stands for in this position. That's none if it only inverts the word's own bit there.
+fn Mixes.condition_of(self, flag: Flag, at: Position) -> Wire? {
+  condition = if flag.retest is some(test)
+      and ((@cleared.get(:input(test.inverted())) else 0) >> at) & 1 == 1 {
+    test
   } else {
-    :zero
+    flag.condition
   }
+
+  if @is_own_bit(condition.upright(), at) { none } else { condition }
 }
 
 pub fn Mixes.holding(self, bits: [Bit]) -> Holding {
@@ -216,10 +284,9 @@ pub fn Mixes.makeup(self, stored: Bit, at: Position, sources: Sources) -> Makeup
       }
       :replaced(earlier, later) =>
         waiting.extend([(later, is_joined, is_constant), (earlier, true, is_constant)])
-      :flag(under, condition) => {
+      :flag(under, flag) => {
         found.may_set = true
-        is_toggle = condition.index == at and @by_wire.get(condition.upright()) is some(:word(_))
-        if not is_toggle {
+        if @condition_of(flag, at) is some(condition) {
           flags.push(Reading { wire: condition, is_joined: true, is_constant: true })
         }
 
@@ -253,9 +320,12 @@ pub fn Mixes.readings_in(self, first: Bit, sources: Sources) -> Set<FieldId> {
     if seen.has(wire) { continue }
     seen.add(wire)
     found.add(sources.of(wire).field())
-    if @behind.get(wire.upright()) is some(field) { waiting.push(field) }
+    waiting.extend(@behind.get(wire.upright()) else [])
     mix = @by_wire.get(wire.upright()) else continue
-    if mix is :flag(_, condition) { found.add(sources.of(condition).field()) }
+    if mix is :flag(_, flag) {
+      for each in flag.wires() { found.add(sources.of(each).field()) }
+    }
+
     waiting.extend(mix.parts())
   }
 

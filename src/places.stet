@@ -278,6 +278,7 @@ fn Tracer.join_memory(edit self, junction: Junction, first: Memory, second: Memo
   for cell in first.cells_beside(second) {
     a = @held_in(first, cell)
     b = @held_in(second, cell)
+    if @watch.is_on { @watch.mixes.note_inversions(junction.choice, a, b) }
     joined.restore_merged(cell, @merge(junction, a, b, cell.location.label))
   }
 

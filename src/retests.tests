@@ -75,6 +75,8 @@ test "nor does it when it's part of a condition, or the flag is set in some othe
     ("if on && reg&0x40 == 0 \{ reg |= 0x40 }", "if on \{ reg |= 0x40 }"),
     ("if reg&0x40 != 0 || !on \{ return }; reg |= 0x40", "if on \{ reg |= 0x40 }"),
     ("if on && m > 3 && !has(0x40) \{ reg |= 0x40 }", "if on && m > 3 \{ reg |= 0x40 }"),
+    ("if on && !has(4) \{ reg |= 4 } else if !on && has(4) \{ reg &^= 4 }", "if on \{ reg |= 4 }"),
+    ("if !on \{ reg &^= 0x40 }; if !has(0x40) \{ reg |= 0x40 }", "reg |= 0x40"),
     ("if !has(0x40) || !has(0x10) \{ reg |= 0x50 }", "reg |= 0x50"),
     ("if reg&0x40 == 0 \{ reg |= 0x60 }", "reg |= 0x60"),
     ("if reg&0x70 != 0x50 \{ reg = reg&^0x70 | 0x50 }", "reg = reg&^0x70 | 0x50"),

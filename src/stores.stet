@@ -9,7 +9,8 @@ import ./value { Value }
 pub data Store {
   path: List<Site>,  // The calls that lead to it from the traced function, and then its own site.
   value: Value,
-  condition: Bit?,  // The innermost that it depends on.
+  condition: Bit,  // The innermost that it depends on, or one if there's none.
+  deciding: Bit,   // The same, leaving out those that only ask whether its ones are already set.
 }
 
 // Neighboring positions that are filled from one reading.
@@ -78,24 +79,23 @@ pub data Effect {
 pub fn Watched.effects(self) -> List<Effect> {
   var zeroed = Map<Bit, u64>()
   for store in @stores {
-    if store.condition is some(condition) {
-      zeroed.get_or_insert(condition, 0) |= store.value.mask_of(each => each is :zero)
-    }
+    zeroed.get_or_insert(store.condition, 0) |= store.value.mask_of(each => each is :zero)
   }
 
-  List.filled_by(@stores.size, number => {
-    opposite = @stores[number].condition.map(each => zeroed.get(each.inverted()) else 0)
-    @effect(number, opposite else 0)
-  })
+  List.filled_by(@stores.size, number => @effect(number, zeroed))
 }
 
 // A one is a flag where it's `zeroed` on the other way through its branch.
-fn Watched.effect(self, number: Size, zeroed: u64) -> Effect {
+fn Watched.effect(self, number: Size, zeroed: Map<Bit, u64>) -> Effect {
   store = @stores[number]
   var settable: u64 = 0, is_open = false, single_bits = List<Piece>()
   for at, each in store.value.own_bits() {
     var makeup = @mixes.makeup(each, at, @sources)
-    if each is :one and (zeroed >> at) & 1 == 1 and store.condition is some(:input(wire)) {
+    switch = [store.condition, store.deciding].first_where(condition => {
+      ((zeroed.get(condition.inverted()) else 0) >> at) & 1 == 1
+    })
+
+    if each is :one and switch is some(:input(wire)) {
       makeup.readings.push(Reading { wire, is_joined: true, is_constant: true })
     }
 

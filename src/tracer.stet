@@ -1,6 +1,7 @@
 // Runs a function on bits instead of numbers, and records the words that it makes.
 part aliasing
 part calls
+part conditions
 part control
 part formulas
 part gotos
@@ -18,7 +19,7 @@ import ./bit { Bit, Wire }
 import ./collisions { are_two_fields }
 import ./comparison
 import ./exposures { BitSet, Exposed, Exposures }
-import ./facts { Facts, Meaning, Merge }
+import ./facts { Facts, Known, Meaning, Merge }
 import ./findings { Inspector }
 import ./flags { Change, Flags, Home, Setting, Way, first_way }
 import ./history { History, Join, Replacement, Traced }
@@ -28,7 +29,7 @@ import ./ledger { Finding }
 import ./links { Alias, Guess, Links }
 import ./losses { Cause }
 import ./marks { Marks }
-import ./mixes { Holding, Mix, Mixes }
+import ./mixes { Flag, Holding, Mix, Mixes }
 import ./memory { Cell, Contents, Index, Key, Location, Memory, Region, Root }
 import ./operators
 import ./overwrites { Overwrite, Overwrites }

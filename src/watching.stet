@@ -9,7 +9,8 @@ type Watch {
   skipped: Set<Skip> = Set(),
   meetings: Set<Meeting> = Set(),
   set: FieldId? = none,
-  condition: Bit? = none,     // The innermost that the running statement depends on.
+  // What the running statement depends on, from the outermost. A fixed one hides those before it.
+  conditions: List<Bit> = [],
   picks: Set<Value> = Set(),  // The values that are one constant or another, by the way taken.
 }
 
@@ -65,7 +66,7 @@ fn Tracer.note_lost(edit self, input: Value, location: Location) {
 fn Tracer.note_reread(edit self, found: Value, location: Location) {
   stored = @storing().stored.get(location.rooted_key())?.traced.value else return
   if found == stored or not @sources.is_input_named(found.bits[0], location.label) { return }
-  for at, each in found.own_bits() { @watch.mixes.note_behind(each, stored.bits[at]) }
+  for at, each in found.own_bits() { @watch.mixes.note_behind(each, [stored.bits[at]]) }
 }
 
 fn Tracer.read_word(edit self, access: Access) -> Traced {
@@ -80,7 +81,10 @@ fn Tracer.store_word(edit self, access: Access, target: Str) -> Traced {
   var stored = @evaluate(access.value, target)
   if not @leads_to_word(access.through) { return stored }
   path = @calls + [access.value.site]
-  @watch.stores.push(Store { path, value: stored.value, condition: @watch.condition })
+  ones = stored.value.mask_of(each => each is :one)
+  (condition, deciding) = (@watch.condition(), @deciding_condition(ones))
+  @watch.stores.push(Store { path, value: stored.value, condition, deciding })
+  @watch.mixes.note_cleared(condition, stored.value.mask_of(each => each is :zero))
 
   // A word also came in with an input that filled it.
   came_in =
@@ -90,10 +94,8 @@ fn Tracer.store_word(edit self, access: Access, target: Str) -> Traced {
   bits = @as_word(stored.value, target, :computed, if came_in { :came_in } else { :overwritten })
 
   // A one that a branch assigns may turn out to be a flag.
-  if @watch.condition is some(condition) {
-    for at, each in stored.value.own_bits() {
-      if each is :one { @watch.mixes.note_behind(bits[at], condition) }
-    }
+  for at, each in stored.value.own_bits() {
+    if each is :one { @watch.mixes.note_behind(bits[at], [condition, deciding]) }
   }
 
   give_bits(edit stored, bits)
@@ -133,6 +135,7 @@ data Operands { left: read Traced, right: read Traced, first_new: Size }
 // Records what an operator's answer is made of. A bit that hides some of that gets a new source.
 fn Tracer.explain(edit self, binary: Binary, operands: Operands, edit answer: Traced) {
   @explain_unknowns(binary.operator, operands, answer.value)
+  @note_undoing(binary, operands.left.value, operands.right.value)
   if binary.operator is not :gate(:bit_or | :bit_xor) | :add { return }
   var bits = @explain_ones(binary, operands.left.value, operands.right.value, answer.value)
   @note_meetings(operands, bits)
@@ -158,16 +161,19 @@ fn Tracer.note_meetings(edit self, operands: Operands, answer: [Bit; 64]) {
   for at in 0..left.value.shape.width {
     for (word, other) in [(left, right), (right, left)] {
       // A constant's one has no bit of its own, and only counts if it has become a flag or `set`.
-      later = if other.value.bits[at] is :one {
-        @watch.mixes.flag_at(answer[at])
+      is_one = other.value.bits[at] is :one or @watch.mixes.fills_in(word.value, other.value, at)
+      fields: List<Bit> = if is_one {
+        @watch.mixes.flag_at(answer[at])?.wires().map(wire => Bit.input(wire)) else []
       } else {
-        other.value.bits[at]
+        [other.value.bits[at]]
       }
 
       remembered = (word.history.bit_at(at), word.history.is_cleared(at))
       for (earlier, is_cleared) in [(word.value.bits[at], false), remembered] {
-        if not (earlier.is_fixed() or later.is_fixed()) {
-          @watch.meetings.add(Meeting { earlier, later, is_cleared })
+        for later in fields {
+          if not (earlier.is_fixed() or later.is_fixed()) {
+            @watch.meetings.add(Meeting { earlier, later, is_cleared })
+          }
         }
       }
     }
@@ -214,48 +220,24 @@ fn Tracer.explain_ones(
   is_word_last = is_or
     and @watch.mixes.holding(left.own_bits()) is :nothing
     and @watch.mixes.holding(right.own_bits()) is not :nothing
-  (word, ones) = if is_word_last { (right, left) } else { (left, right) }
-  flag = if ones.own_bits().has(:one) { @flag_for(binary, word, ones) } else { none }
+  (word, other) = if is_word_last { (right, left) } else { (left, right) }
+  var ones: u64 = 0
+  for at, each in other.own_bits() {
+    if each is :one or @watch.mixes.fills_in(word, other, at) { ones |= u64(1) << at }
+  }
+
+  found = if ones != 0 { @flag_for(binary, word, other, ones) } else { none }
   var bits = answer.bits
   for at in 0..answer.shape.width {
-    (a, b) = (word.bits[at], ones.bits[at])
-    if b is :one and flag is some(condition) {
-      bits[at] = @mixed_bit(binary, :flag(if is_or { a } else { bits[at] }, condition))
+    (a, b) = (word.bits[at], other.bits[at])
+    if (ones >> at) & 1 == 1 and found is some(flag) {
+      bits[at] = @mixed_bit(binary, :flag(if is_or or b is not :one { a } else { bits[at] }, flag))
     } else if is_or and bits[at] is :one and not (a.is_fixed() and b.is_fixed()) {
       bits[at] = @mixed_bit(binary, :joined(a, b))
     }
   }
 
   bits
-}
-
-// What the ones stand for, if they're a field once they're joined to `word`.
-fn Tracer.flag_for(edit self, binary: Binary, word: Value, ones: Value) -> Wire? {
-  is_or = binary.operator is :gate(:bit_or)
-  is_switch = binary.is_update and ones.is_fixed()
-  holding = @watch.mixes.holding(word.own_bits())
-  if holding is :nothing {
-    // A branch that adds to a count or to a reading only changes that.
-    is_packed = not word.is_fixed() and not @sources.is_whole(word)
-    :input(wire) = try @flag else return none
-    return if is_switch and (is_or or is_packed) { wire } else { none }
-  }
-
-  if @watch.condition is some(:input(wire)) {
-    return if is_or or is_switch { wire } else { none }
-  }
-
-  if not (is_or and holding is :came_in) { return none }
-  source = @sources.add_reading("set", 1, :computed, [@sources.bases.of("|")])
-  @watch.set = @sources.at(source).field()
-  Wire { source, index: 0 }
-}
-
-// What follows `if bad { return }` depends on that condition too. A panic doesn't count.
-fn Tracer.note_early_exit(edit self, opening: Opening, condition: Bit, after_true: Path) {
-  if after_true.is_reachable != @path.is_reachable and @departures() > opening.departures {
-    @watch.condition = if @path.is_reachable { condition.inverted() } else { condition }
-  }
 }
 
 // Its name only shows if it's tested, and so becomes a flag's condition.
