@@ -1935,3 +1935,38 @@ test "a flag that's set unless it's already set is a field" with scenarios {
     }
   })
 }
+
+test "an entry doesn't hide a field that's joined to one that has been sent" with scenarios {
+  code = """
+
+    var reg uint8
+
+    func send(uint8)
+
+    //bits:field reg[6:4]=mode
+    func Start(m, g uint8) \{
+    \treg = reg&^0x70 | (m&7)<<4
+    \tsend(reg)
+    \treg |= (g & 7) << 4
+    }
+    """
+  with_code(code, () => {
+    expect run_command("a.go --word reg") == CommandResult {
+      exit_code: 1,
+      stdout: """
+        == reg (uint8, a.go:3)
+          7   6   5   4   3   2   1   0
+        ┌───┬───────────┬───────────────┐
+        │ 0 │    !!     │ 0   0   0   0 │
+        └───┴───────────┴───────────────┘
+             7  always 0
+           6:4  mode (Start)
+           6:4  mode (Start)
+           3:0  always 0
+
+        collision: mode (Start) and mode (Start) share bits 6:4
+
+        """,
+    }
+  })
+}

@@ -84,7 +84,9 @@ test "an entry that runs past the word's top bit is quoted and ignored" {
 
 // For a function f that has these entries.
 fn with_entries(entries: Str, body: Str) -> Text {
-  summary("var log func()\n//bits:field {entries}\nfunc f(m, n uint8, x, y bool) \{ {body} }")
+  summary(
+    "var log func(); func send(uint8)\n//bits:field {entries}\nfunc f(m, n uint8, x, y bool) \{ {body} }"
+  )
 }
 
 test "an entry takes in flags and set bits, and is drawn with all of its own" {
@@ -217,6 +219,23 @@ test "a field that's assigned is combined with what's then joined to it, even af
 
   expect with_entries("reg[7:4]=mode", body)
     .ends_with("collision: mode (f) and mode (f) share bits 7:4")
+}
+
+test "sending the word, or falling through to a case, doesn't hide what's combined" {
+  body = each(
+    "reg = reg&^0x70 | (m&7)<<4; send(reg); reg |= (n&7)<<4",
+    "reg &^= 0x70; if x \{ reg |= 0x10 }; send(reg); if y \{ reg |= 0x30 }",
+    "reg &^= 0x70; switch n \{ case 0: reg |= 0x10; fallthrough; case 1: reg |= 0x30 }",
+  )
+
+  expect with_entries("reg[6:4]=mode", body) == combined
+}
+
+test "a mode that's sent, then cleared and replaced, is one field" {
+  first = each("reg = reg&^0x70 | (m&7)<<4", "reg &^= 0x70; if x \{ reg |= 0x10 }")
+  second = each("reg = reg&^0x70 | (n&7)<<4", "reg &^= 0x70; send(reg); if y \{ reg |= 0x30 }")
+  expect with_entries("reg[6:4]=mode", "{first}; send(reg); {second}")
+    == "7 always 0; 6:4 mode (f); 3:0 always 0"
 }
 
 test "a default isn't combined with what replaces it" {
