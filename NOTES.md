@@ -1,26 +1,22 @@
 # Notes
 
 ## Open questions about the spec
-- **Does an entry make one field of two that its function combines in the same bit?** It's taken not to,
-  since rule 3 outranks it. So `if a { reg |= 0x10 }; if b { reg |= 0x30 }` still collides under
-  `reg[6:4]=mode`, and so does a constant that's joined to a reading or replaces it.
-- **Is a default combined with what replaces it?** It's taken not to be, as in the usual report. So under
-  that entry, `reg = reg&^0x70 | 0x10; if fast { reg = reg&^0x70 | 0x50 }` is one field.
+There are none.
 
 ## Rules that must always hold
 1. A bit that's drawn as 0 or 1 has that value for every input within the declared widths.
 2. A bit that's drawn as an input's bit is that bit, for every such input. Both hold when two
    pointers lead to one word, and whatever a call that isn't followed does.
-3. Two fields that are put into the same position are always reported, also when the second clears
-   its place first or a setter puts it there, with a lock between them, and in a function that's only
-   partly traced. README.md says what counts as clearing. Where the word has two names, the function is
-   said not to be fully traced instead.
+3. Two fields that are put into the same position are always reported, however the word is indexed,
+   begun or named. That's also so when the second clears its place first or a setter puts it there, with
+   a lock between them, and in a function that's only partly traced. README.md says what counts as
+   clearing. Where the word has two names, the function is said not to be fully traced instead.
 4. Shifts and conversions follow the exact width and signedness of their Go types.
 5. A comparison that's said never to succeed can't succeed, and a mask that's said to erase
    everything does.
 6. Code that couldn't be traced is never passed off as clean.
 7. With `--word`, two fields that the package's code puts in one position of the word are always
-   reported, unless they were given one name.
+   reported, unless they were given one name. Even then they are, if one function combines them.
 8. A bit that a layout draws as always 0 is 0, whichever of the package's functions run, in any order.
 9. A layout that may be missing a field is never passed off as complete.
 10. Taking in constants changes no answer for code that has no `//bits:field` entry.
@@ -150,6 +146,12 @@ One word's layout (`--word`)
   reading only if that has exactly its bits. It's then drawn with all of its bits.
 - Of two entries that could take a reading, or a bit of a constant, the later does. One that's left with
   nothing that way isn't drawn, and is no error.
+- Under an entry, a constant that's joined to a reading or replaces it collides with it, unless the
+  reading was sent before it was replaced. A default doesn't collide with what replaces it, so
+  `reg = reg&^0x70 | 0x10; if fast { reg = reg&^0x70 | 0x50 }` is one field.
+- Under an entry, a word that's read again has the fields that it was last given, whatever has run
+  since. A getter that isn't followed gives those of the last store to the word, in any value of its
+  type. A loop only combines its passes' fields in a word that's reached with no index but constants.
 - An entry that has nothing to take, or runs past the word's top bit, is an error and takes nothing.
 - Where a flag and a reading of one name are drawn as one field, an entry may take them together or apart.
   A flag that one store puts just where that bit of the reading would go is part of the reading.

@@ -98,7 +98,11 @@ has nothing to take or runs past the word's top bit is quoted and ignored, and t
 Entries have limits:
 - Two fields that one function combines in the same position still collide, and the name is then drawn
   twice. That goes for `if a { reg |= 0x10 }; if b { reg |= 0x30 }`, so choose a mode with `else` or a
-  switch. A plain constant that's cleared and replaced is only a default, and doesn't collide.
+  switch. It also does if the word is sent between the two, or if one case falls through to the other. A
+  field that's sent, then cleared and replaced, doesn't collide. Nor does a plain constant that's cleared
+  and replaced, which is only a default.
+- Each branch is taken to go either way, also at each pass of a loop. So a mode that a loop chooses has to
+  be cleared in that loop, and not under a test.
 - A variable that gets its constant from a switch, or from more than one `if`, is a reading. An entry
   needs exactly the bits that it's drawn with.
 - A reading is taken for a flag if the function also tests each of its bits to choose between constants,

@@ -133,7 +133,7 @@ fn Tracer.run_helper(
 
   // A deferred call may recover from a panic, so the ways that returned needn't be all of them.
   var outer = @suspended.pop() else panic("hand_over pushed it")
-  if @path.is_reachable { outer.way = @path.way }
+  if @path.is_reachable { (outer.way, outer.trail) = (@path.way, @path.trail) }
   @flags.drop_locals(first_setting, @calls.size)
   var results: List<Traced>? = none
   if @path.is_reachable and not helper.has_defer {
@@ -161,6 +161,7 @@ fn Tracer.run_helper(
 fn Tracer.hand_over(edit self) {
   inner = Path { memory: Memory(@new_epoch()), facts: @path.facts, way: @path.way }
   var outer = replace(edit @path, inner)
+  @path.trail = outer.trail
   swap(edit outer.exposures, edit @path.exposures)
   if @frame.is_setter { swap_memory(edit outer, edit @path) }
   for i, slot in @borrowed_slots() {

@@ -150,6 +150,10 @@ test "it's so however the word is named" {
   expect collides(body)
 }
 
+test "a word that has been sent isn't combined with itself by code that only looks at it" {
+  expect not collides("if x \{ d.w |= M } else \{ d.w |= G }; send(d.w); send(d.w ^ d.w>>1)")
+}
+
 test "fields that are put in two different words aren't combined" {
   body = each(
     "d.or(M); e.or(G)",

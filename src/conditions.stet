@@ -22,11 +22,12 @@ fn Tracer.flag_for(edit self, binary: Binary, word: Value, other: Value, ones: u
   is_or = binary.operator is :gate(:bit_or)
   is_switch = binary.is_update and other.is_fixed()
   holding = @watch.mixes.holding(word.own_bits())
+  code = @sources.bases.of("{@calls + [binary.right.site]}")
   if holding is :nothing {
     // A branch that adds to a count or to a reading only changes that.
     is_packed = not word.is_fixed() and not @sources.is_whole(word)
     :input(condition) = try @flag else return none
-    return if is_switch and (is_or or is_packed) { Flag { condition } } else { none }
+    return if is_switch and (is_or or is_packed) { Flag { condition, code } } else { none }
   }
 
   (written, deciding) = (@watch.condition(), @deciding_condition(ones))
@@ -35,13 +36,13 @@ fn Tracer.flag_for(edit self, binary: Binary, word: Value, other: Value, ones: u
   // Bits that are known to be clear are set by `^` and `+` too.
   sets = is_or or retest is not none and is_switch or ones != other.mask_of(each => each is :one)
   if deciding is :input(condition) {
-    return if sets or is_switch { Flag { condition, retest } } else { none }
+    return if sets or is_switch { Flag { condition, code, retest } } else { none }
   }
 
   if not (sets and holding is :came_in) { return none }
   source = @sources.add_reading("set", 1, :computed, [@sources.bases.of("|")])
   @watch.set = @sources.at(source).field()
-  Flag { condition: Wire { source, index: 0 }, retest }
+  Flag { condition: Wire { source, index: 0 }, code, retest }
 }
 
 // The innermost that does more than ask whether these ones are already set, or one if there's none.

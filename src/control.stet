@@ -20,6 +20,7 @@ type Path {
   exposures: Exposures = Exposures(),
   overwrites: Overwrites = Overwrites(),
   way: Way = first_way,
+  trail: Trail = first_trail,
 }
 
 // Whether a run where the sources have these values may be on this way.
@@ -144,13 +145,14 @@ fn Tracer.repeat(edit self, repeated: Loop) {
   before: Path? = if @watch.is_on { @path } else { none }
   @forget(assigned)
   @forget_memory()
+  @path.trail = @meet_trails([@path.trail])
   start = copy @path
   if before is some(entry) { note_arrival(edit @watch.mixes, start, entry, assigned) }
   clearings = @clearings
   first_setting = @flags.settings.size
   outer_leavers = replace(edit @frame.leaving, Map())
   var after_pass = @any_pass(repeated)
-  if @watch.is_on { note_arrival(edit @watch.mixes, start, after_pass, assigned) }
+  @go_back(after_pass, start, assigned)
 
   // What one pass clears, or switches as a flag, may be a field that an earlier one joined.
   if @steps > most_steps {
@@ -160,7 +162,7 @@ fn Tracer.repeat(edit self, repeated: Loop) {
     @path = start
     @carry_fields(after_pass, assigned)
     after_pass = @any_pass(repeated)
-    if @watch.is_on { note_arrival(edit @watch.mixes, start, after_pass, assigned) }
+    @go_back(after_pass, start, assigned)
   }
 
   @carry_fields(after_pass, assigned)
@@ -235,7 +237,8 @@ fn Tracer.join(edit self, take first: Path, is_return: Bool = false) {
   choice = first.facts.contrast_with(second.facts)
   junction = Junction { first, second, choice }
   @path.facts = first.facts.shared_with(second.facts)
-  @path.memory = @join_memory(junction, first.memory, second.memory)
+  @path.memory = @join_memory(junction)
+  @path.trail = @meet_trails([first.trail, second.trail])
   @path.unfinished = @join_unfinished(junction, first.unfinished, second.unfinished)
   @path.stored = @join_stored(junction)
   @path.links = first.links

@@ -36,8 +36,8 @@ fn Tracer.jump(edit self, label: Label, site: Site) {
   edit jumps = @frame.jumps
   jumps.ways.get_or_insert(label, []).push(@path)
   if jumps.landed.has(label) { jumps.backward[label] = site }
-  if jumps.watched.get(label) is some(start) {
-    note_arrival(edit @watch.mixes, start, @path, start.locals.keys())
+  if copy jumps.watched.get(label) is some(start) {
+    @go_back(copy @path, start, start.locals.keys())
   }
 
   @ended.push(@path.way)
@@ -52,7 +52,8 @@ fn Tracer.land(edit self, label: Label) {
   @disturb()
   left_fields = copy @path.left_fields
   @end_path()
-  @path = Path { memory: Memory(@new_epoch()), left_fields }
+  trail = @meet_trails(arrivals.map(arrival => arrival.trail))
+  @path = Path { memory: Memory(@new_epoch()), left_fields, trail }
   slots: List<Slot> = List.filled_by(@function().locals.size, slot => slot) + @borrowed_slots()
   @forget(slots)
   for arrival in arrivals { @carry_fields(arrival, slots) }

@@ -87,9 +87,7 @@ pub fn Links.aliases(self, location: Location) -> List<Alias> {
   if found.is_empty() { [Alias.of(location)] } else { found }
 }
 
-pub fn Alias.is_within(self, other: Alias) -> Bool {
-  @key.starts_with(other.key) and is_step_end(@key, other.key.size)
-}
+pub fn Alias.is_within(self, other: Alias) -> Bool { memory.is_within(@key, other.key) }
 
 // Whether two words may be one, if these are among their aliases.
 pub fn Alias.may_meet(self, other: Alias, locations: fn() -> (Location, Location)) -> Bool {

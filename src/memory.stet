@@ -149,13 +149,17 @@ pub fn Region.put(edit self, location: Location, element: Value) {
 }
 
 fn Region.covers(self, location: Location) -> Bool {
-  location.key.starts_with(@start.key)
-    and is_step_end(location.key, @start.key.size)
+  is_within(location.key, @start.key)
     and not @unknown.has("")
     and not location.names[@start.names.size..].any(name => @unknown.has(name))
 }
 
 pub fn is_step_end(key: Str, at: Int) -> Bool { at == key.size or key[at] is '.' | '[' | '*' }
+
+// Whether the place with this key is the outer one, or is reached from it.
+pub fn is_within(key: Str, outer: Str) -> Bool {
+  key.starts_with(outer) and is_step_end(key, outer.size)
+}
 
 // Whether the way from its start to the location has an index that isn't a constant.
 fn Region.has_open_index(self, location: Location) -> Bool {

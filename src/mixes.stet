@@ -1,9 +1,11 @@
 // What a trace's unknown bits are made of. A diagram only needs their names, but a word's layout
 // needs each reading that went into them.
+import ./bases { Basis }
 import ./bit { Bit, Position, Wire }
 import ./facts { Known }
 import ./sources { FieldId, Sources }
 import ./syntax { Site }
+import ./trails { Search, Trails }
 import ./value { Value }
 
 pub type Mix =
@@ -15,12 +17,11 @@ pub type Mix =
   | chosen(List<Bit>)                   // It's one of these, by the way that was taken.
   | open                                // It comes of a mask or a shift that isn't a constant.
 
-// A constant that stands for a condition. It may also be under a test that it isn't set yet.
-pub data Flag { condition: Wire, retest: Wire? = none }
-
-// Those that it may turn out to be named by.
-pub fn Flag.wires(self) -> List<Wire> {
-  if @retest is some(test) { [@condition, test] } else { [@condition] }
+// A constant that stands for a condition.
+pub data Flag {
+  condition: Wire,
+  code: Basis,           // Tells where it's written, and by which calls that was reached.
+  retest: Wire? = none,  // A test that it isn't set yet, which it also depends on.
 }
 
 fn Mix.parts(self) -> List<Bit> {
@@ -48,6 +49,7 @@ pub type Mixes {
   behind: Map<Wire, List<Bit>> = Map(),
   // The word's positions that are cleared where a condition is one.
   cleared: Map<Bit, u64> = Map(),
+  pub trails: Trails = Trails(),
 }
 
 pub fn Mixes.new() -> Mixes { Mixes {} }
@@ -312,21 +314,60 @@ pub fn Mixes.makeup(self, stored: Bit, at: Position, sources: Sources) -> Makeup
   found
 }
 
-// All that went into a bit, also by earlier stores to the word.
-pub fn Mixes.readings_in(self, first: Bit, sources: Sources) -> Set<FieldId> {
-  var found = Set<FieldId>(), seen = Set<Wire>(), waiting: List<Bit> = [first]
+// What went into a bit, also by earlier stores to the word.
+pub data Ingredients {
+  readings: Set<FieldId> = Set(),
+  codes: Set<Basis> = Set(),  // Of the flags among them.
+}
+
+pub fn Ingredients.add_flag(edit self, flag: Flag, sources: Sources) {
+  @codes.add(flag.code)
+  @readings.add(sources.of(flag.condition).field())
+  if flag.retest is some(test) { @readings.add(sources.of(test).field()) }
+}
+
+// A word that's read afresh has the fields that it was last given, if `has_old_fields`.
+pub fn Mixes.ingredients(self, first: Bit, has_old_fields: Bool, sources: Sources) -> Ingredients {
+  var found = Ingredients {}, seen = Set<Wire>(), searches = Set<Search>()
+  var waiting: List<Bit> = [first]
   while waiting.pop() is some(next) {
     :input(wire) = next else continue
     if seen.has(wire) { continue }
     seen.add(wire)
-    found.add(sources.of(wire).field())
+    found.readings.add(sources.of(wire).field())
     waiting.extend(@behind.get(wire.upright()) else [])
-    mix = @by_wire.get(wire.upright()) else continue
-    if mix is :flag(_, flag) {
-      for each in flag.wires() { found.add(sources.of(each).field()) }
+    if has_old_fields {
+      for each in @trails.searches_for(wire) { waiting.extend(@trails.find(each, edit searches)) }
     }
 
+    mix = @by_wire.get(wire.upright()) else continue
+    if mix is :flag(_, flag) { found.add_flag(flag, sources) }
     waiting.extend(mix.parts())
+  }
+
+  found
+}
+
+// The wires that these bits are made of, with none inverted.
+pub fn Mixes.wires_in(self, bits: [Bit]) -> Set<Wire> {
+  var found = Set<Wire>(), waiting: List<Bit> = bits
+  while waiting.pop() is some(next) {
+    :input(wire) = next else continue
+    if found.has(wire.upright()) { continue }
+    found.add(wire.upright())
+    waiting.extend(@by_wire.get(wire.upright())?.parts() else [])
+  }
+
+  found
+}
+
+// For the code of each flag, the conditions that it has stood for.
+pub fn Mixes.conditions_by_code(self, sources: Sources) -> Map<Basis, Set<FieldId>> {
+  var found = Map<Basis, Set<FieldId>>()
+  for _, mix in @by_wire {
+    if mix is :flag(_, flag) {
+      found.get_or_insert(flag.code, Set()).add(sources.of(flag.condition).field())
+    }
   }
 
   found

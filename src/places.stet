@@ -11,7 +11,8 @@ fn Tracer.storing(self) -> read Path {
 
 fn Tracer.load(edit self, load: Load, expression: Expression) -> Traced {
   turns = @turns(load.place.steps)
-  location = @locate(@variable(load.place).after(turns))
+  word = @variable(load.place).after(turns)
+  location = @locate(word)
   own = if @is_in_helper() {
     copy unbound(load.place).after(turns).narrowed().location
   } else {
@@ -19,6 +20,7 @@ fn Tracer.load(edit self, load: Load, expression: Expression) -> Traced {
   }
 
   names = [own.label[..], load.as_written]
+  first_new = @sources.size()
   found = if load.is_unordered {
     @stored_input(location, names, expression.shape, is_declarable: not @is_changed(location))
   } else {
@@ -30,7 +32,7 @@ fn Tracer.load(edit self, load: Load, expression: Expression) -> Traced {
     @note_packer(found, load.place.packer)
   }
 
-  if @watch.is_on { @note_reread(found, location) }
+  @trail_load(found, first_new, word)
   var traced = @with_fields(location, found)
   if not load.is_unordered and @storing().unfinished.get(location.rooted_key()) is some(draft) {
     traced.made_from.push(draft.version)
@@ -184,6 +186,7 @@ fn Tracer.store(edit self, place: Place, expression: Expression) {
 fn Tracer.keep_fields(edit self, target: Referent, location: Location, stored: Traced) {
   marks = @put_stored(:stored(target.location.rooted_key()), location, stored)
   @set_stored(location, Traced { ..stored, marks })
+  @trail_store(target, stored.value)
 }
 
 fn Tracer.draft(edit self, take word: Word) -> Draft {
@@ -266,6 +269,7 @@ fn Tracer.reassign(edit self, root: Root) {
 fn Tracer.forget_words(edit self, root: Root) {
   @path.stored.retain((key, _) => key.root != root)
   @path.left_fields.retain((key, _) => key.root != root)
+  @trail_move(Location.of_variable(root, ""))
 }
 
 fn Tracer.new_epoch(edit self) -> Size {
@@ -273,11 +277,12 @@ fn Tracer.new_epoch(edit self) -> Size {
   @epochs
 }
 
-fn Tracer.join_memory(edit self, junction: Junction, first: Memory, second: Memory) -> Memory {
+fn Tracer.join_memory(edit self, junction: Junction) -> Memory {
+  (first, second) = (junction.first.memory, junction.second.memory)
   var joined = first.shared_with(second, @new_epoch())
   for cell in first.cells_beside(second) {
-    a = @held_in(first, cell)
-    b = @held_in(second, cell)
+    a = @held_in(junction.first, cell)
+    b = @held_in(junction.second, cell)
     if @watch.is_on { @watch.mixes.note_inversions(junction.choice, a, b) }
     joined.restore_merged(cell, @merge(junction, a, b, cell.location.label))
   }
@@ -285,15 +290,21 @@ fn Tracer.join_memory(edit self, junction: Junction, first: Memory, second: Memo
   joined
 }
 
-fn Tracer.held_in(edit self, side: Memory, cell: Cell) -> Value {
-  contents = side.look(cell.location, cell.shape)
+fn Tracer.held_in(edit self, side: Path, cell: Cell) -> Value {
+  contents = side.memory.look(cell.location, cell.shape)
   names: List<Str> = if @frame.is_setter and cell.location.root >= 0 {
     []
   } else {
     [cell.location.label]
   }
 
-  @contents_value(contents, side.epoch, cell.location, names, cell.shape)
+  first_new = @sources.size()
+  found = @contents_value(contents, side.memory.epoch, cell.location, names, cell.shape)
+  if @watch.is_on {
+    @trail_read(found, first_new, side.trail, names_of([cell.location], side.links))
+  }
+
+  found
 }
 
 // The memory has to be joined first.

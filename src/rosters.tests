@@ -236,6 +236,9 @@ test "a mode that's sent, then cleared and replaced, is one field" {
   second = each("reg = reg&^0x70 | (n&7)<<4", "reg &^= 0x70; send(reg); if y \{ reg |= 0x30 }")
   expect with_entries("reg[6:4]=mode", "{first}; send(reg); {second}")
     == "7 always 0; 6:4 mode (f); 3:0 always 0"
+  other = each("reg |= m&3", "reg = m&3 | reg", "reg = reg&^3 | m&3; log()")
+  expect with_entries("reg[6:4]=mode", "{first}; send(reg); {other}; {second}")
+    == "7 always 0; 6:4 mode (f); 3:2 always 0; 1:0 m (f)"
 }
 
 test "a default isn't combined with what replaces it" {

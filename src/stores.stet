@@ -35,27 +35,52 @@ pub data Watched {
   set: FieldId?,  // What its `set` fields go by, if it has any.
 }
 
-// Two bits that were combined in one position. The earlier may have been cleared to make room.
-pub data Meeting { earlier: Bit, later: Bit, is_cleared: Bool }
+// Two bits that were combined in one position. The earlier may have been cleared to make room. If
+// the later is a constant's one, the answer is the flag that it became.
+pub data Meeting { earlier: Bit, later: Bit, answer: Bit, is_cleared: Bool }
 
 // For each reading, those that the function combines with it.
 pub type Combinations = Map<FieldId, Set<FieldId>>
 
 pub fn Watched.combinations(self) -> Combinations {
+  stored = @mixes.wires_in(@stores.flat_map(store => store.value.own_bits()))
+  conditions = @mixes.conditions_by_code(@sources)
   var found = Map<FieldId, Set<FieldId>>()
   for meeting in @meetings {
-    others = @mixes.readings_in(meeting.later, @sources)
-    for a in @mixes.readings_in(meeting.earlier, @sources) {
-      // A plain constant that's replaced was only a default, so nothing is lost.
-      if meeting.is_cleared and @set == a { continue }
-      for b in others {
-        found.get_or_insert(a, Set()).add(b)
-        found.get_or_insert(b, Set()).add(a)
+    // What has been sent may be cleared, or looked at as a checksum does, but not added to.
+    is_stored = meeting.answer is :input(wire) and stored.has(wire.upright())
+    var earlier =
+      @mixes.ingredients(meeting.earlier, is_stored and not meeting.is_cleared, @sources)
+    var later = @mixes.ingredients(meeting.later, is_stored, @sources)
+    if meeting.later is :one and @mixes.flag_at(meeting.answer) is some(flag) {
+      later.add_flag(flag, @sources)
+    }
+
+    // A plain constant that's replaced was only a default, so nothing is lost.
+    if meeting.is_cleared and @set is some(default) { _ = earlier.readings.swap_remove(default) }
+    combine(edit found, earlier.readings, later.readings)
+
+    // A case's code has another condition when it's fallen into, but is still that case's flag.
+    for shared in later.codes.keys().filter(code => conditions[code].size > 1) {
+      for code in earlier.codes {
+        (above, below) = (conditions[code], conditions[shared])
+        if above.any(each => below.has(each)) {
+          combine(edit found, above, below.difference(above))
+        }
       }
     }
   }
 
   found
+}
+
+fn combine(edit found: Combinations, firsts: Set<FieldId>, others: Set<FieldId>) {
+  for a in firsts {
+    for b in others {
+      found.get_or_insert(a, Set()).add(b)
+      found.get_or_insert(b, Set()).add(a)
+    }
+  }
 }
 
 // A call that wasn't followed after all, as when the trace had taken too many steps.

@@ -10,6 +10,7 @@ part loans
 part packing
 part places
 part references
+part rereads
 part switching
 part twins
 part watching
@@ -41,6 +42,7 @@ import ./syntax {
   Function, Label, Lead, Link, Load, Loan, Local, Logical, Loop, Operator, Output, Outside, Packer,
   Place, Reads, Reference, Site, Slot, Step, Subject, Unplaced, Written,
 }
+import ./trails { Name, Trail, first_trail }
 import ./untraced
 import ./value { Shape, Value, describe_all, go_convert }
 import ./widths { Declaration }
@@ -354,10 +356,17 @@ fn Tracer.outside_input(
   }
 
   context = @context_of(outside.written)
+  first_new = @sources.size()
   found = @declared_input(outside.name, shape, context, declaration)
   @note_packer(found, outside.written.packer)
   if outside.unplaced is some(unplaced) and unplaced.written_as is some(place) {
-    return @with_fields(@locate(@follow(place)), found)
+    word = @follow(place)
+    @trail_load(found, first_new, word)
+    return @with_fields(@locate(word), found)
+  }
+
+  if @watch.is_on and outside.unplaced is not none {
+    @trail_read(found, first_new, @path.trail, [written_name(text)])
   }
 
   var traced = Traced { value: found, marks: @marks_at(Key.of_text(text)) }

@@ -61,17 +61,11 @@ fn Tracer.note_lost(edit self, input: Value, location: Location) {
   @note_packer(input, function.unfollowed else Site { ..function.site, text: location.label })
 }
 
-// A call that can't read the word leaves its bits unknown, but its fields still count as being
-// there.
-fn Tracer.note_reread(edit self, found: Value, location: Location) {
-  stored = @storing().stored.get(location.rooted_key())?.traced.value else return
-  if found == stored or not @sources.is_input_named(found.bits[0], location.label) { return }
-  for at, each in found.own_bits() { @watch.mixes.note_behind(each, [stored.bits[at]]) }
-}
-
 fn Tracer.read_word(edit self, access: Access) -> Traced {
+  first_new = @sources.size()
   found = @evaluate(access.value)
   if not @leads_to_word(access.through) { return found }
+  @trail_read(found.value, first_new, @path.trail, [any_word])
   holding = @watch.mixes.holding_when_read(found.value)
   bits = @as_word(found.value, access.value.site.text, :input, holding)
   Traced { ..found, value: Value.of(found.value.shape, bits) }
@@ -99,6 +93,7 @@ fn Tracer.store_word(edit self, access: Access, target: Str) -> Traced {
   }
 
   give_bits(edit stored, bits)
+  @trail_named(any_word, stored.value)
   stored
 }
 
@@ -160,20 +155,14 @@ fn Tracer.note_meetings(edit self, operands: Operands, answer: [Bit; 64]) {
   (left, right) = (operands.left, operands.right)
   for at in 0..left.value.shape.width {
     for (word, other) in [(left, right), (right, left)] {
-      // A constant's one has no bit of its own, and only counts if it has become a flag or `set`.
+      // A constant's one only counts if it has become a flag or `set`.
       is_one = other.value.bits[at] is :one or @watch.mixes.fills_in(word.value, other.value, at)
-      fields: List<Bit> = if is_one {
-        @watch.mixes.flag_at(answer[at])?.wires().map(wire => Bit.input(wire)) else []
-      } else {
-        [other.value.bits[at]]
-      }
-
+      later: Bit = if is_one { :one } else { other.value.bits[at] }
+      if later is :zero or is_one and @watch.mixes.flag_at(answer[at]) is none { continue }
       remembered = (word.history.bit_at(at), word.history.is_cleared(at))
       for (earlier, is_cleared) in [(word.value.bits[at], false), remembered] {
-        for later in fields {
-          if not (earlier.is_fixed() or later.is_fixed()) {
-            @watch.meetings.add(Meeting { earlier, later, is_cleared })
-          }
+        if not earlier.is_fixed() {
+          @watch.meetings.add(Meeting { earlier, later, answer: answer[at], is_cleared })
         }
       }
     }
