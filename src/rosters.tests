@@ -241,6 +241,17 @@ test "a mode that's sent, then cleared and replaced, is one field" {
     == "7 always 0; 6:4 mode (f); 3:2 always 0; 1:0 m (f)"
 }
 
+test "it's so too if a function of the package's sends it" {
+  code = """
+    func send(uint8)
+    func flush() \{ {each("send(reg)", "write()")} }
+    func write() \{ send(reg) }
+    //bits:field reg[6:4]=mode
+    func f(m, n uint8) \{ reg = reg&^0x70 | (m&7)<<4; flush(); reg = reg&^0x70 | (n&7)<<4 }
+    """
+  expect summary(code) == "7 always 0; 6:4 mode (f); 3:0 always 0"
+}
+
 test "a default isn't combined with what replaces it" {
   body = each(
     "if x \{ reg = reg&^0x70 | 0x50 }",
