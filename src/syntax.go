@@ -98,7 +98,7 @@ func reduceFor(word *gosource.Word, name string) WordCode {
 		if word.Writers[routine] && function.Obstacle == nil {
 			code.Writers = append(code.Writers, Writer{routine.Index, isCalled[routine], routine.IsExported(), l.codes(runs[routine])})
 		}
-		function.Site = l.siteAt(routine.Pos, routine.Name)
+		function.Site, function.Reads = l.siteAt(routine.Pos, routine.Name), Reads(word.ReadsOf(routine))
 		code.Functions = append(code.Functions, function)
 	}
 	return code
