@@ -15,7 +15,7 @@ type flow struct {
 
 // findFlows finds where each variable and field may get a pointer from, in any order.
 func (p *Package) findFlows() {
-	p.flows, p.pointed = map[*types.Var][]flow{}, map[*Routine]pointed{}
+	p.flows, p.leads, p.pointed = map[*types.Var][]flow{}, map[stop][]lead{}, map[*Routine]pointed{}
 	add := func(to *types.Var, from flow) {
 		if to != nil && mayPoint(to.Type()) {
 			p.flows[to] = append(p.flows[to], from)
@@ -60,8 +60,10 @@ func (p *Package) findFlows() {
 		}
 	}
 	for _, a := range indirect {
-		for variable := range p.pointees(operandOf(ast.Unparen(a.target)), p.TypeOf(a.target), nil) {
+		for variable := range p.pointees(operandOf(ast.Unparen(a.target)), p.TypeOf(a.target)) {
 			add(variable, flow{argument: argument{written: a.source}})
+			delete(p.leads, stop{name: variable}) // They were found without this flow.
+			delete(p.leads, stop{name: variable, isCast: true})
 		}
 	}
 }
@@ -107,22 +109,38 @@ func (p *Package) pointedBy(routine *Routine) pointed {
 	if found, isKnown := p.pointed[whole]; isKnown {
 		return found
 	}
-	var found pointed
-	code := p.withSetters(whole)
+	// Assignments that are alike share a trail, so that it's only followed once.
+	type kind struct {
+		t          types.Type
+		isReplaced bool
+	}
+	code, trails := p.withSetters(whole), map[kind]trail{}
 	for part := range code {
 		for a := range assignmentsIn(part) {
 			if !isIndirect(a.target) {
 				continue
 			}
 			t := p.TypeOf(a.target)
-			for variable, isCast := range p.pointees(operandOf(ast.Unparen(a.target)), t, code) {
-				isOwnName := LastName(a.target) != nil && p.Variable(LastName(a.target)) == variable
-				if isOwnName || !isVisible(variable, whole) {
-					continue
-				}
-				if found.changed = append(found.changed, variable.Name()); isCast || IsAggregate(t) && !isReading(a.source) {
-					found.replaced = append(found.replaced, variable.Name())
-				}
+			k := kind{t, IsAggregate(t) && !isReading(a.source)}
+			r, isBegun := trails[k]
+			if !isBegun {
+				r = p.newTrail(t, code)
+				trails[k] = r
+			}
+			if name := LastName(a.target); name != nil {
+				r.own = p.Variable(name)
+			}
+			r.follow(operandOf(ast.Unparen(a.target)))
+		}
+	}
+	var found pointed
+	for k, r := range trails {
+		for variable, isCast := range r.found {
+			if !isVisible(variable, whole) {
+				continue
+			}
+			if found.changed = append(found.changed, variable.Name()); isCast || k.isReplaced {
+				found.replaced = append(found.replaced, variable.Name())
 			}
 		}
 	}
@@ -150,36 +168,85 @@ func (p *Package) withSetters(whole *Routine) map[*Routine]bool {
 	return found
 }
 
-// pointees returns the last name of each path where a pointer, a slice or a map may lead to a value
-// of type t, and for each whether that's by way of unsafe. Only these callers' arguments count.
-func (p *Package) pointees(pointer ast.Expr, t types.Type, callers map[*Routine]bool) map[*types.Var]bool {
-	r := trail{p, t, callers, map[*types.Var]bool{}, map[stop]bool{}}
-	r.value(pointer, false)
-	return r.found
-}
-
-// A trail leads back from a pointer to where it was made.
+// A trail leads back from pointers, slices or maps to where they were made.
 type trail struct {
 	*Package
 	wanted  types.Type
-	callers map[*Routine]bool
-	found   map[*types.Var]bool
-	seen    map[stop]bool
+	callers map[*Routine]bool // Only their arguments count.
+	own     *types.Var        // It's left out, since the assignment names it.
+	// The last name of each path where they may lead to the wanted type, and whether that's by way of
+	// unsafe.
+	found map[*types.Var]bool
+	seen  map[stop]bool
 }
 
+func (p *Package) newTrail(wanted types.Type, callers map[*Routine]bool) trail {
+	return trail{p, wanted, callers, nil, map[*types.Var]bool{}, map[stop]bool{}}
+}
+
+// pointees follows one pointer, without any caller's arguments.
+func (p *Package) pointees(pointer ast.Expr, wanted types.Type) map[*types.Var]bool {
+	r := p.newTrail(wanted, nil)
+	r.follow(pointer)
+	return r.found
+}
+
+func (r trail) follow(pointer ast.Expr) {
+	first := leads{Package: r.Package}
+	first.value(pointer, false)
+	for waiting := [][]lead{first.all}; len(waiting) > 0; waiting = waiting[1:] {
+		for _, each := range waiting[0] {
+			if each.caller != nil && !r.callers[each.caller] {
+				continue
+			}
+			if each.name != nil && each.name != r.own && (each.isCast || leadsTo(each.t, r.wanted)) {
+				r.found[each.name] = r.found[each.name] || each.isCast
+			}
+			if !r.seen[each.stop] {
+				r.seen[each.stop], waiting = true, append(waiting, r.leadsFrom(each.stop))
+			}
+		}
+	}
+}
+
+// A stop on a trail is a variable or a field, or else the results of a routine.
 type stop struct {
-	of     any // A variable or a routine.
-	isCast bool
+	name    *types.Var
+	routine *Routine
+	isCast  bool
 }
 
-func (r trail) isNew(of any, isCast bool) bool {
-	wasSeen := r.seen[stop{of, isCast}]
-	r.seen[stop{of, isCast}] = true
-	return !wasSeen
+// A lead is a value of type t that comes from a stop. If it's an argument, it has a caller.
+type lead struct {
+	stop
+	t      types.Type
+	caller *Routine
+}
+
+type leads struct {
+	*Package
+	all    []lead
+	caller *Routine
+}
+
+func (p *Package) leadsFrom(from stop) []lead {
+	if found, isKnown := p.leads[from]; isKnown {
+		return found
+	}
+	r := leads{Package: p}
+	for _, each := range p.flows[from.name] {
+		r.caller = each.caller
+		r.argument(each.argument, from.isCast)
+	}
+	if from.routine != nil {
+		r.results(from.routine, from.isCast)
+	}
+	p.leads[from] = r.all
+	return r.all
 }
 
 // value looks at all that the pointers in e may come from.
-func (r trail) value(e ast.Expr, isCast bool) {
+func (r *leads) value(e ast.Expr, isCast bool) {
 	if !mayPoint(r.TypeOf(e)) {
 		return
 	}
@@ -213,7 +280,7 @@ func (r trail) value(e ast.Expr, isCast bool) {
 	}
 }
 
-func (r trail) call(call *ast.CallExpr, isCast bool) {
+func (r *leads) call(call *ast.CallExpr, isCast bool) {
 	arguments := r.arguments(call)
 	if r.Builtin(call) == "append" && r.isFlat(call) {
 		arguments = arguments[:1] // The others are copied.
@@ -222,17 +289,20 @@ func (r trail) call(call *ast.CallExpr, isCast bool) {
 		r.argument(a, isCast)
 	}
 	for _, callee := range r.routinesFor(call.Fun) {
-		if callee == nil || !r.isNew(callee, isCast) {
-			continue
+		if callee != nil {
+			r.all = append(r.all, lead{stop: stop{routine: callee, isCast: isCast}, caller: r.caller})
 		}
-		for _, result := range callee.Results {
-			r.note(result, result.Type(), isCast)
-		}
-		for node := range nodesIn(callee) {
-			if returned, ok := node.(*ast.ReturnStmt); ok {
-				for _, e := range returned.Results {
-					r.value(e, isCast)
-				}
+	}
+}
+
+func (r *leads) results(routine *Routine, isCast bool) {
+	for _, result := range routine.Results {
+		r.note(result, result.Type(), isCast)
+	}
+	for node := range nodesIn(routine) {
+		if returned, ok := node.(*ast.ReturnStmt); ok {
+			for _, e := range returned.Results {
+				r.value(e, isCast)
 			}
 		}
 	}
@@ -243,7 +313,7 @@ func (p *Package) isFlat(e ast.Expr) bool {
 	return ok && !mayPoint(slice.Elem())
 }
 
-func (r trail) argument(a argument, isCast bool) {
+func (r *leads) argument(a argument, isCast bool) {
 	t := r.typeOfArgument(a)
 	if a.adjust < 0 {
 		t = types.NewPointer(t)
@@ -257,18 +327,8 @@ func (r trail) argument(a argument, isCast bool) {
 }
 
 // note is for a value of type t, whose path ends in this name.
-func (r trail) note(name *types.Var, t types.Type, isCast bool) {
-	if isCast || leadsTo(t, r.wanted) {
-		r.found[name] = r.found[name] || isCast
-	}
-	if !r.isNew(name, isCast) {
-		return
-	}
-	for _, each := range r.flows[name] {
-		if each.caller == nil || r.callers[each.caller] {
-			r.argument(each.argument, isCast)
-		}
-	}
+func (r *leads) note(name *types.Var, t types.Type, isCast bool) {
+	r.all = append(r.all, lead{stop{name: name, isCast: isCast}, t, r.caller})
 }
 
 // leadsTo reports whether a value of type t has a pointer, a slice or a map that leads to the wanted

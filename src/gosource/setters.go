@@ -101,6 +101,7 @@ type effects struct {
 	varying   map[*types.Var]bool
 	sources   map[*types.Var][]ast.Expr // See findSources.
 	flows     map[*types.Var][]flow
+	leads     map[stop][]lead
 	pointed   map[*Routine]pointed
 
 	setters, rewriters        map[*Routine]bool

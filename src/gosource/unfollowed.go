@@ -80,7 +80,7 @@ func (p *Package) calledBy(routine *Routine) called {
 				found.names = append(found.names, name.Name)
 			}
 			if t := innermost(p.TypeOf(a.written)); isLent && isScalar(t) {
-				for variable := range p.pointees(a.written, t, nil) {
+				for variable := range p.pointees(a.written, t) {
 					found.names = append(found.names, variable.Name())
 				}
 			}
