@@ -109,3 +109,20 @@ code=0
 "$PROGRAM" spent.go > out || code=$?
 test "$code" = 1
 grep -q '^spent.go:6:13: collision: .* and on are combined in bit 2$' out
+
+# Thousands of elements of one buffer, and of one literal. Only the last update of each collides.
+{
+  echo 'package a'
+  echo 'func f(b, g []byte, i int, m uint8) {'
+  for k in $(seq 4000); do echo "b[i+$k] = b[i+$k]&^0xC0 | g[$k]<<6"; done
+  echo 'b[i+1] = b[i+1]&^0x70 | (m&7)<<4 }'
+  echo 'func g(x []uint8, m uint8) []byte { b := []byte{'
+  for k in $(seq 3000); do echo "1 | x[$k]<<6,"; done
+  echo '}; b[7] |= (m&3)<<4; b[9] = b[9]&^0x70 | (m&7)<<4; return b }'
+} > elements.go
+code=0
+"$PROGRAM" elements.go > out || code=$?
+test "$code" = 1
+test "$(grep -c ': collision: ' out)" = 2
+grep -qF 'collision: g[1][0] and m[2]' out
+grep -qF 'collision: x[10][0] and m[2]' out

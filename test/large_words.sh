@@ -67,6 +67,21 @@ code=0
 test "$code" = 1
 test "$(grep -c '^  15:0  level (f)$' out)" = 400
 
+# Thousands of modes that are each sent, and flags that are each tested first. Only the last is combined.
+{
+  echo 'package a'
+  echo 'var reg uint8; func send(uint8)'
+  echo '//bits:field reg[6:4]=mode'
+  echo 'func f(x []uint8, hot bool) {'
+  for i in $(seq 2000); do echo "reg = reg&^0x70 | (x[$i]&7)<<4; send(reg); if reg&1 == 0 { reg |= 1 }"; done
+  echo 'if hot { reg |= 0x10 } }'
+} > sent.go
+code=0
+"$PROGRAM" sent.go --word reg > out || code=$?
+test "$code" = 1
+test "$(grep -c '^collision: ' out)" = 1
+grep -qxF '     0  set (f)' out
+
 # The steps run out before the last calls. Only the general setter's leaves a word incomplete.
 {
   echo 'package a'
