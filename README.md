@@ -349,9 +349,9 @@ step of a trace, and the proofs of bits would allow the answer "unknown".
   entries, and deciding whether what an entry takes is one field or a collision are only tested.
 
 **Only tested:** everything that joins those steps, and that bits are kept where they can be. That's
-reading the Go, declared widths and `--arch`, loops, gotos, memory, maps, what a call may read, second
-names for a word, helpers, setters, cuts, spreading signs, deciding what to warn of or refuse, the names
-in messages, and the printed diagrams, layouts and text.
+reading the Go, declared widths and what ends them, `--arch`, loops, gotos, memory, indexes, literals, maps,
+what a call may read, second names for a word, helpers, setters, cuts, spreading signs, deciding what to
+warn of or refuse, the names in messages, and the printed diagrams, layouts and text.
 - test/against_go.py compiles random functions with Go and runs them, including ones that are only
   partly traced. It checks the bits that are drawn as fixed or as a parameter's in the words that they
   return, store, send and pass on, and the findings about masks and comparisons. It runs again for a
@@ -365,4 +365,7 @@ in messages, and the printed diagrams, layouts and text.
 - Generated tests compare cleared fields, switched flags, cuts, signs and entries with models, and callers
   of setters and helpers with the same code written out. Code that uses a package which isn't loaded is
   compared with the same code once it is. Code with a lock or a log line, a `goto`, a map or an embedded
-  port is compared with the same code with none, or with a slice or a named field.
+  port is compared with the same code with none, or with a slice or a named field. So is an index that's
+  worked out with a plain one, a literal with assignments, and a flag that's tested first with one that
+  isn't.
+- test/machines.sh loads the standard library for each machine that `--arch` accepts.

@@ -1,5 +1,7 @@
 # Reviews
 
+Bugs 1, 7, 8, 9 and 12 are fixed, and are marked so. The rest are open.
+
 ## 2027-01-09, at ac9967d
 Tried by hand: some 300 small functions, on entries, flags, odd ways to write a word, aliases, order of
 evaluation, loops, closures and comments that look like directives. Also empty, cut, linked, piped and
@@ -11,7 +13,7 @@ No bit in the usual report was seen to be drawn wrongly.
 Each input begins with `package p`. Those of 1 to 4 go on with `var reg uint8`, and are run with
 `--word reg`.
 
-**1. A flag that's set unless it's already set is no field, and its collision is missed.**
+**1. A flag that's set unless it's already set is no field, and its collision is missed.** Fixed.
 
 ```go
 func SetGain(g uint8) { reg = reg&^0xC0 | g<<6 }
@@ -134,12 +136,13 @@ indexes and literals, methods on a word's own type, packages that aren't loaded,
 that aren't ASCII. That was some 300 small functions by hand, and 23 large ones such as CRCs, fonts and
 frame buffers, of which the slowest took 10 s. Go also ran 18,000 random functions that store through
 pointers, slices, maps, embedded structs and setters that overlap. They had no declared widths, and no
-bit that was drawn as fixed in their results was wrong. The first review's bugs are all still open.
+bit that was drawn as fixed in their results was wrong. The first review's bugs were all still open.
 
 ### Bugs, worst first
 Each input begins with `package p`, and is run with no options unless it says so.
 
-**7. An element loses its fields if its index is worked out, or is tested between two updates.**
+**7. An element loses its fields if its index is worked out, or is tested between two updates.** Fixed, but
+for two separate loops over a slice, which README.md gives as a limit.
 
 ```go
 func Set(b []byte, i int, g, m uint8) {
@@ -156,7 +159,7 @@ func Set(b []byte, i int, g, m uint8) {
   in its own `for i := range b`. Those loops do collide if b is a `*[4]byte`.
 - Correct code is accused too. `b[i+1] = g&3<<6; b[i+1] |= m&3<<4` gets a collision in bits 5:4.
 
-**8. With `--arch arm`, much of the standard library isn't loaded, and trying can take minutes.**
+**8. With `--arch arm`, much of the standard library isn't loaded, and trying can take minutes.** Fixed.
 
 ```go
 import "time"
@@ -172,7 +175,7 @@ func Start(g, m uint8) uint8 { time.Sleep(5 * time.Millisecond); return g&3<<6 |
 - A file with one small function takes 36 s under `--arch arm` if it has `import _ "log"`, and 1 s without
   the option. With `import _ "net/http"` it was stopped after 9 minutes, and takes 3 s without.
 
-**9. A word that begins in a literal loses its fields and its zeros.**
+**9. A word that begins in a literal loses its fields and its zeros.** Fixed.
 
 ```go
 func Cmd(g, m uint8) []byte {
@@ -217,7 +220,7 @@ func Scan(adc, out []uint16) { for ch := range uint16(16) { out[ch] = ch<<12 + a
 - With `ch<<13 | adc[ch]&0x1FFF`, channels 8 to 15 get the numbers of 0 to 7. That's README.md's own
   example of a cut, but there's no finding, with either bound.
 
-**12. A declared width outlasts an assignment through a pointer, so bits are wrongly drawn as fixed.**
+**12. A declared width outlasts an assignment through a pointer, so bits are wrongly drawn as fixed.** Fixed.
 
 ```go
 type Cfg struct{ gain uint8 }
