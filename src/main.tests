@@ -2,12 +2,14 @@
 import server/scenarios { CommandResult, run_command, write_file }
 
 // Go isn't installed on that machine, so test/run.sh covers the standard library.
-fn with_code(code: Str, scene: fn()) {
+fn with_files(files: [(Str, Str)], scene: fn()) {
   scenarios.run(main, autostart: false, other_programs: _ => 127, () => {
-    write_file("a.go", "package a\n{code}")
+    for (name, contents) in files { write_file("./{name}", contents) }
     scene()
   })
 }
+
+fn with_code(code: Str, scene: fn()) { with_files([("a.go", "package a\n{code}")], scene) }
 
 test "each result is drawn, and a bool or a constant takes one line" with scenarios {
   with_code(`func f(w uint8) (uint8, bool, int8) { return w >> 2, w&4 != 0, -1 }`, () => {
@@ -1967,6 +1969,292 @@ test "an entry doesn't hide a field that's joined to one that has been sent" wit
         collision: mode (Start) and mode (Start) share bits 6:4
 
         """,
+    }
+  })
+}
+
+test "a field whose top bit is shifted out is cut off" with scenarios {
+  code = """
+    package bench
+
+    //bits:width channel=4 reading=13
+    func Pack(channel, reading uint16) uint16 \{
+    \treturn channel<<13 | reading
+    }
+    """
+  with_files([("bench.go", code)], () => {
+    expect run_command("bench.go") == CommandResult {
+      exit_code: 1,
+      stdout: """
+        == Pack (bench.go:4)
+
+        result (uint16, line 5)
+         15  14  13  12  11  10   9   8   7   6   5   4   3   2   1   0
+        ┌───────────┬───────────────────────────────────────────────────┐
+        │  channel  │                   reading[12:0]                   │
+        └───────────┴───────────────────────────────────────────────────┘
+         15:13  channel[2:0]
+          12:0  reading[12:0]
+
+        bench.go:5:16: cut off: no word gets channel[3]
+            channel<<13
+
+        """,
+    }
+  })
+}
+
+test "a sign that spreads over a field is drawn and reported" with scenarios {
+  code = """
+    package bench
+
+    func Trim(probe uint8, offset int8) uint16 \{
+    \treturn uint16(probe&3)<<8 | uint16(offset)
+    }
+    """
+  with_files([("bench.go", code)], () => {
+    expect run_command("bench.go") == CommandResult {
+      exit_code: 1,
+      stdout: """
+        == Trim (bench.go:3)
+
+        result (uint16, line 4)
+         15  14  13  12  11  10   9   8   7   6   5   4   3   2   1   0
+        ┌───────────────────────┬───────┬───────────────────────────────┐
+        │  copies of offset[7]  │  !!   │          offset[7:0]          │
+        └───────────────────────┴───────┴───────────────────────────────┘
+         15:10  copies of offset[7]
+           9:8  unknown, collision: probe[1:0] with copies of offset[7]
+           7:0  offset[7:0]
+
+        bench.go:4:28: collision: probe[1:0] and copies of offset[7] are combined in bits 9:8
+            uint16(probe&3)<<8 | uint16(offset)
+
+        bench.go:4:28: sign spreads: the sign bit offset[7] is copied into bits 15:8
+            uint16(probe&3)<<8 | uint16(offset)
+
+        """,
+    }
+  })
+}
+
+test "a mask that erases everything is reported, and so is a comparison that can't go both ways"
+    with scenarios {
+  code = """
+    package bench
+
+    func Mode(status uint8) uint8 \{
+    \treturn status >> 4 & 0x70
+    }
+
+    func Idle(status uint8) bool \{
+    \treturn status&0x70 == 3
+    }
+
+    func Busy(status uint8) bool \{
+    \treturn status&0x70 != 3
+    }
+    """
+  with_files([("bench.go", code)], () => {
+    expect run_command("bench.go") == CommandResult {
+      exit_code: 1,
+      stdout: """
+        == Mode (bench.go:3)
+
+        result (uint8, line 4): always 0
+
+        bench.go:4:21: mask erases everything: the left side has only status[7:4] in bits 3:0, and the right is 0x70
+            status >> 4 & 0x70
+
+        == Idle (bench.go:7)
+
+        result (bool, line 8): always 0
+
+        bench.go:8:21: comparison never succeeds: the left side has only status[6:4] in bits 6:4, and the right is 3
+            status&0x70 == 3
+
+        == Busy (bench.go:11)
+
+        result (bool, line 12): always 1
+
+        bench.go:12:21: comparison never fails: the left side has only status[6:4] in bits 6:4, and the right is 3
+            status&0x70 != 3
+
+        """,
+    }
+  })
+}
+
+test "a package's files are read together, for the machine that --arch names" with scenarios {
+  layout = """
+    package bench
+
+    const countShift = 12
+    """
+  pack = """
+    package bench
+
+    func Stamp(count, level uint) uint \{
+    \treturn count&0xFFFFF<<countShift | level&0x3FF
+    }
+    """
+  with_files([("layout.go", layout), ("pack.go", pack)], () => {
+    expect run_command("layout.go pack.go --arch arm") == CommandResult {
+      stdout: """
+        == Stamp (pack.go:3)
+
+        result (uint32, line 4)
+         31  30  29  28  27  26  25  24  23  22  21  20  19  18  17  16
+        ┌───────────────────────────────────────────────────────────────┐
+        │                          count[19:4]                          │
+        └───────────────────────────────────────────────────────────────┘
+         15  14  13  12  11  10   9   8   7   6   5   4   3   2   1   0
+        ┌───────────────┬───────┬───────────────────────────────────────┐
+        │  count[3:0]   │ 0   0 │              level[9:0]               │
+        └───────────────┴───────┴───────────────────────────────────────┘
+         31:12  count[19:0]
+         11:10  always 0
+           9:0  level[9:0]
+
+        """,
+    }
+  })
+}
+
+test "a loop that reverses a reading is drawn bit by bit" with scenarios {
+  code = """
+    package bench
+
+    func Reverse(nibble uint8) uint8 \{
+    \tvar w uint8
+    \tfor i := 0; i < 4; i++ \{
+    \t\tw |= nibble >> i & 1 << (7 - i)
+    \t}
+    \treturn w
+    }
+    """
+  with_files([("bench.go", code)], () => {
+    expect run_command("bench.go") == CommandResult {
+      stdout: """
+        == Reverse (bench.go:3)
+
+        result (uint8, line 8)
+          7   6   5   4   3   2   1   0
+        ┌───┬───┬───┬───┬───────────────┐
+        │ni…│ni…│ni…│ni…│ 0   0   0   0 │
+        └───┴───┴───┴───┴───────────────┘
+             7  nibble[0]
+             6  nibble[1]
+             5  nibble[2]
+             4  nibble[3]
+           3:0  always 0
+
+        """,
+    }
+  })
+}
+
+test "a word that's updated under two names keeps its diagrams, and isn't passed off as clean"
+    with scenarios {
+  code = """
+    package bench
+
+    type Reg struct\{ w uint8 }
+
+    func Fill(r *Reg, gain, mode uint8) \{
+    \tr.w = r.w&^0xC0 | (gain&3)<<6
+    \tp := &r.w
+    \t*p = *p&^0x70 | (mode&7)<<4
+    }
+    """
+  with_files([("bench.go", code)], () => {
+    expect run_command("bench.go") == CommandResult {
+      exit_code: 2,
+      stdout: """
+        == Fill (bench.go:5)
+
+        stored in r.w (uint8, line 6)
+          7   6   5   4   3   2   1   0
+        ┌───────┬───────────────────────┐
+        │ gain  │       r.w[5:0]        │
+        └───────┴───────────────────────┘
+           7:6  gain[1:0]
+           5:0  r.w[5:0]
+
+        stored in (*p) (uint8, line 8)
+          7   6   5   4   3   2   1   0
+        ┌───┬───────────┬───────────────┐
+        │(*…│ mode[2:0] │   (*p)[3:0]   │
+        └───┴───────────┴───────────────┘
+             7  (*p)[7]
+           6:4  mode[2:0]
+           3:0  (*p)[3:0]
+
+        """,
+      stderr: "bittrace: bench.go:8:16: Fill isn't fully traced: `*p&^0x70 | (mode&7)<<4` may replace a field that was put in the same word under another name\n",
+    }
+  })
+}
+
+test "an entry makes one field of two readings that are each sent" with scenarios {
+  code = """
+    package bench
+
+    var reg uint8
+
+    func send(uint8)
+
+    //bits:field reg[6:4]=mode
+    func Sweep(first, second uint8) \{
+    \treg = reg&^0x70 | (first&7)<<4
+    \tsend(reg)
+    \treg = reg&^0x70 | (second&7)<<4
+    \tsend(reg)
+    }
+    """
+  with_files([("bench.go", code)], () => {
+    expect run_command("bench.go --word reg") == CommandResult {
+      stdout: """
+        == reg (uint8, bench.go:3)
+          7   6   5   4   3   2   1   0
+        ┌───┬───────────┬───────────────┐
+        │ 0 │   mode    │ 0   0   0   0 │
+        └───┴───────────┴───────────────┘
+             7  always 0
+           6:4  mode (Sweep)
+           3:0  always 0
+
+        """,
+    }
+  })
+}
+
+test "a width that names no input is an error, and the diagram is still printed" with scenarios {
+  code = """
+    package bench
+
+    func Pack(mode uint8) uint8 \{
+    \treturn mode&7<<4 | 1
+    }
+    """
+  with_files([("bench.go", code)], () => {
+    expect run_command("bench.go --width mdoe=3") == CommandResult {
+      exit_code: 2,
+      stdout: """
+        == Pack (bench.go:3)
+
+        result (uint8, line 4)
+          7   6   5   4   3   2   1   0
+        ┌───┬───────────┬───────────┬───┐
+        │ 0 │ mode[2:0] │ 0   0   0 │ 1 │
+        └───┴───────────┴───────────┴───┘
+             7  always 0
+           6:4  mode[2:0]
+           3:1  always 0
+             0  always 1
+
+        """,
+      stderr: "bittrace: --width: no input named mdoe is read\n",
     }
   })
 }
