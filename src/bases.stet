@@ -6,14 +6,14 @@
 // Two are equal just when they stand for the same things.
 pub type Basis = Size
 
-type Meaning = written(Text) | joint(List<Basis>)
+type Definition = written(Text) | joint(List<Basis>)
 
-pub type Bases { known: Map<Meaning, Basis> }
+pub type Bases { known: Map<Definition, Basis> }
 
 pub const nothing: Basis = 0
 
 pub fn Bases.new() -> Bases {
-  Bases { known: Map.of_pairs([(Meaning.joint([]), nothing)]) }
+  Bases { known: Map.of_pairs([(Definition.joint([]), nothing)]) }
 }
 
 pub fn Bases.of(edit self, text: Str) -> Basis { @number(:written(text)) }
@@ -25,7 +25,7 @@ pub fn Bases.joint(edit self, parts: [Basis]) -> Basis {
   if distinct is [only] { only } else { @number(:joint(distinct)) }
 }
 
-fn Bases.number(edit self, take meaning: Meaning) -> Basis {
+fn Bases.number(edit self, take definition: Definition) -> Basis {
   unused = @known.size
-  @known.get_or_insert(meaning, unused)
+  @known.get_or_insert(definition, unused)
 }

@@ -1,6 +1,6 @@
 // One word's layout, with the fields that all of the package's functions put in it.
 import ./bit { Position }
-import ./diagram { Cell }
+import ./diagram { LabeledBox }
 import ./layout { Span }
 import ./sources { span }
 
@@ -61,7 +61,7 @@ fn Chart.stretches(self, within: Span) -> List<(Span, Use)> {
 pub fn Chart.draw(self) -> List<Text> {
   boxes = diagram.draw_rows(@width, row => {
     @stretches(row)
-      .map(((bits, used)) => Cell { width: bits.width, label: @label(used, bits.width) })
+      .map(((bits, used)) => LabeledBox { width: bits.width, label: @label(used, bits.width) })
   })
 
   boxes + @legend()

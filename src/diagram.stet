@@ -9,38 +9,38 @@ const columns_per_bit = 4  // One of them is for a box's edge.
 const least_room_for_text = 11
 
 // Neighboring bits that share a label, which has to fill the room in the box.
-pub data Cell { width: Size, label: Text }
+pub data LabeledBox { width: Size, label: Text }
 
 pub fn draw(word: Value, sources: Sources) -> List<Text> {
   boxes = draw_rows(word.shape.width, row => {
     layout.runs(word.bits[row.low..row.low + row.width])
-      .map(run => Cell { width: run.width, label: label(run, sources) })
+      .map(run => LabeledBox { width: run.width, label: label(run, sources) })
   })
 
   boxes + legend(word, sources)
 }
 
-// `cells_in` gives a row's lowest cell first.
-pub fn draw_rows(width: Int, cells_in: fn(Span) -> List<Cell>) -> List<Text> {
+// `boxes_in` gives a row's lowest box first.
+pub fn draw_rows(width: Int, boxes_in: fn(Span) -> List<LabeledBox>) -> List<Text> {
   var lines = List<Text>()
   row_width = min(width, bits_per_row)
   for index in reverse 0..width / row_width {
     row = Span { low: index * row_width, width: row_width }
-    lines.append(draw_row(row, cells_in(row).reversed()))
+    lines.append(draw_row(row, boxes_in(row).reversed()))
   }
 
   lines
 }
 
-fn draw_row(row: Span, cells: [Cell]) -> List<Text> {
+fn draw_row(row: Span, boxes: [LabeledBox]) -> List<Text> {
   var ruler = ""
   for at in reverse row.low..row.low + row.width { ruler.add(" " + "{at}".pad_start(2) + " ") }
 
-  edges = cells.map(cell => "─".repeat(room_in(cell.width)))
+  edges = boxes.map(each => "─".repeat(room_in(each.width)))
   [
     ruler.trim_end(),
     "┌{edges.join("┬")}┐",
-    "│{cells.map(cell => cell.label).join("│")}│",
+    "│{boxes.map(each => each.label).join("│")}│",
     "└{edges.join("┴")}┘",
   ]
 }

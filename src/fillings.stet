@@ -5,7 +5,7 @@
 pub data Filling { bits: u64, varying: u64 }
 
 // What each entry takes, and what stays under the field's old name.
-pub data Division { taken: List<u64>, left: u64 }
+pub data Allotment { taken: List<u64>, left: u64 }
 
 // The positions that an entry could take.
 pub fn Filling.open_to(self, entry: u64) -> u64 {
@@ -27,7 +27,7 @@ spec fn Filling.is_wanted(self, entries: [u64], first: Int, at: Int) -> Bool {
 }
 
 // The later entry chooses first.
-pub fn Filling.divide(self, entries: [u64]) -> Division {
+pub fn Filling.divide(self, entries: [u64]) -> Allotment {
   claim result.taken.size == entries.size
 
   // Each position goes to the last entry that could take it, and stays if none could.
@@ -80,5 +80,5 @@ pub fn Filling.divide(self, entries: [u64]) -> Division {
     left &= ~taken[index]
   }
 
-  Division { taken, left }
+  Allotment { taken, left }
 }

@@ -11,7 +11,7 @@ type State = in_place | cleared | released
 
 // The bit of a field that was joined in at one position. `join` tells one join from another. A
 // constant's bit is `:one`, and becomes a field if it turns out to depend on a branch.
-pub data Field {
+pub data FieldBit {
   bit: Bit,
   join: Int,
   state: State = :in_place,
@@ -20,7 +20,7 @@ pub data Field {
 }
 
 pub type History {
-  fields: Map<Position, Field> = Map(),  // By position.
+  fields: Map<Position, FieldBit> = Map(),  // By position.
   // Any bit here that isn't a field's came with the word, and a join doesn't make a field of it.
   own: u64 = 0,
   pub readonly has_room: Bool = false,  // The last step cleared some of it.
@@ -53,7 +53,7 @@ pub fn Traced.origins_with(self, other: Traced) -> List<Size> {
 }
 
 // A position where a field was cleared, and another was then joined in.
-pub data Replacement { at: Position, earlier: Field, later: Field }
+pub data Replacement { at: Position, earlier: FieldBit, later: FieldBit }
 
 fn is_set(mask: u64, at: Position) -> Bool { (mask >> at) & 1 == 1 }
 
@@ -95,7 +95,7 @@ pub fn Traced.masked(self, mask: Value, room: u64) -> History {
     if mask.bits[at] is not :zero {
       masked.fields[at] = field
     } else if is_set(room, at) and field.state is not :released and not field.bit.is_fixed() {
-      masked.fields[at] = Field { ..field, state: :cleared }
+      masked.fields[at] = FieldBit { ..field, state: :cleared }
     }
   }
 
@@ -147,7 +147,7 @@ pub fn Join.history(self) -> History {
     }
 
     if is_new {
-      joined.fields[at] = Field { bit: each, join: @id }
+      joined.fields[at] = FieldBit { bit: each, join: @id }
     } else {
       field = sides.0.history.fields.get(at) else sides.1.history.fields.get(at) else continue
       joined.fields[at] = field
@@ -193,7 +193,7 @@ fn History.holds(self, wanted: Bit) -> Bool {
 }
 
 // Whether it has that bit from that very join.
-pub fn History.has(self, wanted: Field) -> Bool {
+pub fn History.has(self, wanted: FieldBit) -> Bool {
   @fields.any((_, field) => {
     field.state is not :cleared and field.bit == wanted.bit and field.join == wanted.join
   })
@@ -222,7 +222,7 @@ pub fn History.is_empty(self) -> Bool { @fields.is_empty() }
 // The positions that have a field, or had one until it was cleared.
 pub fn History.positions(self) -> u64 { @positions_where(_ => true) }
 
-pub fn History.positions_where(self, passes: fn(Field) -> Bool) -> u64 {
+pub fn History.positions_where(self, passes: fn(FieldBit) -> Bool) -> u64 {
   var found: u64 = 0
   for at, field in @fields {
     if passes(field) { found |= u64(1) << at }
@@ -245,7 +245,7 @@ pub fn Traced.release(edit self, all: Exposed, is_placed: Bool) {
         field.state = :released
       }
     } else if is_placed and exposed.has(each) {
-      @history.fields[at] = Field { bit: each, join: 0, state: :released }
+      @history.fields[at] = FieldBit { bit: each, join: 0, state: :released }
     }
   }
 }
@@ -269,14 +269,14 @@ pub fn History.add_doubts(edit self, other: History) {
   for at, theirs in other.fields {
     if theirs.state is :released or theirs.bit.is_fixed() { continue }
     if @fields.get(at) is some(mine) and mine.state is not :released { continue }
-    @fields[at] = Field { ..theirs, is_doubtful: true }
+    @fields[at] = FieldBit { ..theirs, is_doubtful: true }
   }
 }
 
 // A constant has taken these positions from any flags that were sent.
 pub fn History.renew(edit self, positions: u64, join: Int) {
   for at, edit field in @fields {
-    if is_set(positions, at) and field.state is :released { field = Field { bit: :one, join } }
+    if is_set(positions, at) and field.state is :released { field = FieldBit { bit: :one, join } }
   }
 }
 

@@ -22,9 +22,9 @@ pub fn Alias.of(location: Location) -> Alias {
   Alias { root: location.root, names: location.names, key: location.rooted_key().key }
 }
 
-type Link { pointer: Alias, targets: List<Alias> }
+type AssignedPointer { pointer: Alias, targets: List<Alias> }
 
-pub type Links { by_key: Map<Text, Link> = Map() }
+pub type Links { by_key: Map<Text, AssignedPointer> = Map() }
 
 pub fn Links.new() -> Links { Links {} }
 
@@ -44,7 +44,7 @@ pub fn Links.set(edit self, pointer: Alias, targets: [Alias]) {
     }))
   }
 
-  @by_key[pointer.key] = Link { pointer, targets: distinct.keys() }
+  @by_key[pointer.key] = AssignedPointer { pointer, targets: distinct.keys() }
 }
 
 pub fn Links.forget(edit self, root: Root) {

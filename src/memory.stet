@@ -4,7 +4,7 @@ import ./bases { Basis }
 import ./value { Shape, Value }
 
 // How a location is reached from the one that contains it.
-type Kind = variable | field(Text) | element(Text, i128?) | pointee
+type LastStep = variable | field(Text) | element(Text, i128?) | pointee
 
 // Names a variable. It's negative for one of a helper's own, which are new at each call.
 pub type Root = Int
@@ -16,11 +16,11 @@ pub type Location {
   pub readonly names: List<Text>,  // Of the variable and the fields that lead to it.
   pub readonly root: Root,
   pub readonly context: List<Basis> = [],  // What its label leaves out, such as an index's value.
-  kind: Kind,
+  last_step: LastStep,
 }
 
 pub fn Location.of_variable(root: Root, name: Str) -> Location {
-  Location { label: name, key: "{root}", word: "{root}", names: [name], root, kind: :variable }
+  Location { label: name, key: "{root}", word: "{root}", names: [name], root, last_step: :variable }
 }
 
 // A key that shows which variable the location is reached from.
@@ -35,8 +35,13 @@ pub fn Location.rooted_key(self) -> Key { Key { root: @root, key: @word } }
 // Where this led before a pointer on the way was perhaps changed. It's drawn as the same word, but
 // isn't known to be the same place. `id` tells one such pointer from another.
 pub fn Location.moved(self, id: Size) -> Location {
-  kind: Kind = if @kind is :element(list, index) { :element("{id}@{list}", index) } else { @kind }
-  Location { ..self, key: "{id}@{@key}", kind }
+  last_step: LastStep = if @last_step is :element(list, index) {
+    :element("{id}@{list}", index)
+  } else {
+    @last_step
+  }
+
+  Location { ..self, key: "{id}@{@key}", last_step }
 }
 
 // Whether the memory that has these names is this location, or is reached from it.
@@ -62,7 +67,7 @@ pub fn Location.field(self, name: Str) -> Location {
     names: @names + [name],
     root: @root,
     context: @context,
-    kind: :field(name),
+    last_step: :field(name),
   }
 }
 
@@ -74,7 +79,7 @@ pub fn Location.pointee(self) -> Location {
     names: @names,
     root: @root,
     context: @context,
-    kind: :pointee,
+    last_step: :pointee,
   }
 }
 
@@ -99,7 +104,7 @@ pub fn Location.element(self, index: Index) -> Location {
     names: @names,
     root: @root,
     context: @context + index.context,
-    kind: :element(@key, index.number),
+    last_step: :element(@key, index.number),
   }
 }
 
@@ -115,7 +120,7 @@ pub fn Location.slice(self, index: Index) -> Location {
 }
 
 pub fn may_be_same(a: Location, b: Location) -> Bool {
-  match (a.kind, b.kind) {
+  match (a.last_step, b.last_step) {
     (:pointee, _) | (_, :pointee) => true
     (:variable, :variable) => a.root == b.root
     (:field(x), :field(y)) => x == y

@@ -33,7 +33,7 @@ pub fn Roster.ignored(self) -> List<Ignored> {
 fn Roster.fits(self, naming: Naming) -> Bool { naming.bits.high() < @width }
 
 // What the entries have taken so far from one function.
-type Intake {
+type Takings {
   places: Set<Size> = Set(),
   bits: Map<FieldId, List<(Size, u64)>> = Map(),  // For each reading, its bits in each place.
   combinations: Combinations? = none,             // They're only worked out if they could matter.
@@ -41,7 +41,7 @@ type Intake {
 
 // Adds one function's fields. The functions come in the order of the source.
 pub fn Roster.add(edit self, function: Site, pieces: [Piece], watched: Watched) {
-  var own = List<Size>(), intake = Intake {}
+  var own = List<Size>(), takings = Takings {}
   for index, naming in @namings {
     if @fits(naming) and naming.scope.enclose(function) { own.push(index) }
   }
@@ -49,17 +49,17 @@ pub fn Roster.add(edit self, function: Site, pieces: [Piece], watched: Watched) 
   entries = own.map(index => @namings[index].bits.mask())
   for piece in pieces {
     field = Filling { bits: piece.bits.mask(), varying: piece.varying() }
-    division = field.divide(entries)
-    for at, taken in division.taken {
+    allotment = field.divide(entries)
+    for at, taken in allotment.taken {
       if field.open_to(entries[at]) != 0 { @used.add(own[at]) }
       if taken == 0 { continue }
-      place = @place_for(@namings[own[at]], piece.reading, taken, edit intake, watched)
-      if not intake.places.has(place) { @fields[place].functions.push(function.text) }
-      intake.places.add(place)
-      intake.bits.get_or_insert(piece.reading, []).push((place, taken))
+      place = @place_for(@namings[own[at]], piece.reading, taken, edit takings, watched)
+      if not takings.places.has(place) { @fields[place].functions.push(function.text) }
+      takings.places.add(place)
+      takings.bits.get_or_insert(piece.reading, []).push((place, taken))
     }
 
-    for bits in layout.spans_in(division.left) {
+    for bits in layout.spans_in(allotment.left) {
       @fields.push(Field { name: piece.reading.name, functions: [function.text], bits })
     }
   }
@@ -72,15 +72,15 @@ fn Roster.place_for(
   naming: Naming,
   reading: FieldId,
   taken: u64,
-  edit intake: Intake,
+  edit takings: Takings,
   watched: Watched,
 ) -> Size {
   edit places = @named.get_or_insert((naming.name, naming.bits), [])
-  if intake.combinations is none and places.any(each => intake.places.has(each)) {
-    intake.combinations = watched.combinations()
+  if takings.combinations is none and places.any(each => takings.places.has(each)) {
+    takings.combinations = watched.combinations()
   }
 
-  rivals = intake.rivals(reading, taken)
+  rivals = takings.rivals(reading, taken)
   if places.first_where(each => not rivals.has(each)) is some(place) { return place }
   places.push(@fields.size)
   @fields.push(Field { name: naming.name, functions: [], bits: naming.bits })
@@ -88,7 +88,7 @@ fn Roster.place_for(
 }
 
 // The places where any of these bits has something that's combined with the reading.
-fn Intake.rivals(self, reading: FieldId, taken: u64) -> Set<Size> {
+fn Takings.rivals(self, reading: FieldId, taken: u64) -> Set<Size> {
   var found = Set<Size>()
   others = @combinations?.get(reading) else return found
   for other in others {

@@ -8,15 +8,15 @@ import ./tracer
 import ./widths { Declaration }
 
 // Code that may put a field in the word unseen.
-pub data Gap { code: Code, cause: GapCause }
+pub data LayoutGap { code: Code, cause: LayoutGapCause }
 
-pub table GapCause | reason: Str {
-  unseen           | "may write it, and isn't traced or followed"
-  packed           | "may pack its whole value, in a way that isn't followed"
-  open             | "has a mask or a shift that's left open"
+pub table LayoutGapCause | reason: Str {
+  unseen                 | "may write it, and isn't traced or followed"
+  packed                 | "may pack its whole value, in a way that isn't followed"
+  open                   | "has a mask or a shift that's left open"
 }
 
-pub data Survey { chart: Chart, gaps: List<Gap>, ignored: List<Ignored> }
+pub data Survey { chart: Chart, gaps: List<LayoutGap>, ignored: List<Ignored> }
 
 // The effects of one function's stores, without those that belong to the functions that it calls.
 data Share { writer: Writer, watched: Watched, fixed: List<Effect>, general: List<Effect> }
@@ -71,33 +71,33 @@ fn shares_of(word: WordCode, declarations: [Declaration]) -> List<Share> {
 }
 
 // In the order of the source.
-fn gaps_in(word: WordCode, shares: [Share]) -> List<Gap> {
+fn gaps_in(word: WordCode, shares: [Share]) -> List<LayoutGap> {
   general = Set.of(shares.filter_map(each => if each.general.is_empty() {
     none
   } else {
     each.writer.function
   }))
 
-  var gaps = word.unseen.map(code => Gap { code, cause: :unseen })
+  var gaps = word.unseen.map(code => LayoutGap { code, cause: :unseen })
   for share in shares {
     function = share.writer.function
     if general.has(function) {
-      for code in share.writer.unfollowed_runs { gaps.push(Gap { code, cause: :unseen }) }
+      for code in share.writer.unfollowed_runs { gaps.push(LayoutGap { code, cause: :unseen }) }
     }
 
     for skip in share.watched.skipped {
       if skip.is_given_word or general.has(skip.function) {
-        gaps.push(Gap { code: Code { site: skip.site, function }, cause: :unseen })
+        gaps.push(LayoutGap { code: Code { site: skip.site, function }, cause: :unseen })
       }
     }
 
     for effect in share.counted() {
       for site in effect.packers {
-        gaps.push(Gap { code: Code { site, function }, cause: :packed })
+        gaps.push(LayoutGap { code: Code { site, function }, cause: :packed })
       }
 
       if effect.placing is :open {
-        gaps.push(Gap { code: Code { site: quoted(effect.path), function }, cause: :open })
+        gaps.push(LayoutGap { code: Code { site: quoted(effect.path), function }, cause: :open })
       }
     }
   }

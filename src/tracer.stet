@@ -54,16 +54,16 @@ pub data Trace {
   sources: Sources,
   // A declaration's position, and the type of an input that it's for.
   widths_used: Set<(Int, Shape)>,
-  unfollowed: Gap?,
+  unfollowed: TraceGap?,
 }
 
 // Code that may have done something to a word unseen, so that the rest of a trace is incomplete.
-pub data Gap { site: Site, cause: GapCause }
+pub data TraceGap { site: Site, cause: TraceGapCause }
 
-pub table GapCause | reason: Str {
-  call             | "may change a word that's being packed, and isn't followed"
-  two_names        | "may replace a field that was put in the same word under another name"
-  untraced         | "gives an integer from a function that isn't traced"
+pub table TraceGapCause | reason: Str {
+  call                  | "may change a word that's being packed, and isn't followed"
+  two_names             | "may replace a field that was put in the same word under another name"
+  untraced              | "gives an integer from a function that isn't traced"
 }
 
 // The function that's running, which may be a helper of the one that's traced.
@@ -92,7 +92,7 @@ type Tracer {
   calls: List<Site> = [],  // Those that led to the running function from the traced one.
   declarations: [Declaration],
   widths_used: Set<(Int, Shape)> = Set(),
-  unfollowed: Gap? = none,
+  unfollowed: TraceGap? = none,
   sources: Sources = Sources(),
   inspector: Inspector = Inspector(),
   words: Words = Words(),
@@ -134,7 +134,8 @@ pub fn trace(functions: [Function], index: Size, declarations: [Declaration]) ->
     findings: tracer.inspector.findings(tracer.flags, tracer.sources),
     sources: tracer.sources,
     widths_used: tracer.widths_used,
-    unfollowed: function.unfollowed.map(site => Gap { site, cause: :call }) else tracer.unfollowed,
+    unfollowed: function.unfollowed.map(site => TraceGap { site, cause: :call })
+      else tracer.unfollowed,
   }
 }
 
@@ -150,8 +151,8 @@ fn Tracer.run_alone(edit self) {
 }
 
 // Only the first is kept.
-fn Tracer.note_gap(edit self, site: Site, cause: GapCause) {
-  if @unfollowed is none { @unfollowed = Gap { site: @blamed(site), cause } }
+fn Tracer.note_gap(edit self, site: Site, cause: TraceGapCause) {
+  if @unfollowed is none { @unfollowed = TraceGap { site: @blamed(site), cause } }
 }
 
 fn Tracer.function(self) -> read Function { @functions[@frame.function] }
