@@ -369,3 +369,20 @@ warn of or refuse, the names in messages, and the printed diagrams, layouts and 
   worked out with a plain one, a literal with assignments, and a flag that's tested first with one that
   isn't.
 - test/machines.sh loads the standard library for each machine that `--arch` accepts.
+
+## A map of the code
+A run reads the Go, traces each function on bits instead of numbers, and reports what it saw. Each file
+begins by saying what it's for.
+
+| Where | What's there |
+|-|-|
+| src/main.stet, report.stet, widths.stet | The command, its report, and the widths that the user declares. |
+| src/gosource/ | Go code that parses and checks a package, and answers questions about it. |
+| src/syntax.go, syntax.stet | The few kinds of statement that the Go is reduced to. `stet foreign` writes stet_types.go. |
+| src/tracer/ | Runs those statements. Start reading at `trace` in tracer.stet. |
+| src/bits/ | What's known of a bit or a value, Go's operators on those, and their diagrams. |
+| src/memory/ | What's known of fields, elements and globals, and which names may be one word. |
+| src/checks/ | Decides what's a collision, a cut or another finding. |
+| src/word_layout/ | Serves only `--word`. Start reading at surveys.stet. |
+| src/testing/ | Helpers for the tests. The tests themselves are the .tests files beside the code. |
+| test/ | Scripts that run the built program, and compare it with Go. |

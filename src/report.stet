@@ -1,16 +1,16 @@
 // Traces a package's functions, and writes up what was found.
-import ./charts
-import ./diagram
-import ./layout
-import ./ledger { Finding }
-import ./namings { Ignored }
-import ./sources { Sources }
-import ./surveys { Survey }
+import ./bits/diagram
+import ./bits/layout
+import ./bits/sources { Sources }
+import ./bits/value { Shape }
+import ./checks/ledger { Finding }
 import ./syntax { Function, Site, WordCode, WordPackage }
-import ./tracer { Trace }
-import ./value { Shape }
+import ./tracer/tracer { Trace }
+import ./tracer/words { Word }
 import ./widths { Declaration }
-import ./words { Word }
+import ./word_layout/charts
+import ./word_layout/namings { Ignored }
+import ./word_layout/surveys { Survey }
 
 pub data Report {
   lines: List<Text> = [],

@@ -1,9 +1,9 @@
 // Go source, as syntax.go reduces it after go/parser and go/types have read it. Only integers and
 // bools are left, and every expression has its exact type.
 import glue
-import ./comparison { Relation }
-import ./operators { Direction, Division, Gate }
-import ./value { Shape }
+import ./bits/comparison { Relation }
+import ./bits/operators { Direction, Division, Gate }
+import ./bits/value { Shape }
 
 pub data File { name: Text, contents: List<u8> }
 

@@ -1,6 +1,6 @@
 // The widths that the user declares for inputs, as in `mode=3` or `level=u10`.
+import ./bits/value { Shape }
 import ./syntax { Directive, Lines, Site }
-import ./value { Shape }
 
 type BitCount = Int where 1 <= it <= 64
 

@@ -1,4 +1,4 @@
-import ./traces { words }
+import ./testing/go_code { words }
 
 test "a declared width follows the type's sign, unless it begins with u" {
   code = `
