@@ -52,6 +52,9 @@ pub fn Traced.origins_with(self, other: Traced) -> List<Size> {
   @made_from + other.made_from.filter(version => not @made_from.has(version))
 }
 
+// An operator's two sides. `first_new` is the first source that it made, if it made any.
+pub data Operands { left: read Traced, right: read Traced, first_new: Size }
+
 // A position where a field was cleared, and another was then joined in.
 pub data Replacement { at: Position, earlier: FieldBit, later: FieldBit }
 

@@ -10,7 +10,7 @@ fn Tracer.link(edit self, links: [Link]) {
     link = links[i]
     if not link.leads.any(lead => lead.place.root == link.pointer.root) { @keep_unnamed(pointer) }
     @path.links.set(Alias.of(pointer), targets)
-    @trail_move(pointer)
+    @watch_move(pointer)
   }
 }
 

@@ -17,7 +17,7 @@ fn Tracer.call(edit self, call: Call) {
     @note_gap(call.site, :call)
   }
 
-  if not is_followed and @watch.is_on { @note_skip(call) }
+  if not is_followed { @watch_skip(call) }
   first_intake = @intakes.size
   var traced = if is_followed { @run_helper(call, arguments, borrowed) } else { none }
   if not call.is_setter and edit traced is some(results) {
@@ -29,7 +29,7 @@ fn Tracer.call(edit self, call: Call) {
     if is_followed { @forget_memory() } else { @run_unseen(call.reads) }
     @forget(borrowed.map(each => each.callers_slot))
     for each in borrowed {
-      @note_packer(@read_local(each.callers_slot).value, call.site)
+      @watch_packer(@read_local(each.callers_slot).value, call.site)
     }
   }
 
@@ -65,7 +65,7 @@ fn Tracer.result(
 
   context = @frame.objects + [@sources.bases.of(call.site.text)] + @bases_of(arguments)
   reading = @input(names, local.shape, context)
-  @note_packer(reading, call.site)
+  @watch_packer(reading, call.site)
   taken = Traced.of_input(reading)
   @note_intake(call.site, taken)
   taken
@@ -110,10 +110,10 @@ fn Tracer.run_helper(
     is_packing: @is_packing(call),
     variables,
     borrowed,
-    word_pointers: @word_pointers(call),
     objects,
     given: @sources.bases.joint(given),
     storing,
+    watched: @watch_frame(call),
   }
 
   outer_frame = replace(edit @frame, frame)

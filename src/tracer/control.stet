@@ -20,7 +20,7 @@ type Path {
   exposures: Exposures = Exposures(),
   overwrites: Overwrites = Overwrites(),
   way: Way = first_way,
-  trail: Trail = first_trail,
+  trail: Trail = first_trail,  // Only for `--word`.
 }
 
 // Whether a run where the sources have these values may be on this way.
@@ -53,37 +53,27 @@ fn Tracer.fork(edit self, condition: Bit) -> Path {
 
 fn Tracer.branch(edit self, branch: Branch) {
   condition = @evaluate(branch.condition).value.bits[0]
-  outer_flag = @flag
-  outer_conditions = @watch.conditions.size
-  outer_branches = @frame.branches
   opening = @opening()
-  @note_stale_test(condition)
+  @watch_test(condition)
   if_false = @fork(condition)
-  if not condition.is_fixed() {
-    @flag = condition
-    @depend_on(condition)
-    @frame.branches += 1
-  }
-
-  @run(branch.if_true)
-
+  @run_side(branch.if_true, condition)
   after_true = replace(edit @path, if_false)
-  if not condition.is_fixed() {
-    @flag = condition.inverted()
-    @watch.conditions.truncate(outer_conditions)
-    @depend_on(condition.inverted())
-  }
-
-  @run(branch.if_false)
-  @flag = outer_flag
-  @frame.branches = outer_branches
-  if not condition.is_fixed() {
-    @watch.conditions.truncate(outer_conditions)
-    if @watch.is_on { @note_early_exit(opening, condition, after_true) }
-  }
-
+  @run_side(branch.if_false, condition.inverted())
+  @watch_early_exit(opening, condition, after_true)
   @join(after_true)
   @close_flags(opening)
+}
+
+// For the side of a branch where the condition is one.
+fn Tracer.run_side(edit self, body: Body, condition: Bit) {
+  if condition.is_fixed() { return @run(body) }
+  outer_flag = replace(edit @flag, condition)
+  @frame.branches += 1
+  @watch_enter(condition)
+  @run(body)
+  @watch_exit()
+  @frame.branches -= 1
+  @flag = outer_flag
 }
 
 // For `&&` and `||`, whose right side is only evaluated if the left doesn't decide.
@@ -112,9 +102,9 @@ fn Tracer.condition(edit self, outcome: Bit, site: Site, take meaning: Meaning) 
 
 fn Tracer.run_block(edit self, label: Label, body: Body) {
   opening = @opening()
-  outer_conditions = @watch.conditions.size
+  @watch_enter()
   @run(body)
-  @watch.conditions.truncate(outer_conditions)
+  @watch_exit()
 
   // Each of these split off from the ones after it, so the last is joined first.
   var leavers = @frame.leaving.swap_remove(label) else []
@@ -142,17 +132,12 @@ fn Tracer.repeat(edit self, repeated: Loop) {
   }
 
   assigned = repeated.assigned + if @frame.is_setter { @borrowed_slots() } else { [] }
-  before: Path? = if @watch.is_on { @path } else { none }
-  @forget(assigned)
-  @forget_memory()
-  @path.trail = @meet_trails([@path.trail])
+  @forget_passes(assigned)
   start = copy @path
-  if before is some(entry) { note_arrival(edit @watch.mixes, start, entry, assigned) }
   clearings = @clearings
   first_setting = @flags.settings.size
   outer_leavers = replace(edit @frame.leaving, Map())
-  var after_pass = @any_pass(repeated)
-  @go_back(after_pass, start, assigned)
+  var after_pass = @any_pass(repeated, start, assigned)
 
   // What one pass clears, or switches as a flag, may be a field that an earlier one joined.
   if @steps > most_steps {
@@ -161,8 +146,7 @@ fn Tracer.repeat(edit self, repeated: Loop) {
     @frame.leaving.clear()
     @path = start
     @carry_fields(after_pass, assigned)
-    after_pass = @any_pass(repeated)
-    @go_back(after_pass, start, assigned)
+    after_pass = @any_pass(repeated, start, assigned)
   }
 
   @carry_fields(after_pass, assigned)
@@ -172,8 +156,17 @@ fn Tracer.repeat(edit self, repeated: Loop) {
   }
 }
 
-// Goes on where the loop ends, and returns the way that took one more pass.
-fn Tracer.any_pass(edit self, repeated: Loop) -> Path {
+// Forgets all that a loop may set, so that the next pass stands for any.
+fn Tracer.forget_passes(edit self, assigned: [Slot]) {
+  entry = Map.of_pairs(assigned.filter_map(slot => (slot, copy try @path.locals.get(slot))))
+  @forget(assigned)
+  @forget_memory()
+  @watch_loop(entry)
+}
+
+// Goes on where the loop ends, and returns the way that took one more pass and leads back to
+// `start`.
+fn Tracer.any_pass(edit self, repeated: Loop, start: Path, assigned: [Slot]) -> Path {
   outcome = if repeated.condition is some(condition) {
     @evaluate(condition).value.bits[0]
   } else {
@@ -185,6 +178,7 @@ fn Tracer.any_pass(edit self, repeated: Loop) -> Path {
   after_pass = copy @path
   @end_path()
   @path = ended
+  @watch_next_pass(after_pass, start, assigned)
   after_pass
 }
 
@@ -238,7 +232,7 @@ fn Tracer.join(edit self, take first: Path, is_return: Bool = false) {
   junction = Junction { first, second, choice }
   @path.facts = first.facts.shared_with(second.facts)
   @path.memory = @join_memory(junction)
-  @path.trail = @meet_trails([first.trail, second.trail])
+  @watch_join(junction)
   @path.unfinished = @join_unfinished(junction, first.unfinished, second.unfinished)
   @path.stored = @join_stored(junction)
   @path.links = first.links
@@ -272,10 +266,10 @@ fn Tracer.join(edit self, take first: Path, is_return: Bool = false) {
 fn Tracer.merge_local(edit self, junction: Junction, slot: Slot, a: Value, b: Value) -> Value {
   local = copy @local(slot)
   first_new = @sources.size()
-  merged = @merge(junction, a, b, local.name, keeps_name: local.extreme is not none)
-  if @watch.is_on { @watch.mixes.note_inversions(junction.choice, a, b) }
-  is_pick = @watch.is_on and @is_pick(a) and @is_pick(b)
-  if is_pick { @as_pick(merged, local.name, first_new) } else { merged }
+  var merged = @merge(junction, a, b, local.name, keeps_name: local.extreme is not none)
+  @watch_sides(junction, a, b)
+  @watch_pick(a, b, edit merged, local.name, first_new)
+  merged
 }
 
 // The value that is `a` on the first way and `b` on the second.
@@ -299,8 +293,8 @@ fn Tracer.merge(
     }
   }
 
-  Merge { on_first, on_second, mixed } =
-    junction.first.facts.merge(junction.second.facts, junction.choice, a, b)
+  merge = junction.first.facts.merge(junction.second.facts, junction.choice, a, b)
+  Merge { on_first, on_second, mixed } = merge
   for at, each in mixed.own_bits() {
     if each is not :unknown { continue }
     for side in [on_first.bits[at], on_second.bits[at]] {
@@ -320,11 +314,7 @@ fn Tracer.merge(
     if junction.choice is :unknown { "{x} or {y}" } else { "{x} if {choice}, else {y}" }
   })
 
-  if @watch.is_on and not keeps_name {
-    note_choices(edit @watch.mixes, on_first, on_second, mixed, merged)
-    @watch.mixes.note_constants(a, b, merged)
-  }
-
+  if not keeps_name { @watch_merge(a, b, merge, merged) }
   edit signs = @inspector.signs
   if signs.is_number(a) and signs.is_number(b) { signs.note_number(merged) }
   for side in [on_first, on_second] { signs.note_merge(side, mixed, merged) }

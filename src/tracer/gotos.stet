@@ -7,7 +7,6 @@ type Jumps {
   landed: Set<Label> = Set(),
   // Those that have gone to a landing which was already traced.
   backward: Map<Label, Site> = Map(),
-  watched: Map<Label, Path> = Map(),  // The way on from each landing, if a word is being watched.
 }
 
 // A goto that goes back may take a field to code that clears it. So the function is then traced
@@ -36,24 +35,18 @@ fn Tracer.jump(edit self, label: Label, site: Site) {
   edit jumps = @frame.jumps
   jumps.ways.get_or_insert(label, []).push(@path)
   if jumps.landed.has(label) { jumps.backward[label] = site }
-  if copy jumps.watched.get(label) is some(start) {
-    @go_back(copy @path, start, start.locals.keys())
-  }
-
+  @watch_jump(label)
   @ended.push(@path.way)
   @end_path()
 }
 
 fn Tracer.land(edit self, label: Label) {
   @frame.jumps.landed.add(label)
-  @depend_on(:one)
-  @depend_on(@flag else :one)
   arrivals = (@frame.jumps.ways.get(label) else []) + [@path]
   @disturb()
   left_fields = copy @path.left_fields
   @end_path()
-  trail = @meet_trails(arrivals.map(arrival => arrival.trail))
-  @path = Path { memory: Memory(@new_epoch()), left_fields, trail }
+  @path = Path { memory: Memory(@new_epoch()), left_fields }
   slots: List<Slot> = List.filled_by(@function().locals.size, slot => slot) + @borrowed_slots()
   @forget(slots)
   for arrival in arrivals { @carry_fields(arrival, slots) }
@@ -64,9 +57,7 @@ fn Tracer.land(edit self, label: Label) {
     }
   }
 
-  if not @watch.is_on { return }
-  for arrival in arrivals { note_arrival(edit @watch.mixes, @path, arrival, slots) }
-  @frame.jumps.watched[label] = @path
+  @watch_landing(label, arrivals, slots)
 }
 
 // If a local is the same on all the ways to a landing, its new bits are still the same fields.

@@ -29,10 +29,10 @@ fn Tracer.load(edit self, load: Load, expression: Expression) -> Traced {
   }
 
   if load.place.packer is not none and @sources.is_input_named(found.bits[0], location.label) {
-    @note_packer(found, load.place.packer)
+    @watch_packer(found, load.place.packer)
   }
 
-  @trail_load(found, first_new, word)
+  @watch_load(word, found, first_new)
   var traced = @with_fields(location, found)
   if not load.is_unordered and @storing().unfinished.get(location.rooted_key()) is some(draft) {
     traced.made_from.push(draft.version)
@@ -124,7 +124,7 @@ fn Tracer.stored_input(
     @input(names, shape, context, is_declarable)
   }
 
-  if @watch.is_on and not is_declarable and @is_changed(location) { @note_lost(found, location) }
+  if not is_declarable { @watch_lost(found, location) }
   if location.root >= 0 and @functions[@traced].leaves_alone(location.names) {
     @identities.note_steady(found, @sources.bases.of(location.rooted_key().key))
   }
@@ -186,7 +186,7 @@ fn Tracer.store(edit self, place: Place, expression: Expression) {
 fn Tracer.keep_fields(edit self, target: Referent, location: Location, stored: Traced) {
   marks = @put_stored(:stored(target.location.rooted_key()), location, stored)
   @set_stored(location, Traced { ..stored, marks })
-  @trail_store(target, stored.value)
+  @watch_store(target, stored.value)
 }
 
 fn Tracer.draft(edit self, take word: Word) -> Draft {
@@ -269,7 +269,7 @@ fn Tracer.reassign(edit self, root: Root) {
 fn Tracer.forget_words(edit self, root: Root) {
   @path.stored.retain((key, _) => key.root != root)
   @path.left_fields.retain((key, _) => key.root != root)
-  @trail_move(Location.of_variable(root, ""))
+  @watch_move(Location.of_variable(root, ""))
 }
 
 fn Tracer.new_epoch(edit self) -> Size {
@@ -283,7 +283,7 @@ fn Tracer.join_memory(edit self, junction: Junction) -> Memory {
   for cell in first.cells_beside(second) {
     a = @held_in(junction.first, cell)
     b = @held_in(junction.second, cell)
-    if @watch.is_on { @watch.mixes.note_inversions(junction.choice, a, b) }
+    @watch_sides(junction, a, b)
     joined.restore_merged(cell, @merge(junction, a, b, cell.location.label))
   }
 
@@ -300,10 +300,7 @@ fn Tracer.held_in(edit self, side: Path, cell: Cell) -> Value {
 
   first_new = @sources.size()
   found = @contents_value(contents, side.memory.epoch, cell.location, names, cell.shape)
-  if @watch.is_on {
-    @trail_read(found, first_new, side.trail, names_of([cell.location], side.links))
-  }
-
+  @watch_load_on(side, cell.location, found, first_new)
   found
 }
 

@@ -138,7 +138,7 @@ fn Tracer.note_output(edit self, output: Output, traced: Traced) {
 
   // Nothing else is remembered of such a word, so its flags are kept along with its fields.
   key = Key.of_text(target)
-  @trail_named(written_name(target), traced.value)
+  @watch_unplaced_store(target, traced.value)
   after = @put(:stored(key), :input(target), @marks_at(key), traced)
   _ = @path.left_fields.swap_remove(key)
   @path.leave_fields(key, ~after.spare)

@@ -1,7 +1,6 @@
 // Runs a function on bits instead of numbers, and records the words that it makes.
 part aliasing
 part calls
-part conditions
 part control
 part formulas
 part gotos
@@ -10,15 +9,14 @@ part loans
 part packing
 part places
 part references
-part rereads
 part switching
 part twins
-part watching
+part watch_hooks
 
 import ../bits/bases { Basis }
-import ../bits/bit { Bit, Wire }
+import ../bits/bit { Bit }
 import ../bits/comparison
-import ../bits/facts { Facts, Known, Meaning, Merge }
+import ../bits/facts { Facts, Meaning, Merge }
 import ../bits/identities { Identities, Outcome }
 import ../bits/layout { Run }
 import ../bits/operators
@@ -28,7 +26,7 @@ import ../checks/collisions { are_two_fields }
 import ../checks/exposures { BitSet, Exposed, Exposures }
 import ../checks/findings { Inspector }
 import ../checks/flags { Change, Flags, Home, Setting, Way, first_way }
-import ../checks/history { History, Join, Replacement, Traced }
+import ../checks/history { History, Join, Operands, Replacement, Traced }
 import ../checks/ledger { Finding }
 import ../checks/losses { Cause }
 import ../checks/marks { Marks }
@@ -42,9 +40,9 @@ import ../syntax {
   Place, Reads, Reference, Site, Slot, Step, Subject, Unplaced, Written,
 }
 import ../widths { Declaration }
-import ../word_layout/mixes { Flag, Holding, Mix, Mixes }
-import ../word_layout/stores { Meeting, Skip, Store, Watched }
-import ../word_layout/trails { Name, Trail, first_trail }
+import ../word_layout/stores { Skip, Watched }
+import ../word_layout/trails { Trail, first_trail }
+import ../word_layout/watch { Operation, Situation, Watch, any_word, names_of, written_name }
 import ./dependences
 import ./words { Word, Words }
 
@@ -73,16 +71,16 @@ type Frame {
   is_setter: Bool = false,  // A setter works on its caller's memory, and other helpers change none.
   variables: Map<Size, Referent> = Map(),  // What a helper's own roots stand for.
   borrowed: List<Borrowed> = [],
-  word_pointers: List<Size> = [],  // The roots of the parameters that point to a watched word.
   // These tell what one call of a helper reads and works out from what another does.
-  objects: List<Basis> = [],       // Its arguments that aren't integers or bools.
-  given: Basis = bases.nothing,    // The helper itself, and all of its arguments.
+  objects: List<Basis> = [],     // Its arguments that aren't integers or bools.
+  given: Basis = bases.nothing,  // The helper itself, and all of its arguments.
   // For a helper that changes no memory, the position in `suspended` of the way that has it.
   storing: Size? = none,
   leaving: Map<Label, List<Path>> = Map(),  // The ways that are waiting at the end of each block.
   elements: Map<FormIndex, Held> = Map(),   // Of the literals that are being worked out.
   jumps: Jumps = Jumps {},
   branches: Size = 0,  // How many that could go either way are around the running statement.
+  watched: WatchedFrame = WatchedFrame {},  // Only for `--word`.
 }
 
 type Tracer {
@@ -116,7 +114,7 @@ type Tracer {
   flag: Bit? = none,           // The condition of the innermost branch that could go either way.
   flags: Flags = Flags(),
   ended: List<Way> = [],  // The ways that have returned from the traced function, or taken a goto.
-  watch: Watch = Watch {},
+  watch: Watch? = none,   // Only for `--word`. See watch_hooks.stet.
 }
   // A finding outlasts whatever is traced after it.
   claim every method { @inspector.ledger.keeps(old @inspector.ledger) }
@@ -359,17 +357,14 @@ fn Tracer.outside_input(
   context = @context_of(outside.written)
   first_new = @sources.size()
   found = @declared_input(outside.name, shape, context, declaration)
-  @note_packer(found, outside.written.packer)
+  @watch_packer(found, outside.written.packer)
   if outside.unplaced is some(unplaced) and unplaced.written_as is some(place) {
     word = @follow(place)
-    @trail_load(found, first_new, word)
+    @watch_load(word, found, first_new)
     return @with_fields(@locate(word), found)
   }
 
-  if @watch.is_on and outside.unplaced is not none {
-    @trail_read(found, first_new, @path.trail, [written_name(text)])
-  }
-
+  if outside.unplaced is not none { @watch_unplaced_load(text, found, first_new) }
   var traced = Traced { value: found, marks: @marks_at(Key.of_text(text)) }
   if outside.formula is some(formula) {
     traced.known_as = @identify_formula(formula, operands, Outcome { name: text, value: found })
@@ -467,10 +462,7 @@ fn Tracer.combine(
 
   traced.marks = @marks_after(binary, left, right, traced)
   if collides and setting is not none { @note_setting(site, left, right, edit traced) }
-  if @watch.is_on {
-    @explain(binary, Operands { left, right, first_new }, edit traced)
-  }
-
+  @watch_operator(binary, Operands { left, right, first_new }, edit traced)
   traced
 }
 

@@ -53,7 +53,8 @@ fn Share.counted(self) -> List<Effect> {
 }
 
 fn shares_of(word: WordCode, declarations: [Declaration]) -> List<Share> {
-  traces = word.writers.map(each => tracer.watch(word.functions, each.function, declarations))
+  traces =
+    word.writers.map(each => tracer.trace_stores(word.functions, each.function, declarations))
   effects = traces.map(trace => trace.effects())
   fixed = fixed_paths(effects)
   var shares = List<Share>()
