@@ -9,7 +9,7 @@ fn Tracer.link(edit self, links: [Link]) {
     // A pointer that steps along, as in `n = n.next`, leaves its words behind for good.
     link = links[i]
     if not link.leads.any(lead => lead.place.root == link.pointer.root) { @keep_unnamed(pointer) }
-    @path.links.set(Alias.of(pointer), targets)
+    @path.storage.links.set(Alias.of(pointer), targets)
     @watch_move(pointer)
   }
 }
@@ -19,7 +19,7 @@ fn Tracer.targets(edit self, leads: [Lead]) -> List<Alias> {
   leads.flat_map(lead => {
     referent = @follow(lead.place)
     is_guess = lead.fields is not none or referent.narrowed().offset != 0
-    @path.links.aliases(@chosen(referent)).map(place => Alias {
+    @path.storage.links.aliases(@chosen(referent)).map(place => Alias {
       ..place,
       is_address: place.is_address or referent.is_address or lead.is_address,
       guess: place.guess else if is_guess { Guess { fields: lead.fields } } else { none },
@@ -29,7 +29,7 @@ fn Tracer.targets(edit self, leads: [Lead]) -> List<Alias> {
 
 // The words that were stored through a pointer are still there once it has moved on.
 fn Tracer.keep_unnamed(edit self, pointer: Location) {
-  left = @path.stored.filter((key, held) => {
+  left = @path.storage.stored.filter((key, held) => {
     key.root == pointer.root
       and not held.traced.history.is_empty()
       and Alias.of(@locations[key]).is_within(Alias.of(pointer))
@@ -39,17 +39,17 @@ fn Tracer.keep_unnamed(edit self, pointer: Location) {
     aliases = held.aliases.filter(each => each.guess is none)
     if aliases.is_empty() { continue }
     unnamed = Key { ..key, root: -@new_epoch() }
-    @path.stored[unnamed] = held.with_aliases(aliases)
+    @path.storage.stored[unnamed] = held.with_aliases(aliases)
     @locations[unnamed] = @locations[key]
   }
 }
 
 // Adds the fields that have been put in the word under other names, since it was last stored.
 fn Tracer.add_doubts(self, location: Location, edit word: Traced) {
-  stored = @storing().stored
-  if stored.is_empty() or @storing().links.is_empty() { return }
+  stored = @traced_storage().stored
+  if stored.is_empty() or @traced_storage().links.is_empty() { return }
   key = location.rooted_key()
-  aliases = @storing().links.aliases(location)
+  aliases = @traced_storage().links.aliases(location)
   since = stored.get(key)?.time else 0
   for other, held in stored {
     if held.time < since or held.traced.value.shape != word.value.shape { continue }

@@ -96,15 +96,28 @@ fn Tracer.run_helper(
   arguments: [Traced],
   borrowed: [Borrowed],
 ) -> List<Traced>? {
-  functions = @functions
-  helper = functions[call.function]
   if call.is_setter { @steps += 1 }
+  frame = @frame_for(call, arguments, borrowed)
+  outer_frame = replace(edit @frame, frame)
+  @calls.push(call.site)
+  first_setting = @flags.settings.size
+  @enter_helper(arguments)
+  @run_function()
+  @forget_own_variables(call)
+  @flags.drop_locals(first_setting, @calls.size)
+  results = @leave_helper()
+  @frame = outer_frame
+  @calls.truncate(@calls.size - 1)
+  results
+}
 
+fn Tracer.frame_for(edit self, call: Call, arguments: [Traced], borrowed: [Borrowed]) -> Frame {
+  functions = @functions
   variables = Map.of(call.references, each => (each.parameter, @refer(each)))
   objects = @objects(call, variables.values())
-  given = objects + [@sources.bases.of(helper.site.text)] + @bases_of(arguments)
+  given = objects + [@sources.bases.of(functions[call.function].site.text)] + @bases_of(arguments)
   storing: Size? = if call.is_setter { none } else { @frame.storing else @suspended.size }
-  frame = Frame {
+  Frame {
     function: call.function,
     is_setter: call.is_setter,
     is_packing: @is_packing(call),
@@ -115,83 +128,52 @@ fn Tracer.run_helper(
     storing,
     watched: @watch_frame(call),
   }
+}
 
-  outer_frame = replace(edit @frame, frame)
-  @calls.push(call.site)
-  first_setting = @flags.settings.size
-  @hand_over()
-  for i, slot in helper.parameters { @set(slot, arguments[i]) }
-  @run_function()
+// Begins the way of the helper whose frame is the running one, and suspends its caller's.
+fn Tracer.enter_helper(edit self, arguments: [Traced]) {
+  epoch = @new_epoch()
+  var inner = @path.suspend(@frame.is_setter, epoch)
+  for i, slot in @borrowed_slots() {
+    inner.locals[slot] = @path.locals[@frame.borrowed[i].callers_slot]
+  }
 
-  // The helper's own variables end here, and so do the words and second names that they lead to.
+  @suspended.push(replace(edit @path, inner))
+  functions = @functions
+  for i, slot in functions[@frame.function].parameters { @set(slot, arguments[i]) }
+}
+
+// They end with the call, and so do the words and second names that they lead to.
+fn Tracer.forget_own_variables(edit self, call: Call) {
   for root, referent in copy @frame.variables {
     if not call.references.any(each => each.parameter == root) {
       @forget_words(referent.location.root)
-      @path.links.forget(referent.location.root)
+      @path.storage.links.forget(referent.location.root)
     }
   }
+}
 
+// Goes back to the caller's way, and returns the helper's results if they're known.
+fn Tracer.leave_helper(edit self) -> List<Traced>? {
   // A deferred call may recover from a panic, so the ways that returned needn't be all of them.
-  var outer = @suspended.pop() else panic("hand_over pushed it")
-  if @path.is_reachable { (outer.way, outer.trail) = (@path.way, @path.trail) }
-  @flags.drop_locals(first_setting, @calls.size)
+  has_returned = @path.is_reachable and not @function().has_defer
   var results: List<Traced>? = none
-  if @path.is_reachable and not helper.has_defer {
-    results = helper.results.map(slot => @read_local(slot))
-    @take_back(edit outer)
-  } else {
-    outer.exposures = @path.exposures
-    if call.is_setter {
-      swap(edit outer.stored, edit @path.stored)
-      swap(edit outer.links, edit @path.links)
-      swap(edit outer.left_fields, edit @path.left_fields)
+  var caller = @suspended.pop() else panic("enter_helper pushed it")
+  if has_returned {
+    results = @function().results.map(slot => @read_local(slot))
+    if @frame.is_setter {
+      for i, slot in @borrowed_slots() {
+        caller.locals[@frame.borrowed[i].callers_slot] = @path.locals[slot]
+      }
     }
-
-    @end_path()
   }
 
-  @frame = outer_frame
-  @calls.truncate(@calls.size - 1)
-  @path = outer
+  caller.resume(edit @path, @frame.is_setter, has_returned)
+  if not has_returned { @end_path() }
+
+  // What a helper has replaced among its own words may still turn up in its caller.
+  for each in replace(edit @path, caller).overwrites.waiting { @wait(each) }
   results
-}
-
-// Begins a helper's way, and suspends the caller's. The helper gets the caller's facts, and may add
-// to them. A setter takes its memory too.
-fn Tracer.hand_over(edit self) {
-  inner = Path { memory: Memory(@new_epoch()), facts: @path.facts, way: @path.way }
-  var outer = replace(edit @path, inner)
-  @path.trail = outer.trail
-  swap(edit outer.exposures, edit @path.exposures)
-  if @frame.is_setter { swap_memory(edit outer, edit @path) }
-  for i, slot in @borrowed_slots() {
-    @path.locals[slot] = outer.locals[@frame.borrowed[i].callers_slot]
-  }
-
-  @suspended.push(outer)
-}
-
-fn Tracer.take_back(edit self, edit outer: Path) {
-  swap(edit outer.facts, edit @path.facts)
-  swap(edit outer.exposures, edit @path.exposures)
-  if @frame.is_setter {
-    swap_memory(edit outer, edit @path)
-    for i, slot in @borrowed_slots() {
-      outer.locals[@frame.borrowed[i].callers_slot] = @path.locals[slot]
-    }
-  } else {
-    for each in replace(edit @path.overwrites, outer.overwrites).waiting { @wait(each) }
-    outer.overwrites = @path.overwrites
-  }
-}
-
-fn swap_memory(edit a: Path, edit b: Path) {
-  swap(edit a.memory, edit b.memory)
-  swap(edit a.unfinished, edit b.unfinished)
-  swap(edit a.stored, edit b.stored)
-  swap(edit a.links, edit b.links)
-  swap(edit a.left_fields, edit b.left_fields)
-  swap(edit a.overwrites, edit b.overwrites)
 }
 
 // Only the traced function's own call shows what that function is packing.

@@ -5,27 +5,6 @@ part of tracer
 const most_passes = 65  // One for each bit of the widest word, and one to find that the loop ends.
 const most_steps = 100_000
 
-// What's known at one point, on all of the ways that get there.
-type Path {
-  is_reachable: Bool = true,
-  locals: Map<Slot, Frozen<Held>> = Map(),  // The facts are applied when these are read.
-  facts: Facts = Facts(),
-  memory: Memory = Memory(0),
-  unfinished: Map<Key, Draft> = Map(),
-  // What each location was last given. It outlasts the memory's knowledge of the bits.
-  stored: Map<Key, Frozen<Held>> = Map(),
-  links: Links = Links(),
-  // Where stored words had fields when code that isn't followed last ran.
-  left_fields: Map<Key, u64> = Map(),
-  exposures: Exposures = Exposures(),
-  overwrites: Overwrites = Overwrites(),
-  way: Way = first_way,
-  trail: Trail = first_trail,  // Only for `--word`.
-}
-
-// Whether a run where the sources have these values may be on this way.
-spec fn Path.admits(self, sources: [u64]) -> Bool { @is_reachable and @facts.hold(sources) }
-
 // Goes on where the condition is one, and returns the way where it's zero.
 fn Tracer.fork(edit self, condition: Bit) -> Path {
   // Each run goes on by the way that it really takes, and all that's assumed there is true of it.
@@ -231,14 +210,8 @@ fn Tracer.join(edit self, take first: Path, is_return: Bool = false) {
   choice = first.facts.contrast_with(second.facts)
   junction = Junction { first, second, choice }
   @path.facts = first.facts.shared_with(second.facts)
-  @path.memory = @join_memory(junction)
+  @join_storage(junction)
   @watch_join(junction)
-  @path.unfinished = @join_unfinished(junction, first.unfinished, second.unfinished)
-  @path.stored = @join_stored(junction)
-  @path.links = first.links
-  @path.links.add(second.links)
-  @path.left_fields = first.left_fields
-  @path.add_left_fields(second.left_fields)
   @path.exposures = first.exposures.shared_with(second.exposures)
   @path.overwrites = first.overwrites.shared_with(second.overwrites)
   results = copy @function().results

@@ -107,12 +107,12 @@ fn Tracer.subject(edit self, place: Place, is_slice: Bool) -> Value {
   way: List<Changed> = [Changed.unnamed, Changed.variable(location.root)]
     + location.names[1..].map(name => Changed.field(name))
   version = "{way.map(each => @changes.get(each) else 0)} {referent.part else 0}"
-  own_epoch = if location.root < 0 { @path.memory.epoch } else { 0 }
+  own_epoch = if location.root < 0 { @path.storage.memory.epoch } else { 0 }
 
   // A lease outlasts an assignment to a string or a table, though a struct's copy doesn't get that.
   lease = if is_slice { 0 } else { referent.lease?.id else 0 }
   @identities.of_subject(
-    "{location.key} {version} {@storing().memory.epoch} {own_epoch} {lease}",
+    "{location.key} {version} {@traced_storage().memory.epoch} {own_epoch} {lease}",
     "{location.rooted_key().key} {version}",
     edit @sources,
   )

@@ -44,9 +44,9 @@ fn Tracer.land(edit self, label: Label) {
   @frame.jumps.landed.add(label)
   arrivals = (@frame.jumps.ways.get(label) else []) + [@path]
   @disturb()
-  left_fields = copy @path.left_fields
+  left_fields = copy @path.storage.left_fields
   @end_path()
-  @path = Path { memory: Memory(@new_epoch()), left_fields }
+  @path = Path { storage: Storage { memory: Memory(@new_epoch()), left_fields } }
   slots: List<Slot> = List.filled_by(@function().locals.size, slot => slot) + @borrowed_slots()
   @forget(slots)
   for arrival in arrivals { @carry_fields(arrival, slots) }

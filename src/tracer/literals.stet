@@ -35,14 +35,14 @@ fn Tracer.begin(edit self, fresh: Fresh) {
     region.put(word, values[i].value)
   }
 
-  @path.memory.begin(region)
+  @path.storage.memory.begin(region)
 }
 
 // In a loop, what's known of the variable may be of the one that an earlier pass declared.
 fn Tracer.declare(edit self, root: Root, fresh: Fresh) {
   is_zero = fresh.elements.is_empty() and fresh.unknown.is_empty()
-  may_be_read = not is_zero and @declared.get(root) == @path.memory.epoch
-  if may_be_read or @path.memory.has_stores_in(root) { @forget_memory() }
-  @declared[root] = @path.memory.epoch
+  may_be_read = not is_zero and @declared.get(root) == @path.storage.memory.epoch
+  if may_be_read or @path.storage.memory.has_stores_in(root) { @forget_memory() }
+  @declared[root] = @path.storage.memory.epoch
   @forget_words(root)
 }

@@ -171,8 +171,8 @@ fn Tracer.set_stored(edit self, location: Location, take traced: Traced) {
   @expose(traced)
   traced.history.store()
   key = location.rooted_key()
-  held = @hold(traced, own_bits(@path.stored.get(key)), location.label)
-  @path.stored[key] = held.with_aliases(@path.links.aliases(location))
+  held = @hold(traced, own_bits(@path.storage.stored.get(key)), location.label)
+  @path.storage.stored[key] = held.with_aliases(@path.storage.links.aliases(location))
   @locations[key] = location
 }
 
@@ -235,20 +235,20 @@ fn Tracer.unknown_word(self, bits: Value, known: History, marks: Marks) -> Froze
 // Gives what a loop sets the fields that one of its passes may have left there.
 fn Tracer.carry_fields(edit self, after_pass: Path, assigned: [Slot]) {
   if not (@path.is_reachable and after_pass.is_reachable) { return }
-  @path.add_left_fields(after_pass.left_fields)
-  @path.links.add(after_pass.links)
+  @path.storage.add_left_fields(after_pass.storage.left_fields)
+  @path.storage.links.add(after_pass.storage.links)
   for slot in assigned {
     left = after_pass.locals.get(slot) else continue
     before = @path.locals.get(slot) else continue
     @path.locals[slot] = @carried(before, left, after_pass.exposures)
   }
 
-  for key, left in after_pass.stored {
-    before =
-      @path.stored.get(key) else @unknown_word(left.traced.value, History(), Marks.of_input())
+  for key, left in after_pass.storage.stored {
+    before = @path.storage.stored.get(key)
+      else @unknown_word(left.traced.value, History(), Marks.of_input())
     if before != left {
       aliases = left.aliases + before.aliases
-      @path.stored[key] = @carried(before, left, after_pass.exposures).with_aliases(aliases)
+      @path.storage.stored[key] = @carried(before, left, after_pass.exposures).with_aliases(aliases)
     }
   }
 }

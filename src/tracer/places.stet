@@ -4,9 +4,9 @@ part of tracer
 // A stored word that's still to be drawn.
 data Draft { word: Word, version: Size }
 
-// The way that has the traced function's memory.
-fn Tracer.storing(self) -> read Path {
-  if @frame.storing is some(at) { @suspended[at] } else { @path }
+// That's the running function's own, unless it's a helper that changes no memory.
+fn Tracer.traced_storage(self) -> read Storage {
+  if @frame.storing is some(at) { @suspended[at].storage } else { @path.storage }
 }
 
 fn Tracer.load(edit self, load: Load, expression: Expression) -> Traced {
@@ -34,12 +34,13 @@ fn Tracer.load(edit self, load: Load, expression: Expression) -> Traced {
 
   @watch_load(word, found, first_new)
   var traced = @with_fields(location, found)
-  if not load.is_unordered and @storing().unfinished.get(location.rooted_key()) is some(draft) {
+  if not load.is_unordered
+      and @traced_storage().unfinished.get(location.rooted_key()) is some(draft) {
     traced.made_from.push(draft.version)
   }
 
   // A helper's own literal holds nothing that it hasn't taken in already.
-  if not @path.memory.has_made(location) { @note_intake(expression.site, traced) }
+  if not @path.storage.memory.has_made(location) { @note_intake(expression.site, traced) }
   traced
 }
 
@@ -59,17 +60,17 @@ fn Tracer.with_fields(self, location: Location, found: Value) -> Traced {
 // Also returns the epoch that the answer is for. A helper that changes no memory reads its
 // caller's, but may still point a variable of its own somewhere else.
 fn Tracer.look(self, location: Location, shape: Shape) -> (Contents, Size) {
-  contents = @storing().memory.look(location, shape)
+  contents = @traced_storage().memory.look(location, shape)
   if @frame.storing is not none and location.root < 0 and contents is :untouched | :uncertain {
-    (@path.memory.look(location, shape), @path.memory.epoch)
+    (@path.storage.memory.look(location, shape), @path.storage.memory.epoch)
   } else {
-    (contents, @storing().memory.epoch)
+    (contents, @traced_storage().memory.epoch)
   }
 }
 
 fn Tracer.history_at(self, location: Location, found: Value) -> History {
   key = location.rooted_key()
-  held = @path.stored.get(key) else @storing().stored.get(key) else return History()
+  held = @path.storage.stored.get(key) else @traced_storage().stored.get(key) else return History()
   known = @recall(held.value, @path.exposures).history
   if found == held.traced.value { known } else { known.blurred() }
 }
@@ -151,7 +152,8 @@ fn Tracer.is_changed(self, location: Location) -> Bool {
 }
 
 fn Tracer.may_have_changed(self, unplaced: Unplaced) -> Bool {
-  (unplaced.is_unordered or @path.memory.epoch != 0) and @functions[@traced].changes(unplaced.names)
+  (unplaced.is_unordered or @path.storage.memory.epoch != 0)
+    and @functions[@traced].changes(unplaced.names)
 }
 
 // A word is built up by several stores, so it isn't drawn until something else could read it.
@@ -161,7 +163,7 @@ fn Tracer.store(edit self, place: Place, expression: Expression) {
   location = @locate(target)
   traced = stored.value
   @keep_fields(target, location, stored)
-  @path.memory.store(location, traced)
+  @path.storage.memory.store(location, traced)
   @store_twin(target, location, traced)
 
   word = Word {
@@ -174,12 +176,12 @@ fn Tracer.store(edit self, place: Place, expression: Expression) {
   }
 
   key = location.rooted_key()
-  if @path.unfinished.swap_remove(key) is some(earlier)
+  if @path.storage.unfinished.swap_remove(key) is some(earlier)
       and not stored.made_from.has(earlier.version) {
     @finish_word(earlier.word)
   }
 
-  @path.unfinished[key] = @draft(word)
+  @path.storage.unfinished[key] = @draft(word)
 }
 
 // `location` is the one that's chosen for the target.
@@ -207,14 +209,14 @@ fn Tracer.finish_word(edit self, word: Word) {
 
 // Code that isn't followed may now read or write any memory.
 fn Tracer.disturb(edit self) {
-  for key, held in replace(edit @path.stored, Map()) { @give_away(key, held.value) }
+  for key, held in replace(edit @path.storage.stored, Map()) { @give_away(key, held.value) }
   @forget_memory()
 }
 
 // It may write any, but the words that it can't read keep their fields.
 fn Tracer.run_unseen(edit self, reads: Reads) {
   if reads != Reads { variables: [], fields: [], runs: [] } {
-    for key, held in copy @path.stored {
+    for key, held in copy @path.storage.stored {
       route = @route_to([Alias.of(@locations[key])] + held.aliases)
       if @readers.may_read(reads, route, @functions) { @give_word(key) }
     }
@@ -238,7 +240,7 @@ fn Tracer.route_to(self, word: [Alias]) -> Route {
 // A call is given a variable's value, which may be a copy of a stored word. Exposing it frees that
 // word's fields, but not its constants.
 fn Tracer.give_copy(edit self, given: Value) {
-  copied = @path.stored.filter_map((key, held) => {
+  copied = @path.storage.stored.filter_map((key, held) => {
     has_constants = held.traced.marks.flagged & ~held.traced.marks.spare != 0
     if has_constants and @path.facts.refine(held.traced.value) == given { key } else { none }
   })
@@ -247,18 +249,18 @@ fn Tracer.give_copy(edit self, given: Value) {
 }
 
 fn Tracer.give_word(edit self, key: Key) {
-  held = @path.stored.swap_remove(key) else panic("it's one of those that are stored")
+  held = @path.storage.stored.swap_remove(key) else panic("it's one of those that are stored")
   @give_away(key, held.value)
 }
 
 fn Tracer.give_away(edit self, key: Key, word: Held) {
   @expose(word.traced, is_given: true)
-  @path.leave_fields(key, word.traced.marks.fields())
+  @path.storage.leave_fields(key, word.traced.marks.fields())
 }
 
 fn Tracer.forget_memory(edit self) {
-  for _, draft in replace(edit @path.unfinished, Map()) { @finish_word(draft.word) }
-  @path.memory = Memory(@new_epoch())
+  for _, draft in replace(edit @path.storage.unfinished, Map()) { @finish_word(draft.word) }
+  @path.storage.memory = Memory(@new_epoch())
 }
 
 fn Tracer.reassign(edit self, root: Root) {
@@ -267,8 +269,8 @@ fn Tracer.reassign(edit self, root: Root) {
 }
 
 fn Tracer.forget_words(edit self, root: Root) {
-  @path.stored.retain((key, _) => key.root != root)
-  @path.left_fields.retain((key, _) => key.root != root)
+  @path.storage.stored.retain((key, _) => key.root != root)
+  @path.storage.left_fields.retain((key, _) => key.root != root)
   @watch_move(Location.of_variable(root, ""))
 }
 
@@ -277,8 +279,19 @@ fn Tracer.new_epoch(edit self) -> Size {
   @epochs
 }
 
+fn Tracer.join_storage(edit self, junction: Junction) {
+  (first, second) = (junction.first.storage, junction.second.storage)
+  @path.storage.memory = @join_memory(junction)
+  @path.storage.unfinished = @join_unfinished(junction, first.unfinished, second.unfinished)
+  @path.storage.stored = @join_stored(junction)
+  @path.storage.links = first.links
+  @path.storage.links.add(second.links)
+  @path.storage.left_fields = first.left_fields
+  @path.storage.add_left_fields(second.left_fields)
+}
+
 fn Tracer.join_memory(edit self, junction: Junction) -> Memory {
-  (first, second) = (junction.first.memory, junction.second.memory)
+  (first, second) = (junction.first.storage.memory, junction.second.storage.memory)
   var joined = first.shared_with(second, @new_epoch())
   for cell in first.cells_beside(second) {
     a = @held_in(junction.first, cell)
@@ -291,7 +304,7 @@ fn Tracer.join_memory(edit self, junction: Junction) -> Memory {
 }
 
 fn Tracer.held_in(edit self, side: Path, cell: Cell) -> Value {
-  contents = side.memory.look(cell.location, cell.shape)
+  contents = side.storage.memory.look(cell.location, cell.shape)
   names: List<Str> = if @frame.is_setter and cell.location.root >= 0 {
     []
   } else {
@@ -299,14 +312,14 @@ fn Tracer.held_in(edit self, side: Path, cell: Cell) -> Value {
   }
 
   first_new = @sources.size()
-  found = @contents_value(contents, side.memory.epoch, cell.location, names, cell.shape)
+  found = @contents_value(contents, side.storage.memory.epoch, cell.location, names, cell.shape)
   @watch_load_on(side, cell.location, found, first_new)
   found
 }
 
 // The memory has to be joined first.
 fn Tracer.join_stored(edit self, junction: Junction) -> Map<Key, Frozen<Held>> {
-  (first, second) = (junction.first.stored, junction.second.stored)
+  (first, second) = (junction.first.storage.stored, junction.second.storage.stored)
   var joined = Map<Key, Frozen<Held>>()
   for side in [first, second] {
     for key, held in side {
@@ -332,8 +345,11 @@ fn Tracer.join_stored(edit self, junction: Junction) -> Map<Key, Frozen<Held>> {
 // Once a call has left the bits unknown, only the words that were stored show where the ways
 // differ. `either` is one of those.
 fn Tracer.merged_word(edit self, junction: Junction, key: Key, either: Value) -> Value {
-  if @path.memory.cells.get(@locations[key].key)?.value is some(known) { return known.value }
-  sides = [junction.first.stored.get(key), junction.second.stored.get(key)]
+  if @path.storage.memory.cells.get(@locations[key].key)?.value is some(known) {
+    return known.value
+  }
+
+  sides = [junction.first.storage.stored.get(key), junction.second.storage.stored.get(key)]
   if sides.all(side => side is none or side?.traced.history.is_empty() == true) { return either }
   label = copy @locations[key].label
   words =

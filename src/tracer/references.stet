@@ -123,7 +123,7 @@ fn unbound(place: Place) -> Referent {
 fn Tracer.root_of(edit self, variable: Place) -> Root { @variable(variable).location.root }
 
 fn Tracer.settled(self, referent: Referent) -> Location {
-  if referent.lease is some(lease) and lease.epoch != @storing().memory.epoch {
+  if referent.lease is some(lease) and lease.epoch != @traced_storage().memory.epoch {
     referent.location.moved(lease.id)
   } else {
     referent.location
@@ -187,7 +187,7 @@ fn Tracer.refer(edit self, reference: Reference) -> Referent {
   }
 
   part: Size? = if reference.is_part { @new_epoch() } else { passed.part }
-  epoch: Size? = if reference.is_unordered { none } else { @storing().memory.epoch }
+  epoch: Size? = if reference.is_unordered { none } else { @traced_storage().memory.epoch }
   lease: Lease? = if reference.is_fixed { passed.lease } else { Lease { id: @new_epoch(), epoch } }
   passed.with_twin(each => Referent {
     location: if reference.is_fixed { each.location } else { @settled(each) },

@@ -119,14 +119,14 @@ fn Tracer.put_local(edit self, slot: Slot, traced: Traced) -> Marks {
 
 // The memory mustn't have the word yet.
 fn Tracer.put_stored(edit self, home: Home, location: Location, traced: Traced) -> Marks {
-  contained: Contained = match @path.memory.look(location, traced.value.shape) {
+  contained: Contained = match @path.storage.memory.look(location, traced.value.shape) {
     :known(before) => :bits(before.value)
     :zero | :untouched | :uncertain => :input(location.label)
   }
 
   key = location.rooted_key()
   before = @marks_at(key)
-  _ = @path.left_fields.swap_remove(key)
+  _ = @path.storage.left_fields.swap_remove(key)
   @put(home, contained, before, traced)
 }
 
@@ -140,15 +140,15 @@ fn Tracer.note_output(edit self, output: Output, traced: Traced) {
   key = Key.of_text(target)
   @watch_unplaced_store(target, traced.value)
   after = @put(:stored(key), :input(target), @marks_at(key), traced)
-  _ = @path.left_fields.swap_remove(key)
-  @path.leave_fields(key, ~after.spare)
+  _ = @path.storage.left_fields.swap_remove(key)
+  @path.storage.leave_fields(key, ~after.spare)
 }
 
 // Frees the flags that exposures don't show: those in a word that has no location, and the constant
 // that `if on { w |= 4; out <- w }` sends.
 fn Tracer.note_sent(edit self, word: Expression) {
   if @form(word) is :outside(_) {
-    _ = @path.left_fields.swap_remove(Key.of_text(word.site.text))
+    _ = @path.storage.left_fields.swap_remove(Key.of_text(word.site.text))
   }
 
   :local(slot) = @form(word) else return
@@ -158,24 +158,14 @@ fn Tracer.note_sent(edit self, word: Expression) {
 }
 
 fn Tracer.marks_at(self, key: Key) -> Marks {
-  var found = if @storing().stored.get(key) is some(held) {
+  var found = if @traced_storage().stored.get(key) is some(held) {
     @recall(held.value, @path.exposures).marks
   } else {
     Marks.of_input()
   }
 
-  found.spare &= ~(@storing().left_fields.get(key) else 0)
+  found.spare &= ~(@traced_storage().left_fields.get(key) else 0)
   found
-}
-
-// A call that isn't followed most likely leaves these where they are, so a flag would replace them.
-// A setter's own variables are left out, since each of its calls has new ones.
-fn Path.leave_fields(edit self, key: Key, positions: u64) {
-  if positions != 0 and key.root >= 0 { @left_fields.get_or_insert(key, 0) |= positions }
-}
-
-fn Path.add_left_fields(edit self, others: Map<Key, u64>) {
-  for key, positions in others { @leave_fields(key, positions) }
 }
 
 // A way that breaks out of a loop may have been through whole passes first.
@@ -188,10 +178,10 @@ fn Tracer.after_earlier_passes(self, leaver: Path, after_pass: Path, assigned: [
     carried.locals[slot] = held.with_marks(held.traced.marks.merged(left.marks))
   }
 
-  carried.add_left_fields(after_pass.left_fields)
-  for key, left in after_pass.stored {
-    if leaver.stored.get(key) == left { continue }
-    carried.leave_fields(key, ~@recall(left.value, after_pass.exposures).marks.spare)
+  carried.storage.add_left_fields(after_pass.storage.left_fields)
+  for key, left in after_pass.storage.stored {
+    if leaver.storage.stored.get(key) == left { continue }
+    carried.storage.leave_fields(key, ~@recall(left.value, after_pass.exposures).marks.spare)
   }
 
   carried

@@ -7,6 +7,7 @@ part gotos
 part literals
 part loans
 part packing
+part paths
 part places
 part references
 part switching

@@ -23,7 +23,7 @@ fn Referent.by_both(self, pick: Pick, step: fn(Referent, Index) -> Referent) -> 
 fn Tracer.chosen(self, referent: Referent) -> Location {
   plain = @settled(referent)
   narrowed = @settled((referent.twin else return plain).value)
-  stored = @storing().stored
+  stored = @traced_storage().stored
   is_narrowed = not stored.has(plain.rooted_key())
     and (stored.has(narrowed.rooted_key()) or narrowed.label != plain.label)
   if is_narrowed { narrowed } else { plain }
@@ -38,7 +38,8 @@ fn Tracer.locate(edit self, referent: Referent) -> Location {
     is_elsewhere = key != location.rooted_key() and names.has(twin.other.rooted_key())
 
     // b[3] is only sure to be b[i] while the two are known to hold the same.
-    if is_elsewhere and (twin.is_narrowed or @path.memory.are_alike(twin.kept, twin.other)) {
+    if is_elsewhere
+        and (twin.is_narrowed or @path.storage.memory.are_alike(twin.kept, twin.other)) {
       key
     } else {
       none
@@ -51,8 +52,8 @@ fn Tracer.locate(edit self, referent: Referent) -> Location {
 
 fn Tracer.move_word(edit self, from: Key, to: Location) {
   key = to.rooted_key()
-  moved = @path.stored.swap_remove(from) else return
-  @path.stored[key] = if @path.stored.swap_remove(key) is some(held) {
+  moved = @path.storage.stored.swap_remove(from) else return
+  @path.storage.stored[key] = if @path.storage.stored.swap_remove(key) is some(held) {
     aliases = held.aliases + moved.aliases
     @carried(held, moved, @path.exposures).with_aliases(aliases)
   } else {
@@ -60,8 +61,9 @@ fn Tracer.move_word(edit self, from: Key, to: Location) {
   }
 
   @locations[key] = to
-  if not @path.unfinished.has(key) and @path.unfinished.swap_remove(from) is some(draft) {
-    @path.unfinished[key] = draft
+  if not @path.storage.unfinished.has(key)
+      and @path.storage.unfinished.swap_remove(from) is some(draft) {
+    @path.storage.unfinished[key] = draft
   }
 }
 
@@ -75,6 +77,6 @@ fn Tracer.store_twin(edit self, referent: Referent, kept: Location, stored: Valu
   plain = @settled(referent)
   is_narrowed = kept.key != plain.key
   other = if is_narrowed { plain } else { @settled(twin.value) }
-  @path.memory.restore(other, stored)
+  @path.storage.memory.restore(other, stored)
   @twins[kept.rooted_key()] = Twin { other, kept, is_narrowed }
 }

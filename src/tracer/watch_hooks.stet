@@ -196,16 +196,21 @@ fn note_arrivals(edit watch: Watch, arrival: Path, start: Path, slots: [Slot]) {
 // Memory. A value that's read is only fresh if its source is `first_new` or later.
 
 fn Tracer.watch_load(edit self, word: Referent, found: Value, first_new: Size) {
-  @watch?.note_read(found, first_new, @path.trail, names_of(@locations_of(word), @storing().links))
+  @watch?.note_read(
+    found,
+    first_new,
+    @path.trail,
+    names_of(@locations_of(word), @traced_storage().links),
+  )
 }
 
 // For what one of two ways that meet has in a location.
 fn Tracer.watch_load_on(edit self, side: Path, location: Location, found: Value, first_new: Size) {
-  @watch?.note_read(found, first_new, side.trail, names_of([location], side.links))
+  @watch?.note_read(found, first_new, side.trail, names_of([location], side.storage.links))
 }
 
 fn Tracer.watch_store(edit self, target: Referent, stored: Value) {
-  @watch?.note_store(edit @path.trail, @locations_of(target), @path.links, stored)
+  @watch?.note_store(edit @path.trail, @locations_of(target), @path.storage.links, stored)
 }
 
 // These two are for a word that's only known by how it's written, such as `find().w`.
