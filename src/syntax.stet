@@ -12,6 +12,12 @@ pub data Site { file: Size, line: Size, column: Size, text: Text }
 
 pub fn Site.locate(self, file_names: [Text]) -> Text { "{file_names[@file]}:{@line}:{@column}" }
 
+// What goes wrong inside a helper is reported at its call, since the arguments are the cause.
+pub fn blame(calls: [Site], site: Site) -> Site {
+  call = calls.first() else return site
+  Site { ..call, text: "{call.text}, which runs {site.text}" }
+}
+
 // A variable's position in its function's `locals`.
 pub type Slot = Size
 

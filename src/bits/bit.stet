@@ -2,6 +2,8 @@
 
 pub type Position = Int where 0 <= it < 64
 
+pub fn is_set(mask: u64, at: Position) -> Bool { (mask >> at) & 1 == 1 }
+
 // One bit of a source, which is a number that the traced code doesn't fix, such as a parameter.
 pub data Wire { source: Size, index: Position, is_inverted: Bool = false }
 
@@ -22,8 +24,8 @@ pub spec fn describes(bit: Bit, sources: [u64], actual: Bool) -> Bool {
   }
 }
 
-pub fn Bit.of(is_set: Bool) -> Bit {
-  if is_set { :one } else { :zero }
+pub fn Bit.of(is_one: Bool) -> Bit {
+  if is_one { :one } else { :zero }
 }
 
 pub fn Bit.is_fixed(self) -> Bool { self is :zero | :one }

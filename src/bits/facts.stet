@@ -1,5 +1,5 @@
 // What the conditions on the way to some point say about the sources' bits.
-import ./bit { Bit, Wire, describes }
+import ./bit { Bit, Wire, describes, is_set }
 import ./comparison { Relation, go_compare }
 import ./value { Value, stands_for }
 
@@ -65,8 +65,8 @@ pub fn Facts.refine_bit(self, traced: Bit) -> Bit {
   // Names the wire that zeros are about.
   prove @say_one(wire.inverted()) or not @say_one(wire.inverted())
   known = @by_source.get(wire.source) else return traced
-  if (known.ones >> wire.index) & 1 == 1 { return Bit.of(not wire.is_inverted) }
-  if (known.zeros >> wire.index) & 1 == 1 { Bit.of(wire.is_inverted) } else { traced }
+  if is_set(known.ones, wire.index) { return Bit.of(not wire.is_inverted) }
+  if is_set(known.zeros, wire.index) { Bit.of(wire.is_inverted) } else { traced }
 }
 
 pub fn Facts.refine(self, traced: Value) -> Value {
@@ -208,7 +208,7 @@ pub fn Facts.contrast_with(self, other: Facts) -> Bit {
     opposed = mine.ones & theirs.zeros | mine.zeros & theirs.ones
     if opposed == 0 { continue }
     index = opposed.trailing_zeros()
-    wire = Wire { source, index, is_inverted: ((mine.zeros & theirs.ones) >> index) & 1 == 1 }
+    wire = Wire { source, index, is_inverted: is_set(mine.zeros & theirs.ones, index) }
     prove @say_one(wire) and other.say_one(wire.inverted())
     return :input(wire)
   }

@@ -1,5 +1,5 @@
 // Groups a word's bits into the fields that a diagram shows.
-import ./bit { Bit }
+import ./bit { Bit, is_set }
 
 // Neighboring bits that belong together. `first` is the lowest. The others are the same bit again
 // if the run `repeats`, and otherwise the next bits of the same source.
@@ -111,7 +111,7 @@ pub fn spans(marks: [Bool; 64], a: [Bit; 64], b: [Bit; 64]) -> List<Span> {
 // The runs of ones in a mask.
 pub fn spans_in(mask: u64) -> List<Span> {
   var marks = [false; 64]
-  for at in 0..64 { marks[at] = (mask >> at) & 1 == 1 }
+  for at in 0..64 { marks[at] = is_set(mask, at) }
   spans(marks, [Bit.zero; 64], [Bit.zero; 64])
 }
 

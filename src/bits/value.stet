@@ -1,6 +1,6 @@
 // What is known about each bit of a Go integer or bool, and the operations that move or mask bits.
 import masks
-import ./bit { Bit, Wire, describes }
+import ./bit { Bit, Wire, describes, is_set }
 
 // The Go types whose values are traced. `int`, `uint` and `uintptr` are read as one of these.
 pub table Shape | width: Int | is_signed: Bool {
@@ -95,7 +95,7 @@ pub fn Value.constant(shape: Shape, n: u64) -> Value {
   claim every sources: [u64] { describe_all(result.bits, sources, go_convert(n, shape)) }
 
   var bits = [Bit.zero; 64]
-  for i in 0..64 { bits[i] = Bit.of((n >> i) & 1 == 1) }
+  for i in 0..64 { bits[i] = Bit.of(is_set(n, i)) }
   Value.of(shape, bits)
 }
 

@@ -1,5 +1,5 @@
 // The bits that have been sent, stored or passed to a call on the way to some point, and when.
-import ../bits/bit { Bit }
+import ../bits/bit { Bit, is_set }
 
 // `in_words` leaves out the bits that a call was only given as they came, and not as a word's
 // fields.
@@ -26,7 +26,7 @@ pub fn BitSet.of(bits: [Bit]) -> BitSet {
 pub fn BitSet.is_empty(self) -> Bool { @by_source.is_empty() }
 
 pub fn BitSet.has(self, wanted: Bit) -> Bool {
-  wanted is :input(wire) and (@of_source(wire.source) >> wire.index) & 1 == 1
+  wanted is :input(wire) and is_set(@of_source(wire.source), wire.index)
 }
 
 fn BitSet.of_source(self, source: Size) -> u64 { @by_source.get(source) else 0 }

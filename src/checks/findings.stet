@@ -235,9 +235,7 @@ fn in_order(first: [Finding], second: [Finding]) -> List<Finding> {
 }
 
 fn loss_message(loss: Loss, sources: Sources) -> Text {
-  var marks = [false; 64]
-  for at in 0..64 { marks[at] = (loss.lost >> at) & 1 == 1 }
-  stretches = layout.spans(marks, [Bit.zero; 64], [Bit.zero; 64]).reversed()
+  stretches = layout.spans_in(loss.lost).reversed()
   parts = stretches.map(each => sources.at(loss.source).part(each.low, each.width))
   "no word gets {parts.join(", ")}"
 }

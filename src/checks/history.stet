@@ -1,6 +1,6 @@
 // Remembers which fields were joined into a word. Its bits can't show that once a mask has cleared
 // them, and the next field that goes there would seem to have the place to itself.
-import ../bits/bit { Bit, Position, Wire }
+import ../bits/bit { Bit, Position, Wire, is_set }
 import ../bits/value { Value }
 import ./exposures { Exposed }
 import ./marks { Marks }
@@ -57,8 +57,6 @@ pub data Operands { left: read Traced, right: read Traced, first_new: Size }
 
 // A position where a field was cleared, and another was then joined in.
 pub data Replacement { at: Position, earlier: FieldBit, later: FieldBit }
-
-fn is_set(mask: u64, at: Position) -> Bool { (mask >> at) & 1 == 1 }
 
 fn varying(traced: Value) -> u64 { traced.mask_of(each => not each.is_fixed()) }
 

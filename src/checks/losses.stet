@@ -2,7 +2,7 @@
 //
 // Dropping bits is no fault in itself, as in `byte(w>>8), byte(w)`. So each cut is kept until the
 // function ends, and only counts if the bits that it dropped went nowhere else.
-import ../bits/bit { Wire }
+import ../bits/bit { Wire, is_set }
 import ../bits/sources { FieldId, Source, Sources }
 import ../bits/value { Value }
 import ../syntax { Site }
@@ -78,7 +78,7 @@ pub fn Losses.all(self, sources: Sources) -> List<Loss> {
     if reported.has(cut.source) or @used_of(sources.at(cut.source)) != 0 { continue }
     used = @used_of(sources.of(below))
     trimmed = (dropped_anywhere.get(below.source) else 0) & ~used
-    if (trimmed >> below.index) & 1 == 1 and (used != 0 or reported.has(below.source)) {
+    if is_set(trimmed, below.index) and (used != 0 or reported.has(below.source)) {
       found.push(cut.loss(dropped_anywhere, 0))
       reported.add(cut.source)
     }

@@ -184,9 +184,3 @@ fn Tracer.is_packing(self, call: Call) -> Bool {
 fn Tracer.is_in_helper(self) -> Bool { not @calls.is_empty() }
 
 fn Tracer.blamed(self, site: Site) -> Site { blame(@calls, site) }
-
-// What goes wrong inside a helper is reported at its call, since the arguments are the cause.
-pub fn blame(calls: [Site], site: Site) -> Site {
-  call = calls.first() else return site
-  Site { ..call, text: "{call.text}, which runs {site.text}" }
-}

@@ -1,5 +1,5 @@
 // Finds where a function depends on an integer from one of the package's that isn't traced.
-import ../syntax { Dependence, Function, Site }
+import ../syntax { Dependence, Function, Site, blame }
 import ../widths { Declaration }
 
 // Returns the first call that gives such an integer, or that may run code which uses one. One that
@@ -14,7 +14,7 @@ pub fn first_use(functions: [Function], index: Size, declarations: [Declaration]
       reached.add(next)
       for inner in functions[next].dependences {
         if is_undeclared(inner, functions[next], declarations) {
-          return Site { ..call.site, text: "{call.site.text}, which runs {inner.site.text}" }
+          return blame([call.site], inner.site)
         }
 
         waiting.extend(inner.runs)

@@ -199,7 +199,7 @@ fn own_bits(before: Frozen<Held>?) -> BitSet {
   if held.came_in == 0 { return BitSet.of([]) }
   var found = held.traced.value.bits
   for at in 0..64 {
-    if (held.came_in >> at) & 1 == 0 { found[at] = :zero }
+    if not is_set(held.came_in, at) { found[at] = :zero }
   }
 
   BitSet.of(found)

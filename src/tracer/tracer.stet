@@ -15,7 +15,7 @@ part twins
 part watch_hooks
 
 import ../bits/bases { Basis }
-import ../bits/bit { Bit }
+import ../bits/bit { Bit, is_set }
 import ../bits/comparison
 import ../bits/facts { Facts, Meaning, Merge }
 import ../bits/identities { Identities, Outcome }
@@ -38,7 +38,7 @@ import ../memory/reads { Readers, Route }
 import ../syntax {
   Access, Binary, Body, Branch, Call, Comparison, Expression, Form, FormIndex, Formula, Fresh,
   Function, Label, Lead, Link, Load, Loan, Local, Logical, Loop, Operator, Output, Outside, Packer,
-  Place, Reads, Reference, Site, Slot, Step, Subject, Unplaced, Written,
+  Place, Reads, Reference, Site, Slot, Step, Subject, Unplaced, Written, blame,
 }
 import ../widths { Declaration }
 import ../word_layout/stores { Skip, Watched }

@@ -1,5 +1,5 @@
 // One word's layout, with the fields that all of the package's functions put in it.
-import ../bits/bit { Position }
+import ../bits/bit { Position, is_set }
 import ../bits/diagram { LabeledBox }
 import ../bits/layout { Span }
 import ../bits/sources { span }
@@ -40,7 +40,7 @@ fn Chart.use_of(self, at: Position) -> Use {
   }
 
   if not owners.is_empty() { return :fields(owners) }
-  if @is_complete and (@settable >> at) & 1 == 0 { :always_zero } else { :no_field }
+  if @is_complete and not is_set(@settable, at) { :always_zero } else { :no_field }
 }
 
 // Groups the neighboring positions that have one use. The lowest are first.

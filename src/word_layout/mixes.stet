@@ -1,7 +1,7 @@
 // What a trace's unknown bits are made of. A diagram only needs their names, but a word's layout
 // needs each reading that went into them.
 import ../bits/bases { Basis }
-import ../bits/bit { Bit, Position, Wire }
+import ../bits/bit { Bit, Position, Wire, is_set }
 import ../bits/facts { Known }
 import ../bits/sources { FieldId, Sources }
 import ../bits/value { Value }
@@ -100,8 +100,8 @@ pub fn Mixes.is_word(self, wire: Wire) -> Bool { @by_wire.get(wire.upright()) is
 // What a wire would be, if this were known of the word. A constant that `|` joins to it is one.
 pub fn Mixes.supposing(self, wire: Wire, word: Known) -> Bit {
   match @by_wire.get(wire) {
-    some(:word(_)) if (word.zeros >> wire.index) & 1 == 1 => :zero
-    some(:word(_)) if (word.ones >> wire.index) & 1 == 1 => :one
+    some(:word(_)) if is_set(word.zeros, wire.index) => :zero
+    some(:word(_)) if is_set(word.ones, wire.index) => :one
     some(:flag(:input(under), _)) if not under.is_inverted and @is_word(under) => :one
     else => :input(wire)
   }
@@ -169,7 +169,7 @@ pub fn Mixes.flag_at(self, traced: Bit) -> Flag? {
 // What a flag stands for in this position. That's none if it only inverts the word's own bit there.
 fn Mixes.condition_of(self, flag: Flag, at: Position) -> Wire? {
   condition = if flag.retest is some(test)
-      and ((@cleared.get(:input(test.inverted())) else 0) >> at) & 1 == 1 {
+      and is_set(@cleared.get(:input(test.inverted())) else 0, at) {
     test
   } else {
     flag.condition

@@ -101,7 +101,7 @@ fn Watch.explain_ones(
   var bits = answer.bits
   for at in 0..answer.shape.width {
     (a, b) = (word.bits[at], other.bits[at])
-    if (ones >> at) & 1 == 1 and found is some(flag) {
+    if is_set(ones, at) and found is some(flag) {
       under = if is_or or b is not :one { a } else { bits[at] }
       bits[at] = @mixed_bit(binary, :flag(under, flag), edit sources)
     } else if is_or and bits[at] is :one and not (a.is_fixed() and b.is_fixed()) {

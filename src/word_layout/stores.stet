@@ -1,5 +1,5 @@
 // Finds the fields in a value that's stored in a word.
-import ../bits/bit { Bit, Position }
+import ../bits/bit { Bit, Position, is_set }
 import ../bits/layout { Span }
 import ../bits/sources { FieldId, Sources }
 import ../bits/value { Value }
@@ -117,7 +117,7 @@ fn Watched.effect(self, number: Size, zeroed: Map<Bit, u64>) -> Effect {
   for at, each in store.value.own_bits() {
     var makeup = @mixes.makeup(each, at, @sources)
     switch = [store.condition, store.deciding].first_where(condition => {
-      ((zeroed.get(condition.inverted()) else 0) >> at) & 1 == 1
+      is_set(zeroed.get(condition.inverted()) else 0, at)
     })
 
     if each is :one and switch is some(:input(wire)) {

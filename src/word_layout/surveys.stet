@@ -129,4 +129,4 @@ fn is_callees(path: [Site], fixed: Set<List<Site>>) -> Bool {
   false
 }
 
-fn quoted(path: [Site]) -> Site { tracer.blame(path[..path.size - 1], path[path.size - 1]) }
+fn quoted(path: [Site]) -> Site { syntax.blame(path[..path.size - 1], path[path.size - 1]) }

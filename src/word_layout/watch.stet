@@ -4,7 +4,7 @@ part conditions
 part operations
 part rereads
 
-import ../bits/bit { Bit, Wire }
+import ../bits/bit { Bit, Wire, is_set }
 import ../bits/comparison
 import ../bits/facts { Known, Meaning, Merge }
 import ../bits/sources { FieldId, Origin, Sources }
