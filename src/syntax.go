@@ -999,7 +999,7 @@ func (l *lowering) declare(variable *types.Var) {
 	} else if to.key != nil {
 		l.changeKey(to)
 	} else if to.place != nil {
-		l.emit(StatementBegin{Fresh{Place: *to.place, IsDeclared: true}})
+		l.emit(StatementBegin{newFresh(*to.place, true)})
 	}
 }
 
@@ -1040,7 +1040,7 @@ func (l *lowering) assign(targets []target, sources []ast.Expr) {
 		case len(targets) == 1 && to.isNew && to.place != nil && l.IsNewZero(sources[i]):
 			l.effects(sources[i])
 			l.change(to)
-			l.emit(StatementBegin{Fresh{Place: *to.place, IsDeclared: true}})
+			l.emit(StatementBegin{newFresh(*to.place, true)})
 			return
 		case l.canBegin(targets, i) && l.IsFresh(sources[i], l.TypeOf(to.written)):
 			fresh := l.fresh(to, sources[i])
@@ -1076,9 +1076,14 @@ func (l *lowering) canBegin(targets []target, i int) bool {
 	return to.variable != nil
 }
 
+// newFresh says that all that's reached from the place is zero.
+func newFresh(place Place, isDeclared bool) Fresh {
+	return Fresh{Place: place, IsDeclared: isDeclared, Unknown: UnknownFields{}}
+}
+
 // fresh evaluates a literal or a new zero that's assigned.
 func (l *lowering) fresh(to target, source ast.Expr) Fresh {
-	fresh := Fresh{Place: *to.place, IsDeclared: to.isNew}
+	fresh := newFresh(*to.place, to.isNew)
 	if _, isPointee := to.written.(*ast.StarExpr); isPointee && gosource.IsAggregate(l.TypeOf(to.written)) {
 		if last := len(fresh.Place.Steps) - 1; last >= 0 && fresh.Place.Steps[last] == (StepPointee{}) {
 			fresh.Place.Steps = fresh.Place.Steps[:last] // The fields of *p are p's.
@@ -1088,14 +1093,14 @@ func (l *lowering) fresh(to target, source ast.Expr) Fresh {
 	// The ones in `reg |= 1` are only a field if reg's other bits aren't known, so for a layout those of
 	// the word stay unknown, and so do those of all other memory.
 	if l.word != nil {
-		fresh.IsDeclared, fresh.Unknown = false, []string{l.word.Declared.Name()}
+		fresh.IsDeclared, fresh.Unknown = false, UnknownFields{[]string{l.word.Declared.Name()}}
 	}
-	l.fill(&fresh, nil, "", source)
+	l.fill(&fresh, nil, source)
 	return fresh
 }
 
-// fill is for a value that's fresh, and lies at the end of these steps and of a field of this name.
-func (l *lowering) fill(fresh *Fresh, steps []Step, name string, source ast.Expr) {
+// fill is for a value that's fresh, and lies at the end of these steps.
+func (l *lowering) fill(fresh *Fresh, steps []Step, source ast.Expr) {
 	literal, parts := l.Literal(source)
 	if literal == nil {
 		l.effects(source)
@@ -1105,20 +1110,35 @@ func (l *lowering) fill(fresh *Fresh, steps []Step, name string, source ast.Expr
 	}
 	for i, part := range parts {
 		label, value := l.element(literal, i)
-		inner, innerName := append(slices.Clone(steps), l.stepTo(part)), cmp.Or(part.Field, name)
+		inner := append(slices.Clone(steps), l.stepTo(part))
 		if shape := l.shape(part.Type); shape != "" {
 			element := l.elementValue(literal, value, shape)
 			l.emit(StatementOutput{Output{Label: label, Value: element, IsElement: true}})
 			fresh.Elements = append(fresh.Elements, Element{inner, element.Form})
 		} else if l.IsFresh(value, part.Type) {
-			l.fill(fresh, inner, innerName, value)
+			l.fill(fresh, inner, value)
 		} else {
 			l.handOver(label, value)
-			if l.HoldsPlaces(part.Type) && !l.Types[value].IsNil() && !slices.Contains(fresh.Unknown, innerName) {
-				fresh.Unknown = append(fresh.Unknown, innerName)
+			if l.HoldsPlaces(part.Type) && !l.Types[value].IsNil() {
+				fresh.Unknown = alsoUnknown(fresh.Unknown, inner)
 			}
 		}
 	}
+}
+
+// alsoUnknown adds what lies at the end of these steps. It goes by the last field on the way, so with
+// no field nothing is known.
+func alsoUnknown(unknown Unknown, steps []Step) Unknown {
+	fields, hasFields := unknown.(UnknownFields)
+	for _, step := range slices.Backward(steps) {
+		if field, ok := step.(StepField); ok && hasFields {
+			if !slices.Contains(fields.Value, field.Value) {
+				fields.Value = append(fields.Value, field.Value)
+			}
+			return fields
+		}
+	}
+	return UnknownEverything{}
 }
 
 func (l *lowering) stepTo(part gosource.Part) Step {

@@ -4,6 +4,7 @@ import glue
 import ./bits/comparison { Relation }
 import ./bits/operators { Direction, Division, Gate }
 import ./bits/value { Shape }
+import ./memory/memory { Unknown }
 
 pub data File { name: Text, contents: List<u8> }
 
@@ -176,13 +177,12 @@ pub type Statement =
   | finish
   | panic
 
-// All that's reached from the place is now zero, but for these elements and whatever is reached by
-// way of the unknown fields. If "" is among those, nothing is known.
+// All that's reached from the place is now zero, but for these elements and what's unknown.
 pub data Fresh {
   place: Place,
   is_declared: Bool,  // It's a new variable. Otherwise, all memory has just been forgotten.
   elements: List<Element>,
-  unknown: List<Text>,
+  unknown: Unknown,
 }
 
 // Its value is that of an earlier `Output`.

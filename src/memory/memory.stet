@@ -134,16 +134,27 @@ pub fn may_be_same(a: Location, b: Location) -> Bool {
 // had begun when it was stored.
 pub data Cell { location: Location, shape: Shape, value: Frozen<Value>?, since: Size = 0 }
 
+// What a literal has been given from elsewhere. That's all that's reached by way of these fields,
+// or else it may be anywhere.
+pub type Unknown = fields(List<Text>) | everything
+
+fn Unknown.merged(self, other: Unknown) -> Unknown {
+  match (self, other) {
+    (:fields(mine), :fields(theirs)) => :fields(Set.of(mine + theirs).keys())
+    (:everything, _) | (_, :everything) => :everything
+  }
+}
+
 // What's reached from a place that a declaration or a literal has filled. It began as zeros, but
-// for its elements, and for whatever is reached by way of the unknown fields.
+// for its elements and what's unknown.
 pub type Region {
   id: Size,  // A later one's is higher.
   start: Location,
-  unknown: List<Text>,  // If "" is among them, nothing is known.
+  unknown: Unknown,
   elements: Map<Text, Cell> = Map(),
 }
 
-pub fn Region.new(id: Size, start: Location, unknown: [Text]) -> Region {
+pub fn Region.new(id: Size, start: Location, unknown: Unknown) -> Region {
   Region { id, start, unknown }
 }
 
@@ -155,8 +166,8 @@ pub fn Region.put(edit self, location: Location, element: Value) {
 
 fn Region.covers(self, location: Location) -> Bool {
   is_within(location.key, @start.key)
-    and not @unknown.has("")
-    and not location.names[@start.names.size..].any(name => @unknown.has(name))
+    and @unknown is :fields(unknown)
+    and not location.names[@start.names.size..].any(name => unknown.has(name))
 }
 
 pub fn is_step_end(key: Str, at: Int) -> Bool { at == key.size or key[at] is '.' | '[' | '*' }
@@ -277,7 +288,7 @@ pub fn Memory.shared_with(self, other: Memory, unused_epoch: Size) -> Memory {
     if mine.id == theirs.id {
       shared.regions[root] = mine
     } else if mine.start.key == theirs.start.key {
-      unknown = Set.of(mine.unknown + theirs.unknown).keys()
+      unknown = mine.unknown.merged(theirs.unknown)
       shared.regions[root] = Frozen.of(Region(min(mine.id, theirs.id), mine.start, unknown))
     }
   }

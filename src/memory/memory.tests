@@ -29,8 +29,8 @@ test "a store may change whatever could be the same place" {
 
 test "two new variables are zero, and apart" {
   var memory = Memory(0)
-  memory.begin(Region(1, variable(1), []))
-  memory.begin(Region(2, variable(2), []))
+  memory.begin(Region(1, variable(1), :fields([])))
+  memory.begin(Region(2, variable(2), :fields([])))
   memory.store(at(1, 0), byte)
   expect memory.look(each(at(1, 1), at(2, 0)), :uint8) == :zero
 }

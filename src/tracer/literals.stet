@@ -19,8 +19,8 @@ fn Tracer.begin(edit self, fresh: Fresh) {
   })
 
   // An array that's laid over part of a slice leaves the rest as it was.
-  var region =
-    Region(@new_epoch(), location, if target.part is none { fresh.unknown } else { [""] })
+  unknown: Unknown = if target.part is none { fresh.unknown } else { :everything }
+  var region = Region(@new_epoch(), location, unknown)
   start = Referent {
     ..if location.key == @settled(target).key { target } else { target.narrowed() },
     twin: none,
@@ -40,7 +40,7 @@ fn Tracer.begin(edit self, fresh: Fresh) {
 
 // In a loop, what's known of the variable may be of the one that an earlier pass declared.
 fn Tracer.declare(edit self, root: Root, fresh: Fresh) {
-  is_zero = fresh.elements.is_empty() and fresh.unknown.is_empty()
+  is_zero = fresh.elements.is_empty() and fresh.unknown is :fields([])
   may_be_read = not is_zero and @declared.get(root) == @path.storage.memory.epoch
   if may_be_read or @path.storage.memory.has_stores_in(root) { @forget_memory() }
   @declared[root] = @path.storage.memory.epoch

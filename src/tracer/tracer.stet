@@ -33,7 +33,7 @@ import ../checks/losses { Cause }
 import ../checks/marks { Marks }
 import ../checks/overwrites { Overwrite, Overwrites }
 import ../memory/links { Alias, Guess, Links }
-import ../memory/memory { Cell, Contents, Index, Key, Location, Memory, Region, Root }
+import ../memory/memory { Cell, Contents, Index, Key, Location, Memory, Region, Root, Unknown }
 import ../memory/reads { Readers, Route }
 import ../syntax {
   Access, Binary, Body, Branch, Call, Comparison, Expression, Form, FormIndex, Formula, Fresh,
