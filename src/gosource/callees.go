@@ -104,7 +104,7 @@ func (p *Package) findFunctionValues(routine *Routine) {
 			isTaken[e.X] = true
 		}
 	}
-	for a := range assignmentsIn(routine) {
+	for a := range ownAssignments(routine) {
 		if name, ok := a.target.(*ast.Ident); ok && p.Defs[name] != nil {
 			p.firstValues[p.Variable(name)], p.firstHolders[a.source] = a.source, p.Variable(name)
 		}

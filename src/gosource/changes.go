@@ -2,9 +2,7 @@ package gosource
 
 import (
 	"go/ast"
-	"go/token"
 	"go/types"
-	"iter"
 	"slices"
 )
 
@@ -42,69 +40,6 @@ func (all changes) names() []string {
 		}
 	}
 	return names
-}
-
-// nodesIn leaves out the code of function literals.
-func nodesIn(routine *Routine) iter.Seq[ast.Node] {
-	var nodes []ast.Node
-	ast.Inspect(routine.Body, func(node ast.Node) bool {
-		_, isLiteral := node.(*ast.FuncLit)
-		nodes = append(nodes, node)
-		return !isLiteral
-	})
-	return slices.Values(nodes)
-}
-
-func callsIn(routine *Routine) []*ast.CallExpr {
-	var calls []*ast.CallExpr
-	for node := range nodesIn(routine) {
-		if call, ok := node.(*ast.CallExpr); ok {
-			calls = append(calls, call)
-		}
-	}
-	return calls
-}
-
-type assignment struct {
-	target   ast.Expr
-	source   ast.Expr // What its value comes from, or nil.
-	isUpdate bool     // It's like `+=`.
-}
-
-func assignmentsIn(routine *Routine) iter.Seq[assignment] {
-	return func(yield func(assignment) bool) {
-		for node := range nodesIn(routine) {
-			targets, sources := sidesOf(node)
-			s, ok := node.(*ast.AssignStmt)
-			isUpdate := ok && s.Tok != token.ASSIGN && s.Tok != token.DEFINE
-			for i, target := range targets {
-				var source ast.Expr
-				if len(sources) > 0 {
-					source = sources[min(i, len(sources)-1)]
-				}
-				if target != nil && !yield(assignment{target, source, isUpdate}) {
-					return
-				}
-			}
-		}
-	}
-}
-
-func sidesOf(node ast.Node) (targets, sources []ast.Expr) {
-	switch node := node.(type) {
-	case *ast.AssignStmt:
-		return node.Lhs, node.Rhs
-	case *ast.IncDecStmt:
-		return []ast.Expr{node.X}, nil
-	case *ast.RangeStmt:
-		return []ast.Expr{node.Key, node.Value}, []ast.Expr{node.X}
-	case *ast.ValueSpec:
-		for _, name := range node.Names {
-			targets = append(targets, name)
-		}
-		return targets, node.Values
-	}
-	return nil, nil
 }
 
 func (p *Package) spotOf(e ast.Expr) spot {
@@ -150,7 +85,7 @@ func partsOf(t types.Type, whole change) []change {
 // assignedBy returns the changes that are written in the routine itself.
 func (p *Package) assignedBy(routine *Routine) changes {
 	found := changes{}
-	for a := range assignmentsIn(routine) {
+	for a := range ownAssignments(routine) {
 		name, isName := ast.Unparen(a.target).(*ast.Ident)
 		if isName && (name.Name == "_" || p.Variable(name) == nil || routine.Owns(p.Variable(name)) && !p.Escapes(p.Variable(name))) {
 			continue

@@ -34,8 +34,6 @@ func (p *Package) selectUnloaded() (members map[token.Pos]bool, changedAny bool)
 // isImplied reports whether selectUnloaded made e.
 func isImplied(e *ast.SelectorExpr) bool { return e.End() == e.X.End() }
 
-func isInvalid(t types.Type) bool { return t.Underlying() == types.Typ[types.Invalid] }
-
 // wayToUnloaded returns the embedded fields that lead to a type which wasn't loaded, or to an
 // interface that embeds one.
 func wayToUnloaded(t types.Type, seen map[types.Type]bool) (fields []string, isFound bool) {

@@ -30,7 +30,7 @@ func (p *Package) findEscapes() {
 				_, isOfName := p.container(node.X).(*ast.Ident)
 				return !isOfName || p.Variable(node.Sel) == nil // The address in `(&r).w` goes nowhere.
 			case *ast.FuncLit:
-				for _, e := range assignedIn(node.Body) {
+				for _, e := range targetsWithClosures(node.Body) {
 					if name, ok := ast.Unparen(e).(*ast.Ident); ok && !declares(node, p.Variable(name)) {
 						mark(name)
 					}
@@ -49,33 +49,4 @@ func (p *Package) takesAddress(e *ast.SelectorExpr) bool {
 	}
 	receiver := selection.Obj().(*types.Func).Signature().Recv()
 	return receiver != nil && isPointer(receiver.Type()) && !isPointer(p.TypeOf(e.X))
-}
-
-func isPointer(t types.Type) bool {
-	_, ok := t.Underlying().(*types.Pointer)
-	return ok
-}
-
-func declares(node ast.Node, variable *types.Var) bool {
-	return variable != nil && node.Pos() <= variable.Pos() && variable.Pos() < node.End()
-}
-
-// assignedIn returns the left side of every assignment.
-func assignedIn(body *ast.BlockStmt) []ast.Expr {
-	var targets []ast.Expr
-	for node := range ast.Preorder(body) {
-		switch node := node.(type) {
-		case *ast.AssignStmt:
-			targets = append(targets, node.Lhs...)
-		case *ast.IncDecStmt:
-			targets = append(targets, node.X)
-		case *ast.RangeStmt:
-			for _, e := range []ast.Expr{node.Key, node.Value} {
-				if e != nil {
-					targets = append(targets, e)
-				}
-			}
-		}
-	}
-	return targets
 }

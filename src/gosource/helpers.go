@@ -9,7 +9,7 @@ import (
 // Helper returns the routine that a call runs, if that only computes and so can be traced in place.
 // It also returns the call's arguments, with any receiver first.
 func (p *Package) Helper(call *ast.CallExpr) (*Routine, []ast.Expr) {
-	routine := p.declared[p.callee(call)]
+	routine := p.declaredCallee(call)
 	if routine == nil || !p.isPure(routine) {
 		return nil, nil
 	}
@@ -34,7 +34,7 @@ func (p *Package) isPure(routine *Routine) bool {
 }
 
 func (p *Package) changesNothing(routine *Routine) bool {
-	for _, e := range assignedIn(routine.Body) {
+	for _, e := range targetsWithClosures(routine.Body) {
 		name, ok := ast.Unparen(e).(*ast.Ident)
 		if !ok || name.Name != "_" && !routine.Owns(p.Variable(name)) {
 			return false
@@ -60,7 +60,7 @@ func (p *Package) changesNothing(routine *Routine) bool {
 			}
 		case *ast.CallExpr:
 			// The caller doesn't go on after a panic, so another package may make its message.
-			makesMessage := node.Pos() < panicEnd && p.declared[p.callee(node)] == nil
+			makesMessage := node.Pos() < panicEnd && p.declaredCallee(node) == nil
 			isPure = isPure && (makesMessage || !p.Disturbs(node))
 		case *ast.UnaryExpr:
 			isPure = isPure && !p.Disturbs(node)

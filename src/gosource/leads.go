@@ -78,7 +78,7 @@ func (p *Package) guesses(code ast.Node, isOwn bool) (leads []Lead) {
 			return false
 		}
 		if call, ok := e.(*ast.CallExpr); ok && isOwn {
-			leads = append(leads, p.returnedBy(p.declared[p.callee(call)])...)
+			leads = append(leads, p.returnedBy(p.declaredCallee(call))...)
 		}
 		name := LastName(e)
 		if name == nil || p.Variable(name) == nil || !p.MayLead(p.TypeOf(e)) {

@@ -144,49 +144,6 @@ func (p *Package) TypeOf(e ast.Expr) types.Type {
 	return types.Typ[types.Invalid]
 }
 
-// ArrayLength is for an array, or a pointer to one.
-func ArrayLength(t types.Type) (length int64, ok bool) {
-	if pointer, ok := t.Underlying().(*types.Pointer); ok {
-		t = pointer.Elem()
-	}
-	if array, ok := t.Underlying().(*types.Array); ok && array.Len() >= 0 {
-		return array.Len(), true
-	}
-	return 0, false
-}
-
-// MayBeFunction is also true of a type that's generic, or that wasn't loaded.
-func MayBeFunction(t types.Type) bool {
-	switch t.Underlying().(type) {
-	case *types.Signature, *types.Interface:
-		return true
-	}
-	return t.Underlying() == types.Typ[types.Invalid]
-}
-
-// IsLogical reports whether e is made by &&, || or !, and so is a bool whatever its operands are.
-func IsLogical(e ast.Expr) bool {
-	switch e := ast.Unparen(e).(type) {
-	case *ast.BinaryExpr:
-		return e.Op == token.LAND || e.Op == token.LOR
-	case *ast.UnaryExpr:
-		return e.Op == token.NOT
-	}
-	return false
-}
-
-// Builtin returns the name of the built-in function that e calls, or "".
-func (p *Package) Builtin(e ast.Expr) string {
-	if call, ok := ast.Unparen(e).(*ast.CallExpr); ok {
-		if name, ok := ast.Unparen(call.Fun).(*ast.Ident); ok {
-			if builtin, ok := p.Uses[name].(*types.Builtin); ok {
-				return builtin.Name()
-			}
-		}
-	}
-	return ""
-}
-
 // Locate returns the index of the file that holds pos, and the line and column there.
 func (p *Package) Locate(pos token.Pos) (file, line, column int) {
 	file = slices.IndexFunc(p.Syntax, func(f *ast.File) bool {

@@ -47,28 +47,6 @@ func (p *Package) eachLoan(routine *Routine, visit func(r Reference, variable *t
 	}
 }
 
-// loneValue returns the only expression that a statement evaluates, or nil.
-func loneValue(node ast.Node) ast.Expr {
-	switch s := node.(type) {
-	case *ast.ExprStmt:
-		return s.X
-	case *ast.ReturnStmt:
-		if len(s.Results) == 1 {
-			return s.Results[0]
-		}
-	case *ast.AssignStmt:
-		for _, target := range s.Lhs {
-			if _, isName := target.(*ast.Ident); !isName {
-				return nil
-			}
-		}
-		if len(s.Rhs) == 1 && (s.Tok == token.ASSIGN || s.Tok == token.DEFINE) {
-			return s.Rhs[0]
-		}
-	}
-	return nil
-}
-
 // givesBack reports whether a parameter points to an integer or a bool, and the routine only reads
 // and writes through it, or lends it on.
 func (p *Package) givesBack(routine *Routine, parameter *types.Var) bool {

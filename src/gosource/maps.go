@@ -19,7 +19,7 @@ func (p *Package) findWordMaps() {
 				p.shrunkMaps = append(p.shrunkMaps, p.TypeOf(call.Args[0]).Underlying())
 			}
 		}
-		for a := range assignmentsIn(routine) {
+		for a := range ownAssignments(routine) {
 			for e := a.target; e != nil && isScalar(p.TypeOf(a.target)); e = operandOf(e) {
 				if m, ok := p.TypeOf(e).Underlying().(*types.Map); ok && !p.IsWordMap(m) {
 					p.wordMaps = append(p.wordMaps, m)
@@ -38,12 +38,6 @@ func (p *Package) KnowsKey(e *ast.IndexExpr) bool {
 	key := p.TypeOf(e.X).Underlying().(*types.Map).Key()
 	return isScalar(key) && isScalar(p.TypeOf(e.Index)) ||
 		IsString(key) && (p.Types[e.Index].Value != nil || p.keyUses[ast.Unparen(e.Index)])
-}
-
-// IsString is also true of an untyped constant.
-func IsString(t types.Type) bool {
-	basic, ok := t.Underlying().(*types.Basic)
-	return ok && basic.Info()&types.IsString != 0
 }
 
 func (p *Package) findKeys() {
@@ -72,7 +66,7 @@ func (p *Package) keysIn(routine *Routine) (keys []ast.Expr) {
 		case *ast.CallExpr:
 			if p.deletesWord(e) {
 				keys = append(keys, e.Args[1])
-			} else if callee, arguments := p.declared[p.callee(e)], p.arguments(e); callee != nil && len(arguments) == len(callee.Parameters) {
+			} else if callee, arguments := p.declaredCallee(e), p.arguments(e); callee != nil && len(arguments) == len(callee.Parameters) {
 				for i, a := range arguments {
 					if p.keys[callee.Parameters[i]] {
 						keys = append(keys, a.written)
@@ -81,7 +75,7 @@ func (p *Package) keysIn(routine *Routine) (keys []ast.Expr) {
 			}
 		}
 	}
-	for a := range assignmentsIn(routine) {
+	for a := range ownAssignments(routine) {
 		if name, ok := a.target.(*ast.Ident); ok && p.keys[p.Variable(name)] {
 			keys = append(keys, a.source)
 		}

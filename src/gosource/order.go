@@ -32,18 +32,6 @@ func (p *Package) HasDisturbance(e ast.Expr) bool {
 	return false
 }
 
-// callee returns the function or method that a call names, or nil.
-func (p *Package) callee(call *ast.CallExpr) *types.Func {
-	var function *types.Func
-	switch name := ast.Unparen(call.Fun).(type) {
-	case *ast.Ident:
-		function, _ = p.Uses[name].(*types.Func)
-	case *ast.SelectorExpr:
-		function, _ = p.Uses[name.Sel].(*types.Func)
-	}
-	return function
-}
-
 func onlyComputes(function *types.Func) bool {
 	if function == nil || function.Pkg() == nil {
 		return false

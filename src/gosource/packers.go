@@ -23,7 +23,7 @@ func (w *Word) findPackers() {
 		for _, call := range routine.calls {
 			w.notePassed(call)
 		}
-		for a := range assignmentsIn(routine) {
+		for a := range ownAssignments(routine) {
 			root := w.reach(a.target).root
 			w.assignments[root] = append(w.assignments[root], a)
 		}
@@ -180,10 +180,4 @@ func (w *Word) packerOf(variable *types.Var, seen map[*types.Var]bool) ast.Node 
 		}
 	}
 	return nil
-}
-
-// isAny is also true of a type parameter whose constraint has no methods.
-func isAny(t types.Type) bool {
-	methods, ok := t.Underlying().(*types.Interface)
-	return ok && methods.NumMethods() == 0
 }

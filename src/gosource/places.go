@@ -59,22 +59,6 @@ func (p *Package) MayMove(target ast.Expr, routine *Routine) bool {
 	return len(steps) > 1 || isPromoted || !routine.Owns(root) || p.Escapes(root)
 }
 
-// IsPlainPath reports whether e is a name, followed by nothing but field names.
-func IsPlainPath(e ast.Expr) bool {
-	if field, ok := e.(*ast.SelectorExpr); ok {
-		return IsPlainPath(field.X)
-	}
-	_, ok := e.(*ast.Ident)
-	return ok
-}
-
-// HasElements reports whether t is a slice, an array or a pointer to an array.
-func HasElements(t types.Type) bool {
-	_, isSlice := t.Underlying().(*types.Slice)
-	_, isArray := ArrayLength(t)
-	return isSlice || isArray
-}
-
 // HoldsPlaces reports whether assigning a value of this type may change what some path reads.
 func (p *Package) HoldsPlaces(t types.Type) bool {
 	if _, isGeneric := types.Unalias(t).(*types.TypeParam); isGeneric {
@@ -95,15 +79,6 @@ func (p *Package) HoldsPlaces(t types.Type) bool {
 func (p *Package) CopiesPlaces(e ast.Expr) bool {
 	root, _ := p.Path(e)
 	return root != nil && IsAggregate(p.TypeOf(e))
-}
-
-// IsAggregate reports whether t is a struct or an array.
-func IsAggregate(t types.Type) bool {
-	switch t.Underlying().(type) {
-	case *types.Struct, *types.Array:
-		return true
-	}
-	return false
 }
 
 // IsNewZero reports whether e makes something new that holds only zeros.
@@ -132,7 +107,7 @@ func (p *Package) ChangedNames(routine *Routine) []string {
 
 func (p *Package) changedBy(routine *Routine) []string {
 	var names []string
-	for _, e := range assignedIn(routine.Body) {
+	for _, e := range targetsWithClosures(routine.Body) {
 		if name := LastName(e); name != nil && p.Defs[name] == nil {
 			names = append(names, name.Name)
 		}
@@ -152,7 +127,7 @@ func (p *Package) changedBy(routine *Routine) []string {
 func (p *Package) ReplacedNames(routine *Routine) []string {
 	names := slices.Clone(p.pointedBy(routine).replaced)
 	for _, part := range p.withLiterals(cmp.Or(routine.Outer, routine)) {
-		for a := range assignmentsIn(part) {
+		for a := range ownAssignments(part) {
 			name := LastName(a.target)
 			if name != nil && p.Defs[name] == nil && IsAggregate(p.TypeOf(a.target)) && !isReading(a.source) {
 				names = append(names, name.Name)
@@ -172,46 +147,11 @@ func isReading(e ast.Expr) bool {
 	return false
 }
 
-// LastName returns the variable or the field that a path ends in, or nil.
-func LastName(e ast.Expr) *ast.Ident {
-	switch e := ast.Unparen(e).(type) {
-	case *ast.Ident:
-		return e
-	case *ast.SelectorExpr:
-		return e.Sel
-	case *ast.IndexExpr:
-		return LastName(e.X)
-	case *ast.SliceExpr:
-		return LastName(e.X)
-	case *ast.StarExpr:
-		return LastName(e.X)
-	case *ast.UnaryExpr:
-		if e.Op == token.AND {
-			return LastName(e.X)
-		}
-	}
-	return nil
-}
-
-// NamesIn returns the variable and the fields that a path goes through, in order.
-func NamesIn(e ast.Expr) []string {
-	last := LastName(e)
-	if last == nil {
-		return nil
-	}
-	for node := range ast.Preorder(e) {
-		if field, ok := node.(*ast.SelectorExpr); ok && field.Sel == last {
-			return append(NamesIn(field.X), last.Name)
-		}
-	}
-	return []string{last.Name}
-}
-
 // OwnNames returns the names of the routine's own variables.
 func (p *Package) OwnNames(routine *Routine) []string {
 	var names []string
 	variables := slices.Concat(routine.Parameters, routine.Results)
-	for a := range assignmentsIn(routine) {
+	for a := range ownAssignments(routine) {
 		variables = append(variables, p.reach(a.target).root)
 	}
 	for _, variable := range variables {
@@ -225,7 +165,7 @@ func (p *Package) OwnNames(routine *Routine) []string {
 
 // DeclaredNames returns those of the variables that the routine's body declares.
 func (p *Package) DeclaredNames(routine *Routine) (names []string) {
-	for a := range assignmentsIn(routine) {
+	for a := range ownAssignments(routine) {
 		if name, ok := a.target.(*ast.Ident); ok && p.Defs[name] != nil {
 			names = append(names, name.Name)
 		}

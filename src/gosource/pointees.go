@@ -29,7 +29,7 @@ func (p *Package) findFlows() {
 
 	var indirect []assignment
 	for _, routine := range p.Routines {
-		for a := range assignmentsIn(routine) {
+		for a := range ownAssignments(routine) {
 			if a.source != nil && mayPoint(p.TypeOf(a.target)) {
 				if put(a.target, a.source); isIndirect(a.target) {
 					indirect = append(indirect, a)
@@ -116,7 +116,7 @@ func (p *Package) pointedBy(routine *Routine) pointed {
 	}
 	code, trails := p.withSetters(whole), map[kind]trail{}
 	for part := range code {
-		for a := range assignmentsIn(part) {
+		for a := range ownAssignments(part) {
 			if !isIndirect(a.target) {
 				continue
 			}
@@ -160,7 +160,7 @@ func (p *Package) withSetters(whole *Routine) map[*Routine]bool {
 		}
 		found[waiting[0]] = true
 		for _, call := range waiting[0].calls {
-			if callee := p.declared[p.callee(call)]; callee != nil && !p.postponed[call] && p.isSetter(callee) {
+			if callee := p.declaredCallee(call); callee != nil && !p.postponed[call] && p.isSetter(callee) {
 				waiting = append(waiting, callee)
 			}
 		}

@@ -44,10 +44,6 @@ func (w *Word) address(e ast.Expr) Access {
 	return Access{}
 }
 
-func (p *Package) isPointerConversion(call *ast.CallExpr) bool {
-	return p.Types[call.Fun].IsType() && isPointer(p.TypeOf(call)) && isPointer(p.TypeOf(call.Args[0]))
-}
-
 // Passed is for the argument at index i, counting any receiver, which may be the word or its address.
 func (w *Word) Passed(call *ast.CallExpr, i int) Access { return w.passed(w.arguments(call)[i]) }
 
@@ -74,7 +70,7 @@ func (w *Word) findHolders() {
 		for _, variable := range slices.Concat(routine.Parameters, routine.Results) {
 			isOther[variable] = true
 		}
-		for a := range assignmentsIn(routine) {
+		for a := range ownAssignments(routine) {
 			name, ok := ast.Unparen(a.target).(*ast.Ident)
 			if !ok || a.source == nil || w.Types[a.source].IsNil() {
 				continue
@@ -109,7 +105,7 @@ func (w *Word) isGetterCall(e ast.Expr) bool {
 	if !ok {
 		return false
 	}
-	getter := w.declared[w.callee(call)]
+	getter := w.declaredCallee(call)
 	if getter == nil || len(getter.Results) != 1 || getter.Results[0].Name() != "" || !types.Identical(getter.Results[0].Type(), w.Declared.Type()) {
 		return false
 	}

@@ -50,7 +50,7 @@ func (p *Package) reach(e ast.Expr) reach {
 // handedBack returns the index of the pointer argument that a call always returns, as each does in
 // `b.Mode(m).Gain(g)`, or -1.
 func (p *Package) handedBack(call *ast.CallExpr) int {
-	routine := p.declared[p.callee(call)]
+	routine := p.declaredCallee(call)
 	if routine == nil || routine.HasDefer || len(routine.Results) != 1 || !isPointer(routine.Results[0].Type()) ||
 		len(p.arguments(call)) != len(routine.Parameters) {
 		return -1
@@ -65,43 +65,8 @@ func (p *Package) handedBack(call *ast.CallExpr) int {
 				return false
 			}
 		}
-		return isPointer(parameter.Type()) && !p.Escapes(parameter) && !slices.ContainsFunc(assignedIn(routine.Body), isParameter)
+		return isPointer(parameter.Type()) && !p.Escapes(parameter) && !slices.ContainsFunc(targetsWithClosures(routine.Body), isParameter)
 	})
-}
-
-func count(isSo bool) int {
-	if isSo {
-		return 1
-	}
-	return 0
-}
-
-// An argument may be a receiver, which Go gets from what's written by way of any embedded fields,
-// and then by taking its address or following it.
-type argument struct {
-	written  ast.Expr
-	embedded []*types.Var
-	adjust   int // -1 takes the address, and 1 follows the pointer.
-}
-
-// holder returns the value that really has the field or the method that e selects.
-func (p *Package) holder(e *ast.SelectorExpr) argument {
-	holder := argument{written: e.X}
-	if selection := p.Selections[e]; selection != nil {
-		for _, i := range selection.Index()[:len(selection.Index())-1] {
-			fields, _ := pointee(p.typeOfArgument(holder)).Underlying().(*types.Struct)
-			holder.embedded = append(holder.embedded, fields.Field(i))
-		}
-	}
-	return holder
-}
-
-// typeOfArgument leaves out the adjustment.
-func (p *Package) typeOfArgument(a argument) types.Type {
-	if len(a.embedded) > 0 {
-		return a.embedded[len(a.embedded)-1].Type()
-	}
-	return p.TypeOf(a.written)
 }
 
 func (p *Package) reachOf(a argument) reach {
@@ -110,39 +75,6 @@ func (p *Package) reachOf(a argument) reach {
 		found, t = found.deeper(count(isPointer(t))), field.Type()
 	}
 	return found.deeper(a.adjust)
-}
-
-// pointee returns t itself if it isn't a pointer.
-func pointee(t types.Type) types.Type {
-	if pointer, ok := t.Underlying().(*types.Pointer); ok {
-		return pointer.Elem()
-	}
-	return t
-}
-
-// receiver reports false unless e is a method that's selected from a value.
-func (p *Package) receiver(e ast.Expr) (argument, bool) {
-	method, ok := ast.Unparen(e).(*ast.SelectorExpr)
-	if !ok || p.Selections[method] == nil || p.Selections[method].Kind() != types.MethodVal {
-		return argument{}, false
-	}
-	holder := p.holder(method)
-	if wanted := p.Selections[method].Obj().(*types.Func).Signature().Recv(); wanted != nil {
-		holder.adjust = count(isPointer(p.typeOfArgument(holder))) - count(isPointer(wanted.Type()))
-	}
-	return holder, true
-}
-
-// arguments begins with any receiver.
-func (p *Package) arguments(call *ast.CallExpr) []argument {
-	var arguments []argument
-	if receiver, ok := p.receiver(call.Fun); ok {
-		arguments = append(arguments, receiver)
-	}
-	for _, e := range call.Args {
-		arguments = append(arguments, argument{written: e})
-	}
-	return arguments
 }
 
 // isPrivate reports whether r leads to memory that the routine made itself.
@@ -166,7 +98,7 @@ func (p *Package) outsideDepth(variable *types.Var, routine *Routine) int {
 
 // findBorrowed finds the variables that are given pointers which come from outside their routine.
 func (p *Package) findBorrowed(routine *Routine) {
-	for a := range assignmentsIn(routine) {
+	for a := range ownAssignments(routine) {
 		to := p.reach(a.target)
 		if !routine.Owns(to.root) || a.source == nil || !p.mentionsOutside(a.source, routine) {
 			continue
@@ -193,7 +125,7 @@ func (p *Package) mentionsOutside(source ast.Expr, routine *Routine) (found bool
 			return false
 		}
 		if call, ok := e.(*ast.CallExpr); ok && !isScalar(p.TypeOf(e)) {
-			found = p.returnsGlobal(p.declared[p.callee(call)])
+			found = p.returnsGlobal(p.declaredCallee(call))
 		}
 		return !isScalar(p.TypeOf(e))
 	})
@@ -215,9 +147,4 @@ func (p *Package) returnsGlobal(routine *Routine) bool {
 		}
 	}
 	return false
-}
-
-func isScalar(t types.Type) bool {
-	basic, ok := t.Underlying().(*types.Basic)
-	return ok && basic.Info()&(types.IsInteger|types.IsBoolean) != 0
 }

@@ -108,25 +108,6 @@ func (r reader) walk(code ast.Node, isDeep bool) {
 	})
 }
 
-// operandOf returns what the last step of a path is taken from, or nil.
-func operandOf(e ast.Expr) ast.Expr {
-	switch e := e.(type) {
-	case *ast.ParenExpr:
-		return e.X
-	case *ast.SelectorExpr:
-		return e.X
-	case *ast.IndexExpr:
-		return e.X
-	case *ast.SliceExpr:
-		return e.X
-	case *ast.StarExpr:
-		return e.X
-	case *ast.UnaryExpr:
-		return e.X
-	}
-	return nil
-}
-
 // use is for a value of type t that's in a variable or a field, or is reached from it with no name.
 func (r reader) use(variable *types.Var, t types.Type) {
 	switch {
@@ -162,18 +143,6 @@ func (r reader) open(t types.Type) {
 	}
 }
 
-// innermost looks through pointers, arrays, slices, maps and channels.
-func innermost(t types.Type) types.Type {
-	for seen := map[types.Type]bool{}; !seen[t]; {
-		container, ok := t.Underlying().(interface{ Elem() types.Type })
-		if !ok {
-			break
-		}
-		seen[t], t = true, container.Elem()
-	}
-	return t.Underlying()
-}
-
 func (r reader) call(call *ast.CallExpr, isDeep bool) {
 	if builtin := r.Builtin(call); builtin == "len" || builtin == "cap" {
 		return
@@ -187,7 +156,7 @@ func (r reader) call(call *ast.CallExpr, isDeep bool) {
 	}
 
 	// The code of a helper, or of a lock, shows just which fields of a struct it reads.
-	callee := r.declared[r.callee(call)]
+	callee := r.declaredCallee(call)
 	isPlain := callee != nil && (r.isPure(callee) || onlyLocks(callee))
 	for _, a := range r.arguments(call) {
 		if _, isStruct := pointee(r.typeOfArgument(a)).Underlying().(*types.Struct); !isStruct || !isPlain {
@@ -254,7 +223,7 @@ func (r reader) runMethod(method *types.Func) {
 
 // findSources finds what's assigned to each variable that may lead to a word, or hold a copy of one.
 func (p *Package) findSources(routine *Routine) {
-	for a := range assignmentsIn(routine) {
+	for a := range ownAssignments(routine) {
 		name, ok := ast.Unparen(a.target).(*ast.Ident)
 		if ok && !isScalar(p.TypeOf(name)) && a.source != nil {
 			p.sources[p.Variable(name)] = append(p.sources[p.Variable(name)], a.source)

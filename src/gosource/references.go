@@ -32,7 +32,7 @@ type Embedded struct {
 // Reference is for the argument at index i, counting any receiver. It reports false if the parameter
 // can't be tied to a place of the caller's.
 func (p *Package) Reference(call *ast.CallExpr, i int, caller *Routine) (Reference, bool) {
-	r, ok := p.refer(call, p.declared[p.callee(call)], i)
+	r, ok := p.refer(call, p.declaredCallee(call), i)
 	if ok && !IsAggregate(r.Parameter.Type()) {
 		got := p.reachOf(p.arguments(call)[i])
 		isOwnPointer := !IsAggregate(got.root.Type()) && caller.Owns(got.root) && !p.Escapes(got.root)
@@ -63,7 +63,7 @@ func (p *Package) refer(call *ast.CallExpr, callee *Routine, i int) (Reference, 
 		if back < 0 || len(a.embedded) > 0 || r.IsPointee {
 			return r, false
 		}
-		r, ok := p.refer(e, p.declared[p.callee(e)], back)
+		r, ok := p.refer(e, p.declaredCallee(e), back)
 		r.Parameter, r.Earlier = parameter, e
 		return r, ok && IsPlainPath(r.Path)
 	case *ast.SliceExpr:
@@ -118,7 +118,7 @@ func isPromoted(inner, outer types.Type) bool {
 
 // findVarying finds the variables that may not keep their first value.
 func (p *Package) findVarying(routine *Routine) {
-	for a := range assignmentsIn(routine) {
+	for a := range ownAssignments(routine) {
 		name, _ := a.target.(*ast.Ident)
 		if got := p.reach(a.target); got.depth == 0 && p.Defs[name] == nil {
 			p.varying[got.root] = true

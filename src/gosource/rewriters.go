@@ -3,7 +3,6 @@ package gosource
 import (
 	"cmp"
 	"go/ast"
-	"go/constant"
 	"go/token"
 	"go/types"
 	"slices"
@@ -64,16 +63,6 @@ func (p *Package) clears(op token.Token, operands ...ast.Expr) bool {
 		ones := Pattern(mask)
 		return (ones+ones&-ones)&ones != 0 // Adding the lowest one clears only the run that it begins.
 	})
-}
-
-// Pattern returns the low 64 bits of a constant, in two's complement.
-func Pattern(value constant.Value) uint64 {
-	if value.Kind() == constant.Bool {
-		return uint64(count(constant.BoolVal(value)))
-	}
-	low := constant.BinaryOp(constant.ToInt(value), token.AND, constant.MakeUint64(1<<64-1))
-	n, _ := constant.Uint64Val(low)
-	return n
 }
 
 // lostIn returns a call whose word is handed back with its fields lost track of, or nil. That's the

@@ -10,7 +10,7 @@ import (
 // Setter returns the routine that a call runs, if that changes or rewrites a word and can be traced
 // in place. It also returns the call's arguments, with any receiver first.
 func (p *Package) Setter(call *ast.CallExpr) (*Routine, []ast.Expr) {
-	routine, arguments := p.declared[p.callee(call)], p.arguments(call)
+	routine, arguments := p.declaredCallee(call), p.arguments(call)
 	if routine == nil || p.postponed[call] || len(arguments) != len(routine.Parameters) || !p.isSetter(routine) {
 		return nil, nil
 	}
@@ -26,13 +26,6 @@ func (p *Package) Setter(call *ast.CallExpr) (*Routine, []ast.Expr) {
 		}
 	}
 	return routine, asWritten(arguments)
-}
-
-func asWritten(arguments []argument) (written []ast.Expr) {
-	for _, a := range arguments {
-		written = append(written, a.written)
-	}
-	return written
 }
 
 func (p *Package) isSetter(routine *Routine) bool {
@@ -57,7 +50,7 @@ func (p *Package) canBeFollowed(routine *Routine) bool {
 
 func (p *Package) mayCall(from, to *Routine, seen map[*Routine]bool) bool {
 	for _, call := range from.calls {
-		if next := p.declared[p.callee(call)]; next != nil && !seen[next] {
+		if next := p.declaredCallee(call); next != nil && !seen[next] {
 			if seen[next] = true; next == to || p.mayCall(next, to, seen) {
 				return true
 			}

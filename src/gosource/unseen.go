@@ -180,24 +180,6 @@ func unless(isHarmless bool, node ast.Node) ast.Node {
 	return node
 }
 
-// library returns the import path and the name of another package's function that a call names.
-// A method of a type that wasn't loaded has neither.
-func (p *Package) library(call *ast.CallExpr) (path, name string) {
-	if function := p.callee(call); function != nil && function.Pkg() != nil && function.Pkg().Scope() != p.scope {
-		return function.Pkg().Path(), function.Name()
-	}
-	if selector, ok := ast.Unparen(call.Fun).(*ast.SelectorExpr); ok && p.importIn(selector) != nil {
-		return p.importIn(selector).Imported().Path(), selector.Sel.Name
-	}
-	return "", ""
-}
-
-func (p *Package) importIn(selector *ast.SelectorExpr) *types.PkgName {
-	name, _ := selector.X.(*ast.Ident)
-	imported, _ := p.Uses[name].(*types.PkgName)
-	return imported
-}
-
 // onlyReads reports whether a call is known not to write through its arguments.
 func (p *Package) onlyReads(call *ast.CallExpr) bool {
 	switch path, name := p.library(call); {

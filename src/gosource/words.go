@@ -75,19 +75,6 @@ func (p *Package) lookUpWord(name string) (declared *types.Var, owner types.Type
 	return declared, owner
 }
 
-func isInteger(t types.Type) bool {
-	basic, ok := t.Underlying().(*types.Basic)
-	return ok && basic.Info()&types.IsInteger != 0
-}
-
-// origin is the same for a generic type and all of its instances.
-func origin(t types.Type) types.Type {
-	if named, ok := types.Unalias(t).(*types.Named); ok {
-		return named.Origin()
-	}
-	return t
-}
-
 // The field's own object isn't enough to go by, since `type B A` gives B the fields of A.
 func (w *Word) isOwner(t types.Type) bool {
 	return w.owner != nil && types.Identical(origin(t), w.owner)
@@ -175,14 +162,14 @@ func (w *Word) isStore(node ast.Node) bool {
 }
 
 func (w *Word) findWriters() {
-	callee := func(call *ast.CallExpr) []*Routine { return []*Routine{w.declared[w.callee(call)]} }
+	callee := func(call *ast.CallExpr) []*Routine { return []*Routine{w.declaredCallee(call)} }
 	w.Writers = w.withCallers(callee, func(node ast.Node) bool { return w.isStore(node) || w.lends(node) })
 }
 
 // Setter is like the package's. It also follows any other writer that can be, such as a constructor,
 // and needn't tie a word to its caller's name for it.
 func (w *Word) Setter(call *ast.CallExpr) (*Routine, []ast.Expr) {
-	routine, arguments := w.declared[w.callee(call)], w.arguments(call)
+	routine, arguments := w.declaredCallee(call), w.arguments(call)
 	if routine == nil || w.postponed[call] || len(arguments) != len(routine.Parameters) {
 		return nil, nil
 	}
@@ -225,7 +212,7 @@ func (p *Package) Callees(nodes map[ast.Node]bool) map[*Routine]bool {
 	found := map[*Routine]bool{}
 	for node := range nodes {
 		if call, ok := node.(*ast.CallExpr); ok {
-			found[p.declared[p.callee(call)]] = true
+			found[p.declaredCallee(call)] = true
 		}
 	}
 	return found
