@@ -91,7 +91,7 @@ func reduceFor(word *gosource.Word, name string) WordCode {
 			all.of(word.Package, routine)
 		}
 	}
-	code.Unseen = l.codes(word.Unseen(all.followed))
+	code.Unseen = l.codes(word.HiddenWrites(all.followed))
 	isCalled, runs := word.Callees(all.followed), word.UnfollowedRuns(all.followed)
 	for _, routine := range word.Routines {
 		function := all.known[routine].function
@@ -203,13 +203,13 @@ func lower(p *gosource.Package, others lowerings, routine *gosource.Routine) (fu
 	function.ChangedNames, function.OwnNames = p.ChangedNames(routine), p.OwnNames(routine)
 	function.DeclaredNames = p.DeclaredNames(routine)
 	function.ReplacedNames, function.HasDefer = p.ReplacedNames(routine), routine.HasDefer
-	if call, inner := p.Unfollowed(routine); call != nil {
+	if call, inner := p.FirstUnfollowedCall(routine); call != nil {
 		site := l.site(call)
 		if inner != call {
 			site.Text += ", which runs " + l.Text(inner)
 		}
 		function.Unfollowed = &site
-		function.ChangedNames = append(function.ChangedNames, p.ChangedUnseen(routine)...)
+		function.ChangedNames = append(function.ChangedNames, p.NamesChangedByCalls(routine)...)
 	}
 	l.statements(routine.Body.List)
 	l.beforeReturn()

@@ -1,3 +1,5 @@
+// Finds the calls that may lead to an Or or an And of sync/atomic.
+
 package gosource
 
 import (

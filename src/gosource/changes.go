@@ -1,3 +1,5 @@
+// Describes an assignment to memory, and how a callee's looks to its caller.
+
 package gosource
 
 import (

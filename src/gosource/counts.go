@@ -1,3 +1,5 @@
+// Mends the types of shift counts.
+
 package gosource
 
 import (

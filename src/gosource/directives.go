@@ -1,3 +1,5 @@
+// Finds the //bits: comments.
+
 package gosource
 
 import (

@@ -1,3 +1,5 @@
+// Finds the variables that other code may change.
+
 package gosource
 
 import (

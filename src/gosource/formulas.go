@@ -1,3 +1,5 @@
+// Recognizes work that gives the same integer each time, such as len(b).
+
 package gosource
 
 import (

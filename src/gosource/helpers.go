@@ -1,3 +1,5 @@
+// Decides which calls are of helpers, which change no memory and are traced in place.
+
 package gosource
 
 import (

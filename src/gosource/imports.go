@@ -1,3 +1,5 @@
+// Loads the standard library for the target's machine.
+
 package gosource
 
 import (

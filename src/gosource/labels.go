@@ -1,3 +1,5 @@
+// Finds labels, and which of them a goto names.
+
 package gosource
 
 import (

@@ -1,3 +1,5 @@
+// Says where a pointer, a slice or a map that's assigned may lead, for the tracer's second names.
+
 package gosource
 
 import (

@@ -1,3 +1,5 @@
+// Says where each of a literal's values goes.
+
 package gosource
 
 import (

@@ -1,3 +1,5 @@
+// Finds the locals whose addresses are only lent to setters.
+
 package gosource
 
 import (

@@ -1,3 +1,5 @@
+// Decides which maps hold words, and which strings are their keys.
+
 package gosource
 
 import (

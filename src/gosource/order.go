@@ -1,3 +1,6 @@
+// Finds the calls that may change memory, and the expressions that Go may evaluate on either side
+// of one.
+
 package gosource
 
 import (

@@ -1,3 +1,5 @@
+// Finds the places in memory that code names, and the names that a routine assigns.
+
 package gosource
 
 import (

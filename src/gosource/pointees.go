@@ -1,3 +1,6 @@
+// Follows a pointer back to the names of what it may point to, since a store through it ends their
+// declared widths.
+
 package gosource
 
 import (
@@ -15,7 +18,7 @@ type flow struct {
 
 // findFlows finds where each variable and field may get a pointer from, in any order.
 func (p *Package) findFlows() {
-	p.flows, p.leads, p.pointed = map[*types.Var][]flow{}, map[stop][]lead{}, map[*Routine]pointed{}
+	p.flows, p.hops, p.pointed = map[*types.Var][]flow{}, map[stop][]hop{}, map[*Routine]pointed{}
 	add := func(to *types.Var, from flow) {
 		if to != nil && mayPoint(to.Type()) {
 			p.flows[to] = append(p.flows[to], from)
@@ -62,8 +65,8 @@ func (p *Package) findFlows() {
 	for _, a := range indirect {
 		for variable := range p.pointees(operandOf(ast.Unparen(a.target)), p.TypeOf(a.target)) {
 			add(variable, flow{argument: argument{written: a.source}})
-			delete(p.leads, stop{name: variable}) // They were found without this flow.
-			delete(p.leads, stop{name: variable, isCast: true})
+			delete(p.hops, stop{name: variable}) // They were found without this flow.
+			delete(p.hops, stop{name: variable, isCast: true})
 		}
 	}
 }
@@ -192,9 +195,9 @@ func (p *Package) pointees(pointer ast.Expr, wanted types.Type) map[*types.Var]b
 }
 
 func (r trail) follow(pointer ast.Expr) {
-	first := leads{Package: r.Package}
+	first := hopFinder{Package: r.Package}
 	first.value(pointer, false)
-	for waiting := [][]lead{first.all}; len(waiting) > 0; waiting = waiting[1:] {
+	for waiting := [][]hop{first.all}; len(waiting) > 0; waiting = waiting[1:] {
 		for _, each := range waiting[0] {
 			if each.caller != nil && !r.callers[each.caller] {
 				continue
@@ -203,7 +206,7 @@ func (r trail) follow(pointer ast.Expr) {
 				r.found[each.name] = r.found[each.name] || each.isCast
 			}
 			if !r.seen[each.stop] {
-				r.seen[each.stop], waiting = true, append(waiting, r.leadsFrom(each.stop))
+				r.seen[each.stop], waiting = true, append(waiting, r.hopsFrom(each.stop))
 			}
 		}
 	}
@@ -216,24 +219,25 @@ type stop struct {
 	isCast  bool
 }
 
-// A lead is a value of type t that comes from a stop. If it's an argument, it has a caller.
-type lead struct {
+// A hop is a value of type t that comes from a stop. If it's an argument, it has a caller.
+type hop struct {
 	stop
 	t      types.Type
 	caller *Routine
 }
 
-type leads struct {
+// A hopFinder collects the hops that lead back from some values.
+type hopFinder struct {
 	*Package
-	all    []lead
+	all    []hop
 	caller *Routine
 }
 
-func (p *Package) leadsFrom(from stop) []lead {
-	if found, isKnown := p.leads[from]; isKnown {
+func (p *Package) hopsFrom(from stop) []hop {
+	if found, isKnown := p.hops[from]; isKnown {
 		return found
 	}
-	r := leads{Package: p}
+	r := hopFinder{Package: p}
 	for _, each := range p.flows[from.name] {
 		r.caller = each.caller
 		r.argument(each.argument, from.isCast)
@@ -241,12 +245,12 @@ func (p *Package) leadsFrom(from stop) []lead {
 	if from.routine != nil {
 		r.results(from.routine, from.isCast)
 	}
-	p.leads[from] = r.all
+	p.hops[from] = r.all
 	return r.all
 }
 
 // value looks at all that the pointers in e may come from.
-func (r *leads) value(e ast.Expr, isCast bool) {
+func (r *hopFinder) value(e ast.Expr, isCast bool) {
 	if !mayPoint(r.TypeOf(e)) {
 		return
 	}
@@ -280,7 +284,7 @@ func (r *leads) value(e ast.Expr, isCast bool) {
 	}
 }
 
-func (r *leads) call(call *ast.CallExpr, isCast bool) {
+func (r *hopFinder) call(call *ast.CallExpr, isCast bool) {
 	arguments := r.arguments(call)
 	if r.Builtin(call) == "append" && r.isFlat(call) {
 		arguments = arguments[:1] // The others are copied.
@@ -290,12 +294,12 @@ func (r *leads) call(call *ast.CallExpr, isCast bool) {
 	}
 	for _, callee := range r.routinesFor(call.Fun) {
 		if callee != nil {
-			r.all = append(r.all, lead{stop: stop{routine: callee, isCast: isCast}, caller: r.caller})
+			r.all = append(r.all, hop{stop: stop{routine: callee, isCast: isCast}, caller: r.caller})
 		}
 	}
 }
 
-func (r *leads) results(routine *Routine, isCast bool) {
+func (r *hopFinder) results(routine *Routine, isCast bool) {
 	for _, result := range routine.Results {
 		r.note(result, result.Type(), isCast)
 	}
@@ -313,7 +317,7 @@ func (p *Package) isFlat(e ast.Expr) bool {
 	return ok && !mayPoint(slice.Elem())
 }
 
-func (r *leads) argument(a argument, isCast bool) {
+func (r *hopFinder) argument(a argument, isCast bool) {
 	t := r.typeOfArgument(a)
 	if a.adjust < 0 {
 		t = types.NewPointer(t)
@@ -327,8 +331,8 @@ func (r *leads) argument(a argument, isCast bool) {
 }
 
 // note is for a value of type t, whose path ends in this name.
-func (r *leads) note(name *types.Var, t types.Type, isCast bool) {
-	r.all = append(r.all, lead{stop{name: name, isCast: isCast}, t, r.caller})
+func (r *hopFinder) note(name *types.Var, t types.Type, isCast bool) {
+	r.all = append(r.all, hop{stop{name: name, isCast: isCast}, t, r.caller})
 }
 
 // leadsTo reports whether a value of type t has a pointer, a slice or a map that leads to the wanted

@@ -1,3 +1,5 @@
+// Tells the memory that a routine made itself from what it was given.
+
 package gosource
 
 import (

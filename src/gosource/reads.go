@@ -1,3 +1,5 @@
+// Works out what code that isn't followed may read.
+
 package gosource
 
 import (

@@ -1,3 +1,5 @@
+// Ties a callee's pointers, slices, structs and arrays to its caller's places.
+
 package gosource
 
 import (

@@ -1,3 +1,5 @@
+// Finds the routines that are given a word, and hand it back with a field replaced.
+
 package gosource
 
 import (

@@ -1,3 +1,5 @@
+// Lists the pieces of code that are traced.
+
 package gosource
 
 import (

@@ -1,3 +1,5 @@
+// Decides which calls are of setters, which change a word and are traced in place.
+
 package gosource
 
 import (
@@ -94,7 +96,7 @@ type effects struct {
 	varying   map[*types.Var]bool
 	sources   map[*types.Var][]ast.Expr // See findSources.
 	flows     map[*types.Var][]flow
-	leads     map[stop][]lead
+	hops      map[stop][]hop
 	pointed   map[*Routine]pointed
 
 	setters, rewriters        map[*Routine]bool

@@ -1,3 +1,5 @@
+// Gives one spelling to the ways of writing a path.
+
 package gosource
 
 import (

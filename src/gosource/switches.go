@@ -1,3 +1,5 @@
+// Puts the clauses of a switch or a select in the order that Go takes them.
+
 package gosource
 
 import (

@@ -1,3 +1,5 @@
+// Lets code be checked though its types embed one from a package that wasn't loaded.
+
 package gosource
 
 import (

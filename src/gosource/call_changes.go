@@ -1,3 +1,5 @@
+// Works out what a call that isn't followed may change, and whether that's a word being packed.
+
 package gosource
 
 import (
@@ -7,10 +9,10 @@ import (
 	"slices"
 )
 
-// Unfollowed returns the first call that may change a word that's being packed, in code of the
+// FirstUnfollowedCall returns the first call that may change a word that's being packed, in code of the
 // package's own that isn't traced in place. If that's in a setter, inner is the call there. Failing
 // that, it returns the first that leads to an Or or an And of sync/atomic, which is then inner.
-func (p *Package) Unfollowed(routine *Routine) (call, inner *ast.CallExpr) {
+func (p *Package) FirstUnfollowedCall(routine *Routine) (call, inner *ast.CallExpr) {
 	for _, call := range routine.calls {
 		for _, hidden := range p.hiddenIn(call, routine) {
 			if p.isPacking(hidden.changes, routine) {
@@ -34,9 +36,9 @@ func (p *Package) Packs(call *ast.CallExpr, routine *Routine) bool {
 	return p.isPacking(p.possibleIn(call, routine), routine)
 }
 
-// ChangedUnseen returns the last name of each word that the package's own code may change during
+// NamesChangedByCalls returns the last name of each word that the package's own code may change during
 // the routine's calls, however deep.
-func (p *Package) ChangedUnseen(routine *Routine) []string {
+func (p *Package) NamesChangedByCalls(routine *Routine) []string {
 	names, isReached := map[string]bool{}, make([]bool, len(p.Routines))
 	for waiting := []*Routine{routine}; len(waiting) > 0; waiting = waiting[1:] {
 		next := p.calledBy(waiting[0])

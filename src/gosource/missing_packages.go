@@ -1,3 +1,6 @@
+// Finds the constants and the code that go/types gets wrong or skips, beside a package that
+// wasn't loaded.
+
 package gosource
 
 import (

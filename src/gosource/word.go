@@ -1,3 +1,5 @@
+// Serves only --word, as all the word_ files do. This one finds the word, and the code that names it.
+
 package gosource
 
 import (
@@ -150,70 +152,32 @@ func (w *Word) isAssigned(e ast.Expr) bool {
 	return slices.Contains(targets, part)
 }
 
-// isStore reports whether a node is the target of a store to the word, or a literal that sets it.
-func (w *Word) isStore(node ast.Node) bool {
-	switch e := node.(type) {
-	case *ast.CompositeLit:
-		return w.ValueIn(e) != nil
-	case *ast.Ident, *ast.SelectorExpr, *ast.StarExpr:
-		return w.Access(e.(ast.Expr)).isSure() && w.isAssigned(e.(ast.Expr))
-	}
-	return false
+// Code is a node, and the routine that it's in.
+type Code struct {
+	ast.Node
+	Routine *Routine
 }
 
-func (w *Word) findWriters() {
-	callee := func(call *ast.CallExpr) []*Routine { return []*Routine{w.declaredCallee(call)} }
-	w.Writers = w.withCallers(callee, func(node ast.Node) bool { return w.isStore(node) || w.lends(node) })
+// allCode includes the function literals that weren't checked, and so are no routines.
+func (w *Word) allCode(yield func(Code) bool) {
+	for _, routine := range w.Routines {
+		ast.Inspect(routine.Body, func(node ast.Node) bool {
+			literal, _ := node.(*ast.FuncLit)
+			return node != nil && yield(Code{node, routine}) && w.literals[literal] == nil
+		})
+	}
 }
 
-// Setter is like the package's. It also follows any other writer that can be, such as a constructor,
-// and needn't tie a word to its caller's name for it.
-func (w *Word) Setter(call *ast.CallExpr) (*Routine, []ast.Expr) {
-	routine, arguments := w.declaredCallee(call), w.arguments(call)
-	if routine == nil || w.postponed[call] || len(arguments) != len(routine.Parameters) {
-		return nil, nil
+func (w *Word) routineAt(node ast.Node) *Routine {
+	for ; w.routines[node] == nil; node = w.parents[node] {
 	}
-	if _, isKnown := w.follows[routine]; !isKnown {
-		w.follows[routine] = w.isSetter(routine) || w.Writers[routine] && w.canBeFollowed(routine)
-	}
-	if !w.follows[routine] {
-		return nil, nil
-	}
-	return routine, asWritten(arguments)
+	return w.routines[node]
 }
 
-// withCallers returns the routines that have a node which passes the test, and those that lead to them.
-func (p *Package) withCallers(callees func(*ast.CallExpr) []*Routine, test func(ast.Node) bool) map[*Routine]bool {
-	found, callers := map[*Routine]bool{}, map[*Routine][]*Routine{}
-	var waiting []*Routine
-	for _, routine := range p.Routines {
-		for _, call := range routine.calls {
-			for _, callee := range callees(call) {
-				callers[callee] = append(callers[callee], routine)
-			}
-		}
-		for node := range nodesIn(routine) {
-			if node != nil && test(node) {
-				waiting = append(waiting, routine)
-				break
-			}
-		}
+func (w *Word) statementAt(node ast.Node) ast.Node {
+	switch node.(type) {
+	case ast.Stmt, *ast.ValueSpec:
+		return node
 	}
-	for ; len(waiting) > 0; waiting = waiting[1:] {
-		if routine := waiting[0]; !found[routine] {
-			found[routine], waiting = true, append(waiting, callers[routine]...)
-		}
-	}
-	return found
-}
-
-// Callees returns the routines that the calls among these nodes name.
-func (p *Package) Callees(nodes map[ast.Node]bool) map[*Routine]bool {
-	found := map[*Routine]bool{}
-	for node := range nodes {
-		if call, ok := node.(*ast.CallExpr); ok {
-			found[p.declaredCallee(call)] = true
-		}
-	}
-	return found
+	return w.statementAt(w.parents[node])
 }

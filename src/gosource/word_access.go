@@ -1,3 +1,5 @@
+// Serves only --word. Decides whether an expression is the word, or points to it.
+
 package gosource
 
 import (

@@ -1,3 +1,5 @@
+// Serves only --word. Finds the hidden writes in which Go's checker sees no name for the word.
+
 package gosource
 
 import (

@@ -1,3 +1,5 @@
+// Serves only --word. Finds code that may have packed what a trace takes as an input.
+
 package gosource
 
 import (

@@ -1,3 +1,5 @@
+// Serves only --word. Finds the code that may write the word without showing in a trace.
+
 package gosource
 
 import (
@@ -7,12 +9,6 @@ import (
 	"slices"
 	"strings"
 )
-
-// Code is a node, and the routine that it's in.
-type Code struct {
-	ast.Node
-	Routine *Routine
-}
 
 // A search looks for the writes to a word that no trace shows.
 type search struct {
@@ -27,9 +23,9 @@ type visit struct {
 	isFollowed bool
 }
 
-// Unseen returns the code that may write the word, given the calls, literals and targets of
+// HiddenWrites returns the code that may write the word, given the calls, literals and targets of
 // assignments that are traced.
-func (w *Word) Unseen(followed map[ast.Node]bool) (found []Code) {
+func (w *Word) HiddenWrites(followed map[ast.Node]bool) (found []Code) {
 	s := search{Word: w, followed: followed, uses: map[*types.Var][]*ast.Ident{}}
 	for code := range w.allCode {
 		if name, ok := code.Node.(*ast.Ident); ok && w.Uses[name] != nil && w.parameters[w.Variable(name)] {
@@ -45,16 +41,6 @@ func (w *Word) Unseen(followed map[ast.Node]bool) (found []Code) {
 		}
 	}
 	return found
-}
-
-// allCode includes the function literals that weren't checked, and so are no routines.
-func (w *Word) allCode(yield func(Code) bool) {
-	for _, routine := range w.Routines {
-		ast.Inspect(routine.Body, func(node ast.Node) bool {
-			literal, _ := node.(*ast.FuncLit)
-			return node != nil && yield(Code{node, routine}) && w.literals[literal] == nil
-		})
-	}
 }
 
 func (s search) writeAt(e ast.Expr, routine *Routine) ast.Node {
@@ -191,47 +177,4 @@ func (p *Package) onlyReads(call *ast.CallExpr) bool {
 		return name == "Write" || name == "Encode" || strings.HasPrefix(name, "Marshal")
 	}
 	return strings.HasPrefix(p.Builtin(call), "print")
-}
-
-func (w *Word) routineAt(node ast.Node) *Routine {
-	for ; w.routines[node] == nil; node = w.parents[node] {
-	}
-	return w.routines[node]
-}
-
-func (w *Word) statementAt(node ast.Node) ast.Node {
-	switch node.(type) {
-	case ast.Stmt, *ast.ValueSpec:
-		return node
-	}
-	return w.statementAt(w.parents[node])
-}
-
-// UnfollowedRuns returns the code that may run each writer without its being traced in place.
-func (w *Word) UnfollowedRuns(followed map[ast.Node]bool) map[*Routine][]Code {
-	found, byName := map[*Routine][]Code{}, map[string][]*Routine{}
-	add := func(code Code, routines []*Routine) {
-		for _, routine := range routines {
-			if w.Writers[routine] {
-				found[routine] = append(found[routine], code)
-			}
-		}
-	}
-	for function, routine := range w.bodies {
-		byName[function.Name()] = append(byName[function.Name()], routine)
-	}
-	for code := range w.allCode {
-		if call, ok := code.Node.(*ast.CallExpr); ok {
-			add(code, w.MayRun(call)[count(followed[call]):]) // The callee is first.
-		} else if name, ok := code.Node.(*ast.Ident); ok && w.isUnresolved(name) {
-			add(Code{w.statementAt(name), code.Routine}, byName[name.Name])
-		}
-	}
-	for _, value := range w.functionValues {
-		routines, _ := w.named(value)
-		if _, isLiteral := ast.Unparen(value).(*ast.FuncLit); !isLiteral {
-			add(Code{value, w.routineAt(value)}, slices.DeleteFunc(routines, func(r *Routine) bool { return found[r] != nil }))
-		}
-	}
-	return found
 }

@@ -1,3 +1,5 @@
+// Finds the routines that a function value or an interface's method may stand for.
+
 package gosource
 
 import (

@@ -1,3 +1,5 @@
+// Finds where routines use an integer from one that isn't traced.
+
 package gosource
 
 import (
