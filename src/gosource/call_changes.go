@@ -9,6 +9,14 @@ import (
 	"slices"
 )
 
+// callChanges has what each routine may change. All but the first are filled in as they're asked for.
+type callChanges struct {
+	possible map[*Routine]changes  // See findPossible.
+	hidden   map[*Routine][]hidden // See hiddenBy.
+	called   map[*Routine]called   // See calledBy.
+	work     map[*Routine]work     // See computedBy.
+}
+
 // FirstUnfollowedCall returns the first call that may change a word that's being packed, in code of the
 // package's own that isn't traced in place. If that's in a setter, inner is the call there. Failing
 // that, it returns the first that leads to an Or or an And of sync/atomic, which is then inner.
@@ -228,6 +236,7 @@ func (p *Package) addPossible(found changes, callee *Routine, arguments []argume
 
 // findPossible works out what each routine may change, by whatever it may run.
 func (p *Package) findPossible() {
+	p.callChanges = callChanges{map[*Routine]changes{}, map[*Routine][]hidden{}, map[*Routine]called{}, map[*Routine]work{}}
 	for _, routine := range p.Routines {
 		p.possible[routine] = changes{}
 		p.mayChange(routine, p.assignedBy(routine))

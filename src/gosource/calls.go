@@ -116,3 +116,18 @@ func (p *Package) typeOfArgument(a argument) types.Type {
 	}
 	return p.TypeOf(a.written)
 }
+
+// findPostponed finds the calls of go and defer statements.
+func (p *Package) findPostponed() {
+	p.postponed = map[*ast.CallExpr]bool{}
+	for _, routine := range p.Routines {
+		for node := range nodesIn(routine) {
+			switch s := node.(type) {
+			case *ast.DeferStmt:
+				p.postponed[s.Call] = true
+			case *ast.GoStmt:
+				p.postponed[s.Call] = true
+			}
+		}
+	}
+}

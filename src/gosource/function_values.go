@@ -7,6 +7,14 @@ import (
 	"go/types"
 )
 
+// functionUses has where the package's functions go, other than to a call.
+type functionUses struct {
+	functionValues []ast.Expr
+	firstValues    map[*types.Var]ast.Expr // What each variable is declared with.
+	firstHolders   map[ast.Expr]*types.Var // The same, the other way round.
+	passedOn       map[types.Object]bool   // It's used other than by being called.
+}
+
 // routinesFor returns those of the package's routines that e may stand for.
 func (p *Package) routinesFor(e ast.Expr) (found []*Routine) {
 	for _, value := range p.valuesFor(e) {
@@ -84,7 +92,14 @@ func (p *Package) named(e ast.Expr) ([]*Routine, bool) {
 }
 
 // findFunctionValues finds the functions that are used other than by being called.
-func (p *Package) findFunctionValues(routine *Routine) {
+func (p *Package) findFunctionValues() {
+	p.firstValues, p.firstHolders, p.passedOn = map[*types.Var]ast.Expr{}, map[ast.Expr]*types.Var{}, map[types.Object]bool{}
+	for _, routine := range p.Routines {
+		p.addFunctionValues(routine)
+	}
+}
+
+func (p *Package) addFunctionValues(routine *Routine) {
 	isTaken := map[ast.Expr]bool{}
 	for node := range nodesIn(routine) {
 		e, _ := node.(ast.Expr)

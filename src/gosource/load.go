@@ -48,9 +48,20 @@ type Package struct {
 	wordMaps   []types.Type
 	shrunkMaps []types.Type // Those that the package deletes from.
 	keys       map[*types.Var]bool
-	keyUses    map[ast.Expr]bool // The names that stand for those, in their own routines.
+	keyUses    map[ast.Expr]bool          // The names that stand for those, in their own routines.
+	postponed  map[*ast.CallExpr]bool     // See findPostponed.
+	borrowed   map[*types.Var]int         // See findBorrowed.
+	varying    map[*types.Var]bool        // See findVarying.
+	sources    map[*types.Var][]ast.Expr  // See findSources.
+	atomics    map[*Routine]*ast.CallExpr // See atomicIn.
 
-	effects
+	// Each of these is declared in the file that fills it in.
+	functionUses
+	setterCache
+	rewriterCache
+	callChanges
+	lending
+	pointerFlows
 }
 
 // Load fails with the first error in the files.
@@ -59,6 +70,9 @@ func Load(files []File, target Target) (*Package, error) {
 		Sizes:   types.SizesFor("gc", target.Arch),
 		files:   files,
 		fileSet: token.NewFileSet(),
+
+		setterCache:   newSetterCache(),
+		rewriterCache: newRewriterCache(),
 	}
 	if p.Sizes == nil {
 		return nil, fmt.Errorf("Go has no architecture named %q", target.Arch)
@@ -76,13 +90,23 @@ func Load(files []File, target Target) (*Package, error) {
 	if err := p.check(target); err != nil {
 		return nil, err
 	}
+
+	// Each of these may use what the earlier ones have found.
 	p.typeCounts()
 	p.findEscapes()
 	p.findLabels()
 	p.findRoutines()
 	p.findWordMaps()
 	p.findKeys()
-	p.findEffects()
+	p.findPostponed()
+	p.findBorrowed()
+	p.findVarying()
+	p.findSources()
+	p.findFunctionValues()
+	p.findPossible()
+	p.findLoans()
+	p.findAtomics()
+	p.findFlows()
 	p.findUnordered()
 	return p, nil
 }

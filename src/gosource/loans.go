@@ -8,6 +8,13 @@ import (
 	"go/types"
 )
 
+// lending has which variables are lent, and which parameters only borrow.
+type lending struct {
+	loans        map[*types.Var]int // How many of its escapes are only loans.
+	lentToSetter map[*types.Var]bool
+	returning    map[*types.Var]bool // See givesBack.
+}
+
 // IsOnlyLent reports whether a variable's address is taken for a setter, and goes only to helpers
 // that don't keep it. It's then as safe from other code as any local.
 func (p *Package) IsOnlyLent(variable *types.Var) bool {

@@ -16,7 +16,7 @@ func (p *Package) IsWordMap(t types.Type) bool {
 
 func (p *Package) findWordMaps() {
 	for _, routine := range p.Routines {
-		for _, call := range callsIn(routine) {
+		for _, call := range routine.calls {
 			if p.Builtin(call) == "delete" {
 				p.shrunkMaps = append(p.shrunkMaps, p.TypeOf(call.Args[0]).Underlying())
 			}

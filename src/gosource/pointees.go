@@ -10,6 +10,13 @@ import (
 	"slices"
 )
 
+// pointerFlows has where the package's pointers come from.
+type pointerFlows struct {
+	flows   map[*types.Var][]flow // See findFlows.
+	hops    map[stop][]hop        // See hopsFrom.
+	pointed map[*Routine]pointed  // See pointedBy.
+}
+
 // A flow is a value that's put in a variable or a field, or somewhere that it leads.
 type flow struct {
 	argument

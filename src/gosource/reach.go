@@ -99,16 +99,19 @@ func (p *Package) outsideDepth(variable *types.Var, routine *Routine) int {
 }
 
 // findBorrowed finds the variables that are given pointers which come from outside their routine.
-func (p *Package) findBorrowed(routine *Routine) {
-	for a := range ownAssignments(routine) {
-		to := p.reach(a.target)
-		if !routine.Owns(to.root) || a.source == nil || !p.mentionsOutside(a.source, routine) {
-			continue
+func (p *Package) findBorrowed() {
+	p.borrowed = map[*types.Var]int{}
+	for _, routine := range p.Routines {
+		for a := range ownAssignments(routine) {
+			to := p.reach(a.target)
+			if !routine.Owns(to.root) || a.source == nil || !p.mentionsOutside(a.source, routine) {
+				continue
+			}
+			// What `&T{p}` points to is new, and only what's beyond that is borrowed.
+			address, _ := ast.Unparen(a.source).(*ast.UnaryExpr)
+			isNew := address != nil && p.reach(address).root == nil
+			p.borrowed[to.root] = min(to.depth+1+count(isNew), p.outsideDepth(to.root, routine))
 		}
-		// What `&T{p}` points to is new, and only what's beyond that is borrowed.
-		address, _ := ast.Unparen(a.source).(*ast.UnaryExpr)
-		isNew := address != nil && p.reach(address).root == nil
-		p.borrowed[to.root] = min(to.depth+1+count(isNew), p.outsideDepth(to.root, routine))
 	}
 }
 

@@ -224,11 +224,14 @@ func (r reader) runMethod(method *types.Func) {
 }
 
 // findSources finds what's assigned to each variable that may lead to a word, or hold a copy of one.
-func (p *Package) findSources(routine *Routine) {
-	for a := range ownAssignments(routine) {
-		name, ok := ast.Unparen(a.target).(*ast.Ident)
-		if ok && !isScalar(p.TypeOf(name)) && a.source != nil {
-			p.sources[p.Variable(name)] = append(p.sources[p.Variable(name)], a.source)
+func (p *Package) findSources() {
+	p.sources = map[*types.Var][]ast.Expr{}
+	for _, routine := range p.Routines {
+		for a := range ownAssignments(routine) {
+			name, ok := ast.Unparen(a.target).(*ast.Ident)
+			if ok && !isScalar(p.TypeOf(name)) && a.source != nil {
+				p.sources[p.Variable(name)] = append(p.sources[p.Variable(name)], a.source)
+			}
 		}
 	}
 }

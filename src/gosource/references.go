@@ -119,21 +119,24 @@ func isPromoted(inner, outer types.Type) bool {
 }
 
 // findVarying finds the variables that may not keep their first value.
-func (p *Package) findVarying(routine *Routine) {
-	for a := range ownAssignments(routine) {
-		name, _ := a.target.(*ast.Ident)
-		if got := p.reach(a.target); got.depth == 0 && p.Defs[name] == nil {
-			p.varying[got.root] = true
-		}
-	}
-	for node := range nodesIn(routine) {
-		if e, ok := node.(ast.Expr); ok {
-			a, isMethod := p.receiver(e)
-			if !isMethod {
-				a = argument{written: e}
-			}
-			if got := p.reachOf(a); got.depth < 0 {
+func (p *Package) findVarying() {
+	p.varying = map[*types.Var]bool{}
+	for _, routine := range p.Routines {
+		for a := range ownAssignments(routine) {
+			name, _ := a.target.(*ast.Ident)
+			if got := p.reach(a.target); got.depth == 0 && p.Defs[name] == nil {
 				p.varying[got.root] = true
+			}
+		}
+		for node := range nodesIn(routine) {
+			if e, ok := node.(ast.Expr); ok {
+				a, isMethod := p.receiver(e)
+				if !isMethod {
+					a = argument{written: e}
+				}
+				if got := p.reachOf(a); got.depth < 0 {
+					p.varying[got.root] = true
+				}
 			}
 		}
 	}

@@ -10,6 +10,16 @@ import (
 	"slices"
 )
 
+// rewriterCache has the answers that have been worked out so far.
+type rewriterCache struct {
+	rewriters map[*Routine]bool          // See Rewrites.
+	lost      map[*Routine]*ast.CallExpr // See lostIn.
+}
+
+func newRewriterCache() rewriterCache {
+	return rewriterCache{map[*Routine]bool{}, map[*Routine]*ast.CallExpr{}}
+}
+
 // Rewrites reports whether a routine may be given a word and hand it back with a field replaced.
 // Only its caller can show what that field replaced.
 func (p *Package) Rewrites(routine *Routine) bool {

@@ -39,7 +39,7 @@ func (p *Package) findRoutines() {
 		}
 	}
 	for i, routine := range p.Routines {
-		routine.Index, routine.Unchecked = i, p.findUnchecked(routine.Body)
+		routine.Index, routine.Unchecked, routine.calls = i, p.findUnchecked(routine.Body), callsIn(routine)
 	}
 	maps.DeleteFunc(p.declared, func(_ *types.Func, routine *Routine) bool { return routine.Unchecked != nil })
 }

@@ -9,6 +9,17 @@ import (
 	"slices"
 )
 
+// setterCache has the answers that have been worked out so far.
+type setterCache struct {
+	setters map[*Routine]bool    // See isSetter.
+	traced  map[*Routine]changes // See tracedChanges.
+	lasting map[*Routine]changes // See changesOf.
+}
+
+func newSetterCache() setterCache {
+	return setterCache{map[*Routine]bool{}, map[*Routine]changes{}, map[*Routine]changes{}}
+}
+
 // Setter returns the routine that a call runs, if that changes or rewrites a word and can be traced
 // in place. It also returns the call's arguments, with any receiver first.
 func (p *Package) Setter(call *ast.CallExpr) (*Routine, []ast.Expr) {
@@ -87,60 +98,4 @@ func (p *Package) setterChanges(routine *Routine) changes {
 		}
 	}
 	return found
-}
-
-// effects holds what's been worked out about the memory that each routine changes.
-type effects struct {
-	postponed map[*ast.CallExpr]bool // The calls of go and defer statements.
-	borrowed  map[*types.Var]int     // See outsideDepth.
-	varying   map[*types.Var]bool
-	sources   map[*types.Var][]ast.Expr // See findSources.
-	flows     map[*types.Var][]flow
-	hops      map[stop][]hop
-	pointed   map[*Routine]pointed
-
-	setters, rewriters        map[*Routine]bool
-	traced, lasting, possible map[*Routine]changes
-	lost                      map[*Routine]*ast.CallExpr // See lostIn.
-	atomics                   map[*Routine]*ast.CallExpr // See atomicIn.
-	hidden                    map[*Routine][]hidden
-	called                    map[*Routine]called
-	work                      map[*Routine]work
-
-	functionValues []ast.Expr
-	firstValues    map[*types.Var]ast.Expr
-	firstHolders   map[ast.Expr]*types.Var
-	passedOn       map[types.Object]bool // It's used other than by being called.
-
-	loans        map[*types.Var]int // How many of its escapes are only loans.
-	lentToSetter map[*types.Var]bool
-	returning    map[*types.Var]bool // See givesBack.
-}
-
-func (p *Package) findEffects() {
-	p.postponed, p.borrowed, p.varying = map[*ast.CallExpr]bool{}, map[*types.Var]int{}, map[*types.Var]bool{}
-	p.traced, p.lasting, p.possible = map[*Routine]changes{}, map[*Routine]changes{}, map[*Routine]changes{}
-	p.setters, p.hidden, p.work = map[*Routine]bool{}, map[*Routine][]hidden{}, map[*Routine]work{}
-	p.called, p.rewriters, p.lost = map[*Routine]called{}, map[*Routine]bool{}, map[*Routine]*ast.CallExpr{}
-	p.firstValues, p.firstHolders, p.passedOn = map[*types.Var]ast.Expr{}, map[ast.Expr]*types.Var{}, map[types.Object]bool{}
-	p.sources = map[*types.Var][]ast.Expr{}
-	for _, routine := range p.Routines {
-		routine.calls = callsIn(routine)
-		p.findBorrowed(routine)
-		p.findVarying(routine)
-		p.findSources(routine)
-		p.findFunctionValues(routine)
-		for node := range nodesIn(routine) {
-			switch s := node.(type) {
-			case *ast.DeferStmt:
-				p.postponed[s.Call] = true
-			case *ast.GoStmt:
-				p.postponed[s.Call] = true
-			}
-		}
-	}
-	p.findPossible()
-	p.findLoans()
-	p.findAtomics()
-	p.findFlows()
 }
