@@ -1,5 +1,8 @@
 // The Go side of syntax.stet, which reduces checked Go code to that module's statements. The glue
 // has to be one file, so whatever doesn't need those types is in gosource.
+//
+// All that serves only --word is in the last section. The rest calls its methods whose names begin
+// with watch, and a reader of the usual report's code can skip those.
 package main
 
 import (
@@ -23,23 +26,6 @@ func Read(files []File, target Target) (Package, error) {
 	return reduce(p), nil
 }
 
-// ReadWords also reduces the package once for each of these words.
-func ReadWords(files []File, target Target, names []string) (WordPackage, error) {
-	p, err := load(files, target)
-	if err != nil {
-		return WordPackage{}, err
-	}
-	reduced := WordPackage{Whole: reduce(p), Namings: directives(p, "bits:field"), WordNames: p.WordNames()}
-	for _, name := range names {
-		word, err := p.FindWord(name)
-		if err != nil {
-			return WordPackage{}, err
-		}
-		reduced.Words = append(reduced.Words, reduceFor(word, name))
-	}
-	return reduced, nil
-}
-
 func load(files []File, target Target) (*gosource.Package, error) {
 	var sources []gosource.File
 	for _, file := range files {
@@ -50,7 +36,7 @@ func load(files []File, target Target) (*gosource.Package, error) {
 
 func reduce(p *gosource.Package) Package {
 	var reduced Package
-	all, isUntraced := newLowerings(nil), map[*gosource.Routine]bool{}
+	all, isUntraced := newLowerings(gosource.NoWord{Package: p}), map[*gosource.Routine]bool{}
 	for _, routine := range p.Routines {
 		function := all.of(p, routine).function
 		if reduced.Functions = append(reduced.Functions, function); function.Obstacle != nil {
@@ -83,39 +69,11 @@ func directives(p *gosource.Package, keyword string) (found []Directive) {
 	return found
 }
 
-func reduceFor(word *gosource.Word, name string) WordCode {
-	l, all := &lowering{Package: word.Package}, newLowerings(word)
-	code := WordCode{Site: l.siteAt(word.Declared.Pos(), name), Shape: l.shape(word.Declared.Type())}
-	for _, routine := range word.Routines {
-		if word.Writers[routine] {
-			all.of(word.Package, routine)
-		}
-	}
-	code.Unseen = l.codes(word.HiddenWrites(all.followed))
-	isCalled, runs := word.Callees(all.followed), word.UnfollowedRuns(all.followed)
-	for _, routine := range word.Routines {
-		function := all.known[routine].function
-		if word.Writers[routine] && function.Obstacle == nil {
-			code.Writers = append(code.Writers, Writer{routine.Index, isCalled[routine], routine.IsExported(), l.codes(runs[routine])})
-		}
-		function.Site, function.Reads = l.siteAt(routine.Pos, routine.Name), Reads(word.ReadsOf(routine))
-		code.Functions = append(code.Functions, function)
-	}
-	return code
-}
-
-func (l *lowering) codes(all []gosource.Code) (reduced []Code) {
-	for _, code := range all {
-		reduced = append(reduced, Code{l.siteAt(code.Pos(), l.Text(code)), code.Routine.Index})
-	}
-	return reduced
-}
-
 // A lowering is one function that's being reduced.
 type lowering struct {
 	*gosource.Package
 	others   lowerings
-	word     *gosource.Word // It's nil unless the code is reduced for one word.
+	focus    gosource.Focus
 	routine  *gosource.Routine
 	locals   []Local
 	slots    map[*types.Var]int
@@ -152,15 +110,15 @@ type lowered struct {
 }
 
 type lowerings struct {
-	word  *gosource.Word
+	focus gosource.Focus
 	known map[*gosource.Routine]lowered
 
 	// The calls that are traced in place, and the stores to the word, in functions that are traced.
 	followed map[ast.Node]bool
 }
 
-func newLowerings(word *gosource.Word) lowerings {
-	return lowerings{word, map[*gosource.Routine]lowered{}, map[ast.Node]bool{}}
+func newLowerings(focus gosource.Focus) lowerings {
+	return lowerings{focus, map[*gosource.Routine]lowered{}, map[ast.Node]bool{}}
 }
 
 func (all lowerings) of(p *gosource.Package, routine *gosource.Routine) lowered {
@@ -172,7 +130,7 @@ func (all lowerings) of(p *gosource.Package, routine *gosource.Routine) lowered 
 }
 
 func lower(p *gosource.Package, others lowerings, routine *gosource.Routine) (function Function, depth int) {
-	l := &lowering{Package: p, others: others, word: others.word, routine: routine, slots: map[*types.Var]int{}, bodies: [][]Statement{noEffects: nil}}
+	l := &lowering{Package: p, others: others, focus: others.focus, routine: routine, slots: map[*types.Var]int{}, bodies: [][]Statement{noEffects: nil}}
 	l.evaluated, l.deferred = map[ast.Expr]*Expression{}, gosource.Deferred(routine)
 	function.Site, function.Reads = l.siteAt(routine.Pos, routine.Name), Reads(p.ReadsOf(routine))
 	defer func() {
@@ -294,14 +252,6 @@ func (l *lowering) site(node ast.Node) Site {
 	return l.siteAt(node.Pos(), l.Text(node))
 }
 
-func (l *lowering) optionalSite(node ast.Node) *Site {
-	if node == nil {
-		return nil
-	}
-	site := l.site(node)
-	return &site
-}
-
 // Types and variables
 
 // shape returns "" unless t is an integer type or a bool type.
@@ -376,40 +326,7 @@ func (l *lowering) scalar(e ast.Expr) Expression { return l.scalarAs(e, l.shape(
 
 // scalarAs takes the shape from where the value is used, which is known even if its own type isn't.
 func (l *lowering) scalarAs(e ast.Expr, shape Shape) Expression {
-	return l.ofWord(l.accessTo(e), l.unmarked(e, shape))
-}
-
-// accessTo says no, unless the code is reduced for a word.
-func (l *lowering) accessTo(e ast.Expr) gosource.Access {
-	if l.word == nil {
-		return gosource.Access{}
-	}
-	return l.word.Access(e)
-}
-
-// ofWord marks a value that may be read from the word.
-func (l *lowering) ofWord(access gosource.Access, value Expression) Expression {
-	if !access.May {
-		return value
-	}
-	return l.expression(value.Site, value.Shape, FormOfWord{Access{value, through(access)}})
-}
-
-// intoWord marks a value that may be stored in the word, by this target or literal.
-func (l *lowering) intoWord(store ast.Expr, access gosource.Access, value Expression) Expression {
-	if !access.May {
-		return value
-	}
-	l.followed = append(l.followed, store)
-	return l.expression(value.Site, value.Shape, FormIntoWord{Access{value, through(access)}})
-}
-
-func through(access gosource.Access) *int {
-	if access.Through == nil {
-		return nil
-	}
-	root := int(access.Through.Pos())
-	return &root
+	return l.watchRead(e, l.unmarked(e, shape))
 }
 
 func (l *lowering) unmarked(e ast.Expr, shape Shape) Expression {
@@ -446,10 +363,7 @@ func (l *lowering) formula(e ast.Expr) *Formula {
 }
 
 func (l *lowering) written(e ast.Expr) Written {
-	found := Written{Text: l.Spelling(e)}
-	if l.word != nil {
-		found.Packer = l.optionalSite(l.word.Packer(e))
-	}
+	found := Written{Text: l.Spelling(e), Packer: l.watchPacker(e)}
 	for node := range ast.Preorder(e) {
 		if name, ok := node.(*ast.Ident); ok && l.isTracked(l.Variable(name)) {
 			found.Locals = append(found.Locals, l.slot(l.Variable(name)))
@@ -520,11 +434,7 @@ func embeddedSteps(fields []gosource.Embedded, mayShow bool) (steps []Step) {
 }
 
 func (l *lowering) placeOf(variable *types.Var) *Place {
-	place := &Place{Root: int(variable.Pos()), Name: variable.Name(), IsOwn: l.routine.Owns(variable)}
-	if l.word != nil {
-		place.Packer = l.optionalSite(l.word.PackerOf(variable))
-	}
-	return place
+	return &Place{Root: int(variable.Pos()), Name: variable.Name(), IsOwn: l.routine.Owns(variable), Packer: l.watchPackerOf(variable)}
 }
 
 func (l *lowering) index(e ast.Expr) Expression {
@@ -640,7 +550,7 @@ func (l *lowering) effects(expressions ...ast.Expr) {
 func (l *lowering) operands(e ast.Expr) {
 	switch e := e.(type) {
 	case *ast.CallExpr:
-		if setter, _ := l.setter(e); setter != nil {
+		if setter, _ := l.focus.Setter(e); setter != nil {
 			l.callHelper(e)
 		} else {
 			l.call(e)
@@ -648,9 +558,7 @@ func (l *lowering) operands(e ast.Expr) {
 	case *ast.CompositeLit:
 		for i := range e.Elts {
 			label, element := l.element(e, i)
-			if l.givesWord(e, element) {
-				l.emit(StatementDiscard{l.elementValue(e, element, l.shape(l.word.Declared.Type()))})
-			} else {
+			if !l.watchLooseElement(e, element) {
 				l.handOver(label, element)
 			}
 		}
@@ -685,14 +593,6 @@ func (l *lowering) element(literal *ast.CompositeLit, i int) (label string, valu
 		l.effects(pair.Key)
 	}
 	return "element " + l.Text(pair.Key), pair.Value
-}
-
-func (l *lowering) givesWord(literal *ast.CompositeLit, value ast.Expr) bool {
-	return l.word != nil && value == l.word.ValueIn(literal)
-}
-
-func (l *lowering) elementValue(literal *ast.CompositeLit, value ast.Expr, shape Shape) Expression {
-	return l.intoWord(literal, gosource.Access{May: l.givesWord(literal, value)}, l.scalarAs(value, shape))
 }
 
 // requireNoBits is for arithmetic that isn't traced, which is only safe to skip on floats and strings.
@@ -732,13 +632,6 @@ func (l *lowering) call(e *ast.CallExpr) {
 	}
 }
 
-func (l *lowering) setter(e *ast.CallExpr) (*gosource.Routine, []ast.Expr) {
-	if l.word != nil {
-		return l.word.Setter(e)
-	}
-	return l.Setter(e)
-}
-
 // callHelper returns a value for each result that's a scalar. If the call isn't one to trace in
 // place, it emits nothing and returns nil.
 func (l *lowering) callHelper(source ast.Expr) []*Expression {
@@ -746,7 +639,7 @@ func (l *lowering) callHelper(source ast.Expr) []*Expression {
 	if !ok {
 		return nil
 	}
-	helper, arguments := l.setter(e)
+	helper, arguments := l.focus.Setter(e)
 	call := Call{Site: l.site(e), IsSetter: helper != nil}
 	if !call.IsSetter {
 		if helper, arguments = l.Helper(e); helper == nil || !slices.ContainsFunc(helper.Results, l.holdsScalar) {
@@ -763,15 +656,8 @@ func (l *lowering) callHelper(source ast.Expr) []*Expression {
 		call.Reads = Reads(l.ReadsIn(e))
 	}
 	for i, parameter := range helper.Parameters {
-		var passed gosource.Access
-		if l.word != nil {
-			passed = l.word.Passed(e, i)
-		}
-		if passed.May && !l.isScalar(parameter.Type()) {
-			call.WordPointers = append(call.WordPointers, WordPointer{int(parameter.Pos()), through(passed)})
-		}
 		if shape := l.shape(parameter.Type()); shape != "" {
-			call.Arguments = append(call.Arguments, l.pin(l.ofWord(passed, l.unmarked(arguments[i], shape))))
+			call.Arguments = append(call.Arguments, l.pin(l.watchArgument(e, i, l.unmarked(arguments[i], shape))))
 		} else if l.IsKey(parameter) {
 			l.effects(arguments[i])
 			call.Arguments = append(call.Arguments, l.pin(l.key(arguments[i])))
@@ -785,6 +671,7 @@ func (l *lowering) callHelper(source ast.Expr) []*Expression {
 			call.References = append(call.References, l.reference(r))
 		}
 	}
+	call.WordPointers = l.watchPointers(e, helper)
 	results := make([]*Expression, len(helper.Results))
 	for i, result := range helper.Results {
 		if shape := l.shape(result.Type()); shape != "" {
@@ -910,7 +797,7 @@ func (l *lowering) target(e ast.Expr) target {
 }
 
 func (l *lowering) write(to target, value Expression) {
-	value = l.intoWord(to.written, l.accessTo(to.written), value)
+	value = l.watchStore(to.written, value)
 	switch {
 	case to.slot != nil:
 		l.set(*to.slot, value)
@@ -1089,12 +976,7 @@ func (l *lowering) fresh(to target, source ast.Expr) Fresh {
 			fresh.Place.Steps = fresh.Place.Steps[:last] // The fields of *p are p's.
 		}
 	}
-
-	// The ones in `reg |= 1` are only a field if reg's other bits aren't known, so for a layout those of
-	// the word stay unknown, and so do those of all other memory.
-	if l.word != nil {
-		fresh.IsDeclared, fresh.Unknown = false, UnknownFields{[]string{l.word.Declared.Name()}}
-	}
+	l.watchFresh(&fresh)
 	l.fill(&fresh, nil, source)
 	return fresh
 }
@@ -1112,7 +994,7 @@ func (l *lowering) fill(fresh *Fresh, steps []Step, source ast.Expr) {
 		label, value := l.element(literal, i)
 		inner := append(slices.Clone(steps), l.stepTo(part))
 		if shape := l.shape(part.Type); shape != "" {
-			element := l.elementValue(literal, value, shape)
+			element := l.watchElement(literal, value, l.scalarAs(value, shape))
 			l.emit(StatementOutput{Output{Label: label, Value: element, IsElement: true}})
 			fresh.Elements = append(fresh.Elements, Element{inner, element.Form})
 		} else if l.IsFresh(value, part.Type) {
@@ -1217,7 +1099,7 @@ func (l *lowering) modify(site Site, e ast.Expr, op token.Token, operand ast.Exp
 	if operand != nil {
 		right = l.rightSide(op, operand, to.shape)
 	}
-	binary := Binary{operators[op], l.ofWord(l.accessTo(e), l.read(to, l.IsUnordered(e))), right, operand != nil}
+	binary := Binary{operators[op], l.watchRead(e, l.read(to, l.IsUnordered(e))), right, operand != nil}
 	l.write(to, l.expression(site, to.shape, FormBinary{binary}))
 }
 
@@ -1572,4 +1454,139 @@ func (l *lowering) clause(clause ast.Stmt) {
 		}
 		l.statements(clause.Body)
 	}
+}
+
+// One word's layout (--word)
+
+// ReadWords also reduces the package once for each of these words.
+func ReadWords(files []File, target Target, names []string) (WordPackage, error) {
+	p, err := load(files, target)
+	if err != nil {
+		return WordPackage{}, err
+	}
+	reduced := WordPackage{Whole: reduce(p), Namings: directives(p, "bits:field"), WordNames: p.WordNames()}
+	for _, name := range names {
+		word, err := p.FindWord(name)
+		if err != nil {
+			return WordPackage{}, err
+		}
+		reduced.Words = append(reduced.Words, reduceFor(word, name))
+	}
+	return reduced, nil
+}
+
+func reduceFor(word *gosource.Word, name string) WordCode {
+	l, all := &lowering{Package: word.Package}, newLowerings(word)
+	code := WordCode{Site: l.siteAt(word.Declaration().Pos(), name), Shape: l.shape(word.Declaration().Type())}
+	for _, routine := range word.Routines {
+		if word.Writers[routine] {
+			all.of(word.Package, routine)
+		}
+	}
+	code.Unseen = l.codes(word.HiddenWrites(all.followed))
+	isCalled, runs := word.Callees(all.followed), word.UnfollowedRuns(all.followed)
+	for _, routine := range word.Routines {
+		function := all.known[routine].function
+		if word.Writers[routine] && function.Obstacle == nil {
+			code.Writers = append(code.Writers, Writer{routine.Index, isCalled[routine], routine.IsExported(), l.codes(runs[routine])})
+		}
+		function.Site, function.Reads = l.siteAt(routine.Pos, routine.Name), Reads(word.ReadsOf(routine))
+		code.Functions = append(code.Functions, function)
+	}
+	return code
+}
+
+func (l *lowering) codes(all []gosource.Code) (reduced []Code) {
+	for _, code := range all {
+		reduced = append(reduced, Code{l.siteAt(code.Pos(), l.Text(code)), code.Routine.Index})
+	}
+	return reduced
+}
+
+// watchRead marks the value of e, if that may be read from the word.
+func (l *lowering) watchRead(e ast.Expr, value Expression) Expression {
+	return l.ofWord(l.focus.Access(e), value)
+}
+
+// watchArgument is the same for the argument at index i, counting any receiver.
+func (l *lowering) watchArgument(call *ast.CallExpr, i int, value Expression) Expression {
+	return l.ofWord(l.focus.Passed(call, i), value)
+}
+
+// watchPointers returns the callee's parameters that may be given the word's address.
+func (l *lowering) watchPointers(call *ast.CallExpr, callee *gosource.Routine) (pointers []WordPointer) {
+	for i, parameter := range callee.Parameters {
+		if passed := l.focus.Passed(call, i); passed.May && !l.holdsScalar(parameter) {
+			pointers = append(pointers, WordPointer{int(parameter.Pos()), through(passed)})
+		}
+	}
+	return pointers
+}
+
+// watchStore marks a value that's assigned, if its target may be the word.
+func (l *lowering) watchStore(target ast.Expr, value Expression) Expression {
+	return l.intoWord(target, l.focus.Access(target), value)
+}
+
+// watchElement marks the value of a literal's element, if that's the word.
+func (l *lowering) watchElement(literal *ast.CompositeLit, element ast.Expr, value Expression) Expression {
+	return l.intoWord(literal, gosource.Access{May: element == l.focus.ValueIn(literal)}, value)
+}
+
+// watchLooseElement is for a literal that begins no place. It evaluates the element if that's the
+// word, and reports whether it did.
+func (l *lowering) watchLooseElement(literal *ast.CompositeLit, element ast.Expr) bool {
+	if element != l.focus.ValueIn(literal) {
+		return false
+	}
+	value := l.scalarAs(element, l.shape(l.focus.Declaration().Type()))
+	l.emit(StatementDiscard{l.watchElement(literal, element, value)})
+	return true
+}
+
+// The ones in `reg |= 1` are only a field if reg's other bits aren't known, so for a layout those of
+// the word stay unknown after a literal, and so do those of all other memory.
+func (l *lowering) watchFresh(fresh *Fresh) {
+	if word := l.focus.Declaration(); word != nil {
+		fresh.IsDeclared, fresh.Unknown = false, UnknownFields{[]string{word.Name()}}
+	}
+}
+
+func (l *lowering) watchPacker(e ast.Expr) *Site { return l.optionalSite(l.focus.Packer(e)) }
+
+func (l *lowering) watchPackerOf(variable *types.Var) *Site {
+	return l.optionalSite(l.focus.PackerOf(variable))
+}
+
+// ofWord marks a value that may be read from the word.
+func (l *lowering) ofWord(access gosource.Access, value Expression) Expression {
+	if !access.May {
+		return value
+	}
+	return l.expression(value.Site, value.Shape, FormOfWord{Access{value, through(access)}})
+}
+
+// intoWord marks a value that may be stored in the word, by this target or literal.
+func (l *lowering) intoWord(store ast.Expr, access gosource.Access, value Expression) Expression {
+	if !access.May {
+		return value
+	}
+	l.followed = append(l.followed, store)
+	return l.expression(value.Site, value.Shape, FormIntoWord{Access{value, through(access)}})
+}
+
+func through(access gosource.Access) *int {
+	if access.Through == nil {
+		return nil
+	}
+	root := int(access.Through.Pos())
+	return &root
+}
+
+func (l *lowering) optionalSite(node ast.Node) *Site {
+	if node == nil {
+		return nil
+	}
+	site := l.site(node)
+	return &site
 }

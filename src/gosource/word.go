@@ -14,13 +14,13 @@ import (
 // every value of that type.
 type Word struct {
 	*Package
-	Declared *types.Var
-	Writers  map[*Routine]bool // Those that may store it, also by the functions that they call.
+	Writers map[*Routine]bool // Those that may store it, also by the functions that they call.
 
-	owner    types.Type // It's nil for a package variable.
-	parents  map[ast.Node]ast.Node
-	routines map[ast.Node]*Routine // By their bodies, or the specs of initializers.
-	follows  map[*Routine]bool
+	declaration *types.Var
+	owner       types.Type // It's nil for a package variable.
+	parents     map[ast.Node]ast.Node
+	routines    map[ast.Node]*Routine // By their bodies, or the specs of initializers.
+	follows     map[*Routine]bool
 
 	parameters map[*types.Var]bool
 	holders    map[*types.Var]bool // See findHolders.
@@ -34,13 +34,16 @@ func (p *Package) FindWord(name string) (*Word, error) {
 	if declared == nil {
 		return nil, fmt.Errorf("--word: %s isn't an integer that's a package variable or a struct type's field", name)
 	}
-	w := &Word{Package: p, Declared: declared, owner: owner, follows: map[*Routine]bool{}}
+	w := &Word{Package: p, declaration: declared, owner: owner, follows: map[*Routine]bool{}}
 	w.findParents()
 	w.findHolders()
 	w.findWriters()
 	w.findPackers()
 	return w, nil
 }
+
+// Declaration returns the package variable or the field.
+func (w *Word) Declaration() *types.Var { return w.declaration }
 
 // WordNames returns each name that FindWord accepts.
 func (p *Package) WordNames() []string {
@@ -119,9 +122,9 @@ func (w *Word) user(e ast.Expr) (ast.Node, ast.Expr) {
 func (w *Word) isNamed(e ast.Expr) bool {
 	switch e := plain(e).(type) {
 	case *ast.Ident:
-		return w.owner == nil && w.Variable(e) == w.Declared
+		return w.owner == nil && w.Variable(e) == w.declaration
 	case *ast.SelectorExpr:
-		return e.Sel.Name == w.Declared.Name() && w.Selections[e] != nil && w.isOwner(pointee(w.typeOfArgument(w.holder(e))))
+		return e.Sel.Name == w.declaration.Name() && w.Selections[e] != nil && w.isOwner(pointee(w.typeOfArgument(w.holder(e))))
 	}
 	return false
 }
@@ -136,7 +139,7 @@ func (w *Word) ValueIn(literal *ast.CompositeLit) ast.Expr {
 		if pair, ok := element.(*ast.KeyValueExpr); ok {
 			name, element = pair.Key.(*ast.Ident).Name, pair.Value
 		}
-		if name == w.Declared.Name() {
+		if name == w.declaration.Name() {
 			return element
 		}
 	}

@@ -52,7 +52,7 @@ func (w *Word) Passed(call *ast.CallExpr, i int) Access { return w.passed(w.argu
 func (w *Word) passed(a argument) Access {
 	if last := len(a.embedded) - 1; last >= 0 {
 		holder := w.typeOfArgument(argument{written: a.written, embedded: a.embedded[:last]})
-		return Access{May: a.embedded[last].Name() == w.Declared.Name() && w.isOwner(pointee(holder))}
+		return Access{May: a.embedded[last].Name() == w.declaration.Name() && w.isOwner(pointee(holder))}
 	}
 	if isPointer(w.TypeOf(a.written)) {
 		return w.address(a.written)
@@ -108,7 +108,7 @@ func (w *Word) isGetterCall(e ast.Expr) bool {
 		return false
 	}
 	getter := w.declaredCallee(call)
-	if getter == nil || len(getter.Results) != 1 || getter.Results[0].Name() != "" || !types.Identical(getter.Results[0].Type(), w.Declared.Type()) {
+	if getter == nil || len(getter.Results) != 1 || getter.Results[0].Name() != "" || !types.Identical(getter.Results[0].Type(), w.declaration.Type()) {
 		return false
 	}
 	for node := range nodesIn(getter) {

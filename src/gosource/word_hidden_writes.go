@@ -122,13 +122,13 @@ func (s search) writeByMethod(method ast.Expr, isFollowed bool) ast.Node {
 func (s search) mayPromote(e ast.Expr) bool {
 	selector, _ := e.(*ast.SelectorExpr)
 	selection := s.Selections[selector]
-	if !s.Declared.Embedded() || selection == nil {
+	if !s.declaration.Embedded() || selection == nil {
 		return false
 	}
 	isPromoted := selection.Kind() == types.MethodExpr && len(selection.Index()) > 1
 	return (isPromoted || types.IsInterface(selection.Recv())) && slices.ContainsFunc(s.methods[selector.Sel.Name], func(method *types.Func) bool {
 		receiver := method.Signature().Recv()
-		return types.Identical(receiver.Type(), types.NewPointer(s.Declared.Type())) && s.writesThrough(receiver, s.bodies[method], false)
+		return types.Identical(receiver.Type(), types.NewPointer(s.declaration.Type())) && s.writesThrough(receiver, s.bodies[method], false)
 	})
 }
 

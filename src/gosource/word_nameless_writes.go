@@ -22,13 +22,13 @@ func (w *Word) mayMeanWord(name *ast.Ident, routine *Routine) bool {
 	selector, ok := w.parents[name].(*ast.SelectorExpr)
 	if !ok || selector.Sel != name {
 		variable, _ := w.lookUp(name).(*types.Var)
-		return routine.Unchecked != nil && (variable == w.Declared || w.holders[variable])
+		return routine.Unchecked != nil && (variable == w.declaration || w.holders[variable])
 	}
 	user, _ := w.user(selector)
 	address, _ := user.(*ast.UnaryExpr)
 	_, hasMethod := user.(*ast.SelectorExpr)
 	mayChange := w.isAssigned(selector) || hasMethod || address != nil && address.Op == token.AND
-	return w.owner != nil && name.Name == w.Declared.Name() && mayChange
+	return w.owner != nil && name.Name == w.declaration.Name() && mayChange
 }
 
 func (p *Package) lookUp(name *ast.Ident) types.Object {
@@ -47,7 +47,7 @@ func (w *Word) mayFillStruct(e ast.Expr) bool {
 		if w.Types[e.Fun].IsType() {
 			return w.recasts(e)
 		}
-		if (w.Declared.Exported() || w.Declared.Embedded()) && w.mayWriteFields(e) {
+		if (w.declaration.Exported() || w.declaration.Embedded()) && w.mayWriteFields(e) {
 			return true
 		}
 	}
