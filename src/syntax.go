@@ -728,9 +728,8 @@ type target struct {
 	unplaced *Unplaced  // What a read is of, if there's neither.
 	variable *types.Var // It's nil unless the target is a whole variable.
 
-	holdsPlaces   bool
+	holdsPlaces   bool // Assigning it may change what some path reads.
 	isSubject     bool // A formula may depend on it.
-	getsCopy      bool // It may be given a copy of a stored word, inside a struct or an array.
 	isNew         bool // The assignment declares it.
 	hidesVariable bool // And another variable has its name.
 }
@@ -754,6 +753,7 @@ func (to target) inputSite(source string, i int) Site {
 func (l *lowering) variableTarget(variable *types.Var, site Site) target {
 	to := l.typedTarget(variable.Type(), site)
 	to.variable = variable
+	to.holdsPlaces = to.holdsPlaces && variable.Name() != "" // No path can begin at an unnamed result.
 	if l.isTracked(variable) {
 		slot := l.slot(variable)
 		to.slot = &slot
@@ -830,31 +830,51 @@ func (l *lowering) asWritten(to target) string {
 	return l.Text(to.written)
 }
 
-// writeAll gives each scalar target its value, or an input from source if that's nil. The other
-// targets come last, since one may be a pointer that a scalar is reached through.
-func (l *lowering) writeAll(targets []target, values []*Expression, source Written) {
+// A given is what has been evaluated for a target. Nothing is known of one that's empty.
+type given struct {
+	scalar *Expression // For an integer, a bool or a key.
+	fresh  *Fresh      // For a literal or a new zero.
+	isCopy bool        // It's a struct or an array that may hold a copy of a stored word.
+}
+
+// writeAll gives each target its value. A scalar one whose value isn't known gets an input from
+// source. The other targets come last, since one may be a pointer that a scalar is reached through.
+func (l *lowering) writeAll(targets []target, values []given, source Written) {
 	for i, to := range targets {
-		switch {
-		case to.key != nil && i < len(values) && values[i] != nil:
-			l.set(*to.key, *values[i])
+		switch value := values[i].scalar; {
+		case to.key != nil && value != nil:
+			l.set(*to.key, *value)
 		case to.key != nil:
 			l.changeKey(to)
 		case to.shape == "":
-		case i < len(values) && values[i] != nil:
-			l.write(to, *values[i])
+		case value != nil:
+			l.write(to, *value)
 		default:
 			l.write(to, l.outside(to.inputSite(source.Text, i), to.shape, source, noEffects))
 		}
 	}
-	for _, to := range targets {
+	for i, to := range targets {
 		l.change(to)
-		if to.holdsPlaces && to.place != nil && len(to.place.Steps) == 0 && !to.getsCopy {
-			l.emit(StatementReassign{*to.place})
-		} else if to.holdsPlaces && to.written != nil && l.IsWordMap(l.TypeOf(to.written)) {
-			l.runUnseen(to.written) // Only the words in that map are left behind.
-		} else {
-			l.disturbIf(to.holdsPlaces)
+		l.leaveWords(to, values[i])
+	}
+	for _, value := range values {
+		if value.fresh != nil {
+			l.emit(StatementBegin{*value.fresh})
 		}
+	}
+}
+
+// leaveWords forgets the words that were reached through a target, now that it has another value.
+func (l *lowering) leaveWords(to target, value given) {
+	switch {
+	case !to.holdsPlaces:
+	case value.fresh != nil && value.fresh.IsDeclared: // Beginning a new variable does that.
+	case to.place != nil && len(to.place.Steps) == 0 && !value.isCopy:
+		l.emit(StatementReassign{*to.place})
+	case to.written != nil && l.IsWordMap(l.TypeOf(to.written)):
+		l.runUnseen(to.written) // Only the words in that map are left behind.
+	default:
+		l.emit(StatementDisturb{})
 	}
 }
 
@@ -879,7 +899,11 @@ func (l *lowering) changeKey(to target) {
 
 // declare gives a new variable its zero value.
 func (l *lowering) declare(variable *types.Var) {
-	to := l.variableTarget(variable, l.siteAt(variable.Pos(), variable.Name()))
+	l.giveZero(l.variableTarget(variable, l.siteAt(variable.Pos(), variable.Name())))
+}
+
+// giveZero is for a target that's being declared.
+func (l *lowering) giveZero(to target) {
 	l.change(to)
 	if to.shape != "" {
 		l.write(to, l.number(to.site, to.shape, 0))
@@ -892,58 +916,75 @@ func (l *lowering) declare(variable *types.Var) {
 
 // assign evaluates every value before it changes any target.
 func (l *lowering) assign(targets []target, sources []ast.Expr) {
-	if len(sources) < len(targets) {
-		source := ast.Unparen(sources[0])
-		results := l.callHelper(source)
-		if element := l.LookedUp(source); element != nil {
-			shape, load := l.shape(element), Load{*l.place(source, l.index), l.Text(source), l.IsUnordered(source)}
-			results = []*Expression{pointerTo(l.pin(l.expression(l.site(source), shape, FormLoad{load})))}
-		} else if results == nil {
-			l.operands(source)
-		}
-		for i, result := range results {
-			if result != nil {
-				l.nameResult(*result, targets[i].inputSite(l.Text(source), i).Text)
-			}
-		}
-		l.link(targets, sources)
-		l.writeAll(targets, results, l.written(source))
-		return
+	switch {
+	case len(sources) < len(targets):
+		l.assignResults(targets, sources[0])
+	case len(targets) == 1 && l.declaresZero(targets[0], sources[0]):
+		l.effects(sources[0])
+		l.giveZero(targets[0])
+	default:
+		l.assignEach(targets, sources)
 	}
+}
 
-	values := make([]*Expression, len(targets))
-	var begun []Fresh
+// declaresZero reports whether an assignment such as `d := &Dev{}` does no more than `var d Dev`. It
+// isn't taken as any other literal, since the new variable has no second name to link, and since its
+// zeros stay known in a layout too. See watchFresh.
+func (l *lowering) declaresZero(to target, source ast.Expr) bool {
+	return to.isNew && to.shape == "" && to.place != nil && l.IsNewZero(source)
+}
+
+// assignResults is for one source that gives several values, as a call or `m[k]` does.
+func (l *lowering) assignResults(targets []target, written ast.Expr) {
+	source, values := ast.Unparen(written), make([]given, len(targets))
+	for i, result := range l.results(source) {
+		if result != nil {
+			l.nameResult(*result, targets[i].inputSite(l.Text(source), i).Text)
+			values[i].scalar = result
+		}
+	}
+	l.link(targets, []ast.Expr{written})
+	l.writeAll(targets, values, l.written(source))
+}
+
+// results evaluates such a source, and returns those of its values that are followed.
+func (l *lowering) results(source ast.Expr) []*Expression {
+	if element := l.LookedUp(source); element != nil {
+		load := Load{*l.place(source, l.index), l.Text(source), l.IsUnordered(source)}
+		return []*Expression{pointerTo(l.pin(l.expression(l.site(source), l.shape(element), FormLoad{load})))}
+	}
+	results := l.callHelper(source)
+	if results == nil {
+		l.operands(source)
+	}
+	return results
+}
+
+// assignEach is for targets that each have a source.
+func (l *lowering) assignEach(targets []target, sources []ast.Expr) {
+	values := make([]given, len(targets))
 	for i, to := range targets {
-		switch {
+		switch source := sources[i]; {
 		case to.shape != "":
-			value := l.valueFor(to, sources[i])
+			value := l.valueFor(to, source)
 			if len(targets) > 1 {
 				value = l.pin(value)
 			}
-			values[i] = &value
+			values[i].scalar = &value
 		case to.key != nil:
-			l.effects(sources[i])
-			values[i] = pointerTo(l.pin(l.key(sources[i])))
-		case len(targets) == 1 && to.isNew && to.place != nil && l.IsNewZero(sources[i]):
-			l.effects(sources[i])
-			l.change(to)
-			l.emit(StatementBegin{newFresh(*to.place, true)})
-			return
-		case l.canBegin(targets, i) && l.IsFresh(sources[i], l.TypeOf(to.written)):
-			fresh := l.fresh(to, sources[i])
-			begun, targets[i].holdsPlaces = append(begun, fresh), !fresh.IsDeclared
+			l.effects(source)
+			values[i].scalar = pointerTo(l.pin(l.key(source)))
+		case l.canBegin(targets, i) && l.IsFresh(source, l.TypeOf(to.written)):
+			values[i].fresh = l.fresh(to, source)
 		case to.site.Text == "_":
-			l.effects(sources[i])
+			l.effects(source)
 		default:
-			l.handOver("stored in "+to.site.Text, sources[i])
-			targets[i].getsCopy = l.CopiesPlaces(sources[i])
+			l.handOver("stored in "+to.site.Text, source)
+			values[i].isCopy = l.CopiesPlaces(source)
 		}
 	}
 	l.link(targets, sources)
 	l.writeAll(targets, values, Written{})
-	for _, fresh := range begun {
-		l.emit(StatementBegin{fresh})
-	}
 }
 
 // canBegin reports whether a target's place is sure to hold what it's given, once all are assigned.
@@ -969,7 +1010,7 @@ func newFresh(place Place, isDeclared bool) Fresh {
 }
 
 // fresh evaluates a literal or a new zero that's assigned.
-func (l *lowering) fresh(to target, source ast.Expr) Fresh {
+func (l *lowering) fresh(to target, source ast.Expr) *Fresh {
 	fresh := newFresh(*to.place, to.isNew)
 	if _, isPointee := to.written.(*ast.StarExpr); isPointee && gosource.IsAggregate(l.TypeOf(to.written)) {
 		if last := len(fresh.Place.Steps) - 1; last >= 0 && fresh.Place.Steps[last] == (StepPointee{}) {
@@ -978,7 +1019,7 @@ func (l *lowering) fresh(to target, source ast.Expr) Fresh {
 	}
 	l.watchFresh(&fresh)
 	l.fill(&fresh, nil, source)
-	return fresh
+	return &fresh
 }
 
 // fill is for a value that's fresh, and lies at the end of these steps.
@@ -1199,9 +1240,7 @@ func (l *lowering) returnStatement(s *ast.ReturnStmt) {
 		if len(s.Results) == len(l.routine.Results) {
 			text = l.Text(s.Results[i])
 		}
-		to := l.variableTarget(result, l.siteAt(s.Pos(), text))
-		to.holdsPlaces = to.holdsPlaces && result.Name() != "" // No path can begin at it.
-		targets = append(targets, to)
+		targets = append(targets, l.variableTarget(result, l.siteAt(s.Pos(), text)))
 	}
 	if len(s.Results) > 0 {
 		l.assign(targets, s.Results)
@@ -1327,13 +1366,13 @@ func (l *lowering) rangeStatement(s *ast.RangeStmt) {
 
 func (l *lowering) rangeBody(s *ast.RangeStmt, count *Expression) {
 	key, value := l.target(s.Key), l.target(s.Value)
-	values := []*Expression{count, nil}
+	values := []given{{scalar: count}, {}}
 	if count != nil && value.shape != "" && gosource.IsPlainPath(s.X) {
 		if place := l.place(s.X, l.index); place != nil {
 			// The elements come from a copy of the array, which was made before the loop.
 			place.Steps = append(place.Steps, StepElement{*count})
 			site := value.inputSite(l.Text(s.X), 1)
-			values[1] = pointerTo(l.expression(site, value.shape, FormLoad{Load{*place, site.Text, true}}))
+			values[1].scalar = pointerTo(l.expression(site, value.shape, FormLoad{Load{*place, site.Text, true}}))
 		}
 	}
 	l.link([]target{key, value}, []ast.Expr{s.X})
@@ -1450,7 +1489,7 @@ func (l *lowering) clause(clause ast.Stmt) {
 		if variable, ok := l.Implicits[clause].(*types.Var); ok {
 			to := l.variableTarget(variable, l.siteAt(clause.Pos(), variable.Name()))
 			to.isNew, to.hidesVariable = true, gosource.HidesVariable(variable)
-			l.writeAll([]target{to}, nil, Written{Text: variable.Name()})
+			l.writeAll([]target{to}, []given{{}}, Written{Text: variable.Name()})
 		}
 		l.statements(clause.Body)
 	}
