@@ -193,10 +193,14 @@ func (l *lowering) markSetOnce(parameters []int) {
 
 func (l *lowering) ascend(levels int) { l.depth -= levels }
 
-// descend abandons the function if it would nest too deeply.
 func (l *lowering) descend(levels int) {
+	l.requireDepth(levels)
 	l.depth += levels
-	if l.deepest = max(l.deepest, l.depth); l.depth > mostDepth {
+}
+
+// requireDepth abandons the function unless the tracer can go this many levels deeper from here.
+func (l *lowering) requireDepth(levels int) {
+	if l.deepest = max(l.deepest, l.depth+levels); l.depth+levels > mostDepth {
 		panic(obstacle(l.siteAt(l.routine.Pos, "it has too many cases in a switch, or its code nests too deeply")))
 	}
 }
@@ -507,7 +511,7 @@ func (l *lowering) form(e ast.Expr, shape Shape) Form {
 			return l.extreme(e, shape, map[string]Relation{"min": RelationAtMost, "max": RelationAtLeast}[builtin])
 		}
 		var results []*Expression
-		if statements := l.capture(func() { results = l.callHelper(e) }); results != nil {
+		if statements := l.capture(func() { results = l.callInPlace(e) }); results != nil {
 			return FormAfter{statements, *results[0]}
 		}
 	}
@@ -550,8 +554,8 @@ func (l *lowering) effects(expressions ...ast.Expr) {
 func (l *lowering) operands(e ast.Expr) {
 	switch e := e.(type) {
 	case *ast.CallExpr:
-		if setter, _ := l.focus.Setter(e); setter != nil {
-			l.callHelper(e)
+		if setter, arguments := l.focus.Setter(e); setter != nil {
+			l.callSetter(e, setter, arguments)
 		} else {
 			l.call(e)
 		}
@@ -612,6 +616,9 @@ func (l *lowering) handOver(label string, e ast.Expr) {
 	}
 }
 
+// Calls
+
+// call is for one that isn't traced in place.
 func (l *lowering) call(e *ast.CallExpr) {
 	if l.Types[e.Fun].IsType() {
 		l.effects(e.Args...)
@@ -632,48 +639,37 @@ func (l *lowering) call(e *ast.CallExpr) {
 	}
 }
 
-// callHelper returns a value for each result that's a scalar. If the call isn't one to trace in
-// place, it emits nothing and returns nil.
-func (l *lowering) callHelper(source ast.Expr) []*Expression {
+// callInPlace is for a call of a helper or a setter, and returns a value for each result that's a
+// scalar. For any other source it emits nothing, and returns nil.
+func (l *lowering) callInPlace(source ast.Expr) []*Expression {
 	e, ok := source.(*ast.CallExpr)
 	if !ok {
 		return nil
 	}
-	helper, arguments := l.focus.Setter(e)
-	call := Call{Site: l.site(e), IsSetter: helper != nil}
-	if !call.IsSetter {
-		if helper, arguments = l.Helper(e); helper == nil || !slices.ContainsFunc(helper.Results, l.holdsScalar) {
-			return nil
-		}
+	if setter, arguments := l.focus.Setter(e); setter != nil {
+		return l.callSetter(e, setter, arguments)
 	}
+	if helper, arguments := l.Helper(e); helper != nil && slices.ContainsFunc(helper.Results, l.holdsScalar) {
+		return l.emitCall(Call{}, e, helper, arguments)
+	}
+	return nil
+}
 
-	call.Function, call.IsPacking = helper.Index, call.IsSetter && l.Packs(e, l.routine)
-	call.Rewrites = l.Rewrites(helper)
-	levels := callDepth + l.others.of(l.Package, helper).depth
-	l.descend(levels)
-	l.ascend(levels)
-	if call.IsSetter {
-		call.Reads = Reads(l.ReadsIn(e))
+func (l *lowering) callSetter(e *ast.CallExpr, setter *gosource.Routine, arguments []ast.Expr) []*Expression {
+	call := Call{IsSetter: true, IsPacking: l.Packs(e, l.routine), Reads: Reads(l.ReadsIn(e))}
+	return l.emitCall(call, e, setter, arguments)
+}
+
+// emitCall fills in what's the same for a helper and a setter.
+func (l *lowering) emitCall(call Call, e *ast.CallExpr, callee *gosource.Routine, arguments []ast.Expr) []*Expression {
+	call.Site, call.Function, call.Rewrites = l.site(e), callee.Index, l.Rewrites(callee)
+	l.requireDepth(callDepth + l.others.of(l.Package, callee).depth) // The tracer runs it from here.
+	for i, parameter := range callee.Parameters {
+		l.pass(&call, e, i, parameter, arguments[i])
 	}
-	for i, parameter := range helper.Parameters {
-		if shape := l.shape(parameter.Type()); shape != "" {
-			call.Arguments = append(call.Arguments, l.pin(l.watchArgument(e, i, l.unmarked(arguments[i], shape))))
-		} else if l.IsKey(parameter) {
-			l.effects(arguments[i])
-			call.Arguments = append(call.Arguments, l.pin(l.key(arguments[i])))
-		} else if r, ok := l.Reference(e, i, l.routine); !ok {
-			l.effects(arguments[i])
-			call.Others = append(call.Others, l.Text(arguments[i]))
-		} else if name, ok := r.Path.(*ast.Ident); ok && l.isTracked(l.Variable(name)) {
-			slot := l.slot(l.Variable(name))
-			call.Loans, l.assigned = append(call.Loans, Loan{int(parameter.Pos()), slot}), append(l.assigned, slot)
-		} else {
-			call.References = append(call.References, l.reference(r))
-		}
-	}
-	call.WordPointers = l.watchPointers(e, helper)
-	results := make([]*Expression, len(helper.Results))
-	for i, result := range helper.Results {
+	call.WordPointers = l.watchPointers(e, callee)
+	results := make([]*Expression, len(callee.Results))
+	for i, result := range callee.Results {
 		if shape := l.shape(result.Type()); shape != "" {
 			slot := l.newSlot(call.Site.Text, shape)
 			call.Results, l.assigned = append(call.Results, slot), append(l.assigned, slot)
@@ -683,6 +679,24 @@ func (l *lowering) callHelper(source ast.Expr) []*Expression {
 	l.emit(StatementCall{call})
 	l.followed = append(l.followed, e)
 	return results
+}
+
+// pass evaluates the argument at index i, counting any receiver, and adds it to the call.
+func (l *lowering) pass(call *Call, e *ast.CallExpr, i int, parameter *types.Var, argument ast.Expr) {
+	if shape := l.shape(parameter.Type()); shape != "" {
+		call.Arguments = append(call.Arguments, l.pin(l.watchArgument(e, i, l.unmarked(argument, shape))))
+	} else if l.IsKey(parameter) {
+		l.effects(argument)
+		call.Arguments = append(call.Arguments, l.pin(l.key(argument)))
+	} else if r, ok := l.Reference(e, i, l.routine); !ok {
+		l.effects(argument)
+		call.Others = append(call.Others, l.Text(argument))
+	} else if name, ok := r.Path.(*ast.Ident); ok && l.isTracked(l.Variable(name)) {
+		slot := l.slot(l.Variable(name))
+		call.Loans, l.assigned = append(call.Loans, Loan{int(parameter.Pos()), slot}), append(l.assigned, slot)
+	} else {
+		call.References = append(call.References, l.reference(r))
+	}
 }
 
 func (l *lowering) reference(r gosource.Reference) Reference {
@@ -953,7 +967,7 @@ func (l *lowering) results(source ast.Expr) []*Expression {
 		load := Load{*l.place(source, l.index), l.Text(source), l.IsUnordered(source)}
 		return []*Expression{pointerTo(l.pin(l.expression(l.site(source), l.shape(element), FormLoad{load})))}
 	}
-	results := l.callHelper(source)
+	results := l.callInPlace(source)
 	if results == nil {
 		l.operands(source)
 	}
