@@ -1,9 +1,5 @@
 // Flags that are switched on or off, from Go source to findings.
-import ../testing/go_code { findings }
-
-fn collisions(code: Str) -> List<Text> {
-  findings(code).filter_map(each => each.strip_prefix("collision: ").map(rest => copy rest))
-}
+import ../testing/go_code { collisions }
 
 table Storage | word: Str | start: Str {
   parameter   | "old"     | ""

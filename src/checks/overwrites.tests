@@ -1,10 +1,6 @@
 // Fields that clear their place first, from Go source to findings.
 import ../bits/sources { span }
-import ../testing/go_code { findings }
-
-fn collisions(code: Str) -> List<Text> {
-  findings(code).filter_map(each => each.strip_prefix("collision: ").map(rest => copy rest))
-}
+import ../testing/go_code { collisions, findings }
 
 table Home  | word: Str | start: Str {
   new_local | "w"       | "var w uint16"

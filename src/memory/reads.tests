@@ -1,5 +1,6 @@
 // Which words in memory a call that isn't followed may read.
-import ../testing/go_code { findings, words }
+import ../testing/go_code { collisions, findings, words }
+import ../testing/updates { around, overlap }
 
 const declarations = `
   import "example.com/hw"
@@ -23,10 +24,6 @@ const arguments = "d, p, list, s, v0, v1, v2, v3, v4, c0, c1, c2, c3, c4"
 
 fn program(body: Str, more: Str = "") -> Text {
   "{declarations}\n{more}\nfunc f({inputs}) \{ {body} }"
-}
-
-fn collisions(code: Str) -> List<Text> {
-  findings(code).filter_map(each => each.strip_prefix("collision: ").map(rest => copy rest))
 }
 
 // A word, and the pointer or slice by which it's usually handed on.
@@ -108,16 +105,10 @@ test "a call that can't read a word neither hides a collision nor makes one" (
     == colliding_positions(with_steps(home, steps, has_asides: false))
 }
 
-fn around(word: Str, between: Str) -> Text {
-  "{word} = {word}&^0x70 | (v0&7)<<4; {between}; {word} = {word}&^0xC0 | (v1&3)<<6"
-}
-
-const overlap: List<Text> = ["v0[2] and v1[0] are combined in bit 6"]
-
 test "the field is still there after such a call, though the word's bits aren't known" {
   (home, aside) = (each(Home.all), each(Aside.all))
   code = program(around(home.word, aside.code))
-  expect collisions(code) == overlap
+  expect collisions(code) == [overlap]
   expect words(code).any(word => word.contains("5:4 v0[1:0]")) == (aside is :nothing)
 }
 
@@ -180,7 +171,7 @@ test "so it may after one that may run the package's own code that reads it" {
 test "a call doesn't read a word before it's due, by overwriting it, or through an earlier copy" {
   more = "func dump() \{ hw.Log(status) }\nfunc reset[T any]() \{ status = 0 }"
   between = each("defer dump()", "reset[int]()", "hw.Log(was)")
-  expect collisions(program("was := status; {around("status", between)}", more)) == overlap
+  expect collisions(program("was := status; {around("status", between)}", more)) == [overlap]
 }
 
 test "a constant that has been passed to a call makes way for a flag" {

@@ -36,6 +36,11 @@ pub fn findings(code: Str, name: Str = "f") -> List<Text> {
   trace(code, name).findings.map(finding => "{finding.kind.title}: {finding.message}")
 }
 
+// The message of each collision.
+pub fn collisions(code: Str) -> List<Text> {
+  findings(code).filter_map(each => each.strip_prefix("collision: ").map(rest => copy rest))
+}
+
 // A word's legend and collisions, and then whatever goes to standard error.
 pub fn layout_of(code: Str, word: Str = "reg") -> List<Text> {
   file = File { name: "a.go", contents: concat(["package a\n", code]) }

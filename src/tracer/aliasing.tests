@@ -1,5 +1,5 @@
 // Words that are changed under two names.
-import ../testing/go_code { findings, unfollowed }
+import ../testing/go_code { collisions, findings, unfollowed }
 
 fn program(body: Str) -> Text {
   """
@@ -16,9 +16,7 @@ fn program(body: Str) -> Text {
     """
 }
 
-fn is_clean(code: Str) -> Bool {
-  unfollowed(code) is none and not findings(code).any(each => each.starts_with("collision"))
-}
+fn is_clean(code: Str) -> Bool { unfollowed(code) is none and collisions(code).is_empty() }
 
 test "a field that's replaced through a pointer to its word isn't passed off as clean" {
   expect not is_clean(program("r.w = r.w&^0xC0 | gain<<6; p := &r.w; *p = *p&^0x70 | mode&7<<4"))

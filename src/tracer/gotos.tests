@@ -1,5 +1,5 @@
 // Fields that get to the code that replaces them by way of a goto.
-import ../testing/go_code { findings, unfollowed, words }
+import ../testing/go_code { collisions, findings, unfollowed, words }
 
 fn program(body: Str) -> Text {
   """
@@ -37,7 +37,7 @@ table Detour | by_goto: Str                                         | plain: Str
 
 fn has_collision(code: Str) -> Bool {
   expect unfollowed(code) is none
-  findings(code).any(each => each.starts_with("collision"))
+  not collisions(code).is_empty()
 }
 
 test "code with a goto has a collision just if the same code without one has" (

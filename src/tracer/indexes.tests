@@ -1,5 +1,5 @@
 // Elements whose indexes are worked out, or are tested between two updates.
-import ../testing/go_code { findings, unfollowed, words }
+import ../testing/go_code { collisions, findings, unfollowed, words }
 
 fn program(body: Str) -> Text {
   """
@@ -79,9 +79,7 @@ type Steps = List<Step> where it.size <= 4
 fn outline(body: Str) -> List<Text> {
   code = program(body)
   expect unfollowed(code) is none
-  collisions =
-    findings(code).filter_map(each => each.strip_prefix("collision: ")?.cut_text(" in bit").1)
-  collisions.map(each => copy each)
+  collisions(code).filter_map(each => each.cut_text(" in bit").1.map(place => copy place))
     + ["{words(code).count(each => each.starts_with("stored"))} words"]
 }
 
@@ -97,7 +95,7 @@ test "an index that's written the same way gets a plain index's answer" (
   expect outline(body.replace("#", index.code)) == outline(body.replace("#", "j"))
 }
 
-const overlap: List<Text> = ["collision: v0[0] and v1[2] are combined in bit 6"]
+const gain_meets_mode: List<Text> = ["collision: v0[0] and v1[2] are combined in bit 6"]
 
 // Puts a field in bits 7:6 of one element, and then one in bits 6:4 of another.
 fn both(first: Str, between: Str, second: Str) -> Text {
@@ -108,13 +106,13 @@ test "so does the start of a slice that a setter is given" {
   index = each(Index.all).code
   between = each("", "if i < 0 \{ return }", "hw.Wait()")
   body = "putFirst(b[{index}:], v0, 6); {between}; putFirst(b[{index}:], v1, 4)"
-  expect findings(program(body)).has(overlap[0])
+  expect findings(program(body)).has(gain_meets_mode[0])
 }
 
 test "a variable that's never assigned again picks the same element where a goto lands" {
   element = "b[{each("i", "i+1", "k")}]"
   jump = each("goto on; on:", "again: if hw.IsBusy() \{ goto again }")
-  expect findings(program("k := j/2; _ = k; {both(element, jump, element)}")) == overlap
+  expect findings(program("k := j/2; _ = k; {both(element, jump, element)}")) == gain_meets_mode
 }
 
 test "an index is the same element where a condition gives its very value" {
@@ -130,7 +128,7 @@ test "an index is the same element where a condition gives its very value" {
     "if i == 3 \{ {gain} }; {mode.replace("[i]", "[3]")}",
     "if i < 0 || i > 7 \{ return }; {gain}; {mode.replace("[i]", "[i&7]")}",
   )
-  expect findings(program(body)) == overlap
+  expect findings(program(body)) == gain_meets_mode
 }
 
 test "correct code isn't accused there" {
@@ -178,5 +176,5 @@ test "setters that work out an index themselves share its element" {
       d.gain(ch, v0); {each("", "if ch < 1 \{ return }", "log(ch)")}; d.mode(ch, v1)
     }
     """
-  expect findings(code) == overlap
+  expect findings(code) == gain_meets_mode
 }

@@ -1,5 +1,5 @@
 // Words that begin in a literal.
-import ../testing/go_code { findings, layout_of, unfollowed, words }
+import ../testing/go_code { collisions, findings, layout_of, unfollowed, words }
 
 fn program(body: Str) -> Text {
   """
@@ -65,9 +65,9 @@ fn statement(action: Action, n: Int) -> Text {
   }
 }
 
-fn collisions(body: Str) -> List<Text> {
+fn fully_traced_collisions(body: Str) -> List<Text> {
   expect unfollowed(program(body)) is none
-  findings(program(body)).filter(each => each.starts_with("collision"))
+  collisions(program(body))
 }
 
 test "a literal's word collides just as one that's assigned does" (
@@ -83,8 +83,8 @@ test "a literal's word collides just as one that's assigned does" (
   }
 
   assigned = "{start.code.replace("#", "0")}; {start.word} = {first.code}"
-  expect collisions("{start.code.replace("#", first.code)}; {start.word} |= 0; {rest}")
-    == collisions("{assigned}; {start.word} |= 0; {rest}")
+  expect fully_traced_collisions("{start.code.replace("#", first.code)}; {start.word} |= 0; {rest}")
+    == fully_traced_collisions("{assigned}; {start.word} |= 0; {rest}")
 }
 
 test "a field that a literal puts in a word is never replaced unseen" {
@@ -92,7 +92,7 @@ test "a field that a literal puts in a word is never replaced unseen" {
   word = start.word
   between = each("", "hw.Wait()")
   body = "{start.code.replace("#", "1 | (g&3)<<6")}; {between}; {word} = {word}&^0x70 | (v0&7)<<4"
-  expect collisions(body) == ["collision: g[0] and v0[2] are combined in bit 6"]
+  expect fully_traced_collisions(body) == ["g[0] and v0[2] are combined in bit 6"]
 }
 
 test "what a literal leaves out is zero, and so is what's made afresh" {

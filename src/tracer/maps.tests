@@ -1,5 +1,6 @@
 // Words that are a map's elements.
 import ../testing/go_code { findings, unfollowed, words }
+import ../testing/updates { around, overlap }
 
 type Offset = Int where 0 <= it <= 5
 
@@ -115,25 +116,20 @@ test "an element isn't taken as fixed once anything may have changed it, or its 
     and not word.contains("always 1")
 }
 
-const overlap: List<Text> = ["collision: v0[2] and v1[0] are combined in bit 6"]
-
-fn around(word: Str, between: Str) -> Text {
-  "{word} = {word}&^0x70 | (v0&7)<<4; {between}; {word} = {word}&^0xC0 | (v1&3)<<6"
-}
-
 test "a deleted element is zero, and no other word loses its fields to a change in a map" {
   expect words(program(:numbered, "delete(regs, 3); regs[3] |= v0 & 7"))
     == ["stored in regs[3] = 7:3 always 0, 2:0 v0[2:0]"]
-  expect findings(program(:numbered, around("regs[3]", "delete(regs, 4)"))) == overlap
+  expect findings(program(:numbered, around("regs[3]", "delete(regs, 4)")))
+    == ["collision: {overlap}"]
   expect findings(program(:numbered, around("regs[3]", "delete(regs, 3)"))) == []
 
   between = each("regs[3]++", "delete(regs, k)", "d.more = regs", "regs = nil")
-  expect findings(program(:numbered, around("d.w", between))) == overlap
+  expect findings(program(:numbered, around("d.w", between))) == ["collision: {overlap}"]
 }
 
 test "an element has its fields when it's read along with whether it's there" {
   body = "regs[3] = regs[3]&^0x70 | (v0&7)<<4; if w, ok := regs[3]; ok \{ regs[3] = w&^0xC0 | (v1&3)<<6 }"
-  expect findings(program(:numbered, body)) == overlap
+  expect findings(program(:numbered, body)) == ["collision: {overlap}"]
 }
 
 test "an element with any other key keeps its fields, but not its bits" {
@@ -147,7 +143,8 @@ test "an element with any other key keeps its fields, but not its bits" {
     ("string", "d.name"),
   )
   with_body = "import \"example.com/hw\"\nfunc f(regs map[{kind}]uint8, k {kind}, d struct\{ name string }, v0, v1 uint8) uint8 \{ #; return regs[{key}] }"
-  expect findings(with_body.replace("#", around("regs[{key}]", "hw.Wait()"))) == overlap
+  expect findings(with_body.replace("#", around("regs[{key}]", "hw.Wait()")))
+    == ["collision: {overlap}"]
   expect words(with_body.replace("#", "regs[{key}] = 1")) == ["result = 7:0 regs[{key}][7:0]"]
 }
 
