@@ -1,6 +1,6 @@
 // Which words in memory a call that isn't followed may read.
 import ../testing/go_code { collisions, findings, words }
-import ../testing/updates { around, overlap }
+import ../testing/updates { Update, Wording, around, overlap, statement }
 
 const declarations = `
   import "example.com/hw"
@@ -57,9 +57,11 @@ table Aside  | code: Str {
   deferred   | "defer d.mu.Unlock()"
 }
 
-type Offset = Int where 0 <= it <= 5
-type Action = field(Offset) | flag(Offset) | flag_by_return(Offset) | send
-data Step { action: Action, is_in_setter: Bool, aside: Aside }
+// The bits aren't known after a call, so any other update may collide with them then.
+type InItsOwnPlace = Update where it is :replace(_) | :switch(_) | :send
+
+// A setter may switch a flag by returning early.
+data Step { update: InItsOwnPlace, is_in_setter: Bool, returns_early: Bool, aside: Aside }
 type Steps = List<Step> where it.size <= 4
 
 fn with_steps(home: Home, steps: Steps, has_asides: Bool) -> Text {
@@ -67,15 +69,14 @@ fn with_steps(home: Home, steps: Steps, has_asides: Bool) -> Text {
   word = home.word
   for i, step in steps {
     aside = if has_asides { step.aside.code } else { "" }
-    code = match step.action {
-      :field(at) => "{word} = {word}&^{7 << at} | (v{i}&7)<<{at}; {aside}"
-      :flag(at) => "if c{i} \{ {word} |= {1 << at}; {aside} } else \{ {word} &^= {1 << at} }"
-      :flag_by_return(at) =>
-        "{aside}; if c{i} \{ {word} |= {1 << at}; return }; {word} &^= {1 << at}"
-      :send => "out <- {word}; {aside}"
+    by_return: Text? = if step.returns_early and step.update is :switch(at) {
+      "{aside}; if c{i} \{ {word} |= {1 << at}; return }; {word} &^= {1 << at}"
+    } else {
+      none
     }
 
-    if step.is_in_setter or step.action is :flag_by_return(_) {
+    code = by_return else statement(step.update, word, i, Wording { aside })
+    if step.is_in_setter or by_return is not none {
       setters.add("func set{i}({inputs}) \{ d.temp = 0; {code} }\n")
       body.add("set{i}({arguments})\n")
     } else {

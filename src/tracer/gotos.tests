@@ -1,5 +1,6 @@
 // Fields that get to the code that replaces them by way of a goto.
 import ../testing/go_code { collisions, findings, unfollowed, words }
+import ../testing/updates { Update, statement }
 
 fn program(body: Str) -> Text {
   """
@@ -14,16 +15,8 @@ test "a field isn't lost track of where a goto lands" {
   expect findings(program(body)).has("collision: gain[0] and mode[2] are combined in bit 6")
 }
 
-type Offset = Int where 0 <= it <= 5
-type Action = nothing | field(Offset) | send
-
-fn statement(action: Action, word: Str, i: Int) -> Text {
-  match action {
-    :nothing => ""
-    :field(at) => "{word} = {word}&^{7 << at} | (v{i}&7)<<{at}"
-    :send => "out <- {word}"
-  }
-}
+// The bits aren't known where a goto lands, so any other update may collide with them there.
+type FieldOrSend = Update where it is :replace(_) | :send
 
 // The same code with a goto and without one. A, B and C stand for statements.
 table Detour | by_goto: Str                                         | plain: Str {
@@ -42,14 +35,17 @@ fn has_collision(code: Str) -> Bool {
 
 test "code with a goto has a collision just if the same code without one has" (
   detour: Detour,
-  actions: [Action; 3],
+  updates: [FieldOrSend?; 3],
   is_stored: Bool,
   is_in_setter: Bool,
 ) {
   word = if is_stored { "reg" } else { "w" }
   found = [detour.by_goto, detour.plain].map(shape => {
     var body = copy shape
-    for i, mark in ["A", "B", "C"] { body = body.replace(mark, statement(actions[i], word, i)) }
+    for i, mark in ["A", "B", "C"] {
+      body = body.replace(mark, updates[i].map(update => statement(update, word, i)) else "")
+    }
+
     has_collision(if is_in_setter { in_setter(body) } else { program(body) })
   })
 

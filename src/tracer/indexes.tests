@@ -1,5 +1,6 @@
 // Elements whose indexes are worked out, or are tested between two updates.
 import ../testing/go_code { collisions, findings, unfollowed, words }
+import ../testing/updates { Update, Wording, put, statement }
 
 fn program(body: Str) -> Text {
   """
@@ -9,7 +10,7 @@ fn program(body: Str) -> Text {
     var offsets [8]int
     func slot(n int) int \{ if n > 3 \{ return n*2 }; return n+1 }
     func (d *dev) after() int \{ if d.pos > 9 \{ return 0 }; return d.pos+1 }
-    func put(to *uint8, v uint8, at int) \{ *to = *to&^(7<<at) | (v&7)<<at }
+    {put}
     func putAt(list []uint8, n int, v uint8, at int) \{ list[n] = list[n]&^(7<<at) | (v&7)<<at }
     func putFirst(list []uint8, v uint8, at int) \{ list[0] = list[0]&^(7<<at) | (v&7)<<at }
     func f(b, s []uint8, d *dev, name string, i, j int, u uint, v0, v1, v2, v3 uint8, c0, c1, c2, c3 bool) \{
@@ -38,32 +39,6 @@ table Index | code: Str {
   named     | "len(name)+1"
 }
 
-type Offset = Int where 0 <= it <= 5
-
-type Action =
-  | reset
-  | join(Offset)
-  | replace(Offset)
-  | switch(Offset)
-  | by_pointer(Offset)
-  | by_index(Offset)
-  | send
-  | log
-
-// # stands for the index.
-fn statement(action: Action, n: Int) -> Text {
-  match action {
-    :reset => "b[#] = 0"
-    :join(at) => "b[#] |= (v{n}&7)<<{at}"
-    :replace(at) => "b[#] = b[#]&^{7 << at} | (v{n}&7)<<{at}"
-    :switch(at) => "if c{n} \{ b[#] |= {1 << at} } else \{ b[#] &^= {1 << at} }"
-    :by_pointer(at) => "put(&b[#], v{n}, {at})"
-    :by_index(at) => "putAt(b, #, v{n}, {at})"
-    :send => "hw.Send(b[#])"
-    :log => "hw.Wait()"
-  }
-}
-
 // Tests of what the indexes are made of, before or around a statement, which is %.
 table Check | code: Str {
   unchecked | "%"
@@ -72,7 +47,8 @@ table Check | code: Str {
   odd       | "if i&1 == 1 \{ % }"
 }
 
-data Step { action: Action, check: Check }
+// A setter is given either the element's address or its index.
+data Step { update: Update, is_by_index: Bool, check: Check }
 type Steps = List<Step> where it.size <= 4
 
 // Where each collision is, and the lines that are drawn. Their names for the word differ.
@@ -83,16 +59,22 @@ fn outline(body: Str) -> List<Text> {
     + ["{words(code).count(each => each.starts_with("stored"))} words"]
 }
 
+fn with_index(index: Str, steps: Steps) -> Text {
+  var body = ""
+  for n, step in steps {
+    setter = if step.is_by_index { "putAt(b, {index}" } else { "put(&#" }
+    wording = Wording { setter, send: "hw.Send(#)", log: "hw.Wait()" }
+    body.add("{step.check.code.replace("%", statement(step.update, "b[{index}]", n, wording))}\n")
+  }
+
+  body
+}
+
 test "an index that's written the same way gets a plain index's answer" (
   index: Index,
   steps: Steps,
 ) {
-  var body = ""
-  for n, step in steps {
-    body.add("{step.check.code.replace("%", statement(step.action, n))}\n")
-  }
-
-  expect outline(body.replace("#", index.code)) == outline(body.replace("#", "j"))
+  expect outline(with_index(index.code, steps)) == outline(with_index("j", steps))
 }
 
 const gain_meets_mode: List<Text> = ["collision: v0[0] and v1[2] are combined in bit 6"]

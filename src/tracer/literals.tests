@@ -1,12 +1,13 @@
 // Words that begin in a literal.
 import ../testing/go_code { collisions, findings, layout_of, unfollowed, words }
+import ../testing/updates { Update, Wording, put, statement }
 
 fn program(body: Str) -> Text {
   """
     import "example.com/hw"
     type frame struct\{ id int; w uint8 }
     type packet struct \{ frame; name string; raw []uint8; all [4]frame; next *frame }
-    func put(to *uint8, v uint8, at int) \{ *to = *to&^(7<<at) | (v&7)<<at }
+    {put}
     func (p *packet) start(w uint8) \{ *p = packet\{frame: frame\{w: w}} }
     var last *frame
     func f(p *packet, q *frame, out []uint8, i int, g, v0, v1, v2 uint8, c, c0, c1, c2 bool) (made []uint8) \{
@@ -50,20 +51,7 @@ table First | code: Str {
   two       | "g&3 | (v0&3)<<4"
 }
 
-type Offset = Int where 0 <= it <= 5
-type Action = join(Offset) | replace(Offset) | switch(Offset) | by_setter(Offset) | send | log
-type Actions = List<Action> where it.size <= 3
-
-fn statement(action: Action, n: Int) -> Text {
-  match action {
-    :join(at) => "# |= (v{n}&7)<<{at}"
-    :replace(at) => "# = #&^{7 << at} | (v{n}&7)<<{at}"
-    :switch(at) => "if c{n} \{ # |= {2 << at} } else \{ # &^= {2 << at} }"
-    :by_setter(at) => "put(&#, v{n}, {at})"
-    :send => "hw.Send(#)"
-    :log => "hw.Wait()"
-  }
-}
+type Updates = List<Update> where it.size <= 3
 
 fn fully_traced_collisions(body: Str) -> List<Text> {
   expect unfollowed(program(body)) is none
@@ -73,13 +61,14 @@ fn fully_traced_collisions(body: Str) -> List<Text> {
 test "a literal's word collides just as one that's assigned does" (
   start: Start,
   first: First,
-  actions: Actions,
+  updates: Updates,
 ) {
+  wording = Wording { send: "hw.Send(#)", log: "hw.Wait()" }
   var rest = ""
-  for n, action in actions {
+  for n, update in updates {
     // A map's element has no address.
-    if start is :mapped and action is :by_setter(_) { continue }
-    rest.add("{statement(action, n).replace("#", start.word)}\n")
+    if start is :mapped and update is :by_setter(_) { continue }
+    rest.add("{statement(update, start.word, n, wording)}\n")
   }
 
   assigned = "{start.code.replace("#", "0")}; {start.word} = {first.code}"

@@ -1,24 +1,13 @@
 // Words that are a map's elements.
 import ../testing/go_code { findings, unfollowed, words }
-import ../testing/updates { around, overlap }
+import ../testing/updates { Update, Wording, around, overlap, statement }
 
-type Offset = Int where 0 <= it <= 5
-
-type Action =
-  | reset
-  | join(Offset)
-  | replace(Offset)
-  | switch(Offset)
-  | by_setter(Offset)
-  | send
-  | log
-  | give
-  | move
-  | renumber
-
+// What's done to a map or a key, and not to one element.
+type Change = give | move | renumber
+type Action = update(Update) | change(Change)
 type Index = first | second | variable
 data Step { action: Action, index: Index, is_other: Bool, is_conditional: Bool }
-type Steps = List<Step> where it.size <= 5
+type Steps = List<Step> where it.size <= 7
 
 // A type for the registers and for their keys, and two keys. Those are equally long, since the
 // length of a description decides whether it's shortened.
@@ -28,7 +17,7 @@ table Store | regs: Str          | key: Str | first: Str | second: Str {
   named     | "map[string]uint8" | "string" | `"ctl"`    | `"adc"`
 }
 
-fn statement(store: Store, step: Step, i: Int) -> Text {
+fn code_of(step: Step, store: Store, i: Int) -> Text {
   regs = if step.is_other { "d.more" } else { "regs" }
   key = match step.index {
     :first => store.first
@@ -36,18 +25,12 @@ fn statement(store: Store, step: Step, i: Int) -> Text {
     :variable => "k"
   }
 
-  word = "{regs}[{key}]"
+  wording = Wording { setter: "put({regs}, {key}", log: "log(0)" }
   match step.action {
-    :reset => "{word} = 0"
-    :join(at) => "{word} |= (v{i}&7)<<{at}"
-    :replace(at) => "{word} = {word}&^{7 << at} | (v{i}&7)<<{at}"
-    :switch(at) => "if c{i} \{ {word} |= {1 << at} } else \{ {word} &^= {1 << at} }"
-    :by_setter(at) => "put({regs}, {key}, v{i}, {at})"
-    :send => "out <- {word}"
-    :log => "log(0)"
-    :give => "log({regs})"
-    :move => "regs = d.more"
-    :renumber => "k = {if step.index is :variable { "next" } else { key }}"
+    :update(update) => statement(update, "{regs}[{key}]", i, wording)
+    :change(:give) => "log({regs})"
+    :change(:move) => "regs = d.more"
+    :change(:renumber) => "k = {if step.index is :variable { "next" } else { key }}"
   }
 }
 
@@ -57,7 +40,7 @@ fn program(store: Store, body: Str) -> Text {
     var log func(any)
     type dev struct\{ more {store.regs}; w uint8; name {store.key} }
     func put(to {store.regs}, k {store.key}, v uint8, at int) \{ to[k] = to[k]&^(7<<at) | (v&7)<<at }
-    func f(regs {store.regs}, d *dev, k, next {store.key}, v0, v1, v2, v3, v4 uint8, c0, c1, c2, c3, c4, on bool) \{
+    func f(regs {store.regs}, d *dev, k, next {store.key}, v0, v1, v2, v3, v4, v5, v6 uint8, c0, c1, c2, c3, c4, c5, c6, on bool) \{
       {body}
     }
     """
@@ -67,13 +50,15 @@ fn program(store: Store, body: Str) -> Text {
 fn report(store: Store, steps: Steps) -> List<Text> {
   var body = ""
   for i, step in steps {
-    line = statement(store, step, i)
+    line = code_of(step, store, i)
     body.add(if step.is_conditional { "if on \{ {line} }\n" } else { "{line}\n" })
   }
 
   code = program(store, body)
   gap = unfollowed(code)
-  expect gap is none or steps.any(step => step.action is :move)  // A word then has two names.
+
+  // A word then has two names.
+  expect gap is none or steps.any(step => step.action is :change(:move))
   (words(code) + findings(code) + [gap else ""]).map(line => {
     line.replace(store.first, Store.slice.first).replace(store.second, Store.slice.second)
   })
@@ -86,7 +71,7 @@ test "a map's elements get the report that a slice's do" (steps: Steps) {
 test "so they do if their keys are strings" (steps: Steps) {
   // A key that a branch chooses is drawn by its bits, and those are only a number's own.
   plain = steps.map(step => {
-    Step { ..step, is_conditional: step.is_conditional and step.action is not :renumber }
+    Step { ..step, is_conditional: step.is_conditional and step.action is not :change(:renumber) }
   })
 
   expect report(:named, plain) == report(:slice, plain)

@@ -1,26 +1,12 @@
 // One word that's written in different ways.
 import ../testing/go_code { findings, unfollowed, words }
-
-type Offset = Int where 0 <= it <= 5
-type Action = reset | join(Offset) | replace(Offset) | raise(Offset) | put(Offset) | send | log
-
-// # and % both stand for the word.
-fn statement(action: Action, i: Int) -> Text {
-  match action {
-    :reset => "# = 0"
-    :join(at) => "# |= (v{i}&7)<<{at}"
-    :replace(at) => "# = %&^{7 << at} | (v{i}&7)<<{at}"
-    :raise(at) => "if c{i} \{ # = % | {1 << at} }"
-    :put(at) => "# = %&^{7 << at} | (read()&7)<<{at}"
-    :send => "out <- %"
-    :log => "log()"
-  }
-}
+import ../testing/updates { Update, Wording, put, statement }
 
 fn program(parameters: Str, body: Str) -> Text {
   """
     type reg struct\{ w uint8 }
     func (r *reg) set(v uint8) \{ r.w = r.w&^7 | v&7 }
+    {put}
     var out chan uint8
     var log func()
     var read func() uint8
@@ -51,16 +37,19 @@ table Word | parameters: Str        | spellings: Str {
 }
 
 type Spelling = Int where 0 <= it <= 3
-data Step { action: Action, target: Spelling, source: Spelling }
+
+// A field's value is a parameter, unless a call reads it in the same statement.
+data Step { update: Update, is_read: Bool, target: Spelling, source: Spelling }
 type Steps = List<Step> where it.size <= 4
 
 test "the report doesn't depend on how the way to a word is written" (word: Word, steps: Steps) {
   spellings = word.spellings.words().map(each => copy each)
   var mixed = "", plain = ""
   for i, step in steps {
-    line = "{statement(step.action, i)}\n"
-    mixed.add(line.replace("#", spellings[step.target]).replace("%", spellings[step.source]))
-    plain.add(line.replace("#", spellings[0]).replace("%", spellings[0]))
+    input: Text? = if step.is_read { "read()" } else { none }
+    wording = Wording { source: spellings[step.source], input }
+    mixed.add("{statement(step.update, spellings[step.target], i, wording)}\n")
+    plain.add("{statement(step.update, spellings[0], i, Wording { input })}\n")
   }
 
   expect report(program(word.parameters, mixed), spellings)
