@@ -384,5 +384,6 @@ begins by saying what it's for.
 | src/memory/ | What's known of fields, elements and globals, and which names may be one word. |
 | src/checks/ | Decides what's a collision, a cut or another finding. |
 | src/word_layout/ | Serves only `--word`. Start reading at surveys.stet. |
-| src/testing/ | Helpers for the tests. The tests themselves are the .tests files beside the code. |
+| src/command_tests/ | Whole reports of the command, by topic. The other tests are the .tests files beside the code. |
+| src/testing/ | The helpers that tests share. |
 | test/ | Scripts that run the built program, and compare it with Go. |
