@@ -1,4 +1,4 @@
-// Fields that get to the code that replaces them by way of a goto.
+// What's known where a goto lands, and the fields that get to the code that replaces them that way.
 import ../testing/go_code { collisions, findings, unfollowed, words }
 import ../testing/updates { Update, statement }
 
@@ -8,6 +8,19 @@ fn program(body: Str) -> Text {
     var out chan uint8
     func f(w, gain, mode, v0, v1, v2 uint8, c bool, ok func() bool) uint8 \{ {body}; return w }
     """
+}
+
+test "nothing is known where a goto lands" {
+  code = `
+    func f(n int) uint8 {
+      w := uint8(1)
+    again:
+      if n == 0 { return w & 3 }
+      w, n = 2, n-1
+      goto again
+    }
+    `
+  expect words(code) == ["result = 7:2 always 0, 1:0 unknown: w[1:0]"]
 }
 
 test "a field isn't lost track of where a goto lands" {

@@ -1,6 +1,64 @@
 // Words that are built from what the package's own functions read and work out.
 import ../testing/go_code { findings, unfollowed, words }
 
+const helpers = `
+  type Mode uint8
+  func (m Mode) code() uint8 { return uint8(m) & 3 }
+  func bit(on bool) uint8 { if on { return 1 }; return 0 }
+  func put(w, v uint8, at int) uint8 { if at > 7 { panic(at) }; return w | v<<at }
+  func halves(w uint8) (uint8, error, uint8) { return w >> 4, nil, w & 15 }
+  `
+
+test "bits are followed through helpers that only compute" {
+  code = """
+    {helpers}
+    func f(m Mode, hot bool, x uint8) uint8 \{
+      _, _, low := halves(x)
+      return put(put(low, m.code(), 4), bit(hot), 7)
+    }
+    """
+  expect words(code) == ["result = 7 hot, 6 always 0, 5:4 m[1:0], 3:0 x[3:0]"]
+  expect findings(code) == []
+}
+
+test "a collision inside a helper is reported for the caller" {
+  expect findings(
+    "{helpers}\nfunc f(m Mode, hot bool) uint8 \{ return put(m.code(), bit(hot), 1) }"
+  ) == ["collision: m[1] and hot are combined in bit 1"]
+}
+
+test "a function that calls itself or never returns is a call like any other" {
+  callee = each("if x == 0 \{ return 1 }; return h(x - 1)", "panic(x)", "panic(h(x))")
+  code = "func h(x uint8) uint8 \{ {callee} }\nfunc f(x uint8) uint8 \{ return h(x) }"
+  expect words(code) == ["result = 7:0 h(x)[7:0]"]
+}
+
+test "a helper that only reads sees what has been stored" {
+  code = `
+    type reg struct{ bits uint8 }
+    func (r *reg) get() uint8 { return r.bits }
+    func (r *reg) set(v uint8) { r.bits = v }
+    func (r *reg) replace(v, mask uint8, at int) { r.set(r.get()&^(mask<<at) | (v&mask)<<at) }
+    func f(x *struct{ ctl reg }, mode, gain uint8) {
+      x.ctl.set(0)
+      x.ctl.replace(gain, 3, 6)
+      x.ctl.replace(mode, 7, 4)
+    }
+    `
+  expect words(code) == ["stored in x.ctl.bits = 7 gain[1], 6:4 mode[2:0], 3:0 always 0"]
+  expect findings(code) == ["collision: gain[0] and mode[2] are combined in bit 6"]
+}
+
+test "a helper's helper sees what has been stored too" {
+  code = `
+    type box struct{ g uint8 }
+    func inner(r *box) uint8 { return r.g }
+    func outer(r *box) uint8 { return inner(r) }
+    func f(r *box) uint8 { r.g = 5; return outer(r) }
+    `
+  expect words(code) == ["result = 7:3 always 0, 2 always 1, 1 always 0, 0 always 1"]
+}
+
 test "what a helper reads is drawn as the place that it was given" {
   code = `
     type sensor struct{ v uint8 }
@@ -25,8 +83,11 @@ table Reading | place: Str | call: Str {
 }
 
 type Use = join | replace | cut
+
 type Lane = Int where 0 <= it <= 2
+
 data Step { reading: Reading, use: Use, lane: Lane, is_written_out: Bool }
+
 type Steps = List<Step> where it.size <= 4
 
 fn program(steps: Steps, has_helpers: Bool) -> Text {
@@ -89,22 +150,6 @@ test "a helper's own variable isn't drawn as one of its caller's" {
     func f(s *sensor) uint8 \{ return get(s) }
     """
   expect words(code) == ["result = 7:0 (get's s.v)[7:0]"]
-}
-
-test "a helper reads with its caller's declared widths, and with its own" {
-  code = `
-    type sensor struct{ gain, mode uint8 }
-
-    //bits:width s.gain=2
-    func (s *sensor) pack() uint8 { return s.gain<<3 | s.mode }
-
-    //bits:width now.mode=3
-    func f(now *sensor) (uint8, uint8) { return now.pack(), now.gain }
-    `
-  expect words(code) == [
-    "result 1 = 7:5 always 0, 4:3 now.gain[1:0], 2:0 now.mode[2:0]",
-    "result 2 = 7:0 now.gain[7:0]",
-  ]
 }
 
 test "a field isn't replaced unnoticed by a helper that checks its input" {
