@@ -19,7 +19,7 @@ test "multiplying and dividing by a power of two move bits" {
   expect pattern(divide(:remainder, low(6, 0), byte(8))) == "0 0 0 0 0 a2 a1 a0"
 }
 
-test "other divisions only limit the size of the result" {
+test "a division that can't just move bits only limits the size of the result" {
   expect pattern(divide(:quotient, low(8, 0), byte(10))) == "0 0 0 ? ? ? ? ?"
   expect pattern(divide(:remainder, low(8, 0), byte(10))) == "0 0 0 0 ? ? ? ?"
   expect pattern(divide(:quotient, input(:int8, 0), Value.constant(:int8, 2))) == "? ? ? ? ? ? ? ?"

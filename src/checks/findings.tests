@@ -26,7 +26,7 @@ test "each pair of fields is named, and the bits that they share are unknown" {
   ]
 }
 
-test "a computed field collides too, even if only by its carry" {
+test "a computed field collides, even if only by its carry" {
   code = `
     //bits:width temp=4 mode=2
     func f(temp, mode uint8) uint8 { return (temp + 4) | mode<<4 }

@@ -153,7 +153,7 @@ test "a flag may be switched in a word that's returned, sent or assigned to anot
   expect in_body(body) == []
 }
 
-test "the other way has to decide the bit in that same word" {
+test "a flag is only switched if the other way decides its bit in the same word" {
   other = each("spare = w &^ 4", "m &^= 4", "log(w &^ 4)", "v := w; w &^= 4; w = v")
   expect in_body("if on \{ w |= 4; log(w) } else \{ {other} }")
     == ["w[2] and on are combined in bit 2"]
@@ -245,7 +245,7 @@ test "a flag that's replaced before it's sent is lost" {
     == ["on and m[2] are combined in bit 2"]
 }
 
-test "a flag may be switched in a word that nothing else is remembered of" {
+test "a flag may be switched in a map's element, and in a package that imports unsafe" {
   (start, word) = each(("", "regs[1]"), (`import "unsafe"; var _ unsafe.Pointer`, "reg"))
   (body, count) = each(
     (switched(word), 0),

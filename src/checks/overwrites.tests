@@ -155,7 +155,7 @@ test "a field that turns up again hasn't been lost" {
   expect in_body(`first := id<<4 | a; w = first&^15 | b; log(first)`) == []
 }
 
-test "it has been lost if it only turns up on another way, or is joined afresh" {
+test "a field has been lost if it only turns up on another way, or is joined afresh" {
   expect in_body(`w = id<<4 | a; if c { w = w&^15 | b }`) == a_is_lost
   expect in_body(`w = id<<4 | a; if c { return w&^15 | b }`) == a_is_lost
   expect in_body(`first := id<<4 | a; w = first&^15 | b; if c { log(first) }`) == a_is_lost

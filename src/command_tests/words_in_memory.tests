@@ -147,7 +147,8 @@ test "fields collide in an element whose index is worked out" with scenarios {
   })
 }
 
-test "one such index is one element, and another is another" with scenarios {
+test "an index that's worked out the same way is one element, and a different one is another"
+    with scenarios {
   code = """
 
     func Fill(b []byte, i int, g, m uint8) \{

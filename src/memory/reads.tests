@@ -106,14 +106,14 @@ test "a call that can't read a word neither hides a collision nor makes one" (
     == colliding_positions(with_steps(home, steps, has_asides: false))
 }
 
-test "the field is still there after such a call, though the word's bits aren't known" {
+test "a field is still there after a call that can't read it, though the word's bits aren't known" {
   (home, aside) = (each(Home.all), each(Aside.all))
   code = program(around(home.word, aside.code))
   expect collisions(code) == [overlap]
   expect words(code).any(word => word.contains("5:4 v0[1:0]")) == (aside is :nothing)
 }
 
-test "nor does a reading hide a collision by being taken in the very statement" {
+test "a reading that's taken in the statement that packs it hides no collision" {
   word = each(Home.all).word
   (first, second) = each(("sample()", "v1"), ("v0", "sample()"))
   expect collisions(program(around(word, "").replace("v0", first).replace("v1", second)))
@@ -143,7 +143,7 @@ test "a field may be replaced after a call that's given its word, or a way to it
   expect collisions(program(around(home.word, call), more)) == []
 }
 
-test "so it may after one that may run the package's own code that reads it" {
+test "a field may be replaced after a call that may run the package's own code that reads it" {
   word = each("status", "bench.ctl.w", "bench.raw[1]")
   more = """
     func dump() \{ hw.Log({word}) }

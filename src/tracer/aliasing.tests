@@ -92,7 +92,7 @@ test "a second name is harmless if nothing is lost by it" {
   expect is_clean(by_both(names, between, word => field(word, input, at)))
 }
 
-test "so are names for two words" {
+test "names for two different words get no collision and no warning" {
   names = two_words[each(0..two_words.size)]
   expect is_clean(by_both(names, "", word => field(word, "mode", 5)))
 }

@@ -27,7 +27,7 @@ fn any_call() -> Text {
   each("pure(v)", "logging(v)", "counting(v)", "generic(v)", "skipped(v)", "p.pack(v)", "hook(v)")
 }
 
-test "a function that uses such an integer in any way isn't fully traced" {
+test "a function that uses an untraced function's integer in any way isn't fully traced" {
   call = any_call()
   use = each(
     "w = #",
@@ -41,12 +41,12 @@ test "a function that uses such an integer in any way isn't fully traced" {
   expect unfollowed(program(use.replace("#", call))) == call
 }
 
-test "so it isn't if the integer is one of several results, or has a type that wasn't loaded" {
+test "an untraced integer counts if it's one of several results, or has a type that wasn't loaded" {
   expect unfollowed(program("w, _ = pair(v)")) == "pair(v)"
   expect unfollowed(program("w = uint8(foreign(v))")) == "foreign(v)"
 }
 
-test "nor are its callers, whether or not they follow it" {
+test "the callers of a function that uses an untraced integer aren't fully traced either" {
   (middle, call) = each(
     ("func middle(v uint8) uint8 \{ return pure(v) }", "middle(v)"),
     ("func middle(v uint8) \{ hw.Log(pure(v)) }", "middle(v)"),
@@ -56,7 +56,7 @@ test "nor are its callers, whether or not they follow it" {
   expect unfollowed("{program(call)}\n{middle}") == "{call}, which runs pure(v)"
 }
 
-test "it's fully traced if it uses no integer of that function's" {
+test "the caller of an untraced function is fully traced if it uses none of its integers" {
   body = each(
     any_call(),
     "_ = {any_call()}",
@@ -67,7 +67,7 @@ test "it's fully traced if it uses no integer of that function's" {
   expect unfollowed(program(body)) is none
 }
 
-test "or if a width is declared for each one that it uses" {
+test "a function is fully traced if a width is declared for each untraced integer that it uses" {
   call = any_call()
   expect unfollowed(program("w = {call}", "//bits:width {call}=4")) is none
   expect unfollowed(program("t := logging(v); w = t", "//bits:width t=4")) is none

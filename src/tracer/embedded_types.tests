@@ -52,7 +52,7 @@ test "a member of an embedded type gets the report that it would through a named
     == named.map(lines => lines.map(line => line.replace("b.{holder.way}.", "b.")))
 }
 
-test "such a member may be selected from an interface or a type, or be needed by an interface" {
+test "an unloaded type's member may be selected from an interface or a type, or be needed by one" {
   body = each(
     "var l link; l.Write(nil)",
     "(*bench).Write(b, nil)",
@@ -61,7 +61,7 @@ test "such a member may be selected from an interface or a type, or be needed by
   expect attempt(program("*hw.Port", body)) is not none
 }
 
-test "a name that can't be such a member is still refused" {
+test "a name that can't be an unloaded type's member is still refused" {
   (fields, body) = each(
     ("Port *hw.Port", "b.Write(nil)"),
     ("*hw.Port", "b.ww = 1"),

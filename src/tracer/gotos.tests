@@ -10,7 +10,7 @@ fn program(body: Str) -> Text {
     """
 }
 
-test "nothing is known where a goto lands" {
+test "a local's bits are unknown where a goto lands" {
   code = `
     func f(n int) uint8 {
       w := uint8(1)
@@ -85,7 +85,7 @@ test "a goto that only refreshes a field leaves its diagram as it was, and gets 
   expect findings(code) == [] and unfollowed(code) is none
 }
 
-test "nor does a flag replace itself by way of a goto" {
+test "a flag doesn't replace itself by way of a goto" {
   flag = each("if c \{ reg |= 4 } else \{ reg &^= 4 }", "if c \{ reg = reg&^4 | 4 }")
   expect not has_collision(program("again: {flag}; if !ok() \{ goto again }"))
 }

@@ -49,7 +49,7 @@ test "a helper that only reads sees what has been stored" {
   expect findings(code) == ["collision: gain[0] and mode[2] are combined in bit 6"]
 }
 
-test "a helper's helper sees what has been stored too" {
+test "a helper's helper sees what has been stored" {
   code = `
     type box struct{ g uint8 }
     func inner(r *box) uint8 { return r.g }
@@ -211,7 +211,7 @@ test "a word that's handed back is either followed, or isn't passed off as clean
   if rewriter.is_followed { expect findings(code) == overlap }
 }
 
-test "a constant with ones on both sides of a field clears it there too" {
+test "a mask with ones on both sides of a field clears it in a word that's handed back" {
   code = `
     var log func()
     func put(w, v uint8) uint8 { log(); return w&0x8F | v&7<<4 }

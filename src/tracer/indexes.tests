@@ -84,7 +84,7 @@ fn both(first: Str, between: Str, second: Str) -> Text {
   "{first} = {first}&^0xC0 | (v0&3)<<6; {between}; {second} = {second}&^0x70 | (v1&7)<<4"
 }
 
-test "so does the start of a slice that a setter is given" {
+test "a slice that begins at an index that's written the same way gives a setter the same element" {
   index = each(Index.all).code
   between = each("", "if i < 0 \{ return }", "hw.Wait()")
   body = "putFirst(b[{index}:], v0, 6); {between}; putFirst(b[{index}:], v1, 4)"
@@ -113,7 +113,7 @@ test "an index is the same element where a condition gives its very value" {
   expect findings(program(body)) == gain_meets_mode
 }
 
-test "correct code isn't accused there" {
+test "correct code isn't accused where an index is tested, or is written in two ways" {
   body = each(
     "b[i] = 0; if i == 3 \{ b[i] |= (v0&3)<<6 }; b[i] |= v1&7",
     "if i == 3 \{ b[i] = (v0&3)<<6 } else \{ b[i] = 0 }; b[i] |= v1&7",

@@ -101,7 +101,7 @@ test "what a literal leaves out is zero, and so is what's made afresh" {
     == ["stored in {word} = 7:6 g[1:0], 5:0 always 0"]
 }
 
-test "what it's given from elsewhere isn't, nor is what may be one of its elements" {
+test "what a literal is given from elsewhere isn't zero, nor is what may be one of its elements" {
   (start, word) = each(
     ("r := packet\{next: q}", "r.next.w"),
     ("r := packet\{frame: *q}", "r.w"),
@@ -127,7 +127,7 @@ test "an element keeps its own diagram, and isn't drawn again until it's updated
   ]
 }
 
-test "a helper's literal counts too" {
+test "a field that begins in a helper's literal collides" {
   code = `
     func pack(g, m uint8) uint8 { b := [1]uint8{1 | (g&3)<<6}; return b[0]&^0x70 | (m&7)<<4 }
     func slot(n int) int { at := [...]int{4, 2, 0}; return at[n] }

@@ -9,7 +9,7 @@ test "a loop with a known count is followed pass by pass" {
   expect findings(code) == []
 }
 
-test "after any other loop, what it sets is unknown" {
+test "after a loop that can't be counted, what it sets is unknown" {
   header = each("range n", "i := 0; i < 1000; i++", "range make([]int, n)")
   code = "func f(n int) uint8 \{ a, b := uint8(1), uint8(1); for {header} \{ a = 3 - a }; return a<<4 | b }"
   expect words(code) == ["result = 7:4 unknown: a[3:0], 3:1 always 0, 0 always 1"]

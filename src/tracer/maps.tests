@@ -68,7 +68,7 @@ test "a map's elements get the report that a slice's do" (steps: Steps) {
   expect report(:numbered, steps) == report(:slice, steps)
 }
 
-test "so they do if their keys are strings" (steps: Steps) {
+test "a map whose keys are strings gets the report that a slice does" (steps: Steps) {
   // A key that a branch chooses is drawn by its bits, and those are only a number's own.
   plain = steps.map(step => {
     Step { ..step, is_conditional: step.is_conditional and step.action is not :change(:renumber) }

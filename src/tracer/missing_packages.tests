@@ -3,7 +3,7 @@ import ../testing/go_code { attempt }
 
 const imports = `import "example.com/hw"`
 
-test "a constant that's copied from such a package isn't taken for zero" {
+test "a constant that's copied from an unloaded package isn't taken for zero" {
   code = "{imports}\nconst ready uint8 = hw.Ready\nfunc f(x uint8) uint8 \{ return x&3 | ready }"
   expect attempt(code) is none
 }
@@ -31,7 +31,7 @@ fn expect_true_once_loaded(code: Str, n: u8) {
   }
 }
 
-test "a bit that's drawn as fixed is so whatever that package's constants are" (n: u8) {
+test "a bit that's drawn as fixed is so whatever an unloaded package's constants are" (n: u8) {
   declaration = each(
     "const c uint8 = hw.N",
     "const c = uint8(hw.N)",
@@ -54,17 +54,17 @@ test "a bit that's drawn as fixed is so whatever that package's constants are" (
   expect_true_once_loaded("{declaration}\nfunc f(x uint8) (w uint8) \{ {use}; return }", n)
 }
 
-test "a table of functions that has such a package's keys doesn't stop the program" {
+test "a table of functions that has an unloaded package's keys doesn't stop the program" {
   code = "{imports}\nvar on = map[hw.Pin]func()\{hw.Fan: func() \{}}\nfunc f(x uint8) uint8 \{ return x }"
   expect attempt(code) is not none
 }
 
-test "a variable that a loop over such a package's values assigns doesn't keep its bits" {
+test "a variable that a loop over an unloaded package's values assigns doesn't keep its bits" {
   code = "{imports}\nfunc f() (w uint8) \{ for w = range hw.Readings \{}; return }"
   expect attempt(code) is none
 }
 
-test "a bit that's drawn as fixed is so, whatever is written beside that package's names" {
+test "a bit that's drawn as fixed is so, whatever is written beside an unloaded package's names" {
   change =
     each("&w", "&(w)", "(*word)(&w).set", "set(&w)", "func() *uint8 \{ w = 1; return nil }()")
   statement = each(
@@ -87,7 +87,7 @@ test "a bit that's drawn as fixed is so, whatever is written beside that package
   expect_true_once_loaded(code, 2)
 }
 
-test "a function that only reads a number there is still traced" {
+test "a function that only reads a number beside an unloaded package's names is still traced" {
   use = each("make(hw.List, w)", "map[hw.Pin]uint8\{hw.N: w}", "hw.Frame\{w: w, f: 1}")
   expect attempt("{imports}\nfunc f(w uint8) any \{ return {use} }") is not none
 }

@@ -56,7 +56,7 @@ test "the report doesn't depend on how the way to a word is written" (word: Word
     == report(program(word.parameters, plain), spellings)
 }
 
-test "nor on how it's passed to a setter" {
+test "the report doesn't depend on how a setter's receiver is written" {
   call = each("(*r).set(v1)", "(&*r).set(v1)", "(*reg).set(&(*r), v1)")
   expect words(program("r *reg", "r.w = 0; r.set(v0); {call}"))
     == ["stored in r.w = 7:3 always 0, 2:0 v1[2:0]"]

@@ -89,7 +89,7 @@ test "a collision is found inside code of any type" {
   expect findings("func f(a, b uint8, table []string) \{ {use} }").size == 1
 }
 
-test "function literals and the initializers of package variables are traced too" {
+test "function literals and the initializers of package variables are traced" {
   code = `
     var a, b uint8
     var status = a | b

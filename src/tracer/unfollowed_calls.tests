@@ -54,7 +54,7 @@ test "a call that may pack a word unseen is named" {
   expect in_body("{before} {call}") == call
 }
 
-test "so is one that a setter makes" {
+test "a setter's own call that may pack a word unseen is named" {
   expect in_body(`s.w = a << 4; s.through(a)`) == "s.through(a), which runs s.clear(2)"
 }
 
@@ -72,7 +72,7 @@ test "a call that leaves the packed words alone gets no warning" {
   expect in_body("s.w = a << 4; {call}; w = a >> 1") is none
 }
 
-test "a declared width isn't relied on once such a call may have changed that word" {
+test "a declared width isn't relied on once an unfollowed call may have changed that word" {
   (call, word) = each(
     ("s.again(a)", "s.w"),
     ("setter(s).set(a)", "s.w"),
@@ -95,7 +95,7 @@ test "a declared width isn't relied on once such a call may have changed that wo
   ]
 }
 
-test "nor is it where nothing is remembered of memory, whoever changes the word" {
+test "a declared width isn't relied on once a word whose bits aren't remembered may have changed" {
   (start, word) = each(("", "regs[1]"), (`import "unsafe"; var _ unsafe.Pointer`, "reg"))
   found = words("""
     {start}
@@ -147,7 +147,7 @@ test "a call that may run an Or or an And of sync/atomic is named, even if Go is
   expect unfollowed(with_atomic("at.AddUint32(&status, 1); flags.Store(1)")) is none
 }
 
-test "a declared width isn't relied on once one of those may have changed the word" {
+test "a declared width isn't relied on once sync/atomic may have changed the word" {
   expect words(with_atomic(each("at.OrUint32(&status, 0x30)", "d.count()")))
     == ["result = 31:0 status[31:0]"]
 }

@@ -131,7 +131,7 @@ fn collides(body: Str) -> Bool {
   layout_of(code, "Dev.w").any(line => line.starts_with("collision"))
 }
 
-test "it's so however the word is named" {
+test "under an entry, fields that are combined collide however the word is named" {
   body = each(
     "d.or(M); d.or(G)",
     "d.put(d.get() | M); d.put(d.get() | G)",

@@ -151,7 +151,7 @@ test "a whole value that may be packed unseen leaves the layout incomplete" {
   expect found.last() is some(last) and last.contains("reg isn't fully traced: `{code}` in f")
 }
 
-test "so does one that a caller may pack inside an argument" {
+test "a whole value that a caller may pack inside an argument leaves the layout incomplete" {
   code = "{packers}\nfunc apply(f frame, ws []uint8) \{ reg = f.w; reg = ws[0] }\nfunc f(m uint8) "
   found = layout_of("{code}\{ apply({each("frame\{m<<4}, nil", "frame\{}, []uint8\{m<<4}")}) }")
   expect found[0] == "7:0 no field" and found[1].contains("reg isn't fully traced: `m<<4`")

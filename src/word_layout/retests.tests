@@ -1,3 +1,4 @@
+// A flag that's only set once a test shows that it isn't set yet.
 import ../testing/go_code { layout_of }
 
 fn summary(body: Str, entry: Str = "") -> Text {
@@ -70,7 +71,7 @@ test "testing that a flag isn't set yet changes nothing in the layout" (
   expect summary(settings[setting].replace("FLAG", checked).replace("K", ones), entry) == plain
 }
 
-test "nor does it when it's part of a condition, or the flag is set in some other way" {
+test "a test that a flag isn't set yet changes nothing, however it and the flag are written" {
   (checked, plain) = each(
     ("if on && reg&0x40 == 0 \{ reg |= 0x40 }", "if on \{ reg |= 0x40 }"),
     ("if reg&0x40 != 0 || !on \{ return }; reg |= 0x40", "if on \{ reg |= 0x40 }"),

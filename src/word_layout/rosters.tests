@@ -1,3 +1,4 @@
+// `//bits:field` entries, from Go source to layouts.
 import ../testing/go_code { layout_of }
 
 fn summary(code: Str) -> Text { layout_of("var reg, other uint8\n{code}").join("; ") }
@@ -41,7 +42,7 @@ test "two fields that one function combines still collide" {
   expect named(body) == "7:1 always 0; 0 n (f); 0 n (f); collision: n (f) and n (f) share bit 0"
 }
 
-test "two that it writes as alternatives are one" {
+test "two fields that one function writes as alternatives are one, under an entry" {
   body = each(
     "if x \{ reg = reg&^1 | a&1 } else \{ reg = reg&^1 | b&1 }",
     "if x \{ reg |= 1 } else if y \{ reg |= 1 }",
@@ -60,7 +61,7 @@ test "a malformed entry is quoted and ignored, and the others still count" {
   expect summary("//bits:field\nfunc f() \{}").ends_with("but got ``")
 }
 
-test "so is one that has no constant to take, and isn't exactly a reading of that function's" {
+test "an entry is quoted and ignored if it has no constant to take, and isn't exactly a reading" {
   entry = each("reg[1:0]=m", "reg[3:0]=m", "reg[7]=m", "rag[2:0]=m")
   code = "//bits:field {entry}\nfunc f(x uint8) \{ reg = x&7; g() }\nfunc g() \{ reg |= 0x80 }"
   expect summary(code)
@@ -241,7 +242,7 @@ test "a mode that's sent, then cleared and replaced, is one field" {
     == "7 always 0; 6:4 mode (f); 3:2 always 0; 1:0 m (f)"
 }
 
-test "it's so too if a function of the package's sends it" {
+test "a mode that a function of the package's sends, and that's then replaced, is one field" {
   code = """
     func send(uint8)
     func flush() \{ {each("send(reg)", "write()")} }

@@ -1,3 +1,4 @@
+// The fields that `--word` finds, from Go source to layouts.
 import ../testing/go_code { layout_of }
 
 // For a package whose word is `var reg uint8`, on one line.
@@ -210,7 +211,7 @@ test "ones that are always joined to the word's own bits are named set" {
     == "7:6 always 0; 5:4 set (f); 3:0 always 0"
 }
 
-test "other constants are no field" {
+test "a constant that's neither a flag nor joined to the word's own bits is no field" {
   body = each(
     "reg = 0x80 | m&1",
     "reg = m&1; reg |= 0x80",
