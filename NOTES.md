@@ -4,32 +4,33 @@
 There are none.
 
 ## Rules that must always hold
-1. A bit that's drawn as 0 or 1 has that value for every input within the declared widths.
-2. A bit that's drawn as an input's bit is that bit, for every such input. Both hold when two
-   pointers lead to one word, and whatever a call that isn't followed does.
-3. Two fields that are put into the same position are always reported, however the word is indexed,
+README.md's known limits say where the program still breaks these.
+1. What's drawn is true for every input within the declared widths. A bit that's drawn as 0 or 1 has that
+   value, and one that's drawn as an input's bit is that bit. That holds when two pointers lead to one
+   word, and whatever a call that isn't followed does. In a layout, a bit that's drawn as always 0 is 0
+   whichever of the package's functions run, in any order.
+2. Two fields that are put into the same position are always reported, however the word is indexed,
    begun or named. That's also so when the second clears its place first or a setter puts it there, with
    a lock between them, and in a function that's only partly traced. README.md says what counts as
-   clearing. Where the word has two names, the function is said not to be fully traced instead.
-4. Shifts and conversions follow the exact width and signedness of their Go types.
-5. A comparison that's said never to succeed can't succeed, and a mask that's said to erase
+   clearing. Where the word has two names, the function is said not to be fully traced instead. With
+   `--word`, two fields anywhere in the package's code count, unless they were given one name. Even then
+   they're reported if one function combines them.
+3. Shifts and conversions follow the exact width and signedness of their Go types.
+4. A comparison that's said never to succeed can't succeed, and a mask that's said to erase
    everything does.
-6. Code that couldn't be traced is never passed off as clean.
-7. With `--word`, two fields that the package's code puts in one position of the word are always
-   reported, unless they were given one name. Even then they are, if one function combines them.
-8. A bit that a layout draws as always 0 is 0, whichever of the package's functions run, in any order.
-9. A layout that may be missing a field is never passed off as complete.
-10. Taking in constants changes no answer for code that has no `//bits:field` entry.
-11. An entry changes nothing outside its own bits, and takes nothing from a function that it isn't above.
+5. What's incomplete says so. Code that couldn't be traced is never passed off as clean, and a layout
+   that may be missing a field is never passed off as complete.
+6. A `//bits:field` entry changes nothing outside its own bits, and takes nothing from a function that it
+   isn't above.
 
 ## Other rules
 Words
 - Each `return` has its own diagram, which is true of the runs that end there.
 - A stored word is drawn after its last update, when a call or a return could next expose it. An
   update is any store that's worked out from the word's own value.
-- A word that a setter stores, sends or passes on has the caller's name for it, and the call's line.
-- A place that a helper or a setter reads has the caller's name too. If one of the caller's variables
-  has the same name, a global is called `global NAME`, and a helper's own variable `HELPER's NAME`.
+- What a helper or a setter reads, stores, sends or passes on has the caller's name, and a setter's word
+  has the call's line. If one of the caller's variables has the same name, a global is called
+  `global NAME`, and a helper's own variable `HELPER's NAME`.
 - Where a condition fixes an index, as `i == 3` does, its element is drawn as b[3], unless it has already
   been stored as b[i]. Either way it's the b[i] of the code around that condition.
 - A word in a loop shows what's true of every pass.
@@ -52,7 +53,8 @@ Inputs
   that name or are lent it. A struct that's assigned from a call or a channel is a new reading, so after
   `*r = read()` a width for r.Gain still holds.
 - A function's declaration beats the package's, and of two alike the later wins. One that names no
-  input, or is wider than the input's type, is an error.
+  input, or is wider than the input's type, is an error. With `--word`, one for a function that isn't
+  traced isn't checked.
 - What a helper or a setter reads has the widths that it or the traced function declares. A setter's
   result is followed, unless the caller declares a width for it.
 
@@ -68,38 +70,32 @@ Findings
   `if ready { SetFan(on) }`, a panic, or a way that ends a loop.
 - Returning something else doesn't make a flag's bit zero, so `if bad { return 0 }; return 0x80 | temp`
   collides. Assigning to the word itself, as in `else { reg = 0 }`, does.
-- A field that has been sent or read still collides with a switched flag, although
-  `reg &^= 4; if on { reg |= 4 }` may then replace it freely.
-- A plain `w |= 0x80`, on bits that w came in with, isn't a collision.
-- A switched flag may also take a bit that's zero before a loop, or that has that same flag. A 1 that
-  the function put there collides with it, until the word is sent.
+- A switched flag may take a bit that's zero before a loop, or that has that same flag. A 1 that the
+  function put there collides with it, until the word is sent. A field still does after it has been sent
+  or read, although `reg &^= 4; if on { reg |= 4 }` may then replace it freely.
 - A word came in with the bits that were read from its own variable or place, or from an input that
   filled it. It also did with any that it had, unjoined, when some of those were cleared. For a
   switched flag, that's only so of an input that was cleared as it was read, as in `w := old &^ 3`.
 - To be replaced freely, a field has to be sent after it was put in its place. Logging an input before
   packing it excuses nothing, and nor does sending an earlier word.
-- A method of d's that isn't followed is taken to read d's words, unless it only takes or releases a lock.
-- A receive between two setters hides their overlap. So does an assignment such as `d.when = time.Now()`
-  or `d.log = append(d.log, line)`.
 - A deferred call reads its words when the function returns. Code that only assigns to a word doesn't
   read it.
-- A field doesn't replace itself, even if it has been read again or had a constant added.
-- Two values are one field only if they have one name and come from the same inputs, or from the same
-  code with the same arguments. So `adc(i)` is another field for each i, and `read()` twice is one.
+- A field doesn't replace itself, even if it has been read again or had a constant added. Two values are
+  one field only if they have one name and come from the same inputs, or from the same code with the same
+  arguments. So `adc(i)` is another field for each i, and `read()` twice is one.
 - A field that's replaced on any way through the branches collides, unless it's zero on that way.
   It doesn't if an earlier copy of the word gets out after all, before that way meets another.
 - Top bits are cut off if a left shift, a product or a conversion drops them, and they get to no word
   and no other calculation. A mask cuts off only an input with a declared width. A field that's
   dropped whole is cut off either way, but the bits that a word came in with may all be masked away.
-- Taking bits from the middle of a value, as `byte(w >> 8)` does, isn't a cut, unless its width is
-  declared. With a mask it never is.
-- A signed word that's just one number, widened, clamped or chosen by a branch, isn't a spreading sign.
+  Taking bits from the middle of a value, as `byte(w >> 8)` does, is only a cut if its width is
+  declared, and never with a mask.
 - A sign that spreads on any way through the branches is reported, even if that's meant, as when
-  `^(x >> 31)` saturates a value.
+  `^(x >> 31)` saturates a value. A signed word that's just one number, widened, clamped or chosen by a
+  branch, isn't a spreading sign.
 - A `!=` that always holds is reported, as "comparison never fails".
-- A mask or a comparison in a loop is only reported if it's at fault on every pass.
-- A helper's or a setter's masks and comparisons aren't checked for each caller, since they're there
-  for other arguments too.
+- A mask or a comparison in a loop is only reported if it's at fault on every pass. A helper's or a
+  setter's isn't checked for each caller, since it's there for other arguments too.
 - Expressions made only of constants are worked out by Go, and aren't checked.
 
 How far code is followed
@@ -120,16 +116,14 @@ How far code is followed
 - In a package that imports unsafe, nothing is remembered about memory, and no setter is followed.
 
 One word's layout (`--word`)
-- NAME is a package variable, or a field that a struct type of the package's declares itself. A promoted
-  field goes by the type that declares it. One bad NAME refuses the whole command.
+- A promoted field goes by the type that declares it. One bad NAME refuses the whole command.
 - Each store counts, even if the next one moves or masks its bits. The same field of another value of
   the type is the word too, so copying it adds nothing.
 - The word's own bits are a field if they're moved, and none if they're only inverted or counted up.
 - A whole word that's worked out from one input, as in `reg = raw + 1`, is loaded from it.
 - A reading that's clamped or adjusted by a branch is one field. Two that a branch chooses between are two.
-- A variable that gets one of several constants, as from a switch, is one reading with its name.
-  Constants that a switch joins to the word itself are a flag for each case, and may collide until an
-  entry takes them in.
+- A variable that gets one of several constants is a reading with that variable's name. Constants that a
+  switch joins to the word itself are a flag for each case, and may collide until an entry takes them in.
 - The constant in `reg = reg&^0x70 | 0x50` is a field, as `set` at bits 6 and 4.
 - A reading that's put in twice, so that it overlaps itself, is two fields.
 - The word has its own bits after a literal that isn't empty, so `d := &Dev{id: 1}; d.w |= 0x10` has a `set`.
@@ -140,19 +134,14 @@ One word's layout (`--word`)
   for a word that's just the constant. So `if on && reg&4 == 0 { reg |= 4 }` has the flag `on`. Under such
   a test, `^=` and `+=` set a flag too, and `reg |= ^reg&4` is a `set` anywhere.
 - A bit that's only cleared is no flag. One that the two ways of an `if` assign as 1 and as 0 is.
-- A `//bits:field` entry for a word that wasn't asked for is only checked for its form and its word's
-  name. A function's entries cover its function literals, and no other function on the same line.
-- An entry takes in its function's flags and `set` fields as far as they lie within its bits, and a
-  reading only if that has exactly its bits. It's then drawn with all of its bits.
-- Of two entries that could take a reading, or a bit of a constant, the later does. One that's left with
-  nothing that way isn't drawn, and is no error.
+- An entry for a word that wasn't asked for is only checked for its form and its word's name. A function's
+  entries cover its function literals, and no other function on the same line.
+- An entry is drawn with all of its bits, however few it takes. One that's left with nothing because a
+  later entry took them isn't drawn, and is no error.
 - Under an entry, a constant that's joined to a reading or replaces it collides with it, unless the
-  reading was sent before it was replaced. A default doesn't collide with what replaces it, so
-  `reg = reg&^0x70 | 0x10; if fast { reg = reg&^0x70 | 0x50 }` is one field.
+  reading was sent before it was replaced.
 - Under an entry, a word that's read again has the fields that it was last given, whatever has run
   since. A getter that isn't followed gives those of the last store to the word, in any value of its
   type. A loop only combines its passes' fields in a word that's reached with no index but constants.
-- An entry that has nothing to take, or runs past the word's top bit, is an error and takes nothing.
 - Where a flag and a reading of one name are drawn as one field, an entry may take them together or apart.
   A flag that one store puts just where that bit of the reading would go is part of the reading.
-- A declared width that names no input is still an error, unless it's for a function that isn't traced.

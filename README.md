@@ -446,7 +446,8 @@ Entries have limits:
   twice. That goes for `if a { reg |= 0x10 }; if b { reg |= 0x30 }`, so choose a mode with `else` or a
   switch. It also does if the word is sent between the two, or if one case falls through to the other. A
   field that's sent, then cleared and replaced, doesn't collide. Nor does a plain constant that's cleared
-  and replaced, which is only a default.
+  and replaced, which is only a default, as in
+  `reg = reg&^0x70 | 0x10; if fast { reg = reg&^0x70 | 0x50 }`.
 - Each branch is taken to go either way, even in `if m == 0 {…}; if m == 1 {…}`, and at each pass of a
   loop. So a mode that a loop chooses has to be cleared in that loop, and not under a test.
 - A variable that gets its constant from a switch, or from more than one `if`, is a reading. An entry
