@@ -97,9 +97,9 @@ fn Tracer.lost_fields(
 ) -> List<Replacement> {
   if binary.operator is not :gate(:bit_or | :bit_xor) | :add { return [] }
   (left, right) = (operands.left, operands.right)
-  Join { id: @steps, left, right, answer: answer.value, is_update: binary.is_update }.replacements(
-    answer.history
-  ).filter(each => not each.earlier.is_doubtful and not @replaces_itself(each))
+  join = Join { id: @steps, left, right, answer: answer.value, is_update: binary.is_update }
+  replacements = join.replacements(answer.history)
+  replacements.filter(each => not each.earlier.is_doubtful and not @replaces_itself(each))
 }
 
 // Branches
