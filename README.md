@@ -502,7 +502,7 @@ file begins by saying what it's for.
 | src/bits/ | What's known of a bit or a value, Go's operators on those, and their diagrams. |
 | src/memory/ | What's known of fields, elements and globals, and which names may be one word. |
 | src/checks/ | Decides what's a collision, a cut or another finding. |
-| src/word_layout/ | Serves only `--word`. Start reading at surveys.stet. |
+| src/word_layout/ | Serves only `--word`, as do tracer/watch_hooks.stet, gosource/word*.go and the last section of syntax.go. Start reading at surveys.stet. |
 | src/command_tests/ | Whole reports of the command, by topic. The other tests are the .tests files beside the code. |
 | src/testing/ | The helpers that tests share. |
 | test/ | Scripts that run the built program, and compare it with Go. |
